@@ -1,0 +1,246 @@
+// The moving filters, which smooth tremor, remove gravity and find local highs and lows.
+//
+// Each stage has a track of its own, with one number for each frame, and works on a row of frames
+// at a time. None keeps a running sum: every number is worked out afresh from a fixed window, in a
+// fixed order, so its rounding can't depend on where a batch began.
+import masks
+import ./frames { Frame }
+
+// x, y and z are the sensor's own axes, and mostly show the wrist turning, as in a curl. `vertical`
+// is acceleration along gravity, whichever way the sensor faces, and shows a straight lift such as
+// a squat.
+pub type Axis = x | y | z | vertical
+
+pub type Trend = flat | rising | falling
+
+// A frame's smoothed level on each axis, in thousandths of g.
+pub data Point { frame: Size, levels: [i32; 4] }
+
+pub fn Point.level(self, axis: Axis) -> Int { @levels[Int(axis)] }
+
+// Two bits for each axis: the lower is set while it rises, and the higher while it falls.
+pub data Trends { bits: u32 = 0 }
+
+pub fn Trends.on(self, axis: Axis) -> Trend {
+  match (@bits >> (2 * Int(axis))) & 3 {
+    0 => :flat
+    1 => :rising
+    else => :falling
+  }
+}
+
+// A point where some axis starts or stops rising or falling, and the trends from there on. A local
+// high is where a rise stops, and a low is where a fall does.
+pub data Turn { point: Point, trends: Trends }
+
+// Two moving means in a row. The first cancels 4, 8 and 12 Hz and the second 6 Hz, which between
+// them cover a hand's tremor.
+const wide_window = 6
+const narrow_window = 4
+
+// Gravity is the mean of 6 means of 6 frames each, spread evenly over about 8 seconds.
+const gravity_taps = 6
+const gravity_fine_step = 6
+const gravity_coarse_step = gravity_taps * gravity_fine_step
+const standard_gravity: F32 = 1000.0
+
+// A frame pulls on that mean by no more than this, or a knock would skew it for all 8 seconds.
+const gravity_pull: F32 = 250.0
+
+// A slope is the change over this many frames, so steady gravity cancels out of it on every axis.
+const slope_window = 6
+
+// A slope within these is flat. A straight lift is much fainter than a turn of the wrist.
+const flat_slopes: [F32; 4] = [14.0, 14.0, 14.0, 6.0]
+
+// How many earlier frames a trend depends on. It describes the frame in the middle of them.
+const trend_span = (wide_window - 1) + (narrow_window - 1) + slope_window
+
+// A track holds the history that the widest window needs, and then room for new frames. Its last
+// row may run past those, and leaves numbers there that are overwritten before they're used.
+const lanes = 16
+const history = 192
+const track_end = history + 512
+
+type Track = [F32; track_end + lanes]
+type Slot = Int where history <= it <= track_end
+
+pub type Filter {
+  raw: [Track; 3],
+  half_smoothed: [Track; 3],
+  levels: [Track; 4],
+  weight: Track,
+  short_gravity: Track,
+  trends: [u32; track_end + lanes],
+  // The slots in done..filled are waiting to be filtered.
+  done: Slot = history,
+  filled: Slot = history,
+  frames_done: Size = 0,
+} where done <= filled
+
+pub fn Filter.new() -> Filter {
+  blank: Track = [0.0; track_end + lanes]
+  at_rest: Track = [standard_gravity; track_end + lanes]
+  Filter {
+    raw: [blank; 3],
+    half_smoothed: [blank; 3],
+    levels: [blank; 4],
+    weight: at_rest,
+    short_gravity: at_rest,
+    trends: [0; track_end + lanes],
+  }
+}
+
+// Queues a frame. Its turns are only sure to have been visited after the next flush.
+pub inline fn Filter.push(edit self, frame: Frame, visit: fn(Turn)) {
+  if @filled == track_end {
+    @flush(visit)
+    @rewind()
+  }
+
+  for axis in 0..3 { @raw[axis][@filled] = frame[axis] }
+  @filled += 1
+}
+
+// Filters the frames that are waiting, and visits their turns in order.
+pub fn Filter.flush(edit self, visit: fn(Turn)) {
+  if @done == @filled { return }
+  if @frames_done == 0 { @fill_history_from_first_frame() }
+  @smooth_tremor()
+  @remove_gravity()
+  @find_trends()
+
+  // The first trends rest on the made-up history, so they're left flat.
+  for slot in @done..min(@filled, @done + trend_span - @frames_done) { @trends[slot] = 0 }
+
+  for row in @done..@filled by lanes {
+    var changes = u64(masks.bitmask_x16(k => @trends[row + k] != @trends[row + k - 1]))
+    while changes != 0 {
+      slot = row + masks.first_set_bit(changes)
+      if slot >= @filled { break }
+      visit(Turn { point: @point_at(slot), trends: Trends { bits: @trends[slot] } })
+      changes = masks.clear_first_set_bit(changes)
+    }
+  }
+
+  @frames_done += @filled - @done
+  @done = @filled
+}
+
+// The turn that stops every axis where the flushed frames end, for when no more will come.
+pub fn Filter.last_turn(self) -> Turn? {
+  if @frames_done <= trend_span { return none }
+  Turn { point: @point_at(@done - 1), trends: Trends {} }
+}
+
+// The point that a slot's trend describes, which undoes the filters' delay.
+fn Filter.point_at(self, slot: Int) -> Point {
+  require history - 1 <= slot < track_end
+
+  var levels = [i32(0); 4]
+  for axis in 0..4 {
+    level = @levels[axis][slot - slope_window / 2].to_int() else panic("a level is finite")
+    levels[axis] = i32(level)
+  }
+
+  Point { frame: @frames_done + (slot - @done) - trend_span / 2, levels }
+}
+
+// Without this, the wrist would seem to have been weightless just before the stream began.
+fn Filter.fill_history_from_first_frame(edit self) {
+  for axis in 0..3 {
+    first = @raw[axis][history]
+    @raw[axis][..history].fill(first)
+    @half_smoothed[axis][..history].fill(first)
+  }
+}
+
+// Moves what each stage still needs to the front of its full track.
+fn Filter.rewind(edit self) {
+  for edit track in @raw { keep_last(edit track, wide_window) }
+  for edit track in @half_smoothed { keep_last(edit track, narrow_window) }
+  for edit track in @levels { keep_last(edit track, slope_window) }
+  keep_last(edit @weight, (gravity_taps - 1) * gravity_fine_step)
+  keep_last(edit @short_gravity, (gravity_taps - 1) * gravity_coarse_step)
+  @trends[history - 1] = @trends[track_end - 1]
+  @done = history
+  @filled = history
+}
+
+fn keep_last(edit track: Track, count: Int) {
+  require 0 <= count <= history
+
+  track.copy_items(track_end - count, history - count, count)
+}
+
+simd fn Filter.smooth_tremor(edit self) {
+  for axis in 0..3 {
+    for row in @done..@filled by lanes {
+      means = moving_means<wide_window, 1>(@raw[axis], row)
+      for k in 0..lanes { @half_smoothed[axis][row + k] = means[k] }
+    }
+  }
+
+  for axis in 0..3 {
+    for row in @done..@filled by lanes {
+      means = moving_means<narrow_window, 1>(@half_smoothed[axis], row)
+      for k in 0..lanes { @levels[axis][row + k] = means[k] }
+    }
+  }
+}
+
+// The reading's length is gravity plus the acceleration along it. Gravity is measured and not
+// assumed, since a sensor's error can be as large as a slow squat.
+simd fn Filter.remove_gravity(edit self) {
+  vertical = Int(Axis.vertical)
+  for row in @done..@filled by lanes {
+    var lengths = [F32(0); lanes]
+    for k in 0..lanes {
+      (x, y, z) = (@levels[0][row + k], @levels[1][row + k], @levels[2][row + k])
+      lengths[k] = (x * x + y * y + z * z).sqrt()
+    }
+
+    for k in 0..lanes { @levels[vertical][row + k] = lengths[k] }
+    for k in 0..lanes {
+      @weight[row + k] =
+        lengths[k].clamp(standard_gravity - gravity_pull, standard_gravity + gravity_pull)
+    }
+  }
+
+  for row in @done..@filled by lanes {
+    means = moving_means<gravity_taps, gravity_fine_step>(@weight, row)
+    for k in 0..lanes { @short_gravity[row + k] = means[k] }
+  }
+
+  for row in @done..@filled by lanes {
+    gravity = moving_means<gravity_taps, gravity_coarse_step>(@short_gravity, row)
+    for k in 0..lanes { @levels[vertical][row + k] -= gravity[k] }
+  }
+}
+
+simd fn Filter.find_trends(edit self) {
+  for row in @done..@filled by lanes {
+    var bits = [u32(0); lanes]
+    for axis in 0..4 {
+      flat = flat_slopes[axis]
+      (rising, falling) = (u32(1) << (2 * axis), u32(2) << (2 * axis))
+      for k in 0..lanes {
+        slope = @levels[axis][row + k] - @levels[axis][row + k - slope_window]
+        bits[k] |= if slope > flat { rising } else if slope < -flat { falling } else { 0 }
+      }
+    }
+
+    for k in 0..lanes { @trends[row + k] = bits[k] }
+  }
+}
+
+// For each slot of a row, the mean of `taps` numbers that are `step` apart and end at that slot.
+inline fn moving_means<taps, step>(track: Track, row: Slot) -> [F32; lanes] {
+  var sums = [F32(0); lanes]
+  for tap in 0..taps {
+    for k in 0..lanes { sums[k] += track[row + k - tap * step] }
+  }
+
+  for k in 0..lanes { sums[k] *= 1.0 / F32(taps) }
+  sums
+}

@@ -1,0 +1,103 @@
+import arrays
+import math { tau }
+import random
+
+// The plain version, which takes the whole recording and works on one frame at a time.
+fn plain_turns(frames: [Frame]) -> List<Turn> {
+  first = frames.first() else return []
+  var levels = List.filled_by(3, axis => {
+    once = plain_means(frames.map(frame => frame[axis]), 6, 1, first[axis])
+    plain_means(once, 4, 1, first[axis])
+  })
+
+  lengths = List.filled_by(frames.size, i => {
+    (x, y, z) = (levels[0][i], levels[1][i], levels[2][i])
+    (x * x + y * y + z * z).sqrt()
+  })
+
+  weights = lengths.map(length => length.clamp(750.0, 1250.0))
+  gravity = plain_means(plain_means(weights, 6, 6, 1000.0), 6, 36, 1000.0)
+  levels.push(List.filled_by(frames.size, i => lengths[i] - gravity[i]))
+
+  var turns = List<Turn>(), before: u32 = 0
+  for i in 14..frames.size {
+    var bits: u32 = 0
+    for axis, level in reverse levels {
+      flat: F32 = if axis == 3 { 6.0 } else { 14.0 }
+      slope = level[i] - level[i - 6]
+      bits = bits * 4 + if slope > flat { 1 } else if slope < -flat { 2 } else { 0 }
+    }
+
+    if bits == before { continue }
+    before = bits
+    at_turn = arrays.map([0, 1, 2, 3], axis => i32(levels[axis][i - 3].to_int() else panic("NaN")))
+    turns.push(Turn { point: Point { frame: i - 7, levels: at_turn }, trends: Trends { bits } })
+  }
+
+  turns
+}
+
+fn plain_means(values: [F32], taps: Int, step: Int, before_start: F32) -> List<F32> {
+  List.filled_by(values.size, i => {
+    var sum: F32 = 0.0
+    for tap in 0..taps { sum += values.get(i - tap * step) else before_start }
+    sum * (1.0 / F32(taps))
+  })
+}
+
+fn turns_of(frames: [Frame], batch_size: Int = 10_000) -> List<Turn> {
+  var filter = Filter(), turns = List<Turn>()
+  for batch in frames.chunks(batch_size) {
+    for frame in batch { filter.push(frame, turn => turns.push(turn)) }
+    filter.flush(turn => turns.push(turn))
+  }
+
+  turns
+}
+
+// A sine wave on z, on top of a steady reading.
+fn wave(seconds: Size, hertz: F64, size: F64, steady: F64 = 1000.0) -> List<Frame> {
+  List.filled_by(seconds * 25, i => {
+    [F32(0), F32(0), F32(steady + size * (tau * hertz * F64(i) / 25.0).sin())]
+  })
+}
+
+test "the vector filters agree with the plain ones, in batches of any size" (seed: u32, size: u8) {
+  var rng = random.new(seed)
+  spread = [8.0, 40.0, 600.0, 31_000.0][seed % 4]
+  frames = List.filled_by(rng.below(1200), _ => {
+    arrays.map([0.0, 600.0, 800.0], steady => F32(steady + spread * (2.0 * rng.float() - 1.0)))
+  })
+
+  expect turns_of(frames, Int(size) + 1) == plain_turns(frames)
+}
+
+test "they agree when a batch ends at or beside the end of a track" {
+  frames = wave(65, 0.4, 200.0)
+  expect turns_of(frames, each(1, 511, 512, 513, 10_000)) == plain_turns(frames)
+}
+
+test "highs and lows are found where they happened" {
+  // The highs are at frames 25 and 125, and the lows at 75 and 175.
+  turns = turns_of(wave(8, 0.25, 400.0)).filter(turn => turn.trends.on(:z) is :flat)
+  for peak in [25, 75, 125, 175] {
+    expect turns.any(turn => (turn.point.frame - peak).abs() <= 1)
+  }
+
+  expect turns.all(turn => (turn.point.level(:z) - 1000).abs() > 380)
+}
+
+test "tremor makes no turns on its axis" {
+  turns = turns_of(wave(10, F64(each(8..24)) / 2.0, 100.0))
+  expect turns.all(turn => turn.trends.on(:z) is :flat)
+}
+
+test "gravity is removed, even if the sensor reads it wrongly" {
+  var filter = Filter()
+  for frame in wave(10, 0.0, 0.0, steady: each(940.0, 1000.0, 1080.0)) {
+    filter.push(frame, _ => {})
+  }
+
+  filter.flush(_ => {})
+  expect filter.last_turn()?.point.level(:vertical) == 0
+}
