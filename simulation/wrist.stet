@@ -1,0 +1,141 @@
+// A simulated wrist, which makes the recordings for the demo, the benchmark and the tests.
+//
+// The forearm turns about the elbow, and the elbow moves up and down with the body. The sensor
+// reads gravity and the acceleration from both, with noise and tremor on top.
+import math { pi, tau }
+import random
+import ../signal/frames { Sample, SampleRate }
+
+const forearm_meters = 0.28
+const gravity = 9.81
+
+// A `swinging` move accelerates hardest at its ends, like a pendulum. A `deliberate` one starts and
+// ends with no acceleration, on the minimum-jerk path that people follow when they reach.
+pub type Style = swinging | deliberate
+
+pub data Wrist {
+  rate: SampleRate = 50,
+  style: Style = :swinging,
+  rng: random.Rng = random.new(1),
+  // These three are in thousandths of g. The offset is the sensor's steady error on each axis.
+  noise: F64 = 6.0,
+  tremor: F64 = 20.0,
+  offset: F64 = 0.0,
+  tremor_hertz: F64 = 9.0,
+  // How the sensor is turned on the arm, in radians.
+  pitch: F64 = 0.0,
+  roll: F64 = 0.0,
+  // The forearm's angle from hanging straight down.
+  degrees: F64 = 10.0,
+  samples: List<Sample> = [],
+}
+
+// Someone with a style, a tremor and a sensor of their own, which may face any way.
+pub fn Wrist.anyone(seed: Int) -> Wrist {
+  var rng = random.new(seed)
+  Wrist {
+    rate: [25, 32, 50, 100][rng.below(4)],
+    style: Style.all[rng.below(2)],
+    noise: 8.0 * rng.float(),
+    tremor: 40.0 * rng.float(),
+    offset: 30.0 * rng.float() - 15.0,
+    tremor_hertz: 4.0 + 8.0 * rng.float(),
+    pitch: tau * rng.float(),
+    roll: tau * rng.float(),
+    rng: random.stream(seed, 1),
+  }
+}
+
+// Turns the forearm and lifts the body. Positive numbers are upward.
+pub fn Wrist.move(edit self, seconds: F64, degrees: F64 = 0.0, meters: F64 = 0.0) {
+  count = @samples_in(seconds)
+  for i in 0..count {
+    (done, speed, acceleration) = @style.path((F64(i) + 0.5) / F64(count))
+    angle = (@degrees + degrees * done).to_radians()
+    spin = degrees.to_radians() * speed / seconds
+    spin_up = degrees.to_radians() * acceleration / (seconds * seconds)
+    weight = gravity + meters * acceleration / (seconds * seconds)
+    along = -weight * angle.cos() - forearm_meters * spin * spin
+    across = weight * angle.sin() + forearm_meters * spin_up
+    @record(1000.0 * along / gravity, 1000.0 * across / gravity)
+  }
+
+  @degrees += degrees
+}
+
+pub fn Wrist.rest(edit self, seconds: F64) { @move(seconds) }
+
+pub fn Wrist.curls(edit self, count: Int, up: F64 = 1.0, down: F64 = 1.5, degrees: F64 = 130.0) {
+  for _ in 0..count {
+    @move(up, degrees)
+    @move(down, -degrees)
+  }
+}
+
+pub fn Wrist.squats(edit self, count: Int, down: F64 = 1.3, up: F64 = 1.1, meters: F64 = 0.45) {
+  for _ in 0..count {
+    @move(down, meters: -meters)
+    @move(up, meters: meters)
+  }
+}
+
+// Moves of any size and speed, with pauses among them. They end where they began.
+pub fn Wrist.fidget(edit self, seconds: F64) {
+  end = @samples.size + @samples_in(seconds)
+  home = @degrees
+  while @samples.size < end {
+    toward = 150.0 * @rng.float() - @degrees
+    @move(0.25 + 1.5 * @rng.float().powi(2), toward * @rng.float().powi(2))
+    if @rng.chance(0.5) { @rest(3.0 * @rng.float()) }
+  }
+
+  @move(1.0, home - @degrees)
+}
+
+// Adds a knock to what's been recorded. It starts at `strength`, and rings for `seconds`.
+pub fn Wrist.knock(edit self, position: Size, strength: F64, seconds: F64 = 0.1, hertz: F64 = 0.0) {
+  count = @samples_in(seconds)
+  for i in 0..count {
+    push = strength * (1.0 - F64(i) / F64(count)) * (tau * hertz * F64(i) / F64(@rate)).cos()
+    Sample { x, y, z } = @samples[position + i]
+    @samples[position + i] =
+      reading(F64(x) + 0.48 * push, F64(y) + 0.6 * push, F64(z) + 0.64 * push)
+  }
+}
+
+pub fn Wrist.samples_in(self, seconds: F64) -> Size {
+  (seconds * F64(@rate)).round().to_int() else panic("a time is finite")
+}
+
+// How much of a move is done when `t` of its time has passed, and that share's two derivatives.
+fn Style.path(self, t: F64) -> (F64, F64, F64) {
+  match self {
+    :swinging => {
+      ((1.0 - (pi * t).cos()) / 2.0, pi * (pi * t).sin() / 2.0, pi * pi * (pi * t).cos() / 2.0)
+    }
+    :deliberate => {
+      done = t.powi(3) * (10.0 - 15.0 * t + 6.0 * t * t)
+      (done, 30.0 * (t * (1.0 - t)).powi(2), 60.0 * t * (1.0 - t) * (1.0 - 2.0 * t))
+    }
+  }
+}
+
+fn Wrist.record(edit self, along: F64, across: F64) {
+  x = along * @pitch.cos() - across * @pitch.sin()
+  side = along * @pitch.sin() + across * @pitch.cos()
+  error = @offset + @tremor * (tau * @tremor_hertz * F64(@samples.size) / F64(@rate)).sin()
+  @samples.push(
+    reading(
+      x + error + @noise * @rng.normal(),
+      side * @roll.cos() + error + @noise * @rng.normal(),
+      side * @roll.sin() + error + @noise * @rng.normal(),
+    )
+  )
+}
+
+fn reading(x: F64, y: F64, z: F64) -> Sample {
+  Sample { x: saturated(x), y: saturated(y), z: saturated(z) }
+}
+
+// A real sensor stops at the ends of its range too.
+fn saturated(value: F64) -> i16 { i16(value.round().to_int_clamped(-32_768, 32_767)) }

@@ -1,0 +1,20 @@
+fn length(sample: Sample) -> F64 { F64(sample.x).hypot(F64(sample.y)).hypot(F64(sample.z)) }
+
+test "a still wrist reads 1 g, whichever way it faces" (seed: u32) {
+  var wrist = Wrist { ..Wrist.anyone(seed), noise: 0.0, tremor: 0.0, offset: 0.0 }
+  wrist.rest(1.0)
+  expect wrist.samples.size == wrist.rate
+  expect wrist.samples.all(sample => (length(sample) - 1000.0).abs() < 1.0)
+}
+
+test "the acceleration of a lift adds up to its height" {
+  var wrist = Wrist { style: each(Style.all), noise: 0.0, tremor: 0.0 }
+  wrist.move(1.0, meters: 0.5)
+  var speed = 0.0, height = 0.0
+  for sample in wrist.samples {
+    speed += (length(sample) / 1000.0 - 1.0) * gravity / 50.0
+    height += speed / 50.0
+  }
+
+  expect speed.abs() < 0.01 and (height - 0.5).abs() < 0.01
+}
