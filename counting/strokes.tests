@@ -1,0 +1,44 @@
+import ../signal/filter { Filter }
+import ../signal/frames { Framer }
+import ../simulation/wrist { Wrist }
+
+// The directions of the strokes in a recording.
+fn directions(wrist: Wrist, axis: Axis) -> List<Int> {
+  var framer = Framer(wrist.rate), filter = Filter(), turns = List<Turn>()
+  framer.push(wrist.samples, frame => filter.push(frame, turn => turns.push(turn)))
+  filter.flush(turn => turns.push(turn))
+
+  var finder = StrokeFinder(axis), signs = List<Int>()
+  for turn in turns {
+    if finder.add(turn) is some(stroke) { signs.push(stroke.change(axis).sign()) }
+  }
+
+  signs
+}
+
+// Near the bottom of a wider curl, the pull of the swing itself would add a small stroke.
+test "the middle of a curl is one stroke up and one down" {
+  var wrist = Wrist { degrees: 50.0 }
+  wrist.rest(2.0)
+  wrist.curls(2, degrees: 80.0)
+  wrist.rest(2.0)
+  expect directions(wrist, :x) == [1, -1, 1, -1]
+}
+
+test "a squat is two strokes, with or without pauses at its ends" (seed: u32, pauses: Bool) {
+  var wrist = Wrist.anyone(seed)
+  wrist.rest(8.0)
+  for meters in [-0.45, 0.45, -0.45, 0.45] {
+    wrist.move(1.2, meters: meters)
+    if pauses { wrist.rest(1.5) }
+  }
+
+  wrist.rest(2.0)
+  expect directions(wrist, :vertical) == [1, -1, 1, -1]
+}
+
+test "a still wrist makes no strokes" (seed: u32, axis: Axis) {
+  var wrist = Wrist.anyone(seed)
+  wrist.rest(20.0)
+  expect directions(wrist, axis) == []
+}
