@@ -1,0 +1,160 @@
+// Pairs an outward stroke with its return. Only this module can make a Cycle, and only a Cycle can
+// become a repetition.
+import ../signal/filter { Axis, Point }
+import ../signal/frames { frames_per_second }
+import ./strokes { Stroke }
+
+// A movement that hasn't come back after this long was a change of posture.
+const longest_cycle = 12 * frames_per_second
+
+// Two outward strokes that are this far apart may be separate movements.
+const least_pause = frames_per_second * 2 / 5
+
+// Half of a movement. It runs between two frames, and changes its axis's level by `swing`.
+pub data Leg { start: Size, end: Size, swing: Int } where start <= end
+
+pub fn Leg.frames(self) -> Int { @end - @start }
+
+// A movement that went out and came back.
+pub type Cycle {
+  pub readonly axis: Axis,
+  pub readonly out: Leg,
+  pub readonly back: Leg,
+  // How far the reading was from where it began, at the far end and at the finish.
+  pub readonly sway: Int,
+  pub readonly drift: Int,
+  // How much lighter the wrist was at the far end. It's always lighter at the top of a movement.
+  pub readonly lightening: Int,
+} where out.end <= back.start
+
+pub fn Cycle.frames(self) -> Int { @back.end - @out.start }
+
+// Leaves out any hold at the far end.
+pub fn Cycle.moving_frames(self) -> Int { @out.frames() + @back.frames() }
+
+// A turn has to undo three quarters of its swing. A lift's swing is a force, and a slower return
+// needs less of that, since distance is force times the square of the time.
+fn is_full_return(axis: Axis, out: Leg, back: Leg) -> Bool {
+  if axis is not :vertical { return back.swing * 4 >= out.swing * 3 }
+  back.swing * 5 >= out.swing * 3
+    or back.swing * back.frames() * back.frames() > out.swing * out.frames() * out.frames()
+}
+
+// `unreturned` spans a movement that never came back, or the part of a return that was given up.
+pub type Outcome = returned(Cycle) | unreturned(Leg)
+
+// A movement that has gone out and not yet come back.
+type Attempt {
+  home: Point,
+  far: Point,
+  // Where it last set off again. If it comes back only to here, what came before was getting into
+  // position.
+  resumed: Point? = none,
+  // As much of the return as there has been.
+  back: Stroke? = none,
+}
+
+// Which way an axis's level goes when the wrist moves outward.
+pub table Outward | sign: Int {
+  rising          | 1
+  falling         | -1
+}
+
+pub type Pairer { axis: Axis, outward: Outward, attempt: Attempt? = none }
+
+pub fn Pairer.new(axis: Axis, outward: Outward) -> Pairer { Pairer { axis, outward } }
+
+// Strokes have to come in order, and not overlap.
+pub fn Pairer.add(edit self, stroke: Stroke) -> Outcome? {
+  is_outward = @swing(stroke.from, stroke.to) > 0
+  if @attempt is some(attempt) and stroke.to.frame - attempt.set_off().frame <= longest_cycle {
+    return if is_outward { @go_further(attempt, stroke) } else { @come_back(attempt, stroke) }
+  }
+
+  abandoned = @under_way()
+  @attempt = if is_outward { Attempt { home: stroke.from, far: stroke.to } } else { none }
+  abandoned.map(leg => Outcome.unreturned(leg))
+}
+
+// The outward leg of the movement that hasn't come back yet.
+pub fn Pairer.under_way(self) -> Leg? {
+  @attempt.map(attempt => @leg_out(attempt.home, attempt.far))
+}
+
+fn Pairer.go_further(edit self, attempt: Attempt, stroke: Stroke) -> Outcome? {
+  if attempt.back is some(back) {
+    given_up = @leg_back(attempt.far, back)
+    if given_up.swing * 4 >= @swing(attempt.home, attempt.far) {
+      @attempt = Attempt { home: attempt.home, far: stroke.to, resumed: stroke.from }
+      return :unreturned(given_up)
+    }
+  }
+
+  // A wobble during a hold doesn't make the outward leg any longer.
+  if @swing(attempt.far, stroke.to) * 10 < @swing(attempt.home, attempt.far) {
+    @attempt = Attempt { ..attempt, back: none }
+    return none
+  }
+
+  has_paused = stroke.from.frame - attempt.far.frame >= least_pause
+  resumed: Point? = if has_paused { stroke.from } else { attempt.resumed }
+  @attempt = Attempt { home: attempt.home, far: stroke.to, resumed }
+  none
+}
+
+fn Pairer.come_back(edit self, attempt: Attempt, stroke: Stroke) -> Outcome? {
+  so_far = Stroke { from: attempt.back?.from else stroke.from, to: stroke.to }
+  home = @nearest_home(attempt, stroke.to)
+  out = @leg_out(home, attempt.far)
+  back = @leg_back(attempt.far, so_far)
+  if out.swing <= 0 or back.swing <= 0 or not is_full_return(@axis, out, back) {
+    @attempt = Attempt { ..attempt, back: so_far }
+    return none
+  }
+
+  @attempt = none
+  :returned(Cycle {
+    axis: @axis,
+    out,
+    back,
+    sway: separation(home, attempt.far),
+    drift: separation(home, stroke.to),
+    lightening: home.level(:vertical) - attempt.far.level(:vertical),
+  })
+}
+
+fn Pairer.nearest_home(self, attempt: Attempt, end: Point) -> Point {
+  resumed = attempt.resumed else return attempt.home
+  if @swing(resumed, end).abs() < @swing(attempt.home, end).abs() { return resumed }
+
+  // A twitch before the movement isn't part of it either.
+  is_twitch = @swing(attempt.home, resumed) * 4 < @swing(attempt.home, attempt.far)
+  if is_twitch { resumed } else { attempt.home }
+}
+
+fn Attempt.set_off(self) -> Point { @resumed else @home }
+
+fn Pairer.leg_out(self, home: Point, far: Point) -> Leg {
+  Leg { start: home.frame, end: far.frame, swing: @swing(home, far) }
+}
+
+fn Pairer.leg_back(self, far: Point, back: Stroke) -> Leg {
+  // A turn is measured from as far as it got. A lift's return begins with a push of its own.
+  from = if @axis is :vertical { back.from } else { far }
+  Leg { start: back.from.frame, end: back.to.frame, swing: @swing(back.to, from) }
+}
+
+// How far outward `to` is from `from`.
+fn Pairer.swing(self, from: Point, to: Point) -> Int {
+  @outward.sign * (to.level(@axis) - from.level(@axis))
+}
+
+// The largest difference on any of the sensor's own axes.
+fn separation(a: Point, b: Point) -> Int {
+  var largest = 0
+  for axis in [Axis.x, :y, :z] {
+    largest = max(largest, (a.level(axis) - b.level(axis)).abs())
+  }
+
+  largest
+}
