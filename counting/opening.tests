@@ -1,0 +1,46 @@
+import ./made_up { cycle_at }
+
+fn opening_after(cycles: [Cycle]) -> Opening? {
+  var opener = Opener(needed: 3, rest_frames: 150)
+  for cycle in cycles { opener.add(:rising, cycle) }
+  opener.opening()
+}
+
+// How many cycles a set opens with, after these swings in a row.
+fn opens_with(swings: [Int]) -> Int? {
+  opening_after(List.filled_by(swings.size, i => cycle_at(50 * i, swings[i])))?.cycles.size
+}
+
+test opens_with {
+  [1000, 1000]             => none
+  [1000, 900, 1100]        => 3
+  [400, 700, 1200]         => none
+  [150, 150, 150]          => none
+  [1000, 1000, 500, 1000]  => 4
+  [500, 1000, 1000, 1000]  => 3
+  [1500, 1000, 1000, 1000] => 4
+}
+
+test "cycles that differ in time, or have a rest between them, don't open a set" {
+  expect opening_after([cycle_at(0), cycle_at(50, frames: 100), cycle_at(150)]) is none
+  expect opening_after([cycle_at(0), cycle_at(50), cycle_at(251)]) is none
+}
+
+test "the clearest axis is chosen, even if it finishes last" {
+  var cycles = List<Cycle>()
+  for start in [0, 50, 100] {
+    cycles.extend([cycle_at(start, 400, axis: :y), cycle_at(start + 2, 1200, axis: :z)])
+  }
+
+  expect opening_after(cycles[..5]) is none
+  expect opening_after(cycles)?.usual.axis == :z
+}
+
+test "endless fidgeting needs no more memory" {
+  var opener = Opener(needed: 3, rest_frames: 150)
+  for i in 0..200 {
+    opener.add(:rising, cycle_at(50 * i, [300, 600, 1200][i % 3]))
+  }
+
+  expect opener.chains[0].cycles.size == 17
+}
