@@ -1,11 +1,19 @@
 // Tells the start of a set from fidgeting, and picks the axis to count it on. A set opens when one
 // axis shows several cycles in a row that are alike in size and in time.
 import ../signal/filter { Axis }
-import ./pairing { Cycle, Outward }
-import ./usual { Usual, shortest_cycle }
+import ./pairing { Cycle, Outward, tilt_between }
+import ./usual { Usual, Verdict, is_jolt, shortest_cycle }
 
-// The cycles that a set begins with. They may have short ones among them.
-pub data Opening { usual: Usual, outward: Outward, cycles: List<Cycle> }
+// The smallest swings that can open a set: a turn of about 12 degrees, or a very slow squat.
+const least_turn = 200
+const least_lift = 50
+
+pub data Movement { cycle: Cycle, is_full: Bool }
+
+// The movements that a set begins with, in order. The first is a full one.
+pub data Opening { usual: Usual, outward: Outward, movements: List<Movement> }
+
+pub fn Opening.start(self) -> Size { @movements[0].cycle.out.start }
 
 // The recent cycles in one direction of one axis, with no rest between them. `streak` has the ones
 // at its end that are alike, newest first.
@@ -47,12 +55,14 @@ pub fn Opener.opening(self) -> Opening? {
 
   // The axes finish a cycle at slightly different moments, so a clearer one may be one behind.
   enough = if longest == @needed { @needed - 1 } else { @needed }
-  axis = (try @chains.filter(chain => @live_streak(chain) >= enough).max_by(Chain.clarity)).axis
+  contenders = @chains.filter(chain => @live_streak(chain) >= enough)
+  ready = try contenders.filter(chain => chain.streak.size >= @needed).max_by(Chain.clarity)
+  if contenders.any(chain => chain.clarity() * 85 > ready.clarity() * 100) { return none }
 
   // Both directions see the same movement, half a cycle apart. The earlier began where it rests.
-  ready = @chains.filter(chain => chain.axis == axis and @live_streak(chain) >= @needed)
-  openings = ready.filter_map(chain => chain.opening(@needed))
-  openings.min_by(opening => opening.cycles[0].out.start)
+  directions = contenders.filter(chain => chain.axis == ready.axis)
+  openings = directions.filter_map(chain => chain.opening(@needed))
+  openings.min_by(Opening.start)
 }
 
 fn Opener.live_streak(self, chain: Chain) -> Int {
@@ -60,56 +70,65 @@ fn Opener.live_streak(self, chain: Chain) -> Int {
   if @latest_end - newest.back.end > @rest_frames { 0 } else { chain.streak.size }
 }
 
-// A turn of less than about 12 degrees is fidgeting. The wrist also has to end near where it began,
-// since one wide turn takes a crossing axis out and back without coming back itself.
 fn could_be_exercise(cycle: Cycle) -> Bool {
-  least_swing = if cycle.axis is :vertical { 50 } else { 200 }
-  cycle.frames() >= shortest_cycle
-    and cycle.out.swing >= least_swing
-    and cycle.drift <= max(250, cycle.out.swing / 3)
+  // The whole wrist has to come back, since one wide turn takes a crossing axis out and back.
+  if is_jolt(cycle) or cycle.drift > max(250, cycle.sway / 2) { return false }
+  cycle.swing() >= if cycle.axis is :vertical { least_lift } else { least_turn }
 }
 
-// A streak survives one short movement.
+// A streak survives any ripples, and one short movement.
 fn Chain.find_streak(edit self) {
   @streak.clear()
   var has_skipped = false
   for cycle in reverse @cycles {
     if @streak.all(other => are_alike(cycle, other)) {
       @streak.push(cycle)
-    } else if not has_skipped and Usual.of(@streak).judge(cycle) is :short {
-      has_skipped = true
-    } else {
-      return
+      continue
+    }
+
+    match Usual.of(@streak).judge(cycle) {
+      :ripple => {}
+      :short if not has_skipped => has_skipped = true
+      :full | :short | :unrelated => return
     }
   }
 }
 
 fn are_alike(a: Cycle, b: Cycle) -> Bool {
-  is_within(a.out.swing, b.out.swing, 75) and is_within(a.frames(), b.frames(), 70)
+  are_close(a.swing(), b.swing())
+    and are_close(a.frames(), b.frames())
+    and tilt_between(a.far, b.far) <= max(250, a.sway / 2)
 }
 
-fn is_within(a: Int, b: Int, percent: Int) -> Bool { min(a, b) * 100 >= max(a, b) * percent }
+fn are_close(a: Int, b: Int) -> Bool { min(a, b) * 4 >= max(a, b) * 3 }
 
-// A lift also shows on the sensor's own axes, where a pause would be misread. So its swing counts
-// double, and they win only if the wrist really turns.
+// A turn is clearest on an axis that swings widely, and whose turning points are the movement's
+// real ends, where the sway is greatest. A lift is fainter than a turn, so it's given more weight.
 fn Chain.clarity(self) -> Int {
-  swing = Usual.of(@streak).swing
-  if @axis is :vertical { 2 * swing } else { swing }
+  usual = Usual.of(@streak)
+  if @axis is :vertical { 3 * usual.swing } else { usual.swing + usual.sway }
 }
 
 // Reaches back before the streak, since a set's first repetitions are often uneven.
 fn Chain.opening(self, needed: Int) -> Opening? {
   usual = Usual.of(@streak)
-  var first = @cycles.size
-  for index, cycle in reverse @cycles {
-    match usual.judge(cycle) {
-      :full => first = index
-      :short => {}
-      :unrelated => break
-    }
+  var movements = List<Movement>()
+  for cycle in reverse @cycles {
+    verdict: Verdict = if @streak.has(cycle) { :full } else { usual.judge(cycle) }
+    if verdict is :ripple { continue }
+    if verdict is :unrelated or @is_late_to_return(cycle) { break }
+    movements.push(Movement { cycle, is_full: verdict is :full })
   }
 
-  cycles = @cycles[first..]
-  if cycles.count(cycle => usual.judge(cycle) is :full) < needed { return none }
-  Opening { usual, outward: @outward, cycles }
+  movements.truncate((try movements.find_last_where(movement => movement.is_full)) + 1)
+  movements.reverse()
+  if movements.count(movement => movement.is_full) < needed { return none }
+  Opening { usual, outward: @outward, movements }
 }
+
+// Such a cycle is most likely a move into position, paired with the first stroke of the set.
+fn Chain.is_late_to_return(self, cycle: Cycle) -> Bool {
+  @streak.all(other => frames_away(cycle) * 2 > frames_away(other) * 3)
+}
+
+fn frames_away(cycle: Cycle) -> Int { cycle.back.start - cycle.out.start }

@@ -8,17 +8,18 @@ fn opening_after(cycles: [Cycle]) -> Opening? {
 
 // How many cycles a set opens with, after these swings in a row.
 fn opens_with(swings: [Int]) -> Int? {
-  opening_after(List.filled_by(swings.size, i => cycle_at(50 * i, swings[i])))?.cycles.size
+  opening_after(List.filled_by(swings.size, i => cycle_at(50 * i, swings[i])))?.movements.size
 }
 
 test opens_with {
-  [1000, 1000]             => none
-  [1000, 900, 1100]        => 3
-  [400, 700, 1200]         => none
-  [150, 150, 150]          => none
-  [1000, 1000, 500, 1000]  => 4
-  [500, 1000, 1000, 1000]  => 3
-  [1500, 1000, 1000, 1000] => 4
+  [1000, 220, 1000, 220, 1000] => 3
+  [1000, 1000]                 => none
+  [1000, 900, 1100]            => 3
+  [400, 700, 1200]             => none
+  [150, 150, 150]              => none
+  [1000, 1000, 500, 1000]      => 4
+  [500, 1000, 1000, 1000]      => 3
+  [1500, 1000, 1000, 1000]     => 4
 }
 
 test "cycles that differ in time, or have a rest between them, don't open a set" {

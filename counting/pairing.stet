@@ -1,5 +1,6 @@
 // Pairs an outward stroke with its return. Only this module can make a Cycle, and only a Cycle can
 // become a repetition.
+import arrays
 import ../signal/filter { Axis, Point }
 import ../signal/frames { frames_per_second }
 import ./strokes { Stroke }
@@ -20,7 +21,8 @@ pub type Cycle {
   pub readonly axis: Axis,
   pub readonly out: Leg,
   pub readonly back: Leg,
-  // How far the reading was from where it began, at the far end and at the finish.
+  pub readonly far: Point,
+  // How far the wrist had turned from where it began, at the far end and at the finish.
   pub readonly sway: Int,
   pub readonly drift: Int,
   // How much lighter the wrist was at the far end. It's always lighter at the top of a movement.
@@ -29,16 +31,26 @@ pub type Cycle {
 
 pub fn Cycle.frames(self) -> Int { @back.end - @out.start }
 
+// A lift seems weaker than it is where it meets a standstill, so it's measured by its stronger leg.
+pub fn Cycle.swing(self) -> Int {
+  if @axis is :vertical { max(@out.swing, @back.swing) } else { @out.swing }
+}
+
+pub fn Cycle.held_frames(self) -> Int { @back.start - @out.end }
+
 // Leaves out any hold at the far end.
 pub fn Cycle.moving_frames(self) -> Int { @out.frames() + @back.frames() }
 
-// A turn has to undo three quarters of its swing. A lift's swing is a force, and a slower return
-// needs less of that, since distance is force times the square of the time.
+// A turn has to undo 75% of its swing. A lift's swing is a force, which is a rougher measure, so
+// 60% is enough, and a slower return needs less force to go as far.
 fn is_full_return(axis: Axis, out: Leg, back: Leg) -> Bool {
   if axis is not :vertical { return back.swing * 4 >= out.swing * 3 }
   back.swing * 5 >= out.swing * 3
-    or back.swing * back.frames() * back.frames() > out.swing * out.frames() * out.frames()
+    or lift_distance(back.swing, back.frames()) * 5 >= lift_distance(out.swing, out.frames()) * 3
 }
+
+// In no particular unit, so it's only good for comparing two lifts.
+pub fn lift_distance(force: Int, frames: Int) -> Int { force * frames * frames }
 
 // `unreturned` spans a movement that never came back, or the part of a return that was given up.
 pub type Outcome = returned(Cycle) | unreturned(Leg)
@@ -68,7 +80,10 @@ pub fn Pairer.new(axis: Axis, outward: Outward) -> Pairer { Pairer { axis, outwa
 pub fn Pairer.add(edit self, stroke: Stroke) -> Outcome? {
   is_outward = @swing(stroke.from, stroke.to) > 0
   if @attempt is some(attempt) and stroke.to.frame - attempt.set_off().frame <= longest_cycle {
-    return if is_outward { @go_further(attempt, stroke) } else { @come_back(attempt, stroke) }
+    if not is_outward { return @come_back(attempt, stroke) }
+
+    // Turns add up to a longer turn, but the forces of two lifts don't.
+    if @axis is not :vertical { return @go_further(attempt, stroke) }
   }
 
   abandoned = @under_way()
@@ -117,8 +132,9 @@ fn Pairer.come_back(edit self, attempt: Attempt, stroke: Stroke) -> Outcome? {
     axis: @axis,
     out,
     back,
-    sway: separation(home, attempt.far),
-    drift: separation(home, stroke.to),
+    far: attempt.far,
+    sway: tilt_between(home, attempt.far),
+    drift: tilt_between(home, stroke.to),
     lightening: home.level(:vertical) - attempt.far.level(:vertical),
   })
 }
@@ -149,12 +165,8 @@ fn Pairer.swing(self, from: Point, to: Point) -> Int {
   @outward.sign * (to.level(@axis) - from.level(@axis))
 }
 
-// The largest difference on any of the sensor's own axes.
-fn separation(a: Point, b: Point) -> Int {
-  var largest = 0
-  for axis in [Axis.x, :y, :z] {
-    largest = max(largest, (a.level(axis) - b.level(axis)).abs())
-  }
-
-  largest
+// Roughly the angle between two readings, in thousandths of a radian.
+pub fn tilt_between(a: Point, b: Point) -> Int {
+  [x, y, z] = arrays.map([Axis.x, :y, :z], axis => a.level(axis) - b.level(axis))
+  (x * x + y * y + z * z).isqrt()
 }

@@ -41,13 +41,16 @@ pub fn StrokeFinder.add(edit self, turn: Turn) -> Stroke? {
 // same side is only a pause.
 fn StrokeFinder.lift_ended_by(edit self, slope: Stroke) -> Stroke? {
   force = slope.to.level(:vertical)
-  if force.abs() < least_force or force.sign() != slope.change(:vertical).sign() { return none }
+  growth = slope.change(:vertical) * force.sign()
+  if growth <= 0 or force.abs() < least_force { return none }
 
   var lift: Stroke? = none
   if @push is some(push) and slope.to.frame - push.frame <= longest_lift {
     earlier = push.level(:vertical)
     if force.abs() * force_ratio < earlier.abs() { return none }
     if force.sign() != earlier.sign() { lift = Stroke { from: push, to: slope.to } }
+  } else if growth < least_force {
+    return none  // This is noise on top of an error in gravity, which is still being measured.
   }
 
   @push = slope.to

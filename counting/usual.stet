@@ -1,14 +1,22 @@
 // What a set's repetitions usually look like, and how another movement measures up to them.
 import ../signal/filter { Axis }
 import ../signal/frames { frames_per_second }
-import ./pairing { Cycle }
+import ./pairing { Cycle, lift_distance }
 
 // The filters spread a knock over 0.6 seconds, and nobody repeats an exercise in less than 0.8.
 pub const shortest_cycle = frames_per_second * 4 / 5
 
+// A knock or a flick. On the vertical axis, a flick can be paired with a slow drift of gravity.
+pub fn is_jolt(cycle: Cycle) -> Bool {
+  (out, back) = (cycle.out.frames(), cycle.back.frames())
+  cycle.frames() < shortest_cycle
+    or (cycle.axis is :vertical and min(out, back) * 5 < max(out, back))
+}
+
 pub data Usual { axis: Axis, swing: Int, moving_frames: Int, sway: Int }
 
-pub type Verdict = full | short | unrelated
+// A ripple is too small to matter. An unrelated movement is large enough, but isn't this exercise.
+pub type Verdict = full | short | ripple | unrelated
 
 // Takes medians, so that one odd repetition doesn't set the standard.
 pub fn Usual.of(cycles: [Cycle]) -> Usual {
@@ -16,29 +24,29 @@ pub fn Usual.of(cycles: [Cycle]) -> Usual {
 
   Usual {
     axis: cycles[0].axis,
-    swing: median(cycles.map(cycle => cycle.out.swing)),
+    swing: median(cycles.map(cycle => cycle.swing())),
     moving_frames: median(cycles.map(cycle => cycle.moving_frames())),
     sway: median(cycles.map(cycle => cycle.sway)),
   }
 }
 
 pub fn Usual.judge(self, cycle: Cycle) -> Verdict {
-  is_too_quick = cycle.frames() < shortest_cycle or cycle.frames() * 3 < @moving_frames
-  is_too_wide = cycle.sway > 2 * @sway + 250
-  if is_too_quick or is_too_wide or not @is_noticeable(cycle.out.swing) { return :unrelated }
+  if not @is_noticeable(cycle.swing()) { return :ripple }
+  is_too_quick = is_jolt(cycle) or cycle.frames() * 3 < @moving_frames
+  is_too_wide = cycle.sway > @sway * 3 / 2 + 250
+  if is_too_quick or is_too_wide { return :unrelated }
   if @is_reached_by(cycle) { :full } else { :short }
 }
 
 pub fn Usual.is_noticeable(self, swing: Int) -> Bool { swing * 4 >= @swing }
 
-// A turn has to reach 75% of the usual swing. A lift's depth is its force times the square of its
-// time, or a tired, slow squat would look shallow. That's a rougher measure, so 60% is enough.
+// A turn has to reach 75% of the usual swing. A lift is judged by its distance and not its force,
+// or a tired, slow squat would look shallow. That's a rougher measure, so 60% is enough.
 fn Usual.is_reached_by(self, cycle: Cycle) -> Bool {
-  if @axis is not :vertical { return cycle.out.swing * 4 >= @swing * 3 }
-  depth(cycle.out.swing, cycle.moving_frames()) * 5 >= depth(@swing, @moving_frames) * 3
+  if @axis is not :vertical { return cycle.swing() * 4 >= @swing * 3 }
+  distance = lift_distance(cycle.swing(), cycle.moving_frames())
+  distance * 5 >= lift_distance(@swing, @moving_frames) * 3
 }
-
-fn depth(swing: Int, frames: Int) -> Int { swing * frames * frames }
 
 pub fn median(values: [Int]) -> Int {
   require not values.is_empty()

@@ -10,7 +10,7 @@ test verdict {
   :x, 749, 100        => :short
   :x, 749, 200        => :short
   :x, 250, 100        => :short
-  :x, 249, 100        => :unrelated
+  :x, 249, 100        => :ripple
   :x, 2300, 100       => :unrelated
   :x, 1000, 33        => :unrelated
   :vertical, 600, 100 => :full

@@ -6,9 +6,9 @@
 import masks
 import ./frames { Frame }
 
-// x, y and z are the sensor's own axes, and mostly show the wrist turning, as in a curl. `vertical`
-// is acceleration along gravity, whichever way the sensor faces, and shows a straight lift such as
-// a squat.
+// x, y and z are the reading's direction on the sensor's own axes, and show the wrist turning, as
+// in a curl. `vertical` is its length with gravity removed, and shows a straight lift such as a
+// squat, whichever way the sensor faces.
 pub type Axis = x | y | z | vertical
 
 pub type Trend = flat | rising | falling
@@ -46,6 +46,9 @@ const standard_gravity: F32 = 1000.0
 
 // A frame pulls on that mean by no more than this, or a knock would skew it for all 8 seconds.
 const gravity_pull: F32 = 250.0
+
+// A shorter reading is close to free fall, as in a jump, and its direction is mostly noise.
+const least_length: F32 = 500.0
 
 // A slope is the change over this many frames, so steady gravity cancels out of it on every axis.
 const slope_window = 6
@@ -127,6 +130,9 @@ pub fn Filter.flush(edit self, visit: fn(Turn)) {
   @done = @filled
 }
 
+// No turn that's still to come will be before this frame.
+pub fn Filter.frontier(self) -> Int { @frames_done - trend_span / 2 }
+
 // The turn that stops every axis where the flushed frames end, for when no more will come.
 pub fn Filter.last_turn(self) -> Turn? {
   if @frames_done <= trend_span { return none }
@@ -189,8 +195,9 @@ simd fn Filter.smooth_tremor(edit self) {
   }
 }
 
-// The reading's length is gravity plus the acceleration along it. Gravity is measured and not
-// assumed, since a sensor's error can be as large as a slow squat.
+// Splits each reading into a direction and a length. The length is gravity plus the acceleration
+// along it. Gravity is measured and not assumed, since a sensor's error can be as large as a slow
+// squat.
 simd fn Filter.remove_gravity(edit self) {
   vertical = Int(Axis.vertical)
   for row in @done..@filled by lanes {
@@ -198,6 +205,16 @@ simd fn Filter.remove_gravity(edit self) {
     for k in 0..lanes {
       (x, y, z) = (@levels[0][row + k], @levels[1][row + k], @levels[2][row + k])
       lengths[k] = (x * x + y * y + z * z).sqrt()
+    }
+
+    var scales = [F32(0); lanes]
+    for k in 0..lanes {
+      scales[k] = standard_gravity
+        / if lengths[k] > least_length { lengths[k] } else { least_length }
+    }
+
+    for axis in 0..3 {
+      for k in 0..lanes { @levels[axis][row + k] *= scales[k] }
     }
 
     for k in 0..lanes { @levels[vertical][row + k] = lengths[k] }

@@ -15,6 +15,10 @@ fn plain_turns(frames: [Frame]) -> List<Turn> {
     (x * x + y * y + z * z).sqrt()
   })
 
+  for edit level in levels {
+    for i, length in lengths { level[i] *= 1000.0 / max(length, 500.0) }
+  }
+
   weights = lengths.map(length => length.clamp(750.0, 1250.0))
   gravity = plain_means(plain_means(weights, 6, 6, 1000.0), 6, 36, 1000.0)
   levels.push(List.filled_by(frames.size, i => lengths[i] - gravity[i]))
@@ -55,10 +59,10 @@ fn turns_of(frames: [Frame], batch_size: Int = 10_000) -> List<Turn> {
   turns
 }
 
-// A sine wave on z, on top of a steady reading.
+// A sine wave on z, across a steady reading on x.
 fn wave(seconds: Size, hertz: F64, size: F64, steady: F64 = 1000.0) -> List<Frame> {
   List.filled_by(seconds * 25, i => {
-    [F32(0), F32(0), F32(steady + size * (tau * hertz * F64(i) / 25.0).sin())]
+    [F32(steady), F32(0), F32(size * (tau * hertz * F64(i) / 25.0).sin())]
   })
 }
 
@@ -78,13 +82,14 @@ test "they agree when a batch ends at or beside the end of a track" {
 }
 
 test "highs and lows are found where they happened" {
-  // The highs are at frames 25 and 125, and the lows at 75 and 175.
+  // The highs are at frames 25 and 125, and the lows at 75 and 175. A reading of 400 across 1000
+  // has a direction of 371.
   turns = turns_of(wave(8, 0.25, 400.0)).filter(turn => turn.trends.on(:z) is :flat)
   for peak in [25, 75, 125, 175] {
     expect turns.any(turn => (turn.point.frame - peak).abs() <= 1)
   }
 
-  expect turns.all(turn => (turn.point.level(:z) - 1000).abs() > 380)
+  expect turns.all(turn => turn.point.level(:z).abs() > 360)
 }
 
 test "tremor makes no turns on its axis" {

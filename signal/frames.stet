@@ -12,38 +12,37 @@ pub type SampleRate = Int where 10 <= it <= 100_000
 // The mean x, y and z of a frame's samples.
 pub type Frame = [F32; 3]
 
+// Time is counted in ticks. A sample lasts frames_per_second of them, and a frame lasts `rate`.
 pub type Framer {
   rate: SampleRate,
-  // Each sample adds frames_per_second to this, and each frame takes `rate` from it.
-  phase: Int = 0,
+  // How much of the next frame is filled, and the sums of x, y and z over those ticks.
+  ticks: Int = 0,
   sums: (Int, Int, Int) = (0, 0, 0),
-  count: Int = 0,
 }
 
 pub fn Framer.new(rate: SampleRate) -> Framer { Framer { rate } }
 
-// Calls emit with each frame that these samples complete. A slow sensor's sample can fill several.
+// Calls emit with each frame that these samples complete. A sample that crosses the end of a frame
+// is shared with the next. Giving all of it to one would make uneven frames, which beat against a
+// tremor and turn it into a slow wave.
 pub inline fn Framer.push(edit self, samples: [Sample], emit: fn(Frame)) {
   rate = @rate
-  var phase = @phase, count = @count, x = @sums.0, y = @sums.1, z = @sums.2
+  share = 1.0 / F32(rate)
+  var ticks = @ticks, x = @sums.0, y = @sums.1, z = @sums.2
   for sample in samples {
-    x += sample.x
-    y += sample.y
-    z += sample.z
-    count += 1
-    phase += frames_per_second
-    if phase < rate { continue }
-
-    share = 1.0 / F32(count)
-    while phase >= rate {
-      emit([F32(x) * share, F32(y) * share, F32(z) * share])
-      phase -= rate
+    x += frames_per_second * Int(sample.x)
+    y += frames_per_second * Int(sample.y)
+    z += frames_per_second * Int(sample.z)
+    ticks += frames_per_second
+    while ticks >= rate {
+      ticks -= rate
+      (next_x, next_y, next_z) = (ticks * sample.x, ticks * sample.y, ticks * sample.z)
+      emit([F32(x - next_x) * share, F32(y - next_y) * share, F32(z - next_z) * share])
+      (x, y, z) = (next_x, next_y, next_z)
     }
-
-    (x, y, z, count) = (0, 0, 0, 0)
   }
 
-  (@phase, @count, @sums) = (phase, count, (x, y, z))
+  (@ticks, @sums) = (ticks, (x, y, z))
 }
 
 // The position in the stream of the sample at which a frame begins.

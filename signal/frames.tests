@@ -9,8 +9,8 @@ test "a frame is the mean of its samples, and waits for the last of them" {
   expect frames_of([10, 20, 30, 50, 70], 50) == [15.0, 40.0]
 }
 
-test "a slow sensor's samples are repeated" {
-  expect frames_of([1, 2], 10) == [1.0, 1.0, 2.0, 2.0, 2.0]
+test "a sample that crosses the end of a frame is shared" {
+  expect frames_of([1, 2], 10) == [1.0, 1.0, 1.5, 2.0, 2.0]
 }
 
 test "a second has 25 frames at any rate" {

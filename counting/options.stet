@@ -1,0 +1,14 @@
+import ./events { Direction }
+
+// With fewer than two, a single movement could start a set.
+pub type OpeningRepetitions = Int where 2 <= it <= 100
+pub type LeastRest = Duration where 1s <= it <= 1h
+
+pub data Options {
+  // How many similar repetitions it takes to start a set. With fewer, more fidgeting gets through.
+  opening_repetitions: OpeningRepetitions = 3,
+  // A longer pause than this ends a set.
+  least_rest: LeastRest = 6s,
+  // Which way a repetition begins, if the app knows the exercise. Otherwise it's worked out.
+  first_move: Direction? = none,
+}

@@ -1,0 +1,102 @@
+// Follows the turning points of every axis, and opens, counts and ends sets.
+import arrays
+import ../signal/filter { Axis, Turn }
+import ../signal/frames { SampleRate, frames_per_second }
+import ./events { Event }
+import ./open_set { OpenSet }
+import ./opening { Opener }
+import ./options { Options }
+import ./pairing { Cycle, Outward, Pairer }
+import ./strokes { StrokeFinder }
+
+pub type Tracker {
+  rate: SampleRate,
+  options: Options,
+  rest_frames: Int,
+  finders: [StrokeFinder; 4],
+  // Nothing says which way is outward until a set opens, so each axis is paired both ways.
+  pairers: [[Pairer; 2]; 4],
+  opener: Opener,
+  set: OpenSet? = none,
+  sets_started: Int = 0,
+  // What was announced last ended at this frame, so nothing that began earlier may count.
+  announced_until: Size = 0,
+}
+
+pub fn Tracker.new(rate: SampleRate, options: Options) -> Tracker {
+  rest_frames = options.least_rest.ms() * frames_per_second / 1000
+  Tracker {
+    rate,
+    options,
+    rest_frames,
+    finders: arrays.map(Axis.all, axis => StrokeFinder(axis)),
+    pairers: arrays.map(Axis.all, axis => [Pairer(axis, :rising), Pairer(axis, :falling)]),
+    opener: Opener(options.opening_repetitions, rest_frames),
+  }
+}
+
+pub fn Tracker.add(edit self, turn: Turn, edit events: List<Event>) {
+  @pass_time(turn.point.frame, edit events)
+  for axis in Axis.all {
+    stroke = @finders[Int(axis)].add(turn) else continue
+    for outward in Outward.all {
+      if @pairers[Int(axis)][Int(outward)].add(stroke) is some(:returned(cycle)) {
+        @add_cycle(outward, cycle, edit events)
+      }
+    }
+  }
+}
+
+// Ends the set if it's over by frame `now`, given that there's been no turn since the last one.
+//
+// This is the only step that runs where a batch happens to end. So `now` may decide whether a set
+// has ended, but must leave no other trace: the next turn has to find the same state either way.
+pub fn Tracker.pass_time(edit self, now: Int, edit events: List<Event>) {
+  while @set is some(set) and now > @deadline(set) { @end_set(edit events) }
+}
+
+pub fn Tracker.finish(edit self, edit events: List<Event>) {
+  while @set is not none { @end_set(edit events) }
+}
+
+// A repetition that set off in time gets a chance to come back.
+fn Tracker.deadline(self, set: OpenSet) -> Int {
+  deadline = set.end + @rest_frames
+  out = @pairers[Int(set.usual.axis)][Int(set.outward)].under_way() else return deadline
+  if out.start > deadline or not set.usual.is_noticeable(out.swing) { return deadline }
+  max(deadline, out.end + @rest_frames)
+}
+
+fn Tracker.add_cycle(edit self, outward: Outward, cycle: Cycle, edit events: List<Event>) {
+  if cycle.out.start < @announced_until { return }
+
+  if edit @set is some(set)
+      and set.is_on(cycle.axis, outward)
+      and set.add_cycle(cycle, edit events) {
+    @mark_announced(cycle.back.end)
+    return
+  }
+
+  // The opener also listens during a set, in case another exercise follows it with no rest.
+  @opener.add(outward, cycle)
+  if @set is none { @try_to_begin_set(edit events) }
+}
+
+fn Tracker.try_to_begin_set(edit self, edit events: List<Event>) {
+  opening = @opener.opening() else return
+  @sets_started += 1
+  set = OpenSet.begin(opening, @sets_started, @rate, @options, edit events)
+  @mark_announced(set.end)
+  @set = set
+}
+
+fn Tracker.end_set(edit self, edit events: List<Event>) {
+  set = @set.take() else return
+  events.push(:set_ended(set.summary()))
+  @try_to_begin_set(edit events)
+}
+
+fn Tracker.mark_announced(edit self, end: Size) {
+  @announced_until = end
+  @opener.clear()
+}
