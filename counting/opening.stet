@@ -1,8 +1,12 @@
 // Tells the start of a set from fidgeting, and picks the axis to count it on. A set opens when one
 // axis shows several cycles in a row that are alike in size and in time.
 import ../signal/filter { Axis }
+import ../signal/frames { frames_per_second }
 import ./pairing { Cycle, Outward, tilt_between }
-import ./usual { Usual, Verdict, is_jolt, shortest_cycle }
+import ./usual { Usual, Verdict, is_jolt }
+
+// Anything quicker is shaking or waving.
+const shortest_cycle = frames_per_second * 4 / 5
 
 // The smallest swings that can open a set: a turn of about 12 degrees, or a very slow squat.
 const least_turn = 200
@@ -71,8 +75,10 @@ fn Opener.live_streak(self, chain: Chain) -> Int {
 }
 
 fn could_be_exercise(cycle: Cycle) -> Bool {
+  if cycle.frames() < shortest_cycle or is_jolt(cycle) { return false }
+
   // The whole wrist has to come back, since one wide turn takes a crossing axis out and back.
-  if is_jolt(cycle) or cycle.drift > max(250, cycle.sway / 2) { return false }
+  if cycle.drift > max(250, cycle.sway / 2) { return false }
   cycle.swing() >= if cycle.axis is :vertical { least_lift } else { least_turn }
 }
 

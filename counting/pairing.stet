@@ -11,6 +11,9 @@ const longest_cycle = 12 * frames_per_second
 // Two outward strokes that are this far apart may be separate movements.
 const least_pause = frames_per_second * 2 / 5
 
+// A reversal that's no longer than this is what's left of a knock.
+const longest_bump = frames_per_second / 4
+
 // Half of a movement. It runs between two frames, and changes its axis's level by `swing`.
 pub data Leg { start: Size, end: Size, swing: Int } where start <= end
 
@@ -99,7 +102,8 @@ pub fn Pairer.under_way(self) -> Leg? {
 fn Pairer.go_further(edit self, attempt: Attempt, stroke: Stroke) -> Outcome? {
   if attempt.back is some(back) {
     given_up = @leg_back(attempt.far, back)
-    if given_up.swing * 4 >= @swing(attempt.home, attempt.far) {
+    is_large = given_up.swing * 4 >= @swing(attempt.home, attempt.far)
+    if is_large and given_up.frames() > longest_bump {
       @attempt = Attempt { home: attempt.home, far: stroke.to, resumed: stroke.from }
       return :unreturned(given_up)
     }

@@ -3,14 +3,15 @@ import ../signal/filter { Axis }
 import ../signal/frames { frames_per_second }
 import ./pairing { Cycle, lift_distance }
 
-// The filters spread a knock over 0.6 seconds, and nobody repeats an exercise in less than 0.8.
-pub const shortest_cycle = frames_per_second * 4 / 5
+// The filters spread a flick over this long.
+const longest_flick = frames_per_second * 3 / 5
 
-// A knock or a flick. On the vertical axis, a flick can be paired with a slow drift of gravity.
 pub fn is_jolt(cycle: Cycle) -> Bool {
+  if cycle.moving_frames() <= longest_flick { return true }
+
+  // On the vertical axis, a flick can be paired with a slow drift of gravity.
   (out, back) = (cycle.out.frames(), cycle.back.frames())
-  cycle.frames() < shortest_cycle
-    or (cycle.axis is :vertical and min(out, back) * 5 < max(out, back))
+  cycle.axis is :vertical and min(out, back) * 5 < max(out, back)
 }
 
 pub data Usual { axis: Axis, swing: Int, moving_frames: Int, sway: Int }

@@ -1,4 +1,5 @@
-// The moving filters, which smooth tremor, remove gravity and find local highs and lows.
+// The moving filters, which drop knocks, smooth tremor, remove gravity and find local highs and
+// lows.
 //
 // Each stage has a track of its own, with one number for each frame, and works on a row of frames
 // at a time. None keeps a running sum: every number is worked out afresh from a fixed window, in a
@@ -33,6 +34,11 @@ pub fn Trends.on(self, axis: Axis) -> Trend {
 // high is where a rise stops, and a low is where a fall does.
 pub data Turn { point: Point, trends: Trends }
 
+// A frame is part of a knock if it's this far from the median of 5 frames around it, 2 apart.
+const least_knock: F32 = 200.0
+const knock_span = 8
+const knock_history = 14
+
 // Two moving means in a row. The first cancels 4, 8 and 12 Hz and the second 6 Hz, which between
 // them cover a hand's tremor.
 const wide_window = 6
@@ -56,8 +62,9 @@ const slope_window = 6
 // A slope within these is flat. A straight lift is much fainter than a turn of the wrist.
 const flat_slopes: [F32; 4] = [14.0, 14.0, 14.0, 6.0]
 
-// How many earlier frames a trend depends on. It describes the frame in the middle of them.
-const trend_span = (wide_window - 1) + (narrow_window - 1) + slope_window
+// How many earlier frames a level and a trend depend on. Each describes the middle one of them.
+const level_span = knock_span + (wide_window - 1) + (narrow_window - 1)
+const trend_span = level_span + slope_window
 
 // A track holds the history that the widest window needs, and then room for new frames. Its last
 // row may run past those, and leaves numbers there that are overwritten before they're used.
@@ -70,6 +77,7 @@ type Slot = Int where history <= it <= track_end
 
 pub type Filter {
   raw: [Track; 3],
+  steadied: [Track; 3],
   half_smoothed: [Track; 3],
   levels: [Track; 4],
   weight: Track,
@@ -86,6 +94,7 @@ pub fn Filter.new() -> Filter {
   at_rest: Track = [standard_gravity; track_end + lanes]
   Filter {
     raw: [blank; 3],
+    steadied: [blank; 3],
     half_smoothed: [blank; 3],
     levels: [blank; 4],
     weight: at_rest,
@@ -109,6 +118,7 @@ pub inline fn Filter.push(edit self, frame: Frame, visit: fn(Turn)) {
 pub fn Filter.flush(edit self, visit: fn(Turn)) {
   if @done == @filled { return }
   if @frames_done == 0 { @fill_history_from_first_frame() }
+  @drop_knocks()
   @smooth_tremor()
   @remove_gravity()
   @find_trends()
@@ -121,7 +131,11 @@ pub fn Filter.flush(edit self, visit: fn(Turn)) {
     while changes != 0 {
       slot = row + masks.first_set_bit(changes)
       if slot >= @filled { break }
-      visit(Turn { point: @point_at(slot), trends: Trends { bits: @trends[slot] } })
+      visit(Turn {
+        point: @point_at(slot - slope_window / 2),
+        trends: Trends { bits: @trends[slot] },
+      })
+
       changes = masks.clear_first_set_bit(changes)
     }
   }
@@ -139,17 +153,17 @@ pub fn Filter.last_turn(self) -> Turn? {
   Turn { point: @point_at(@done - 1), trends: Trends {} }
 }
 
-// The point that a slot's trend describes, which undoes the filters' delay.
+// A slot's levels, with the frame that they describe once the filters' delay is undone.
 fn Filter.point_at(self, slot: Int) -> Point {
-  require history - 1 <= slot < track_end
+  require history - slope_window <= slot < track_end
 
   var levels = [i32(0); 4]
   for axis in 0..4 {
-    level = @levels[axis][slot - slope_window / 2].to_int() else panic("a level is finite")
+    level = @levels[axis][slot].to_int() else panic("a level is finite")
     levels[axis] = i32(level)
   }
 
-  Point { frame: @frames_done + (slot - @done) - trend_span / 2, levels }
+  Point { frame: @frames_done + (slot - @done) - level_span / 2, levels }
 }
 
 // Without this, the wrist would seem to have been weightless just before the stream began.
@@ -157,13 +171,15 @@ fn Filter.fill_history_from_first_frame(edit self) {
   for axis in 0..3 {
     first = @raw[axis][history]
     @raw[axis][..history].fill(first)
+    @steadied[axis][..history].fill(first)
     @half_smoothed[axis][..history].fill(first)
   }
 }
 
 // Moves what each stage still needs to the front of its full track.
 fn Filter.rewind(edit self) {
-  for edit track in @raw { keep_last(edit track, wide_window) }
+  for edit track in @raw { keep_last(edit track, knock_history) }
+  for edit track in @steadied { keep_last(edit track, wide_window) }
   for edit track in @half_smoothed { keep_last(edit track, narrow_window) }
   for edit track in @levels { keep_last(edit track, slope_window) }
   keep_last(edit @weight, (gravity_taps - 1) * gravity_fine_step)
@@ -179,10 +195,43 @@ fn keep_last(edit track: Track, count: Int) {
   track.copy_items(track_end - count, history - count, count)
 }
 
+// A mean would only spread a knock out, into something that looks like a quick movement. Other
+// frames are left as they are, since a median of tremor has slow waves in it.
+simd fn Filter.drop_knocks(edit self) {
+  for axis in 0..3 {
+    for row in @done..@filled by lanes {
+      var kept = [F32(0); lanes]
+      for k in 0..lanes {
+        kept[k] = without_knock(@raw[axis], row + k - knock_span / 2)
+      }
+
+      for k in 0..lanes { @steadied[axis][row + k] = kept[k] }
+    }
+  }
+}
+
+inline fn without_knock(raw: Track, at: Int) -> F32 {
+  require 10 <= at < raw.size - 4
+
+  // low and high are the middle two of the four neighbors.
+  (a, b) = in_order(raw[at - 4], raw[at - 2])
+  (c, d) = in_order(raw[at + 2], raw[at + 4])
+  (low, high) = in_order(in_order(a, c).1, in_order(b, d).0)
+  median = in_order(in_order(raw[at], low).1, high).0
+
+  // The peak of a fast movement stands out too, so a restless signal raises the bar.
+  unrest = (high - low) + (raw[at - 4] - raw[at - 7]).abs() + (raw[at - 7] - raw[at - 10]).abs()
+  if (raw[at] - median).abs() > least_knock + unrest { median } else { raw[at] }
+}
+
+inline fn in_order(a: F32, b: F32) -> (F32, F32) {
+  (if a < b { a } else { b }, if a > b { a } else { b })
+}
+
 simd fn Filter.smooth_tremor(edit self) {
   for axis in 0..3 {
     for row in @done..@filled by lanes {
-      means = moving_means<wide_window, 1>(@raw[axis], row)
+      means = moving_means<wide_window, 1>(@steadied[axis], row)
       for k in 0..lanes { @half_smoothed[axis][row + k] = means[k] }
     }
   }

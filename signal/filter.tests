@@ -6,7 +6,7 @@ import random
 fn plain_turns(frames: [Frame]) -> List<Turn> {
   first = frames.first() else return []
   var levels = List.filled_by(3, axis => {
-    once = plain_means(frames.map(frame => frame[axis]), 6, 1, first[axis])
+    once = plain_means(without_knocks(frames.map(frame => frame[axis])), 6, 1, first[axis])
     plain_means(once, 4, 1, first[axis])
   })
 
@@ -24,7 +24,7 @@ fn plain_turns(frames: [Frame]) -> List<Turn> {
   levels.push(List.filled_by(frames.size, i => lengths[i] - gravity[i]))
 
   var turns = List<Turn>(), before: u32 = 0
-  for i in 14..frames.size {
+  for i in 22..frames.size {
     var bits: u32 = 0
     for axis, level in reverse levels {
       flat: F32 = if axis == 3 { 6.0 } else { 14.0 }
@@ -35,10 +35,22 @@ fn plain_turns(frames: [Frame]) -> List<Turn> {
     if bits == before { continue }
     before = bits
     at_turn = arrays.map([0, 1, 2, 3], axis => i32(levels[axis][i - 3].to_int() else panic("NaN")))
-    turns.push(Turn { point: Point { frame: i - 7, levels: at_turn }, trends: Trends { bits } })
+    turns.push(Turn { point: Point { frame: i - 11, levels: at_turn }, trends: Trends { bits } })
   }
 
   turns
+}
+
+fn without_knocks(values: [F32]) -> List<F32> {
+  List.filled_by(values.size, i => {
+    [oldest, older, a, b, middle, c, d] =
+      arrays.map([14, 11, 8, 6, 4, 2, 0], age => values[max(0, i - age)])
+
+    median = [a, b, middle, c, d].sorted_by(value => value)[2]
+    around = [a, b, c, d].sorted_by(value => value)
+    unrest = (around[2] - around[1]) + (a - older).abs() + (older - oldest).abs()
+    if (middle - median).abs() > 200.0 + unrest { median } else { middle }
+  })
 }
 
 fn plain_means(values: [F32], taps: Int, step: Int, before_start: F32) -> List<F32> {
@@ -95,6 +107,12 @@ test "highs and lows are found where they happened" {
 test "tremor makes no turns on its axis" {
   turns = turns_of(wave(10, F64(each(8..24)) / 2.0, 100.0))
   expect turns.all(turn => turn.trends.on(:z) is :flat)
+}
+
+test "a knock of up to four frames makes no turns" {
+  var frames = wave(4, 0.0, 0.0)
+  frames[50..50 + each(1..=4)].fill([9000.0, -4000.0, 700.0])
+  expect turns_of(frames) == []
 }
 
 test "gravity is removed, even if the sensor reads it wrongly" {

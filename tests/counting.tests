@@ -125,3 +125,10 @@ test "a strong tremor at 32 samples a second doesn't turn a set upside down" {
   expect wrist.rate == 32
   expect starts(events_of(wrist)).map(set => set.first_move) == [:down]
 }
+
+test "a set that's only just slow enough to open keeps all of its repetitions" {
+  var wrist = ready(458)
+  wrist.curls(8, up: 0.75, down: 0.75)
+  wrist.rest(1.0)
+  expect counts(wrist) == [8]
+}
