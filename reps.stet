@@ -24,6 +24,8 @@ pub type Direction = announcements.Direction
 pub type Event = announcements.Event
 pub type SetStart = announcements.SetStart
 pub type Repetition = announcements.Repetition
+pub type Partial = announcements.Partial
+pub type Shortfall = announcements.Shortfall
 pub type SetSummary = announcements.SetSummary
 
 pub type Counter {

@@ -2,7 +2,11 @@
 // from 0 at the start of the stream. Sets, and the repetitions of each, are numbered from 1.
 import ../signal/filter { Axis }
 
-pub type Event = set_started(SetStart) | repetition(Repetition) | set_ended(SetSummary)
+pub type Event =
+  | set_started(SetStart)
+  | repetition(Repetition)
+  | partial(Partial)
+  | set_ended(SetSummary)
 
 pub type Direction = up | down
 
@@ -21,12 +25,21 @@ pub data Repetition {
   hold: Duration,
 }
 
-// `up` and `down` are the totals of the set's repetitions.
+// `too_short` came back, but didn't go as far as the set's repetitions. `no_return` stayed out, or
+// was the start of a return that went out again.
+pub type Shortfall = too_short | no_return
+
+// A movement in a set that doesn't count as a repetition.
+pub data Partial { set: Int, shortfall: Shortfall, start: Int, end: Int }
+
+// A set ends with its last movement that came back. `up` and `down` are the totals of its
+// repetitions.
 pub data SetSummary {
   set: Int,
   start: Int,
   end: Int,
   repetitions: Int,
+  partials: Int,
   up: Duration,
   down: Duration,
 }

@@ -1,10 +1,10 @@
 // The set that's being counted.
 import ../signal/filter { Axis }
 import ../signal/frames { SampleRate, duration_of, position_of }
-import ./events { Direction, Event, Repetition, SetStart, SetSummary }
-import ./opening { Opening }
+import ./events { Direction, Event, Partial, Repetition, SetStart, SetSummary, Shortfall }
+import ./opening { Movement, Opening }
 import ./options { Options }
-import ./pairing { Cycle, Outward }
+import ./pairing { Cycle, Leg, Outward }
 import ./usual { Usual }
 
 pub type OpenSet {
@@ -17,6 +17,7 @@ pub type OpenSet {
   pub readonly start: Size,
   pub readonly end: Size,
   repetitions: Int = 0,
+  partials: Int = 0,
   up: Duration = 0s,
   down: Duration = 0s,
 }
@@ -49,10 +50,7 @@ pub fn OpenSet.begin(
     end: start,
   }
 
-  for movement in opening.movements {
-    if movement.is_full { set.count(movement.cycle, edit events) }
-  }
-
+  for movement in opening.movements { set.add_movement(movement, edit events) }
   set
 }
 
@@ -66,9 +64,27 @@ pub fn OpenSet.is_on(self, axis: Axis, outward: Outward) -> Bool {
 
 // Returns whether the cycle was part of this set.
 pub fn OpenSet.add_cycle(edit self, cycle: Cycle, edit events: List<Event>) -> Bool {
-  if @usual.judge(cycle) is not :full { return false }
-  @count(cycle, edit events)
+  verdict = @usual.judge(cycle)
+  if verdict is :ripple | :unrelated { return false }
+  @add_movement(Movement { cycle, is_full: verdict is :full }, edit events)
   true
+}
+
+pub fn OpenSet.add_unreturned(edit self, leg: Leg, edit events: List<Event>) {
+  if @is_continued_by(leg) { @report_partial(:no_return, leg.start, leg.end, edit events) }
+}
+
+pub fn OpenSet.is_continued_by(self, leg: Leg) -> Bool { leg.start >= @end and @usual.fits(leg) }
+
+fn OpenSet.add_movement(edit self, movement: Movement, edit events: List<Event>) {
+  cycle = movement.cycle
+  if movement.is_full {
+    @count(cycle, edit events)
+  } else {
+    @report_partial(:too_short, cycle.out.start, cycle.back.end, edit events)
+  }
+
+  @end = cycle.back.end
 }
 
 fn OpenSet.count(edit self, cycle: Cycle, edit events: List<Event>) {
@@ -92,7 +108,23 @@ fn OpenSet.count(edit self, cycle: Cycle, edit events: List<Event>) {
   @repetitions += 1
   @up += repetition.up
   @down += repetition.down
-  @end = cycle.back.end
+}
+
+fn OpenSet.report_partial(
+  edit self,
+  shortfall: Shortfall,
+  start: Size,
+  end: Size,
+  edit events: List<Event>,
+) {
+  events.push(:partial(Partial {
+    set: @number,
+    shortfall,
+    start: position_of(start, @rate),
+    end: position_of(end, @rate),
+  }))
+
+  @partials += 1
 }
 
 pub fn OpenSet.summary(self) -> SetSummary {
@@ -101,6 +133,7 @@ pub fn OpenSet.summary(self) -> SetSummary {
     start: position_of(@start, @rate),
     end: position_of(@end, @rate),
     repetitions: @repetitions,
+    partials: @partials,
     up: @up,
     down: @down,
   }

@@ -8,7 +8,7 @@ import ./usual { Usual, Verdict, is_jolt }
 // Anything quicker is shaking or waving.
 const shortest_cycle = frames_per_second * 4 / 5
 
-// The smallest swings that can open a set: a turn of about 12 degrees, or a very slow squat.
+// The smallest movements that can open a set: a turn of about 12 degrees, or a very slow squat.
 const least_turn = 200
 const least_lift = 50
 
@@ -19,8 +19,8 @@ pub data Opening { usual: Usual, outward: Outward, movements: List<Movement> }
 
 pub fn Opening.start(self) -> Size { @movements[0].cycle.out.start }
 
-// The recent cycles in one direction of one axis, with no rest between them. `streak` has the ones
-// at its end that are alike, newest first.
+// The recent cycles in one direction of one axis, with no rest between them. `streak` has the
+// latest ones that are alike, newest first.
 type Chain { axis: Axis, outward: Outward, cycles: List<Cycle> = [], streak: List<Cycle> = [] }
 
 pub type Opener { needed: Int, rest_frames: Int, chains: List<Chain>, latest_end: Size = 0 }
@@ -36,21 +36,27 @@ pub fn Opener.add(edit self, outward: Outward, cycle: Cycle) {
 
   edit chain = @chains[2 * Int(cycle.axis) + Int(outward)]
   if chain.cycles.last() is some(last) and cycle.out.start - last.back.end > @rest_frames {
-    chain.cycles.clear()
+    chain.clear()
   }
 
   // There's room for an uneven opening, after all that fits in the wait for the last set to end.
   if chain.cycles.size > 3 * @needed + @rest_frames / shortest_cycle { chain.cycles.remove(0) }
   chain.cycles.push(cycle)
-  chain.find_streak()
+
+  // One lesser movement doesn't end a streak, which may go on after it.
+  streak = streak_ending(chain.cycles)
+  is_lesser = chain.streak.size > 1 and Usual.of(chain.streak).judge(cycle) is :short | :ripple
+  if streak.size > 1 or not is_lesser { chain.streak = streak }
 }
 
 // Forgets every cycle so far, because that movement has been accounted for.
 pub fn Opener.clear(edit self) {
-  for edit chain in @chains {
-    chain.cycles.clear()
-    chain.streak.clear()
-  }
+  for edit chain in @chains { chain.clear() }
+}
+
+fn Chain.clear(edit self) {
+  @cycles.clear()
+  @streak.clear()
 }
 
 pub fn Opener.opening(self) -> Opening? {
@@ -61,7 +67,7 @@ pub fn Opener.opening(self) -> Opening? {
   enough = if longest == @needed { @needed - 1 } else { @needed }
   contenders = @chains.filter(chain => @live_streak(chain) >= enough)
   ready = try contenders.filter(chain => chain.streak.size >= @needed).max_by(Chain.clarity)
-  if contenders.any(chain => chain.clarity() * 85 > ready.clarity() * 100) { return none }
+  if contenders.any(chain => chain.clarity() * 97 > ready.clarity() * 100) { return none }
 
   // Both directions see the same movement, half a cycle apart. The earlier began where it rests.
   directions = contenders.filter(chain => chain.axis == ready.axis)
@@ -78,32 +84,38 @@ fn could_be_exercise(cycle: Cycle) -> Bool {
   if cycle.frames() < shortest_cycle or is_jolt(cycle) { return false }
 
   // The whole wrist has to come back, since one wide turn takes a crossing axis out and back.
-  if cycle.drift > max(250, cycle.sway / 2) { return false }
-  cycle.swing() >= if cycle.axis is :vertical { least_lift } else { least_turn }
+  if cycle.drift > max(250, cycle.out.sway * 3 / 4) { return false }
+  if cycle.axis is :vertical { return cycle.swing() >= least_lift }
+
+  // Some axis always sees over half of a turn, so one that sees under a third isn't the clearest.
+  is_clear = cycle.swing() * 3 >= cycle.out.sway
+  is_clear and cycle.out.sway >= least_turn and cycle.moving_frames() >= shortest_cycle
 }
 
-// A streak survives any ripples, and one short movement.
-fn Chain.find_streak(edit self) {
-  @streak.clear()
-  var has_skipped = false
-  for cycle in reverse @cycles {
-    if @streak.all(other => are_alike(cycle, other)) {
-      @streak.push(cycle)
+// The cycles that are like the last one, going back over any ripples and one short movement.
+fn streak_ending(cycles: [Cycle]) -> List<Cycle> {
+  var streak = List<Cycle>(), has_skipped = false
+  for cycle in reverse cycles {
+    if streak.all(other => are_alike(cycle, other)) {
+      streak.push(cycle)
       continue
     }
 
-    match Usual.of(@streak).judge(cycle) {
+    match Usual.of(streak).judge(cycle) {
       :ripple => {}
       :short if not has_skipped => has_skipped = true
-      :full | :short | :unrelated => return
+      :full | :short | :unrelated => break
     }
   }
+
+  streak
 }
 
 fn are_alike(a: Cycle, b: Cycle) -> Bool {
   are_close(a.swing(), b.swing())
     and are_close(a.frames(), b.frames())
-    and tilt_between(a.far, b.far) <= max(250, a.sway / 2)
+    and (a.axis is :vertical or are_close(a.out.sway, b.out.sway))
+    and tilt_between(a.far, b.far) <= max(250, a.out.sway / 2)
 }
 
 fn are_close(a: Int, b: Int) -> Bool { min(a, b) * 4 >= max(a, b) * 3 }
@@ -112,7 +124,7 @@ fn are_close(a: Int, b: Int) -> Bool { min(a, b) * 4 >= max(a, b) * 3 }
 // real ends, where the sway is greatest. A lift is fainter than a turn, so it's given more weight.
 fn Chain.clarity(self) -> Int {
   usual = Usual.of(@streak)
-  if @axis is :vertical { 3 * usual.swing } else { usual.swing + usual.sway }
+  if @axis is :vertical { 3 * usual.swing } else { (usual.swing + 3 * usual.sway) / 2 }
 }
 
 // Reaches back before the streak, since a set's first repetitions are often uneven.

@@ -14,8 +14,9 @@ const least_pause = frames_per_second * 2 / 5
 // A reversal that's no longer than this is what's left of a knock.
 const longest_bump = frames_per_second / 4
 
-// Half of a movement. It runs between two frames, and changes its axis's level by `swing`.
-pub data Leg { start: Size, end: Size, swing: Int } where start <= end
+// Half of a movement. It runs between two frames, changes its axis's level by `swing`, and turns
+// the wrist by `sway`.
+pub data Leg { start: Size, end: Size, swing: Int, sway: Int } where start <= end
 
 pub fn Leg.frames(self) -> Int { @end - @start }
 
@@ -25,8 +26,7 @@ pub type Cycle {
   pub readonly out: Leg,
   pub readonly back: Leg,
   pub readonly far: Point,
-  // How far the wrist had turned from where it began, at the far end and at the finish.
-  pub readonly sway: Int,
+  // How far the wrist had turned from where it began, at the finish.
   pub readonly drift: Int,
   // How much lighter the wrist was at the far end. It's always lighter at the top of a movement.
   pub readonly lightening: Int,
@@ -82,7 +82,7 @@ pub fn Pairer.new(axis: Axis, outward: Outward) -> Pairer { Pairer { axis, outwa
 // Strokes have to come in order, and not overlap.
 pub fn Pairer.add(edit self, stroke: Stroke) -> Outcome? {
   is_outward = @swing(stroke.from, stroke.to) > 0
-  if @attempt is some(attempt) and stroke.to.frame - attempt.set_off().frame <= longest_cycle {
+  if @attempt is some(attempt) and stroke.to.frame <= attempt.deadline() {
     if not is_outward { return @come_back(attempt, stroke) }
 
     // Turns add up to a longer turn, but the forces of two lifts don't.
@@ -99,10 +99,14 @@ pub fn Pairer.under_way(self) -> Leg? {
   @attempt.map(attempt => @leg_out(attempt.home, attempt.far))
 }
 
+// The last frame at which that movement can still come back.
+pub fn Pairer.deadline(self) -> Int? { @attempt.map(Attempt.deadline) }
+
 fn Pairer.go_further(edit self, attempt: Attempt, stroke: Stroke) -> Outcome? {
   if attempt.back is some(back) {
     given_up = @leg_back(attempt.far, back)
-    is_large = given_up.swing * 4 >= @swing(attempt.home, attempt.far)
+    out = @leg_out(attempt.home, attempt.far)
+    is_large = given_up.swing * 4 >= out.swing or given_up.sway * 3 >= out.sway
     if is_large and given_up.frames() > longest_bump {
       @attempt = Attempt { home: attempt.home, far: stroke.to, resumed: stroke.from }
       return :unreturned(given_up)
@@ -137,7 +141,6 @@ fn Pairer.come_back(edit self, attempt: Attempt, stroke: Stroke) -> Outcome? {
     out,
     back,
     far: attempt.far,
-    sway: tilt_between(home, attempt.far),
     drift: tilt_between(home, stroke.to),
     lightening: home.level(:vertical) - attempt.far.level(:vertical),
   })
@@ -152,16 +155,21 @@ fn Pairer.nearest_home(self, attempt: Attempt, end: Point) -> Point {
   if is_twitch { resumed } else { attempt.home }
 }
 
-fn Attempt.set_off(self) -> Point { @resumed else @home }
+fn Attempt.deadline(self) -> Int { (@resumed else @home).frame + longest_cycle }
 
 fn Pairer.leg_out(self, home: Point, far: Point) -> Leg {
-  Leg { start: home.frame, end: far.frame, swing: @swing(home, far) }
+  Leg { start: home.frame, end: far.frame, swing: @swing(home, far), sway: tilt_between(home, far) }
 }
 
 fn Pairer.leg_back(self, far: Point, back: Stroke) -> Leg {
   // A turn is measured from as far as it got. A lift's return begins with a push of its own.
   from = if @axis is :vertical { back.from } else { far }
-  Leg { start: back.from.frame, end: back.to.frame, swing: @swing(back.to, from) }
+  Leg {
+    start: back.from.frame,
+    end: back.to.frame,
+    swing: @swing(back.to, from),
+    sway: tilt_between(from, back.to),
+  }
 }
 
 // How far outward `to` is from `from`.

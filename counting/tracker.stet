@@ -40,8 +40,12 @@ pub fn Tracker.add(edit self, turn: Turn, edit events: List<Event>) {
   for axis in Axis.all {
     stroke = @finders[Int(axis)].add(turn) else continue
     for outward in Outward.all {
-      if @pairers[Int(axis)][Int(outward)].add(stroke) is some(:returned(cycle)) {
-        @add_cycle(outward, cycle, edit events)
+      outcome = @pairers[Int(axis)][Int(outward)].add(stroke) else continue
+      match outcome {
+        :returned(cycle) => @add_cycle(outward, cycle, edit events)
+        :unreturned(leg) => if edit @set is some(set) and set.is_on(axis, outward) {
+          set.add_unreturned(leg, edit events)
+        }
       }
     }
   }
@@ -62,9 +66,14 @@ pub fn Tracker.finish(edit self, edit events: List<Event>) {
 // A repetition that set off in time gets a chance to come back.
 fn Tracker.deadline(self, set: OpenSet) -> Int {
   deadline = set.end + @rest_frames
-  out = @pairers[Int(set.usual.axis)][Int(set.outward)].under_way() else return deadline
-  if out.start > deadline or not set.usual.is_noticeable(out.swing) { return deadline }
-  max(deadline, out.end + @rest_frames)
+  pairer = @pairer_of(set)
+  out = pairer.under_way() else return deadline
+  if out.start > deadline or not set.is_continued_by(out) { return deadline }
+  max(deadline, pairer.deadline() else deadline)
+}
+
+fn Tracker.pairer_of(self, set: OpenSet) -> read Pairer {
+  @pairers[Int(set.usual.axis)][Int(set.outward)]
 }
 
 fn Tracker.add_cycle(edit self, outward: Outward, cycle: Cycle, edit events: List<Event>) {
@@ -91,7 +100,8 @@ fn Tracker.try_to_begin_set(edit self, edit events: List<Event>) {
 }
 
 fn Tracker.end_set(edit self, edit events: List<Event>) {
-  set = @set.take() else return
+  var set = @set.take() else return
+  if @pairer_of(set).under_way() is some(leg) { set.add_unreturned(leg, edit events) }
   events.push(:set_ended(set.summary()))
   @try_to_begin_set(edit events)
 }

@@ -1,7 +1,7 @@
 // What a set's repetitions usually look like, and how another movement measures up to them.
 import ../signal/filter { Axis }
 import ../signal/frames { frames_per_second }
-import ./pairing { Cycle, lift_distance }
+import ./pairing { Cycle, Leg, lift_distance }
 
 // The filters spread a flick over this long.
 const longest_flick = frames_per_second * 3 / 5
@@ -27,24 +27,36 @@ pub fn Usual.of(cycles: [Cycle]) -> Usual {
     axis: cycles[0].axis,
     swing: median(cycles.map(cycle => cycle.swing())),
     moving_frames: median(cycles.map(cycle => cycle.moving_frames())),
-    sway: median(cycles.map(cycle => cycle.sway)),
+    sway: median(cycles.map(cycle => cycle.out.sway)),
   }
 }
 
 pub fn Usual.judge(self, cycle: Cycle) -> Verdict {
-  if not @is_noticeable(cycle.swing()) { return :ripple }
+  if not @is_noticeable(cycle.swing(), cycle.out.sway) { return :ripple }
   is_too_quick = is_jolt(cycle) or cycle.frames() * 3 < @moving_frames
-  is_too_wide = cycle.sway > @sway * 3 / 2 + 250
-  if is_too_quick or is_too_wide { return :unrelated }
+  if is_too_quick or @is_too_wide(cycle.out) { return :unrelated }
   if @is_reached_by(cycle) { :full } else { :short }
 }
 
-pub fn Usual.is_noticeable(self, swing: Int) -> Bool { swing * 4 >= @swing }
+// Whether a leg that never came back could have been part of this exercise.
+pub fn Usual.fits(self, leg: Leg) -> Bool {
+  @is_noticeable(leg.swing, leg.sway) and not @is_too_wide(leg)
+}
 
-// A turn has to reach 75% of the usual swing. A lift is judged by its distance and not its force,
-// or a tired, slow squat would look shallow. That's a rougher measure, so 60% is enough.
+fn Usual.is_too_wide(self, leg: Leg) -> Bool { leg.sway > @sway * 3 / 2 + 250 }
+
+// An axis barely changes while it points along gravity, so a turn can also be noticed by its sway.
+fn Usual.is_noticeable(self, swing: Int, sway: Int) -> Bool {
+  swing * 4 >= @swing or (@axis is not :vertical and sway * 3 >= @sway)
+}
+
+// A turn has to reach 75% of the usual swing and sway. A lift is judged by its distance and not its
+// force, or a tired, slow squat would look shallow. That's a rougher measure, so 60% is enough.
 fn Usual.is_reached_by(self, cycle: Cycle) -> Bool {
-  if @axis is not :vertical { return cycle.swing() * 4 >= @swing * 3 }
+  if @axis is not :vertical {
+    return cycle.swing() * 4 >= @swing * 3 and cycle.out.sway * 4 >= @sway * 3
+  }
+
   distance = lift_distance(cycle.swing(), cycle.moving_frames())
   distance * 5 >= lift_distance(@swing, @moving_frames) * 3
 }
