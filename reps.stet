@@ -27,6 +27,7 @@ pub type Repetition = announcements.Repetition
 pub type Partial = announcements.Partial
 pub type Shortfall = announcements.Shortfall
 pub type SetSummary = announcements.SetSummary
+pub type Rest = announcements.Rest
 
 pub type Counter {
   framer: Framer,

@@ -7,6 +7,7 @@ pub type Event =
   | repetition(Repetition)
   | partial(Partial)
   | set_ended(SetSummary)
+  | rest(Rest)
 
 pub type Direction = up | down
 
@@ -43,3 +44,6 @@ pub data SetSummary {
   up: Duration,
   down: Duration,
 }
+
+// The time between two sets. It's announced just before the second of them.
+pub data Rest { after_set: Int, start: Int, end: Int, duration: Duration }

@@ -1,8 +1,8 @@
 // Follows the turning points of every axis, and opens, counts and ends sets.
 import arrays
 import ../signal/filter { Axis, Turn }
-import ../signal/frames { SampleRate, frames_per_second }
-import ./events { Event }
+import ../signal/frames { SampleRate, duration_of, frames_per_second, position_of }
+import ./events { Event, Rest }
 import ./open_set { OpenSet }
 import ./opening { Opener }
 import ./options { Options }
@@ -93,10 +93,20 @@ fn Tracker.add_cycle(edit self, outward: Outward, cycle: Cycle, edit events: Lis
 
 fn Tracker.try_to_begin_set(edit self, edit events: List<Event>) {
   opening = @opener.opening() else return
+  if @sets_started > 0 { events.push(:rest(@rest_until(opening.start()))) }
   @sets_started += 1
   set = OpenSet.begin(opening, @sets_started, @rate, @options, edit events)
   @mark_announced(set.end)
   @set = set
+}
+
+fn Tracker.rest_until(self, end: Size) -> Rest {
+  Rest {
+    after_set: @sets_started,
+    start: position_of(@announced_until, @rate),
+    end: position_of(end, @rate),
+    duration: duration_of(end - @announced_until),
+  }
 }
 
 fn Tracker.end_set(edit self, edit events: List<Event>) {

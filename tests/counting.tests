@@ -132,3 +132,18 @@ test "a set that's only just slow enough to open keeps all of its repetitions" {
   wrist.rest(1.0)
   expect counts(wrist) == [8]
 }
+
+test "a rest runs from the end of one set to the start of the next" (seed: u32) {
+  var wrist = ready(seed)
+  wrist.curls(3)
+  wrist.rest(30.0)
+  wrist.squats(3)
+  wrist.rest(10.0)
+
+  events = events_of(wrist)
+  rests = events.filter_map(event => if event is :rest(rest) { rest } else { none })
+  ([rest], [curls, squats]) = (rests, summaries(events)) else panic("one rest, between two sets")
+  expect (rest.after_set, rest.start, rest.end) == (1, curls.end, squats.start)
+  expect is_near(rest.duration, 30s, 1s)
+  expect is_near(rest.duration, time_of(rest.end - rest.start, wrist), 40ms)
+}
