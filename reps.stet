@@ -11,6 +11,8 @@ import ./counting/tracker { Tracker }
 import ./signal/filter { Filter }
 import ./signal/frames { Framer }
 
+pub type SlowingPercent = settings.SlowingPercent
+
 pub type LeastRest = settings.LeastRest
 
 pub type OpeningRepetitions = settings.OpeningRepetitions
@@ -26,6 +28,7 @@ pub type SetStart = announcements.SetStart
 pub type Repetition = announcements.Repetition
 pub type Partial = announcements.Partial
 pub type Shortfall = announcements.Shortfall
+pub type Slowing = announcements.Slowing
 pub type SetSummary = announcements.SetSummary
 pub type Rest = announcements.Rest
 
@@ -58,7 +61,7 @@ pub fn Counter.push(edit self, samples: [Sample]) -> List<Event> {
 // Ends the stream. Returns a repetition that was just coming back, and the end of an open set.
 pub fn Counter.finish(take self) -> List<Event> {
   var events = List<Event>()
-  if @filter.last_turn() is some(turn) { @tracker.add(turn, edit events) }
+  @filter.finish(turn => @tracker.add(turn, edit events))
   @tracker.finish(edit events)
   events
 }

@@ -6,6 +6,7 @@ pub type Event =
   | set_started(SetStart)
   | repetition(Repetition)
   | partial(Partial)
+  | slowing(Slowing)
   | set_ended(SetSummary)
   | rest(Rest)
 
@@ -32,6 +33,10 @@ pub type Shortfall = too_short | no_return
 
 // A movement in a set that doesn't count as a repetition.
 pub data Partial { set: Int, shortfall: Shortfall, start: Int, end: Int }
+
+// Two repetitions in a row were slower than the set's opening ones. This names the first of them,
+// and is announced after the second, at most once in a set.
+pub data Slowing { set: Int, repetition: Int, start: Int }
 
 // A set ends with its last movement that came back. `up` and `down` are the totals of its
 // repetitions.

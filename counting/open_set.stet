@@ -1,11 +1,12 @@
 // The set that's being counted.
 import ../signal/filter { Axis }
 import ../signal/frames { SampleRate, duration_of, position_of }
-import ./events { Direction, Event, Partial, Repetition, SetStart, SetSummary, Shortfall }
+import ./events { Direction, Event, Partial, Repetition, SetStart, SetSummary, Shortfall, Slowing }
 import ./opening { Movement, Opening }
 import ./options { Options }
+import ./pace { Pace, Timing }
 import ./pairing { Cycle, Leg, Outward }
-import ./usual { Usual }
+import ./usual { Usual, median }
 
 pub type OpenSet {
   pub readonly usual: Usual,
@@ -13,9 +14,12 @@ pub type OpenSet {
   number: Int,
   rate: SampleRate,
   first_move: Direction,
+  pace: Pace,
   // The frames at which its first movement began and its latest ended.
   pub readonly start: Size,
   pub readonly end: Size,
+  // The position at which its latest repetition began.
+  repetition_start: Int = 0,
   repetitions: Int = 0,
   partials: Int = 0,
   up: Duration = 0s,
@@ -46,6 +50,7 @@ pub fn OpenSet.begin(
     number,
     rate,
     first_move,
+    pace: Pace(timing_of(opening), options.slowing_percent),
     start,
     end: start,
   }
@@ -58,6 +63,13 @@ fn first_move_of(opening: Opening) -> Direction {
   if opening.movements.sum(movement => movement.cycle.lightening) > 0 { :up } else { :down }
 }
 
+fn timing_of(opening: Opening) -> Timing {
+  ends = opening.movements.map(movement => movement.cycle.back.end)
+  periods = List.filled_by(ends.size - 1, i => ends[i + 1] - ends[i])
+  lengths = opening.movements.map(movement => movement.cycle.frames())
+  Timing { length: median(lengths), period: median(periods) }
+}
+
 pub fn OpenSet.is_on(self, axis: Axis, outward: Outward) -> Bool {
   @usual.axis == axis and @outward == outward
 }
@@ -66,7 +78,11 @@ pub fn OpenSet.is_on(self, axis: Axis, outward: Outward) -> Bool {
 pub fn OpenSet.add_cycle(edit self, cycle: Cycle, edit events: List<Event>) -> Bool {
   verdict = @usual.judge(cycle)
   if verdict is :ripple | :unrelated { return false }
+
+  timing = Timing { length: cycle.frames(), period: cycle.back.end - @end }
+  previous = Slowing { set: @number, repetition: @repetitions, start: @repetition_start }
   @add_movement(Movement { cycle, is_full: verdict is :full }, edit events)
+  if verdict is :full and @pace.has_begun_to_slow(timing) { events.push(:slowing(previous)) }
   true
 }
 
@@ -105,6 +121,7 @@ fn OpenSet.count(edit self, cycle: Cycle, edit events: List<Event>) {
   }
 
   events.push(:repetition(repetition))
+  @repetition_start = repetition.start
   @repetitions += 1
   @up += repetition.up
   @down += repetition.down

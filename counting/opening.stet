@@ -66,11 +66,15 @@ pub fn Opener.opening(self) -> Opening? {
   // The axes finish a cycle at slightly different moments, so a clearer one may be one behind.
   enough = if longest == @needed { @needed - 1 } else { @needed }
   contenders = @chains.filter(chain => @live_streak(chain) >= enough)
-  ready = try contenders.filter(chain => chain.streak.size >= @needed).max_by(Chain.clarity)
-  if contenders.any(chain => chain.clarity() * 97 > ready.clarity() * 100) { return none }
+  ready = contenders.filter(chain => chain.streak.size >= @needed)
+  best = try ready.max_by(Chain.clarity)
+  for chain in contenders {
+    is_behind = ready.all(other => other.axis != chain.axis)
+    if is_behind and chain.clarity() * 97 > best.clarity() * 100 { return none }
+  }
 
   // Both directions see the same movement, half a cycle apart. The earlier began where it rests.
-  directions = contenders.filter(chain => chain.axis == ready.axis)
+  directions = contenders.filter(chain => chain.axis == best.axis)
   openings = directions.filter_map(chain => chain.opening(@needed))
   openings.min_by(Opening.start)
 }

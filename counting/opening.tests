@@ -37,6 +37,13 @@ test "the clearest axis is chosen, even if it finishes last" {
   expect opening_after(cycles)?.usual.axis == :z
 }
 
+test "a set doesn't wait for the other direction of its own axis" {
+  var opener = Opener(needed: 3, rest_frames: 150)
+  for start in [25, 75] { opener.add(:falling, cycle_at(start, 1100)) }
+  for start in [0, 50, 100] { opener.add(:rising, cycle_at(start, 1000)) }
+  expect opener.opening()?.outward == :rising
+}
+
 test "endless fidgeting needs no more memory" {
   var opener = Opener(needed: 3, rest_frames: 150)
   for i in 0..200 {

@@ -158,7 +158,11 @@ fn Pairer.nearest_home(self, attempt: Attempt, end: Point) -> Point {
 fn Attempt.deadline(self) -> Int { (@resumed else @home).frame + longest_cycle }
 
 fn Pairer.leg_out(self, home: Point, far: Point) -> Leg {
-  Leg { start: home.frame, end: far.frame, swing: @swing(home, far), sway: tilt_between(home, far) }
+  var swing = @swing(home, far)
+
+  // A lift's push merges with the brake of the lift before it, which may have been much harder.
+  if @axis is :vertical { swing = min(swing, 2 * far.level(:vertical).abs()) }
+  Leg { start: home.frame, end: far.frame, swing, sway: tilt_between(home, far) }
 }
 
 fn Pairer.leg_back(self, far: Point, back: Stroke) -> Leg {

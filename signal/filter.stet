@@ -4,6 +4,7 @@
 // Each stage has a track of its own, with one number for each frame, and works on a row of frames
 // at a time. None keeps a running sum: every number is worked out afresh from a fixed window, in a
 // fixed order, so its rounding can't depend on where a batch began.
+import arrays
 import masks
 import ./frames { Frame }
 
@@ -147,8 +148,19 @@ pub fn Filter.flush(edit self, visit: fn(Turn)) {
 // No turn that's still to come will be before this frame.
 pub fn Filter.frontier(self) -> Int { @frames_done - trend_span / 2 }
 
-// The turn that stops every axis where the flushed frames end, for when no more will come.
-pub fn Filter.last_turn(self) -> Turn? {
+// Ends the stream, and visits its remaining turns. The last of them stops every axis.
+pub fn Filter.finish(edit self, visit: fn(Turn)) {
+  @flush(visit)
+
+  // This draws out the frames that the median is waiting on. It repeats one that has been through
+  // the median, since the very last might be a knock.
+  padding = arrays.map(@steadied, track => track[@done - 1])
+  for _ in 0..knock_span / 2 { @push(padding, visit) }
+  @flush(visit)
+  if @last_turn() is some(turn) { visit(turn) }
+}
+
+fn Filter.last_turn(self) -> Turn? {
   if @frames_done <= trend_span { return none }
   Turn { point: @point_at(@done - 1), trends: Trends {} }
 }

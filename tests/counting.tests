@@ -147,3 +147,9 @@ test "a rest runs from the end of one set to the start of the next" (seed: u32) 
   expect is_near(rest.duration, 30s, 1s)
   expect is_near(rest.duration, time_of(rest.end - rest.start, wrist), 40ms)
 }
+
+test "the frames that are still in the filter are used when the stream ends" {
+  var wrist = ready(191)
+  wrist.curls(6)
+  expect counts(wrist) == [6]
+}

@@ -1,0 +1,59 @@
+import reps { Event, Options, Slowing }
+import ./helpers { counts, events_of, ready, repetitions }
+
+fn slowings(events: [Event]) -> List<Slowing> {
+  events.filter_map(event => if event is :slowing(slowing) { slowing } else { none })
+}
+
+test "slowing is noted once, where it began, and the slow repetitions count" (
+  seed: u32,
+  squats: Bool,
+) {
+  var wrist = ready(seed)
+  if squats { wrist.squats(5) } else { wrist.curls(5) }
+  if squats { wrist.squats(4, down: 1.8, up: 1.8) } else { wrist.curls(4, up: 2.0, down: 1.7) }
+  wrist.rest(1.0)
+
+  events = events_of(wrist)
+  expect repetitions(events).size == 9
+  expect slowings(events)
+    == [Slowing { set: 1, repetition: 6, start: repetitions(events)[5].start }]
+  expect slowings(events_of(wrist, Options { slowing_percent: 200 })) == []
+}
+
+test "longer pauses are a slower pace too" (seed: u32) {
+  var wrist = ready(seed)
+  wrist.curls(4)
+  for _ in 0..2 {
+    wrist.rest(1.5)
+    wrist.curls(1)
+  }
+
+  expect slowings(events_of(wrist)).map(slowing => slowing.repetition) == [5]
+}
+
+test "steady sets never slow, even if the second is slower than the first" (seed: u32) {
+  var wrist = ready(seed)
+  wrist.squats(10)
+  wrist.rest(10.0)
+  wrist.curls(10, up: 2.0, down: 2.0)
+  wrist.rest(1.0)
+  expect slowings(events_of(wrist)) == []
+}
+
+test "the first slow squat isn't measured against the brake of a fast one" {
+  var wrist = ready(29)
+  wrist.squats(5)
+  wrist.squats(4, down: 1.8, up: 1.8)
+  wrist.rest(1.0)
+  expect counts(wrist) == [9]
+}
+
+test "a wobble at the top of a curl isn't slowing" {
+  var wrist = ready(256_961_602)
+  wrist.squats(10)
+  wrist.rest(10.0)
+  wrist.curls(10, up: 2.0, down: 2.0)
+  wrist.rest(1.0)
+  expect slowings(events_of(wrist)) == []
+}
