@@ -106,9 +106,11 @@ fn Pairer.go_further(edit self, attempt: Attempt, stroke: Stroke) -> Outcome? {
   if attempt.back is some(back) {
     given_up = @leg_back(attempt.far, back)
     out = @leg_out(attempt.home, attempt.far)
-    is_large = given_up.swing * 4 >= out.swing or given_up.sway * 3 >= out.sway
-    if is_large and given_up.frames() > longest_bump {
-      @attempt = Attempt { home: attempt.home, far: stroke.to, resumed: stroke.from }
+    is_deep = given_up.swing * 4 >= out.swing
+    if (is_deep or given_up.sway * 3 >= out.sway) and given_up.frames() > longest_bump {
+      // Any ripple could come back to the level of a shallow dip, so that's no place to resume.
+      resumed: Point? = if is_deep { stroke.from } else { attempt.resumed }
+      @attempt = Attempt { home: attempt.home, far: stroke.to, resumed }
       return :unreturned(given_up)
     }
   }
