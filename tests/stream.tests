@@ -1,0 +1,113 @@
+// The rules that hold for any stream at all, whether or not it looks like exercise.
+import random
+import reps { Counter, Event, Options, Sample }
+import ../simulation/wrist { Wrist }
+import ./helpers { events_of, repetitions }
+
+// Exercise, fidgeting, knocks and garbage, in any order and often with no pause between them.
+fn any_recording(seed: Int) -> Wrist {
+  var wrist = Wrist.anyone(seed), rng = random.stream(seed, 2)
+  wrist.rate = rng.between(10, 120)
+  for _ in 0..12 {
+    (count, seconds) = (rng.below(7), 0.3 + 1.7 * rng.float())
+    match rng.below(8) {
+      0 | 1 => wrist.curls(count, seconds, degrees: 300.0 * rng.float() - 150.0)
+      2 | 3 => wrist.squats(count, seconds, meters: rng.float() - 0.5)
+      4 => wrist.fidget(5.0 * seconds)
+      5 => wrist.move(seconds, 90.0 * rng.float(), rng.float() - 0.5)
+      6 => {
+        wrist.rest(6.0 * seconds)
+        wrist.knock(wrist.samples.size - wrist.rate, 20_000.0 * rng.float())
+      }
+      else => for _ in 0..wrist.rate * count {
+        bits = rng.next()
+        wrist.samples.push(Sample {
+          x: i16.wrap(bits),
+          y: i16.wrap(bits >> 16),
+          z: i16.wrap(bits >> 32),
+        })
+      }
+    }
+  }
+
+  wrist
+}
+
+fn any_options(seed: Int) -> Options {
+  Options { opening_repetitions: 2 + seed % 3, least_rest: [1s, 3s, 6s, 40s][seed / 3 % 4] }
+}
+
+test "any split gives the same events, and gives them by the same sample" (seed: u32) {
+  wrist = any_recording(seed)
+  var rng = random.stream(seed, 3)
+  heard = wrist.samples[..rng.below(wrist.samples.size + 1)]
+  later = wrist.samples[heard.size..]
+
+  var split = Counter(wrist.rate, any_options(seed)), events = List<Event>(), at: Size = 0
+  largest = [1, 7, 60, 3000][rng.below(4)]
+  while at < heard.size {
+    batch = heard[at..].first_items(rng.below(largest + 1))
+    events.append(split.push(batch))
+    at += batch.size
+  }
+
+  var whole = Counter(wrist.rate, any_options(seed))
+  expect events == whole.push(heard)
+  expect split.repetitions == repetitions(events).size
+
+  // Nothing that was announced is changed by what comes later.
+  events.append(split.push(later))
+  expect events + split.finish() == events_of(wrist, any_options(seed))
+}
+
+test "repetitions never overlap, and each summary tells what was announced" (seed: u32) {
+  wrist = any_recording(seed)
+  options = any_options(seed)
+  var set = 0, is_open = false, count = 0, partials = 0, counted_until = 0, up = 0s, down = 0s
+  for event in events_of(wrist, options) {
+    expect is_open == (event is not :set_started(_) | :rest(_))
+    match event {
+      :set_started(start) => {
+        expect start.set == set + 1 and start.start >= counted_until
+        (set, is_open, count, partials, up, down) = (start.set, true, 0, 0, 0s, 0s)
+      }
+      :repetition(next) => {
+        expect (next.set, next.number) == (set, count + 1)
+        expect counted_until <= next.start <= next.turn <= next.end < wrist.samples.size
+        (count, counted_until, up, down) = (next.number, next.end, up + next.up, down + next.down)
+      }
+      :partial(partial) => {
+        expect partial.set == set
+        expect counted_until <= partial.start <= partial.end < wrist.samples.size
+        partials += 1
+      }
+      :slowing(slowing) => expect (slowing.set, slowing.repetition) == (set, count - 1)
+      :set_ended(summary) => {
+        expect (summary.set, summary.repetitions, summary.partials) == (set, count, partials)
+        expect (summary.up, summary.down) == (up, down)
+        expect count >= options.opening_repetitions
+        is_open = false
+      }
+      :rest(rest) => expect rest.after_set == set and counted_until <= rest.start <= rest.end
+    }
+  }
+
+  expect not is_open
+}
+
+test "a sensor that jumps between any readings is the same in any batches" (
+  readings: List<Sample>,
+  hold: u8,
+) {
+  samples = readings.flat_map(reading => List.filled(hold, reading))
+  var whole = Counter(25), split = Counter(25), events = List<Event>()
+  for batch in samples.chunks(3) { events.append(split.push(batch)) }
+  expect events == whole.push(samples)
+  expect split.finish() == whole.finish()
+}
+
+test "an empty, short or weightless stream has no events" {
+  var counter = Counter(each(10, 50, 100_000))
+  expect counter.push(List.filled(each(0, 1, 40, 500), Sample { x: 0, y: 0, z: 0 })) == []
+  expect counter.finish() == []
+}
