@@ -2,7 +2,7 @@
 // axis shows several cycles in a row that are alike in size and in time.
 import ../signal/filter { Axis }
 import ../signal/frames { frames_per_second }
-import ./pairing { Cycle, Outward, tilt_between }
+import ./pairing { Cycle, Outward, lift_distance, tilt_between }
 import ./usual { Usual, Verdict, is_jolt }
 
 // Anything quicker is shaking or waving.
@@ -11,6 +11,9 @@ const shortest_cycle = frames_per_second * 4 / 5
 // The smallest movements that can open a set: a turn of about 12 degrees, or a very slow squat.
 const least_turn = 200
 const least_lift = 50
+
+// About 10 cm. Vibration can be as strong as a lift, and fairly regular, but it goes nowhere.
+const least_lift_distance = 125_000
 
 pub data Movement { cycle: Cycle, is_full: Bool }
 
@@ -89,7 +92,10 @@ fn could_be_exercise(cycle: Cycle) -> Bool {
 
   // The whole wrist has to come back, since one wide turn takes a crossing axis out and back.
   if cycle.drift > max(250, cycle.out.sway * 3 / 4) { return false }
-  if cycle.axis is :vertical { return cycle.swing() >= least_lift }
+  if cycle.axis is :vertical {
+    distance = lift_distance(cycle.swing(), cycle.moving_frames())
+    return cycle.swing() >= least_lift and distance >= least_lift_distance
+  }
 
   // Some axis always sees over half of a turn, so one that sees under a third isn't the clearest.
   is_clear = cycle.swing() * 3 >= cycle.out.sway

@@ -68,3 +68,9 @@ test "what's left of a knock early in a curl isn't taken for a return" {
   wrist.knock(wrist.samples_in(8.625), 6000.0)
   expect counts(wrist) == [5]
 }
+
+test "bouncing on the spot isn't a set" (seed: u32) {
+  var wrist = ready(seed)
+  wrist.squats(10, down: 0.5, up: 0.5, meters: 0.02)
+  expect events_of(wrist) == []
+}
