@@ -32,7 +32,8 @@ pub type Slowing = announcements.Slowing
 pub type SetSummary = announcements.SetSummary
 pub type Rest = announcements.Rest
 
-pub type Counter {
+// It's unique so that it can't be used after `finish`, which would announce things twice.
+pub unique type Counter {
   framer: Framer,
   filter: Filter,
   tracker: Tracker,
@@ -50,6 +51,9 @@ pub fn Counter.new(samples_per_second: SampleRate, options: Options = Options {}
 
 // Takes the stream's next samples, and returns the events that they settle, in order.
 pub fn Counter.push(edit self, samples: [Sample]) -> List<Event> {
+  claim @repetitions >= old @repetitions
+  claim @repetitions == old @repetitions + result.count(event => event is :repetition(_))
+
   var events = List<Event>()
   @framer.push(samples, frame => @filter.push(frame, turn => @tracker.add(turn, edit events)))
   @filter.flush(turn => @tracker.add(turn, edit events))

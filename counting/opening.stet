@@ -2,6 +2,7 @@
 // axis shows several cycles in a row that are alike in size and in time.
 import ../signal/filter { Axis }
 import ../signal/frames { frames_per_second }
+import ./options { OpeningRepetitions }
 import ./pairing { Cycle, Outward, lift_distance, tilt_between }
 import ./usual { Usual, Verdict, is_jolt }
 
@@ -26,9 +27,14 @@ pub fn Opening.start(self) -> Size { @movements[0].cycle.out.start }
 // latest ones that are alike, newest first.
 type Chain { axis: Axis, outward: Outward, cycles: List<Cycle> = [], streak: List<Cycle> = [] }
 
-pub type Opener { needed: Int, rest_frames: Int, chains: List<Chain>, latest_end: Size = 0 }
+pub type Opener {
+  needed: OpeningRepetitions,
+  rest_frames: Int,
+  chains: List<Chain>,
+  latest_end: Size = 0,
+}
 
-pub fn Opener.new(needed: Int, rest_frames: Int) -> Opener {
+pub fn Opener.new(needed: OpeningRepetitions, rest_frames: Int) -> Opener {
   chains = Axis.all.flat_map(axis => Outward.all.map(outward => Chain { axis, outward }))
   Opener { needed, rest_frames, chains }
 }
@@ -63,6 +69,11 @@ fn Chain.clear(edit self) {
 }
 
 pub fn Opener.opening(self) -> Opening? {
+  claim if result is some(opening) { opening.movements.count(each => each.is_full) >= @needed }
+
+  // One movement never starts a set, however large it is and however many axes saw it.
+  claim if @chains.all(chain => chain.cycles.size <= 1) { result is none }
+
   longest = @chains.map(chain => @live_streak(chain)).max() else return none
   if longest < @needed { return none }
 
@@ -139,6 +150,10 @@ fn Chain.clarity(self) -> Int {
 
 // Reaches back before the streak, since a set's first repetitions are often uneven.
 fn Chain.opening(self, needed: Int) -> Opening? {
+  claim if result is some(opening) {
+    opening.movements.count(each => each.is_full) >= needed and @cycles.size >= needed
+  }
+
   usual = Usual.of(@streak)
   var movements = List<Movement>()
   for cycle in reverse @cycles {

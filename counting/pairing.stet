@@ -31,6 +31,14 @@ pub type Cycle {
   // How much lighter the wrist was at the far end. It's always lighter at the top of a movement.
   pub readonly lightening: Int,
 } where out.end <= back.start
+  claim @out.swing > 0 and @back.swing > 0
+  claim if @axis is :vertical {
+    @back.swing * 100 >= @out.swing * 60
+      or @back.swing * @back.frames() * @back.frames() * 100
+        >= @out.swing * @out.frames() * @out.frames() * 60
+  } else {
+    @back.swing * 100 >= @out.swing * 75
+  }
 
 pub fn Cycle.frames(self) -> Int { @back.end - @out.start }
 
@@ -81,6 +89,36 @@ pub fn Pairer.new(axis: Axis, outward: Outward) -> Pairer { Pairer { axis, outwa
 
 // Strokes have to come in order, and not overlap.
 pub fn Pairer.add(edit self, stroke: Stroke) -> Outcome? {
+  // It takes an earlier stroke out, and this one back. The next cycle needs a new stroke out.
+  claim if result is some(:returned(cycle)) {
+    old @attempt is not none
+      and @outward.sign * stroke.change(@axis) <= 0
+      and cycle.back.end == stroke.to.frame
+      and @attempt is none
+  }
+
+  claim if old @attempt is none {
+    (@attempt is not none) == (@outward.sign * stroke.change(@axis) > 0)
+  }
+
+  // A turning wrist is never credited while it's still far from where it set off.
+  claim if result is some(:returned(_))
+      and @axis is not :vertical
+      and old @attempt is some(attempt) {
+    @is_nearly_back(attempt.home, attempt.far, stroke.to)
+      or (attempt.resumed is some(resumed) and @is_nearly_back(resumed, attempt.far, stroke.to))
+  }
+
+  // And it always is, if it went out with no pause and is back in time.
+  claim if old @attempt is some(attempt)
+      and @axis is not :vertical
+      and attempt.resumed is none
+      and stroke.to.frame - attempt.home.frame <= 12 * frames_per_second
+      and @outward.sign * stroke.change(@axis) < 0
+      and @is_nearly_back(attempt.home, attempt.far, stroke.to) {
+    result is some(:returned(_))
+  }
+
   is_outward = @swing(stroke.from, stroke.to) > 0
   if @attempt is some(attempt) and stroke.to.frame <= attempt.deadline() {
     if not is_outward { return @come_back(attempt, stroke) }
@@ -92,6 +130,13 @@ pub fn Pairer.add(edit self, stroke: Stroke) -> Outcome? {
   abandoned = @under_way()
   @attempt = if is_outward { Attempt { home: stroke.from, far: stroke.to } } else { none }
   abandoned.map(leg => Outcome.unreturned(leg))
+}
+
+// Whether `far` is outward of `home`, and at most a quarter of that way is left at `end`.
+spec fn Pairer.is_nearly_back(self, home: Point, far: Point, end: Point) -> Bool {
+  whole = @outward.sign * (far.level(@axis) - home.level(@axis))
+  left = @outward.sign * (end.level(@axis) - home.level(@axis))
+  whole > 0 and left * 4 <= whole
 }
 
 // The outward leg of the movement that hasn't come back yet.
