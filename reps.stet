@@ -11,16 +11,15 @@ import ./counting/tracker { Tracker }
 import ./signal/filter { Filter }
 import ./signal/frames { Framer }
 
-pub type SlowingPercent = settings.SlowingPercent
-
-pub type LeastRest = settings.LeastRest
-
-pub type OpeningRepetitions = settings.OpeningRepetitions
-
 // One accelerometer reading, in thousandths of g, with gravity left in.
 pub type Sample = frames.Sample
 pub type SampleRate = frames.SampleRate
+
 pub type Options = settings.Options
+pub type OpeningRepetitions = settings.OpeningRepetitions
+pub type LeastRest = settings.LeastRest
+pub type SlowingPercent = settings.SlowingPercent
+
 pub type Axis = filter.Axis
 pub type Direction = announcements.Direction
 pub type Event = announcements.Event

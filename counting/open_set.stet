@@ -16,7 +16,7 @@ pub type OpenSet {
   first_move: Direction,
   pace: Pace,
   // The frames at which its first movement began and its latest ended.
-  pub readonly start: Size,
+  start: Size,
   pub readonly end: Size,
   // The position at which its latest repetition began.
   repetition_start: Int = 0,

@@ -1,6 +1,5 @@
 // Pairs an outward stroke with its return. Only this module can make a Cycle, and only a Cycle can
 // become a repetition.
-import arrays
 import ../signal/filter { Axis, Point }
 import ../signal/frames { frames_per_second }
 import ./strokes { Stroke }
@@ -230,6 +229,11 @@ fn Pairer.swing(self, from: Point, to: Point) -> Int {
 
 // Roughly the angle between two readings, in thousandths of a radian.
 pub fn tilt_between(a: Point, b: Point) -> Int {
-  [x, y, z] = arrays.map([Axis.x, :y, :z], axis => a.level(axis) - b.level(axis))
-  (x * x + y * y + z * z).isqrt()
+  var squares = 0
+  for axis in [Axis.x, :y, :z] {
+    difference = a.level(axis) - b.level(axis)
+    squares += difference * difference
+  }
+
+  squares.isqrt()
 }

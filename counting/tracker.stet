@@ -1,5 +1,4 @@
 // Follows the turning points of every axis, and opens, counts and ends sets.
-import arrays
 import ../signal/filter { Axis, Turn }
 import ../signal/frames { SampleRate, duration_of, frames_per_second, position_of }
 import ./events { Event, Rest }
@@ -13,9 +12,9 @@ pub type Tracker {
   rate: SampleRate,
   options: Options,
   rest_frames: Int,
-  finders: [StrokeFinder; 4],
+  finders: List<StrokeFinder>,
   // Nothing says which way is outward until a set opens, so each axis is paired both ways.
-  pairers: [[Pairer; 2]; 4],
+  pairers: List<[Pairer; 2]>,
   opener: Opener,
   set: OpenSet? = none,
   sets_started: Int = 0,
@@ -29,8 +28,8 @@ pub fn Tracker.new(rate: SampleRate, options: Options) -> Tracker {
     rate,
     options,
     rest_frames,
-    finders: arrays.map(Axis.all, axis => StrokeFinder(axis)),
-    pairers: arrays.map(Axis.all, axis => [Pairer(axis, :rising), Pairer(axis, :falling)]),
+    finders: Axis.all.map(axis => StrokeFinder(axis)),
+    pairers: Axis.all.map(axis => [Pairer(axis, :rising), Pairer(axis, :falling)]),
     opener: Opener(options.opening_repetitions, rest_frames),
   }
 }

@@ -4,7 +4,6 @@
 // Each stage has a track of its own, with one number for each frame, and works on a row of frames
 // at a time. None keeps a running sum: every number is worked out afresh from a fixed window, in a
 // fixed order, so its rounding can't depend on where a batch began.
-import arrays
 import masks
 import ./frames { Frame }
 
@@ -154,7 +153,7 @@ pub fn Filter.finish(edit self, visit: fn(Turn)) {
 
   // This draws out the frames that the median is waiting on. It repeats one that has been through
   // the median, since the very last might be a knock.
-  padding = arrays.map(@steadied, track => track[@done - 1])
+  padding = [@steadied[0][@done - 1], @steadied[1][@done - 1], @steadied[2][@done - 1]]
   for _ in 0..knock_span / 2 { @push(padding, visit) }
   @flush(visit)
   if @last_turn() is some(turn) { visit(turn) }

@@ -1,4 +1,3 @@
-import arrays
 import math { tau }
 import random
 
@@ -34,7 +33,8 @@ fn plain_turns(frames: [Frame]) -> List<Turn> {
 
     if bits == before { continue }
     before = bits
-    at_turn = arrays.map([0, 1, 2, 3], axis => i32(levels[axis][i - 3].to_int() else panic("NaN")))
+    var at_turn = [i32(0); 4]
+    for axis, level in levels { at_turn[axis] = i32(level[i - 3].to_int() else panic("NaN")) }
     turns.push(Turn { point: Point { frame: i - 11, levels: at_turn }, trends: Trends { bits } })
   }
 
@@ -44,7 +44,7 @@ fn plain_turns(frames: [Frame]) -> List<Turn> {
 fn without_knocks(values: [F32]) -> List<F32> {
   List.filled_by(values.size, i => {
     [oldest, older, a, b, middle, c, d] =
-      arrays.map([14, 11, 8, 6, 4, 2, 0], age => values[max(0, i - age)])
+      [14, 11, 8, 6, 4, 2, 0].map(age => values[max(0, i - age)]) else panic("there are seven")
 
     median = [a, b, middle, c, d].sorted_by(value => value)[2]
     around = [a, b, c, d].sorted_by(value => value)
@@ -82,7 +82,9 @@ test "the vector filters agree with the plain ones, in batches of any size" (see
   var rng = random.new(seed)
   spread = [8.0, 40.0, 600.0, 31_000.0][seed % 4]
   frames = List.filled_by(rng.below(1200), _ => {
-    arrays.map([0.0, 600.0, 800.0], steady => F32(steady + spread * (2.0 * rng.float() - 1.0)))
+    var frame: Frame = [0.0, 600.0, 800.0]
+    for edit value in frame { value += F32(spread * (2.0 * rng.float() - 1.0)) }
+    frame
   })
 
   expect turns_of(frames, Int(size) + 1) == plain_turns(frames)
