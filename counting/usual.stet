@@ -14,7 +14,7 @@ pub fn is_jolt(cycle: Cycle) -> Bool {
   cycle.axis is :vertical and min(out, back) * 5 < max(out, back)
 }
 
-pub data Usual { axis: Axis, swing: Int, moving_frames: Int, sway: Int }
+pub data Usual { axis: Axis, swing: Int, working_frames: Int, sway: Int }
 
 // A ripple is too small to matter. An unrelated movement is large enough, but isn't this exercise.
 pub type Verdict = full | short | ripple | unrelated
@@ -26,14 +26,14 @@ pub fn Usual.of(cycles: [Cycle]) -> Usual {
   Usual {
     axis: cycles[0].axis,
     swing: median(cycles.map(cycle => cycle.swing())),
-    moving_frames: median(cycles.map(cycle => cycle.moving_frames())),
+    working_frames: median(cycles.map(working_frames_of)),
     sway: median(cycles.map(cycle => cycle.out.sway)),
   }
 }
 
 pub fn Usual.judge(self, cycle: Cycle) -> Verdict {
   if not @is_noticeable(cycle.swing(), cycle.out.sway) { return :ripple }
-  is_too_quick = is_jolt(cycle) or cycle.frames() * 3 < @moving_frames
+  is_too_quick = is_jolt(cycle) or cycle.frames() * 3 < @working_frames
   if is_too_quick or @is_too_wide(cycle.out) { return :unrelated }
   if @is_reached_by(cycle) { :full } else { :short }
 }
@@ -57,8 +57,13 @@ fn Usual.is_reached_by(self, cycle: Cycle) -> Bool {
     return cycle.swing() * 4 >= @swing * 3 and cycle.out.sway * 4 >= @sway * 3
   }
 
-  distance = lift_distance(cycle.swing(), cycle.moving_frames())
-  distance * 5 >= lift_distance(@swing, @moving_frames) * 3
+  distance = lift_distance(cycle.swing(), working_frames_of(cycle))
+  distance * 5 >= lift_distance(@swing, @working_frames) * 3
+}
+
+// A slow lift's force is level for a moment as it turns around, and that isn't really a hold.
+fn working_frames_of(cycle: Cycle) -> Int {
+  cycle.moving_frames() + min(cycle.held_frames(), frames_per_second / 2)
 }
 
 pub fn median(values: [Int]) -> Int {

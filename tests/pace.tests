@@ -57,3 +57,11 @@ test "a wobble at the top of a curl isn't slowing" {
   wrist.rest(1.0)
   expect slowings(events_of(wrist)) == []
 }
+
+test "a slow squat whose force levels off at the bottom is still full" {
+  var wrist = ready(3_576_652_794)
+  wrist.squats(5)
+  wrist.squats(4, down: 1.8, up: 1.8)
+  wrist.rest(1.0)
+  expect counts(wrist) == [9]
+}
