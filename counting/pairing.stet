@@ -196,8 +196,9 @@ fn Pairer.nearest_home(self, attempt: Attempt, end: Point) -> Point {
   resumed = attempt.resumed else return attempt.home
   if @swing(resumed, end).abs() < @swing(attempt.home, end).abs() { return resumed }
 
-  // A twitch before the movement isn't part of it either.
-  is_twitch = @swing(attempt.home, resumed) * 4 < @swing(attempt.home, attempt.far)
+  // A twitch before the movement isn't part of it either. It has to be small enough that a full
+  // movement is still full without it.
+  is_twitch = @swing(attempt.home, resumed) * 6 < @swing(attempt.home, attempt.far)
   if is_twitch { resumed } else { attempt.home }
 }
 

@@ -78,8 +78,8 @@ test "half curls are noticed by a slanted sensor" {
   expect tallies(events_of(wrist)) == [(4, 3)]
 }
 
-test "a ripple after a dip doesn't use up the repetition around it" {
-  var wrist = ready(1_729_760_407)
+test "a dip that its axis makes very small or very large leaves the repetition whole" {
+  var wrist = ready(each(1_729_760_407, 3_617_571_325))
   wrist.curls(3)
   for degrees in [130.0, -60.0, 60.0, -130.0] { wrist.move(1.2, degrees) }
   wrist.rest(1.0)
