@@ -19,7 +19,7 @@
 - To open a set, a movement has to last at least 0.8 seconds, and turn about 12 degrees or lift about 10 cm. The opening movements have to be within 25% of each other in size and time, and may have one partial among them.
 - When a set opens, the uneven repetitions and partials just before it are announced too.
 - In a set, a turn is full at 75% of the opening's size, and a lift at 60% of its distance. A movement under about a quarter of that size isn't reported, and nor is one that's much wider or quicker.
-- A movement has 12 seconds to come back, and its set stays open for it. A return that goes out again is a partial, and the movement around it can still count once.
+- A movement has 12 seconds to come back, and its set stays open for it. The first return that goes out again is a partial, and the movement around it can still count once.
 - Partials keep a set open. Outside a set they aren't reported.
 - A repetition is slow by its own time, including any hold, or by that time and the pause before it. A set's opening repetitions are never slow.
 - An exercise that looks different starts a new set even with no rest. That set is announced once the first has ended, with its repetitions so far.

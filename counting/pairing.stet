@@ -74,6 +74,7 @@ type Attempt {
   resumed: Point? = none,
   // As much of the return as there has been.
   back: Stroke? = none,
+  has_dipped: Bool = false,
 }
 
 // Which way an axis's level goes when the wrist moves outward.
@@ -154,8 +155,11 @@ fn Pairer.go_further(edit self, attempt: Attempt, stroke: Stroke) -> Outcome? {
     if (is_deep or given_up.sway * 3 >= out.sway) and given_up.frames() > longest_bump {
       // Any ripple could come back to the level of a shallow dip, so that's no place to resume.
       resumed: Point? = if is_deep { stroke.from } else { attempt.resumed }
-      @attempt = Attempt { home: attempt.home, far: stroke.to, resumed }
-      return :unreturned(given_up)
+
+      // One dip can cross an axis's peak twice, so only the first near the far end is reported.
+      has_dipped = @swing(attempt.home, stroke.to) < 2 * out.swing
+      @attempt = Attempt { home: attempt.home, far: stroke.to, resumed, has_dipped }
+      return if attempt.has_dipped { none } else { :unreturned(given_up) }
     }
   }
 
@@ -167,7 +171,7 @@ fn Pairer.go_further(edit self, attempt: Attempt, stroke: Stroke) -> Outcome? {
 
   has_paused = stroke.from.frame - attempt.far.frame >= least_pause
   resumed: Point? = if has_paused { stroke.from } else { attempt.resumed }
-  @attempt = Attempt { home: attempt.home, far: stroke.to, resumed }
+  @attempt = Attempt { ..attempt, far: stroke.to, resumed, back: none }
   none
 }
 

@@ -79,7 +79,7 @@ test "half curls are noticed by a slanted sensor" {
 }
 
 test "a dip that its axis makes very small or very large leaves the repetition whole" {
-  var wrist = ready(each(1_729_760_407, 3_617_571_325))
+  var wrist = ready(each(342_942_114, 1_729_760_407, 3_617_571_325))
   wrist.curls(3)
   for degrees in [130.0, -60.0, 60.0, -130.0] { wrist.move(1.2, degrees) }
   wrist.rest(1.0)
