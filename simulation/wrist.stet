@@ -1,12 +1,11 @@
 // A simulated wrist, which makes the recordings for the demo, the benchmark and the tests.
 //
-// The forearm turns about the elbow, and the elbow moves up and down with the body. The sensor
-// reads gravity and the acceleration from both, with noise and tremor on top.
+// The arm turns about a joint, which itself moves up and down or forward and back. The sensor reads
+// gravity and the acceleration from both, with noise and tremor on top.
 import math { pi, tau }
 import random
 import ../signal/frames { Sample, SampleRate }
 
-const forearm_meters = 0.28
 const gravity = 9.81
 
 // A `swinging` move accelerates hardest at its ends, like a pendulum. A `deliberate` one starts and
@@ -25,6 +24,9 @@ pub data Wrist {
   // How the sensor is turned on the arm, in radians.
   pitch: F64 = 0.0,
   roll: F64 = 0.0,
+  yaw: F64 = 0.0,
+  // How far the sensor is from the joint, which is the elbow unless the arm is straight.
+  arm_meters: F64 = 0.28,
   // The forearm's angle from hanging straight down.
   degrees: F64 = 10.0,
   samples: List<Sample> = [],
@@ -46,8 +48,14 @@ pub fn Wrist.anyone(seed: Int) -> Wrist {
   }
 }
 
-// Turns the forearm and lifts the body. Positive numbers are upward.
-pub fn Wrist.move(edit self, seconds: F64, degrees: F64 = 0.0, meters: F64 = 0.0) {
+// Turns the arm upward by `degrees`, and carries it up by `meters` and level by `forward` meters.
+pub fn Wrist.move(
+  edit self,
+  seconds: F64,
+  degrees: F64 = 0.0,
+  meters: F64 = 0.0,
+  forward: F64 = 0.0,
+) {
   count = @samples_in(seconds)
   for i in 0..count {
     (done, speed, acceleration) = @style.path((F64(i) + 0.5) / F64(count))
@@ -55,8 +63,9 @@ pub fn Wrist.move(edit self, seconds: F64, degrees: F64 = 0.0, meters: F64 = 0.0
     spin = degrees.to_radians() * speed / seconds
     spin_up = degrees.to_radians() * acceleration / (seconds * seconds)
     weight = gravity + meters * acceleration / (seconds * seconds)
-    along = -weight * angle.cos() - forearm_meters * spin * spin
-    across = weight * angle.sin() + forearm_meters * spin_up
+    thrust = forward * acceleration / (seconds * seconds)
+    along = thrust * angle.sin() - weight * angle.cos() - @arm_meters * spin * spin
+    across = thrust * angle.cos() + weight * angle.sin() + @arm_meters * spin_up
     @record(1000.0 * along / gravity, 1000.0 * across / gravity)
   }
 
@@ -121,13 +130,15 @@ fn Style.path(self, t: F64) -> (F64, F64, F64) {
 }
 
 fn Wrist.record(edit self, along: F64, across: F64) {
-  x = along * @pitch.cos() - across * @pitch.sin()
+  ahead = along * @pitch.cos() - across * @pitch.sin()
   side = along * @pitch.sin() + across * @pitch.cos()
+  x = ahead * @yaw.cos() - side * @roll.cos() * @yaw.sin()
+  y = ahead * @yaw.sin() + side * @roll.cos() * @yaw.cos()
   error = @offset + @tremor * (tau * @tremor_hertz * F64(@samples.size) / F64(@rate)).sin()
   @samples.push(
     reading(
       x + error + @noise * @rng.normal(),
-      side * @roll.cos() + error + @noise * @rng.normal(),
+      y + error + @noise * @rng.normal(),
       side * @roll.sin() + error + @noise * @rng.normal(),
     )
   )

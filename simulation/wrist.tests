@@ -1,7 +1,7 @@
 fn length(sample: Sample) -> F64 { F64(sample.x).hypot(F64(sample.y)).hypot(F64(sample.z)) }
 
 test "a still wrist reads 1 g, whichever way it faces" (seed: u32) {
-  var wrist = Wrist { ..Wrist.anyone(seed), noise: 0.0, tremor: 0.0, offset: 0.0 }
+  var wrist = Wrist { ..Wrist.anyone(seed), noise: 0.0, tremor: 0.0, offset: 0.0, yaw: F64(seed) }
   wrist.rest(1.0)
   expect wrist.samples.size == wrist.rate
   expect wrist.samples.all(sample => (length(sample) - 1000.0).abs() < 1.0)
@@ -17,4 +17,17 @@ test "the acceleration of a lift adds up to its height" {
   }
 
   expect speed.abs() < 0.01 and (height - 0.5).abs() < 0.01
+}
+
+test "the acceleration of a level move adds up to its length, and leaves gravity alone" {
+  var wrist = Wrist { style: each(Style.all), noise: 0.0, tremor: 0.0, degrees: 90.0 }
+  wrist.move(1.0, forward: 0.4)
+  var speed = 0.0, distance = 0.0
+  for sample in wrist.samples {
+    speed += F64(sample.x) / 1000.0 * gravity / 50.0
+    distance += speed / 50.0
+    expect (sample.y, sample.z) == (1000, 0)
+  }
+
+  expect speed.abs() < 0.01 and (distance - 0.4).abs() < 0.01
 }
