@@ -1,4 +1,4 @@
-import reps { Counter, Event, Options, Repetition, SetStart, SetSummary }
+import reps { Counter, Event, Options, Partial, Repetition, SetStart, SetSummary, Slowing }
 import ../simulation/wrist { Wrist }
 
 // Someone who has been standing still for three seconds.
@@ -29,6 +29,19 @@ pub fn repetitions(events: [Event]) -> List<Repetition> {
 
 pub fn summaries(events: [Event]) -> List<SetSummary> {
   events.filter_map(event => if event is :set_ended(summary) { summary } else { none })
+}
+
+pub fn partials(events: [Event]) -> List<Partial> {
+  events.filter_map(event => if event is :partial(partial) { partial } else { none })
+}
+
+// The repetitions and the partials of each set.
+pub fn tallies(events: [Event]) -> List<(Int, Int)> {
+  summaries(events).map(set => (set.repetitions, set.partials))
+}
+
+pub fn slowings(events: [Event]) -> List<Slowing> {
+  events.filter_map(event => if event is :slowing(slowing) { slowing } else { none })
 }
 
 pub fn is_near(found: Duration, expected: Duration, tolerance: Duration) -> Bool {

@@ -1,9 +1,5 @@
-import reps { Event, Options, Slowing }
-import ./helpers { counts, events_of, ready, repetitions }
-
-fn slowings(events: [Event]) -> List<Slowing> {
-  events.filter_map(event => if event is :slowing(slowing) { slowing } else { none })
-}
+import reps { Options, Slowing }
+import ./helpers { counts, events_of, ready, repetitions, slowings }
 
 test "slowing is noted once, where it began, and the slow repetitions count" (
   seed: u32,

@@ -1,14 +1,4 @@
-import reps { Event, Partial }
-import ./helpers { events_of, is_near, ready, summaries, time_of }
-
-fn partials(events: [Event]) -> List<Partial> {
-  events.filter_map(event => if event is :partial(partial) { partial } else { none })
-}
-
-// The repetitions and the partials of each set.
-fn tallies(events: [Event]) -> List<(Int, Int)> {
-  summaries(events).map(set => (set.repetitions, set.partials))
-}
+import ./helpers { events_of, is_near, partials, ready, tallies, time_of }
 
 test "half curls are partial, and the set goes on" (seed: u32) {
   var wrist = ready(seed)
