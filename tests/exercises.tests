@@ -1,5 +1,9 @@
-// Helpers that perform a steady set.
+// Helpers that perform a steady set, and compare what's announced with what was done.
+import math { tau }
+import random
+import reps { Counter, Event }
 import ../simulation/wrist { Style, Wrist }
+import ./helpers { tallies }
 
 // The seconds that each part of a repetition takes, and where its way out goes.
 pub data Exercise {
@@ -12,14 +16,22 @@ pub data Exercise {
   forward: F64 = 0.0,
 }
 
-pub fn perform(edit wrist: Wrist, exercise: Exercise, count: Int) {
+// The samples at which a repetition's two halves began and ended.
+pub data Performed { start: Int, far: Int, returning: Int, end: Int }
+
+pub fn perform(edit wrist: Wrist, exercise: Exercise, count: Int) -> List<Performed> {
   Exercise { out, hold, back, pause, degrees, meters, forward } = exercise
-  for _ in 0..count {
+  List.filled_by(count, _ => {
+    start = wrist.samples.size
     wrist.move(out, degrees, meters, forward)
+    far = wrist.samples.size
     wrist.rest(hold)
+    returning = wrist.samples.size
     wrist.move(back, -degrees, -meters, -forward)
+    end = wrist.samples.size
     wrist.rest(pause)
-  }
+    Performed { start, far, returning, end }
+  })
 }
 
 // Someone who has been still for four seconds, with an ordinary sensor or a perfect one.
@@ -28,4 +40,53 @@ pub fn standing(style: Style, is_noisy: Bool, degrees: F64 = 10.0) -> Wrist {
   if not is_noisy { (wrist.noise, wrist.tremor) = (0.0, 0.0) }
   wrist.rest(4.0)
   wrist
+}
+
+// Anyone at all, who has been still for four seconds.
+pub fn anyone_standing(seed: Int, degrees: F64) -> Wrist {
+  var rng = random.stream(seed, 4)
+  var wrist = Wrist { ..Wrist.anyone(seed), degrees, yaw: tau * rng.float() }
+  wrist.rest(4.0)
+  wrist
+}
+
+// Half of these are at the very ends of the range.
+pub fn draw(edit rng: random.Rng, low: F64, high: F64) -> F64 {
+  low + (high - low) * (2.0 * rng.float() - 0.5).clamp(0.0, 1.0)
+}
+
+// Halves of one to three seconds, and pauses of up to two.
+pub fn any_tempo(edit rng: random.Rng) -> Exercise {
+  (out, back) = (draw(edit rng, 1.0, 3.0), draw(edit rng, 1.0, 3.0))
+  (hold, pause) = (draw(edit rng, 0.0, 2.0), draw(edit rng, 0.0, 2.0))
+  Exercise { out, hold, back, pause }
+}
+
+// From 35 cm to as far as a person can reach, in either direction.
+pub fn any_meters(edit rng: random.Rng) -> F64 {
+  meters = draw(edit rng, 0.35, 1.2)
+  if rng.chance(0.5) { meters } else { -meters }
+}
+
+// There's one set, with every repetition and no partial. Each covers its own way out and back, and
+// is announced once it's nearly back. After the opening three, that takes at most a second more.
+pub fn expect_counted(wrist: Wrist, performed: [Performed]) -> List<Event> {
+  var counter = Counter(wrist.rate), heard = List<(Int, Event)>(), now = 0
+  for batch in wrist.samples.chunks(wrist.rate / 10) {
+    for event in counter.push(batch) { heard.push((now, event)) }
+    now += batch.size
+  }
+
+  events = heard.map(((_, event)) => event)
+  expect tallies(events) == [(performed.size, 0)]
+  for (at, event) in heard {
+    :repetition(repetition) = event else continue
+    Performed { start, far, returning, end } = performed[repetition.number - 1]
+    expect start - wrist.rate < repetition.start < (start + far) / 2
+    expect (returning + end) / 2 < repetition.end <= at
+    expect at > end - (end - returning) / 4
+    expect repetition.number <= 3 or at <= end + wrist.rate
+  }
+
+  events
 }

@@ -1,6 +1,9 @@
+import random
 import reps { Direction }
 import ../simulation/wrist { Style }
-import ./exercises { Exercise, perform, standing }
+import ./exercises {
+  Exercise, any_meters, any_tempo, anyone_standing, draw, expect_counted, perform, standing,
+}
 import ./helpers { events_of, partials, slowings, starts, tallies }
 
 const slow_squat = Exercise { out: 3.0, back: 1.0, pause: 1.0, meters: -0.5 }
@@ -13,7 +16,7 @@ test "a set with slow lowering is counted" {
   )
 
   var wrist = standing(each(Style.all), each(false, true))
-  perform(edit wrist, exercise, 10)
+  _ = perform(edit wrist, exercise, 10)
   wrist.rest(8.0)
 
   events = events_of(wrist)
@@ -24,7 +27,7 @@ test "a set with slow lowering is counted" {
 
 test "a slow squat that stays down is partial" {
   var wrist = standing(each(Style.all), each(false, true))
-  perform(edit wrist, slow_squat, 5)
+  _ = perform(edit wrist, slow_squat, 5)
   wrist.move(3.0, meters: -0.5)
   wrist.rest(8.0)
 
@@ -35,11 +38,43 @@ test "a slow squat that stays down is partial" {
 
 test "slow lowering after a brisk start is counted, and is slowing" {
   var wrist = standing(each(Style.all), each(false, true))
-  perform(edit wrist, Exercise { ..slow_squat, out: 1.5 }, 5)
-  perform(edit wrist, slow_squat, 3)
+  _ = perform(edit wrist, Exercise { ..slow_squat, out: 1.5 }, 5)
+  _ = perform(edit wrist, slow_squat, 3)
   wrist.rest(8.0)
 
   events = events_of(wrist)
   expect tallies(events) == [(8, 0)]
   expect slowings(events).map(slowing => slowing.repetition) == [6]
+}
+
+test "every repetition of any steady set of lifts is counted" (seed: u32) {
+  var rng = random.stream(seed, 5)
+  var wrist = anyone_standing(seed, 180.0 * rng.float())
+  meters = any_meters(edit rng)
+  performed = perform(edit wrist, Exercise { ..any_tempo(edit rng), meters }, rng.between(3, 10))
+  wrist.rest(8.0)
+
+  events = expect_counted(wrist, performed)
+  expect (starts(events)[0].first_move is :up) == (meters > 0.0)
+  expect slowings(events) == []
+}
+
+test "a lift is as full at one tempo as at another" (seed: u32) {
+  var rng = random.stream(seed, 5), wrist = anyone_standing(seed, 10.0)
+  meters = any_meters(edit rng)
+  first = perform(edit wrist, Exercise { ..any_tempo(edit rng), meters }, 4)
+  later = perform(edit wrist, Exercise { ..any_tempo(edit rng), meters }, 2)
+  wrist.rest(8.0)
+  _ = expect_counted(wrist, first + later)
+}
+
+test "a lift that comes a third of the way back doesn't count, at any tempo" (seed: u32) {
+  var rng = random.stream(seed, 5), wrist = anyone_standing(seed, 10.0)
+  meters = any_meters(edit rng)
+  exercise = Exercise { ..any_tempo(edit rng), meters }
+  _ = perform(edit wrist, exercise, 4)
+  wrist.move(exercise.out, meters: meters)
+  wrist.move(draw(edit rng, 0.6, 3.0), meters: -meters / 3.0)
+  wrist.rest(8.0)
+  expect tallies(events_of(wrist)) == [(4, 1)]
 }
