@@ -1,0 +1,66 @@
+import math { pi }
+
+const anything = Expected {
+  room: 100,
+  least_score: 0.0,
+  least_millimeters: 80.0,
+  millimeters: 0.0,
+  bend: 0.0,
+}
+
+// The force at each step of a move on the minimum-jerk path, in thousandths of g.
+fn forces(millimeters: F32, steps: Size) -> List<F32> {
+  List.filled_by(steps, i => {
+    (t, seconds) = ((F32(i) + 0.5) / F32(steps), F32(steps) * 0.08)
+    millimeters * 60.0 * t * (1.0 - t) * (1.0 - 2.0 * t) / (seconds * seconds * 9.81)
+  })
+}
+
+fn fit_of<n>(forces: [F32], rest: [F32; n], heading: [F32; n]) -> Fit<n>? {
+  var spans = Spans<n> {}
+  for force in List.filled(longest_span, F32(0)) + forces {
+    var reading = rest
+    for axis in 0..n { reading[axis] += force * heading[axis] }
+    spans.add(rest, reading)
+  }
+
+  spans.best_fit(anything)
+}
+
+test "a lift's distance is within 5%, whatever its pace and whatever gravity reads" {
+  millimeters: F32 = each(-900.0, -350.0, 350.0, 900.0)
+  gravity: F32 = each(960.0, 1030.0)
+  fit = fit_of(forces(millimeters, each(12..=38)), [gravity], [1.0]) else panic("it's a move")
+  expect 0.95 < fit.millimeters[0] / millimeters < 1.05
+}
+
+test "a level move is shared among the axes, which leave a lift to the length" {
+  rest: [F32; 3] = [600.0, 800.0, 0.0]
+  fit = fit_of(forces(500.0, 20), rest, [0.8, -0.6, 0.0]) else panic("it's a move")
+  for axis, part in [F32(400), -300.0, 0.0] { expect (fit.millimeters[axis] - part).abs() < 20.0 }
+  expect fit_of(forces(500.0, 20), rest, [0.6, 0.8, 0.0]) is none
+}
+
+test "asking at every step, or only at the last, gives the same fit" {
+  pushes = List.filled(each(0, 7, 100), F32(0)) + forces(500.0, 20)
+  var eager = Spans<1> {}, lazy = Spans<1> {}
+  for push in pushes {
+    _ = eager.best_fit(anything)
+    eager.add([1000.0], [1000.0 + push])
+    lazy.add([1000.0], [1000.0 + push])
+  }
+
+  fit = lazy.best_fit(anything)
+  expect fit is not none
+  expect eager.best_fit(anything) == fit
+}
+
+test "a push isn't a move until it has been braked" {
+  expect fit_of(forces(500.0, 30)[..each(0..=15)], [F32(1000)], [1.0]) is none
+}
+
+test "a reading that goes to a new level and stays there isn't a move" {
+  turning = List.filled_by(20, i => F32(100.0 * (1.0 - (pi * F64(i) / 20.0).cos())))
+  held = List.filled(each(0..30), F32(200))
+  expect fit_of(turning + held, [F32(0), 0.0, 1000.0], [1.0, 0.0, 0.0]) is none
+}
