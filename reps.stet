@@ -54,8 +54,8 @@ pub fn Counter.push(edit self, samples: [Sample]) -> List<Event> {
   claim @repetitions == old @repetitions + result.count(event => event is :repetition(_))
 
   var events = List<Event>()
-  @framer.push(samples, frame => @filter.push(frame, turn => @tracker.add(turn, edit events)))
-  @filter.flush(turn => @tracker.add(turn, edit events))
+  @framer.push(samples, frame => @filter.push(frame, found => @tracker.add(found, edit events)))
+  @filter.flush(found => @tracker.add(found, edit events))
   @tracker.pass_time(@filter.frontier(), edit events)
   @repetitions += events.count(event => event is :repetition(_))
   events
@@ -64,7 +64,7 @@ pub fn Counter.push(edit self, samples: [Sample]) -> List<Event> {
 // Ends the stream. Returns a repetition that was just coming back, and the end of an open set.
 pub fn Counter.finish(take self) -> List<Event> {
   var events = List<Event>()
-  @filter.finish(turn => @tracker.add(turn, edit events))
+  @filter.finish(found => @tracker.add(found, edit events))
   @tracker.finish(edit events)
   events
 }

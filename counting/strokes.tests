@@ -1,15 +1,16 @@
-import ../signal/filter { Filter }
+import ../signal/filter { Filter, Finding }
 import ../signal/frames { Framer }
 import ../simulation/wrist { Wrist }
 
 // The directions of the strokes in a recording.
 fn directions(wrist: Wrist, axis: Axis) -> List<Int> {
-  var framer = Framer(wrist.rate), filter = Filter(), turns = List<Turn>()
-  framer.push(wrist.samples, frame => filter.push(frame, turn => turns.push(turn)))
-  filter.flush(turn => turns.push(turn))
+  var framer = Framer(wrist.rate), filter = Filter(), found = List<Finding>()
+  framer.push(wrist.samples, frame => filter.push(frame, finding => found.push(finding)))
+  filter.flush(finding => found.push(finding))
 
   var finder = StrokeFinder(axis), signs = List<Int>()
-  for turn in turns {
+  for finding in found {
+    :turn(turn) = finding else continue
     if finder.add(turn) is some(stroke) { signs.push(stroke.change(axis).sign()) }
   }
 

@@ -1,5 +1,5 @@
 // Follows the turning points of every axis, and opens, counts and ends sets.
-import ../signal/filter { Axis, Turn }
+import ../signal/filter { Axis, Finding }
 import ../signal/frames { SampleRate, duration_of, frames_per_second, position_of }
 import ./events { Event, Rest }
 import ./open_set { OpenSet }
@@ -34,7 +34,8 @@ pub fn Tracker.new(rate: SampleRate, options: Options) -> Tracker {
   }
 }
 
-pub fn Tracker.add(edit self, turn: Turn, edit events: List<Event>) {
+pub fn Tracker.add(edit self, finding: Finding, edit events: List<Event>) {
+  :turn(turn) = finding else return
   @pass_time(turn.point.frame, edit events)
   for axis in Axis.all {
     stroke = @finders[Int(axis)].add(turn) else continue

@@ -1,11 +1,12 @@
 // The moving filters, which drop knocks, smooth tremor, remove gravity and find local highs and
-// lows.
+// lows. They also feed the search for straight moves.
 //
 // Each stage has a track of its own, with one number for each frame, and works on a row of frames
 // at a time. None keeps a running sum: every number is worked out afresh from a fixed window, in a
 // fixed order, so its rounding can't depend on where a batch began.
-import masks
 import ./frames { Frame }
+import ./moves { Move, MoveFinder }
+import ./spans { frames_per_step }
 
 // x, y and z are the reading's direction on the sensor's own axes, and show the wrist turning, as
 // in a curl. `vertical` is its length with gravity removed, and shows a straight lift such as a
@@ -33,6 +34,9 @@ pub fn Trends.on(self, axis: Axis) -> Trend {
 // A point where some axis starts or stops rising or falling, and the trends from there on. A local
 // high is where a rise stops, and a low is where a fall does.
 pub data Turn { point: Point, trends: Trends }
+
+// A move is only found some time after its end, so it comes with the frame at which it was.
+pub type Finding = turn(Turn) | move(Move, Int)
 
 // A frame is part of a knock if it's this far from the median of 5 frames around it, 2 apart.
 const least_knock: F32 = 200.0
@@ -79,10 +83,12 @@ pub type Filter {
   raw: [Track; 3],
   steadied: [Track; 3],
   half_smoothed: [Track; 3],
+  smoothed: [Track; 3],
   levels: [Track; 4],
   weight: Track,
   short_gravity: Track,
   trends: [u32; track_end + lanes],
+  moves: MoveFinder = MoveFinder(),
   // The slots in done..filled are waiting to be filtered.
   done: Slot = history,
   filled: Slot = history,
@@ -96,6 +102,7 @@ pub fn Filter.new() -> Filter {
     raw: [blank; 3],
     steadied: [blank; 3],
     half_smoothed: [blank; 3],
+    smoothed: [blank; 3],
     levels: [blank; 4],
     weight: at_rest,
     short_gravity: at_rest,
@@ -103,8 +110,8 @@ pub fn Filter.new() -> Filter {
   }
 }
 
-// Queues a frame. Its turns are only sure to have been visited after the next flush.
-pub inline fn Filter.push(edit self, frame: Frame, visit: fn(Turn)) {
+// Queues a frame. Its findings are only sure to have been visited after the next flush.
+pub inline fn Filter.push(edit self, frame: Frame, visit: fn(Finding)) {
   if @filled == track_end {
     @flush(visit)
     @rewind()
@@ -114,8 +121,8 @@ pub inline fn Filter.push(edit self, frame: Frame, visit: fn(Turn)) {
   @filled += 1
 }
 
-// Filters the frames that are waiting, and visits their turns in order.
-pub fn Filter.flush(edit self, visit: fn(Turn)) {
+// Filters the frames that are waiting, and visits their findings in order.
+pub fn Filter.flush(edit self, visit: fn(Finding)) {
   if @done == @filled { return }
   if @frames_done == 0 { @fill_history_from_first_frame() }
   @drop_knocks()
@@ -126,17 +133,18 @@ pub fn Filter.flush(edit self, visit: fn(Turn)) {
   // The first trends rest on the made-up history, so they're left flat.
   for slot in @done..min(@filled, @done + trend_span - @frames_done) { @trends[slot] = 0 }
 
-  for row in @done..@filled by lanes {
-    var changes = u64(masks.bitmask_x16(k => @trends[row + k] != @trends[row + k - 1]))
-    while changes != 0 {
-      slot = row + masks.first_set_bit(changes)
-      if slot >= @filled { break }
-      visit(Turn {
+  for slot in @done..@filled {
+    frame = @frames_done + (slot - @done)
+    if frame % frames_per_step == 0 {
+      reading = [@smoothed[0][slot], @smoothed[1][slot], @smoothed[2][slot]]
+      @moves.add(reading, move => visit(:move(move, frame - trend_span / 2)))
+    }
+
+    if @trends[slot] != @trends[slot - 1] {
+      visit(:turn(Turn {
         point: @point_at(slot - slope_window / 2),
         trends: Trends { bits: @trends[slot] },
-      })
-
-      changes = masks.clear_first_set_bit(changes)
+      }))
     }
   }
 
@@ -144,11 +152,12 @@ pub fn Filter.flush(edit self, visit: fn(Turn)) {
   @done = @filled
 }
 
-// No turn that's still to come will be before this frame.
+// No finding that's still to come will be before this frame.
 pub fn Filter.frontier(self) -> Int { @frames_done - trend_span / 2 }
 
-// Ends the stream, and visits its remaining turns. The last of them stops every axis.
-pub fn Filter.finish(edit self, visit: fn(Turn)) {
+// Ends the stream, and visits its remaining findings. The last of them is a turn that stops every
+// axis.
+pub fn Filter.finish(edit self, visit: fn(Finding)) {
   @flush(visit)
 
   // This draws out the frames that the median is waiting on. It repeats one that has been through
@@ -156,7 +165,9 @@ pub fn Filter.finish(edit self, visit: fn(Turn)) {
   padding = [@steadied[0][@done - 1], @steadied[1][@done - 1], @steadied[2][@done - 1]]
   for _ in 0..knock_span / 2 { @push(padding, visit) }
   @flush(visit)
-  if @last_turn() is some(turn) { visit(turn) }
+  now = @frontier()
+  @moves.finish(move => visit(:move(move, now)))
+  if @last_turn() is some(turn) { visit(:turn(turn)) }
 }
 
 fn Filter.last_turn(self) -> Turn? {
@@ -250,7 +261,7 @@ simd fn Filter.smooth_tremor(edit self) {
   for axis in 0..3 {
     for row in @done..@filled by lanes {
       means = moving_means<narrow_window, 1>(@half_smoothed[axis], row)
-      for k in 0..lanes { @levels[axis][row + k] = means[k] }
+      for k in 0..lanes { @smoothed[axis][row + k] = means[k] }
     }
   }
 }
@@ -263,7 +274,7 @@ simd fn Filter.remove_gravity(edit self) {
   for row in @done..@filled by lanes {
     var lengths = [F32(0); lanes]
     for k in 0..lanes {
-      (x, y, z) = (@levels[0][row + k], @levels[1][row + k], @levels[2][row + k])
+      (x, y, z) = (@smoothed[0][row + k], @smoothed[1][row + k], @smoothed[2][row + k])
       lengths[k] = (x * x + y * y + z * z).sqrt()
     }
 
@@ -274,7 +285,9 @@ simd fn Filter.remove_gravity(edit self) {
     }
 
     for axis in 0..3 {
-      for k in 0..lanes { @levels[axis][row + k] *= scales[k] }
+      for k in 0..lanes {
+        @levels[axis][row + k] = @smoothed[axis][row + k] * scales[k]
+      }
     }
 
     for k in 0..lanes { @levels[vertical][row + k] = lengths[k] }

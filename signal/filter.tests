@@ -62,13 +62,13 @@ fn plain_means(values: [F32], taps: Int, step: Int, before_start: F32) -> List<F
 }
 
 fn turns_of(frames: [Frame], batch_size: Int = 10_000) -> List<Turn> {
-  var filter = Filter(), turns = List<Turn>()
+  var filter = Filter(), found = List<Finding>()
   for batch in frames.chunks(batch_size) {
-    for frame in batch { filter.push(frame, turn => turns.push(turn)) }
-    filter.flush(turn => turns.push(turn))
+    for frame in batch { filter.push(frame, finding => found.push(finding)) }
+    filter.flush(finding => found.push(finding))
   }
 
-  turns
+  found.filter_map(finding => if finding is :turn(turn) { turn } else { none })
 }
 
 // A sine wave on z, across a steady reading on x.
