@@ -1,9 +1,7 @@
 # Notes
 
 ## Open questions
-- **Which sensor?** The spec says "three-axis motion samples". They're taken to be an accelerometer's, in thousandths of g, with gravity left in, at a steady rate.
-- **How full is "full"?** The package isn't told the exercise, so a set's opening repetitions are the measure for the rest of it.
-- **Are the thresholds right for real people?** No recordings came with the spec. They were chosen on a simulated wrist, and should be tried on real ones.
+None.
 
 ## Rules that must always hold
 1. A repetition counts only after I've moved all the way out and come back.
@@ -11,15 +9,15 @@
 3. A single jolt never starts a set.
 4. My counts and their sample positions are the same however the stream is split into batches.
 5. No movement of mine is counted twice.
-6. Every repetition of a steady set is counted, whichever way the watch faces, and my fidgeting isn't.
+6. Every repetition of a steady set is counted, whichever way the watch faces, also when I lower slowly. My fidgeting isn't.
 
 ## Other rules
 - A sensor gives 10 to 100,000 samples a second, as a whole number, with no gaps. After a gap, finish the counter and make a new one.
 - Positions and times come in steps of a 25th of a second. The stream's first half second isn't examined.
-- To open a set, a movement has to last at least 0.8 seconds, and turn about 12 degrees or lift about 10 cm. The opening movements have to be within 25% of each other in size and time, and may have one partial among them.
+- To open a set, a movement has to last at least 0.8 seconds, and turn about 12 degrees or lift about 10 cm. The opening movements have to be within 25% of each other in size and time, or a third in a straight movement's distance, and may have one partial among them.
 - When a set opens, the uneven repetitions and partials just before it are announced too.
-- In a set, a turn is full at 75% of the opening's size, and a lift at 60% of its distance. A movement under about a quarter of that size isn't reported, and nor is one that's much wider or quicker.
-- A movement has 12 seconds to come back, and its set stays open for it. The first return that goes out again is a partial, and the movement around it can still count once.
+- A set's opening repetitions are the measure of "full". A turn is full at 75% of their size, and a straight movement at 60% of their distance, at any tempo. A movement under about a quarter of that size isn't reported, and nor is a turn that's much wider or quicker.
+- A movement has 12 seconds to come back, and its set stays open for it. A return that goes out again is a partial (in a turn, only the first), and the movement around it can still count once.
 - Partials keep a set open. Outside a set they aren't reported.
 - A repetition is slow by its own time, including any hold, or by that time and the pause before it. A set's opening repetitions are never slow.
 - An exercise that looks different starts a new set even with no rest. That set is announced once the first has ended, with its repetitions so far.

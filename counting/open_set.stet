@@ -5,7 +5,7 @@ import ./events { Direction, Event, Partial, Repetition, SetStart, SetSummary, S
 import ./opening { Movement, Opening }
 import ./options { Options }
 import ./pace { Pace, Timing }
-import ./pairing { Cycle, Leg, Outward }
+import ./pairing { Cycle, Gauge, Leg, Outward }
 import ./usual { Usual, median }
 
 pub type OpenSet {
@@ -60,6 +60,10 @@ pub fn OpenSet.begin(
 }
 
 fn first_move_of(opening: Opening) -> Direction {
+  if opening.usual.gauge is :distance {
+    return if opening.outward is :falling { :down } else { :up }
+  }
+
   if opening.movements.sum(movement => movement.cycle.lightening) > 0 { :up } else { :down }
 }
 
@@ -70,8 +74,8 @@ fn timing_of(opening: Opening) -> Timing {
   Timing { length: median(lengths), period: median(periods) }
 }
 
-pub fn OpenSet.is_on(self, axis: Axis, outward: Outward) -> Bool {
-  @usual.axis == axis and @outward == outward
+pub fn OpenSet.is_on(self, axis: Axis, gauge: Gauge, outward: Outward) -> Bool {
+  @usual.axis == axis and @usual.gauge == gauge and @outward == outward
 }
 
 // Returns whether the cycle was part of this set.

@@ -3,8 +3,8 @@
 import ../signal/filter { Axis }
 import ../signal/frames { frames_per_second }
 import ./options { OpeningRepetitions }
-import ./pairing { Cycle, Outward, lift_distance, tilt_between }
-import ./usual { Usual, Verdict, is_jolt }
+import ./pairing { Cycle, Gauge, Outward, lift_distance, stroke_gauge, tilt_between }
+import ./usual { Usual, Verdict, is_jolt, median }
 
 // Anything quicker is shaking or waving.
 const shortest_cycle = frames_per_second * 4 / 5
@@ -16,6 +16,16 @@ const least_lift = 50
 // About 10 cm. Vibration can be as strong as a lift, and fairly regular, but it goes nowhere.
 const least_lift_distance = 125_000
 
+// Straight moves open a set from 11 cm. Noise can look like a small, slow move, so those need 16.
+const least_distance = 110
+const least_slow_distance = 160
+const slow_cycle = 4 * frames_per_second
+
+// A wrist that turns by more than about 14 degrees is counted by its strokes. So is a quick lift,
+// whose force is clear and whose distance isn't.
+const most_straight_sway = 250
+const quick_lift = 32
+
 pub data Movement { cycle: Cycle, is_full: Bool }
 
 // The movements that a set begins with, in order. The first is a full one.
@@ -25,25 +35,40 @@ pub fn Opening.start(self) -> Size { @movements[0].cycle.out.start }
 
 // The recent cycles in one direction of one axis, with no rest between them. `streak` has the
 // latest ones that are alike, newest first.
-type Chain { axis: Axis, outward: Outward, cycles: List<Cycle> = [], streak: List<Cycle> = [] }
+type Chain {
+  axis: Axis,
+  gauge: Gauge,
+  outward: Outward,
+  cycles: List<Cycle> = [],
+  streak: List<Cycle> = [],
+}
 
 pub type Opener {
   needed: OpeningRepetitions,
   rest_frames: Int,
+  // The chains of strokes, and then those of straight moves.
   chains: List<Chain>,
+  // Where the latest cycle began, and where the latest one of strokes ended.
+  latest_start: Size = 0,
   latest_end: Size = 0,
 }
 
 pub fn Opener.new(needed: OpeningRepetitions, rest_frames: Int) -> Opener {
-  chains = Axis.all.flat_map(axis => Outward.all.map(outward => Chain { axis, outward }))
-  Opener { needed, rest_frames, chains }
+  strokes = Axis.all.flat_map(axis => {
+    Outward.all.map(outward => Chain { axis, gauge: stroke_gauge(axis), outward })
+  })
+
+  moves = strokes.map(chain => Chain { ..chain, gauge: :distance })
+  Opener { needed, rest_frames, chains: strokes + moves }
 }
 
 pub fn Opener.add(edit self, outward: Outward, cycle: Cycle) {
   if not could_be_exercise(cycle) { return }
-  @latest_end = cycle.back.end
+  @latest_start = cycle.out.start
+  if cycle.gauge is not :distance { @latest_end = cycle.back.end }
 
-  edit chain = @chains[2 * Int(cycle.axis) + Int(outward)]
+  first = if cycle.gauge is :distance { @chains.size / 2 } else { 0 }
+  edit chain = @chains[first + 2 * Int(cycle.axis) + Int(outward)]
   if chain.cycles.last() is some(last) and cycle.out.start - last.back.end > @rest_frames {
     chain.clear()
   }
@@ -74,12 +99,29 @@ pub fn Opener.opening(self) -> Opening? {
   // One movement never starts a set, however large it is and however many axes saw it.
   claim if @chains.all(chain => chain.cycles.size <= 1) { result is none }
 
-  longest = @chains.map(chain => @live_streak(chain)).max() else return none
+  straight = @chains.filter(chain => @live_streak(chain) > 0 and chain.is_straight())
+  by_strokes =
+    @clearest_opening(@chains[..@chains.size / 2]) else return @clearest_opening(straight)
+
+  // A straight move makes strokes too, which end sooner but miss a slow move. So if the same
+  // movement has been seen as straight moves, the set waits for those.
+  if straight.any(chain => chain.covers(by_strokes)) {
+    @clearest_opening(straight)
+  } else {
+    by_strokes
+  }
+}
+
+fn Opener.clearest_opening(self, chains: [Chain]) -> Opening? {
+  claim if result is some(opening) { opening.movements.count(each => each.is_full) >= @needed }
+  claim if chains.all(chain => chain.cycles.size <= 1) { result is none }
+
+  longest = chains.map(chain => @live_streak(chain)).max() else return none
   if longest < @needed { return none }
 
   // The axes finish a cycle at slightly different moments, so a clearer one may be one behind.
   enough = if longest == @needed { @needed - 1 } else { @needed }
-  contenders = @chains.filter(chain => @live_streak(chain) >= enough)
+  contenders = chains.filter(chain => @live_streak(chain) >= enough)
   ready = contenders.filter(chain => chain.streak.size >= @needed)
   best = try ready.max_by(Chain.clarity)
   for chain in contenders {
@@ -95,15 +137,21 @@ pub fn Opener.opening(self) -> Opening? {
 
 fn Opener.live_streak(self, chain: Chain) -> Int {
   newest = chain.streak.first() else return 0
-  if @latest_end - newest.back.end > @rest_frames { 0 } else { chain.streak.size }
+
+  // A straight move is found late, so its chain may still be about to see the latest cycle.
+  now = if chain.gauge is :distance { @latest_start } else { @latest_end }
+  if now - newest.back.end > @rest_frames { 0 } else { chain.streak.size }
 }
 
 fn could_be_exercise(cycle: Cycle) -> Bool {
   if cycle.frames() < shortest_cycle or is_jolt(cycle) { return false }
 
+  // Straight moves are judged as a streak, so that none is lost for being just under a limit.
+  if cycle.gauge is :distance { return true }
+
   // The whole wrist has to come back, since one wide turn takes a crossing axis out and back.
   if cycle.drift > max(250, cycle.out.sway * 3 / 4) { return false }
-  if cycle.axis is :vertical {
+  if cycle.gauge is :force {
     distance = lift_distance(cycle.swing(), cycle.moving_frames())
     return cycle.swing() >= least_lift and distance >= least_lift_distance
   }
@@ -133,9 +181,15 @@ fn streak_ending(cycles: [Cycle]) -> List<Cycle> {
 }
 
 fn are_alike(a: Cycle, b: Cycle) -> Bool {
+  // Distances are rougher than levels, so they need only be within a third of each other.
+  if a.gauge is :distance {
+    return min(a.swing(), b.swing()) * 3 >= max(a.swing(), b.swing()) * 2
+      and are_close(a.frames(), b.frames())
+  }
+
   are_close(a.swing(), b.swing())
     and are_close(a.frames(), b.frames())
-    and (a.axis is :vertical or are_close(a.out.sway, b.out.sway))
+    and (a.gauge is :force or are_close(a.out.sway, b.out.sway))
     and tilt_between(a.far, b.far) <= max(250, a.out.sway / 2)
 }
 
@@ -146,6 +200,21 @@ fn are_close(a: Int, b: Int) -> Bool { min(a, b) * 4 >= max(a, b) * 3 }
 fn Chain.clarity(self) -> Int {
   usual = Usual.of(@streak)
   if @axis is :vertical { 3 * usual.swing } else { (usual.swing + 3 * usual.sway) / 2 }
+}
+
+// Whether the streak is of straight moves that can open a set.
+fn Chain.is_straight(self) -> Bool {
+  if @gauge is not :distance { return false }
+  if @axis is :vertical and median(@streak.map(Cycle.moving_frames)) < quick_lift { return false }
+  usual = Usual.of(@streak)
+  least = if usual.working_frames > slow_cycle { least_slow_distance } else { least_distance }
+  usual.swing >= least and usual.sway <= most_straight_sway
+}
+
+// Whether this chain saw the opening from its first movement, and has missed none but the latest.
+fn Chain.covers(self, opening: Opening) -> Bool {
+  earlier = opening.movements.count(movement => movement.is_full) - 1
+  @cycles.size >= earlier and @cycles[0].out.start < opening.movements[0].cycle.out.end
 }
 
 // Reaches back before the streak, since a set's first repetitions are often uneven.

@@ -1,7 +1,8 @@
-// Pairs an outward stroke with its return. Only this module can make a Cycle, and only a Cycle can
-// become a repetition.
+// Pairs an outward stroke or move with its return. Only this module can make a Cycle, and only a
+// Cycle can become a repetition.
 import ../signal/filter { Axis, Point }
 import ../signal/frames { frames_per_second }
+import ../signal/moves { Move }
 import ./strokes { Stroke }
 
 // A movement that hasn't come back after this long was a change of posture.
@@ -13,8 +14,16 @@ const least_pause = frames_per_second * 2 / 5
 // A reversal that's no longer than this is what's left of a knock.
 const longest_bump = frames_per_second / 4
 
-// Half of a movement. It runs between two frames, changes its axis's level by `swing`, and turns
-// the wrist by `sway`.
+// What a swing measures. A stroke's is a change of level, which is a tilt on x, y or z and a force
+// on the vertical axis. A straight move's is a distance in millimeters.
+pub type Gauge = tilt | force | distance
+
+pub fn stroke_gauge(axis: Axis) -> Gauge {
+  if axis is :vertical { :force } else { :tilt }
+}
+
+// Half of a movement. It runs between two frames, goes `swing` along its axis, and turns the wrist
+// by `sway`.
 pub data Leg { start: Size, end: Size, swing: Int, sway: Int } where start <= end
 
 pub fn Leg.frames(self) -> Int { @end - @start }
@@ -22,16 +31,20 @@ pub fn Leg.frames(self) -> Int { @end - @start }
 // A movement that went out and came back.
 pub type Cycle {
   pub readonly axis: Axis,
+  pub readonly gauge: Gauge,
   pub readonly out: Leg,
   pub readonly back: Leg,
-  pub readonly far: Point,
+  // The levels at the far end. Straight moves have none, and leave these three at 0.
+  pub readonly far: Point = Point { frame: 0, levels: [0; 4] },
   // How far the wrist had turned from where it began, at the finish.
-  pub readonly drift: Int,
+  pub readonly drift: Int = 0,
   // How much lighter the wrist was at the far end. It's always lighter at the top of a movement.
-  pub readonly lightening: Int,
+  pub readonly lightening: Int = 0,
 } where out.end <= back.start
   claim @out.swing > 0 and @back.swing > 0
-  claim if @axis is :vertical {
+  claim if @gauge is :distance {
+    @back.swing * 100 >= @out.swing * 60
+  } else if @axis is :vertical {
     @back.swing * 100 >= @out.swing * 60
       or @back.swing * @back.frames() * @back.frames() * 100
         >= @out.swing * @out.frames() * @out.frames() * 60
@@ -41,9 +54,14 @@ pub type Cycle {
 
 pub fn Cycle.frames(self) -> Int { @back.end - @out.start }
 
-// A lift seems weaker than it is where it meets a standstill, so it's measured by its stronger leg.
 pub fn Cycle.swing(self) -> Int {
-  if @axis is :vertical { max(@out.swing, @back.swing) } else { @out.swing }
+  match @gauge {
+    :tilt => @out.swing
+    // A lift seems weaker than it is where it meets a standstill.
+    :force => max(@out.swing, @back.swing)
+    // Both legs measure the same way, but a long return can't make up for hardly going out.
+    :distance => min((@out.swing + @back.swing) / 2, @out.swing * 4 / 3)
+  }
 }
 
 pub fn Cycle.held_frames(self) -> Int { @back.start - @out.end }
@@ -94,6 +112,7 @@ pub fn Pairer.add(edit self, stroke: Stroke) -> Outcome? {
     old @attempt is not none
       and @outward.sign * stroke.change(@axis) <= 0
       and cycle.back.end == stroke.to.frame
+      and cycle.gauge is not :distance
       and @attempt is none
   }
 
@@ -188,6 +207,7 @@ fn Pairer.come_back(edit self, attempt: Attempt, stroke: Stroke) -> Outcome? {
   @attempt = none
   :returned(Cycle {
     axis: @axis,
+    gauge: stroke_gauge(@axis),
     out,
     back,
     far: attempt.far,
@@ -230,6 +250,72 @@ fn Pairer.leg_back(self, far: Point, back: Stroke) -> Leg {
 // How far outward `to` is from `from`.
 fn Pairer.swing(self, from: Point, to: Point) -> Int {
   @outward.sign * (to.level(@axis) - from.level(@axis))
+}
+
+// Pairs the straight moves along one axis. `back` is as much of the return as there has been.
+pub type MovePairer { axis: Axis, outward: Outward, out: Leg? = none, back: Leg? = none }
+
+pub fn MovePairer.new(axis: Axis, outward: Outward) -> MovePairer { MovePairer { axis, outward } }
+
+// Moves along the axis have to come in order, and not overlap.
+pub fn MovePairer.add(edit self, move: Move) -> Outcome? {
+  // It takes an earlier move out, and this one back. The next cycle needs a new move out.
+  claim if result is some(:returned(cycle)) {
+    old @out == cycle.out
+      and @outward.sign * move.millimeters[Int(@axis)] < 0
+      and cycle.back.end == move.end
+      and @out is none
+  }
+
+  claim if old @out is none {
+    (@out is not none) == (@outward.sign * move.millimeters[Int(@axis)] > 0)
+  }
+
+  // A return that's in time, and as long as the way out, is credited whatever the pace of either.
+  claim if old @out is some(out)
+      and old @back is none
+      and move.end - out.start <= 12 * frames_per_second
+      and -@outward.sign * move.millimeters[Int(@axis)] >= out.swing > 0 {
+    result is some(:returned(_))
+  }
+
+  outward = @outward.sign * move.millimeters[Int(@axis)]
+  if outward == 0 { return none }
+  leg = Leg { start: move.start, end: move.end, swing: outward.abs(), sway: move.sway }
+  if @out is some(out) and leg.end <= out.start + longest_cycle {
+    if leg.swing * 4 < out.swing { return none }
+    if outward < 0 { return @come_back(out, leg) }
+    if @back.take() is some(given_up) {
+      @out = Leg { ..out, end: leg.end, swing: max(out.swing, leg.swing) }
+      return :unreturned(given_up)
+    }
+  }
+
+  abandoned = @out
+  @out = if outward > 0 { leg } else { none }
+  @back = none
+  abandoned.map(out => Outcome.unreturned(out))
+}
+
+pub fn MovePairer.under_way(self) -> Leg? { @out }
+
+pub fn MovePairer.deadline(self) -> Int? { @out.map(out => out.start + longest_cycle) }
+
+// A distance is only an estimate, so 60% of it is enough.
+fn MovePairer.come_back(edit self, out: Leg, leg: Leg) -> Outcome? {
+  back = if @back is some(so_far) {
+    Leg { ..leg, start: so_far.start, swing: so_far.swing + leg.swing }
+  } else {
+    leg
+  }
+
+  if out.swing <= 0 or back.swing * 5 < out.swing * 3 {
+    @back = back
+    return none
+  }
+
+  (@out, @back) = (none, none)
+  :returned(Cycle { axis: @axis, gauge: :distance, out, back })
 }
 
 // Roughly the angle between two readings, in thousandths of a radian.

@@ -5,13 +5,17 @@ fn outcomes(path: [(Int, Int)], axis: Axis = :x, outward: Outward = :rising) -> 
   for i in 1..points.size {
     if path[i].1 == path[i - 1].1 { continue }
     outcome = pairer.add(Stroke { from: points[i - 1], to: points[i] }) else continue
-    found.push(match outcome {
-      :returned(cycle) => "{span(cycle.out)} and back {span(cycle.back)}"
-      :unreturned(leg) => "unreturned {span(leg)}"
-    })
+    found.push(describe(outcome))
   }
 
   found
+}
+
+fn describe(outcome: Outcome) -> Text {
+  match outcome {
+    :returned(cycle) => "{span(cycle.out)} and back {span(cycle.back)}"
+    :unreturned(leg) => "unreturned {span(leg)}"
+  }
 }
 
 fn span(leg: Leg) -> Text { "{leg.start}-{leg.end}" }
@@ -51,4 +55,24 @@ test "a return that's given up doesn't make a second cycle" {
 
 test "a movement that stays out is abandoned" {
   expect outcomes([(0, 0), (20, 800), (400, 800), (420, 0)]) == ["unreturned 0-20"]
+}
+
+// Pairs lifts of these many millimeters, which take 20 frames each.
+fn lift_outcomes(lifts: [Int]) -> List<Text> {
+  var pairer = MovePairer(:vertical, :rising), found = List<Text>()
+  for i, lift in lifts {
+    move = Move { start: 20 * i, end: 20 * i + 20, millimeters: [0, 0, 0, lift], sway: 0 }
+    if pairer.add(move) is some(outcome) { found.push(describe(outcome)) }
+  }
+
+  found
+}
+
+test lift_outcomes {
+  [-500, 500, -300]      => ["20-40 and back 40-60"]
+  [500, -299]            => []
+  [500, -250, -250]      => ["0-20 and back 20-60"]
+  [500, 100, -500]       => ["0-20 and back 40-60"]
+  [500, 500, -500]       => ["unreturned 0-20", "20-40 and back 40-60"]
+  [500, -200, 200, -500] => ["unreturned 20-40", "0-60 and back 60-80"]
 }

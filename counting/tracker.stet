@@ -1,11 +1,12 @@
-// Follows the turning points of every axis, and opens, counts and ends sets.
-import ../signal/filter { Axis, Finding }
+// Follows the turning points and straight moves of every axis, and opens, counts and ends sets.
+import ../signal/filter { Axis, Finding, Turn }
 import ../signal/frames { SampleRate, duration_of, frames_per_second, position_of }
+import ../signal/moves { Move, move_delay }
 import ./events { Event, Rest }
 import ./open_set { OpenSet }
 import ./opening { Opener }
 import ./options { Options }
-import ./pairing { Cycle, Outward, Pairer }
+import ./pairing { Cycle, Gauge, Leg, MovePairer, Outcome, Outward, Pairer, stroke_gauge }
 import ./strokes { StrokeFinder }
 
 pub type Tracker {
@@ -15,6 +16,7 @@ pub type Tracker {
   finders: List<StrokeFinder>,
   // Nothing says which way is outward until a set opens, so each axis is paired both ways.
   pairers: List<[Pairer; 2]>,
+  move_pairers: List<[MovePairer; 2]>,
   opener: Opener,
   set: OpenSet? = none,
   sets_started: Int = 0,
@@ -30,31 +32,57 @@ pub fn Tracker.new(rate: SampleRate, options: Options) -> Tracker {
     rest_frames,
     finders: Axis.all.map(axis => StrokeFinder(axis)),
     pairers: Axis.all.map(axis => [Pairer(axis, :rising), Pairer(axis, :falling)]),
+    move_pairers: Axis.all.map(axis => [MovePairer(axis, :rising), MovePairer(axis, :falling)]),
     opener: Opener(options.opening_repetitions, rest_frames),
   }
 }
 
 pub fn Tracker.add(edit self, finding: Finding, edit events: List<Event>) {
-  :turn(turn) = finding else return
+  match finding {
+    :turn(turn) => @add_turn(turn, edit events)
+    :move(move, now) => @add_move(move, now, edit events)
+  }
+}
+
+fn Tracker.add_turn(edit self, turn: Turn, edit events: List<Event>) {
   @pass_time(turn.point.frame, edit events)
   for axis in Axis.all {
     stroke = @finders[Int(axis)].add(turn) else continue
     for outward in Outward.all {
       outcome = @pairers[Int(axis)][Int(outward)].add(stroke) else continue
-      match outcome {
-        :returned(cycle) => @add_cycle(outward, cycle, edit events)
-        :unreturned(leg) => if edit @set is some(set) and set.is_on(axis, outward) {
-          set.add_unreturned(leg, edit events)
-        }
-      }
+      @add_outcome(axis, stroke_gauge(axis), outward, outcome, edit events)
     }
   }
 }
 
-// Ends the set if it's over by frame `now`, given that there's been no turn since the last one.
+fn Tracker.add_move(edit self, move: Move, now: Int, edit events: List<Event>) {
+  @pass_time(now, edit events)
+  for outward in Outward.all {
+    outcome = @move_pairers[Int(Axis.vertical)][Int(outward)].add(move) else continue
+    @add_outcome(:vertical, :distance, outward, outcome, edit events)
+  }
+}
+
+fn Tracker.add_outcome(
+  edit self,
+  axis: Axis,
+  gauge: Gauge,
+  outward: Outward,
+  outcome: Outcome,
+  edit events: List<Event>,
+) {
+  match outcome {
+    :returned(cycle) => @add_cycle(outward, cycle, edit events)
+    :unreturned(leg) => if edit @set is some(set) and set.is_on(axis, gauge, outward) {
+      set.add_unreturned(leg, edit events)
+    }
+  }
+}
+
+// Ends the set if it's over by frame `now`, given that there's been no finding since the last one.
 //
 // This is the only step that runs where a batch happens to end. So `now` may decide whether a set
-// has ended, but must leave no other trace: the next turn has to find the same state either way.
+// has ended, but must leave no other trace: the next finding has to meet the same state either way.
 pub fn Tracker.pass_time(edit self, now: Int, edit events: List<Event>) {
   while @set is some(set) and now > @deadline(set) { @end_set(edit events) }
 }
@@ -65,22 +93,29 @@ pub fn Tracker.finish(edit self, edit events: List<Event>) {
 
 // A repetition that set off in time gets a chance to come back.
 fn Tracker.deadline(self, set: OpenSet) -> Int {
+  delay = if set.usual.gauge is :distance { move_delay } else { 0 }
   deadline = set.end + @rest_frames
-  pairer = @pairer_of(set)
-  out = pairer.under_way() else return deadline
-  if out.start > deadline or not set.is_continued_by(out) { return deadline }
-  max(deadline, pairer.deadline() else deadline)
+  (out, last_chance) = @under_way(set) else return deadline + delay
+  if out.start > deadline or not set.is_continued_by(out) { return deadline + delay }
+  max(deadline, last_chance) + delay
 }
 
-fn Tracker.pairer_of(self, set: OpenSet) -> read Pairer {
-  @pairers[Int(set.usual.axis)][Int(set.outward)]
+// The set's movement that hasn't come back yet, and the last frame at which it still can.
+fn Tracker.under_way(self, set: OpenSet) -> (Leg, Int)? {
+  if set.usual.gauge is :distance {
+    pairer = @move_pairers[Int(set.usual.axis)][Int(set.outward)]
+    return (try pairer.under_way(), try pairer.deadline())
+  }
+
+  pairer = @pairers[Int(set.usual.axis)][Int(set.outward)]
+  (try pairer.under_way(), try pairer.deadline())
 }
 
 fn Tracker.add_cycle(edit self, outward: Outward, cycle: Cycle, edit events: List<Event>) {
   if cycle.out.start < @announced_until { return }
 
   if edit @set is some(set)
-      and set.is_on(cycle.axis, outward)
+      and set.is_on(cycle.axis, cycle.gauge, outward)
       and set.add_cycle(cycle, edit events) {
     @mark_announced(cycle.back.end)
     return
@@ -111,7 +146,7 @@ fn Tracker.rest_until(self, end: Size) -> Rest {
 
 fn Tracker.end_set(edit self, edit events: List<Event>) {
   var set = @set.take() else return
-  if @pairer_of(set).under_way() is some(leg) { set.add_unreturned(leg, edit events) }
+  if @under_way(set) is some((leg, _)) { set.add_unreturned(leg, edit events) }
   events.push(:set_ended(set.summary()))
   @try_to_begin_set(edit events)
 }

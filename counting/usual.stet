@@ -1,7 +1,7 @@
 // What a set's repetitions usually look like, and how another movement measures up to them.
 import ../signal/filter { Axis }
 import ../signal/frames { frames_per_second }
-import ./pairing { Cycle, Leg, lift_distance }
+import ./pairing { Cycle, Gauge, Leg, lift_distance }
 
 // The filters spread a flick over this long.
 const longest_flick = frames_per_second * 3 / 5
@@ -11,10 +11,10 @@ pub fn is_jolt(cycle: Cycle) -> Bool {
 
   // On the vertical axis, a flick can be paired with a slow drift of gravity.
   (out, back) = (cycle.out.frames(), cycle.back.frames())
-  cycle.axis is :vertical and min(out, back) * 5 < max(out, back)
+  cycle.gauge is :force and min(out, back) * 5 < max(out, back)
 }
 
-pub data Usual { axis: Axis, swing: Int, working_frames: Int, sway: Int }
+pub data Usual { axis: Axis, gauge: Gauge, swing: Int, working_frames: Int, sway: Int }
 
 // A ripple is too small to matter. An unrelated movement is large enough, but isn't this exercise.
 pub type Verdict = full | short | ripple | unrelated
@@ -25,6 +25,7 @@ pub fn Usual.of(cycles: [Cycle]) -> Usual {
 
   Usual {
     axis: cycles[0].axis,
+    gauge: cycles[0].gauge,
     swing: median(cycles.map(cycle => cycle.swing())),
     working_frames: median(cycles.map(working_frames_of)),
     sway: median(cycles.map(cycle => cycle.out.sway)),
@@ -33,7 +34,8 @@ pub fn Usual.of(cycles: [Cycle]) -> Usual {
 
 pub fn Usual.judge(self, cycle: Cycle) -> Verdict {
   if not @is_noticeable(cycle.swing(), cycle.out.sway) { return :ripple }
-  is_too_quick = is_jolt(cycle) or cycle.frames() * 3 < @working_frames
+  is_too_quick =
+    is_jolt(cycle) or (@gauge is not :distance and cycle.frames() * 3 < @working_frames)
   if is_too_quick or @is_too_wide(cycle.out) { return :unrelated }
   if @is_reached_by(cycle) { :full } else { :short }
 }
@@ -43,22 +45,27 @@ pub fn Usual.fits(self, leg: Leg) -> Bool {
   @is_noticeable(leg.swing, leg.sway) and not @is_too_wide(leg)
 }
 
-fn Usual.is_too_wide(self, leg: Leg) -> Bool { leg.sway > @sway * 3 / 2 + 250 }
+// A turn that wide is never found as a straight move.
+fn Usual.is_too_wide(self, leg: Leg) -> Bool {
+  @gauge is not :distance and leg.sway > @sway * 3 / 2 + 250
+}
 
 // An axis barely changes while it points along gravity, so a turn can also be noticed by its sway.
 fn Usual.is_noticeable(self, swing: Int, sway: Int) -> Bool {
-  swing * 4 >= @swing or (@axis is not :vertical and sway * 3 >= @sway)
+  swing * 4 >= @swing or (@gauge is :tilt and sway * 3 >= @sway)
 }
 
 // A turn has to reach 75% of the usual swing and sway. A lift is judged by its distance and not its
 // force, or a tired, slow squat would look shallow. That's a rougher measure, so 60% is enough.
 fn Usual.is_reached_by(self, cycle: Cycle) -> Bool {
-  if @axis is not :vertical {
-    return cycle.swing() * 4 >= @swing * 3 and cycle.out.sway * 4 >= @sway * 3
+  match @gauge {
+    :tilt => cycle.swing() * 4 >= @swing * 3 and cycle.out.sway * 4 >= @sway * 3
+    :force => {
+      distance = lift_distance(cycle.swing(), working_frames_of(cycle))
+      distance * 5 >= lift_distance(@swing, @working_frames) * 3
+    }
+    :distance => cycle.swing() * 5 >= @swing * 3
   }
-
-  distance = lift_distance(cycle.swing(), working_frames_of(cycle))
-  distance * 5 >= lift_distance(@swing, @working_frames) * 3
 }
 
 // A slow lift's force is level for a moment as it turns around, and that isn't really a hold.
