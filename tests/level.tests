@@ -1,7 +1,10 @@
+import random
 import reps { Options }
 import ../simulation/wrist { Style }
-import ./exercises { Exercise, expect_counted, perform, standing }
-import ./helpers { events_of, starts, summaries }
+import ./exercises {
+  Exercise, any_meters, any_tempo, anyone_standing, expect_counted, perform, standing,
+}
+import ./helpers { events_of, partials, slowings, starts, summaries, tallies }
 
 const row = Exercise { out: 1.0, back: 1.5, pause: 1.0, forward: -0.4 }
 const press = Exercise { out: 1.0, back: 1.5, forward: 0.4 }
@@ -25,4 +28,33 @@ test "a level movement's way out is up, unless the app says that it's down" {
   chosen = events_of(wrist, Options { first_move: :down })
   expect starts(chosen)[0].first_move is :down
   expect summaries(chosen)[0].down == summaries(events)[0].up
+}
+
+test "every repetition of any steady level set is counted" (seed: u32) {
+  var rng = random.stream(seed, 5)
+  var wrist = anyone_standing(seed, 180.0 * rng.float())
+  forward = any_meters(edit rng)
+  performed = perform(edit wrist, Exercise { ..any_tempo(edit rng), forward }, rng.between(3, 10))
+  wrist.rest(8.0)
+
+  events = expect_counted(wrist, performed)
+  expect starts(events)[0].first_move is :up
+  expect slowings(events) == []
+}
+
+test "a level movement that stays out, or comes a third of the way back, is partial" (
+  seed: u32,
+  stays_out: Bool,
+) {
+  var rng = random.stream(seed, 5), wrist = anyone_standing(seed, 90.0)
+  forward = any_meters(edit rng)
+  exercise = Exercise { ..any_tempo(edit rng), forward }
+  _ = perform(edit wrist, exercise, 4)
+  wrist.move(exercise.out, forward: forward)
+  if not stays_out { wrist.move(exercise.back, forward: -forward / 3.0) }
+  wrist.rest(8.0)
+
+  events = events_of(wrist)
+  expect tallies(events) == [(4, 1)]
+  expect partials(events)[0].shortfall is :no_return
 }
