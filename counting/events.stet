@@ -10,6 +10,7 @@ pub type Event =
   | set_ended(SetSummary)
   | rest(Rest)
 
+// A level movement's way out is `up`, unless the options say otherwise.
 pub type Direction = up | down
 
 pub data SetStart { set: Int, axis: Axis, first_move: Direction, start: Int }

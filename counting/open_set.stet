@@ -61,7 +61,8 @@ pub fn OpenSet.begin(
 
 fn first_move_of(opening: Opening) -> Direction {
   if opening.usual.gauge is :distance {
-    return if opening.outward is :falling { :down } else { :up }
+    // A level movement has no up or down, so its way out is called up.
+    return if opening.usual.axis is :vertical and opening.outward is :falling { :down } else { :up }
   }
 
   if opening.movements.sum(movement => movement.cycle.lightening) > 0 { :up } else { :down }

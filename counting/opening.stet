@@ -103,8 +103,8 @@ pub fn Opener.opening(self) -> Opening? {
   by_strokes =
     @clearest_opening(@chains[..@chains.size / 2]) else return @clearest_opening(straight)
 
-  // A straight move makes strokes too, which end sooner but miss a slow move. So if the same
-  // movement has been seen as straight moves, the set waits for those.
+  // A straight move makes strokes too, which end sooner. But they miss a slow move and misread a
+  // level one, so if the same movement has been seen as straight moves, the set waits for those.
   if straight.any(chain => chain.covers(by_strokes)) {
     @clearest_opening(straight)
   } else {
@@ -199,7 +199,8 @@ fn are_close(a: Int, b: Int) -> Bool { min(a, b) * 4 >= max(a, b) * 3 }
 // real ends, where the sway is greatest. A lift is fainter than a turn, so it's given more weight.
 fn Chain.clarity(self) -> Int {
   usual = Usual.of(@streak)
-  if @axis is :vertical { 3 * usual.swing } else { (usual.swing + 3 * usual.sway) / 2 }
+  if @axis is :vertical { return 3 * usual.swing }
+  if @gauge is :distance { usual.swing } else { (usual.swing + 3 * usual.sway) / 2 }
 }
 
 // Whether the streak is of straight moves that can open a set.
@@ -214,7 +215,10 @@ fn Chain.is_straight(self) -> Bool {
 // Whether this chain saw the opening from its first movement, and has missed none but the latest.
 fn Chain.covers(self, opening: Opening) -> Bool {
   earlier = opening.movements.count(movement => movement.is_full) - 1
-  @cycles.size >= earlier and @cycles[0].out.start < opening.movements[0].cycle.out.end
+
+  // A level movement's pushes and brakes can look like two turns out and back.
+  seen = if opening.usual.gauge is :tilt { 2 * @cycles.size } else { @cycles.size }
+  seen >= earlier and @cycles[0].out.start < opening.movements[0].cycle.out.end
 }
 
 // Reaches back before the streak, since a set's first repetitions are often uneven.

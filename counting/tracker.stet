@@ -57,9 +57,11 @@ fn Tracker.add_turn(edit self, turn: Turn, edit events: List<Event>) {
 
 fn Tracker.add_move(edit self, move: Move, now: Int, edit events: List<Event>) {
   @pass_time(now, edit events)
-  for outward in Outward.all {
-    outcome = @move_pairers[Int(Axis.vertical)][Int(outward)].add(move) else continue
-    @add_outcome(:vertical, :distance, outward, outcome, edit events)
+  for axis in Axis.all {
+    for outward in Outward.all {
+      outcome = @move_pairers[Int(axis)][Int(outward)].add(move) else continue
+      @add_outcome(axis, :distance, outward, outcome, edit events)
+    }
   }
 }
 
