@@ -1,6 +1,7 @@
+import random
 import ../simulation/wrist { Style, Wrist }
-import ./exercises { Exercise, perform, standing }
-import ./helpers { events_of, tallies }
+import ./exercises { Exercise, anyone_standing, draw, expect_counted, perform, standing }
+import ./helpers { events_of, partials, tallies }
 
 const jumping_jack = Exercise { out: 0.5, back: 0.5, degrees: 160.0 }
 
@@ -9,4 +10,24 @@ test "brisk swings of a straight arm end with no partial" {
   _ = perform(edit wrist, jumping_jack, 10)
   wrist.rest(8.0)
   expect tallies(events_of(wrist)) == [(10, 0)]
+}
+
+test "brisk swings are all counted with no partial, whichever way the watch faces" (seed: u32) {
+  var rng = random.stream(seed, 5)
+  var wrist = Wrist { ..anyone_standing(seed, 5.0), arm_meters: draw(edit rng, 0.5, 0.6) }
+  exercise = Exercise { ..jumping_jack, pause: draw(edit rng, 0.0, 2.0) }
+  performed = perform(edit wrist, exercise, rng.between(3, 10))
+  wrist.rest(15.0)
+  _ = expect_counted(wrist, performed)
+}
+
+test "a brisk swing that stays up is partial, whichever way the watch faces" (seed: u32) {
+  var wrist = Wrist { ..anyone_standing(seed, 5.0), arm_meters: 0.55 }
+  _ = perform(edit wrist, jumping_jack, 5)
+  wrist.move(0.5, 160.0)
+  wrist.rest(8.0)
+
+  events = events_of(wrist)
+  expect tallies(events) == [(5, 1)]
+  expect partials(events)[0].shortfall is :no_return
 }
