@@ -65,7 +65,7 @@ fn first_move_of(opening: Opening) -> Direction {
     return if opening.usual.axis is :vertical and opening.outward is :falling { :down } else { :up }
   }
 
-  if opening.movements.sum(movement => movement.cycle.lightening) > 0 { :up } else { :down }
+  if opening.movements.sum(movement => movement.cycle.out.lightening) > 0 { :up } else { :down }
 }
 
 fn timing_of(opening: Opening) -> Timing {
@@ -83,6 +83,12 @@ pub fn OpenSet.is_on(self, axis: Axis, gauge: Gauge, outward: Outward) -> Bool {
 pub fn OpenSet.add_cycle(edit self, cycle: Cycle, edit events: List<Event>) -> Bool {
   verdict = @usual.judge(cycle)
   if verdict is :ripple | :unrelated { return false }
+
+  // A brisk swing that stops at the top can settle back along its axis, though the arm stays up.
+  if cycle.gauge is :tilt and cycle.is_flung() and cycle.ends_elsewhere() {
+    @add_unreturned(cycle.out, edit events)
+    return false
+  }
 
   timing = Timing { length: cycle.frames(), period: cycle.back.end - @end }
   previous = Slowing { set: @number, repetition: @repetitions, start: @repetition_start }

@@ -121,7 +121,9 @@ fn Opener.clearest_opening(self, chains: [Chain]) -> Opening? {
 
   // The axes finish a cycle at slightly different moments, so a clearer one may be one behind.
   enough = if longest == @needed { @needed - 1 } else { @needed }
-  contenders = chains.filter(chain => @live_streak(chain) >= enough)
+  latest = @latest_true_start(chains)
+  contenders =
+    chains.filter(chain => @live_streak(chain) >= enough and chain.cycles[0].out.start < latest)
   ready = contenders.filter(chain => chain.streak.size >= @needed)
   best = try ready.max_by(Chain.clarity)
   for chain in contenders {
@@ -133,6 +135,20 @@ fn Opener.clearest_opening(self, chains: [Chain]) -> Opening? {
   directions = contenders.filter(chain => chain.axis == best.axis)
   openings = directions.filter_map(chain => chain.opening(@needed))
   openings.min_by(Opening.start)
+}
+
+// An axis may see flung swings only from their far ends, half a cycle late. It can't be the one to
+// count on, however clear it is.
+fn Opener.latest_true_start(self, chains: [Chain]) -> Int {
+  ready = chains.filter(chain => @live_streak(chain) >= @needed)
+  if ready.max_by(Chain.clarity) is some(lead)
+      and lead.streak[0].is_flung()
+      and lead.opening(@needed) is some(opening) {
+    out = opening.movements[0].cycle.out
+    return out.end - out.frames() / 3
+  }
+
+  Int.max_value()
 }
 
 fn Opener.live_streak(self, chain: Chain) -> Int {
@@ -148,16 +164,15 @@ fn could_be_exercise(cycle: Cycle) -> Bool {
 
   // Straight moves are judged as a streak, so that none is lost for being just under a limit.
   if cycle.gauge is :distance { return true }
-
-  // The whole wrist has to come back, since one wide turn takes a crossing axis out and back.
-  if cycle.drift > max(250, cycle.out.sway * 3 / 4) { return false }
+  if cycle.ends_elsewhere() { return false }
   if cycle.gauge is :force {
     distance = lift_distance(cycle.swing(), cycle.moving_frames())
     return cycle.swing() >= least_lift and distance >= least_lift_distance
   }
 
   // Some axis always sees over half of a turn, so one that sees under a third isn't the clearest.
-  is_clear = cycle.swing() * 3 >= cycle.out.sway
+  // But a flung reading can swing past that axis, and leave only fainter ones to count on.
+  is_clear = cycle.swing() * (if cycle.is_flung() { 5 } else { 3 }) >= cycle.out.sway
   is_clear and cycle.out.sway >= least_turn and cycle.moving_frames() >= shortest_cycle
 }
 
@@ -244,7 +259,7 @@ fn Chain.opening(self, needed: Int) -> Opening? {
 
 // Such a cycle is most likely a move into position, paired with the first stroke of the set.
 fn Chain.is_late_to_return(self, cycle: Cycle) -> Bool {
-  @streak.all(other => frames_away(cycle) * 2 > frames_away(other) * 3)
+  not cycle.is_flung() and @streak.all(other => frames_away(cycle) * 2 > frames_away(other) * 3)
 }
 
 fn frames_away(cycle: Cycle) -> Int { cycle.back.start - cycle.out.start }

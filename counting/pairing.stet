@@ -14,6 +14,10 @@ const least_pause = frames_per_second * 2 / 5
 // A reversal that's no longer than this is what's left of a knock.
 const longest_bump = frames_per_second / 4
 
+// An arm that turns around under this much more than gravity was flung. Its reading leans toward
+// that force, so it swings past the posture that the arm is really in.
+const least_fling = 500
+
 // What a swing measures. A stroke's is a change of level, which is a tilt on x, y or z and a force
 // on the vertical axis. A straight move's is a distance in millimeters.
 pub type Gauge = tilt | force | distance
@@ -23,8 +27,10 @@ pub fn stroke_gauge(axis: Axis) -> Gauge {
 }
 
 // Half of a movement. It runs between two frames, goes `swing` along its axis, and turns the wrist
-// by `sway`.
-pub data Leg { start: Size, end: Size, swing: Int, sway: Int } where start <= end
+// by `sway`. A stroke also has `lightening`, which is how much lighter the wrist was at its end.
+// It's always lighter at the top of a movement.
+pub data Leg { start: Size, end: Size, swing: Int, sway: Int, lightening: Int = 0 }
+  where start <= end
 
 pub fn Leg.frames(self) -> Int { @end - @start }
 
@@ -34,12 +40,10 @@ pub type Cycle {
   pub readonly gauge: Gauge,
   pub readonly out: Leg,
   pub readonly back: Leg,
-  // The levels at the far end. Straight moves have none, and leave these three at 0.
+  // The levels at the far end. Straight moves have none, and leave these two at 0.
   pub readonly far: Point = Point { frame: 0, levels: [0; 4] },
   // How far the wrist had turned from where it began, at the finish.
   pub readonly drift: Int = 0,
-  // How much lighter the wrist was at the far end. It's always lighter at the top of a movement.
-  pub readonly lightening: Int = 0,
 } where out.end <= back.start
   claim @out.swing > 0 and @back.swing > 0
   claim if @gauge is :distance {
@@ -63,6 +67,11 @@ pub fn Cycle.swing(self) -> Int {
     :distance => min((@out.swing + @back.swing) / 2, @out.swing * 4 / 3)
   }
 }
+
+pub fn Cycle.is_flung(self) -> Bool { @far.level(:vertical) + @out.lightening >= least_fling }
+
+// The whole wrist has to come back, since one wide turn takes a crossing axis out and back.
+pub fn Cycle.ends_elsewhere(self) -> Bool { @drift > max(250, @out.sway * 3 / 4) }
 
 pub fn Cycle.held_frames(self) -> Int { @back.start - @out.end }
 
@@ -101,7 +110,13 @@ pub table Outward | sign: Int {
   falling         | -1
 }
 
-pub type Pairer { axis: Axis, outward: Outward, attempt: Attempt? = none }
+pub type Pairer {
+  axis: Axis,
+  outward: Outward,
+  attempt: Attempt? = none,
+  // If the last return was flung past its home, this has that home's levels and the return's end.
+  overshot: Point? = none,
+}
 
 pub fn Pairer.new(axis: Axis, outward: Outward) -> Pairer { Pairer { axis, outward } }
 
@@ -147,7 +162,7 @@ pub fn Pairer.add(edit self, stroke: Stroke) -> Outcome? {
   }
 
   abandoned = @under_way()
-  @attempt = if is_outward { Attempt { home: stroke.from, far: stroke.to } } else { none }
+  @attempt = if is_outward { Attempt { home: @home_at(stroke.from), far: stroke.to } } else { none }
   abandoned.map(leg => Outcome.unreturned(leg))
 }
 
@@ -204,6 +219,10 @@ fn Pairer.come_back(edit self, attempt: Attempt, stroke: Stroke) -> Outcome? {
     return none
   }
 
+  is_flung = @axis is not :vertical and stroke.to.level(:vertical) >= least_fling
+  is_just_past = back.swing > out.swing and out.sway * 4 >= back.sway * 3
+  @overshot = if is_flung and is_just_past { Point { ..home, frame: back.end } } else { none }
+
   @attempt = none
   :returned(Cycle {
     axis: @axis,
@@ -212,8 +231,18 @@ fn Pairer.come_back(edit self, attempt: Attempt, stroke: Stroke) -> Outcome? {
     back,
     far: attempt.far,
     drift: tilt_between(home, stroke.to),
-    lightening: home.level(:vertical) - attempt.far.level(:vertical),
   })
+}
+
+// Swings that run on are all measured from where the first set off. The last one stops there, and
+// would otherwise seem not to have come back.
+fn Pairer.home_at(self, start: Point) -> Point {
+  home = @overshot else return start
+  if start.frame - home.frame > longest_bump { return start }
+
+  var levels = home.levels
+  levels[Int(Axis.vertical)] = start.levels[Int(Axis.vertical)]
+  Point { frame: start.frame, levels }
 }
 
 fn Pairer.nearest_home(self, attempt: Attempt, end: Point) -> Point {
@@ -233,7 +262,8 @@ fn Pairer.leg_out(self, home: Point, far: Point) -> Leg {
 
   // A lift's push merges with the brake of the lift before it, which may have been much harder.
   if @axis is :vertical { swing = min(swing, 2 * far.level(:vertical).abs()) }
-  Leg { start: home.frame, end: far.frame, swing, sway: tilt_between(home, far) }
+  lightening = home.level(:vertical) - far.level(:vertical)
+  Leg { start: home.frame, end: far.frame, swing, sway: tilt_between(home, far), lightening }
 }
 
 fn Pairer.leg_back(self, far: Point, back: Stroke) -> Leg {
@@ -244,6 +274,7 @@ fn Pairer.leg_back(self, far: Point, back: Stroke) -> Leg {
     end: back.to.frame,
     swing: @swing(back.to, from),
     sway: tilt_between(from, back.to),
+    lightening: from.level(:vertical) - back.to.level(:vertical),
   }
 }
 

@@ -6,6 +6,10 @@ import ./pairing { Cycle, Gauge, Leg, lift_distance }
 // The filters spread a flick over this long.
 const longest_flick = frames_per_second * 3 / 5
 
+// As a brisk swing starts or stops, the wrist's weight changes by this much in this many frames.
+const least_settling = 300
+const longest_settling = 11
+
 pub fn is_jolt(cycle: Cycle) -> Bool {
   if cycle.moving_frames() <= longest_flick { return true }
 
@@ -37,12 +41,20 @@ pub fn Usual.judge(self, cycle: Cycle) -> Verdict {
   is_too_quick =
     is_jolt(cycle) or (@gauge is not :distance and cycle.frames() * 3 < @working_frames)
   if is_too_quick or @is_too_wide(cycle.out) { return :unrelated }
-  if @is_reached_by(cycle) { :full } else { :short }
+  if @is_reached_by(cycle) { :full } else if @is_settling(cycle.out) { :ripple } else { :short }
 }
 
 // Whether a leg that never came back could have been part of this exercise.
 pub fn Usual.fits(self, leg: Leg) -> Bool {
-  @is_noticeable(leg.swing, leg.sway) and not @is_too_wide(leg)
+  @is_noticeable(leg.swing, leg.sway) and not @is_too_wide(leg) and not @is_settling(leg)
+}
+
+// A hard push or brake tilts the reading, so its coming and going look like small turns.
+fn Usual.is_settling(self, leg: Leg) -> Bool {
+  @gauge is :tilt
+    and leg.lightening.abs() >= least_settling
+    and leg.frames() <= longest_settling
+    and leg.sway * 5 < @sway * 3
 }
 
 // A turn that wide is never found as a straight move.
@@ -59,6 +71,8 @@ fn Usual.is_noticeable(self, swing: Int, sway: Int) -> Bool {
 // force, or a tired, slow squat would look shallow. That's a rougher measure, so 60% is enough.
 fn Usual.is_reached_by(self, cycle: Cycle) -> Bool {
   match @gauge {
+    // A flung swing depends on the pause before it, so two thirds is enough.
+    :tilt if cycle.is_flung() => cycle.swing() * 3 >= @swing * 2 and cycle.out.sway * 4 >= @sway * 3
     :tilt => cycle.swing() * 4 >= @swing * 3 and cycle.out.sway * 4 >= @sway * 3
     :force => {
       distance = lift_distance(cycle.swing(), working_frames_of(cycle))
