@@ -10,7 +10,7 @@ fn any_recording(seed: Int) -> Wrist {
   wrist.rate = rng.between(10, 120)
   for _ in 0..12 {
     (count, seconds) = (rng.below(7), 0.3 + 1.7 * rng.float())
-    match rng.below(8) {
+    match rng.below(10) {
       0 | 1 => wrist.curls(count, seconds, degrees: 300.0 * rng.float() - 150.0)
       2 | 3 => wrist.squats(count, seconds, meters: rng.float() - 0.5)
       4 => wrist.fidget(5.0 * seconds)
@@ -19,6 +19,12 @@ fn any_recording(seed: Int) -> Wrist {
         wrist.rest(6.0 * seconds)
         wrist.knock(wrist.samples.size - wrist.rate, 20_000.0 * rng.float())
       }
+      7 => for _ in 0..count {
+        (meters, forward) = (0.1 * rng.float(), 0.4 + 0.1 * rng.float())
+        wrist.move(seconds, meters: meters, forward: forward)
+        wrist.move(1.5, meters: -meters, forward: -forward)
+      }
+      8 => wrist.squats(count, 2.0 * seconds, meters: 0.5)
       else => for _ in 0..wrist.rate * count {
         bits = rng.next()
         wrist.samples.push(Sample {
