@@ -9,6 +9,10 @@ import ./usual { Usual, Verdict, is_jolt, median }
 // Anything quicker is shaking or waving.
 const shortest_cycle = frames_per_second * 4 / 5
 
+// Except that a flung swing of over a right angle can seem this quick, when it isn't.
+const least_wide_sway = 1400
+const shortest_swing = 16
+
 // The smallest movements that can open a set: a turn of about 12 degrees, or a very slow squat.
 const least_turn = 200
 const least_lift = 50
@@ -160,7 +164,8 @@ fn Opener.live_streak(self, chain: Chain) -> Int {
 }
 
 fn could_be_exercise(cycle: Cycle) -> Bool {
-  if cycle.frames() < shortest_cycle or is_jolt(cycle) { return false }
+  shortest = if is_wide_swing(cycle) { shortest_swing } else { shortest_cycle }
+  if cycle.frames() < shortest or is_jolt(cycle) { return false }
 
   // Straight moves are judged as a streak, so that none is lost for being just under a limit.
   if cycle.gauge is :distance { return true }
@@ -173,7 +178,12 @@ fn could_be_exercise(cycle: Cycle) -> Bool {
   // Some axis always sees over half of a turn, so one that sees under a third isn't the clearest.
   // But a flung reading can swing past that axis, and leave only fainter ones to count on.
   is_clear = cycle.swing() * (if cycle.is_flung() { 5 } else { 3 }) >= cycle.out.sway
-  is_clear and cycle.out.sway >= least_turn and cycle.moving_frames() >= shortest_cycle
+  is_clear and cycle.out.sway >= least_turn and cycle.moving_frames() >= shortest
+}
+
+// An axis may leave out the moments near such a swing's home, or take in a pause there.
+fn is_wide_swing(cycle: Cycle) -> Bool {
+  cycle.gauge is :tilt and cycle.is_flung() and cycle.out.sway >= least_wide_sway
 }
 
 // The cycles that are like the last one, going back over any ripples and one short movement.
@@ -203,9 +213,14 @@ fn are_alike(a: Cycle, b: Cycle) -> Bool {
   }
 
   are_close(a.swing(), b.swing())
-    and are_close(a.frames(), b.frames())
+    and are_alike_in_time(a, b)
     and (a.gauge is :force or are_close(a.out.sway, b.out.sway))
     and tilt_between(a.far, b.far) <= max(250, a.out.sway / 2)
+}
+
+fn are_alike_in_time(a: Cycle, b: Cycle) -> Bool {
+  if not (is_wide_swing(a) and is_wide_swing(b)) { return are_close(a.frames(), b.frames()) }
+  min(a.frames(), b.frames()) * 2 >= max(a.frames(), b.frames())
 }
 
 fn are_close(a: Int, b: Int) -> Bool { min(a, b) * 4 >= max(a, b) * 3 }
@@ -215,7 +230,11 @@ fn are_close(a: Int, b: Int) -> Bool { min(a, b) * 4 >= max(a, b) * 3 }
 fn Chain.clarity(self) -> Int {
   usual = Usual.of(@streak)
   if @axis is :vertical { return 3 * usual.swing }
-  if @gauge is :distance { usual.swing } else { (usual.swing + 3 * usual.sway) / 2 }
+  if @gauge is :distance { return usual.swing }
+
+  // An axis that leaves out part of each swing is the last resort.
+  is_cut_short = @streak.any(cycle => cycle.moving_frames() < shortest_cycle)
+  (usual.swing + 3 * usual.sway) / if is_cut_short { 4 } else { 2 }
 }
 
 // Whether the streak is of straight moves that can open a set.

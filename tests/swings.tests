@@ -13,6 +13,14 @@ test "brisk swings of a straight arm end with no partial" {
 }
 
 test "brisk swings are all counted with no partial, whichever way the watch faces" (seed: u32) {
+  expect_swings_counted(seed)
+}
+
+test "swings count when their axis gives them short or uneven times" {
+  expect_swings_counted(each(49, 691_462_357, 993_479_859))
+}
+
+fn expect_swings_counted(seed: Int) {
   var rng = random.stream(seed, 5)
   var wrist = Wrist { ..anyone_standing(seed, 5.0), arm_meters: draw(edit rng, 0.5, 0.6) }
   exercise = Exercise { ..jumping_jack, pause: draw(edit rng, 0.0, 2.0) }
