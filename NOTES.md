@@ -15,7 +15,7 @@ None.
 ## Other rules
 - A sensor gives 10 to 100,000 samples a second, as a whole number, with no gaps. After a gap, finish the counter and make a new one.
 - Positions and times come in steps of a 25th of a second. The stream's first half second isn't examined.
-- To open a set, a movement has to last at least 0.8 seconds, and turn about 12 degrees or lift about 10 cm. The opening movements have to be within 25% of each other in size and time, or a third in a straight movement's distance, and may have one partial among them. Wide, brisk swings may seem a little quicker, and up to twice as long as each other.
+- To open a set, a movement has to last at least 0.8 seconds, and turn about 12 degrees or lift about 10 cm. The opening movements have to be within 25% of each other in size and time, or a third in the size of a straight movement or a brisk swing, and may have one partial among them. Wide, brisk swings may seem a little quicker, and up to twice as long as each other.
 - A straight movement on a slope is a lift if it's steeper than about 15 degrees, and otherwise it's level.
 - When a set opens, the uneven repetitions and partials just before it are announced too.
 - A set's opening repetitions are the measure of "full". A turn is full at 75% of their size, and a straight movement at 60% of their distance, at any tempo. A movement under about a quarter of that size isn't reported, and nor is a turn that's much wider or quicker.

@@ -206,24 +206,26 @@ fn streak_ending(cycles: [Cycle]) -> List<Cycle> {
 }
 
 fn are_alike(a: Cycle, b: Cycle) -> Bool {
-  // Distances are rougher than levels, so they need only be within a third of each other.
   if a.gauge is :distance {
-    return min(a.swing(), b.swing()) * 3 >= max(a.swing(), b.swing()) * 2
-      and are_close(a.frames(), b.frames())
+    return are_roughly_close(a.swing(), b.swing()) and are_close(a.frames(), b.frames())
   }
 
-  are_close(a.swing(), b.swing())
-    and are_alike_in_time(a, b)
+  is_same_size = if is_wide_swing(a) and is_wide_swing(b) {
+    are_roughly_close(a.swing(), b.swing())
+      and min(a.frames(), b.frames()) * 2 >= max(a.frames(), b.frames())
+  } else {
+    are_close(a.swing(), b.swing()) and are_close(a.frames(), b.frames())
+  }
+
+  is_same_size
     and (a.gauge is :force or are_close(a.out.sway, b.out.sway))
     and tilt_between(a.far, b.far) <= max(250, a.out.sway / 2)
 }
 
-fn are_alike_in_time(a: Cycle, b: Cycle) -> Bool {
-  if not (is_wide_swing(a) and is_wide_swing(b)) { return are_close(a.frames(), b.frames()) }
-  min(a.frames(), b.frames()) * 2 >= max(a.frames(), b.frames())
-}
-
 fn are_close(a: Int, b: Int) -> Bool { min(a, b) * 4 >= max(a, b) * 3 }
+
+// Distances and flung swings are rougher measures than the others.
+fn are_roughly_close(a: Int, b: Int) -> Bool { min(a, b) * 3 >= max(a, b) * 2 }
 
 // A turn is clearest on an axis that swings widely, and whose turning points are the movement's
 // real ends, where the sway is greatest. A lift is fainter than a turn, so it's given more weight.

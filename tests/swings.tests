@@ -16,8 +16,8 @@ test "brisk swings are all counted with no partial, whichever way the watch face
   expect_swings_counted(seed)
 }
 
-test "swings count when their axis gives them short or uneven times" {
-  expect_swings_counted(each(49, 691_462_357, 993_479_859))
+test "swings count when their axis makes them seem short or uneven" {
+  expect_swings_counted(each(49, 262_148, 691_462_357, 993_479_859))
 }
 
 fn expect_swings_counted(seed: Int) {
