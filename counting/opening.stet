@@ -275,6 +275,10 @@ fn Chain.opening(self, needed: Int) -> Opening? {
   movements.truncate((try movements.find_last_where(movement => movement.is_full)) + 1)
   movements.reverse()
   if movements.count(movement => movement.is_full) < needed { return none }
+
+  // Swings that only seem quick still take their time in all. The ringing of one hard jolt doesn't.
+  frames = (try movements.last()).cycle.back.end - movements[0].cycle.out.start
+  if frames < needed * shortest_cycle { return none }
   Opening { usual, outward: @outward, movements }
 }
 

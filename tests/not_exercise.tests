@@ -13,6 +13,13 @@ test "a single jolt never starts a set" (seed: u32, strength: i16, length: u8, r
   expect events_of(wrist, eager) == []
 }
 
+test "a hard jolt that rings slowly isn't two brisk swings" {
+  var wrist = ready(1_262_118_614)
+  wrist.rest(20.0)
+  wrist.knock(wrist.samples_in(1.4), -20_104.0, 0.942, hertz: 1.3)
+  expect events_of(wrist, eager) == []
+}
+
 test "one movement never starts a set" (seed: u32, degrees: u8, centimeters: i8, pace: u8) {
   var wrist = ready(seed)
   seconds = 0.1 + F64(pace) / 100.0
