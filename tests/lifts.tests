@@ -4,7 +4,7 @@ import ../simulation/wrist { Style }
 import ./exercises {
   Exercise, any_meters, any_tempo, anyone_standing, draw, expect_counted, perform, standing,
 }
-import ./helpers { events_of, partials, slowings, starts, tallies }
+import ./helpers { counts, events_of, partials, slowings, starts, tallies }
 
 const slow_squat = Exercise { out: 3.0, back: 1.0, pause: 1.0, meters: -0.5 }
 
@@ -77,4 +77,24 @@ test "a lift that comes a third of the way back doesn't count, at any tempo" (se
   wrist.move(draw(edit rng, 0.6, 3.0), meters: -meters / 3.0)
   wrist.rest(8.0)
   expect tallies(events_of(wrist)) == [(4, 1)]
+}
+
+test "straight movements count, and stop counting, about where the README says" {
+  (centimeters, seconds, counted) = each(
+    (20.0, 0.8, true),
+    (20.0, 1.5, true),
+    (25.0, 2.0, true),
+    (30.0, 3.0, true),
+    (50.0, 3.5, true),
+    (5.0, 1.5, false),
+    (12.0, 3.0, false),
+    (20.0, 4.0, false),
+    (35.0, 5.0, false),
+  )
+
+  (meters, forward) = each((centimeters / 100.0, 0.0), (0.0, centimeters / 100.0))
+  var wrist = standing(each(Style.all), true)
+  _ = perform(edit wrist, Exercise { out: seconds, back: seconds, pause: 1.0, meters, forward }, 5)
+  wrist.rest(8.0)
+  expect counts(wrist).sum() == if counted { 5 } else { 0 }
 }
