@@ -114,8 +114,8 @@ pub type Pairer {
   axis: Axis,
   outward: Outward,
   attempt: Attempt? = none,
-  // If the last return was flung past its home, this has that home's levels and the return's end.
-  overshot: Point? = none,
+  // If the last return was flung, this has its home's levels and the frame at which it ended.
+  flung_from: Point? = none,
 }
 
 pub fn Pairer.new(axis: Axis, outward: Outward) -> Pairer { Pairer { axis, outward } }
@@ -220,8 +220,8 @@ fn Pairer.come_back(edit self, attempt: Attempt, stroke: Stroke) -> Outcome? {
   }
 
   is_flung = @axis is not :vertical and stroke.to.level(:vertical) >= least_fling
-  is_just_past = back.swing > out.swing and out.sway * 4 >= back.sway * 3
-  @overshot = if is_flung and is_just_past { Point { ..home, frame: back.end } } else { none }
+  is_whole = out.sway * 4 >= back.sway * 3
+  @flung_from = if is_flung and is_whole { Point { ..home, frame: back.end } } else { none }
 
   @attempt = none
   :returned(Cycle {
@@ -237,8 +237,8 @@ fn Pairer.come_back(edit self, attempt: Attempt, stroke: Stroke) -> Outcome? {
 // Swings that run on are all measured from where the first set off. The last one stops there, and
 // would otherwise seem not to have come back.
 fn Pairer.home_at(self, start: Point) -> Point {
-  home = @overshot else return start
-  if start.frame - home.frame > longest_bump { return start }
+  home = @flung_from else return start
+  if start.frame - home.frame > least_pause or @swing(home, start) >= 0 { return start }
 
   var levels = home.levels
   levels[Int(Axis.vertical)] = start.levels[Int(Axis.vertical)]
