@@ -18,6 +18,8 @@ const longest_bump = frames_per_second / 4
 // that force, so it swings past the posture that the arm is really in.
 const least_fling = 500
 
+fn is_flung_at(point: Point) -> Bool { point.level(:vertical) >= least_fling }
+
 // What a swing measures. A stroke's is a change of level, which is a tilt on x, y or z and a force
 // on the vertical axis. A straight move's is a distance in millimeters.
 pub type Gauge = tilt | force | distance
@@ -182,6 +184,14 @@ pub fn Pairer.under_way(self) -> Leg? {
 pub fn Pairer.deadline(self) -> Int? { @attempt.map(Attempt.deadline) }
 
 fn Pairer.go_further(edit self, attempt: Attempt, stroke: Stroke) -> Outcome? {
+  // Anything small between one swing's brake and the next one's push was a pause at home.
+  is_between_swings = is_flung_at(attempt.home) and is_flung_at(stroke.from)
+  if is_between_swings
+      and 2 * tilt_between(attempt.home, attempt.far) < tilt_between(stroke.from, stroke.to) {
+    @attempt = Attempt { home: @home_at(stroke.from), far: stroke.to }
+    return none
+  }
+
   if attempt.back is some(back) {
     given_up = @leg_back(attempt.far, back)
     out = @leg_out(attempt.home, attempt.far)
@@ -219,7 +229,7 @@ fn Pairer.come_back(edit self, attempt: Attempt, stroke: Stroke) -> Outcome? {
     return none
   }
 
-  is_flung = @axis is not :vertical and stroke.to.level(:vertical) >= least_fling
+  is_flung = @axis is not :vertical and is_flung_at(stroke.to)
   is_whole = out.sway * 4 >= back.sway * 3
   @flung_from = if is_flung and is_whole { Point { ..home, frame: back.end } } else { none }
 

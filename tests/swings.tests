@@ -17,7 +17,7 @@ test "brisk swings are all counted with no partial, whichever way the watch face
 }
 
 test "swings count when their axis makes them seem short or uneven" {
-  expect_swings_counted(each(49, 262_148, 691_462_357, 993_479_859, 1_254_297_553))
+  expect_swings_counted(each(49, 262_148, 691_462_357, 993_479_859, 1_254_297_553, 1_747_437_898))
 }
 
 fn expect_swings_counted(seed: Int) {
