@@ -5,11 +5,17 @@ import reps { Counter, Event }
 import ../simulation/wrist { Style, Wrist }
 import ./helpers { tallies }
 
-// The seconds that each part of a repetition takes, and where its way out goes.
+// A half stops for `seconds` when it has gone this share of its way, and then takes `finish` more.
+pub data Stall { share: F64, seconds: F64, finish: F64 }
+
+// The seconds that each part of a repetition takes, and where its way out goes. If a half stalls,
+// its own time is that before the stall.
 pub data Exercise {
   out: F64,
+  out_stall: Stall? = none,
   hold: F64 = 0.0,
   back: F64,
+  back_stall: Stall? = none,
   pause: F64 = 0.0,
   degrees: F64 = 0.0,
   meters: F64 = 0.0,
@@ -20,18 +26,40 @@ pub data Exercise {
 pub data Performed { start: Int, far: Int, returning: Int, end: Int }
 
 pub fn perform(edit wrist: Wrist, exercise: Exercise, count: Int) -> List<Performed> {
-  Exercise { out, hold, back, pause, degrees, meters, forward } = exercise
   List.filled_by(count, _ => {
     start = wrist.samples.size
-    wrist.move(out, degrees, meters, forward)
+    perform_half(edit wrist, exercise, 1.0, exercise.out, exercise.out_stall)
     far = wrist.samples.size
-    wrist.rest(hold)
+    wrist.rest(exercise.hold)
     returning = wrist.samples.size
-    wrist.move(back, -degrees, -meters, -forward)
+    perform_half(edit wrist, exercise, -1.0, exercise.back, exercise.back_stall)
     end = wrist.samples.size
-    wrist.rest(pause)
+    wrist.rest(exercise.pause)
     Performed { start, far, returning, end }
   })
+}
+
+fn perform_half(edit wrist: Wrist, exercise: Exercise, way: F64, seconds: F64, stall: Stall?) {
+  go(edit wrist, exercise, way * (stall?.share else 1.0), seconds)
+  if stall is some(stop) {
+    wrist.rest(stop.seconds)
+    go(edit wrist, exercise, way * (1.0 - stop.share), stop.finish)
+  }
+}
+
+// Goes a share of the exercise's way out, or of its way back if that's negative.
+pub fn go(edit wrist: Wrist, exercise: Exercise, share: F64, seconds: F64) {
+  wrist.move(seconds, share * exercise.degrees, share * exercise.meters, share * exercise.forward)
+}
+
+// Each style of moving, with a perfect sensor, an ordinary one, and a few that face other ways.
+pub fn each_lifter(degrees: F64 = 10.0) -> Wrist {
+  (style, sensor) = (each(Style.all), each(0..8))
+  if sensor < 2 { return standing(style, sensor == 1, degrees) }
+  var wrist = Wrist { style, degrees, rng: random.new(sensor) }
+  (wrist.pitch, wrist.roll, wrist.yaw) = (F64(sensor), 1.7 * F64(sensor), 2.9 * F64(sensor))
+  wrist.rest(4.0)
+  wrist
 }
 
 // Someone who has been still for four seconds, with an ordinary sensor or a perfect one.
