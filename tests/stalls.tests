@@ -1,5 +1,9 @@
-import ./exercises { Exercise, Stall, each_lifter, expect_counted, perform }
-import ./helpers { events_of, slowings, tallies }
+import random
+import ./exercises {
+  Exercise, Stall, any_meters, any_tempo, anyone_standing, draw, each_lifter, expect_counted, go,
+  perform,
+}
+import ./helpers { events_of, repetitions, slowings, tallies }
 
 const bench_press = Exercise { out: 1.5, back: 1.0, pause: 0.6, meters: -0.38 }
 const overhead_press = Exercise { out: 1.0, back: 1.5, pause: 1.0, meters: 0.5 }
@@ -29,6 +33,67 @@ test "a bench press that stalls and sinks again doesn't count" {
   wrist.move(1.0, meters: -0.15)
   wrist.rest(8.0)
 
-  [(repetitions, partials)] = tallies(events_of(wrist)) else panic("there was one set")
-  expect repetitions == 5 and partials >= 1
+  [(counted, partials)] = tallies(events_of(wrist)) else panic("there was one set")
+  expect counted == 5 and partials >= 1
+}
+
+// Each part covers 15 cm or more within 1.5 seconds, and with no more force than about half a g.
+fn with_any_stall(exercise: Exercise, edit rng: random.Rng) -> Exercise {
+  whole = (exercise.meters + exercise.forward).abs()
+  first = draw(edit rng, 0.15, whole - 0.15)
+  start = draw(edit rng, max(0.6, first.sqrt()), 1.5)
+  finish = draw(edit rng, max(0.6, (whole - first).sqrt()), 1.5)
+  stall = Stall { share: first / whole, seconds: draw(edit rng, 0.0, 1.0), finish }
+  if rng.chance(0.5) {
+    Exercise { ..exercise, out: start, out_stall: stall }
+  } else {
+    Exercise { ..exercise, back: start, back_stall: stall }
+  }
+}
+
+test "any lift that stalls once is one repetition, with no partial" (seed: u32) {
+  var rng = random.stream(seed, 5)
+  var wrist = anyone_standing(seed, 180.0 * rng.float())
+  fresh = Exercise { ..any_tempo(edit rng), meters: any_meters(edit rng) }
+  count = rng.between(3, 6)
+  _ = perform(edit wrist, fresh, count)
+  for _ in 0..3 { _ = perform(edit wrist, with_any_stall(fresh, edit rng), 1) }
+  wrist.rest(8.0)
+  expect tallies(events_of(wrist)) == [(count + 3, 0)]
+}
+
+// A squat or a press, at an ordinary tempo.
+fn any_lift(edit rng: random.Rng) -> Exercise {
+  (out, back) = (draw(edit rng, 0.8, 1.6), draw(edit rng, 0.8, 1.6))
+  meters = draw(edit rng, 0.35, 0.7) * if rng.chance(0.5) { 1.0 } else { -1.0 }
+  Exercise { out, back, pause: draw(edit rng, 0.0, 1.5), meters }
+}
+
+test "a stall belongs to its half's time, and the repetition waits for its end" (seed: u32) {
+  var rng = random.stream(seed, 5), wrist = anyone_standing(seed, 10.0)
+  fresh = any_lift(edit rng)
+  tired = with_any_stall(fresh, edit rng)
+  performed = perform(edit wrist, fresh, 5) + perform(edit wrist, tired, 1)
+  wrist.rest(8.0)
+
+  last = repetitions(expect_counted(wrist, performed))[5]
+  stall = tired.out_stall else tired.back_stall else panic("one half stalls")
+  is_out = tired.out_stall is not none
+  half = if is_out == (fresh.meters > 0.0) { last.up } else { last.down }
+  moving = stall.finish + if is_out { tired.out } else { tired.back }
+  expect half.float_seconds() > stall.seconds + moving / 2.0
+}
+
+test "a lift that stalls up to halfway and sinks again never counts" (seed: u32, is_back: Bool) {
+  var rng = random.stream(seed, 5), wrist = anyone_standing(seed, 10.0)
+  lift = any_lift(edit rng)
+  _ = perform(edit wrist, lift, 5)
+  if is_back { go(edit wrist, lift, 1.0, lift.out) }
+
+  share = draw(edit rng, 0.3, 0.5) * if is_back { -1.0 } else { 1.0 }
+  go(edit wrist, lift, share, draw(edit rng, 0.6, 1.5))
+  wrist.rest(draw(edit rng, 0.0, 1.0))
+  go(edit wrist, lift, -share, draw(edit rng, 0.6, 1.5))
+  wrist.rest(8.0)
+  expect tallies(events_of(wrist)).map(((counted, _)) => counted) == [5]
 }
