@@ -11,6 +11,10 @@ const longest_cycle = 12 * frames_per_second
 // Two outward strokes that are this far apart may be separate movements.
 const least_pause = frames_per_second * 2 / 5
 
+// A straight move that carries on within this long had only stalled. Its gentle ends go unseen, so
+// a stall seems longer than it is.
+const longest_stall = 2 * frames_per_second
+
 // A reversal that's no longer than this is what's left of a knock.
 const longest_bump = frames_per_second / 4
 
@@ -293,8 +297,16 @@ fn Pairer.swing(self, from: Point, to: Point) -> Int {
   @outward.sign * (to.level(@axis) - from.level(@axis))
 }
 
-// Pairs the straight moves along one axis. `back` is as much of the return as there has been.
-pub type MovePairer { axis: Axis, outward: Outward, out: Leg? = none, back: Leg? = none }
+// Pairs the straight moves along one axis.
+pub type MovePairer {
+  axis: Axis,
+  outward: Outward,
+  out: Leg? = none,
+  // As much of the return as there has been.
+  back: Leg? = none,
+  // How far the last cycle went.
+  last_swing: Int = 0,
+}
 
 pub fn MovePairer.new(axis: Axis, outward: Outward) -> MovePairer { MovePairer { axis, outward } }
 
@@ -324,7 +336,13 @@ pub fn MovePairer.add(edit self, move: Move) -> Outcome? {
   if outward == 0 { return none }
   leg = Leg { start: move.start, end: move.end, swing: outward.abs(), sway: move.sway }
   if @out is some(out) and leg.end <= out.start + longest_cycle {
-    if leg.swing * 4 < out.swing { return none }
+    if outward > 0 and @is_rest_of(out, leg) {
+      @out = Leg { ..out, end: leg.end, swing: out.swing + leg.swing }
+      return none
+    }
+
+    // A small move is noise, unless it's the rest of a return.
+    if leg.swing * 4 < out.swing and (outward > 0 or @back is none) { return none }
     if outward < 0 { return @come_back(out, leg) }
     if @back.take() is some(given_up) {
       @out = Leg { ..out, end: leg.end, swing: max(out.swing, leg.swing) }
@@ -342,6 +360,13 @@ pub fn MovePairer.under_way(self) -> Leg? { @out }
 
 pub fn MovePairer.deadline(self) -> Int? { @out.map(out => out.start + longest_cycle) }
 
+// Two moves out are one that stalled, unless together they go far beyond the last cycle.
+fn MovePairer.is_rest_of(self, out: Leg, leg: Leg) -> Bool {
+  @back is none
+    and leg.start - out.end <= longest_stall
+    and (out.swing + leg.swing) * 2 <= @last_swing * 3
+}
+
 // A distance is only an estimate, so 60% of it is enough.
 fn MovePairer.come_back(edit self, out: Leg, leg: Leg) -> Outcome? {
   back = if @back is some(so_far) {
@@ -355,7 +380,7 @@ fn MovePairer.come_back(edit self, out: Leg, leg: Leg) -> Outcome? {
     return none
   }
 
-  (@out, @back) = (none, none)
+  (@out, @back, @last_swing) = (none, none, max(out.swing, back.swing))
   :returned(Cycle { axis: @axis, gauge: :distance, out, back })
 }
 

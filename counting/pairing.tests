@@ -76,3 +76,12 @@ test lift_outcomes {
   [500, 500, -500]       => ["unreturned 0-20", "20-40 and back 40-60"]
   [500, -200, 200, -500] => ["unreturned 20-40", "0-60 and back 60-80"]
 }
+
+test "a lift may stall on its way out, or just before it's back" {
+  expect lift_outcomes([500, -500, 200, 300, -500])[1..] == ["40-80 and back 80-100"]
+  expect lift_outcomes([500, -280, -100]) == ["0-20 and back 20-60"]
+}
+
+test "two whole lifts the same way aren't one that stalled" {
+  expect lift_outcomes([500, -500, 500, 500])[1..] == ["unreturned 40-60"]
+}
