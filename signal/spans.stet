@@ -17,7 +17,7 @@ const shortest_span: F32 = 8.0
 
 // How far a thousandth of g carries, for each step that it acts and each step that follows.
 const steps_per_second = F32(frames_per_second) / F32(frames_per_step)
-const millimeters_per_moment: F32 = 9.81 / (steps_per_second * steps_per_second)
+pub const millimeters_per_moment: F32 = 9.81 / (steps_per_second * steps_per_second)
 
 // A move's force falls in a line from push to brake, and a cubic bends its ends back toward rest.
 // It has the least bend when it swings like a pendulum, and the most when it eases in and out.
@@ -265,8 +265,10 @@ inline fn Spans.cubic_moment(self, axis: Int, k: Lane) -> F32 {
   cubes - (3.0 * size * size - 7.0) * 0.05 * @moment(axis, k)
 }
 
-pub inline fn square_of<n>(vector: [F32; n]) -> F32 {
+pub inline fn square_of<n>(vector: [F32; n]) -> F32 { dot(vector, vector) }
+
+pub inline fn dot<n>(a: [F32; n], b: [F32; n]) -> F32 {
   var sum: F32 = 0.0
-  for part in vector { sum += part * part }
+  for axis in 0..n { sum += a[axis] * b[axis] }
   sum
 }
