@@ -332,6 +332,11 @@ pub fn MovePairer.add(edit self, move: Move) -> Outcome? {
     result is some(:returned(_))
   }
 
+  // One that's known to have stopped short never is, while it measures less than the way out.
+  claim if move.is_short and result is some(:returned(cycle)) {
+    cycle.back.swing >= cycle.out.swing
+  }
+
   outward = @outward.sign * move.millimeters[Int(@axis)]
   if outward == 0 { return none }
   leg = Leg { start: move.start, end: move.end, swing: outward.abs(), sway: move.sway }
@@ -343,7 +348,7 @@ pub fn MovePairer.add(edit self, move: Move) -> Outcome? {
 
     // A small move is noise, unless it's the rest of a return.
     if leg.swing * 4 < out.swing and (outward > 0 or @back is none) { return none }
-    if outward < 0 { return @come_back(out, leg) }
+    if outward < 0 { return @come_back(out, leg, move.is_short) }
     if @back.take() is some(given_up) {
       @out = Leg { ..out, end: leg.end, swing: max(out.swing, leg.swing) }
       return :unreturned(given_up)
@@ -367,15 +372,15 @@ fn MovePairer.is_rest_of(self, out: Leg, leg: Leg) -> Bool {
     and (out.swing + leg.swing) * 2 <= @last_swing * 3
 }
 
-// A distance is only an estimate, so 60% of it is enough.
-fn MovePairer.come_back(edit self, out: Leg, leg: Leg) -> Outcome? {
+// A distance is only an estimate, so 60% of it is enough, unless the move is known to be short.
+fn MovePairer.come_back(edit self, out: Leg, leg: Leg, is_short: Bool) -> Outcome? {
   back = if @back is some(so_far) {
     Leg { ..leg, start: so_far.start, swing: so_far.swing + leg.swing }
   } else {
     leg
   }
 
-  if out.swing <= 0 or back.swing * 5 < out.swing * 3 {
+  if out.swing <= 0 or back.swing * 5 < out.swing * if is_short { 5 } else { 3 } {
     @back = back
     return none
   }

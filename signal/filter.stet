@@ -137,7 +137,7 @@ pub fn Filter.flush(edit self, visit: fn(Finding)) {
     frame = @frames_done + (slot - @done)
     if frame % frames_per_step == 0 {
       reading = [@smoothed[0][slot], @smoothed[1][slot], @smoothed[2][slot]]
-      @moves.add(reading, move => visit(:move(move, frame - trend_span / 2)))
+      @moves.add(reading, @clipped_at(slot), move => visit(:move(move, frame - trend_span / 2)))
     }
 
     if @trends[slot] != @trends[slot - 1] {
@@ -150,6 +150,19 @@ pub fn Filter.flush(edit self, visit: fn(Finding)) {
 
   @frames_done += @filled - @done
   @done = @filled
+}
+
+// What was dropped as a knock from the two frames at the middle of a slot's smoothed reading.
+inline fn Filter.clipped_at(self, slot: Slot) -> [F32; 3] {
+  middle = slot - (level_span - knock_span) / 2
+  var clipped = [F32(0); 3]
+  for axis in 0..3 {
+    for at in middle - 1..=middle {
+      clipped[axis] += 0.5 * (@raw[axis][at - knock_span / 2] - @steadied[axis][at])
+    }
+  }
+
+  clipped
 }
 
 // No finding that's still to come will be before this frame.

@@ -198,7 +198,7 @@ fn Follower.is_back(self) -> Bool {
 // The reckoning needs less of a margin if the fit agrees with it. Otherwise it needs a wide one on
 // the level, where a tilt of one degree reads as a push.
 fn Follower.falls_short(self, fit: Travel) -> Bool {
-  margin: F32 = if @share_of(fit) < short_fit { 0.6 } else if @is_level { 3.0 } else { 1.2 }
+  margin: F32 = if @share_of(fit) < short_fit { 0.6 } else if @is_level { 3.0 } else { 1.0 }
   @left() > max(least_slack, margin * @slack())
 }
 

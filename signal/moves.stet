@@ -1,5 +1,6 @@
 // Finds straight moves, in which the wrist goes somewhere without turning, and measures them.
-import ./spans { Expected, Fit, Spans, frames_per_step, square_of }
+import ./follower { Follower, Travel, trail }
+import ./spans { Expected, Fit, Spans, dot, frames_per_step, square_of }
 
 // A span is taken to be a move once no better one has ended for this many steps.
 const patience = 5
@@ -19,6 +20,9 @@ const most_force: F32 = 1000.0
 // After this many steps, which is about 6 seconds, earlier moves say nothing of the next.
 const memory = 80
 
+// A follower outlasts a hold or a pause of about 12 seconds.
+const longest_wait = 160
+
 // A wrist is still while its readings stay this close to their mean. That has to last half a second
 // to give a resting reading, and longer to replace a good one, since a slow push is steady too.
 const stillness: F32 = 12.0
@@ -33,8 +37,10 @@ const new_posture: F32 = 200.0
 const most_sway: F32 = 500.0
 
 // A move runs between two frames. A level one has a distance on x, y and z, and a lift has one on
-// the vertical axis. `sway` is roughly how far the wrist turned, in thousandths of a radian.
-pub data Move { start: Size, end: Size, millimeters: [Int; 4], sway: Int } where start <= end
+// the vertical axis. `sway` is roughly how far the wrist turned, in thousandths of a radian. A
+// short move is known not to have undone the one before it.
+pub data Move { start: Size, end: Size, millimeters: [Int; 4], sway: Int, is_short: Bool = false }
+  where start <= end
 
 pub type MoveFinder {
   lifts: Search<1> = Search<1> {},
@@ -45,17 +51,18 @@ pub type MoveFinder {
 pub fn MoveFinder.new() -> MoveFinder { MoveFinder {} }
 
 // Takes the next step's smoothed reading, with gravity left in, and visits any moves that it
-// settles.
-pub inline fn MoveFinder.add(edit self, reading: [F32; 3], visit: fn(Move)) {
+// settles. `clipped` is what was dropped from that reading as a knock.
+pub inline fn MoveFinder.add(edit self, reading: [F32; 3], clipped: [F32; 3], visit: fn(Move)) {
   length = square_of(reading).sqrt()
   @notice(reading, length)
-  @lifts.add([length])
-  @level.add(reading)
+  @lifts.add([length], [dot(clipped, reading) / max(length, 1.0)])
+  @level.add(reading, clipped)
   @latest = reading
 
   if @lifts.better_fit() is some(fit) { @lifts.propose(fit, @turning(fit.start)) }
   if @level.better_fit() is some(fit) { @level.propose(fit, @turning(fit.start)) }
-  @settle(patience, visit)
+  @lifts.settle(visit)
+  @level.settle(visit)
 }
 
 // Compares a reading with the resting one, to tell which searches are worth making.
@@ -82,13 +89,9 @@ inline fn MoveFinder.notice(edit self, reading: [F32; 3], length: F32) {
 
 // Ends the stream. Smoothing hides the end of a move that only just finished, so that's drawn out.
 pub fn MoveFinder.finish(edit self, visit: fn(Move)) {
-  for _ in 0..2 { @add(@latest, visit) }
-  @settle(0, visit)
-}
-
-inline fn MoveFinder.settle(edit self, wait: Int, visit: fn(Move)) {
-  if @lifts.settle(wait) is some(move) { visit(move) }
-  if @level.settle(wait) is some(move) { visit(move) }
+  for _ in 0..2 { @add(@latest, [0.0; 3], visit) }
+  @lifts.finish(visit)
+  @level.finish(visit)
 }
 
 // The sway of a wrist that turned to one side of its resting posture, and of one that rocked to
@@ -113,6 +116,9 @@ data Mean<n> { reading: [F32; n] = [0.0; n], steps: Int = 0 }
 // A span that may be a move, with the resting reading that it would leave.
 data Candidate<n> { fit: Fit<n>, start: Int, end: Int, turning: Turning, rest: [F32; n] }
 
+// What a move takes from the latest fit. `heading` is a unit vector along the follower's line.
+data Manner<n> { heading: [F32; n] = [0.0; n], sway: F32 = 0.0 }
+
 // The search for one kind of move.
 type Search<n> {
   spans: Spans<n> = Spans<n>.new(),
@@ -120,22 +126,35 @@ type Search<n> {
   // enough.
   still: Mean<n> = Mean<n> {},
   rest: Mean<n> = Mean<n> {},
+  // The mean square of a still reading's error, on each axis. It begins at the worst that's usual.
+  noise: F32 = 8.0,
   best: Candidate<n>? = none,
-  // The steps of the latest force, the latest wide turn and the end of the latest move.
+  // The steps of the latest force, the latest wide turn and the end of the latest fit.
   last_force: Int = 0,
   last_turn: Int = 0,
   last_end: Int = lag,
   last_bend: F32 = 0.0,
   usual_millimeters: F32? = none,
+  // The follower keeps to the heading of its first move.
+  follower: Follower? = none,
+  line: [F32; n] = [0.0; n],
+  manner: Manner<n> = Manner<n> {},
+  // The step at which the last move that was reported ended.
+  reported_until: Int = lag,
 }
 
-inline fn Search.add(edit self, reading: [F32; n]) {
+inline fn Search.add(edit self, reading: [F32; n], clipped: [F32; n]) {
   @spans.add(@rest.reading, reading)
+  if edit @follower is some(follower) { follower.add(dot(reading, @line), dot(clipped, @line)) }
 
   has_stirred = square_between(reading, @still.reading) > stillness * stillness
   steps = if has_stirred { 1 } else { min(@still.steps + 1, longest_mean) }
   mean = toward(@still.reading, reading, 1.0 / F32(steps))
   @still = Mean<n> { reading: mean, steps }
+  if steps > 10 {
+    @noise += 0.05 * (square_between(reading, mean) / F32(n) - @noise)
+  }
+
   if steps >= @rest.steps.clamp(shortest_rest, sure_rest) {
     @rest = Mean<n> { reading: mean, steps }
   }
@@ -168,17 +187,73 @@ fn Search.propose(edit self, fit: Fit<n>, turning: Turning) {
   @best = Candidate<n> { fit, start: max(fit.start, @last_end), end: @spans.steps, turning, rest }
 }
 
-inline fn Search.settle(edit self, wait: Int) -> Move? {
-  if (try @best?.end) + wait > @spans.steps { return none }
-  best = try @best.take()
-  if best.turning.aside > most_sway { return none }
-  @follow(best)
-  best.move()
+inline fn Search.settle(edit self, visit: fn(Move)) {
+  if @best is some(best) and best.end + patience <= @spans.steps { @settle_fit(visit) }
+
+  edit follower = @follower else return
+  if @last_turn > @reported_until or @spans.steps - @reported_until > longest_wait {
+    @stop_following(visit)
+  } else if follower.ended_move(expects_fit: @best is not none) is some(travel) {
+    visit(@report(travel))
+  }
 }
 
-fn Search.follow(edit self, move: Candidate<n>) {
-  distance = square_of(move.fit.millimeters).sqrt()
-  @usual_millimeters = 0.7 * (@usual_at(move.end) else distance) + 0.3 * distance
+fn Search.finish(edit self, visit: fn(Move)) {
+  if edit @follower is some(follower) {
+    for _ in 0..trail {
+      follower.add(dot(@spans.reading(@spans.steps - 1), @line), 0.0)
+    }
+  }
+
+  @settle_fit(visit)
+  @stop_following(visit)
+}
+
+fn Search.settle_fit(edit self, visit: fn(Move)) {
+  best = @best.take() else return
+  if best.turning.aside > most_sway {
+    @stop_following(visit)
+    return
+  }
+
+  distance = square_of(best.fit.millimeters).sqrt()
+  @expect_more(best, distance)
+  along = dot(best.fit.millimeters, @line)
+  if along.abs() < 0.8 * distance { @stop_following(visit) }
+
+  // The follower may have given this move already.
+  if best.start + best.end <= 2 * @reported_until { return }
+  signed = if @follower is none { distance } else { distance * along.sign() }
+  fit = Travel { start: max(best.start, @reported_until), end: best.end, millimeters: signed }
+  @manner = Manner<n> {
+    heading: toward([F32(0); n], best.fit.millimeters, 1.0 / signed),
+    sway: max(best.turning.aside, best.turning.around),
+  }
+
+  if edit @follower is some(follower) {
+    visit(@report(follower.weigh(fit) else return))
+  } else {
+    @start_following(fit, best.rest)
+    visit(@report(fit))
+  }
+}
+
+fn Search.start_following(edit self, first: Travel, rest: [F32; n]) {
+  @line = @manner.heading
+  var follower = Follower(first, dot(rest, @line), @noise, is_level: n > 1)
+  for step in first.end..@spans.steps { follower.add(dot(@spans.reading(step), @line), 0.0) }
+  @follower = follower
+}
+
+fn Search.stop_following(edit self, visit: fn(Move)) {
+  var follower = @follower.take() else return
+  if follower.finish() is some(travel) { visit(@report(travel)) }
+}
+
+fn Search.expect_more(edit self, move: Candidate<n>, distance: F32) {
+  // The parts of a move that stalls mustn't make the next moves seem small.
+  followed = if @follower is some(f) and f.is_sure() { f.last.millimeters.abs() } else { 0.0 }
+  @usual_millimeters = 0.7 * (@usual_at(move.end) else distance) + 0.3 * max(distance, followed)
   (@last_end, @last_bend) = (move.end, move.fit.shape.bend)
 
   // Whatever seemed to be a rest during the move wasn't one.
@@ -187,17 +262,19 @@ fn Search.follow(edit self, move: Candidate<n>) {
   @spans.set_rests(move.rest)
 }
 
-fn Candidate.move(self) -> Move {
+fn Search.report(edit self, travel: Travel) -> Move {
+  @reported_until = travel.end
   var millimeters = [0; 4]
-  for axis, part in @fit.millimeters {
-    millimeters[if n == 1 { 3 } else { axis }] = whole(part)
+  for axis, part in @manner.heading {
+    millimeters[if n == 1 { 3 } else { axis }] = whole(part * travel.millimeters)
   }
 
   Move {
-    start: (@start - lag) * frames_per_step,
-    end: (@end - 1 - lag) * frames_per_step,
+    start: (travel.start - lag) * frames_per_step,
+    end: (travel.end - 1 - lag) * frames_per_step,
     millimeters,
-    sway: whole(max(@turning.aside, @turning.around)),
+    sway: whole(@manner.sway),
+    is_short: travel.is_short,
   }
 }
 

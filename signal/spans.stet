@@ -83,6 +83,12 @@ pub fn Spans.set_rests(edit self, rest: [F32; n]) {
   for axis in 0..n { @rests[axis] = [rest[axis]; longest_span] }
 }
 
+pub fn Spans.reading(self, step: Size) -> [F32; n] {
+  require @steps - longest_span <= step < @steps
+
+  @readings[step % longest_span]
+}
+
 // These two describe the span that begins at a step.
 pub fn Spans.rest(self, start: Size) -> [F32; n] {
   require @steps - longest_span <= start < @steps

@@ -28,13 +28,22 @@ test "a bench press that stalls and sinks again doesn't count" {
   var wrist = each_lifter()
   _ = perform(edit wrist, bench_press, 5)
   wrist.move(1.5, meters: -0.38)
-  wrist.move(0.8, meters: 0.15)
+  meters = each(0.15, 0.23)
+  wrist.move(0.8, meters: meters)
   wrist.rest(0.5)
-  wrist.move(1.0, meters: -0.15)
+  wrist.move(1.0, meters: -meters)
   wrist.rest(8.0)
 
   [(counted, partials)] = tallies(events_of(wrist)) else panic("there was one set")
   expect counted == 5 and partials >= 1
+}
+
+test "a stream that stops just after a stalled lift still counts it" {
+  var wrist = each_lifter()
+  _ = perform(edit wrist, bench_press, 5)
+  back_stall = Stall { share: 0.5, seconds: 0.5, finish: 1.0 }
+  _ = perform(edit wrist, Exercise { ..bench_press, back_stall, pause: 0.2 }, 1)
+  expect tallies(events_of(wrist)) == [(6, 0)]
 }
 
 // Each part covers 15 cm or more within 1.5 seconds, and with no more force than about half a g.
