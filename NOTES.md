@@ -11,6 +11,7 @@ None.
 5. No movement of mine is counted twice.
 6. Every repetition of a steady set is counted, whichever way the watch faces, also when I lower slowly or move level. My fidgeting isn't.
 7. If I finished every repetition, I'm not told of a partial.
+8. A repetition that I finish counts exactly once, even if I stall on the way.
 
 ## Other rules
 - A sensor gives 10 to 100,000 samples a second, as a whole number, with no gaps. After a gap, finish the counter and make a new one.
@@ -20,6 +21,7 @@ None.
 - When a set opens, the uneven repetitions and partials just before it are announced too.
 - A set's opening repetitions are the measure of "full". A turn is full at 75% of their size, and a straight movement at 60% of their distance, at any tempo. A movement under about a quarter of that size isn't reported, and nor is a turn that's much wider or quicker.
 - A movement has 12 seconds to come back, and its set stays open for it. A return that goes out again is a partial (in a turn, only the first), and the movement around it can still count once.
+- Once a set of straight movements has opened, a half that stalls for up to a second and carries on is one half, and the stall is part of its time. A return that stops more than about 8 cm short is announced up to 2 seconds late, in case it carries on. If it stays or sinks more than 12 cm and a fifth of the way short, it doesn't count.
 - In a set of turns, a jerk of under half a second that turns less than 60% of the usual way isn't reported, since a brisk swing starts and stops with one.
 - Partials keep a set open. Outside a set they aren't reported.
 - A repetition is slow by its own time, including any hold, or by that time and the pause before it. A set's opening repetitions are never slow.

@@ -22,6 +22,8 @@ pub type Tracker {
   sets_started: Int = 0,
   // What was announced last ended at this frame, so nothing that began earlier may count.
   announced_until: Size = 0,
+  // A set of straight moves isn't over before this frame, though nothing may have come back.
+  busy_until: Int = 0,
 }
 
 pub fn Tracker.new(rate: SampleRate, options: Options) -> Tracker {
@@ -41,6 +43,10 @@ pub fn Tracker.add(edit self, finding: Finding, edit events: List<Event>) {
   match finding {
     :turn(turn) => @add_turn(turn, edit events)
     :move(move, now) => @add_move(move, now, edit events)
+    :under_way(now) => {
+      @pass_time(now, edit events)
+      @busy_until = max(@busy_until, now)
+    }
   }
 }
 
@@ -77,6 +83,12 @@ fn Tracker.add_outcome(
     :returned(cycle) => @add_cycle(outward, cycle, edit events)
     :unreturned(leg) => if edit @set is some(set) and set.is_on(axis, gauge, outward) {
       set.add_unreturned(leg, edit events)
+
+      // This may be a stall that was too gentle to follow, whose parts mustn't open another set.
+      if gauge is :distance and set.is_continued_by(leg) {
+        @busy_until = max(@busy_until, leg.end + @rest_frames)
+        @opener.clear()
+      }
     }
   }
 }
@@ -95,8 +107,9 @@ pub fn Tracker.finish(edit self, edit events: List<Event>) {
 
 // A repetition that set off in time gets a chance to come back.
 fn Tracker.deadline(self, set: OpenSet) -> Int {
-  delay = if set.usual.gauge is :distance { move_delay } else { 0 }
-  deadline = set.end + @rest_frames
+  is_straight = set.usual.gauge is :distance
+  delay = if is_straight { move_delay } else { 0 }
+  deadline = max(set.end + @rest_frames, if is_straight { @busy_until } else { 0 })
   (out, last_chance) = @under_way(set) else return deadline + delay
   if out.start > deadline or not set.is_continued_by(out) { return deadline + delay }
   max(deadline, last_chance) + delay

@@ -35,8 +35,9 @@ pub fn Trends.on(self, axis: Axis) -> Trend {
 // high is where a rise stops, and a low is where a fall does.
 pub data Turn { point: Point, trends: Trends }
 
-// A move is only found some time after its end, so it comes with the frame at which it was.
-pub type Finding = turn(Turn) | move(Move, Int)
+// A move is only found some time after its end, so it comes with the frame at which it was. One
+// that's being followed is also `under_way` at each step until then.
+pub type Finding = turn(Turn) | move(Move, Int) | under_way(Int)
 
 // A frame is part of a knock if it's this far from the median of 5 frames around it, 2 apart.
 const least_knock: F32 = 200.0
@@ -137,7 +138,9 @@ pub fn Filter.flush(edit self, visit: fn(Finding)) {
     frame = @frames_done + (slot - @done)
     if frame % frames_per_step == 0 {
       reading = [@smoothed[0][slot], @smoothed[1][slot], @smoothed[2][slot]]
-      @moves.add(reading, @clipped_at(slot), move => visit(:move(move, frame - trend_span / 2)))
+      now = frame - trend_span / 2
+      @moves.add(reading, @clipped_at(slot), move => visit(:move(move, now)))
+      if @moves.is_under_way() { visit(:under_way(now)) }
     }
 
     if @trends[slot] != @trends[slot - 1] {

@@ -7,6 +7,7 @@
 // Distances are in millimeters, and times in steps. The limits were tuned together, on simulated
 // sets like those in tests/stalls.tests.
 import ./reckoning { Reckoning }
+import ./spans { longest_span }
 
 // The reckoning trails the readings by this many steps, so that it can see a standstill coming.
 pub const trail = 3
@@ -61,6 +62,8 @@ pub type Follower {
   // The steps from the first run back to the latest, and how far the wrist has gone since those.
   way_back: Travel? = none,
   beyond: F32 = 0.0,
+  // Whether the wrist has turned around since the way back stopped.
+  has_sunk: Bool = false,
   // The longest fit of the way back, while that's being followed to its end.
   held: Travel? = none,
   returns: Int = 0,
@@ -81,6 +84,10 @@ pub fn Follower.new(first: Travel, rest: F32, noise: F32, is_level: Bool) -> Fol
 }
 
 pub fn Follower.is_sure(self) -> Bool { @returns >= sure_returns }
+
+pub fn Follower.is_under_way(self) -> Bool {
+  @is_sure() and (@way_back is not none or @run.end == @now)
+}
 
 // `clipped` is what was dropped from the reading as a knock. The peak of a hard move is sometimes
 // dropped too, and the speed would be wrong without it.
@@ -111,16 +118,19 @@ fn Follower.add_speed(edit self, speed: F32) {
 
   @run.end = @now
   @run.millimeters += speed
-  if @onward(@run.millimeters) <= -least_run {
+  if @way_back is not none and @onward(@run.millimeters) > least_reversal { @has_sunk = true }
+  if @onward(@run.millimeters) <= -least_run and not @has_sunk {
     @way_back = Travel { ..(@way_back else @run), end: @now }
     @beyond = 0.0
   }
 }
 
-// Whether the wrist seems to have passed either end of the last move.
+// Whether the wrist seems to have passed either end of the last move, or to go on and on.
 fn Follower.is_astray(self) -> Bool {
   slack = @slack()
-  @left() < -slack or (@held is not none and @onward(@reckoning.gone()) > slack)
+  (@run.end == @now and @now - @run.start > longest_span)
+    or @left() < -slack
+    or (@held is not none and @onward(@reckoning.gone()) > slack)
 }
 
 // Returns the move that a fit shows. There's none if the fit is of a stall, or may be of a part.
@@ -155,15 +165,19 @@ pub fn Follower.weigh(edit self, fit: Travel) -> Travel? {
 pub fn Follower.ended_move(edit self, expects_fit: Bool) -> Travel? {
   if not @is_sure() { return @give(try @held) }
   waited = @now - (try @way_back?.end)
-  is_running = @run.end == @now
-  if is_running and @onward(@run.millimeters) < 0.0 { return none }
+  running = if @run.end == @now { @onward(@run.millimeters) } else { 0.0 }
+  if running < 0.0 and not @has_sunk { return none }
   if @held is none and (waited < patience or expects_fit) { return none }
   if @is_back() { return @finish() }
 
   // If the fit says that it came back, the next run may show that the reckoning is astray.
-  if is_running and @held is some(fit) and @share_of(fit) >= short_fit { return none }
-  has_sunk = @run.start >= @now - waited and @onward(@run.millimeters) > least_reversal
-  if has_sunk or waited >= longest_stall { @finish() } else { none }
+  if running > 0.0 and @held is some(fit) and @share_of(fit) >= short_fit { return none }
+  if @has_sunk or waited >= longest_stall { @finish() } else { none }
+}
+
+// Returns the move that's being held, if a fit that starts at this step is of the next one.
+pub fn Follower.move_before(edit self, start: Int) -> Travel? {
+  if start >= (try @held).end and @has_sunk { @finish() } else { none }
 }
 
 // Returns the way back as far as it has got, with no more waiting.
@@ -183,7 +197,7 @@ pub fn Follower.finish(edit self) -> Travel? {
   }
 
   held = @held else {
-    @way_back = none
+    (@way_back, @has_sunk) = (none, false)
     return none
   }
 
@@ -234,7 +248,7 @@ fn Follower.give(edit self, move: Travel) -> Travel {
   @reckoning.end_move(if is_same_way { @reckoning.gone() } else { @reached() }, is_same_way)
   earlier = if is_same_way { @last.millimeters } else { 0.0 }
   @last = Travel { ..move, millimeters: earlier + move.millimeters }
-  (@way_back, @held) = (none, none)
+  (@way_back, @held, @has_sunk) = (none, none, false)
   move
 }
 

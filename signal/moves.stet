@@ -65,6 +65,11 @@ pub inline fn MoveFinder.add(edit self, reading: [F32; 3], clipped: [F32; 3], vi
   @level.settle(visit)
 }
 
+// Whether a move is known to have begun, and hasn't been visited yet.
+pub inline fn MoveFinder.is_under_way(self) -> Bool {
+  (@lifts.follower?.is_under_way() else false) or (@level.follower?.is_under_way() else false)
+}
+
 // Compares a reading with the resting one, to tell which searches are worth making.
 inline fn MoveFinder.notice(edit self, reading: [F32; 3], length: F32) {
   now = @level.spans.steps
@@ -220,6 +225,9 @@ fn Search.settle_fit(edit self, visit: fn(Move)) {
   @expect_more(best, distance)
   along = dot(best.fit.millimeters, @line)
   if along.abs() < 0.8 * distance { @stop_following(visit) }
+  if edit @follower is some(follower) and follower.move_before(best.start) is some(travel) {
+    visit(@report(travel))
+  }
 
   // The follower may have given this move already.
   if best.start + best.end <= 2 * @reported_until { return }

@@ -68,6 +68,22 @@ test "a lift is as full at one tempo as at another" (seed: u32) {
   _ = expect_counted(wrist, first + later)
 }
 
+test "lifts that differ in depth by up to a fifth are all counted" (seed: u32) {
+  var rng = random.stream(seed, 5), wrist = anyone_standing(seed, 10.0)
+  usual = Exercise { ..any_tempo(edit rng), meters: any_meters(edit rng) }
+  _ = perform(edit wrist, usual, 4)
+  for _ in 0..4 {
+    _ = perform(
+      edit wrist,
+      Exercise { ..usual, meters: usual.meters * draw(edit rng, 1.0, 1.2) },
+      1,
+    )
+  }
+
+  wrist.rest(8.0)
+  expect tallies(events_of(wrist)) == [(8, 0)]
+}
+
 test "a lift that comes a third of the way back doesn't count, at any tempo" (seed: u32) {
   var rng = random.stream(seed, 5), wrist = anyone_standing(seed, 10.0)
   meters = any_meters(edit rng)

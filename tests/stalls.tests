@@ -1,4 +1,5 @@
 import random
+import reps { Counter }
 import ./exercises {
   Exercise, Stall, any_meters, any_tempo, anyone_standing, draw, each_lifter, expect_counted, go,
   perform,
@@ -105,4 +106,42 @@ test "a lift that stalls up to halfway and sinks again never counts" (seed: u32,
   go(edit wrist, lift, -share, draw(edit rng, 0.6, 1.5))
   wrist.rest(8.0)
   expect tallies(events_of(wrist)).map(((counted, _)) => counted) == [5]
+}
+
+test "a set stays open for a lift that stalls after a long pause" {
+  out_stall = Stall { share: 0.4, seconds: 1.0, finish: 1.5 }
+  var wrist = each_lifter()
+  _ = perform(edit wrist, overhead_press, 5)
+  wrist.rest(3.5)
+  _ = perform(edit wrist, Exercise { ..overhead_press, out: 1.5, out_stall }, 1)
+  wrist.rest(8.0)
+  expect tallies(events_of(wrist)) == [(6, 0)]
+}
+
+test "gentler parts never add a set or a repetition" (seed: u32, is_back: Bool) {
+  var rng = random.stream(seed, 5), wrist = anyone_standing(seed, 10.0)
+  fresh = any_lift(edit rng)
+  (start, finish) = (draw(edit rng, 0.8, 3.0), draw(edit rng, 0.8, 3.0))
+  stall = Stall { share: draw(edit rng, 0.1, 0.9), seconds: draw(edit rng, 0.0, 1.0), finish }
+  tired = if is_back {
+    Exercise { ..fresh, back: start, back_stall: stall }
+  } else {
+    Exercise { ..fresh, out: start, out_stall: stall }
+  }
+
+  _ = perform(edit wrist, fresh, 5) + perform(edit wrist, tired, 3)
+  wrist.rest(8.0)
+  [(counted, _)] = tallies(events_of(wrist)) else panic("there was one set")
+  expect 5 <= counted <= 8
+}
+
+test "a set still ends on time if a change of posture makes the reckoning drift" {
+  var wrist = each_lifter()
+  wrist.offset = each(-15.0, 15.0)
+  wrist.rest(4.0)
+  _ = perform(edit wrist, Exercise { ..bench_press, pause: 0.0 }, 5)
+  wrist.move(1.0, 40.0)
+  wrist.rest(6.2)
+  var counter = Counter(wrist.rate)
+  expect tallies(counter.push(wrist.samples)) == [(5, 0)]
 }
