@@ -96,6 +96,13 @@ pub fn any_meters(edit rng: random.Rng) -> F64 {
   if rng.chance(0.5) { meters } else { -meters }
 }
 
+// A squat or a press, at an ordinary tempo.
+pub fn any_lift(edit rng: random.Rng) -> Exercise {
+  (out, back) = (draw(edit rng, 0.8, 1.6), draw(edit rng, 0.8, 1.6))
+  meters = draw(edit rng, 0.35, 0.7) * if rng.chance(0.5) { 1.0 } else { -1.0 }
+  Exercise { out, back, pause: draw(edit rng, 0.0, 1.5), meters }
+}
+
 // There's one set, with every repetition and no partial. Each covers its own way out and back, and
 // is announced once it's nearly back. After the opening three, that takes at most a second more.
 pub fn expect_counted(wrist: Wrist, performed: [Performed]) -> List<Event> {

@@ -1,4 +1,7 @@
-import ./exercises { Exercise, each_lifter, perform }
+import random
+import ./exercises {
+  Exercise, any_lift, anyone_standing, draw, each_lifter, expect_counted, perform,
+}
 import ./helpers { events_of, tallies }
 
 const squat = Exercise { out: 1.4, back: 1.1, pause: 0.8, meters: -0.5 }
@@ -20,4 +23,30 @@ test "lifting the bar off the rack loses no squat" {
   _ = perform(edit wrist, squat, 10)
   wrist.rest(8.0)
   expect tallies(events_of(wrist)) == [(10, 0)]
+}
+
+test "moving into or out of position by up to 10 cm changes no lift's count" (
+  seed: u32,
+  is_before: Bool,
+  is_after: Bool,
+) {
+  var rng = random.stream(seed, 5), wrist = anyone_standing(seed, 150.0)
+  upright = any_lift(edit rng)
+  lean = draw(edit rng, 0.0, 50.0) * upright.meters
+  rack = draw(edit rng, 0.05, 0.1) * -upright.meters.sign()
+  if is_before {
+    wrist.move(draw(edit rng, 0.5, 1.0), meters: rack)
+    wrist.rest(draw(edit rng, 1.0, 3.0))
+  }
+
+  performed = perform(edit wrist, Exercise { ..upright, degrees: lean }, rng.between(3, 10))
+  if is_after {
+    wrist.rest(draw(edit rng, 0.0, 1.0))
+    wrist.move(draw(edit rng, 0.5, 1.0), meters: -rack)
+    wrist.rest(draw(edit rng, 0.3, 2.0))
+    wrist.move(draw(edit rng, 0.8, 1.6), -140.0)
+  }
+
+  wrist.rest(15.0)
+  _ = expect_counted(wrist, performed)
 }

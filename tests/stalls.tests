@@ -1,7 +1,7 @@
 import random
 import reps { Counter }
 import ./exercises {
-  Exercise, Stall, any_meters, any_tempo, anyone_standing, draw, each_lifter, expect_counted, go,
+  Exercise, Stall, any_lift, any_meters, any_tempo, anyone_standing, draw, each_lifter, expect_counted, go,
   perform,
 }
 import ./helpers { events_of, repetitions, slowings, tallies }
@@ -70,13 +70,6 @@ test "any lift that stalls once is one repetition, with no partial" (seed: u32) 
   for _ in 0..3 { _ = perform(edit wrist, with_any_stall(fresh, edit rng), 1) }
   wrist.rest(8.0)
   expect tallies(events_of(wrist)) == [(count + 3, 0)]
-}
-
-// A squat or a press, at an ordinary tempo.
-fn any_lift(edit rng: random.Rng) -> Exercise {
-  (out, back) = (draw(edit rng, 0.8, 1.6), draw(edit rng, 0.8, 1.6))
-  meters = draw(edit rng, 0.35, 0.7) * if rng.chance(0.5) { 1.0 } else { -1.0 }
-  Exercise { out, back, pause: draw(edit rng, 0.0, 1.5), meters }
 }
 
 test "a stall belongs to its half's time, and the repetition waits for its end" (seed: u32) {
