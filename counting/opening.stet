@@ -30,6 +30,9 @@ const slow_cycle = 4 * frames_per_second
 const most_straight_sway = 250
 const quick_lift = 32
 
+// Neither holds for a lift of over 30 cm that goes further than turning an arm could carry it.
+const long_lift = 300
+
 pub data Movement { cycle: Cycle, is_full: Bool }
 
 // The movements that a set begins with, in order. The first is a full one.
@@ -242,8 +245,12 @@ fn Chain.clarity(self) -> Int {
 // Whether the streak is of straight moves that can open a set.
 fn Chain.is_straight(self) -> Bool {
   if @gauge is not :distance { return false }
-  if @axis is :vertical and median(@streak.map(Cycle.moving_frames)) < quick_lift { return false }
   usual = Usual.of(@streak)
+  if @axis is :vertical {
+    if usual.swing >= long_lift and usual.sway * 5 <= usual.swing * 6 { return true }
+    if median(@streak.map(Cycle.moving_frames)) < quick_lift { return false }
+  }
+
   least = if usual.working_frames > slow_cycle { least_slow_distance } else { least_distance }
   usual.swing >= least and usual.sway <= most_straight_sway
 }

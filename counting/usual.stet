@@ -57,9 +57,10 @@ fn Usual.is_settling(self, leg: Leg) -> Bool {
     and leg.sway * 5 < @sway * 3
 }
 
-// A turn that wide is never found as a straight move.
+// A straight move's sway is a rougher measure, and a wide turn is never found as a level one.
 fn Usual.is_too_wide(self, leg: Leg) -> Bool {
-  @gauge is not :distance and leg.sway > @sway * 3 / 2 + 250
+  if @gauge is not :distance { return leg.sway > @sway * 3 / 2 + 250 }
+  @axis is :vertical and leg.sway > @sway * 3 / 2 + 500
 }
 
 // An axis barely changes while it points along gravity, so a turn can also be noticed by its sway.

@@ -33,8 +33,10 @@ const longest_mean = 35
 // A wrist that reads this far from rest may have a new posture, and so a new error in gravity.
 const new_posture: F32 = 200.0
 
-// A span with more sway than this, which is about 30 degrees, is a turn.
+// A span with more sway than this, which is about 30 degrees, is a turn. But a lift may lean by
+// this much for each millimeter that it goes, or that the last few went.
 const most_sway: F32 = 500.0
+const most_lean: F32 = 2.5
 
 // A move runs between two frames. A level one has a distance on x, y and z, and a lift has one on
 // the vertical axis. `sway` is roughly how far the wrist turned, in thousandths of a radian. A
@@ -216,12 +218,13 @@ fn Search.finish(edit self, visit: fn(Move)) {
 
 fn Search.settle_fit(edit self, visit: fn(Move)) {
   best = @best.take() else return
-  if best.turning.aside > most_sway {
+  distance = square_of(best.fit.millimeters).sqrt()
+  lift = if n == 1 { max(distance, @usual_at(best.end) else 0.0) } else { 0.0 }
+  if best.turning.aside > max(most_sway, most_lean * lift) {
     @stop_following(visit)
     return
   }
 
-  distance = square_of(best.fit.millimeters).sqrt()
   @expect_more(best, distance)
   along = dot(best.fit.millimeters, @line)
   if along.abs() < 0.8 * distance { @stop_following(visit) }

@@ -1,8 +1,8 @@
 import random
 import reps { Counter }
 import ./exercises {
-  Exercise, Stall, any_lift, any_meters, any_tempo, anyone_standing, draw, each_lifter, expect_counted, go,
-  perform,
+  Exercise, Stall, any_lift, any_meters, any_tempo, anyone_standing, draw, each_lifter,
+  expect_counted, go, perform,
 }
 import ./helpers { events_of, repetitions, slowings, tallies }
 
@@ -23,6 +23,20 @@ test "a lift that stalls on its way back or out is one repetition, and is slowin
   performed = perform(edit wrist, fresh, 5) + perform(edit wrist, tired, 3)
   wrist.rest(8.0)
   expect slowings(expect_counted(wrist, performed)).map(slowing => slowing.repetition) == [6]
+}
+
+test "leaning squats and quick ones may stall too" {
+  squat = each(
+    Exercise { out: 1.4, back: 1.1, pause: 0.8, meters: -0.5, degrees: -25.0 },
+    Exercise { out: 0.7, back: 0.6, pause: 0.8, meters: -0.4 },
+  )
+
+  back_stall = Stall { share: 0.45, seconds: each(0.0, 0.5), finish: 1.0 }
+  var wrist = each_lifter(degrees: 150.0)
+  fresh = perform(edit wrist, squat, 5)
+  tired = perform(edit wrist, Exercise { ..squat, back: 0.8, back_stall }, 3)
+  wrist.rest(8.0)
+  _ = expect_counted(wrist, fresh + tired)
 }
 
 test "a bench press that stalls and sinks again doesn't count" {
