@@ -65,7 +65,7 @@ pub type Follower {
   // Whether the wrist has turned around since the way back stopped.
   has_sunk: Bool = false,
   // The longest fit of the way back, while that's being followed to its end.
-  held: Travel? = none,
+  pub readonly held: Travel? = none,
   returns: Int = 0,
   usual_miss: F32 = 0.0,
   // How much longer the fits make a move. Every distance that's given out is in their measure.
@@ -164,11 +164,16 @@ pub fn Follower.weigh(edit self, fit: Travel) -> Travel? {
 // Returns a move that no fit gave as a whole, once it has ended. It waits if a fit may be coming.
 pub fn Follower.ended_move(edit self, expects_fit: Bool) -> Travel? {
   if not @is_sure() { return @give(try @held) }
-  waited = @now - (try @way_back?.end)
+  way = try @way_back
+  waited = @now - way.end
   running = if @run.end == @now { @onward(@run.millimeters) } else { 0.0 }
   if running < 0.0 and not @has_sunk { return none }
   if @held is none and (waited < patience or expects_fit) { return none }
-  if @is_back() { return @finish() }
+
+  // A move that's held has to be more than its fit, and not just drift the rest of the way.
+  is_only_fit =
+    @held is some(fit) and way.start >= fit.start - late_start and way.end <= fit.end + trail
+  if @is_back() and not is_only_fit { return @finish() }
 
   // If the fit says that it came back, the next run may show that the reckoning is astray.
   if running > 0.0 and @held is some(fit) and @share_of(fit) >= short_fit { return none }
@@ -212,7 +217,7 @@ fn Follower.is_back(self) -> Bool {
 // The reckoning needs less of a margin if the fit agrees with it. Otherwise it needs a wide one on
 // the level, where a tilt of one degree reads as a push.
 fn Follower.falls_short(self, fit: Travel) -> Bool {
-  margin: F32 = if @share_of(fit) < short_fit { 0.6 } else if @is_level { 3.0 } else { 1.0 }
+  margin: F32 = if @share_of(fit) < short_fit { 0.6 } else if @is_level { 3.0 } else { 0.85 }
   @left() > max(least_slack, margin * @slack())
 }
 

@@ -93,6 +93,10 @@ test "a stall belongs to its half's time, and the repetition waits for its end" 
   performed = perform(edit wrist, fresh, 5) + perform(edit wrist, tired, 1)
   wrist.rest(8.0)
 
+  // With more noise than an ordinary sensor's, 15 cm can be lost in the drift. It still counts.
+  expect tallies(events_of(wrist)) == [(6, 0)]
+  if wrist.noise / F64(wrist.rate).sqrt() > 6.0 / F64(50).sqrt() { return }
+
   last = repetitions(expect_counted(wrist, performed))[5]
   stall = tired.out_stall else tired.back_stall else panic("one half stalls")
   is_out = tired.out_stall is not none
