@@ -17,9 +17,10 @@ None.
 - A sensor gives 10 to 100,000 samples a second, as a whole number, with no gaps. After a gap, finish the counter and make a new one.
 - Positions and times come in steps of a 25th of a second. The stream's first half second isn't examined.
 - To open a set, a movement has to last at least 0.8 seconds, and turn about 12 degrees or lift about 10 cm. The opening movements have to be within 25% of each other in size and time, or a third in the size of a straight movement or a brisk swing, and may have one partial among them. Wide, brisk swings may seem a little quicker, and up to twice as long as each other.
-- A straight movement on a slope is a lift if it's steeper than about 15 degrees, and otherwise it's level.
+- A straight movement on a slope is a lift if it's steeper than about 15 degrees, and otherwise it's level. A lift of 35 cm or more is straight even if the forearm leans by about half a degree for each centimeter.
 - When a set opens, the uneven repetitions and partials just before it are announced too.
 - A set's opening repetitions are the measure of "full". A turn is full at 75% of their size, and a straight movement at 60% of their distance, at any tempo. A movement under about a quarter of that size isn't reported, and nor is a turn that's much wider or quicker.
+- A straight move that doesn't come back, such as onto a rack, is only reported if it's about 6 cm more than a quarter of the set's distance.
 - A movement has 12 seconds to come back, and its set stays open for it. A return that goes out again is a partial (in a turn, only the first), and the movement around it can still count once.
 - Once a set of straight movements has opened, a half that stalls for up to a second and carries on is one half, and the stall is part of its time. A return that stops more than about 8 cm short is announced up to 2 seconds late, in case it carries on. If it stays or sinks more than 12 cm and a fifth of the way short, it doesn't count.
 - In a set of turns, a jerk of under half a second that turns less than 60% of the usual way isn't reported, since a brisk swing starts and stops with one.

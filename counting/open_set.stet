@@ -85,7 +85,9 @@ pub fn OpenSet.add_cycle(edit self, cycle: Cycle, edit events: List<Event>) -> B
   if verdict is :ripple | :unrelated { return false }
 
   // A brisk swing that stops at the top can settle back along its axis, though the arm stays up.
-  if cycle.gauge is :tilt and cycle.is_flung() and cycle.ends_elsewhere() {
+  // And dropping the arms after a set of lifts has the force of a return.
+  can_mislead = if cycle.gauge is :force { not @usual.is_turn() } else { cycle.is_flung() }
+  if can_mislead and cycle.ends_elsewhere() {
     @add_unreturned(cycle.out, edit events)
     return false
   }

@@ -184,6 +184,13 @@ fn could_be_exercise(cycle: Cycle) -> Bool {
   is_clear and cycle.out.sway >= least_turn and cycle.moving_frames() >= shortest
 }
 
+// A small move into position isn't the way out of the lift that follows it.
+fn is_lopsided(cycle: Cycle) -> Bool {
+  (out, back) = (cycle.out, cycle.back)
+  cycle.gauge is :force
+    and lift_distance(out.swing, out.frames()) * 3 < lift_distance(back.swing, back.frames())
+}
+
 // An axis may leave out the moments near such a swing's home, or take in a pause there.
 fn is_wide_swing(cycle: Cycle) -> Bool {
   cycle.gauge is :tilt and cycle.is_flung() and cycle.out.sway >= least_wide_sway
@@ -247,7 +254,9 @@ fn Chain.is_straight(self) -> Bool {
   if @gauge is not :distance { return false }
   usual = Usual.of(@streak)
   if @axis is :vertical {
-    if usual.swing >= long_lift and usual.sway * 5 <= usual.swing * 6 { return true }
+    // Both directions of the axis have to agree on this, so it takes the sway of both legs.
+    sway = median(@streak.map(cycle => (cycle.out.sway + cycle.back.sway) / 2))
+    if usual.swing >= long_lift and sway * 5 <= usual.swing * 6 { return true }
     if median(@streak.map(Cycle.moving_frames)) < quick_lift { return false }
   }
 
@@ -261,7 +270,9 @@ fn Chain.covers(self, opening: Opening) -> Bool {
 
   // A level movement's pushes and brakes can look like two turns out and back.
   seen = if opening.usual.gauge is :tilt { 2 * @cycles.size } else { @cycles.size }
-  seen >= earlier and @cycles[0].out.start < opening.movements[0].cycle.out.end
+  first = opening.movements[0].cycle
+  seen >= earlier
+    and @cycles[0].out.start < if is_lopsided(first) { first.back.end } else { first.out.end }
 }
 
 // Reaches back before the streak, since a set's first repetitions are often uneven.

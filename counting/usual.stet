@@ -10,6 +10,9 @@ const longest_flick = frames_per_second * 3 / 5
 const least_settling = 300
 const longest_settling = 11
 
+// A set that's counted by its force is of turns if it sways by more than about 35 degrees.
+const least_turn_sway = 600
+
 pub fn is_jolt(cycle: Cycle) -> Bool {
   if cycle.moving_frames() <= longest_flick { return true }
 
@@ -36,6 +39,10 @@ pub fn Usual.of(cycles: [Cycle]) -> Usual {
   }
 }
 
+pub fn Usual.is_turn(self) -> Bool {
+  @gauge is :tilt or (@gauge is :force and @sway >= least_turn_sway)
+}
+
 pub fn Usual.judge(self, cycle: Cycle) -> Verdict {
   if not @is_noticeable(cycle.swing(), cycle.out.sway) { return :ripple }
   is_too_quick =
@@ -46,7 +53,17 @@ pub fn Usual.judge(self, cycle: Cycle) -> Verdict {
 
 // Whether a leg that never came back could have been part of this exercise.
 pub fn Usual.fits(self, leg: Leg) -> Bool {
-  @is_noticeable(leg.swing, leg.sway) and not @is_too_wide(leg) and not @is_settling(leg)
+  @is_noticeable(leg.swing, leg.sway)
+    and not @is_too_wide(leg)
+    and not @is_settling(leg)
+    and not @is_racking(leg)
+}
+
+// Racking the bar can be as forceful as a lift, and can measure over a quarter of a short one.
+fn Usual.is_racking(self, leg: Leg) -> Bool {
+  if @gauge is :distance { return leg.swing < @swing / 4 + 60 }
+  not @is_turn()
+    and lift_distance(leg.swing, 2 * leg.frames()) * 3 < lift_distance(@swing, @working_frames)
 }
 
 // A hard push or brake tilts the reading, so its coming and going look like small turns.

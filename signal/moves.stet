@@ -20,6 +20,9 @@ const most_force: F32 = 1000.0
 // After this many steps, which is about 6 seconds, earlier moves say nothing of the next.
 const memory = 80
 
+// Nor does a first move that's shorter than this, which may only be getting into position.
+const least_example: F32 = 160.0
+
 // A follower outlasts a hold or a pause of about 12 seconds.
 const longest_wait = 160
 
@@ -213,7 +216,9 @@ fn Search.finish(edit self, visit: fn(Move)) {
   }
 
   @settle_fit(visit)
-  @stop_following(visit)
+  if edit @follower is some(follower) and follower.finish() is some(travel) {
+    visit(@report(travel))
+  }
 }
 
 fn Search.settle_fit(edit self, visit: fn(Move)) {
@@ -256,16 +261,18 @@ fn Search.start_following(edit self, first: Travel, rest: [F32; n]) {
   @follower = follower
 }
 
+// The reckoning may have gone astray by now, so a fit that it was holding is taken on trust.
 fn Search.stop_following(edit self, visit: fn(Move)) {
-  var follower = @follower.take() else return
-  if follower.finish() is some(travel) { visit(@report(travel)) }
+  if @follower.take()?.held is some(fit) { visit(@report(fit)) }
 }
 
 fn Search.expect_more(edit self, move: Candidate<n>, distance: F32) {
   // The parts of a move that stalls mustn't make the next moves seem small.
   followed = if @follower is some(f) and f.is_sure() { f.last.millimeters.abs() } else { 0.0 }
-  @usual_millimeters = 0.7 * (@usual_at(move.end) else distance) + 0.3 * max(distance, followed)
+  usual = @usual_at(move.end)
+  @usual_millimeters = 0.7 * (usual else distance) + 0.3 * max(distance, followed)
   (@last_end, @last_bend) = (move.end, move.fit.shape.bend)
+  if usual is none and distance < least_example { (@usual_millimeters, @last_bend) = (none, 0.0) }
 
   // Whatever seemed to be a rest during the move wasn't one.
   @rest = Mean<n> { reading: move.rest, steps: longest_mean }
