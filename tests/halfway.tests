@@ -1,6 +1,7 @@
+import random
 import ../simulation/wrist { Wrist }
-import ./exercises { Exercise, each_lifter, go, perform }
-import ./helpers { events_of, partials, tallies }
+import ./exercises { Exercise, anyone_standing, draw, each_lifter, go, perform }
+import ./helpers { counts, events_of, partials, tallies }
 
 test "a brisk curl or swing that comes halfway back and stays is partial" {
   (home, arm_meters, turn) = each(
@@ -26,6 +27,44 @@ test "turning around halfway and going out again adds no repetition" {
   for share in [1.0, -0.5, 0.5, -0.5, 0.5, -0.5, 0.5, -1.0] { go(edit wrist, swing, share, 1.0) }
   wrist.rest(8.0)
 
+  [(counted, partial_count)] = tallies(events_of(wrist)) else panic("there was one set")
+  expect 5 <= counted <= 6 and partial_count >= 1
+}
+
+// Someone with any sensor, and a curl or a swing that they do upward from a hanging arm.
+fn any_turn(seed: Int, edit rng: random.Rng, quickest: F64) -> (Wrist, Exercise) {
+  arm_meters = if rng.chance(0.5) { 0.28 } else { draw(edit rng, 0.5, 0.6) }
+  wrist = Wrist { ..anyone_standing(seed, draw(edit rng, 0.0, 15.0)), arm_meters }
+  (seconds, pause) = (draw(edit rng, quickest, 1.5), draw(edit rng, 0.0, 1.0))
+  (wrist, Exercise { out: seconds, back: seconds, pause, degrees: draw(edit rng, 120.0, 160.0) })
+}
+
+// How many repetitions are counted isn't the point here, so long as none is added.
+test "a turn that stays halfway back never counts, even to open a set" (seed: u32, opens: Bool) {
+  var rng = random.stream(seed, 5)
+  (resting, turn) = any_turn(seed, edit rng, quickest: 0.5)
+  var wrist = resting
+  whole = if opens { 2 } else { 5 }
+  _ = perform(edit wrist, turn, whole)
+  go(edit wrist, turn, 1.0, turn.out)
+  go(edit wrist, turn, -0.5, turn.back * draw(edit rng, 0.7, 1.2))
+  wrist.rest(15.0)
+  expect counts(wrist).sum() <= if opens { 0 } else { whole }
+}
+
+test "dips from the top of a turn add nothing, when halves take a second or more" (seed: u32) {
+  var rng = random.stream(seed, 5)
+  (resting, turn) = any_turn(seed, edit rng, quickest: 1.0)
+  var wrist = resting
+  _ = perform(edit wrist, turn, 5)
+  go(edit wrist, turn, 1.0, turn.out)
+  for _ in 0..rng.between(1, 3) {
+    go(edit wrist, turn, -0.5, turn.back)
+    go(edit wrist, turn, 0.5, turn.out)
+  }
+
+  go(edit wrist, turn, -1.0, turn.back)
+  wrist.rest(15.0)
   [(counted, partial_count)] = tallies(events_of(wrist)) else panic("there was one set")
   expect 5 <= counted <= 6 and partial_count >= 1
 }
