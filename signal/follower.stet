@@ -23,6 +23,9 @@ const least_speed: F32 = 5.0
 const least_run: F32 = 14.0
 const least_reversal: F32 = 62.0
 
+// Going this much further after a move is another part of it.
+const least_part: F32 = 80.0
+
 // That's a second, and the gentle ends of the parts on either side.
 const longest_stall = 21
 
@@ -59,6 +62,8 @@ pub type Follower {
   pub readonly last: Travel,
   // The latest stretch of steps at speed in one direction.
   run: Travel = Travel { start: 0, end: 0, millimeters: 0.0 },
+  // How the wrist has carried on since the last move, with no fit to show it.
+  way_on: Travel? = none,
   // The steps from the first run back to the latest, and how far the wrist has gone since those.
   way_back: Travel? = none,
   beyond: F32 = 0.0,
@@ -118,6 +123,10 @@ fn Follower.add_speed(edit self, speed: F32) {
 
   @run.end = @now
   @run.millimeters += speed
+  if @way_back is none and @onward(speed) > 0.0 and @onward(@reckoning.gone()) > least_part {
+    @way_on = Travel { start: @last.end, end: @now, millimeters: @reckoning.gone() * @scale }
+  }
+
   if @way_back is not none and @onward(@run.millimeters) > least_reversal { @has_sunk = true }
   if @onward(@run.millimeters) <= -least_run and not @has_sunk {
     @way_back = Travel { ..(@way_back else @run), end: @now }
@@ -180,8 +189,14 @@ pub fn Follower.ended_move(edit self, expects_fit: Bool) -> Travel? {
   if @has_sunk or waited >= longest_stall { @finish() } else { none }
 }
 
-// Returns the move that's being held, if a fit that starts at this step is of the next one.
+// Returns a move that no fit gave, if a fit that starts at this step is of the next one.
 pub fn Follower.move_before(edit self, start: Int) -> Travel? {
+  // The last part of a way out can be lost in the fit of a return that follows at once.
+  if @is_sure() and @held is none and @way_on is some(way) and start > (way.start + way.end) / 2 {
+    (@way_on, @last.end) = (none, min(way.end, start))
+    return Travel { ..way, end: @last.end }
+  }
+
   if start >= (try @held).end and @has_sunk { @finish() } else { none }
 }
 
@@ -253,7 +268,7 @@ fn Follower.give(edit self, move: Travel) -> Travel {
   @reckoning.end_move(if is_same_way { @reckoning.gone() } else { @reached() }, is_same_way)
   earlier = if is_same_way { @last.millimeters } else { 0.0 }
   @last = Travel { ..move, millimeters: earlier + move.millimeters }
-  (@way_back, @held, @has_sunk) = (none, none, false)
+  (@way_on, @way_back, @held, @has_sunk) = (none, none, none, false)
   move
 }
 

@@ -105,6 +105,16 @@ test "a stall belongs to its half's time, and the repetition waits for its end" 
   expect half.float_seconds() > stall.seconds + moving / 2.0
 }
 
+test "the last part of a way out isn't taken for a hold, when the return follows at once" {
+  press = Exercise { out: 0.82, back: 1.6, pause: 1.48, meters: 0.534 }
+  out_stall = Stall { share: 0.708, seconds: 0.0, finish: 0.6 }
+  var wrist = anyone_standing(262166, 10.0)
+  fresh = perform(edit wrist, press, 5)
+  tired = perform(edit wrist, Exercise { ..press, out: 0.615, out_stall }, 1)
+  wrist.rest(8.0)
+  expect repetitions(expect_counted(wrist, fresh + tired))[5].up >= 1s
+}
+
 test "a lift that stalls up to halfway and sinks again never counts" (seed: u32, is_back: Bool) {
   var rng = random.stream(seed, 5), wrist = anyone_standing(seed, 10.0)
   lift = any_lift(edit rng)
