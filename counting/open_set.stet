@@ -2,11 +2,13 @@
 import ../signal/filter { Axis }
 import ../signal/frames { SampleRate, duration_of, position_of }
 import ./events { Direction, Event, Partial, Repetition, SetStart, SetSummary, Shortfall, Slowing }
+import ./home { Home, Return }
 import ./opening { Movement, Opening }
 import ./options { Options }
 import ./pace { Pace, Timing }
-import ./pairing { Cycle, Gauge, Leg, Outward }
-import ./usual { Usual, median }
+import ./pairing { Cycle, Gauge, Leg, Outward, longest_cycle }
+import ./trail { Trail }
+import ./usual { Usual, Verdict, median }
 
 pub type OpenSet {
   pub readonly usual: Usual,
@@ -15,6 +17,10 @@ pub type OpenSet {
   rate: SampleRate,
   first_move: Direction,
   pace: Pace,
+  // Only a set of turns has a home. `away` is a turn that came back on its axis, but isn't there
+  // yet.
+  pub readonly home: Home?,
+  away: Cycle? = none,
   // The frames at which its first movement began and its latest ended.
   start: Size,
   pub readonly end: Size,
@@ -29,6 +35,7 @@ pub type OpenSet {
 // Announces the set, and then the movements that opened it.
 pub fn OpenSet.begin(
   opening: Opening,
+  home: Home?,
   number: Int,
   rate: SampleRate,
   options: Options,
@@ -51,6 +58,7 @@ pub fn OpenSet.begin(
     rate,
     first_move,
     pace: Pace(timing_of(opening), options.slowing_percent),
+    home,
     start,
     end: start,
   }
@@ -80,27 +88,81 @@ pub fn OpenSet.is_on(self, axis: Axis, gauge: Gauge, outward: Outward) -> Bool {
 }
 
 // Returns whether the cycle was part of this set.
-pub fn OpenSet.add_cycle(edit self, cycle: Cycle, edit events: List<Event>) -> Bool {
+pub fn OpenSet.add_cycle(edit self, cycle: Cycle, trail: Trail, edit events: List<Event>) -> Bool {
   verdict = @usual.judge(cycle)
-  if verdict is :ripple | :unrelated { return false }
+  if verdict is :unrelated { return false }
+
+  // The rest of a return can take the axis out and back again.
+  if @return_so_far(trail)?.has_dipped == false { return true }
 
   // A brisk swing that stops at the top can settle back along its axis, though the arm stays up.
   // And dropping the arms after a set of lifts has the force of a return.
   can_mislead = if cycle.gauge is :force { not @usual.is_turn() } else { cycle.is_flung() }
-  if can_mislead and cycle.ends_elsewhere() {
+  if verdict is not :ripple and can_mislead and cycle.ends_elsewhere() {
     @add_unreturned(cycle.out, edit events)
     return false
   }
 
+  if @is_still_away(cycle, verdict, trail) {
+    if verdict is :full or @away is none {
+      @give_up(edit events)
+      @away = cycle
+    }
+
+    return true
+  }
+
+  if verdict is :ripple { return false }
+  @give_up(edit events)
+  @complete(cycle, verdict, edit events)
+  true
+}
+
+fn OpenSet.is_still_away(edit self, cycle: Cycle, verdict: Verdict, trail: Trail) -> Bool {
+  edit home = @home else return false
+  if verdict is not :full and not @usual.fits(cycle.out) { return false }
+  home.follow(cycle, trail)
+  home.return_of(cycle, trail).end is none and (verdict is :full or home.was_left_by(cycle, trail))
+}
+
+fn OpenSet.return_so_far(self, trail: Trail) -> Return? { (try @home).return_of(try @away, trail) }
+
+// Follows the turn that isn't home yet, and returns whether it has just got there.
+pub fn OpenSet.follow_return(edit self, trail: Trail, edit events: List<Event>) -> Bool {
+  away = @away else return false
+  so_far = @return_so_far(trail) else return false
+  if so_far.is_overdue { @give_up(edit events) }
+  cycle = so_far.whole(away) else return false
+  if so_far.has_dipped { @give_up(edit events) }
+  @away = none
+
+  // The force of a return that came in parts says nothing of how far the turn went.
+  verdict = if @usual.is_matched_by(away.out) { Verdict.full } else { @usual.judge(away) }
+  if verdict is :full | :short { @complete(cycle, verdict, edit events) }
+  true
+}
+
+// The last frame at which a turn that isn't home yet can still get there.
+pub fn OpenSet.last_chance(self) -> Int? { @away.map(cycle => cycle.out.start + longest_cycle) }
+
+// Reports the turn that isn't home yet, if there's one, as a partial.
+pub fn OpenSet.give_up(edit self, edit events: List<Event>) {
+  cycle = @away.take() else return
+  @report_partial(:no_return, cycle.out.start, cycle.back.end, edit events)
+}
+
+fn OpenSet.complete(edit self, cycle: Cycle, verdict: Verdict, edit events: List<Event>) {
   timing = Timing { length: cycle.frames(), period: cycle.back.end - @end }
   previous = Slowing { set: @number, repetition: @repetitions, start: @repetition_start }
   @add_movement(Movement { cycle, is_full: verdict is :full }, edit events)
   if verdict is :full and @pace.has_begun_to_slow(timing) { events.push(:slowing(previous)) }
-  true
 }
 
+// While a turn is away, this is only some more of it.
 pub fn OpenSet.add_unreturned(edit self, leg: Leg, edit events: List<Event>) {
-  if @is_continued_by(leg) { @report_partial(:no_return, leg.start, leg.end, edit events) }
+  if @away is none and @is_continued_by(leg) {
+    @report_partial(:no_return, leg.start, leg.end, edit events)
+  }
 }
 
 pub fn OpenSet.is_continued_by(self, leg: Leg) -> Bool { leg.start >= @end and @usual.fits(leg) }

@@ -6,7 +6,7 @@ import ../signal/moves { Move }
 import ./strokes { Stroke }
 
 // A movement that hasn't come back after this long was a change of posture.
-const longest_cycle = 12 * frames_per_second
+pub const longest_cycle = 12 * frames_per_second
 
 // Two outward strokes that are this far apart may be separate movements.
 const least_pause = frames_per_second * 2 / 5
@@ -78,6 +78,11 @@ pub fn Cycle.is_flung(self) -> Bool { @far.level(:vertical) + @out.lightening >=
 
 // The whole wrist has to come back, since one wide turn takes a crossing axis out and back.
 pub fn Cycle.ends_elsewhere(self) -> Bool { @drift > max(250, @out.sway * 3 / 4) }
+
+// For a return that went on after its axis had stopped showing it.
+pub fn Cycle.ending_at(self, end: Size) -> Cycle {
+  Cycle { ..self, back: Leg { ..@back, end: max(end, @back.end) } }
+}
 
 pub fn Cycle.held_frames(self) -> Int { @back.start - @out.end }
 

@@ -3,11 +3,13 @@ import ../signal/filter { Axis, Finding, Turn }
 import ../signal/frames { SampleRate, duration_of, frames_per_second, position_of }
 import ../signal/moves { Move, move_delay }
 import ./events { Event, Rest }
+import ./home { Home }
 import ./open_set { OpenSet }
-import ./opening { Opener }
+import ./opening { Opener, Opening }
 import ./options { Options }
 import ./pairing { Cycle, Gauge, Leg, MovePairer, Outcome, Outward, Pairer, stroke_gauge }
 import ./strokes { StrokeFinder }
+import ./trail { Trail }
 
 pub type Tracker {
   rate: SampleRate,
@@ -17,7 +19,10 @@ pub type Tracker {
   // Nothing says which way is outward until a set opens, so each axis is paired both ways.
   pairers: List<[Pairer; 2]>,
   move_pairers: List<[MovePairer; 2]>,
+  trail: Trail = Trail(),
   opener: Opener,
+  // A set of turns doesn't begin until the last turn of its opening is home.
+  waiting: (Opening, Home)? = none,
   set: OpenSet? = none,
   sets_started: Int = 0,
   // What was announced last ended at this frame, so nothing that began earlier may count.
@@ -52,6 +57,7 @@ pub fn Tracker.add(edit self, finding: Finding, edit events: List<Event>) {
 
 fn Tracker.add_turn(edit self, turn: Turn, edit events: List<Event>) {
   @pass_time(turn.point.frame, edit events)
+  @trail.add(turn)
   for axis in Axis.all {
     stroke = @finders[Int(axis)].add(turn) else continue
     for outward in Outward.all {
@@ -59,6 +65,26 @@ fn Tracker.add_turn(edit self, turn: Turn, edit events: List<Event>) {
       @add_outcome(axis, stroke_gauge(axis), outward, outcome, edit events)
     }
   }
+
+  @follow_return(edit events)
+  if @waiting is not none {
+    @begin_set_if_home(edit events)
+    if @set is none { @try_to_begin_set(edit events) }
+  }
+}
+
+fn Tracker.follow_return(edit self, edit events: List<Event>) {
+  edit set = @set else return
+  if set.home is none { return }
+  has_arrived = set.follow_return(@trail, edit events)
+
+  // Whatever seemed to set off during a late return mustn't take the next repetition with it.
+  edit pairer = @pairers[Int(set.usual.axis)][Int(set.outward)]
+  if pairer.under_way() is some(out) and out.start < set.end {
+    pairer = Pairer(set.usual.axis, set.outward)
+  }
+
+  if has_arrived { @mark_announced(set.end) }
 }
 
 fn Tracker.add_move(edit self, move: Move, now: Int, edit events: List<Event>) {
@@ -109,7 +135,8 @@ pub fn Tracker.finish(edit self, edit events: List<Event>) {
 fn Tracker.deadline(self, set: OpenSet) -> Int {
   is_straight = set.usual.gauge is :distance
   delay = if is_straight { move_delay } else { 0 }
-  deadline = max(set.end + @rest_frames, if is_straight { @busy_until } else { 0 })
+  busy_until = if is_straight { @busy_until } else { set.last_chance() else 0 }
+  deadline = max(set.end + @rest_frames, busy_until)
   (out, last_chance) = @under_way(set) else return deadline + delay
   if out.start > deadline or not set.is_continued_by(out) { return deadline + delay }
   max(deadline, last_chance) + delay
@@ -131,21 +158,52 @@ fn Tracker.add_cycle(edit self, outward: Outward, cycle: Cycle, edit events: Lis
 
   if edit @set is some(set)
       and set.is_on(cycle.axis, cycle.gauge, outward)
-      and set.add_cycle(cycle, edit events) {
-    @mark_announced(cycle.back.end)
+      and set.add_cycle(cycle, @trail, edit events) {
+    @mark_announced(set.end)
     return
   }
 
   // The opener also listens during a set, in case another exercise follows it with no rest.
-  @opener.add(outward, cycle)
+  if not @is_dip(cycle) { @opener.add(outward, cycle) }
   if @set is none { @try_to_begin_set(edit events) }
 }
 
+// Other axes see the dips of a turn that hasn't come back, and mustn't make a set of them.
+fn Tracker.is_dip(self, cycle: Cycle) -> Bool {
+  set = @set else return false
+  is_out = set.last_chance() is not none
+    or (@under_way(set) is some((out, _)) and set.is_continued_by(out))
+  is_out and set.home?.spans(cycle) == true
+}
+
 fn Tracker.try_to_begin_set(edit self, edit events: List<Event>) {
+  if @waiting is not none { return }
   opening = @opener.opening() else return
+  cycles = opening.movements.map(movement => movement.cycle)
+  if opening.usual.is_turn() and Home.of(cycles, @trail) is some(home) {
+    @waiting = (opening, home)
+    @begin_set_if_home(edit events)
+  } else {
+    @begin_set(opening, none, edit events)
+  }
+}
+
+fn Tracker.begin_set_if_home(edit self, edit events: List<Event>) {
+  var (opening, home) = @waiting.take() else return
+  edit last = opening.movements[opening.movements.size - 1]
+  so_far = home.return_of(last.cycle, @trail)
+  if so_far.whole(last.cycle) is some(cycle) {
+    last.cycle = cycle
+    @begin_set(opening, home, edit events)
+  } else if not so_far.is_overdue {
+    @waiting = (opening, home)
+  }
+}
+
+fn Tracker.begin_set(edit self, opening: Opening, home: Home?, edit events: List<Event>) {
   if @sets_started > 0 { events.push(:rest(@rest_until(opening.start()))) }
   @sets_started += 1
-  set = OpenSet.begin(opening, @sets_started, @rate, @options, edit events)
+  set = OpenSet.begin(opening, home, @sets_started, @rate, @options, edit events)
   @mark_announced(set.end)
   @set = set
 }
@@ -162,6 +220,7 @@ fn Tracker.rest_until(self, end: Size) -> Rest {
 fn Tracker.end_set(edit self, edit events: List<Event>) {
   var set = @set.take() else return
   if @under_way(set) is some((leg, _)) { set.add_unreturned(leg, edit events) }
+  set.give_up(edit events)
   events.push(:set_ended(set.summary()))
   @try_to_begin_set(edit events)
 }

@@ -51,6 +51,11 @@ pub fn Usual.judge(self, cycle: Cycle) -> Verdict {
   if @is_reached_by(cycle) { :full } else if @is_settling(cycle.out) { :ripple } else { :short }
 }
 
+// Whether a turn that's counted by its force went all the way out.
+pub fn Usual.is_matched_by(self, out: Leg) -> Bool {
+  @gauge is :force and out.sway * 4 >= @sway * 3 and out.swing * 4 >= @swing * 3
+}
+
 // Whether a leg that never came back could have been part of this exercise.
 pub fn Usual.fits(self, leg: Leg) -> Bool {
   @is_noticeable(leg.swing, leg.sway)
@@ -92,12 +97,19 @@ fn Usual.is_reached_by(self, cycle: Cycle) -> Bool {
     // A flung swing depends on the pause before it, so two thirds is enough.
     :tilt if cycle.is_flung() => cycle.swing() * 3 >= @swing * 2 and cycle.out.sway * 4 >= @sway * 3
     :tilt => cycle.swing() * 4 >= @swing * 3 and cycle.out.sway * 4 >= @sway * 3
+    :force if @is_from_halfway(cycle) => false
     :force => {
       distance = lift_distance(cycle.swing(), working_frames_of(cycle))
       distance * 5 >= lift_distance(@swing, @working_frames) * 3
     }
     :distance => cycle.swing() * 5 >= @swing * 3
   }
+}
+
+// A turn that's raised weakly from halfway has a full one's force only on its way home.
+fn Usual.is_from_halfway(self, cycle: Cycle) -> Bool {
+  is_weak = cycle.out.lightening > 0 and cycle.out.swing * 2 < @swing
+  @is_turn() and is_weak and cycle.drift * 5 > @sway * 2
 }
 
 // A slow lift's force is level for a moment as it turns around, and that isn't really a hold.

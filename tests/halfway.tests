@@ -1,7 +1,7 @@
 import random
 import ../simulation/wrist { Wrist }
 import ./exercises { Exercise, anyone_standing, draw, each_lifter, go, perform }
-import ./helpers { counts, events_of, partials, tallies }
+import ./helpers { counts, events_of, partials, repetitions, tallies }
 
 test "a brisk curl or swing that comes halfway back and stays is partial" {
   (home, arm_meters, turn) = each(
@@ -67,4 +67,34 @@ test "dips from the top of a turn add nothing, when halves take a second or more
   wrist.rest(15.0)
   [(counted, partial_count)] = tallies(events_of(wrist)) else panic("there was one set")
   expect 5 <= counted <= 6 and partial_count >= 1
+}
+
+test "dips during a set's third turn add nothing either" {
+  swing = Exercise { out: 1.0, back: 1.0, degrees: 160.0 }
+  var wrist = Wrist { ..each_lifter(5.0), arm_meters: 0.55 }
+  _ = perform(edit wrist, swing, 2)
+  for share in [1.0, -0.5, 0.5, -0.5, 0.5, -1.0] { go(edit wrist, swing, share, 1.0) }
+  _ = perform(edit wrist, swing, 3)
+  wrist.rest(8.0)
+
+  [counted] = counts(wrist) else panic("there was one set")
+  expect 5 <= counted <= 6
+}
+
+test "a swing that rests halfway counts once it's home, and the set goes on" {
+  swing = Exercise { out: 0.5, back: 0.5, degrees: 160.0 }
+  var wrist = Wrist { ..each_lifter(5.0), arm_meters: 0.55 }
+  _ = perform(edit wrist, swing, 5)
+  go(edit wrist, swing, 1.0, 0.5)
+  go(edit wrist, swing, -0.5, 0.5)
+  wrist.rest(2.0)
+  setting_off = wrist.samples.size
+  go(edit wrist, swing, -0.5, 0.5)
+  wrist.rest(1.0)
+  _ = perform(edit wrist, swing, 3)
+  wrist.rest(8.0)
+
+  events = events_of(wrist)
+  expect tallies(events) == [(9, 0)]
+  expect repetitions(events)[5].end > setting_off
 }
