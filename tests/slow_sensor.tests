@@ -1,5 +1,10 @@
 import math { tau }
-import reps { Counter, Sample }
+import random
+import reps { Counter, Options, Sample }
+import ../signal/frames { SampleRate }
+import ../simulation/wrist { Style, Wrist }
+import ./exercises { Exercise, draw, perform }
+import ./helpers { events_of, tallies }
 
 test "tremor that's just quicker than the samples isn't a slow lift" {
   samples = List.filled_by(600, i => {
@@ -9,4 +14,44 @@ test "tremor that's just quicker than the samples isn't a slow lift" {
 
   var counter = Counter(10)
   expect counter.push(samples) + counter.finish() == []
+}
+
+// Someone whose tremor is within 1 Hz of a slow sensor's rate, or as near as a tremor can be.
+fn trembling(seed: Int, fastest: SampleRate) -> Wrist {
+  var rng = random.stream(seed, 6)
+  rate = rng.between(10, fastest)
+  tremor_hertz = min(12.0, F64(rate) + 2.0 * rng.float() - 1.0)
+  tremor = draw(edit rng, 10.0, 40.0)
+  var wrist = Wrist { ..Wrist.anyone(seed), rate, tremor, tremor_hertz }
+  wrist.rest(4.0)
+  wrist
+}
+
+test "keeping still never starts a set, however slow the sensor" (seed: u32) {
+  var wrist = trembling(seed, fastest: 16)
+  wrist.rest(60.0)
+  expect events_of(wrist, Options { opening_repetitions: 2 }) == []
+}
+
+test "nor does a single jolt on a slow sensor" (seed: u32, strength: i16, length: u8) {
+  var wrist = trembling(seed, fastest: 16)
+  wrist.rest(20.0)
+  position = wrist.samples_in(F64(seed % 150) / 10.0)
+  wrist.knock(position, F64(strength), seconds: 0.04 + F64(length) / 255.0)
+  expect events_of(wrist, Options { opening_repetitions: 2 }) == []
+}
+
+test "a slow sensor still counts curls, and lifts and rows that aren't gentle" {
+  exercise = each(
+    Exercise { out: 1.0, back: 1.5, degrees: 130.0 },
+    Exercise { out: 1.3, back: 1.1, pause: 0.5, meters: -0.45 },
+    Exercise { out: 1.0, back: 3.0, pause: 1.0, meters: 0.4 },
+    Exercise { out: 1.2, back: 1.2, pause: 1.0, forward: 0.4 },
+  )
+
+  var wrist = Wrist { rate: each(10, 11, 12), style: each(Style.all), tremor_hertz: 10.3 }
+  wrist.rest(4.0)
+  _ = perform(edit wrist, exercise, 6)
+  wrist.rest(30.0)
+  expect tallies(events_of(wrist)) == [(6, 0)]
 }
