@@ -34,8 +34,8 @@ pub fn stroke_gauge(axis: Axis) -> Gauge {
 
 // Half of a movement. It runs between two frames, goes `swing` along its axis, and turns the wrist
 // by `sway`. A stroke also has `lightening`, which is how much lighter the wrist was at its end.
-// It's always lighter at the top of a movement.
-pub data Leg { start: Size, end: Size, swing: Int, sway: Int, lightening: Int = 0 }
+// It's always lighter at the top of a movement. A straight move has its `force`.
+pub data Leg { start: Size, end: Size, swing: Int, sway: Int, lightening: Int = 0, force: Int = 0 }
   where start <= end
 
 pub fn Leg.frames(self) -> Int { @end - @start }
@@ -344,7 +344,14 @@ pub fn MovePairer.add(edit self, move: Move) -> Outcome? {
 
   outward = @outward.sign * move.millimeters[Int(@axis)]
   if outward == 0 { return none }
-  leg = Leg { start: move.start, end: move.end, swing: outward.abs(), sway: move.sway }
+  leg = Leg {
+    start: move.start,
+    end: move.end,
+    swing: outward.abs(),
+    sway: move.sway,
+    force: move.force,
+  }
+
   if @out is some(out) and leg.end <= out.start + longest_cycle {
     if outward > 0 and @is_rest_of(out, leg) {
       @out = Leg { ..out, end: leg.end, swing: out.swing + leg.swing }

@@ -11,6 +11,11 @@ import ./pairing { Cycle, Gauge, Leg, MovePairer, Outcome, Outward, Pairer, stro
 import ./strokes { StrokeFinder }
 import ./trail { Trail }
 
+// A sensor that's no faster than the quickest tremor can read it as a slow wave, just like a gentle
+// straight movement. With noise, that wave's force can seem this large, in thousandths of g.
+const quickest_tremor = 12
+const most_tremor_force = 155
+
 pub type Tracker {
   rate: SampleRate,
   options: Options,
@@ -106,6 +111,8 @@ fn Tracker.add_outcome(
   edit events: List<Event>,
 ) {
   match outcome {
+    :returned(cycle) if @may_be_tremor(gauge, cycle.out) and @may_be_tremor(gauge, cycle.back) => {}
+    :unreturned(leg) if @may_be_tremor(gauge, leg) => {}
     :returned(cycle) => @add_cycle(outward, cycle, edit events)
     :unreturned(leg) => if edit @set is some(set) and set.is_on(axis, gauge, outward) {
       set.add_unreturned(leg, edit events)
@@ -117,6 +124,16 @@ fn Tracker.add_outcome(
       }
     }
   }
+}
+
+fn Tracker.may_be_tremor(self, gauge: Gauge, leg: Leg) -> Bool {
+  force = match gauge {
+    :tilt => return false
+    :force => leg.swing
+    :distance => leg.force
+  }
+
+  @rate <= quickest_tremor and force <= most_tremor_force
 }
 
 // Ends the set if it's over by frame `now`, given that there's been no finding since the last one.
@@ -219,7 +236,10 @@ fn Tracker.rest_until(self, end: Size) -> Rest {
 
 fn Tracker.end_set(edit self, edit events: List<Event>) {
   var set = @set.take() else return
-  if @under_way(set) is some((leg, _)) { set.add_unreturned(leg, edit events) }
+  if @under_way(set) is some((leg, _)) and not @may_be_tremor(set.usual.gauge, leg) {
+    set.add_unreturned(leg, edit events)
+  }
+
   set.give_up(edit events)
   events.push(:set_ended(set.summary()))
   @try_to_begin_set(edit events)

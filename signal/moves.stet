@@ -42,10 +42,17 @@ const most_sway: F32 = 500.0
 const most_lean: F32 = 2.5
 
 // A move runs between two frames. A level one has a distance on x, y and z, and a lift has one on
-// the vertical axis. `sway` is roughly how far the wrist turned, in thousandths of a radian. A
-// short move is known not to have undone the one before it.
-pub data Move { start: Size, end: Size, millimeters: [Int; 4], sway: Int, is_short: Bool = false }
-  where start <= end
+// the vertical axis. `sway` is roughly how far the wrist turned, in thousandths of a radian, and
+// `force` is from its hardest push to its hardest braking, in thousandths of g. A short move is
+// known not to have undone the one before it.
+pub data Move {
+  start: Size,
+  end: Size,
+  millimeters: [Int; 4],
+  sway: Int,
+  force: Int = 0,
+  is_short: Bool = false,
+} where start <= end
 
 pub type MoveFinder {
   lifts: Search<1> = Search<1> {},
@@ -127,7 +134,7 @@ data Mean<n> { reading: [F32; n] = [0.0; n], steps: Int = 0 }
 data Candidate<n> { fit: Fit<n>, start: Int, end: Int, turning: Turning, rest: [F32; n] }
 
 // What a move takes from the latest fit. `heading` is a unit vector along the follower's line.
-data Manner<n> { heading: [F32; n] = [0.0; n], sway: F32 = 0.0 }
+data Manner<n> { heading: [F32; n] = [0.0; n], sway: F32 = 0.0, force: F32 = 0.0 }
 
 // The search for one kind of move.
 type Search<n> {
@@ -244,6 +251,8 @@ fn Search.settle_fit(edit self, visit: fn(Move)) {
   @manner = Manner<n> {
     heading: toward([F32(0); n], best.fit.millimeters, 1.0 / signed),
     sway: max(best.turning.aside, best.turning.around),
+    // A wave's height is the root of 8 times its mean square.
+    force: (8.0 * best.fit.shape.power).sqrt(),
   }
 
   if edit @follower is some(follower) {
@@ -292,6 +301,7 @@ fn Search.report(edit self, travel: Travel) -> Move {
     end: (travel.end - 1 - lag) * frames_per_step,
     millimeters,
     sway: whole(@manner.sway),
+    force: whole(@manner.force),
     is_short: travel.is_short,
   }
 }

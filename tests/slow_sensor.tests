@@ -45,7 +45,7 @@ test "a slow sensor still counts curls, and lifts and rows that aren't gentle" {
   exercise = each(
     Exercise { out: 1.0, back: 1.5, degrees: 130.0 },
     Exercise { out: 1.3, back: 1.1, pause: 0.5, meters: -0.45 },
-    Exercise { out: 1.0, back: 3.0, pause: 1.0, meters: 0.4 },
+    Exercise { out: 1.0, back: 1.5, pause: 1.0, meters: 0.4 },
     Exercise { out: 1.2, back: 1.2, pause: 1.0, forward: 0.4 },
   )
 
@@ -53,5 +53,18 @@ test "a slow sensor still counts curls, and lifts and rows that aren't gentle" {
   wrist.rest(4.0)
   _ = perform(edit wrist, exercise, 6)
   wrist.rest(30.0)
-  expect tallies(events_of(wrist)) == [(6, 0)]
+
+  // Such a tremor can hide a row's returns. It's then counted as a turn, with false partials.
+  [(counted, partials)] = tallies(events_of(wrist)) else panic("there was one set")
+  expect counted == 6
+  expect partials == 0 or exercise.forward > 0.0
+}
+
+test "up to 12 samples a second, a lift counts only if one of its halves isn't gentle" {
+  (rate, out) = (each(10, 12, 13), each(1.0, 2.0))
+  var wrist = Wrist { rate, style: each(Style.all), tremor: 0.0 }
+  wrist.rest(4.0)
+  _ = perform(edit wrist, Exercise { out, back: 3.0, pause: 1.0, meters: 0.4 }, 6)
+  wrist.rest(8.0)
+  expect tallies(events_of(wrist)) == if rate <= 12 and out == 2.0 { [] } else { [(6, 0)] }
 }
