@@ -6,7 +6,7 @@
 import arrays
 import ../signal/filter { Axis, Point }
 import ../signal/spans { dot, square_of }
-import ./pairing { Cycle, longest_cycle, tilt_between }
+import ./pairing { Cycle, tilt_between }
 import ./trail { Step, Trail }
 
 // These are percentages of how far the set's turns go. A return has to pass this near to home, or
@@ -130,9 +130,7 @@ pub fn Home.return_of(self, cycle: Cycle, trail: Trail) -> Return {
   var nearest = 2000, has_dipped = false
   for step in trail.steps(cycle.back.start, Int.max_value()) {
     (point, is_past_end) = (step.to, step.to.frame >= cycle.back.end)
-    if point.frame > cycle.out.start + longest_cycle {
-      return Return { has_dipped, is_overdue: true }
-    }
+    if point.frame > cycle.last_chance() { return Return { has_dipped, is_overdue: true } }
 
     approach.add(@posture, step)
     if passed is none and approach.gap <= @needed.gap { passed = max(point.frame, cycle.back.end) }

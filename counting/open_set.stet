@@ -6,7 +6,7 @@ import ./home { Home, Return }
 import ./opening { Movement, Opening }
 import ./options { Options }
 import ./pace { Pace, Timing }
-import ./pairing { Cycle, Gauge, Leg, Outward, longest_cycle }
+import ./pairing { Cycle, Gauge, Leg, Outward }
 import ./trail { Trail }
 import ./usual { Usual, Verdict, median }
 
@@ -143,7 +143,7 @@ pub fn OpenSet.follow_return(edit self, trail: Trail, edit events: List<Event>) 
 }
 
 // The last frame at which a turn that isn't home yet can still get there.
-pub fn OpenSet.last_chance(self) -> Int? { @away.map(cycle => cycle.out.start + longest_cycle) }
+pub fn OpenSet.last_chance(self) -> Int? { @away.map(Cycle.last_chance) }
 
 // Reports the turn that isn't home yet, if there's one, as a partial.
 pub fn OpenSet.give_up(edit self, edit events: List<Event>) {

@@ -6,7 +6,7 @@ import ../signal/moves { Move }
 import ./strokes { Stroke }
 
 // A movement that hasn't come back after this long was a change of posture.
-pub const longest_cycle = 12 * frames_per_second
+const longest_cycle = 12 * frames_per_second
 
 // Two outward strokes that are this far apart may be separate movements.
 const least_pause = frames_per_second * 2 / 5
@@ -82,6 +82,12 @@ pub fn Cycle.ends_elsewhere(self) -> Bool { @drift > max(250, @out.sway * 3 / 4)
 // For a return that went on after its axis had stopped showing it.
 pub fn Cycle.ending_at(self, end: Size) -> Cycle {
   Cycle { ..self, back: Leg { ..@back, end: max(end, @back.end) } }
+}
+
+// The last frame at which such a return can end. A cycle that paused on its way may be longer than
+// `longest_cycle` already.
+pub fn Cycle.last_chance(self) -> Int {
+  max(@out.start + longest_cycle, @back.end + frames_per_second)
 }
 
 pub fn Cycle.held_frames(self) -> Int { @back.start - @out.end }

@@ -98,3 +98,16 @@ test "a swing that rests halfway counts once it's home, and the set goes on" {
   expect tallies(events) == [(9, 0)]
   expect repetitions(events)[5].end > setting_off
 }
+
+test "a turn that pauses on its way out has 12 seconds from there to get home" {
+  curl = Exercise { out: 1.0, back: 1.5, degrees: 130.0 }
+  var wrist = each_lifter()
+  _ = perform(edit wrist, curl, 5)
+  go(edit wrist, curl, 0.6, 1.0)
+  wrist.rest(6.0)
+  go(edit wrist, curl, 0.4, 1.0)
+  wrist.rest(5.0)
+  go(edit wrist, curl, -1.0, 1.5)
+  wrist.rest(8.0)
+  expect tallies(events_of(wrist)) == [(6, 0)]
+}
