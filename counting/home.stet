@@ -3,8 +3,7 @@
 // One axis can't show that. Braking tilts the reading toward the way that the arm was going, so a
 // brisk swing that stops halfway reads for a moment as if it were home. But that reading is light,
 // and it falls away again. At home it's heavy, or it stays.
-import arrays
-import ../signal/filter { Axis, Point }
+import ../signal/filter { Point }
 import ../signal/spans { dot, square_of }
 import ./pairing { Cycle, tilt_between }
 import ./trail { Step, Trail }
@@ -62,7 +61,7 @@ fn reading_at(point: Point) -> [F32; 3] {
 }
 
 fn scaled_levels(point: Point, scale: F32) -> [F32; 3] {
-  arrays.map([Axis.x, :y, :z], axis => F32(point.level(axis)) * scale)
+  [F32(point.level(:x)) * scale, F32(point.level(:y)) * scale, F32(point.level(:z)) * scale]
 }
 
 pub data Home {

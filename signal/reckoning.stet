@@ -3,7 +3,6 @@
 // Errors add up too, so this is a Kalman filter. It knows how far off it may be, and corrects
 // itself whenever the wrist stands still or comes back. Distances are in millimeters, and times in
 // steps.
-import arrays
 import ./spans { dot, millimeters_per_moment }
 
 // How far the speed wanders in a step: for each thousandth of g of noise, and with none at all.
@@ -113,5 +112,7 @@ fn Reckoning.correct(edit self, weights: Vector, miss: F32, error: F32) {
 }
 
 fn Reckoning.shares(self, weights: Vector) -> Vector {
-  arrays.map(@covariance, row => dot(row, weights))
+  var shares: Vector = [0.0; 4]
+  for k in 0..4 { shares[k] = dot(@covariance[k], weights) }
+  shares
 }
