@@ -1,12 +1,12 @@
 # Notes
 
 ## Open questions
-None.
+- Does rule 8 reach turns? The ticket that brought it spells it out for lifts of 35 cm or more, and those are handled. A wide swing that stalls can still be lost, as it could before. README.md has the figures.
 
 ## Rules that must always hold
 1. A repetition counts only after I've moved all the way out and come back.
 2. A repetition that has been announced is never taken back.
-3. A single jolt never starts a set.
+3. Keeping still never starts a set, and nor does a single jolt.
 4. My counts and their sample positions are the same however the stream is split into batches.
 5. No movement of mine is counted twice.
 6. Every repetition of a steady set is counted, whichever way the watch faces, also when I lower slowly or move level. My fidgeting isn't.
@@ -23,6 +23,8 @@ None.
 - A straight move that doesn't come back, such as onto a rack, is only reported if it's about 6 cm more than a quarter of the set's distance.
 - A movement has 12 seconds to come back, and its set stays open for it. A return that goes out again is a partial (in a turn, only the first), and the movement around it can still count once.
 - Once a set of straight movements has opened, a half that stalls for up to a second and carries on is one half, and the stall is part of its time. A return that stops more than about 8 cm short is announced up to 2 seconds late, in case it carries on. If it stays or sinks more than 12 cm and a fifth of the way short, it doesn't count.
+- A set of turns has a home, which is where the wrist rested before it, or else where it turns around. A turn that rests short of home counts when it gets there, and ends then. A set isn't announced until the last turn of its opening is home.
+- While a turn is out, smaller movements along its way are its dips, and don't open another set.
 - In a set of turns, a jerk of under half a second that turns less than 60% of the usual way isn't reported, since a brisk swing starts and stops with one.
 - Partials keep a set open. Outside a set they aren't reported.
 - A repetition is slow by its own time, including any hold, or by that time and the pause before it. A set's opening repetitions are never slow.
