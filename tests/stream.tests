@@ -5,7 +5,7 @@ import ../simulation/wrist { Wrist }
 import ./helpers { events_of, repetitions }
 
 // Exercise, fidgeting, knocks and garbage, in any order and often with no pause between them.
-fn any_recording(seed: Int) -> Wrist {
+pub fn any_recording(seed: Int) -> Wrist {
   var wrist = Wrist.anyone(seed), rng = random.stream(seed, 2)
   wrist.rate = rng.between(10, 120)
   for _ in 0..12 {
@@ -39,7 +39,7 @@ fn any_recording(seed: Int) -> Wrist {
   wrist
 }
 
-fn any_options(seed: Int) -> Options {
+pub fn any_options(seed: Int) -> Options {
   Options { opening_repetitions: 2 + seed % 3, least_rest: [1s, 3s, 6s, 40s][seed / 3 % 4] }
 }
 

@@ -1,0 +1,321 @@
+// Finds straight moves, in which the wrist goes somewhere without turning, and measures them.
+import ./follower { Follower, Travel, trail }
+import ./spans { Expected, Fit, Spans, dot, frames_per_step, square_of }
+
+// A span is taken to be a move once no better one has ended for this many steps.
+const patience = 5
+pub const move_delay = patience * frames_per_step
+
+// Readings lag this many steps behind the wrist, so the first of them describe nothing.
+const lag = 5
+
+const least_millimeters: F32 = 80.0
+
+// A move ends within this many steps of a force. It has no reading that's as far from rest as the
+// strongest, which is a turn of about 60 degrees.
+const longest_easing = 10
+const least_force: F32 = 10.0
+const most_force: F32 = 1000.0
+
+// After this many steps, which is about 6 seconds, earlier moves say nothing of the next.
+const memory = 80
+
+// Nor does a first move that's shorter than this, which may only be getting into position.
+const least_example: F32 = 160.0
+
+// A follower outlasts a hold or a pause of about 12 seconds.
+const longest_wait = 160
+
+// A wrist is still while its readings stay this close to their mean. That has to last half a second
+// to give a resting reading, and longer to replace a good one, since a slow push is steady too.
+const stillness: F32 = 12.0
+const shortest_rest = 6
+const sure_rest = 18
+const longest_mean = 35
+
+// A wrist that reads this far from rest may have a new posture, and so a new error in gravity.
+const new_posture: F32 = 200.0
+
+// A span with more sway than this, which is about 30 degrees, is a turn. But a lift may lean by
+// this much for each millimeter that it goes, or that the last few went.
+const most_sway: F32 = 500.0
+const most_lean: F32 = 2.5
+
+// A move runs between two frames. A level one has a distance on x, y and z, and a lift has one on
+// the vertical axis. `sway` is roughly how far the wrist turned, in thousandths of a radian, and
+// `force` is from its hardest push to its hardest braking, in thousandths of g. A short move is
+// known not to have undone the one before it.
+pub data Move {
+  start: Size,
+  end: Size,
+  millimeters: [Int; 4],
+  sway: Int,
+  force: Int = 0,
+  is_short: Bool = false,
+} where start <= end
+
+pub type MoveFinder {
+  lifts: Search<1> = Search<1> {},
+  level: Search<3> = Search<3> {},
+  latest: [F32; 3] = [0.0; 3],
+}
+
+pub fn MoveFinder.new() -> MoveFinder { MoveFinder {} }
+
+// Takes the next step's smoothed reading, with gravity left in, and visits any moves that it
+// settles. `clipped` is what was dropped from that reading as a knock.
+pub inline fn MoveFinder.add(edit self, reading: [F32; 3], clipped: [F32; 3], visit: fn(Move)) {
+  length = square_of(reading).sqrt()
+  @notice(reading, length)
+  @lifts.add([length], [dot(clipped, reading) / max(length, 1.0)])
+  @level.add(reading, clipped)
+  @latest = reading
+
+  if @lifts.better_fit() is some(fit) { @lifts.propose(fit, @turning(fit.start)) }
+  if @level.better_fit() is some(fit) { @level.propose(fit, @turning(fit.start)) }
+  @lifts.settle(visit)
+  @level.settle(visit)
+}
+
+// Whether a move is known to have begun, and hasn't been visited yet.
+pub inline fn MoveFinder.is_under_way(self) -> Bool {
+  (@lifts.follower?.is_under_way() else false) or (@level.follower?.is_under_way() else false)
+}
+
+// Compares a reading with the resting one, to tell which searches are worth making.
+inline fn MoveFinder.notice(edit self, reading: [F32; 3], length: F32) {
+  now = @level.spans.steps
+  rest = @level.rest.reading
+  if (length - @lifts.rest.reading[0]).abs() > least_force { @lifts.last_force = now }
+
+  // These are the squares of the reading's parts along gravity and across it, times gravity's.
+  var along: F32 = 0.0
+  for axis in 0..3 { along += reading[axis] * rest[axis] }
+  along *= along
+  across = square_of(reading) * square_of(rest) - along
+  if across > least_force * least_force * square_of(rest) { @level.last_force = now }
+
+  distance = square_between(reading, rest)
+  if distance > new_posture * new_posture {
+    @lifts.still.steps = min(@lifts.still.steps, @level.still.steps)
+    (@lifts.rest.steps, @level.rest.steps) = (0, 0)
+  }
+
+  if distance > most_force * most_force { (@lifts.last_turn, @level.last_turn) = (now, now) }
+}
+
+// Ends the stream. Smoothing hides the end of a move that only just finished, so that's drawn out.
+pub fn MoveFinder.finish(edit self, visit: fn(Move)) {
+  for _ in 0..2 { @add(@latest, [0.0; 3], visit) }
+  @lifts.finish(visit)
+  @level.finish(visit)
+}
+
+// The sway of a wrist that turned to one side of its resting posture, and of one that rocked to
+// both.
+data Turning { aside: F32, around: F32 }
+
+fn MoveFinder.turning(self, start: Size) -> Turning {
+  (mean, rest) = (@level.spans.mean(start), @level.spans.rest(start))
+
+  // Rocking reads much like a level move. But a level force adds to the reading's length, and
+  // rocking doesn't, so its mean sags below gravity.
+  sag = min(@lifts.spans.mean(start)[0], square_of(rest).sqrt()) - square_of(mean).sqrt()
+  noise: F32 = 2.0
+  Turning {
+    aside: 2.0 * square_between(mean, rest).sqrt(),
+    around: 4.0 * (1000.0 * max(sag - noise, 0.0)).sqrt(),
+  }
+}
+
+data Mean<n> { reading: [F32; n] = [0.0; n], steps: Int = 0 }
+
+// A span that may be a move, with the resting reading that it would leave.
+data Candidate<n> { fit: Fit<n>, start: Int, end: Int, turning: Turning, rest: [F32; n] }
+
+// What a move takes from the latest fit. `heading` is a unit vector along the follower's line.
+data Manner<n> { heading: [F32; n] = [0.0; n], sway: F32 = 0.0, force: F32 = 0.0 }
+
+// The search for one kind of move.
+type Search<n> {
+  spans: Spans<n> = Spans<n>.new(),
+  // The readings since the wrist last stirred, and those from when it was last still for long
+  // enough.
+  still: Mean<n> = Mean<n> {},
+  rest: Mean<n> = Mean<n> {},
+  // The mean square of a still reading's error, on each axis. It begins at the worst that's usual.
+  noise: F32 = 8.0,
+  best: Candidate<n>? = none,
+  // The steps of the latest force, the latest wide turn and the end of the latest fit.
+  last_force: Int = 0,
+  last_turn: Int = 0,
+  last_end: Int = lag,
+  last_bend: F32 = 0.0,
+  usual_millimeters: F32? = none,
+  // The follower keeps to the heading of its first move.
+  follower: Follower? = none,
+  line: [F32; n] = [0.0; n],
+  manner: Manner<n> = Manner<n> {},
+  // The step at which the last move that was reported ended.
+  reported_until: Int = lag,
+}
+
+inline fn Search.add(edit self, reading: [F32; n], clipped: [F32; n]) {
+  @spans.add(@rest.reading, reading)
+  if edit @follower is some(follower) { follower.add(dot(reading, @line), dot(clipped, @line)) }
+
+  has_stirred = square_between(reading, @still.reading) > stillness * stillness
+  steps = if has_stirred { 1 } else { min(@still.steps + 1, longest_mean) }
+  mean = toward(@still.reading, reading, 1.0 / F32(steps))
+  @still = Mean<n> { reading: mean, steps }
+  if steps > 10 {
+    @noise += 0.05 * (square_between(reading, mean) / F32(n) - @noise)
+  }
+
+  if steps >= @rest.steps.clamp(shortest_rest, sure_rest) {
+    @rest = Mean<n> { reading: mean, steps }
+  }
+}
+
+inline fn Search.better_fit(edit self) -> Fit<n>? {
+  now = @spans.steps
+  room = now - max(@last_end, @last_turn)
+  if now - @last_force > longest_easing or room <= patience { return none }
+
+  usual = @usual_at(now) else 0.0
+  @spans.best_fit(Expected {
+    room,
+    least_score: @best?.fit.shape.score else 0.0,
+    // The edge of a move can look like one that's a fifth of its size.
+    least_millimeters: max(least_millimeters, usual / 4.0),
+    millimeters: usual,
+    bend: @last_bend,
+  })
+}
+
+fn Search.usual_at(self, step: Int) -> F32? {
+  if step - @last_end < memory { @usual_millimeters } else { none }
+}
+
+fn Search.propose(edit self, fit: Fit<n>, turning: Turning) {
+  // A move's mean is one more measure of the resting reading, and a good one if the move is gentle.
+  trust = 0.3 / (1.0 + fit.shape.power / 900.0)
+  rest = toward(@spans.rest(fit.start), @spans.mean(fit.start), trust)
+  @best = Candidate<n> { fit, start: max(fit.start, @last_end), end: @spans.steps, turning, rest }
+}
+
+inline fn Search.settle(edit self, visit: fn(Move)) {
+  if @best is some(best) and best.end + patience <= @spans.steps { @settle_fit(visit) }
+
+  edit follower = @follower else return
+  if @last_turn > @reported_until or @spans.steps - @reported_until > longest_wait {
+    @stop_following(visit)
+  } else if follower.ended_move(expects_fit: @best is not none) is some(travel) {
+    visit(@report(travel))
+  }
+}
+
+fn Search.finish(edit self, visit: fn(Move)) {
+  if edit @follower is some(follower) {
+    for _ in 0..trail {
+      follower.add(dot(@spans.reading(@spans.steps - 1), @line), 0.0)
+    }
+  }
+
+  @settle_fit(visit)
+  if edit @follower is some(follower) and follower.finish() is some(travel) {
+    visit(@report(travel))
+  }
+}
+
+fn Search.settle_fit(edit self, visit: fn(Move)) {
+  best = @best.take() else return
+  distance = square_of(best.fit.millimeters).sqrt()
+  lift = if n == 1 { max(distance, @usual_at(best.end) else 0.0) } else { 0.0 }
+  if best.turning.aside > max(most_sway, most_lean * lift) {
+    @stop_following(visit)
+    return
+  }
+
+  @expect_more(best, distance)
+  along = dot(best.fit.millimeters, @line)
+  if along.abs() < 0.8 * distance { @stop_following(visit) }
+  if edit @follower is some(follower) and follower.move_before(best.start) is some(travel) {
+    visit(@report(travel))
+  }
+
+  // The follower may have given this move already.
+  if best.start + best.end <= 2 * @reported_until { return }
+  signed = if @follower is none { distance } else { distance * along.sign() }
+  fit = Travel { start: max(best.start, @reported_until), end: best.end, millimeters: signed }
+  @manner = Manner<n> {
+    heading: toward([F32(0); n], best.fit.millimeters, 1.0 / signed),
+    sway: max(best.turning.aside, best.turning.around),
+    // A wave's height is the root of 8 times its mean square.
+    force: (8.0 * best.fit.shape.power).sqrt(),
+  }
+
+  if edit @follower is some(follower) {
+    visit(@report(follower.weigh(fit) else return))
+  } else {
+    @start_following(fit, best.rest)
+    visit(@report(fit))
+  }
+}
+
+fn Search.start_following(edit self, first: Travel, rest: [F32; n]) {
+  @line = @manner.heading
+  var follower = Follower(first, dot(rest, @line), @noise, is_level: n > 1)
+  for step in first.end..@spans.steps { follower.add(dot(@spans.reading(step), @line), 0.0) }
+  @follower = follower
+}
+
+// The reckoning may have gone astray by now, so a fit that it was holding is taken on trust.
+fn Search.stop_following(edit self, visit: fn(Move)) {
+  if @follower.take()?.held is some(fit) { visit(@report(fit)) }
+}
+
+fn Search.expect_more(edit self, move: Candidate<n>, distance: F32) {
+  // The parts of a move that stalls mustn't make the next moves seem small.
+  followed = if @follower is some(f) and f.is_sure() { f.last.millimeters.abs() } else { 0.0 }
+  usual = @usual_at(move.end)
+  @usual_millimeters = 0.7 * (usual else distance) + 0.3 * max(distance, followed)
+  (@last_end, @last_bend) = (move.end, move.fit.shape.bend)
+  if usual is none and distance < least_example { (@usual_millimeters, @last_bend) = (none, 0.0) }
+
+  // Whatever seemed to be a rest during the move wasn't one.
+  @rest = Mean<n> { reading: move.rest, steps: longest_mean }
+  @still = @rest
+  @spans.set_rests(move.rest)
+}
+
+fn Search.report(edit self, travel: Travel) -> Move {
+  @reported_until = travel.end
+  var millimeters = [0; 4]
+  for axis, part in @manner.heading {
+    millimeters[if n == 1 { 3 } else { axis }] = whole(part * travel.millimeters)
+  }
+
+  Move {
+    start: (travel.start - lag) * frames_per_step,
+    end: (travel.end - 1 - lag) * frames_per_step,
+    millimeters,
+    sway: whole(@manner.sway),
+    force: whole(@manner.force),
+    is_short: travel.is_short,
+  }
+}
+
+fn whole(value: F32) -> Int { value.to_int() else panic("a move is finite") }
+
+inline fn toward<n>(from: [F32; n], to: [F32; n], share: F32) -> [F32; n] {
+  var between = from
+  for axis in 0..n { between[axis] += share * (to[axis] - from[axis]) }
+  between
+}
+
+inline fn square_between<n>(a: [F32; n], b: [F32; n]) -> F32 {
+  var difference = a
+  for axis in 0..n { difference[axis] -= b[axis] }
+  square_of(difference)
+}

@@ -1,0 +1,296 @@
+// Tells the start of a set from fidgeting, and picks the axis to count it on. A set opens when one
+// axis shows several cycles in a row that are alike in size and in time.
+import ./filter { Axis }
+import ./frames { frames_per_second }
+import /counting/options { OpeningRepetitions }
+import ./pairing { Cycle, Gauge, Outward, lift_distance, stroke_gauge, tilt_between }
+import ./usual { Usual, Verdict, is_jolt, median }
+
+// Anything quicker is shaking or waving.
+const shortest_cycle = frames_per_second * 4 / 5
+
+// Except that a flung swing of over a right angle can seem this quick, when it isn't.
+const least_wide_sway = 1400
+const shortest_swing = 16
+
+// The smallest movements that can open a set: a turn of about 12 degrees, or a very slow squat.
+const least_turn = 200
+const least_lift = 50
+
+// About 10 cm. Vibration can be as strong as a lift, and fairly regular, but it goes nowhere.
+const least_lift_distance = 125_000
+
+// Straight moves open a set from 11 cm. Noise can look like a small, slow move, so those need 16.
+const least_distance = 110
+const least_slow_distance = 160
+const slow_cycle = 4 * frames_per_second
+
+// A wrist that turns by more than about 14 degrees is counted by its strokes. So is a quick lift,
+// whose force is clear and whose distance isn't.
+const most_straight_sway = 250
+const quick_lift = 32
+
+// Neither holds for a lift of over 30 cm that goes further than turning an arm could carry it.
+const long_lift = 300
+
+pub data Movement { cycle: Cycle, is_full: Bool }
+
+// The movements that a set begins with, in order. The first is a full one.
+pub data Opening { usual: Usual, outward: Outward, movements: List<Movement> }
+
+pub fn Opening.start(self) -> Size { @movements[0].cycle.out.start }
+
+// The recent cycles in one direction of one axis, with no rest between them. `streak` has the
+// latest ones that are alike, newest first.
+type Chain {
+  axis: Axis,
+  gauge: Gauge,
+  outward: Outward,
+  cycles: List<Cycle> = [],
+  streak: List<Cycle> = [],
+}
+
+pub type Opener {
+  needed: OpeningRepetitions,
+  rest_frames: Int,
+  // The chains of strokes, and then those of straight moves.
+  chains: List<Chain>,
+  // Where the latest cycle began, and where the latest one of strokes ended.
+  latest_start: Size = 0,
+  latest_end: Size = 0,
+}
+
+pub fn Opener.new(needed: OpeningRepetitions, rest_frames: Int) -> Opener {
+  strokes = Axis.all.flat_map(axis => {
+    Outward.all.map(outward => Chain { axis, gauge: stroke_gauge(axis), outward })
+  })
+
+  moves = strokes.map(chain => Chain { ..chain, gauge: :distance })
+  Opener { needed, rest_frames, chains: strokes + moves }
+}
+
+pub fn Opener.add(edit self, outward: Outward, cycle: Cycle) {
+  if not could_be_exercise(cycle) { return }
+  @latest_start = cycle.out.start
+  if cycle.gauge is not :distance { @latest_end = cycle.back.end }
+
+  first = if cycle.gauge is :distance { @chains.size / 2 } else { 0 }
+  edit chain = @chains[first + 2 * Int(cycle.axis) + Int(outward)]
+  if chain.cycles.last() is some(last) and cycle.out.start - last.back.end > @rest_frames {
+    chain.clear()
+  }
+
+  // There's room for an uneven opening, after all that fits in the wait for the last set to end.
+  if chain.cycles.size > 3 * @needed + @rest_frames / shortest_cycle { chain.cycles.remove(0) }
+  chain.cycles.push(cycle)
+
+  // One lesser movement doesn't end a streak, which may go on after it.
+  streak = streak_ending(chain.cycles)
+  is_lesser = chain.streak.size > 1 and Usual.of(chain.streak).judge(cycle) is :short | :ripple
+  if streak.size > 1 or not is_lesser { chain.streak = streak }
+}
+
+// Forgets every cycle so far, because that movement has been accounted for.
+pub fn Opener.clear(edit self) {
+  for edit chain in @chains { chain.clear() }
+}
+
+fn Chain.clear(edit self) {
+  @cycles.clear()
+  @streak.clear()
+}
+
+pub fn Opener.opening(self) -> Opening? {
+  straight = @chains.filter(chain => @live_streak(chain) > 0 and chain.is_straight())
+  by_strokes =
+    @clearest_opening(@chains[..@chains.size / 2]) else return @clearest_opening(straight)
+
+  // A straight move makes strokes too, which end sooner. But they miss a slow move and misread a
+  // level one, so if the same movement has been seen as straight moves, the set waits for those.
+  if straight.any(chain => chain.covers(by_strokes)) {
+    @clearest_opening(straight)
+  } else {
+    by_strokes
+  }
+}
+
+fn Opener.clearest_opening(self, chains: [Chain]) -> Opening? {
+  longest = chains.map(chain => @live_streak(chain)).max() else return none
+  if longest < @needed { return none }
+
+  // The axes finish a cycle at slightly different moments, so a clearer one may be one behind.
+  enough = if longest == @needed { @needed - 1 } else { @needed }
+  latest = @latest_true_start(chains)
+  contenders =
+    chains.filter(chain => @live_streak(chain) >= enough and chain.cycles[0].out.start < latest)
+  ready = contenders.filter(chain => chain.streak.size >= @needed)
+  best = try ready.max_by(Chain.clarity)
+  for chain in contenders {
+    is_behind = ready.all(other => other.axis != chain.axis)
+    if is_behind and chain.clarity() * 97 > best.clarity() * 100 { return none }
+  }
+
+  // Both directions see the same movement, half a cycle apart. The earlier began where it rests.
+  directions = contenders.filter(chain => chain.axis == best.axis)
+  openings = directions.filter_map(chain => chain.opening(@needed))
+  openings.min_by(Opening.start)
+}
+
+// An axis may see flung swings only from their far ends, half a cycle late. It can't be the one to
+// count on, however clear it is.
+fn Opener.latest_true_start(self, chains: [Chain]) -> Int {
+  ready = chains.filter(chain => @live_streak(chain) >= @needed)
+  if ready.max_by(Chain.clarity) is some(lead)
+      and lead.streak[0].is_flung()
+      and lead.opening(@needed) is some(opening) {
+    out = opening.movements[0].cycle.out
+    return out.end - out.frames() / 3
+  }
+
+  Int.max_value()
+}
+
+fn Opener.live_streak(self, chain: Chain) -> Int {
+  newest = chain.streak.first() else return 0
+
+  // A straight move is found late, so its chain may still be about to see the latest cycle.
+  now = if chain.gauge is :distance { @latest_start } else { @latest_end }
+  if now - newest.back.end > @rest_frames { 0 } else { chain.streak.size }
+}
+
+fn could_be_exercise(cycle: Cycle) -> Bool {
+  shortest = if is_wide_swing(cycle) { shortest_swing } else { shortest_cycle }
+  if cycle.frames() < shortest or is_jolt(cycle) { return false }
+
+  // Straight moves are judged as a streak, so that none is lost for being just under a limit.
+  if cycle.gauge is :distance { return true }
+  if cycle.ends_elsewhere() { return false }
+  if cycle.gauge is :force {
+    distance = lift_distance(cycle.swing(), cycle.moving_frames())
+    return cycle.swing() >= least_lift and distance >= least_lift_distance
+  }
+
+  // Some axis always sees over half of a turn, so one that sees under a third isn't the clearest.
+  // But a flung reading can swing past that axis, and leave only fainter ones to count on.
+  is_clear = cycle.swing() * (if cycle.is_flung() { 5 } else { 3 }) >= cycle.out.sway
+  is_clear and cycle.out.sway >= least_turn and cycle.moving_frames() >= shortest
+}
+
+// A small move into position isn't the way out of the lift that follows it.
+fn is_lopsided(cycle: Cycle) -> Bool {
+  (out, back) = (cycle.out, cycle.back)
+  cycle.gauge is :force
+    and lift_distance(out.swing, out.frames()) * 3 < lift_distance(back.swing, back.frames())
+}
+
+// An axis may leave out the moments near such a swing's home, or take in a pause there.
+fn is_wide_swing(cycle: Cycle) -> Bool {
+  cycle.gauge is :tilt and cycle.is_flung() and cycle.out.sway >= least_wide_sway
+}
+
+// The cycles that are like the last one, going back over any ripples and one short movement.
+fn streak_ending(cycles: [Cycle]) -> List<Cycle> {
+  var streak = List<Cycle>(), has_skipped = false
+  for cycle in reverse cycles {
+    if streak.all(other => are_alike(cycle, other)) {
+      streak.push(cycle)
+      continue
+    }
+
+    match Usual.of(streak).judge(cycle) {
+      :ripple => {}
+      :short if not has_skipped => has_skipped = true
+      :full | :short | :unrelated => break
+    }
+  }
+
+  streak
+}
+
+fn are_alike(a: Cycle, b: Cycle) -> Bool {
+  if a.gauge is :distance {
+    return are_roughly_close(a.swing(), b.swing()) and are_close(a.frames(), b.frames())
+  }
+
+  is_same_size = if is_wide_swing(a) and is_wide_swing(b) {
+    are_roughly_close(a.swing(), b.swing())
+      and min(a.frames(), b.frames()) * 2 >= max(a.frames(), b.frames())
+  } else {
+    are_close(a.swing(), b.swing()) and are_close(a.frames(), b.frames())
+  }
+
+  is_same_size
+    and (a.gauge is :force or are_close(a.out.sway, b.out.sway))
+    and tilt_between(a.far, b.far) <= max(250, a.out.sway / 2)
+}
+
+fn are_close(a: Int, b: Int) -> Bool { min(a, b) * 4 >= max(a, b) * 3 }
+
+// Distances and flung swings are rougher measures than the others.
+fn are_roughly_close(a: Int, b: Int) -> Bool { min(a, b) * 3 >= max(a, b) * 2 }
+
+// A turn is clearest on an axis that swings widely, and whose turning points are the movement's
+// real ends, where the sway is greatest. A lift is fainter than a turn, so it's given more weight.
+fn Chain.clarity(self) -> Int {
+  usual = Usual.of(@streak)
+  if @axis is :vertical { return 3 * usual.swing }
+  if @gauge is :distance { return usual.swing }
+
+  // An axis that leaves out part of each swing is the last resort.
+  is_cut_short = @streak.any(cycle => cycle.moving_frames() < shortest_cycle)
+  (usual.swing + 3 * usual.sway) / if is_cut_short { 4 } else { 2 }
+}
+
+// Whether the streak is of straight moves that can open a set.
+fn Chain.is_straight(self) -> Bool {
+  if @gauge is not :distance { return false }
+  usual = Usual.of(@streak)
+  if @axis is :vertical {
+    // Both directions of the axis have to agree on this, so it takes the sway of both legs.
+    sway = median(@streak.map(cycle => (cycle.out.sway + cycle.back.sway) / 2))
+    if usual.swing >= long_lift and sway * 5 <= usual.swing * 6 { return true }
+    if median(@streak.map(Cycle.moving_frames)) < quick_lift { return false }
+  }
+
+  least = if usual.working_frames > slow_cycle { least_slow_distance } else { least_distance }
+  usual.swing >= least and usual.sway <= most_straight_sway
+}
+
+// Whether this chain saw the opening from its first movement, and has missed none but the latest.
+fn Chain.covers(self, opening: Opening) -> Bool {
+  earlier = opening.movements.count(movement => movement.is_full) - 1
+
+  // A level movement's pushes and brakes can look like two turns out and back.
+  seen = if opening.usual.gauge is :tilt { 2 * @cycles.size } else { @cycles.size }
+  first = opening.movements[0].cycle
+  seen >= earlier
+    and @cycles[0].out.start < if is_lopsided(first) { first.back.end } else { first.out.end }
+}
+
+// Reaches back before the streak, since a set's first repetitions are often uneven.
+fn Chain.opening(self, needed: Int) -> Opening? {
+  usual = Usual.of(@streak)
+  var movements = List<Movement>()
+  for cycle in reverse @cycles {
+    verdict: Verdict = if @streak.has(cycle) { :full } else { usual.judge(cycle) }
+    if verdict is :ripple { continue }
+    if verdict is :unrelated or @is_late_to_return(cycle) { break }
+    movements.push(Movement { cycle, is_full: verdict is :full })
+  }
+
+  movements.truncate((try movements.find_last_where(movement => movement.is_full)) + 1)
+  movements.reverse()
+  if movements.count(movement => movement.is_full) < needed { return none }
+
+  // Swings that only seem quick still take their time in all. The ringing of one hard jolt doesn't.
+  frames = (try movements.last()).cycle.back.end - movements[0].cycle.out.start
+  if frames < needed * shortest_cycle { return none }
+  Opening { usual, outward: @outward, movements }
+}
+
+// Such a cycle is most likely a move into position, paired with the first stroke of the set.
+fn Chain.is_late_to_return(self, cycle: Cycle) -> Bool {
+  not cycle.is_flung() and @streak.all(other => frames_away(cycle) * 2 > frames_away(other) * 3)
+}
+
+fn frames_away(cycle: Cycle) -> Int { cycle.back.start - cycle.out.start }

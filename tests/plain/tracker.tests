@@ -1,0 +1,251 @@
+// Follows the turning points and straight moves of every axis, and opens, counts and ends sets.
+import ./filter { Axis, Finding, Turn }
+import ./frames { SampleRate, duration_of, frames_per_second, position_of }
+import ./moves { Move, move_delay }
+import /counting/events { Event, Rest }
+import ./home { Home }
+import ./open_set { OpenSet }
+import ./opening { Opener, Opening }
+import /counting/options { Options }
+import ./pairing { Cycle, Gauge, Leg, MovePairer, Outcome, Outward, Pairer, stroke_gauge }
+import ./strokes { StrokeFinder }
+import ./trail { Trail }
+
+// A sensor that's no faster than the quickest tremor can read it as a slow wave, just like a gentle
+// straight movement. With noise, that wave's force can seem this large, in thousandths of g.
+const quickest_tremor = 12
+const most_tremor_force = 155
+
+pub type Tracker {
+  rate: SampleRate,
+  options: Options,
+  rest_frames: Int,
+  finders: List<StrokeFinder>,
+  // Nothing says which way is outward until a set opens, so each axis is paired both ways.
+  pairers: List<[Pairer; 2]>,
+  move_pairers: List<[MovePairer; 2]>,
+  trail: Trail = Trail(),
+  opener: Opener,
+  // A set of turns doesn't begin until the last turn of its opening is home.
+  waiting: (Opening, Home)? = none,
+  set: OpenSet? = none,
+  sets_started: Int = 0,
+  // What was announced last ended at this frame, so nothing that began earlier may count.
+  announced_until: Size = 0,
+  // A set of straight moves isn't over before this frame, though nothing may have come back.
+  busy_until: Int = 0,
+}
+
+pub fn Tracker.new(rate: SampleRate, options: Options) -> Tracker {
+  rest_frames = options.least_rest.ms() * frames_per_second / 1000
+  Tracker {
+    rate,
+    options,
+    rest_frames,
+    finders: Axis.all.map(axis => StrokeFinder(axis)),
+    pairers: Axis.all.map(axis => [Pairer(axis, :rising), Pairer(axis, :falling)]),
+    move_pairers: Axis.all.map(axis => [MovePairer(axis, :rising), MovePairer(axis, :falling)]),
+    opener: Opener(options.opening_repetitions, rest_frames),
+  }
+}
+
+pub fn Tracker.add(edit self, finding: Finding, edit events: List<Event>) {
+  match finding {
+    :turn(turn) => @add_turn(turn, edit events)
+    :move(move, now) => @add_move(move, now, edit events)
+    :under_way(now) => {
+      @pass_time(now, edit events)
+      @busy_until = max(@busy_until, now)
+    }
+  }
+}
+
+fn Tracker.add_turn(edit self, turn: Turn, edit events: List<Event>) {
+  @pass_time(turn.point.frame, edit events)
+  @trail.add(turn)
+  for axis in Axis.all {
+    stroke = @finders[Int(axis)].add(turn) else continue
+    for outward in Outward.all {
+      outcome = @pairers[Int(axis)][Int(outward)].add(stroke) else continue
+      @add_outcome(axis, stroke_gauge(axis), outward, outcome, edit events)
+    }
+  }
+
+  @follow_return(edit events)
+  if @waiting is not none {
+    @begin_set_if_home(edit events)
+    if @set is none { @try_to_begin_set(edit events) }
+  }
+}
+
+fn Tracker.follow_return(edit self, edit events: List<Event>) {
+  edit set = @set else return
+  if set.home is none { return }
+  has_arrived = set.follow_return(@trail, edit events)
+
+  // Whatever seemed to set off during a late return mustn't take the next repetition with it.
+  edit pairer = @pairers[Int(set.usual.axis)][Int(set.outward)]
+  if pairer.under_way() is some(out) and out.start < set.end {
+    pairer = Pairer(set.usual.axis, set.outward)
+  }
+
+  if has_arrived { @mark_announced(set.end) }
+}
+
+fn Tracker.add_move(edit self, move: Move, now: Int, edit events: List<Event>) {
+  @pass_time(now, edit events)
+  for axis in Axis.all {
+    for outward in Outward.all {
+      outcome = @move_pairers[Int(axis)][Int(outward)].add(move) else continue
+      @add_outcome(axis, :distance, outward, outcome, edit events)
+    }
+  }
+}
+
+fn Tracker.add_outcome(
+  edit self,
+  axis: Axis,
+  gauge: Gauge,
+  outward: Outward,
+  outcome: Outcome,
+  edit events: List<Event>,
+) {
+  match outcome {
+    :returned(cycle) if @may_be_tremor(gauge, cycle.out) and @may_be_tremor(gauge, cycle.back) => {}
+    :unreturned(leg) if @may_be_tremor(gauge, leg) => {}
+    :returned(cycle) => @add_cycle(outward, cycle, edit events)
+    :unreturned(leg) => if edit @set is some(set) and set.is_on(axis, gauge, outward) {
+      set.add_unreturned(leg, edit events)
+
+      // This may be a stall that was too gentle to follow, whose parts mustn't open another set.
+      if gauge is :distance and set.is_continued_by(leg) {
+        @busy_until = max(@busy_until, leg.end + @rest_frames)
+        @opener.clear()
+      }
+    }
+  }
+}
+
+fn Tracker.may_be_tremor(self, gauge: Gauge, leg: Leg) -> Bool {
+  force = match gauge {
+    :tilt => return false
+    :force => leg.swing
+    :distance => leg.force
+  }
+
+  @rate <= quickest_tremor and force <= most_tremor_force
+}
+
+// Ends the set if it's over by frame `now`, given that there's been no finding since the last one.
+//
+// This is the only step that runs where a batch happens to end. So `now` may decide whether a set
+// has ended, but must leave no other trace: the next finding has to meet the same state either way.
+pub fn Tracker.pass_time(edit self, now: Int, edit events: List<Event>) {
+  while @set is some(set) and now > @deadline(set) { @end_set(edit events) }
+}
+
+pub fn Tracker.finish(edit self, edit events: List<Event>) {
+  while @set is not none { @end_set(edit events) }
+}
+
+// A repetition that set off in time gets a chance to come back.
+fn Tracker.deadline(self, set: OpenSet) -> Int {
+  is_straight = set.usual.gauge is :distance
+  delay = if is_straight { move_delay } else { 0 }
+  busy_until = if is_straight { @busy_until } else { set.last_chance() else 0 }
+  deadline = max(set.end + @rest_frames, busy_until)
+  (out, last_chance) = @under_way(set) else return deadline + delay
+  if out.start > deadline or not set.is_continued_by(out) { return deadline + delay }
+  max(deadline, last_chance) + delay
+}
+
+// The set's movement that hasn't come back yet, and the last frame at which it still can.
+fn Tracker.under_way(self, set: OpenSet) -> (Leg, Int)? {
+  if set.usual.gauge is :distance {
+    pairer = @move_pairers[Int(set.usual.axis)][Int(set.outward)]
+    return (try pairer.under_way(), try pairer.deadline())
+  }
+
+  pairer = @pairers[Int(set.usual.axis)][Int(set.outward)]
+  (try pairer.under_way(), try pairer.deadline())
+}
+
+fn Tracker.add_cycle(edit self, outward: Outward, cycle: Cycle, edit events: List<Event>) {
+  if cycle.out.start < @announced_until { return }
+
+  if edit @set is some(set)
+      and set.is_on(cycle.axis, cycle.gauge, outward)
+      and set.add_cycle(cycle, @trail, edit events) {
+    @mark_announced(set.end)
+    return
+  }
+
+  // The opener also listens during a set, in case another exercise follows it with no rest.
+  if not @is_dip(cycle) { @opener.add(outward, cycle) }
+  if @set is none { @try_to_begin_set(edit events) }
+}
+
+// Other axes see the dips of a turn that hasn't come back, and mustn't make a set of them.
+fn Tracker.is_dip(self, cycle: Cycle) -> Bool {
+  set = @set else return false
+  is_out = set.last_chance() is not none
+    or (@under_way(set) is some((out, _)) and set.is_continued_by(out))
+  is_out and set.home?.spans(cycle) == true
+}
+
+fn Tracker.try_to_begin_set(edit self, edit events: List<Event>) {
+  if @waiting is not none { return }
+  opening = @opener.opening() else return
+  cycles = opening.movements.map(movement => movement.cycle)
+  if opening.usual.is_turn() and Home.of(cycles, @trail) is some(home) {
+    @waiting = (opening, home)
+    @begin_set_if_home(edit events)
+  } else {
+    @begin_set(opening, none, edit events)
+  }
+}
+
+fn Tracker.begin_set_if_home(edit self, edit events: List<Event>) {
+  var (opening, home) = @waiting.take() else return
+  edit last = opening.movements[opening.movements.size - 1]
+  so_far = home.return_of(last.cycle, @trail)
+  if so_far.whole(last.cycle) is some(cycle) {
+    last.cycle = cycle
+    @begin_set(opening, home, edit events)
+  } else if not so_far.is_overdue {
+    @waiting = (opening, home)
+  }
+}
+
+fn Tracker.begin_set(edit self, opening: Opening, home: Home?, edit events: List<Event>) {
+  if @sets_started > 0 { events.push(:rest(@rest_until(opening.start()))) }
+  @sets_started += 1
+  set = OpenSet.begin(opening, home, @sets_started, @rate, @options, edit events)
+  @mark_announced(set.end)
+  @set = set
+}
+
+fn Tracker.rest_until(self, end: Size) -> Rest {
+  Rest {
+    after_set: @sets_started,
+    start: position_of(@announced_until, @rate),
+    end: position_of(end, @rate),
+    duration: duration_of(end - @announced_until),
+  }
+}
+
+fn Tracker.end_set(edit self, edit events: List<Event>) {
+  var set = @set.take() else return
+  if @under_way(set) is some((leg, _)) and not @may_be_tremor(set.usual.gauge, leg) {
+    set.add_unreturned(leg, edit events)
+  }
+
+  set.give_up(edit events)
+  events.push(:set_ended(set.summary()))
+  @try_to_begin_set(edit events)
+}
+
+fn Tracker.mark_announced(edit self, end: Size) {
+  @announced_until = end
+  @opener.clear()
+}

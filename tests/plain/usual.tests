@@ -1,0 +1,124 @@
+// What a set's repetitions usually look like, and how another movement measures up to them.
+import ./filter { Axis }
+import ./frames { frames_per_second }
+import ./pairing { Cycle, Gauge, Leg, lift_distance }
+
+// The filters spread a flick over this long.
+const longest_flick = frames_per_second * 3 / 5
+
+// As a brisk swing starts or stops, the wrist's weight changes by this much in this many frames.
+const least_settling = 300
+const longest_settling = 11
+
+// A set that's counted by its force is of turns if it sways by more than about 35 degrees.
+const least_turn_sway = 600
+
+pub fn is_jolt(cycle: Cycle) -> Bool {
+  if cycle.moving_frames() <= longest_flick { return true }
+
+  // On the vertical axis, a flick can be paired with a slow drift of gravity.
+  (out, back) = (cycle.out.frames(), cycle.back.frames())
+  cycle.gauge is :force and min(out, back) * 5 < max(out, back)
+}
+
+pub data Usual { axis: Axis, gauge: Gauge, swing: Int, working_frames: Int, sway: Int }
+
+// A ripple is too small to matter. An unrelated movement is large enough, but isn't this exercise.
+pub type Verdict = full | short | ripple | unrelated
+
+// Takes medians, so that one odd repetition doesn't set the standard.
+pub fn Usual.of(cycles: [Cycle]) -> Usual {
+  require not cycles.is_empty()
+
+  Usual {
+    axis: cycles[0].axis,
+    gauge: cycles[0].gauge,
+    swing: median(cycles.map(cycle => cycle.swing())),
+    working_frames: median(cycles.map(working_frames_of)),
+    sway: median(cycles.map(cycle => cycle.out.sway)),
+  }
+}
+
+pub fn Usual.is_turn(self) -> Bool {
+  @gauge is :tilt or (@gauge is :force and @sway >= least_turn_sway)
+}
+
+pub fn Usual.judge(self, cycle: Cycle) -> Verdict {
+  if not @is_noticeable(cycle.swing(), cycle.out.sway) { return :ripple }
+  is_too_quick =
+    is_jolt(cycle) or (@gauge is not :distance and cycle.frames() * 3 < @working_frames)
+  if is_too_quick or @is_too_wide(cycle.out) { return :unrelated }
+  if @is_reached_by(cycle) { :full } else if @is_settling(cycle.out) { :ripple } else { :short }
+}
+
+// Whether a turn that's counted by its force went all the way out.
+pub fn Usual.is_matched_by(self, out: Leg) -> Bool {
+  @gauge is :force and out.sway * 4 >= @sway * 3 and out.swing * 4 >= @swing * 3
+}
+
+// Whether a leg that never came back could have been part of this exercise.
+pub fn Usual.fits(self, leg: Leg) -> Bool {
+  @is_noticeable(leg.swing, leg.sway)
+    and not @is_too_wide(leg)
+    and not @is_settling(leg)
+    and not @is_racking(leg)
+}
+
+// Racking the bar can be as forceful as a lift, and can measure over a quarter of a short one.
+fn Usual.is_racking(self, leg: Leg) -> Bool {
+  if @gauge is :distance { return leg.swing < @swing / 4 + 60 }
+  not @is_turn()
+    and lift_distance(leg.swing, 2 * leg.frames()) * 3 < lift_distance(@swing, @working_frames)
+}
+
+// A hard push or brake tilts the reading, so its coming and going look like small turns.
+fn Usual.is_settling(self, leg: Leg) -> Bool {
+  @gauge is :tilt
+    and leg.lightening.abs() >= least_settling
+    and leg.frames() <= longest_settling
+    and leg.sway * 5 < @sway * 3
+}
+
+// A straight move's sway is a rougher measure, and a wide turn is never found as a level one.
+fn Usual.is_too_wide(self, leg: Leg) -> Bool {
+  if @gauge is not :distance { return leg.sway > @sway * 3 / 2 + 250 }
+  @axis is :vertical and leg.sway > @sway * 3 / 2 + 500
+}
+
+// An axis barely changes while it points along gravity, so a turn can also be noticed by its sway.
+fn Usual.is_noticeable(self, swing: Int, sway: Int) -> Bool {
+  swing * 4 >= @swing or (@gauge is :tilt and sway * 3 >= @sway)
+}
+
+// A turn has to reach 75% of the usual swing and sway. A lift is judged by its distance and not its
+// force, or a tired, slow squat would look shallow. That's a rougher measure, so 60% is enough.
+fn Usual.is_reached_by(self, cycle: Cycle) -> Bool {
+  match @gauge {
+    // A flung swing depends on the pause before it, so two thirds is enough.
+    :tilt if cycle.is_flung() => cycle.swing() * 3 >= @swing * 2 and cycle.out.sway * 4 >= @sway * 3
+    :tilt => cycle.swing() * 4 >= @swing * 3 and cycle.out.sway * 4 >= @sway * 3
+    :force if @is_from_halfway(cycle) => false
+    :force => {
+      distance = lift_distance(cycle.swing(), working_frames_of(cycle))
+      distance * 5 >= lift_distance(@swing, @working_frames) * 3
+    }
+    :distance => cycle.swing() * 5 >= @swing * 3
+  }
+}
+
+// A turn that's raised weakly from halfway has a full one's force only on its way home.
+fn Usual.is_from_halfway(self, cycle: Cycle) -> Bool {
+  is_weak = cycle.out.lightening > 0 and cycle.out.swing * 2 < @swing
+  @is_turn() and is_weak and cycle.drift * 5 > @sway * 2
+}
+
+// A slow lift's force is level for a moment as it turns around, and that isn't really a hold.
+fn working_frames_of(cycle: Cycle) -> Int {
+  cycle.moving_frames() + min(cycle.held_frames(), frames_per_second / 2)
+}
+
+pub fn median(values: [Int]) -> Int {
+  require not values.is_empty()
+
+  values.sorted()[values.size / 2]
+}
