@@ -1,11 +1,17 @@
 // The moving filters, which drop knocks, smooth tremor, remove gravity and find local highs and
 // lows. They also feed the search for straight moves.
 //
-// Each stage has a track of its own, with one number for each frame, and works on a row of frames
-// at a time. None keeps a running sum: every number is worked out afresh from a fixed window, in a
-// fixed order, so its rounding can't depend on where a batch began.
+// They work on a row of four frames at a time, with four lanes for each. None keeps a running sum:
+// every number is worked out afresh from a fixed window, in a fixed order, so its rounding can't
+// depend on where a batch began.
+//
+// The newest four frames are only used to tell whether earlier ones were knocks, and that's usually
+// clear without them. So a row can usually be finished as soon as its first frame has come. Its
+// findings then wait for their own frames.
+import masks
 import ./frames { Frame }
 import ./moves { Move, MoveFinder }
+import ./rows { Row, greater, lanes, lesser, put_row, row_at, row_by }
 import ./spans { frames_per_step }
 
 // x, y and z are the reading's direction on the sensor's own axes, and show the wrist turning, as
@@ -20,11 +26,13 @@ pub data Point { frame: Size, levels: [i32; 4] }
 
 pub fn Point.level(self, axis: Axis) -> Int { @levels[Int(axis)] }
 
-// Two bits for each axis: the lower is set while it rises, and the higher while it falls.
+// Bits 0 to 3 are set for the axes that rise, and bits 16 to 19 for those that fall.
 pub data Trends { bits: u32 = 0 }
 
+const trend_bits: u32 = 0x000f_000f
+
 pub fn Trends.on(self, axis: Axis) -> Trend {
-  match (@bits >> (2 * Int(axis))) & 3 {
+  match (@bits >> Int(axis)) & 0x0001_0001 {
     0 => :flat
     1 => :rising
     else => :falling
@@ -42,7 +50,6 @@ pub type Finding = turn(Turn) | move(Move, Int) | under_way(Int)
 // A frame is part of a knock if it's this far from the median of 5 frames around it, 2 apart.
 const least_knock: F32 = 200.0
 const knock_span = 8
-const knock_history = 14
 
 // Two moving means in a row. The first cancels 4, 8 and 12 Hz and the second 6 Hz, which between
 // them cover a hand's tremor.
@@ -71,88 +78,147 @@ const flat_slopes: [F32; 4] = [14.0, 14.0, 14.0, 6.0]
 const level_span = knock_span + (wide_window - 1) + (narrow_window - 1)
 const trend_span = level_span + slope_window
 
-// A track holds the history that the widest window needs, and then room for new frames. Its last
-// row may run past those, and leaves numbers there that are overwritten before they're used.
-const lanes = 16
-const history = 192
-const track_end = history + 512
+// A track holds the frames that its windows reach back to, and then a slot for each of this many.
+const frames_per_row = 4
+const room = 32
+const raw_history = 16
+const history = 8
+const weight_history = 32
 
-type Track = [F32; track_end + lanes]
-type Slot = Int where history <= it <= track_end
+// The short means of gravity reach back much further, so they're kept in a ring.
+const ring = 256
+
+type Slot = Int where 0 <= it <= room
+type RowStart = Int where 0 <= it <= room - frames_per_row
 
 pub type Filter {
-  raw: [Track; 3],
-  steadied: [Track; 3],
-  half_smoothed: [Track; 3],
-  smoothed: [Track; 3],
-  levels: [Track; 4],
-  weight: Track,
-  short_gravity: Track,
-  trends: [u32; track_end + lanes],
+  raw: [F32; 4 * (raw_history + room) + lanes] = [0.0; 4 * (raw_history + room) + lanes],
+  steadied: [F32; 4 * (history + room)] = [0.0; 4 * (history + room)],
+  half_smoothed: [F32; 4 * room + lanes] = [0.0; 4 * room + lanes],
+  // The smoothed x, y and z, and their length.
+  readings: [F32; 4 * room] = [0.0; 4 * room],
+  levels: [F32; 4 * (history + room)] = [0.0; 4 * (history + room)],
+  // These have one number for each frame. A scale turns its reading into a direction.
+  scales: [F32; room] = [0.0; room],
+  gravity: [F32; room] = [0.0; room],
+  weight: [F32; weight_history + room] = [standard_gravity; weight_history + room],
+  short_gravity: [F32; ring] = [standard_gravity; ring],
+  // The trends of each row's frames, four bits apart, after those of the row before the first.
+  trends: [u32; room / frames_per_row + 1] = [0; room / frames_per_row + 1],
+  // A bit for each slot whose trends differ from the last one's.
+  turns: u64 = 0,
   moves: MoveFinder = MoveFinder(),
-  // The slots in done..filled are waiting to be filtered.
-  done: Slot = history,
-  filled: Slot = history,
-  frames_done: Size = 0,
-} where done <= filled
-
-pub fn Filter.new() -> Filter {
-  blank: Track = [0.0; track_end + lanes]
-  at_rest: Track = [standard_gravity; track_end + lanes]
-  Filter {
-    raw: [blank; 3],
-    steadied: [blank; 3],
-    half_smoothed: [blank; 3],
-    smoothed: [blank; 3],
-    levels: [blank; 4],
-    weight: at_rest,
-    short_gravity: at_rest,
-    trends: [0; track_end + lanes],
-  }
+  // What the search for moves has found, until it's visited.
+  found: List<Finding> = [],
+  // The frame in slot 0, and how many slots have a frame, are filtered and have been visited.
+  first_frame: Size = 0,
+  filled: Slot = 0,
+  filtered: Slot = 0,
+  visited: Slot = 0,
 }
+
+pub fn Filter.new() -> Filter { Filter {} }
 
 // Queues a frame. Its findings are only sure to have been visited after the next flush.
 pub inline fn Filter.push(edit self, frame: Frame, visit: fn(Finding)) {
-  if @filled == track_end {
+  if @filled == room {
     @flush(visit)
     @rewind()
   }
 
-  for axis in 0..3 { @raw[axis][@filled] = frame[axis] }
+  for axis in 0..3 { @raw[4 * (raw_history + @filled) + axis] = frame[axis] }
   @filled += 1
 }
 
 // Filters the frames that are waiting, and visits their findings in order.
 pub fn Filter.flush(edit self, visit: fn(Finding)) {
-  if @done == @filled { return }
-  if @frames_done == 0 { @fill_history_from_first_frame() }
-  @drop_knocks()
-  @smooth_tremor()
-  @remove_gravity()
-  @find_trends()
+  if @filtered < @filled { @find_moves(@filter_rows()) }
+  @visit_findings(visit)
+}
 
-  // The first trends rest on the made-up history, so they're left flat.
-  for slot in @done..min(@filled, @done + trend_span - @frames_done) { @trends[slot] = 0 }
+// No finding that's still to come will be before this frame.
+pub fn Filter.frontier(self) -> Int { @time_of(@visited) }
 
-  for slot in @done..@filled {
-    frame = @frames_done + (slot - @done)
-    if frame % frames_per_step == 0 {
-      reading = [@smoothed[0][slot], @smoothed[1][slot], @smoothed[2][slot]]
-      now = frame - trend_span / 2
-      @moves.add(reading, @clipped_at(slot), move => visit(:move(move, now)))
-      if @moves.is_under_way() { visit(:under_way(now)) }
+// The frame that a slot's findings describe, once the filters' delay is undone.
+fn Filter.time_of(self, slot: Slot) -> Int { @first_frame + slot - trend_span / 2 }
+
+// Ends the stream, and visits its remaining findings. The last of them is a turn that stops every
+// axis.
+pub fn Filter.finish(edit self, visit: fn(Finding)) {
+  @flush(visit)
+  @rewind()
+
+  // This draws out the frames that the median is waiting on. It repeats one that has been through
+  // the median, since the very last might be a knock.
+  last = 4 * (history + @filled - 1)
+  padding = [@steadied[last], @steadied[last + 1], @steadied[last + 2]]
+  for _ in 0..knock_span / 2 { @push(padding, visit) }
+
+  // The rest of the last row will never come, so the moves mustn't run ahead into it.
+  _ = @filter_rows()
+  @find_moves(@filled)
+  @visit_findings(visit)
+
+  now = @frontier()
+  @moves.finish(move => visit(:move(move, now)))
+  if @last_turn() is some(turn) { visit(:turn(turn)) }
+}
+
+fn Filter.last_turn(self) -> Turn? {
+  if @first_frame + @visited <= trend_span { return none }
+  Turn { point: @point_at(@visited - 1), trends: Trends {} }
+}
+
+inline fn Filter.visit_findings(edit self, visit: fn(Finding)) {
+  var turns = @turns & ((u64(1) << @filled) - (u64(1) << @visited)), taken = 0
+  loop {
+    // A slot's moves come before its turn.
+    slot = masks.first_set_bit(turns)
+    while taken < @found.size and @found[taken].frame() < @time_of(min(slot + 1, @filled)) {
+      visit(@found[taken])
+      taken += 1
     }
 
-    if @trends[slot] != @trends[slot - 1] {
-      visit(:turn(Turn {
-        point: @point_at(slot - slope_window / 2),
-        trends: Trends { bits: @trends[slot] },
-      }))
-    }
+    if turns == 0 { break }
+    bits = (@trends[slot / frames_per_row + 1] >> (4 * (slot % frames_per_row))) & trend_bits
+    visit(:turn(Turn { point: @point_at(slot - slope_window / 2), trends: Trends { bits } }))
+    turns = masks.clear_first_set_bit(turns)
   }
 
-  @frames_done += @filled - @done
-  @done = @filled
+  if taken > 0 { @found.remove_range(0, taken) }
+  @visited = @filled
+}
+
+fn Finding.frame(self) -> Int {
+  match self {
+    :turn(turn) => turn.point.frame
+    :move(_, now) | :under_way(now) => now
+  }
+}
+
+// A slot's levels, with the frame that they describe once the filters' delay is undone.
+inline fn Filter.point_at(self, slot: Int) -> Point {
+  require -history <= slot < room
+
+  var levels = [i32(0); 4]
+  for axis in 0..4 {
+    level = @levels[4 * (history + slot) + axis].to_int() else panic("a level is finite")
+    levels[axis] = i32(level)
+  }
+
+  Point { frame: @first_frame + slot - level_span / 2, levels }
+}
+
+// Gives the search for moves each step's reading, up to this slot.
+fn Filter.find_moves(edit self, end: Slot) {
+  for slot in @filtered.round_up(frames_per_step)..end by frames_per_step {
+    reading = [@readings[4 * slot], @readings[4 * slot + 1], @readings[4 * slot + 2]]
+    now = @time_of(slot)
+    @moves.add(reading, @clipped_at(slot), move => @found.push(:move(move, now)))
+    if @moves.is_under_way() { @found.push(:under_way(now)) }
+  }
+
+  @filtered = end
 }
 
 // What was dropped as a knock from the two frames at the middle of a slot's smoothed reading.
@@ -161,192 +227,223 @@ inline fn Filter.clipped_at(self, slot: Slot) -> [F32; 3] {
   var clipped = [F32(0); 3]
   for axis in 0..3 {
     for at in middle - 1..=middle {
-      clipped[axis] += 0.5 * (@raw[axis][at - knock_span / 2] - @steadied[axis][at])
+      raw = @raw[4 * (raw_history + at - knock_span / 2) + axis]
+      clipped[axis] += 0.5 * (raw - @steadied[4 * (history + at) + axis])
     }
   }
 
   clipped
 }
 
-// No finding that's still to come will be before this frame.
-pub fn Filter.frontier(self) -> Int { @frames_done - trend_span / 2 }
-
-// Ends the stream, and visits its remaining findings. The last of them is a turn that stops every
-// axis.
-pub fn Filter.finish(edit self, visit: fn(Finding)) {
-  @flush(visit)
-
-  // This draws out the frames that the median is waiting on. It repeats one that has been through
-  // the median, since the very last might be a knock.
-  padding = [@steadied[0][@done - 1], @steadied[1][@done - 1], @steadied[2][@done - 1]]
-  for _ in 0..knock_span / 2 { @push(padding, visit) }
-  @flush(visit)
-  now = @frontier()
-  @moves.finish(move => visit(:move(move, now)))
-  if @last_turn() is some(turn) { visit(:turn(turn)) }
+// Moves the latest row and its history to the front of each track. That has to follow a flush.
+simd fn Filter.rewind(edit self) {
+  if @filled <= frames_per_row { return }
+  slots = (@filled - 1) / frames_per_row * frames_per_row
+  move_to_front(edit @raw, 4 * slots, 4 * raw_history + lanes)
+  move_to_front(edit @steadied, 4 * slots, 4 * history + lanes)
+  move_to_front(edit @half_smoothed, 4 * slots, 2 * lanes)
+  move_to_front(edit @levels, 4 * slots, 4 * history + lanes)
+  move_to_front(edit @weight, slots, weight_history)
+  for k in weight_history..weight_history + frames_per_row { @weight[k] = @weight[slots + k] }
+  for k in 0..2 { @trends[k] = @trends[slots / frames_per_row + k] }
+  @turns >>= slots
+  @first_frame += slots
+  (@filled, @filtered, @visited) = (@filled - slots, @filtered - slots, @visited - slots)
 }
 
-fn Filter.last_turn(self) -> Turn? {
-  if @frames_done <= trend_span { return none }
-  Turn { point: @point_at(@done - 1), trends: Trends {} }
+inline fn move_to_front<size>(edit track: [F32; size], from: Int, count: Int) {
+  for at in 0..count by lanes { put_row(edit track, at, row_at(track, from + at)) }
 }
 
-// A slot's levels, with the frame that they describe once the filters' delay is undone.
-fn Filter.point_at(self, slot: Int) -> Point {
-  require history - slope_window <= slot < track_end
+// Filters each row that has a frame waiting. Returns how many slots are now final.
+simd fn Filter.filter_rows(edit self) -> Slot {
+  require @filtered < @filled
 
-  var levels = [i32(0); 4]
-  for axis in 0..4 {
-    level = @levels[axis][slot].to_int() else panic("a level is finite")
-    levels[axis] = i32(level)
+  if @first_frame + @filtered == 0 { @fill_history_from_first_frame() }
+  (first, last) = (@filtered / frames_per_row, (@filled - 1) / frames_per_row)
+  for row in first..=last { @drop_knocks(frames_per_row * row) }
+  for row in first..=last { @smooth_tremor(frames_per_row * row) }
+  for row in first..=last { @measure_lengths(frames_per_row * row) }
+  for row in first..=last { @measure_gravity(frames_per_row * row) }
+  var turns = @turns & ((u64(1) << (frames_per_row * first)) - 1)
+  for row in first..=last {
+    slot = frames_per_row * row
+    turns |= @find_turns(row, @remove_gravity(slot)) << slot
   }
 
-  Point { frame: @frames_done + (slot - @done) - level_span / 2, levels }
+  @turns = turns
+  slot = frames_per_row * last
+  if @may_have_knock(slot) { @filled } else { slot + frames_per_row }
 }
 
 // Without this, the wrist would seem to have been weightless just before the stream began.
-fn Filter.fill_history_from_first_frame(edit self) {
-  for axis in 0..3 {
-    first = @raw[axis][history]
-    @raw[axis][..history].fill(first)
-    @steadied[axis][..history].fill(first)
-    @half_smoothed[axis][..history].fill(first)
-  }
+inline fn Filter.fill_history_from_first_frame(edit self) {
+  first = row_by(k => @raw[4 * raw_history + k % 4])
+  for at in 0..4 * raw_history by lanes { put_row(edit @raw, at, first) }
+  for at in 0..4 * history by lanes { put_row(edit @steadied, at, first) }
+  put_row(edit @half_smoothed, 0, first)
 }
 
-// Moves what each stage still needs to the front of its full track.
-fn Filter.rewind(edit self) {
-  for edit track in @raw { keep_last(edit track, knock_history) }
-  for edit track in @steadied { keep_last(edit track, wide_window) }
-  for edit track in @half_smoothed { keep_last(edit track, narrow_window) }
-  for edit track in @levels { keep_last(edit track, slope_window) }
-  keep_last(edit @weight, (gravity_taps - 1) * gravity_fine_step)
-  keep_last(edit @short_gravity, (gravity_taps - 1) * gravity_coarse_step)
-  @trends[history - 1] = @trends[track_end - 1]
-  @done = history
-  @filled = history
-}
-
-fn keep_last(edit track: Track, count: Int) {
-  require 0 <= count <= history
-
-  track.copy_items(track_end - count, history - count, count)
+// The raw frames that came this long before a row's.
+inline fn Filter.raw_row(self, slot: RowStart, age: Int) -> Row {
+  row_at(@raw, 4 * (raw_history + slot - age))
 }
 
 // A mean would only spread a knock out, into something that looks like a quick movement. Other
 // frames are left as they are, since a median of tremor has slow waves in it.
-simd fn Filter.drop_knocks(edit self) {
-  for axis in 0..3 {
-    for row in @done..@filled by lanes {
-      var kept = [F32(0); lanes]
-      for k in 0..lanes {
-        kept[k] = without_knock(@raw[axis], row + k - knock_span / 2)
-      }
+inline fn Filter.drop_knocks(edit self, slot: RowStart) {
+  (oldest, older, middle) = (@raw_row(slot, 14), @raw_row(slot, 11), @raw_row(slot, 4))
+  (a, b, c, d) = (@raw_row(slot, 8), @raw_row(slot, 6), @raw_row(slot, 2), @raw_row(slot, 0))
+  steadied = row_by(k => {
+    // low and high are the middle two of the four neighbors.
+    one = greater(lesser(a[k], b[k]), lesser(c[k], d[k]))
+    other = lesser(greater(a[k], b[k]), greater(c[k], d[k]))
+    (low, high) = (lesser(one, other), greater(one, other))
+    median = lesser(greater(middle[k], low), high)
 
-      for k in 0..lanes { @steadied[axis][row + k] = kept[k] }
-    }
-  }
+    // The peak of a fast movement stands out too, so a restless signal raises the bar.
+    unrest = (high - low) + (a[k] - older[k]).abs() + (older[k] - oldest[k]).abs()
+    if (middle[k] - median).abs() > least_knock + unrest { median } else { middle[k] }
+  })
+
+  put_row(edit @steadied, 4 * (history + slot), steadied)
 }
 
-inline fn without_knock(raw: Track, at: Int) -> F32 {
-  require 10 <= at < raw.size - 4
-
-  // low and high are the middle two of the four neighbors.
-  (a, b) = in_order(raw[at - 4], raw[at - 2])
-  (c, d) = in_order(raw[at + 2], raw[at + 4])
-  (low, high) = in_order(in_order(a, c).1, in_order(b, d).0)
-  median = in_order(in_order(raw[at], low).1, high).0
-
-  // The peak of a fast movement stands out too, so a restless signal raises the bar.
-  unrest = (high - low) + (raw[at - 4] - raw[at - 7]).abs() + (raw[at - 7] - raw[at - 10]).abs()
-  if (raw[at] - median).abs() > least_knock + unrest { median } else { raw[at] }
+// Whatever the two later neighbors are, the median is no further from a frame than one of the two
+// earlier ones, and the bar is at least this high.
+inline fn Filter.may_have_knock(self, slot: RowStart) -> Bool {
+  (oldest, older, middle) = (@raw_row(slot, 14), @raw_row(slot, 11), @raw_row(slot, 4))
+  (a, b) = (@raw_row(slot, 8), @raw_row(slot, 6))
+  gaps = row_by(k => greater((middle[k] - a[k]).abs(), (middle[k] - b[k]).abs()))
+  bars = row_by(k => least_knock + ((a[k] - older[k]).abs() + (older[k] - oldest[k]).abs()))
+  masks.bitmask_x16(k => gaps[k] > bars[k]) != 0
 }
 
-inline fn in_order(a: F32, b: F32) -> (F32, F32) {
-  (if a < b { a } else { b }, if a > b { a } else { b })
+inline fn Filter.smooth_tremor(edit self, slot: RowStart) {
+  steadied = row_at(@steadied, 4 * (history + slot))
+  before = row_at(@steadied, 4 * (history + slot) - lanes)
+  oldest = delayed<1>(row_at(@steadied, 4 * (history + slot) - 2 * lanes), before)
+  newest = sums_of_four(before, steadied)
+  half = row_by(k => (newest[k] + before[k] + oldest[k]) * (1.0 / F32(wide_window)))
+
+  sums = sums_of_four(row_at(@half_smoothed, 4 * slot), half)
+  put_row(edit @half_smoothed, 4 * slot + lanes, half)
+  put_row(edit @readings, 4 * slot, row_by(k => sums[k] * (1.0 / F32(narrow_window))))
 }
 
-simd fn Filter.smooth_tremor(edit self) {
-  for axis in 0..3 {
-    for row in @done..@filled by lanes {
-      means = moving_means<wide_window, 1>(@steadied[axis], row)
-      for k in 0..lanes { @half_smoothed[axis][row + k] = means[k] }
-    }
-  }
+// For each frame of a row, the sum of it and the three before it, newest first.
+inline fn sums_of_four(before: Row, row: Row) -> Row {
+  (one, two, three) = (delayed<1>(before, row), delayed<2>(before, row), delayed<3>(before, row))
+  row_by(k => row[k] + one[k] + two[k] + three[k])
+}
 
-  for axis in 0..3 {
-    for row in @done..@filled by lanes {
-      means = moving_means<narrow_window, 1>(@half_smoothed[axis], row)
-      for k in 0..lanes { @smoothed[axis][row + k] = means[k] }
-    }
-  }
+// The row as it was a few frames ago.
+inline fn delayed<age>(before: Row, row: Row) -> Row {
+  row_by(k => {
+    from = (k + lanes - 4 * age) % lanes
+    if k < 4 * age { before[from] } else { row[from] }
+  })
 }
 
 // Splits each reading into a direction and a length. The length is gravity plus the acceleration
 // along it. Gravity is measured and not assumed, since a sensor's error can be as large as a slow
 // squat.
-simd fn Filter.remove_gravity(edit self) {
-  vertical = Int(Axis.vertical)
-  for row in @done..@filled by lanes {
-    var lengths = [F32(0); lanes]
-    for k in 0..lanes {
-      (x, y, z) = (@smoothed[0][row + k], @smoothed[1][row + k], @smoothed[2][row + k])
-      lengths[k] = (x * x + y * y + z * z).sqrt()
-    }
+inline fn Filter.remove_gravity(edit self, slot: RowStart) -> Row {
+  readings = row_at(@readings, 4 * slot)
+  var scales = [F32(0); 4], gravity = [F32(0); 4]
+  for k in 0..4 { scales[k] = @scales[slot + k] }
+  for k in 0..4 { gravity[k] = @gravity[slot + k] }
+  levels =
+    row_by(k => if k % 4 == 3 { readings[k] - gravity[k / 4] } else { readings[k] * scales[k / 4] })
+  put_row(edit @levels, 4 * (history + slot), levels)
+  levels
+}
 
-    var scales = [F32(0); lanes]
-    for k in 0..lanes {
-      scales[k] = standard_gravity
-        / if lengths[k] > least_length { lengths[k] } else { least_length }
-    }
-
-    for axis in 0..3 {
-      for k in 0..lanes {
-        @levels[axis][row + k] = @smoothed[axis][row + k] * scales[k]
-      }
-    }
-
-    for k in 0..lanes { @levels[vertical][row + k] = lengths[k] }
-    for k in 0..lanes {
-      @weight[row + k] =
-        lengths[k].clamp(standard_gravity - gravity_pull, standard_gravity + gravity_pull)
-    }
+inline fn Filter.measure_lengths(edit self, slot: RowStart) {
+  smoothed = row_at(@readings, 4 * slot)
+  squares = row_by(k => smoothed[k] * smoothed[k])
+  var lengths = [F32(0); 4]
+  for k in 0..4 {
+    lengths[k] = (squares[4 * k] + squares[4 * k + 1] + squares[4 * k + 2]).sqrt()
   }
 
-  for row in @done..@filled by lanes {
-    means = moving_means<gravity_taps, gravity_fine_step>(@weight, row)
-    for k in 0..lanes { @short_gravity[row + k] = means[k] }
+  put_row(edit @readings, 4 * slot, row_by(k => if k % 4 == 3 {
+    lengths[k / 4]
+  } else {
+    smoothed[k]
+  }))
+
+  for k in 0..4 {
+    @scales[slot + k] = standard_gravity / greater(lengths[k], least_length)
   }
 
-  for row in @done..@filled by lanes {
-    gravity = moving_means<gravity_taps, gravity_coarse_step>(@short_gravity, row)
-    for k in 0..lanes { @levels[vertical][row + k] -= gravity[k] }
+  for k in 0..4 {
+    @weight[weight_history + slot + k] =
+      lesser(greater(lengths[k], standard_gravity - gravity_pull), standard_gravity + gravity_pull)
   }
 }
 
-simd fn Filter.find_trends(edit self) {
-  for row in @done..@filled by lanes {
-    var bits = [u32(0); lanes]
-    for axis in 0..4 {
-      flat = flat_slopes[axis]
-      (rising, falling) = (u32(1) << (2 * axis), u32(2) << (2 * axis))
-      for k in 0..lanes {
-        slope = @levels[axis][row + k] - @levels[axis][row + k - slope_window]
-        bits[k] |= if slope > flat { rising } else if slope < -flat { falling } else { 0 }
-      }
-    }
-
-    for k in 0..lanes { @trends[row + k] = bits[k] }
+inline fn Filter.measure_gravity(edit self, slot: RowStart) {
+  var sums = @weights_at(slot, 0)
+  for tap in 1..gravity_taps {
+    weights = @weights_at(slot, tap * gravity_fine_step)
+    for k in 0..4 { sums[k] += weights[k] }
   }
+
+  for k in 0..4 { sums[k] *= 1.0 / F32(gravity_taps) }
+  frame = @first_frame + slot
+  for k in 0..4 { @short_gravity[(frame & (ring - 4)) + k] = sums[k] }
+  for tap in 1..gravity_taps {
+    at = (frame - tap * gravity_coarse_step) & (ring - 4)
+    for k in 0..4 { sums[k] += @short_gravity[at + k] }
+  }
+
+  for k in 0..4 { @gravity[slot + k] = sums[k] * (1.0 / F32(gravity_taps)) }
 }
 
-// For each slot of a row, the mean of `taps` numbers that are `step` apart and end at that slot.
-inline fn moving_means<taps, step>(track: Track, row: Slot) -> [F32; lanes] {
-  var sums = [F32(0); lanes]
-  for tap in 0..taps {
-    for k in 0..lanes { sums[k] += track[row + k - tap * step] }
+// This reads weights in the fours that they were written in. A load that spans two recent stores
+// would have to wait for both.
+inline fn Filter.weights_at(self, slot: RowStart, age: Int) -> [F32; 4] {
+  (at, late) = (weight_history + slot - age / 4 * 4, age % 4)
+  var older = [F32(0); 4], newer = [F32(0); 4], weights = [F32(0); 4]
+  for k in 0..4 { older[k] = @weight[at - 4 + k] }
+  for k in 0..4 { newer[k] = @weight[at + k] }
+  for k in 0..4 {
+    weights[k] = if k < late { older[(k - late) & 3] } else { newer[(k - late) & 3] }
   }
 
-  for k in 0..lanes { sums[k] *= 1.0 / F32(taps) }
-  sums
+  weights
+}
+
+// Notes a row's trends, and returns a bit for each of its frames at which they change.
+inline fn Filter.find_turns(edit self, row: Int, levels: Row) -> u64 {
+  require 0 <= row < room / frames_per_row
+
+  at = 4 * history + lanes * row
+  earlier = delayed<slope_window - frames_per_row>(
+    row_at(@levels, at - 2 * lanes),
+    row_at(@levels, at - lanes),
+  )
+  slopes = row_by(k => levels[k] - earlier[k])
+  rising = masks.bitmask_x16(k => slopes[k] > flat_slopes[k % 4])
+  falling = masks.bitmask_x16(k => slopes[k] < -flat_slopes[k % 4])
+  var trends = u32(rising) | (u32(falling) << 16)
+
+  // The first trends rest on the made-up history, so they're left flat.
+  made_up = trend_span - (@first_frame + frames_per_row * row)
+  if made_up > 0 {
+    trends &= [u32(0xfff0_fff0), 0xff00_ff00, 0xf000_f000, 0][min(made_up, 4) - 1]
+  }
+
+  before = ((trends <<% 4) & ~trend_bits) | ((@trends[row] >> 12) & trend_bits)
+  @trends[row + 1] = trends
+  frames_with_bits(trends ^ before)
+}
+
+// Folds each frame's eight bits into its lowest, and the product brings those four together.
+inline fn frames_with_bits(trends: u32) -> u64 {
+  var bits = u64(trends | (trends >> 16))
+  bits |= bits >> 2
+  bits |= bits >> 1
+  (((bits & 0x1111) * 0x249) >> 9) & 15
 }

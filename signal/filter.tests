@@ -28,7 +28,7 @@ fn plain_turns(frames: [Frame]) -> List<Turn> {
     for axis, level in reverse levels {
       flat: F32 = if axis == 3 { 6.0 } else { 14.0 }
       slope = level[i] - level[i - 6]
-      bits = bits * 4 + if slope > flat { 1 } else if slope < -flat { 2 } else { 0 }
+      bits = bits * 2 + if slope > flat { 1 } else if slope < -flat { 1 << 16 } else { 0 }
     }
 
     if bits == before { continue }
@@ -92,7 +92,7 @@ test "the vector filters agree with the plain ones, in batches of any size" (see
 
 test "they agree when a batch ends at or beside the end of a track" {
   frames = wave(65, 0.4, 200.0)
-  expect turns_of(frames, each(1, 511, 512, 513, 10_000)) == plain_turns(frames)
+  expect turns_of(frames, each(1, 28, 29, 31, 32, 33, 511, 512, 513, 10_000)) == plain_turns(frames)
 }
 
 test "highs and lows are found where they happened" {

@@ -1,0 +1,33 @@
+// A row is sixteen numbers that are worked on together, as one vector or a few.
+
+pub const lanes = 16
+
+pub type Lane = Int where 0 <= it < lanes
+pub type Row = [F32; lanes]
+
+pub inline fn row_by(value: fn(Lane) -> F32) -> Row {
+  var row = [F32(0); lanes]
+  for k in 0..lanes { row[k] = value(k) }
+  row
+}
+
+pub inline fn row_at<size>(track: [F32; size], at: Int) -> Row {
+  require 0 <= at <= size - lanes
+
+  row_by(k => track[at + k])
+}
+
+pub inline fn put_row<size>(edit track: [F32; size], at: Int, row: Row) {
+  require 0 <= at <= size - lanes
+
+  for k in 0..lanes { track[at + k] = row[k] }
+}
+
+// These are one instruction each. `min` and `max` take several, since they look out for NaN.
+pub inline fn lesser(a: F32, b: F32) -> F32 {
+  if a < b { a } else { b }
+}
+
+pub inline fn greater(a: F32, b: F32) -> F32 {
+  if a > b { a } else { b }
+}
