@@ -7,6 +7,7 @@ pub module
 
 import ./counting/events as announcements
 import ./counting/options as settings
+import ./counting/outbox { Outbox }
 import ./counting/tracker { Tracker }
 import ./signal/filter { Filter }
 import ./signal/frames { Framer }
@@ -31,11 +32,19 @@ pub type Slowing = announcements.Slowing
 pub type SetSummary = announcements.SetSummary
 pub type Rest = announcements.Rest
 
+// That's a row of frames at 100 samples a second.
+const most_held = 16
+
 // It's unique so that it can't be used after `finish`, which would announce things twice.
 pub unique type Counter {
   framer: Framer,
   filter: Filter,
   tracker: Tracker,
+  outbox: Outbox = Outbox(),
+  // Samples are held until there are enough of them that they might settle something.
+  held: [Sample; most_held] = [Sample { x: 0, y: 0, z: 0 }; most_held],
+  held_count: Size = 0,
+  can_hold: Int = 0,
   // How many repetitions have been announced, in all sets.
   pub readonly repetitions: Int = 0,
 }
@@ -49,22 +58,48 @@ pub fn Counter.new(samples_per_second: SampleRate, options: Options = Options {}
 }
 
 // Takes the stream's next samples, and returns the events that they settle, in order.
-pub fn Counter.push(edit self, samples: [Sample]) -> List<Event> {
+pub inline fn Counter.push(edit self, samples: [Sample]) -> List<Event> {
   claim @repetitions >= old @repetitions
   claim @repetitions == old @repetitions + result.count(event => event is :repetition(_))
 
-  var events = List<Event>()
-  @framer.push(samples, frame => @filter.push(frame, found => @tracker.add(found, edit events)))
-  @filter.flush(found => @tracker.add(found, edit events))
-  @tracker.pass_time(@filter.frontier(), edit events)
+  if samples is [sample] {
+    @held[@held_count] = sample
+    @held_count += 1
+    if @held_count <= @can_hold { return [] }
+    return @settle([])
+  }
+
+  @settle(samples)
+}
+
+// Works through the samples that are held, and then these.
+fn Counter.settle(edit self, samples: [Sample]) -> List<Event> {
+  claim @repetitions == old @repetitions + result.count(event => event is :repetition(_))
+
+  @follow(samples)
+  @tracker.pass_time(@filter.frontier() + @filter.frames_ahead(), edit @outbox)
+  if @outbox.events.is_empty() {
+    @can_hold = min(most_held - 1, @framer.samples_within(@filter.frames_ahead()))
+    return []
+  }
+
+  @can_hold = min(most_held - 1, @framer.samples_within(0))
+  events = @outbox.take_before(@filter.frontier())
   @repetitions += events.count(event => event is :repetition(_))
   events
 }
 
+inline fn Counter.follow(edit self, samples: [Sample]) {
+  count = replace(edit @held_count, 0)
+  @filter.add(edit @framer, @held[..count], found => @tracker.add(found, edit @outbox))
+  @filter.add(edit @framer, samples, found => @tracker.add(found, edit @outbox))
+}
+
 // Ends the stream. Returns a repetition that was just coming back, and the end of an open set.
 pub fn Counter.finish(take self) -> List<Event> {
-  var events = List<Event>()
-  @filter.finish(found => @tracker.add(found, edit events))
+  @follow([])
+  @filter.finish(found => @tracker.add(found, edit @outbox))
+  var events = replace(edit @outbox.events, [])
   @tracker.finish(edit events)
   events
 }

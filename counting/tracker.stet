@@ -7,6 +7,7 @@ import ./home { Home }
 import ./open_set { OpenSet }
 import ./opening { Opener, Opening }
 import ./options { Options }
+import ./outbox { Outbox }
 import ./pairing { Cycle, Gauge, Leg, MovePairer, Outcome, Outward, Pairer, stroke_gauge }
 import ./strokes { StrokeFinder }
 import ./trail { Trail }
@@ -49,19 +50,19 @@ pub fn Tracker.new(rate: SampleRate, options: Options) -> Tracker {
   }
 }
 
-pub fn Tracker.add(edit self, finding: Finding, edit events: List<Event>) {
+pub inline fn Tracker.add(edit self, finding: Finding, edit outbox: Outbox) {
+  now = finding.frame()
+  @pass_time(now, edit outbox)
   match finding {
-    :turn(turn) => @add_turn(turn, edit events)
-    :move(move, now) => @add_move(move, now, edit events)
-    :under_way(now) => {
-      @pass_time(now, edit events)
-      @busy_until = max(@busy_until, now)
-    }
+    :turn(turn) => @add_turn(turn, edit outbox.events)
+    :move(move, _) => @add_move(move, edit outbox.events)
+    :under_way(_) => @busy_until = max(@busy_until, now)
   }
+
+  outbox.date(now)
 }
 
 fn Tracker.add_turn(edit self, turn: Turn, edit events: List<Event>) {
-  @pass_time(turn.point.frame, edit events)
   @trail.add(turn)
   for axis in Axis.all {
     stroke = @finders[Int(axis)].add(turn) else continue
@@ -92,8 +93,7 @@ fn Tracker.follow_return(edit self, edit events: List<Event>) {
   if has_arrived { @mark_announced(set.end) }
 }
 
-fn Tracker.add_move(edit self, move: Move, now: Int, edit events: List<Event>) {
-  @pass_time(now, edit events)
+fn Tracker.add_move(edit self, move: Move, edit events: List<Event>) {
   for axis in Axis.all {
     for outward in Outward.all {
       outcome = @move_pairers[Int(axis)][Int(outward)].add(move) else continue
@@ -140,8 +140,17 @@ fn Tracker.may_be_tremor(self, gauge: Gauge, leg: Leg) -> Bool {
 //
 // This is the only step that runs where a batch happens to end. So `now` may decide whether a set
 // has ended, but must leave no other trace: the next finding has to meet the same state either way.
-pub fn Tracker.pass_time(edit self, now: Int, edit events: List<Event>) {
-  while @set is some(set) and now > @deadline(set) { @end_set(edit events) }
+pub inline fn Tracker.pass_time(edit self, now: Int, edit outbox: Outbox) {
+  if @set is some(set) and now > set.end + @rest_frames { @end_overdue_sets(now, edit outbox) }
+}
+
+fn Tracker.end_overdue_sets(edit self, now: Int, edit outbox: Outbox) {
+  while @set is some(set) {
+    deadline = @deadline(set)
+    if now <= deadline { return }
+    @end_set(edit outbox.events)
+    outbox.date(deadline)
+  }
 }
 
 pub fn Tracker.finish(edit self, edit events: List<Event>) {

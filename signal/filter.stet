@@ -6,10 +6,10 @@
 // depend on where a batch began.
 //
 // The newest four frames are only used to tell whether earlier ones were knocks, and that's usually
-// clear without them. So a row can usually be finished as soon as its first frame has come. Its
-// findings then wait for their own frames.
+// clear without them. So a row can usually be finished as soon as its first frame has come, and a
+// finding can be visited up to three frames before the frontier passes it.
 import masks
-import ./frames { Frame }
+import ./frames { Frame, Framer, Sample }
 import ./moves { Move, MoveFinder }
 import ./rows { Row, greater, lanes, lesser, put_row, row_at, row_by }
 import ./spans { frames_per_step }
@@ -92,7 +92,7 @@ type Slot = Int where 0 <= it <= room
 type RowStart = Int where 0 <= it <= room - frames_per_row
 
 pub type Filter {
-  raw: [F32; 4 * (raw_history + room) + lanes] = [0.0; 4 * (raw_history + room) + lanes],
+  raw: [F32; 4 * (raw_history + room)] = [0.0; 4 * (raw_history + room)],
   steadied: [F32; 4 * (history + room)] = [0.0; 4 * (history + room)],
   half_smoothed: [F32; 4 * room + lanes] = [0.0; 4 * room + lanes],
   // The smoothed x, y and z, and their length.
@@ -105,16 +105,13 @@ pub type Filter {
   short_gravity: [F32; ring] = [standard_gravity; ring],
   // The trends of each row's frames, four bits apart, after those of the row before the first.
   trends: [u32; room / frames_per_row + 1] = [0; room / frames_per_row + 1],
-  // A bit for each slot whose trends differ from the last one's.
-  turns: u64 = 0,
   moves: MoveFinder = MoveFinder(),
   // What the search for moves has found, until it's visited.
   found: List<Finding> = [],
-  // The frame in slot 0, and how many slots have a frame, are filtered and have been visited.
+  // The frame in slot 0, and how many slots have a frame and have been filtered.
   first_frame: Size = 0,
   filled: Slot = 0,
   filtered: Slot = 0,
-  visited: Slot = 0,
 }
 
 pub fn Filter.new() -> Filter { Filter {} }
@@ -126,21 +123,37 @@ pub inline fn Filter.push(edit self, frame: Frame, visit: fn(Finding)) {
     @rewind()
   }
 
-  for axis in 0..3 { @raw[4 * (raw_history + @filled) + axis] = frame[axis] }
+  for k in 0..4 { @raw[4 * (raw_history + @filled) + k] = frame[min(k, 2)] }
   @filled += 1
 }
 
-// Filters the frames that are waiting, and visits their findings in order.
-pub fn Filter.flush(edit self, visit: fn(Finding)) {
-  if @filtered < @filled { @find_moves(@filter_rows()) }
-  @visit_findings(visit)
+// Frames and filters these samples, and visits their findings in order.
+pub inline fn Filter.add(edit self, edit framer: Framer, samples: [Sample], visit: fn(Finding)) {
+  var left = samples
+  while not left.is_empty() {
+    if left.size > framer.samples_within(room - @filled) { @rewind() }
+    batch = left.first_items(framer.batch_size(room - @filled))
+    @filled += framer.write(batch, edit @raw[4 * (raw_history + @filled)..])
+    @flush(visit)
+    left = left[batch.size..]
+  }
 }
 
-// No finding that's still to come will be before this frame.
-pub fn Filter.frontier(self) -> Int { @time_of(@visited) }
+// Filters the frames that are waiting, and visits their findings in order.
+pub inline fn Filter.flush(edit self, visit: fn(Finding)) {
+  if @filtered >= @filled { return }
+  (turns, end) = @filter_rows()
+  @visit_findings(turns, end, visit)
+}
+
+// Where the frames so far reach. No finding that's still to come will be before this frame.
+pub fn Filter.frontier(self) -> Int { @time_of(@filled) }
+
+// How many more frames have had their findings visited already.
+pub fn Filter.frames_ahead(self) -> Int { @filtered - @filled }
 
 // The frame that a slot's findings describe, once the filters' delay is undone.
-fn Filter.time_of(self, slot: Slot) -> Int { @first_frame + slot - trend_span / 2 }
+fn Filter.time_of(self, slot: Int) -> Int { @first_frame + slot - trend_span / 2 }
 
 // Ends the stream, and visits its remaining findings. The last of them is a turn that stops every
 // axis.
@@ -155,9 +168,8 @@ pub fn Filter.finish(edit self, visit: fn(Finding)) {
   for _ in 0..knock_span / 2 { @push(padding, visit) }
 
   // The rest of the last row will never come, so the moves mustn't run ahead into it.
-  _ = @filter_rows()
-  @find_moves(@filled)
-  @visit_findings(visit)
+  (turns, _) = @filter_rows()
+  @visit_findings(turns, @filled, visit)
 
   now = @frontier()
   @moves.finish(move => visit(:move(move, now)))
@@ -165,31 +177,32 @@ pub fn Filter.finish(edit self, visit: fn(Finding)) {
 }
 
 fn Filter.last_turn(self) -> Turn? {
-  if @first_frame + @visited <= trend_span { return none }
-  Turn { point: @point_at(@visited - 1), trends: Trends {} }
+  if @first_frame + @filled <= trend_span { return none }
+  Turn { point: @point_at(@filled - 1), trends: Trends {} }
 }
 
-inline fn Filter.visit_findings(edit self, visit: fn(Finding)) {
-  var turns = @turns & ((u64(1) << @filled) - (u64(1) << @visited)), taken = 0
+// Takes a bit for each slot that has a turn.
+inline fn Filter.visit_findings(edit self, turns: u64, end: Slot, visit: fn(Finding)) {
+  var left = turns & ((u64(1) << end) - (u64(1) << @filtered)), taken = 0
+  @find_moves(end)
   loop {
-    // A slot's moves come before its turn.
-    slot = masks.first_set_bit(turns)
-    while taken < @found.size and @found[taken].frame() < @time_of(min(slot + 1, @filled)) {
+    // A slot's moves come before its turn. With no turn left, this slot is past them all.
+    slot = masks.first_set_bit(left)
+    while taken < @found.size and @found[taken].frame() <= @time_of(slot) {
       visit(@found[taken])
       taken += 1
     }
 
-    if turns == 0 { break }
+    if left == 0 { break }
     bits = (@trends[slot / frames_per_row + 1] >> (4 * (slot % frames_per_row))) & trend_bits
     visit(:turn(Turn { point: @point_at(slot - slope_window / 2), trends: Trends { bits } }))
-    turns = masks.clear_first_set_bit(turns)
+    left = masks.clear_first_set_bit(left)
   }
 
-  if taken > 0 { @found.remove_range(0, taken) }
-  @visited = @filled
+  @found.clear()
 }
 
-fn Finding.frame(self) -> Int {
+pub fn Finding.frame(self) -> Int {
   match self {
     :turn(turn) => turn.point.frame
     :move(_, now) | :under_way(now) => now
@@ -246,17 +259,17 @@ simd fn Filter.rewind(edit self) {
   move_to_front(edit @weight, slots, weight_history)
   for k in weight_history..weight_history + frames_per_row { @weight[k] = @weight[slots + k] }
   for k in 0..2 { @trends[k] = @trends[slots / frames_per_row + k] }
-  @turns >>= slots
   @first_frame += slots
-  (@filled, @filtered, @visited) = (@filled - slots, @filtered - slots, @visited - slots)
+  (@filled, @filtered) = (@filled - slots, @filtered - slots)
 }
 
 inline fn move_to_front<size>(edit track: [F32; size], from: Int, count: Int) {
   for at in 0..count by lanes { put_row(edit track, at, row_at(track, from + at)) }
 }
 
-// Filters each row that has a frame waiting. Returns how many slots are now final.
-simd fn Filter.filter_rows(edit self) -> Slot {
+// Filters each row that has a frame waiting. Returns a bit for each slot whose trends differ from
+// the last one's, and how many slots are now final.
+simd fn Filter.filter_rows(edit self) -> (u64, Slot) {
   require @filtered < @filled
 
   if @first_frame + @filtered == 0 { @fill_history_from_first_frame() }
@@ -265,15 +278,14 @@ simd fn Filter.filter_rows(edit self) -> Slot {
   for row in first..=last { @smooth_tremor(frames_per_row * row) }
   for row in first..=last { @measure_lengths(frames_per_row * row) }
   for row in first..=last { @measure_gravity(frames_per_row * row) }
-  var turns = @turns & ((u64(1) << (frames_per_row * first)) - 1)
+  var turns: u64 = 0
   for row in first..=last {
     slot = frames_per_row * row
     turns |= @find_turns(row, @remove_gravity(slot)) << slot
   }
 
-  @turns = turns
   slot = frames_per_row * last
-  if @may_have_knock(slot) { @filled } else { slot + frames_per_row }
+  (turns, if @may_have_knock(slot) { @filled } else { slot + frames_per_row })
 }
 
 // Without this, the wrist would seem to have been weightless just before the stream began.

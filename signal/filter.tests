@@ -68,6 +68,8 @@ fn turns_of(frames: [Frame], batch_size: Int = 10_000) -> List<Turn> {
     filter.flush(finding => found.push(finding))
   }
 
+  // The last row may have run ahead of the frames.
+  found.retain(finding => finding.frame() < filter.frontier())
   found.filter_map(finding => if finding is :turn(turn) { turn } else { none })
 }
 

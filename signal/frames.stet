@@ -1,5 +1,6 @@
 // Averages the sensor's samples into frames, which come 25 times a second whatever its rate is.
 // Exercise is far slower than that, and a fixed rate gives every later filter a fixed width.
+import ./rows { Row, lanes, row_by }
 
 pub const frames_per_second = 25
 
@@ -43,6 +44,69 @@ pub inline fn Framer.push(edit self, samples: [Sample], emit: fn(Frame)) {
   }
 
   (@ticks, @sums) = (ticks, (x, y, z))
+}
+
+// The most samples that can come without completing more than this many frames.
+pub inline fn Framer.samples_within(self, frames: Int) -> Int {
+  ((frames + 1) * @rate - @ticks - 1) / frames_per_second
+}
+
+// How many samples to write next, if there's room for this many frames. Where a batch can end with
+// a frame it does, so that the next can be made in rows.
+pub inline fn Framer.batch_size(self, frames: Int) -> Int {
+  if @rate is not 25 | 50 | 100 or frames == 0 { return @samples_within(frames) }
+  (if @ticks == 0 { frames * @rate } else { @rate - @ticks }) / frames_per_second
+}
+
+// Writes the frames that these samples complete, with four lanes for each, and returns how many
+// there were. The fourth lane repeats z.
+pub simd fn Framer.write(edit self, samples: [Sample], edit track: [F32]) -> Size {
+  // At the usual rates no sample is shared, so whole frames can be made a row at a time.
+  var (used, frames) = match if @ticks == 0 { @rate } else { 0 } {
+    25 => write_rows<1>(samples, edit track)
+    50 => write_rows<2>(samples, edit track)
+    100 => write_rows<4>(samples, edit track)
+    else => (0, 0)
+  }
+
+  if used == samples.size { return frames }
+  @push(samples[used..], frame => {
+    for k in 0..4 { track[4 * frames + k] = frame[min(k, 2)] }
+    frames += 1
+  })
+
+  frames
+}
+
+// Returns how many samples it used, and how many frames they made. The last row may overlap.
+inline fn write_rows<per_frame>(samples: [Sample], edit track: [F32]) -> (Size, Size) {
+  frames = samples.size / per_frame
+  if frames < 4 { return (0, 0) }
+  for start in 0..frames by 4 {
+    frame = min(start, frames - 4)
+    row = row_of<per_frame>(samples[per_frame * frame..][..4 * per_frame])
+    edit place = track[4 * frame..][..lanes]
+    for k in 0..lanes { place[k] = row[k] }
+  }
+
+  (per_frame * frames, frames)
+}
+
+inline fn row_of<per_frame>(samples: [Sample]) -> Row {
+  require samples.size == 4 * per_frame
+
+  var sums = [i32(0); lanes]
+  for index in 0..per_frame {
+    var parts = [i16(0); lanes]
+    for k in 0..lanes { parts[k] = samples[k / 4 * per_frame + index].part(k % 4) }
+    for k in 0..lanes { sums[k] += i32(parts[k]) }
+  }
+
+  row_by(k => F32(sums[k]) * F32(frames_per_second) * (1.0 / F32(frames_per_second * per_frame)))
+}
+
+inline fn Sample.part(self, axis: Int) -> i16 {
+  if axis == 0 { @x } else if axis == 1 { @y } else { @z }
 }
 
 // The position in the stream of the sample at which a frame begins.

@@ -22,3 +22,13 @@ test "a second has 25 frames at any rate" {
 test "batches don't change the frames" (xs: List<i16>, rate: u8, batch_size: u8) {
   expect frames_of(xs, Int(rate) + 10, Int(batch_size) + 1) == frames_of(xs, Int(rate) + 10)
 }
+
+test "frames that are written in rows are those that are made one by one" (samples: List<Sample>) {
+  rate = each(10, 25, 50, 75, 100)
+  var plain = Framer(rate), expected = List<F32>()
+  plain.push(samples, frame => expected.extend([frame[0], frame[1], frame[2], frame[2]]))
+
+  var framer = Framer(rate), track = List.filled(expected.size, F32(0))
+  expect 4 * framer.write(samples, edit track) == expected.size
+  expect track == expected and framer == plain
+}

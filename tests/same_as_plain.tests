@@ -69,7 +69,7 @@ fn expect_same_findings(wrist: Wrist) { expect findings_of(wrist) == plain_findi
 
 fn findings_of(wrist: Wrist) -> List<Text> {
   var framer = Framer(wrist.rate), filter = Filter(), found = List<Finding>()
-  framer.push(wrist.samples, frame => filter.push(frame, finding => found.push(finding)))
+  filter.add(edit framer, wrist.samples, finding => found.push(finding))
   filter.finish(finding => found.push(finding))
   found.map(finding => match finding {
     :turn(turn) => "{turn.point} {Axis.all.map(axis => turn.trends.on(axis))}"
