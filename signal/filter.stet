@@ -11,7 +11,7 @@
 import masks
 import ./frames { Frame, Framer, Sample }
 import ./moves { Move, MoveFinder }
-import ./rows { Row, greater, lanes, lesser, put_row, row_at, row_by }
+import ./rows { Row, greater, lanes, lesser, put_row, quad_by, row_at, row_by }
 import ./spans { frames_per_step }
 
 // x, y and z are the reading's direction on the sensor's own axes, and show the wrist turning, as
@@ -223,9 +223,9 @@ inline fn Filter.point_at(self, slot: Int) -> Point {
 }
 
 // Gives the search for moves each step's reading, up to this slot.
-fn Filter.find_moves(edit self, end: Slot) {
+simd fn Filter.find_moves(edit self, end: Slot) {
   for slot in @filtered.round_up(frames_per_step)..end by frames_per_step {
-    reading = [@readings[4 * slot], @readings[4 * slot + 1], @readings[4 * slot + 2]]
+    reading = quad_by(k => @readings[4 * slot + k])
     now = @time_of(slot)
     @moves.add(reading, @clipped_at(slot), move => @found.push(:move(move, now)))
     if @moves.is_under_way() { @found.push(:under_way(now)) }

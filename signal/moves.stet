@@ -1,5 +1,7 @@
 // Finds straight moves, in which the wrist goes somewhere without turning, and measures them.
 import ./follower { Follower, Travel, trail }
+import ./history { History, part_of }
+import ./rows { Quad }
 import ./spans { Expected, Fit, Spans, dot, frames_per_step, square_of }
 
 // A span is taken to be a move once no better one has ended for this many steps.
@@ -57,24 +59,25 @@ pub data Move {
 pub type MoveFinder {
   lifts: Search<1> = Search<1> {},
   level: Search<3> = Search<3> {},
-  latest: [F32; 3] = [0.0; 3],
+  history: History = History(),
 }
 
 pub fn MoveFinder.new() -> MoveFinder { MoveFinder {} }
 
 // Takes the next step's smoothed reading, with gravity left in, and visits any moves that it
 // settles. `clipped` is what was dropped from that reading as a knock.
-pub inline fn MoveFinder.add(edit self, reading: [F32; 3], clipped: [F32; 3], visit: fn(Move)) {
-  length = square_of(reading).sqrt()
+pub inline fn MoveFinder.add(edit self, quad: Quad, clipped: [F32; 3], visit: fn(Move)) {
+  (reading, length) = (part_of<3>(quad), quad[3])
   @notice(reading, length)
+  rest = @level.rest.reading
+  @history.add([rest[0], rest[1], rest[2], @lifts.rest.reading[0]], quad)
   @lifts.add([length], [dot(clipped, reading) / max(length, 1.0)])
   @level.add(reading, clipped)
-  @latest = reading
 
-  if @lifts.better_fit() is some(fit) { @lifts.propose(fit, @turning(fit.start)) }
-  if @level.better_fit() is some(fit) { @level.propose(fit, @turning(fit.start)) }
-  @lifts.settle(visit)
-  @level.settle(visit)
+  @lifts.seek_better_fit(@history)
+  @level.seek_better_fit(@history)
+  @lifts.settle(edit @history, visit)
+  @level.settle(edit @history, visit)
 }
 
 // Whether a move is known to have begun, and hasn't been visited yet.
@@ -84,7 +87,7 @@ pub inline fn MoveFinder.is_under_way(self) -> Bool {
 
 // Compares a reading with the resting one, to tell which searches are worth making.
 inline fn MoveFinder.notice(edit self, reading: [F32; 3], length: F32) {
-  now = @level.spans.steps
+  now = @history.steps
   rest = @level.rest.reading
   if (length - @lifts.rest.reading[0]).abs() > least_force { @lifts.last_force = now }
 
@@ -106,21 +109,20 @@ inline fn MoveFinder.notice(edit self, reading: [F32; 3], length: F32) {
 
 // Ends the stream. Smoothing hides the end of a move that only just finished, so that's drawn out.
 pub fn MoveFinder.finish(edit self, visit: fn(Move)) {
-  for _ in 0..2 { @add(@latest, [0.0; 3], visit) }
-  @lifts.finish(visit)
-  @level.finish(visit)
+  latest = copy @history.reading(@history.steps - 1)
+  for _ in 0..2 { @add(latest, [0.0; 3], visit) }
+  @lifts.finish(edit @history, visit)
+  @level.finish(edit @history, visit)
 }
 
 // The sway of a wrist that turned to one side of its resting posture, and of one that rocked to
 // both.
 data Turning { aside: F32, around: F32 }
 
-fn MoveFinder.turning(self, start: Size) -> Turning {
-  (mean, rest) = (@level.spans.mean(start), @level.spans.rest(start))
-
+fn Turning.of(mean: [F32; 3], mean_length: F32, rest: [F32; 3]) -> Turning {
   // Rocking reads much like a level move. But a level force adds to the reading's length, and
   // rocking doesn't, so its mean sags below gravity.
-  sag = min(@lifts.spans.mean(start)[0], square_of(rest).sqrt()) - square_of(mean).sqrt()
+  sag = min(mean_length, square_of(rest).sqrt()) - square_of(mean).sqrt()
   noise: F32 = 2.0
   Turning {
     aside: 2.0 * square_between(mean, rest).sqrt(),
@@ -130,8 +132,8 @@ fn MoveFinder.turning(self, start: Size) -> Turning {
 
 data Mean<n> { reading: [F32; n] = [0.0; n], steps: Int = 0 }
 
-// A span that may be a move, with the resting reading that it would leave.
-data Candidate<n> { fit: Fit<n>, start: Int, end: Int, turning: Turning, rest: [F32; n] }
+// A span that may be a move, with the resting reading from before it.
+data Candidate<n> { fit: Fit<n>, start: Int, end: Int, rest: Quad }
 
 // What a move takes from the latest fit. `heading` is a unit vector along the follower's line.
 data Manner<n> { heading: [F32; n] = [0.0; n], sway: F32 = 0.0, force: F32 = 0.0 }
@@ -161,7 +163,6 @@ type Search<n> {
 }
 
 inline fn Search.add(edit self, reading: [F32; n], clipped: [F32; n]) {
-  @spans.add(@rest.reading, reading)
   if edit @follower is some(follower) { follower.add(dot(reading, @line), dot(clipped, @line)) }
 
   has_stirred = square_between(reading, @still.reading) > stillness * stillness
@@ -177,65 +178,80 @@ inline fn Search.add(edit self, reading: [F32; n], clipped: [F32; n]) {
   }
 }
 
-inline fn Search.better_fit(edit self) -> Fit<n>? {
-  now = @spans.steps
+inline fn Search.seek_better_fit(edit self, history: History) {
+  now = history.steps
   room = now - max(@last_end, @last_turn)
-  if now - @last_force > longest_easing or room <= patience { return none }
+  if now - @last_force > longest_easing or room <= patience { return }
 
   usual = @usual_at(now) else 0.0
-  @spans.best_fit(Expected {
+  expected = Expected {
     room,
     least_score: @best?.fit.shape.score else 0.0,
     // The edge of a move can look like one that's a fifth of its size.
     least_millimeters: max(least_millimeters, usual / 4.0),
     millimeters: usual,
     bend: @last_bend,
-  })
+  }
+
+  fit = @spans.best_fit(history, expected) else return
+  @best = Candidate<n> {
+    fit,
+    start: max(fit.start, @last_end),
+    end: now,
+    rest: history.rest(fit.start),
+  }
 }
 
 fn Search.usual_at(self, step: Int) -> F32? {
   if step - @last_end < memory { @usual_millimeters } else { none }
 }
 
-fn Search.propose(edit self, fit: Fit<n>, turning: Turning) {
-  // A move's mean is one more measure of the resting reading, and a good one if the move is gentle.
-  trust = 0.3 / (1.0 + fit.shape.power / 900.0)
-  rest = toward(@spans.rest(fit.start), @spans.mean(fit.start), trust)
-  @best = Candidate<n> { fit, start: max(fit.start, @last_end), end: @spans.steps, turning, rest }
-}
-
-inline fn Search.settle(edit self, visit: fn(Move)) {
-  if @best is some(best) and best.end + patience <= @spans.steps { @settle_fit(visit) }
+inline fn Search.settle(edit self, edit history: History, visit: fn(Move)) {
+  if @best is some(best) and best.end + patience <= history.steps {
+    @settle_fit(edit history, visit)
+  }
 
   edit follower = @follower else return
-  if @last_turn > @reported_until or @spans.steps - @reported_until > longest_wait {
+  if @last_turn > @reported_until or history.steps - @reported_until > longest_wait {
     @stop_following(visit)
   } else if follower.ended_move(expects_fit: @best is not none) is some(travel) {
     visit(@report(travel))
   }
 }
 
-fn Search.finish(edit self, visit: fn(Move)) {
+fn Search.finish(edit self, edit history: History, visit: fn(Move)) {
   if edit @follower is some(follower) {
     for _ in 0..trail {
-      follower.add(dot(@spans.reading(@spans.steps - 1), @line), 0.0)
+      follower.add(dot(part_of<n>(history.reading(history.steps - 1)), @line), 0.0)
     }
   }
 
-  @settle_fit(visit)
+  @settle_fit(edit history, visit)
   if edit @follower is some(follower) and follower.finish() is some(travel) {
     visit(@report(travel))
   }
 }
 
-fn Search.settle_fit(edit self, visit: fn(Move)) {
+fn Search.settle_fit(edit self, edit history: History, visit: fn(Move)) {
   best = @best.take() else return
+  mean = history.mean(best.fit.start, best.end)
+  turning = Turning.of(part_of<3>(mean), mean[3], part_of<3>(best.rest))
   distance = square_of(best.fit.millimeters).sqrt()
   lift = if n == 1 { max(distance, @usual_at(best.end) else 0.0) } else { 0.0 }
-  if best.turning.aside > max(most_sway, most_lean * lift) {
+  if turning.aside > max(most_sway, most_lean * lift) {
     @stop_following(visit)
     return
   }
+
+  // A move's mean is one more measure of the resting reading, and a good one if the move is gentle.
+  trust = 0.3 / (1.0 + best.fit.shape.power / 900.0)
+  rest = toward(part_of<n>(best.rest), part_of<n>(mean), trust)
+
+  // Whatever seemed to be a rest during the move wasn't one.
+  @rest = Mean<n> { reading: rest, steps: longest_mean }
+  @still = @rest
+  @spans.set_rests(rest)
+  history.set_rests(rest)
 
   @expect_more(best, distance)
   along = dot(best.fit.millimeters, @line)
@@ -250,7 +266,7 @@ fn Search.settle_fit(edit self, visit: fn(Move)) {
   fit = Travel { start: max(best.start, @reported_until), end: best.end, millimeters: signed }
   @manner = Manner<n> {
     heading: toward([F32(0); n], best.fit.millimeters, 1.0 / signed),
-    sway: max(best.turning.aside, best.turning.around),
+    sway: max(turning.aside, turning.around),
     // A wave's height is the root of 8 times its mean square.
     force: (8.0 * best.fit.shape.power).sqrt(),
   }
@@ -258,15 +274,18 @@ fn Search.settle_fit(edit self, visit: fn(Move)) {
   if edit @follower is some(follower) {
     visit(@report(follower.weigh(fit) else return))
   } else {
-    @start_following(fit, best.rest)
+    @start_following(history, fit, rest)
     visit(@report(fit))
   }
 }
 
-fn Search.start_following(edit self, first: Travel, rest: [F32; n]) {
+fn Search.start_following(edit self, history: History, first: Travel, rest: [F32; n]) {
   @line = @manner.heading
   var follower = Follower(first, dot(rest, @line), @noise, is_level: n > 1)
-  for step in first.end..@spans.steps { follower.add(dot(@spans.reading(step), @line), 0.0) }
+  for step in first.end..history.steps {
+    follower.add(dot(part_of<n>(history.reading(step)), @line), 0.0)
+  }
+
   @follower = follower
 }
 
@@ -282,11 +301,6 @@ fn Search.expect_more(edit self, move: Candidate<n>, distance: F32) {
   @usual_millimeters = 0.7 * (usual else distance) + 0.3 * max(distance, followed)
   (@last_end, @last_bend) = (move.end, move.fit.shape.bend)
   if usual is none and distance < least_example { (@usual_millimeters, @last_bend) = (none, 0.0) }
-
-  // Whatever seemed to be a rest during the move wasn't one.
-  @rest = Mean<n> { reading: move.rest, steps: longest_mean }
-  @still = @rest
-  @spans.set_rests(move.rest)
 }
 
 fn Search.report(edit self, travel: Travel) -> Move {

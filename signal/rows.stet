@@ -11,6 +11,15 @@ pub inline fn row_by(value: fn(Lane) -> F32) -> Row {
   row
 }
 
+// A quarter of a row.
+pub type Quad = [F32; 4]
+
+pub inline fn quad_by(value: fn(Int) -> F32) -> Quad {
+  var quad = [F32(0); 4]
+  for k in 0..4 { quad[k] = value(k) }
+  quad
+}
+
 pub inline fn row_at<size>(track: [F32; size], at: Int) -> Row {
   require 0 <= at <= size - lanes
 

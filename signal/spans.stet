@@ -7,6 +7,8 @@
 // The weights here were tuned together, on simulated sets like those in tests/straight.tests.
 import masks
 import ./frames { frames_per_second }
+import ./history { History, index_of, part_of }
+import ./rows { Lane, Row, greater, lanes, lesser, row_at, row_by }
 
 // There's a reading at each step, and a span begins at every one. The longest is nearly 4 seconds.
 pub const frames_per_step = 2
@@ -32,10 +34,38 @@ const most_imbalance: F32 = 0.06
 // Smoothing spreads each move into the next, by up to this many steps.
 const most_overlap = 5
 
-const lanes = 16
+// Each span has a lane in one of these rows, which it hands on when it gets too long.
+const row_count = longest_span / lanes
 
-type Lane = Int where 0 <= it < longest_span
-type Row = [F32; longest_span]
+type RowIndex = Int where 0 <= it < row_count
+type Place = Int where 0 <= it < longest_span
+
+// A table of something that depends on a span's size. It's laid out so that the lanes of a row are
+// side by side, whichever span is the newest.
+type BySize = [F32; 2 * longest_span]
+
+fn by_size(value: fn(F32) -> F32) -> BySize {
+  var values: BySize = [0.0; 2 * longest_span]
+  for i in 0..values.size { values[i] = value(F32(longest_span - i % longest_span)) }
+  values
+}
+
+inline fn row_in(values: BySize, row: RowIndex, newest: Place) -> Row {
+  row_at(values, longest_span - 1 - newest + lanes * row)
+}
+
+const sizes = by_size(size => size)
+const last_indexes = by_size(size => size - 1.0)
+const middles = by_size(size => 0.5 * (size - 1.0))
+
+// The line and the cubic are orthogonal polynomials. These come from their sums of squares.
+const lines = by_size(size => size * (size * size - 1.0) * (1.0 / 12.0))
+
+const cubic_ratios =
+  by_size(size => ((size * size - 4.0) * (size * size - 9.0) * (3.0 / 700.0)).sqrt())
+
+// The quick tests round differently from the full one, so they allow this much more.
+const leeway: F32 = 1.06
 
 // What the moves so far suggest of the next. `room` is the steps since the last of them ended.
 pub data Expected {
@@ -46,186 +76,266 @@ pub data Expected {
   bend: F32,
 }
 
-// `power` is the mean square of the move's force, and `scale` turns its moments into millimeters.
-pub data Shape { score: F32, bend: F32, power: F32, scale: F32 }
+// `power` is the mean square of the move's force.
+pub data Shape { score: F32, bend: F32, power: F32 }
 
 pub data Fit<n> { start: Size, millimeters: [F32; n], shape: Shape }
 
 // A reading is a length, which shows lifts, or it's x, y and z, which are left to show level moves.
 pub type Spans<n> {
-  // Each step has a lane, with its reading and the resting reading from just before it.
-  readings: [[F32; n]; longest_span] = [[0.0; n]; longest_span],
-  rests: [Row; n] = [[0.0; longest_span]; n],
-  pub readonly steps: Size = 0,
-  // The rest describes the span that begins at that step, and has taken in this many steps so far.
-  summed: Size = 0,
-  sizes: Row = unsummed,
-  // For each axis, the sums of its readings times their index in the span, to the powers 0 to 3.
-  sums: [[Row; 4]; n] = [[[0.0; longest_span]; 4]; n],
-  squares: Row = [0.0; longest_span],
+  // For each axis, the sums of a span's readings times their index in it, to the powers 0 to 3.
+  sums: [[[Row; 4]; n]; row_count] = [[[[0.0; lanes]; 4]; n]; row_count],
+  squares: [Row; row_count] = [[0.0; lanes]; row_count],
+  rests: [[Row; n]; row_count] = [[[0.0; lanes]; n]; row_count],
+  // The sums are most of the work, so each waits until it's needed. These are the steps that the
+  // rests and the first two powers have reached, and that the other sums have.
+  low_summed: Size = 0,
+  high_summed: Size = 0,
 }
-
-// The size of a span that has missed some readings, which is too long to be a move.
-const unsummed: Row = [F32(longest_span + 1); longest_span]
 
 pub fn Spans.new() -> Spans<n> { Spans<n> {} }
 
-pub inline fn Spans.add(edit self, rest: [F32; n], reading: [F32; n]) {
-  lane = @steps % longest_span
-  for axis in 0..n {
-    (@readings[lane][axis], @rests[axis][lane]) = (reading[axis], rest[axis])
-  }
-
-  @steps += 1
-}
-
 pub fn Spans.set_rests(edit self, rest: [F32; n]) {
-  for axis in 0..n { @rests[axis] = [rest[axis]; longest_span] }
+  for edit rests in @rests {
+    for axis in 0..n { rests[axis] = [rest[axis]; lanes] }
+  }
 }
 
-pub fn Spans.reading(self, step: Size) -> [F32; n] {
-  require @steps - longest_span <= step < @steps
-
-  @readings[step % longest_span]
+// The span that's most like a whole move, if any is like one. `room` can't grow by more than the
+// steps since the last call, because spans that are too long for it may have missed some readings.
+pub inline fn Spans.best_fit(edit self, history: History, expected: Expected) -> Fit<n>? {
+  longest = min(min(longest_span, history.steps), expected.room + most_overlap)
+  hopeful = @hopeful_spans(history, longest, expected.least_moment())
+  if hopeful == 0 { none } else { @best_of(hopeful, history, longest, expected) }
 }
 
-// These two describe the span that begins at a step.
-pub fn Spans.rest(self, start: Size) -> [F32; n] {
-  require @steps - longest_span <= start < @steps
-
-  var rest = [F32(0); n]
-  for axis in 0..n { rest[axis] = @rests[axis][start % longest_span] }
-  rest
-}
-
-pub fn Spans.mean(self, start: Size) -> [F32; n] {
-  require @steps - longest_span <= start < @steps
-
-  var mean = [F32(0); n]
-  for step in start..@steps {
-    for axis in 0..n { mean[axis] += @readings[step % longest_span][axis] }
+// Returns a bit for each span that may be a move, to judge by its slope and its mean. That usually
+// rules them all out, for a fraction of the work.
+simd fn Spans.hopeful_spans(edit self, history: History, longest: Int, least_moment: F32) -> u64 {
+  for step in max(@low_summed, history.steps - longest)..history.steps {
+    (place, reading) = (step % longest_span, part_of<n>(history.reading(step)))
+    for row in 0..row_count { @add_low(row, place, reading) }
+    if step < history.steps - 1 { @note_rest(place, part_of<n>(history.rest(step))) }
   }
 
-  for axis in 0..n { mean[axis] /= F32(@steps - start) }
-  mean
-}
-
-// The span that's most like a whole move, if any is like one. The sums are most of the work, so
-// they wait until this asks for them. `room` can't grow by more than the steps since the last call.
-pub fn Spans.best_fit(edit self, expected: Expected) -> Fit<n>? {
-  first = @steps - min(longest_span, expected.room + most_overlap)
-  if first > @summed { (@summed, @sizes) = (first, unsummed) }
-  @catch_up()
-  @best_of_summed(expected)
-}
-
-simd fn Spans.catch_up(edit self) {
-  for step in @summed..@steps {
-    lane = step % longest_span
-    reading = @readings[lane]
-    square = square_of(reading)
-    for row in 0..longest_span by lanes {
-      var kept = [F32(0); lanes], indexes = [F32(0); lanes]
-      for k in 0..lanes {
-        kept[k] = if i32(k) == i32(lane - row) { 0.0 } else { 1.0 }
-      }
-
-      for k in 0..lanes { indexes[k] = kept[k] * @sizes[row + k] }
-      for k in 0..lanes { @sizes[row + k] = indexes[k] + 1.0 }
-      for k in 0..lanes { @squares[row + k] = kept[k] * @squares[row + k] + square }
-      for axis in 0..n {
-        var terms = [reading[axis]; lanes]
-        for edit sums in @sums[axis] {
-          for k in 0..lanes { sums[row + k] = kept[k] * sums[row + k] + terms[k] }
-          for k in 0..lanes { terms[k] *= indexes[k] }
-        }
-      }
+  @low_summed = history.steps
+  latest: Size = history.steps - 1
+  newest = latest % longest_span
+  (most_size, least_moments) = (F32(longest), least_moment * least_moment * (1.0 / leeway))
+  var hopeful: u64 = 0
+  for row in 0..row_count {
+    (size, middle) = (row_in(sizes, row, newest), row_in(middles, row, newest))
+    var moments = [F32(0); lanes], imbalance = [F32(0); lanes], upward = [F32(0); lanes]
+    for axis in 0..n {
+      (sums, rests) = (@sums[row][axis], @rests[row][axis])
+      moment = row_by(k => moment_of(sums, k, middle[k]))
+      speed = row_by(k => (-size[k]).mul_add(rests[k], sums[0][k]))
+      moments = plus_products(axis, moments, moment, moment)
+      imbalance = plus_products(axis, imbalance, speed, speed)
+      upward = plus_products(axis, upward, moment, rests)
     }
+
+    least = row_by(k => {
+      balanced = imbalance[k] * (size[k] * size[k] * (1.0 / (24.0 * most_imbalance * leeway)))
+      level = if n == 1 {
+        least_moments
+      } else {
+        greater(upward[k] * upward[k] * (2e-6 / leeway), least_moments)
+      }
+
+      greater(balanced, level)
+    })
+
+    bits = masks.bitmask_x16(
+      k => size[k] >= shortest_span and size[k] <= most_size and moments[k] > least[k]
+    )
+    hopeful |= u64(bits) << (lanes * row)
   }
 
-  @summed = @steps
+  @note_rest(newest, part_of<n>(history.rest(latest)))
+  hopeful
 }
 
-simd fn Spans.best_of_summed(self, expected: Expected) -> Fit<n>? {
-  longest = F32(min(longest_span, expected.room + most_overlap))
-  least_moment = expected.least_millimeters / (2.0 * millimeters_per_moment)
-  var best: Lane = 0, highest = expected.least_score
-  for row in 0..longest_span by lanes {
-    // This rules out most rows, for a fraction of the work.
-    var hopeful = [u32(0); lanes], any: u32 = 0
-    for k in 0..lanes {
-      hopeful[k] = if @could_be_move(row + k, longest, least_moment) { 1 } else { 0 }
-    }
+inline fn plus_products(axis: Int, sums: Row, a: Row, b: Row) -> Row {
+  row_by(k => if axis == 0 { a[k] * b[k] } else { a[k].mul_add(b[k], sums[k]) })
+}
 
-    for k in 0..lanes { any |= hopeful[k] }
-    if any == 0 { continue }
+inline fn Spans.note_rest(edit self, newest: Place, rest: [F32; n]) {
+  for axis in 0..n { @rests[newest / lanes][axis][newest % lanes] = rest[axis] }
+}
 
-    var scores = [F32(0); lanes]
-    for k in 0..lanes { scores[k] = @shape(row + k, expected).score }
+inline fn Spans.add_low(edit self, row: RowIndex, newest: Place, reading: [F32; n]) {
+  index = row_in(last_indexes, row, newest)
+  for axis in 0..n {
+    add_terms(edit @sums[row][axis][0], index, [reading[axis]; lanes])
+    add_terms(edit @sums[row][axis][1], index, row_by(k => reading[axis] * index[k]))
+  }
+}
 
-    var better = u64(masks.bitmask_x16(k => hopeful[k] != 0 and scores[k] > highest))
+inline fn Spans.add_high(edit self, row: RowIndex, newest: Place, reading: [F32; n], square: F32) {
+  index = row_in(last_indexes, row, newest)
+  add_terms(edit @squares[row], index, [square; lanes])
+  for axis in 0..n {
+    terms = row_by(k => reading[axis] * index[k] * index[k])
+    add_terms(edit @sums[row][axis][3], index, row_by(k => terms[k] * index[k]))
+    add_terms(edit @sums[row][axis][2], index, terms)
+  }
+}
+
+// The newest span's sum starts afresh.
+inline fn add_terms(edit sums: Row, index: Row, terms: Row) {
+  sums = row_by(k => if index[k] > 0.0 { sums[k] + terms[k] } else { terms[k] })
+}
+
+simd fn Spans.best_of(
+  edit self,
+  hopeful: u64,
+  history: History,
+  longest: Int,
+  expected: Expected,
+) -> Fit<n>? {
+  for step in max(@high_summed, history.steps - longest)..history.steps {
+    reading = part_of<n>(history.reading(step))
+    (place, square) = (step % longest_span, square_of(reading))
+    for row in 0..row_count { @add_high(row, place, reading, square) }
+  }
+
+  @high_summed = history.steps
+  latest = history.steps - 1
+  newest = latest % longest_span
+  var best: Fit<n>? = none, highest = expected.least_score, left = hopeful
+  while left != 0 {
+    row = masks.first_set_bit(left) / lanes
+    var bits = u16.wrap(left >> (lanes * row))
+    left ^= u64(bits) << (lanes * row)
+
+    measures = @measures(row, newest)
+    bits &= measures.may_be_moves(n, expected)
+    if bits == 0 { continue }
+
+    (bends, explained, scores) = measures.shapes(expected)
+    var better = u64(bits & masks.bitmask_x16(k => scores[k] > highest))
+    if better == 0 { continue }
+
+    var k = 0
     while better != 0 {
-      k = masks.first_set_bit(better)
-      if scores[k] > highest { (best, highest) = (row + k, scores[k]) }
+      next = masks.first_set_bit(better)
+      k = if scores[next] > highest { next } else { k }
+      highest = greater(scores[next], highest)
       better = masks.clear_first_set_bit(better)
     }
+
+    (size, scale) = (measures.size[k], scale_of(bends[k]))
+    var millimeters = [F32(0); n]
+    for axis in 0..n {
+      millimeters[axis] = -scale * moment_of(@sums[row][axis], k, 0.5 * (size - 1.0))
+    }
+
+    best = Fit<n> {
+      start: latest - (latest - lanes * row - k) % longest_span,
+      millimeters,
+      shape: Shape { score: highest, bend: bends[k], power: explained[k] / size },
+    }
   }
 
-  if highest <= expected.least_score { return none }
-  shape = @shape(best, expected)
-  var millimeters = [F32(0); n]
-  for axis in 0..n { millimeters[axis] = -shape.scale * @moment(axis, best) }
-  Fit<n> { start: @steps - 1 - (@steps - 1 - best) % longest_span, millimeters, shape }
+  best
 }
 
-// A fit at most doubles the distance and the energy that the slope alone gives.
-inline fn Spans.could_be_move(self, k: Lane, longest: F32, least_moment: F32) -> Bool {
-  size = @sizes[k]
-  var moments: F32 = 0.0, upward: F32 = 0.0
+// What the fit needs to know of a row of spans. `spread` is their size times their energy, and
+// `imbalance` is the square of the speed that they would leave the wrist with.
+data Measures {
+  size: Row,
+  line: Row,
+  cubic_ratio: Row,
+  moments: Row,
+  bending: Row,
+  upward: Row,
+  spread: Row,
+  imbalance: Row,
+}
+
+inline fn Spans.measures(self, row: RowIndex, newest: Place) -> Measures {
+  (size, middle) = (row_in(sizes, row, newest), row_in(middles, row, newest))
+  var moments = [F32(0); lanes], bending = [F32(0); lanes], upward = [F32(0); lanes]
+  var totals = [F32(0); lanes], imbalance = [F32(0); lanes]
   for axis in 0..n {
-    moment = @moment(axis, k)
-    moments += moment * moment
-    upward += moment * @rests[axis][k] * 0.001
+    (sums, rests) = (@sums[row][axis], @rests[row][axis])
+    moment = row_by(k => moment_of(sums, k, middle[k]))
+    cubic =
+      row_by(k => cubes_of(sums, k, middle[k]) - (3.0 * size[k] * size[k] - 7.0) * 0.05 * moment[k])
+    speed = row_by(k => sums[0][k] - size[k] * rests[k])
+    for k in 0..lanes { moments[k] += moment[k] * moment[k] }
+    for k in 0..lanes { bending[k] -= moment[k] * cubic[k] }
+    for k in 0..lanes { upward[k] += moment[k] * rests[k] * 0.001 }
+    for k in 0..lanes { totals[k] += sums[0][k] * sums[0][k] }
+    for k in 0..lanes { imbalance[k] += speed[k] * speed[k] }
   }
 
-  shortest_span <= size <= longest
-    and moments > least_moment * least_moment
-    and @imbalance(k) * size * size < 2.0 * most_imbalance * 12.0 * moments
-    and (n == 1 or 2.0 * upward * upward < moments)
-}
-
-// The score is 0 if the span isn't a move.
-inline fn Spans.shape(self, k: Lane, expected: Expected) -> Shape {
-  size = @sizes[k]
-  var moments: F32 = 0.0, bending: F32 = 0.0, totals: F32 = 0.0
-  for axis in 0..n {
-    moment = @moment(axis, k)
-    moments += moment * moment
-    bending -= moment * @cubic_moment(axis, k)
-    totals += @sums[axis][0][k] * @sums[axis][0][k]
+  Measures {
+    size,
+    line: row_in(lines, row, newest),
+    cubic_ratio: row_in(cubic_ratios, row, newest),
+    moments,
+    bending,
+    upward,
+    spread: row_by(k => size[k] * @squares[row][k] - totals[k]),
+    imbalance,
   }
-
-  // The line and the cubic are orthogonal polynomials. These are their sums of squares.
-  line = size * (size * size - 1.0) * (1.0 / 12.0)
-  cubic_over_line = (size * size - 4.0) * (size * size - 9.0) * (3.0 / 700.0)
-  seen = bending / (moments * cubic_over_line.sqrt())
-  bend = if seen < least_bend { least_bend } else if seen < most_bend { seen } else { most_bend }
-  explained = moments * (1.0 + bend * seen) * (1.0 + bend * seen) / (line * (1.0 + bend * bend))
-  share = 1.0 / (size * explained)
-  misfit = (size * @squares[k] - totals) * share - 1.0
-  imbalance = @imbalance(k) * share
-
-  // Smoothing bends every move, so one with little bend has lost its ends to its neighbors.
-  scale = millimeters_per_moment * (1.0 + most_bend - bend)
-  distance = scale * moments.sqrt()
-
-  is_move =
-    misfit < most_misfit and imbalance < most_imbalance and distance >= expected.least_millimeters
-
-  doubt = 9.0 * (misfit + 2.0 * imbalance) + expected.surprise(distance, bend)
-  score = if is_move { expected.credit(size) / (1.0 + doubt) } else { 0.0 }
-  Shape { score, bend, power: explained / size, scale }
 }
+
+// A fit at most doubles the distance and the energy that the slope alone gives. Nor can it explain
+// more than it would with any bend at all, which takes no division to work out.
+inline fn Measures.may_be_moves(self, axes: Int, expected: Expected) -> u16 {
+  least_moments = expected.least_moment() * expected.least_moment()
+  needed = row_by(k => {
+    energy =
+      greater(@spread[k] * (1.0 / (1.0 + most_misfit)), @imbalance[k] * (1.0 / most_imbalance))
+    energy * (@line[k] * @cubic_ratio[k]) * (@moments[k] * @cubic_ratio[k])
+  })
+
+  possible = row_by(k => {
+    (slope, bending) =
+      (@moments[k] * @cubic_ratio[k], greater(@bending[k], -least_bend * @bending[k]))
+    (slope * slope + bending * bending) * (@size[k] * 1.001)
+  })
+
+  masks.bitmask_x16(k => {
+    @moments[k] > least_moments
+      and @imbalance[k] * @size[k] * @size[k] < 2.0 * most_imbalance * 12.0 * @moments[k]
+      and (axes == 1 or 2.0 * @upward[k] * @upward[k] < @moments[k])
+      and needed[k] < possible[k]
+  })
+}
+
+// Each span's bend, the energy that its fit explains, and its score, which is 0 if it isn't a move.
+inline fn Measures.shapes(self, expected: Expected) -> (Row, Row, Row) {
+  seen = row_by(k => @bending[k] / (@moments[k] * @cubic_ratio[k]))
+  bends = row_by(k => lesser(greater(least_bend, seen[k]), most_bend))
+  explained = row_by(k => {
+    gain = 1.0 + bends[k] * seen[k]
+    @moments[k] * gain * gain / (@line[k] * (1.0 + bends[k] * bends[k]))
+  })
+
+  scores = row_by(k => {
+    share = 1.0 / (@size[k] * explained[k])
+    (misfit, imbalance) = (@spread[k] * share - 1.0, @imbalance[k] * share)
+    distance = scale_of(bends[k]) * @moments[k].sqrt()
+    is_move = (misfit < most_misfit)
+      & (imbalance < most_imbalance)
+      & (distance >= expected.least_millimeters)
+    doubt = 9.0 * (misfit + 2.0 * imbalance) + expected.surprise(distance, bends[k])
+    score = expected.credit(@size[k]) / (1.0 + doubt)
+    if is_move { score } else { 0.0 }
+  })
+
+  (bends, explained, scores)
+}
+
+// This turns a move's moments into millimeters. Smoothing bends every move, so one with little bend
+// has lost its ends to its neighbors.
+inline fn scale_of(bend: F32) -> F32 { millimeters_per_moment * (1.0 + most_bend - bend) }
+
+inline fn Expected.least_moment(self) -> F32 { @least_millimeters / (2.0 * millimeters_per_moment) }
 
 // The middle of a move fits as well as all of it, so a longer span is better, up to 3 seconds. But
 // it shouldn't take its length from the move before.
@@ -242,33 +352,14 @@ inline fn Expected.surprise(self, millimeters: F32, bend: F32) -> F32 {
   2.2 * (if change < 0.35 { change } else { 0.35 }) + (bend - @bend).abs() + 0.7 * bend
 }
 
-// The square of the speed that the span would leave the wrist with.
-inline fn Spans.imbalance(self, k: Lane) -> F32 {
-  var squares: F32 = 0.0
-  for axis in 0..n {
-    speed = @sums[axis][0][k] - @sizes[k] * @rests[axis][k]
-    squares += speed * speed
-  }
-
-  squares
-}
-
-// These two weigh the readings by a line and by a cubic through the middle of the span, so steady
+// These two weigh the readings by a line and by a cube through the middle of the span, so steady
 // gravity cancels out of both.
-inline fn Spans.moment(self, axis: Int, k: Lane) -> F32 {
-  require 0 <= axis < n
-
-  @sums[axis][1][k] - 0.5 * (@sizes[k] - 1.0) * @sums[axis][0][k]
+inline fn moment_of(sums: [Row; 4], k: Lane, middle: F32) -> F32 {
+  sums[1][k] - middle * sums[0][k]
 }
 
-inline fn Spans.cubic_moment(self, axis: Int, k: Lane) -> F32 {
-  require 0 <= axis < n
-
-  sums = @sums[axis]
-  (size, middle) = (@sizes[k], 0.5 * (@sizes[k] - 1.0))
-  cubes =
-    sums[3][k] - middle * (3.0 * sums[2][k] - middle * (3.0 * sums[1][k] - middle * sums[0][k]))
-  cubes - (3.0 * size * size - 7.0) * 0.05 * @moment(axis, k)
+inline fn cubes_of(sums: [Row; 4], k: Lane, middle: F32) -> F32 {
+  sums[3][k] - middle * (3.0 * sums[2][k] - middle * (3.0 * sums[1][k] - middle * sums[0][k]))
 }
 
 pub inline fn square_of<n>(vector: [F32; n]) -> F32 { dot(vector, vector) }

@@ -1,4 +1,5 @@
 import math { pi }
+import ./history { set_part }
 
 const anything = Expected {
   room: 100,
@@ -16,15 +17,21 @@ fn forces(millimeters: F32, steps: Size) -> List<F32> {
   })
 }
 
+fn whole_of<n>(part: [F32; n]) -> [F32; 4] {
+  var reading = [F32(0); 4]
+  set_part(edit reading, part)
+  reading
+}
+
 fn fit_of<n>(forces: [F32], rest: [F32; n], heading: [F32; n]) -> Fit<n>? {
-  var spans = Spans<n> {}
+  var spans = Spans<n> {}, history = History()
   for force in List.filled(longest_span, F32(0)) + forces {
     var reading = rest
     for axis in 0..n { reading[axis] += force * heading[axis] }
-    spans.add(rest, reading)
+    history.add(whole_of(rest), whole_of(reading))
   }
 
-  spans.best_fit(anything)
+  spans.best_fit(history, anything)
 }
 
 test "a lift's distance is within 5%, whatever its pace and whatever gravity reads" {
@@ -43,16 +50,15 @@ test "a level move is shared among the axes, which leave a lift to the length" {
 
 test "asking at every step, or only at the last, gives the same fit" {
   pushes = List.filled(each(0, 7, 100), F32(0)) + forces(500.0, 20)
-  var eager = Spans<1> {}, lazy = Spans<1> {}
+  var eager = Spans<1> {}, lazy = Spans<1> {}, history = History()
   for push in pushes {
-    _ = eager.best_fit(anything)
-    eager.add([1000.0], [1000.0 + push])
-    lazy.add([1000.0], [1000.0 + push])
+    history.add([1000.0; 4], [1000.0 + push; 4])
+    _ = eager.best_fit(history, anything)
   }
 
-  fit = lazy.best_fit(anything)
+  fit = lazy.best_fit(history, anything)
   expect fit is not none
-  expect eager.best_fit(anything) == fit
+  expect eager.best_fit(history, anything) == fit
 }
 
 test "a push isn't a move until it has been braked" {
