@@ -11,7 +11,7 @@
 import masks
 import ./frames { Frame, Framer, Sample }
 import ./moves { Move, MoveFinder }
-import ./rows { Row, greater, lanes, lesser, put_row, quad_by, row_at, row_by }
+import ./rows { Quad, Row, greater, lanes, lesser, put_row, quad_by, row_at, row_by }
 import ./spans { frames_per_step }
 
 // x, y and z are the reading's direction on the sensor's own axes, and show the wrist turning, as
@@ -227,25 +227,29 @@ simd fn Filter.find_moves(edit self, end: Slot) {
   for slot in @filtered.round_up(frames_per_step)..end by frames_per_step {
     reading = quad_by(k => @readings[4 * slot + k])
     now = @time_of(slot)
-    @moves.add(reading, @clipped_at(slot), move => @found.push(:move(move, now)))
-    if @moves.is_under_way() { @found.push(:under_way(now)) }
+    is_under_way = @moves.add(
+      reading,
+      () => clipped_at(@raw, @steadied, slot),
+      move => @found.push(:move(move, now)),
+    )
+    if is_under_way { @found.push(:under_way(now)) }
   }
 
   @filtered = end
 }
 
 // What was dropped as a knock from the two frames at the middle of a slot's smoothed reading.
-inline fn Filter.clipped_at(self, slot: Slot) -> [F32; 3] {
+inline fn clipped_at(
+  raw: [F32; 4 * (raw_history + room)],
+  steadied: [F32; 4 * (history + room)],
+  slot: Slot,
+) -> Quad {
   middle = slot - (level_span - knock_span) / 2
-  var clipped = [F32(0); 3]
-  for axis in 0..3 {
-    for at in middle - 1..=middle {
-      raw = @raw[4 * (raw_history + at - knock_span / 2) + axis]
-      clipped[axis] += 0.5 * (raw - @steadied[4 * (history + at) + axis])
-    }
-  }
-
-  clipped
+  (was, kept) = (4 * (raw_history + middle - knock_span / 2), 4 * (history + middle))
+  quad_by(
+    k => 0.5 * (raw[was - 4 + k] - steadied[kept - 4 + k])
+      + 0.5 * (raw[was + k] - steadied[kept + k])
+  )
 }
 
 // Moves the latest row and its history to the front of each track. That has to follow a flush.

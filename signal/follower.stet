@@ -7,6 +7,7 @@
 // Distances are in millimeters, and times in steps. The limits were tuned together, on simulated
 // sets like those in tests/stalls.tests.
 import ./reckoning { Reckoning }
+import ./rows { greater }
 import ./spans { longest_span }
 
 // The reckoning trails the readings by this many steps, so that it can see a standstill coming.
@@ -94,17 +95,24 @@ pub fn Follower.is_under_way(self) -> Bool {
   @is_sure() and (@way_back is not none or @run.end == @now)
 }
 
+// Without one, no move can have ended.
+pub inline fn Follower.has_way_back(self) -> Bool {
+  @held is not none or (@is_sure() and @way_back is not none)
+}
+
 // `clipped` is what was dropped from the reading as a knock. The peak of a hard move is sometimes
 // dropped too, and the speed would be wrong without it.
-pub fn Follower.add(edit self, reading: F32, clipped: F32) {
+pub simd fn Follower.add(edit self, reading: F32, clipped: F32) {
   force = (reading - @reckoning.rest()).abs()
-  @recent_force = max(0.8 * @recent_force, force)
+  @recent_force = greater(0.8 * @recent_force, force)
   is_knock = clipped.abs() > 0.7 * @recent_force
-  if is_knock and clipped.abs() > 30.0 { @doubt() }
+  if clipped.abs() > 30.0 and is_knock { @doubt() }
 
   @now += 1
   restored = if is_knock { reading } else { reading + clipped }
-  @reckoning.advance(replace(edit @waiting[@now.floor_mod(trail)], restored))
+  @reckoning.advance(@waiting[0])
+  for i in 1..trail { @waiting[i - 1] = @waiting[i] }
+  @waiting[trail - 1] = restored
   @quiet_steps = if force < most_resting_force { @quiet_steps + 1 } else { 0 }
   if @quiet_steps >= trail and @reckoning.speed().abs() < most_resting_speed {
     @reckoning.stand_still()
@@ -114,7 +122,7 @@ pub fn Follower.add(edit self, reading: F32, clipped: F32) {
   if @is_sure() and @is_astray() { @doubt() }
 }
 
-fn Follower.add_speed(edit self, speed: F32) {
+inline fn Follower.add_speed(edit self, speed: F32) {
   @beyond += speed
   if speed.abs() < least_speed { return }
   if @run.end < @now - 1 or speed * @run.millimeters < 0.0 {
@@ -135,11 +143,10 @@ fn Follower.add_speed(edit self, speed: F32) {
 }
 
 // Whether the wrist seems to have passed either end of the last move, or to go on and on.
-fn Follower.is_astray(self) -> Bool {
-  slack = @slack()
-  (@run.end == @now and @now - @run.start > longest_span)
-    or @left() < -slack
-    or (@held is not none and @onward(@reckoning.gone()) > slack)
+inline fn Follower.is_astray(self) -> Bool {
+  if @run.end == @now and @now - @run.start > longest_span { return true }
+  past = greater(-@left(), if @held is none { 0.0 } else { @onward(@reckoning.gone()) })
+  past > least_slack and past > @slack()
 }
 
 // Returns the move that a fit shows. There's none if the fit is of a stall, or may be of a part.

@@ -1,7 +1,8 @@
 // Finds straight moves, in which the wrist goes somewhere without turning, and measures them.
 import ./follower { Follower, Travel, trail }
-import ./history { History, part_of }
-import ./rows { Quad }
+import ./history { History, index_of, part_of }
+import ./posture { Posture, dot_of }
+import ./rows { Quad, greater }
 import ./spans { Expected, Fit, Spans, dot, frames_per_step, square_of }
 
 // A span is taken to be a move once no better one has ended for this many steps.
@@ -13,11 +14,8 @@ const lag = 5
 
 const least_millimeters: F32 = 80.0
 
-// A move ends within this many steps of a force. It has no reading that's as far from rest as the
-// strongest, which is a turn of about 60 degrees.
+// A move ends within this many steps of a force.
 const longest_easing = 10
-const least_force: F32 = 10.0
-const most_force: F32 = 1000.0
 
 // After this many steps, which is about 6 seconds, earlier moves say nothing of the next.
 const memory = 80
@@ -27,16 +25,6 @@ const least_example: F32 = 160.0
 
 // A follower outlasts a hold or a pause of about 12 seconds.
 const longest_wait = 160
-
-// A wrist is still while its readings stay this close to their mean. That has to last half a second
-// to give a resting reading, and longer to replace a good one, since a slow push is steady too.
-const stillness: F32 = 12.0
-const shortest_rest = 6
-const sure_rest = 18
-const longest_mean = 35
-
-// A wrist that reads this far from rest may have a new posture, and so a new error in gravity.
-const new_posture: F32 = 200.0
 
 // A span with more sway than this, which is about 30 degrees, is a turn. But a lift may lean by
 // this much for each millimeter that it goes, or that the last few went.
@@ -60,59 +48,48 @@ pub type MoveFinder {
   lifts: Search<1> = Search<1> {},
   level: Search<3> = Search<3> {},
   history: History = History(),
+  posture: Posture = Posture(),
 }
 
 pub fn MoveFinder.new() -> MoveFinder { MoveFinder {} }
 
 // Takes the next step's smoothed reading, with gravity left in, and visits any moves that it
 // settles. `clipped` is what was dropped from that reading as a knock.
-pub inline fn MoveFinder.add(edit self, quad: Quad, clipped: [F32; 3], visit: fn(Move)) {
-  (reading, length) = (part_of<3>(quad), quad[3])
-  @notice(reading, length)
-  rest = @level.rest.reading
-  @history.add([rest[0], rest[1], rest[2], @lifts.rest.reading[0]], quad)
-  @lifts.add([length], [dot(clipped, reading) / max(length, 1.0)])
-  @level.add(reading, clipped)
+// Returns whether a move is known to have begun, and hasn't been visited yet.
+pub inline fn MoveFinder.add(
+  edit self,
+  reading: Quad,
+  clipped: fn() -> Quad,
+  visit: fn(Move),
+) -> Bool {
+  step = @history.steps
+  @history.add(@posture.rest, reading)
+  @posture.add(reading, step)
+  @lifts.seek_better_fit(@history, @posture.last_lift, @posture.last_turn)
+  @level.seek_better_fit(@history, @posture.last_push, @posture.last_turn)
+  if @lifts.is_idle() and @level.is_idle() { return false }
 
-  @lifts.seek_better_fit(@history)
-  @level.seek_better_fit(@history)
-  @lifts.settle(edit @history, visit)
-  @level.settle(edit @history, visit)
-}
-
-// Whether a move is known to have begun, and hasn't been visited yet.
-pub inline fn MoveFinder.is_under_way(self) -> Bool {
-  (@lifts.follower?.is_under_way() else false) or (@level.follower?.is_under_way() else false)
-}
-
-// Compares a reading with the resting one, to tell which searches are worth making.
-inline fn MoveFinder.notice(edit self, reading: [F32; 3], length: F32) {
-  now = @history.steps
-  rest = @level.rest.reading
-  if (length - @lifts.rest.reading[0]).abs() > least_force { @lifts.last_force = now }
-
-  // These are the squares of the reading's parts along gravity and across it, times gravity's.
-  var along: F32 = 0.0
-  for axis in 0..3 { along += reading[axis] * rest[axis] }
-  along *= along
-  across = square_of(reading) * square_of(rest) - along
-  if across > least_force * least_force * square_of(rest) { @level.last_force = now }
-
-  distance = square_between(reading, rest)
-  if distance > new_posture * new_posture {
-    @lifts.still.steps = min(@lifts.still.steps, @level.still.steps)
-    (@lifts.rest.steps, @level.rest.steps) = (0, 0)
+  knock = clipped()
+  if edit @lifts.follower is some(follower) {
+    along = dot_of(knock, reading) / greater(reading[3], 1.0)
+    follower.add(reading[3] * @lifts.line[0], along * @lifts.line[0])
   }
 
-  if distance > most_force * most_force { (@lifts.last_turn, @level.last_turn) = (now, now) }
+  if edit @level.follower is some(follower) {
+    follower.add(dot(part_of<3>(reading), @level.line), dot(part_of<3>(knock), @level.line))
+  }
+
+  is_lifting = @lifts.settle(edit @history, edit @posture, visit)
+  is_pushing = @level.settle(edit @history, edit @posture, visit)
+  is_lifting or is_pushing
 }
 
 // Ends the stream. Smoothing hides the end of a move that only just finished, so that's drawn out.
 pub fn MoveFinder.finish(edit self, visit: fn(Move)) {
   latest = copy @history.reading(@history.steps - 1)
-  for _ in 0..2 { @add(latest, [0.0; 3], visit) }
-  @lifts.finish(edit @history, visit)
-  @level.finish(edit @history, visit)
+  for _ in 0..2 { _ = @add(latest, () => [0.0; 4], visit) }
+  @lifts.finish(edit @history, edit @posture, visit)
+  @level.finish(edit @history, edit @posture, visit)
 }
 
 // The sway of a wrist that turned to one side of its resting posture, and of one that rocked to
@@ -130,10 +107,8 @@ fn Turning.of(mean: [F32; 3], mean_length: F32, rest: [F32; 3]) -> Turning {
   }
 }
 
-data Mean<n> { reading: [F32; n] = [0.0; n], steps: Int = 0 }
-
 // A span that may be a move, with the resting reading from before it.
-data Candidate<n> { fit: Fit<n>, start: Int, end: Int, rest: Quad }
+data Candidate<n> { fit: Fit<n>, start: Size, end: Size, rest: Quad }
 
 // What a move takes from the latest fit. `heading` is a unit vector along the follower's line.
 data Manner<n> { heading: [F32; n] = [0.0; n], sway: F32 = 0.0, force: F32 = 0.0 }
@@ -141,17 +116,9 @@ data Manner<n> { heading: [F32; n] = [0.0; n], sway: F32 = 0.0, force: F32 = 0.0
 // The search for one kind of move.
 type Search<n> {
   spans: Spans<n> = Spans<n>.new(),
-  // The readings since the wrist last stirred, and those from when it was last still for long
-  // enough.
-  still: Mean<n> = Mean<n> {},
-  rest: Mean<n> = Mean<n> {},
-  // The mean square of a still reading's error, on each axis. It begins at the worst that's usual.
-  noise: F32 = 8.0,
   best: Candidate<n>? = none,
-  // The steps of the latest force, the latest wide turn and the end of the latest fit.
-  last_force: Int = 0,
-  last_turn: Int = 0,
-  last_end: Int = lag,
+  // The step at which the latest fit ended.
+  last_end: Size = lag,
   last_bend: F32 = 0.0,
   usual_millimeters: F32? = none,
   // The follower keeps to the heading of its first move.
@@ -162,33 +129,19 @@ type Search<n> {
   reported_until: Int = lag,
 }
 
-inline fn Search.add(edit self, reading: [F32; n], clipped: [F32; n]) {
-  if edit @follower is some(follower) { follower.add(dot(reading, @line), dot(clipped, @line)) }
+inline fn Search.is_idle(self) -> Bool { @best is none and @follower is none }
 
-  has_stirred = square_between(reading, @still.reading) > stillness * stillness
-  steps = if has_stirred { 1 } else { min(@still.steps + 1, longest_mean) }
-  mean = toward(@still.reading, reading, 1.0 / F32(steps))
-  @still = Mean<n> { reading: mean, steps }
-  if steps > 10 {
-    @noise += 0.05 * (square_between(reading, mean) / F32(n) - @noise)
-  }
-
-  if steps >= @rest.steps.clamp(shortest_rest, sure_rest) {
-    @rest = Mean<n> { reading: mean, steps }
-  }
-}
-
-inline fn Search.seek_better_fit(edit self, history: History) {
+inline fn Search.seek_better_fit(edit self, history: History, last_force: Size, last_turn: Size) {
   now = history.steps
-  room = now - max(@last_end, @last_turn)
-  if now - @last_force > longest_easing or room <= patience { return }
+  room = now - max(@last_end, last_turn)
+  if now - last_force > longest_easing or room <= patience { return }
 
   usual = @usual_at(now) else 0.0
   expected = Expected {
     room,
     least_score: @best?.fit.shape.score else 0.0,
     // The edge of a move can look like one that's a fifth of its size.
-    least_millimeters: max(least_millimeters, usual / 4.0),
+    least_millimeters: greater(least_millimeters, usual / 4.0),
     millimeters: usual,
     bend: @last_bend,
   }
@@ -206,33 +159,45 @@ fn Search.usual_at(self, step: Int) -> F32? {
   if step - @last_end < memory { @usual_millimeters } else { none }
 }
 
-inline fn Search.settle(edit self, edit history: History, visit: fn(Move)) {
+// Returns whether a move is still under way.
+inline fn Search.settle(
+  edit self,
+  edit history: History,
+  edit posture: Posture,
+  visit: fn(Move),
+) -> Bool {
   if @best is some(best) and best.end + patience <= history.steps {
-    @settle_fit(edit history, visit)
+    @settle_fit(edit history, edit posture, visit)
   }
 
-  edit follower = @follower else return
-  if @last_turn > @reported_until or history.steps - @reported_until > longest_wait {
+  edit follower = @follower else return false
+  if posture.last_turn > @reported_until or history.steps - @reported_until > longest_wait {
     @stop_following(visit)
-  } else if follower.ended_move(expects_fit: @best is not none) is some(travel) {
+    return false
+  }
+
+  if follower.has_way_back()
+      and follower.ended_move(expects_fit: @best is not none) is some(travel) {
     visit(@report(travel))
   }
+
+  @follower?.is_under_way() else false
 }
 
-fn Search.finish(edit self, edit history: History, visit: fn(Move)) {
+fn Search.finish(edit self, edit history: History, edit posture: Posture, visit: fn(Move)) {
   if edit @follower is some(follower) {
     for _ in 0..trail {
       follower.add(dot(part_of<n>(history.reading(history.steps - 1)), @line), 0.0)
     }
   }
 
-  @settle_fit(edit history, visit)
+  @settle_fit(edit history, edit posture, visit)
   if edit @follower is some(follower) and follower.finish() is some(travel) {
     visit(@report(travel))
   }
 }
 
-fn Search.settle_fit(edit self, edit history: History, visit: fn(Move)) {
+fn Search.settle_fit(edit self, edit history: History, edit posture: Posture, visit: fn(Move)) {
   best = @best.take() else return
   mean = history.mean(best.fit.start, best.end)
   turning = Turning.of(part_of<3>(mean), mean[3], part_of<3>(best.rest))
@@ -248,8 +213,7 @@ fn Search.settle_fit(edit self, edit history: History, visit: fn(Move)) {
   rest = toward(part_of<n>(best.rest), part_of<n>(mean), trust)
 
   // Whatever seemed to be a rest during the move wasn't one.
-  @rest = Mean<n> { reading: rest, steps: longest_mean }
-  @still = @rest
+  posture.set_rest(rest)
   @spans.set_rests(rest)
   history.set_rests(rest)
 
@@ -274,14 +238,14 @@ fn Search.settle_fit(edit self, edit history: History, visit: fn(Move)) {
   if edit @follower is some(follower) {
     visit(@report(follower.weigh(fit) else return))
   } else {
-    @start_following(history, fit, rest)
+    @start_following(history, fit, rest, posture.noise[index_of<n>(0)])
     visit(@report(fit))
   }
 }
 
-fn Search.start_following(edit self, history: History, first: Travel, rest: [F32; n]) {
+fn Search.start_following(edit self, history: History, first: Travel, rest: [F32; n], noise: F32) {
   @line = @manner.heading
-  var follower = Follower(first, dot(rest, @line), @noise, is_level: n > 1)
+  var follower = Follower(first, dot(rest, @line), noise, is_level: n > 1)
   for step in first.end..history.steps {
     follower.add(dot(part_of<n>(history.reading(step)), @line), 0.0)
   }

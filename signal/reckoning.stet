@@ -3,7 +3,8 @@
 // Errors add up too, so this is a Kalman filter. It knows how far off it may be, and corrects
 // itself whenever the wrist stands still or comes back. Distances are in millimeters, and times in
 // steps.
-import ./spans { dot, millimeters_per_moment }
+import ./rows { Row, quad_by, row_by }
+import ./spans { millimeters_per_moment }
 
 // How far the speed wanders in a step: for each thousandth of g of noise, and with none at all.
 const wander_per_noise: F32 = 0.13
@@ -29,10 +30,10 @@ const before = 3
 
 type Vector = [F32; 4]
 
-const speed_only: Vector = [0.0, 1.0, 0.0, 0.0]
-const round_trip: Vector = [0.0, 0.0, 1.0, 1.0]
+// The covariance is four rows of four, in one vector.
+pub type Reckoning { values: Vector, covariance: Row = [0.0; 16], wander: F32 }
 
-pub type Reckoning { values: Vector, covariance: [Vector; 4] = [[0.0; 4]; 4], wander: F32 }
+inline fn cell(row: Int, column: Int) -> Int { 4 * row + column }
 
 // `rest` is the resting reading, and `noise` is the mean square of its error.
 pub fn Reckoning.new(rest: F32, noise: F32, last_move: F32) -> Reckoning {
@@ -54,65 +55,72 @@ pub fn Reckoning.gone(self) -> F32 { @values[gone] }
 pub fn Reckoning.before(self) -> F32 { @values[before] }
 
 // The likely error in the sum of `before` and `gone`. Rounding can take its square below 0.
-pub fn Reckoning.error(self) -> F32 { max(0.0, dot(@shares(round_trip), round_trip)).sqrt() }
+pub fn Reckoning.error(self) -> F32 {
+  shares = @round_trip_shares()
+  max(0.0, shares[gone] + shares[before]).sqrt()
+}
 
 pub inline fn Reckoning.advance(edit self, reading: F32) {
   @values[speed] += reading * millimeters_per_moment - @values[gravity]
   @values[gone] += @values[speed]
-  for edit row in @covariance {
-    row[speed] -= row[gravity]
-    row[gone] += row[speed]
-  }
-
-  for k in 0..4 {
-    @covariance[speed][k] -= @covariance[gravity][k]
-    @covariance[gone][k] += @covariance[speed][k]
-  }
-
-  @covariance[speed][speed] += @wander
-  @covariance[gravity][gravity] += gravity_wander * gravity_wander
+  var cells = copy @covariance
+  cells =
+    row_by(k => if k % 4 == speed { cells[k] - cells[cell(k / 4, gravity)] } else { cells[k] })
+  cells = row_by(k => if k % 4 == gone { cells[k] + cells[cell(k / 4, speed)] } else { cells[k] })
+  cells =
+    row_by(k => if k / 4 == speed { cells[k] - cells[cell(gravity, k % 4)] } else { cells[k] })
+  cells = row_by(k => if k / 4 == gone { cells[k] + cells[cell(speed, k % 4)] } else { cells[k] })
+  cells = row_by(k => if k == cell(speed, speed) { cells[k] + @wander } else { cells[k] })
+  @covariance = row_by(k => if k == cell(gravity, gravity) {
+    cells[k] + gravity_wander * gravity_wander
+  } else {
+    cells[k]
+  })
 }
 
-pub fn Reckoning.stand_still(edit self) { @correct(speed_only, @values[speed], standstill_error) }
+pub inline fn Reckoning.stand_still(edit self) {
+  cells = copy @covariance
+  shares = quad_by(k => cells[cell(k, speed)])
+  @correct(shares, shares[speed] + standstill_error * standstill_error, @values[speed])
+}
 
 // The wrist has come back to where the last move began, but was reckoned to be `miss` from there.
-pub fn Reckoning.come_back(edit self, miss: F32) { @correct(round_trip, miss, return_error) }
+pub fn Reckoning.come_back(edit self, miss: F32) {
+  shares = @round_trip_shares()
+  @correct(shares, shares[gone] + shares[before] + return_error * return_error, miss)
+}
 
 // Ends a move that has gone this far. If it went the same way as the last, the two are one.
 pub fn Reckoning.end_move(edit self, distance: F32, is_same_way: Bool) {
   kept: F32 = if is_same_way { 1.0 } else { 0.0 }
   (@values[before], @values[gone]) = (kept * @values[before] + distance, @values[gone] - distance)
-  for edit row in @covariance {
-    (row[before], row[gone]) = (kept * row[before] + row[gone], 0.0)
+  edit cells = @covariance
+  for k in 0..4 {
+    cells[cell(k, before)] = kept * cells[cell(k, before)] + cells[cell(k, gone)]
+    cells[cell(k, gone)] = 0.0
   }
 
   for k in 0..4 {
-    @covariance[before][k] = kept * @covariance[before][k] + @covariance[gone][k]
+    cells[cell(before, k)] = kept * cells[cell(before, k)] + cells[cell(gone, k)]
+    cells[cell(gone, k)] = 0.0
   }
-
-  @covariance[gone] = [0.0; 4]
 }
 
 // Lets the next few corrections outweigh all that came before.
 pub fn Reckoning.doubt(edit self) {
-  @covariance[gravity][gravity] += gravity_error * gravity_error
-  @covariance[speed][speed] += speed_error * speed_error
-  @covariance[before][before] += @values[before] * @values[before]
+  @covariance[cell(gravity, gravity)] += gravity_error * gravity_error
+  @covariance[cell(speed, speed)] += speed_error * speed_error
+  @covariance[cell(before, before)] += @values[before] * @values[before]
 }
 
-// Takes in a measurement of a weighted sum of the values, which says that it's too high by `miss`.
-fn Reckoning.correct(edit self, weights: Vector, miss: F32, error: F32) {
-  shares = @shares(weights)
-  variance = dot(shares, weights) + error * error
-  for i in 0..4 {
-    gain = shares[i] / variance
-    @values[i] -= gain * miss
-    for k in 0..4 { @covariance[i][k] -= gain * shares[k] }
-  }
+// Takes in a measurement which says that a sum of the values is too high by `miss`. `shares` is how
+// each value varies with that sum.
+inline fn Reckoning.correct(edit self, shares: Vector, variance: F32, miss: F32) {
+  gains = quad_by(k => shares[k] / variance)
+  for k in 0..4 { @values[k] -= gains[k] * miss }
+  @covariance = row_by(k => @covariance[k] - gains[k / 4] * shares[k % 4])
 }
 
-fn Reckoning.shares(self, weights: Vector) -> Vector {
-  var shares: Vector = [0.0; 4]
-  for k in 0..4 { shares[k] = dot(@covariance[k], weights) }
-  shares
+fn Reckoning.round_trip_shares(self) -> Vector {
+  quad_by(k => @covariance[cell(k, gone)] + @covariance[cell(k, before)])
 }
