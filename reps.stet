@@ -90,9 +90,11 @@ fn Counter.settle(edit self, samples: [Sample]) -> List<Event> {
 }
 
 inline fn Counter.follow(edit self, samples: [Sample]) {
-  count = replace(edit @held_count, 0)
-  @filter.add(edit @framer, @held[..count], found => @tracker.add(found, edit @outbox))
-  @filter.add(edit @framer, samples, found => @tracker.add(found, edit @outbox))
+  for batch in [@held[..@held_count], samples] {
+    @filter.add(edit @framer, batch, found => @tracker.add(found, edit @outbox))
+  }
+
+  @held_count = 0
 }
 
 // Ends the stream. Returns a repetition that was just coming back, and the end of an open set.

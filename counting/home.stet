@@ -4,9 +4,10 @@
 // brisk swing that stops halfway reads for a moment as if it were home. But that reading is light,
 // and it falls away again. At home it's heavy, or it stays.
 import ../signal/filter { Point }
-import ../signal/spans { dot, square_of }
+import ../signal/rows { greater, lesser }
+import ../signal/spans { dot }
 import ./pairing { Cycle, tilt_between }
-import ./trail { Step, Trail }
+import ./trail { Step, Steps, Trail }
 
 // These are percentages of how far the set's turns go. A return has to pass this near to home, or
 // this much further off than the set's own do.
@@ -33,31 +34,42 @@ const most_resting_force = 300
 // One axis sees a turn end or begin within this many frames of when the wrist does.
 const most_skew = 12
 
+// The places that are tried between two marks. The last is repeated, to fill a vector.
+const sixths: [F32; 8] = [1.0, 2.0, 3.0, 4.0, 5.0, 6.0, 6.0, 6.0]
+
 // How near the reading came to a posture, and the most weight that it had in that direction.
 data Approach { gap: F32 = 2000.0, weight: F32 = -2000.0 }
 
-fn Approach.of(posture: Point, steps: [Step]) -> Approach {
+fn Approach.of(posture: Point, steps: Steps) -> Approach {
   var approach = Approach {}
-  for step in steps { approach.add(posture, step) }
+  for step in copy steps { approach.add(posture, step) }
   approach
 }
 
 // The reading may pass the posture between two marks, so this tries several places on the way.
-fn Approach.add(edit self, posture: Point, step: Step) {
+simd fn Approach.add(edit self, posture: Point, step: Step) {
   (from, to) = (reading_at(step.from), reading_at(step.to))
   direction = scaled_levels(posture, 0.001)
-  @weight = max(@weight, dot(to, direction))
-  for sixths in 1..=6 {
-    var reading = copy from
-    for axis in 0..3 { reading[axis] += (to[axis] - from[axis]) * F32(sixths) / 6.0 }
-    length = max(least_weight, square_of(reading).sqrt())
-    for axis in 0..3 { reading[axis] = reading[axis] / length - direction[axis] }
-    @gap = min(@gap, 1000.0 * square_of(reading).sqrt())
+  @weight = greater(@weight, dot(to, direction))
+
+  var squares = [F32(0); 8]
+  for k in 0..8 {
+    x = from[0] + (to[0] - from[0]) * sixths[k] / 6.0
+    y = from[1] + (to[1] - from[1]) * sixths[k] / 6.0
+    z = from[2] + (to[2] - from[2]) * sixths[k] / 6.0
+    length = greater((x * x + y * y + z * z).sqrt(), least_weight)
+    (dx, dy, dz) = (x / length - direction[0], y / length - direction[1], z / length - direction[2])
+    squares[k] = dx * dx + dy * dy + dz * dz
   }
+
+  var least = [F32(0); 4]
+  for k in 0..4 { least[k] = lesser(squares[k], squares[k + 4]) }
+  nearest = lesser(lesser(least[0], least[1]), lesser(least[2], least[3]))
+  @gap = lesser(@gap, 1000.0 * nearest.sqrt())
 }
 
 fn reading_at(point: Point) -> [F32; 3] {
-  scaled_levels(point, max(0.0, 1.0 + F32(point.level(:vertical)) * 0.001))
+  scaled_levels(point, greater(0.0, 1.0 + F32(point.level(:vertical)) * 0.001))
 }
 
 fn scaled_levels(point: Point, scale: F32) -> [F32; 3] {

@@ -127,6 +127,8 @@ fn OpenSet.is_still_away(edit self, cycle: Cycle, verdict: Verdict, trail: Trail
 
 fn OpenSet.return_so_far(self, trail: Trail) -> Return? { (try @home).return_of(try @away, trail) }
 
+pub fn OpenSet.is_away(self) -> Bool { @away is not none }
+
 // Follows the turn that isn't home yet, and returns whether it has just got there.
 pub fn OpenSet.follow_return(edit self, trail: Trail, edit events: List<Event>) -> Bool {
   away = @away else return false

@@ -137,6 +137,36 @@ pub type Pairer {
 
 pub fn Pairer.new(axis: Axis, outward: Outward) -> Pairer { Pairer { axis, outward } }
 
+// Does what `add` would, in the two commonest cases that leave nothing to report, and returns
+// whether this was one. They are a first stroke out, and the plain return of a movement that began
+// before `since`, which has been counted already on some other axis.
+pub inline fn Pairer.skim(edit self, stroke: Stroke, since: Int) -> Bool {
+  swing = @swing(stroke.from, stroke.to)
+  attempt = @attempt else {
+    if swing <= 0 { return true }
+    if @flung_from is not none { return false }
+    @attempt = Attempt { home: stroke.from, far: stroke.to }
+    return true
+  }
+
+  if swing > 0 or attempt.home.frame >= since or attempt.resumed is not none { return false }
+  if stroke.to.frame > attempt.home.frame + longest_cycle or attempt.back is not none {
+    return false
+  }
+
+  out = @swing(attempt.home, attempt.far)
+  if @axis is :vertical {
+    lift = min(out, 2 * attempt.far.level(:vertical).abs())
+    if lift <= 0 or -swing * 5 < lift * 3 { return false }
+  } else if out <= 0 or @swing(stroke.to, attempt.far) * 4 < out * 3 or is_flung_at(stroke.to) {
+    return false
+  }
+
+  @attempt = none
+  @flung_from = none
+  true
+}
+
 // Strokes have to come in order, and not overlap.
 pub fn Pairer.add(edit self, stroke: Stroke) -> Outcome? {
   // It takes an earlier stroke out, and this one back. The next cycle needs a new stroke out.
@@ -195,6 +225,10 @@ pub fn Pairer.under_way(self) -> Leg? {
   @attempt.map(attempt => @leg_out(attempt.home, attempt.far))
 }
 
+pub fn Pairer.set_off_before(self, frame: Int) -> Bool {
+  @attempt is some(attempt) and attempt.home.frame < frame
+}
+
 // The last frame at which that movement can still come back.
 pub fn Pairer.deadline(self) -> Int? { @attempt.map(Attempt.deadline) }
 
@@ -246,17 +280,12 @@ fn Pairer.come_back(edit self, attempt: Attempt, stroke: Stroke) -> Outcome? {
 
   is_flung = @axis is not :vertical and is_flung_at(stroke.to)
   is_whole = out.sway * 4 >= back.sway * 3
-  @flung_from = if is_flung and is_whole { Point { ..home, frame: back.end } } else { none }
-
+  flung_from: Point? = if is_flung and is_whole { Point { ..home, frame: back.end } } else { none }
+  drift = tilt_between(home, stroke.to)
+  cycle = Cycle { axis: @axis, gauge: stroke_gauge(@axis), out, back, far: attempt.far, drift }
+  @flung_from = flung_from
   @attempt = none
-  :returned(Cycle {
-    axis: @axis,
-    gauge: stroke_gauge(@axis),
-    out,
-    back,
-    far: attempt.far,
-    drift: tilt_between(home, stroke.to),
-  })
+  :returned(cycle)
 }
 
 // Swings that run on are all measured from where the first set off. The last one stops there, and
@@ -282,7 +311,7 @@ fn Pairer.nearest_home(self, attempt: Attempt, end: Point) -> Point {
 
 fn Attempt.deadline(self) -> Int { (@resumed else @home).frame + longest_cycle }
 
-fn Pairer.leg_out(self, home: Point, far: Point) -> Leg {
+inline fn Pairer.leg_out(self, home: Point, far: Point) -> Leg {
   var swing = @swing(home, far)
 
   // A lift's push merges with the brake of the lift before it, which may have been much harder.
@@ -291,7 +320,7 @@ fn Pairer.leg_out(self, home: Point, far: Point) -> Leg {
   Leg { start: home.frame, end: far.frame, swing, sway: tilt_between(home, far), lightening }
 }
 
-fn Pairer.leg_back(self, far: Point, back: Stroke) -> Leg {
+inline fn Pairer.leg_back(self, far: Point, back: Stroke) -> Leg {
   // A turn is measured from as far as it got. A lift's return begins with a push of its own.
   from = if @axis is :vertical { back.from } else { far }
   Leg {
@@ -415,5 +444,6 @@ pub fn tilt_between(a: Point, b: Point) -> Int {
     squares += difference * difference
   }
 
-  squares.isqrt()
+  // A float's root is exact enough below this, and much quicker.
+  if squares < 1 << 50 { F64(squares).sqrt().to_int_clamped(0, 1 << 25) } else { squares.isqrt() }
 }

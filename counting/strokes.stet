@@ -1,5 +1,5 @@
-// Joins one axis's turning points into strokes. A stroke is a movement in one direction.
-import ../signal/filter { Axis, Point, Trend, Turn }
+// Joins each axis's turning points into strokes. A stroke is a movement in one direction.
+import ../signal/filter { Axis, Point, Trends, Turn }
 import ../signal/frames { frames_per_second }
 
 // A smaller change of level than this is noise.
@@ -16,43 +16,78 @@ pub data Stroke { from: Point, to: Point } where from.frame <= to.frame
 
 pub fn Stroke.change(self, axis: Axis) -> Int { @to.level(axis) - @from.level(axis) }
 
+const vertical = Int(Axis.vertical)
+const any_level: i32 = -2_000_000_000
+const least_changes: [i32; 4] = [least_swing, least_swing, least_swing, 1]
+const least_peaks: [i32; 4] = [any_level, any_level, any_level, least_force]
+
 pub type StrokeFinder {
-  axis: Axis,
-  trend: Trend = :flat,
-  trend_start: Point = Point { frame: 0, levels: [0; 4] },
+  trends: Trends = Trends {},
+  // Where each axis's trend began. The last is a spare, so that they can be set without branches.
+  starts: [Point; 5] = [Point { frame: 0, levels: [0; 4] }; 5],
+  // Each axis's own level there.
+  start_levels: [i32; 4] = [0; 4],
   // The latest peak of force, on the vertical axis.
   push: Point? = none,
 }
 
-pub fn StrokeFinder.new(axis: Axis) -> StrokeFinder { StrokeFinder { axis } }
+pub fn StrokeFinder.new() -> StrokeFinder { StrokeFinder {} }
 
-// Returns the stroke that ends at this turn, if one does. Turns have to come in order.
-pub fn StrokeFinder.add(edit self, turn: Turn) -> Stroke? {
-  trend = turn.trends.on(@axis)
-  if trend == @trend { return none }
-  slope = Stroke { from: replace(edit @trend_start, turn.point), to: turn.point }
-  if replace(edit @trend, trend) is :flat { return none }
-  if @axis is :vertical { return @lift_ended_by(slope) }
-  if slope.change(@axis).abs() >= least_swing { slope } else { none }
+// Returns a bit for each axis whose stroke ends at this turn. Turns have to come in order, and each
+// has to be passed once its strokes have been read.
+pub inline fn StrokeFinder.strokes_at(edit self, turn: Turn) -> u64 {
+  var changes = [i32(0); 4], large: u32 = 0
+  for k in 0..4 { changes[k] = turn.point.levels[k] - @start_levels[k] }
+  for k in 0..4 {
+    // A peak of force is measured from plain gravity, and has to have grown away from it.
+    (change, level) = (changes[k], turn.point.levels[k])
+    is_high = (change >= least_changes[k]) & (level >= least_peaks[k])
+    is_low = (change <= -least_changes[k]) & (level <= -least_peaks[k])
+    large |= if is_high | is_low { u32(1) << k } else { 0 }
+  }
+
+  ended = u64(large) & turn.trends.axes_unlike(@trends) & @trends.axes_unlike(Trends {})
+  if ended >> vertical == 0 or @ends_lift(turn.point, Int(changes[vertical]).abs()) { return ended }
+  ended ^ (1 << vertical)
+}
+
+pub inline fn StrokeFinder.stroke_to(self, axis: Axis, end: Point) -> Stroke {
+  Stroke { from: @starts[Int(axis)], to: end }
+}
+
+pub inline fn StrokeFinder.pass(edit self, turn: Turn) {
+  changed = turn.trends.axes_unlike(@trends)
+  for axis in 0..vertical {
+    @starts[4 - (4 - axis) * Int((changed >> axis) & 1)] = turn.point
+  }
+
+  var levels = [i32(0); 4]
+  for k in 0..4 {
+    levels[k] = if u32(changed) & (u32(1) << k) != 0 {
+      turn.point.levels[k]
+    } else {
+      @start_levels[k]
+    }
+  }
+
+  (@start_levels, @trends) = (levels, turn.trends)
 }
 
 // The vertical axis shows force and not position. A lift is a push and then a brake, so it runs
 // from a peak on one side of gravity to a peak on the other. Easing off between two peaks on the
-// same side is only a pause.
-fn StrokeFinder.lift_ended_by(edit self, slope: Stroke) -> Stroke? {
-  force = slope.to.level(:vertical)
-  growth = slope.change(:vertical) * force.sign()
-  if growth <= 0 or force.abs() < least_force { return none }
-
-  var lift: Stroke? = none
-  if @push is some(push) and slope.to.frame - push.frame <= longest_lift {
+// same side is only a pause. This notes a peak, and returns whether it's a lift's brake.
+inline fn StrokeFinder.ends_lift(edit self, peak: Point, growth: Int) -> Bool {
+  force = peak.level(:vertical)
+  var is_brake = false
+  if @push is some(push) and peak.frame - push.frame <= longest_lift {
     earlier = push.level(:vertical)
-    if force.abs() * force_ratio < earlier.abs() { return none }
-    if force.sign() != earlier.sign() { lift = Stroke { from: push, to: slope.to } }
+    if force.abs() * force_ratio < earlier.abs() { return false }
+    is_brake = force * earlier < 0
+    @starts[vertical] = push
   } else if growth < least_force {
-    return none  // This is noise on top of an error in gravity, which is still being measured.
+    return false  // This is noise on top of an error in gravity, which is still being measured.
   }
 
-  @push = slope.to
-  lift
+  @push = peak
+  is_brake
 }

@@ -8,10 +8,14 @@ fn directions(wrist: Wrist, axis: Axis) -> List<Int> {
   framer.push(wrist.samples, frame => filter.push(frame, finding => found.push(finding)))
   filter.flush(finding => found.push(finding))
 
-  var finder = StrokeFinder(axis), signs = List<Int>()
+  var finder = StrokeFinder(), signs = List<Int>()
   for finding in found {
     :turn(turn) = finding else continue
-    if finder.add(turn) is some(stroke) { signs.push(stroke.change(axis).sign()) }
+    if (finder.strokes_at(turn) >> Int(axis)) & 1 == 1 {
+      signs.push(finder.stroke_to(axis, turn.point).change(axis).sign())
+    }
+
+    finder.pass(turn)
   }
 
   signs

@@ -1,4 +1,5 @@
 // Follows the turning points and straight moves of every axis, and opens, counts and ends sets.
+import masks
 import ../signal/filter { Axis, Finding, Turn }
 import ../signal/frames { SampleRate, duration_of, frames_per_second, position_of }
 import ../signal/moves { Move, move_delay }
@@ -9,7 +10,7 @@ import ./opening { Opener, Opening }
 import ./options { Options }
 import ./outbox { Outbox }
 import ./pairing { Cycle, Gauge, Leg, MovePairer, Outcome, Outward, Pairer, stroke_gauge }
-import ./strokes { StrokeFinder }
+import ./strokes { Stroke, StrokeFinder }
 import ./trail { Trail }
 
 // A sensor that's no faster than the quickest tremor can read it as a slow wave, just like a gentle
@@ -21,10 +22,10 @@ pub type Tracker {
   rate: SampleRate,
   options: Options,
   rest_frames: Int,
-  finders: List<StrokeFinder>,
+  finder: StrokeFinder = StrokeFinder(),
   // Nothing says which way is outward until a set opens, so each axis is paired both ways.
-  pairers: List<[Pairer; 2]>,
-  move_pairers: List<[MovePairer; 2]>,
+  pairers: [[Pairer; 2]; 4],
+  move_pairers: [[MovePairer; 2]; 4],
   trail: Trail = Trail(),
   opener: Opener,
   // A set of turns doesn't begin until the last turn of its opening is home.
@@ -43,12 +44,13 @@ pub fn Tracker.new(rate: SampleRate, options: Options) -> Tracker {
     rate,
     options,
     rest_frames,
-    finders: Axis.all.map(axis => StrokeFinder(axis)),
-    pairers: Axis.all.map(axis => [Pairer(axis, :rising), Pairer(axis, :falling)]),
-    move_pairers: Axis.all.map(axis => [MovePairer(axis, :rising), MovePairer(axis, :falling)]),
+    pairers: by_axis(axis => [Pairer(axis, :rising), Pairer(axis, :falling)]),
+    move_pairers: by_axis(axis => [MovePairer(axis, :rising), MovePairer(axis, :falling)]),
     opener: Opener(options.opening_repetitions, rest_frames),
   }
 }
+
+fn by_axis<T>(make: fn(Axis) -> T) -> [T; 4] { [make(:x), make(:y), make(:z), make(:vertical)] }
 
 pub inline fn Tracker.add(edit self, finding: Finding, edit outbox: Outbox) {
   now = finding.frame()
@@ -62,16 +64,16 @@ pub inline fn Tracker.add(edit self, finding: Finding, edit outbox: Outbox) {
   outbox.date(now)
 }
 
-fn Tracker.add_turn(edit self, turn: Turn, edit events: List<Event>) {
+inline fn Tracker.add_turn(edit self, turn: Turn, edit events: List<Event>) {
   @trail.add(turn)
-  for axis in Axis.all {
-    stroke = @finders[Int(axis)].add(turn) else continue
-    for outward in Outward.all {
-      outcome = @pairers[Int(axis)][Int(outward)].add(stroke) else continue
-      @add_outcome(axis, stroke_gauge(axis), outward, outcome, edit events)
-    }
+  var ended = @finder.strokes_at(turn)
+  while ended != 0 {
+    axis = Axis.all[masks.first_set_bit(ended)]
+    @add_stroke(axis, @finder.stroke_to(axis, turn.point), edit events)
+    ended = masks.clear_first_set_bit(ended)
   }
 
+  @finder.pass(turn)
   @follow_return(edit events)
   if @waiting is not none {
     @begin_set_if_home(edit events)
@@ -79,22 +81,38 @@ fn Tracker.add_turn(edit self, turn: Turn, edit events: List<Event>) {
   }
 }
 
-fn Tracker.follow_return(edit self, edit events: List<Event>) {
+inline fn Tracker.add_stroke(edit self, axis: Axis, stroke: Stroke, edit events: List<Event>) {
+  if not @pairers[Int(axis)][0].skim(stroke, @announced_until) {
+    @pair(axis, :rising, stroke, edit events)
+  }
+
+  if not @pairers[Int(axis)][1].skim(stroke, @announced_until) {
+    @pair(axis, :falling, stroke, edit events)
+  }
+}
+
+fn Tracker.pair(edit self, axis: Axis, outward: Outward, stroke: Stroke, edit events: List<Event>) {
+  outcome = @pairers[Int(axis)][Int(outward)].add(stroke)
+  if outcome is some(found) {
+    @add_outcome(axis, stroke_gauge(axis), outward, found, edit events)
+  }
+}
+
+inline fn Tracker.follow_return(edit self, edit events: List<Event>) {
   edit set = @set else return
   if set.home is none { return }
-  has_arrived = set.follow_return(@trail, edit events)
+  has_arrived = set.is_away() and set.follow_return(@trail, edit events)
 
   // Whatever seemed to set off during a late return mustn't take the next repetition with it.
   edit pairer = @pairers[Int(set.usual.axis)][Int(set.outward)]
-  if pairer.under_way() is some(out) and out.start < set.end {
-    pairer = Pairer(set.usual.axis, set.outward)
-  }
+  if pairer.set_off_before(set.end) { pairer = Pairer(set.usual.axis, set.outward) }
 
   if has_arrived { @mark_announced(set.end) }
 }
 
 fn Tracker.add_move(edit self, move: Move, edit events: List<Event>) {
   for axis in Axis.all {
+    if move.millimeters[Int(axis)] == 0 { continue }
     for outward in Outward.all {
       outcome = @move_pairers[Int(axis)][Int(outward)].add(move) else continue
       @add_outcome(axis, :distance, outward, outcome, edit events)
@@ -197,9 +215,9 @@ fn Tracker.add_cycle(edit self, outward: Outward, cycle: Cycle, edit events: Lis
 // Other axes see the dips of a turn that hasn't come back, and mustn't make a set of them.
 fn Tracker.is_dip(self, cycle: Cycle) -> Bool {
   set = @set else return false
-  is_out = set.last_chance() is not none
-    or (@under_way(set) is some((out, _)) and set.is_continued_by(out))
-  is_out and set.home?.spans(cycle) == true
+  home = set.home else return false
+  home.spans(cycle)
+    and (set.is_away() or (@under_way(set) is some((out, _)) and set.is_continued_by(out)))
 }
 
 fn Tracker.try_to_begin_set(edit self, edit events: List<Event>) {

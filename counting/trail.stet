@@ -1,6 +1,6 @@
 // Remembers the latest turning points of all the axes together, which show where the wrist has
 // been.
-import ../signal/filter { Axis, Point, Turn }
+import ../signal/filter { Point, Trends, Turn }
 
 // That's about half a minute of exercise.
 const most_marks = 256
@@ -12,50 +12,59 @@ const shortest_rest = 9
 const longest_setting_off = 28
 const early_frames = 2
 
-// `is_steady` says that the posture holds from here until the next mark.
-data Mark { point: Point, is_steady: Bool }
-
 // The way from one mark to the next.
 pub data Step { from: Point, to: Point, ends_steady: Bool }
 
-pub type Trail { marks: Deque<Mark> }
+// A ring of marks. A steady one says that the posture holds from there until the next.
+pub type Trail {
+  points: [Point; most_marks] = [Point { frame: 0, levels: [0; 4] }; most_marks],
+  steady: [Bool; most_marks] = [true; most_marks],
+  newest: Size = 0,
+}
 
 // A stream begins as if from a rest.
-pub fn Trail.new() -> Trail {
-  var marks = Deque<Mark>()
-  marks.push_back(Mark { point: Point { frame: 0, levels: [0; 4] }, is_steady: true })
-  Trail { marks }
+pub fn Trail.new() -> Trail { Trail {} }
+
+pub inline fn Trail.add(edit self, turn: Turn) {
+  is_steady = turn.trends.axes_unlike(Trends {}) & 0b111 == 0
+  if is_steady & @steady[@newest % most_marks] { return }
+  @newest += 1
+  (@points[@newest % most_marks], @steady[@newest % most_marks]) = (turn.point, is_steady)
 }
 
-pub fn Trail.add(edit self, turn: Turn) {
-  is_steady = [Axis.x, :y, :z].all(axis => turn.trends.on(axis) is :flat)
-  if is_steady and @marks.last()?.is_steady == true { return }
-  if @marks.size == most_marks { _ = @marks.pop_front() }
-  @marks.push_back(Mark { point: turn.point, is_steady })
-}
+inline fn Trail.point(self, mark: Size) -> read Point { @points[mark % most_marks] }
+
+inline fn Trail.oldest(self) -> Size { max(0, @newest + 1 - most_marks) }
 
 // Where the wrist had been resting, if a turn that began at this frame set off from a rest.
 pub fn Trail.rest_before(self, frame: Int) -> Point? {
-  for i in reverse 1..@marks.size {
-    (before, point) = (@marks[i - 1], @marks[i].point)
-    if point.frame > frame + early_frames { continue }
-    if point.frame < frame - longest_setting_off { break }
-    if before.is_steady and point.frame - before.point.frame >= shortest_rest { return point }
+  for mark in reverse @oldest()..@newest {
+    (start, end) = (@point(mark).frame, @point(mark + 1).frame)
+    if end < frame - longest_setting_off { break }
+    is_rest = @steady[mark % most_marks] & (end - start >= shortest_rest)
+    if is_rest & (end <= frame + early_frames) { return @point(mark + 1) }
   }
 
   none
 }
 
 // The steps that end after `start` and begin before `end`, in order.
-pub fn Trail.steps(self, start: Int, end: Int) -> List<Step> {
-  var steps: List<Step> = []
-  for i in reverse 1..@marks.size {
-    (from, to) = (@marks[i - 1].point, @marks[i])
-    if to.point.frame <= start { break }
-    if from.frame < end {
-      steps.push(Step { from, to: to.point, ends_steady: to.is_steady })
+pub inline fn Trail.steps(self, start: Int, end: Int) -> Steps {
+  var mark = @newest
+  while mark > @oldest() and @point(mark).frame > start { mark -= 1 }
+  Steps { trail: self, mark, end }
+}
+
+pub type Steps { trail: read Trail, mark: Size, end: Int }
+
+pub Steps is Iterator {
+  inline fn next(edit self) -> Step? {
+    if @mark == @trail.newest or @trail.point(@mark).frame >= @end { return none }
+    @mark += 1
+    Step {
+      from: @trail.point(@mark - 1),
+      to: @trail.point(@mark),
+      ends_steady: @trail.steady[@mark % most_marks],
     }
   }
-
-  steps.reversed()
 }

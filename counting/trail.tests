@@ -22,5 +22,5 @@ test "a turn sets off from a rest only if the posture had held just before" {
 test "steps cover the frames that are asked for, and old ones are forgotten" {
   trail = trail_of(List.filled_by(1000, i => (10 * (i + 1), true)))
   expect trail.steps(9005, 9025).map(step => step.to.frame) == [9010, 9020, 9030]
-  expect trail.steps(0, 5000).is_empty()
+  expect trail.steps(0, 5000).count() == 0
 }

@@ -39,6 +39,12 @@ pub fn Trends.on(self, axis: Axis) -> Trend {
   }
 }
 
+// A bit for each axis whose trend differs.
+pub inline fn Trends.axes_unlike(self, other: Trends) -> u64 {
+  bits = @bits ^ other.bits
+  (bits | (bits >> 16)) & 15
+}
+
 // A point where some axis starts or stops rising or falling, and the trends from there on. A local
 // high is where a rise stops, and a low is where a fall does.
 pub data Turn { point: Point, trends: Trends }
@@ -67,6 +73,9 @@ const gravity_pull: F32 = 250.0
 
 // A shorter reading is close to free fall, as in a jump, and its direction is mostly noise.
 const least_length: F32 = 500.0
+
+// That's more than the length of any 16-bit reading.
+const most_level = 60_000
 
 // A slope is the change over this many frames, so steady gravity cancels out of it on every axis.
 const slope_window = 6
@@ -182,7 +191,7 @@ fn Filter.last_turn(self) -> Turn? {
 }
 
 // Takes a bit for each slot that has a turn.
-inline fn Filter.visit_findings(edit self, turns: u64, end: Slot, visit: fn(Finding)) {
+simd fn Filter.visit_findings(edit self, turns: u64, end: Slot, visit: fn(Finding)) {
   var left = turns & ((u64(1) << end) - (u64(1) << @filtered)), taken = 0
   @find_moves(end)
   loop {
@@ -213,10 +222,15 @@ pub fn Finding.frame(self) -> Int {
 inline fn Filter.point_at(self, slot: Int) -> Point {
   require -history <= slot < room
 
-  var levels = [i32(0); 4]
-  for axis in 0..4 {
-    level = @levels[4 * (history + slot) + axis].to_int() else panic("a level is finite")
-    levels[axis] = i32(level)
+  var levels = [i32(0); 4], is_in_range: u32 = 0
+  exact = quad_by(k => @levels[4 * (history + slot) + k])
+  for k in 0..4 {
+    is_in_range |= if exact[k].abs() < F32(most_level) { u32(1) << k } else { 0 }
+  }
+
+  if is_in_range != 0b1111 { panic("a level comes from 16-bit samples") }
+  for k in 0..4 {
+    levels[k] = i32(exact[k].to_int_clamped(-most_level, most_level))
   }
 
   Point { frame: @first_frame + slot - level_span / 2, levels }
