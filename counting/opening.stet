@@ -1,10 +1,11 @@
 // Tells the start of a set from fidgeting, and picks the axis to count it on. A set opens when one
 // axis shows several cycles in a row that are alike in size and in time.
+import masks
 import ../signal/filter { Axis }
 import ../signal/frames { frames_per_second }
 import ./options { OpeningRepetitions }
 import ./pairing { Cycle, Gauge, Outward, lift_distance, stroke_gauge, tilt_between }
-import ./usual { Usual, Verdict, is_jolt, median }
+import ./usual { Usual, Verdict, is_jolt, median_by }
 
 // Anything quicker is shaking or waving.
 const shortest_cycle = frames_per_second * 4 / 5
@@ -50,11 +51,29 @@ type Chain {
   streak: List<Cycle> = [],
 }
 
+// A set of chains has a bit for each.
+type ChainSet = u16
+
+const stroke_chains: ChainSet = 0x00ff
+
+inline fn each_in(set: ChainSet, visit: fn(Int)) {
+  var left = u64(set)
+  while left != 0 {
+    visit(masks.first_set_bit(left))
+    left = masks.clear_first_set_bit(left)
+  }
+}
+
 pub type Opener {
   needed: OpeningRepetitions,
   rest_frames: Int,
   // The chains of strokes, and then those of straight moves.
   chains: List<Chain>,
+  // The chains that have any cycles, and those whose streaks are long enough to open a set.
+  used: ChainSet = 0,
+  long: ChainSet = 0,
+  // Room to work out a streak in.
+  spare: List<Cycle> = [],
   // Where the latest cycle began, and where the latest one of strokes ended.
   latest_start: Size = 0,
   latest_end: Size = 0,
@@ -75,7 +94,8 @@ pub fn Opener.add(edit self, outward: Outward, cycle: Cycle) {
   if cycle.gauge is not :distance { @latest_end = cycle.back.end }
 
   first = if cycle.gauge is :distance { @chains.size / 2 } else { 0 }
-  edit chain = @chains[first + 2 * Int(cycle.axis) + Int(outward)]
+  index = first + 2 * Int(cycle.axis) + Int(outward)
+  edit chain = @chains[index]
   if chain.cycles.last() is some(last) and cycle.out.start - last.back.end > @rest_frames {
     chain.clear()
   }
@@ -85,14 +105,21 @@ pub fn Opener.add(edit self, outward: Outward, cycle: Cycle) {
   chain.cycles.push(cycle)
 
   // One lesser movement doesn't end a streak, which may go on after it.
-  streak = streak_ending(chain.cycles)
-  is_lesser = chain.streak.size > 1 and Usual.of(chain.streak).judge(cycle) is :short | :ripple
-  if streak.size > 1 or not is_lesser { chain.streak = streak }
+  find_streak(chain.cycles, edit @spare)
+  goes_on = @spare.size == 1
+    and chain.streak.size > 1
+    and Usual.of(chain.streak).judge(cycle) is :short | :ripple
+  if not goes_on { swap(edit chain.streak, edit @spare) }
+
+  bit = u16(1) << index
+  @used |= bit
+  @long = if chain.streak.size >= @needed { @long | bit } else { @long & ~bit }
 }
 
 // Forgets every cycle so far, because that movement has been accounted for.
 pub fn Opener.clear(edit self) {
-  for edit chain in @chains { chain.clear() }
+  each_in(@used, index => @chains[index].clear())
+  (@used, @long) = (0, 0)
 }
 
 fn Chain.clear(edit self) {
@@ -106,51 +133,78 @@ pub fn Opener.opening(self) -> Opening? {
   // One movement never starts a set, however large it is and however many axes saw it.
   claim if @chains.all(chain => chain.cycles.size <= 1) { result is none }
 
-  straight = @chains.filter(chain => @live_streak(chain) > 0 and chain.is_straight())
-  by_strokes =
-    @clearest_opening(@chains[..@chains.size / 2]) else return @clearest_opening(straight)
+  if @long == 0 { return none }
+  live = @those_of(@used, chain => @is_live(chain))
+  straight = @those_of(live & ~stroke_chains, Chain.is_straight)
+  by_strokes = @clearest_opening(live & stroke_chains) else return @clearest_opening(straight)
 
   // A straight move makes strokes too, which end sooner. But they miss a slow move and misread a
   // level one, so if the same movement has been seen as straight moves, the set waits for those.
-  if straight.any(chain => chain.covers(by_strokes)) {
+  if @those_of(straight, chain => chain.covers(by_strokes)) != 0 {
     @clearest_opening(straight)
   } else {
     by_strokes
   }
 }
 
-fn Opener.clearest_opening(self, chains: [Chain]) -> Opening? {
+fn Opener.clearest_opening(self, live: ChainSet) -> Opening? {
   claim if result is some(opening) { opening.movements.count(each => each.is_full) >= @needed }
-  claim if chains.all(chain => chain.cycles.size <= 1) { result is none }
+  claim if @chains.all(chain => chain.cycles.size <= 1) { result is none }
 
-  longest = chains.map(chain => @live_streak(chain)).max() else return none
-  if longest < @needed { return none }
+  long = live & @long
+  if long == 0 { return none }
 
   // The axes finish a cycle at slightly different moments, so a clearer one may be one behind.
-  enough = if longest == @needed { @needed - 1 } else { @needed }
-  latest = @latest_true_start(chains)
+  is_just_enough = @those_of(long, chain => chain.streak.size > @needed) == 0
+  enough = if is_just_enough { @needed - 1 } else { @needed }
+  latest = @latest_true_start(long)
   contenders =
-    chains.filter(chain => @live_streak(chain) >= enough and chain.cycles[0].out.start < latest)
-  ready = contenders.filter(chain => chain.streak.size >= @needed)
-  best = try ready.max_by(Chain.clarity)
-  for chain in contenders {
-    is_behind = ready.all(other => other.axis != chain.axis)
-    if is_behind and chain.clarity() * 97 > best.clarity() * 100 { return none }
-  }
+    @those_of(live, chain => chain.streak.size >= enough and chain.cycles[0].out.start < latest)
+  ready = contenders & long
+  (best, clarity) = try @clearest(ready)
+  rivals = @those_of(contenders & ~ready, chain => {
+    is_behind = @those_of(ready, other => other.axis == chain.axis) == 0
+    is_behind and chain.clarity() * 97 > clarity * 100
+  })
+
+  if rivals != 0 { return none }
 
   // Both directions see the same movement, half a cycle apart. The earlier began where it rests.
-  directions = contenders.filter(chain => chain.axis == best.axis)
-  openings = directions.filter_map(chain => chain.opening(@needed))
-  openings.min_by(Opening.start)
+  var earliest: Opening? = none
+  for index in [best & ~1, best | 1] {
+    if (contenders >> index) & 1 == 0 { continue }
+    opening = @chains[index].opening(@needed) else continue
+    if earliest is some(other) and other.start() <= opening.start() { continue }
+    earliest = opening
+  }
+
+  earliest
+}
+
+inline fn Opener.those_of(self, set: ChainSet, test: fn(Chain) -> Bool) -> ChainSet {
+  var those: ChainSet = 0
+  each_in(set, index => those |= u16(test(@chains[index])) << index)
+  those
+}
+
+// The first of the clearest chains, and its clarity.
+fn Opener.clearest(self, set: ChainSet) -> (Int, Int)? {
+  var best: (Int, Int)? = none
+  each_in(set, index => {
+    clarity = @chains[index].clarity()
+    if not (best is some((_, highest)) and highest >= clarity) { best = (index, clarity) }
+  })
+
+  best
 }
 
 // An axis may see flung swings only from their far ends, half a cycle late. It can't be the one to
 // count on, however clear it is.
-fn Opener.latest_true_start(self, chains: [Chain]) -> Int {
-  ready = chains.filter(chain => @live_streak(chain) >= @needed)
-  if ready.max_by(Chain.clarity) is some(lead)
-      and lead.streak[0].is_flung()
-      and lead.opening(@needed) is some(opening) {
+fn Opener.latest_true_start(self, ready: ChainSet) -> Int {
+  if @those_of(ready, chain => chain.streak[0].is_flung()) != 0
+      and @clearest(ready) is some((lead, _))
+      and @chains[lead].streak[0].is_flung()
+      and @chains[lead].opening(@needed) is some(opening) {
     out = opening.movements[0].cycle.out
     return out.end - out.frames() / 3
   }
@@ -158,12 +212,12 @@ fn Opener.latest_true_start(self, chains: [Chain]) -> Int {
   Int.max_value()
 }
 
-fn Opener.live_streak(self, chain: Chain) -> Int {
-  newest = chain.streak.first() else return 0
+fn Opener.is_live(self, chain: Chain) -> Bool {
+  newest = chain.streak.first() else return false
 
   // A straight move is found late, so its chain may still be about to see the latest cycle.
   now = if chain.gauge is :distance { @latest_start } else { @latest_end }
-  if now - newest.back.end > @rest_frames { 0 } else { chain.streak.size }
+  now - newest.back.end <= @rest_frames
 }
 
 fn could_be_exercise(cycle: Cycle) -> Bool {
@@ -196,9 +250,10 @@ fn is_wide_swing(cycle: Cycle) -> Bool {
   cycle.gauge is :tilt and cycle.is_flung() and cycle.out.sway >= least_wide_sway
 }
 
-// The cycles that are like the last one, going back over any ripples and one short movement.
-fn streak_ending(cycles: [Cycle]) -> List<Cycle> {
-  var streak = List<Cycle>(), has_skipped = false
+// Finds the cycles that are like the last one, going back over any ripples and one short movement.
+fn find_streak(cycles: [Cycle], edit streak: List<Cycle>) {
+  streak.clear()
+  var has_skipped = false
   for cycle in reverse cycles {
     if streak.all(other => are_alike(cycle, other)) {
       streak.push(cycle)
@@ -211,8 +266,6 @@ fn streak_ending(cycles: [Cycle]) -> List<Cycle> {
       :full | :short | :unrelated => break
     }
   }
-
-  streak
 }
 
 fn are_alike(a: Cycle, b: Cycle) -> Bool {
@@ -251,13 +304,12 @@ fn Chain.clarity(self) -> Int {
 
 // Whether the streak is of straight moves that can open a set.
 fn Chain.is_straight(self) -> Bool {
-  if @gauge is not :distance { return false }
   usual = Usual.of(@streak)
   if @axis is :vertical {
     // Both directions of the axis have to agree on this, so it takes the sway of both legs.
-    sway = median(@streak.map(cycle => (cycle.out.sway + cycle.back.sway) / 2))
+    sway = median_by(@streak, cycle => (cycle.out.sway + cycle.back.sway) / 2)
     if usual.swing >= long_lift and sway * 5 <= usual.swing * 6 { return true }
-    if median(@streak.map(Cycle.moving_frames)) < quick_lift { return false }
+    if median_by(@streak, Cycle.moving_frames) < quick_lift { return false }
   }
 
   least = if usual.working_frames > slow_cycle { least_slow_distance } else { least_distance }

@@ -18,6 +18,7 @@ pub fn Outbox.take_before(edit self, frame: Int) -> List<Event> {
   count = @frames.find_where(dated => dated >= frame) else @frames.size
   if count == 0 { return [] }
   @frames.remove_range(0, count)
+  if count == @events.size { return replace(edit @events, []) }
   later = @events.split_off(count)
   replace(edit @events, later)
 }

@@ -33,9 +33,9 @@ pub fn Usual.of(cycles: [Cycle]) -> Usual {
   Usual {
     axis: cycles[0].axis,
     gauge: cycles[0].gauge,
-    swing: median(cycles.map(cycle => cycle.swing())),
-    working_frames: median(cycles.map(working_frames_of)),
-    sway: median(cycles.map(cycle => cycle.out.sway)),
+    swing: median_by(cycles, Cycle.swing),
+    working_frames: median_by(cycles, working_frames_of),
+    sway: median_by(cycles, cycle => cycle.out.sway),
   }
 }
 
@@ -121,4 +121,14 @@ pub fn median(values: [Int]) -> Int {
   require not values.is_empty()
 
   values.sorted()[values.size / 2]
+}
+
+// There are seldom more than three cycles, and those need no list.
+pub inline fn median_by(cycles: [Cycle], value: fn(Cycle) -> Int) -> Int {
+  require not cycles.is_empty()
+
+  if cycles.size > 3 { return median(cycles.map(cycle => value(cycle))) }
+  (first, last) = (value(cycles[0]), value(cycles[cycles.size - 1]))
+  if cycles.size < 3 { return max(first, last) }
+  value(cycles[1]).clamp(min(first, last), max(first, last))
 }

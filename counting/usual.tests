@@ -18,3 +18,8 @@ test verdict {
   :vertical, 400, 160 => :full
   :vertical, 1000, 70 => :short
 }
+
+test "the quick median is the sorted one" (first: u8, others: List<u8>) {
+  cycles = ([first] + others.first_items(each(0..5))).map(swing => cycle_at(0, Int(swing) + 1))
+  expect median_by(cycles, Cycle.swing) == median(cycles.map(Cycle.swing))
+}
