@@ -11,7 +11,10 @@
 import masks
 import ./frames { Frame, Framer, Sample }
 import ./moves { Move, MoveFinder }
-import ./rows { Quad, Row, greater, lanes, lesser, put_row, quad_by, row_at, row_by }
+import ./rows {
+  Quad, Row, all_four, bits_between, greater, lanes, lesser, put_row, quad_at, quad_bits, quad_by,
+  row_at, row_by,
+}
 import ./spans { frames_per_step }
 
 // x, y and z are the reading's direction on the sensor's own axes, and show the wrist turning, as
@@ -117,6 +120,8 @@ pub type Filter {
   moves: MoveFinder = MoveFinder(),
   // What the search for moves has found, until it's visited.
   found: List<Finding> = [],
+  // No reading from this frame on has had anything dropped from it.
+  knocks_until: Size = 0,
   // The frame in slot 0, and how many slots have a frame and have been filtered.
   first_frame: Size = 0,
   filled: Slot = 0,
@@ -192,7 +197,7 @@ fn Filter.last_turn(self) -> Turn? {
 
 // Takes a bit for each slot that has a turn.
 simd fn Filter.visit_findings(edit self, turns: u64, end: Slot, visit: fn(Finding)) {
-  var left = turns & ((u64(1) << end) - (u64(1) << @filtered)), taken = 0
+  var left = turns & bits_between(@filtered, end), taken = 0
   @find_moves(end)
   loop {
     // A slot's moves come before its turn. With no turn left, this slot is past them all.
@@ -222,13 +227,12 @@ pub fn Finding.frame(self) -> Int {
 inline fn Filter.point_at(self, slot: Int) -> Point {
   require -history <= slot < room
 
-  var levels = [i32(0); 4], is_in_range: u32 = 0
+  var levels = [i32(0); 4]
   exact = quad_by(k => @levels[4 * (history + slot) + k])
-  for k in 0..4 {
-    is_in_range |= if exact[k].abs() < F32(most_level) { u32(1) << k } else { 0 }
+  if not all_four(k => exact[k].abs() < F32(most_level)) {
+    panic("a level comes from 16-bit samples")
   }
 
-  if is_in_range != 0b1111 { panic("a level comes from 16-bit samples") }
   for k in 0..4 {
     levels[k] = i32(exact[k].to_int_clamped(-most_level, most_level))
   }
@@ -237,17 +241,20 @@ inline fn Filter.point_at(self, slot: Int) -> Point {
 }
 
 // Gives the search for moves each step's reading, up to this slot.
-simd fn Filter.find_moves(edit self, end: Slot) {
-  for slot in @filtered.round_up(frames_per_step)..end by frames_per_step {
-    reading = quad_by(k => @readings[4 * slot + k])
-    now = @time_of(slot)
-    is_under_way = @moves.add(
-      reading,
-      () => clipped_at(@raw, @steadied, slot),
-      move => @found.push(:move(move, now)),
-    )
-    if is_under_way { @found.push(:under_way(now)) }
+inline fn Filter.find_moves(edit self, end: Slot) {
+  for step in (@filtered + 1) / frames_per_step..(end + 1) / frames_per_step {
+    @moves.add(quad_at(@readings, 4 * frames_per_step * step))
   }
+
+  first = @first_frame + if @first_frame + @filtered < @knocks_until { @filtered } else { end }
+  @moves.flush(
+    (first + 1) / frames_per_step,
+    step => clipped_at(@raw, @steadied, frames_per_step * step - @first_frame),
+    (progress, step) => {
+      now = frames_per_step * step - trend_span / 2
+      @found.push(if progress is :settled(move) { :move(move, now) } else { :under_way(now) })
+    },
+  )
 
   @filtered = end
 }
@@ -292,8 +299,10 @@ simd fn Filter.filter_rows(edit self) -> (u64, Slot) {
 
   if @first_frame + @filtered == 0 { @fill_history_from_first_frame() }
   (first, last) = (@filtered / frames_per_row, (@filled - 1) / frames_per_row)
-  for row in first..=last { @drop_knocks(frames_per_row * row) }
-  for row in first..=last { @smooth_tremor(frames_per_row * row) }
+  for row in first..=last {
+    @smooth_tremor(frames_per_row * row, @drop_knocks(frames_per_row * row))
+  }
+
   for row in first..=last { @measure_lengths(frames_per_row * row) }
   for row in first..=last { @measure_gravity(frames_per_row * row) }
   var turns: u64 = 0
@@ -321,9 +330,14 @@ inline fn Filter.raw_row(self, slot: RowStart, age: Int) -> Row {
 
 // A mean would only spread a knock out, into something that looks like a quick movement. Other
 // frames are left as they are, since a median of tremor has slow waves in it.
-inline fn Filter.drop_knocks(edit self, slot: RowStart) {
+inline fn Filter.drop_knocks(edit self, slot: RowStart) -> Row {
   (oldest, older, middle) = (@raw_row(slot, 14), @raw_row(slot, 11), @raw_row(slot, 4))
   (a, b, c, d) = (@raw_row(slot, 8), @raw_row(slot, 6), @raw_row(slot, 2), @raw_row(slot, 0))
+
+  // The median lies among any three of the five, so it's usually plain that there's no knock.
+  gaps = row_by(k => greater((middle[k] - b[k]).abs(), (middle[k] - c[k]).abs()))
+  if masks.bitmask_x16(k => gaps[k] > least_knock) == 0 { return middle }
+
   steadied = row_by(k => {
     // low and high are the middle two of the four neighbors.
     one = greater(lesser(a[k], b[k]), lesser(c[k], d[k]))
@@ -336,7 +350,11 @@ inline fn Filter.drop_knocks(edit self, slot: RowStart) {
     if (middle[k] - median).abs() > least_knock + unrest { median } else { middle[k] }
   })
 
-  put_row(edit @steadied, 4 * (history + slot), steadied)
+  if masks.bitmask_x16(k => steadied[k] != middle[k]) != 0 {
+    @knocks_until = @first_frame + slot + frames_per_row + (level_span - knock_span)
+  }
+
+  steadied
 }
 
 // Whatever the two later neighbors are, the median is no further from a frame than one of the two
@@ -349,8 +367,8 @@ inline fn Filter.may_have_knock(self, slot: RowStart) -> Bool {
   masks.bitmask_x16(k => gaps[k] > bars[k]) != 0
 }
 
-inline fn Filter.smooth_tremor(edit self, slot: RowStart) {
-  steadied = row_at(@steadied, 4 * (history + slot))
+inline fn Filter.smooth_tremor(edit self, slot: RowStart, steadied: Row) {
+  put_row(edit @steadied, 4 * (history + slot), steadied)
   before = row_at(@steadied, 4 * (history + slot) - lanes)
   oldest = delayed<1>(row_at(@steadied, 4 * (history + slot) - 2 * lanes), before)
   newest = sums_of_four(before, steadied)
@@ -470,10 +488,9 @@ inline fn Filter.find_turns(edit self, row: Int, levels: Row) -> u64 {
   frames_with_bits(trends ^ before)
 }
 
-// Folds each frame's eight bits into its lowest, and the product brings those four together.
+// Folds each frame's eight bits into one.
 inline fn frames_with_bits(trends: u32) -> u64 {
   var bits = u64(trends | (trends >> 16))
   bits |= bits >> 2
-  bits |= bits >> 1
-  (((bits & 0x1111) * 0x249) >> 9) & 15
+  quad_bits(bits | (bits >> 1))
 }

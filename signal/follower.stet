@@ -95,6 +95,9 @@ pub fn Follower.is_under_way(self) -> Bool {
   @is_sure() and (@way_back is not none or @run.end == @now)
 }
 
+// Any other follower has nothing to say until the next fit, so its readings can wait for that.
+pub inline fn Follower.has_a_say(self) -> Bool { @is_sure() or @held is not none }
+
 // Without one, no move can have ended.
 pub inline fn Follower.has_way_back(self) -> Bool {
   @held is not none or (@is_sure() and @way_back is not none)

@@ -1,45 +1,71 @@
 // Remembers the last few seconds of readings, one for each step.
-import ./rows { Quad, quad_by }
+import ./rows { Quad, Row, lanes, put_quad, quad_at, quad_by, row_at }
 
-// That's the longest span and the wait for a better one, rounded up to a power of two.
-const kept = 64
+// Readings last as long as a follower can be left behind, and rests as long as a span. Each also
+// has room for a batch, and is a power of two.
+const kept_readings = 256
+const kept_rests = 64
 
 // A reading is x, y and z, and then their length. Each has the resting reading from just before it.
 pub type History {
-  readings: [Quad; kept] = [[0.0; 4]; kept],
-  rests: [Quad; kept] = [[0.0; 4]; kept],
+  readings: [F32; 4 * kept_readings] = [0.0; 4 * kept_readings],
+  rests: [F32; 4 * kept_rests] = [0.0; 4 * kept_rests],
   pub readonly steps: Size = 0,
 }
 
 pub fn History.new() -> History { History {} }
 
-pub inline fn History.add(edit self, rest: Quad, reading: Quad) {
-  (@readings[@steps % kept], @rests[@steps % kept]) = (reading, rest)
+pub inline fn History.add(edit self, reading: Quad) {
+  put_quad(edit @readings, 4 * (@steps % kept_readings), reading)
   @steps += 1
 }
 
-pub inline fn History.reading(self, step: Size) -> read Quad {
-  require @steps - kept <= step < @steps
-
-  @readings[step % kept]
+pub inline fn History.reading(self, step: Size) -> Quad {
+  quad_at(@readings, 4 * (step % kept_readings))
 }
 
-pub inline fn History.rest(self, step: Size) -> read Quad {
-  require @steps - kept <= step < @steps
+pub inline fn History.parts<n>(self, step: Size) -> [F32; n] {
+  var parts = [F32(0); n]
+  for axis in 0..n {
+    parts[axis] = @readings[4 * (step % kept_readings) + index_of<n>(axis)]
+  }
 
-  @rests[step % kept]
+  parts
 }
 
-pub fn History.set_rests<n>(edit self, rest: [F32; n]) {
-  for edit quad in @rests { set_part(edit quad, rest) }
+pub inline fn History.rest(self, step: Size) -> Quad { quad_at(@rests, 4 * (step % kept_rests)) }
+
+pub inline fn History.rest_part<n>(self, step: Size, axis: Int) -> F32 {
+  @rests[4 * (step % kept_rests) + index_of<n>(axis)]
+}
+
+// The readings and the rests of the four steps from `4 * row` on.
+pub inline fn History.rows(self, row: Size) -> (Row, Row) {
+  (
+    row_at(@readings, lanes * (row % (kept_readings / 4))),
+    row_at(@rests, lanes * (row % (kept_rests / 4))),
+  )
+}
+
+pub inline fn History.set_rest(edit self, step: Size, rest: Quad) {
+  put_quad(edit @rests, 4 * (step % kept_rests), rest)
+}
+
+pub simd fn History.set_rests<n>(edit self, rest: [F32; n]) {
+  for at in 0..@rests.size by lanes {
+    for k in 0..lanes {
+      @rests[at + k] = if (k % 4 == 3) == (n == 1) { rest[k % 4 % n] } else { @rests[at + k] }
+    }
+  }
 }
 
 pub simd fn History.mean(self, start: Size, end: Size) -> Quad {
-  require @steps - kept <= start < end <= @steps
+  require @steps - kept_readings <= start < end <= @steps
 
   var sums = [F32(0); 4]
   for step in start..end {
-    for k in 0..4 { sums[k] += @readings[step % kept][k] }
+    reading = @reading(step)
+    for k in 0..4 { sums[k] += reading[k] }
   }
 
   count = F32(end - start)

@@ -1,8 +1,9 @@
 // Finds straight moves, in which the wrist goes somewhere without turning, and measures them.
+import masks
 import ./follower { Follower, Travel, trail }
 import ./history { History, index_of, part_of }
-import ./posture { Posture, dot_of }
-import ./rows { Quad, greater }
+import ./posture { Posture, Times, dot_of, longest_batch }
+import ./rows { Quad, all_four, bits_between, greater }
 import ./spans { Expected, Fit, Spans, dot, frames_per_step, square_of }
 
 // A span is taken to be a move once no better one has ended for this many steps.
@@ -44,50 +45,89 @@ pub data Move {
   is_short: Bool = false,
 } where start <= end
 
+// A move that's being followed is `under_way` at each step until it's settled.
+pub type Progress = settled(Move) | under_way
+
 pub type MoveFinder {
   lifts: Search<1> = Search<1> {},
   level: Search<3> = Search<3> {},
   history: History = History(),
   posture: Posture = Posture(),
+  // The readings from this step on are waiting to be searched.
+  done: Size = 0,
 }
 
 pub fn MoveFinder.new() -> MoveFinder { MoveFinder {} }
 
-// Takes the next step's smoothed reading, with gravity left in, and visits any moves that it
-// settles. `clipped` is what was dropped from that reading as a knock.
-// Returns whether a move is known to have begun, and hasn't been visited yet.
-pub inline fn MoveFinder.add(
+// Queues the next step's smoothed reading, with gravity left in.
+pub inline fn MoveFinder.add(edit self, reading: Quad) { @history.add(reading) }
+
+// Visits what the readings so far settle, each with its step. `clipped` gives what was dropped from
+// a step's reading as a knock. It's only asked about steps from `first_knock` on, which has to be
+// the first new one that may have had a knock.
+pub inline fn MoveFinder.flush(
   edit self,
-  reading: Quad,
-  clipped: fn() -> Quad,
-  visit: fn(Move),
-) -> Bool {
-  step = @history.steps
-  @history.add(@posture.rest, reading)
-  @posture.add(reading, step)
-  @lifts.seek_better_fit(@history, @posture.last_lift, @posture.last_turn)
-  @level.seek_better_fit(@history, @posture.last_push, @posture.last_turn)
-  if @lifts.is_idle() and @level.is_idle() { return false }
+  first_knock: Size,
+  clipped: fn(Size) -> Quad,
+  visit: fn(Progress, Size),
+) {
+  // It takes a few steps to settle a new fit, and batches are quicker.
+  is_early = @history.steps - @done <= patience and first_knock >= @history.steps
+  if is_early and @lifts.can_wait() and @level.can_wait() { return }
+  @search(first_knock, clipped, visit)
+}
 
-  knock = clipped()
-  if edit @lifts.follower is some(follower) {
-    along = dot_of(knock, reading) / greater(reading[3], 1.0)
-    follower.add(reading[3] * @lifts.line[0], along * @lifts.line[0])
+// A fit changes the resting reading as it's settled, so each pass ends at the first that is. A
+// level one changes what the search for lifts sees, but a lift changes nothing for the level
+// search.
+simd fn MoveFinder.search(
+  edit self,
+  first_knock: Size,
+  clipped: fn(Size) -> Quad,
+  visit: fn(Progress, Size),
+) {
+  while @done < @history.steps {
+    (before, limit) = (copy @posture, min(@history.steps, @done + longest_batch))
+    @posture.add(edit @history, @done, limit)
+    level_end = @level.seek(@history, @posture.pushes, @posture.turns, limit)
+    end = @lifts.seek(@history, @posture.lifts, @posture.turns, level_end)
+    if end < limit {
+      @posture = before
+      @posture.add(edit @history, @done, end)
+    }
+
+    if not (@lifts.is_idle() and @level.is_idle()) {
+      has_a_say = @lifts.follower_has_a_say() or @level.follower_has_a_say()
+      for step in (if has_a_say or first_knock < end { @done } else { end - 1 })..end {
+        if step >= first_knock { @follow_knock(step, clipped(step)) }
+        is_lifting =
+          @lifts.settle(step + 1, edit @history, edit @posture, move => visit(:settled(move), step))
+        is_pushing =
+          @level.settle(step + 1, edit @history, edit @posture, move => visit(:settled(move), step))
+        if is_lifting or is_pushing { visit(:under_way, step) }
+      }
+    }
+
+    @done = end
   }
+}
 
-  if edit @level.follower is some(follower) {
-    follower.add(dot(part_of<3>(reading), @level.line), dot(part_of<3>(knock), @level.line))
-  }
-
-  is_lifting = @lifts.settle(edit @history, edit @posture, visit)
-  is_pushing = @level.settle(edit @history, edit @posture, visit)
-  is_lifting or is_pushing
+fn MoveFinder.follow_knock(edit self, step: Size, clipped: Quad) {
+  if all_four(k => clipped[k] == 0.0) { return }
+  reading = @history.reading(step)
+  @lifts.follow_knock(@history, step, [dot_of(clipped, reading) / greater(reading[3], 1.0)])
+  @level.follow_knock(@history, step, part_of<3>(clipped))
 }
 
 // Ends the stream. Smoothing hides the end of a move that only just finished, so that's drawn out.
 pub fn MoveFinder.finish(edit self, visit: fn(Move)) {
-  latest = copy @history.reading(@history.steps - 1)
-  for _ in 0..2 { _ = @add(latest, () => [0.0; 4], visit) }
+  latest = @history.reading(@history.steps - 1)
+  for _ in 0..2 { @add(latest) }
+  @search(
+    @history.steps,
+    _ => [0.0; 4],
+    (progress, _) => if progress is :settled(move) { visit(move) },
+  )
   @lifts.finish(edit @history, edit @posture, visit)
   @level.finish(edit @history, edit @posture, visit)
 }
@@ -117,13 +157,18 @@ data Manner<n> { heading: [F32; n] = [0.0; n], sway: F32 = 0.0, force: F32 = 0.0
 type Search<n> {
   spans: Spans<n> = Spans<n>.new(),
   best: Candidate<n>? = none,
-  // The step at which the latest fit ended.
+  // The step since which there has been one.
+  best_since: Size = 0,
+  // The step that the fits have reached, and the one at which the last that was settled ended.
+  searched: Size = lag + patience,
   last_end: Size = lag,
   last_bend: F32 = 0.0,
   usual_millimeters: F32? = none,
   // The follower keeps to the heading of its first move.
   follower: Follower? = none,
   line: [F32; n] = [0.0; n],
+  // The step that it has been given. Most followers are dropped before they have to catch up.
+  followed: Size = 0,
   manner: Manner<n> = Manner<n> {},
   // The step at which the last move that was reported ended.
   reported_until: Int = lag,
@@ -131,27 +176,71 @@ type Search<n> {
 
 inline fn Search.is_idle(self) -> Bool { @best is none and @follower is none }
 
-inline fn Search.seek_better_fit(edit self, history: History, last_force: Size, last_turn: Size) {
-  now = history.steps
-  room = now - max(@last_end, last_turn)
-  if now - last_force > longest_easing or room <= patience { return }
+inline fn Search.can_wait(self) -> Bool { @best is none and not @follower_has_a_say() }
 
-  usual = @usual_at(now) else 0.0
-  expected = Expected {
-    room,
-    least_score: @best?.fit.shape.score else 0.0,
-    // The edge of a move can look like one that's a fifth of its size.
-    least_millimeters: greater(least_millimeters, usual / 4.0),
-    millimeters: usual,
-    bend: @last_bend,
-  }
+inline fn Search.follower_has_a_say(self) -> Bool { @follower?.has_a_say() else false }
 
-  fit = @spans.best_fit(history, expected) else return
-  @best = Candidate<n> {
-    fit,
-    start: max(fit.start, @last_end),
-    end: now,
-    rest: history.rest(fit.start),
+inline fn Search.follow_up_to(edit self, history: History, now: Size) {
+  edit follower = @follower else return
+  for step in @followed..now { follower.add(dot(history.parts<n>(step), @line), 0.0) }
+  @followed = now
+}
+
+fn Search.follow_knock(edit self, history: History, step: Size, clipped: [F32; n]) {
+  @follow_up_to(history, step)
+  edit follower = @follower else return
+  follower.add(dot(history.parts<n>(step), @line), dot(clipped, @line))
+  @followed = step + 1
+}
+
+inline fn Search.has_lost_track(self, posture: Posture, now: Size) -> Bool {
+  posture.turns.last_before(now) > @reported_until or now - @reported_until > longest_wait
+}
+
+// Looks for better fits until the best is due to be settled, but not past `limit`. Returns the step
+// that it reached.
+inline fn Search.seek(
+  edit self,
+  history: History,
+  forces: Times,
+  turns: Times,
+  limit: Size,
+) -> Size {
+  worthwhile = forces.within<longest_easing>() & ~turns.within<patience>()
+  loop {
+    end = if @best is some(best) { min(limit, best.end + patience) } else { limit }
+    if end <= @searched { return end }
+    left = worthwhile & bits_between(@searched - forces.first, end - forces.first)
+    if left == 0 {
+      @searched = end
+      return end
+    }
+
+    skipped = masks.first_set_bit(left)
+    first = forces.first + skipped
+    @searched = first + masks.first_set_bit(~(left >> skipped))
+    if first + 1 < @last_end + memory { @searched = min(@searched, @last_end + memory - 1) }
+
+    usual = @usual_at(first + 1) else 0.0
+    expected = Expected {
+      start: max(@last_end, turns.last_before(first)),
+      least_score: @best?.fit.shape.score else 0.0,
+      // The edge of a move can look like one that's a fifth of its size.
+      least_millimeters: greater(least_millimeters, usual / 4.0),
+      millimeters: usual,
+      bend: @last_bend,
+    }
+
+    fit = @spans.next_fit(history, first, @searched, expected) else continue
+    if @best is none { @best_since = fit.end }
+    @best = Candidate<n> {
+      fit,
+      start: max(fit.start, @last_end),
+      end: fit.end,
+      rest: history.rest(fit.start),
+    }
+
+    @searched = fit.end
   }
 }
 
@@ -162,22 +251,28 @@ fn Search.usual_at(self, step: Int) -> F32? {
 // Returns whether a move is still under way.
 inline fn Search.settle(
   edit self,
+  now: Size,
   edit history: History,
   edit posture: Posture,
   visit: fn(Move),
 ) -> Bool {
-  if @best is some(best) and best.end + patience <= history.steps {
-    @settle_fit(edit history, edit posture, visit)
+  if @follower_has_a_say() { @follow_up_to(history, now) }
+  if (@best?.end else now) + patience <= now {
+    // The steps before this one may have been skipped.
+    if @has_lost_track(posture, now - 1) { @stop_following(visit) }
+    @settle_fit(now, edit history, edit posture, visit)
   }
 
-  edit follower = @follower else return false
-  if posture.last_turn > @reported_until or history.steps - @reported_until > longest_wait {
+  if @follower is none { return false }
+  if @has_lost_track(posture, now) {
     @stop_following(visit)
     return false
   }
 
-  if follower.has_way_back()
-      and follower.ended_move(expects_fit: @best is not none) is some(travel) {
+  if edit @follower is some(follower)
+      and follower.has_way_back()
+      and follower.ended_move(expects_fit: @best is not none and @best_since <= now)
+        is some(travel) {
     visit(@report(travel))
   }
 
@@ -185,19 +280,26 @@ inline fn Search.settle(
 }
 
 fn Search.finish(edit self, edit history: History, edit posture: Posture, visit: fn(Move)) {
+  @follow_up_to(history, history.steps)
   if edit @follower is some(follower) {
     for _ in 0..trail {
-      follower.add(dot(part_of<n>(history.reading(history.steps - 1)), @line), 0.0)
+      follower.add(dot(history.parts<n>(history.steps - 1), @line), 0.0)
     }
   }
 
-  @settle_fit(edit history, edit posture, visit)
+  @settle_fit(history.steps, edit history, edit posture, visit)
   if edit @follower is some(follower) and follower.finish() is some(travel) {
     visit(@report(travel))
   }
 }
 
-fn Search.settle_fit(edit self, edit history: History, edit posture: Posture, visit: fn(Move)) {
+fn Search.settle_fit(
+  edit self,
+  now: Size,
+  edit history: History,
+  edit posture: Posture,
+  visit: fn(Move),
+) {
   best = @best.take() else return
   mean = history.mean(best.fit.start, best.end)
   turning = Turning.of(part_of<3>(mean), mean[3], part_of<3>(best.rest))
@@ -220,6 +322,7 @@ fn Search.settle_fit(edit self, edit history: History, edit posture: Posture, vi
   @expect_more(best, distance)
   along = dot(best.fit.millimeters, @line)
   if along.abs() < 0.8 * distance { @stop_following(visit) }
+  @follow_up_to(history, now)
   if edit @follower is some(follower) and follower.move_before(best.start) is some(travel) {
     visit(@report(travel))
   }
@@ -238,19 +341,14 @@ fn Search.settle_fit(edit self, edit history: History, edit posture: Posture, vi
   if edit @follower is some(follower) {
     visit(@report(follower.weigh(fit) else return))
   } else {
-    @start_following(history, fit, rest, posture.noise[index_of<n>(0)])
+    @start_following(fit, rest, posture.noise[index_of<n>(0)])
     visit(@report(fit))
   }
 }
 
-fn Search.start_following(edit self, history: History, first: Travel, rest: [F32; n], noise: F32) {
-  @line = @manner.heading
-  var follower = Follower(first, dot(rest, @line), noise, is_level: n > 1)
-  for step in first.end..history.steps {
-    follower.add(dot(part_of<n>(history.reading(step)), @line), 0.0)
-  }
-
-  @follower = follower
+fn Search.start_following(edit self, first: Travel, rest: [F32; n], noise: F32) {
+  (@line, @followed) = (@manner.heading, first.end)
+  @follower = Follower(first, dot(rest, @line), noise, is_level: n > 1)
 }
 
 // The reckoning may have gone astray by now, so a fit that it was holding is taken on trust.

@@ -1,17 +1,17 @@
 // Keeps track of what the wrist reads at rest, and of when it last read anything else.
 //
 // The first three lanes are for x, y and z together, and the fourth is for their length.
-import ./history { set_part }
-import ./rows { Quad, greater, lesser, quad_by }
+import masks
+import ./history { History, set_part }
+import ./rows {
+  Quad, Row, all_four, bits_between, greater, lanes, lesser, put_quad, put_row, quad_at, quad_bits,
+  quad_by, row_at, row_by,
+}
 
 // A force is this far from rest. No move has a reading that's as far as the strongest, which is a
 // turn of about 60 degrees.
 const least_force: F32 = 10.0
 const most_force: F32 = 1000.0
-
-// Rounding can't make a force of a reading that's this close to rest, unless it's longer than this.
-const surely_resting: F32 = 9.5
-const longest_sure: F32 = 2000.0
 
 // A wrist is still while its readings stay this close to their mean. That has to last half a second
 // to give a resting reading, and longer to replace a good one, since a slow push is steady too.
@@ -22,9 +22,37 @@ const longest_mean: F32 = 35.0
 
 // A mean of more steps than this is good enough to measure noise by.
 const shortest_mean: F32 = 10.0
+const noise_weight: F32 = 0.05
+
+// A reading that's this close to the longest mean has neither stirred nor shown a force. Rounding
+// can't change that while each part of the mean is under this.
+const surely_resting: F32 = 9.0
+const longest_sure: F32 = 1500.0
 
 // A wrist that reads this far from rest may have a new posture, and so a new error in gravity.
 const new_posture: F32 = 200.0
+
+pub const longest_batch = 16
+
+// When something happened, in a batch of steps and before it.
+pub data Times { first: Size = 0, bits: u64 = 0, earlier: Size = 0 }
+
+// The last step before this one at which it happened.
+pub inline fn Times.last_before(self, step: Size) -> Size {
+  bits = @bits & bits_between(0, step - @first)
+  if bits == 0 { @earlier } else { @first + bits.bit_width() - 1 }
+}
+
+// A bit for each of the batch's steps that's fewer than five steps after one, or ten.
+pub inline fn Times.within<steps>(self) -> u64 {
+  var bits = @bits | (@bits <<% 1)
+  bits |= (bits <<% 2) | (@bits <<% 4)
+  (bits | (bits <<% (steps - 5))) | bits_between(0, max(0, @earlier + steps - @first))
+}
+
+inline fn Times.go_on(edit self, first: Size, bits: u64) {
+  self = Times { first, bits, earlier: @last_before(first) }
+}
 
 pub type Posture {
   // The mean of the readings since the wrist last stirred, and how many steps the next will have.
@@ -36,17 +64,71 @@ pub type Posture {
   needed_steps: Quad = [shortest_rest; 4],
   // The mean square of a still reading's error, on each axis. It begins at the worst that's usual.
   pub readonly noise: Quad = [8.0; 4],
-  // The steps of the latest force along gravity and across it, and of the latest wide turn.
-  pub readonly last_lift: Size = 0,
-  pub readonly last_push: Size = 0,
-  pub readonly last_turn: Size = 0,
+  // The forces along gravity, those across it, and the wide turns.
+  pub readonly lifts: Times = Times {},
+  pub readonly pushes: Times = Times {},
+  pub readonly turns: Times = Times {},
 }
 
 pub fn Posture.new() -> Posture { Posture {} }
 
-pub inline fn Posture.add(edit self, reading: Quad, step: Size) {
-  @compare_with_rest(reading, step)
+// Takes in a batch of steps, and gives each its resting reading.
+pub inline fn Posture.add(edit self, edit history: History, first: Size, end: Size) {
+  require first < end <= first + longest_batch
 
+  (stirred, turns) = @follow(edit history, first, end)
+  (lifts, pushes) = if stirred < end { forces(history, stirred, end) } else { (0, 0) }
+  @lifts.go_on(first, lifts << (stirred - first))
+  @pushes.go_on(first, pushes << (stirred - first))
+  @turns.go_on(first, turns << (stirred - first))
+}
+
+// Returns the first step that may have a force, and a bit for each wide turn from there on.
+simd fn Posture.follow(edit self, edit history: History, first: Size, end: Size) -> (Size, u64) {
+  stirred = @stay_at_rest(edit history, first, end)
+  var turns: u64 = 0, bit: u64 = 1
+  for step in stirred..end {
+    reading = history.reading(step)
+    history.set_rest(step, @rest)
+    offset = quad_by(k => reading[k] - @rest[k])
+    distance = dot_of(offset, offset)
+    if distance > new_posture * new_posture {
+      @next_steps = quad_by(k => lesser(@next_steps[k], @next_steps[0]))
+      @needed_steps = [shortest_rest; 4]
+      turns |= if distance > most_force * most_force { bit } else { 0 }
+    }
+
+    @keep_mean(reading)
+    bit <<%= 1
+  }
+
+  (stirred, turns)
+}
+
+// A quicker way to take the steps of a long rest. Returns the first step that it didn't take.
+inline fn Posture.stay_at_rest(edit self, edit history: History, first: Size, end: Size) -> Size {
+  if not all_four(k => (@next_steps[k] == longest_mean) & (@rest[k].abs() < longest_sure)) {
+    return first
+  }
+
+  var rest = copy @rest, step = first
+  while step < end {
+    reading = history.reading(step)
+    mean = quad_by(k => rest[k] + 1.0 / longest_mean * (reading[k] - rest[k]))
+    errors = squares_of(quad_by(k => reading[k] - mean[k]))
+    if not all_four(k => errors[k] < surely_resting * surely_resting) { break }
+
+    history.set_rest(step, rest)
+    @measure_noise(errors, [noise_weight; 4])
+    rest = mean
+    step += 1
+  }
+
+  (@still, @rest) = (rest, rest)
+  step
+}
+
+inline fn Posture.keep_mean(edit self, reading: Quad) {
   change = quad_by(k => reading[k] - @still[k])
   squares = squares_of(change)
   steps = quad_by(k => if squares[k] > stillness * stillness { 1.0 } else { @next_steps[k] })
@@ -55,33 +137,50 @@ pub inline fn Posture.add(edit self, reading: Quad, step: Size) {
     quad_by(k => @still[k] + if squares[k] > stillness * stillness { change[k] } else { nudge[k] })
   @still = mean
   @next_steps = quad_by(k => lesser(steps[k] + 1.0, longest_mean))
-  if greater(steps[0], steps[3]) >= shortest_rest { @keep_still(reading, mean, steps) }
-}
+  if all_four(k => steps[k] < shortest_rest) { return }
 
-inline fn Posture.keep_still(edit self, reading: Quad, mean: Quad, steps: Quad) {
-  axes: Quad = [3.0, 3.0, 3.0, 1.0]
-  errors = squares_of(quad_by(k => reading[k] - mean[k]))
-  noise = quad_by(k => @noise[k] + 0.05 * (errors[k] / axes[k] - @noise[k]))
-  @noise = quad_by(k => if steps[k] > shortest_mean { noise[k] } else { @noise[k] })
+  weights = quad_by(k => if steps[k] > shortest_mean { noise_weight } else { 0.0 })
+  @measure_noise(squares_of(quad_by(k => reading[k] - mean[k])), weights)
   @rest = quad_by(k => if steps[k] >= @needed_steps[k] { mean[k] } else { @rest[k] })
   @needed_steps = quad_by(k => greater(lesser(steps[k], sure_rest), @needed_steps[k]))
 }
 
-inline fn Posture.compare_with_rest(edit self, reading: Quad, step: Size) {
-  offset = quad_by(k => reading[k] - @rest[k])
-  @last_lift = max(@last_lift, step * Int(offset[3].abs() > least_force))
-  distance = dot_of(offset, offset)
-  if distance < surely_resting * surely_resting and reading[3] < longest_sure { return }
+inline fn Posture.measure_noise(edit self, errors: Quad, weights: Quad) {
+  axes: Quad = [3.0, 3.0, 3.0, 1.0]
+  @noise = quad_by(k => @noise[k] + weights[k] * (errors[k] / axes[k] - @noise[k]))
+}
 
-  // These are the squares of the reading's parts along gravity and across it, times gravity's.
-  (product, gravity) = (dot_of(reading, @rest), dot_of(@rest, @rest))
-  across = dot_of(reading, reading) * gravity - product * product
-  @last_push = max(@last_push, step * Int(across > least_force * least_force * gravity))
-  if distance <= new_posture * new_posture { return }
+// Returns a bit for each step that has a force along gravity, and for each that has one across it.
+simd fn forces(history: History, first: Size, end: Size) -> (u64, u64) {
+  require first < end <= first + longest_batch
 
-  @next_steps = quad_by(k => lesser(@next_steps[k], @next_steps[0]))
-  @needed_steps = [shortest_rest; 4]
-  @last_turn = max(@last_turn, step * Int(distance > most_force * most_force))
+  var lifts: u64 = 0, pushes: u64 = 0
+  for row in reverse first / 4..=(end - 1) / 4 {
+    (readings, rests) = history.rows(row)
+    (squares, products, gravity) =
+      (dots(readings, readings), dots(readings, rests), dots(rests, rests))
+
+    // The first is the square of the reading's part across gravity, times gravity's.
+    sizes = row_by(k => if k % 4 < 3 {
+      squares[k] * gravity[k] - products[k] * products[k]
+    } else {
+      (readings[k] - rests[k]).abs()
+    })
+
+    limits =
+      row_by(k => if k % 4 < 3 { least_force * least_force * gravity[k] } else { least_force })
+    bits = u64(masks.bitmask_x16(k => sizes[k] > limits[k]))
+    (lifts, pushes) = ((lifts <<% 4) | quad_bits(bits >> 3), (pushes <<% 4) | quad_bits(bits))
+  }
+
+  batch = bits_between(0, end - first)
+  ((lifts >> (first % 4)) & batch, (pushes >> (first % 4)) & batch)
+}
+
+// Each quad's first lane gets its `dot_of`.
+inline fn dots(a: Row, b: Row) -> Row {
+  products = row_by(k => a[k] * b[k])
+  row_by(k => products[k] + products[k / 4 * 4 + 1] + products[k / 4 * 4 + 2])
 }
 
 pub fn Posture.set_rest<n>(edit self, rest: [F32; n]) {

@@ -32,6 +32,34 @@ pub inline fn put_row<size>(edit track: [F32; size], at: Int, row: Row) {
   for k in 0..lanes { track[at + k] = row[k] }
 }
 
+pub inline fn quad_at<size>(track: [F32; size], at: Int) -> Quad {
+  require 0 <= at <= size - 4
+
+  quad_by(k => track[at + k])
+}
+
+pub inline fn put_quad<size>(edit track: [F32; size], at: Int, quad: Quad) {
+  require 0 <= at <= size - 4
+
+  for k in 0..4 { track[at + k] = quad[k] }
+}
+
+pub inline fn all_four(test: fn(Int) -> Bool) -> Bool {
+  var bits: u32 = 0
+  for k in 0..4 {
+    bits |= if test(k) { u32(1) << k } else { 0 }
+  }
+
+  bits == 0b1111
+}
+
+// Takes a bit for each lane, and returns that of each quad's first. The product brings them
+// together.
+pub inline fn quad_bits(bits: u64) -> u64 { (((bits & 0x1111) * 0x249) >> 9) & 15 }
+
+// The bits from `start` up to `end`.
+pub inline fn bits_between(start: Int, end: Int) -> u64 { (u64(1) << end) - (u64(1) << start) }
+
 // These are one instruction each. `min` and `max` take several, since they look out for NaN.
 pub inline fn lesser(a: F32, b: F32) -> F32 {
   if a < b { a } else { b }

@@ -7,15 +7,15 @@
 // The weights here were tuned together, on simulated sets like those in tests/straight.tests.
 import masks
 import ./frames { frames_per_second }
-import ./history { History, index_of, part_of }
-import ./rows { Lane, Row, greater, lanes, lesser, row_at, row_by }
+import ./history { History }
+import ./rows { Lane, Row, bits_between, greater, lanes, lesser, put_row, row_at, row_by }
 
 // There's a reading at each step, and a span begins at every one. The longest is nearly 4 seconds.
 pub const frames_per_step = 2
 pub const longest_span = 48
 
 // Anything shorter could be a knock, as the filters spread it out.
-const shortest_span: F32 = 8.0
+const shortest_span = 8
 
 // How far a thousandth of g carries, for each step that it acts and each step that follows.
 const steps_per_second = F32(frames_per_second) / F32(frames_per_step)
@@ -34,11 +34,15 @@ const most_imbalance: F32 = 0.06
 // Smoothing spreads each move into the next, by up to this many steps.
 const most_overlap = 5
 
-// Each span has a lane in one of these rows, which it hands on when it gets too long.
+// Each span has a lane in one of three rows, which it hands on when it gets too long.
 const row_count = longest_span / lanes
 
 type RowIndex = Int where 0 <= it < row_count
 type Place = Int where 0 <= it < longest_span
+
+inline fn after(place: Place) -> Place {
+  if place == longest_span - 1 { 0 } else { place + 1 }
+}
 
 // A table of something that depends on a span's size. It's laid out so that the lanes of a row are
 // side by side, whichever span is the newest.
@@ -57,6 +61,10 @@ inline fn row_in(values: BySize, row: RowIndex, newest: Place) -> Row {
 const sizes = by_size(size => size)
 const last_indexes = by_size(size => size - 1.0)
 const middles = by_size(size => 0.5 * (size - 1.0))
+const cubic_slopes = by_size(size => (3.0 * size * size - 7.0) * 0.05)
+
+// The newest span's sums start afresh.
+const kept_shares = by_size(size => if size > 1.0 { 1.0 } else { 0.0 })
 
 // The line and the cubic are orthogonal polynomials. These come from their sums of squares.
 const lines = by_size(size => size * (size * size - 1.0) * (1.0 / 12.0))
@@ -66,10 +74,13 @@ const cubic_ratios =
 
 // The quick tests round differently from the full one, so they allow this much more.
 const leeway: F32 = 1.06
+const most_scale = scale_of(least_bend)
+const least_moments_per_square: F32 = 1.0 / (most_scale * most_scale * leeway)
+const balances = by_size(size => size * size / (2.0 * most_imbalance * 12.0 * leeway))
 
-// What the moves so far suggest of the next. `room` is the steps since the last of them ended.
+// What the moves so far suggest of the next. `start` is the step at which the last of them ended.
 pub data Expected {
-  room: Int,
+  start: Size,
   least_score: F32,
   least_millimeters: F32,
   millimeters: F32,
@@ -79,12 +90,14 @@ pub data Expected {
 // `power` is the mean square of the move's force.
 pub data Shape { score: F32, bend: F32, power: F32 }
 
-pub data Fit<n> { start: Size, millimeters: [F32; n], shape: Shape }
+pub data Fit<n> { start: Size, end: Size, millimeters: [F32; n], shape: Shape }
 
 // A reading is a length, which shows lifts, or it's x, y and z, which are left to show level moves.
 pub type Spans<n> {
-  // For each axis, the sums of a span's readings times their index in it, to the powers 0 to 3.
-  sums: [[[Row; 4]; n]; row_count] = [[[[0.0; lanes]; 4]; n]; row_count],
+  // For each axis, the sums of a span's readings times their index in it, to the powers 0 and 1,
+  // and to the powers 2 and 3.
+  low: [[[Row; 2]; n]; row_count] = [[[[0.0; lanes]; 2]; n]; row_count],
+  high: [[[Row; 2]; n]; row_count] = [[[[0.0; lanes]; 2]; n]; row_count],
   squares: [Row; row_count] = [[0.0; lanes]; row_count],
   rests: [[Row; n]; row_count] = [[[0.0; lanes]; n]; row_count],
   // The sums are most of the work, so each waits until it's needed. These are the steps that the
@@ -101,108 +114,177 @@ pub fn Spans.set_rests(edit self, rest: [F32; n]) {
   }
 }
 
-// The span that's most like a whole move, if any is like one. `room` can't grow by more than the
-// steps since the last call, because spans that are too long for it may have missed some readings.
-pub inline fn Spans.best_fit(edit self, history: History, expected: Expected) -> Fit<n>? {
-  longest = min(min(longest_span, history.steps), expected.room + most_overlap)
-  hopeful = @hopeful_spans(history, longest, expected.least_moment())
-  if hopeful == 0 { none } else { @best_of(hopeful, history, longest, expected) }
+// Takes each step from `first` up to `end` as the last of a span. At the first where some span is
+// like a whole move, it returns the one that's most so. The expected start can't go back between
+// calls, because spans from before it may have missed some readings.
+pub inline fn Spans.next_fit(
+  edit self,
+  history: History,
+  first: Size,
+  end: Size,
+  expected: Expected,
+) -> Fit<n>? {
+  require @low_summed <= first < end <= history.steps
+
+  earliest = max(0, expected.start - most_overlap)
+  least_moments = expected.least_millimeters * expected.least_millimeters * least_moments_per_square
+  var step = first
+  while step < end {
+    (hopeful, newest) = @scan(history, step, end, earliest, least_moments)
+    if hopeful == 0 { break }
+    step = @low_summed
+    if @best_of(hopeful, history, step - 1, newest, expected) is some(fit) { return fit }
+  }
+
+  none
+}
+
+// Takes in steps until one leaves some hopeful spans, and returns those and the newest's lane.
+simd fn Spans.scan(
+  edit self,
+  history: History,
+  first: Size,
+  end: Size,
+  earliest: Size,
+  least_moments: F32,
+) -> (u64, Place) {
+  var low = copy @low, step = max(@low_summed, max(earliest, first + 1 - longest_span))
+  var newest: Place = step % longest_span, hopeful: u64 = 0
+  loop {
+    reading = history.parts<n>(step)
+    for row in 0..row_count {
+      (kept, index) = (row_in(kept_shares, row, newest), row_in(last_indexes, row, newest))
+      for axis in 0..n {
+        add_terms(edit low[row][axis][0], kept, [reading[axis]; lanes])
+        add_terms(edit low[row][axis][1], kept, row_by(k => reading[axis] * index[k]))
+      }
+    }
+
+    if step >= first {
+      hopeful =
+        hopeful_spans(low, @rests, spans_up_to(step + 1 - earliest, newest), newest, least_moments)
+    }
+
+    @note_rest(history, step, newest)
+    step += 1
+    if hopeful != 0 or step >= end { break }
+    newest = after(newest)
+  }
+
+  (@low, @low_summed) = (low, step)
+  (hopeful, newest)
+}
+
+// A bit for each span from the shortest up to this size.
+inline fn spans_up_to(size: Int, newest: Place) -> u64 {
+  bits = bits_between(0, longest_span + 1 - shortest_span)
+    & (u64.max_value() <<% max(0, longest_span - size))
+  (bits <<% (newest + 1)) | (bits >> (longest_span - 1 - newest))
 }
 
 // Returns a bit for each span that may be a move, to judge by its slope and its mean. That usually
 // rules them all out, for a fraction of the work.
-simd fn Spans.hopeful_spans(edit self, history: History, longest: Int, least_moment: F32) -> u64 {
-  for step in max(@low_summed, history.steps - longest)..history.steps {
-    (place, reading) = (step % longest_span, part_of<n>(history.reading(step)))
-    for row in 0..row_count { @add_low(row, place, reading) }
-    if step < history.steps - 1 { @note_rest(place, part_of<n>(history.rest(step))) }
+inline fn hopeful_spans<n>(
+  low: [[[Row; 2]; n]; row_count],
+  rests: [[Row; n]; row_count],
+  spans: u64,
+  newest: Place,
+  least_moments: F32,
+) -> u64 {
+  var moments = [[F32(0); lanes]; row_count], imbalance = [[F32(0); lanes]; row_count]
+  for axis in 0..n {
+    for row in 0..row_count {
+      (size, middle) = (row_in(sizes, row, newest), row_in(middles, row, newest))
+      moment = row_by(k => (-middle[k]).mul_add(low[row][axis][0][k], low[row][axis][1][k]))
+      speed = row_by(k => (-size[k]).mul_add(rests[row][axis][k], low[row][axis][0][k]))
+      moments[row] = plus_products(axis, moments[row], moment, moment)
+      imbalance[row] = plus_products(axis, imbalance[row], speed, speed)
+    }
   }
 
-  @low_summed = history.steps
-  latest: Size = history.steps - 1
-  newest = latest % longest_span
-  (most_size, least_moments) = (F32(longest), least_moment * least_moment * (1.0 / leeway))
   var hopeful: u64 = 0
   for row in 0..row_count {
-    (size, middle) = (row_in(sizes, row, newest), row_in(middles, row, newest))
-    var moments = [F32(0); lanes], imbalance = [F32(0); lanes], upward = [F32(0); lanes]
-    for axis in 0..n {
-      (sums, rests) = (@sums[row][axis], @rests[row][axis])
-      moment = row_by(k => moment_of(sums, k, middle[k]))
-      speed = row_by(k => (-size[k]).mul_add(rests[k], sums[0][k]))
-      moments = plus_products(axis, moments, moment, moment)
-      imbalance = plus_products(axis, imbalance, speed, speed)
-      upward = plus_products(axis, upward, moment, rests)
-    }
-
-    least = row_by(k => {
-      balanced = imbalance[k] * (size[k] * size[k] * (1.0 / (24.0 * most_imbalance * leeway)))
-      level = if n == 1 {
-        least_moments
-      } else {
-        greater(upward[k] * upward[k] * (2e-6 / leeway), least_moments)
-      }
-
-      greater(balanced, level)
-    })
-
+    balance = row_in(balances, row, newest)
     bits = masks.bitmask_x16(
-      k => size[k] >= shortest_span and size[k] <= most_size and moments[k] > least[k]
+      k => moments[row][k] > greater(imbalance[row][k] * balance[k], least_moments)
     )
     hopeful |= u64(bits) << (lanes * row)
   }
 
-  @note_rest(newest, part_of<n>(history.rest(latest)))
-  hopeful
+  hopeful &= spans
+  if n == 1 or hopeful == 0 { return hopeful }
+
+  var level: u64 = 0
+  for row in 0..row_count {
+    middle = row_in(middles, row, newest)
+    var upward = [F32(0); lanes]
+    for axis in 0..n {
+      upward = plus_products(
+        axis,
+        upward,
+        row_by(k => moment_of(low[row][axis], k, middle[k])),
+        rests[row][axis],
+      )
+    }
+
+    bits = masks.bitmask_x16(k => upward[k] * upward[k] * (2e-6 / leeway) < moments[row][k])
+    level |= u64(bits) << (lanes * row)
+  }
+
+  hopeful & level
 }
 
 inline fn plus_products(axis: Int, sums: Row, a: Row, b: Row) -> Row {
   row_by(k => if axis == 0 { a[k] * b[k] } else { a[k].mul_add(b[k], sums[k]) })
 }
 
-inline fn Spans.note_rest(edit self, newest: Place, rest: [F32; n]) {
-  for axis in 0..n { @rests[newest / lanes][axis][newest % lanes] = rest[axis] }
-}
-
-inline fn Spans.add_low(edit self, row: RowIndex, newest: Place, reading: [F32; n]) {
-  index = row_in(last_indexes, row, newest)
+// This writes a whole row, since the next step's load would have to wait for a store of one lane.
+inline fn Spans.note_rest(edit self, history: History, step: Size, place: Place) {
+  kept = row_in(kept_shares, place / lanes, place)
   for axis in 0..n {
-    add_terms(edit @sums[row][axis][0], index, [reading[axis]; lanes])
-    add_terms(edit @sums[row][axis][1], index, row_by(k => reading[axis] * index[k]))
+    rest = history.rest_part<n>(step, axis)
+    edit rests = @rests[place / lanes][axis]
+    rests = row_by(k => if kept[k] > 0.0 { rests[k] } else { rest })
   }
 }
 
-inline fn Spans.add_high(edit self, row: RowIndex, newest: Place, reading: [F32; n], square: F32) {
-  index = row_in(last_indexes, row, newest)
-  add_terms(edit @squares[row], index, [square; lanes])
-  for axis in 0..n {
-    terms = row_by(k => reading[axis] * index[k] * index[k])
-    add_terms(edit @sums[row][axis][3], index, row_by(k => terms[k] * index[k]))
-    add_terms(edit @sums[row][axis][2], index, terms)
-  }
+inline fn add_terms(edit sums: Row, kept: Row, terms: Row) {
+  sums = row_by(k => sums[k].mul_add(kept[k], terms[k]))
 }
 
-// The newest span's sum starts afresh.
-inline fn add_terms(edit sums: Row, index: Row, terms: Row) {
-  sums = row_by(k => if index[k] > 0.0 { sums[k] + terms[k] } else { terms[k] })
+inline fn Spans.catch_up_high(edit self, history: History, first: Size, end: Size) {
+  var high = copy @high, squares = copy @squares, newest: Place = first % longest_span
+  for step in first..end {
+    reading = history.parts<n>(step)
+    square = square_of(reading)
+    for row in 0..row_count {
+      (kept, index) = (row_in(kept_shares, row, newest), row_in(last_indexes, row, newest))
+      for axis in 0..n {
+        terms = row_by(k => reading[axis] * index[k] * index[k])
+        add_terms(edit high[row][axis][0], kept, terms)
+        add_terms(edit high[row][axis][1], kept, row_by(k => terms[k] * index[k]))
+      }
+
+      add_terms(edit squares[row], kept, [square; lanes])
+    }
+
+    newest = after(newest)
+  }
+
+  (@high, @squares, @high_summed) = (high, squares, end)
 }
 
 simd fn Spans.best_of(
   edit self,
   hopeful: u64,
   history: History,
-  longest: Int,
+  latest: Size,
+  newest: Place,
   expected: Expected,
 ) -> Fit<n>? {
-  for step in max(@high_summed, history.steps - longest)..history.steps {
-    reading = part_of<n>(history.reading(step))
-    (place, square) = (step % longest_span, square_of(reading))
-    for row in 0..row_count { @add_high(row, place, reading, square) }
-  }
+  earliest = max(expected.start - most_overlap, latest + 1 - longest_span)
+  @catch_up_high(history, max(@high_summed, earliest), latest + 1)
 
-  @high_summed = history.steps
-  latest = history.steps - 1
-  newest = latest % longest_span
   var best: Fit<n>? = none, highest = expected.least_score, left = hopeful
   while left != 0 {
     row = masks.first_set_bit(left) / lanes
@@ -213,7 +295,7 @@ simd fn Spans.best_of(
     bits &= measures.may_be_moves(n, expected)
     if bits == 0 { continue }
 
-    (bends, explained, scores) = measures.shapes(expected)
+    (bends, explained, scores) = measures.shapes(expected, room: F32(latest + 1 - expected.start))
     var better = u64(bits & masks.bitmask_x16(k => scores[k] > highest))
     if better == 0 { continue }
 
@@ -228,11 +310,12 @@ simd fn Spans.best_of(
     (size, scale) = (measures.size[k], scale_of(bends[k]))
     var millimeters = [F32(0); n]
     for axis in 0..n {
-      millimeters[axis] = -scale * moment_of(@sums[row][axis], k, 0.5 * (size - 1.0))
+      millimeters[axis] = -scale * moment_of(@low[row][axis], k, 0.5 * (size - 1.0))
     }
 
     best = Fit<n> {
       start: latest - (latest - lanes * row - k) % longest_span,
+      end: latest + 1,
       millimeters,
       shape: Shape { score: highest, bend: bends[k], power: explained[k] / size },
     }
@@ -256,19 +339,19 @@ data Measures {
 
 inline fn Spans.measures(self, row: RowIndex, newest: Place) -> Measures {
   (size, middle) = (row_in(sizes, row, newest), row_in(middles, row, newest))
+  cubic_slope = row_in(cubic_slopes, row, newest)
   var moments = [F32(0); lanes], bending = [F32(0); lanes], upward = [F32(0); lanes]
   var totals = [F32(0); lanes], imbalance = [F32(0); lanes]
   for axis in 0..n {
-    (sums, rests) = (@sums[row][axis], @rests[row][axis])
-    moment = row_by(k => moment_of(sums, k, middle[k]))
-    cubic =
-      row_by(k => cubes_of(sums, k, middle[k]) - (3.0 * size[k] * size[k] - 7.0) * 0.05 * moment[k])
-    speed = row_by(k => sums[0][k] - size[k] * rests[k])
-    for k in 0..lanes { moments[k] += moment[k] * moment[k] }
-    for k in 0..lanes { bending[k] -= moment[k] * cubic[k] }
-    for k in 0..lanes { upward[k] += moment[k] * rests[k] * 0.001 }
-    for k in 0..lanes { totals[k] += sums[0][k] * sums[0][k] }
-    for k in 0..lanes { imbalance[k] += speed[k] * speed[k] }
+    (low, high, rests) = (@low[row][axis], @high[row][axis], @rests[row][axis])
+    moment = row_by(k => moment_of(low, k, middle[k]))
+    cubic = row_by(k => cubic_slope[k] * moment[k] - cubes_of(low, high, k, middle[k]))
+    speed = row_by(k => low[0][k] - size[k] * rests[k])
+    moments = plus(axis, moments, k => moment[k] * moment[k])
+    bending = plus(axis, bending, k => moment[k] * cubic[k])
+    upward = plus(axis, upward, k => moment[k] * rests[k] * 0.001)
+    totals = plus(axis, totals, k => low[0][k] * low[0][k])
+    imbalance = plus(axis, imbalance, k => speed[k] * speed[k])
   }
 
   Measures {
@@ -281,6 +364,10 @@ inline fn Spans.measures(self, row: RowIndex, newest: Place) -> Measures {
     spread: row_by(k => size[k] * @squares[row][k] - totals[k]),
     imbalance,
   }
+}
+
+inline fn plus(axis: Int, sums: Row, term: fn(Lane) -> F32) -> Row {
+  row_by(k => if axis == 0 { term(k) } else { sums[k] + term(k) })
 }
 
 // A fit at most doubles the distance and the energy that the slope alone gives. Nor can it explain
@@ -308,7 +395,7 @@ inline fn Measures.may_be_moves(self, axes: Int, expected: Expected) -> u16 {
 }
 
 // Each span's bend, the energy that its fit explains, and its score, which is 0 if it isn't a move.
-inline fn Measures.shapes(self, expected: Expected) -> (Row, Row, Row) {
+inline fn Measures.shapes(self, expected: Expected, room: F32) -> (Row, Row, Row) {
   seen = row_by(k => @bending[k] / (@moments[k] * @cubic_ratio[k]))
   bends = row_by(k => lesser(greater(least_bend, seen[k]), most_bend))
   explained = row_by(k => {
@@ -324,7 +411,7 @@ inline fn Measures.shapes(self, expected: Expected) -> (Row, Row, Row) {
       & (imbalance < most_imbalance)
       & (distance >= expected.least_millimeters)
     doubt = 9.0 * (misfit + 2.0 * imbalance) + expected.surprise(distance, bends[k])
-    score = expected.credit(@size[k]) / (1.0 + doubt)
+    score = credit(@size[k], room) / (1.0 + doubt)
     if is_move { score } else { 0.0 }
   })
 
@@ -339,8 +426,8 @@ inline fn Expected.least_moment(self) -> F32 { @least_millimeters / (2.0 * milli
 
 // The middle of a move fits as well as all of it, so a longer span is better, up to 3 seconds. But
 // it shouldn't take its length from the move before.
-inline fn Expected.credit(self, size: F32) -> F32 {
-  overlap = if size > F32(@room) { size - F32(@room) } else { 0.0 }
+inline fn credit(size: F32, room: F32) -> F32 {
+  overlap = if size > room { size - room } else { 0.0 }
   (if size < 36.0 { size } else { 36.0 }) - 5.0 * overlap
 }
 
@@ -354,12 +441,10 @@ inline fn Expected.surprise(self, millimeters: F32, bend: F32) -> F32 {
 
 // These two weigh the readings by a line and by a cube through the middle of the span, so steady
 // gravity cancels out of both.
-inline fn moment_of(sums: [Row; 4], k: Lane, middle: F32) -> F32 {
-  sums[1][k] - middle * sums[0][k]
-}
+inline fn moment_of(low: [Row; 2], k: Lane, middle: F32) -> F32 { low[1][k] - middle * low[0][k] }
 
-inline fn cubes_of(sums: [Row; 4], k: Lane, middle: F32) -> F32 {
-  sums[3][k] - middle * (3.0 * sums[2][k] - middle * (3.0 * sums[1][k] - middle * sums[0][k]))
+inline fn cubes_of(low: [Row; 2], high: [Row; 2], k: Lane, middle: F32) -> F32 {
+  high[1][k] - middle * (3.0 * high[0][k] - middle * (3.0 * low[1][k] - middle * low[0][k]))
 }
 
 pub inline fn square_of<n>(vector: [F32; n]) -> F32 { dot(vector, vector) }

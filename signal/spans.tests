@@ -2,7 +2,7 @@ import math { pi }
 import ./history { set_part }
 
 const anything = Expected {
-  room: 100,
+  start: 0,
   least_score: 0.0,
   least_millimeters: 80.0,
   millimeters: 0.0,
@@ -17,10 +17,16 @@ fn forces(millimeters: F32, steps: Size) -> List<F32> {
   })
 }
 
-fn whole_of<n>(part: [F32; n]) -> [F32; 4] {
-  var reading = [F32(0); 4]
-  set_part(edit reading, part)
-  reading
+fn add<n>(edit history: History, rest: [F32; n], reading: [F32; n]) {
+  var whole = [F32(0); 4]
+  set_part(edit whole, rest)
+  history.set_rest(history.steps, whole)
+  set_part(edit whole, reading)
+  history.add(whole)
+}
+
+fn Spans.latest_fit(edit self, history: History) -> Fit<n>? {
+  @next_fit(history, history.steps - 1, history.steps, anything)
 }
 
 fn fit_of<n>(forces: [F32], rest: [F32; n], heading: [F32; n]) -> Fit<n>? {
@@ -28,10 +34,10 @@ fn fit_of<n>(forces: [F32], rest: [F32; n], heading: [F32; n]) -> Fit<n>? {
   for force in List.filled(longest_span, F32(0)) + forces {
     var reading = rest
     for axis in 0..n { reading[axis] += force * heading[axis] }
-    history.add(whole_of(rest), whole_of(reading))
+    add(edit history, rest, reading)
   }
 
-  spans.best_fit(history, anything)
+  spans.latest_fit(history)
 }
 
 test "a lift's distance is within 5%, whatever its pace and whatever gravity reads" {
@@ -50,15 +56,15 @@ test "a level move is shared among the axes, which leave a lift to the length" {
 
 test "asking at every step, or only at the last, gives the same fit" {
   pushes = List.filled(each(0, 7, 100), F32(0)) + forces(500.0, 20)
-  var eager = Spans<1> {}, lazy = Spans<1> {}, history = History()
+  var eager = Spans<1> {}, lazy = Spans<1> {}, history = History(), eager_fit: Fit<1>? = none
   for push in pushes {
-    history.add([1000.0; 4], [1000.0 + push; 4])
-    _ = eager.best_fit(history, anything)
+    add(edit history, [F32(1000)], [1000.0 + push])
+    eager_fit = eager.latest_fit(history)
   }
 
-  fit = lazy.best_fit(history, anything)
+  fit = lazy.latest_fit(history)
   expect fit is not none
-  expect eager.best_fit(history, anything) == fit
+  expect eager_fit == fit
 }
 
 test "a push isn't a move until it has been braked" {
