@@ -35,6 +35,8 @@ pub type Rest = announcements.Rest
 // That's a row of frames at 100 samples a second.
 const most_held = 16
 
+type HeldCount = Int where 0 <= it < most_held
+
 // It's unique so that it can't be used after `finish`, which would announce things twice.
 pub unique type Counter {
   framer: Framer,
@@ -43,8 +45,8 @@ pub unique type Counter {
   outbox: Outbox = Outbox(),
   // Samples are held until there are enough of them that they might settle something.
   held: [Sample; most_held] = [Sample { x: 0, y: 0, z: 0 }; most_held],
-  held_count: Size = 0,
-  can_hold: Int = 0,
+  held_count: HeldCount = 0,
+  can_hold: HeldCount = 0,
   // How many repetitions have been announced, in all sets.
   pub readonly repetitions: Int = 0,
 }
@@ -62,11 +64,10 @@ pub inline fn Counter.push(edit self, samples: [Sample]) -> List<Event> {
   claim @repetitions >= old @repetitions
   claim @repetitions == old @repetitions + result.count(event => event is :repetition(_))
 
-  if samples is [sample] {
+  if samples is [sample] and @held_count < @can_hold {
     @held[@held_count] = sample
     @held_count += 1
-    if @held_count <= @can_hold { return [] }
-    return @settle([])
+    return []
   }
 
   @settle(samples)
@@ -89,12 +90,22 @@ fn Counter.settle(edit self, samples: [Sample]) -> List<Event> {
   events
 }
 
+// The held samples and the first new one make one batch, which is usually a whole row.
 inline fn Counter.follow(edit self, samples: [Sample]) {
-  for batch in [@held[..@held_count], samples] {
-    @filter.add(edit @framer, batch, found => @tracker.add(found, edit @outbox))
+  count = replace(edit @held_count, 0)
+  var batch = samples, later = samples[..0]
+  if count > 0 and samples is [first, ..] {
+    @held[count] = first
+    (batch, later) = (@held[..count + 1], samples[1..])
+  } else if count > 0 {
+    batch = @held[..count]
   }
 
-  @held_count = 0
+  loop {
+    @filter.add(edit @framer, batch, found => @tracker.add(found, edit @outbox))
+    if later.is_empty() { return }
+    (batch, later) = (later, later[..0])
+  }
 }
 
 // Ends the stream. Returns a repetition that was just coming back, and the end of an open set.

@@ -3,14 +3,17 @@
 import ./events { Event }
 
 // `frames` has the frame of each event that has been dated.
-pub type Outbox { pub events: List<Event> = [], frames: List<Int> = [], latest: Int = 0 }
+pub type Outbox {
+  pub events: List<Event> = [],
+  frames: List<Int> = [],
+  pub readonly latest: Int = 0,
+}
 
 pub fn Outbox.new() -> Outbox { Outbox {} }
 
-// Says which frame gave the events that have been added since the last call. Dates never go
-// back, because a finding can show that a set was over some time before it.
+// Says which frame gave the events that have been added since the last call.
 pub inline fn Outbox.date(edit self, frame: Int) {
-  @latest = max(@latest, frame)
+  @latest = frame
   if @frames.size < @events.size { @frames.grow_to(@events.size, @latest) }
 }
 

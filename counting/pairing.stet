@@ -202,7 +202,7 @@ pub fn Pairer.add(edit self, stroke: Stroke) -> Outcome? {
 
   is_outward = @swing(stroke.from, stroke.to) > 0
   if @attempt is some(attempt) and stroke.to.frame <= attempt.deadline() {
-    if not is_outward { return @come_back(attempt, stroke) }
+    if not is_outward { return @come_back(stroke) }
 
     // Turns add up to a longer turn, but the forces of two lifts don't.
     if @axis is not :vertical { return @go_further(attempt, stroke) }
@@ -268,7 +268,8 @@ fn Pairer.go_further(edit self, attempt: Attempt, stroke: Stroke) -> Outcome? {
   none
 }
 
-fn Pairer.come_back(edit self, attempt: Attempt, stroke: Stroke) -> Outcome? {
+inline fn Pairer.come_back(edit self, stroke: Stroke) -> Outcome? {
+  attempt = try @attempt
   so_far = Stroke { from: attempt.back?.from else stroke.from, to: stroke.to }
   home = @nearest_home(attempt, stroke.to)
   out = @leg_out(home, attempt.far)

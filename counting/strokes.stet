@@ -17,14 +17,17 @@ pub data Stroke { from: Point, to: Point } where from.frame <= to.frame
 pub fn Stroke.change(self, axis: Axis) -> Int { @to.level(axis) - @from.level(axis) }
 
 const vertical = Int(Axis.vertical)
+const lift_start = 8
 const any_level: i32 = -2_000_000_000
 const least_changes: [i32; 4] = [least_swing, least_swing, least_swing, 1]
 const least_peaks: [i32; 4] = [any_level, any_level, any_level, least_force]
 
 pub type StrokeFinder {
   trends: Trends = Trends {},
-  // Where each axis's trend began. The last is a spare, so that they can be set without branches.
-  starts: [Point; 5] = [Point { frame: 0, levels: [0; 4] }; 5],
+  // The last turn for each set of axes that can change together, and the set with which each axis
+  // last changed. So that's where its trend began. The last place is for the start of a lift.
+  starts: [Point; 9] = [Point { frame: 0, levels: [0; 4] }; 9],
+  start_sets: [u32; 4] = [0, 0, 0, lift_start],
   // Each axis's own level there.
   start_levels: [i32; 4] = [0; 4],
   // The latest peak of force, on the vertical axis.
@@ -52,13 +55,15 @@ pub inline fn StrokeFinder.strokes_at(edit self, turn: Turn) -> u64 {
 }
 
 pub inline fn StrokeFinder.stroke_to(self, axis: Axis, end: Point) -> Stroke {
-  Stroke { from: @starts[Int(axis)], to: end }
+  Stroke { from: @starts[@start_sets[Int(axis)]], to: end }
 }
 
 pub inline fn StrokeFinder.pass(edit self, turn: Turn) {
   changed = turn.trends.axes_unlike(@trends)
-  for axis in 0..vertical {
-    @starts[4 - (4 - axis) * Int((changed >> axis) & 1)] = turn.point
+  turned = u32(changed) & 0b111
+  @starts[turned] = turn.point
+  for k in 0..4 {
+    @start_sets[k] = if turned & (u32(1) << k) != 0 { turned } else { @start_sets[k] }
   }
 
   var levels = [i32(0); 4]
@@ -83,7 +88,7 @@ inline fn StrokeFinder.ends_lift(edit self, peak: Point, growth: Int) -> Bool {
     earlier = push.level(:vertical)
     if force.abs() * force_ratio < earlier.abs() { return false }
     is_brake = force * earlier < 0
-    @starts[vertical] = push
+    @starts[lift_start] = push
   } else if growth < least_force {
     return false  // This is noise on top of an error in gravity, which is still being measured.
   }

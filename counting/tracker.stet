@@ -167,7 +167,9 @@ fn Tracker.end_overdue_sets(edit self, now: Int, edit outbox: Outbox) {
     deadline = @deadline(set)
     if now <= deadline { return }
     @end_set(edit outbox.events)
-    outbox.date(deadline)
+
+    // The latest finding may have shown that the set was over some time before it.
+    outbox.date(max(deadline, outbox.latest))
   }
 }
 

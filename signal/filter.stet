@@ -100,26 +100,27 @@ const weight_history = 32
 // The short means of gravity reach back much further, so they're kept in a ring.
 const ring = 256
 
+type RawTrack = [F32; 4 * (raw_history + room)]
+type Track = [F32; 4 * (history + room)]
+type TrendRows = [u32; room / frames_per_row + 1]
 type Slot = Int where 0 <= it <= room
 type RowStart = Int where 0 <= it <= room - frames_per_row
 
 pub type Filter {
-  raw: [F32; 4 * (raw_history + room)] = [0.0; 4 * (raw_history + room)],
-  steadied: [F32; 4 * (history + room)] = [0.0; 4 * (history + room)],
+  raw: RawTrack = [0.0; 4 * (raw_history + room)],
+  steadied: Track = [0.0; 4 * (history + room)],
   half_smoothed: [F32; 4 * room + lanes] = [0.0; 4 * room + lanes],
   // The smoothed x, y and z, and their length.
   readings: [F32; 4 * room] = [0.0; 4 * room],
-  levels: [F32; 4 * (history + room)] = [0.0; 4 * (history + room)],
+  levels: Track = [0.0; 4 * (history + room)],
   // These have one number for each frame. A scale turns its reading into a direction.
   scales: [F32; room] = [0.0; room],
   gravity: [F32; room] = [0.0; room],
   weight: [F32; weight_history + room] = [standard_gravity; weight_history + room],
   short_gravity: [F32; ring] = [standard_gravity; ring],
   // The trends of each row's frames, four bits apart, after those of the row before the first.
-  trends: [u32; room / frames_per_row + 1] = [0; room / frames_per_row + 1],
+  trends: TrendRows = [0; room / frames_per_row + 1],
   moves: MoveFinder = MoveFinder(),
-  // What the search for moves has found, until it's visited.
-  found: List<Finding> = [],
   // No reading from this frame on has had anything dropped from it.
   knocks_until: Size = 0,
   // The frame in slot 0, and how many slots have a frame and have been filtered.
@@ -145,8 +146,13 @@ pub inline fn Filter.push(edit self, frame: Frame, visit: fn(Finding)) {
 pub inline fn Filter.add(edit self, edit framer: Framer, samples: [Sample], visit: fn(Finding)) {
   var left = samples
   while not left.is_empty() {
-    if left.size > framer.samples_within(room - @filled) { @rewind() }
-    batch = left.first_items(framer.batch_size(room - @filled))
+    if not framer.fits(left.size, room - @filled) { @rewind() }
+    batch = if framer.fits(left.size, room - @filled) {
+      left
+    } else {
+      left[..framer.batch_size(room - @filled)]
+    }
+
     @filled += framer.write(batch, edit @raw[4 * (raw_history + @filled)..])
     @flush(visit)
     left = left[batch.size..]
@@ -192,28 +198,53 @@ pub fn Filter.finish(edit self, visit: fn(Finding)) {
 
 fn Filter.last_turn(self) -> Turn? {
   if @first_frame + @filled <= trend_span { return none }
-  Turn { point: @point_at(@filled - 1), trends: Trends {} }
+  Turn { point: point_at(@levels, @first_frame, @filled - 1), trends: Trends {} }
 }
 
 // Takes a bit for each slot that has a turn.
-simd fn Filter.visit_findings(edit self, turns: u64, end: Slot, visit: fn(Finding)) {
-  var left = turns & bits_between(@filtered, end), taken = 0
-  @find_moves(end)
-  loop {
-    // A slot's moves come before its turn. With no turn left, this slot is past them all.
-    slot = masks.first_set_bit(left)
-    while taken < @found.size and @found[taken].frame() <= @time_of(slot) {
-      visit(@found[taken])
-      taken += 1
-    }
+inline fn Filter.visit_findings(edit self, turns: u64, end: Slot, visit: fn(Finding)) {
+  var left = turns & bits_between(@filtered, end)
+  @moves.add(
+    (@filtered + 1) / frames_per_step,
+    (end + 1) / frames_per_step,
+    step => quad_at(@readings, 4 * frames_per_step * step),
+  )
 
-    if left == 0 { break }
-    bits = (@trends[slot / frames_per_row + 1] >> (4 * (slot % frames_per_row))) & trend_bits
-    visit(:turn(Turn { point: @point_at(slot - slope_window / 2), trends: Trends { bits } }))
-    left = masks.clear_first_set_bit(left)
+  first = @first_frame
+  first_knock = first + if first + @filtered < @knocks_until { @filtered } else { end }
+  @filtered = end
+  @moves.flush(
+    (first_knock + 1) / frames_per_step,
+    step => clipped_at(@raw, @steadied, frames_per_step * step - first),
+    (progress, step) => {
+      // A slot's moves come before its turn.
+      earlier = left & bits_between(0, frames_per_step * step - first)
+      if earlier != 0 { visit_turns(@levels, @trends, first, earlier, visit) }
+      left ^= earlier
+
+      now = frames_per_step * step - trend_span / 2
+      if progress is :settled(move) { visit(:move(move, now)) } else { visit(:under_way(now)) }
+    },
+  )
+
+  if left != 0 { visit_turns(@levels, @trends, first, left, visit) }
+}
+
+simd fn visit_turns(
+  levels: Track,
+  trends: TrendRows,
+  first_frame: Size,
+  slots: u64,
+  visit: fn(Finding),
+) {
+  var left = u32(slots)
+  while left != 0 {
+    slot = left.trailing_zeros()
+    bits = (trends[slot / frames_per_row + 1] >> (4 * (slot % frames_per_row))) & trend_bits
+    point = point_at(levels, first_frame, slot - slope_window / 2)
+    visit(:turn(Turn { point, trends: Trends { bits } }))
+    left &= left - 1
   }
-
-  @found.clear()
 }
 
 pub fn Finding.frame(self) -> Int {
@@ -224,11 +255,11 @@ pub fn Finding.frame(self) -> Int {
 }
 
 // A slot's levels, with the frame that they describe once the filters' delay is undone.
-inline fn Filter.point_at(self, slot: Int) -> Point {
+inline fn point_at(track: Track, first_frame: Size, slot: Int) -> Point {
   require -history <= slot < room
 
   var levels = [i32(0); 4]
-  exact = quad_by(k => @levels[4 * (history + slot) + k])
+  exact = quad_at(track, 4 * (history + slot))
   if not all_four(k => exact[k].abs() < F32(most_level)) {
     panic("a level comes from 16-bit samples")
   }
@@ -237,34 +268,11 @@ inline fn Filter.point_at(self, slot: Int) -> Point {
     levels[k] = i32(exact[k].to_int_clamped(-most_level, most_level))
   }
 
-  Point { frame: @first_frame + slot - level_span / 2, levels }
-}
-
-// Gives the search for moves each step's reading, up to this slot.
-inline fn Filter.find_moves(edit self, end: Slot) {
-  for step in (@filtered + 1) / frames_per_step..(end + 1) / frames_per_step {
-    @moves.add(quad_at(@readings, 4 * frames_per_step * step))
-  }
-
-  first = @first_frame + if @first_frame + @filtered < @knocks_until { @filtered } else { end }
-  @moves.flush(
-    (first + 1) / frames_per_step,
-    step => clipped_at(@raw, @steadied, frames_per_step * step - @first_frame),
-    (progress, step) => {
-      now = frames_per_step * step - trend_span / 2
-      @found.push(if progress is :settled(move) { :move(move, now) } else { :under_way(now) })
-    },
-  )
-
-  @filtered = end
+  Point { frame: first_frame + slot - level_span / 2, levels }
 }
 
 // What was dropped as a knock from the two frames at the middle of a slot's smoothed reading.
-inline fn clipped_at(
-  raw: [F32; 4 * (raw_history + room)],
-  steadied: [F32; 4 * (history + room)],
-  slot: Slot,
-) -> Quad {
+inline fn clipped_at(raw: RawTrack, steadied: Track, slot: Slot) -> Quad {
   middle = slot - (level_span - knock_span) / 2
   (was, kept) = (4 * (raw_history + middle - knock_span / 2), 4 * (history + middle))
   quad_by(

@@ -13,11 +13,13 @@ pub type SampleRate = Int where 10 <= it <= 100_000
 // The mean x, y and z of a frame's samples.
 pub type Frame = [F32; 3]
 
+type Ticks = Int where 0 <= it < 100_000
+
 // Time is counted in ticks. A sample lasts frames_per_second of them, and a frame lasts `rate`.
 pub type Framer {
   rate: SampleRate,
   // How much of the next frame is filled, and the sums of x, y and z over those ticks.
-  ticks: Int = 0,
+  ticks: Ticks = 0,
   sums: (Int, Int, Int) = (0, 0, 0),
 }
 
@@ -29,7 +31,7 @@ pub fn Framer.new(rate: SampleRate) -> Framer { Framer { rate } }
 pub inline fn Framer.push(edit self, samples: [Sample], emit: fn(Frame)) {
   rate = @rate
   share = 1.0 / F32(rate)
-  var ticks = @ticks, x = @sums.0, y = @sums.1, z = @sums.2
+  var ticks: Int = @ticks, x = @sums.0, y = @sums.1, z = @sums.2
   for sample in samples {
     x += frames_per_second * Int(sample.x)
     y += frames_per_second * Int(sample.y)
@@ -51,11 +53,15 @@ pub inline fn Framer.samples_within(self, frames: Int) -> Int {
   ((frames + 1) * @rate - @ticks - 1) / frames_per_second
 }
 
-// How many samples to write next, if there's room for this many frames. Where a batch can end with
-// a frame it does, so that the next can be made in rows.
-pub inline fn Framer.batch_size(self, frames: Int) -> Int {
-  if @rate is not 25 | 50 | 100 or frames == 0 { return @samples_within(frames) }
-  (if @ticks == 0 { frames * @rate } else { @rate - @ticks }) / frames_per_second
+// Whether that many samples would complete no more than this many frames.
+pub inline fn Framer.fits(self, samples: Size, frames: Size) -> Bool {
+  @ticks + frames_per_second * samples < (frames + 1) * @rate
+}
+
+// The most samples that end no later than this many frames do. At the usual rates they end
+// together, so the next batch can be made in rows.
+pub inline fn Framer.batch_size(self, frames: Size) -> Size {
+  (frames * @rate - @ticks) / frames_per_second
 }
 
 // Writes the frames that these samples complete, with four lanes for each, and returns how many
@@ -92,17 +98,24 @@ inline fn write_rows<per_frame>(samples: [Sample], edit track: [F32]) -> (Size, 
   (per_frame * frames, frames)
 }
 
+// Samples are weighed in pairs, which takes one instruction for a whole row.
 inline fn row_of<per_frame>(samples: [Sample]) -> Row {
   require samples.size == 4 * per_frame
 
+  second_ticks: i32 = if per_frame == 1 { 0 } else { frames_per_second }
   var sums = [i32(0); lanes]
-  for index in 0..per_frame {
-    var parts = [i16(0); lanes]
-    for k in 0..lanes { parts[k] = samples[k / 4 * per_frame + index].part(k % 4) }
-    for k in 0..lanes { sums[k] += i32(parts[k]) }
+  for pair in 0..per_frame by 2 {
+    var parts = [i16(0); 2 * lanes]
+    for k in 0..2 * lanes {
+      parts[k] = samples[k / 8 * per_frame + pair + k % 2 % per_frame].part(k / 2 % 4)
+    }
+
+    for k in 0..lanes {
+      sums[k] += i32(parts[2 * k]) * frames_per_second + i32(parts[2 * k + 1]) * second_ticks
+    }
   }
 
-  row_by(k => F32(sums[k]) * F32(frames_per_second) * (1.0 / F32(frames_per_second * per_frame)))
+  row_by(k => F32(sums[k]) * (1.0 / F32(frames_per_second * per_frame)))
 }
 
 inline fn Sample.part(self, axis: Int) -> i16 {

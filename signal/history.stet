@@ -15,9 +15,14 @@ pub type History {
 
 pub fn History.new() -> History { History {} }
 
-pub inline fn History.add(edit self, reading: Quad) {
-  put_quad(edit @readings, 4 * (@steps % kept_readings), reading)
-  @steps += 1
+// Adds a reading for each index from `first` up to `end`.
+pub inline fn History.add(edit self, first: Size, end: Size, reading: fn(Size) -> Quad) {
+  offset = @steps - first
+  for index in first..end {
+    put_quad(edit @readings, 4 * ((offset + index) & (kept_readings - 1)), reading(index))
+  }
+
+  @steps = offset + end
 }
 
 pub inline fn History.reading(self, step: Size) -> Quad {

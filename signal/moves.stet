@@ -53,14 +53,14 @@ pub type MoveFinder {
   level: Search<3> = Search<3> {},
   history: History = History(),
   posture: Posture = Posture(),
-  // The readings from this step on are waiting to be searched.
-  done: Size = 0,
 }
 
 pub fn MoveFinder.new() -> MoveFinder { MoveFinder {} }
 
-// Queues the next step's smoothed reading, with gravity left in.
-pub inline fn MoveFinder.add(edit self, reading: Quad) { @history.add(reading) }
+// Queues the next steps' smoothed readings, with gravity left in.
+pub inline fn MoveFinder.add(edit self, first: Size, end: Size, reading: fn(Size) -> Quad) {
+  @history.add(first, end, reading)
+}
 
 // Visits what the readings so far settle, each with its step. `clipped` gives what was dropped from
 // a step's reading as a knock. It's only asked about steps from `first_knock` on, which has to be
@@ -72,7 +72,7 @@ pub inline fn MoveFinder.flush(
   visit: fn(Progress, Size),
 ) {
   // It takes a few steps to settle a new fit, and batches are quicker.
-  is_early = @history.steps - @done <= patience and first_knock >= @history.steps
+  is_early = @history.steps - @posture.steps <= patience and first_knock >= @history.steps
   if is_early and @lifts.can_wait() and @level.can_wait() { return }
   @search(first_knock, clipped, visit)
 }
@@ -86,19 +86,19 @@ simd fn MoveFinder.search(
   clipped: fn(Size) -> Quad,
   visit: fn(Progress, Size),
 ) {
-  while @done < @history.steps {
-    (before, limit) = (copy @posture, min(@history.steps, @done + longest_batch))
-    @posture.add(edit @history, @done, limit)
-    level_end = @level.seek(@history, @posture.pushes, @posture.turns, limit)
-    end = @lifts.seek(@history, @posture.lifts, @posture.turns, level_end)
-    if end < limit {
+  while @posture.steps < @history.steps {
+    before = copy @posture
+    @posture.add(edit @history, min(@history.steps - before.steps, longest_batch))
+    level_end = @level.seek(@history, @posture.pushes(), @posture.turns(), @posture.steps)
+    end = @lifts.seek(@history, @posture.lifts(), @posture.turns(), level_end)
+    if end < @posture.steps {
       @posture = before
-      @posture.add(edit @history, @done, end)
+      @posture.add(edit @history, end - before.steps)
     }
 
     if not (@lifts.is_idle() and @level.is_idle()) {
       has_a_say = @lifts.follower_has_a_say() or @level.follower_has_a_say()
-      for step in (if has_a_say or first_knock < end { @done } else { end - 1 })..end {
+      for step in (if has_a_say or first_knock < end { before.steps } else { end - 1 })..end {
         if step >= first_knock { @follow_knock(step, clipped(step)) }
         is_lifting =
           @lifts.settle(step + 1, edit @history, edit @posture, move => visit(:settled(move), step))
@@ -107,8 +107,6 @@ simd fn MoveFinder.search(
         if is_lifting or is_pushing { visit(:under_way, step) }
       }
     }
-
-    @done = end
   }
 }
 
@@ -122,7 +120,7 @@ fn MoveFinder.follow_knock(edit self, step: Size, clipped: Quad) {
 // Ends the stream. Smoothing hides the end of a move that only just finished, so that's drawn out.
 pub fn MoveFinder.finish(edit self, visit: fn(Move)) {
   latest = @history.reading(@history.steps - 1)
-  for _ in 0..2 { @add(latest) }
+  @add(0, 2, _ => latest)
   @search(
     @history.steps,
     _ => [0.0; 4],
@@ -194,7 +192,7 @@ fn Search.follow_knock(edit self, history: History, step: Size, clipped: [F32; n
 }
 
 inline fn Search.has_lost_track(self, posture: Posture, now: Size) -> Bool {
-  posture.turns.last_before(now) > @reported_until or now - @reported_until > longest_wait
+  posture.turns().last_before(now) > @reported_until or now - @reported_until > longest_wait
 }
 
 // Looks for better fits until the best is due to be settled, but not past `limit`. Returns the step
@@ -210,15 +208,16 @@ inline fn Search.seek(
   loop {
     end = if @best is some(best) { min(limit, best.end + patience) } else { limit }
     if end <= @searched { return end }
-    left = worthwhile & bits_between(@searched - forces.first, end - forces.first)
-    if left == 0 {
+    left = worthwhile >> (64 - (forces.end - @searched))
+    skipped = masks.first_set_bit(left)
+    first = @searched + skipped
+    if first >= end {
       @searched = end
       return end
     }
 
-    skipped = masks.first_set_bit(left)
-    first = forces.first + skipped
-    @searched = first + masks.first_set_bit(~(left >> skipped))
+    // What's expected stays the same through a run of steps, unless earlier moves are forgotten.
+    @searched = min(end, first + masks.first_set_bit(~(left >> skipped)))
     if first + 1 < @last_end + memory { @searched = min(@searched, @last_end + memory - 1) }
 
     usual = @usual_at(first + 1) else 0.0

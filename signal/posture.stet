@@ -32,26 +32,23 @@ const longest_sure: F32 = 1500.0
 // A wrist that reads this far from rest may have a new posture, and so a new error in gravity.
 const new_posture: F32 = 200.0
 
+// `Times` has to reach back over a batch and the longest span.
 pub const longest_batch = 16
 
-// When something happened, in a batch of steps and before it.
-pub data Times { first: Size = 0, bits: u64 = 0, earlier: Size = 0 }
+// Which of the 64 steps before `end` something happened at. The latest has the highest bit.
+pub data Times { bits: u64, end: Size }
 
-// The last step before this one at which it happened.
+// The last step before this one at which it happened, or 0 if that's been forgotten.
 pub inline fn Times.last_before(self, step: Size) -> Size {
-  bits = @bits & bits_between(0, step - @first)
-  if bits == 0 { @earlier } else { @first + bits.bit_width() - 1 }
+  bits = @bits <<% (@end - step)
+  if bits == 0 { 0 } else { step - 1 - bits.leading_zeros() }
 }
 
-// A bit for each of the batch's steps that's fewer than five steps after one, or ten.
+// The steps that are fewer than five after one of these, or fewer than ten.
 pub inline fn Times.within<steps>(self) -> u64 {
   var bits = @bits | (@bits <<% 1)
   bits |= (bits <<% 2) | (@bits <<% 4)
-  (bits | (bits <<% (steps - 5))) | bits_between(0, max(0, @earlier + steps - @first))
-}
-
-inline fn Times.go_on(edit self, first: Size, bits: u64) {
-  self = Times { first, bits, earlier: @last_before(first) }
+  bits | (bits <<% (steps - 5))
 }
 
 pub type Posture {
@@ -65,41 +62,50 @@ pub type Posture {
   // The mean square of a still reading's error, on each axis. It begins at the worst that's usual.
   pub readonly noise: Quad = [8.0; 4],
   // The forces along gravity, those across it, and the wide turns.
-  pub readonly lifts: Times = Times {},
-  pub readonly pushes: Times = Times {},
-  pub readonly turns: Times = Times {},
+  lift_bits: u64 = 0,
+  push_bits: u64 = 0,
+  turn_bits: u64 = 0,
+  pub readonly steps: Size = 0,
 }
 
 pub fn Posture.new() -> Posture { Posture {} }
 
-// Takes in a batch of steps, and gives each its resting reading.
-pub inline fn Posture.add(edit self, edit history: History, first: Size, end: Size) {
-  require first < end <= first + longest_batch
+pub inline fn Posture.lifts(self) -> Times { Times { bits: @lift_bits, end: @steps } }
 
-  (stirred, turns) = @follow(edit history, first, end)
+pub inline fn Posture.pushes(self) -> Times { Times { bits: @push_bits, end: @steps } }
+
+pub inline fn Posture.turns(self) -> Times { Times { bits: @turn_bits, end: @steps } }
+
+// Takes in the next steps, and gives each its resting reading.
+pub inline fn Posture.add(edit self, edit history: History, count: Int) {
+  require 0 < count <= longest_batch
+
+  end = @steps + count
+  (stirred, turns) = @follow(edit history, @steps, end)
   (lifts, pushes) = if stirred < end { forces(history, stirred, end) } else { (0, 0) }
-  @lifts.go_on(first, lifts << (stirred - first))
-  @pushes.go_on(first, pushes << (stirred - first))
-  @turns.go_on(first, turns << (stirred - first))
+  @lift_bits = (@lift_bits >> count) | lifts
+  @push_bits = (@push_bits >> count) | pushes
+  @turn_bits = (@turn_bits >> count) | turns
+  @steps = end
 }
 
-// Returns the first step that may have a force, and a bit for each wide turn from there on.
+// Returns the first step that may have a force, and the wide turns, as `Times` has them.
 simd fn Posture.follow(edit self, edit history: History, first: Size, end: Size) -> (Size, u64) {
   stirred = @stay_at_rest(edit history, first, end)
-  var turns: u64 = 0, bit: u64 = 1
+  var turns: u64 = 0
   for step in stirred..end {
     reading = history.reading(step)
     history.set_rest(step, @rest)
     offset = quad_by(k => reading[k] - @rest[k])
     distance = dot_of(offset, offset)
+    turns >>= 1
     if distance > new_posture * new_posture {
       @next_steps = quad_by(k => lesser(@next_steps[k], @next_steps[0]))
       @needed_steps = [shortest_rest; 4]
-      turns |= if distance > most_force * most_force { bit } else { 0 }
+      turns |= if distance > most_force * most_force { u64(1) << 63 } else { 0 }
     }
 
     @keep_mean(reading)
-    bit <<%= 1
   }
 
   (stirred, turns)
@@ -150,12 +156,10 @@ inline fn Posture.measure_noise(edit self, errors: Quad, weights: Quad) {
   @noise = quad_by(k => @noise[k] + weights[k] * (errors[k] / axes[k] - @noise[k]))
 }
 
-// Returns a bit for each step that has a force along gravity, and for each that has one across it.
+// Returns the forces along gravity and those across it, as `Times` has them.
 simd fn forces(history: History, first: Size, end: Size) -> (u64, u64) {
-  require first < end <= first + longest_batch
-
   var lifts: u64 = 0, pushes: u64 = 0
-  for row in reverse first / 4..=(end - 1) / 4 {
+  for row in first / 4..(end + 3) / 4 {
     (readings, rests) = history.rows(row)
     (squares, products, gravity) =
       (dots(readings, readings), dots(readings, rests), dots(rests, rests))
@@ -170,11 +174,13 @@ simd fn forces(history: History, first: Size, end: Size) -> (u64, u64) {
     limits =
       row_by(k => if k % 4 < 3 { least_force * least_force * gravity[k] } else { least_force })
     bits = u64(masks.bitmask_x16(k => sizes[k] > limits[k]))
-    (lifts, pushes) = ((lifts <<% 4) | quad_bits(bits >> 3), (pushes <<% 4) | quad_bits(bits))
+    (lifts, pushes) =
+      ((lifts >> 4) | (quad_bits(bits >> 3) << 60), (pushes >> 4) | (quad_bits(bits) << 60))
   }
 
-  batch = bits_between(0, end - first)
-  ((lifts >> (first % 4)) & batch, (pushes >> (first % 4)) & batch)
+  // The rows may reach past both ends.
+  (extra, wanted) = (-end & 3, ~(u64.max_value() >> (end - first)))
+  ((lifts <<% extra) & wanted, (pushes <<% extra) & wanted)
 }
 
 // Each quad's first lane gets its `dot_of`.

@@ -22,7 +22,7 @@ fn add<n>(edit history: History, rest: [F32; n], reading: [F32; n]) {
   set_part(edit whole, rest)
   history.set_rest(history.steps, whole)
   set_part(edit whole, reading)
-  history.add(whole)
+  history.add(0, 1, _ => whole)
 }
 
 fn Spans.latest_fit(edit self, history: History) -> Fit<n>? {
