@@ -102,7 +102,7 @@ pub fn Opener.add(edit self, outward: Outward, cycle: Cycle) {
 
   // There's room for an uneven opening, after all that fits in the wait for the last set to end.
   if chain.cycles.size > 3 * @needed + @rest_frames / shortest_cycle { chain.cycles.remove(0) }
-  chain.cycles.push(cycle)
+  push_snugly(edit chain.cycles, cycle)
 
   // One lesser movement doesn't end a streak, which may go on after it.
   find_streak(chain.cycles, edit @spare)
@@ -114,6 +114,12 @@ pub fn Opener.add(edit self, outward: Outward, cycle: Cycle) {
   bit = u16(1) << index
   @used |= bit
   @long = if chain.streak.size >= @needed { @long | bit } else { @long & ~bit }
+}
+
+// These lists are short and are used again and again, so room to spare would only waste memory.
+inline fn push_snugly(edit cycles: List<Cycle>, cycle: Cycle) {
+  cycles.reserve_exact(1)
+  cycles.push(cycle)
 }
 
 // Forgets every cycle so far, because that movement has been accounted for.
@@ -256,7 +262,7 @@ fn find_streak(cycles: [Cycle], edit streak: List<Cycle>) {
   var has_skipped = false
   for cycle in reverse cycles {
     if streak.all(other => are_alike(cycle, other)) {
-      streak.push(cycle)
+      push_snugly(edit streak, cycle)
       continue
     }
 

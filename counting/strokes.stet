@@ -18,6 +18,8 @@ pub fn Stroke.change(self, axis: Axis) -> Int { @to.level(axis) - @from.level(ax
 
 const vertical = Int(Axis.vertical)
 const lift_start = 8
+
+// How far each axis has to change to end a stroke, and how far past 0 it has to get.
 const any_level: i32 = -2_000_000_000
 const least_changes: [i32; 4] = [least_swing, least_swing, least_swing, 1]
 const least_peaks: [i32; 4] = [any_level, any_level, any_level, least_force]

@@ -56,6 +56,13 @@ pub data Turn { point: Point, trends: Trends }
 // that's being followed is also `under_way` at each step until then.
 pub type Finding = turn(Turn) | move(Move, Int) | under_way(Int)
 
+pub fn Finding.frame(self) -> Int {
+  match self {
+    :turn(turn) => turn.point.frame
+    :move(_, now) | :under_way(now) => now
+  }
+}
+
 // A frame is part of a knock if it's this far from the median of 5 frames around it, 2 apart.
 const least_knock: F32 = 200.0
 const knock_span = 8
@@ -90,8 +97,9 @@ const flat_slopes: [F32; 4] = [14.0, 14.0, 14.0, 6.0]
 const level_span = knock_span + (wide_window - 1) + (narrow_window - 1)
 const trend_span = level_span + slope_window
 
-// A track holds the frames that its windows reach back to, and then a slot for each of this many.
 const frames_per_row = 4
+
+// A track holds the frames that its windows reach back to, and then a slot for each of this many.
 const room = 32
 const raw_history = 16
 const history = 8
@@ -247,13 +255,6 @@ simd fn visit_turns(
   }
 }
 
-pub fn Finding.frame(self) -> Int {
-  match self {
-    :turn(turn) => turn.point.frame
-    :move(_, now) | :under_way(now) => now
-  }
-}
-
 // A slot's levels, with the frame that they describe once the filters' delay is undone.
 inline fn point_at(track: Track, first_frame: Size, slot: Int) -> Point {
   require -history <= slot < room
@@ -301,7 +302,8 @@ inline fn move_to_front<size>(edit track: [F32; size], from: Int, count: Int) {
 }
 
 // Filters each row that has a frame waiting. Returns a bit for each slot whose trends differ from
-// the last one's, and how many slots are now final.
+// the last one's, and how many slots are now final. Each stage has its own loop, so that the
+// processor can overlap the rows' roots and divisions.
 simd fn Filter.filter_rows(edit self) -> (u64, Slot) {
   require @filtered < @filled
 
@@ -401,20 +403,6 @@ inline fn delayed<age>(before: Row, row: Row) -> Row {
   })
 }
 
-// Splits each reading into a direction and a length. The length is gravity plus the acceleration
-// along it. Gravity is measured and not assumed, since a sensor's error can be as large as a slow
-// squat.
-inline fn Filter.remove_gravity(edit self, slot: RowStart) -> Row {
-  readings = row_at(@readings, 4 * slot)
-  var scales = [F32(0); 4], gravity = [F32(0); 4]
-  for k in 0..4 { scales[k] = @scales[slot + k] }
-  for k in 0..4 { gravity[k] = @gravity[slot + k] }
-  levels =
-    row_by(k => if k % 4 == 3 { readings[k] - gravity[k / 4] } else { readings[k] * scales[k / 4] })
-  put_row(edit @levels, 4 * (history + slot), levels)
-  levels
-}
-
 inline fn Filter.measure_lengths(edit self, slot: RowStart) {
   smoothed = row_at(@readings, 4 * slot)
   squares = row_by(k => smoothed[k] * smoothed[k])
@@ -439,6 +427,7 @@ inline fn Filter.measure_lengths(edit self, slot: RowStart) {
   }
 }
 
+// Gravity is measured and not assumed, since a sensor's error can be as large as a slow squat.
 inline fn Filter.measure_gravity(edit self, slot: RowStart) {
   var sums = @weights_at(slot, 0)
   for tap in 1..gravity_taps {
@@ -469,6 +458,19 @@ inline fn Filter.weights_at(self, slot: RowStart, age: Int) -> [F32; 4] {
   }
 
   weights
+}
+
+// Splits each reading into a direction and a length. The length is gravity plus the acceleration
+// along it.
+inline fn Filter.remove_gravity(edit self, slot: RowStart) -> Row {
+  readings = row_at(@readings, 4 * slot)
+  var scales = [F32(0); 4], gravity = [F32(0); 4]
+  for k in 0..4 { scales[k] = @scales[slot + k] }
+  for k in 0..4 { gravity[k] = @gravity[slot + k] }
+  levels =
+    row_by(k => if k % 4 == 3 { readings[k] - gravity[k / 4] } else { readings[k] * scales[k / 4] })
+  put_row(edit @levels, 4 * (history + slot), levels)
+  levels
 }
 
 // Notes a row's trends, and returns a bit for each of its frames at which they change.

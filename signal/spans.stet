@@ -72,7 +72,8 @@ const lines = by_size(size => size * (size * size - 1.0) * (1.0 / 12.0))
 const cubic_ratios =
   by_size(size => ((size * size - 4.0) * (size * size - 9.0) * (3.0 / 700.0)).sqrt())
 
-// The quick tests round differently from the full one, so they allow this much more.
+// The quick tests round differently from the full one, so they allow this much more. Even at the
+// ends of a sensor's range, rounding moves a square that's near its limit by under 2%.
 const leeway: F32 = 1.06
 const most_scale = scale_of(least_bend)
 const least_moments_per_square: F32 = 1.0 / (most_scale * most_scale * leeway)
@@ -252,6 +253,7 @@ inline fn add_terms(edit sums: Row, kept: Row, terms: Row) {
   sums = row_by(k => sums[k].mul_add(kept[k], terms[k]))
 }
 
+// Brings the higher powers and the squares up to `end`.
 inline fn Spans.catch_up_high(edit self, history: History, first: Size, end: Size) {
   var high = copy @high, squares = copy @squares, newest: Place = first % longest_span
   for step in first..end {
@@ -274,6 +276,7 @@ inline fn Spans.catch_up_high(edit self, history: History, first: Size, end: Siz
   (@high, @squares, @high_summed) = (high, squares, end)
 }
 
+// Fits the hopeful spans in full, and returns the best if it beats the expected score.
 simd fn Spans.best_of(
   edit self,
   hopeful: u64,
