@@ -72,9 +72,8 @@ const lines = by_size(size => size * (size * size - 1.0) * (1.0 / 12.0))
 const cubic_ratios =
   by_size(size => ((size * size - 4.0) * (size * size - 9.0) * (3.0 / 700.0)).sqrt())
 
-// The quick tests round differently from the full one, so they allow this much more. Even at the
-// ends of a sensor's range, rounding moves a square that's near its limit by under 2%.
-const leeway: F32 = 1.06
+// The quick tests multiply in another order than the full one, so they allow this much more.
+const leeway: F32 = 1.001
 const most_scale = scale_of(least_bend)
 const least_moments_per_square: F32 = 1.0 / (most_scale * most_scale * leeway)
 const balances = by_size(size => size * size / (2.0 * most_imbalance * 12.0 * leeway))
@@ -196,10 +195,10 @@ inline fn hopeful_spans<n>(
   for axis in 0..n {
     for row in 0..row_count {
       (size, middle) = (row_in(sizes, row, newest), row_in(middles, row, newest))
-      moment = row_by(k => (-middle[k]).mul_add(low[row][axis][0][k], low[row][axis][1][k]))
-      speed = row_by(k => (-size[k]).mul_add(rests[row][axis][k], low[row][axis][0][k]))
-      moments[row] = plus_products(axis, moments[row], moment, moment)
-      imbalance[row] = plus_products(axis, imbalance[row], speed, speed)
+      moment = row_by(k => moment_of(low[row][axis], k, middle[k]))
+      speed = row_by(k => low[row][axis][0][k] - size[k] * rests[row][axis][k])
+      moments[row] = plus(axis, moments[row], k => moment[k] * moment[k])
+      imbalance[row] = plus(axis, imbalance[row], k => speed[k] * speed[k])
     }
   }
 
@@ -220,12 +219,8 @@ inline fn hopeful_spans<n>(
     middle = row_in(middles, row, newest)
     var upward = [F32(0); lanes]
     for axis in 0..n {
-      upward = plus_products(
-        axis,
-        upward,
-        row_by(k => moment_of(low[row][axis], k, middle[k])),
-        rests[row][axis],
-      )
+      upward =
+        plus(axis, upward, k => moment_of(low[row][axis], k, middle[k]) * rests[row][axis][k])
     }
 
     bits = masks.bitmask_x16(k => upward[k] * upward[k] * (2e-6 / leeway) < moments[row][k])
@@ -233,10 +228,6 @@ inline fn hopeful_spans<n>(
   }
 
   hopeful & level
-}
-
-inline fn plus_products(axis: Int, sums: Row, a: Row, b: Row) -> Row {
-  row_by(k => if axis == 0 { a[k] * b[k] } else { a[k].mul_add(b[k], sums[k]) })
 }
 
 // This writes a whole row, since the next step's load would have to wait for a store of one lane.
@@ -250,7 +241,7 @@ inline fn Spans.note_rest(edit self, history: History, step: Size, place: Place)
 }
 
 inline fn add_terms(edit sums: Row, kept: Row, terms: Row) {
-  sums = row_by(k => sums[k].mul_add(kept[k], terms[k]))
+  sums = row_by(k => if kept[k] > 0.0 { sums[k] + terms[k] } else { terms[k] })
 }
 
 // Brings the higher powers and the squares up to `end`.
