@@ -141,6 +141,11 @@ pub fn Pairer.new(axis: Axis, outward: Outward) -> Pairer { Pairer { axis, outwa
 // whether this was one. They are a first stroke out, and the plain return of a movement that began
 // before `since`, which has been counted already on some other axis.
 pub inline fn Pairer.skim(edit self, stroke: Stroke, since: Int) -> Bool {
+  // It only begins a movement with a stroke out, and only drops one that began before `since`.
+  claim @attempt == old @attempt
+    or (result and old @attempt is none and @outward.sign * stroke.change(@axis) > 0)
+    or (result and @attempt is none and old @attempt is some(began) and began.home.frame < since)
+
   swing = @swing(stroke.from, stroke.to)
   attempt = @attempt else {
     if swing <= 0 { return true }

@@ -1,3 +1,5 @@
+import random
+
 // Pairs the strokes of a path that's given as (frame, level) corners. A level stretch is a pause.
 fn outcomes(path: [(Int, Int)], axis: Axis = :x, outward: Outward = :rising) -> List<Text> {
   points = path.map(((frame, level)) => Point { frame, levels: [i32(level * outward.sign); 4] })
@@ -51,6 +53,27 @@ test "getting into position isn't part of the movement" {
 test "a return that's given up doesn't make a second cycle" {
   path = [(0, 0), (20, 800), (30, 400), (40, 800), (60, 0)]
   expect outcomes(path) == ["unreturned 20-30", "0-40 and back 40-60"]
+}
+
+test "skimming leaves a pairer as adding would, and hides only an early cycle" (seed: u32) {
+  var rng = random.new(seed), from = Point { frame: 0, levels: [0; 4] }
+  var pairer = Pairer(each(Axis.x, :vertical), each(Outward.all))
+  for _ in 0..50 {
+    var to = Point { frame: from.frame + rng.below(200), levels: [0; 4] }
+    for edit level in to.levels { level = i32(100 * rng.between(-8, 8)) }
+    (stroke, since) = (Stroke { from, to }, from.frame - rng.below(200))
+
+    var skimmer = copy pairer
+    outcome = pairer.add(stroke)
+    if skimmer.skim(stroke, since) {
+      expect outcome is none or (outcome is some(:returned(cycle)) and cycle.out.start < since)
+    } else {
+      expect skimmer.add(stroke) == outcome
+    }
+
+    expect skimmer == pairer
+    from = to
+  }
 }
 
 test "a movement that stays out is abandoned" {

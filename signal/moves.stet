@@ -3,7 +3,7 @@ import masks
 import ./follower { Follower, Travel, trail }
 import ./history { History, index_of, part_of }
 import ./posture { Posture, Times, dot_of, longest_batch }
-import ./rows { Quad, all_four, bits_between, greater }
+import ./rows { Quad, all_four, greater }
 import ./spans { Expected, Fit, Spans, dot, frames_per_step, square_of }
 
 // A span is taken to be a move once no better one has ended for this many steps.
@@ -145,8 +145,9 @@ fn Turning.of(mean: [F32; 3], mean_length: F32, rest: [F32; 3]) -> Turning {
   }
 }
 
-// A span that may be a move, with the resting reading from before it.
-data Candidate<n> { fit: Fit<n>, start: Size, end: Size, rest: Quad }
+// A span that may be a move, with the resting reading from before it. `start` leaves out any
+// overlap with the last move.
+data Candidate<n> { fit: Fit<n>, start: Size, rest: Quad }
 
 // What a move takes from the latest fit. `heading` is a unit vector along the follower's line.
 data Manner<n> { heading: [F32; n] = [0.0; n], sway: F32 = 0.0, force: F32 = 0.0 }
@@ -206,7 +207,7 @@ inline fn Search.seek(
 ) -> Size {
   worthwhile = forces.within<longest_easing>() & ~turns.within<patience>()
   loop {
-    end = if @best is some(best) { min(limit, best.end + patience) } else { limit }
+    end = if @best is some(best) { min(limit, best.fit.end + patience) } else { limit }
     if end <= @searched { return end }
     left = worthwhile >> (64 - (forces.end - @searched))
     skipped = masks.first_set_bit(left)
@@ -232,13 +233,7 @@ inline fn Search.seek(
 
     fit = @spans.next_fit(history, first, @searched, expected) else continue
     if @best is none { @best_since = fit.end }
-    @best = Candidate<n> {
-      fit,
-      start: max(fit.start, @last_end),
-      end: fit.end,
-      rest: history.rest(fit.start),
-    }
-
+    @best = Candidate<n> { fit, start: max(fit.start, @last_end), rest: history.rest(fit.start) }
     @searched = fit.end
   }
 }
@@ -256,7 +251,7 @@ inline fn Search.settle(
   visit: fn(Move),
 ) -> Bool {
   if @follower_has_a_say() { @follow_up_to(history, now) }
-  if (@best?.end else now) + patience <= now {
+  if (@best?.fit.end else now) + patience <= now {
     // The steps before this one may have been skipped.
     if @has_lost_track(posture, now - 1) { @stop_following(visit) }
     @settle_fit(now, edit history, edit posture, visit)
@@ -300,10 +295,10 @@ fn Search.settle_fit(
   visit: fn(Move),
 ) {
   best = @best.take() else return
-  mean = history.mean(best.fit.start, best.end)
+  mean = history.mean(best.fit.start, best.fit.end)
   turning = Turning.of(part_of<3>(mean), mean[3], part_of<3>(best.rest))
   distance = square_of(best.fit.millimeters).sqrt()
-  lift = if n == 1 { max(distance, @usual_at(best.end) else 0.0) } else { 0.0 }
+  lift = if n == 1 { max(distance, @usual_at(best.fit.end) else 0.0) } else { 0.0 }
   if turning.aside > max(most_sway, most_lean * lift) {
     @stop_following(visit)
     return
@@ -327,9 +322,9 @@ fn Search.settle_fit(
   }
 
   // The follower may have given this move already.
-  if best.start + best.end <= 2 * @reported_until { return }
+  if best.start + best.fit.end <= 2 * @reported_until { return }
   signed = if @follower is none { distance } else { distance * along.sign() }
-  fit = Travel { start: max(best.start, @reported_until), end: best.end, millimeters: signed }
+  fit = Travel { start: max(best.start, @reported_until), end: best.fit.end, millimeters: signed }
   @manner = Manner<n> {
     heading: toward([F32(0); n], best.fit.millimeters, 1.0 / signed),
     sway: max(turning.aside, turning.around),
@@ -358,9 +353,9 @@ fn Search.stop_following(edit self, visit: fn(Move)) {
 fn Search.expect_more(edit self, move: Candidate<n>, distance: F32) {
   // The parts of a move that stalls mustn't make the next moves seem small.
   followed = if @follower is some(f) and f.is_sure() { f.last.millimeters.abs() } else { 0.0 }
-  usual = @usual_at(move.end)
+  usual = @usual_at(move.fit.end)
   @usual_millimeters = 0.7 * (usual else distance) + 0.3 * max(distance, followed)
-  (@last_end, @last_bend) = (move.end, move.fit.shape.bend)
+  (@last_end, @last_bend) = (move.fit.end, move.fit.shape.bend)
   if usual is none and distance < least_example { (@usual_millimeters, @last_bend) = (none, 0.0) }
 }
 

@@ -3,10 +3,7 @@
 // The first three lanes are for x, y and z together, and the fourth is for their length.
 import masks
 import ./history { History, set_part }
-import ./rows {
-  Quad, Row, all_four, bits_between, greater, lanes, lesser, put_quad, put_row, quad_at, quad_bits,
-  quad_by, row_at, row_by,
-}
+import ./rows { Quad, Row, all_four, greater, lesser, quad_bits, quad_by, row_by }
 
 // A force is this far from rest. No move has a reading that's as far as the strongest, which is a
 // turn of about 60 degrees.

@@ -8,7 +8,7 @@
 import masks
 import ./frames { frames_per_second }
 import ./history { History }
-import ./rows { Lane, Row, bits_between, greater, lanes, lesser, put_row, row_at, row_by }
+import ./rows { Lane, Row, bits_between, greater, lanes, lesser, row_at, row_by }
 
 // There's a reading at each step, and a span begins at every one. The longest is nearly 4 seconds.
 pub const frames_per_step = 2
