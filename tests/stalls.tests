@@ -76,6 +76,14 @@ fn with_any_stall(exercise: Exercise, edit rng: random.Rng) -> Exercise {
 }
 
 test "any lift that stalls once is one repetition, with no partial" (seed: u32) {
+  expect_stalled_lifts_counted(seed)
+}
+
+test "a slow lift still counts if its first half passed for the whole way out" {
+  expect_stalled_lifts_counted(393_516)
+}
+
+fn expect_stalled_lifts_counted(seed: u32) {
   var rng = random.stream(seed, 5)
   var wrist = anyone_standing(seed, 180.0 * rng.float())
   fresh = Exercise { ..any_tempo(edit rng), meters: any_meters(edit rng) }

@@ -1,4 +1,4 @@
-// This folder is the package as it was before it was tuned, and tests/same_as_plain.tests compares
+// This folder is an untuned version of the whole package, and tests/same_as_plain.tests compares
 // the two. To change a rule, change it here first. Don't share code that the tuning replaced.
 import reps { Event, Options, Sample, SampleRate }
 import ./filter { Filter }

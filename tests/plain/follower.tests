@@ -60,6 +60,7 @@ pub type Follower {
   recent_force: F32 = 0.0,
   // The last move, or the last few if they went the same way.
   pub readonly last: Travel,
+  is_last_in_parts: Bool = false,
   // The latest stretch of steps at speed in one direction.
   run: Travel = Travel { start: 0, end: 0, millimeters: 0.0 },
   // How the wrist has carried on since the last move, with no fit to show it.
@@ -152,6 +153,11 @@ pub fn Follower.weigh(edit self, fit: Travel) -> Travel? {
     return if is_real { @give(fit) } else { none }
   }
 
+  if @has_missed(fit) {
+    @doubt()
+    return @give(fit)
+  }
+
   if @falls_short(fit) or (@way_back is some(way) and way.start < fit.start - late_start) {
     if fit.millimeters.abs() > (@held?.millimeters else 0.0).abs() { @held = fit }
     if @way_back is none { (@way_back, @beyond) = (fit, 0.0) }
@@ -229,6 +235,16 @@ fn Follower.is_back(self) -> Bool {
   @left() <= min(@slack(), @whole() / 2.0) and not (@held is some(fit) and @falls_short(fit))
 }
 
+// Half of a slow move can pass for a whole return, and correcting by that throws the reckoning off.
+// Its slack is then wider than the move, and it hardly sees the next one.
+fn Follower.has_missed(self, fit: Travel) -> Bool {
+  @is_last_in_parts
+    and @slack() > @whole()
+    and @usual_miss > least_slack
+    and fit.millimeters.abs() >= short_fit * @last.millimeters.abs()
+    and 4.0 * @reckoning.gone().abs() * @scale < fit.millimeters.abs()
+}
+
 // The reckoning needs less of a margin if the fit agrees with it. Otherwise it needs a wide one on
 // the level, where a tilt of one degree reads as a push.
 fn Follower.falls_short(self, fit: Travel) -> Bool {
@@ -268,6 +284,7 @@ fn Follower.give(edit self, move: Travel) -> Travel {
   @reckoning.end_move(if is_same_way { @reckoning.gone() } else { @reached() }, is_same_way)
   earlier = if is_same_way { @last.millimeters } else { 0.0 }
   @last = Travel { ..move, millimeters: earlier + move.millimeters }
+  @is_last_in_parts = is_same_way
   (@way_on, @way_back, @held, @has_sunk) = (none, none, none, false)
   move
 }
