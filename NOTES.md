@@ -18,6 +18,7 @@
 - Positions and times come in steps of a 25th of a second. The stream's first half second isn't examined.
 - To open a set, a movement has to last at least 0.8 seconds, and turn about 12 degrees or lift about 10 cm. The opening movements have to be within 25% of each other in size and time, or a third in the size of a straight movement or a brisk swing, and may have one partial among them. Wide, brisk swings may seem a little quicker, and up to twice as long as each other.
 - A straight movement on a slope is a lift if it's steeper than about 15 degrees, and otherwise it's level. A lift of 35 cm or more is straight even if the forearm leans by about half a degree for each centimeter.
+- At up to 14 samples a second, a lift of 0.08 g or less is taken for tremor if one of its halves takes under two thirds of a second.
 - When a set opens, the uneven repetitions and partials just before it are announced too.
 - A set's opening repetitions are the measure of "full". A turn is full at 75% of their size, and a straight movement at 60% of their distance, at any tempo. A movement under about a quarter of that size isn't reported, and nor is a turn that's much wider or quicker.
 - A straight move that doesn't come back, such as onto a rack, is only reported if it's about 6 cm more than a quarter of the set's distance.

@@ -18,6 +18,12 @@ import ./trail { Trail }
 const quickest_tremor = 12
 const most_tremor_force = 155
 
+// One that's a little faster reads it as a beat, which is too quick to be exercise. But noise hides
+// some peaks of a faint beat, and a stroke of it may then be paired with a much later one.
+const most_beating_rate = quickest_tremor + 2
+const most_beat_force = 80
+const longest_beat = 16
+
 pub type Tracker {
   rate: SampleRate,
   options: Options,
@@ -130,6 +136,7 @@ fn Tracker.add_outcome(
 ) {
   match outcome {
     :returned(cycle) if @may_be_tremor(gauge, cycle.out) and @may_be_tremor(gauge, cycle.back) => {}
+    :returned(cycle) if @may_be_beat(cycle) => {}
     :unreturned(leg) if @may_be_tremor(gauge, leg) => {}
     :returned(cycle) => @add_cycle(outward, cycle, edit events)
     :unreturned(leg) => if edit @set is some(set) and set.is_on(axis, gauge, outward) {
@@ -152,6 +159,13 @@ fn Tracker.may_be_tremor(self, gauge: Gauge, leg: Leg) -> Bool {
   }
 
   @rate <= quickest_tremor and force <= most_tremor_force
+}
+
+fn Tracker.may_be_beat(self, cycle: Cycle) -> Bool {
+  @rate <= most_beating_rate
+    and cycle.gauge is :force
+    and cycle.swing() <= most_beat_force
+    and min(cycle.out.frames(), cycle.back.frames()) <= longest_beat
 }
 
 // Ends the set if it's over by frame `now`, given that there's been no finding since the last one.

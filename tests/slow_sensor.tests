@@ -33,6 +33,12 @@ test "keeping still never starts a set, however slow the sensor" (seed: u32) {
   expect events_of(wrist, Options { opening_repetitions: 2 }) == []
 }
 
+test "a faint tremor at 13 or 14 samples a second isn't a slow lift" {
+  var wrist = trembling(each(5908, 6123, 15_198, 15_810, 23_561), fastest: 16)
+  wrist.rest(60.0)
+  expect events_of(wrist, Options { opening_repetitions: 2 }) == []
+}
+
 test "nor does a single jolt on a slow sensor" (seed: u32, strength: i16, length: u8) {
   var wrist = trembling(seed, fastest: 16)
   wrist.rest(20.0)
@@ -58,6 +64,15 @@ test "a slow sensor still counts curls, and lifts and rows that aren't gentle" {
   [(counted, partials)] = tallies(events_of(wrist)) else panic("there was one set")
   expect counted == 6
   expect partials == 0 or exercise.forward > 0.0
+}
+
+test "at 13 or 14 samples a second, the gentlest lifts that the README promises still count" {
+  (meters, seconds) = each((0.2, 1.5), (0.25, 2.0), (0.3, 3.0))
+  var wrist = Wrist { rate: each(13, 14), style: each(Style.all), noise: 3.0 }
+  wrist.rest(4.0)
+  _ = perform(edit wrist, Exercise { out: seconds, back: seconds, pause: 1.0, meters }, 5)
+  wrist.rest(8.0)
+  expect tallies(events_of(wrist)) == [(5, 0)]
 }
 
 test "up to 12 samples a second, a lift counts only if one of its halves isn't gentle" {
