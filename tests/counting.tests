@@ -1,6 +1,7 @@
 import reps { Counter, Options }
 import ../simulation/wrist { Wrist }
 import ./helpers { counts, events_of, is_near, ready, repetitions, starts, summaries, time_of }
+import ./survey { Miss, check, misses }
 
 test "anyone's curls and squats are counted, and up is told from down" (seed: u32) {
   var wrist = ready(seed)
@@ -133,7 +134,12 @@ test "a set that's only just slow enough to open keeps all of its repetitions" {
   expect counts(wrist) == [8]
 }
 
-test "a rest runs from the end of one set to the start of the next" (seed: u32) {
+test "a rest runs from the end of one set to the start of the next" {
+  set_time_limit(300s)
+  expect misses(try_a_rest) == []
+}
+
+fn try_a_rest(seed: Int) {
   var wrist = ready(seed)
   wrist.curls(3)
   wrist.rest(30.0)
@@ -142,10 +148,16 @@ test "a rest runs from the end of one set to the start of the next" (seed: u32) 
 
   events = events_of(wrist)
   rests = events.filter_map(event => if event is :rest(rest) { rest } else { none })
-  ([rest], [curls, squats]) = (rests, summaries(events)) else panic("one rest, between two sets")
-  expect (rest.after_set, rest.start, rest.end) == (1, curls.end, squats.start)
-  expect is_near(rest.duration, 30s, 1s)
-  expect is_near(rest.duration, time_of(rest.end - rest.start, wrist), 40ms)
+  ([rest], [curls, squats]) = (rests, summaries(events)) else fail Miss { expected: "one rest" }
+  check(
+    (rest.after_set, rest.start, rest.end) == (1, curls.end, squats.start),
+    "a rest from set to set",
+  )
+  check(is_near(rest.duration, 30s, 1s), "about 30 seconds")
+  check(
+    is_near(rest.duration, time_of(rest.end - rest.start, wrist), 40ms),
+    "a time that fits its positions",
+  )
 }
 
 test "the frames that are still in the filter are used when the stream ends" {

@@ -4,6 +4,7 @@ import random
 import reps { Counter, Event }
 import ../simulation/wrist { Style, Wrist }
 import ./helpers { tallies }
+import ./survey { check }
 
 // A half stops for `seconds` when it has gone this share of its way, and then takes `finish` more.
 pub data Stall { share: F64, seconds: F64, finish: F64 }
@@ -105,7 +106,7 @@ pub fn any_lift(edit rng: random.Rng) -> Exercise {
 
 // There's one set, with every repetition and no partial. Each covers its own way out and back, and
 // is announced once it's nearly back. After the opening three, that takes at most a second more.
-pub fn expect_counted(wrist: Wrist, performed: [Performed]) -> List<Event> {
+pub fn check_counted(wrist: Wrist, performed: [Performed]) -> List<Event> {
   var counter = Counter(wrist.rate), heard = List<(Int, Event)>(), now = 0
   for batch in wrist.samples.chunks(wrist.rate / 10) {
     for event in counter.push(batch) { heard.push((now, event)) }
@@ -113,14 +114,14 @@ pub fn expect_counted(wrist: Wrist, performed: [Performed]) -> List<Event> {
   }
 
   events = heard.map(((_, event)) => event)
-  expect tallies(events) == [(performed.size, 0)]
+  check(tallies(events) == [(performed.size, 0)], "every repetition and no partial")
   for (at, event) in heard {
     :repetition(repetition) = event else continue
     Performed { start, far, returning, end } = performed[repetition.number - 1]
-    expect start - wrist.rate < repetition.start < (start + far) / 2
-    expect (returning + end) / 2 < repetition.end <= at
-    expect at > end - (end - returning) / 4
-    expect repetition.number <= 3 or at <= end + wrist.rate
+    check(start - wrist.rate < repetition.start < (start + far) / 2, "a start near the true one")
+    check((returning + end) / 2 < repetition.end <= at, "an end near the true one")
+    check(at > end - (end - returning) / 4, "no announcement until it's nearly back")
+    check(repetition.number <= 3 or at <= end + wrist.rate, "an announcement within a second")
   }
 
   events

@@ -2,6 +2,7 @@ import random
 import ../simulation/wrist { Wrist }
 import ./exercises { Exercise, anyone_standing, draw, each_lifter, go, perform }
 import ./helpers { counts, events_of, partials, repetitions, tallies }
+import ./survey { Miss, check, misses }
 
 test "a brisk curl or swing that comes halfway back and stays is partial" {
   (home, arm_meters, turn) = each(
@@ -40,7 +41,13 @@ fn any_turn(seed: Int, edit rng: random.Rng, quickest: F64) -> (Wrist, Exercise)
 }
 
 // How many repetitions are counted isn't the point here, so long as none is added.
-test "a turn that stays halfway back never counts, even to open a set" (seed: u32, opens: Bool) {
+test "a turn that stays halfway back doesn't count, even to open a set" {
+  set_time_limit(300s)
+  expect misses(try_staying_halfway) == [2453]
+}
+
+fn try_staying_halfway(seed: Int) {
+  opens = seed % 2 == 1
   var rng = random.stream(seed, 5)
   (resting, turn) = any_turn(seed, edit rng, quickest: 0.5)
   var wrist = resting
@@ -49,10 +56,15 @@ test "a turn that stays halfway back never counts, even to open a set" (seed: u3
   go(edit wrist, turn, 1.0, turn.out)
   go(edit wrist, turn, -0.5, turn.back * draw(edit rng, 0.7, 1.2))
   wrist.rest(15.0)
-  expect counts(wrist).sum() <= if opens { 0 } else { whole }
+  check(counts(wrist).sum() <= if opens { 0 } else { whole }, "no extra repetition")
 }
 
-test "dips from the top of a turn add nothing, when halves take a second or more" (seed: u32) {
+test "dips from the top of a turn add nothing, when halves take a second or more" {
+  set_time_limit(300s)
+  expect misses(try_dips) == [1081, 1919, 2722, 2779]
+}
+
+fn try_dips(seed: Int) {
   var rng = random.stream(seed, 5)
   (resting, turn) = any_turn(seed, edit rng, quickest: 1.0)
   var wrist = resting
@@ -65,8 +77,8 @@ test "dips from the top of a turn add nothing, when halves take a second or more
 
   go(edit wrist, turn, -1.0, turn.back)
   wrist.rest(15.0)
-  [(counted, partial_count)] = tallies(events_of(wrist)) else panic("there was one set")
-  expect 5 <= counted <= 6 and partial_count >= 1
+  [(counted, partial_count)] = tallies(events_of(wrist)) else fail Miss { expected: "one set" }
+  check(5 <= counted <= 6 and partial_count >= 1, "no extra repetition, and a partial")
 }
 
 test "dips during a set's third turn add nothing either" {

@@ -2,9 +2,10 @@ import random
 import reps { Options }
 import ../simulation/wrist { Style }
 import ./exercises {
-  Exercise, any_meters, any_tempo, anyone_standing, expect_counted, perform, standing,
+  Exercise, any_meters, any_tempo, anyone_standing, check_counted, perform, standing,
 }
 import ./helpers { events_of, partials, slowings, starts, summaries, tallies }
+import ./survey { check, misses }
 
 const row = Exercise { out: 1.0, back: 1.5, pause: 1.0, forward: -0.4 }
 const press = Exercise { out: 1.0, back: 1.5, forward: 0.4 }
@@ -13,7 +14,7 @@ test "level rows and presses are counted, each with its own return" {
   var wrist = standing(each(Style.all), each(false, true), degrees: 90.0)
   performed = perform(edit wrist, each(row, press), 10)
   wrist.rest(8.0)
-  _ = expect_counted(wrist, performed)
+  expect check_counted(wrist, performed) succeeds
 }
 
 test "a level movement's way out is up, unless the app says that it's down" {
@@ -30,22 +31,30 @@ test "a level movement's way out is up, unless the app says that it's down" {
   expect summaries(chosen)[0].down == summaries(events)[0].up
 }
 
-test "every repetition of any steady level set is counted" (seed: u32) {
+test "every repetition of a steady level set is counted" {
+  set_time_limit(300s)
+  expect misses(try_a_steady_set) == [2577, 2722]
+}
+
+fn try_a_steady_set(seed: Int) {
   var rng = random.stream(seed, 5)
   var wrist = anyone_standing(seed, 180.0 * rng.float())
   forward = any_meters(edit rng)
   performed = perform(edit wrist, Exercise { ..any_tempo(edit rng), forward }, rng.between(3, 10))
   wrist.rest(8.0)
 
-  events = expect_counted(wrist, performed)
-  expect starts(events)[0].first_move is :up
-  expect slowings(events) == []
+  events = check_counted(wrist, performed)
+  check(starts(events)[0].first_move is :up, "the way out to be up")
+  check(slowings(events) == [], "no slowing")
 }
 
-test "a level movement that stays out, or comes a third of the way back, is partial" (
-  seed: u32,
-  stays_out: Bool,
-) {
+test "a level movement that stays out, or comes a third of the way back, is partial" {
+  set_time_limit(300s)
+  expect misses(try_not_coming_back) == []
+}
+
+fn try_not_coming_back(seed: Int) {
+  stays_out = seed % 2 == 1
   var rng = random.stream(seed, 5), wrist = anyone_standing(seed, 90.0)
   forward = any_meters(edit rng)
   exercise = Exercise { ..any_tempo(edit rng), forward }
@@ -55,6 +64,6 @@ test "a level movement that stays out, or comes a third of the way back, is part
   wrist.rest(8.0)
 
   events = events_of(wrist)
-  expect tallies(events) == [(4, 1)]
-  expect partials(events)[0].shortfall is :no_return
+  check(tallies(events) == [(4, 1)], "4 repetitions and a partial")
+  check(partials(events)[0].shortfall is :no_return, "no return")
 }

@@ -2,9 +2,10 @@ import random
 import reps { Direction }
 import ../simulation/wrist { Style }
 import ./exercises {
-  Exercise, any_meters, any_tempo, anyone_standing, draw, expect_counted, perform, standing,
+  Exercise, any_meters, any_tempo, anyone_standing, draw, check_counted, perform, standing,
 }
 import ./helpers { counts, events_of, partials, slowings, starts, tallies }
+import ./survey { check, misses }
 
 const slow_squat = Exercise { out: 3.0, back: 1.0, pause: 1.0, meters: -0.5 }
 
@@ -47,28 +48,43 @@ test "slow lowering after a brisk start is counted, and is slowing" {
   expect slowings(events).map(slowing => slowing.repetition) == [6]
 }
 
-test "every repetition of any steady set of lifts is counted" (seed: u32) {
+test "every repetition of a steady set of lifts is counted" {
+  set_time_limit(300s)
+  expect misses(try_a_steady_set) == []
+}
+
+fn try_a_steady_set(seed: Int) {
   var rng = random.stream(seed, 5)
   var wrist = anyone_standing(seed, 180.0 * rng.float())
   meters = any_meters(edit rng)
   performed = perform(edit wrist, Exercise { ..any_tempo(edit rng), meters }, rng.between(3, 10))
   wrist.rest(8.0)
 
-  events = expect_counted(wrist, performed)
-  expect (starts(events)[0].first_move is :up) == (meters > 0.0)
-  expect slowings(events) == []
+  events = check_counted(wrist, performed)
+  check((starts(events)[0].first_move is :up) == (meters > 0.0), "the right first move")
+  check(slowings(events) == [], "no slowing")
 }
 
-test "a lift is as full at one tempo as at another" (seed: u32) {
+test "a lift is as full at one tempo as at another" {
+  set_time_limit(300s)
+  expect misses(try_two_tempos) == []
+}
+
+fn try_two_tempos(seed: Int) {
   var rng = random.stream(seed, 5), wrist = anyone_standing(seed, 10.0)
   meters = any_meters(edit rng)
   first = perform(edit wrist, Exercise { ..any_tempo(edit rng), meters }, 4)
   later = perform(edit wrist, Exercise { ..any_tempo(edit rng), meters }, 2)
   wrist.rest(8.0)
-  _ = expect_counted(wrist, first + later)
+  _ = check_counted(wrist, first + later)
 }
 
-test "lifts that differ in depth by up to a fifth are all counted" (seed: u32) {
+test "lifts that differ in depth by up to a fifth are all counted" {
+  set_time_limit(300s)
+  expect misses(try_uneven_depths) == []
+}
+
+fn try_uneven_depths(seed: Int) {
   var rng = random.stream(seed, 5), wrist = anyone_standing(seed, 10.0)
   usual = Exercise { ..any_tempo(edit rng), meters: any_meters(edit rng) }
   _ = perform(edit wrist, usual, 4)
@@ -81,10 +97,15 @@ test "lifts that differ in depth by up to a fifth are all counted" (seed: u32) {
   }
 
   wrist.rest(8.0)
-  expect tallies(events_of(wrist)) == [(8, 0)]
+  check(tallies(events_of(wrist)) == [(8, 0)], "8 repetitions and no partial")
 }
 
-test "a lift that comes a third of the way back doesn't count, at any tempo" (seed: u32) {
+test "a lift that comes a third of the way back doesn't count, at any tempo" {
+  set_time_limit(300s)
+  expect misses(try_a_third_of_a_return) == []
+}
+
+fn try_a_third_of_a_return(seed: Int) {
   var rng = random.stream(seed, 5), wrist = anyone_standing(seed, 10.0)
   meters = any_meters(edit rng)
   exercise = Exercise { ..any_tempo(edit rng), meters }
@@ -92,7 +113,7 @@ test "a lift that comes a third of the way back doesn't count, at any tempo" (se
   wrist.move(exercise.out, meters: meters)
   wrist.move(draw(edit rng, 0.6, 3.0), meters: -meters / 3.0)
   wrist.rest(8.0)
-  expect tallies(events_of(wrist)) == [(4, 1)]
+  check(tallies(events_of(wrist)) == [(4, 1)], "4 repetitions and a partial")
 }
 
 test "straight movements count, and stop counting, about where the README says" {

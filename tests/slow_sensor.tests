@@ -5,6 +5,7 @@ import ../signal/frames { SampleRate }
 import ../simulation/wrist { Style, Wrist }
 import ./exercises { Exercise, draw, perform }
 import ./helpers { events_of, tallies }
+import ./survey { check, misses }
 
 test "tremor that's just quicker than the samples isn't a slow lift" {
   samples = List.filled_by(600, i => {
@@ -27,16 +28,19 @@ fn trembling(seed: Int, fastest: SampleRate) -> Wrist {
   wrist
 }
 
-test "keeping still never starts a set, however slow the sensor" (seed: u32) {
+test "keeping still starts no set, however slow the sensor" {
+  set_time_limit(300s)
+  expect misses(try_keeping_still) == []
+}
+
+fn try_keeping_still(seed: Int) {
   var wrist = trembling(seed, fastest: 16)
   wrist.rest(60.0)
-  expect events_of(wrist, Options { opening_repetitions: 2 }) == []
+  check(events_of(wrist, Options { opening_repetitions: 2 }) == [], "no event")
 }
 
 test "a faint tremor at 13 or 14 samples a second isn't a slow lift" {
-  var wrist = trembling(each(5908, 6123, 15_198, 15_810, 23_561), fastest: 16)
-  wrist.rest(60.0)
-  expect events_of(wrist, Options { opening_repetitions: 2 }) == []
+  expect try_keeping_still(each(5908, 6123, 15_198, 15_810, 23_561)) succeeds
 }
 
 test "nor does a single jolt on a slow sensor" (seed: u32, strength: i16, length: u8) {
