@@ -1,5 +1,7 @@
+import random
 import reps { Options }
 import ./helpers { counts, events_of, ready }
+import ./survey { check, misses }
 
 // The options under which a set starts most easily.
 const eager = Options { opening_repetitions: 2, least_rest: 1h }
@@ -27,6 +29,45 @@ test "one movement never starts a set" (seed: u32, degrees: u8, centimeters: i8,
   wrist.move(seconds, -F64(degrees), -F64(centimeters) / 100.0)
   wrist.rest(10.0)
   expect events_of(wrist) == []
+}
+
+test "one turn or one lift starts no set, even if two would" {
+  set_time_limit(300s)
+  expect misses(try_one_turn_or_lift) == []
+}
+
+fn try_one_turn_or_lift(seed: Int) {
+  var rng = random.stream(seed, 5)
+  (degrees, meters) = (255.0 * rng.float(), 2.4 * rng.float() - 1.2)
+  if seed % 2 == 0 { try_once(seed, degrees, 0.0, 0.0) } else { try_once(seed, 0.0, meters, 0.0) }
+}
+
+// A hard level push tilts the reading, so the two ends of a long reach can read like two turns.
+test "nor, as a rule, does one that goes any way and turns as it goes" {
+  set_time_limit(300s)
+  expect misses(try_one_mixed_movement) == [
+    144, 230, 245, 410, 549, 640, 872, 1066, 1067, 1259, 1302, 1768, 1820, 1829, 1887, 1938, 2225,
+    2237, 2262, 2490, 2629, 2841, 2907, 2936,
+  ]
+}
+
+fn try_one_mixed_movement(seed: Int) {
+  var rng = random.stream(seed, 5)
+  way = [160.0, 1.2, 1.2].map(most => most * (2.0 * rng.float() - 1.0) * F64(min(rng.below(3), 1)))
+  try_once(seed, way[0].abs(), way[1], way[2])
+}
+
+fn try_once(seed: Int, degrees: F64, meters: F64, forward: F64) {
+  var wrist = ready(seed), rng = random.stream(seed, 6)
+  seconds = 0.1 + 2.9 * rng.float()
+  wrist.move(seconds, degrees, meters, forward)
+  if rng.chance(0.5) { wrist.rest(2.0 * rng.float()) }
+  wrist.move(seconds, -degrees, -meters, -forward)
+  wrist.rest(10.0)
+
+  // With the usual opening of three, nobody is let off.
+  expect events_of(wrist) == []
+  check(events_of(wrist, eager) == [], "no event")
 }
 
 test "a knock before or during a set doesn't change its count" (seed: u32, moment: u8) {

@@ -4,6 +4,7 @@ import reps { Counter, Options, Sample }
 import ../signal/filter { Axis, Filter, Finding }
 import ../signal/frames { Framer }
 import ../simulation/gym { workout }
+import ../simulation/hostile { hostile_stream }
 import ../simulation/wrist { Wrist }
 import ./plain/counter { PlainCounter }
 import ./plain/filter as plain_filter
@@ -21,6 +22,14 @@ test "any recording gives the plain version's events, in any batches" (seed: u32
   var rng = random.stream(seed, 3)
   largest = [1, 7, 60, 3000][rng.below(4)]
   expect_same_events(any_recording(seed), any_options(seed), () => rng.below(largest + 1))
+}
+
+test "so does a hostile stream, and it has the same turns and moves" (seed: u32) {
+  var rng = random.stream(seed, 3)
+  largest = [1, 7, 60, 3000][rng.below(4)]
+  wrist = hostile_stream(seed)
+  expect_same_events(wrist, any_options(seed), () => rng.below(largest + 1))
+  expect_same_findings(wrist)
 }
 
 // Events hide most small differences in a level or a distance.

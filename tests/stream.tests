@@ -1,8 +1,10 @@
 // The rules that hold for any stream at all, whether or not it looks like exercise.
 import random
 import reps { Counter, Event, Options, Sample }
+import ../simulation/hostile { hostile_stream }
 import ../simulation/wrist { Wrist }
-import ./helpers { events_of, repetitions }
+import ./helpers { events_of, repetitions, tallies }
+import ./plain/counter { PlainCounter }
 
 // Exercise, fidgeting, knocks and garbage, in any order and often with no pause between them.
 pub fn any_recording(seed: Int) -> Wrist {
@@ -44,7 +46,10 @@ pub fn any_options(seed: Int) -> Options {
 }
 
 test "any split gives the same events, and gives them by the same sample" (seed: u32) {
-  wrist = any_recording(seed)
+  expect_any_split_alike(any_recording(seed), seed)
+}
+
+fn expect_any_split_alike(wrist: Wrist, seed: Int) {
   var rng = random.stream(seed, 3)
   heard = wrist.samples[..rng.below(wrist.samples.size + 1)]
   later = wrist.samples[heard.size..]
@@ -67,8 +72,10 @@ test "any split gives the same events, and gives them by the same sample" (seed:
 }
 
 test "repetitions never overlap, and each summary tells what was announced" (seed: u32) {
-  wrist = any_recording(seed)
-  options = any_options(seed)
+  expect_orderly_events(any_recording(seed), any_options(seed))
+}
+
+fn expect_orderly_events(wrist: Wrist, options: Options) {
   var set = 0, is_open = false, count = 0, partials = 0, counted_until = 0, up = 0s, down = 0s
   for event in events_of(wrist, options) {
     expect is_open == (event is not :set_started(_) | :rest(_))
@@ -99,6 +106,67 @@ test "repetitions never overlap, and each summary tells what was announced" (see
   }
 
   expect not is_open
+}
+
+test "a hostile stream can't crash the counter, or break those rules" {
+  set_time_limit(300s)
+  for seed in 0..1000 {
+    wrist = hostile_stream(seed)
+    expect_any_split_alike(wrist, seed)
+    expect_orderly_events(wrist, any_options(seed))
+  }
+}
+
+test "nor can one with the options at their limits" (seed: u32, options: Options) {
+  expect_orderly_events(hostile_stream(seed), options)
+}
+
+// From 400 samples a second, a frame takes more samples than the counter can hold.
+test "a fast sensor's events come by the same sample, in batches of any size" {
+  set_time_limit(300s)
+  var wrist = Wrist { rate: each(201, 374, 375, 400, 401, 833, 6400, 99_999, 100_000) }
+  wrist.rest(1.5)
+  wrist.curls(3, up: 0.8, down: 0.8)
+  wrist.rest(2.0)
+  wrist.squats(2)
+  options = Options { opening_repetitions: 2, least_rest: 1s }
+
+  // Each event, with how many samples it took when they came one at a time.
+  var single = Counter(wrist.rate, options), heard = List<(Int, Event)>()
+  for index, sample in wrist.samples {
+    for event in single.push([sample]) { heard.push((index + 1, event)) }
+  }
+
+  last_events = single.finish()
+  expect tallies(heard.map(((_, event)) => event) + last_events) == [(3, 0), (2, 0)]
+
+  var rng = random.new(wrist.rate)
+  for largest in [3, 40, wrist.rate / 10, 3 * wrist.rate] {
+    var split = Counter(wrist.rate, options), at: Size = 0
+    while at < wrist.samples.size {
+      batch = wrist.samples[at..].first_items(rng.below(largest + 1))
+      due = heard.filter(((needed, _)) => at < needed <= at + batch.size)
+      expect split.push(batch) == due.map(((_, event)) => event)
+      at += batch.size
+    }
+
+    expect split.finish() == last_events
+  }
+}
+
+test "wherever a stream stops, finishing gives up the samples and events that were waiting" {
+  set_time_limit(300s)
+  var wrist = Wrist { rate: each(10, 50, 100) }
+  wrist.rest(1.5)
+  wrist.curls(3, up: 0.8, down: 0.8)
+  wrist.rest(2.0)
+  options = Options { opening_repetitions: 2, least_rest: 1s }
+
+  for end in 0..=wrist.samples.size {
+    var single = Counter(wrist.rate, options), plain = PlainCounter(wrist.rate, options)
+    events = wrist.samples[..end].flat_map(sample => single.push([sample]))
+    expect events + single.finish() == plain.push(wrist.samples[..end]) + plain.finish()
+  }
 }
 
 test "a sensor that jumps between any readings is the same in any batches" (
