@@ -4,6 +4,8 @@
 // brisk swing that stops halfway reads for a moment as if it were home. But that reading is light,
 // and it falls away again. At home it's heavy, or it stays.
 import ../signal/filter { Point }
+import ../signal/frames { Frames }
+import ../signal/moves { Measure }
 import ../signal/rows { greater, lesser }
 import ../signal/spans { dot }
 import ./pairing { Cycle, tilt_between }
@@ -82,7 +84,7 @@ pub data Home {
   is_rest: Bool,
   // Where the set's turns go from there, and how far that is.
   far: Point,
-  span: Int,
+  span: Measure,
   // The approach that a return has to make.
   needed: Approach,
 }
@@ -134,10 +136,10 @@ pub fn Home.was_left_by(self, cycle: Cycle, trail: Trail) -> Bool {
 }
 
 // What has become of a cycle's return so far. `end` is the frame at which it got home.
-pub data Return { end: Size? = none, has_dipped: Bool = false, is_overdue: Bool = false }
+pub data Return { end: Frames? = none, has_dipped: Bool = false, is_overdue: Bool = false }
 
 pub fn Home.return_of(self, cycle: Cycle, trail: Trail) -> Return {
-  var approach = Approach {}, passed: Size? = none
+  var approach = Approach {}, passed: Frames? = none
   var nearest = 2000, has_dipped = false
   for step in trail.steps(cycle.back.start, Int.max_value()) {
     (point, is_past_end) = (step.to, step.to.frame >= cycle.back.end)

@@ -1,10 +1,10 @@
 // Cycles of a chosen size, for the tests of what comes after pairing.
-import ../signal/filter { Axis, Point }
+import ../signal/filter { Axis, Level, Point }
 import ./pairing { Cycle, Pairer }
 import ./strokes { Stroke }
 
 pub fn cycle_at(start: Size, swing: Int = 1000, frames: Size = 50, axis: Axis = :x) -> Cycle {
-  var levels = [i32(0); 4]
+  var levels: [Level; 4] = [0; 4]
   levels[Int(axis)] = i32(swing)
   far = Point { frame: start + frames / 2, levels }
 

@@ -1,6 +1,6 @@
 // The set that's being counted.
 import ../signal/filter { Axis }
-import ../signal/frames { SampleRate, duration_of, position_of }
+import ../signal/frames { Frames, SampleRate, duration_of, position_of }
 import ./events { Direction, Event, Partial, Repetition, SetStart, SetSummary, Shortfall, Slowing }
 import ./home { Home, Return }
 import ./opening { Movement, Opening }
@@ -22,8 +22,8 @@ pub type OpenSet {
   pub readonly home: Home?,
   away: Cycle? = none,
   // The frames at which its first movement began and its latest ended.
-  start: Size,
-  pub readonly end: Size,
+  start: Frames,
+  pub readonly end: Frames,
   // The position at which its latest repetition began.
   repetition_start: Int = 0,
   repetitions: Int = 0,
@@ -186,9 +186,10 @@ fn OpenSet.count(edit self, cycle: Cycle, edit events: List<Event>) {
     :down => (cycle.back, cycle.out)
   }
 
+  @repetitions += 1
   repetition = Repetition {
     set: @number,
-    number: @repetitions + 1,
+    number: @repetitions,
     start: position_of(cycle.out.start, @rate),
     turn: position_of(cycle.out.end, @rate),
     end: position_of(cycle.back.end, @rate),
@@ -199,7 +200,6 @@ fn OpenSet.count(edit self, cycle: Cycle, edit events: List<Event>) {
 
   events.push(:repetition(repetition))
   @repetition_start = repetition.start
-  @repetitions += 1
   @up += repetition.up
   @down += repetition.down
 }
@@ -207,8 +207,8 @@ fn OpenSet.count(edit self, cycle: Cycle, edit events: List<Event>) {
 fn OpenSet.report_partial(
   edit self,
   shortfall: Shortfall,
-  start: Size,
-  end: Size,
+  start: Frames,
+  end: Frames,
   edit events: List<Event>,
 ) {
   events.push(:partial(Partial {

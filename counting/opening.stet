@@ -2,7 +2,8 @@
 // axis shows several cycles in a row that are alike in size and in time.
 import masks
 import ../signal/filter { Axis }
-import ../signal/frames { frames_per_second }
+import ../signal/frames { Frames, frames_per_second }
+import ../signal/moves { Measure }
 import ./options { OpeningRepetitions }
 import ./pairing { Cycle, Gauge, Outward, lift_distance, stroke_gauge, tilt_between }
 import ./usual { Usual, Verdict, is_jolt, median_by }
@@ -39,7 +40,7 @@ pub data Movement { cycle: Cycle, is_full: Bool }
 // The movements that a set begins with, in order. The first is a full one.
 pub data Opening { usual: Usual, outward: Outward, movements: List<Movement> }
 
-pub fn Opening.start(self) -> Size { @movements[0].cycle.out.start }
+pub fn Opening.start(self) -> Frames { @movements[0].cycle.out.start }
 
 // The recent cycles in one direction of one axis, with no rest between them. `streak` has the
 // latest ones that are alike, newest first.
@@ -66,7 +67,7 @@ inline fn each_in(set: ChainSet, visit: fn(Int)) {
 
 pub type Opener {
   needed: OpeningRepetitions,
-  rest_frames: Int,
+  rest_frames: Frames,
   // The chains of strokes, and then those of straight moves.
   chains: List<Chain>,
   // The chains that have any cycles, and those whose streaks are long enough to open a set.
@@ -75,11 +76,11 @@ pub type Opener {
   // Room to work out a streak in.
   spare: List<Cycle> = [],
   // Where the latest cycle began, and where the latest one of strokes ended.
-  latest_start: Size = 0,
-  latest_end: Size = 0,
+  latest_start: Frames = 0,
+  latest_end: Frames = 0,
 }
 
-pub fn Opener.new(needed: OpeningRepetitions, rest_frames: Int) -> Opener {
+pub fn Opener.new(needed: OpeningRepetitions, rest_frames: Frames) -> Opener {
   strokes = Axis.all.flat_map(axis => {
     Outward.all.map(outward => Chain { axis, gauge: stroke_gauge(axis), outward })
   })
@@ -291,10 +292,10 @@ fn are_alike(a: Cycle, b: Cycle) -> Bool {
     and tilt_between(a.far, b.far) <= max(250, a.out.sway / 2)
 }
 
-fn are_close(a: Int, b: Int) -> Bool { min(a, b) * 4 >= max(a, b) * 3 }
+inline fn are_close(a: Int, b: Int) -> Bool { min(a, b) * 4 >= max(a, b) * 3 }
 
 // Distances and flung swings are rougher measures than the others.
-fn are_roughly_close(a: Int, b: Int) -> Bool { min(a, b) * 3 >= max(a, b) * 2 }
+inline fn are_roughly_close(a: Int, b: Int) -> Bool { min(a, b) * 3 >= max(a, b) * 2 }
 
 // A turn is clearest on an axis that swings widely, and whose turning points are the movement's
 // real ends, where the sway is greatest. A lift is fainter than a turn, so it's given more weight.
@@ -313,7 +314,7 @@ fn Chain.is_straight(self) -> Bool {
   usual = Usual.of(@streak)
   if @axis is :vertical {
     // Both directions of the axis have to agree on this, so it takes the sway of both legs.
-    sway = median_by(@streak, cycle => (cycle.out.sway + cycle.back.sway) / 2)
+    sway = median_by<Measure>(@streak, cycle => (cycle.out.sway + cycle.back.sway) / 2)
     if usual.swing >= long_lift and sway * 5 <= usual.swing * 6 { return true }
     if median_by(@streak, Cycle.moving_frames) < quick_lift { return false }
   }
@@ -334,7 +335,7 @@ fn Chain.covers(self, opening: Opening) -> Bool {
 }
 
 // Reaches back before the streak, since a set's first repetitions are often uneven.
-fn Chain.opening(self, needed: Int) -> Opening? {
+fn Chain.opening(self, needed: OpeningRepetitions) -> Opening? {
   claim if result is some(opening) {
     opening.movements.count(each => each.is_full) >= needed and @cycles.size >= needed
   }

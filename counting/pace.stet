@@ -1,9 +1,10 @@
 // Notices when a set's pace begins to slow, either in the movement or in the pauses around it.
+import ../signal/frames { Frames }
 import ./options { SlowingPercent }
 
 // A repetition's frames: from its start to its end, and all since the end of the movement before
 // it.
-pub data Timing { length: Int, period: Int }
+pub data Timing { length: Frames, period: Frames }
 
 pub type Pace { usual: Timing, percent: SlowingPercent, state: State = :steady }
 
@@ -19,4 +20,6 @@ pub fn Pace.has_begun_to_slow(edit self, timing: Timing) -> Bool {
   @state is :noted
 }
 
-fn Pace.exceeds(self, frames: Int, usual: Int) -> Bool { frames * 100 >= usual * (100 + @percent) }
+fn Pace.exceeds(self, frames: Frames, usual: Frames) -> Bool {
+  frames * 100 >= usual * (100 + @percent)
+}

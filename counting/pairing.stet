@@ -1,8 +1,8 @@
 // Pairs an outward stroke or move with its return. Only this module can make a Cycle, and only a
 // Cycle can become a repetition.
 import ../signal/filter { Axis, Point }
-import ../signal/frames { frames_per_second }
-import ../signal/moves { Move }
+import ../signal/frames { Frames, frames_per_second }
+import ../signal/moves { Measure, Move, most_measure }
 import ./strokes { Stroke }
 
 // A movement that hasn't come back after this long was a change of posture.
@@ -35,10 +35,16 @@ pub fn stroke_gauge(axis: Axis) -> Gauge {
 // Half of a movement. It runs between two frames, goes `swing` along its axis, and turns the wrist
 // by `sway`. A stroke also has `lightening`, which is how much lighter the wrist was at its end.
 // It's always lighter at the top of a movement. A straight move has its `force`.
-pub data Leg { start: Size, end: Size, swing: Int, sway: Int, lightening: Int = 0, force: Int = 0 }
-  where start <= end
+pub data Leg {
+  start: Frames,
+  end: Frames,
+  swing: Measure,
+  sway: Measure,
+  lightening: Measure = 0,
+  force: Measure = 0,
+} where start <= end
 
-pub fn Leg.frames(self) -> Int { @end - @start }
+pub fn Leg.frames(self) -> Frames { @end - @start }
 
 // A movement that went out and came back.
 pub type Cycle {
@@ -49,8 +55,8 @@ pub type Cycle {
   // The levels at the far end. Straight moves have none, and leave these two at 0.
   pub readonly far: Point = Point { frame: 0, levels: [0; 4] },
   // How far the wrist had turned from where it began, at the finish.
-  pub readonly drift: Int = 0,
-} where out.end <= back.start
+  pub readonly drift: Measure = 0,
+} where out.end <= back.start and out.swing > 0
   claim @out.swing > 0 and @back.swing > 0
   claim if @gauge is :distance {
     @back.swing * 100 >= @out.swing * 60
@@ -62,9 +68,9 @@ pub type Cycle {
     @back.swing * 100 >= @out.swing * 75
   }
 
-pub fn Cycle.frames(self) -> Int { @back.end - @out.start }
+pub fn Cycle.frames(self) -> Frames { @back.end - @out.start }
 
-pub fn Cycle.swing(self) -> Int {
+pub fn Cycle.swing(self) -> Measure {
   match @gauge {
     :tilt => @out.swing
     // A lift seems weaker than it is where it meets a standstill.
@@ -80,7 +86,7 @@ pub fn Cycle.is_flung(self) -> Bool { @far.level(:vertical) + @out.lightening >=
 pub fn Cycle.ends_elsewhere(self) -> Bool { @drift > max(250, @out.sway * 3 / 4) }
 
 // For a return that went on after its axis had stopped showing it.
-pub fn Cycle.ending_at(self, end: Size) -> Cycle {
+pub fn Cycle.ending_at(self, end: Frames) -> Cycle {
   Cycle { ..self, back: Leg { ..@back, end: max(end, @back.end) } }
 }
 
@@ -90,10 +96,10 @@ pub fn Cycle.last_chance(self) -> Int {
   max(@out.start + longest_cycle, @back.end + frames_per_second)
 }
 
-pub fn Cycle.held_frames(self) -> Int { @back.start - @out.end }
+pub fn Cycle.held_frames(self) -> Frames { @back.start - @out.end }
 
 // Leaves out any hold at the far end.
-pub fn Cycle.moving_frames(self) -> Int { @out.frames() + @back.frames() }
+pub fn Cycle.moving_frames(self) -> Frames { @out.frames() + @back.frames() }
 
 // A turn has to undo 75% of its swing. A lift's swing is a force, which is a rougher measure, so
 // 60% is enough, and a slower return needs less force to go as far.
@@ -104,7 +110,7 @@ fn is_full_return(axis: Axis, out: Leg, back: Leg) -> Bool {
 }
 
 // In no particular unit, so it's only good for comparing two lifts.
-pub fn lift_distance(force: Int, frames: Int) -> Int { force * frames * frames }
+pub inline fn lift_distance(force: Measure, frames: Frames) -> i128 { force * frames * frames }
 
 // `unreturned` spans a movement that never came back, or the part of a return that was given up.
 pub type Outcome = returned(Cycle) | unreturned(Leg)
@@ -351,7 +357,7 @@ pub type MovePairer {
   // As much of the return as there has been.
   back: Leg? = none,
   // How far the last cycle went.
-  last_swing: Int = 0,
+  last_swing: Measure = 0,
 }
 
 pub fn MovePairer.new(axis: Axis, outward: Outward) -> MovePairer { MovePairer { axis, outward } }
@@ -395,7 +401,7 @@ pub fn MovePairer.add(edit self, move: Move) -> Outcome? {
 
   if @out is some(out) and leg.end <= out.start + longest_cycle {
     if outward > 0 and @is_rest_of(out, leg) {
-      @out = Leg { ..out, end: leg.end, swing: out.swing + leg.swing }
+      @out = Leg { ..out, end: leg.end, swing: joined(out, leg) }
       return none
     }
 
@@ -414,6 +420,11 @@ pub fn MovePairer.add(edit self, move: Move) -> Outcome? {
   abandoned.map(out => Outcome.unreturned(out))
 }
 
+// How far the two parts of a half went.
+fn joined(first: Leg, second: Leg) -> Measure {
+  (first.swing + second.swing).clamp(-most_measure, most_measure)
+}
+
 pub fn MovePairer.under_way(self) -> Leg? { @out }
 
 pub fn MovePairer.deadline(self) -> Int? { @out.map(out => out.start + longest_cycle) }
@@ -428,7 +439,7 @@ fn MovePairer.is_rest_of(self, out: Leg, leg: Leg) -> Bool {
 // A distance is only an estimate, so 60% of it is enough, unless the move is known to be short.
 fn MovePairer.come_back(edit self, out: Leg, leg: Leg, is_short: Bool) -> Outcome? {
   back = if @back is some(so_far) {
-    Leg { ..leg, start: so_far.start, swing: so_far.swing + leg.swing }
+    Leg { ..leg, start: so_far.start, swing: joined(so_far, leg) }
   } else {
     leg
   }
@@ -443,13 +454,9 @@ fn MovePairer.come_back(edit self, out: Leg, leg: Leg, is_short: Bool) -> Outcom
 }
 
 // Roughly the angle between two readings, in thousandths of a radian.
-pub fn tilt_between(a: Point, b: Point) -> Int {
-  var squares = 0
-  for axis in [Axis.x, :y, :z] {
-    difference = a.level(axis) - b.level(axis)
-    squares += difference * difference
-  }
+pub fn tilt_between(a: Point, b: Point) -> Measure {
+  (x, y, z) = (a.level(:x) - b.level(:x), a.level(:y) - b.level(:y), a.level(:z) - b.level(:z))
 
-  // A float's root is exact enough below this, and much quicker.
-  if squares < 1 << 50 { F64(squares).sqrt().to_int_clamped(0, 1 << 25) } else { squares.isqrt() }
+  // A float's root is exact enough for any levels, and much quicker.
+  F64(x * x + y * y + z * z).sqrt().to_int_clamped(0, most_measure)
 }

@@ -1,5 +1,5 @@
 // Joins each axis's turning points into strokes. A stroke is a movement in one direction.
-import ../signal/filter { Axis, Point, Trends, Turn }
+import ../signal/filter { Axis, Level, Point, Trends, Turn }
 import ../signal/frames { frames_per_second }
 
 // A smaller change of level than this is noise.
@@ -24,14 +24,16 @@ const any_level: i32 = -2_000_000_000
 const least_changes: [i32; 4] = [least_swing, least_swing, least_swing, 1]
 const least_peaks: [i32; 4] = [any_level, any_level, any_level, least_force]
 
+type StartIndex = u32 where it <= lift_start
+
 pub type StrokeFinder {
   trends: Trends = Trends {},
   // The last turn for each set of axes that can change together, and the set with which each axis
   // last changed. So that's where its trend began. The last place is for the start of a lift.
   starts: [Point; 9] = [Point { frame: 0, levels: [0; 4] }; 9],
-  start_sets: [u32; 4] = [0, 0, 0, lift_start],
+  start_sets: [StartIndex; 4] = [0, 0, 0, lift_start],
   // Each axis's own level there.
-  start_levels: [i32; 4] = [0; 4],
+  start_levels: [Level; 4] = [0; 4],
   // The latest peak of force, on the vertical axis.
   push: Point? = none,
 }
@@ -41,6 +43,8 @@ pub fn StrokeFinder.new() -> StrokeFinder { StrokeFinder {} }
 // Returns a bit for each axis whose stroke ends at this turn. Turns have to come in order, and each
 // has to be passed once its strokes have been read.
 pub inline fn StrokeFinder.strokes_at(edit self, turn: Turn) -> u64 {
+  claim result < 16
+
   var changes = [i32(0); 4], large: u32 = 0
   for k in 0..4 { changes[k] = turn.point.levels[k] - @start_levels[k] }
   for k in 0..4 {
@@ -68,7 +72,7 @@ pub inline fn StrokeFinder.pass(edit self, turn: Turn) {
     @start_sets[k] = if turned & (u32(1) << k) != 0 { turned } else { @start_sets[k] }
   }
 
-  var levels = [i32(0); 4]
+  var levels: [Level; 4] = [0; 4]
   for k in 0..4 {
     levels[k] = if u32(changed) & (u32(1) << k) != 0 {
       turn.point.levels[k]

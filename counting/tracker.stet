@@ -1,7 +1,7 @@
 // Follows the turning points and straight moves of every axis, and opens, counts and ends sets.
 import masks
-import ../signal/filter { Axis, Finding, Turn }
-import ../signal/frames { SampleRate, duration_of, frames_per_second, position_of }
+import ../signal/filter { Axis, Finding, Time, Turn }
+import ../signal/frames { Frames, SampleRate, duration_of, frames_per_second, position_of }
 import ../signal/moves { Move, move_delay }
 import ./events { Event, Rest }
 import ./home { Home }
@@ -27,7 +27,7 @@ const longest_beat = 16
 pub type Tracker {
   rate: SampleRate,
   options: Options,
-  rest_frames: Int,
+  rest_frames: Frames,
   finder: StrokeFinder = StrokeFinder(),
   // Nothing says which way is outward until a set opens, so each axis is paired both ways.
   pairers: [[Pairer; 2]; 4],
@@ -39,9 +39,9 @@ pub type Tracker {
   set: OpenSet? = none,
   sets_started: Int = 0,
   // What was announced last ended at this frame, so nothing that began earlier may count.
-  announced_until: Size = 0,
+  announced_until: Frames = 0,
   // A set of straight moves isn't over before this frame, though nothing may have come back.
-  busy_until: Int = 0,
+  busy_until: Size = 0,
 }
 
 pub fn Tracker.new(rate: SampleRate, options: Options) -> Tracker {
@@ -203,7 +203,7 @@ fn Tracker.deadline(self, set: OpenSet) -> Int {
 }
 
 // The set's movement that hasn't come back yet, and the last frame at which it still can.
-fn Tracker.under_way(self, set: OpenSet) -> (Leg, Int)? {
+inline fn Tracker.under_way(self, set: OpenSet) -> (Leg, Int)? {
   if set.usual.gauge is :distance {
     pairer = @move_pairers[Int(set.usual.axis)][Int(set.outward)]
     return (try pairer.under_way(), try pairer.deadline())
@@ -268,7 +268,7 @@ fn Tracker.begin_set(edit self, opening: Opening, home: Home?, edit events: List
   @set = set
 }
 
-fn Tracker.rest_until(self, end: Size) -> Rest {
+fn Tracker.rest_until(self, end: Frames) -> Rest {
   Rest {
     after_set: @sets_started,
     start: position_of(@announced_until, @rate),
@@ -288,7 +288,7 @@ fn Tracker.end_set(edit self, edit events: List<Event>) {
   @try_to_begin_set(edit events)
 }
 
-fn Tracker.mark_announced(edit self, end: Size) {
+fn Tracker.mark_announced(edit self, end: Frames) {
   @announced_until = end
   @opener.clear()
 }

@@ -1,6 +1,7 @@
 // Remembers the latest turning points of all the axes together, which show where the wrist has
 // been.
 import ../signal/filter { Point, Trends, Turn }
+import ../signal/frames { Frames }
 
 // That's about half a minute of exercise.
 const most_marks = 256
@@ -37,7 +38,7 @@ inline fn Trail.point(self, mark: Size) -> read Point { @points[mark % most_mark
 inline fn Trail.oldest(self) -> Size { max(0, @newest + 1 - most_marks) }
 
 // Where the wrist had been resting, if a turn that began at this frame set off from a rest.
-pub fn Trail.rest_before(self, frame: Int) -> Point? {
+pub fn Trail.rest_before(self, frame: Frames) -> Point? {
   for mark in reverse @oldest()..@newest {
     (start, end) = (@point(mark).frame, @point(mark + 1).frame)
     if end < frame - longest_setting_off { break }

@@ -1,6 +1,7 @@
 // What a set's repetitions usually look like, and how another movement measures up to them.
 import ../signal/filter { Axis }
-import ../signal/frames { frames_per_second }
+import ../signal/frames { Frames, frames_per_second }
+import ../signal/moves { Measure }
 import ./pairing { Cycle, Gauge, Leg, lift_distance }
 
 // The filters spread a flick over this long.
@@ -21,7 +22,7 @@ pub fn is_jolt(cycle: Cycle) -> Bool {
   cycle.gauge is :force and min(out, back) * 5 < max(out, back)
 }
 
-pub data Usual { axis: Axis, gauge: Gauge, swing: Int, working_frames: Int, sway: Int }
+pub data Usual { axis: Axis, gauge: Gauge, swing: Measure, working_frames: Frames, sway: Measure }
 
 // A ripple is too small to matter. An unrelated movement is large enough, but isn't this exercise.
 pub type Verdict = full | short | ripple | unrelated
@@ -67,8 +68,10 @@ pub fn Usual.fits(self, leg: Leg) -> Bool {
 // Racking the bar can be as forceful as a lift, and can measure over a quarter of a short one.
 fn Usual.is_racking(self, leg: Leg) -> Bool {
   if @gauge is :distance { return leg.swing < @swing / 4 + 60 }
+
+  // A leg takes half of a cycle's time, which makes its distance a quarter.
   not @is_turn()
-    and lift_distance(leg.swing, 2 * leg.frames()) * 3 < lift_distance(@swing, @working_frames)
+    and 4 * lift_distance(leg.swing, leg.frames()) * 3 < lift_distance(@swing, @working_frames)
 }
 
 // A hard push or brake tilts the reading, so its coming and going look like small turns.
@@ -86,7 +89,7 @@ fn Usual.is_too_wide(self, leg: Leg) -> Bool {
 }
 
 // An axis barely changes while it points along gravity, so a turn can also be noticed by its sway.
-fn Usual.is_noticeable(self, swing: Int, sway: Int) -> Bool {
+fn Usual.is_noticeable(self, swing: Measure, sway: Measure) -> Bool {
   swing * 4 >= @swing or (@gauge is :tilt and sway * 3 >= @sway)
 }
 
@@ -113,22 +116,22 @@ fn Usual.is_from_halfway(self, cycle: Cycle) -> Bool {
 }
 
 // A slow lift's force is level for a moment as it turns around, and that isn't really a hold.
-fn working_frames_of(cycle: Cycle) -> Int {
+fn working_frames_of(cycle: Cycle) -> Frames {
   cycle.moving_frames() + min(cycle.held_frames(), frames_per_second / 2)
 }
 
-pub fn median(values: [Int]) -> Int {
+pub fn median<T: Ordered + Plain>(values: [T]) -> T {
   require not values.is_empty()
 
   values.sorted()[values.size / 2]
 }
 
 // There are seldom more than three cycles, and those need no list.
-pub inline fn median_by(cycles: [Cycle], value: fn(Cycle) -> Int) -> Int {
+pub inline fn median_by<T: Ordered + Plain>(cycles: [Cycle], value: fn(Cycle) -> T) -> T {
   require not cycles.is_empty()
 
   if cycles.size > 3 { return median(cycles.map(cycle => value(cycle))) }
   (first, last) = (value(cycles[0]), value(cycles[cycles.size - 1]))
   if cycles.size < 3 { return max(first, last) }
-  value(cycles[1]).clamp(min(first, last), max(first, last))
+  max(min(first, last), min(value(cycles[1]), max(first, last)))
 }

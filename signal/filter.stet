@@ -9,7 +9,7 @@
 // clear without them. So a row can usually be finished as soon as its first frame has come, and a
 // finding can be visited up to three frames before the frontier passes it.
 import masks
-import ./frames { Frame, Framer, Sample }
+import ./frames { Frame, Framer, Frames, Sample, most_frames }
 import ./moves { Move, MoveFinder }
 import ./rows {
   Quad, Row, all_four, bits_between, greater, lanes, lesser, put_row, quad_at, quad_bits, quad_by,
@@ -24,8 +24,14 @@ pub type Axis = x | y | z | vertical
 
 pub type Trend = flat | rising | falling
 
-// A frame's smoothed level on each axis, in thousandths of g.
-pub data Point { frame: Size, levels: [i32; 4] }
+// That's more than the length of any 16-bit reading.
+const most_level = 60_000
+
+// In thousandths of g.
+pub type Level = i32 where -most_level <= it <= most_level
+
+// A frame's smoothed level on each axis.
+pub data Point { frame: Frames, levels: [Level; 4] }
 
 pub fn Point.level(self, axis: Axis) -> Int { @levels[Int(axis)] }
 
@@ -52,11 +58,14 @@ pub inline fn Trends.axes_unlike(self, other: Trends) -> u64 {
 // high is where a rise stops, and a low is where a fall does.
 pub data Turn { point: Point, trends: Trends }
 
+// The frame that the filters have reached. Their delay makes it negative at first.
+pub type Time = Int where -trend_span <= it <= most_frames
+
 // A move is only found some time after its end, so it comes with the frame at which it was. One
 // that's being followed is also `under_way` at each step until then.
-pub type Finding = turn(Turn) | move(Move, Int) | under_way(Int)
+pub type Finding = turn(Turn) | move(Move, Time) | under_way(Time)
 
-pub fn Finding.frame(self) -> Int {
+pub fn Finding.frame(self) -> Time {
   match self {
     :turn(turn) => turn.point.frame
     :move(_, now) | :under_way(now) => now
@@ -83,9 +92,6 @@ const gravity_pull: F32 = 250.0
 
 // A shorter reading is close to free fall, as in a jump, and its direction is mostly noise.
 const least_length: F32 = 500.0
-
-// That's more than the length of any 16-bit reading.
-const most_level = 60_000
 
 // A slope is the change over this many frames, so steady gravity cancels out of it on every axis.
 const slope_window = 6
@@ -259,7 +265,7 @@ simd fn visit_turns(
 inline fn point_at(track: Track, first_frame: Size, slot: Int) -> Point {
   require -history <= slot < room
 
-  var levels = [i32(0); 4]
+  var levels: [Level; 4] = [0; 4]
   exact = quad_at(track, 4 * (history + slot))
   if not all_four(k => exact[k].abs() < F32(most_level)) {
     panic("a level comes from 16-bit samples")

@@ -33,7 +33,7 @@ fn plain_turns(frames: [Frame]) -> List<Turn> {
 
     if bits == before { continue }
     before = bits
-    var at_turn = [i32(0); 4]
+    var at_turn: [Level; 4] = [0; 4]
     for axis, level in levels { at_turn[axis] = i32(level[i - 3].to_int() else panic("NaN")) }
     turns.push(Turn { point: Point { frame: i - 11, levels: at_turn }, trends: Trends { bits } })
   }

@@ -13,6 +13,11 @@ pub type SampleRate = Int where 10 <= it <= 100_000
 // The mean x, y and z of a frame's samples.
 pub type Frame = [F32; 3]
 
+// A frame's place in the stream, or a number of frames. That's room for over a thousand years, and
+// keeps every position and distance from overflowing.
+pub const most_frames = 1 << 40
+pub type Frames = Int where 0 <= it <= most_frames
+
 type Ticks = Int where 0 <= it < 100_000
 
 // Time is counted in ticks. A sample lasts frames_per_second of them, and a frame lasts `rate`.
@@ -123,6 +128,8 @@ inline fn Sample.part(self, axis: Int) -> i16 {
 }
 
 // The position in the stream of the sample at which a frame begins.
-pub fn position_of(frame: Int, rate: SampleRate) -> Int { frame * rate / frames_per_second }
+pub fn position_of(frame: Frames, rate: SampleRate) -> Int { frame * rate / frames_per_second }
 
-pub fn duration_of(frames: Int) -> Duration { Duration.from_ms(frames * 1000 / frames_per_second) }
+pub fn duration_of(frames: Frames) -> Duration {
+  Duration.from_ms(frames * 1000 / frames_per_second)
+}

@@ -1,6 +1,7 @@
 // Finds straight moves, in which the wrist goes somewhere without turning, and measures them.
 import masks
 import ./follower { Follower, Travel, trail }
+import ./frames { Frames }
 import ./history { History, index_of, part_of }
 import ./posture { Posture, Times, dot_of, longest_batch }
 import ./rows { Quad, all_four, greater }
@@ -32,16 +33,21 @@ const longest_wait = 160
 const most_sway: F32 = 500.0
 const most_lean: F32 = 2.5
 
+// That's 1,000 km, which no wrist comes near. Only a reckoning that had run wild could.
+pub const most_measure = 1_000_000_000
+
+pub type Measure = Int where -most_measure <= it <= most_measure
+
 // A move runs between two frames. A level one has a distance on x, y and z, and a lift has one on
 // the vertical axis. `sway` is roughly how far the wrist turned, in thousandths of a radian, and
 // `force` is from its hardest push to its hardest braking, in thousandths of g. A short move is
 // known not to have undone the one before it.
 pub data Move {
-  start: Size,
-  end: Size,
-  millimeters: [Int; 4],
-  sway: Int,
-  force: Int = 0,
+  start: Frames,
+  end: Frames,
+  millimeters: [Measure; 4],
+  sway: Measure,
+  force: Measure = 0,
   is_short: Bool = false,
 } where start <= end
 
@@ -361,7 +367,7 @@ fn Search.expect_more(edit self, move: Candidate<n>, distance: F32) {
 
 fn Search.report(edit self, travel: Travel) -> Move {
   @reported_until = travel.end
-  var millimeters = [0; 4]
+  var millimeters: [Measure; 4] = [0; 4]
   for axis, part in @manner.heading {
     millimeters[if n == 1 { 3 } else { axis }] = whole(part * travel.millimeters)
   }
@@ -376,7 +382,8 @@ fn Search.report(edit self, travel: Travel) -> Move {
   }
 }
 
-fn whole(value: F32) -> Int { value.to_int() else panic("a move is finite") }
+// Nothing bounds the reckoning, so a stream that drove it wild mustn't be able to crash the app.
+fn whole(value: F32) -> Measure { value.to_int_clamped(-most_measure, most_measure) }
 
 inline fn toward<n>(from: [F32; n], to: [F32; n], share: F32) -> [F32; n] {
   var between = from

@@ -12,9 +12,10 @@ pub inline fn row_by(value: fn(Lane) -> F32) -> Row {
 }
 
 // A quarter of a row.
+pub type QuadLane = Int where 0 <= it < 4
 pub type Quad = [F32; 4]
 
-pub inline fn quad_by(value: fn(Int) -> F32) -> Quad {
+pub inline fn quad_by(value: fn(QuadLane) -> F32) -> Quad {
   var quad = [F32(0); 4]
   for k in 0..4 { quad[k] = value(k) }
   quad
@@ -44,7 +45,7 @@ pub inline fn put_quad<size>(edit track: [F32; size], at: Int, quad: Quad) {
   for k in 0..4 { track[at + k] = quad[k] }
 }
 
-pub inline fn all_four(test: fn(Int) -> Bool) -> Bool {
+pub inline fn all_four(test: fn(QuadLane) -> Bool) -> Bool {
   var bits: u32 = 0
   for k in 0..4 {
     bits |= if test(k) { u32(1) << k } else { 0 }
