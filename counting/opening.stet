@@ -1,9 +1,11 @@
 // Tells the start of a set from fidgeting, and picks the axis to count it on. A set opens when one
 // axis shows several cycles in a row that are alike in size and in time.
-import masks
+
+must only panic explicitly
+
 import ../signal/filter { Axis }
-import ../signal/frames { Frames, frames_per_second }
-import ../signal/moves { Measure }
+import ../signal/frames { Frames, frames_per_second, most_frames }
+import ../signal/moves { Measure, most_measure }
 import ./options { OpeningRepetitions }
 import ./pairing { Cycle, Gauge, Outward, lift_distance, stroke_gauge, tilt_between }
 import ./usual { Usual, Verdict, is_jolt, median_by }
@@ -38,9 +40,31 @@ const long_lift = 300
 pub data Movement { cycle: Cycle, is_full: Bool }
 
 // The movements that a set begins with, in order. The first is a full one.
-pub data Opening { usual: Usual, outward: Outward, movements: List<Movement> }
+pub type Opening {
+  pub readonly usual: Usual,
+  pub readonly outward: Outward,
+  pub readonly movements: List<Movement>,
+} where movements.size >= 2
+  // No two of them overlap.
+  claim every i in 1..@movements.size { @movements[i - 1].cycle.ends_before(@movements[i].cycle) }
+  claim every movement in @movements { is_substantial(movement.cycle) }
+
+// It moves for over 0.6 seconds, which a jolt doesn't, and a turn is of 0.2 radians or more.
+pub spec fn is_substantial(cycle: Cycle) -> Bool {
+  (cycle.out.end - cycle.out.start) + (cycle.back.end - cycle.back.start) > 15
+    and (cycle.gauge is not :tilt or cycle.out.sway >= 200)
+}
 
 pub fn Opening.start(self) -> Frames { @movements[0].cycle.out.start }
+
+pub fn Opening.last_cycle(self) -> Cycle { @movements[@movements.size - 1].cycle }
+
+// For a last turn that got home after its axis had stopped showing it.
+pub fn Opening.end_at(edit self, end: Frames) {
+  claim @start() == (old self).start()
+
+  @movements[@movements.size - 1].cycle = @last_cycle().ending_at(end)
+}
 
 // The recent cycles in one direction of one axis, with no rest between them. `streak` has the
 // latest ones that are alike, newest first.
@@ -51,25 +75,38 @@ type Chain {
   cycles: List<Cycle> = [],
   streak: List<Cycle> = [],
 }
+  claim @streak.is_empty() == @cycles.is_empty()
+  claim every j in 0..@cycles.size {
+    every i in 0..j { @cycles[i].ends_before(@cycles[j]) }
+  }
+  claim every cycle in @cycles { is_substantial(cycle) }
+
+const chain_count = 16
+
+type ChainIndex = Int where 0 <= it < chain_count
+type Chains = List<Chain> where it.size == chain_count
 
 // A set of chains has a bit for each.
 type ChainSet = u16
 
 const stroke_chains: ChainSet = 0x00ff
 
-inline fn each_in(set: ChainSet, visit: fn(Int)) {
-  var left = u64(set)
-  while left != 0 {
-    visit(masks.first_set_bit(left))
-    left = masks.clear_first_set_bit(left)
-  }
+inline fn is_in(set: ChainSet, index: ChainIndex) -> Bool { (set >> index) & 1 == 1 }
+
+inline fn take_first(edit set: ChainSet) -> ChainIndex {
+  require set != 0
+  claim is_in(old set, result) and set == old set & ~(u16(1) << result) and set < old set
+
+  index = set.trailing_zeros()
+  set &= set - 1
+  index
 }
 
 pub type Opener {
   needed: OpeningRepetitions,
   rest_frames: Frames,
   // The chains of strokes, and then those of straight moves.
-  chains: List<Chain>,
+  chains: Chains,
   // The chains that have any cycles, and those whose streaks are long enough to open a set.
   used: ChainSet = 0,
   long: ChainSet = 0,
@@ -79,8 +116,22 @@ pub type Opener {
   latest_start: Frames = 0,
   latest_end: Frames = 0,
 }
+  claim every index in 0..chain_count { is_in(@used, index) == (@chains[index].cycles.size > 0) }
+
+// Whether every cycle on record began at this frame or later.
+pub spec fn Opener.has_none_before(self, frame: Int) -> Bool {
+  every chain in @chains {
+    every cycle in chain.cycles { cycle.out.start >= frame }
+  }
+}
+
+pub spec fn Opener.is_empty(self) -> Bool {
+  every chain in @chains { chain.cycles.is_empty() }
+}
 
 pub fn Opener.new(needed: OpeningRepetitions, rest_frames: Frames) -> Opener {
+  claim result.is_empty()
+
   strokes = Axis.all.flat_map(axis => {
     Outward.all.map(outward => Chain { axis, gauge: stroke_gauge(axis), outward })
   })
@@ -90,31 +141,48 @@ pub fn Opener.new(needed: OpeningRepetitions, rest_frames: Frames) -> Opener {
 }
 
 pub fn Opener.add(edit self, outward: Outward, cycle: Cycle) {
+  claim every frame: Frames {
+    if (old self).has_none_before(frame) and cycle.out.start >= frame { @has_none_before(frame) }
+  }
+
   if not could_be_exercise(cycle) { return }
   @latest_start = cycle.out.start
   if cycle.gauge is not :distance { @latest_end = cycle.back.end }
 
-  first = if cycle.gauge is :distance { @chains.size / 2 } else { 0 }
+  first = if cycle.gauge is :distance { chain_count / 2 } else { 0 }
   index = first + 2 * Int(cycle.axis) + Int(outward)
-  edit chain = @chains[index]
-  if chain.cycles.last() is some(last) and cycle.out.start - last.back.end > @rest_frames {
-    chain.clear()
-  }
-
-  // There's room for an uneven opening, after all that fits in the wait for the last set to end.
-  if chain.cycles.size > 3 * @needed + @rest_frames / shortest_cycle { chain.cycles.remove(0) }
-  push_snugly(edit chain.cycles, cycle)
-
-  // One lesser movement doesn't end a streak, which may go on after it.
-  find_streak(chain.cycles, edit @spare)
-  goes_on = @spare.size == 1
-    and chain.streak.size > 1
-    and Usual.of(chain.streak).judge(cycle) is :short | :ripple
-  if not goes_on { swap(edit chain.streak, edit @spare) }
+  @chains[index].add(cycle, @needed, @rest_frames, edit @spare)
 
   bit = u16(1) << index
   @used |= bit
-  @long = if chain.streak.size >= @needed { @long | bit } else { @long & ~bit }
+  @long = if @chains[index].streak.size >= @needed { @long | bit } else { @long & ~bit }
+}
+
+inline fn Chain.add(
+  edit self,
+  cycle: Cycle,
+  needed: OpeningRepetitions,
+  rest_frames: Frames,
+  edit spare: List<Cycle>,
+) {
+  proved require is_substantial(cycle)
+  claim @cycles.size > 0
+  claim every kept in @cycles { kept == cycle or (old @cycles).has(kept) }
+
+  // A pairer's cycles don't overlap. Testing that here means that no count has to rest on it.
+  if @cycles.last() is some(last) and not (0 <= cycle.out.start - last.back.end <= rest_frames) {
+    @clear()
+  }
+
+  // There's room for an uneven opening, after all that fits in the wait for the last set to end.
+  if @cycles.size > 3 * needed + rest_frames / shortest_cycle { @cycles.remove(0) }
+  push_snugly(edit @cycles, cycle)
+
+  // One lesser movement doesn't end a streak, which may go on after it.
+  find_streak(@cycles, edit spare)
+  goes_on =
+    spare.size == 1 and @streak.size > 1 and Usual.of(@streak).judge(cycle) is :short | :ripple
+  if not goes_on { swap(edit @streak, edit spare) }
 }
 
 // These lists are short and are used again and again, so room to spare would only waste memory.
@@ -125,8 +193,17 @@ inline fn push_snugly(edit cycles: List<Cycle>, cycle: Cycle) {
 
 // Forgets every cycle so far, because that movement has been accounted for.
 pub fn Opener.clear(edit self) {
-  each_in(@used, index => @chains[index].clear())
-  (@used, @long) = (0, 0)
+  claim @is_empty() and @has_none_before(most_frames)
+
+  while @used != 0 {
+    invariant every index in 0..chain_count {
+      is_in(@used, index) == (@chains[index].cycles.size > 0)
+    }
+
+    @chains[take_first(edit @used)].clear()
+  }
+
+  @long = 0
 }
 
 fn Chain.clear(edit self) {
@@ -135,6 +212,8 @@ fn Chain.clear(edit self) {
 }
 
 pub fn Opener.opening(self) -> Opening? {
+  claim if result is some(opening) { not @has_none_before(opening.start() + 1) }
+
   claim if result is some(opening) { opening.movements.count(each => each.is_full) >= @needed }
 
   // One movement never starts a set, however large it is and however many axes saw it.
@@ -155,6 +234,9 @@ pub fn Opener.opening(self) -> Opening? {
 }
 
 fn Opener.clearest_opening(self, live: ChainSet) -> Opening? {
+  proved require live & ~@used == 0
+  claim if result is some(opening) { not @has_none_before(opening.start() + 1) }
+
   claim if result is some(opening) { opening.movements.count(each => each.is_full) >= @needed }
   claim if @chains.all(chain => chain.cycles.size <= 1) { result is none }
 
@@ -178,8 +260,9 @@ fn Opener.clearest_opening(self, live: ChainSet) -> Opening? {
 
   // Both directions see the same movement, half a cycle apart. The earlier began where it rests.
   var earliest: Opening? = none
-  for index in [best & ~1, best | 1] {
-    if (contenders >> index) & 1 == 0 { continue }
+  for outward in Outward.all {
+    index = best / 2 * 2 + Int(outward)
+    if not is_in(contenders, index) { continue }
     opening = @chains[index].opening(@needed) else continue
     if earliest is some(other) and other.start() <= opening.start() { continue }
     earliest = opening
@@ -189,18 +272,33 @@ fn Opener.clearest_opening(self, live: ChainSet) -> Opening? {
 }
 
 inline fn Opener.those_of(self, set: ChainSet, test: fn(Chain) -> Bool) -> ChainSet {
-  var those: ChainSet = 0
-  each_in(set, index => those |= u16(test(@chains[index])) << index)
+  claim result & ~set == 0
+
+  var those: ChainSet = 0, left = set
+  while left != 0 {
+    invariant those & ~set == 0 and left & ~set == 0
+
+    index = take_first(edit left)
+    those |= u16(test(@chains[index])) << index
+  }
+
   those
 }
 
 // The first of the clearest chains, and its clarity.
-fn Opener.clearest(self, set: ChainSet) -> (Int, Int)? {
-  var best: (Int, Int)? = none
-  each_in(set, index => {
+fn Opener.clearest(self, set: ChainSet) -> (ChainIndex, Clarity)? {
+  proved require set & ~@used == 0
+  claim if result is some((index, _)) { is_in(set, index) }
+
+  var best: (ChainIndex, Clarity)? = none, left = set
+  while left != 0 {
+    invariant left & ~set == 0
+    invariant if best is some((index, _)) { is_in(set, index) }
+
+    index = take_first(edit left)
     clarity = @chains[index].clarity()
     if not (best is some((_, highest)) and highest >= clarity) { best = (index, clarity) }
-  })
+  }
 
   best
 }
@@ -208,6 +306,8 @@ fn Opener.clearest(self, set: ChainSet) -> (Int, Int)? {
 // An axis may see flung swings only from their far ends, half a cycle late. It can't be the one to
 // count on, however clear it is.
 fn Opener.latest_true_start(self, ready: ChainSet) -> Int {
+  proved require ready & ~@used == 0
+
   if @those_of(ready, chain => chain.streak[0].is_flung()) != 0
       and @clearest(ready) is some((lead, _))
       and @chains[lead].streak[0].is_flung()
@@ -259,6 +359,8 @@ fn is_wide_swing(cycle: Cycle) -> Bool {
 
 // Finds the cycles that are like the last one, going back over any ripples and one short movement.
 fn find_streak(cycles: [Cycle], edit streak: List<Cycle>) {
+  claim streak.is_empty() == cycles.is_empty()
+
   streak.clear()
   var has_skipped = false
   for cycle in reverse cycles {
@@ -297,9 +399,13 @@ inline fn are_close(a: Int, b: Int) -> Bool { min(a, b) * 4 >= max(a, b) * 3 }
 // Distances and flung swings are rougher measures than the others.
 inline fn are_roughly_close(a: Int, b: Int) -> Bool { min(a, b) * 3 >= max(a, b) * 2 }
 
+type Clarity = Int where -3 * most_measure <= it <= 3 * most_measure
+
 // A turn is clearest on an axis that swings widely, and whose turning points are the movement's
 // real ends, where the sway is greatest. A lift is fainter than a turn, so it's given more weight.
-fn Chain.clarity(self) -> Int {
+fn Chain.clarity(self) -> Clarity {
+  proved require @cycles.size > 0
+
   usual = Usual.of(@streak)
   if @axis is :vertical { return 3 * usual.swing }
   if @gauge is :distance { return usual.swing }
@@ -311,6 +417,8 @@ fn Chain.clarity(self) -> Int {
 
 // Whether the streak is of straight moves that can open a set.
 fn Chain.is_straight(self) -> Bool {
+  proved require @cycles.size > 0
+
   usual = Usual.of(@streak)
   if @axis is :vertical {
     // Both directions of the axis have to agree on this, so it takes the sway of both legs.
@@ -325,6 +433,8 @@ fn Chain.is_straight(self) -> Bool {
 
 // Whether this chain saw the opening from its first movement, and has missed none but the latest.
 fn Chain.covers(self, opening: Opening) -> Bool {
+  proved require @cycles.size > 0
+
   earlier = opening.movements.count(movement => movement.is_full) - 1
 
   // A level movement's pushes and brakes can look like two turns out and back.
@@ -336,13 +446,21 @@ fn Chain.covers(self, opening: Opening) -> Bool {
 
 // Reaches back before the streak, since a set's first repetitions are often uneven.
 fn Chain.opening(self, needed: OpeningRepetitions) -> Opening? {
+  proved require @cycles.size > 0
+  claim if result is some(opening) { @cycles.has(opening.movements[0].cycle) }
+
   claim if result is some(opening) {
     opening.movements.count(each => each.is_full) >= needed and @cycles.size >= needed
   }
 
   usual = Usual.of(@streak)
   var movements = List<Movement>()
-  for cycle in reverse @cycles {
+  for at, cycle in reverse @cycles {
+    invariant every movement in movements { @cycles[at..].has(movement.cycle) }
+    invariant every i in 1..movements.size {
+      movements[i].cycle.ends_before(movements[i - 1].cycle)
+    }
+
     verdict: Verdict = if @streak.has(cycle) { :full } else { usual.judge(cycle) }
     if verdict is :ripple { continue }
     if verdict is :unrelated or @is_late_to_return(cycle) { break }

@@ -70,6 +70,8 @@ pub type Cycle {
 
 pub fn Cycle.frames(self) -> Frames { @back.end - @out.start }
 
+pub spec fn Cycle.ends_before(self, next: Cycle) -> Bool { @back.end <= next.out.start }
+
 pub fn Cycle.swing(self) -> Measure {
   match @gauge {
     :tilt => @out.swing

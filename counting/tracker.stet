@@ -250,10 +250,9 @@ fn Tracker.try_to_begin_set(edit self, edit events: List<Event>) {
 
 fn Tracker.begin_set_if_home(edit self, edit events: List<Event>) {
   var (opening, home) = @waiting.take() else return
-  edit last = opening.movements[opening.movements.size - 1]
-  so_far = home.return_of(last.cycle, @trail)
-  if so_far.whole(last.cycle) is some(cycle) {
-    last.cycle = cycle
+  so_far = home.return_of(opening.last_cycle(), @trail)
+  if so_far.whole(opening.last_cycle()) is some(cycle) {
+    opening.end_at(cycle.back.end)
     @begin_set(opening, home, edit events)
   } else if not so_far.is_overdue {
     @waiting = (opening, home)
