@@ -8,7 +8,7 @@ import ../signal/frames { Frames, frames_per_second, most_frames }
 import ../signal/moves { Measure, most_measure }
 import ./options { OpeningRepetitions }
 import ./pairing { Cycle, Gauge, Outward, lift_distance, stroke_gauge, tilt_between }
-import ./usual { Usual, Verdict, is_jolt, median_by }
+import ./usual { Usual, Verdict, is_jolt, median_by, stays_far_enough }
 
 // Anything quicker is shaking or waving.
 const shortest_cycle = frames_per_second * 4 / 5
@@ -48,6 +48,9 @@ pub type Opening {
   // No two of them overlap.
   claim every i in 1..@movements.size { @movements[i - 1].cycle.ends_before(@movements[i].cycle) }
   claim every movement in @movements { is_substantial(movement.cycle) }
+  claim every movement in @movements {
+    if movement.is_full { @usual.is_far_enough(movement.cycle) }
+  }
 
 // It moves for over 0.6 seconds, which a jolt doesn't, and a turn is of 0.2 radians or more.
 pub spec fn is_substantial(cycle: Cycle) -> Bool {
@@ -63,6 +66,7 @@ pub fn Opening.last_cycle(self) -> Cycle { @movements[@movements.size - 1].cycle
 pub fn Opening.end_at(edit self, end: Frames) {
   claim @start() == (old self).start()
 
+  proof stays_far_enough(@usual, @last_cycle(), end)
   @movements[@movements.size - 1].cycle = @last_cycle().ending_at(end)
 }
 
@@ -80,6 +84,20 @@ type Chain {
     every i in 0..j { @cycles[i].ends_before(@cycles[j]) }
   }
   claim every cycle in @cycles { is_substantial(cycle) }
+  claim are_all_alike(@streak)
+
+spec fn are_all_alike(cycles: [Cycle]) -> Bool {
+  every a in cycles {
+    every b in cycles { measures_up(a, b) }
+  }
+}
+
+spec fn measures_up(a: Cycle, b: Cycle) -> Bool {
+  a.gauge == b.gauge
+    and a.swing() * 3 >= b.swing() * 2
+    and (a.gauge is not :force or a.swing() * 4 >= b.swing() * 3)
+    and (a.gauge is not :tilt or a.out.sway * 4 >= b.out.sway * 3)
+}
 
 const chain_count = 16
 
@@ -359,11 +377,16 @@ fn is_wide_swing(cycle: Cycle) -> Bool {
 
 // Finds the cycles that are like the last one, going back over any ripples and one short movement.
 fn find_streak(cycles: [Cycle], edit streak: List<Cycle>) {
+  proved require every cycle in cycles { is_substantial(cycle) }
+
   claim streak.is_empty() == cycles.is_empty()
+  claim are_all_alike(streak)
 
   streak.clear()
   var has_skipped = false
   for cycle in reverse cycles {
+    invariant are_all_alike(streak)
+
     if streak.all(other => are_alike(cycle, other)) {
       push_snugly(edit streak, cycle)
       continue
@@ -378,6 +401,9 @@ fn find_streak(cycles: [Cycle], edit streak: List<Cycle>) {
 }
 
 fn are_alike(a: Cycle, b: Cycle) -> Bool {
+  claim if result { measures_up(a, b) and measures_up(b, a) }
+
+  if a.gauge != b.gauge { return false }
   if a.gauge is :distance {
     return are_roughly_close(a.swing(), b.swing()) and are_close(a.frames(), b.frames())
   }
@@ -454,8 +480,11 @@ fn Chain.opening(self, needed: OpeningRepetitions) -> Opening? {
   }
 
   usual = Usual.of(@streak)
+  prove every cycle in @streak { usual.is_far_enough(cycle) }
+
   var movements = List<Movement>()
   for at, cycle in reverse @cycles {
+    invariant every each in movements { not each.is_full or usual.is_far_enough(each.cycle) }
     invariant every movement in movements { @cycles[at..].has(movement.cycle) }
     invariant every i in 1..movements.size {
       movements[i].cycle.ends_before(movements[i - 1].cycle)

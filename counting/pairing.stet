@@ -73,6 +73,12 @@ pub fn Cycle.frames(self) -> Frames { @back.end - @out.start }
 pub spec fn Cycle.ends_before(self, next: Cycle) -> Bool { @back.end <= next.out.start }
 
 pub fn Cycle.swing(self) -> Measure {
+  claim 0 < result <= max(@out.swing, @back.swing)
+
+  // The way back adds nothing to a turn, and at most a third to a straight movement.
+  claim if @gauge is :tilt { result == @out.swing }
+  claim if @gauge is :distance { result * 3 <= @out.swing * 4 }
+
   match @gauge {
     :tilt => @out.swing
     // A lift seems weaker than it is where it meets a standstill.

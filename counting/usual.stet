@@ -30,6 +30,9 @@ pub type Verdict = full | short | ripple | unrelated
 // Takes medians, so that one odd repetition doesn't set the standard.
 pub fn Usual.of(cycles: [Cycle]) -> Usual {
   require not cycles.is_empty()
+  claim result.gauge == cycles[0].gauge
+  claim any cycle in cycles { cycle.swing() == result.swing }
+  claim any cycle in cycles { cycle.out.sway == result.sway }
 
   Usual {
     axis: cycles[0].axis,
@@ -44,7 +47,41 @@ pub fn Usual.is_turn(self) -> Bool {
   @gauge is :tilt or (@gauge is :force and @sway >= least_turn_sway)
 }
 
+// Whether a cycle went far enough out to be one of these repetitions.
+pub spec fn Usual.is_far_enough(self, cycle: Cycle) -> Bool {
+  (out, back) = (cycle.out, cycle.back)
+  match @gauge {
+    :tilt => out.sway * 100 >= @sway * 75 and cycle.swing() * 3 >= @swing * 2
+    :distance => cycle.swing() * 100 >= @swing * 60
+    :force => {
+      frames = back.end - out.start
+      cycle.swing() * 100 >= @swing * 75
+        or cycle.swing() * frames * frames * 100 >= @swing * @working_frames * @working_frames * 60
+    }
+  }
+}
+
+// A return that takes longer doesn't undo that.
+pub proof fn stays_far_enough(usual: Usual, cycle: Cycle, end: Frames) {
+  claim if usual.is_far_enough(cycle) { usual.is_far_enough(cycle.ending_at(end)) }
+
+  longer_goes_further(cycle.swing(), cycle.frames(), cycle.ending_at(end).frames())
+}
+
+proof fn longer_goes_further(force: Int, shorter: Int, longer: Int) {
+  require 0 <= force and 0 <= shorter <= longer
+  claim force * shorter * shorter <= force * longer * longer
+}
+
 pub fn Usual.judge(self, cycle: Cycle) -> Verdict {
+  claim if result is :full { @is_far_enough(cycle) }
+
+  // A turn or a straight movement of the usual size is never called short.
+  claim if @gauge is not :force and cycle.swing() >= @swing and cycle.out.sway >= @sway >= 0 {
+    result is :full | :unrelated
+  }
+
+  proof longer_goes_further(cycle.swing(), working_frames_of(cycle), cycle.frames())
   if not @is_noticeable(cycle.swing(), cycle.out.sway) { return :ripple }
   is_too_quick =
     is_jolt(cycle) or (@gauge is not :distance and cycle.frames() * 3 < @working_frames)
@@ -121,6 +158,8 @@ fn working_frames_of(cycle: Cycle) -> Frames {
 }
 
 pub fn median<T: Ordered + Plain>(values: [T]) -> T {
+  claim values.has(result)
+
   require not values.is_empty()
 
   values.sorted()[values.size / 2]
@@ -128,6 +167,8 @@ pub fn median<T: Ordered + Plain>(values: [T]) -> T {
 
 // There are seldom more than three cycles, and those need no list.
 pub inline fn median_by<T: Ordered + Plain>(cycles: [Cycle], value: fn(Cycle) -> T) -> T {
+  claim any cycle in cycles { value(cycle) == result }
+
   require not cycles.is_empty()
 
   if cycles.size > 3 { return median(cycles.map(cycle => value(cycle))) }
