@@ -7,7 +7,6 @@ pub module
 
 import ./counting/events as announcements
 import ./counting/options as settings
-import ./counting/outbox { Outbox }
 import ./counting/tracker { Tracker }
 import ./signal/filter { Filter }
 import ./signal/frames { Framer }
@@ -42,7 +41,6 @@ pub unique type Counter {
   framer: Framer,
   filter: Filter,
   tracker: Tracker,
-  outbox: Outbox = Outbox(),
   // Samples are held until there are enough of them that they might settle something.
   held: [Sample; most_held] = [Sample { x: 0, y: 0, z: 0 }; most_held],
   held_count: HeldCount = 0,
@@ -50,6 +48,12 @@ pub unique type Counter {
   // How many repetitions have been announced, in all sets.
   pub readonly repetitions: Int = 0,
 }
+  claim @repetitions == @announced().count(event => event is :repetition(_))
+  // Nothing that has been announced is ever taken back.
+  claim every method { (old self).announced().is_prefix_of(@announced()) }
+
+// Every event that the counter has returned, in order.
+spec fn Counter.announced(self) -> [Event] { @tracker.outbox.taken }
 
 pub fn Counter.new(samples_per_second: SampleRate, options: Options = Options {}) -> Counter {
   Counter {
@@ -63,6 +67,7 @@ pub fn Counter.new(samples_per_second: SampleRate, options: Options = Options {}
 pub inline fn Counter.push(edit self, samples: [Sample]) -> List<Event> {
   claim @repetitions >= old @repetitions
   claim @repetitions == old @repetitions + result.count(event => event is :repetition(_))
+  claim @announced() == (old self).announced() + result
 
   if samples is [sample] and @held_count < @can_hold {
     @held[@held_count] = sample
@@ -76,18 +81,27 @@ pub inline fn Counter.push(edit self, samples: [Sample]) -> List<Event> {
 // Works through the samples that are held, and then these.
 fn Counter.settle(edit self, samples: [Sample]) -> List<Event> {
   claim @repetitions == old @repetitions + result.count(event => event is :repetition(_))
+  claim @announced() == (old self).announced() + result
 
   @follow(samples)
-  @tracker.pass_time(@filter.frontier() + @filter.frames_ahead(), edit @outbox)
-  if @outbox.events.is_empty() {
+  @tracker.pass_time(@filter.frontier() + @filter.frames_ahead())
+  if @tracker.outbox.events.is_empty() {
     @can_hold = min(most_held - 1, @framer.samples_within(@filter.frames_ahead()))
     return []
   }
 
   @can_hold = min(most_held - 1, @framer.samples_within(0))
-  events = @outbox.take_before(@filter.frontier())
-  @repetitions += events.count(event => event is :repetition(_))
+  events = @tracker.take_events(@filter.frontier())
+  add_repetitions(edit @repetitions, events)
   events
+}
+
+fn add_repetitions(edit total: Int, events: [Event]) {
+  claim total == old total + events.count(event => event is :repetition(_))
+
+  for event in events {
+    if event is :repetition(_) { total += 1 }
+  }
 }
 
 // The held samples and the first new one make one batch, which is usually a whole row.
@@ -102,7 +116,7 @@ inline fn Counter.follow(edit self, samples: [Sample]) {
   }
 
   loop {
-    @filter.add(edit @framer, batch, found => @tracker.add(found, edit @outbox))
+    @filter.add(edit @framer, batch, found => @tracker.add(found))
     if later.is_empty() { return }
     (batch, later) = (later, later[..0])
   }
@@ -110,9 +124,18 @@ inline fn Counter.follow(edit self, samples: [Sample]) {
 
 // Ends the stream. Returns a repetition that was just coming back, and the end of an open set.
 pub fn Counter.finish(take self) -> List<Event> {
+  claim last Counter.drain returned events and result == events
+
+  @drain()
+}
+
+fn Counter.drain(edit self) -> List<Event> {
+  // No set is left open, and it returns just the events that hadn't been announced.
+  claim @tracker.is_finished() and @tracker.outbox.all() == (old self).announced() + result
+
   @follow([])
-  @filter.finish(found => @tracker.add(found, edit @outbox))
-  var events = replace(edit @outbox.events, [])
-  @tracker.finish(edit events)
+  @filter.finish(found => @tracker.add(found))
+  events = @tracker.finish()
+  add_repetitions(edit @repetitions, events)
   events
 }

@@ -1,10 +1,11 @@
 // The set that's being counted.
 import ../signal/filter { Axis }
 import ../signal/frames { Frames, SampleRate, duration_of, position_of }
-import ./events { Direction, Event, Partial, Repetition, SetStart, SetSummary, Shortfall, Slowing }
+import ./events { Direction, Partial, Repetition, SetStart, SetSummary, Shortfall, Slowing }
 import ./home { Home, Return }
 import ./opening { Movement, Opening }
 import ./options { Options }
+import ./outbox { Outbox }
 import ./pace { Pace, Timing }
 import ./pairing { Cycle, Gauge, Leg, Outward }
 import ./trail { Trail }
@@ -39,12 +40,12 @@ pub fn OpenSet.begin(
   number: Int,
   rate: SampleRate,
   options: Options,
-  edit events: List<Event>,
+  edit outbox: Outbox,
 ) -> OpenSet {
   first_move = options.first_move else first_move_of(opening)
   start = opening.start()
   axis = opening.usual.axis
-  events.push(:set_started(SetStart {
+  outbox.add(:set_started(SetStart {
     set: number,
     axis,
     first_move,
@@ -63,7 +64,7 @@ pub fn OpenSet.begin(
     end: start,
   }
 
-  for movement in opening.movements { set.add_movement(movement, edit events) }
+  for movement in opening.movements { set.add_movement(movement, edit outbox) }
   set
 }
 
@@ -88,7 +89,7 @@ pub fn OpenSet.is_on(self, axis: Axis, gauge: Gauge, outward: Outward) -> Bool {
 }
 
 // Returns whether the cycle was part of this set.
-pub fn OpenSet.add_cycle(edit self, cycle: Cycle, trail: Trail, edit events: List<Event>) -> Bool {
+pub fn OpenSet.add_cycle(edit self, cycle: Cycle, trail: Trail, edit outbox: Outbox) -> Bool {
   verdict = @usual.judge(cycle)
   if verdict is :unrelated { return false }
 
@@ -99,13 +100,13 @@ pub fn OpenSet.add_cycle(edit self, cycle: Cycle, trail: Trail, edit events: Lis
   // And dropping the arms after a set of lifts has the force of a return.
   can_mislead = if cycle.gauge is :force { not @usual.is_turn() } else { cycle.is_flung() }
   if verdict is not :ripple and can_mislead and cycle.ends_elsewhere() {
-    @add_unreturned(cycle.out, edit events)
+    @add_unreturned(cycle.out, edit outbox)
     return false
   }
 
   if @is_still_away(cycle, verdict, trail) {
     if verdict is :full or @away is none {
-      @give_up(edit events)
+      @give_up(edit outbox)
       @away = cycle
     }
 
@@ -113,8 +114,8 @@ pub fn OpenSet.add_cycle(edit self, cycle: Cycle, trail: Trail, edit events: Lis
   }
 
   if verdict is :ripple { return false }
-  @give_up(edit events)
-  @complete(cycle, verdict, edit events)
+  @give_up(edit outbox)
+  @complete(cycle, verdict, edit outbox)
   true
 }
 
@@ -130,17 +131,17 @@ fn OpenSet.return_so_far(self, trail: Trail) -> Return? { (try @home).return_of(
 pub fn OpenSet.is_away(self) -> Bool { @away is not none }
 
 // Follows the turn that isn't home yet, and returns whether it has just got there.
-pub fn OpenSet.follow_return(edit self, trail: Trail, edit events: List<Event>) -> Bool {
+pub fn OpenSet.follow_return(edit self, trail: Trail, edit outbox: Outbox) -> Bool {
   away = @away else return false
   so_far = @return_so_far(trail) else return false
-  if so_far.is_overdue { @give_up(edit events) }
+  if so_far.is_overdue { @give_up(edit outbox) }
   cycle = so_far.whole(away) else return false
-  if so_far.has_dipped { @give_up(edit events) }
+  if so_far.has_dipped { @give_up(edit outbox) }
   @away = none
 
   // The force of a return that came in parts says nothing of how far the turn went.
   verdict = if @usual.is_matched_by(away.out) { Verdict.full } else { @usual.judge(away) }
-  if verdict is :full | :short { @complete(cycle, verdict, edit events) }
+  if verdict is :full | :short { @complete(cycle, verdict, edit outbox) }
   true
 }
 
@@ -148,39 +149,39 @@ pub fn OpenSet.follow_return(edit self, trail: Trail, edit events: List<Event>) 
 pub fn OpenSet.last_chance(self) -> Int? { @away.map(Cycle.last_chance) }
 
 // Reports the turn that isn't home yet, if there's one, as a partial.
-pub fn OpenSet.give_up(edit self, edit events: List<Event>) {
+pub fn OpenSet.give_up(edit self, edit outbox: Outbox) {
   cycle = @away.take() else return
-  @report_partial(:no_return, cycle.out.start, cycle.back.end, edit events)
+  @report_partial(:no_return, cycle.out.start, cycle.back.end, edit outbox)
 }
 
-fn OpenSet.complete(edit self, cycle: Cycle, verdict: Verdict, edit events: List<Event>) {
+fn OpenSet.complete(edit self, cycle: Cycle, verdict: Verdict, edit outbox: Outbox) {
   timing = Timing { length: cycle.frames(), period: cycle.back.end - @end }
   previous = Slowing { set: @number, repetition: @repetitions, start: @repetition_start }
-  @add_movement(Movement { cycle, is_full: verdict is :full }, edit events)
-  if verdict is :full and @pace.has_begun_to_slow(timing) { events.push(:slowing(previous)) }
+  @add_movement(Movement { cycle, is_full: verdict is :full }, edit outbox)
+  if verdict is :full and @pace.has_begun_to_slow(timing) { outbox.add(:slowing(previous)) }
 }
 
 // While a turn is away, this is only some more of it.
-pub fn OpenSet.add_unreturned(edit self, leg: Leg, edit events: List<Event>) {
+pub fn OpenSet.add_unreturned(edit self, leg: Leg, edit outbox: Outbox) {
   if @away is none and @is_continued_by(leg) {
-    @report_partial(:no_return, leg.start, leg.end, edit events)
+    @report_partial(:no_return, leg.start, leg.end, edit outbox)
   }
 }
 
 pub fn OpenSet.is_continued_by(self, leg: Leg) -> Bool { leg.start >= @end and @usual.fits(leg) }
 
-fn OpenSet.add_movement(edit self, movement: Movement, edit events: List<Event>) {
+fn OpenSet.add_movement(edit self, movement: Movement, edit outbox: Outbox) {
   cycle = movement.cycle
   if movement.is_full {
-    @count(cycle, edit events)
+    @count(cycle, edit outbox)
   } else {
-    @report_partial(:too_short, cycle.out.start, cycle.back.end, edit events)
+    @report_partial(:too_short, cycle.out.start, cycle.back.end, edit outbox)
   }
 
   @end = cycle.back.end
 }
 
-fn OpenSet.count(edit self, cycle: Cycle, edit events: List<Event>) {
+fn OpenSet.count(edit self, cycle: Cycle, edit outbox: Outbox) {
   (up, down) = match @first_move {
     :up => (cycle.out, cycle.back)
     :down => (cycle.back, cycle.out)
@@ -198,7 +199,7 @@ fn OpenSet.count(edit self, cycle: Cycle, edit events: List<Event>) {
     hold: duration_of(cycle.held_frames()),
   }
 
-  events.push(:repetition(repetition))
+  outbox.add(:repetition(repetition))
   @repetition_start = repetition.start
   @up += repetition.up
   @down += repetition.down
@@ -209,9 +210,9 @@ fn OpenSet.report_partial(
   shortfall: Shortfall,
   start: Frames,
   end: Frames,
-  edit events: List<Event>,
+  edit outbox: Outbox,
 ) {
-  events.push(:partial(Partial {
+  outbox.add(:partial(Partial {
     set: @number,
     shortfall,
     start: position_of(start, @rate),

@@ -2,26 +2,57 @@
 // frames ahead, and how far mustn't change when an event is announced.
 import ./events { Event }
 
-// `frames` has the frame of each event that has been dated.
 pub type Outbox {
-  pub events: List<Event> = [],
+  // The events that are waiting, and the frame of each that has been dated.
+  pub readonly events: List<Event> = [],
   frames: List<Int> = [],
   pub readonly latest: Int = 0,
-}
+  // The events that have left.
+  pub readonly taken: ProofOnly<List<Event>> = proof_only([]),
+} where frames.size <= events.size
+  // No event is ever lost, changed or put out of order.
+  claim every method { (old self).all().is_prefix_of(@all()) }
+
+pub spec fn Outbox.all(self) -> [Event] { @taken + @events }
 
 pub fn Outbox.new() -> Outbox { Outbox {} }
 
+pub fn Outbox.add(edit self, event: Event) {
+  claim @all() == (old self).all() + [event]
+
+  @events.push(event)
+}
+
 // Says which frame gave the events that have been added since the last call.
 pub inline fn Outbox.date(edit self, frame: Int) {
+  claim @frames.size == @events.size and (old @frames).is_prefix_of(@frames)
+  claim every i in old @frames.size..@frames.size { @frames[i] == frame }
+
   @latest = frame
   if @frames.size < @events.size { @frames.grow_to(@events.size, @latest) }
 }
 
 pub fn Outbox.take_before(edit self, frame: Int) -> List<Event> {
+  claim result + @events == old @events and @taken == old @taken + result
+
+  // It stops at the first event that isn't due, and no sooner.
+  claim result.size <= old @frames.size and @frames == (old @frames)[result.size..]
+  claim every i in 0..result.size { (old @frames)[i] < frame }
+  claim @frames.is_empty() or @frames[0] >= frame
+
   count = @frames.find_where(dated => dated >= frame) else @frames.size
   if count == 0 { return [] }
+  if count == @events.size { return @take_all() }
+  @taken = proof_only(@taken + @events[..count])
   @frames.remove_range(0, count)
-  if count == @events.size { return replace(edit @events, []) }
   later = @events.split_off(count)
   replace(edit @events, later)
+}
+
+pub fn Outbox.take_all(edit self) -> List<Event> {
+  claim result == old @events and @events.is_empty() and @taken == old @taken + result
+
+  @taken = proof_only(@taken + @events)
+  @frames.clear()
+  replace(edit @events, [])
 }

@@ -5,7 +5,7 @@ fn numbered(set: Int) -> Event { :slowing(Slowing { set, repetition: 1, start: 0
 test "events wait for their frames, and keep their order" {
   var outbox = Outbox()
   for number, frame in [10, 12, 11] {
-    outbox.events.push(numbered(number))
+    outbox.add(numbered(number))
     outbox.date(frame)
   }
 

@@ -34,6 +34,7 @@ pub type Tracker {
   move_pairers: [[MovePairer; 2]; 4],
   trail: Trail = Trail(),
   opener: Opener,
+  pub readonly outbox: Outbox = Outbox(),
   // A set of turns doesn't begin until the last turn of its opening is home.
   waiting: (Opening, Home)? = none,
   set: OpenSet? = none,
@@ -58,56 +59,50 @@ pub fn Tracker.new(rate: SampleRate, options: Options) -> Tracker {
 
 fn by_axis<T>(make: fn(Axis) -> T) -> [T; 4] { [make(:x), make(:y), make(:z), make(:vertical)] }
 
-pub inline fn Tracker.add(edit self, finding: Finding, edit outbox: Outbox) {
+pub inline fn Tracker.add(edit self, finding: Finding) {
   now = finding.frame()
-  @pass_time(now, edit outbox)
+  @pass_time(now)
   match finding {
-    :turn(turn) => @add_turn(turn, edit outbox.events)
-    :move(move, _) => @add_move(move, edit outbox.events)
+    :turn(turn) => @add_turn(turn)
+    :move(move, _) => @add_move(move)
     :under_way(_) => @busy_until = max(@busy_until, now)
   }
 
-  outbox.date(now)
+  @outbox.date(now)
 }
 
-inline fn Tracker.add_turn(edit self, turn: Turn, edit events: List<Event>) {
+inline fn Tracker.add_turn(edit self, turn: Turn) {
   @trail.add(turn)
   var ended = @finder.strokes_at(turn)
   while ended != 0 {
     axis = Axis.all[masks.first_set_bit(ended)]
-    @add_stroke(axis, @finder.stroke_to(axis, turn.point), edit events)
+    @add_stroke(axis, @finder.stroke_to(axis, turn.point))
     ended = masks.clear_first_set_bit(ended)
   }
 
   @finder.pass(turn)
-  @follow_return(edit events)
+  @follow_return()
   if @waiting is not none {
-    @begin_set_if_home(edit events)
-    if @set is none { @try_to_begin_set(edit events) }
+    @begin_set_if_home()
+    if @set is none { @try_to_begin_set() }
   }
 }
 
-inline fn Tracker.add_stroke(edit self, axis: Axis, stroke: Stroke, edit events: List<Event>) {
-  if not @pairers[Int(axis)][0].skim(stroke, @announced_until) {
-    @pair(axis, :rising, stroke, edit events)
-  }
+inline fn Tracker.add_stroke(edit self, axis: Axis, stroke: Stroke) {
+  if not @pairers[Int(axis)][0].skim(stroke, @announced_until) { @pair(axis, :rising, stroke) }
 
-  if not @pairers[Int(axis)][1].skim(stroke, @announced_until) {
-    @pair(axis, :falling, stroke, edit events)
-  }
+  if not @pairers[Int(axis)][1].skim(stroke, @announced_until) { @pair(axis, :falling, stroke) }
 }
 
-fn Tracker.pair(edit self, axis: Axis, outward: Outward, stroke: Stroke, edit events: List<Event>) {
+fn Tracker.pair(edit self, axis: Axis, outward: Outward, stroke: Stroke) {
   outcome = @pairers[Int(axis)][Int(outward)].add(stroke)
-  if outcome is some(found) {
-    @add_outcome(axis, stroke_gauge(axis), outward, found, edit events)
-  }
+  if outcome is some(found) { @add_outcome(axis, stroke_gauge(axis), outward, found) }
 }
 
-inline fn Tracker.follow_return(edit self, edit events: List<Event>) {
+inline fn Tracker.follow_return(edit self) {
   edit set = @set else return
   if set.home is none { return }
-  has_arrived = set.is_away() and set.follow_return(@trail, edit events)
+  has_arrived = set.is_away() and set.follow_return(@trail, edit @outbox)
 
   // Whatever seemed to set off during a late return mustn't take the next repetition with it.
   edit pairer = @pairers[Int(set.usual.axis)][Int(set.outward)]
@@ -116,31 +111,24 @@ inline fn Tracker.follow_return(edit self, edit events: List<Event>) {
   if has_arrived { @mark_announced(set.end) }
 }
 
-fn Tracker.add_move(edit self, move: Move, edit events: List<Event>) {
+fn Tracker.add_move(edit self, move: Move) {
   for axis in Axis.all {
     if move.millimeters[Int(axis)] == 0 { continue }
     for outward in Outward.all {
       outcome = @move_pairers[Int(axis)][Int(outward)].add(move) else continue
-      @add_outcome(axis, :distance, outward, outcome, edit events)
+      @add_outcome(axis, :distance, outward, outcome)
     }
   }
 }
 
-fn Tracker.add_outcome(
-  edit self,
-  axis: Axis,
-  gauge: Gauge,
-  outward: Outward,
-  outcome: Outcome,
-  edit events: List<Event>,
-) {
+fn Tracker.add_outcome(edit self, axis: Axis, gauge: Gauge, outward: Outward, outcome: Outcome) {
   match outcome {
     :returned(cycle) if @may_be_tremor(gauge, cycle.out) and @may_be_tremor(gauge, cycle.back) => {}
     :returned(cycle) if @may_be_beat(cycle) => {}
     :unreturned(leg) if @may_be_tremor(gauge, leg) => {}
-    :returned(cycle) => @add_cycle(outward, cycle, edit events)
+    :returned(cycle) => @add_cycle(outward, cycle)
     :unreturned(leg) => if edit @set is some(set) and set.is_on(axis, gauge, outward) {
-      set.add_unreturned(leg, edit events)
+      set.add_unreturned(leg, edit @outbox)
 
       // This may be a stall that was too gentle to follow, whose parts mustn't open another set.
       if gauge is :distance and set.is_continued_by(leg) {
@@ -172,24 +160,33 @@ fn Tracker.may_be_beat(self, cycle: Cycle) -> Bool {
 //
 // This is the only step that runs where a batch happens to end. So `now` may decide whether a set
 // has ended, but must leave no other trace: the next finding has to meet the same state either way.
-pub inline fn Tracker.pass_time(edit self, now: Int, edit outbox: Outbox) {
-  if @set is some(set) and now > set.end + @rest_frames { @end_overdue_sets(now, edit outbox) }
+pub inline fn Tracker.pass_time(edit self, now: Int) {
+  if @set is some(set) and now > set.end + @rest_frames { @end_overdue_sets(now) }
 }
 
-fn Tracker.end_overdue_sets(edit self, now: Int, edit outbox: Outbox) {
+fn Tracker.end_overdue_sets(edit self, now: Int) {
   while @set is some(set) {
     deadline = @deadline(set)
     if now <= deadline { return }
-    @end_set(edit outbox.events)
+    @end_set()
 
     // The latest finding may have shown that the set was over some time before it.
-    outbox.date(max(deadline, outbox.latest))
+    @outbox.date(max(deadline, @outbox.latest))
   }
 }
 
-pub fn Tracker.finish(edit self, edit events: List<Event>) {
-  while @set is not none { @end_set(edit events) }
+// Gives up the events that are due by now.
+pub inline fn Tracker.take_events(edit self, now: Int) -> List<Event> { @outbox.take_before(now) }
+
+// Ends any set, and gives up all the events that are left.
+pub fn Tracker.finish(edit self) -> List<Event> {
+  claim @is_finished() and @outbox.taken == old @outbox.taken + result
+
+  while @set is not none { @end_set() }
+  @outbox.take_all()
 }
+
+pub spec fn Tracker.is_finished(self) -> Bool { @set is none and @outbox.events.is_empty() }
 
 // A repetition that set off in time gets a chance to come back.
 fn Tracker.deadline(self, set: OpenSet) -> Int {
@@ -213,19 +210,19 @@ inline fn Tracker.under_way(self, set: OpenSet) -> (Leg, Int)? {
   (try pairer.under_way(), try pairer.deadline())
 }
 
-fn Tracker.add_cycle(edit self, outward: Outward, cycle: Cycle, edit events: List<Event>) {
+fn Tracker.add_cycle(edit self, outward: Outward, cycle: Cycle) {
   if cycle.out.start < @announced_until { return }
 
   if edit @set is some(set)
       and set.is_on(cycle.axis, cycle.gauge, outward)
-      and set.add_cycle(cycle, @trail, edit events) {
+      and set.add_cycle(cycle, @trail, edit @outbox) {
     @mark_announced(set.end)
     return
   }
 
   // The opener also listens during a set, in case another exercise follows it with no rest.
   if not @is_dip(cycle) { @opener.add(outward, cycle) }
-  if @set is none { @try_to_begin_set(edit events) }
+  if @set is none { @try_to_begin_set() }
 }
 
 // Other axes see the dips of a turn that hasn't come back, and mustn't make a set of them.
@@ -236,33 +233,33 @@ fn Tracker.is_dip(self, cycle: Cycle) -> Bool {
     and (set.is_away() or (@under_way(set) is some((out, _)) and set.is_continued_by(out)))
 }
 
-fn Tracker.try_to_begin_set(edit self, edit events: List<Event>) {
+fn Tracker.try_to_begin_set(edit self) {
   if @waiting is not none { return }
   opening = @opener.opening() else return
   cycles = opening.movements.map(movement => movement.cycle)
   if opening.usual.is_turn() and Home.of(cycles, @trail) is some(home) {
     @waiting = (opening, home)
-    @begin_set_if_home(edit events)
+    @begin_set_if_home()
   } else {
-    @begin_set(opening, none, edit events)
+    @begin_set(opening, none)
   }
 }
 
-fn Tracker.begin_set_if_home(edit self, edit events: List<Event>) {
+fn Tracker.begin_set_if_home(edit self) {
   var (opening, home) = @waiting.take() else return
   so_far = home.return_of(opening.last_cycle(), @trail)
   if so_far.whole(opening.last_cycle()) is some(cycle) {
     opening.end_at(cycle.back.end)
-    @begin_set(opening, home, edit events)
+    @begin_set(opening, home)
   } else if not so_far.is_overdue {
     @waiting = (opening, home)
   }
 }
 
-fn Tracker.begin_set(edit self, opening: Opening, home: Home?, edit events: List<Event>) {
-  if @sets_started > 0 { events.push(:rest(@rest_until(opening.start()))) }
+fn Tracker.begin_set(edit self, opening: Opening, home: Home?) {
+  if @sets_started > 0 { @outbox.add(:rest(@rest_until(opening.start()))) }
   @sets_started += 1
-  set = OpenSet.begin(opening, home, @sets_started, @rate, @options, edit events)
+  set = OpenSet.begin(opening, home, @sets_started, @rate, @options, edit @outbox)
   @mark_announced(set.end)
   @set = set
 }
@@ -276,15 +273,15 @@ fn Tracker.rest_until(self, end: Frames) -> Rest {
   }
 }
 
-fn Tracker.end_set(edit self, edit events: List<Event>) {
+fn Tracker.end_set(edit self) {
   var set = @set.take() else return
   if @under_way(set) is some((leg, _)) and not @may_be_tremor(set.usual.gauge, leg) {
-    set.add_unreturned(leg, edit events)
+    set.add_unreturned(leg, edit @outbox)
   }
 
-  set.give_up(edit events)
-  events.push(:set_ended(set.summary()))
-  @try_to_begin_set(edit events)
+  set.give_up(edit @outbox)
+  @outbox.add(:set_ended(set.summary()))
+  @try_to_begin_set()
 }
 
 fn Tracker.mark_announced(edit self, end: Frames) {
