@@ -6,10 +6,15 @@
 pub module
 
 import ./counting/events as announcements
+import ./counting/open_set { OpenSet }
 import ./counting/options as settings
+import ./counting/outbox { Outbox, counts_nothing_twice }
 import ./counting/tracker { Tracker }
 import ./signal/filter { Filter }
 import ./signal/frames { Framer }
+
+// Every repetition comes from one cycle, which went far enough out and came back.
+claim never uses Outbox.add_repetition except [OpenSet.count]
 
 // One accelerometer reading, in thousandths of g, with gravity left in.
 pub type Sample = frames.Sample
@@ -49,6 +54,8 @@ pub unique type Counter {
   pub readonly repetitions: Int = 0,
 }
   claim @repetitions == @announced().count(event => event is :repetition(_))
+  // No movement is counted twice.
+  claim counts_nothing_twice(@announced())
   // Nothing that has been announced is ever taken back.
   claim every method { (old self).announced().is_prefix_of(@announced()) }
 

@@ -91,6 +91,11 @@ pub data Home {
 
 // Takes the cycles that open a set. The last of them may not be back yet.
 pub fn Home.of(cycles: [Cycle], trail: Trail) -> Home? {
+  // Home is never put near the far end, where any turn would seem to be back.
+  claim if result is some(home) {
+    cycles.last() is some(last) and tilt_between(home.posture, home.far) * 3 >= last.out.sway * 2
+  }
+
   [.., earlier, last] = cycles else return none
   rest = trail.rest_before(cycles[0].out.start)
 
@@ -139,9 +144,16 @@ pub fn Home.was_left_by(self, cycle: Cycle, trail: Trail) -> Bool {
 pub data Return { end: Frames? = none, has_dipped: Bool = false, is_overdue: Bool = false }
 
 pub fn Home.return_of(self, cycle: Cycle, trail: Trail) -> Return {
+  // A turn isn't home before its axis is back, nor after its last chance.
+  claim if result.end is some(end) {
+    cycle.back.end <= end <= cycle.last_chance() and not result.is_overdue
+  }
+
   var approach = Approach {}, passed: Frames? = none
   var nearest = 2000, has_dipped = false
   for step in trail.steps(cycle.back.start, Int.max_value()) {
+    invariant if passed is some(end) { cycle.back.end <= end <= cycle.last_chance() }
+
     (point, is_past_end) = (step.to, step.to.frame >= cycle.back.end)
     if point.frame > cycle.last_chance() { return Return { has_dipped, is_overdue: true } }
 
@@ -174,6 +186,9 @@ pub fn Home.return_of(self, cycle: Cycle, trail: Trail) -> Return {
 
 // The cycle as it really was, if it got home well after its axis seemed to.
 pub fn Return.whole(self, cycle: Cycle) -> Cycle? {
+  claim (result is none) == (@end is none)
+  claim if result is some(whole) { whole == cycle.ending_at(whole.back.end) }
+
   end = try @end
   if end > cycle.back.end + most_skew { cycle.ending_at(end) } else { cycle }
 }

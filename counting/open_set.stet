@@ -1,6 +1,6 @@
 // The set that's being counted.
 import ../signal/filter { Axis }
-import ../signal/frames { Frames, SampleRate, duration_of, position_of }
+import ../signal/frames { Frames, SampleRate, duration_of, position_of, positions_keep_order }
 import ./events { Direction, Partial, Repetition, SetStart, SetSummary, Shortfall, Slowing }
 import ./home { Home, Return }
 import ./opening { Movement, Opening }
@@ -9,13 +9,13 @@ import ./outbox { Outbox }
 import ./pace { Pace, Timing }
 import ./pairing { Cycle, Gauge, Leg, Outward }
 import ./trail { Trail }
-import ./usual { Usual, Verdict, median }
+import ./usual { Usual, Verdict, median, stays_far_enough }
 
 pub type OpenSet {
   pub readonly usual: Usual,
   pub readonly outward: Outward,
   number: Int,
-  rate: SampleRate,
+  pub readonly rate: SampleRate,
   first_move: Direction,
   pace: Pace,
   // Only a set of turns has a home. `away` is a turn that came back on its axis, but isn't there
@@ -32,6 +32,12 @@ pub type OpenSet {
   up: Duration = 0s,
   down: Duration = 0s,
 }
+  claim if @away is some(cycle) { cycle.out.start >= @end and cycle.gauge == @usual.gauge }
+
+// Whether every repetition so far had ended by the end of the set's latest movement.
+pub spec fn OpenSet.is_past(self, outbox: Outbox) -> Bool {
+  outbox.counted_until <= position_of(@end, @rate)
+}
 
 // Announces the set, and then the movements that opened it.
 pub fn OpenSet.begin(
@@ -42,6 +48,12 @@ pub fn OpenSet.begin(
   options: Options,
   edit outbox: Outbox,
 ) -> OpenSet {
+  // No set begins with fewer repetitions than the options ask for.
+  proved require opening.movements.count(each => each.is_full) >= options.opening_repetitions
+  proved require outbox.counted_until <= position_of(opening.start(), rate)
+  claim result.repetitions >= options.opening_repetitions
+  claim result.is_past(outbox) and result.rate == rate
+
   first_move = options.first_move else first_move_of(opening)
   start = opening.start()
   axis = opening.usual.axis
@@ -64,7 +76,14 @@ pub fn OpenSet.begin(
     end: start,
   }
 
-  for movement in opening.movements { set.add_movement(movement, edit outbox) }
+  for at, movement in opening.movements {
+    invariant set.is_past(outbox) and set.away is none
+    invariant at == opening.movements.size or set.end <= opening.movements[at].cycle.out.start
+    invariant set.repetitions == opening.movements[..at].count(each => each.is_full)
+
+    set.add_movement(movement, edit outbox)
+  }
+
   set
 }
 
@@ -74,7 +93,8 @@ fn first_move_of(opening: Opening) -> Direction {
     return if opening.usual.axis is :vertical and opening.outward is :falling { :down } else { :up }
   }
 
-  if opening.movements.sum(movement => movement.cycle.out.lightening) > 0 { :up } else { :down }
+  lightening = opening.movements.sum(movement => i128(movement.cycle.out.lightening))
+  if lightening > 0 { :up } else { :down }
 }
 
 fn timing_of(opening: Opening) -> Timing {
@@ -90,6 +110,18 @@ pub fn OpenSet.is_on(self, axis: Axis, gauge: Gauge, outward: Outward) -> Bool {
 
 // Returns whether the cycle was part of this set.
 pub fn OpenSet.add_cycle(edit self, cycle: Cycle, trail: Trail, edit outbox: Outbox) -> Bool {
+  proved require @is_past(outbox) and cycle.out.start >= @end and cycle.gauge == @usual.gauge
+  claim @is_past(outbox) and (result or @end == old @end)
+
+  // A cycle counts at most once, and a turn only if it has got home.
+  claim @repetitions == old @repetitions
+    or (@repetitions == old @repetitions + 1 and @end == cycle.back.end and @is_home(cycle, trail))
+
+  // A full lift or level movement always counts, if the wrist came back too.
+  claim if old @home is none and @usual.judge(cycle) is :full and not cycle.ends_elsewhere() {
+    @repetitions == old @repetitions + 1
+  }
+
   verdict = @usual.judge(cycle)
   if verdict is :unrelated { return false }
 
@@ -119,6 +151,10 @@ pub fn OpenSet.add_cycle(edit self, cycle: Cycle, trail: Trail, edit outbox: Out
   true
 }
 
+spec fn OpenSet.is_home(self, cycle: Cycle, trail: Trail) -> Bool {
+  if @home is some(home) { home.return_of(cycle, trail).end is not none }
+}
+
 fn OpenSet.is_still_away(edit self, cycle: Cycle, verdict: Verdict, trail: Trail) -> Bool {
   edit home = @home else return false
   if verdict is not :full and not @usual.fits(cycle.out) { return false }
@@ -132,6 +168,16 @@ pub fn OpenSet.is_away(self) -> Bool { @away is not none }
 
 // Follows the turn that isn't home yet, and returns whether it has just got there.
 pub fn OpenSet.follow_return(edit self, trail: Trail, edit outbox: Outbox) -> Bool {
+  proved require @is_past(outbox)
+  claim @is_past(outbox) and (result or @end == old @end)
+
+  // Only the turn that was away can count, once it has got home, and it's then forgotten.
+  claim @repetitions == old @repetitions
+    or (@repetitions == old @repetitions + 1
+      and old @away is some(cycle)
+      and @is_home(cycle, trail)
+      and @away is none)
+
   away = @away else return false
   so_far = @return_so_far(trail) else return false
   if so_far.is_overdue { @give_up(edit outbox) }
@@ -141,6 +187,7 @@ pub fn OpenSet.follow_return(edit self, trail: Trail, edit outbox: Outbox) -> Bo
 
   // The force of a return that came in parts says nothing of how far the turn went.
   verdict = if @usual.is_matched_by(away.out) { Verdict.full } else { @usual.judge(away) }
+  proof stays_far_enough(@usual, away, cycle.back.end)
   if verdict is :full | :short { @complete(cycle, verdict, edit outbox) }
   true
 }
@@ -155,6 +202,11 @@ pub fn OpenSet.give_up(edit self, edit outbox: Outbox) {
 }
 
 fn OpenSet.complete(edit self, cycle: Cycle, verdict: Verdict, edit outbox: Outbox) {
+  proved require @is_past(outbox) and cycle.out.start >= @end and @away is none
+  proved require verdict is not :full or @usual.is_far_enough(cycle)
+  claim @is_past(outbox) and @end == cycle.back.end
+  claim @repetitions == old @repetitions + if verdict is :full { 1 } else { 0 }
+
   timing = Timing { length: cycle.frames(), period: cycle.back.end - @end }
   previous = Slowing { set: @number, repetition: @repetitions, start: @repetition_start }
   @add_movement(Movement { cycle, is_full: verdict is :full }, edit outbox)
@@ -171,6 +223,13 @@ pub fn OpenSet.add_unreturned(edit self, leg: Leg, edit outbox: Outbox) {
 pub fn OpenSet.is_continued_by(self, leg: Leg) -> Bool { leg.start >= @end and @usual.fits(leg) }
 
 fn OpenSet.add_movement(edit self, movement: Movement, edit outbox: Outbox) {
+  proved require @is_past(outbox) and movement.cycle.out.start >= @end and @away is none
+  proved require not movement.is_full or @usual.is_far_enough(movement.cycle)
+  claim @is_past(outbox) and @end == movement.cycle.back.end
+  claim @repetitions == old @repetitions + if movement.is_full { 1 } else { 0 }
+
+  proof positions_keep_order(@end, movement.cycle.back.end, @rate)
+
   cycle = movement.cycle
   if movement.is_full {
     @count(cycle, edit outbox)
@@ -182,6 +241,23 @@ fn OpenSet.add_movement(edit self, movement: Movement, edit outbox: Outbox) {
 }
 
 fn OpenSet.count(edit self, cycle: Cycle, edit outbox: Outbox) {
+  proved require @usual.is_far_enough(cycle)
+  proved require @is_past(outbox) and cycle.out.start >= @end
+  claim outbox.counted_until == position_of(cycle.back.end, @rate)
+  claim @repetitions == old @repetitions + 1
+
+  // It adds one event, which has the next number and the cycle's own positions.
+  claim outbox.events.size == old outbox.events.size + 1
+  claim outbox.events.last() is some(:repetition(added))
+    and added.set == @number
+    and added.number == @repetitions
+    and added.start == cycle.out.start * @rate / 25
+    and added.turn == cycle.out.end * @rate / 25
+    and added.end == cycle.back.end * @rate / 25
+
+  proof positions_keep_order(@end, cycle.out.start, @rate)
+  proof positions_keep_order(cycle.out.start, cycle.back.end, @rate)
+
   (up, down) = match @first_move {
     :up => (cycle.out, cycle.back)
     :down => (cycle.back, cycle.out)
@@ -199,7 +275,7 @@ fn OpenSet.count(edit self, cycle: Cycle, edit outbox: Outbox) {
     hold: duration_of(cycle.held_frames()),
   }
 
-  outbox.add(:repetition(repetition))
+  outbox.add_repetition(repetition)
   @repetition_start = repetition.start
   @up += repetition.up
   @down += repetition.down

@@ -4,7 +4,7 @@
 must only panic explicitly
 
 import ../signal/filter { Axis }
-import ../signal/frames { Frames, frames_per_second, most_frames }
+import ../signal/frames { Frames, frames_per_second }
 import ../signal/moves { Measure, most_measure }
 import ./options { OpeningRepetitions }
 import ./pairing { Cycle, Gauge, Outward, lift_distance, stroke_gauge, tilt_between }
@@ -64,6 +64,8 @@ pub fn Opening.last_cycle(self) -> Cycle { @movements[@movements.size - 1].cycle
 
 // For a last turn that got home after its axis had stopped showing it.
 pub fn Opening.end_at(edit self, end: Frames) {
+  claim @movements.count(each => each.is_full) == (old @movements).count(each => each.is_full)
+
   claim @start() == (old self).start()
 
   proof stays_far_enough(@usual, @last_cycle(), end)
@@ -121,8 +123,10 @@ inline fn take_first(edit set: ChainSet) -> ChainIndex {
 }
 
 pub type Opener {
-  needed: OpeningRepetitions,
+  pub readonly needed: OpeningRepetitions,
   rest_frames: Frames,
+  // What was announced last ended at this frame, so nothing that began earlier may count.
+  pub readonly announced_until: Frames = 0,
   // The chains of strokes, and then those of straight moves.
   chains: Chains,
   // The chains that have any cycles, and those whose streaks are long enough to open a set.
@@ -135,17 +139,11 @@ pub type Opener {
   latest_end: Frames = 0,
 }
   claim every index in 0..chain_count { is_in(@used, index) == (@chains[index].cycles.size > 0) }
-
-// Whether every cycle on record began at this frame or later.
-pub spec fn Opener.has_none_before(self, frame: Int) -> Bool {
-  every chain in @chains {
-    every cycle in chain.cycles { cycle.out.start >= frame }
+  claim every chain in @chains {
+    every cycle in chain.cycles { cycle.out.start >= @announced_until }
   }
-}
 
-pub spec fn Opener.is_empty(self) -> Bool {
-  every chain in @chains { chain.cycles.is_empty() }
-}
+pub fn Opener.is_empty(self) -> Bool { @used == 0 }
 
 pub fn Opener.new(needed: OpeningRepetitions, rest_frames: Frames) -> Opener {
   claim result.is_empty()
@@ -159,9 +157,7 @@ pub fn Opener.new(needed: OpeningRepetitions, rest_frames: Frames) -> Opener {
 }
 
 pub fn Opener.add(edit self, outward: Outward, cycle: Cycle) {
-  claim every frame: Frames {
-    if (old self).has_none_before(frame) and cycle.out.start >= frame { @has_none_before(frame) }
-  }
+  proved require cycle.out.start >= @announced_until
 
   if not could_be_exercise(cycle) { return }
   @latest_start = cycle.out.start
@@ -211,7 +207,7 @@ inline fn push_snugly(edit cycles: List<Cycle>, cycle: Cycle) {
 
 // Forgets every cycle so far, because that movement has been accounted for.
 pub fn Opener.clear(edit self) {
-  claim @is_empty() and @has_none_before(most_frames)
+  claim @is_empty()
 
   while @used != 0 {
     invariant every index in 0..chain_count {
@@ -224,13 +220,20 @@ pub fn Opener.clear(edit self) {
   @long = 0
 }
 
+pub fn Opener.mark_announced(edit self, end: Frames) {
+  claim @is_empty() and @announced_until == end
+
+  @clear()
+  @announced_until = end
+}
+
 fn Chain.clear(edit self) {
   @cycles.clear()
   @streak.clear()
 }
 
 pub fn Opener.opening(self) -> Opening? {
-  claim if result is some(opening) { not @has_none_before(opening.start() + 1) }
+  claim if result is some(opening) { opening.start() >= @announced_until and not @is_empty() }
 
   claim if result is some(opening) { opening.movements.count(each => each.is_full) >= @needed }
 
@@ -253,7 +256,7 @@ pub fn Opener.opening(self) -> Opening? {
 
 fn Opener.clearest_opening(self, live: ChainSet) -> Opening? {
   proved require live & ~@used == 0
-  claim if result is some(opening) { not @has_none_before(opening.start() + 1) }
+  claim if result is some(opening) { opening.start() >= @announced_until and not @is_empty() }
 
   claim if result is some(opening) { opening.movements.count(each => each.is_full) >= @needed }
   claim if @chains.all(chain => chain.cycles.size <= 1) { result is none }

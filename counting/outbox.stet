@@ -1,6 +1,6 @@
 // Keeps each event until the stream has passed the frame that gave it. The filters often run a few
 // frames ahead, and how far mustn't change when an event is announced.
-import ./events { Event }
+import ./events { Event, Repetition }
 
 pub type Outbox {
   // The events that are waiting, and the frame of each that has been dated.
@@ -9,18 +9,44 @@ pub type Outbox {
   pub readonly latest: Int = 0,
   // The events that have left.
   pub readonly taken: ProofOnly<List<Event>> = proof_only([]),
+  // The position at which the latest repetition ended.
+  pub readonly counted_until: ProofOnly<Int> = proof_only(0),
 } where frames.size <= events.size
   // No event is ever lost, changed or put out of order.
   claim every method { (old self).all().is_prefix_of(@all()) }
+  claim counts_nothing_twice(@taken + @events)
+  claim every event in @taken + @events {
+    if event is :repetition(repetition) { repetition.end <= @counted_until }
+  }
+
+// Each repetition starts once all those before it have ended, even in an earlier set.
+pub spec fn counts_nothing_twice(events: [Event]) -> Bool {
+  every j in 0..events.size {
+    every i in 0..j {
+      if events[i] is :repetition(earlier) and events[j] is :repetition(later) {
+        earlier.end <= later.start
+      }
+    }
+  }
+}
 
 pub spec fn Outbox.all(self) -> [Event] { @taken + @events }
 
 pub fn Outbox.new() -> Outbox { Outbox {} }
 
 pub fn Outbox.add(edit self, event: Event) {
+  proved require event is not :repetition(_)
   claim @all() == (old self).all() + [event]
 
   @events.push(event)
+}
+
+pub fn Outbox.add_repetition(edit self, repetition: Repetition) {
+  proved require @counted_until <= repetition.start <= repetition.end
+  claim @events == old @events + [:repetition(repetition)] and @counted_until == repetition.end
+
+  @events.push(:repetition(repetition))
+  @counted_until = proof_only(repetition.end)
 }
 
 // Says which frame gave the events that have been added since the last call.

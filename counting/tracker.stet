@@ -1,7 +1,9 @@
 // Follows the turning points and straight moves of every axis, and opens, counts and ends sets.
 import masks
 import ../signal/filter { Axis, Finding, Time, Turn }
-import ../signal/frames { Frames, SampleRate, duration_of, frames_per_second, position_of }
+import ../signal/frames {
+  Frames, SampleRate, duration_of, frames_per_second, position_of, positions_keep_order,
+}
 import ../signal/moves { Move, move_delay }
 import ./events { Event, Rest }
 import ./home { Home }
@@ -39,10 +41,17 @@ pub type Tracker {
   waiting: (Opening, Home)? = none,
   set: OpenSet? = none,
   sets_started: Int = 0,
-  // What was announced last ended at this frame, so nothing that began earlier may count.
-  announced_until: Frames = 0,
   // A set of straight moves isn't over before this frame, though nothing may have come back.
   busy_until: Size = 0,
+}
+  claim @opener.needed == @options.opening_repetitions
+  claim @outbox.counted_until <= position_of(@opener.announced_until, @rate)
+  claim if @set is some(set) { set.end == @opener.announced_until and set.rate == @rate }
+  claim if @waiting is some((opening, _)) { @set is none and may_begin(opening, @opener) }
+
+spec fn may_begin(opening: Opening, opener: Opener) -> Bool {
+  opening.start() >= opener.announced_until
+    and opening.movements.count(each => each.is_full) >= opener.needed
 }
 
 pub fn Tracker.new(rate: SampleRate, options: Options) -> Tracker {
@@ -89,9 +98,13 @@ inline fn Tracker.add_turn(edit self, turn: Turn) {
 }
 
 inline fn Tracker.add_stroke(edit self, axis: Axis, stroke: Stroke) {
-  if not @pairers[Int(axis)][0].skim(stroke, @announced_until) { @pair(axis, :rising, stroke) }
+  if not @pairers[Int(axis)][0].skim(stroke, @opener.announced_until) {
+    @pair(axis, :rising, stroke)
+  }
 
-  if not @pairers[Int(axis)][1].skim(stroke, @announced_until) { @pair(axis, :falling, stroke) }
+  if not @pairers[Int(axis)][1].skim(stroke, @opener.announced_until) {
+    @pair(axis, :falling, stroke)
+  }
 }
 
 fn Tracker.pair(edit self, axis: Axis, outward: Outward, stroke: Stroke) {
@@ -108,7 +121,7 @@ inline fn Tracker.follow_return(edit self) {
   edit pairer = @pairers[Int(set.usual.axis)][Int(set.outward)]
   if pairer.set_off_before(set.end) { pairer = Pairer(set.usual.axis, set.outward) }
 
-  if has_arrived { @mark_announced(set.end) }
+  if has_arrived { @opener.mark_announced(set.end) }
 }
 
 fn Tracker.add_move(edit self, move: Move) {
@@ -211,12 +224,12 @@ inline fn Tracker.under_way(self, set: OpenSet) -> (Leg, Int)? {
 }
 
 fn Tracker.add_cycle(edit self, outward: Outward, cycle: Cycle) {
-  if cycle.out.start < @announced_until { return }
+  if cycle.out.start < @opener.announced_until { return }
 
   if edit @set is some(set)
       and set.is_on(cycle.axis, cycle.gauge, outward)
       and set.add_cycle(cycle, @trail, edit @outbox) {
-    @mark_announced(set.end)
+    @opener.mark_announced(set.end)
     return
   }
 
@@ -234,6 +247,8 @@ fn Tracker.is_dip(self, cycle: Cycle) -> Bool {
 }
 
 fn Tracker.try_to_begin_set(edit self) {
+  proved require @set is none
+
   if @waiting is not none { return }
   opening = @opener.opening() else return
   cycles = opening.movements.map(movement => movement.cycle)
@@ -257,19 +272,24 @@ fn Tracker.begin_set_if_home(edit self) {
 }
 
 fn Tracker.begin_set(edit self, opening: Opening, home: Home?) {
+  proved require @set is none and @waiting is none and may_begin(opening, @opener)
+
   if @sets_started > 0 { @outbox.add(:rest(@rest_until(opening.start()))) }
   @sets_started += 1
+  proof positions_keep_order(@opener.announced_until, opening.start(), @rate)
   set = OpenSet.begin(opening, home, @sets_started, @rate, @options, edit @outbox)
-  @mark_announced(set.end)
+  @opener.mark_announced(set.end)
   @set = set
 }
 
 fn Tracker.rest_until(self, end: Frames) -> Rest {
+  proved require end >= @opener.announced_until
+
   Rest {
     after_set: @sets_started,
-    start: position_of(@announced_until, @rate),
+    start: position_of(@opener.announced_until, @rate),
     end: position_of(end, @rate),
-    duration: duration_of(end - @announced_until),
+    duration: duration_of(end - @opener.announced_until),
   }
 }
 
@@ -282,9 +302,4 @@ fn Tracker.end_set(edit self) {
   set.give_up(edit @outbox)
   @outbox.add(:set_ended(set.summary()))
   @try_to_begin_set()
-}
-
-fn Tracker.mark_announced(edit self, end: Frames) {
-  @announced_until = end
-  @opener.clear()
 }

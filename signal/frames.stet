@@ -133,3 +133,8 @@ pub fn position_of(frame: Frames, rate: SampleRate) -> Int { frame * rate / fram
 pub fn duration_of(frames: Frames) -> Duration {
   Duration.from_ms(frames * 1000 / frames_per_second)
 }
+
+pub proof fn positions_keep_order(earlier: Frames, later: Frames, rate: SampleRate) {
+  require earlier <= later
+  claim position_of(earlier, rate) <= position_of(later, rate)
+}
