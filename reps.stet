@@ -52,7 +52,15 @@ pub unique type Counter {
   can_hold: HeldCount = 0,
   // How many repetitions have been announced, in all sets.
   pub readonly repetitions: Int = 0,
+  // Every sample that has been pushed.
+  received: ProofOnly<List<Sample>> = proof_only([]),
 }
+  // Each sample is used once and in order, or is still held.
+  claim @framer.used + @held[..@held_count] == @received
+  claim @filter.keeps_up_with(@framer)
+  // Held samples only complete frames that have been filtered, and none while an event waits.
+  claim @held_count <= @can_hold and @framer.fits(@can_hold, @filter.frames_ahead())
+  claim @tracker.outbox.events.is_empty() or @framer.fits(@can_hold, 0)
   claim @repetitions == @announced().count(event => event is :repetition(_))
   // No movement is counted twice.
   claim counts_nothing_twice(@announced())
@@ -75,10 +83,12 @@ pub inline fn Counter.push(edit self, samples: [Sample]) -> List<Event> {
   claim @repetitions >= old @repetitions
   claim @repetitions == old @repetitions + result.count(event => event is :repetition(_))
   claim @announced() == (old self).announced() + result
+  claim @received == old @received + samples
 
   if samples is [sample] and @held_count < @can_hold {
     @held[@held_count] = sample
     @held_count += 1
+    @received = proof_only(@received + samples)
     return []
   }
 
@@ -89,6 +99,7 @@ pub inline fn Counter.push(edit self, samples: [Sample]) -> List<Event> {
 fn Counter.settle(edit self, samples: [Sample]) -> List<Event> {
   claim @repetitions == old @repetitions + result.count(event => event is :repetition(_))
   claim @announced() == (old self).announced() + result
+  claim @received == old @received + samples
 
   @follow(samples)
   @tracker.pass_time(@filter.frontier() + @filter.frames_ahead())
@@ -113,6 +124,10 @@ fn add_repetitions(edit total: Int, events: [Event]) {
 
 // The held samples and the first new one make one batch, which is usually a whole row.
 inline fn Counter.follow(edit self, samples: [Sample]) {
+  claim @received == old @received + samples and @can_hold == 0
+
+  @received = proof_only(@received + samples)
+  @can_hold = 0
   count = replace(edit @held_count, 0)
   var batch = samples, later = samples[..0]
   if count > 0 and samples is [first, ..] {
@@ -123,6 +138,8 @@ inline fn Counter.follow(edit self, samples: [Sample]) {
   }
 
   loop {
+    invariant @framer.used + batch + later == @received and @filter.keeps_up_with(@framer)
+
     @filter.add(edit @framer, batch, found => @tracker.add(found))
     if later.is_empty() { return }
     (batch, later) = (later, later[..0])
@@ -131,18 +148,19 @@ inline fn Counter.follow(edit self, samples: [Sample]) {
 
 // Ends the stream. Returns a repetition that was just coming back, and the end of an open set.
 pub fn Counter.finish(take self) -> List<Event> {
-  claim last Counter.drain returned events and result == events
+  // Every sample is made into frames, including any that were held.
+  claim before Filter.finish(filter, _) {
+    filter.frames() == frames.frames_per_second * old @received.size / old @framer.rate
+  }
 
-  @drain()
-}
+  // The filter is emptied, and then the result is all that the tracker had left.
+  claim before Tracker.finish(tracker) {
+    Filter.finish returned _ and tracker.outbox.taken == (old self).announced()
+  }
 
-fn Counter.drain(edit self) -> List<Event> {
-  // No set is left open, and it returns just the events that hadn't been announced.
-  claim @tracker.is_finished() and @tracker.outbox.all() == (old self).announced() + result
+  claim last Tracker.finish returned events and result == events
 
   @follow([])
-  @filter.finish(found => @tracker.add(found))
-  events = @tracker.finish()
-  add_repetitions(edit @repetitions, events)
-  events
+  (take @filter).finish(found => @tracker.add(found))
+  @tracker.finish()
 }

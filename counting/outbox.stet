@@ -32,6 +32,8 @@ pub spec fn counts_nothing_twice(events: [Event]) -> Bool {
 
 pub spec fn Outbox.all(self) -> [Event] { @taken + @events }
 
+pub spec fn Outbox.is_dated(self) -> Bool { @frames.size == @events.size }
+
 pub fn Outbox.new() -> Outbox { Outbox {} }
 
 pub fn Outbox.add(edit self, event: Event) {
@@ -51,7 +53,7 @@ pub fn Outbox.add_repetition(edit self, repetition: Repetition) {
 
 // Says which frame gave the events that have been added since the last call.
 pub inline fn Outbox.date(edit self, frame: Int) {
-  claim @frames.size == @events.size and (old @frames).is_prefix_of(@frames)
+  claim @is_dated() and (old @frames).is_prefix_of(@frames)
   claim every i in old @frames.size..@frames.size { @frames[i] == frame }
 
   @latest = frame

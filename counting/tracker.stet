@@ -69,6 +69,8 @@ pub fn Tracker.new(rate: SampleRate, options: Options) -> Tracker {
 fn by_axis<T>(make: fn(Axis) -> T) -> [T; 4] { [make(:x), make(:y), make(:z), make(:vertical)] }
 
 pub inline fn Tracker.add(edit self, finding: Finding) {
+  claim @outbox.taken == old @outbox.taken and @outbox.is_dated()
+
   now = finding.frame()
   @pass_time(now)
   match finding {

@@ -9,7 +9,7 @@
 // clear without them. So a row can usually be finished as soon as its first frame has come, and a
 // finding can be visited up to three frames before the frontier passes it.
 import masks
-import ./frames { Frame, Framer, Frames, Sample, most_frames }
+import ./frames { Frame, Framer, Frames, Sample, frames_per_second, most_frames }
 import ./moves { Move, MoveFinder }
 import ./rows {
   Quad, Row, all_four, bits_between, greater, lanes, lesser, put_row, quad_at, quad_bits, quad_by,
@@ -120,7 +120,8 @@ type TrendRows = [u32; room / frames_per_row + 1]
 type Slot = Int where 0 <= it <= room
 type RowStart = Int where 0 <= it <= room - frames_per_row
 
-pub type Filter {
+// Finishing pads the stream, so a filter mustn't be used after that.
+pub unique type Filter {
   raw: RawTrack = [0.0; 4 * (raw_history + room)],
   steadied: Track = [0.0; 4 * (history + room)],
   half_smoothed: [F32; 4 * room + lanes] = [0.0; 4 * room + lanes],
@@ -142,6 +143,20 @@ pub type Filter {
   filled: Slot = 0,
   filtered: Slot = 0,
 }
+  // It only runs ahead to the end of a row that has begun.
+  claim @filtered <= row_end(@filled)
+
+spec fn row_end(slots: Int) -> Int {
+  (slots + frames_per_row - 1) / frames_per_row * frames_per_row
+}
+
+pub spec fn Filter.frames(self) -> Int { @first_frame + @filled }
+
+// Whether it has a frame for all of the framer's time, and has filtered them all.
+pub spec fn Filter.keeps_up_with(self, framer: Framer) -> Bool {
+  @frames() * framer.rate + framer.ticks == frames_per_second * framer.used.size
+    and 0 <= @frames_ahead() < frames_per_row
+}
 
 pub fn Filter.new() -> Filter { Filter {} }
 
@@ -158,8 +173,14 @@ pub inline fn Filter.push(edit self, frame: Frame, visit: fn(Finding)) {
 
 // Frames and filters these samples, and visits their findings in order.
 pub inline fn Filter.add(edit self, edit framer: Framer, samples: [Sample], visit: fn(Finding)) {
+  proved require @keeps_up_with(framer)
+  claim framer.used == old framer.used + samples and @keeps_up_with(framer)
+
   var left = samples
   while not left.is_empty() {
+    invariant framer.used + left == old framer.used + samples and @keeps_up_with(framer)
+    decreases left.size
+
     if not framer.fits(left.size, room - @filled) { @rewind() }
     batch = if framer.fits(left.size, room - @filled) {
       left
@@ -175,6 +196,8 @@ pub inline fn Filter.add(edit self, edit framer: Framer, samples: [Sample], visi
 
 // Filters the frames that are waiting, and visits their findings in order.
 pub inline fn Filter.flush(edit self, visit: fn(Finding)) {
+  claim @filtered >= @filled
+
   if @filtered >= @filled { return }
   (turns, end) = @filter_rows()
   @visit_findings(turns, end, visit)
@@ -191,7 +214,7 @@ fn Filter.time_of(self, slot: Int) -> Int { @first_frame + slot - trend_span / 2
 
 // Ends the stream, and visits its remaining findings. The last of them is a turn that stops every
 // axis.
-pub fn Filter.finish(edit self, visit: fn(Finding)) {
+pub fn Filter.finish(take self, visit: fn(Finding)) {
   @flush(visit)
   @rewind()
 
@@ -217,6 +240,9 @@ fn Filter.last_turn(self) -> Turn? {
 
 // Takes a bit for each slot that has a turn.
 inline fn Filter.visit_findings(edit self, turns: u64, end: Slot, visit: fn(Finding)) {
+  proved require @filtered <= end <= row_end(@filled)
+  claim @filtered == end
+
   var left = turns & bits_between(@filtered, end)
   @moves.add(
     (@filtered + 1) / frames_per_step,
@@ -290,6 +316,10 @@ inline fn clipped_at(raw: RawTrack, steadied: Track, slot: Slot) -> Quad {
 
 // Moves the latest row and its history to the front of each track. That has to follow a flush.
 simd fn Filter.rewind(edit self) {
+  proved require @filtered >= @filled
+  claim @frames() == (old self).frames() and @frames_ahead() == (old self).frames_ahead()
+  claim @filled <= frames_per_row
+
   if @filled <= frames_per_row { return }
   slots = (@filled - 1) / frames_per_row * frames_per_row
   move_to_front(edit @raw, 4 * slots, 4 * raw_history + lanes)
@@ -312,6 +342,7 @@ inline fn move_to_front<size>(edit track: [F32; size], from: Int, count: Int) {
 // processor can overlap the rows' roots and divisions.
 simd fn Filter.filter_rows(edit self) -> (u64, Slot) {
   require @filtered < @filled
+  claim @filled <= result.1 <= row_end(@filled)
 
   if @first_frame + @filtered == 0 { @fill_history_from_first_frame() }
   (first, last) = (@filtered / frames_per_row, (@filled - 1) / frames_per_row)

@@ -22,11 +22,18 @@ type Ticks = Int where 0 <= it < 100_000
 
 // Time is counted in ticks. A sample lasts frames_per_second of them, and a frame lasts `rate`.
 pub type Framer {
-  rate: SampleRate,
+  pub readonly rate: SampleRate,
   // How much of the next frame is filled, and the sums of x, y and z over those ticks.
-  ticks: Ticks = 0,
+  pub readonly ticks: Ticks = 0,
   sums: (Int, Int, Int) = (0, 0, 0),
-}
+  // Every sample that it has been given.
+  pub readonly used: ProofOnly<List<Sample>> = proof_only([]),
+} where ticks < rate
+  claim is_sum_over(@sums.0, @ticks)
+    and is_sum_over(@sums.1, @ticks)
+    and is_sum_over(@sums.2, @ticks)
+
+spec fn is_sum_over(sum: Int, ticks: Int) -> Bool { -32_768 * ticks <= sum <= 32_768 * ticks }
 
 pub fn Framer.new(rate: SampleRate) -> Framer { Framer { rate } }
 
@@ -38,11 +45,17 @@ pub inline fn Framer.push(edit self, samples: [Sample], emit: fn(Frame)) {
   share = 1.0 / F32(rate)
   var ticks: Int = @ticks, x = @sums.0, y = @sums.1, z = @sums.2
   for sample in samples {
+    invariant 0 <= ticks < rate
+    invariant is_sum_over(x, ticks) and is_sum_over(y, ticks) and is_sum_over(z, ticks)
+
     x += frames_per_second * Int(sample.x)
     y += frames_per_second * Int(sample.y)
     z += frames_per_second * Int(sample.z)
     ticks += frames_per_second
     while ticks >= rate {
+      invariant 0 <= ticks < rate + frames_per_second
+      invariant is_sum_over(x, ticks) and is_sum_over(y, ticks) and is_sum_over(z, ticks)
+
       ticks -= rate
       (next_x, next_y, next_z) = (ticks * sample.x, ticks * sample.y, ticks * sample.z)
       emit([F32(x - next_x) * share, F32(y - next_y) * share, F32(z - next_z) * share])
@@ -51,6 +64,7 @@ pub inline fn Framer.push(edit self, samples: [Sample], emit: fn(Frame)) {
   }
 
   (@ticks, @sums) = (ticks, (x, y, z))
+  @used = proof_only(@used + samples)
 }
 
 // The most samples that can come without completing more than this many frames.
@@ -72,6 +86,13 @@ pub inline fn Framer.batch_size(self, frames: Size) -> Size {
 // Writes the frames that these samples complete, with four lanes for each, and returns how many
 // there were. The fourth lane repeats z.
 pub simd fn Framer.write(edit self, samples: [Sample], edit track: [F32]) -> Size {
+  proved require @fits(samples.size, track.size / 4)
+  claim @used == old @used + samples
+
+  // No tick is lost or added.
+  claim result * @rate + @ticks == old @ticks + frames_per_second * samples.size
+  claim result <= track.size / 4
+
   // At the usual rates no sample is shared, so whole frames can be made a row at a time.
   var (used, frames) = match if @ticks == 0 { @rate } else { 0 } {
     25 => write_rows<1>(samples, edit track)
@@ -80,6 +101,7 @@ pub simd fn Framer.write(edit self, samples: [Sample], edit track: [F32]) -> Siz
     else => (0, 0)
   }
 
+  @used = proof_only(@used + samples[..used])
   if used == samples.size { return frames }
   @push(samples[used..], frame => {
     for k in 0..4 { track[4 * frames + k] = frame[min(k, 2)] }

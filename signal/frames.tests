@@ -30,5 +30,5 @@ test "frames that are written in rows are those that are made one by one" (sampl
 
   var framer = Framer(rate), track = List.filled(expected.size, F32(0))
   expect 4 * framer.write(samples, edit track) == expected.size
-  expect track == expected and framer == plain
+  expect track == expected and (framer.ticks, framer.sums) == (plain.ticks, plain.sums)
 }
