@@ -117,6 +117,7 @@ const ring = 256
 type RawTrack = [F32; 4 * (raw_history + room)]
 type Track = [F32; 4 * (history + room)]
 type TrendRows = [u32; room / frames_per_row + 1]
+type FirstFrame = Int where 0 <= it <= most_frames - 2 * room
 type Slot = Int where 0 <= it <= room
 type RowStart = Int where 0 <= it <= room - frames_per_row
 
@@ -139,12 +140,14 @@ pub unique type Filter {
   // No reading from this frame on has had anything dropped from it.
   knocks_until: Size = 0,
   // The frame in slot 0, and how many slots have a frame and have been filtered.
-  first_frame: Size = 0,
+  first_frame: FirstFrame = 0,
   filled: Slot = 0,
   filtered: Slot = 0,
 }
   // It only runs ahead to the end of a row that has begun.
   claim @filtered <= row_end(@filled)
+  claim @first_frame % frames_per_row == 0
+  claim @moves.is_flushed() and @moves.steps() == (@first_frame + @filtered + 1) / frames_per_step
 
 spec fn row_end(slots: Int) -> Int {
   (slots + frames_per_row - 1) / frames_per_row * frames_per_row
@@ -204,13 +207,13 @@ pub inline fn Filter.flush(edit self, visit: fn(Finding)) {
 }
 
 // Where the frames so far reach. No finding that's still to come will be before this frame.
-pub fn Filter.frontier(self) -> Int { @time_of(@filled) }
+pub fn Filter.frontier(self) -> Time { @time_of(@filled) }
 
 // How many more frames have had their findings visited already.
 pub fn Filter.frames_ahead(self) -> Int { @filtered - @filled }
 
 // The frame that a slot's findings describe, once the filters' delay is undone.
-fn Filter.time_of(self, slot: Int) -> Int { @first_frame + slot - trend_span / 2 }
+fn Filter.time_of(self, slot: Slot) -> Time { @first_frame + slot - trend_span / 2 }
 
 // Ends the stream, and visits its remaining findings. The last of them is a turn that stops every
 // axis.
@@ -229,8 +232,9 @@ pub fn Filter.finish(take self, visit: fn(Finding)) {
   @visit_findings(turns, @filled, visit)
 
   now = @frontier()
-  @moves.finish(move => visit(:move(move, now)))
-  if @last_turn() is some(turn) { visit(:turn(turn)) }
+  last_turn = @last_turn()
+  (take @moves).finish(move => visit(:move(move, now)))
+  if last_turn is some(turn) { visit(:turn(turn)) }
 }
 
 fn Filter.last_turn(self) -> Turn? {
@@ -273,7 +277,7 @@ inline fn Filter.visit_findings(edit self, turns: u64, end: Slot, visit: fn(Find
 simd fn visit_turns(
   levels: Track,
   trends: TrendRows,
-  first_frame: Size,
+  first_frame: FirstFrame,
   slots: u64,
   visit: fn(Finding),
 ) {
@@ -288,7 +292,7 @@ simd fn visit_turns(
 }
 
 // A slot's levels, with the frame that they describe once the filters' delay is undone.
-inline fn point_at(track: Track, first_frame: Size, slot: Int) -> Point {
+inline fn point_at(track: Track, first_frame: FirstFrame, slot: Int) -> Point {
   require -history <= slot < room
 
   var levels: [Level; 4] = [0; 4]
@@ -329,7 +333,7 @@ simd fn Filter.rewind(edit self) {
   move_to_front(edit @weight, slots, weight_history)
   for k in weight_history..weight_history + frames_per_row { @weight[k] = @weight[slots + k] }
   for k in 0..2 { @trends[k] = @trends[slots / frames_per_row + k] }
-  @first_frame += slots
+  @first_frame = FirstFrame.of(@first_frame + slots) else panic("a stream lasts under 1,000 years")
   (@filled, @filtered) = (@filled - slots, @filtered - slots)
 }
 

@@ -6,6 +6,10 @@
 //
 // Distances are in millimeters, and times in steps. The limits were tuned together, on simulated
 // sets like those in tests/stalls.tests.
+
+must only panic explicitly
+
+import ./frames { most_frames }
 import ./reckoning { Reckoning }
 import ./rows { greater }
 import ./spans { longest_span }
@@ -48,14 +52,17 @@ const short_fit: F32 = 0.8
 // way.
 const least_shortfall: F32 = 125.0
 
+// The reckoning begins before its first move ends, so a step can be negative.
+type Step = Int where -most_frames <= it <= most_frames
+
 // `millimeters` is signed. A short move didn't go far enough to undo the one before it.
-pub data Travel { start: Int, end: Int, millimeters: F32, is_short: Bool = false }
+pub data Travel { start: Step, end: Step, millimeters: F32, is_short: Bool = false }
 
 pub type Follower {
   reckoning: Reckoning,
   is_level: Bool,
   // The step that the reckoning has reached, and the readings since.
-  now: Int,
+  pub readonly now: Step,
   waiting: [F32; trail],
   quiet_steps: Int = 0,
   recent_force: F32 = 0.0,
@@ -78,9 +85,25 @@ pub type Follower {
   // How much longer the fits make a move. Every distance that's given out is in their measure.
   scale: F32 = 1.0,
 }
+  // What it has yet to give lies between the last move and now.
+  claim @last.end <= if @returns >= sure_returns { @now } else { @now + trail }
+  claim if @held is some(fit) { @last.end <= fit.start < fit.end <= @now }
+  claim if @way_back is some(way) { way.end <= @now }
+  claim if @way_on is some(way) and @returns >= sure_returns {
+    @last.end == way.start and way.start < way.end <= @now
+  }
+
+// A move takes some time, and starts once the last has ended. So none is ever given twice.
+pub spec fn Follower.gave(self, move: Travel?, last_end: Int) -> Bool {
+  travel = move else return @last.end == last_end
+  last_end <= travel.start < travel.end and travel.end == @last.end
+}
 
 // It begins at the end of the first move.
 pub fn Follower.new(first: Travel, rest: F32, noise: F32, is_level: Bool) -> Follower {
+  proved require first.end >= 0
+  claim result.last.end == first.end and result.now == first.end - trail
+
   Follower {
     reckoning: Reckoning(rest, noise, first.millimeters),
     is_level,
@@ -107,6 +130,9 @@ pub inline fn Follower.has_way_back(self) -> Bool {
 // `clipped` is what was dropped from the reading as a knock. The peak of a hard move is sometimes
 // dropped too, and the speed would be wrong without it.
 pub simd fn Follower.add(edit self, reading: F32, clipped: F32) {
+  proved require @now < most_frames
+  claim @now == old @now + 1 and @last.end == old @last.end
+
   force = (reading - @reckoning.rest()).abs()
   @recent_force = greater(0.8 * @recent_force, force)
   is_knock = clipped.abs() > 0.7 * @recent_force
@@ -117,7 +143,7 @@ pub simd fn Follower.add(edit self, reading: F32, clipped: F32) {
   @reckoning.advance(@waiting[0])
   for i in 1..trail { @waiting[i - 1] = @waiting[i] }
   @waiting[trail - 1] = restored
-  @quiet_steps = if force < most_resting_force { @quiet_steps + 1 } else { 0 }
+  @quiet_steps = if force < most_resting_force { min(@quiet_steps, trail) + 1 } else { 0 }
   if @quiet_steps >= trail and @reckoning.speed().abs() < most_resting_speed {
     @reckoning.stand_still()
   }
@@ -127,6 +153,8 @@ pub simd fn Follower.add(edit self, reading: F32, clipped: F32) {
 }
 
 inline fn Follower.add_speed(edit self, speed: F32) {
+  proved require not @is_sure() or @last.end < @now
+
   @beyond += speed
   if speed.abs() < least_speed { return }
   if @run.end < @now - 1 or speed * @run.millimeters < 0.0 {
@@ -155,7 +183,11 @@ inline fn Follower.is_astray(self) -> Bool {
 
 // Returns the move that a fit shows. There's none if the fit is of a stall, or may be of a part.
 pub fn Follower.weigh(edit self, fit: Travel) -> Travel? {
-  require fit.start >= @last.end
+  proved require @last.end <= fit.start < fit.end <= @now
+  claim @gave(result, old @last.end)
+
+  // It has no say until it's sure.
+  claim if not (old self).is_sure() { identical(result, some(fit)) }
 
   if not @is_sure() { return @learn(fit) }
   if @onward(fit.millimeters) > 0.0 {
@@ -188,6 +220,8 @@ pub fn Follower.weigh(edit self, fit: Travel) -> Travel? {
 
 // Returns a move that no fit gave as a whole, once it has ended. It waits if a fit may be coming.
 pub fn Follower.ended_move(edit self, expects_fit: Bool) -> Travel? {
+  claim @gave(result, old @last.end)
+
   if not @is_sure() { return @give(try @held) }
   way = try @way_back
   waited = @now - way.end
@@ -206,7 +240,9 @@ pub fn Follower.ended_move(edit self, expects_fit: Bool) -> Travel? {
 }
 
 // Returns a move that no fit gave, if a fit that starts at this step is of the next one.
-pub fn Follower.move_before(edit self, start: Int) -> Travel? {
+pub fn Follower.move_before(edit self, start: Step) -> Travel? {
+  claim @gave(result, old @last.end)
+
   // The last part of a way out can be lost in the fit of a return that follows at once.
   if @is_sure() and @held is none and @way_on is some(way) and start > (way.start + way.end) / 2 {
     (@way_on, @last.end) = (none, min(way.end, start))
@@ -218,6 +254,8 @@ pub fn Follower.move_before(edit self, start: Int) -> Travel? {
 
 // Returns the way back as far as it has got, with no more waiting.
 pub fn Follower.finish(edit self) -> Travel? {
+  claim @gave(result, old @last.end)
+
   way = try @way_back.map(way => Travel { ..way, start: max(way.start, @last.end) })
   if @is_sure() and way.start < way.end {
     if @is_back() {
@@ -264,11 +302,15 @@ fn Follower.falls_short(self, fit: Travel) -> Bool {
 
 // Takes a fit on trust, and corrects the reckoning by it if it's much like a return.
 fn Follower.learn(edit self, fit: Travel) -> Travel {
+  proved require @last.end <= fit.start < fit.end <= @now
+
+  @way_on = none
+
   if 0.5 < -fit.millimeters / @last.millimeters < 2.0 {
     miss = @left().abs()
     if miss > 2.0 * @slack() { @doubt() }
     is_foreseen = miss < most_miss * fit.millimeters.abs()
-    @returns = if @returns < 2 or is_foreseen { @returns + 1 } else { 2 }
+    if @returns < 2 or is_foreseen { @returns += 1 } else { @returns = 2 }
     @come_back()
     @scale += ((fit.millimeters / @reached()).clamp(0.8, 1.4) - @scale) / F32(@returns)
   } else {
@@ -290,6 +332,9 @@ fn Follower.doubt(edit self) {
 
 // Gives out a move, and follows the next from its end.
 fn Follower.give(edit self, move: Travel) -> Travel {
+  proved require @last.end <= move.start < move.end <= @now
+  claim identical(result, move) and @last.end == move.end
+
   is_same_way = @onward(move.millimeters) > 0.0
   @reckoning.end_move(if is_same_way { @reckoning.gone() } else { @reached() }, is_same_way)
   earlier = if is_same_way { @last.millimeters } else { 0.0 }

@@ -1,4 +1,5 @@
 // Remembers the last few seconds of readings, one for each step.
+import ./frames { most_frames }
 import ./rows { Quad, Row, lanes, put_quad, quad_at, quad_by, row_at }
 
 // Readings last as long as a follower can be left behind, and rests as long as a span. Each also
@@ -6,11 +7,15 @@ import ./rows { Quad, Row, lanes, put_quad, quad_at, quad_by, row_at }
 const kept_readings = 256
 const kept_rests = 64
 
+// There's a step for every other frame.
+pub const most_steps = most_frames / 2
+pub type Steps = Int where 0 <= it <= most_steps
+
 // A reading is x, y and z, and then their length. Each has the resting reading from just before it.
 pub type History {
   readings: [F32; 4 * kept_readings] = [0.0; 4 * kept_readings],
   rests: [F32; 4 * kept_rests] = [0.0; 4 * kept_rests],
-  pub readonly steps: Size = 0,
+  pub readonly steps: Steps = 0,
 }
 
 pub fn History.new() -> History { History {} }

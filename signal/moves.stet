@@ -2,7 +2,7 @@
 import masks
 import ./follower { Follower, Travel, trail }
 import ./frames { Frames }
-import ./history { History, index_of, part_of }
+import ./history { History, Steps, index_of, most_steps, part_of }
 import ./posture { Posture, Times, dot_of, longest_batch }
 import ./rows { Quad, all_four, greater }
 import ./spans { Expected, Fit, Spans, dot, frames_per_step, square_of }
@@ -54,17 +54,27 @@ pub data Move {
 // A move that's being followed is `under_way` at each step until it's settled.
 pub type Progress = settled(Move) | under_way
 
-pub type MoveFinder {
+pub unique type MoveFinder {
   lifts: Search<1> = Search<1> {},
   level: Search<3> = Search<3> {},
   history: History = History(),
   posture: Posture = Posture(),
 }
+  claim @posture.steps <= @history.steps <= @posture.steps + patience + longest_batch
+  claim @lifts.is_at(@posture.steps, @history.steps)
+    and @level.is_at(@posture.steps, @history.steps)
+
+pub spec fn MoveFinder.steps(self) -> Int { @history.steps }
+
+pub spec fn MoveFinder.is_flushed(self) -> Bool { @history.steps <= @posture.steps + patience }
 
 pub fn MoveFinder.new() -> MoveFinder { MoveFinder {} }
 
 // Queues the next steps' smoothed readings, with gravity left in.
 pub inline fn MoveFinder.add(edit self, first: Size, end: Size, reading: fn(Size) -> Quad) {
+  proved require @is_flushed() and 0 <= end - first <= min(longest_batch, most_steps - @steps())
+  claim @steps() == (old self).steps() + end - first
+
   @history.add(first, end, reading)
 }
 
@@ -75,8 +85,10 @@ pub inline fn MoveFinder.flush(
   edit self,
   first_knock: Size,
   clipped: fn(Size) -> Quad,
-  visit: fn(Progress, Size),
+  visit: fn(Progress, Steps),
 ) {
+  claim @is_flushed() and @steps() == (old self).steps()
+
   // It takes a few steps to settle a new fit, and batches are quicker.
   is_early = @history.steps - @posture.steps <= patience and first_knock >= @history.steps
   if is_early and @lifts.can_wait() and @level.can_wait() { return }
@@ -90,13 +102,21 @@ simd fn MoveFinder.search(
   edit self,
   first_knock: Size,
   clipped: fn(Size) -> Quad,
-  visit: fn(Progress, Size),
+  visit: fn(Progress, Steps),
 ) {
+  claim @posture.steps == @history.steps and @steps() == (old self).steps()
+
   while @posture.steps < @history.steps {
+    invariant @history.steps == old @history.steps
+    invariant old @posture.steps <= @posture.steps <= @history.steps
+    invariant @lifts.is_at(@posture.steps, @history.steps)
+    invariant @level.is_at(@posture.steps, @history.steps)
+
     before = copy @posture
     @posture.add(edit @history, min(@history.steps - before.steps, longest_batch))
-    level_end = @level.seek(@history, @posture.pushes(), @posture.turns(), @posture.steps)
-    end = @lifts.seek(@history, @posture.lifts(), @posture.turns(), level_end)
+    from: ProofOnly<Size> = proof_only(before.steps)
+    level_end = @level.seek(@history, @posture.pushes(), @posture.turns(), @posture.steps, from)
+    end = @lifts.seek(@history, @posture.lifts(), @posture.turns(), level_end, from)
     if end < @posture.steps {
       @posture = before
       @posture.add(edit @history, end - before.steps)
@@ -105,7 +125,14 @@ simd fn MoveFinder.search(
     if not (@lifts.is_idle() and @level.is_idle()) {
       has_a_say = @lifts.follower_has_a_say() or @level.follower_has_a_say()
       for step in (if has_a_say or first_knock < end { before.steps } else { end - 1 })..end {
-        if step >= first_knock { @follow_knock(step, clipped(step)) }
+        invariant @history.steps == old @history.steps and @posture.steps == end
+        invariant @lifts.is_at(step, @history.steps) and @lifts.searched >= end
+        invariant @level.is_at(step, @history.steps) and @level.searched >= end
+
+        if step >= first_knock {
+          follow_knock(edit @lifts, edit @level, @history, step, clipped(step))
+        }
+
         is_lifting =
           @lifts.settle(step + 1, edit @history, edit @posture, move => visit(:settled(move), step))
         is_pushing =
@@ -116,15 +143,28 @@ simd fn MoveFinder.search(
   }
 }
 
-fn MoveFinder.follow_knock(edit self, step: Size, clipped: Quad) {
+fn follow_knock(
+  edit lifts: Search<1>,
+  edit level: Search<3>,
+  history: History,
+  step: Steps,
+  clipped: Quad,
+) {
+  proved require lifts.is_at(step, history.steps) and level.is_at(step, history.steps)
+  proved require step < history.steps
+  claim lifts.is_in_order(history.steps) and lifts.followed <= step + 1
+  claim level.is_in_order(history.steps) and level.followed <= step + 1
+
   if all_four(k => clipped[k] == 0.0) { return }
-  reading = @history.reading(step)
-  @lifts.follow_knock(@history, step, [dot_of(clipped, reading) / greater(reading[3], 1.0)])
-  @level.follow_knock(@history, step, part_of<3>(clipped))
+  reading = history.reading(step)
+  lifts.follow_knock(history, step, [dot_of(clipped, reading) / greater(reading[3], 1.0)])
+  level.follow_knock(history, step, part_of<3>(clipped))
 }
 
 // Ends the stream. Smoothing hides the end of a move that only just finished, so that's drawn out.
-pub fn MoveFinder.finish(edit self, visit: fn(Move)) {
+pub fn MoveFinder.finish(take self, visit: fn(Move)) {
+  proved require @is_flushed() and 0 < @steps() <= most_steps - 2
+
   latest = @history.reading(@history.steps - 1)
   @add(0, 2, _ => latest)
   @search(
@@ -176,7 +216,28 @@ type Search<n> {
   followed: Size = 0,
   manner: Manner<n> = Manner<n> {},
   // The step at which the last move that was reported ended.
-  reported_until: Int = lag,
+  reported_until: Size = lag,
+}
+
+// Whether it has settled all that was due by this step, out of the steps that there are.
+spec fn Search.is_at(self, now: Int, steps: Int) -> Bool {
+  @is_in_order(steps) and @searched >= now and @followed <= now and @is_unsettled_at(now)
+}
+
+spec fn Search.is_unsettled_at(self, now: Int) -> Bool {
+  if @best is some(best) { now < best.fit.end + patience }
+}
+
+spec fn Search.is_in_order(self, steps: Int) -> Bool {
+  @spans.low_summed <= @searched
+    and @last_end <= @searched
+    and lag <= @reported_until
+    and (if @best is some(best) {
+      best.fit.is_a_span() and best.start < best.fit.end <= min(@searched, steps)
+    })
+    and (if @follower is some(follower) {
+      follower.last.end == @reported_until and follower.now == @followed - trail
+    })
 }
 
 inline fn Search.is_idle(self) -> Bool { @best is none and @follower is none }
@@ -186,12 +247,24 @@ inline fn Search.can_wait(self) -> Bool { @best is none and not @follower_has_a_
 inline fn Search.follower_has_a_say(self) -> Bool { @follower?.has_a_say() else false }
 
 inline fn Search.follow_up_to(edit self, history: History, now: Size) {
+  proved require @is_in_order(history.steps) and @followed <= now <= history.steps + trail
+  claim @is_in_order(history.steps) and @followed <= now
+  claim (@follower is none) == (old @follower is none) and (@follower is none or @followed == now)
+
   edit follower = @follower else return
-  for step in @followed..now { follower.add(dot(history.parts<n>(step), @line), 0.0) }
+  for step in @followed..now {
+    invariant follower.last.end == @reported_until and follower.now == step - trail
+
+    follower.add(dot(history.parts<n>(step), @line), 0.0)
+  }
+
   @followed = now
 }
 
 fn Search.follow_knock(edit self, history: History, step: Size, clipped: [F32; n]) {
+  proved require @is_in_order(history.steps) and @followed <= step <= history.steps
+  claim @is_in_order(history.steps) and @followed <= step + 1
+
   @follow_up_to(history, step)
   edit follower = @follower else return
   follower.add(dot(history.parts<n>(step), @line), dot(clipped, @line))
@@ -210,9 +283,18 @@ inline fn Search.seek(
   forces: Times,
   turns: Times,
   limit: Size,
+  from: ProofOnly<Size>,
 ) -> Size {
+  proved require @is_at(from, history.steps) and turns.end == forces.end
+  proved require from < limit <= forces.end <= min(from + longest_batch, history.steps)
+  claim from < result <= min(limit, @searched)
+  claim @is_in_order(history.steps) and @is_unsettled_at(result - 1)
+
   worthwhile = forces.within<longest_easing>() & ~turns.within<patience>()
   loop {
+    invariant @is_in_order(history.steps) and @is_unsettled_at(from) and @searched >= from
+    decreases limit - @searched
+
     end = if @best is some(best) { min(limit, best.fit.end + patience) } else { limit }
     if end <= @searched { return end }
     left = worthwhile >> (64 - (forces.end - @searched))
@@ -244,7 +326,7 @@ inline fn Search.seek(
   }
 }
 
-fn Search.usual_at(self, step: Int) -> F32? {
+fn Search.usual_at(self, step: Size) -> F32? {
   if step - @last_end < memory { @usual_millimeters } else { none }
 }
 
@@ -256,6 +338,11 @@ inline fn Search.settle(
   edit posture: Posture,
   visit: fn(Move),
 ) -> Bool {
+  proved require @is_in_order(history.steps) and @is_unsettled_at(now - 1)
+  proved require @followed <= now <= @searched and 0 < now <= posture.steps <= history.steps
+  proved require history.steps <= now + patience + longest_batch
+  claim @is_at(now, history.steps)
+
   if @follower_has_a_say() { @follow_up_to(history, now) }
   if (@best?.fit.end else now) + patience <= now {
     // The steps before this one may have been skipped.
@@ -280,14 +367,21 @@ inline fn Search.settle(
 }
 
 fn Search.finish(edit self, edit history: History, edit posture: Posture, visit: fn(Move)) {
+  proved require @is_at(history.steps, history.steps) and history.steps > 0
+
+  end = history.steps + trail
   @follow_up_to(history, history.steps)
   if edit @follower is some(follower) {
-    for _ in 0..trail {
+    for step in history.steps..end {
+      invariant follower.last.end == @reported_until and follower.now == step - trail
+
       follower.add(dot(history.parts<n>(history.steps - 1), @line), 0.0)
     }
+
+    @followed = end
   }
 
-  @settle_fit(history.steps, edit history, edit posture, visit)
+  @settle_fit(end, edit history, edit posture, visit)
   if edit @follower is some(follower) and follower.finish() is some(travel) {
     visit(@report(travel))
   }
@@ -300,6 +394,13 @@ fn Search.settle_fit(
   edit posture: Posture,
   visit: fn(Move),
 ) {
+  proved require @is_in_order(history.steps) and @followed <= now <= history.steps + trail
+  proved require if @best is some(best) {
+    history.steps - 2 * patience - longest_batch <= best.fit.end <= now - trail
+  }
+
+  claim @is_in_order(history.steps) and @followed <= now and @best is none
+
   best = @best.take() else return
   mean = history.mean(best.fit.start, best.fit.end)
   turning = Turning.of(part_of<3>(mean), mean[3], part_of<3>(best.rest))
@@ -366,6 +467,9 @@ fn Search.expect_more(edit self, move: Candidate<n>, distance: F32) {
 }
 
 fn Search.report(edit self, travel: Travel) -> Move {
+  // Each move starts once the last of its kind has ended.
+  proved require lag <= @reported_until <= travel.start < travel.end <= most_steps + trail
+
   @reported_until = travel.end
   var millimeters: [Measure; 4] = [0; 4]
   for axis, part in @manner.heading {

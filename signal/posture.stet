@@ -36,7 +36,9 @@ pub const longest_batch = 16
 pub data Times { bits: u64, end: Size }
 
 // The last step before this one at which it happened, or 0 if that's been forgotten.
-pub inline fn Times.last_before(self, step: Size) -> Size {
+pub inline fn Times.last_before(self, step: Size) -> Int {
+  claim result <= step
+
   bits = @bits <<% (@end - step)
   if bits == 0 { 0 } else { step - 1 - bits.leading_zeros() }
 }
@@ -76,6 +78,8 @@ pub inline fn Posture.turns(self) -> Times { Times { bits: @turn_bits, end: @ste
 // Takes in the next steps, and gives each its resting reading.
 pub inline fn Posture.add(edit self, edit history: History, count: Int) {
   require 0 < count <= longest_batch
+  proved require @steps + count <= history.steps
+  claim @steps == old @steps + count
 
   end = @steps + count
   (stirred, turns) = @follow(edit history, @steps, end)
@@ -88,6 +92,8 @@ pub inline fn Posture.add(edit self, edit history: History, count: Int) {
 
 // Returns the first step that may have a force, and the wide turns, as `Times` has them.
 simd fn Posture.follow(edit self, edit history: History, first: Size, end: Size) -> (Size, u64) {
+  claim result.0 >= first
+
   stirred = @stay_at_rest(edit history, first, end)
   var turns: u64 = 0
   for step in stirred..end {
@@ -155,6 +161,8 @@ inline fn Posture.measure_noise(edit self, errors: Quad, weights: Quad) {
 
 // Returns the forces along gravity and those across it, as `Times` has them.
 simd fn forces(history: History, first: Size, end: Size) -> (u64, u64) {
+  require first < end <= first + longest_batch
+
   var lifts: u64 = 0, pushes: u64 = 0
   for row in first / 4..(end + 3) / 4 {
     (readings, rests) = history.rows(row)

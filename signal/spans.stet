@@ -92,6 +92,8 @@ pub data Shape { score: F32, bend: F32, power: F32 }
 
 pub data Fit<n> { start: Size, end: Size, millimeters: [F32; n], shape: Shape }
 
+pub spec fn Fit.is_a_span(self) -> Bool { @start < @end <= @start + longest_span }
+
 // A reading is a length, which shows lifts, or it's x, y and z, which are left to show level moves.
 pub type Spans<n> {
   // For each axis, the sums of a span's readings times their index in it, to the powers 0 and 1,
@@ -102,7 +104,7 @@ pub type Spans<n> {
   rests: [[Row; n]; row_count] = [[[0.0; lanes]; n]; row_count],
   // The sums are most of the work, so each waits until it's needed. These are the steps that the
   // rests and the first two powers have reached, and that the other sums have.
-  low_summed: Size = 0,
+  pub readonly low_summed: Size = 0,
   high_summed: Size = 0,
 }
 
@@ -125,11 +127,19 @@ pub inline fn Spans.next_fit(
   expected: Expected,
 ) -> Fit<n>? {
   require @low_summed <= first < end <= history.steps
+  proved require expected.start <= first
+  claim @low_summed <= end
+  claim if result is some(fit) {
+    first < fit.end and fit.end == @low_summed and fit.is_a_span()
+  }
 
   earliest = max(0, expected.start - most_overlap)
   least_moments = expected.least_millimeters * expected.least_millimeters * least_moments_per_square
   var step = first
   while step < end {
+    invariant first <= step and @low_summed <= step <= end
+    decreases end - step
+
     (hopeful, newest) = @scan(history, step, end, earliest, least_moments)
     if hopeful == 0 { break }
     step = @low_summed
@@ -148,9 +158,14 @@ simd fn Spans.scan(
   earliest: Size,
   least_moments: F32,
 ) -> (u64, Place) {
+  proved require @low_summed <= first < end and earliest <= first
+  claim first < @low_summed <= end and have_begun(result.0, @low_summed - 1)
+
   var low = copy @low, step = max(@low_summed, max(earliest, first + 1 - longest_span))
   var newest: Place = step % longest_span, hopeful: u64 = 0
   loop {
+    invariant newest == step % longest_span
+
     reading = history.parts<n>(step)
     for row in 0..row_count {
       (kept, index) = (row_in(kept_shares, row, newest), row_in(last_indexes, row, newest))
@@ -175,8 +190,16 @@ simd fn Spans.scan(
   (hopeful, newest)
 }
 
+// Whether each of these lanes has been given a span by this step.
+spec fn have_begun(spans: Int, step: Int) -> Bool {
+  step >= longest_span or (step >= 0 and spans < 1 << (step + 1))
+}
+
 // A bit for each span from the shortest up to this size.
 inline fn spans_up_to(size: Int, newest: Place) -> u64 {
+  require size >= 0
+  claim if size <= newest + 1 { result & bits_between(0, longest_span) < 1 << (newest + 1) }
+
   bits = bits_between(0, longest_span + 1 - shortest_span)
     & (u64.max_value() <<% max(0, longest_span - size))
   (bits <<% (newest + 1)) | (bits >> (longest_span - 1 - newest))
@@ -191,6 +214,8 @@ inline fn hopeful_spans<n>(
   newest: Place,
   least_moments: F32,
 ) -> u64 {
+  claim result <= spans & bits_between(0, longest_span)
+
   var moments = [[F32(0); lanes]; row_count], imbalance = [[F32(0); lanes]; row_count]
   for axis in 0..n {
     for row in 0..row_count {
@@ -204,6 +229,8 @@ inline fn hopeful_spans<n>(
 
   var hopeful: u64 = 0
   for row in 0..row_count {
+    invariant hopeful < 1 << longest_span
+
     balance = row_in(balances, row, newest)
     bits = masks.bitmask_x16(
       k => moments[row][k] > greater(imbalance[row][k] * balance[k], least_moments)
@@ -276,14 +303,18 @@ simd fn Spans.best_of(
   newest: Place,
   expected: Expected,
 ) -> Fit<n>? {
+  proved require have_begun(hopeful, latest) and latest < history.steps
+  claim if result is some(fit) { fit.end == latest + 1 and fit.is_a_span() }
+
   earliest = max(expected.start - most_overlap, latest + 1 - longest_span)
   @catch_up_high(history, max(@high_summed, earliest), latest + 1)
 
-  var best: Fit<n>? = none, highest = expected.least_score, left = hopeful
-  while left != 0 {
-    row = masks.first_set_bit(left) / lanes
-    var bits = u16.wrap(left >> (lanes * row))
-    left ^= u64(bits) << (lanes * row)
+  var best: Fit<n>? = none, highest = expected.least_score
+  for row in 0..row_count {
+    invariant if best is some(fit) { fit.end == latest + 1 and fit.is_a_span() }
+
+    var bits = u16.wrap(hopeful >> (lanes * row))
+    if bits == 0 { continue }
 
     measures = @measures(row, newest)
     bits &= measures.may_be_moves(n, expected)
@@ -295,6 +326,9 @@ simd fn Spans.best_of(
 
     var k = 0
     while better != 0 {
+      invariant 0 <= k < lanes and lanes * row + k <= latest
+      invariant better < 1 << lanes and have_begun(better << (lanes * row), latest)
+
       next = masks.first_set_bit(better)
       k = if scores[next] > highest { next } else { k }
       highest = greater(scores[next], highest)
