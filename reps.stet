@@ -5,6 +5,10 @@
 
 pub module
 
+// No stream of samples may crash or hang the app. README.md lists the calls of `panic`.
+must only panic explicitly
+must terminate
+
 import ./counting/events as announcements
 import ./counting/open_set { OpenSet }
 import ./counting/options as settings

@@ -1,8 +1,5 @@
 // Tells the start of a set from fidgeting, and picks the axis to count it on. A set opens when one
 // axis shows several cycles in a row that are alike in size and in time.
-
-must only panic explicitly
-
 import ../signal/filter { Axis }
 import ../signal/frames { Frames, frames_per_second }
 import ../signal/moves { Measure, most_measure }

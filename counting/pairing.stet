@@ -134,6 +134,11 @@ type Attempt {
   back: Stroke? = none,
   has_dipped: Bool = false,
 }
+  claim @home.frame <= @far.frame
+  claim if @resumed is some(resumed) { resumed.frame <= @far.frame }
+  claim if @back is some(back) { @far.frame <= back.from.frame }
+
+fn Attempt.end(self) -> Frames { @back?.to.frame else @far.frame }
 
 // Which way an axis's level goes when the wrist moves outward.
 pub table Outward | sign: Int {
@@ -219,6 +224,10 @@ pub fn Pairer.add(edit self, stroke: Stroke) -> Outcome? {
     result is some(:returned(_))
   }
 
+  if @attempt is some(attempt) and stroke.from.frame < attempt.end() {
+    panic("an axis's strokes come in order")
+  }
+
   is_outward = @swing(stroke.from, stroke.to) > 0
   if @attempt is some(attempt) and stroke.to.frame <= attempt.deadline() {
     if not is_outward { return @come_back(stroke) }
@@ -252,6 +261,8 @@ pub fn Pairer.set_off_before(self, frame: Int) -> Bool {
 pub fn Pairer.deadline(self) -> Int? { @attempt.map(Attempt.deadline) }
 
 fn Pairer.go_further(edit self, attempt: Attempt, stroke: Stroke) -> Outcome? {
+  proved require attempt.end() <= stroke.from.frame
+
   // Anything small between one swing's brake and the next one's push was a pause at home.
   is_between_swings = is_flung_at(attempt.home) and is_flung_at(stroke.from)
   if is_between_swings
@@ -288,6 +299,8 @@ fn Pairer.go_further(edit self, attempt: Attempt, stroke: Stroke) -> Outcome? {
 }
 
 inline fn Pairer.come_back(edit self, stroke: Stroke) -> Outcome? {
+  proved require if @attempt is some(attempt) { attempt.end() <= stroke.from.frame }
+
   attempt = try @attempt
   so_far = Stroke { from: attempt.back?.from else stroke.from, to: stroke.to }
   home = @nearest_home(attempt, stroke.to)
@@ -367,6 +380,7 @@ pub type MovePairer {
   // How far the last cycle went.
   last_swing: Measure = 0,
 }
+  claim if @back is some(back) { @out is some(out) and out.end <= back.start }
 
 pub fn MovePairer.new(axis: Axis, outward: Outward) -> MovePairer { MovePairer { axis, outward } }
 
@@ -399,6 +413,10 @@ pub fn MovePairer.add(edit self, move: Move) -> Outcome? {
 
   outward = @outward.sign * move.millimeters[Int(@axis)]
   if outward == 0 { return none }
+  if (@back else @out) is some(last) and move.start < last.end {
+    panic("an axis's moves come in order")
+  }
+
   leg = Leg {
     start: move.start,
     end: move.end,
@@ -446,6 +464,8 @@ fn MovePairer.is_rest_of(self, out: Leg, leg: Leg) -> Bool {
 
 // A distance is only an estimate, so 60% of it is enough, unless the move is known to be short.
 fn MovePairer.come_back(edit self, out: Leg, leg: Leg, is_short: Bool) -> Outcome? {
+  proved require @out == out and (@back else out).end <= leg.start
+
   back = if @back is some(so_far) {
     Leg { ..leg, start: so_far.start, swing: joined(so_far, leg) }
   } else {

@@ -61,7 +61,9 @@ pub inline fn StrokeFinder.strokes_at(edit self, turn: Turn) -> u64 {
 }
 
 pub inline fn StrokeFinder.stroke_to(self, axis: Axis, end: Point) -> Stroke {
-  Stroke { from: @starts[@start_sets[Int(axis)]], to: end }
+  from = @starts[@start_sets[Int(axis)]]
+  if end.frame < from.frame { panic("turns come in order") }
+  Stroke { from, to: end }
 }
 
 pub inline fn StrokeFinder.pass(edit self, turn: Turn) {

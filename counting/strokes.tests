@@ -5,8 +5,7 @@ import ../simulation/wrist { Wrist }
 // The directions of the strokes in a recording.
 fn directions(wrist: Wrist, axis: Axis) -> List<Int> {
   var framer = Framer(wrist.rate), filter = Filter(), found = List<Finding>()
-  framer.push(wrist.samples, frame => filter.push(frame, finding => found.push(finding)))
-  filter.flush(finding => found.push(finding))
+  filter.add(edit framer, wrist.samples, finding => found.push(finding))
 
   var finder = StrokeFinder(), signs = List<Int>()
   for finding in found {

@@ -86,6 +86,8 @@ inline fn Tracker.add_turn(edit self, turn: Turn) {
   @trail.add(turn)
   var ended = @finder.strokes_at(turn)
   while ended != 0 {
+    invariant ended < 16
+
     axis = Axis.all[masks.first_set_bit(ended)]
     @add_stroke(axis, @finder.stroke_to(axis, turn.point))
     ended = masks.clear_first_set_bit(ended)
@@ -181,6 +183,8 @@ pub inline fn Tracker.pass_time(edit self, now: Int) {
 
 fn Tracker.end_overdue_sets(edit self, now: Int) {
   while @set is some(set) {
+    decreases @sets_in_hand()
+
     deadline = @deadline(set)
     if now <= deadline { return }
     @end_set()
@@ -197,11 +201,19 @@ pub inline fn Tracker.take_events(edit self, now: Int) -> List<Event> { @outbox.
 pub fn Tracker.finish(edit self) -> List<Event> {
   claim @is_finished() and @outbox.taken == old @outbox.taken + result
 
-  while @set is not none { @end_set() }
+  while @set is not none {
+    decreases @sets_in_hand()
+
+    @end_set()
+  }
+
   @outbox.take_all()
 }
 
 pub spec fn Tracker.is_finished(self) -> Bool { @set is none and @outbox.events.is_empty() }
+
+// The open set, and one that the opener may have ready to follow it.
+fn Tracker.sets_in_hand(self) -> Int { Int(@set is not none) + Int(not @opener.is_empty()) }
 
 // A repetition that set off in time gets a chance to come back.
 fn Tracker.deadline(self, set: OpenSet) -> Int {
@@ -296,6 +308,8 @@ fn Tracker.rest_until(self, end: Frames) -> Rest {
 }
 
 fn Tracker.end_set(edit self) {
+  claim old @set is none or @sets_in_hand() < (old self).sets_in_hand()
+
   var set = @set.take() else return
   if @under_way(set) is some((leg, _)) and not @may_be_tremor(set.usual.gauge, leg) {
     set.add_unreturned(leg, edit @outbox)

@@ -60,7 +60,9 @@ pub type Steps { trail: read Trail, mark: Size, end: Int }
 
 pub Steps is Iterator {
   inline fn next(edit self) -> Step? {
-    if @mark == @trail.newest or @trail.point(@mark).frame >= @end { return none }
+    claim result is none or old @mark < @mark <= @trail.newest
+
+    if @mark >= @trail.newest or @trail.point(@mark).frame >= @end { return none }
     @mark += 1
     Step {
       from: @trail.point(@mark - 1),

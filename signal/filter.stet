@@ -247,7 +247,7 @@ inline fn Filter.visit_findings(edit self, turns: u64, end: Slot, visit: fn(Find
   proved require @filtered <= end <= row_end(@filled)
   claim @filtered == end
 
-  var left = turns & bits_between(@filtered, end)
+  var left = u32(turns & bits_between(@filtered, end))
   @moves.add(
     (@filtered + 1) / frames_per_step,
     (end + 1) / frames_per_step,
@@ -259,10 +259,10 @@ inline fn Filter.visit_findings(edit self, turns: u64, end: Slot, visit: fn(Find
   @filtered = end
   @moves.flush(
     (first_knock + 1) / frames_per_step,
-    step => clipped_at(@raw, @steadied, frames_per_step * step - first),
+    step => clipped_at(@raw, @steadied, slot_of(step, first)),
     (progress, step) => {
       // A slot's moves come before its turn.
-      earlier = left & bits_between(0, frames_per_step * step - first)
+      earlier = left & u32(bits_between(0, slot_of(step, first)))
       if earlier != 0 { visit_turns(@levels, @trends, first, earlier, visit) }
       left ^= earlier
 
@@ -274,14 +274,18 @@ inline fn Filter.visit_findings(edit self, turns: u64, end: Slot, visit: fn(Find
   if left != 0 { visit_turns(@levels, @trends, first, left, visit) }
 }
 
+inline fn slot_of(step: Size, first_frame: FirstFrame) -> Slot {
+  Slot.of(frames_per_step * step - first_frame) else panic("only the latest steps are asked about")
+}
+
 simd fn visit_turns(
   levels: Track,
   trends: TrendRows,
   first_frame: FirstFrame,
-  slots: u64,
+  slots: u32,
   visit: fn(Finding),
 ) {
-  var left = u32(slots)
+  var left = slots
   while left != 0 {
     slot = left.trailing_zeros()
     bits = (trends[slot / frames_per_row + 1] >> (4 * (slot % frames_per_row))) & trend_bits
@@ -305,7 +309,9 @@ inline fn point_at(track: Track, first_frame: FirstFrame, slot: Int) -> Point {
     levels[k] = i32(exact[k].to_int_clamped(-most_level, most_level))
   }
 
-  Point { frame: first_frame + slot - level_span / 2, levels }
+  frame = first_frame + slot - level_span / 2
+  if frame < 0 { panic("the first frames have no turns") }
+  Point { frame, levels }
 }
 
 // What was dropped as a knock from the two frames at the middle of a slot's smoothed reading.

@@ -6,9 +6,6 @@
 //
 // Distances are in millimeters, and times in steps. The limits were tuned together, on simulated
 // sets like those in tests/stalls.tests.
-
-must only panic explicitly
-
 import ./frames { most_frames }
 import ./reckoning { Reckoning }
 import ./rows { greater }

@@ -37,15 +37,20 @@ spec fn is_sum_over(sum: Int, ticks: Int) -> Bool { -32_768 * ticks <= sum <= 32
 
 pub fn Framer.new(rate: SampleRate) -> Framer { Framer { rate } }
 
-// Calls emit with each frame that these samples complete. A sample that crosses the end of a frame
-// is shared with the next. Giving all of it to one would make uneven frames, which beat against a
-// tremor and turn it into a slow wave.
-pub inline fn Framer.push(edit self, samples: [Sample], emit: fn(Frame)) {
+// Does what `write` does, a frame at a time. A sample that crosses the end of a frame is shared
+// with the next. Giving all of it to one would make uneven frames, which beat against a tremor and
+// turn it into a slow wave.
+inline fn Framer.write_singly(edit self, samples: [Sample], edit track: [F32]) -> Size {
+  proved require @fits(samples.size, track.size / 4)
+  claim result * @rate + @ticks == old @ticks + frames_per_second * samples.size
+  claim result <= track.size / 4 and @used == old @used + samples
+
   rate = @rate
   share = 1.0 / F32(rate)
   var ticks: Int = @ticks, x = @sums.0, y = @sums.1, z = @sums.2
-  for sample in samples {
-    invariant 0 <= ticks < rate
+  var count: Size = 0
+  for at, sample in samples {
+    invariant 0 <= ticks < rate and count * rate + ticks == @ticks + frames_per_second * at
     invariant is_sum_over(x, ticks) and is_sum_over(y, ticks) and is_sum_over(z, ticks)
 
     x += frames_per_second * Int(sample.x)
@@ -54,17 +59,22 @@ pub inline fn Framer.push(edit self, samples: [Sample], emit: fn(Frame)) {
     ticks += frames_per_second
     while ticks >= rate {
       invariant 0 <= ticks < rate + frames_per_second
+      invariant count * rate + ticks == @ticks + frames_per_second * (at + 1)
       invariant is_sum_over(x, ticks) and is_sum_over(y, ticks) and is_sum_over(z, ticks)
 
       ticks -= rate
       (next_x, next_y, next_z) = (ticks * sample.x, ticks * sample.y, ticks * sample.z)
-      emit([F32(x - next_x) * share, F32(y - next_y) * share, F32(z - next_z) * share])
+      frame = [F32(x - next_x) * share, F32(y - next_y) * share, F32(z - next_z) * share]
+      prove count < track.size / 4
+      for k in 0..4 { track[4 * count + k] = frame[min(k, 2)] }
       (x, y, z) = (next_x, next_y, next_z)
+      count += 1
     }
   }
 
   (@ticks, @sums) = (ticks, (x, y, z))
   @used = proof_only(@used + samples)
+  count
 }
 
 // The most samples that can come without completing more than this many frames.
@@ -94,7 +104,7 @@ pub simd fn Framer.write(edit self, samples: [Sample], edit track: [F32]) -> Siz
   claim result <= track.size / 4
 
   // At the usual rates no sample is shared, so whole frames can be made a row at a time.
-  var (used, frames) = match if @ticks == 0 { @rate } else { 0 } {
+  (used, frames) = match if @ticks == 0 { @rate } else { 0 } {
     25 => write_rows<1>(samples, edit track)
     50 => write_rows<2>(samples, edit track)
     100 => write_rows<4>(samples, edit track)
@@ -103,12 +113,7 @@ pub simd fn Framer.write(edit self, samples: [Sample], edit track: [F32]) -> Siz
 
   @used = proof_only(@used + samples[..used])
   if used == samples.size { return frames }
-  @push(samples[used..], frame => {
-    for k in 0..4 { track[4 * frames + k] = frame[min(k, 2)] }
-    frames += 1
-  })
-
-  frames
+  frames + @write_singly(samples[used..], edit track[4 * frames..])
 }
 
 // Returns how many samples it used, and how many frames they made. The last row may overlap.

@@ -1,9 +1,16 @@
 fn frames_of(xs: [i16], rate: SampleRate, batch_size: Int = 1000) -> List<F32> {
   var framer = Framer(rate), frames = List<F32>()
   samples = xs.map(x => Sample { x, y: 0, z: 0 })
-  for batch in samples.chunks(batch_size) { framer.push(batch, frame => frames.push(frame[0])) }
+  for batch in samples.chunks(batch_size) {
+    var track = room_for(batch)
+    for i in 0..framer.write(batch, edit track) { frames.push(track[4 * i]) }
+  }
+
   frames
 }
+
+// A sample completes at most three frames.
+fn room_for(samples: [Sample]) -> List<F32> { List.filled(4 * 3 * samples.size, F32(0)) }
 
 test "a frame is the mean of its samples, and waits for the last of them" {
   expect frames_of([10, 20, 30, 50, 70], 50) == [15.0, 40.0]
@@ -25,8 +32,9 @@ test "batches don't change the frames" (xs: List<i16>, rate: u8, batch_size: u8)
 
 test "frames that are written in rows are those that are made one by one" (samples: List<Sample>) {
   rate = each(10, 25, 50, 75, 100)
-  var plain = Framer(rate), expected = List<F32>()
-  plain.push(samples, frame => expected.extend([frame[0], frame[1], frame[2], frame[2]]))
+  var plain = Framer(rate), expected = room_for(samples)
+  count = plain.write_singly(samples, edit expected)
+  expected.truncate(4 * count)
 
   var framer = Framer(rate), track = List.filled(expected.size, F32(0))
   expect 4 * framer.write(samples, edit track) == expected.size

@@ -22,6 +22,9 @@ pub fn History.new() -> History { History {} }
 
 // Adds a reading for each index from `first` up to `end`.
 pub inline fn History.add(edit self, first: Size, end: Size, reading: fn(Size) -> Quad) {
+  proved require first <= end and @steps + end - first <= most_steps
+  claim @steps == old @steps + end - first
+
   offset = @steps - first
   for index in first..end {
     put_quad(edit @readings, 4 * ((offset + index) & (kept_readings - 1)), reading(index))

@@ -448,12 +448,18 @@ fn Search.settle_fit(
 }
 
 fn Search.start_following(edit self, first: Travel, rest: [F32; n], noise: F32) {
+  proved require first.end >= 0
+
   (@line, @followed) = (@manner.heading, first.end)
   @follower = Follower(first, dot(rest, @line), noise, is_level: n > 1)
 }
 
 // The reckoning may have gone astray by now, so a fit that it was holding is taken on trust.
 fn Search.stop_following(edit self, visit: fn(Move)) {
+  proved require if @follower is some(follower) {
+    lag <= @reported_until and follower.last.end == @reported_until and follower.now <= most_steps
+  }
+
   if @follower.take()?.held is some(fit) { visit(@report(fit)) }
 }
 

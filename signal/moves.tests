@@ -4,7 +4,7 @@ import ./frames { Framer }
 
 fn moves_of(wrist: Wrist) -> List<Move> {
   var framer = Framer(wrist.rate), filter = Filter(), found = List<Finding>()
-  framer.push(wrist.samples, frame => filter.push(frame, finding => found.push(finding)))
+  filter.add(edit framer, wrist.samples, finding => found.push(finding))
   filter.finish(finding => found.push(finding))
   found.filter_map(finding => if finding is :move(move, _) { move } else { none })
 }

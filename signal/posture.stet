@@ -37,6 +37,8 @@ pub data Times { bits: u64, end: Size }
 
 // The last step before this one at which it happened, or 0 if that's been forgotten.
 pub inline fn Times.last_before(self, step: Size) -> Int {
+  proved require step <= @end < step + 64
+
   claim result <= step
 
   bits = @bits <<% (@end - step)

@@ -59,7 +59,11 @@ pub inline fn all_four(test: fn(QuadLane) -> Bool) -> Bool {
 pub inline fn quad_bits(bits: u64) -> u64 { (((bits & 0x1111) * 0x249) >> 9) & 15 }
 
 // The bits from `start` up to `end`.
-pub inline fn bits_between(start: Int, end: Int) -> u64 { (u64(1) << end) - (u64(1) << start) }
+pub inline fn bits_between(start: Int, end: Int) -> u64 {
+  require 0 <= start <= end < 64
+
+  (u64(1) << end) - (u64(1) << start)
+}
 
 // These are one instruction each. `min` and `max` take several, since they look out for NaN.
 pub inline fn lesser(a: F32, b: F32) -> F32 {
