@@ -187,7 +187,9 @@ pub fn Home.return_of(self, cycle: Cycle, trail: Trail) -> Return {
 // The cycle as it really was, if it got home well after its axis seemed to.
 pub fn Return.whole(self, cycle: Cycle) -> Cycle? {
   claim (result is none) == (@end is none)
-  claim if result is some(whole) { whole == cycle.ending_at(whole.back.end) }
+  claim if result is some(whole) {
+    whole == cycle or (@end is some(end) and whole == cycle.ending_at(end))
+  }
 
   end = try @end
   if end > cycle.back.end + most_skew { cycle.ending_at(end) } else { cycle }

@@ -110,6 +110,13 @@ const stroke_chains: ChainSet = 0x00ff
 
 inline fn is_in(set: ChainSet, index: ChainIndex) -> Bool { (set >> index) & 1 == 1 }
 
+spec fn is_subset(part: ChainSet, whole: ChainSet) -> Bool { part & ~whole == 0 }
+
+proof fn subset_has(part: ChainSet, whole: ChainSet, index: ChainIndex) {
+  require is_subset(part, whole) and is_in(part, index)
+  claim is_in(whole, index) by bits
+}
+
 inline fn take_first(edit set: ChainSet) -> ChainIndex {
   require set != 0
   claim is_in(old set, result) and set == old set & ~(u16(1) << result) and set < old set
@@ -252,7 +259,7 @@ pub fn Opener.opening(self) -> Opening? {
 }
 
 fn Opener.clearest_opening(self, live: ChainSet) -> Opening? {
-  proved require live & ~@used == 0
+  proved require is_subset(live, @used)
   claim if result is some(opening) { opening.start() >= @announced_until and not @is_empty() }
 
   claim if result is some(opening) { opening.movements.count(each => each.is_full) >= @needed }
@@ -290,14 +297,19 @@ fn Opener.clearest_opening(self, live: ChainSet) -> Opening? {
 }
 
 inline fn Opener.those_of(self, set: ChainSet, test: fn(Chain) -> Bool) -> ChainSet {
-  claim result & ~set == 0
+  proved require is_subset(set, @used)
+  claim is_subset(result, set) and is_subset(result, @used)
 
   var those: ChainSet = 0, left = set
   while left != 0 {
-    invariant those & ~set == 0 and left & ~set == 0
+    invariant is_subset(left, set) and is_subset(those, set)
 
     index = take_first(edit left)
+    prove is_in(set, index) and is_subset(left, set) by bits
+    proof subset_has(set, @used, index)
+    prove @chains[index].cycles.size > 0
     those |= u16(test(@chains[index])) << index
+    prove is_subset(those, set) by bits
   }
 
   those
@@ -305,12 +317,12 @@ inline fn Opener.those_of(self, set: ChainSet, test: fn(Chain) -> Bool) -> Chain
 
 // The first of the clearest chains, and its clarity.
 fn Opener.clearest(self, set: ChainSet) -> (ChainIndex, Clarity)? {
-  proved require set & ~@used == 0
+  proved require is_subset(set, @used)
   claim if result is some((index, _)) { is_in(set, index) }
 
   var best: (ChainIndex, Clarity)? = none, left = set
   while left != 0 {
-    invariant left & ~set == 0
+    invariant is_subset(left, set)
     invariant if best is some((index, _)) { is_in(set, index) }
 
     index = take_first(edit left)
@@ -324,7 +336,7 @@ fn Opener.clearest(self, set: ChainSet) -> (ChainIndex, Clarity)? {
 // An axis may see flung swings only from their far ends, half a cycle late. It can't be the one to
 // count on, however clear it is.
 fn Opener.latest_true_start(self, ready: ChainSet) -> Int {
-  proved require ready & ~@used == 0
+  proved require is_subset(ready, @used)
 
   if @those_of(ready, chain => chain.streak[0].is_flung()) != 0
       and @clearest(ready) is some((lead, _))

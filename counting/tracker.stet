@@ -182,9 +182,12 @@ pub inline fn Tracker.pass_time(edit self, now: Int) {
 }
 
 fn Tracker.end_overdue_sets(edit self, now: Int) {
-  while @set is some(set) {
-    decreases @sets_in_hand()
+  claim if @set is some(set) { now <= @deadline(set) }
 
+  for ended in 0..most_sets_in_hand {
+    invariant @sets_in_hand() <= most_sets_in_hand - ended
+
+    set = @set else return
     deadline = @deadline(set)
     if now <= deadline { return }
     @end_set()
@@ -201,8 +204,8 @@ pub inline fn Tracker.take_events(edit self, now: Int) -> List<Event> { @outbox.
 pub fn Tracker.finish(edit self) -> List<Event> {
   claim @is_finished() and @outbox.taken == old @outbox.taken + result
 
-  while @set is not none {
-    decreases @sets_in_hand()
+  for ended in 0..most_sets_in_hand {
+    invariant @set is none or @sets_in_hand() <= most_sets_in_hand - ended
 
     @end_set()
   }
@@ -213,7 +216,9 @@ pub fn Tracker.finish(edit self) -> List<Event> {
 pub spec fn Tracker.is_finished(self) -> Bool { @set is none and @outbox.events.is_empty() }
 
 // The open set, and one that the opener may have ready to follow it.
-fn Tracker.sets_in_hand(self) -> Int { Int(@set is not none) + Int(not @opener.is_empty()) }
+const most_sets_in_hand = 2
+
+spec fn Tracker.sets_in_hand(self) -> Int { Int(@set is not none) + Int(not @opener.is_empty()) }
 
 // A repetition that set off in time gets a chance to come back.
 fn Tracker.deadline(self, set: OpenSet) -> Int {
@@ -308,7 +313,7 @@ fn Tracker.rest_until(self, end: Frames) -> Rest {
 }
 
 fn Tracker.end_set(edit self) {
-  claim old @set is none or @sets_in_hand() < (old self).sets_in_hand()
+  claim if old @set is none { @set is none } else { @sets_in_hand() < (old self).sets_in_hand() }
 
   var set = @set.take() else return
   if @under_way(set) is some((leg, _)) and not @may_be_tremor(set.usual.gauge, leg) {

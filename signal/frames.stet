@@ -32,6 +32,20 @@ pub type Framer {
   claim is_sum_over(@sums.0, @ticks)
     and is_sum_over(@sums.1, @ticks)
     and is_sum_over(@sums.2, @ticks)
+  // They only depend on the samples so far, and not on how those were split.
+  claim are_sums_of(@sums, @used, @ticks)
+
+spec fn are_sums_of(sums: (Int, Int, Int), samples: [Sample], ticks: Int) -> Bool {
+  sums == latest_sums(samples, ticks)
+}
+
+// The sums of x, y and z over the last ticks of these samples.
+spec fn latest_sums(samples: [Sample], ticks: Int) -> (Int, Int, Int) {
+  if ticks <= 0 or samples.is_empty() { return (0, 0, 0) }
+  (last, own) = (samples[samples.size - 1], min(ticks, frames_per_second))
+  (x, y, z) = latest_sums(samples[..samples.size - 1], ticks - own)
+  (x + own * last.x, y + own * last.y, z + own * last.z)
+}
 
 spec fn is_sum_over(sum: Int, ticks: Int) -> Bool { -32_768 * ticks <= sum <= 32_768 * ticks }
 
@@ -51,6 +65,7 @@ inline fn Framer.write_singly(edit self, samples: [Sample], edit track: [F32]) -
   var count: Size = 0
   for at, sample in samples {
     invariant 0 <= ticks < rate and count * rate + ticks == @ticks + frames_per_second * at
+    invariant are_sums_of((x, y, z), @used + samples[..at], ticks)
     invariant is_sum_over(x, ticks) and is_sum_over(y, ticks) and is_sum_over(z, ticks)
 
     x += frames_per_second * Int(sample.x)
@@ -60,6 +75,7 @@ inline fn Framer.write_singly(edit self, samples: [Sample], edit track: [F32]) -
     while ticks >= rate {
       invariant 0 <= ticks < rate + frames_per_second
       invariant count * rate + ticks == @ticks + frames_per_second * (at + 1)
+      invariant are_sums_of((x, y, z), @used + samples[..at + 1], ticks)
       invariant is_sum_over(x, ticks) and is_sum_over(y, ticks) and is_sum_over(z, ticks)
 
       ticks -= rate

@@ -231,12 +231,18 @@ spec fn Search.is_unsettled_at(self, now: Int) -> Bool {
 spec fn Search.is_in_order(self, steps: Int) -> Bool {
   @spans.low_summed <= @searched
     and @last_end <= @searched
-    and lag <= @reported_until
+    and @has_follower_in_step()
     and (if @best is some(best) {
       best.fit.is_a_span() and best.start < best.fit.end <= min(@searched, steps)
     })
+}
+
+spec fn Search.has_follower_in_step(self) -> Bool {
+  lag <= @reported_until
     and (if @follower is some(follower) {
-      follower.last.end == @reported_until and follower.now == @followed - trail
+      follower.last.end == @reported_until
+        and follower.now == @followed - trail
+        and follower.now <= most_steps
     })
 }
 
@@ -272,6 +278,8 @@ fn Search.follow_knock(edit self, history: History, step: Size, clipped: [F32; n
 }
 
 inline fn Search.has_lost_track(self, posture: Posture, now: Size) -> Bool {
+  proved require now <= posture.steps < now + 64
+
   posture.turns().last_before(now) > @reported_until or now - @reported_until > longest_wait
 }
 
@@ -424,9 +432,7 @@ fn Search.settle_fit(
   along = dot(best.fit.millimeters, @line)
   if along.abs() < 0.8 * distance { @stop_following(visit) }
   @follow_up_to(history, now)
-  if edit @follower is some(follower) and follower.move_before(best.start) is some(travel) {
-    visit(@report(travel))
-  }
+  @give_move_before(best.start, visit)
 
   // The follower may have given this move already.
   if best.start + best.fit.end <= 2 * @reported_until { return }
@@ -439,10 +445,27 @@ fn Search.settle_fit(
     force: (8.0 * best.fit.shape.power).sqrt(),
   }
 
+  @give_fit(fit, rest, posture.noise[index_of<n>(0)], visit)
+}
+
+inline fn Search.give_move_before(edit self, start: Steps, visit: fn(Move)) {
+  proved require @has_follower_in_step()
+  claim @has_follower_in_step()
+
+  if edit @follower is some(follower) and follower.move_before(start) is some(travel) {
+    visit(@report(travel))
+  }
+}
+
+inline fn Search.give_fit(edit self, fit: Travel, rest: [F32; n], noise: F32, visit: fn(Move)) {
+  proved require @has_follower_in_step() and @reported_until <= fit.start < fit.end <= most_steps
+  proved require @follower is none or fit.end <= @followed - trail
+  claim @has_follower_in_step() and @followed <= max(old @followed, fit.end)
+
   if edit @follower is some(follower) {
     visit(@report(follower.weigh(fit) else return))
   } else {
-    @start_following(fit, rest, posture.noise[index_of<n>(0)])
+    @start_following(fit, rest, noise)
     visit(@report(fit))
   }
 }
@@ -456,9 +479,8 @@ fn Search.start_following(edit self, first: Travel, rest: [F32; n], noise: F32) 
 
 // The reckoning may have gone astray by now, so a fit that it was holding is taken on trust.
 fn Search.stop_following(edit self, visit: fn(Move)) {
-  proved require if @follower is some(follower) {
-    lag <= @reported_until and follower.last.end == @reported_until and follower.now <= most_steps
-  }
+  proved require @has_follower_in_step()
+  claim @has_follower_in_step() and @follower is none
 
   if @follower.take()?.held is some(fit) { visit(@report(fit)) }
 }

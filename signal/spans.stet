@@ -129,15 +129,15 @@ pub inline fn Spans.next_fit(
   require @low_summed <= first < end <= history.steps
   proved require expected.start <= first
   claim @low_summed <= end
-  claim if result is some(fit) {
-    first < fit.end and fit.end == @low_summed and fit.is_a_span()
-  }
+  claim if result is some(fit) { first < fit.end }
+  claim if result is some(fit) { fit.end == @low_summed and fit.is_a_span() }
 
   earliest = max(0, expected.start - most_overlap)
   least_moments = expected.least_millimeters * expected.least_millimeters * least_moments_per_square
   var step = first
   while step < end {
-    invariant first <= step and @low_summed <= step <= end
+    invariant first <= step
+    invariant @low_summed <= step <= end
     decreases end - step
 
     (hopeful, newest) = @scan(history, step, end, earliest, least_moments)
@@ -158,8 +158,10 @@ simd fn Spans.scan(
   earliest: Size,
   least_moments: F32,
 ) -> (u64, Place) {
-  proved require @low_summed <= first < end and earliest <= first
-  claim first < @low_summed <= end and have_begun(result.0, @low_summed - 1)
+  require first < end
+  proved require @low_summed <= first and earliest <= first
+  claim first < @low_summed
+  claim @low_summed <= end and have_begun(result.0, @low_summed - 1)
 
   var low = copy @low, step = max(@low_summed, max(earliest, first + 1 - longest_span))
   var newest: Place = step % longest_span, hopeful: u64 = 0
