@@ -1,6 +1,6 @@
 // The set that's being counted.
 import ../signal/filter { Axis }
-import ../signal/frames { Frames, SampleRate, duration_of, position_of, positions_keep_order }
+import ../signal/frames { Frames, SampleRate, duration_of, position_of }
 import ./events { Direction, Partial, Repetition, SetStart, SetSummary, Shortfall, Slowing }
 import ./home { Home, Return }
 import ./opening { Movement, Opening }
@@ -77,7 +77,7 @@ pub fn OpenSet.begin(
   }
 
   for at, movement in opening.movements {
-    invariant set.is_past(outbox) and set.away is none
+    // The next movement starts once the set so far has ended.
     invariant at == opening.movements.size or set.end <= opening.movements[at].cycle.out.start
     invariant set.repetitions == opening.movements[..at].count(each => each.is_full)
 
@@ -228,8 +228,6 @@ fn OpenSet.add_movement(edit self, movement: Movement, edit outbox: Outbox) {
   claim @is_past(outbox) and @end == movement.cycle.back.end
   claim @repetitions == old @repetitions + if movement.is_full { 1 } else { 0 }
 
-  proof positions_keep_order(@end, movement.cycle.back.end, @rate)
-
   cycle = movement.cycle
   if movement.is_full {
     @count(cycle, edit outbox)
@@ -254,9 +252,6 @@ fn OpenSet.count(edit self, cycle: Cycle, edit outbox: Outbox) {
     and added.start == cycle.out.start * @rate / 25
     and added.turn == cycle.out.end * @rate / 25
     and added.end == cycle.back.end * @rate / 25
-
-  proof positions_keep_order(@end, cycle.out.start, @rate)
-  proof positions_keep_order(cycle.out.start, cycle.back.end, @rate)
 
   (up, down) = match @first_move {
     :up => (cycle.out, cycle.back)

@@ -323,7 +323,6 @@ fn Opener.clearest(self, set: ChainSet) -> (ChainIndex, Clarity)? {
   var best: (ChainIndex, Clarity)? = none, left = set
   while left != 0 {
     invariant is_subset(left, set)
-    invariant if best is some((index, _)) { is_in(set, index) }
 
     index = take_first(edit left)
     clarity = @chains[index].clarity()
@@ -397,8 +396,6 @@ fn find_streak(cycles: [Cycle], edit streak: List<Cycle>) {
   streak.clear()
   var has_skipped = false
   for cycle in reverse cycles {
-    invariant are_all_alike(streak)
-
     if streak.all(other => are_alike(cycle, other)) {
       push_snugly(edit streak, cycle)
       continue
@@ -492,6 +489,8 @@ fn Chain.opening(self, needed: OpeningRepetitions) -> Opening? {
   }
 
   usual = Usual.of(@streak)
+
+  // The usual size is that of one of the streak's cycles, and they all measure up to each other.
   prove every cycle in @streak { usual.is_far_enough(cycle) }
 
   var movements = List<Movement>()

@@ -1,9 +1,7 @@
 // Follows the turning points and straight moves of every axis, and opens, counts and ends sets.
 import masks
 import ../signal/filter { Axis, Finding, Time, Turn }
-import ../signal/frames {
-  Frames, SampleRate, duration_of, frames_per_second, position_of, positions_keep_order,
-}
+import ../signal/frames { Frames, SampleRate, duration_of, frames_per_second, position_of }
 import ../signal/moves { Move, move_delay }
 import ./events { Event, Rest }
 import ./home { Home }
@@ -45,6 +43,7 @@ pub type Tracker {
   busy_until: Size = 0,
 }
   claim @opener.needed == @options.opening_repetitions
+  // Whatever may still count begins after all that has been counted.
   claim @outbox.counted_until <= position_of(@opener.announced_until, @rate)
   claim if @set is some(set) { set.end == @opener.announced_until and set.rate == @rate }
   claim if @waiting is some((opening, _)) { @set is none and may_begin(opening, @opener) }
@@ -295,7 +294,6 @@ fn Tracker.begin_set(edit self, opening: Opening, home: Home?) {
 
   if @sets_started > 0 { @outbox.add(:rest(@rest_until(opening.start()))) }
   @sets_started += 1
-  proof positions_keep_order(@opener.announced_until, opening.start(), @rate)
   set = OpenSet.begin(opening, home, @sets_started, @rate, @options, edit @outbox)
   @opener.mark_announced(set.end)
   @set = set

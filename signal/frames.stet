@@ -66,22 +66,18 @@ inline fn Framer.write_singly(edit self, samples: [Sample], edit track: [F32]) -
   for at, sample in samples {
     invariant 0 <= ticks < rate and count * rate + ticks == @ticks + frames_per_second * at
     invariant are_sums_of((x, y, z), @used + samples[..at], ticks)
-    invariant is_sum_over(x, ticks) and is_sum_over(y, ticks) and is_sum_over(z, ticks)
 
     x += frames_per_second * Int(sample.x)
     y += frames_per_second * Int(sample.y)
     z += frames_per_second * Int(sample.z)
     ticks += frames_per_second
     while ticks >= rate {
-      invariant 0 <= ticks < rate + frames_per_second
-      invariant count * rate + ticks == @ticks + frames_per_second * (at + 1)
       invariant are_sums_of((x, y, z), @used + samples[..at + 1], ticks)
       invariant is_sum_over(x, ticks) and is_sum_over(y, ticks) and is_sum_over(z, ticks)
 
       ticks -= rate
       (next_x, next_y, next_z) = (ticks * sample.x, ticks * sample.y, ticks * sample.z)
       frame = [F32(x - next_x) * share, F32(y - next_y) * share, F32(z - next_z) * share]
-      prove count < track.size / 4
       for k in 0..4 { track[4 * count + k] = frame[min(k, 2)] }
       (x, y, z) = (next_x, next_y, next_z)
       count += 1
@@ -175,9 +171,4 @@ pub fn position_of(frame: Frames, rate: SampleRate) -> Int { frame * rate / fram
 
 pub fn duration_of(frames: Frames) -> Duration {
   Duration.from_ms(frames * 1000 / frames_per_second)
-}
-
-pub proof fn positions_keep_order(earlier: Frames, later: Frames, rate: SampleRate) {
-  require earlier <= later
-  claim position_of(earlier, rate) <= position_of(later, rate)
 }

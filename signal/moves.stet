@@ -107,10 +107,9 @@ simd fn MoveFinder.search(
   claim @posture.steps == @history.steps and @steps() == (old self).steps()
 
   while @posture.steps < @history.steps {
-    invariant @history.steps == old @history.steps
-    invariant old @posture.steps <= @posture.steps <= @history.steps
+    // Between passes, both searches have caught up with the posture.
     invariant @lifts.is_at(@posture.steps, @history.steps)
-    invariant @level.is_at(@posture.steps, @history.steps)
+      and @level.is_at(@posture.steps, @history.steps)
 
     before = copy @posture
     @posture.add(edit @history, min(@history.steps - before.steps, longest_batch))
@@ -258,12 +257,7 @@ inline fn Search.follow_up_to(edit self, history: History, now: Size) {
   claim (@follower is none) == (old @follower is none) and (@follower is none or @followed == now)
 
   edit follower = @follower else return
-  for step in @followed..now {
-    invariant follower.last.end == @reported_until and follower.now == step - trail
-
-    follower.add(dot(history.parts<n>(step), @line), 0.0)
-  }
-
+  for step in @followed..now { follower.add(dot(history.parts<n>(step), @line), 0.0) }
   @followed = now
 }
 

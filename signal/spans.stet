@@ -136,8 +136,6 @@ pub inline fn Spans.next_fit(
   least_moments = expected.least_millimeters * expected.least_millimeters * least_moments_per_square
   var step = first
   while step < end {
-    invariant first <= step
-    invariant @low_summed <= step <= end
     decreases end - step
 
     (hopeful, newest) = @scan(history, step, end, earliest, least_moments)
