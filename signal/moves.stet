@@ -358,14 +358,20 @@ inline fn Search.settle(
     return false
   }
 
+  @give_ended_move(now, visit)
+  @follower?.is_under_way() else false
+}
+
+inline fn Search.give_ended_move(edit self, now: Size, visit: fn(Move)) {
+  proved require @has_follower_in_step()
+  claim @has_follower_in_step()
+
   if edit @follower is some(follower)
       and follower.has_way_back()
       and follower.ended_move(expects_fit: @best is not none and @best_since <= now)
         is some(travel) {
     visit(@report(travel))
   }
-
-  @follower?.is_under_way() else false
 }
 
 fn Search.finish(edit self, edit history: History, edit posture: Posture, visit: fn(Move)) {
@@ -491,6 +497,7 @@ fn Search.expect_more(edit self, move: Candidate<n>, distance: F32) {
 fn Search.report(edit self, travel: Travel) -> Move {
   // Each move starts once the last of its kind has ended.
   proved require lag <= @reported_until <= travel.start < travel.end <= most_steps + trail
+  claim @reported_until == travel.end
 
   @reported_until = travel.end
   var millimeters: [Measure; 4] = [0; 4]
