@@ -2,6 +2,8 @@
 
 ## Open questions
 - Does rule 8 reach turns? The ticket that brought it spells it out for lifts of 35 cm or more, and those are handled. A wide swing that stalls can still be lost, as it could before. README.md has the figures.
+- Should an opening of 2 still be offered? With it, one long, hard reach can start a set and count twice, against rule 5. It's kept, since apps may use it, and README.md warns of it.
+- Are rules 1, 3 and 6 to 8 meant without exception? Each fails for a few simulated people, and README.md has the figures. At 13 or 14 samples a second, a stricter limit all but stopped stillness starting a set, but lost 2 to 3% of real gentle sets, so it wasn't taken.
 
 ## Rules that must always hold
 1. A repetition counts only after I've moved all the way out and come back.

@@ -7,6 +7,7 @@ pub type SlowingPercent = Int where 1 <= it <= 1000
 
 pub data Options {
   // How many similar repetitions it takes to start a set. With fewer, more fidgeting gets through.
+  // With two, one long reach can be enough.
   opening_repetitions: OpeningRepetitions = 3,
   // A longer pause than this ends a set.
   least_rest: LeastRest = 6s,
