@@ -1,7 +1,9 @@
 // One exercise after another, with too little between them to be a rest.
+import random
 import ../simulation/wrist { Wrist }
-import ./exercises { Exercise, anyone_standing, perform }
-import ./helpers { events_of, tallies }
+import ./exercises { Exercise, anyone_standing, draw, perform }
+import ./helpers { events_of, summaries, tallies }
+import ./survey { Miss, check, misses }
 
 const curl = Exercise { out: 1.0, back: 1.5, degrees: 130.0 }
 const row = Exercise { out: 1.0, back: 1.3, forward: 0.45 }
@@ -32,4 +34,41 @@ test "curls just after a walk aren't part of the walk" {
   _ = perform(edit wrist, curl, 8)
   wrist.rest(2.0)
   expect tallies(events_of(wrist)).last() == (8, 0)
+}
+
+test "a level set that follows any set of turns is a set of its own" {
+  set_time_limit(300s)
+  expect misses(try_level_after_turns) == []
+}
+
+fn try_level_after_turns(seed: Int) {
+  var rng = random.stream(seed, 5), wrist = anyone_standing(seed, 10.0)
+  seconds = draw(edit rng, 0.8, 1.5)
+  turn = Exercise { out: seconds, back: seconds, degrees: draw(edit rng, 90.0, 140.0) }
+  _ = perform(edit wrist, turn, rng.between(3, 6))
+  check_follows(wrist, Exercise { ..row, forward: draw(edit rng, 0.35, 0.6) }, edit rng)
+}
+
+test "so is a set of wide turns that follows a walk" {
+  set_time_limit(300s)
+  expect misses(try_turns_after_a_walk) == []
+}
+
+fn try_turns_after_a_walk(seed: Int) {
+  var rng = random.stream(seed, 5), wrist = anyone_standing(seed, 10.0)
+  walk(edit wrist, rng.between(5, 12))
+  check_follows(wrist, Exercise { ..curl, degrees: draw(edit rng, 110.0, 140.0) }, edit rng)
+}
+
+// Until one whole movement has been seen, nothing shows that the exercise has changed. So the set
+// before may take the first.
+fn check_follows(before: Wrist, exercise: Exercise, edit rng: random.Rng) {
+  var wrist = before
+  wrist.rest(draw(edit rng, 1.0, 4.0))
+  performed = perform(edit wrist, exercise, 6)
+  wrist.rest(2.0)
+
+  last = summaries(events_of(wrist)).last() else fail Miss { expected: "a set" }
+  check(last.start > performed[0].start - wrist.rate, "a set of its own")
+  check(5 <= last.repetitions <= 6, "every repetition after the first")
 }
