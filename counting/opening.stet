@@ -5,7 +5,9 @@ import ../signal/frames { Frames, frames_per_second }
 import ../signal/moves { Measure, most_measure }
 import ./options { OpeningRepetitions }
 import ./pairing { Cycle, Gauge, Outward, lift_distance, stroke_gauge, tilt_between }
-import ./usual { Usual, Verdict, is_jolt, median_by, stays_far_enough }
+import ./usual {
+  Usual, Verdict, is_jolt, least_distance, most_straight_sway, median_by, stays_far_enough,
+}
 
 // Anything quicker is shaking or waving.
 const shortest_cycle = frames_per_second * 4 / 5
@@ -21,14 +23,12 @@ const least_lift = 50
 // About 10 cm. Vibration can be as strong as a lift, and fairly regular, but it goes nowhere.
 const least_lift_distance = 125_000
 
-// Straight moves open a set from 11 cm. Noise can look like a small, slow move, so those need 16.
-const least_distance = 110
+// Noise can look like a small, slow move, so those need 16 cm to open a set.
 const least_slow_distance = 160
 const slow_cycle = 4 * frames_per_second
 
-// A wrist that turns by more than about 14 degrees is counted by its strokes. So is a quick lift,
-// whose force is clear and whose distance isn't.
-const most_straight_sway = 250
+// A wrist that turns by more than `most_straight_sway` is counted by its strokes. So is a quick
+// lift, whose force is clear and whose distance isn't.
 const quick_lift = 32
 
 // Neither holds for a lift of over 30 cm that goes further than turning an arm could carry it.

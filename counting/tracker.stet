@@ -101,13 +101,10 @@ inline fn Tracker.add_turn(edit self, turn: Turn) {
 }
 
 inline fn Tracker.add_stroke(edit self, axis: Axis, stroke: Stroke) {
-  if not @pairers[Int(axis)][0].skim(stroke, @opener.announced_until) {
-    @pair(axis, :rising, stroke)
-  }
-
-  if not @pairers[Int(axis)][1].skim(stroke, @opener.announced_until) {
-    @pair(axis, :falling, stroke)
-  }
+  // An open set watches every cycle since its latest repetition.
+  since = @set?.repetition_end else @opener.announced_until
+  if not @pairers[Int(axis)][0].skim(stroke, since) { @pair(axis, :rising, stroke) }
+  if not @pairers[Int(axis)][1].skim(stroke, since) { @pair(axis, :falling, stroke) }
 }
 
 fn Tracker.pair(edit self, axis: Axis, outward: Outward, stroke: Stroke) {
@@ -242,6 +239,7 @@ inline fn Tracker.under_way(self, set: OpenSet) -> (Leg, Int)? {
 }
 
 fn Tracker.add_cycle(edit self, outward: Outward, cycle: Cycle) {
+  if edit @set is some(set) { set.watch(cycle) }
   if cycle.out.start < @opener.announced_until { return }
 
   if edit @set is some(set)

@@ -14,6 +14,10 @@ const longest_settling = 11
 // A set that's counted by its force is of turns if it sways by more than about 35 degrees.
 const least_turn_sway = 600
 
+// A straight movement goes at least 11 cm, and turns the wrist by no more than about 14 degrees.
+pub const least_distance = 110
+pub const most_straight_sway = 250
+
 pub fn is_jolt(cycle: Cycle) -> Bool {
   if cycle.moving_frames() <= longest_flick { return true }
 
@@ -93,6 +97,15 @@ pub fn Usual.judge(self, cycle: Cycle) -> Verdict {
 pub fn Usual.is_matched_by(self, out: Leg) -> Bool {
   @gauge is :force and out.sway * 4 >= @sway * 3 and out.swing * 4 >= @swing * 3
 }
+
+// Whether a cycle, on any axis, is plainly of some other exercise.
+pub fn Usual.is_unlike(self, cycle: Cycle) -> Bool {
+  if cycle.gauge is not :distance { return @is_too_wide(cycle.out) }
+  @is_turn() and cycle.swing() >= least_distance and cycle.out.sway <= most_straight_sway
+}
+
+// A set's axis can miss half of a brisk swing's sway, so its own turns may seem twice as wide.
+pub fn Usual.is_dwarfed_by(self, cycle: Cycle) -> Bool { @is_turn() and cycle.out.sway > 3 * @sway }
 
 // Whether a leg that never came back could have been part of this exercise.
 pub fn Usual.fits(self, leg: Leg) -> Bool {

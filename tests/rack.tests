@@ -28,7 +28,7 @@ test "lifting the bar off the rack loses no squat" {
 
 test "moving into or out of position by up to 10 cm changes no lift's count" {
   set_time_limit(300s)
-  expect misses(try_moving_into_position) == [199, 1129, 1399, 1787, 2753]
+  expect misses(try_moving_into_position) == [199, 1129, 1787, 2753]
 }
 
 fn try_moving_into_position(seed: Int) {

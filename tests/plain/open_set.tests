@@ -26,6 +26,12 @@ pub type OpenSet {
   // The frames at which its first movement began and its latest ended.
   start: Size,
   pub readonly end: Size,
+  // The frame at which its latest repetition ended, and whether some other exercise has been seen
+  // since.
+  repetition_end: Size = 0,
+  is_interrupted: Bool = false,
+  // The frame at which a turn that dwarfs the set's own last ended.
+  dwarfed_until: Size = 0,
   // The position at which its latest repetition began.
   repetition_start: Int = 0,
   repetitions: Int = 0,
@@ -89,10 +95,23 @@ pub fn OpenSet.is_on(self, axis: Axis, gauge: Gauge, outward: Outward) -> Bool {
   @usual.axis == axis and @usual.gauge == gauge and @outward == outward
 }
 
+// Takes every cycle, on any axis. The set's own axis sees pieces of another exercise too, and if
+// they were partials they would keep that exercise from ever opening a set.
+pub fn OpenSet.watch(edit self, cycle: Cycle) {
+  if cycle.out.start < @repetition_end { return }
+  if @usual.is_unlike(cycle) { @is_interrupted = true }
+  if @usual.is_dwarfed_by(cycle) { @dwarfed_until = max(@dwarfed_until, cycle.back.end) }
+}
+
+// A piece of a much wider turn can even seem full.
+fn OpenSet.is_piece_of_another(self, cycle: Cycle, verdict: Verdict) -> Bool {
+  (@is_interrupted and verdict is not :full) or cycle.out.start + cycle.out.end < 2 * @dwarfed_until
+}
+
 // Returns whether the cycle was part of this set.
 pub fn OpenSet.add_cycle(edit self, cycle: Cycle, trail: Trail, edit events: List<Event>) -> Bool {
   verdict = @usual.judge(cycle)
-  if verdict is :unrelated { return false }
+  if verdict is :unrelated or @is_piece_of_another(cycle, verdict) { return false }
 
   // The rest of a return can take the axis out and back again.
   if @return_so_far(trail)?.has_dipped == false { return true }
@@ -162,7 +181,7 @@ fn OpenSet.complete(edit self, cycle: Cycle, verdict: Verdict, edit events: List
 
 // While a turn is away, this is only some more of it.
 pub fn OpenSet.add_unreturned(edit self, leg: Leg, edit events: List<Event>) {
-  if @away is none and @is_continued_by(leg) {
+  if @away is none and not @is_interrupted and @is_continued_by(leg) {
     @report_partial(:no_return, leg.start, leg.end, edit events)
   }
 }
@@ -198,7 +217,7 @@ fn OpenSet.count(edit self, cycle: Cycle, edit events: List<Event>) {
   }
 
   events.push(:repetition(repetition))
-  @repetition_start = repetition.start
+  (@repetition_start, @repetition_end, @is_interrupted) = (repetition.start, cycle.back.end, false)
   @repetitions += 1
   @up += repetition.up
   @down += repetition.down

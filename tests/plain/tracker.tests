@@ -185,6 +185,7 @@ fn Tracker.under_way(self, set: OpenSet) -> (Leg, Int)? {
 }
 
 fn Tracker.add_cycle(edit self, outward: Outward, cycle: Cycle, edit events: List<Event>) {
+  if edit @set is some(set) { set.watch(cycle) }
   if cycle.out.start < @announced_until { return }
 
   if edit @set is some(set)
