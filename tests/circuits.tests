@@ -1,11 +1,13 @@
 // One exercise after another, with too little between them to be a rest.
 import random
+import reps { Options }
 import ../simulation/wrist { Wrist }
 import ./exercises { Exercise, anyone_standing, draw, perform }
-import ./helpers { events_of, summaries, tallies }
+import ./helpers { events_of, slowings, summaries, tallies }
 import ./survey { Miss, check, misses }
 
 const curl = Exercise { out: 1.0, back: 1.5, degrees: 130.0 }
+const squat = Exercise { out: 1.3, back: 1.1, meters: -0.45 }
 const row = Exercise { out: 1.0, back: 1.3, forward: 0.45 }
 
 // A straight arm swings in step, and then hangs again.
@@ -71,4 +73,40 @@ fn check_follows(before: Wrist, exercise: Exercise, edit rng: random.Rng) {
   last = summaries(events_of(wrist)).last() else fail Miss { expected: "a set" }
   check(last.start > performed[0].start - wrist.rate, "a set of its own")
   check(5 <= last.repetitions <= 6, "every repetition after the first")
+}
+
+test "with a long least rest, every set of a circuit is still counted" {
+  var wrist = anyone_standing(0, 10.0)
+  for exercise in [curl, squat, each(curl, row)] {
+    _ = perform(edit wrist, exercise, 8)
+    wrist.rest(2.0)
+  }
+
+  expect tallies(events_of(wrist, Options { least_rest: 1m })) == [(8, 0), (8, 0), (8, 0)]
+}
+
+test "a few quick swings between two sets of rows are counted" {
+  var wrist = Wrist { ..anyone_standing(1, 10.0), arm_meters: 0.55 }
+  for (exercise, count) in [
+    (row, 5),
+    (Exercise { out: 0.5, back: 0.5, degrees: 160.0 }, 3),
+    (row, 5),
+  ] {
+    _ = perform(edit wrist, exercise, count)
+    wrist.rest(1.0)
+  }
+
+  expect tallies(events_of(wrist)) == [(5, 0), (3, 0), (5, 0)]
+}
+
+test "a set that follows another at once is told when it slows" {
+  var wrist = anyone_standing(0, 10.0)
+  wrist.squats(5)
+  wrist.rest(2.0)
+  wrist.curls(6)
+  wrist.curls(4, up: 1.5, down: 2.2)
+  wrist.rest(2.0)
+
+  found = slowings(events_of(wrist, Options { least_rest: 1m }))
+  expect found.map(slowing => (slowing.set, slowing.repetition)) == [(2, 7)]
 }
