@@ -1,9 +1,9 @@
 // One exercise after another, with too little between them to be a rest.
 import random
-import reps { Options }
+import reps { Counter, Options }
 import ../simulation/wrist { Wrist }
 import ./exercises { Exercise, anyone_standing, draw, perform }
-import ./helpers { events_of, slowings, summaries, tallies }
+import ./helpers { events_of, slowings, starts, summaries, tallies }
 import ./survey { Miss, check, misses }
 
 const curl = Exercise { out: 1.0, back: 1.5, degrees: 130.0 }
@@ -109,4 +109,26 @@ test "a set that follows another at once is told when it slows" {
 
   found = slowings(events_of(wrist, Options { least_rest: 1m }))
   expect found.map(slowing => (slowing.set, slowing.repetition)) == [(2, 7)]
+}
+
+test "each set of any circuit is counted as it happens, whatever the least rest" {
+  set_time_limit(300s)
+  expect misses(try_a_circuit) == []
+}
+
+fn try_a_circuit(seed: Int) {
+  var rng = random.stream(seed, 5), wrist = anyone_standing(seed, 10.0)
+  var counter = Counter(wrist.rate, Options { least_rest: [6s, 20s, 1m, 1h][rng.below(4)] })
+  var kind = rng.below(3), done = 0, pushed: Size = 0
+  for _ in 0..4 {
+    kind = (kind + rng.between(1, 2)) % 3
+    count = rng.between(3, 6)
+    _ = perform(edit wrist, [curl, squat, row][kind], count)
+    wrist.rest(draw(edit rng, 2.0, 8.0))
+
+    events = counter.push(wrist.samples[pushed..])
+    (done, pushed) = (done + count, wrist.samples.size)
+    check(starts(events).size == 1, "a set for each exercise")
+    check(counter.repetitions == done, "every repetition before the next exercise")
+  }
 }
