@@ -32,5 +32,5 @@
 - Partials keep a set open. Outside a set they aren't reported. Nor are they between some other exercise and the set's next repetition. That's a much wider turn, or a straight movement in a set of turns.
 - A turn doesn't count if it sets off during one that's three times as wide as the set's.
 - A repetition is slow by its own time, including any hold, or by that time and the pause before it. A set's opening repetitions are never slow.
-- An exercise that looks different starts a new set even with no rest. That set is announced once the first has ended, with its repetitions so far.
+- An exercise that looks different starts a new set even with no rest. If it's a much wider turn, or another kind of straight movement, the first set ends as soon as it's ready to open. Otherwise the first ends as it would if `least_rest` were at most 6 seconds.
 - There's no rest before the first set or after the last.

@@ -24,6 +24,10 @@ const most_beating_rate = quickest_tremor + 2
 const most_beat_force = 80
 const longest_beat = 16
 
+// The parts of a movement that stalls can look like a set of their own, until that movement comes
+// back. So a set that's ready waits this long for the open one, unless it's plainly different.
+const longest_wait = 6 * frames_per_second
+
 pub type Tracker {
   rate: SampleRate,
   options: Options,
@@ -145,7 +149,7 @@ fn Tracker.add_outcome(edit self, axis: Axis, gauge: Gauge, outward: Outward, ou
 
       // This may be a stall that was too gentle to follow, whose parts mustn't open another set.
       if gauge is :distance and set.is_continued_by(leg) {
-        @busy_until = max(@busy_until, leg.end + @rest_frames)
+        @busy_until = max(@busy_until, leg.end + min(@rest_frames, longest_wait))
         @opener.clear()
       }
     }
@@ -174,7 +178,9 @@ fn Tracker.may_be_beat(self, cycle: Cycle) -> Bool {
 // This is the only step that runs where a batch happens to end. So `now` may decide whether a set
 // has ended, but must leave no other trace: the next finding has to meet the same state either way.
 pub inline fn Tracker.pass_time(edit self, now: Int) {
-  if @set is some(set) and now > set.end + @rest_frames { @end_overdue_sets(now) }
+  if @set is some(set) and now > set.end + min(@rest_frames, longest_wait) {
+    @end_overdue_sets(now)
+  }
 }
 
 fn Tracker.end_overdue_sets(edit self, now: Int) {
@@ -221,7 +227,8 @@ fn Tracker.deadline(self, set: OpenSet) -> Int {
   is_straight = set.usual.gauge is :distance
   delay = if is_straight { move_delay } else { 0 }
   busy_until = if is_straight { @busy_until } else { set.last_chance() else 0 }
-  deadline = max(set.end + @rest_frames, busy_until)
+  is_followed = @rest_frames > longest_wait and @opener.opening() is not none
+  deadline = max(set.end + if is_followed { longest_wait } else { @rest_frames }, busy_until)
   (out, last_chance) = @under_way(set) else return deadline + delay
   if out.start > deadline or not set.is_continued_by(out) { return deadline + delay }
   max(deadline, last_chance) + delay
@@ -251,7 +258,11 @@ fn Tracker.add_cycle(edit self, outward: Outward, cycle: Cycle) {
 
   // The opener also listens during a set, in case another exercise follows it with no rest.
   if not @is_dip(cycle) { @opener.add(outward, cycle) }
-  if @set is none { @try_to_begin_set() }
+  if @set is none { @try_to_begin_set() } else if @has_changed_exercise() { @end_set() }
+}
+
+fn Tracker.has_changed_exercise(self) -> Bool {
+  @set is some(set) and @opener.opening() is some(next) and set.usual.gives_way_to(next.usual)
 }
 
 // Other axes see the dips of a turn that hasn't come back, and mustn't make a set of them.

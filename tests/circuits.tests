@@ -2,8 +2,8 @@
 import random
 import reps { Counter, Options }
 import ../simulation/wrist { Wrist }
-import ./exercises { Exercise, anyone_standing, draw, perform }
-import ./helpers { events_of, slowings, starts, summaries, tallies }
+import ./exercises { Exercise, Stall, anyone_standing, draw, perform }
+import ./helpers { counts, events_of, slowings, starts, summaries, tallies }
 import ./survey { Miss, check, misses }
 
 const curl = Exercise { out: 1.0, back: 1.5, degrees: 130.0 }
@@ -131,4 +131,28 @@ fn try_a_circuit(seed: Int) {
     check(starts(events).size == 1, "a set for each exercise")
     check(counter.repetitions == done, "every repetition before the next exercise")
   }
+}
+
+test "the parts of lifts or rows that stall aren't another exercise" {
+  (steady, opening_repetitions) = (each(squat, row), each(2, 3))
+  stall = Stall { share: 0.5, seconds: 0.7, finish: 0.9 }
+  stalling = Exercise { ..steady, out: 0.9, out_stall: stall, back: 0.9, back_stall: stall }
+  var wrist = anyone_standing(each(0..20), 10.0)
+  for (exercise, count) in [(steady, 4), (stalling, 2), (steady, 2)] {
+    _ = perform(edit wrist, exercise, count)
+  }
+
+  wrist.rest(2.0)
+  expect counts(wrist, Options { opening_repetitions }) == [8]
+}
+
+test "a smaller exercise after a larger one doesn't wait out a long least rest" {
+  var wrist = anyone_standing(each(0..20), 10.0)
+  wrist.squats(4)
+  wrist.rest(2.0)
+  wrist.curls(6, degrees: 45.0)
+  wrist.rest(2.0)
+  wrist.squats(4)
+  wrist.rest(2.0)
+  expect counts(wrist, Options { least_rest: 1h }) == [4, 6, 4]
 }

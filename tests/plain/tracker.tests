@@ -22,6 +22,10 @@ const most_beating_rate = quickest_tremor + 2
 const most_beat_force = 80
 const longest_beat = 16
 
+// The parts of a movement that stalls can look like a set of their own, until that movement comes
+// back. So a set that's ready waits this long for the open one, unless it's plainly different.
+const longest_wait = 6 * frames_per_second
+
 pub type Tracker {
   rate: SampleRate,
   options: Options,
@@ -126,7 +130,7 @@ fn Tracker.add_outcome(
 
       // This may be a stall that was too gentle to follow, whose parts mustn't open another set.
       if gauge is :distance and set.is_continued_by(leg) {
-        @busy_until = max(@busy_until, leg.end + @rest_frames)
+        @busy_until = max(@busy_until, leg.end + min(@rest_frames, longest_wait))
         @opener.clear()
       }
     }
@@ -167,7 +171,8 @@ fn Tracker.deadline(self, set: OpenSet) -> Int {
   is_straight = set.usual.gauge is :distance
   delay = if is_straight { move_delay } else { 0 }
   busy_until = if is_straight { @busy_until } else { set.last_chance() else 0 }
-  deadline = max(set.end + @rest_frames, busy_until)
+  is_followed = @rest_frames > longest_wait and @opener.opening() is not none
+  deadline = max(set.end + if is_followed { longest_wait } else { @rest_frames }, busy_until)
   (out, last_chance) = @under_way(set) else return deadline + delay
   if out.start > deadline or not set.is_continued_by(out) { return deadline + delay }
   max(deadline, last_chance) + delay
@@ -197,7 +202,15 @@ fn Tracker.add_cycle(edit self, outward: Outward, cycle: Cycle, edit events: Lis
 
   // The opener also listens during a set, in case another exercise follows it with no rest.
   if not @is_dip(cycle) { @opener.add(outward, cycle) }
-  if @set is none { @try_to_begin_set(edit events) }
+  if @set is none {
+    @try_to_begin_set(edit events)
+  } else if @has_changed_exercise() {
+    @end_set(edit events)
+  }
+}
+
+fn Tracker.has_changed_exercise(self) -> Bool {
+  @set is some(set) and @opener.opening() is some(next) and set.usual.gives_way_to(next.usual)
 }
 
 // Other axes see the dips of a turn that hasn't come back, and mustn't make a set of them.

@@ -13,6 +13,9 @@ const longest_settling = 11
 // A set that's counted by its force is of turns if it sways by more than about 35 degrees.
 const least_turn_sway = 600
 
+// A level push tilts the reading, but hardly ever by a right angle.
+const most_level_sway = 1400
+
 // A straight movement goes at least 11 cm, and turns the wrist by no more than about 14 degrees.
 pub const least_distance = 110
 pub const most_straight_sway = 250
@@ -65,6 +68,14 @@ pub fn Usual.is_unlike(self, cycle: Cycle) -> Bool {
   if cycle.gauge is not :distance { return @is_too_wide(cycle.out) }
   @is_turn() and cycle.swing() >= least_distance and cycle.out.sway <= most_straight_sway
 }
+
+// Whether a set like `next` can't be the parts of one of these repetitions.
+pub fn Usual.gives_way_to(self, next: Usual) -> Bool {
+  if next.gauge is :distance { return @is_turn() or @is_level() != next.is_level() }
+  next.sway > if @is_level() { most_level_sway } else { @sway * 3 / 2 + 500 }
+}
+
+fn Usual.is_level(self) -> Bool { @gauge is :distance and @axis is not :vertical }
 
 // A set's axis can miss half of a brisk swing's sway, so its own turns may seem twice as wide.
 pub fn Usual.is_dwarfed_by(self, cycle: Cycle) -> Bool { @is_turn() and cycle.out.sway > 3 * @sway }
