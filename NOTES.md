@@ -29,7 +29,7 @@
 - A set of turns has a home, which is where the wrist rested before it, or else where it turns around. A turn that rests short of home counts when it gets there, and ends then. A set isn't announced until the last turn of its opening is home.
 - While a turn is out, smaller movements along its way are its dips, and don't open another set.
 - In a set of turns, a jerk of under half a second that turns less than 60% of the usual way isn't reported, since a brisk swing starts and stops with one.
-- Partials keep a set open. Outside a set they aren't reported. Nor are they between some other exercise and the set's next repetition. That's a much wider turn, or a straight movement in a set of turns.
+- Partials keep a set open. Outside a set they aren't reported. Nor are they between some other exercise and the set's next repetition. That's a much wider turn, or a level movement in a set of turns.
 - A turn doesn't count if it sets off during one that's three times as wide as the set's.
 - A repetition is slow by its own time, including any hold, or by that time and the pause before it. A set's opening repetitions are never slow.
 - An exercise that looks different starts a new set even with no rest. If it's a much wider turn, or another kind of straight movement, the first set ends as soon as it's ready to open. Otherwise the first ends as it would if `least_rest` were at most 6 seconds.

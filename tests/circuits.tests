@@ -146,6 +146,21 @@ test "the parts of lifts or rows that stall aren't another exercise" {
   expect counts(wrist, Options { opening_repetitions }) == [8]
 }
 
+// The stalled ones may be partials, but they keep the set open.
+test "nor are curls that stall" {
+  steady = Exercise { ..curl, out: 1.5, back: 1.0, pause: 0.5 }
+  out_stall = Stall { share: 0.5, seconds: 0.7, finish: 1.05 }
+  back_stall = Stall { ..out_stall, finish: 0.7 }
+  stalling = Exercise { ..steady, out: 1.05, out_stall, back: 0.7, back_stall }
+  var wrist = anyone_standing(each(0..30), 10.0)
+  for (exercise, count) in [(steady, 4), (stalling, 2), (steady, 2)] {
+    _ = perform(edit wrist, exercise, count)
+  }
+
+  wrist.rest(2.0)
+  expect counts(wrist) is [count] and 6 <= count <= 8
+}
+
 test "a smaller exercise after a larger one doesn't wait out a long least rest" {
   var wrist = anyone_standing(each(0..20), 10.0)
   wrist.squats(4)

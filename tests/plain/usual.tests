@@ -65,8 +65,12 @@ pub fn Usual.is_matched_by(self, out: Leg) -> Bool {
 
 // Whether a cycle, on any axis, is plainly of some other exercise.
 pub fn Usual.is_unlike(self, cycle: Cycle) -> Bool {
-  if cycle.gauge is not :distance { return @is_too_wide(cycle.out) }
-  @is_turn() and cycle.swing() >= least_distance and cycle.out.sway <= most_straight_sway
+  // A set that's counted by its force sees too little of its own sway to go by.
+  if cycle.gauge is not :distance { return @gauge is not :force and @is_too_wide(cycle.out) }
+
+  // A wide turn carries the wrist up and down, so only a level movement shows anything.
+  is_straight = cycle.swing() >= least_distance and cycle.out.sway <= most_straight_sway
+  @is_turn() and is_straight and cycle.axis is not :vertical
 }
 
 // Whether a set like `next` can't be the parts of one of these repetitions.
@@ -78,7 +82,9 @@ pub fn Usual.gives_way_to(self, next: Usual) -> Bool {
 fn Usual.is_level(self) -> Bool { @gauge is :distance and @axis is not :vertical }
 
 // A set's axis can miss half of a brisk swing's sway, so its own turns may seem twice as wide.
-pub fn Usual.is_dwarfed_by(self, cycle: Cycle) -> Bool { @is_turn() and cycle.out.sway > 3 * @sway }
+pub fn Usual.is_dwarfed_by(self, cycle: Cycle) -> Bool {
+  @gauge is :tilt and cycle.out.sway > 3 * @sway
+}
 
 // Whether a leg that never came back could have been part of this exercise.
 pub fn Usual.fits(self, leg: Leg) -> Bool {
