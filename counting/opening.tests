@@ -52,3 +52,12 @@ test "endless fidgeting needs no more memory" {
 
   expect opener.chains[0].cycles.size == 17
 }
+
+test "nor does it with the longest rest" {
+  var opener = Opener(needed: 3, rest_frames: 90_000)
+  for i in 0..200 {
+    opener.add(:rising, cycle_at(50 * i, [300, 600, 1200][i % 3]))
+  }
+
+  expect opener.chains[0].cycles.size == 17
+}
