@@ -142,6 +142,8 @@ pub type Opener {
   latest_start: Frames = 0,
   latest_end: Frames = 0,
 }
+  // Only the size of an opening decides how much is remembered, and so how long a cycle takes.
+  claim every chain in @chains { chain.cycles.size <= 3 * @needed + 8 }
   claim every index in 0..chain_count { is_in(@used, index) == (@chains[index].cycles.size > 0) }
   claim every chain in @chains {
     every cycle in chain.cycles { cycle.out.start >= @announced_until }
