@@ -34,6 +34,9 @@ const quick_lift = 32
 // Neither holds for a lift of over 30 cm that goes further than turning an arm could carry it.
 const long_lift = 300
 
+// About this many of the quickest cycles fit in a set's wait for the last one to end.
+const most_waiting = 7
+
 pub data Movement { cycle: Cycle, is_full: Bool }
 
 // The movements that a set begins with, in order. The first is a full one.
@@ -186,7 +189,7 @@ inline fn Chain.add(
   edit spare: List<Cycle>,
 ) {
   proved require is_substantial(cycle)
-  claim @cycles.size > 0
+  claim 0 < @cycles.size <= max(old @cycles.size, 3 * needed + most_waiting + 1)
   claim every kept in @cycles { kept == cycle or (old @cycles).has(kept) }
 
   // A pairer's cycles don't overlap. Testing that here means that no count has to rest on it.
@@ -195,7 +198,7 @@ inline fn Chain.add(
   }
 
   // There's room for an uneven opening, after all that fits in the wait for the last set to end.
-  if @cycles.size > 3 * needed + rest_frames / shortest_cycle { @cycles.remove(0) }
+  if @cycles.size > 3 * needed + most_waiting { @cycles.remove(0) }
   push_snugly(edit @cycles, cycle)
 
   // One lesser movement doesn't end a streak, which may go on after it.

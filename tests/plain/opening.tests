@@ -31,6 +31,9 @@ const quick_lift = 32
 // Neither holds for a lift of over 30 cm that goes further than turning an arm could carry it.
 const long_lift = 300
 
+// About this many of the quickest cycles fit in a set's wait for the last one to end.
+const most_waiting = 7
+
 pub data Movement { cycle: Cycle, is_full: Bool }
 
 // The movements that a set begins with, in order. The first is a full one.
@@ -79,7 +82,7 @@ pub fn Opener.add(edit self, outward: Outward, cycle: Cycle) {
   }
 
   // There's room for an uneven opening, after all that fits in the wait for the last set to end.
-  if chain.cycles.size > 3 * @needed + @rest_frames / shortest_cycle { chain.cycles.remove(0) }
+  if chain.cycles.size > 3 * @needed + most_waiting { chain.cycles.remove(0) }
   chain.cycles.push(cycle)
 
   // One lesser movement doesn't end a streak, which may go on after it.
