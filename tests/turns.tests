@@ -1,7 +1,9 @@
 // Steady turns at an ordinary pace, of a forearm or a straight arm.
+import random
 import ../simulation/wrist { Wrist }
-import ./exercises { Exercise, anyone_standing, perform }
-import ./helpers { events_of, starts, tallies }
+import ./exercises { Exercise, Performed, anyone_standing, draw, perform }
+import ./helpers { events_of, repetitions, starts, tallies }
+import ./survey { check, misses }
 
 test "raises of a straight arm are counted from the bottom" {
   var wrist = Wrist { ..anyone_standing(20, 10.0), arm_meters: 0.6 }
@@ -11,4 +13,34 @@ test "raises of a straight arm are counted from the bottom" {
   events = events_of(wrist)
   expect tallies(events) == [(8, 0)]
   expect starts(events)[0].first_move is :up
+}
+
+// Where each holds the arm at first, how long that arm is, and the least and most that it turns.
+table Kind  | posture: F64 | arm_meters: F64 | least: F64 | most: F64 {
+  curl      | 10.0         | 0.28            | 90.0       | 140.0
+  raise     | 5.0          | 0.6             | 70.0       | 100.0
+  pushdown  | 100.0        | 0.28            | -70.0      | -100.0
+  extension | 180.0        | 0.28            | -80.0      | -120.0
+}
+
+test "steady turns are all counted from where they rest, whichever way the watch faces" {
+  set_time_limit(300s)
+  expect misses(try_steady_turns) == []
+}
+
+fn try_steady_turns(seed: Int) {
+  kind = Kind.all[seed % Kind.all.size]
+  var rng = random.stream(seed, 5)
+  var wrist = Wrist { ..anyone_standing(seed, kind.posture), arm_meters: kind.arm_meters }
+  (out, back) = (draw(edit rng, 0.9, 1.5), draw(edit rng, 0.9, 1.5))
+  (degrees, pause) = (draw(edit rng, kind.least, kind.most), max(0.0, draw(edit rng, -1.0, 1.0)))
+  performed = perform(edit wrist, Exercise { out, back, pause, degrees }, rng.between(3, 8))
+  wrist.rest(8.0)
+
+  events = events_of(wrist)
+  check(tallies(events) == [(performed.size, 0)], "every repetition and no partial")
+  for index, repetition in repetitions(events) {
+    Performed { start, far, .. } = performed[index]
+    check(repetition.start < (start + far) / 2, "a start near the true one")
+  }
 }
