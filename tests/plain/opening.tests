@@ -13,6 +13,9 @@ const shortest_cycle = frames_per_second * 4 / 5
 const least_wide_sway = 1400
 const shortest_swing = 16
 
+// A turn is brisk if it's out and back within this many frames.
+const longest_brisk_cycle = 30
+
 // The smallest movements that can open a set: a turn of about 12 degrees, or a very slow squat.
 const least_turn = 200
 const least_lift = 50
@@ -137,12 +140,12 @@ fn Opener.clearest_opening(self, chains: [Chain]) -> Opening? {
   openings.min_by(Opening.start)
 }
 
-// An axis may see flung swings only from their far ends, half a cycle late. It can't be the one to
+// An axis may see a set's turns only from their far ends, half a cycle late. It can't be the one to
 // count on, however clear it is.
 fn Opener.latest_true_start(self, chains: [Chain]) -> Int {
   ready = chains.filter(chain => @live_streak(chain) >= @needed)
   if ready.max_by(Chain.clarity) is some(lead)
-      and lead.streak[0].is_flung()
+      and shows_start(lead.streak[0])
       and lead.opening(@needed) is some(opening) {
     out = opening.movements[0].cycle.out
     return out.end - out.frames() / 3
@@ -157,6 +160,12 @@ fn Opener.live_streak(self, chain: Chain) -> Int {
   // A straight move is found late, so its chain may still be about to see the latest cycle.
   now = if chain.gauge is :distance { @latest_start } else { @latest_end }
   if now - newest.back.end > @rest_frames { 0 } else { chain.streak.size }
+}
+
+// Whether its axis can be trusted to show where a set begins. A brisk turn that doesn't read as
+// flung has only been seen in part, and straight moves are found on all their axes at once.
+fn shows_start(cycle: Cycle) -> Bool {
+  cycle.is_flung() or (cycle.gauge is not :distance and cycle.frames() > longest_brisk_cycle)
 }
 
 fn could_be_exercise(cycle: Cycle) -> Bool {
