@@ -44,3 +44,12 @@ fn try_steady_turns(seed: Int) {
     check(repetition.start < (start + far) / 2, "a start near the true one")
   }
 }
+
+test "a pause of five seconds doesn't end a set of slow curls" {
+  var wrist = anyone_standing(0, 10.0)
+  wrist.curls(5, up: 2.0, down: 2.0)
+  wrist.rest(5.0)
+  wrist.curls(2, up: 2.0, down: 2.0)
+  wrist.rest(8.0)
+  expect tallies(events_of(wrist)) == [(7, 0)]
+}
