@@ -1,8 +1,9 @@
 // Steady turns at an ordinary pace, of a forearm or a straight arm.
 import random
+import reps { Options }
 import ../simulation/wrist { Wrist }
 import ./exercises { Exercise, Performed, anyone_standing, draw, perform }
-import ./helpers { events_of, repetitions, starts, tallies }
+import ./helpers { counts, events_of, repetitions, starts, tallies }
 import ./survey { check, misses }
 
 test "raises of a straight arm are counted from the bottom" {
@@ -52,4 +53,24 @@ test "a pause of five seconds doesn't end a set of slow curls" {
   wrist.curls(2, up: 2.0, down: 2.0)
   wrist.rest(8.0)
   expect tallies(events_of(wrist)) == [(7, 0)]
+}
+
+test "only a pause that's longer than the least rest ends a set of turns, at any pace" {
+  set_time_limit(300s)
+  expect misses(try_a_pause) == []
+}
+
+fn try_a_pause(seed: Int) {
+  kind = Kind.all[seed % Kind.all.size]
+  var rng = random.stream(seed, 5)
+  var wrist = Wrist { ..anyone_standing(seed, kind.posture), arm_meters: kind.arm_meters }
+  (seconds, degrees) = (draw(edit rng, 1.2, 2.5), draw(edit rng, kind.least, kind.most))
+  (least_rest, is_longer) = ([2s, 6s][rng.below(2)], rng.chance(0.5))
+  for _ in 0..2 {
+    _ = perform(edit wrist, Exercise { out: seconds, back: seconds, degrees }, 3)
+    wrist.rest(least_rest.float_seconds() + if is_longer { 1.0 } else { -1.0 })
+  }
+
+  expected: List<Int> = if is_longer { [3, 3] } else { [6] }
+  check(counts(wrist, Options { least_rest }) == expected, "a new set only after a rest")
 }
