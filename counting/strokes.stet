@@ -1,6 +1,6 @@
 // Joins each axis's turning points into strokes. A stroke is a movement in one direction.
 import ../signal/filter { Axis, Level, Point, Trends, Turn }
-import ../signal/frames { frames_per_second }
+import ../signal/frames { Frames, frames_per_second }
 
 // A smaller change of level than this is noise.
 const least_swing = 40
@@ -64,6 +64,11 @@ pub inline fn StrokeFinder.stroke_to(self, axis: Axis, end: Point) -> Stroke {
   from = @starts[@start_sets[Int(axis)]]
   if end.frame < from.frame { panic("turns come in order") }
   Stroke { from, to: end }
+}
+
+// The frame since which an axis has been rising or falling, if it is.
+pub fn StrokeFinder.moving_since(self, axis: Axis) -> Frames? {
+  if @trends.on(axis) is not :flat { @starts[@start_sets[Int(axis)]].frame } else { none }
 }
 
 pub inline fn StrokeFinder.pass(edit self, turn: Turn) {

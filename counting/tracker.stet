@@ -9,7 +9,9 @@ import ./open_set { OpenSet }
 import ./opening { Opener, Opening }
 import ./options { Options }
 import ./outbox { Outbox }
-import ./pairing { Cycle, Gauge, Leg, MovePairer, Outcome, Outward, Pairer, stroke_gauge }
+import ./pairing {
+  Cycle, Gauge, Leg, MovePairer, Outcome, Outward, Pairer, longest_cycle, stroke_gauge,
+}
 import ./strokes { Stroke, StrokeFinder }
 import ./trail { Trail }
 
@@ -27,6 +29,9 @@ const longest_beat = 16
 // The parts of a movement that stalls can look like a set of their own, until that movement comes
 // back. So a set that's ready waits this long for the open one, unless it's plainly different.
 const longest_wait = 6 * frames_per_second
+
+// A set's axis may only see a slow turn this long after it began.
+const most_lag = frames_per_second
 
 pub type Tracker {
   rate: SampleRate,
@@ -222,16 +227,33 @@ const most_sets_in_hand = 2
 
 spec fn Tracker.sets_in_hand(self) -> Int { Int(@set is not none) + Int(not @opener.is_empty()) }
 
+// The frame by which the set's next movement has to set off.
+fn Tracker.latest_start(self, set: OpenSet) -> Int {
+  busy_until = if set.usual.gauge is :distance { @busy_until } else { set.last_chance() else 0 }
+  is_followed = @rest_frames > longest_wait and @opener.opening() is not none
+  max(set.end + if is_followed { longest_wait } else { @rest_frames }, busy_until)
+}
+
 // A repetition that set off in time gets a chance to come back.
 fn Tracker.deadline(self, set: OpenSet) -> Int {
-  is_straight = set.usual.gauge is :distance
-  delay = if is_straight { move_delay } else { 0 }
-  busy_until = if is_straight { @busy_until } else { set.last_chance() else 0 }
-  is_followed = @rest_frames > longest_wait and @opener.opening() is not none
-  deadline = max(set.end + if is_followed { longest_wait } else { @rest_frames }, busy_until)
-  (out, last_chance) = @under_way(set) else return deadline + delay
-  if out.start > deadline or not set.is_continued_by(out) { return deadline + delay }
-  max(deadline, last_chance) + delay
+  delay = if set.usual.gauge is :distance { move_delay } else { 0 }
+  latest = @latest_start(set)
+  if @under_way(set) is some((out, last_chance))
+      and @is_in_time(set, out)
+      and set.is_continued_by(out) {
+    return max(latest, last_chance) + delay
+  }
+
+  // A turn is no stroke until it stops, so one that began in time may yet be the set's.
+  latest + if set.usual.is_turn() and @is_turning_since(latest) { longest_cycle } else { delay }
+}
+
+fn Tracker.is_in_time(self, set: OpenSet, out: Leg) -> Bool {
+  out.start <= @latest_start(set) + if set.usual.is_turn() { most_lag } else { 0 }
+}
+
+fn Tracker.is_turning_since(self, frame: Int) -> Bool {
+  [Axis.x, :y, :z].any(axis => @finder.moving_since(axis) is some(start) and start <= frame)
 }
 
 // The set's movement that hasn't come back yet, and the last frame at which it still can.
@@ -323,7 +345,9 @@ fn Tracker.end_set(edit self) {
   claim if old @set is none { @set is none } else { @sets_in_hand() < (old self).sets_in_hand() }
 
   var set = @set.take() else return
-  if @under_way(set) is some((leg, _)) and not @may_be_tremor(set.usual.gauge, leg) {
+  if @under_way(set) is some((leg, _))
+      and @is_in_time(set, leg)
+      and not @may_be_tremor(set.usual.gauge, leg) {
     set.add_unreturned(leg, edit @outbox)
   }
 

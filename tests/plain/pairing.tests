@@ -6,7 +6,7 @@ import ./moves { Move }
 import ./strokes { Stroke }
 
 // A movement that hasn't come back after this long was a change of posture.
-const longest_cycle = 12 * frames_per_second
+pub const longest_cycle = 12 * frames_per_second
 
 // Two outward strokes that are this far apart may be separate movements.
 const least_pause = frames_per_second * 2 / 5

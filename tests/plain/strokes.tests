@@ -36,6 +36,11 @@ pub fn StrokeFinder.add(edit self, turn: Turn) -> Stroke? {
   if slope.change(@axis).abs() >= least_swing { slope } else { none }
 }
 
+// The frame since which the axis has been rising or falling, if it is.
+pub fn StrokeFinder.moving_since(self) -> Int? {
+  if @trend is not :flat { @trend_start.frame } else { none }
+}
+
 // The vertical axis shows force and not position. A lift is a push and then a brake, so it runs
 // from a peak on one side of gravity to a peak on the other. Easing off between two peaks on the
 // same side is only a pause.
