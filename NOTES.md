@@ -1,8 +1,10 @@
 # Notes
 
 ## Open questions
-- Does rule 8 reach turns? The ticket that brought it spells it out for lifts of 35 cm or more, and those are handled. A wide swing that stalls can still be lost, as it could before. README.md has the figures.
+- Does rule 8 reach turns? The ticket that brought it spells it out for lifts of 35 cm or more, and those are handled. A wide swing that stalls can still be lost, and so can an ordinary curl that stalls at the same place both ways. README.md has the figures.
 - Should an opening of 2 still be offered? With it, one long, hard reach can start a set and count twice, against rule 5. It's kept, since apps may use it, and README.md warns of it.
+- Should an app be able to name the exercise, or to end a set? With no rest between them, an accelerometer can't tell raises from half curls, or rows from the end of a walk, so the second set is merged or lost, against rule 6. Today the app can only finish the counter and make a new one.
+- Is it enough that a half-deep squat among a set's first three often turns the set upside down, against rule 6? Its distance is overestimated when it follows a full one at once. Curing that means retuning the fits, so it's only listed in README.md.
 - Are rules 1, 3 and 6 to 8 meant without exception? Each fails for a few simulated people, and README.md has the figures. At 13 or 14 samples a second, a stricter limit all but stopped stillness starting a set, but lost 2 to 3% of real gentle sets, so it wasn't taken.
 
 ## Rules that must always hold
@@ -29,6 +31,7 @@
 - A set of turns has a home, which is where the wrist rested before it, or else where it turns around. A turn that rests short of home counts when it gets there, and ends then. A set isn't announced until the last turn of its opening is home.
 - While a turn is out, smaller movements along its way are its dips, and don't open another set.
 - In a set of turns, a jerk of under half a second that turns less than 60% of the usual way isn't reported, since a brisk swing starts and stops with one.
+- A turn that has begun when `least_rest` runs out keeps a set of turns open, until it has been judged.
 - Partials keep a set open. Outside a set they aren't reported. Nor are they between some other exercise and the set's next repetition. That's a much wider turn, or a level movement in a set of turns.
 - A turn doesn't count if it sets off during one that's three times as wide as the set's.
 - A repetition is slow by its own time, including any hold, or by that time and the pause before it. A set's opening repetitions are never slow.
