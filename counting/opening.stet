@@ -123,6 +123,11 @@ proof fn subset_has(part: ChainSet, whole: ChainSet, index: ChainIndex) {
   claim is_in(whole, index) by bits
 }
 
+proof fn subset_grows(part: ChainSet, whole: ChainSet, index: ChainIndex, is_added: Bool) {
+  require is_subset(part, whole) and is_in(whole, index)
+  claim is_subset(part | (u16(is_added) << index), whole) by bits
+}
+
 inline fn take_first(edit set: ChainSet) -> ChainIndex {
   require set != 0
   claim is_in(old set, result) and set == old set & ~(u16(1) << result) and set < old set
@@ -316,8 +321,9 @@ inline fn Opener.those_of(self, set: ChainSet, test: fn(Chain) -> Bool) -> Chain
     prove is_in(set, index) and is_subset(left, set) by bits
     proof subset_has(set, @used, index)
     prove @chains[index].cycles.size > 0
-    those |= u16(test(@chains[index])) << index
-    prove is_subset(those, set) by bits
+    is_one = test(@chains[index])
+    proof subset_grows(those, set, index, is_one)
+    those |= u16(is_one) << index
   }
 
   those
