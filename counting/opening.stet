@@ -118,11 +118,6 @@ inline fn is_in(set: ChainSet, index: ChainIndex) -> Bool { (set >> index) & 1 =
 
 spec fn is_subset(part: ChainSet, whole: ChainSet) -> Bool { part & ~whole == 0 }
 
-proof fn subset_has(part: ChainSet, whole: ChainSet, index: ChainIndex) {
-  require is_subset(part, whole) and is_in(part, index)
-  claim is_in(whole, index) by bits
-}
-
 proof fn subset_grows(part: ChainSet, whole: ChainSet, index: ChainIndex, is_added: Bool) {
   require is_subset(part, whole) and is_in(whole, index)
   claim is_subset(part | (u16(is_added) << index), whole) by bits
@@ -318,9 +313,6 @@ inline fn Opener.those_of(self, set: ChainSet, test: fn(Chain) -> Bool) -> Chain
     invariant is_subset(left, set) and is_subset(those, set)
 
     index = take_first(edit left)
-    prove is_in(set, index) and is_subset(left, set) by bits
-    proof subset_has(set, @used, index)
-    prove @chains[index].cycles.size > 0
     is_one = test(@chains[index])
     proof subset_grows(those, set, index, is_one)
     those |= u16(is_one) << index
