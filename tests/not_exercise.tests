@@ -1,5 +1,6 @@
 import random
 import reps { Options }
+import ../simulation/wrist { Wrist }
 import ./helpers { counts, events_of, ready }
 import ./survey { check, misses }
 
@@ -31,6 +32,11 @@ test "one movement never starts a set" (seed: u32, degrees: u8, centimeters: i8,
   expect events_of(wrist) == []
 }
 
+// Its push and its brake each tilt the reading, and read like a turn.
+test "one long, hard reach starts no set, whatever the options" (options: Options) {
+  expect events_of(one_mixed_movement(144), options) == []
+}
+
 test "one turn or one lift starts no set, even if two would" {
   set_time_limit(300s)
   expect misses(try_one_turn_or_lift) == []
@@ -39,7 +45,7 @@ test "one turn or one lift starts no set, even if two would" {
 fn try_one_turn_or_lift(seed: Int) {
   var rng = random.stream(seed, 5)
   (degrees, meters) = (255.0 * rng.float(), 2.4 * rng.float() - 1.2)
-  if seed % 2 == 0 { try_once(seed, degrees, 0.0, 0.0) } else { try_once(seed, 0.0, meters, 0.0) }
+  try_once(if seed % 2 == 0 { once(seed, degrees, 0.0, 0.0) } else { once(seed, 0.0, meters, 0.0) })
 }
 
 // A hard level push tilts the reading, so the two ends of a long reach can read like two turns.
@@ -51,20 +57,25 @@ test "nor, as a rule, does one that goes any way and turns as it goes" {
   ]
 }
 
-fn try_one_mixed_movement(seed: Int) {
+fn try_one_mixed_movement(seed: Int) { try_once(one_mixed_movement(seed)) }
+
+fn one_mixed_movement(seed: Int) -> Wrist {
   var rng = random.stream(seed, 5)
   way = [160.0, 1.2, 1.2].map(most => most * (2.0 * rng.float() - 1.0) * F64(min(rng.below(3), 1)))
-  try_once(seed, way[0].abs(), way[1], way[2])
+  once(seed, way[0].abs(), way[1], way[2])
 }
 
-fn try_once(seed: Int, degrees: F64, meters: F64, forward: F64) {
+fn once(seed: Int, degrees: F64, meters: F64, forward: F64) -> Wrist {
   var wrist = ready(seed), rng = random.stream(seed, 6)
   seconds = 0.1 + 2.9 * rng.float()
   wrist.move(seconds, degrees, meters, forward)
   if rng.chance(0.5) { wrist.rest(2.0 * rng.float()) }
   wrist.move(seconds, -degrees, -meters, -forward)
   wrist.rest(10.0)
+  wrist
+}
 
+fn try_once(wrist: Wrist) {
   // With the usual opening of three, nobody is let off.
   expect events_of(wrist) == []
   check(events_of(wrist, eager) == [], "no event")
