@@ -23,13 +23,20 @@ test "a hard jolt that rings slowly isn't two brisk swings" {
   expect events_of(wrist, eager) == []
 }
 
-test "one movement never starts a set" (seed: u32, degrees: u8, centimeters: i8, pace: u8) {
+test "one movement never starts a set" (
+  seed: u32,
+  degrees: u8,
+  centimeters: i8,
+  pace: u8,
+  options: Options,
+) {
   var wrist = ready(seed)
   seconds = 0.1 + F64(pace) / 100.0
   wrist.move(seconds, F64(degrees), F64(centimeters) / 100.0)
   wrist.move(seconds, -F64(degrees), -F64(centimeters) / 100.0)
   wrist.rest(10.0)
   expect events_of(wrist) == []
+  expect events_of(wrist, options) == []
 }
 
 // Its push and its brake each tilt the reading, and read like a turn.
@@ -49,12 +56,9 @@ fn try_one_turn_or_lift(seed: Int) {
 }
 
 // A hard level push tilts the reading, so the two ends of a long reach can read like two turns.
-test "nor, as a rule, does one that goes any way and turns as it goes" {
+test "nor does one that goes any way and turns as it goes" {
   set_time_limit(300s)
-  expect misses(try_one_mixed_movement) == [
-    144, 230, 245, 410, 549, 640, 872, 1066, 1067, 1259, 1302, 1768, 1820, 1829, 1887, 1938, 2225,
-    2237, 2262, 2490, 2629, 2841, 2907, 2936,
-  ]
+  expect misses(try_one_mixed_movement) == []
 }
 
 fn try_one_mixed_movement(seed: Int) { try_once(one_mixed_movement(seed)) }
