@@ -2,7 +2,6 @@
 
 ## Open questions
 - Does rule 8 reach turns? The ticket that brought it spells it out for lifts of 35 cm or more, and those are handled. A wide swing that stalls can still be lost, and so can an ordinary curl that stalls at the same place both ways. README.md has the figures.
-- Should an opening of 2 still be offered? With it, one long, hard reach can start a set and count twice, against rule 5. It's kept, since apps may use it, and README.md warns of it.
 - Should an app be able to name the exercise, or to end a set? With no rest between them, an accelerometer can't tell raises from half curls, or rows from the end of a walk, so the second set is merged or lost, against rule 6. Today the app can only finish the counter and make a new one.
 - Is it enough that a half-deep squat among a set's first three often turns the set upside down, against rule 6? Its distance is overestimated when it follows a full one at once. Curing that means retuning the fits, so it's only listed in README.md.
 - Are rules 1, 3 and 6 to 8 meant without exception? Each fails for a few simulated people, and README.md has the figures. At 13 or 14 samples a second, a stricter limit all but stopped stillness starting a set, but lost 2 to 3% of real gentle sets, so it wasn't taken.
@@ -10,7 +9,7 @@
 ## Rules that must always hold
 1. A repetition counts only after I've moved all the way out and come back.
 2. A repetition that has been announced is never taken back.
-3. Keeping still never starts a set, and nor does a single jolt.
+3. Keeping still never starts a set, and nor does a single jolt or one movement, whatever the options.
 4. My counts and their sample positions are the same however the stream is split into batches.
 5. No movement of mine is counted twice.
 6. Every repetition of a steady set is counted, whichever way the watch faces, also when I lower slowly or move level. My fidgeting isn't.

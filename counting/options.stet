@@ -1,13 +1,12 @@
 import ./events { Direction }
 
-// With fewer than two, a single movement could start a set.
-pub type OpeningRepetitions = Int where 2 <= it <= 100
+// With fewer than three, a single movement could start a set. A hard reach reads like two turns.
+pub type OpeningRepetitions = Int where 3 <= it <= 100
 pub type LeastRest = Duration where 1s <= it <= 1h
 pub type SlowingPercent = Int where 1 <= it <= 1000
 
 pub data Options {
-  // How many similar repetitions it takes to start a set. With fewer, more fidgeting gets through.
-  // With two, one long reach can be enough.
+  // How many similar repetitions it takes to start a set. With more, less fidgeting gets through.
   opening_repetitions: OpeningRepetitions = 3,
   // A longer pause than this ends a set.
   least_rest: LeastRest = 6s,

@@ -134,7 +134,7 @@ fn try_a_circuit(seed: Int) {
 }
 
 test "the parts of lifts or rows that stall aren't another exercise" {
-  (steady, opening_repetitions) = (each(squat, row), each(2, 3))
+  (steady, opening_repetitions) = (each(squat, row), each(3, 4))
   stall = Stall { share: 0.5, seconds: 0.7, finish: 0.9 }
   stalling = Exercise { ..steady, out: 0.9, out_stall: stall, back: 0.9, back_stall: stall }
   var wrist = anyone_standing(each(0..20), 10.0)

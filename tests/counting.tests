@@ -1,4 +1,5 @@
 import reps { Counter, Options }
+import ../counting/options { OpeningRepetitions }
 import ../simulation/wrist { Wrist }
 import ./helpers { counts, events_of, is_near, ready, repetitions, starts, summaries, time_of }
 import ./survey { Miss, check, misses }
@@ -82,12 +83,19 @@ test "a stream that stops as the last repetition does still counts it" (seed: u3
   expect counts(wrist) == [3]
 }
 
-test "two repetitions are a set only if the options say so" {
-  var wrist = ready(1)
-  wrist.squats(2)
-  wrist.rest(1.0)
-  expect counts(wrist) == []
-  expect counts(wrist, Options { opening_repetitions: 2 }) == [2]
+test "a set takes just as many repetitions as the options say" {
+  (opening_repetitions, is_turn) = (each(3, 4, 100), each(false, true))
+  for count in [opening_repetitions - 1, opening_repetitions] {
+    var wrist = ready(1)
+    if is_turn { wrist.curls(count) } else { wrist.squats(count) }
+    wrist.rest(1.0)
+    found = counts(wrist, Options { opening_repetitions })
+    expect if count < opening_repetitions { found == [] } else { found == [count] }
+  }
+}
+
+test "an opening is 3 to 100 repetitions" {
+  expect [1, 2, 3, 100, 101].filter(count => OpeningRepetitions.of(count) is not none) == [3, 100]
 }
 
 test "a long pause separates two sets, and a short one doesn't" {

@@ -5,7 +5,7 @@ import ./helpers { counts, events_of, ready }
 import ./survey { check, misses }
 
 // The options under which a set starts most easily.
-const eager = Options { opening_repetitions: 2, least_rest: 1h }
+const eager = Options { opening_repetitions: 3, least_rest: 1h }
 
 test "a single jolt never starts a set" (seed: u32, strength: i16, length: u8, ringing: u8) {
   var wrist = ready(seed)
@@ -44,7 +44,7 @@ test "one long, hard reach starts no set, whatever the options" (options: Option
   expect events_of(one_mixed_movement(144), options) == []
 }
 
-test "one turn or one lift starts no set, even if two would" {
+test "one turn or one lift starts no set, even with the most eager options" {
   set_time_limit(300s)
   expect misses(try_one_turn_or_lift) == []
 }
@@ -80,7 +80,6 @@ fn once(seed: Int, degrees: F64, meters: F64, forward: F64) -> Wrist {
 }
 
 fn try_once(wrist: Wrist) {
-  // With the usual opening of three, nobody is let off.
   expect events_of(wrist) == []
   check(events_of(wrist, eager) == [], "no event")
 }

@@ -36,7 +36,7 @@ test "keeping still starts no set, however slow the sensor" {
 fn try_keeping_still(seed: Int) {
   var wrist = trembling(seed, fastest: 16)
   wrist.rest(60.0)
-  check(events_of(wrist, Options { opening_repetitions: 2 }) == [], "no event")
+  check(events_of(wrist, Options { opening_repetitions: 3 }) == [], "no event")
 }
 
 test "a faint tremor at 13 or 14 samples a second isn't a slow lift" {
@@ -48,7 +48,7 @@ test "nor does a single jolt on a slow sensor" (seed: u32, strength: i16, length
   wrist.rest(20.0)
   position = wrist.samples_in(F64(seed % 150) / 10.0)
   wrist.knock(position, F64(strength), seconds: 0.04 + F64(length) / 255.0)
-  expect events_of(wrist, Options { opening_repetitions: 2 }) == []
+  expect events_of(wrist, Options { opening_repetitions: 3 }) == []
 }
 
 test "a slow sensor still counts curls, and lifts and rows that aren't gentle" {

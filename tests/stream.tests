@@ -42,7 +42,7 @@ pub fn any_recording(seed: Int) -> Wrist {
 }
 
 pub fn any_options(seed: Int) -> Options {
-  Options { opening_repetitions: 2 + seed % 3, least_rest: [1s, 3s, 6s, 40s][seed / 3 % 4] }
+  Options { opening_repetitions: 3 + seed % 3, least_rest: [1s, 3s, 6s, 40s][seed / 3 % 4] }
 }
 
 test "any split gives the same events, and gives them by the same sample" (seed: u32) {
@@ -126,10 +126,10 @@ test "a fast sensor's events come by the same sample, in batches of any size" {
   set_time_limit(300s)
   var wrist = Wrist { rate: each(201, 374, 375, 400, 401, 833, 6400, 99_999, 100_000) }
   wrist.rest(1.5)
-  wrist.curls(3, up: 0.8, down: 0.8)
+  wrist.curls(4, up: 0.8, down: 0.8)
   wrist.rest(2.0)
-  wrist.squats(2)
-  options = Options { opening_repetitions: 2, least_rest: 1s }
+  wrist.squats(3)
+  options = Options { opening_repetitions: 3, least_rest: 1s }
 
   // Each event, with how many samples it took when they came one at a time.
   var single = Counter(wrist.rate, options), heard = List<(Int, Event)>()
@@ -138,7 +138,7 @@ test "a fast sensor's events come by the same sample, in batches of any size" {
   }
 
   last_events = single.finish()
-  expect tallies(heard.map(((_, event)) => event) + last_events) == [(3, 0), (2, 0)]
+  expect tallies(heard.map(((_, event)) => event) + last_events) == [(4, 0), (3, 0)]
 
   var rng = random.new(wrist.rate)
   for largest in [3, 40, wrist.rate / 10, 3 * wrist.rate] {
@@ -158,9 +158,9 @@ test "wherever a stream stops, finishing gives up the samples and events that we
   set_time_limit(300s)
   var wrist = Wrist { rate: each(10, 50, 100) }
   wrist.rest(1.5)
-  wrist.curls(3, up: 0.8, down: 0.8)
+  wrist.curls(4, up: 0.8, down: 0.8)
   wrist.rest(2.0)
-  options = Options { opening_repetitions: 2, least_rest: 1s }
+  options = Options { opening_repetitions: 3, least_rest: 1s }
 
   for end in 0..=wrist.samples.size {
     var single = Counter(wrist.rate, options), plain = PlainCounter(wrist.rate, options)
