@@ -62,6 +62,19 @@ fn try_turns_after_a_walk(seed: Int) {
   check_follows(wrist, Exercise { ..curl, degrees: draw(edit rng, 110.0, 140.0) }, edit rng)
 }
 
+test "the jerk that ends brisk swings isn't the first of the leaning presses that follow" {
+  expect try_presses_after_swings(each(1, 13, 17, 35)) succeeds
+}
+
+fn try_presses_after_swings(seed: Int) {
+  var wrist = Wrist { ..anyone_standing(seed, 5.0), arm_meters: 0.55 }
+  _ = perform(edit wrist, Exercise { out: 0.5, back: 0.5, degrees: 160.0 }, 8)
+  wrist.rest(2.0)
+  _ = perform(edit wrist, Exercise { out: 1.0, back: 1.3, degrees: 25.0, meters: 0.5 }, 8)
+  wrist.rest(8.0)
+  check(tallies(events_of(wrist)) == [(8, 0), (8, 0)], "two sets of 8, and no partial")
+}
+
 // Until one whole movement has been seen, nothing shows that the exercise has changed. So the set
 // before may take the first.
 fn check_follows(before: Wrist, exercise: Exercise, edit rng: random.Rng) {
