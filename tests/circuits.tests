@@ -66,6 +66,12 @@ test "the jerk that ends brisk swings isn't the first of the leaning presses tha
   expect try_presses_after_swings(each(1, 13, 17, 35)) succeeds
 }
 
+// The rest are mostly taken for partial swings. At commit 20e40df, 72 of these people were wrong.
+test "leaning presses just after brisk swings are a set of their own, for most people" {
+  set_time_limit(300s)
+  expect misses(try_presses_after_swings, people: 300).size <= 72
+}
+
 fn try_presses_after_swings(seed: Int) {
   var wrist = Wrist { ..anyone_standing(seed, 5.0), arm_meters: 0.55 }
   _ = perform(edit wrist, Exercise { out: 0.5, back: 0.5, degrees: 160.0 }, 8)

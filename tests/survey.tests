@@ -15,9 +15,9 @@ pub fn check(holds: Bool, expected: Str) fails Miss {
 }
 
 // The seeds for which a trial fails.
-pub fn misses(trial: fn(Int) fails Miss) -> List<Int> {
+pub fn misses(trial: fn(Int) fails Miss, people: Int = surveyed) -> List<Int> {
   var missed = List<Int>()
-  for seed in 0..surveyed {
+  for seed in 0..people {
     trial(seed) catch _ { missed.push(seed) }
   }
 
