@@ -530,7 +530,9 @@ fn Chain.opening(self, needed: OpeningRepetitions) -> Opening? {
 
 // Such a cycle is most likely a move into position, paired with the first stroke of the set.
 fn Chain.is_late_to_return(self, cycle: Cycle) -> Bool {
-  not cycle.is_flung() and @streak.all(other => frames_away(cycle) * 2 > frames_away(other) * 3)
+  // Swings are uneven, but the jerk that ends them isn't one of a gentler set that follows.
+  is_swing = cycle.is_flung() and @streak.any(Cycle.is_flung)
+  not is_swing and @streak.all(other => frames_away(cycle) * 2 > frames_away(other) * 3)
 }
 
 fn frames_away(cycle: Cycle) -> Int { cycle.back.start - cycle.out.start }

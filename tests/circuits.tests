@@ -69,7 +69,7 @@ test "the jerk that ends brisk swings isn't the first of the leaning presses tha
 // The rest are mostly taken for partial swings. At commit 20e40df, 72 of these people were wrong.
 test "leaning presses just after brisk swings are a set of their own, for most people" {
   set_time_limit(300s)
-  expect misses(try_presses_after_swings, people: 300).size <= 72
+  expect misses(try_presses_after_swings, people: 300).size == 51
 }
 
 fn try_presses_after_swings(seed: Int) {
