@@ -1,9 +1,10 @@
 // A shallow movement among a set's first three is judged as it would be later in the set.
+import random
 import reps { Direction }
 import ../simulation/wrist { Style, Wrist }
-import ./exercises { Exercise, perform, standing }
+import ./exercises { Exercise, anyone_standing, draw, perform, standing }
 import ./helpers { events_of, partials, starts, tallies }
-import ./survey { Miss, check }
+import ./survey { Miss, check, misses }
 
 const squat = Exercise { out: 1.4, back: 1.1, meters: -0.5 }
 
@@ -15,6 +16,28 @@ test "a shallow second squat is a partial, and the set is the right way up" {
 test "a shallow first squat doesn't count" {
   wrist = standing(each(Style.all), is_noisy: false)
   expect try_nine(wrist, squat, shallow: 0, share: 0.5, :down) succeeds
+}
+
+test "a shallow squat, bench press or row among the first three spoils nothing, for anyone" {
+  set_time_limit(300s)
+  expect misses(try_a_shallow_straight_movement) == []
+}
+
+fn try_a_shallow_straight_movement(seed: Int) {
+  var rng = random.stream(seed, 5)
+  (out, back) = (draw(edit rng, 1.0, 1.6), draw(edit rng, 1.0, 1.6))
+  tempo = Exercise { out, back, pause: max(0.0, draw(edit rng, -1.0, 1.0)) }
+  way = draw(edit rng, 0.4, 0.7) * if rng.chance(0.5) { 1.0 } else { -1.0 }
+  is_lift = rng.chance(0.5)
+  exercise = if is_lift {
+    Exercise { ..tempo, meters: way }
+  } else {
+    Exercise { ..tempo, forward: way }
+  }
+
+  first_move: Direction = if exercise.meters < 0.0 { :down } else { :up }
+  wrist = anyone_standing(seed, 180.0 * rng.float())
+  try_nine(wrist, exercise, shallow: seed % 3, share: draw(edit rng, 0.4, 0.5), first_move)
 }
 
 // Nine movements, of which the one at index `shallow` only goes a share of the way.
