@@ -5,7 +5,7 @@ import ./frames { Frames }
 import ./history { History, Steps, index_of, most_steps, part_of }
 import ./posture { Posture, Times, dot_of, longest_batch }
 import ./rows { Quad, all_four, greater }
-import ./spans { Expected, Fit, Spans, dot, frames_per_step, square_of }
+import ./spans { Expected, Fit, Spans, dot, frames_per_step, millimeters_per_moment, square_of }
 
 // A span is taken to be a move once no better one has ended for this many steps.
 const patience = 5
@@ -33,10 +33,19 @@ const longest_wait = 160
 const most_sway: F32 = 500.0
 const most_lean: F32 = 2.5
 
+// Over more than about 8 seconds, an error in gravity would outweigh a trip. The history holds this
+// many steps, however far a batch has run ahead.
+const longest_trip = 105
+
 // That's 1,000 km, which no wrist comes near. Only a reckoning that had run wild could.
 pub const most_measure = 1_000_000_000
 
 pub type Measure = Int where -most_measure <= it <= most_measure
+
+// A move and the one before it, if they're taken to go out and come back. A fit can be half as long
+// again as its move when the next follows at once, but this is seldom off by a tenth. It has the
+// frame at which the first began, and how far the second had to go.
+pub data Trip { start: Frames, millimeters: [Measure; 4] }
 
 // A move runs between two frames. A level one has a distance on x, y and z, and a lift has one on
 // the vertical axis. `sway` is roughly how far the wrist turned, in thousandths of a radian, and
@@ -49,6 +58,7 @@ pub data Move {
   sway: Measure,
   force: Measure = 0,
   is_short: Bool = false,
+  trip: Trip? = none,
 } where start <= end
 
 // A move that's being followed is `under_way` at each step until it's settled.
@@ -194,8 +204,14 @@ fn Turning.of(mean: [F32; 3], mean_length: F32, rest: [F32; 3]) -> Turning {
 // overlap with the last move.
 data Candidate<n> { fit: Fit<n>, start: Size, rest: Quad }
 
-// What a move takes from the latest fit. `heading` is a unit vector along the follower's line.
-data Manner<n> { heading: [F32; n] = [0.0; n], sway: F32 = 0.0, force: F32 = 0.0 }
+// What a move takes from the latest fit. `heading` is a unit vector along the follower's line, and
+// `rest` is the resting reading.
+data Manner<n> {
+  heading: [F32; n] = [0.0; n],
+  rest: [F32; n] = [0.0; n],
+  sway: F32 = 0.0,
+  force: F32 = 0.0,
+}
 
 // The search for one kind of move.
 type Search<n> {
@@ -214,7 +230,8 @@ type Search<n> {
   // The step that it has been given. Most followers are dropped before they have to catch up.
   followed: Size = 0,
   manner: Manner<n> = Manner<n> {},
-  // The step at which the last move that was reported ended.
+  // The steps at which the last move that was reported began and ended.
+  reported_from: Size = lag,
   reported_until: Size = lag,
 }
 
@@ -237,7 +254,7 @@ spec fn Search.is_in_order(self, steps: Int) -> Bool {
 }
 
 spec fn Search.has_follower_in_step(self) -> Bool {
-  lag <= @reported_until
+  lag <= @reported_from <= @reported_until
     and (if @follower is some(follower) {
       follower.last.end == @reported_until
         and follower.now == @followed - trail
@@ -348,21 +365,21 @@ inline fn Search.settle(
   if @follower_has_a_say() { @follow_up_to(history, now) }
   if (@best?.fit.end else now) + patience <= now {
     // The steps before this one may have been skipped.
-    if @has_lost_track(posture, now - 1) { @stop_following(visit) }
+    if @has_lost_track(posture, now - 1) { @stop_following(history, now, visit) }
     @settle_fit(now, edit history, edit posture, visit)
   }
 
   if @follower is none { return false }
   if @has_lost_track(posture, now) {
-    @stop_following(visit)
+    @stop_following(history, now, visit)
     return false
   }
 
-  @give_ended_move(now, visit)
+  @give_ended_move(history, now, visit)
   @follower?.is_under_way() else false
 }
 
-inline fn Search.give_ended_move(edit self, now: Size, visit: fn(Move)) {
+inline fn Search.give_ended_move(edit self, history: History, now: Size, visit: fn(Move)) {
   proved require @has_follower_in_step()
   claim @has_follower_in_step()
 
@@ -370,7 +387,7 @@ inline fn Search.give_ended_move(edit self, now: Size, visit: fn(Move)) {
       and follower.has_way_back()
       and follower.ended_move(expects_fit: @best is not none and @best_since <= now)
         is some(travel) {
-    visit(@report(travel))
+    visit(@report(history, now, travel))
   }
 }
 
@@ -391,7 +408,7 @@ fn Search.finish(edit self, edit history: History, edit posture: Posture, visit:
 
   @settle_fit(end, edit history, edit posture, visit)
   if edit @follower is some(follower) and follower.finish() is some(travel) {
-    visit(@report(travel))
+    visit(@report(history, end, travel))
   }
 }
 
@@ -415,7 +432,7 @@ fn Search.settle_fit(
   distance = square_of(best.fit.millimeters).sqrt()
   lift = if n == 1 { max(distance, @usual_at(best.fit.end) else 0.0) } else { 0.0 }
   if turning.aside > max(most_sway, most_lean * lift) {
-    @stop_following(visit)
+    @stop_following(history, now, visit)
     return
   }
 
@@ -430,9 +447,9 @@ fn Search.settle_fit(
 
   @expect_more(best, distance)
   along = dot(best.fit.millimeters, @line)
-  if along.abs() < 0.8 * distance { @stop_following(visit) }
+  if along.abs() < 0.8 * distance { @stop_following(history, now, visit) }
   @follow_up_to(history, now)
-  @give_move_before(best.start, visit)
+  @give_move_before(history, now, best.start, visit)
 
   // The follower may have given this move already.
   if best.start + best.fit.end <= 2 * @reported_until { return }
@@ -440,33 +457,48 @@ fn Search.settle_fit(
   fit = Travel { start: max(best.start, @reported_until), end: best.fit.end, millimeters: signed }
   @manner = Manner<n> {
     heading: toward([F32(0); n], best.fit.millimeters, 1.0 / signed),
+    rest,
     sway: max(turning.aside, turning.around),
     // A wave's height is the root of 8 times its mean square.
     force: (8.0 * best.fit.shape.power).sqrt(),
   }
 
-  @give_fit(fit, rest, posture.noise[index_of<n>(0)], visit)
+  @give_fit(history, now, fit, rest, posture.noise[index_of<n>(0)], visit)
 }
 
-inline fn Search.give_move_before(edit self, start: Steps, visit: fn(Move)) {
+inline fn Search.give_move_before(
+  edit self,
+  history: History,
+  now: Size,
+  start: Steps,
+  visit: fn(Move),
+) {
   proved require @has_follower_in_step()
   claim @has_follower_in_step()
 
   if edit @follower is some(follower) and follower.move_before(start) is some(travel) {
-    visit(@report(travel))
+    visit(@report(history, now, travel))
   }
 }
 
-inline fn Search.give_fit(edit self, fit: Travel, rest: [F32; n], noise: F32, visit: fn(Move)) {
+inline fn Search.give_fit(
+  edit self,
+  history: History,
+  now: Size,
+  fit: Travel,
+  rest: [F32; n],
+  noise: F32,
+  visit: fn(Move),
+) {
   proved require @has_follower_in_step() and @reported_until <= fit.start < fit.end <= most_steps
   proved require @follower is none or fit.end <= @followed - trail
   claim @has_follower_in_step() and @followed <= max(old @followed, fit.end)
 
   if edit @follower is some(follower) {
-    visit(@report(follower.weigh(fit) else return))
+    visit(@report(history, now, follower.weigh(fit) else return))
   } else {
     @start_following(fit, rest, noise)
-    visit(@report(fit))
+    visit(@report(history, now, fit))
   }
 }
 
@@ -478,11 +510,11 @@ fn Search.start_following(edit self, first: Travel, rest: [F32; n], noise: F32) 
 }
 
 // The reckoning may have gone astray by now, so a fit that it was holding is taken on trust.
-fn Search.stop_following(edit self, visit: fn(Move)) {
+fn Search.stop_following(edit self, history: History, now: Size, visit: fn(Move)) {
   proved require @has_follower_in_step()
   claim @has_follower_in_step() and @follower is none
 
-  if @follower.take()?.held is some(fit) { visit(@report(fit)) }
+  if @follower.take()?.held is some(fit) { visit(@report(history, now, fit)) }
 }
 
 fn Search.expect_more(edit self, move: Candidate<n>, distance: F32) {
@@ -494,25 +526,62 @@ fn Search.expect_more(edit self, move: Candidate<n>, distance: F32) {
   if usual is none and distance < least_example { (@usual_millimeters, @last_bend) = (none, 0.0) }
 }
 
-fn Search.report(edit self, travel: Travel) -> Move {
+fn Search.report(edit self, history: History, now: Size, travel: Travel) -> Move {
   // Each move starts once the last of its kind has ended.
-  proved require lag <= @reported_until <= travel.start < travel.end <= most_steps + trail
-  claim @reported_until == travel.end
+  proved require lag
+    <= @reported_from
+    <= @reported_until
+    <= travel.start
+    < travel.end
+    <= most_steps + trail
+  claim @reported_from == travel.start and @reported_until == travel.end
 
-  @reported_until = travel.end
-  var millimeters: [Measure; 4] = [0; 4]
-  for axis, part in @manner.heading {
-    millimeters[if n == 1 { 3 } else { axis }] = whole(part * travel.millimeters)
-  }
-
+  trip = @trip_with(history, min(now, history.steps), travel)
+  (@reported_from, @reported_until) = (travel.start, travel.end)
   Move {
     start: (travel.start - lag) * frames_per_step,
     end: (travel.end - 1 - lag) * frames_per_step,
-    millimeters,
+    millimeters: @manner.by_axis(travel.millimeters),
     sway: whole(@manner.sway),
     force: whole(@manner.force),
     is_short: travel.is_short,
+    trip,
   }
+}
+
+// Adds up the forces from the start of the last move to the end of this one. They are weighed by a
+// peak between the two, which gives the far end's distance whatever the speed is at either end.
+fn Search.trip_with(self, history: History, now: Size, travel: Travel) -> Trip? {
+  proved require lag
+    <= @reported_from
+    <= @reported_until
+    <= travel.start
+    < travel.end
+    <= most_steps + trail
+
+  (start, end) = (@reported_from, min(travel.end, now))
+  if start == @reported_until or now - start > longest_trip { return none }
+
+  far = 0.5 * F32(@reported_until + travel.start - 2 * start)
+  (size, rest) = (F32(end - start), dot(@manner.rest, @manner.heading))
+  var moment: F32 = 0.0
+  for step in start..end {
+    time = F32(step - start) + 0.5
+    force = dot(history.parts<n>(step), @manner.heading) - rest
+    moment += force * min(time * (size - far), (size - time) * far)
+  }
+
+  millimeters = @manner.by_axis(moment * millimeters_per_moment / size)
+  Trip { start: (start - lag) * frames_per_step, millimeters }
+}
+
+fn Manner.by_axis(self, distance: F32) -> [Measure; 4] {
+  var millimeters: [Measure; 4] = [0; 4]
+  for axis, part in @heading {
+    millimeters[if n == 1 { 3 } else { axis }] = whole(part * distance)
+  }
+
+  millimeters
 }
 
 // Nothing bounds the reckoning, so a stream that drove it wild mustn't be able to crash the app.

@@ -32,6 +32,25 @@ test "a slow move is found between two that are nine times as hard" {
   expect moves_of(wrist).map(move => move.millimeters[3].sign()) == [1, -1, 1]
 }
 
+test "a trip has its depth to within 15%, even between two deeper ones" {
+  var wrist = Wrist { style: each(Style.all) }
+  depths = [500, each(250, 500), 500]
+  wrist.rest(4.0)
+  for depth in depths {
+    wrist.squats(1, down: 1.4, up: 1.1, meters: F64(depth) / 1000.0)
+  }
+
+  wrist.rest(4.0)
+
+  moves = moves_of(wrist)
+  expect moves.size == 6 and moves[0].trip is none
+  for index, depth in depths {
+    trip = moves[2 * index + 1].trip else panic("a return ends a trip")
+    expect trip.start == moves[2 * index].start
+    expect (trip.millimeters[3] - depth).abs() * 100 <= depth * 15
+  }
+}
+
 test "a still wrist makes no moves" (seed: u32) {
   var wrist = Wrist.anyone(seed)
   wrist.rest(20.0)

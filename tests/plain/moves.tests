@@ -1,6 +1,6 @@
 // Finds straight moves, in which the wrist goes somewhere without turning, and measures them.
 import ./follower { Follower, Travel, trail }
-import ./spans { Expected, Fit, Spans, dot, frames_per_step, square_of }
+import ./spans { Expected, Fit, Spans, dot, frames_per_step, millimeters_per_moment, square_of }
 
 // A span is taken to be a move once no better one has ended for this many steps.
 const patience = 5
@@ -41,6 +41,13 @@ const new_posture: F32 = 200.0
 const most_sway: F32 = 500.0
 const most_lean: F32 = 2.5
 
+// Over more than about 8 seconds, an error in gravity would outweigh a trip.
+const longest_trip = 105
+
+// A move and the one before it, if they're taken to go out and come back. It has the frame at which
+// the first began, and how far the second had to go.
+pub data Trip { start: Size, millimeters: [Int; 4] }
+
 // A move runs between two frames. A level one has a distance on x, y and z, and a lift has one on
 // the vertical axis. `sway` is roughly how far the wrist turned, in thousandths of a radian, and
 // `force` is from its hardest push to its hardest braking, in thousandths of g. A short move is
@@ -52,6 +59,7 @@ pub data Move {
   sway: Int,
   force: Int = 0,
   is_short: Bool = false,
+  trip: Trip? = none,
 } where start <= end
 
 pub type MoveFinder {
@@ -134,11 +142,17 @@ data Mean<n> { reading: [F32; n] = [0.0; n], steps: Int = 0 }
 data Candidate<n> { fit: Fit<n>, start: Int, end: Int, turning: Turning, rest: [F32; n] }
 
 // What a move takes from the latest fit. `heading` is a unit vector along the follower's line.
-data Manner<n> { heading: [F32; n] = [0.0; n], sway: F32 = 0.0, force: F32 = 0.0 }
+data Manner<n> {
+  heading: [F32; n] = [0.0; n],
+  rest: [F32; n] = [0.0; n],
+  sway: F32 = 0.0,
+  force: F32 = 0.0,
+}
 
 // The search for one kind of move.
 type Search<n> {
   spans: Spans<n> = Spans<n>.new(),
+  readings: List<[F32; n]> = [],
   // The readings since the wrist last stirred, and those from when it was last still for long
   // enough.
   still: Mean<n> = Mean<n> {},
@@ -156,12 +170,14 @@ type Search<n> {
   follower: Follower? = none,
   line: [F32; n] = [0.0; n],
   manner: Manner<n> = Manner<n> {},
-  // The step at which the last move that was reported ended.
+  // The steps at which the last move that was reported began and ended.
+  reported_from: Int = lag,
   reported_until: Int = lag,
 }
 
 inline fn Search.add(edit self, reading: [F32; n], clipped: [F32; n]) {
   @spans.add(@rest.reading, reading)
+  @readings.push(reading)
   if edit @follower is some(follower) { follower.add(dot(reading, @line), dot(clipped, @line)) }
 
   has_stirred = square_between(reading, @still.reading) > stillness * stillness
@@ -250,6 +266,7 @@ fn Search.settle_fit(edit self, visit: fn(Move)) {
   fit = Travel { start: max(best.start, @reported_until), end: best.end, millimeters: signed }
   @manner = Manner<n> {
     heading: toward([F32(0); n], best.fit.millimeters, 1.0 / signed),
+    rest: best.rest,
     sway: max(best.turning.aside, best.turning.around),
     // A wave's height is the root of 8 times its mean square.
     force: (8.0 * best.fit.shape.power).sqrt(),
@@ -290,20 +307,43 @@ fn Search.expect_more(edit self, move: Candidate<n>, distance: F32) {
 }
 
 fn Search.report(edit self, travel: Travel) -> Move {
-  @reported_until = travel.end
-  var millimeters = [0; 4]
-  for axis, part in @manner.heading {
-    millimeters[if n == 1 { 3 } else { axis }] = whole(part * travel.millimeters)
-  }
-
+  trip = @trip_with(travel)
+  (@reported_from, @reported_until) = (travel.start, travel.end)
   Move {
     start: (travel.start - lag) * frames_per_step,
     end: (travel.end - 1 - lag) * frames_per_step,
-    millimeters,
+    millimeters: @manner.by_axis(travel.millimeters),
     sway: whole(@manner.sway),
     force: whole(@manner.force),
     is_short: travel.is_short,
+    trip,
   }
+}
+
+// The forces of the two moves are weighed by a peak between them.
+fn Search.trip_with(self, travel: Travel) -> Trip? {
+  (start, end) = (@reported_from, min(travel.end, @readings.size))
+  if start == @reported_until or @readings.size - start > longest_trip { return none }
+
+  (size, far) = (F32(end - start), F32(@reported_until + travel.start - 2 * start) / 2.0)
+  var moment: F32 = 0.0
+  for index, reading in @readings[start..end] {
+    time = F32(index) + 0.5
+    force = dot(reading, @manner.heading) - dot(@manner.rest, @manner.heading)
+    moment += force * min(time * (size - far), (size - time) * far)
+  }
+
+  millimeters = @manner.by_axis(moment * millimeters_per_moment / size)
+  Trip { start: (start - lag) * frames_per_step, millimeters }
+}
+
+fn Manner.by_axis(self, distance: F32) -> [Int; 4] {
+  var millimeters = [0; 4]
+  for axis, part in @heading {
+    millimeters[if n == 1 { 3 } else { axis }] = whole(part * distance)
+  }
+
+  millimeters
 }
 
 fn whole(value: F32) -> Int { value.to_int() else panic("a move is finite") }
