@@ -15,6 +15,9 @@ const least_pause = frames_per_second * 2 / 5
 // a stall seems longer than it is.
 const longest_stall = 2 * frames_per_second
 
+// Two trips that are longer than this are too rough to compare.
+const longest_reckoning = 110
+
 // A reversal that's no longer than this is what's left of a knock.
 const longest_bump = frames_per_second / 4
 
@@ -56,8 +59,11 @@ pub type Cycle {
   pub readonly far: Point = Point { frame: 0, levels: [0; 4] },
   // How far the wrist had turned from where it began, at the finish.
   pub readonly drift: Measure = 0,
+  // How far two straight moves went as one trip, if that's known.
+  depth: Measure? = none,
 } where out.end <= back.start and out.swing > 0
   claim @out.swing > 0 and @back.swing > 0
+  claim if @depth is some(depth) { depth > 0 and @gauge is :distance }
   claim if @gauge is :distance {
     @back.swing * 100 >= @out.swing * 60
   } else if @axis is :vertical {
@@ -73,7 +79,7 @@ pub fn Cycle.frames(self) -> Frames { @back.end - @out.start }
 pub spec fn Cycle.ends_before(self, next: Cycle) -> Bool { @back.end <= next.out.start }
 
 pub fn Cycle.swing(self) -> Measure {
-  claim 0 < result <= max(@out.swing, @back.swing)
+  claim 0 < result <= (@depth else max(@out.swing, @back.swing))
 
   // The way back adds nothing to a turn, and at most a third to a straight movement.
   claim if @gauge is :tilt { result == @out.swing }
@@ -84,7 +90,7 @@ pub fn Cycle.swing(self) -> Measure {
     // A lift seems weaker than it is where it meets a standstill.
     :force => max(@out.swing, @back.swing)
     // Both legs measure the same way, but a long return can't make up for hardly going out.
-    :distance => min((@out.swing + @back.swing) / 2, @out.swing * 4 / 3)
+    :distance => min(@depth else ((@out.swing + @back.swing) / 2), @out.swing * 4 / 3)
   }
 }
 
@@ -377,8 +383,9 @@ pub type MovePairer {
   out: Leg? = none,
   // As much of the return as there has been.
   back: Leg? = none,
-  // How far the last cycle went.
-  last_swing: Measure = 0,
+  // The most that the way out can have been, going by trips and not by its fit.
+  at_most: Measure = most_measure,
+  last: Cycle? = none,
 }
   claim if @back is some(back) { @out is some(out) and out.end <= back.start }
 
@@ -388,7 +395,9 @@ pub fn MovePairer.new(axis: Axis, outward: Outward) -> MovePairer { MovePairer {
 pub fn MovePairer.add(edit self, move: Move) -> Outcome? {
   // It takes an earlier move out, and this one back. The next cycle needs a new move out.
   claim if result is some(:returned(cycle)) {
-    old @out == cycle.out
+    old @out is some(out)
+      and cycle.out == Leg { ..out, swing: cycle.out.swing }
+      and cycle.out.swing <= out.swing
       and @outward.sign * move.millimeters[Int(@axis)] < 0
       and cycle.back.end == move.end
       and @out is none
@@ -417,10 +426,11 @@ pub fn MovePairer.add(edit self, move: Move) -> Outcome? {
     panic("an axis's moves come in order")
   }
 
+  (at_least, at_most) = @bounds_of(move, outward) else (0, most_measure)
   leg = Leg {
     start: move.start,
     end: move.end,
-    swing: outward.abs(),
+    swing: max(outward.abs(), at_least),
     sway: move.sway,
     force: move.force,
   }
@@ -428,21 +438,24 @@ pub fn MovePairer.add(edit self, move: Move) -> Outcome? {
   if @out is some(out) and leg.end <= out.start + longest_cycle {
     if outward > 0 and @is_rest_of(out, leg) {
       @out = Leg { ..out, end: leg.end, swing: joined(out, leg) }
+      @at_most = most_measure
       return none
     }
 
     // A small move is noise, unless it's the rest of a return.
-    if leg.swing * 4 < out.swing and (outward > 0 or @back is none) { return none }
-    if outward < 0 { return @come_back(out, leg, move.is_short) }
+    is_small = leg.swing * 4 < min(out.swing, @at_most)
+    if is_small and (outward > 0 or @back is none) { return none }
+    if outward < 0 { return @come_back(out, leg, move) }
     if @back.take() is some(given_up) {
       @out = Leg { ..out, end: leg.end, swing: max(out.swing, leg.swing) }
+      @at_most = most_measure
       return :unreturned(given_up)
     }
   }
 
   abandoned = @out
   @out = if outward > 0 { leg } else { none }
-  @back = none
+  (@back, @at_most) = (none, at_most)
   abandoned.map(out => Outcome.unreturned(out))
 }
 
@@ -457,13 +470,13 @@ pub fn MovePairer.deadline(self) -> Int? { @out.map(out => out.start + longest_c
 
 // Two moves out are one that stalled, unless together they go far beyond the last cycle.
 fn MovePairer.is_rest_of(self, out: Leg, leg: Leg) -> Bool {
+  last = @last else return false
   @back is none
     and leg.start - out.end <= longest_stall
-    and (out.swing + leg.swing) * 2 <= @last_swing * 3
+    and (out.swing + leg.swing) * 2 <= max(last.out.swing, last.back.swing) * 3
 }
 
-// A distance is only an estimate, so 60% of it is enough, unless the move is known to be short.
-fn MovePairer.come_back(edit self, out: Leg, leg: Leg, is_short: Bool) -> Outcome? {
+fn MovePairer.come_back(edit self, out: Leg, leg: Leg, move: Move) -> Outcome? {
   proved require @out == out and (@back else out).end <= leg.start
 
   back = if @back is some(so_far) {
@@ -472,13 +485,57 @@ fn MovePairer.come_back(edit self, out: Leg, leg: Leg, is_short: Bool) -> Outcom
     leg
   }
 
-  if out.swing <= 0 or back.swing * 5 < out.swing * if is_short { 5 } else { 3 } {
+  // A knock or a tilt can throw a trip right off.
+  trip = @depth_since(out.start, move).map(depth => -depth)
+  depth = if (trip else 0) * 3 > max(0, min(out.swing, back.swing)) { trip } else { none }
+
+  // A distance is only an estimate, so 60% of it is enough, unless the move is known to be short.
+  way = if move.is_short { out.swing } else { @way_out(out, back, depth) }
+  if way <= 0 or back.swing * 5 < way * if move.is_short { 5 } else { 3 } {
     @back = back
     return none
   }
 
-  (@out, @back, @last_swing) = (none, none, max(out.swing, back.swing))
-  :returned(Cycle { axis: @axis, gauge: :distance, out, back })
+  cycle = Cycle { axis: @axis, gauge: :distance, out: Leg { ..out, swing: way }, back, depth }
+  (@out, @back, @last) = (none, none, cycle)
+  :returned(cycle)
+}
+
+// How far a return has to go. If it seems too short for the fit, the trips have their say.
+fn MovePairer.way_out(self, out: Leg, back: Leg, depth: Measure?) -> Measure {
+  claim result <= out.swing
+
+  if back.swing * 5 >= out.swing * 3 { return out.swing }
+
+  // A trip is deeper than a return that stops short.
+  is_whole = depth is some(known) and known <= back.swing and back.swing * 2 >= out.swing
+  min(@at_most, if is_whole { min(back.swing, out.swing) } else { out.swing })
+}
+
+// The least and the most that a move out can have gone. Its fit takes in the braking of a return
+// just before it, so a shallow one can seem full. But the trip of those two is a mean of both, in
+// which each is weighed by the other's time.
+fn MovePairer.bounds_of(self, move: Move, fit: Int) -> (Measure, Measure)? {
+  last = try @last
+  frames = move.end - last.back.start
+  if fit < 0 or not (0 < frames <= min(longest_reckoning, last.back.frames() * 7 / 2)) {
+    return none
+  }
+
+  (before, both) = (try last.depth, try @depth_since(last.back.start, move))
+  home = ((last.back.end + move.start) / 2 - last.back.start).clamp(1, frames)
+  likely = max(before / 4, both + (both - before) * (frames - home) / home)
+
+  // A fit that's far too long has also taken some of its return's push.
+  is_far_too_long = likely * 3 < before * 2 or fit > 2 * likely
+  most = if is_far_too_long { likely * 7 / 8 } else { likely * 5 / 4 + 20 }
+  (min(likely, before) * 3 / 4, min(most, most_measure))
+}
+
+// How far outward a move went, as the end of a trip that began at this frame.
+fn MovePairer.depth_since(self, start: Frames, move: Move) -> Measure? {
+  trip = try move.trip
+  if trip.start == start { @outward.sign * trip.millimeters[Int(@axis)] } else { none }
 }
 
 // Roughly the angle between two readings, in thousandths of a radian.

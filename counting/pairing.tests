@@ -1,4 +1,5 @@
 import random
+import ../signal/moves { Trip }
 
 // Pairs the strokes of a path that's given as (frame, level) corners. A level stretch is a pause.
 fn outcomes(path: [(Int, Int)], axis: Axis = :x, outward: Outward = :rising) -> List<Text> {
@@ -107,4 +108,26 @@ test "a lift may stall on its way out, or just before it's back" {
 
 test "two whole lifts the same way aren't one that stalled" {
   expect lift_outcomes([500, -500, 500, 500])[1..] == ["unreturned 40-60"]
+}
+
+// What becomes of a full lift and one more, whose fits and trips are given. Each move takes 30
+// frames.
+fn second_lift(out: (Int, Int), back: (Int, Int)) -> Cycle? {
+  var pairer = MovePairer(:vertical, :rising), last: Outcome? = none
+  for i, (fit, trip) in [(600, 0), (-600, -500), out, back] {
+    start = 30 * i
+    moved = Move { start, end: start + 30, millimeters: [0, 0, 0, fit], sway: 0 }
+    trip_so_far = Trip { start: max(0, start - 30), millimeters: [0, 0, 0, trip] }
+    last = pairer.add(Move { ..moved, trip: trip_so_far })
+  }
+
+  if last is some(:returned(cycle)) { cycle } else { none }
+}
+
+test "a shallow lift is paired and measured by its trips, though its way out seemed full" {
+  expect second_lift(out: (500, 350), back: (-160, -190))?.swing() == 190
+}
+
+test "but a full one that comes a third of the way back isn't" {
+  expect second_lift(out: (600, 500), back: (-200, -330)) is none
 }

@@ -134,7 +134,7 @@ pub fn Usual.fits(self, leg: Leg) -> Bool {
 
 // Racking the bar can be as forceful as a lift, and can measure over a quarter of a short one.
 fn Usual.is_racking(self, leg: Leg) -> Bool {
-  if @gauge is :distance { return leg.swing < @swing / 4 + 60 }
+  if @gauge is :distance { return leg.swing < @swing / 4 + 80 }
 
   // A leg takes half of a cycle's time, which makes its distance a quarter.
   not @is_turn()

@@ -333,7 +333,7 @@ inline fn Search.seek(
       start: max(@last_end, turns.last_before(first)),
       least_score: @best?.fit.shape.score else 0.0,
       // The edge of a move can look like one that's a fifth of its size.
-      least_millimeters: greater(least_millimeters, usual / 4.0),
+      least_millimeters: greater(least_millimeters, usual / 4.5),
       millimeters: usual,
       bend: @last_bend,
     }

@@ -203,7 +203,7 @@ inline fn Search.better_fit(edit self) -> Fit<n>? {
     room,
     least_score: @best?.fit.shape.score else 0.0,
     // The edge of a move can look like one that's a fifth of its size.
-    least_millimeters: max(least_millimeters, usual / 4.0),
+    least_millimeters: max(least_millimeters, usual / 4.5),
     millimeters: usual,
     bend: @last_bend,
   })

@@ -15,6 +15,9 @@ const least_pause = frames_per_second * 2 / 5
 // a stall seems longer than it is.
 const longest_stall = 2 * frames_per_second
 
+// Two trips that are longer than this are too rough to compare.
+const longest_reckoning = 110
+
 // A reversal that's no longer than this is what's left of a knock.
 const longest_bump = frames_per_second / 4
 
@@ -50,6 +53,8 @@ pub type Cycle {
   pub readonly far: Point = Point { frame: 0, levels: [0; 4] },
   // How far the wrist had turned from where it began, at the finish.
   pub readonly drift: Int = 0,
+  // How far two straight moves went as one trip, if that's known.
+  depth: Int? = none,
 } where out.end <= back.start
 
 pub fn Cycle.frames(self) -> Int { @back.end - @out.start }
@@ -60,7 +65,7 @@ pub fn Cycle.swing(self) -> Int {
     // A lift seems weaker than it is where it meets a standstill.
     :force => max(@out.swing, @back.swing)
     // Both legs measure the same way, but a long return can't make up for hardly going out.
-    :distance => min((@out.swing + @back.swing) / 2, @out.swing * 4 / 3)
+    :distance => min(@depth else ((@out.swing + @back.swing) / 2), @out.swing * 4 / 3)
   }
 }
 
@@ -267,8 +272,9 @@ pub type MovePairer {
   out: Leg? = none,
   // As much of the return as there has been.
   back: Leg? = none,
-  // How far the last cycle went.
-  last_swing: Int = 0,
+  // The most that the way out can have been, going by trips and not by its fit.
+  at_most: Int? = none,
+  last: Cycle? = none,
 }
 
 pub fn MovePairer.new(axis: Axis, outward: Outward) -> MovePairer { MovePairer { axis, outward } }
@@ -277,10 +283,11 @@ pub fn MovePairer.new(axis: Axis, outward: Outward) -> MovePairer { MovePairer {
 pub fn MovePairer.add(edit self, move: Move) -> Outcome? {
   outward = @outward.sign * move.millimeters[Int(@axis)]
   if outward == 0 { return none }
+  bounds = if outward > 0 { @bounds_of(move, outward) } else { none }
   leg = Leg {
     start: move.start,
     end: move.end,
-    swing: outward.abs(),
+    swing: max(outward.abs(), bounds?.least else 0),
     sway: move.sway,
     force: move.force,
   }
@@ -288,21 +295,23 @@ pub fn MovePairer.add(edit self, move: Move) -> Outcome? {
   if @out is some(out) and leg.end <= out.start + longest_cycle {
     if outward > 0 and @is_rest_of(out, leg) {
       @out = Leg { ..out, end: leg.end, swing: out.swing + leg.swing }
+      @at_most = none
       return none
     }
 
     // A small move is noise, unless it's the rest of a return.
-    if leg.swing * 4 < out.swing and (outward > 0 or @back is none) { return none }
-    if outward < 0 { return @come_back(out, leg, move.is_short) }
+    if leg.swing * 4 < @bounded(out.swing) and (outward > 0 or @back is none) { return none }
+    if outward < 0 { return @come_back(out, leg, move) }
     if @back.take() is some(given_up) {
       @out = Leg { ..out, end: leg.end, swing: max(out.swing, leg.swing) }
+      @at_most = none
       return :unreturned(given_up)
     }
   }
 
   abandoned = @out
   @out = if outward > 0 { leg } else { none }
-  @back = none
+  (@back, @at_most) = (none, bounds?.most)
   abandoned.map(out => Outcome.unreturned(out))
 }
 
@@ -312,26 +321,65 @@ pub fn MovePairer.deadline(self) -> Int? { @out.map(out => out.start + longest_c
 
 // Two moves out are one that stalled, unless together they go far beyond the last cycle.
 fn MovePairer.is_rest_of(self, out: Leg, leg: Leg) -> Bool {
+  last = @last else return false
   @back is none
     and leg.start - out.end <= longest_stall
-    and (out.swing + leg.swing) * 2 <= @last_swing * 3
+    and (out.swing + leg.swing) * 2 <= max(last.out.swing, last.back.swing) * 3
 }
 
 // A distance is only an estimate, so 60% of it is enough, unless the move is known to be short.
-fn MovePairer.come_back(edit self, out: Leg, leg: Leg, is_short: Bool) -> Outcome? {
+fn MovePairer.come_back(edit self, out: Leg, leg: Leg, move: Move) -> Outcome? {
   back = if @back is some(so_far) {
     Leg { ..leg, start: so_far.start, swing: so_far.swing + leg.swing }
   } else {
     leg
   }
 
-  if out.swing <= 0 or back.swing * 5 < out.swing * if is_short { 5 } else { 3 } {
+  // A knock or a tilt can throw a trip right off.
+  trip = -(@depth_since(out.start, move) else 0)
+  depth: Int? = if trip * 3 > min(out.swing, back.swing) { trip } else { none }
+
+  // If the return seems too short for the fit, the trips have their say.
+  var way = out.swing
+  if not move.is_short and back.swing * 5 < way * 3 {
+    if depth is some(known) and known <= back.swing and back.swing * 2 >= way { way = back.swing }
+    way = @bounded(way)
+  }
+
+  if way <= 0 or back.swing * 5 < way * if move.is_short { 5 } else { 3 } {
     @back = back
     return none
   }
 
-  (@out, @back, @last_swing) = (none, none, max(out.swing, back.swing))
-  :returned(Cycle { axis: @axis, gauge: :distance, out, back })
+  cycle = Cycle { axis: @axis, gauge: :distance, out: Leg { ..out, swing: way }, back, depth }
+  (@out, @back, @last) = (none, none, cycle)
+  :returned(cycle)
+}
+
+fn MovePairer.bounded(self, way: Int) -> Int { min(way, @at_most else way) }
+
+data Bounds { least: Int, most: Int }
+
+// The trip of the last return and this move is a mean of both, each weighed by the other's time.
+fn MovePairer.bounds_of(self, move: Move, fit: Int) -> Bounds? {
+  last = try @last
+  frames = move.end - last.back.start
+  if frames > longest_reckoning or frames * 2 > last.back.frames() * 7 { return none }
+
+  (before, both) = (try last.depth, try @depth_since(last.back.start, move))
+  home = (last.back.end + move.start) / 2
+  likely =
+    max(before / 4, both + (both - before) * (move.end - home) / max(1, home - last.back.start))
+  is_far_too_long = likely * 3 < before * 2 or fit > 2 * likely
+  Bounds {
+    least: min(likely, before) * 3 / 4,
+    most: if is_far_too_long { likely * 7 / 8 } else { likely * 5 / 4 + 20 },
+  }
+}
+
+fn MovePairer.depth_since(self, start: Int, move: Move) -> Int? {
+  trip = try move.trip
+  if trip.start == start { @outward.sign * trip.millimeters[Int(@axis)] } else { none }
 }
 
 // Roughly the angle between two readings, in thousandths of a radian.

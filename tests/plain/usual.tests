@@ -96,7 +96,7 @@ pub fn Usual.fits(self, leg: Leg) -> Bool {
 
 // Racking the bar can be as forceful as a lift, and can measure over a quarter of a short one.
 fn Usual.is_racking(self, leg: Leg) -> Bool {
-  if @gauge is :distance { return leg.swing < @swing / 4 + 60 }
+  if @gauge is :distance { return leg.swing < @swing / 4 + 80 }
   not @is_turn()
     and lift_distance(leg.swing, 2 * leg.frames()) * 3 < lift_distance(@swing, @working_frames)
 }
