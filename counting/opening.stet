@@ -37,6 +37,9 @@ const quick_lift = 32
 // Neither holds for a lift of over 30 cm that goes further than turning an arm could carry it.
 const long_lift = 300
 
+// A shallow movement is a set's first if the next begins within this long.
+const longest_lead = 3 * frames_per_second
+
 // About this many of the quickest cycles fit in a set's wait for the last one to end.
 const most_waiting = 7
 
@@ -298,6 +301,11 @@ fn Opener.clearest_opening(self, live: ChainSet) -> Opening? {
     if not is_in(contenders, index) { continue }
     opening = @chains[index].opening(@needed) else continue
     if earliest is some(other) and other.start() <= opening.start() { continue }
+    opposite = best / 2 * 2 + 1 - Int(outward)
+    if is_in(live, opposite) and @chains[opposite].began_before(@chains[index], @needed) {
+      continue
+    }
+
     earliest = opening
   }
 
@@ -490,9 +498,32 @@ fn Chain.covers(self, opening: Opening) -> Bool {
     and @cycles[0].out.start < if is_lopsided(first) { first.back.end } else { first.out.end }
 }
 
+// A shallow straight movement leaves this direction a cycle short. From the far end it's shared
+// between two cycles, which both seem full, so the other direction is ready sooner.
+fn Chain.began_before(self, other: Chain, needed: OpeningRepetitions) -> Bool {
+  @gauge is :distance
+    and @streak.size >= needed - 1
+    and @first_start() is some(start)
+    and other.first_start() is some(later)
+    and start < later
+}
+
+// Where its opening so far began, or a shallow movement just before that.
+fn Chain.first_start(self) -> Frames? {
+  if @cycles.is_empty() { return none }
+  opening = try @opening(needed: 2)
+  before =
+    @cycles.last_where(cycle => cycle.back.end <= opening.start()) else return opening.start()
+
+  // A move into position isn't even with the first move of the set, which goes further.
+  is_shallow = opening.usual.judge(before) is :short and before.swing() * 5 <= before.out.swing * 6
+  is_first = is_shallow and opening.start() - before.back.end <= longest_lead
+  if is_first { before.out.start } else { opening.start() }
+}
+
 // Reaches back before the streak, since a set's first repetitions are often uneven.
-fn Chain.opening(self, needed: OpeningRepetitions) -> Opening? {
-  proved require @cycles.size > 0
+fn Chain.opening(self, needed: Int) -> Opening? {
+  proved require @cycles.size > 0 and 2 <= needed <= 100
   claim if result is some(opening) { @cycles.has(opening.movements[0].cycle) }
 
   claim if result is some(opening) {

@@ -529,7 +529,7 @@ fn MovePairer.bounds_of(self, move: Move, fit: Int) -> (Measure, Measure)? {
   // A fit that's far too long has also taken some of its return's push.
   is_far_too_long = likely * 3 < before * 2 or fit > 2 * likely
   most = if is_far_too_long { likely * 7 / 8 } else { likely * 5 / 4 + 20 }
-  (min(likely, before) * 3 / 4, min(most, most_measure))
+  (min(min(likely, before * 2) * 3 / 4, most_measure), min(most, most_measure))
 }
 
 // How far outward a move went, as the end of a trip that began at this frame.

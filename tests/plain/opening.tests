@@ -34,6 +34,9 @@ const quick_lift = 32
 // Neither holds for a lift of over 30 cm that goes further than turning an arm could carry it.
 const long_lift = 300
 
+// A shallow movement is a set's first if the next begins within this long.
+const longest_lead = 3 * frames_per_second
+
 // About this many of the quickest cycles fit in a set's wait for the last one to end.
 const most_waiting = 7
 
@@ -135,7 +138,11 @@ fn Opener.clearest_opening(self, chains: [Chain]) -> Opening? {
   }
 
   // Both directions see the same movement, half a cycle apart. The earlier began where it rests.
-  directions = contenders.filter(chain => chain.axis == best.axis)
+  live = chains.filter(chain => chain.axis == best.axis and @live_streak(chain) > 0)
+  directions = contenders.filter(chain => {
+    chain.axis == best.axis and not live.any(other => other.began_before(chain, @needed))
+  })
+
   openings = directions.filter_map(chain => chain.opening(@needed))
   openings.min_by(Opening.start)
 }
@@ -275,6 +282,29 @@ fn Chain.covers(self, opening: Opening) -> Bool {
   first = opening.movements[0].cycle
   seen >= earlier
     and @cycles[0].out.start < if is_lopsided(first) { first.back.end } else { first.out.end }
+}
+
+// A shallow straight movement leaves this direction a cycle short. From the far end it's shared
+// between two cycles, which both seem full, so the other direction is ready sooner.
+fn Chain.began_before(self, other: Chain, needed: Int) -> Bool {
+  @gauge is :distance
+    and @streak.size >= needed - 1
+    and @first_start() is some(start)
+    and other.first_start() is some(later)
+    and start < later
+}
+
+// Where its opening so far began, or a shallow movement just before that.
+fn Chain.first_start(self) -> Int? {
+  if @cycles.is_empty() { return none }
+  opening = try @opening(needed: 2)
+  before =
+    @cycles.last_where(cycle => cycle.back.end <= opening.start()) else return opening.start()
+
+  // A move into position isn't even with the first move of the set, which goes further.
+  is_shallow = opening.usual.judge(before) is :short and before.swing() * 5 <= before.out.swing * 6
+  is_first = is_shallow and opening.start() - before.back.end <= longest_lead
+  if is_first { before.out.start } else { opening.start() }
 }
 
 // Reaches back before the streak, since a set's first repetitions are often uneven.

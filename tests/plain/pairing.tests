@@ -372,7 +372,7 @@ fn MovePairer.bounds_of(self, move: Move, fit: Int) -> Bounds? {
     max(before / 4, both + (both - before) * (move.end - home) / max(1, home - last.back.start))
   is_far_too_long = likely * 3 < before * 2 or fit > 2 * likely
   Bounds {
-    least: min(likely, before) * 3 / 4,
+    least: min(likely, before * 2) * 3 / 4,
     most: if is_far_too_long { likely * 7 / 8 } else { likely * 5 / 4 + 20 },
   }
 }
