@@ -18,6 +18,12 @@ test "a shallow first squat doesn't count" {
   expect try_nine(wrist, squat, shallow: 0, share: 0.5, :down) succeeds
 }
 
+test "a half curl in third place is the only partial" {
+  curl = Exercise { out: 1.0, back: 1.5, pause: 0.8, degrees: 125.0 }
+  wrist = standing(each(Style.all), is_noisy: false)
+  expect try_nine(wrist, curl, shallow: 2, share: 0.5, :up) succeeds
+}
+
 test "a shallow squat, bench press or row among the first three spoils nothing" {
   set_time_limit(300s)
   expect misses(try_a_shallow_straight_movement) == [
