@@ -104,6 +104,32 @@ pub fn any_lift(edit rng: random.Rng) -> Exercise {
   Exercise { out, back, pause: draw(edit rng, 0.0, 1.5), meters }
 }
 
+// Where each holds the arm at first, how long that arm is, and the least and most that it turns.
+pub table Kind | posture: F64 | arm_meters: F64 | least: F64 | most: F64 {
+  curl      | 10.0         | 0.28            | 90.0       | 140.0
+  raise     | 5.0          | 0.6             | 70.0       | 100.0
+  pushdown  | 100.0        | 0.28            | -70.0      | -100.0
+  extension | 180.0        | 0.28            | -80.0      | -120.0
+}
+
+// Anyone, ready for any kind of turn of 80 degrees or more, and how far that goes.
+pub fn any_wide_turn(seed: Int, edit rng: random.Rng) -> (Wrist, F64) {
+  kind = Kind.all[rng.below(Kind.all.size)]
+  degrees = kind.most.sign() * draw(edit rng, max(80.0, kind.least.abs()), kind.most.abs())
+  (Wrist { ..anyone_standing(seed, kind.posture), arm_meters: kind.arm_meters }, degrees)
+}
+
+// Anyone, ready to raise a straight arm to overhead, and how far that goes.
+pub fn any_overhead_raise(seed: Int, edit rng: random.Rng) -> (Wrist, F64) {
+  wrist = anyone_standing(seed, draw(edit rng, 0.0, 15.0))
+  (Wrist { ..wrist, arm_meters: draw(edit rng, 0.5, 0.6) }, draw(edit rng, 140.0, 165.0))
+}
+
+// A pause of up to `longest` seconds, or as often as not none at all.
+pub fn any_pause(edit rng: random.Rng, longest: F64) -> F64 {
+  max(0.0, draw(edit rng, -longest, longest))
+}
+
 // There's one set, with every repetition and no partial. Each covers its own way out and back, and
 // is announced once it's nearly back. After the opening three, that takes at most a second more.
 pub fn check_counted(wrist: Wrist, performed: [Performed]) -> List<Event> {

@@ -1,13 +1,29 @@
 // Steady turns of a straight arm, whose force hides a good part of its posture.
+import random
 import reps { Direction }
 import ../simulation/wrist { Style, Wrist }
-import ./exercises { Exercise, perform, standing }
-import ./helpers { events_of, is_near, repetitions, slowings, starts, tallies }
-import ./survey { check }
+import ./exercises {
+  Exercise, any_overhead_raise, any_pause, anyone_standing, draw, perform, standing,
+}
+import ./helpers { events_of, repetitions, slowings, starts, tallies }
+import ./survey { check, misses }
 
 test "raises to overhead have their true times, with no hold and no slowing" {
   wrist = Wrist { ..standing(each(Style.all), is_noisy: false, 5.0), arm_meters: 0.55 }
   expect try_timing(wrist, Exercise { out: 1.0, back: 1.5, pause: 0.5, degrees: 160.0 }) succeeds
+}
+
+test "so do anyone's, with halves of a second or more" {
+  set_time_limit(300s)
+  expect misses(try_any_raise) == []
+}
+
+fn try_any_raise(seed: Int) {
+  var rng = random.stream(seed, 5)
+  (wrist, degrees) = any_overhead_raise(seed, edit rng)
+  (out, back) = (draw(edit rng, 1.0, 2.0), draw(edit rng, 1.0, 2.0))
+  (hold, pause) = (if seed % 4 == 0 { 1.5 * rng.float() } else { 0.0 }, any_pause(edit rng, 1.5))
+  try_timing(wrist, Exercise { out, hold, back, pause, degrees })
 }
 
 fn try_timing(before: Wrist, raise: Exercise) {
@@ -33,6 +49,21 @@ test "quick flies are all counted, with no partial" {
   wrist = Wrist { ..standing(each(Style.all), is_noisy: false, 175.0), arm_meters: 0.55 }
   seconds = each(0.8, 0.9)
   expect try_counting(wrist, Exercise { out: seconds, back: seconds, degrees: -80.0 }) succeeds
+}
+
+test "so are anyone's flies and raises, with halves of 0.7 seconds or more" {
+  set_time_limit(300s)
+  expect misses(try_any_quick_turn) == []
+}
+
+fn try_any_quick_turn(seed: Int) {
+  var rng = random.stream(seed, 5)
+  (posture, least, most) =
+    [(175.0, -75.0, -90.0), (5.0, 75.0, 100.0), (5.0, 100.0, 165.0)][seed % 3]
+  wrist = Wrist { ..anyone_standing(seed, posture), arm_meters: draw(edit rng, 0.5, 0.6) }
+  (out, back) = (draw(edit rng, 0.7, 1.1), draw(edit rng, 0.7, 1.1))
+  degrees = draw(edit rng, least, most)
+  try_counting(wrist, Exercise { out, back, pause: any_pause(edit rng, 1.0), degrees })
 }
 
 fn try_counting(before: Wrist, turn: Exercise) {

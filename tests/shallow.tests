@@ -2,7 +2,7 @@
 import random
 import reps { Direction }
 import ../simulation/wrist { Style, Wrist }
-import ./exercises { Exercise, anyone_standing, draw, perform, standing }
+import ./exercises { Exercise, any_pause, any_wide_turn, anyone_standing, draw, perform, standing }
 import ./helpers { events_of, partials, starts, tallies }
 import ./survey { Miss, check, misses }
 
@@ -35,7 +35,7 @@ test "a shallow squat, bench press or row among the first three spoils nothing" 
 fn try_a_shallow_straight_movement(seed: Int) {
   var rng = random.stream(seed, 5)
   (out, back) = (draw(edit rng, 1.0, 1.6), draw(edit rng, 1.0, 1.6))
-  tempo = Exercise { out, back, pause: max(0.0, draw(edit rng, -1.0, 1.0)) }
+  tempo = Exercise { out, back, pause: any_pause(edit rng, 1.0) }
   way = draw(edit rng, 0.4, 0.7) * if rng.chance(0.5) { 1.0 } else { -1.0 }
   is_lift = rng.chance(0.5)
   exercise = if is_lift {
@@ -47,6 +47,20 @@ fn try_a_shallow_straight_movement(seed: Int) {
   first_move: Direction = if exercise.meters < 0.0 { :down } else { :up }
   wrist = anyone_standing(seed, 180.0 * rng.float())
   try_nine(wrist, exercise, shallow: seed % 3, share: draw(edit rng, 0.4, 0.5), first_move)
+}
+
+test "nor does a shallow turn" {
+  set_time_limit(300s)
+  expect misses(try_a_shallow_turn) == []
+}
+
+fn try_a_shallow_turn(seed: Int) {
+  var rng = random.stream(seed, 5)
+  (wrist, degrees) = any_wide_turn(seed, edit rng)
+  (out, back) = (draw(edit rng, 1.0, 1.6), draw(edit rng, 1.0, 1.6))
+  turn = Exercise { out, back, pause: any_pause(edit rng, 1.0), degrees }
+  first_move: Direction = if degrees < 0.0 { :down } else { :up }
+  try_nine(wrist, turn, shallow: seed % 3, share: draw(edit rng, 0.4, 0.6), first_move)
 }
 
 // Nine movements, of which the one at index `shallow` only goes a share of the way.

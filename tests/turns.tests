@@ -2,7 +2,7 @@
 import random
 import reps { Options }
 import ../simulation/wrist { Wrist }
-import ./exercises { Exercise, Performed, anyone_standing, draw, perform }
+import ./exercises { Exercise, Kind, Performed, anyone_standing, draw, perform }
 import ./helpers { counts, events_of, repetitions, starts, tallies }
 import ./survey { check, misses }
 
@@ -14,14 +14,6 @@ test "raises of a straight arm are counted from the bottom" {
   events = events_of(wrist)
   expect tallies(events) == [(8, 0)]
   expect starts(events)[0].first_move is :up
-}
-
-// Where each holds the arm at first, how long that arm is, and the least and most that it turns.
-table Kind  | posture: F64 | arm_meters: F64 | least: F64 | most: F64 {
-  curl      | 10.0         | 0.28            | 90.0       | 140.0
-  raise     | 5.0          | 0.6             | 70.0       | 100.0
-  pushdown  | 100.0        | 0.28            | -70.0      | -100.0
-  extension | 180.0        | 0.28            | -80.0      | -120.0
 }
 
 test "steady turns are all counted from where they rest, whichever way the watch faces" {
