@@ -9,16 +9,19 @@ pub module
 must only panic explicitly
 must terminate
 
+import ./counting/arc_pairer { ArcPairer }
 import ./counting/events as announcements
 import ./counting/open_set { OpenSet }
 import ./counting/options as settings
 import ./counting/outbox { Outbox, counts_nothing_twice }
+import ./counting/pairing { Cycle }
 import ./counting/tracker { Tracker }
 import ./signal/filter { Filter }
 import ./signal/frames { Framer }
 
 // Every repetition comes from one cycle, which went far enough out and came back.
 claim never uses Outbox.add_repetition except [OpenSet.count]
+claim never uses Cycle.along_arc except [ArcPairer.add, ArcPairer.finish]
 
 // One accelerometer reading, in thousandths of g, with gravity left in.
 pub type Sample = frames.Sample

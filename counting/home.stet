@@ -9,7 +9,7 @@ import ../signal/moves { Measure }
 import ../signal/rows { greater, lesser }
 import ../signal/spans { dot }
 import ./pairing { Cycle, tilt_between }
-import ./trail { Step, Steps, Trail }
+import ./trail { Step, Steps, Trail, is_steady }
 
 // These are percentages of how far the set's turns go. A return has to pass this near to home, or
 // this much further off than the set's own do.
@@ -89,15 +89,14 @@ pub data Home {
   needed: Approach,
 }
 
-// Takes the cycles that open a set. The last of them may not be back yet.
-pub fn Home.of(cycles: [Cycle], trail: Trail) -> Home? {
+// Takes the cycles that open a set, and any rest before them. The last may not be back yet.
+pub fn Home.of(cycles: [Cycle], trail: Trail, rest: Point?) -> Home? {
   // Home is never put near the far end, where any turn would seem to be back.
   claim if result is some(home) {
     cycles.last() is some(last) and tilt_between(home.posture, home.far) * 3 >= last.out.sway * 2
   }
 
   [.., earlier, last] = cycles else return none
-  rest = trail.rest_before(cycles[0].out.start)
 
   // With no rest to go by, home is where the wrist was heaviest between two turns.
   between = trail.steps(earlier.back.end - 3, last.out.start + 2).map(step => step.to)
@@ -161,7 +160,9 @@ pub fn Home.return_of(self, cycle: Cycle, trail: Trail) -> Return {
     if passed is none and approach.gap <= @needed.gap { passed = max(point.frame, cycle.back.end) }
 
     // Where the wrist stays outweighs where it seemed to pass.
-    if step.ends_steady and is_past_end and point.level(:vertical).abs() < most_resting_force {
+    if is_steady(step.trends)
+        and is_past_end
+        and point.level(:vertical).abs() < most_resting_force {
       if @is_near(point) or (passed is not none and not @is_rest) {
         return Return { end: passed else point.frame, has_dipped }
       }

@@ -66,6 +66,8 @@ pub spec fn is_substantial(cycle: Cycle) -> Bool {
 
 pub fn Opening.start(self) -> Frames { @movements[0].cycle.out.start }
 
+pub fn Opening.cycles(self) -> List<Cycle> { @movements.map(movement => movement.cycle) }
+
 pub fn Opening.last_cycle(self) -> Cycle { @movements[@movements.size - 1].cycle }
 
 // For a last turn that got home after its axis had stopped showing it.
@@ -267,6 +269,25 @@ pub fn Opener.opening(self) -> Opening? {
   } else {
     by_strokes
   }
+}
+
+// The opening that these turns would make, if they were all that one axis had seen.
+pub fn Opener.opening_of(self, cycles: [Cycle], outward: Outward) -> Opening? {
+  claim if result is some(opening) { opening.start() >= @announced_until }
+
+  claim if result is some(opening) { opening.movements.count(each => each.is_full) >= @needed }
+
+  var chain = Chain { axis: (try cycles.first()).axis, gauge: :tilt, outward }
+  var spare = List<Cycle>()
+  for cycle in cycles {
+    invariant every kept in chain.cycles { kept.out.start >= @announced_until }
+
+    if cycle.out.start >= @announced_until and could_be_exercise(cycle) {
+      chain.add(cycle, @needed, @rest_frames, edit spare)
+    }
+  }
+
+  if chain.streak.size >= @needed { chain.opening(@needed) } else { none }
 }
 
 fn Opener.clearest_opening(self, live: ChainSet) -> Opening? {

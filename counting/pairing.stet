@@ -1,5 +1,5 @@
-// Pairs an outward stroke or move with its return. Only this module can make a Cycle, and only a
-// Cycle can become a repetition.
+// Pairs an outward stroke or move with its return. Only this module and the arc's pairer can make a
+// Cycle, and only a Cycle can become a repetition.
 import ../signal/filter { Axis, Point }
 import ../signal/frames { Frames, frames_per_second }
 import ../signal/moves { Measure, Move, most_measure }
@@ -73,6 +73,13 @@ pub type Cycle {
   } else {
     @back.swing * 100 >= @out.swing * 75
   }
+
+// A wide turn's swings are angles along its arc.
+pub fn Cycle.along_arc(axis: Axis, out: Leg, back: Leg, far: Point, drift: Measure) -> Cycle {
+  proved require out.end <= back.start and out.swing > 0 and back.swing * 4 >= out.swing * 3
+
+  Cycle { axis, gauge: :tilt, out, back, far, drift }
+}
 
 pub fn Cycle.frames(self) -> Frames { @back.end - @out.start }
 

@@ -3,6 +3,7 @@ import masks
 import ../signal/filter { Axis, Finding, Time, Turn }
 import ../signal/frames { Frames, SampleRate, duration_of, frames_per_second, position_of }
 import ../signal/moves { Move, move_delay }
+import ./arc_pairer { ArcPairer }
 import ./events { Event, Rest }
 import ./home { Home }
 import ./open_set { OpenSet }
@@ -12,6 +13,7 @@ import ./outbox { Outbox }
 import ./pairing {
   Cycle, Gauge, Leg, MovePairer, Outcome, Outward, Pairer, longest_cycle, stroke_gauge,
 }
+import ./retrace { retrace }
 import ./strokes { Stroke, StrokeFinder }
 import ./trail { Trail }
 
@@ -41,11 +43,14 @@ pub type Tracker {
   // Nothing says which way is outward until a set opens, so each axis is paired both ways.
   pairers: [[Pairer; 2]; 4],
   move_pairers: [[MovePairer; 2]; 4],
-  trail: Trail = Trail(),
+  // A set of wide turns is counted along its arc, and not on its axis.
+  arc_pairer: ArcPairer? = none,
+  trail: Trail,
   opener: Opener,
   pub readonly outbox: Outbox = Outbox(),
   // A set of turns doesn't begin until the last turn of its opening is home.
   waiting: (Opening, Home)? = none,
+  is_retracing: Bool = false,
   set: OpenSet? = none,
   sets_started: Int = 0,
   // A set of straight moves isn't over before this frame, though nothing may have come back.
@@ -70,6 +75,7 @@ pub fn Tracker.new(rate: SampleRate, options: Options) -> Tracker {
     rest_frames,
     pairers: by_axis(axis => [Pairer(axis, :rising), Pairer(axis, :falling)]),
     move_pairers: by_axis(axis => [MovePairer(axis, :rising), MovePairer(axis, :falling)]),
+    trail: Trail(options.opening_repetitions),
     opener: Opener(options.opening_repetitions, rest_frames),
   }
 }
@@ -102,8 +108,9 @@ inline fn Tracker.add_turn(edit self, turn: Turn) {
   }
 
   @finder.pass(turn)
+  if @arc_pairer is not none { @follow_arc(turn) }
   @follow_return()
-  if @waiting is not none {
+  if @waiting is not none or @is_retracing {
     @begin_set_if_home()
     if @set is none { @try_to_begin_set() }
   }
@@ -119,6 +126,25 @@ inline fn Tracker.add_stroke(edit self, axis: Axis, stroke: Stroke) {
 fn Tracker.pair(edit self, axis: Axis, outward: Outward, stroke: Stroke) {
   outcome = @pairers[Int(axis)][Int(outward)].add(stroke)
   if outcome is some(found) { @add_outcome(axis, stroke_gauge(axis), outward, found) }
+}
+
+fn Tracker.follow_arc(edit self, turn: Turn) {
+  edit pairer = @arc_pairer else return
+  if @set?.home is some(home) { pairer.move_home(home.posture) }
+  match pairer.add(turn, @trail) else return {
+    :returned(cycle) => @add_arc(cycle)
+    :unreturned(leg) => if edit @set is some(set) { set.add_unreturned(leg, edit @outbox) }
+  }
+}
+
+fn Tracker.add_arc(edit self, cycle: Cycle) {
+  edit set = @set else return
+  set.watch(cycle)
+  if cycle.out.start >= set.end
+      and cycle.gauge == set.usual.gauge
+      and set.add_cycle(cycle, @trail, edit @outbox) {
+    @opener.mark_announced(set.end)
+  }
 }
 
 inline fn Tracker.follow_return(edit self) {
@@ -149,7 +175,9 @@ fn Tracker.add_outcome(edit self, axis: Axis, gauge: Gauge, outward: Outward, ou
     :returned(cycle) if @may_be_beat(cycle) => {}
     :unreturned(leg) if @may_be_tremor(gauge, leg) => {}
     :returned(cycle) => @add_cycle(outward, cycle)
-    :unreturned(leg) => if edit @set is some(set) and set.is_on(axis, gauge, outward) {
+    :unreturned(leg) => if edit @set is some(set)
+        and @arc_pairer is none
+        and set.is_on(axis, gauge, outward) {
       set.add_unreturned(leg, edit @outbox)
 
       // This may be a stall that was too gentle to follow, whose parts mustn't open another set.
@@ -211,6 +239,7 @@ pub inline fn Tracker.take_events(edit self, now: Int) -> List<Event> { @outbox.
 pub fn Tracker.finish(edit self) -> List<Event> {
   claim @is_finished() and @outbox.taken == old @outbox.taken + result
 
+  if @is_retracing and @set is none { @try_to_begin_set(has_ended: true) }
   for ended in 0..most_sets_in_hand {
     invariant @set is none or @sets_in_hand() <= most_sets_in_hand - ended
 
@@ -258,6 +287,7 @@ fn Tracker.is_turning_since(self, frame: Int) -> Bool {
 
 // The set's movement that hasn't come back yet, and the last frame at which it still can.
 inline fn Tracker.under_way(self, set: OpenSet) -> (Leg, Int)? {
+  if @arc_pairer is some(pairer) { return (try pairer.under_way(), try pairer.deadline()) }
   if set.usual.gauge is :distance {
     pairer = @move_pairers[Int(set.usual.axis)][Int(set.outward)]
     return (try pairer.under_way(), try pairer.deadline())
@@ -272,6 +302,7 @@ fn Tracker.add_cycle(edit self, outward: Outward, cycle: Cycle) {
   if cycle.out.start < @opener.announced_until { return }
 
   if edit @set is some(set)
+      and @arc_pairer is none
       and set.is_on(cycle.axis, cycle.gauge, outward)
       and set.add_cycle(cycle, @trail, edit @outbox) {
     @opener.mark_announced(set.end)
@@ -295,13 +326,28 @@ fn Tracker.is_dip(self, cycle: Cycle) -> Bool {
     and (set.is_away() or (@under_way(set) is some((out, _)) and set.is_continued_by(out)))
 }
 
-fn Tracker.try_to_begin_set(edit self) {
+fn Tracker.try_to_begin_set(edit self, has_ended: Bool = false) {
   proved require @set is none
 
   if @waiting is not none { return }
+  @is_retracing = false
   opening = @opener.opening() else return
-  cycles = opening.movements.map(movement => movement.cycle)
-  if opening.usual.is_turn() and Home.of(cycles, @trail) is some(home) {
+  match retrace(opening, @opener, @trail, has_ended) {
+    :wide(retraced, home, pairer) => {
+      @begin_set(retraced, home)
+      @arc_pairer = pairer
+    }
+    :under_way => @is_retracing = true
+    :too_few => {}
+    :other => @begin_on_axis(opening)
+  }
+}
+
+fn Tracker.begin_on_axis(edit self, opening: Opening) {
+  proved require @set is none and @waiting is none and may_begin(opening, @opener)
+
+  if opening.usual.is_turn()
+      and Home.of(opening.cycles(), @trail, @trail.rest_before(opening.start())) is some(home) {
     @waiting = (opening, home)
     @begin_set_if_home()
   } else {
@@ -344,6 +390,7 @@ fn Tracker.rest_until(self, end: Frames) -> Rest {
 fn Tracker.end_set(edit self) {
   claim if old @set is none { @set is none } else { @sets_in_hand() < (old self).sets_in_hand() }
 
+  if edit @arc_pairer is some(pairer) and pairer.finish(@trail) is some(cycle) { @add_arc(cycle) }
   var set = @set.take() else return
   if @under_way(set) is some((leg, _))
       and @is_in_time(set, leg)
@@ -351,6 +398,7 @@ fn Tracker.end_set(edit self) {
     set.add_unreturned(leg, edit @outbox)
   }
 
+  @arc_pairer = none
   set.give_up(edit @outbox)
   @outbox.add(:set_ended(set.summary()))
   @try_to_begin_set()

@@ -2,9 +2,11 @@
 // been.
 import ../signal/filter { Point, Trends, Turn }
 import ../signal/frames { Frames }
+import ./options { OpeningRepetitions }
 
-// That's about half a minute of exercise.
-const most_marks = 256
+// There's room for at least this many marks for each repetition of an opening. With three, that's
+// about half a minute of exercise.
+const marks_per_repetition = 85
 
 // A posture that holds for this many frames is a rest.
 const shortest_rest = 9
@@ -13,36 +15,40 @@ const shortest_rest = 9
 const longest_setting_off = 28
 const early_frames = 2
 
-// The way from one mark to the next.
-pub data Step { from: Point, to: Point, ends_steady: Bool }
+// The way from one mark to the next, and the trends from there on.
+pub data Step { from: Point, to: Point, trends: Trends }
 
-// A ring of marks. A steady one says that the posture holds from there until the next.
-pub type Trail {
-  points: [Point; most_marks] = [Point { frame: 0, levels: [0; 4] }; most_marks],
-  steady: [Bool; most_marks] = [true; most_marks],
-  newest: Size = 0,
-}
+// Whether the posture holds until the next mark.
+pub inline fn is_steady(trends: Trends) -> Bool { trends.axes_unlike(Trends {}) & 0b111 == 0 }
+
+// A ring of marks, whose size is a power of two.
+pub type Trail { marks: List<Turn>, newest: Size = 0 } where marks.size > 0
 
 // A stream begins as if from a rest.
-pub fn Trail.new() -> Trail { Trail {} }
-
-pub inline fn Trail.add(edit self, turn: Turn) {
-  is_steady = turn.trends.axes_unlike(Trends {}) & 0b111 == 0
-  if is_steady & @steady[@newest % most_marks] { return }
-  @newest += 1
-  (@points[@newest % most_marks], @steady[@newest % most_marks]) = (turn.point, is_steady)
+pub fn Trail.new(opening: OpeningRepetitions) -> Trail {
+  first = Turn { point: Point { frame: 0, levels: [0; 4] }, trends: Trends {} }
+  bits = 32 - u32(opening * marks_per_repetition).leading_zeros()
+  Trail { marks: List.filled(1 << bits, first) }
 }
 
-inline fn Trail.point(self, mark: Size) -> read Point { @points[mark % most_marks] }
+pub inline fn Trail.add(edit self, turn: Turn) {
+  if is_steady(turn.trends) & is_steady(@mark(@newest).trends) { return }
+  @newest += 1
+  @marks[@newest & (@marks.size - 1)] = turn
+}
 
-inline fn Trail.oldest(self) -> Size { max(0, @newest + 1 - most_marks) }
+inline fn Trail.mark(self, mark: Size) -> read Turn { @marks[mark & (@marks.size - 1)] }
+
+inline fn Trail.point(self, mark: Size) -> read Point { @mark(mark).point }
+
+inline fn Trail.oldest(self) -> Size { max(0, @newest + 1 - @marks.size) }
 
 // Where the wrist had been resting, if a turn that began at this frame set off from a rest.
-pub fn Trail.rest_before(self, frame: Frames) -> Point? {
+pub fn Trail.rest_before(self, frame: Frames, within: Frames = longest_setting_off) -> Point? {
   for mark in reverse @oldest()..@newest {
     (start, end) = (@point(mark).frame, @point(mark + 1).frame)
-    if end < frame - longest_setting_off { break }
-    is_rest = @steady[mark % most_marks] & (end - start >= shortest_rest)
+    if end < frame - within { break }
+    is_rest = is_steady(@mark(mark).trends) & (end - start >= shortest_rest)
     if is_rest & (end <= frame + early_frames) { return @point(mark + 1) }
   }
 
@@ -67,7 +73,7 @@ pub Steps is Iterator {
     Step {
       from: @trail.point(@mark - 1),
       to: @trail.point(@mark),
-      ends_steady: @trail.steady[@mark % most_marks],
+      trends: @trail.mark(@mark).trends,
     }
   }
 }

@@ -106,10 +106,10 @@ pub fn any_lift(edit rng: random.Rng) -> Exercise {
 
 // Where each holds the arm at first, how long that arm is, and the least and most that it turns.
 pub table Kind | posture: F64 | arm_meters: F64 | least: F64 | most: F64 {
-  curl      | 10.0         | 0.28            | 90.0       | 140.0
-  raise     | 5.0          | 0.6             | 70.0       | 100.0
-  pushdown  | 100.0        | 0.28            | -70.0      | -100.0
-  extension | 180.0        | 0.28            | -80.0      | -120.0
+  curl         | 10.0         | 0.28            | 90.0       | 140.0
+  raise        | 5.0          | 0.6             | 70.0       | 100.0
+  pushdown     | 100.0        | 0.28            | -70.0      | -100.0
+  extension    | 180.0        | 0.28            | -80.0      | -120.0
 }
 
 // Anyone, ready for any kind of turn of 80 degrees or more, and how far that goes.

@@ -43,7 +43,7 @@ fn any_turn(seed: Int, edit rng: random.Rng, quickest: F64) -> (Wrist, Exercise)
 // How many repetitions are counted isn't the point here, so long as none is added.
 test "a turn that stays halfway back doesn't count, even to open a set" {
   set_time_limit(300s)
-  expect misses(try_staying_halfway) == [2453]
+  expect misses(try_staying_halfway) == []
 }
 
 fn try_staying_halfway(seed: Int) {
@@ -61,7 +61,7 @@ fn try_staying_halfway(seed: Int) {
 
 test "dips from the top of a turn add nothing, when halves take a second or more" {
   set_time_limit(300s)
-  expect misses(try_dips) == [1081, 1919, 2722, 2779]
+  expect misses(try_dips) == []
 }
 
 fn try_dips(seed: Int) {

@@ -45,7 +45,7 @@ test "a last movement that stays out is partial" (seed: u32, is_cut_off: Bool, s
 
 test "a dip at the top of a curl is a partial, and not a second repetition" {
   set_time_limit(300s)
-  expect misses(try_a_dip) == [134, 1052, 2239]
+  expect misses(try_a_dip) == []
 }
 
 fn try_a_dip(seed: Int) {

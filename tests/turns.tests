@@ -18,7 +18,7 @@ test "raises of a straight arm are counted from the bottom" {
 
 test "steady turns are all counted from where they rest, whichever way the watch faces" {
   set_time_limit(300s)
-  expect misses(try_steady_turns) == [32, 1285]
+  expect misses(try_steady_turns) == []
 }
 
 fn try_steady_turns(seed: Int) {
@@ -49,11 +49,7 @@ test "a pause of five seconds doesn't end a set of slow curls" {
 
 test "only a pause that's longer than the least rest ends a set of turns, at any pace" {
   set_time_limit(300s)
-  expect misses(try_a_pause) == [
-    89, 91, 158, 275, 278, 279, 294, 296, 490, 530, 554, 626, 698, 734, 756, 790, 903, 1036, 1148,
-    1277, 1334, 1378, 1392, 1586, 1611, 1713, 1724, 1737, 1845, 2082, 2179, 2228, 2240, 2582, 2615,
-    2642, 2647, 2654, 2731, 2840, 2912, 2917, 2934,
-  ]
+  expect misses(try_a_pause) == [645]
 }
 
 // The gentle ends of a slow turn go unseen, so a pause seems longer than it is.
@@ -81,5 +77,5 @@ test "the shortest least rest doesn't cut up a set that has no pauses" {
     counts(wrist, Options { least_rest: 1s }) != [11]
   })
 
-  expect cut_up == [2]
+  expect cut_up == []
 }

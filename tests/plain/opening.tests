@@ -47,6 +47,14 @@ pub data Opening { usual: Usual, outward: Outward, movements: List<Movement> }
 
 pub fn Opening.start(self) -> Size { @movements[0].cycle.out.start }
 
+pub fn Opening.cycles(self) -> List<Cycle> { @movements.map(movement => movement.cycle) }
+
+pub fn Opening.last_cycle(self) -> Cycle { @movements[@movements.size - 1].cycle }
+
+pub fn Opening.end_at(edit self, end: Size) {
+  @movements[@movements.size - 1].cycle = @last_cycle().ending_at(end)
+}
+
 // The recent cycles in one direction of one axis, with no rest between them. `streak` has the
 // latest ones that are alike, newest first.
 type Chain {
@@ -58,7 +66,7 @@ type Chain {
 }
 
 pub type Opener {
-  needed: OpeningRepetitions,
+  pub readonly needed: OpeningRepetitions,
   rest_frames: Int,
   // The chains of strokes, and then those of straight moves.
   chains: List<Chain>,
@@ -119,6 +127,13 @@ pub fn Opener.opening(self) -> Opening? {
   } else {
     by_strokes
   }
+}
+
+// The opening that these turns would make, if they were all that one axis had seen.
+pub fn Opener.opening_of(self, cycles: [Cycle], outward: Outward) -> Opening? {
+  var fresh = Opener(@needed, @rest_frames)
+  for cycle in cycles { fresh.add(outward, cycle) }
+  try fresh.chains.first_where(chain => chain.streak.size >= @needed)?.opening(@needed)
 }
 
 fn Opener.clearest_opening(self, chains: [Chain]) -> Opening? {

@@ -1,5 +1,5 @@
-// Pairs an outward stroke or move with its return. Only this module can make a Cycle, and only a
-// Cycle can become a repetition.
+// Pairs an outward stroke or move with its return. Only this module and the arc's pairer can make a
+// Cycle, and only a Cycle can become a repetition.
 import ./filter { Axis, Point }
 import ./frames { frames_per_second }
 import ./moves { Move }
@@ -56,6 +56,11 @@ pub type Cycle {
   // How far two straight moves went as one trip, if that's known.
   depth: Int? = none,
 } where out.end <= back.start
+
+// A wide turn's swings are angles along its arc.
+pub fn Cycle.along_arc(axis: Axis, out: Leg, back: Leg, far: Point, drift: Int) -> Cycle {
+  Cycle { axis, gauge: :tilt, out, back, far, drift }
+}
 
 pub fn Cycle.frames(self) -> Int { @back.end - @out.start }
 

@@ -3,6 +3,7 @@ import ./filter { Axis, Finding, Turn }
 import ./frames { SampleRate, duration_of, frames_per_second, position_of }
 import ./moves { Move, move_delay }
 import /counting/events { Event, Rest }
+import ./arc_pairer { ArcPairer }
 import ./home { Home }
 import ./open_set { OpenSet }
 import ./opening { Opener, Opening }
@@ -10,6 +11,7 @@ import /counting/options { Options }
 import ./pairing {
   Cycle, Gauge, Leg, MovePairer, Outcome, Outward, Pairer, longest_cycle, stroke_gauge,
 }
+import ./retrace { retrace }
 import ./strokes { StrokeFinder }
 import ./trail { Trail }
 
@@ -39,10 +41,13 @@ pub type Tracker {
   // Nothing says which way is outward until a set opens, so each axis is paired both ways.
   pairers: List<[Pairer; 2]>,
   move_pairers: List<[MovePairer; 2]>,
-  trail: Trail = Trail(),
+  // A set of wide turns is counted along its arc, and not on its axis.
+  arc_pairer: ArcPairer? = none,
+  trail: Trail,
   opener: Opener,
   // A set of turns doesn't begin until the last turn of its opening is home.
   waiting: (Opening, Home)? = none,
+  is_retracing: Bool = false,
   set: OpenSet? = none,
   sets_started: Int = 0,
   // What was announced last ended at this frame, so nothing that began earlier may count.
@@ -60,6 +65,7 @@ pub fn Tracker.new(rate: SampleRate, options: Options) -> Tracker {
     finders: Axis.all.map(axis => StrokeFinder(axis)),
     pairers: Axis.all.map(axis => [Pairer(axis, :rising), Pairer(axis, :falling)]),
     move_pairers: Axis.all.map(axis => [MovePairer(axis, :rising), MovePairer(axis, :falling)]),
+    trail: Trail(options.opening_repetitions),
     opener: Opener(options.opening_repetitions, rest_frames),
   }
 }
@@ -86,10 +92,28 @@ fn Tracker.add_turn(edit self, turn: Turn, edit events: List<Event>) {
     }
   }
 
+  @follow_arc(turn, edit events)
   @follow_return(edit events)
-  if @waiting is not none {
+  if @waiting is not none or @is_retracing {
     @begin_set_if_home(edit events)
     if @set is none { @try_to_begin_set(edit events) }
+  }
+}
+
+fn Tracker.follow_arc(edit self, turn: Turn, edit events: List<Event>) {
+  edit pairer = @arc_pairer else return
+  if @set?.home is some(home) { pairer.move_home(home.posture) }
+  match pairer.add(turn, @trail) else return {
+    :returned(cycle) => @add_arc(cycle, edit events)
+    :unreturned(leg) => if edit @set is some(set) { set.add_unreturned(leg, edit events) }
+  }
+}
+
+fn Tracker.add_arc(edit self, cycle: Cycle, edit events: List<Event>) {
+  edit set = @set else return
+  set.watch(cycle)
+  if cycle.out.start >= set.end and set.add_cycle(cycle, @trail, edit events) {
+    @mark_announced(set.end)
   }
 }
 
@@ -130,7 +154,9 @@ fn Tracker.add_outcome(
     :returned(cycle) if @may_be_beat(cycle) => {}
     :unreturned(leg) if @may_be_tremor(gauge, leg) => {}
     :returned(cycle) => @add_cycle(outward, cycle, edit events)
-    :unreturned(leg) => if edit @set is some(set) and set.is_on(axis, gauge, outward) {
+    :unreturned(leg) => if edit @set is some(set)
+        and @arc_pairer is none
+        and set.is_on(axis, gauge, outward) {
       set.add_unreturned(leg, edit events)
 
       // This may be a stall that was too gentle to follow, whose parts mustn't open another set.
@@ -168,6 +194,7 @@ pub fn Tracker.pass_time(edit self, now: Int, edit events: List<Event>) {
 }
 
 pub fn Tracker.finish(edit self, edit events: List<Event>) {
+  if @is_retracing and @set is none { @try_to_begin_set(edit events, has_ended: true) }
   while @set is not none { @end_set(edit events) }
 }
 
@@ -202,6 +229,7 @@ fn Tracker.is_turning_since(self, frame: Int) -> Bool {
 
 // The set's movement that hasn't come back yet, and the last frame at which it still can.
 fn Tracker.under_way(self, set: OpenSet) -> (Leg, Int)? {
+  if @arc_pairer is some(pairer) { return (try pairer.under_way(), try pairer.deadline()) }
   if set.usual.gauge is :distance {
     pairer = @move_pairers[Int(set.usual.axis)][Int(set.outward)]
     return (try pairer.under_way(), try pairer.deadline())
@@ -216,6 +244,7 @@ fn Tracker.add_cycle(edit self, outward: Outward, cycle: Cycle, edit events: Lis
   if cycle.out.start < @announced_until { return }
 
   if edit @set is some(set)
+      and @arc_pairer is none
       and set.is_on(cycle.axis, cycle.gauge, outward)
       and set.add_cycle(cycle, @trail, edit events) {
     @mark_announced(set.end)
@@ -243,11 +272,24 @@ fn Tracker.is_dip(self, cycle: Cycle) -> Bool {
   is_out and set.home?.spans(cycle) == true
 }
 
-fn Tracker.try_to_begin_set(edit self, edit events: List<Event>) {
+fn Tracker.try_to_begin_set(edit self, edit events: List<Event>, has_ended: Bool = false) {
   if @waiting is not none { return }
+  @is_retracing = false
   opening = @opener.opening() else return
-  cycles = opening.movements.map(movement => movement.cycle)
-  if opening.usual.is_turn() and Home.of(cycles, @trail) is some(home) {
+  match retrace(opening, @opener, @trail, @announced_until, has_ended) {
+    :wide(retraced, home, pairer) => {
+      @begin_set(retraced, home, edit events)
+      @arc_pairer = pairer
+    }
+    :under_way => @is_retracing = true
+    :too_few => {}
+    :other => @begin_on_axis(opening, edit events)
+  }
+}
+
+fn Tracker.begin_on_axis(edit self, opening: Opening, edit events: List<Event>) {
+  rest = @trail.rest_before(opening.start())
+  if opening.usual.is_turn() and Home.of(opening.cycles(), @trail, rest) is some(home) {
     @waiting = (opening, home)
     @begin_set_if_home(edit events)
   } else {
@@ -285,6 +327,10 @@ fn Tracker.rest_until(self, end: Size) -> Rest {
 }
 
 fn Tracker.end_set(edit self, edit events: List<Event>) {
+  if edit @arc_pairer is some(pairer) and pairer.finish(@trail) is some(cycle) {
+    @add_arc(cycle, edit events)
+  }
+
   var set = @set.take() else return
   if @under_way(set) is some((leg, _))
       and @is_in_time(set, leg)
@@ -292,6 +338,7 @@ fn Tracker.end_set(edit self, edit events: List<Event>) {
     set.add_unreturned(leg, edit events)
   }
 
+  @arc_pairer = none
   set.give_up(edit events)
   events.push(:set_ended(set.summary()))
   @try_to_begin_set(edit events)

@@ -1,9 +1,9 @@
 // Remembers the latest turning points of all the axes together, which show where the wrist has
 // been.
-import ./filter { Axis, Point, Turn }
+import ./filter { Axis, Point, Trends, Turn }
 
-// That's about half a minute of exercise.
-const most_marks = 256
+// There's room for at least this many marks for each repetition of an opening.
+const marks_per_repetition = 85
 
 // A posture that holds for this many frames is a rest.
 const shortest_rest = 9
@@ -12,35 +12,37 @@ const shortest_rest = 9
 const longest_setting_off = 28
 const early_frames = 2
 
-// `is_steady` says that the posture holds from here until the next mark.
-data Mark { point: Point, is_steady: Bool }
+// The way from one mark to the next, and the trends from there on.
+pub data Step { from: Point, to: Point, trends: Trends }
 
-// The way from one mark to the next.
-pub data Step { from: Point, to: Point, ends_steady: Bool }
+// Whether the posture holds until the next mark.
+pub fn is_steady(trends: Trends) -> Bool { [Axis.x, :y, :z].all(axis => trends.on(axis) is :flat) }
 
-pub type Trail { marks: Deque<Mark> }
+pub type Trail { marks: Deque<Turn>, most_marks: Int }
 
 // A stream begins as if from a rest.
-pub fn Trail.new() -> Trail {
-  var marks = Deque<Mark>()
-  marks.push_back(Mark { point: Point { frame: 0, levels: [0; 4] }, is_steady: true })
-  Trail { marks }
+pub fn Trail.new(opening: Int) -> Trail {
+  var marks = Deque<Turn>(), most_marks = 1
+  marks.push_back(Turn { point: Point { frame: 0, levels: [0; 4] }, trends: Trends {} })
+  while most_marks <= opening * marks_per_repetition { most_marks *= 2 }
+  Trail { marks, most_marks }
 }
 
 pub fn Trail.add(edit self, turn: Turn) {
-  is_steady = [Axis.x, :y, :z].all(axis => turn.trends.on(axis) is :flat)
-  if is_steady and @marks.last()?.is_steady == true { return }
-  if @marks.size == most_marks { _ = @marks.pop_front() }
-  @marks.push_back(Mark { point: turn.point, is_steady })
+  if is_steady(turn.trends) and @marks.last() is some(last) and is_steady(last.trends) { return }
+  if @marks.size == @most_marks { _ = @marks.pop_front() }
+  @marks.push_back(turn)
 }
 
 // Where the wrist had been resting, if a turn that began at this frame set off from a rest.
-pub fn Trail.rest_before(self, frame: Int) -> Point? {
+pub fn Trail.rest_before(self, frame: Int, within: Int = longest_setting_off) -> Point? {
   for i in reverse 1..@marks.size {
     (before, point) = (@marks[i - 1], @marks[i].point)
     if point.frame > frame + early_frames { continue }
-    if point.frame < frame - longest_setting_off { break }
-    if before.is_steady and point.frame - before.point.frame >= shortest_rest { return point }
+    if point.frame < frame - within { break }
+    if is_steady(before.trends) and point.frame - before.point.frame >= shortest_rest {
+      return point
+    }
   }
 
   none
@@ -52,9 +54,7 @@ pub fn Trail.steps(self, start: Int, end: Int) -> List<Step> {
   for i in reverse 1..@marks.size {
     (from, to) = (@marks[i - 1].point, @marks[i])
     if to.point.frame <= start { break }
-    if from.frame < end {
-      steps.push(Step { from, to: to.point, ends_steady: to.is_steady })
-    }
+    if from.frame < end { steps.push(Step { from, to: to.point, trends: to.trends }) }
   }
 
   steps.reversed()
