@@ -50,7 +50,8 @@ pub type Tracker {
   pub readonly outbox: Outbox = Outbox(),
   // A set of turns doesn't begin until the last turn of its opening is home.
   waiting: (Opening, Home)? = none,
-  is_retracing: Bool = false,
+  // Nor until that's home along its arc. The opener may have no opening to give by then.
+  retracing: Opening? = none,
   set: OpenSet? = none,
   sets_started: Int = 0,
   // A set of straight moves isn't over before this frame, though nothing may have come back.
@@ -61,6 +62,9 @@ pub type Tracker {
   claim @outbox.counted_until <= position_of(@opener.announced_until, @rate)
   claim if @set is some(set) { set.end == @opener.announced_until and set.rate == @rate }
   claim if @waiting is some((opening, _)) { @set is none and may_begin(opening, @opener) }
+  claim if @retracing is some(opening) {
+    @set is none and @waiting is none and may_begin(opening, @opener)
+  }
 
 spec fn may_begin(opening: Opening, opener: Opener) -> Bool {
   opening.start() >= opener.announced_until
@@ -110,7 +114,7 @@ inline fn Tracker.add_turn(edit self, turn: Turn) {
   @finder.pass(turn)
   if @arc_pairer is not none { @follow_arc(turn) }
   @follow_return()
-  if @waiting is not none or @is_retracing {
+  if @waiting is not none or @retracing is not none {
     @begin_set_if_home()
     if @set is none { @try_to_begin_set() }
   }
@@ -239,7 +243,7 @@ pub inline fn Tracker.take_events(edit self, now: Int) -> List<Event> { @outbox.
 pub fn Tracker.finish(edit self) -> List<Event> {
   claim @is_finished() and @outbox.taken == old @outbox.taken + result
 
-  if @is_retracing and @set is none { @try_to_begin_set(has_ended: true) }
+  if @retracing is not none and @set is none { @try_to_begin_set(has_ended: true) }
   for ended in 0..most_sets_in_hand {
     invariant @set is none or @sets_in_hand() <= most_sets_in_hand - ended
 
@@ -330,21 +334,22 @@ fn Tracker.try_to_begin_set(edit self, has_ended: Bool = false) {
   proved require @set is none
 
   if @waiting is not none { return }
-  @is_retracing = false
-  opening = @opener.opening() else return
+  earlier = @retracing.take()
+  opening = @opener.opening() else earlier else return
   match retrace(opening, @opener, @trail, has_ended) {
     :wide(retraced, home, pairer) => {
       @begin_set(retraced, home)
       @arc_pairer = pairer
     }
-    :under_way => @is_retracing = true
+    :under_way => @retracing = opening
     :too_few => {}
     :other => @begin_on_axis(opening)
   }
 }
 
 fn Tracker.begin_on_axis(edit self, opening: Opening) {
-  proved require @set is none and @waiting is none and may_begin(opening, @opener)
+  proved require @set is none and @waiting is none and @retracing is none
+  proved require may_begin(opening, @opener)
 
   if opening.usual.is_turn()
       and Home.of(opening.cycles(), @trail, @trail.rest_before(opening.start())) is some(home) {
@@ -367,7 +372,8 @@ fn Tracker.begin_set_if_home(edit self) {
 }
 
 fn Tracker.begin_set(edit self, opening: Opening, home: Home?) {
-  proved require @set is none and @waiting is none and may_begin(opening, @opener)
+  proved require @set is none and @waiting is none and @retracing is none
+  proved require may_begin(opening, @opener)
 
   if @sets_started > 0 { @outbox.add(:rest(@rest_until(opening.start()))) }
   @sets_started += 1

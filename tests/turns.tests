@@ -49,7 +49,7 @@ test "a pause of five seconds doesn't end a set of slow curls" {
 
 test "only a pause that's longer than the least rest ends a set of turns, at any pace" {
   set_time_limit(300s)
-  expect misses(try_a_pause) == [645]
+  expect misses(try_a_pause) == []
 }
 
 // The gentle ends of a slow turn go unseen, so a pause seems longer than it is.

@@ -47,7 +47,8 @@ pub type Tracker {
   opener: Opener,
   // A set of turns doesn't begin until the last turn of its opening is home.
   waiting: (Opening, Home)? = none,
-  is_retracing: Bool = false,
+  // Nor until that's home along its arc. The opener may have no opening to give by then.
+  retracing: Opening? = none,
   set: OpenSet? = none,
   sets_started: Int = 0,
   // What was announced last ended at this frame, so nothing that began earlier may count.
@@ -94,7 +95,7 @@ fn Tracker.add_turn(edit self, turn: Turn, edit events: List<Event>) {
 
   @follow_arc(turn, edit events)
   @follow_return(edit events)
-  if @waiting is not none or @is_retracing {
+  if @waiting is not none or @retracing is not none {
     @begin_set_if_home(edit events)
     if @set is none { @try_to_begin_set(edit events) }
   }
@@ -194,7 +195,7 @@ pub fn Tracker.pass_time(edit self, now: Int, edit events: List<Event>) {
 }
 
 pub fn Tracker.finish(edit self, edit events: List<Event>) {
-  if @is_retracing and @set is none { @try_to_begin_set(edit events, has_ended: true) }
+  if @retracing is not none and @set is none { @try_to_begin_set(edit events, has_ended: true) }
   while @set is not none { @end_set(edit events) }
 }
 
@@ -274,14 +275,14 @@ fn Tracker.is_dip(self, cycle: Cycle) -> Bool {
 
 fn Tracker.try_to_begin_set(edit self, edit events: List<Event>, has_ended: Bool = false) {
   if @waiting is not none { return }
-  @is_retracing = false
-  opening = @opener.opening() else return
+  earlier = @retracing.take()
+  opening = @opener.opening() else earlier else return
   match retrace(opening, @opener, @trail, @announced_until, has_ended) {
     :wide(retraced, home, pairer) => {
       @begin_set(retraced, home, edit events)
       @arc_pairer = pairer
     }
-    :under_way => @is_retracing = true
+    :under_way => @retracing = opening
     :too_few => {}
     :other => @begin_on_axis(opening, edit events)
   }
