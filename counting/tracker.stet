@@ -51,7 +51,7 @@ pub type Tracker {
   // A set of turns doesn't begin until the last turn of its opening is home.
   waiting: (Opening, Home)? = none,
   // Nor until that's home along its arc. The opener may have no opening to give by then.
-  retracing: Opening? = none,
+  retracing: (Opening, ArcPairer)? = none,
   set: OpenSet? = none,
   sets_started: Int = 0,
   // A set of straight moves isn't over before this frame, though nothing may have come back.
@@ -62,7 +62,7 @@ pub type Tracker {
   claim @outbox.counted_until <= position_of(@opener.announced_until, @rate)
   claim if @set is some(set) { set.end == @opener.announced_until and set.rate == @rate }
   claim if @waiting is some((opening, _)) { @set is none and may_begin(opening, @opener) }
-  claim if @retracing is some(opening) {
+  claim if @retracing is some((opening, _)) {
     @set is none and @waiting is none and may_begin(opening, @opener)
   }
 
@@ -102,6 +102,7 @@ pub inline fn Tracker.add(edit self, finding: Finding) {
 
 inline fn Tracker.add_turn(edit self, turn: Turn) {
   @trail.add(turn)
+  is_still_out = @retracing is not none and @is_opening_still_out(turn)
   var ended = @finder.strokes_at(turn)
   while ended != 0 {
     invariant ended < 16
@@ -114,7 +115,7 @@ inline fn Tracker.add_turn(edit self, turn: Turn) {
   @finder.pass(turn)
   if @arc_pairer is not none { @follow_arc(turn) }
   @follow_return()
-  if @waiting is not none or @retracing is not none {
+  if @waiting is not none or (@retracing is not none and not is_still_out) {
     @begin_set_if_home()
     if @set is none { @try_to_begin_set() }
   }
@@ -130,6 +131,12 @@ inline fn Tracker.add_stroke(edit self, axis: Axis, stroke: Stroke) {
 fn Tracker.pair(edit self, axis: Axis, outward: Outward, stroke: Stroke) {
   outcome = @pairers[Int(axis)][Int(outward)].add(stroke)
   if outcome is some(found) { @add_outcome(axis, stroke_gauge(axis), outward, found) }
+}
+
+// There's no need to go over the whole opening again while its last turn is out.
+fn Tracker.is_opening_still_out(edit self, turn: Turn) -> Bool {
+  edit retracing = @retracing else return false
+  retracing.1.add(turn, @trail) is none and retracing.1.under_way() is not none
 }
 
 fn Tracker.follow_arc(edit self, turn: Turn) {
@@ -334,14 +341,14 @@ fn Tracker.try_to_begin_set(edit self, has_ended: Bool = false) {
   proved require @set is none
 
   if @waiting is not none { return }
-  earlier = @retracing.take()
+  earlier = @retracing.take().map(((opening, _)) => opening)
   opening = @opener.opening() else earlier else return
   match retrace(opening, @opener, @trail, has_ended) {
     :wide(retraced, home, pairer) => {
       @begin_set(retraced, home)
       @arc_pairer = pairer
     }
-    :under_way => @retracing = opening
+    :under_way(pairer) => @retracing = (opening, pairer)
     :too_few => {}
     :other => @begin_on_axis(opening)
   }

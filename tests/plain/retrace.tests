@@ -31,7 +31,7 @@ const longest_pause = 2 * frames_per_second
 pub type Retraced =
   | wide(Opening, Home, ArcPairer)
   // The turns are wide, but the opening's last isn't home, or it needs more.
-  | under_way
+  | under_way(ArcPairer)
   | too_few
   | other
 
@@ -64,7 +64,7 @@ pub fn retrace(
   ) else {
     full = cycles.count(cycle => cycle.swing() * 3 >= arc.span * 2)
     if full >= opener.needed or cycles.size > opener.needed { return :other }
-    if pairer.under_way() is not none { return :under_way }
+    if pairer.under_way() is not none { return :under_way(pairer) }
     pause = seen.last_cycle().out.start - cycles[cycles.size - 1].back.end
     return if pause <= longest_pause { :too_few } else { :other }
   }
@@ -73,7 +73,7 @@ pub fn retrace(
   home = Home.of(opening.cycles(), trail, rest) else return :other
   so_far = home.return_of(opening.last_cycle(), trail)
   last = so_far.whole(opening.last_cycle())
-    else return if so_far.is_overdue { :other } else { :under_way }
+    else return if so_far.is_overdue { :other } else { :under_way(pairer) }
   opening.end_at(last.back.end)
   :wide(opening, home, pairer)
 }

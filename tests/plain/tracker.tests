@@ -48,7 +48,7 @@ pub type Tracker {
   // A set of turns doesn't begin until the last turn of its opening is home.
   waiting: (Opening, Home)? = none,
   // Nor until that's home along its arc. The opener may have no opening to give by then.
-  retracing: Opening? = none,
+  retracing: (Opening, ArcPairer)? = none,
   set: OpenSet? = none,
   sets_started: Int = 0,
   // What was announced last ended at this frame, so nothing that began earlier may count.
@@ -85,6 +85,7 @@ pub fn Tracker.add(edit self, finding: Finding, edit events: List<Event>) {
 fn Tracker.add_turn(edit self, turn: Turn, edit events: List<Event>) {
   @pass_time(turn.point.frame, edit events)
   @trail.add(turn)
+  is_still_out = @retracing is not none and @is_opening_still_out(turn)
   for axis in Axis.all {
     stroke = @finders[Int(axis)].add(turn) else continue
     for outward in Outward.all {
@@ -95,10 +96,16 @@ fn Tracker.add_turn(edit self, turn: Turn, edit events: List<Event>) {
 
   @follow_arc(turn, edit events)
   @follow_return(edit events)
-  if @waiting is not none or @retracing is not none {
+  if @waiting is not none or (@retracing is not none and not is_still_out) {
     @begin_set_if_home(edit events)
     if @set is none { @try_to_begin_set(edit events) }
   }
+}
+
+// There's no need to go over the whole opening again while its last turn is out.
+fn Tracker.is_opening_still_out(edit self, turn: Turn) -> Bool {
+  edit retracing = @retracing else return false
+  retracing.1.add(turn, @trail) is none and retracing.1.under_way() is not none
 }
 
 fn Tracker.follow_arc(edit self, turn: Turn, edit events: List<Event>) {
@@ -275,14 +282,14 @@ fn Tracker.is_dip(self, cycle: Cycle) -> Bool {
 
 fn Tracker.try_to_begin_set(edit self, edit events: List<Event>, has_ended: Bool = false) {
   if @waiting is not none { return }
-  earlier = @retracing.take()
+  earlier = @retracing.take().map(((opening, _)) => opening)
   opening = @opener.opening() else earlier else return
   match retrace(opening, @opener, @trail, @announced_until, has_ended) {
     :wide(retraced, home, pairer) => {
       @begin_set(retraced, home, edit events)
       @arc_pairer = pairer
     }
-    :under_way => @retracing = opening
+    :under_way(pairer) => @retracing = (opening, pairer)
     :too_few => {}
     :other => @begin_on_axis(opening, edit events)
   }
