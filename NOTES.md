@@ -1,20 +1,19 @@
 # Notes
 
 ## Open questions
-- Does rule 8 reach turns? The ticket that brought it spells it out for lifts of 35 cm or more, and those are handled. A wide swing that stalls can still be lost, and so can an ordinary curl that stalls at the same place both ways. README.md has the figures.
-- Should an app be able to name the exercise, or to end a set? With no rest between them, an accelerometer can't tell raises from half curls, or rows from the end of a walk, so the second set is merged or lost, against rule 6. Today the app can only finish the counter and make a new one.
-- Is it enough that a half-deep squat among a set's first three often turns the set upside down, against rule 6? Its distance is overestimated when it follows a full one at once. Curing that means retuning the fits, so it's only listed in README.md.
-- Are rules 1, 3 and 6 to 8 meant without exception? Each fails for a few simulated people, and README.md has the figures. At 13 or 14 samples a second, a stricter limit all but stopped stillness starting a set, but lost 2 to 3% of real gentle sets, so it wasn't taken.
+- Does "each time within a quarter" reach overhead raises with a short hold at the top? It's taken to, but a hold of about half a second can't always be told from turning around. README.md has the limit.
 
 ## Rules that must always hold
-1. A repetition counts only after I've moved all the way out and come back.
+Rules 2, 4 and 5 have no exception. The others hold within README.md's limits.
+
+1. A repetition counts only after I've moved all the way out and come back, also among my first three.
 2. A repetition that has been announced is never taken back.
 3. Keeping still never starts a set, and nor does a single jolt or one movement, whatever the options.
 4. My counts and their sample positions are the same however the stream is split into batches.
 5. No movement of mine is counted twice.
 6. Every repetition of a steady set is counted, whichever way the watch faces, also when I lower slowly or move level. My fidgeting isn't.
 7. If I finished every repetition, I'm not told of a partial.
-8. A repetition that I finish counts exactly once, even if I stall on the way.
+8. A repetition that I finish counts exactly once, even if I stall on the way, in a turn as in a lift.
 
 ## Other rules
 - A sensor gives 10 to 100,000 samples a second, as a whole number, with no gaps. After a gap, finish the counter and make a new one.
@@ -22,11 +21,13 @@
 - To open a set, a movement has to last at least 0.8 seconds, and turn about 12 degrees or lift about 10 cm. The opening movements have to be within 25% of each other in size and time, or a third in the size of a straight movement or a brisk swing, and may have one partial among them. Wide, brisk swings may seem a little quicker, and up to twice as long as each other.
 - A straight movement on a slope is a lift if it's steeper than about 15 degrees, and otherwise it's level. A lift of 35 cm or more is straight even if the forearm leans by about half a degree for each centimeter.
 - At up to 14 samples a second, a lift of 0.08 g or less is taken for tremor if one of its halves takes under two thirds of a second.
-- When a set opens, the uneven repetitions and partials just before it are announced too.
+- When a set opens, the uneven repetitions and partials just before it are announced too. A shallow movement among them is judged as it would be later in the set, but one before the first full repetition isn't reported.
 - A set's opening repetitions are the measure of "full". A turn is full at 75% of their size, and a straight movement at 60% of their distance, at any tempo. A movement under about a quarter of that size isn't reported, and nor is a turn that's much wider or quicker.
-- A straight move that doesn't come back, such as onto a rack, is only reported if it's about 6 cm more than a quarter of the set's distance.
+- A straight move that doesn't come back, such as onto a rack, is only reported if it's about 8 cm more than a quarter of the set's distance.
 - A movement has 12 seconds to come back, and its set stays open for it. A return that goes out again is a partial (in a turn, only the first), and the movement around it can still count once.
 - Once a set of straight movements has opened, a half that stalls for up to a second and carries on is one half, and the stall is part of its time. A return that stops more than about 8 cm short is announced up to 2 seconds late, in case it carries on. If it stays or sinks more than 12 cm and a fifth of the way short, it doesn't count.
+- A stall in a wide turn is part of its half's time, so stalled turns can be slow ones. A turn that stops on its way out for nearly 2 seconds, or twice, may count from there, if that's where it comes back to.
+- A set of wide turns names the axis that first saw it, though it's counted along its arc.
 - A set of turns has a home, which is where the wrist rested before it, or else where it turns around. A turn that rests short of home counts when it gets there, and ends then. A set isn't announced until the last turn of its opening is home.
 - While a turn is out, smaller movements along its way are its dips, and don't open another set.
 - In a set of turns, a jerk of under half a second that turns less than 60% of the usual way isn't reported, since a brisk swing starts and stops with one.
@@ -35,4 +36,5 @@
 - A turn doesn't count if it sets off during one that's three times as wide as the set's.
 - A repetition is slow by its own time, including any hold, or by that time and the pause before it. A set's opening repetitions are never slow.
 - An exercise that looks different starts a new set even with no rest. If it's a much wider turn, or another kind of straight movement, the first set ends as soon as it's ready to open. Otherwise the first ends as it would if `least_rest` were at most 6 seconds.
+- An app can't name the exercise or end a set, so exercises that look alike need a rest between them.
 - There's no rest before the first set or after the last.

@@ -68,7 +68,6 @@ fn try_a_pause(seed: Int) {
   check(counts(wrist, Options { least_rest }) == expected, "a new set only after a rest")
 }
 
-// It's still cut up where the set's axis sees less than all of each curl.
 test "the shortest least rest doesn't cut up a set that has no pauses" {
   cut_up = List.filled_by(100, seed => seed).filter(seed => {
     var wrist = anyone_standing(seed, 10.0)
