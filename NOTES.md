@@ -1,19 +1,23 @@
 # Notes
 
 ## Open questions
-- Does "each time within a quarter" reach overhead raises with a short hold at the top? It's taken to, but a hold of about half a second can't always be told from turning around. README.md has the limit.
+- Should a straight movement's way out keep a fixed share of its own length? That could change an event with no cue, which mustn't happen. So the limit is the one that today's counting keeps, which also depends on the movement before. README.md states it.
 
 ## Rules that must always hold
-Rules 2, 4 and 5 have no exception. The others hold within README.md's limits.
+Rules 2, 4, 5, 9 and 10 have no exception. The others hold within README.md's limits.
 
 1. A repetition counts only after I've moved all the way out and come back, also among my first three.
 2. A repetition that has been announced is never taken back.
 3. Keeping still never starts a set, and nor does a single jolt or one movement, whatever the options.
-4. My counts and their sample positions are the same however the stream is split into batches.
+4. With the same cues at the same positions, my events are the same however the stream is split into batches.
 5. No movement of mine is counted twice.
 6. Every repetition of a steady set is counted, whichever way the watch faces, also when I lower slowly or move level. My fidgeting isn't.
 7. If I finished every repetition, I'm not told of a partial.
 8. A repetition that I finish counts exactly once, even if I stall on the way, in a turn as in a lift.
+9. No set, repetition or partial reaches across a cue, or lies in a break.
+10. An app that gives no cue gets the events that it did before there were cues, and as promptly.
+11. A set that begins a quarter of a second or more after a cue is counted whole, if I was still for the second before it.
+12. While an exercise is named, its sets are counted as they are alone. The other kinds and walking open no set, add no repetition or partial, and neither end a set nor keep it open.
 
 ## Other rules
 - A sensor gives 10 to 100,000 samples a second, as a whole number, with no gaps. After a gap, finish the counter and make a new one.
@@ -36,5 +40,8 @@ Rules 2, 4 and 5 have no exception. The others hold within README.md's limits.
 - A turn doesn't count if it sets off during one that's three times as wide as the set's.
 - A repetition is slow by its own time, including any hold, or by that time and the pause before it. A set's opening repetitions are never slow.
 - An exercise that looks different starts a new set even with no rest. If it's a much wider turn, or another kind of straight movement, the first set ends as soon as it's ready to open. Otherwise the first ends as it would if `least_rest` were at most 6 seconds.
-- An app can't name the exercise or end a set, so exercises that look alike need a rest between them.
+- Exercises that look alike need a rest or a cue between them.
+- Every cue ends the open set as finishing the stream would, but with no partial for a movement that's still out. No movement that began before it counts afterward.
+- Positions, set numbers, the total and rests carry on across cues and breaks.
+- A cue's first move overrides the option until the next cue. Like the option, it only says which half is called up.
 - There's no rest before the first set or after the last.
