@@ -395,6 +395,12 @@ pub type MovePairer {
   last: Cycle? = none,
 }
   claim if @back is some(back) { @out is some(out) and out.end <= back.start }
+  claim @out is none or @at_most == most_measure or @is_deep_enough(@at_most)
+
+// Whether a way out is at least 7/32 of the last cycle's depth, in whole millimeters.
+spec fn MovePairer.is_deep_enough(self, way: Int) -> Bool {
+  @last?.depth is some(depth) and way >= depth / 4 * 7 / 8
+}
 
 pub fn MovePairer.new(axis: Axis, outward: Outward) -> MovePairer { MovePairer { axis, outward } }
 
@@ -408,6 +414,14 @@ pub fn MovePairer.add(edit self, move: Move) -> Outcome? {
       and @outward.sign * move.millimeters[Int(@axis)] < 0
       and cycle.back.end == move.end
       and @out is none
+  }
+
+  // The way out is only shortened if the return is under 60% of it. It then keeps half of its
+  // length, or else is still deep enough beside the cycle before it.
+  claim if result is some(:returned(cycle)) and old @out is some(out) {
+    cycle.out.swing == out.swing
+      or (cycle.back.swing * 100 < out.swing * 60
+        and (cycle.out.swing * 2 >= out.swing or (old self).is_deep_enough(cycle.out.swing)))
   }
 
   claim if old @out is none {
@@ -510,7 +524,10 @@ fn MovePairer.come_back(edit self, out: Leg, leg: Leg, move: Move) -> Outcome? {
 
 // How far a return has to go. If it seems too short for the fit, the trips have their say.
 fn MovePairer.way_out(self, out: Leg, back: Leg, depth: Measure?) -> Measure {
+  proved require @out is not none
   claim result <= out.swing
+  claim result == out.swing or back.swing * 5 < out.swing * 3
+  claim result == out.swing or result * 2 >= out.swing or @is_deep_enough(result)
 
   if back.swing * 5 >= out.swing * 3 { return out.swing }
 
@@ -523,6 +540,8 @@ fn MovePairer.way_out(self, out: Leg, back: Leg, depth: Measure?) -> Measure {
 // just before it, so a shallow one can seem full. But the trip of those two is a mean of both, in
 // which each is weighed by the other's time.
 fn MovePairer.bounds_of(self, move: Move, fit: Int) -> (Measure, Measure)? {
+  claim if result is some((_, most)) { @is_deep_enough(most) }
+
   last = try @last
   frames = move.end - last.back.start
   if fit < 0 or not (0 < frames <= min(longest_reckoning, last.back.frames() * 7 / 2)) {
