@@ -10,6 +10,7 @@ must only panic explicitly
 must terminate
 
 import ./counting/arc_pairer { ArcPairer }
+import ./counting/cues
 import ./counting/events as announcements
 import ./counting/open_set { OpenSet }
 import ./counting/options as settings
@@ -31,6 +32,8 @@ pub type Options = settings.Options
 pub type OpeningRepetitions = settings.OpeningRepetitions
 pub type LeastRest = settings.LeastRest
 pub type SlowingPercent = settings.SlowingPercent
+
+pub type Cue = cues.Cue
 
 pub type Axis = filter.Axis
 pub type Direction = announcements.Direction
@@ -153,6 +156,22 @@ inline fn Counter.follow(edit self, samples: [Sample]) {
   }
 }
 
+// Says what to count from the next sample on. Every cue ends the open set, and returns what
+// `finish` would, less any partial for a movement that's still out. Nothing that began before it
+// counts afterward.
+pub fn Counter.cue(edit self, cue: Cue) -> List<Event> {
+  claim @repetitions == old @repetitions + result.count(event => event is :repetition(_))
+  claim @announced() == (old self).announced() + result
+  claim @received == old @received
+
+  @follow([])
+  frame = @filter.next_frame(@framer)
+  events = @tracker.take_cue(cue, frame, @filter)
+  @filter.break_off(frame)
+  add_repetitions(edit @repetitions, events)
+  events
+}
+
 // Ends the stream. Returns a repetition that was just coming back, and the end of an open set.
 pub fn Counter.finish(take self) -> List<Event> {
   // Every sample is made into frames, including any that were held.
@@ -168,6 +187,6 @@ pub fn Counter.finish(take self) -> List<Event> {
   claim last Tracker.finish returned events and result == events
 
   @follow([])
-  (take @filter).finish(found => @tracker.add(found))
+  @filter.finish(found => @tracker.add(found))
   @tracker.finish()
 }

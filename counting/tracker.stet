@@ -1,9 +1,10 @@
 // Follows the turning points and straight moves of every axis, and opens, counts and ends sets.
 import masks
-import ../signal/filter { Axis, Finding, Time, Turn }
+import ../signal/filter { Axis, Filter, Finding, Point, Time, Turn }
 import ../signal/frames { Frames, SampleRate, duration_of, frames_per_second, position_of }
-import ../signal/moves { Move, move_delay }
+import ../signal/moves { Move, Trip, most_early, move_delay }
 import ./arc_pairer { ArcPairer }
+import ./cues { Cue }
 import ./events { Event, Rest }
 import ./home { Home }
 import ./open_set { OpenSet }
@@ -56,8 +57,14 @@ pub type Tracker {
   sets_started: Int = 0,
   // A set of straight moves isn't over before this frame, though nothing may have come back.
   busy_until: Size = 0,
+  // The frame at which the last set ended.
+  resting_since: Frames = 0,
+  // The latest cue, and the first frame after it.
+  cue: Cue = :anything,
+  cued_at: Frames = 0,
 }
   claim @opener.needed == @options.opening_repetitions
+  claim @resting_since <= @opener.announced_until
   // Whatever may still count begins after all that has been counted.
   claim @outbox.counted_until <= position_of(@opener.announced_until, @rate)
   claim if @set is some(set) { set.end == @opener.announced_until and set.rate == @rate }
@@ -77,11 +84,19 @@ pub fn Tracker.new(rate: SampleRate, options: Options) -> Tracker {
     rate,
     options,
     rest_frames,
-    pairers: by_axis(axis => [Pairer(axis, :rising), Pairer(axis, :falling)]),
-    move_pairers: by_axis(axis => [MovePairer(axis, :rising), MovePairer(axis, :falling)]),
+    pairers: new_pairers(),
+    move_pairers: new_move_pairers(),
     trail: Trail(options.opening_repetitions),
     opener: Opener(options.opening_repetitions, rest_frames),
   }
+}
+
+fn new_pairers() -> [[Pairer; 2]; 4] {
+  by_axis(axis => [Pairer(axis, :rising), Pairer(axis, :falling)])
+}
+
+fn new_move_pairers() -> [[MovePairer; 2]; 4] {
+  by_axis(axis => [MovePairer(axis, :rising), MovePairer(axis, :falling)])
 }
 
 fn by_axis<T>(make: fn(Axis) -> T) -> [T; 4] { [make(:x), make(:y), make(:z), make(:vertical)] }
@@ -93,7 +108,7 @@ pub inline fn Tracker.add(edit self, finding: Finding) {
   @pass_time(now)
   match finding {
     :turn(turn) => @add_turn(turn)
-    :move(move, _) => @add_move(move)
+    :move(move, _) => if @move_since_cue(move) is some(later) { @add_move(later) }
     :under_way(_) => @busy_until = max(@busy_until, now)
   }
 
@@ -121,11 +136,28 @@ inline fn Tracker.add_turn(edit self, turn: Turn) {
   }
 }
 
-inline fn Tracker.add_stroke(edit self, axis: Axis, stroke: Stroke) {
+inline fn Tracker.add_stroke(edit self, axis: Axis, found: Stroke) {
+  var stroke = found
+  if found.from.frame < @cued_at {
+    if not @began_with_cue(found.from.frame, found.to.frame) { return }
+    stroke.from.frame = @cued_at
+  }
+
   // An open set watches every cycle since its latest repetition.
   since = @set?.repetition_end else @opener.announced_until
   if not @pairers[Int(axis)][0].skim(stroke, since) { @pair(axis, :rising, stroke) }
   if not @pairers[Int(axis)][1].skim(stroke, since) { @pair(axis, :falling, stroke) }
+}
+
+fn Tracker.move_since_cue(self, move: Move) -> Move? {
+  if move.start < @cued_at and not @began_with_cue(move.start, move.end) { return none }
+  trip = move.trip.map(trip => Trip { ..trip, start: max(trip.start, @cued_at) })
+  Move { ..move, start: max(move.start, @cued_at), trip }
+}
+
+// Smoothing spreads a movement that begins just after a cue back across it.
+fn Tracker.began_with_cue(self, start: Frames, end: Frames) -> Bool {
+  start >= @cued_at - most_early and end > @cued_at
 }
 
 fn Tracker.pair(edit self, axis: Axis, outward: Outward, stroke: Stroke) {
@@ -181,6 +213,7 @@ fn Tracker.add_move(edit self, move: Move) {
 }
 
 fn Tracker.add_outcome(edit self, axis: Axis, gauge: Gauge, outward: Outward, outcome: Outcome) {
+  if @cue is :break { return }
   match outcome {
     :returned(cycle) if @may_be_tremor(gauge, cycle.out) and @may_be_tremor(gauge, cycle.back) => {}
     :returned(cycle) if @may_be_beat(cycle) => {}
@@ -250,14 +283,36 @@ pub inline fn Tracker.take_events(edit self, now: Int) -> List<Event> { @outbox.
 pub fn Tracker.finish(edit self) -> List<Event> {
   claim @is_finished() and @outbox.taken == old @outbox.taken + result
 
+  @end_all_sets(is_cued: false)
+  @outbox.take_all()
+}
+
+// Ends any set as if the filter's stream did, gives up all the events that are left, and starts
+// afresh from `frame`.
+pub fn Tracker.take_cue(edit self, cue: Cue, frame: Frames, filter: Filter) -> List<Event> {
+  claim @is_finished() and @outbox.taken == old @outbox.taken + result
+
+  // The stream doesn't really end, so what the wrist was doing mustn't seem to have stopped.
+  (finder, trail) = (copy @finder, copy @trail)
+  filter.finish(found => @add(found))
+  @end_all_sets(is_cued: true)
+  (@finder, @trail) = (finder, trail)
+
+  (@pairers, @move_pairers) = (new_pairers(), new_move_pairers())
+  (@waiting, @retracing, @cue, @cued_at) = (none, none, cue, frame)
+  @opener.mark_announced(max(frame, @opener.announced_until))
+  @outbox.take_all()
+}
+
+fn Tracker.end_all_sets(edit self, is_cued: Bool) {
+  claim @set is none
+
   if @retracing is not none and @set is none { @try_to_begin_set(has_ended: true) }
   for ended in 0..most_sets_in_hand {
     invariant @set is none or @sets_in_hand() <= most_sets_in_hand - ended
 
-    @end_set()
+    @end_set(is_cued)
   }
-
-  @outbox.take_all()
 }
 
 pub spec fn Tracker.is_finished(self) -> Bool { @set is none and @outbox.events.is_empty() }
@@ -394,25 +449,27 @@ fn Tracker.rest_until(self, end: Frames) -> Rest {
 
   Rest {
     after_set: @sets_started,
-    start: position_of(@opener.announced_until, @rate),
+    start: position_of(@resting_since, @rate),
     end: position_of(end, @rate),
-    duration: duration_of(end - @opener.announced_until),
+    duration: duration_of(end - @resting_since),
   }
 }
 
-fn Tracker.end_set(edit self) {
+// A movement that's still out at a cue may only be raising the watch, so it isn't a partial.
+fn Tracker.end_set(edit self, is_cued: Bool = false) {
   claim if old @set is none { @set is none } else { @sets_in_hand() < (old self).sets_in_hand() }
 
   if edit @arc_pairer is some(pairer) and pairer.finish(@trail) is some(cycle) { @add_arc(cycle) }
   var set = @set.take() else return
-  if @under_way(set) is some((leg, _))
+  if not is_cued
+      and @under_way(set) is some((leg, _))
       and @is_in_time(set, leg)
       and not @may_be_tremor(set.usual.gauge, leg) {
     set.add_unreturned(leg, edit @outbox)
   }
 
-  @arc_pairer = none
-  set.give_up(edit @outbox)
+  (@arc_pairer, @resting_since) = (none, set.end)
+  if not is_cued { set.give_up(edit @outbox) }
   @outbox.add(:set_ended(set.summary()))
   @try_to_begin_set()
 }

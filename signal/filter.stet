@@ -121,8 +121,7 @@ type FirstFrame = Int where 0 <= it <= most_frames - 2 * room
 type Slot = Int where 0 <= it <= room
 type RowStart = Int where 0 <= it <= room - frames_per_row
 
-// Finishing pads the stream, so a filter mustn't be used after that.
-pub unique type Filter {
+pub type Filter {
   raw: RawTrack = [0.0; 4 * (raw_history + room)],
   steadied: Track = [0.0; 4 * (history + room)],
   half_smoothed: [F32; 4 * room + lanes] = [0.0; 4 * room + lanes],
@@ -215,25 +214,34 @@ pub fn Filter.frames_ahead(self) -> Int { @filtered - @filled }
 // The frame that a slot's findings describe, once the filters' delay is undone.
 fn Filter.time_of(self, slot: Slot) -> Time { @first_frame + slot - trend_span / 2 }
 
-// Ends the stream, and visits its remaining findings. The last of them is a turn that stops every
-// axis.
-pub fn Filter.finish(take self, visit: fn(Finding)) {
-  @flush(visit)
-  @rewind()
+// The first frame that has none of the samples so far in it.
+pub fn Filter.next_frame(self, framer: Framer) -> Frames {
+  @first_frame + @filled + Int(framer.ticks > 0)
+}
+
+// The moves from this frame on have nothing to do with those before it.
+pub fn Filter.break_off(edit self, frame: Frames) { @moves.break_off(frame) }
+
+// Visits the findings that would remain if the stream ended here. The last of them is a turn that
+// stops every axis.
+pub fn Filter.finish(self, visit: fn(Finding)) {
+  var padded = copy self
+  padded.flush(visit)
+  padded.rewind()
 
   // This draws out the frames that the median is waiting on. It repeats one that has been through
   // the median, since the very last might be a knock.
-  last = 4 * (history + @filled - 1)
-  padding = [@steadied[last], @steadied[last + 1], @steadied[last + 2]]
-  for _ in 0..knock_span / 2 { @push(padding, visit) }
+  last = 4 * (history + padded.filled - 1)
+  padding = [padded.steadied[last], padded.steadied[last + 1], padded.steadied[last + 2]]
+  for _ in 0..knock_span / 2 { padded.push(padding, visit) }
 
   // The rest of the last row will never come, so the moves mustn't run ahead into it.
-  (turns, _) = @filter_rows()
-  @visit_findings(turns, @filled, visit)
+  (turns, _) = padded.filter_rows()
+  padded.visit_findings(turns, padded.filled, visit)
 
-  now = @frontier()
-  last_turn = @last_turn()
-  (take @moves).finish(move => visit(:move(move, now)))
+  now = padded.frontier()
+  last_turn = padded.last_turn()
+  padded.moves.finish(move => visit(:move(move, now)))
   if last_turn is some(turn) { visit(:turn(turn)) }
 }
 

@@ -37,6 +37,9 @@ const most_lean: F32 = 2.5
 // many steps, however far a batch has run ahead.
 const longest_trip = 105
 
+// A move that sets off a quarter of a second after a cue can seem to start this many frames before.
+pub const most_early = 3
+
 // That's 1,000 km, which no wrist comes near. Only a reckoning that had run wild could.
 pub const most_measure = 1_000_000_000
 
@@ -64,7 +67,7 @@ pub data Move {
 // A move that's being followed is `under_way` at each step until it's settled.
 pub type Progress = settled(Move) | under_way
 
-pub unique type MoveFinder {
+pub type MoveFinder {
   lifts: Search<1> = Search<1> {},
   level: Search<3> = Search<3> {},
   history: History = History(),
@@ -170,19 +173,28 @@ fn follow_knock(
   level.follow_knock(history, step, part_of<3>(clipped))
 }
 
-// Ends the stream. Smoothing hides the end of a move that only just finished, so that's drawn out.
-pub fn MoveFinder.finish(take self, visit: fn(Move)) {
+// Follows no move that began before this frame any further than that. Readings lag by more than
+// the filter runs ahead, so no search has got there yet.
+pub fn MoveFinder.break_off(edit self, frame: Frames) {
+  step = (frame - most_early + 1) / frames_per_step + lag
+  (@lifts.broken_at, @level.broken_at) = (step, step)
+}
+
+// Visits the moves that would remain if the stream ended here. Smoothing hides the end of one that
+// only just finished, so that's drawn out.
+pub fn MoveFinder.finish(self, visit: fn(Move)) {
   proved require @is_flushed() and 0 < @steps() <= most_steps - 2
 
-  latest = @history.reading(@history.steps - 1)
-  @add(0, 2, _ => latest)
-  @search(
-    @history.steps,
+  var padded = copy self
+  latest = padded.history.reading(padded.history.steps - 1)
+  padded.add(0, 2, _ => latest)
+  padded.search(
+    padded.history.steps,
     _ => [0.0; 4],
     (progress, _) => if progress is :settled(move) { visit(move) },
   )
-  @lifts.finish(edit @history, edit @posture, visit)
-  @level.finish(edit @history, edit @posture, visit)
+  padded.lifts.finish(edit padded.history, edit padded.posture, visit)
+  padded.level.finish(edit padded.history, edit padded.posture, visit)
 }
 
 // The sway of a wrist that turned to one side of its resting posture, and of one that rocked to
@@ -233,6 +245,8 @@ type Search<n> {
   // The steps at which the last move that was reported began and ended.
   reported_from: Size = lag,
   reported_until: Size = lag,
+  // The step of the latest cue.
+  broken_at: Size = 0,
 }
 
 // Whether it has settled all that was due by this step, out of the steps that there are.
@@ -291,7 +305,9 @@ fn Search.follow_knock(edit self, history: History, step: Size, clipped: [F32; n
 inline fn Search.has_lost_track(self, posture: Posture, now: Size) -> Bool {
   proved require now <= posture.steps < now + 64
 
-  posture.turns().last_before(now) > @reported_until or now - @reported_until > longest_wait
+  posture.turns().last_before(now) > @reported_until
+    or now - @reported_until > longest_wait
+    or @reported_from < @broken_at < now
 }
 
 // Looks for better fits until the best is due to be settled, but not past `limit`. Returns the step

@@ -76,8 +76,12 @@ test "repetitions never overlap, and each summary tells what was announced" (see
 }
 
 fn expect_orderly_events(wrist: Wrist, options: Options) {
+  expect_orderly(events_of(wrist, options), wrist, options)
+}
+
+pub fn expect_orderly(events: [Event], wrist: Wrist, options: Options) {
   var set = 0, is_open = false, count = 0, partials = 0, counted_until = 0, up = 0s, down = 0s
-  for event in events_of(wrist, options) {
+  for event in events {
     expect is_open == (event is not :set_started(_) | :rest(_))
     match event {
       :set_started(start) => {

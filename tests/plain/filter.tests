@@ -169,6 +169,9 @@ inline fn Filter.clipped_at(self, slot: Slot) -> [F32; 3] {
 // No finding that's still to come will be before this frame.
 pub fn Filter.frontier(self) -> Int { @frames_done - trend_span / 2 }
 
+// The moves from this frame on have nothing to do with those before it.
+pub fn Filter.break_off(edit self, frame: Int) { @moves.break_off(frame) }
+
 // Ends the stream, and visits its remaining findings. The last of them is a turn that stops every
 // axis.
 pub fn Filter.finish(edit self, visit: fn(Finding)) {

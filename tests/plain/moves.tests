@@ -44,6 +44,9 @@ const most_lean: F32 = 2.5
 // Over more than about 8 seconds, an error in gravity would outweigh a trip.
 const longest_trip = 105
 
+// A move that sets off a quarter of a second after a cue can seem to start this many frames before.
+pub const most_early = 3
+
 // A move and the one before it, if they're taken to go out and come back. It has the frame at which
 // the first began, and how far the second had to go.
 pub data Trip { start: Size, millimeters: [Int; 4] }
@@ -112,6 +115,12 @@ inline fn MoveFinder.notice(edit self, reading: [F32; 3], length: F32) {
   if distance > most_force * most_force { (@lifts.last_turn, @level.last_turn) = (now, now) }
 }
 
+// Follows no move that began before this frame any further than that.
+pub fn MoveFinder.break_off(edit self, frame: Int) {
+  step = (frame - most_early + 1) / frames_per_step + lag
+  (@lifts.broken_at, @level.broken_at) = (step, step)
+}
+
 // Ends the stream. Smoothing hides the end of a move that only just finished, so that's drawn out.
 pub fn MoveFinder.finish(edit self, visit: fn(Move)) {
   for _ in 0..2 { @add(@latest, [0.0; 3], visit) }
@@ -173,6 +182,8 @@ type Search<n> {
   // The steps at which the last move that was reported began and ended.
   reported_from: Int = lag,
   reported_until: Int = lag,
+  // The step of the latest cue.
+  broken_at: Int = 0,
 }
 
 inline fn Search.add(edit self, reading: [F32; n], clipped: [F32; n]) {
@@ -224,7 +235,9 @@ inline fn Search.settle(edit self, visit: fn(Move)) {
   if @best is some(best) and best.end + patience <= @spans.steps { @settle_fit(visit) }
 
   edit follower = @follower else return
-  if @last_turn > @reported_until or @spans.steps - @reported_until > longest_wait {
+  if @last_turn > @reported_until
+      or @spans.steps - @reported_until > longest_wait
+      or @reported_from < @broken_at < @spans.steps {
     @stop_following(visit)
   } else if follower.ended_move(expects_fit: @best is not none) is some(travel) {
     visit(@report(travel))

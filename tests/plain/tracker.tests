@@ -1,7 +1,8 @@
 // Follows the turning points and straight moves of every axis, and opens, counts and ends sets.
-import ./filter { Axis, Finding, Turn }
+import ./filter { Axis, Filter, Finding, Turn }
 import ./frames { SampleRate, duration_of, frames_per_second, position_of }
-import ./moves { Move, move_delay }
+import ./moves { Move, Trip, most_early, move_delay }
+import /counting/cues { Cue }
 import /counting/events { Event, Rest }
 import ./arc_pairer { ArcPairer }
 import ./home { Home }
@@ -55,6 +56,11 @@ pub type Tracker {
   announced_until: Size = 0,
   // A set of straight moves isn't over before this frame, though nothing may have come back.
   busy_until: Int = 0,
+  // The frame at which the last set ended.
+  resting_since: Int = 0,
+  // The latest cue, and the first frame after it.
+  cue: Cue = :anything,
+  cued_at: Size = 0,
 }
 
 pub fn Tracker.new(rate: SampleRate, options: Options) -> Tracker {
@@ -87,7 +93,9 @@ fn Tracker.add_turn(edit self, turn: Turn, edit events: List<Event>) {
   @trail.add(turn)
   is_still_out = @retracing is not none and @is_opening_still_out(turn)
   for axis in Axis.all {
-    stroke = @finders[Int(axis)].add(turn) else continue
+    var stroke = @finders[Int(axis)].add(turn) else continue
+    if not @is_since_cue(stroke.from.frame, stroke.to.frame) { continue }
+    stroke.from.frame = max(stroke.from.frame, @cued_at)
     for outward in Outward.all {
       outcome = @pairers[Int(axis)][Int(outward)].add(stroke) else continue
       @add_outcome(axis, stroke_gauge(axis), outward, outcome, edit events)
@@ -100,6 +108,11 @@ fn Tracker.add_turn(edit self, turn: Turn, edit events: List<Event>) {
     @begin_set_if_home(edit events)
     if @set is none { @try_to_begin_set(edit events) }
   }
+}
+
+// Smoothing spreads a movement that begins just after a cue back across it.
+fn Tracker.is_since_cue(self, start: Int, end: Int) -> Bool {
+  start >= @cued_at or (start >= @cued_at - most_early and end > @cued_at)
 }
 
 // There's no need to go over the whole opening again while its last turn is out.
@@ -139,8 +152,11 @@ fn Tracker.follow_return(edit self, edit events: List<Event>) {
   if has_arrived { @mark_announced(set.end) }
 }
 
-fn Tracker.add_move(edit self, move: Move, now: Int, edit events: List<Event>) {
+fn Tracker.add_move(edit self, found: Move, now: Int, edit events: List<Event>) {
   @pass_time(now, edit events)
+  if not @is_since_cue(found.start, found.end) { return }
+  trip = found.trip.map(trip => Trip { ..trip, start: max(trip.start, @cued_at) })
+  move = Move { ..found, start: max(found.start, @cued_at), trip }
   for axis in Axis.all {
     for outward in Outward.all {
       outcome = @move_pairers[Int(axis)][Int(outward)].add(move) else continue
@@ -157,6 +173,7 @@ fn Tracker.add_outcome(
   outcome: Outcome,
   edit events: List<Event>,
 ) {
+  if @cue is :break { return }
   match outcome {
     :returned(cycle) if @may_be_tremor(gauge, cycle.out) and @may_be_tremor(gauge, cycle.back) => {}
     :returned(cycle) if @may_be_beat(cycle) => {}
@@ -201,9 +218,32 @@ pub fn Tracker.pass_time(edit self, now: Int, edit events: List<Event>) {
   while @set is some(set) and now > @deadline(set) { @end_set(edit events) }
 }
 
-pub fn Tracker.finish(edit self, edit events: List<Event>) {
+pub fn Tracker.finish(edit self, edit events: List<Event>, is_cued: Bool = false) {
   if @retracing is not none and @set is none { @try_to_begin_set(edit events, has_ended: true) }
-  while @set is not none { @end_set(edit events) }
+  while @set is not none { @end_set(edit events, is_cued) }
+}
+
+// Ends any set as if the filter's stream did, and starts afresh from `frame`.
+pub fn Tracker.take_cue(
+  edit self,
+  cue: Cue,
+  frame: Size,
+  filter: Filter,
+  edit events: List<Event>,
+) {
+  var ending = copy filter, ended = copy self
+  ending.finish(found => ended.add(found, edit events))
+  ended.finish(edit events, is_cued: true)
+  self = Tracker {
+    ..Tracker(@rate, @options),
+    finders: @finders,
+    trail: @trail,
+    sets_started: ended.sets_started,
+    resting_since: ended.resting_since,
+    announced_until: frame,
+    cue,
+    cued_at: frame,
+  }
 }
 
 // The frame by which the set's next movement has to set off.
@@ -328,26 +368,28 @@ fn Tracker.begin_set(edit self, opening: Opening, home: Home?, edit events: List
 fn Tracker.rest_until(self, end: Size) -> Rest {
   Rest {
     after_set: @sets_started,
-    start: position_of(@announced_until, @rate),
+    start: position_of(@resting_since, @rate),
     end: position_of(end, @rate),
-    duration: duration_of(end - @announced_until),
+    duration: duration_of(end - @resting_since),
   }
 }
 
-fn Tracker.end_set(edit self, edit events: List<Event>) {
+// A movement that's still out at a cue may only be raising the watch, so it isn't a partial.
+fn Tracker.end_set(edit self, edit events: List<Event>, is_cued: Bool = false) {
   if edit @arc_pairer is some(pairer) and pairer.finish(@trail) is some(cycle) {
     @add_arc(cycle, edit events)
   }
 
   var set = @set.take() else return
-  if @under_way(set) is some((leg, _))
+  if not is_cued
+      and @under_way(set) is some((leg, _))
       and @is_in_time(set, leg)
       and not @may_be_tremor(set.usual.gauge, leg) {
     set.add_unreturned(leg, edit events)
   }
 
-  @arc_pairer = none
-  set.give_up(edit events)
+  (@arc_pairer, @resting_since) = (none, set.end)
+  if not is_cued { set.give_up(edit events) }
   events.push(:set_ended(set.summary()))
   @try_to_begin_set(edit events)
 }
