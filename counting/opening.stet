@@ -244,6 +244,21 @@ pub fn Opener.mark_announced(edit self, end: Frames) {
   @announced_until = end
 }
 
+// Forgets the cycles that began before this frame, and keeps the rest.
+pub fn Opener.forget_before(edit self, frame: Frames) {
+  claim @announced_until == max(frame, old @announced_until)
+
+  (chains, start, end) = (copy @chains, @latest_start, @latest_end)
+  @mark_announced(max(frame, @announced_until))
+  for chain in chains {
+    for cycle in chain.cycles {
+      if cycle.out.start >= @announced_until { @add(chain.outward, cycle) }
+    }
+  }
+
+  (@latest_start, @latest_end) = (start, end)
+}
+
 fn Chain.clear(edit self) {
   @cycles.clear()
   @streak.clear()

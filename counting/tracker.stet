@@ -7,6 +7,7 @@ import ./arc_pairer { ArcPairer }
 import ./cues { Cue }
 import ./events { Event, Rest }
 import ./home { Home }
+import ./leftover { Leftover, Way }
 import ./open_set { OpenSet }
 import ./opening { Opener, Opening }
 import ./options { Options }
@@ -62,6 +63,10 @@ pub type Tracker {
   // The latest cue, and the first frame after it.
   cue: Cue = :anything,
   cued_at: Frames = 0,
+  // What may have been out at that cue.
+  leftover: Leftover? = none,
+  // The frame at which the latest straight move ended.
+  moved_until: Frames = 0,
 }
   claim @opener.needed == @options.opening_repetitions
   claim @resting_since <= @opener.announced_until
@@ -108,7 +113,7 @@ pub inline fn Tracker.add(edit self, finding: Finding) {
   @pass_time(now)
   match finding {
     :turn(turn) => @add_turn(turn)
-    :move(move, _) => if @move_since_cue(move) is some(later) { @add_move(later) }
+    :move(move, _) => @add_move(move)
     :under_way(_) => @busy_until = max(@busy_until, now)
   }
 
@@ -202,7 +207,13 @@ inline fn Tracker.follow_return(edit self) {
   if has_arrived { @opener.mark_announced(set.end) }
 }
 
-fn Tracker.add_move(edit self, move: Move) {
+fn Tracker.add_move(edit self, found: Move) {
+  @moved_until = max(@moved_until, found.end)
+  move = @move_since_cue(found) else {
+    if edit @leftover is some(leftover) { leftover.moved_until = @moved_until }
+    return
+  }
+
   for axis in Axis.all {
     if move.millimeters[Int(axis)] == 0 { continue }
     for outward in Outward.all {
@@ -295,7 +306,14 @@ pub fn Tracker.take_cue(edit self, cue: Cue, frame: Frames, filter: Filter) -> L
   // The stream doesn't really end, so what the wrist was doing mustn't seem to have stopped.
   (finder, trail) = (copy @finder, copy @trail)
   filter.finish(found => @add(found))
+  ended = @set.map(Way.of)
   @end_all_sets(is_cued: true)
+  @leftover = if frame > 0 {
+    Leftover { cued_at: frame, ended, counted_until: @resting_since, moved_until: @moved_until }
+  } else {
+    none
+  }
+
   (@finder, @trail) = (finder, trail)
 
   (@pairers, @move_pairers) = (new_pairers(), new_move_pairers())
@@ -401,7 +419,7 @@ fn Tracker.try_to_begin_set(edit self, has_ended: Bool = false) {
   match retrace(opening, @opener, @trail, has_ended) {
     :wide(retraced, home, pairer) => {
       @begin_set(retraced, home)
-      @arc_pairer = pairer
+      if @set is not none { @arc_pairer = pairer }
     }
     :under_way(pairer) => @retracing = (opening, pairer)
     :too_few => {}
@@ -436,6 +454,11 @@ fn Tracker.begin_set_if_home(edit self) {
 fn Tracker.begin_set(edit self, opening: Opening, home: Home?) {
   proved require @set is none and @waiting is none and @retracing is none
   proved require may_begin(opening, @opener)
+
+  if @leftover?.middle(opening, @opener, @trail) is some(frame) {
+    @opener.forget_before(frame)
+    return
+  }
 
   if @sets_started > 0 { @outbox.add(:rest(@rest_until(opening.start()))) }
   @sets_started += 1

@@ -25,6 +25,8 @@ const memory = 80
 // Nor does a first move that's shorter than this, which may only be getting into position.
 const least_example: F32 = 160.0
 
+const no_break = 2 * most_steps
+
 // A follower outlasts a hold or a pause of about 12 seconds.
 const longest_wait = 160
 
@@ -38,7 +40,7 @@ const most_lean: F32 = 2.5
 const longest_trip = 105
 
 // A move that sets off a quarter of a second after a cue can seem to start this many frames before.
-pub const most_early = 3
+pub const most_early = 2
 
 // That's 1,000 km, which no wrist comes near. Only a reckoning that had run wild could.
 pub const most_measure = 1_000_000_000
@@ -173,11 +175,12 @@ fn follow_knock(
   level.follow_knock(history, step, part_of<3>(clipped))
 }
 
-// Follows no move that began before this frame any further than that. Readings lag by more than
+// The moves that began before this frame say nothing of those after it. Readings lag by more than
 // the filter runs ahead, so no search has got there yet.
 pub fn MoveFinder.break_off(edit self, frame: Frames) {
   step = (frame - most_early + 1) / frames_per_step + lag
-  (@lifts.broken_at, @level.broken_at) = (step, step)
+  @lifts.break_off(step)
+  @level.break_off(step)
 }
 
 // Visits the moves that would remain if the stream ended here. Smoothing hides the end of one that
@@ -245,8 +248,9 @@ type Search<n> {
   // The steps at which the last move that was reported began and ended.
   reported_from: Size = lag,
   reported_until: Size = lag,
-  // The step of the latest cue.
-  broken_at: Size = 0,
+  // The steps of the latest cues, and of the first since the last fit began.
+  breaks: List<Size> = [],
+  broken_at: Size = no_break,
 }
 
 // Whether it has settled all that was due by this step, out of the steps that there are.
@@ -307,7 +311,7 @@ inline fn Search.has_lost_track(self, posture: Posture, now: Size) -> Bool {
 
   posture.turns().last_before(now) > @reported_until
     or now - @reported_until > longest_wait
-    or @reported_from < @broken_at < now
+    or now > @broken_at
 }
 
 // Looks for better fits until the best is due to be settled, but not past `limit`. Returns the step
@@ -342,7 +346,7 @@ inline fn Search.seek(
 
     // What's expected stays the same through a run of steps, unless earlier moves are forgotten.
     @searched = min(end, first + masks.first_set_bit(~(left >> skipped)))
-    if first + 1 < @last_end + memory { @searched = min(@searched, @last_end + memory - 1) }
+    if first + 1 < @forgets_at() { @searched = min(@searched, @forgets_at() - 1) }
 
     usual = @usual_at(first + 1) else 0.0
     expected = Expected {
@@ -362,7 +366,16 @@ inline fn Search.seek(
 }
 
 fn Search.usual_at(self, step: Size) -> F32? {
-  if step - @last_end < memory { @usual_millimeters } else { none }
+  if step < @forgets_at() { @usual_millimeters } else { none }
+}
+
+inline fn Search.forgets_at(self) -> Int { min(@last_end + memory, @broken_at) }
+
+// No fit that's still to be settled began as long ago as `memory`.
+fn Search.break_off(edit self, step: Size) {
+  @breaks.retain(earlier => step - memory < earlier < step)
+  @breaks.push(step)
+  @broken_at = min(@broken_at, step)
 }
 
 // Returns whether a move is still under way.
@@ -539,6 +552,7 @@ fn Search.expect_more(edit self, move: Candidate<n>, distance: F32) {
   usual = @usual_at(move.fit.end)
   @usual_millimeters = 0.7 * (usual else distance) + 0.3 * max(distance, followed)
   (@last_end, @last_bend) = (move.fit.end, move.fit.shape.bend)
+  @broken_at = @breaks.first_where(step => step > move.start) else no_break
   if usual is none and distance < least_example { (@usual_millimeters, @last_bend) = (none, 0.0) }
 }
 

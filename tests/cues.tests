@@ -1,8 +1,10 @@
 // What every cue does, whatever it says.
+import random
 import reps { Counter, Cue }
-import ./exercises { Exercise, perform }
-import ./guided { curl, each_style, follow, rests, squat }
-import ./helpers { events_of, starts, summaries, tallies }
+import ./exercises { Exercise, draw, perform }
+import ./guided { Routine, any_routine, curl, each_style, follow, is_counted_alone, rests, squat }
+import ./helpers { events_of, repetitions, starts, summaries, tallies }
+import ./survey { check, misses }
 
 test "a cue ends a set at once, and the numbers and the rest carry on" {
   var wrist = each_style()
@@ -63,4 +65,127 @@ test "a set that begins a quarter of a second after a break is counted whole" {
   events = follow(wrist, [(0, :break), (187, :anything)]).events
   expect tallies(events) == [(8, 0)]
   expect starts(events)[0].start >= 187
+}
+
+test "so is anyone's, after only a second of keeping still" {
+  set_time_limit(300s)
+  expect misses(try_just_after_a_cue, people: 600) == [47, 149, 305, 374, 487, 520, 536]
+}
+
+fn try_just_after_a_cue(seed: Int) {
+  var rng = random.stream(seed, 5)
+  routine = any_routine(seed, edit rng)
+  var wrist = routine.anyone(seed)
+  if rng.chance(0.5) {
+    wrist.move(1.5, -60.0)
+    wrist.fidget(5.0)
+    wrist.rest(1.0)
+    wrist.move(1.5, 60.0)
+    wrist.rest(1.0)
+  }
+
+  cued_at = wrist.samples.size - (wrist.rate + 3) / 4
+  _ = perform(edit wrist, routine.exercise, 5)
+  wrist.rest(8.0)
+
+  events = follow(wrist, [(0, :break), (cued_at, :anything)]).events
+  check(tallies(events) == [(5, 0)] or not is_counted_alone(routine, seed, 5), "the whole set")
+}
+
+test "the rest of a movement that began before a cue isn't the start of the next set" {
+  var wrist = each_style()
+  _ = perform(edit wrist, each(curl, squat), 10)
+  wrist.rest(8.0)
+
+  events = follow(wrist, [(each(745, 765, 790, 815), :anything)]).events
+  expect tallies(events) == [(3, 0), (6, 0)]
+  [first, second] = starts(events) else panic("there are two")
+  expect second.first_move == first.first_move and (second.start - 900).abs() <= 15
+}
+
+test "nor is it for anyone who pauses for a second between repetitions" {
+  set_time_limit(300s)
+  expect misses(try_a_cue_in_a_set, people: 600) == [
+    3, 18, 120, 123, 148, 149, 153, 189, 191, 212, 269, 285, 312, 315, 343, 383, 449, 483, 490, 495,
+    518, 552, 567, 582,
+  ]
+}
+
+fn try_a_cue_in_a_set(seed: Int) {
+  var rng = random.stream(seed, 5)
+  var routine = any_routine(seed, edit rng)
+  routine.exercise.pause = draw(edit rng, 1.0, 2.0)
+  var wrist = routine.anyone(seed)
+  performed = perform(edit wrist, routine.exercise, 10)
+  wrist.rest(8.0)
+
+  // The gentle start of a slow movement goes unseen.
+  cut = rng.below(5)
+  earliest = performed[cut].start + (performed[cut].far - performed[cut].start) / 4
+  cued_at = rng.between(earliest, performed[cut + 1].start - (wrist.rate + 3) / 4)
+  events = follow(wrist, [(cued_at, :anything)]).events
+  is_right =
+    tallies(events).last() == (9 - cut, 0) and tallies(events).all(((_, partials)) => partials == 0)
+  check(is_right or not is_counted_alone(routine, seed, 10), "just the repetitions after the cue")
+}
+
+test "lowering the watch after a cue isn't the start of a set" {
+  var wrist = each_style()
+  wrist.move(1.0, each(100.0, 125.0))
+  wrist.rest(each(0.5, 2.0))
+  cued_at = wrist.samples.size
+  wrist.rest(0.3)
+  wrist.move(1.0, 10.0 - wrist.degrees)
+  wrist.rest(1.0)
+  _ = perform(edit wrist, Exercise { ..curl, pause: each(0.0, 1.0) }, 6)
+  wrist.rest(8.0)
+
+  events = follow(wrist, [(0, :break), (cued_at, :anything)]).events
+  expect tallies(events) == [(6, 0)] and starts(events)[0].first_move is :up
+}
+
+test "nor is it for anyone, whatever the set" {
+  set_time_limit(300s)
+  expect misses(try_tapping_the_watch, people: 600) == [
+    3, 12, 16, 97, 114, 116, 120, 129, 149, 174, 175, 179, 189, 204, 222, 250, 288, 331, 340, 429,
+    432, 476, 534, 552, 553, 561, 571, 579, 599,
+  ]
+}
+
+fn try_tapping_the_watch(seed: Int) {
+  var rng = random.stream(seed, 5)
+  routine = any_routine(seed, edit rng)
+  var wrist = routine.anyone(seed)
+  wrist.move(draw(edit rng, 0.8, 1.5), draw(edit rng, 90.0, 120.0) - routine.posture)
+  wrist.rest(draw(edit rng, 0.5, 3.0))
+  cued_at = wrist.samples.size
+  wrist.rest(draw(edit rng, 0.0, 1.5))
+  wrist.move(draw(edit rng, 0.8, 1.5), routine.posture - wrist.degrees)
+  wrist.rest(draw(edit rng, 1.0, 3.0))
+  _ = perform(edit wrist, routine.exercise, 5)
+  wrist.rest(8.0)
+
+  events = follow(wrist, [(0, :break), (cued_at, :anything)]).events
+  check(tallies(events) == [(5, 0)] or not is_counted_alone(routine, seed, 5), "the whole set")
+}
+
+test "but getting into position before a cue doesn't cost a set its first move" {
+  set_time_limit(300s)
+  expect misses(try_getting_into_position, people: 600)
+    == [10, 149, 189, 383, 427, 451, 534, 536, 584]
+}
+
+fn try_getting_into_position(seed: Int) {
+  var rng = random.stream(seed, 5)
+  routine = any_routine(seed, edit rng)
+  Exercise { degrees, meters, forward, .. } = routine.exercise
+  var wrist = Routine { ..routine, posture: routine.posture + degrees }.anyone(seed)
+  wrist.move(1.5, -degrees, -meters, -forward)
+  wrist.rest(draw(edit rng, 1.0, 3.0))
+  cued_at = wrist.samples.size - (wrist.rate + 3) / 4
+  _ = perform(edit wrist, routine.exercise, 5)
+  wrist.rest(8.0)
+
+  events = follow(wrist, [(0, :break), (cued_at, :anything)]).events
+  check(tallies(events) == [(5, 0)] or not is_counted_alone(routine, seed, 5), "the whole set")
 }

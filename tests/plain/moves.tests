@@ -45,7 +45,7 @@ const most_lean: F32 = 2.5
 const longest_trip = 105
 
 // A move that sets off a quarter of a second after a cue can seem to start this many frames before.
-pub const most_early = 3
+pub const most_early = 2
 
 // A move and the one before it, if they're taken to go out and come back. It has the frame at which
 // the first began, and how far the second had to go.
@@ -115,10 +115,11 @@ inline fn MoveFinder.notice(edit self, reading: [F32; 3], length: F32) {
   if distance > most_force * most_force { (@lifts.last_turn, @level.last_turn) = (now, now) }
 }
 
-// Follows no move that began before this frame any further than that.
+// The moves that began before this frame say nothing of those after it.
 pub fn MoveFinder.break_off(edit self, frame: Int) {
   step = (frame - most_early + 1) / frames_per_step + lag
-  (@lifts.broken_at, @level.broken_at) = (step, step)
+  @lifts.breaks.push(step)
+  @level.breaks.push(step)
 }
 
 // Ends the stream. Smoothing hides the end of a move that only just finished, so that's drawn out.
@@ -182,8 +183,9 @@ type Search<n> {
   // The steps at which the last move that was reported began and ended.
   reported_from: Int = lag,
   reported_until: Int = lag,
-  // The step of the latest cue.
-  broken_at: Int = 0,
+  // The step of each cue, and that at which the last fit began.
+  breaks: List<Int> = [],
+  last_start: Int = 0,
 }
 
 inline fn Search.add(edit self, reading: [F32; n], clipped: [F32; n]) {
@@ -221,8 +223,10 @@ inline fn Search.better_fit(edit self) -> Fit<n>? {
 }
 
 fn Search.usual_at(self, step: Int) -> F32? {
-  if step - @last_end < memory { @usual_millimeters } else { none }
+  if step - @last_end < memory and not @is_broken_at(step) { @usual_millimeters } else { none }
 }
+
+fn Search.is_broken_at(self, step: Int) -> Bool { @breaks.any(cue => @last_start < cue <= step) }
 
 fn Search.propose(edit self, fit: Fit<n>, turning: Turning) {
   // A move's mean is one more measure of the resting reading, and a good one if the move is gentle.
@@ -234,10 +238,9 @@ fn Search.propose(edit self, fit: Fit<n>, turning: Turning) {
 inline fn Search.settle(edit self, visit: fn(Move)) {
   if @best is some(best) and best.end + patience <= @spans.steps { @settle_fit(visit) }
 
+  is_broken = @is_broken_at(@spans.steps - 1)
   edit follower = @follower else return
-  if @last_turn > @reported_until
-      or @spans.steps - @reported_until > longest_wait
-      or @reported_from < @broken_at < @spans.steps {
+  if @last_turn > @reported_until or @spans.steps - @reported_until > longest_wait or is_broken {
     @stop_following(visit)
   } else if follower.ended_move(expects_fit: @best is not none) is some(travel) {
     visit(@report(travel))
@@ -310,7 +313,7 @@ fn Search.expect_more(edit self, move: Candidate<n>, distance: F32) {
   followed = if @follower is some(f) and f.is_sure() { f.last.millimeters.abs() } else { 0.0 }
   usual = @usual_at(move.end)
   @usual_millimeters = 0.7 * (usual else distance) + 0.3 * max(distance, followed)
-  (@last_end, @last_bend) = (move.end, move.fit.shape.bend)
+  (@last_start, @last_end, @last_bend) = (move.start, move.end, move.fit.shape.bend)
   if usual is none and distance < least_example { (@usual_millimeters, @last_bend) = (none, 0.0) }
 
   // Whatever seemed to be a rest during the move wasn't one.

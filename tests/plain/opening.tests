@@ -110,6 +110,19 @@ pub fn Opener.clear(edit self) {
   for edit chain in @chains { chain.clear() }
 }
 
+// Forgets the cycles that began before this frame, and keeps the rest.
+pub fn Opener.forget_before(edit self, frame: Size) {
+  (chains, start, end) = (copy @chains, @latest_start, @latest_end)
+  @clear()
+  for chain in chains {
+    for cycle in chain.cycles {
+      if cycle.out.start >= frame { @add(chain.outward, cycle) }
+    }
+  }
+
+  (@latest_start, @latest_end) = (start, end)
+}
+
 fn Chain.clear(edit self) {
   @cycles.clear()
   @streak.clear()

@@ -6,6 +6,7 @@ import /counting/cues { Cue }
 import /counting/events { Event, Rest }
 import ./arc_pairer { ArcPairer }
 import ./home { Home }
+import ./leftover { Leftover, Way }
 import ./open_set { OpenSet }
 import ./opening { Opener, Opening }
 import /counting/options { Options }
@@ -61,6 +62,10 @@ pub type Tracker {
   // The latest cue, and the first frame after it.
   cue: Cue = :anything,
   cued_at: Size = 0,
+  // What may have been out at that cue.
+  leftover: Leftover? = none,
+  // The frame at which the latest straight move ended.
+  moved_until: Size = 0,
 }
 
 pub fn Tracker.new(rate: SampleRate, options: Options) -> Tracker {
@@ -154,7 +159,12 @@ fn Tracker.follow_return(edit self, edit events: List<Event>) {
 
 fn Tracker.add_move(edit self, found: Move, now: Int, edit events: List<Event>) {
   @pass_time(now, edit events)
-  if not @is_since_cue(found.start, found.end) { return }
+  @moved_until = max(@moved_until, found.end)
+  if not @is_since_cue(found.start, found.end) {
+    if edit @leftover is some(leftover) { leftover.moved_until = @moved_until }
+    return
+  }
+
   trip = found.trip.map(trip => Trip { ..trip, start: max(trip.start, @cued_at) })
   move = Move { ..found, start: max(found.start, @cued_at), trip }
   for axis in Axis.all {
@@ -233,7 +243,15 @@ pub fn Tracker.take_cue(
 ) {
   var ending = copy filter, ended = copy self
   ending.finish(found => ended.add(found, edit events))
+  way = ended.set.map(Way.of)
   ended.finish(edit events, is_cued: true)
+  leftover = Leftover {
+    cued_at: frame,
+    ended: way,
+    counted_until: ended.resting_since,
+    moved_until: ended.moved_until,
+  }
+
   self = Tracker {
     ..Tracker(@rate, @options),
     finders: @finders,
@@ -243,6 +261,8 @@ pub fn Tracker.take_cue(
     announced_until: frame,
     cue,
     cued_at: frame,
+    leftover: if frame > 0 { leftover } else { none },
+    moved_until: ended.moved_until,
   }
 }
 
@@ -327,7 +347,7 @@ fn Tracker.try_to_begin_set(edit self, edit events: List<Event>, has_ended: Bool
   match retrace(opening, @opener, @trail, @announced_until, has_ended) {
     :wide(retraced, home, pairer) => {
       @begin_set(retraced, home, edit events)
-      @arc_pairer = pairer
+      if @set is not none { @arc_pairer = pairer }
     }
     :under_way(pairer) => @retracing = (opening, pairer)
     :too_few => {}
@@ -358,6 +378,12 @@ fn Tracker.begin_set_if_home(edit self, edit events: List<Event>) {
 }
 
 fn Tracker.begin_set(edit self, opening: Opening, home: Home?, edit events: List<Event>) {
+  if @leftover?.middle(opening, @opener, @trail) is some(frame) {
+    @announced_until = max(@announced_until, frame)
+    @opener.forget_before(@announced_until)
+    return
+  }
+
   if @sets_started > 0 { events.push(:rest(@rest_until(opening.start()))) }
   @sets_started += 1
   set = OpenSet.begin(opening, home, @sets_started, @rate, @options, edit events)
