@@ -34,6 +34,8 @@ pub type LeastRest = settings.LeastRest
 pub type SlowingPercent = settings.SlowingPercent
 
 pub type Cue = cues.Cue
+pub type Exercise = cues.Exercise
+pub type Kind = cues.Kind
 
 pub type Axis = filter.Axis
 pub type Direction = announcements.Direction
@@ -167,7 +169,7 @@ pub fn Counter.cue(edit self, cue: Cue) -> List<Event> {
   @follow([])
   frame = @filter.next_frame(@framer)
   events = @tracker.take_cue(cue, frame, @filter)
-  @filter.break_off(frame)
+  @filter.break_off(frame, is_named: cue is :exercise(_))
   add_repetitions(edit @repetitions, events)
   events
 }

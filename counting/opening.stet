@@ -180,13 +180,17 @@ pub fn Opener.add(edit self, outward: Outward, cycle: Cycle) {
   @latest_start = cycle.out.start
   if cycle.gauge is not :distance { @latest_end = cycle.back.end }
 
-  first = if cycle.gauge is :distance { chain_count / 2 } else { 0 }
-  index = first + 2 * Int(cycle.axis) + Int(outward)
+  index = index_of(cycle.axis, cycle.gauge, outward)
   @chains[index].add(cycle, @needed, @rest_frames, edit @spare)
 
   bit = u16(1) << index
   @used |= bit
   @long = if @chains[index].streak.size >= @needed { @long | bit } else { @long & ~bit }
+}
+
+inline fn index_of(axis: Axis, gauge: Gauge, outward: Outward) -> ChainIndex {
+  first = if gauge is :distance { chain_count / 2 } else { 0 }
+  first + 2 * Int(axis) + Int(outward)
 }
 
 inline fn Chain.add(
@@ -242,6 +246,15 @@ pub fn Opener.mark_announced(edit self, end: Frames) {
 
   @clear()
   @announced_until = end
+}
+
+// Forgets the chain that made this opening, so that it doesn't stand in another's way.
+pub fn Opener.refuse(edit self, opening: Opening) {
+  claim if (old self).is_empty() { @is_empty() }
+
+  index = index_of(opening.usual.axis, opening.usual.gauge, opening.outward)
+  @chains[index].clear()
+  (@used, @long) = (@used & ~(u16(1) << index), @long & ~(u16(1) << index))
 }
 
 // Forgets the cycles that began before this frame, and keeps the rest.

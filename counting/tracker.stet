@@ -14,8 +14,10 @@ import ./options { Options }
 import ./outbox { Outbox }
 import ./pairing {
   Cycle, Gauge, Leg, MovePairer, Outcome, Outward, Pairer, longest_cycle, stroke_gauge,
+  tilt_between,
 }
 import ./retrace { retrace }
+import ./sieve { Sieve, least_parting }
 import ./strokes { Stroke, StrokeFinder }
 import ./trail { Trail }
 
@@ -33,6 +35,9 @@ const longest_beat = 16
 // The parts of a movement that stalls can look like a set of their own, until that movement comes
 // back. So a set that's ready waits this long for the open one, unless it's plainly different.
 const longest_wait = 6 * frames_per_second
+
+// A wrist that rests this near to its set's home has no turn out.
+const most_drift = 150
 
 // A set's axis may only see a slow turn this long after it began.
 const most_lag = frames_per_second
@@ -63,7 +68,11 @@ pub type Tracker {
   // The latest cue, and the first frame after it.
   cue: Cue = :anything,
   cued_at: Frames = 0,
-  // What may have been out at that cue.
+  // There's one while an exercise is named.
+  sieve: Sieve? = none,
+  // A frame in the latest long rest since then, which no stroke may reach back across.
+  parted_at: Frames = 0,
+  // What may have been out at the cue.
   leftover: Leftover? = none,
   // The frame at which the latest straight move ended.
   moved_until: Frames = 0,
@@ -114,13 +123,19 @@ pub inline fn Tracker.add(edit self, finding: Finding) {
   match finding {
     :turn(turn) => @add_turn(turn)
     :move(move, _) => @add_move(move)
-    :under_way(_) => @busy_until = max(@busy_until, now)
+    :under_way(heading, _) => if @sieve?.passes_under_way(heading, max(0, now), @trail) != false {
+      @busy_until = max(@busy_until, now)
+    }
   }
 
   @outbox.date(now)
 }
 
 inline fn Tracker.add_turn(edit self, turn: Turn) {
+  if @sieve is not none and @trail.ends_rest(turn, frames: least_parting) {
+    @drop_unwanted(turn.point)
+  }
+
   @trail.add(turn)
   is_still_out = @retracing is not none and @is_opening_still_out(turn)
   var ended = @finder.strokes_at(turn)
@@ -143,8 +158,11 @@ inline fn Tracker.add_turn(edit self, turn: Turn) {
 
 inline fn Tracker.add_stroke(edit self, axis: Axis, found: Stroke) {
   var stroke = found
-  if found.from.frame < @cued_at {
-    if not @began_with_cue(found.from.frame, found.to.frame) { return }
+  if found.from.frame < max(@cued_at, @parted_at) {
+    if found.from.frame < @parted_at or not @began_with_cue(found.from.frame, found.to.frame) {
+      return
+    }
+
     stroke.from.frame = @cued_at
   }
 
@@ -179,7 +197,10 @@ fn Tracker.is_opening_still_out(edit self, turn: Turn) -> Bool {
 fn Tracker.follow_arc(edit self, turn: Turn) {
   edit pairer = @arc_pairer else return
   if @set?.home is some(home) { pairer.move_home(home.posture) }
-  match pairer.add(turn, @trail) else return {
+  outcome = pairer.add(turn, @trail) else return
+  (start, end) = span_of(outcome)
+  if not @is_wanted(:tilt, start, end) { return }
+  match outcome {
     :returned(cycle) => @add_arc(cycle)
     :unreturned(leg) => if edit @set is some(set) { set.add_unreturned(leg, edit @outbox) }
   }
@@ -214,6 +235,7 @@ fn Tracker.add_move(edit self, found: Move) {
     return
   }
 
+  if edit @sieve is some(sieve) and not sieve.passes_move(move, @trail) { return }
   for axis in Axis.all {
     if move.millimeters[Int(axis)] == 0 { continue }
     for outward in Outward.all {
@@ -224,7 +246,8 @@ fn Tracker.add_move(edit self, found: Move) {
 }
 
 fn Tracker.add_outcome(edit self, axis: Axis, gauge: Gauge, outward: Outward, outcome: Outcome) {
-  if @cue is :break { return }
+  (start, end) = span_of(outcome)
+  if not @is_wanted(gauge, start, end) { return }
   match outcome {
     :returned(cycle) if @may_be_tremor(gauge, cycle.out) and @may_be_tremor(gauge, cycle.back) => {}
     :returned(cycle) if @may_be_beat(cycle) => {}
@@ -241,6 +264,43 @@ fn Tracker.add_outcome(edit self, axis: Axis, gauge: Gauge, outward: Outward, ou
         @opener.clear()
       }
     }
+  }
+}
+
+// Whether the cue allows for what was seen between these frames. A straight move has been sifted
+// before it was paired.
+fn Tracker.is_wanted(self, gauge: Gauge, start: Frames, end: Frames) -> Bool {
+  sieve = @sieve else return @cue is not :break
+  gauge is :distance or sieve.passes_strokes(gauge, start, end, @trail)
+}
+
+// Whatever some other movement left unpaired mustn't be joined to the turn that's setting off.
+fn Tracker.drop_unwanted(edit self, rest: Point) {
+  is_home = @set?.home is some(home) and tilt_between(home.posture, rest) <= most_drift
+  for axis in Axis.all {
+    for outward in Outward.all {
+      out = @pairers[Int(axis)][Int(outward)].under_way()
+      if is_home or not @is_out(stroke_gauge(axis), out) {
+        @pairers[Int(axis)][Int(outward)] = Pairer(axis, outward)
+      }
+    }
+  }
+
+  if not @is_out(:tilt, @arc_pairer?.under_way()) and edit @arc_pairer is some(pairer) {
+    pairer.abandon()
+  }
+
+  @parted_at = max(0, rest.frame - least_parting / 2)
+}
+
+fn Tracker.is_out(self, gauge: Gauge, out: Leg?) -> Bool {
+  out is some(leg) and @is_wanted(gauge, leg.start, leg.end)
+}
+
+fn span_of(outcome: Outcome) -> (Frames, Frames) {
+  match outcome {
+    :returned(cycle) => (cycle.out.start, cycle.back.end)
+    :unreturned(leg) => (leg.start, leg.end)
   }
 }
 
@@ -314,10 +374,10 @@ pub fn Tracker.take_cue(edit self, cue: Cue, frame: Frames, filter: Filter) -> L
     none
   }
 
-  (@finder, @trail) = (finder, trail)
-
+  (@finder, @trail, @parted_at) = (finder, trail, 0)
   (@pairers, @move_pairers) = (new_pairers(), new_move_pairers())
   (@waiting, @retracing, @cue, @cued_at) = (none, none, cue, frame)
+  @sieve = cue.kind().map(kind => Sieve(kind, sees_tremor: @rate <= most_beating_rate))
   @opener.mark_announced(max(frame, @opener.announced_until))
   @outbox.take_all()
 }
@@ -343,7 +403,7 @@ spec fn Tracker.sets_in_hand(self) -> Int { Int(@set is not none) + Int(not @ope
 // The frame by which the set's next movement has to set off.
 fn Tracker.latest_start(self, set: OpenSet) -> Int {
   busy_until = if set.usual.gauge is :distance { @busy_until } else { set.last_chance() else 0 }
-  is_followed = @rest_frames > longest_wait and @opener.opening() is not none
+  is_followed = @rest_frames > longest_wait and @next_opening() is not none
   max(set.end + if is_followed { longest_wait } else { @rest_frames }, busy_until)
 }
 
@@ -353,6 +413,7 @@ fn Tracker.deadline(self, set: OpenSet) -> Int {
   latest = @latest_start(set)
   if @under_way(set) is some((out, last_chance))
       and @is_in_time(set, out)
+      and @is_wanted(set.usual.gauge, out.start, out.end)
       and set.is_continued_by(out) {
     return max(latest, last_chance) + delay
   }
@@ -398,8 +459,14 @@ fn Tracker.add_cycle(edit self, outward: Outward, cycle: Cycle) {
   if @set is none { @try_to_begin_set() } else if @has_changed_exercise() { @end_set() }
 }
 
+// The set that's ready to follow the open one.
+fn Tracker.next_opening(self) -> Opening? {
+  opening = try @opener.opening()
+  if @sieve?.passes_opening(opening, @trail) == false { none } else { opening }
+}
+
 fn Tracker.has_changed_exercise(self) -> Bool {
-  @set is some(set) and @opener.opening() is some(next) and set.usual.gives_way_to(next.usual)
+  @set is some(set) and @next_opening() is some(next) and set.usual.gives_way_to(next.usual)
 }
 
 // Other axes see the dips of a turn that hasn't come back, and mustn't make a set of them.
@@ -455,14 +522,21 @@ fn Tracker.begin_set(edit self, opening: Opening, home: Home?) {
   proved require @set is none and @waiting is none and @retracing is none
   proved require may_begin(opening, @opener)
 
+  if @sieve?.passes_opening(opening, @trail) == false {
+    if @opener.opening() is some(seen) { @opener.refuse(seen) }
+    return
+  }
+
   if @leftover?.middle(opening, @opener, @trail) is some(frame) {
     @opener.forget_before(frame)
     return
   }
 
+  if edit @sieve is some(sieve) { sieve.home = home?.posture }
   if @sets_started > 0 { @outbox.add(:rest(@rest_until(opening.start()))) }
   @sets_started += 1
-  set = OpenSet.begin(opening, home, @sets_started, @rate, @options, edit @outbox)
+  options = Options { ..@options, first_move: @cue.first_move() else @options.first_move }
+  set = OpenSet.begin(opening, home, @sets_started, @rate, options, edit @outbox)
   @opener.mark_announced(set.end)
   @set = set
 }
@@ -482,16 +556,23 @@ fn Tracker.rest_until(self, end: Frames) -> Rest {
 fn Tracker.end_set(edit self, is_cued: Bool = false) {
   claim if old @set is none { @set is none } else { @sets_in_hand() < (old self).sets_in_hand() }
 
-  if edit @arc_pairer is some(pairer) and pairer.finish(@trail) is some(cycle) { @add_arc(cycle) }
+  if edit @arc_pairer is some(pairer)
+      and pairer.finish(@trail) is some(cycle)
+      and @is_wanted(:tilt, cycle.out.start, cycle.back.end) {
+    @add_arc(cycle)
+  }
+
   var set = @set.take() else return
   if not is_cued
       and @under_way(set) is some((leg, _))
       and @is_in_time(set, leg)
+      and @is_wanted(set.usual.gauge, leg.start, leg.end)
       and not @may_be_tremor(set.usual.gauge, leg) {
     set.add_unreturned(leg, edit @outbox)
   }
 
   (@arc_pairer, @resting_since) = (none, set.end)
+  if edit @sieve is some(sieve) { sieve.home = none }
   if not is_cued { set.give_up(edit @outbox) }
   @outbox.add(:set_ended(set.summary()))
   @try_to_begin_set()

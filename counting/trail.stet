@@ -43,12 +43,25 @@ inline fn Trail.point(self, mark: Size) -> read Point { @mark(mark).point }
 
 inline fn Trail.oldest(self) -> Size { max(0, @newest + 1 - @marks.size) }
 
+// Whether this turn, which is the next to be added, ends a rest of at least so many frames.
+pub fn Trail.ends_rest(self, turn: Turn, frames: Frames) -> Bool {
+  last = @mark(@newest)
+  is_steady(last.trends)
+    and not is_steady(turn.trends)
+    and turn.point.frame - last.point.frame >= frames
+}
+
 // Where the wrist had been resting, if a turn that began at this frame set off from a rest.
-pub fn Trail.rest_before(self, frame: Frames, within: Frames = longest_setting_off) -> Point? {
+pub fn Trail.rest_before(
+  self,
+  frame: Frames,
+  within: Frames = longest_setting_off,
+  lasting: Frames = shortest_rest,
+) -> Point? {
   for mark in reverse @oldest()..@newest {
     (start, end) = (@point(mark).frame, @point(mark + 1).frame)
     if end < frame - within { break }
-    is_rest = is_steady(@mark(mark).trends) & (end - start >= shortest_rest)
+    is_rest = is_steady(@mark(mark).trends) & (end - start >= lasting)
     if is_rest & (end <= frame + early_frames) { return @point(mark + 1) }
   }
 

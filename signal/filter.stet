@@ -10,7 +10,7 @@
 // finding can be visited up to three frames before the frontier passes it.
 import masks
 import ./frames { Frame, Framer, Frames, Sample, frames_per_second, most_frames }
-import ./moves { Move, MoveFinder }
+import ./moves { Heading, Move, MoveFinder }
 import ./rows {
   Quad, Row, all_four, bits_between, greater, lanes, lesser, put_row, quad_at, quad_bits, quad_by,
   row_at, row_by,
@@ -63,12 +63,12 @@ pub type Time = Int where -trend_span <= it <= most_frames
 
 // A move is only found some time after its end, so it comes with the frame at which it was. One
 // that's being followed is also `under_way` at each step until then.
-pub type Finding = turn(Turn) | move(Move, Time) | under_way(Time)
+pub type Finding = turn(Turn) | move(Move, Time) | under_way(Heading, Time)
 
 pub fn Finding.frame(self) -> Time {
   match self {
     :turn(turn) => turn.point.frame
-    :move(_, now) | :under_way(now) => now
+    :move(_, now) | :under_way(_, now) => now
   }
 }
 
@@ -219,8 +219,11 @@ pub fn Filter.next_frame(self, framer: Framer) -> Frames {
   @first_frame + @filled + Int(framer.ticks > 0)
 }
 
-// The moves from this frame on have nothing to do with those before it.
-pub fn Filter.break_off(edit self, frame: Frames) { @moves.break_off(frame) }
+// The moves from this frame on have nothing to do with those before it. `is_named` is whether the
+// app has named their exercise.
+pub fn Filter.break_off(edit self, frame: Frames, is_named: Bool) {
+  @moves.break_off(frame, is_named)
+}
 
 // Visits the findings that would remain if the stream ended here. The last of them is a turn that
 // stops every axis.
@@ -275,7 +278,10 @@ inline fn Filter.visit_findings(edit self, turns: u64, end: Slot, visit: fn(Find
       left ^= earlier
 
       now = frames_per_step * step - trend_span / 2
-      if progress is :settled(move) { visit(:move(move, now)) } else { visit(:under_way(now)) }
+      match progress {
+        :settled(move) => visit(:move(move, now))
+        :under_way(heading) => visit(:under_way(heading, now))
+      }
     },
   )
 

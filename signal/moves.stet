@@ -27,6 +27,12 @@ const least_example: F32 = 160.0
 
 const no_break = 2 * most_steps
 
+// While an exercise is named, a move of up to this many steps and millimeters may only be part of a
+// walk. So it says nothing of the next after this many steps.
+const longest_stride = 14
+const widest_stride: F32 = 400.0
+const short_memory = 38
+
 // A follower outlasts a hold or a pause of about 12 seconds.
 const longest_wait = 160
 
@@ -67,7 +73,8 @@ pub data Move {
 } where start <= end
 
 // A move that's being followed is `under_way` at each step until it's settled.
-pub type Progress = settled(Move) | under_way
+pub type Progress = settled(Move) | under_way(Heading)
+pub type Heading = vertical | level
 
 pub type MoveFinder {
   lifts: Search<1> = Search<1> {},
@@ -151,7 +158,8 @@ simd fn MoveFinder.search(
           @lifts.settle(step + 1, edit @history, edit @posture, move => visit(:settled(move), step))
         is_pushing =
           @level.settle(step + 1, edit @history, edit @posture, move => visit(:settled(move), step))
-        if is_lifting or is_pushing { visit(:under_way, step) }
+        if is_lifting { visit(:under_way(:vertical), step) }
+        if is_pushing { visit(:under_way(:level), step) }
       }
     }
   }
@@ -177,10 +185,10 @@ fn follow_knock(
 
 // The moves that began before this frame say nothing of those after it. Readings lag by more than
 // the filter runs ahead, so no search has got there yet.
-pub fn MoveFinder.break_off(edit self, frame: Frames) {
+pub fn MoveFinder.break_off(edit self, frame: Frames, is_named: Bool) {
   step = (frame - most_early + 1) / frames_per_step + lag
-  @lifts.break_off(step)
-  @level.break_off(step)
+  @lifts.break_off(Break { step, is_named })
+  @level.break_off(Break { step, is_named })
 }
 
 // Visits the moves that would remain if the stream ended here. Smoothing hides the end of one that
@@ -228,6 +236,9 @@ data Manner<n> {
   force: F32 = 0.0,
 }
 
+// The step of a cue, and whether it names an exercise.
+data Break { step: Size, is_named: Bool }
+
 // The search for one kind of move.
 type Search<n> {
   spans: Spans<n> = Spans<n>.new(),
@@ -248,9 +259,11 @@ type Search<n> {
   // The steps at which the last move that was reported began and ended.
   reported_from: Size = lag,
   reported_until: Size = lag,
-  // The steps of the latest cues, and of the first since the last fit began.
-  breaks: List<Size> = [],
+  // The latest cues, and the step of the first since the last fit began.
+  breaks: List<Break> = [],
   broken_at: Size = no_break,
+  // From this step on, not even the last fit's bend is expected.
+  trusted_until: Size = no_break,
 }
 
 // Whether it has settled all that was due by this step, out of the steps that there are.
@@ -347,6 +360,7 @@ inline fn Search.seek(
     // What's expected stays the same through a run of steps, unless earlier moves are forgotten.
     @searched = min(end, first + masks.first_set_bit(~(left >> skipped)))
     if first + 1 < @forgets_at() { @searched = min(@searched, @forgets_at() - 1) }
+    if first + 1 < @trusted_until { @searched = min(@searched, @trusted_until - 1) }
 
     usual = @usual_at(first + 1) else 0.0
     expected = Expected {
@@ -355,7 +369,7 @@ inline fn Search.seek(
       // The edge of a move can look like one that's a fifth of its size.
       least_millimeters: greater(least_millimeters, usual / 4.5),
       millimeters: usual,
-      bend: @last_bend,
+      bend: if first + 1 < @trusted_until { @last_bend } else { 0.0 },
     }
 
     fit = @spans.next_fit(history, first, @searched, expected) else continue
@@ -369,13 +383,14 @@ fn Search.usual_at(self, step: Size) -> F32? {
   if step < @forgets_at() { @usual_millimeters } else { none }
 }
 
-inline fn Search.forgets_at(self) -> Int { min(@last_end + memory, @broken_at) }
+inline fn Search.forgets_at(self) -> Int { min(@last_end + memory, @trusted_until) }
 
-// No fit that's still to be settled began as long ago as `memory`.
-fn Search.break_off(edit self, step: Size) {
-  @breaks.retain(earlier => step - memory < earlier < step)
-  @breaks.push(step)
-  @broken_at = min(@broken_at, step)
+// No fit that's still to be settled began as long ago as `memory`, so one cue from then is enough.
+fn Search.break_off(edit self, cue: Break) {
+  oldest = @breaks.last_where(earlier => earlier.step < cue.step - memory)?.step else 0
+  @breaks.retain(earlier => oldest <= earlier.step < cue.step)
+  @breaks.push(cue)
+  (@broken_at, @trusted_until) = (min(@broken_at, cue.step), min(@trusted_until, cue.step))
 }
 
 // Returns whether a move is still under way.
@@ -552,7 +567,11 @@ fn Search.expect_more(edit self, move: Candidate<n>, distance: F32) {
   usual = @usual_at(move.fit.end)
   @usual_millimeters = 0.7 * (usual else distance) + 0.3 * max(distance, followed)
   (@last_end, @last_bend) = (move.fit.end, move.fit.shape.bend)
-  @broken_at = @breaks.first_where(step => step > move.start) else no_break
+  @broken_at = @breaks.first_where(cue => cue.step > move.start)?.step else no_break
+  is_named = @breaks.last_where(cue => cue.step <= move.start)?.is_named else false
+  may_be_walk =
+    is_named and move.fit.end - move.start <= longest_stride and distance <= widest_stride
+  @trusted_until = min(@broken_at, if may_be_walk { move.fit.end + short_memory } else { no_break })
   if usual is none and distance < least_example { (@usual_millimeters, @last_bend) = (none, 0.0) }
 }
 

@@ -63,13 +63,49 @@ pub fn Wrist.move(
     spin = degrees.to_radians() * speed / seconds
     spin_up = degrees.to_radians() * acceleration / (seconds * seconds)
     weight = gravity + meters * acceleration / (seconds * seconds)
-    thrust = forward * acceleration / (seconds * seconds)
-    along = thrust * angle.sin() - weight * angle.cos() - @arm_meters * spin * spin
-    across = thrust * angle.cos() + weight * angle.sin() + @arm_meters * spin_up
-    @record(1000.0 * along / gravity, 1000.0 * across / gravity)
+    @feel(angle, spin, spin_up, weight, thrust: forward * acceleration / (seconds * seconds))
   }
 
   @degrees += degrees
+}
+
+// The arm swings by `degrees` each way, once in `seconds`. The body bobs by `meters` each way at
+// twice that rate, and is `phase` radians ahead.
+pub data Gait { degrees: F64 = 20.0, seconds: F64 = 1.1, meters: F64 = 0.02, phase: F64 = 0.0 }
+
+// Swings a straight arm about where it is. It eases in over the first second, and out over the
+// last.
+pub fn Wrist.walk(edit self, seconds: F64, gait: Gait = Gait {}) {
+  arm_meters = replace(edit @arm_meters, 0.55)
+  for i in 0..@samples_in(seconds) {
+    time = (F64(i) + 0.5) / F64(@rate)
+    (swing, spin, spin_up) = eased_wave(time, seconds, tau / gait.seconds, 0.0)
+    (_, _, bob) = eased_wave(time, seconds, 2.0 * tau / gait.seconds, gait.phase)
+    size = gait.degrees.to_radians()
+    angle = @degrees.to_radians() + size * swing
+    @feel(angle, size * spin, size * spin_up, gravity + gait.meters * bob, thrust: 0.0)
+  }
+
+  @arm_meters = arm_meters
+}
+
+// A sine wave that lasts for `seconds`, and its two derivatives.
+fn eased_wave(time: F64, seconds: F64, frequency: F64, phase: F64) -> (F64, F64, F64) {
+  (size, easing, bend) = Style.deliberate.path(min(1.0, min(time, seconds - time)))
+  growth = if time < seconds / 2.0 { easing } else { -easing }
+  (sine, cosine) = ((frequency * time + phase).sin(), (frequency * time + phase).cos())
+  (
+    size * sine,
+    growth * sine + size * frequency * cosine,
+    (bend - size * frequency * frequency) * sine + 2.0 * growth * frequency * cosine,
+  )
+}
+
+// Records the arm at an angle, with that angle's two derivatives and the forces at its joint.
+fn Wrist.feel(edit self, angle: F64, spin: F64, spin_up: F64, weight: F64, thrust: F64) {
+  along = thrust * angle.sin() - weight * angle.cos() - @arm_meters * spin * spin
+  across = thrust * angle.cos() + weight * angle.sin() + @arm_meters * spin_up
+  @record(1000.0 * along / gravity, 1000.0 * across / gravity)
 }
 
 pub fn Wrist.rest(edit self, seconds: F64) { @move(seconds) }

@@ -31,3 +31,13 @@ test "the acceleration of a level move adds up to its length, and leaves gravity
 
   expect speed.abs() < 0.01 and (distance - 0.4).abs() < 0.01
 }
+
+test "a walk leaves the arm where it was, and a bob adds up to nothing" {
+  var wrist = Wrist { noise: 0.0, tremor: 0.0 }
+  wrist.walk(5.0, Gait { degrees: 0.0 })
+  expect wrist.degrees == 10.0 and wrist.arm_meters == 0.28
+  expect (wrist.samples.sum(length) / 250.0 - 1000.0).abs() < 1.0
+
+  // 2 cm each way, twice in 1.1 seconds.
+  expect wrist.samples.map(length).max() is some(most) and (most - 1266.0).abs() < 10.0
+}

@@ -3,12 +3,20 @@ import random
 import reps { Counter, Cue, Event, Options, SetSummary }
 import ../simulation/hostile { hostile_stream }
 import ../simulation/wrist { Wrist }
-import ./guided { Plan, follow }
+import ./guided { Plan, follow, only }
 import ./helpers { events_of, repetitions }
 import ./plain/counter { PlainCounter }
 import ./stream { any_options, any_recording, expect_orderly }
 
-const all_cues: List<Cue> = [:anything, :break]
+const all_cues: List<Cue> = [
+  :anything,
+  :anything,
+  :break,
+  only(:turn),
+  only(:turn, :down),
+  only(:lift),
+  only(:level, :down),
+]
 
 // Some cues come together, or just a few samples apart.
 fn any_plan(wrist: Wrist, seed: Int) -> Plan {

@@ -1,11 +1,15 @@
 // Helpers for workouts in which the app gives cues, and the movements of the ticket's cases.
+import math { tau }
 import random
-import reps { Counter, Cue, Event, Options, Rest }
-import ../simulation/wrist { Style, Wrist }
+import reps { Counter, Cue, Direction, Event, Kind, Options, Rest }
+import ../simulation/wrist { Gait, Style, Wrist }
 import ./exercises { Exercise, any_pause, anyone_standing, draw, perform, standing }
 import ./helpers { events_of, tallies }
 
 pub const curl = Exercise { out: 1.0, back: 1.5, pause: 1.0, degrees: 125.0 }
+pub const raise = Exercise { ..curl, degrees: 80.0 }
+pub const row = Exercise { out: 1.0, back: 1.5, pause: 1.0, forward: 0.45 }
+pub const press = Exercise { out: 1.0, back: 1.5, pause: 1.0, meters: 0.5 }
 pub const squat = Exercise { out: 1.4, back: 1.1, pause: 1.0, meters: -0.5 }
 
 // A perfect sensor, whose first movement begins at sample 200.
@@ -56,11 +60,24 @@ pub fn any_level(edit rng: random.Rng) -> Routine {
 
 // A turn, a lift or a level movement, by turns.
 pub fn any_routine(seed: Int, edit rng: random.Rng) -> Routine {
-  match seed % 3 {
-    0 => any_turn(edit rng)
-    1 => any_lift(edit rng)
-    else => any_level(edit rng)
+  any_of(Kind.all[seed % 3], edit rng)
+}
+
+pub fn any_of(kind: Kind, edit rng: random.Rng) -> Routine {
+  match kind {
+    :turn => any_turn(edit rng)
+    :lift => any_lift(edit rng)
+    :level => any_level(edit rng)
   }
+}
+
+pub fn any_gait(edit rng: random.Rng) -> Gait {
+  (degrees, seconds) = (draw(edit rng, 10.0, 30.0), draw(edit rng, 1.0, 1.25))
+  Gait { degrees, seconds, meters: draw(edit rng, 0.0, 0.03), phase: tau * rng.float() }
+}
+
+pub fn only(kind: Kind, first_move: Direction? = none) -> Cue {
+  :exercise(reps.Exercise { kind, first_move })
 }
 
 // Halves of 0.7 to 2.5 seconds. One in four holds at the far end.

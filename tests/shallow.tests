@@ -79,7 +79,7 @@ fn try_nine(before: Wrist, exercise: Exercise, shallow: Int, share: F64, first_m
   check(partials(events).all(partial => partial.shortfall is :too_short), "a short partial")
 }
 
-fn scaled(exercise: Exercise, share: F64) -> Exercise {
+pub fn scaled(exercise: Exercise, share: F64) -> Exercise {
   Exercise {
     ..exercise,
     degrees: share * exercise.degrees,

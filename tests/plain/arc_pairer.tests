@@ -89,6 +89,8 @@ pub fn ArcPairer.new(axis: Axis, arc: Arc) -> ArcPairer {
 
 pub fn ArcPairer.move_home(edit self, home: Point) { @arc.home = home }
 
+pub fn ArcPairer.abandon(edit self) { @outing = none }
+
 // The outward leg of the turn that hasn't come back yet.
 pub fn ArcPairer.under_way(self) -> Leg? {
   Outing { start, far, .. } = try @outing

@@ -30,7 +30,7 @@ pub fn PlainCounter.cue(edit self, cue: Cue) -> List<Event> {
   var events = List<Event>()
   frame = (@position * frames_per_second).ceil_div(@rate)
   @tracker.take_cue(cue, frame, @filter, edit events)
-  @filter.break_off(frame)
+  @filter.break_off(frame, is_named: cue is :exercise(_))
   events
 }
 

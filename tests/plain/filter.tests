@@ -6,7 +6,7 @@
 // fixed order, so its rounding can't depend on where a batch began.
 import reps
 import ./frames { Frame }
-import ./moves { Move, MoveFinder }
+import ./moves { Heading, Move, MoveFinder }
 import ./spans { frames_per_step }
 
 pub type Axis = reps.Axis
@@ -35,7 +35,7 @@ pub data Turn { point: Point, trends: Trends }
 
 // A move is only found some time after its end, so it comes with the frame at which it was. One
 // that's being followed is also `under_way` at each step until then.
-pub type Finding = turn(Turn) | move(Move, Int) | under_way(Int)
+pub type Finding = turn(Turn) | move(Move, Int) | under_way(Heading, Int)
 
 // A frame is part of a knock if it's this far from the median of 5 frames around it, 2 apart.
 const least_knock: F32 = 200.0
@@ -138,7 +138,9 @@ pub fn Filter.flush(edit self, visit: fn(Finding)) {
       reading = [@smoothed[0][slot], @smoothed[1][slot], @smoothed[2][slot]]
       now = frame - trend_span / 2
       @moves.add(reading, @clipped_at(slot), move => visit(:move(move, now)))
-      if @moves.is_under_way() { visit(:under_way(now)) }
+      for heading in Heading.all {
+        if @moves.is_under_way(heading) { visit(:under_way(heading, now)) }
+      }
     }
 
     if @trends[slot] != @trends[slot - 1] {
@@ -170,7 +172,7 @@ inline fn Filter.clipped_at(self, slot: Slot) -> [F32; 3] {
 pub fn Filter.frontier(self) -> Int { @frames_done - trend_span / 2 }
 
 // The moves from this frame on have nothing to do with those before it.
-pub fn Filter.break_off(edit self, frame: Int) { @moves.break_off(frame) }
+pub fn Filter.break_off(edit self, frame: Int, is_named: Bool) { @moves.break_off(frame, is_named) }
 
 // Ends the stream, and visits its remaining findings. The last of them is a turn that stops every
 // axis.

@@ -23,6 +23,12 @@ const memory = 80
 // Nor does a first move that's shorter than this, which may only be getting into position.
 const least_example: F32 = 160.0
 
+// While an exercise is named, a move of up to this many steps and millimeters may only be part of a
+// walk. So it says nothing of the next after this many steps.
+const longest_stride = 14
+const widest_stride: F32 = 400.0
+const short_memory = 38
+
 // A follower outlasts a hold or a pause of about 12 seconds.
 const longest_wait = 160
 
@@ -88,9 +94,11 @@ pub inline fn MoveFinder.add(edit self, reading: [F32; 3], clipped: [F32; 3], vi
   @level.settle(visit)
 }
 
+pub type Heading = vertical | level
+
 // Whether a move is known to have begun, and hasn't been visited yet.
-pub inline fn MoveFinder.is_under_way(self) -> Bool {
-  (@lifts.follower?.is_under_way() else false) or (@level.follower?.is_under_way() else false)
+pub inline fn MoveFinder.is_under_way(self, heading: Heading) -> Bool {
+  (if heading is :vertical { @lifts.follower } else { @level.follower })?.is_under_way() else false
 }
 
 // Compares a reading with the resting one, to tell which searches are worth making.
@@ -116,10 +124,10 @@ inline fn MoveFinder.notice(edit self, reading: [F32; 3], length: F32) {
 }
 
 // The moves that began before this frame say nothing of those after it.
-pub fn MoveFinder.break_off(edit self, frame: Int) {
+pub fn MoveFinder.break_off(edit self, frame: Int, is_named: Bool) {
   step = (frame - most_early + 1) / frames_per_step + lag
-  @lifts.breaks.push(step)
-  @level.breaks.push(step)
+  @lifts.breaks.push(Break { step, is_named })
+  @level.breaks.push(Break { step, is_named })
 }
 
 // Ends the stream. Smoothing hides the end of a move that only just finished, so that's drawn out.
@@ -159,6 +167,9 @@ data Manner<n> {
   force: F32 = 0.0,
 }
 
+// The step of a cue, and whether it names an exercise.
+data Break { step: Size, is_named: Bool }
+
 // The search for one kind of move.
 type Search<n> {
   spans: Spans<n> = Spans<n>.new(),
@@ -183,9 +194,10 @@ type Search<n> {
   // The steps at which the last move that was reported began and ended.
   reported_from: Int = lag,
   reported_until: Int = lag,
-  // The step of each cue, and that at which the last fit began.
-  breaks: List<Int> = [],
+  // Each cue, and the step at which the last fit began.
+  breaks: List<Break> = [],
   last_start: Int = 0,
+  last_distance: F32 = 0.0,
 }
 
 inline fn Search.add(edit self, reading: [F32; n], clipped: [F32; n]) {
@@ -218,15 +230,24 @@ inline fn Search.better_fit(edit self) -> Fit<n>? {
     // The edge of a move can look like one that's a fifth of its size.
     least_millimeters: max(least_millimeters, usual / 4.5),
     millimeters: usual,
-    bend: @last_bend,
+    bend: if @is_trusted_at(now) { @last_bend } else { 0.0 },
   })
 }
 
 fn Search.usual_at(self, step: Int) -> F32? {
-  if step - @last_end < memory and not @is_broken_at(step) { @usual_millimeters } else { none }
+  if step - @last_end < memory and @is_trusted_at(step) { @usual_millimeters } else { none }
 }
 
-fn Search.is_broken_at(self, step: Int) -> Bool { @breaks.any(cue => @last_start < cue <= step) }
+fn Search.is_broken_at(self, step: Int) -> Bool {
+  @breaks.any(cue => @last_start < cue.step <= step)
+}
+
+fn Search.is_trusted_at(self, step: Int) -> Bool {
+  is_named = @breaks.last_where(cue => cue.step <= @last_start)?.is_named else false
+  may_be_walk =
+    is_named and @last_end - @last_start <= longest_stride and @last_distance <= widest_stride
+  not @is_broken_at(step) and not (may_be_walk and step - @last_end >= short_memory)
+}
 
 fn Search.propose(edit self, fit: Fit<n>, turning: Turning) {
   // A move's mean is one more measure of the resting reading, and a good one if the move is gentle.
@@ -313,6 +334,7 @@ fn Search.expect_more(edit self, move: Candidate<n>, distance: F32) {
   followed = if @follower is some(f) and f.is_sure() { f.last.millimeters.abs() } else { 0.0 }
   usual = @usual_at(move.end)
   @usual_millimeters = 0.7 * (usual else distance) + 0.3 * max(distance, followed)
+  @last_distance = distance
   (@last_start, @last_end, @last_bend) = (move.start, move.end, move.fit.shape.bend)
   if usual is none and distance < least_example { (@usual_millimeters, @last_bend) = (none, 0.0) }
 

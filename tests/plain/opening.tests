@@ -110,6 +110,16 @@ pub fn Opener.clear(edit self) {
   for edit chain in @chains { chain.clear() }
 }
 
+// Forgets the chain that made this opening, so that it doesn't stand in another's way.
+pub fn Opener.refuse(edit self, opening: Opening) {
+  for edit chain in @chains {
+    if (chain.axis, chain.gauge, chain.outward)
+        == (opening.usual.axis, opening.usual.gauge, opening.outward) {
+      chain.clear()
+    }
+  }
+}
+
 // Forgets the cycles that began before this frame, and keeps the rest.
 pub fn Opener.forget_before(edit self, frame: Size) {
   (chains, start, end) = (copy @chains, @latest_start, @latest_end)

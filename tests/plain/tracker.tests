@@ -1,5 +1,5 @@
 // Follows the turning points and straight moves of every axis, and opens, counts and ends sets.
-import ./filter { Axis, Filter, Finding, Turn }
+import ./filter { Axis, Filter, Finding, Point, Turn }
 import ./frames { SampleRate, duration_of, frames_per_second, position_of }
 import ./moves { Move, Trip, most_early, move_delay }
 import /counting/cues { Cue }
@@ -12,8 +12,10 @@ import ./opening { Opener, Opening }
 import /counting/options { Options }
 import ./pairing {
   Cycle, Gauge, Leg, MovePairer, Outcome, Outward, Pairer, longest_cycle, stroke_gauge,
+  tilt_between,
 }
 import ./retrace { retrace }
+import ./sieve { Sieve, least_parting }
 import ./strokes { StrokeFinder }
 import ./trail { Trail }
 
@@ -31,6 +33,9 @@ const longest_beat = 16
 // The parts of a movement that stalls can look like a set of their own, until that movement comes
 // back. So a set that's ready waits this long for the open one, unless it's plainly different.
 const longest_wait = 6 * frames_per_second
+
+// A wrist that rests this near to its set's home has no turn out.
+const most_drift = 150
 
 // A set's axis may only see a slow turn this long after it began.
 const most_lag = frames_per_second
@@ -62,7 +67,11 @@ pub type Tracker {
   // The latest cue, and the first frame after it.
   cue: Cue = :anything,
   cued_at: Size = 0,
-  // What may have been out at that cue.
+  // There's one while an exercise is named.
+  sieve: Sieve? = none,
+  // A frame in the latest long rest since then, which no stroke may reach back across.
+  parted_at: Size = 0,
+  // What may have been out at the cue.
   leftover: Leftover? = none,
   // The frame at which the latest straight move ended.
   moved_until: Size = 0,
@@ -86,19 +95,26 @@ pub fn Tracker.add(edit self, finding: Finding, edit events: List<Event>) {
   match finding {
     :turn(turn) => @add_turn(turn, edit events)
     :move(move, now) => @add_move(move, now, edit events)
-    :under_way(now) => {
+    :under_way(heading, now) => {
       @pass_time(now, edit events)
-      @busy_until = max(@busy_until, now)
+      if @sieve?.passes_under_way(heading, max(0, now), @trail) != false {
+        @busy_until = max(@busy_until, now)
+      }
     }
   }
 }
 
 fn Tracker.add_turn(edit self, turn: Turn, edit events: List<Event>) {
   @pass_time(turn.point.frame, edit events)
+  if @sieve is not none and @trail.ends_rest(turn, frames: least_parting) {
+    @drop_unwanted(turn.point)
+  }
+
   @trail.add(turn)
   is_still_out = @retracing is not none and @is_opening_still_out(turn)
   for axis in Axis.all {
     var stroke = @finders[Int(axis)].add(turn) else continue
+    if stroke.from.frame < @parted_at { continue }
     if not @is_since_cue(stroke.from.frame, stroke.to.frame) { continue }
     stroke.from.frame = max(stroke.from.frame, @cued_at)
     for outward in Outward.all {
@@ -129,7 +145,10 @@ fn Tracker.is_opening_still_out(edit self, turn: Turn) -> Bool {
 fn Tracker.follow_arc(edit self, turn: Turn, edit events: List<Event>) {
   edit pairer = @arc_pairer else return
   if @set?.home is some(home) { pairer.move_home(home.posture) }
-  match pairer.add(turn, @trail) else return {
+  outcome = pairer.add(turn, @trail) else return
+  (start, end) = span_of(outcome)
+  if not @is_wanted(:tilt, start, end) { return }
+  match outcome {
     :returned(cycle) => @add_arc(cycle, edit events)
     :unreturned(leg) => if edit @set is some(set) { set.add_unreturned(leg, edit events) }
   }
@@ -167,6 +186,7 @@ fn Tracker.add_move(edit self, found: Move, now: Int, edit events: List<Event>) 
 
   trip = found.trip.map(trip => Trip { ..trip, start: max(trip.start, @cued_at) })
   move = Move { ..found, start: max(found.start, @cued_at), trip }
+  if edit @sieve is some(sieve) and not sieve.passes_move(move, @trail) { return }
   for axis in Axis.all {
     for outward in Outward.all {
       outcome = @move_pairers[Int(axis)][Int(outward)].add(move) else continue
@@ -183,7 +203,8 @@ fn Tracker.add_outcome(
   outcome: Outcome,
   edit events: List<Event>,
 ) {
-  if @cue is :break { return }
+  (start, end) = span_of(outcome)
+  if not @is_wanted(gauge, start, end) { return }
   match outcome {
     :returned(cycle) if @may_be_tremor(gauge, cycle.out) and @may_be_tremor(gauge, cycle.back) => {}
     :returned(cycle) if @may_be_beat(cycle) => {}
@@ -200,6 +221,43 @@ fn Tracker.add_outcome(
         @opener.clear()
       }
     }
+  }
+}
+
+// Whether the cue allows for what was seen between these frames. A straight move has been sifted
+// before it was paired.
+fn Tracker.is_wanted(self, gauge: Gauge, start: Size, end: Size) -> Bool {
+  sieve = @sieve else return @cue is not :break
+  gauge is :distance or sieve.passes_strokes(gauge, start, end, @trail)
+}
+
+// Whatever some other movement left unpaired mustn't be joined to the turn that's setting off.
+fn Tracker.drop_unwanted(edit self, rest: Point) {
+  is_home = @set?.home is some(home) and tilt_between(home.posture, rest) <= most_drift
+  for axis in Axis.all {
+    for outward in Outward.all {
+      out = @pairers[Int(axis)][Int(outward)].under_way()
+      if is_home or not @is_out(stroke_gauge(axis), out) {
+        @pairers[Int(axis)][Int(outward)] = Pairer(axis, outward)
+      }
+    }
+  }
+
+  if not @is_out(:tilt, @arc_pairer?.under_way()) and edit @arc_pairer is some(pairer) {
+    pairer.abandon()
+  }
+
+  @parted_at = max(0, rest.frame - least_parting / 2)
+}
+
+fn Tracker.is_out(self, gauge: Gauge, out: Leg?) -> Bool {
+  out is some(leg) and @is_wanted(gauge, leg.start, leg.end)
+}
+
+fn span_of(outcome: Outcome) -> (Size, Size) {
+  match outcome {
+    :returned(cycle) => (cycle.out.start, cycle.back.end)
+    :unreturned(leg) => (leg.start, leg.end)
   }
 }
 
@@ -260,6 +318,7 @@ pub fn Tracker.take_cue(
     resting_since: ended.resting_since,
     announced_until: frame,
     cue,
+    sieve: cue.kind().map(kind => Sieve(kind, sees_tremor: @rate <= most_beating_rate)),
     cued_at: frame,
     leftover: if frame > 0 { leftover } else { none },
     moved_until: ended.moved_until,
@@ -269,7 +328,7 @@ pub fn Tracker.take_cue(
 // The frame by which the set's next movement has to set off.
 fn Tracker.latest_start(self, set: OpenSet) -> Int {
   busy_until = if set.usual.gauge is :distance { @busy_until } else { set.last_chance() else 0 }
-  is_followed = @rest_frames > longest_wait and @opener.opening() is not none
+  is_followed = @rest_frames > longest_wait and @next_opening() is not none
   max(set.end + if is_followed { longest_wait } else { @rest_frames }, busy_until)
 }
 
@@ -279,6 +338,7 @@ fn Tracker.deadline(self, set: OpenSet) -> Int {
   latest = @latest_start(set)
   if @under_way(set) is some((out, last_chance))
       and @is_in_time(set, out)
+      and @is_wanted(set.usual.gauge, out.start, out.end)
       and set.is_continued_by(out) {
     return max(latest, last_chance) + delay
   }
@@ -328,8 +388,14 @@ fn Tracker.add_cycle(edit self, outward: Outward, cycle: Cycle, edit events: Lis
   }
 }
 
+// The set that's ready to follow the open one.
+fn Tracker.next_opening(self) -> Opening? {
+  opening = try @opener.opening()
+  if @sieve?.passes_opening(opening, @trail) == false { none } else { opening }
+}
+
 fn Tracker.has_changed_exercise(self) -> Bool {
-  @set is some(set) and @opener.opening() is some(next) and set.usual.gives_way_to(next.usual)
+  @set is some(set) and @next_opening() is some(next) and set.usual.gives_way_to(next.usual)
 }
 
 // Other axes see the dips of a turn that hasn't come back, and mustn't make a set of them.
@@ -378,15 +444,22 @@ fn Tracker.begin_set_if_home(edit self, edit events: List<Event>) {
 }
 
 fn Tracker.begin_set(edit self, opening: Opening, home: Home?, edit events: List<Event>) {
+  if @sieve?.passes_opening(opening, @trail) == false {
+    if @opener.opening() is some(seen) { @opener.refuse(seen) }
+    return
+  }
+
   if @leftover?.middle(opening, @opener, @trail) is some(frame) {
     @announced_until = max(@announced_until, frame)
     @opener.forget_before(@announced_until)
     return
   }
 
+  if edit @sieve is some(sieve) { sieve.home = home?.posture }
   if @sets_started > 0 { events.push(:rest(@rest_until(opening.start()))) }
   @sets_started += 1
-  set = OpenSet.begin(opening, home, @sets_started, @rate, @options, edit events)
+  options = Options { ..@options, first_move: @cue.first_move() else @options.first_move }
+  set = OpenSet.begin(opening, home, @sets_started, @rate, options, edit events)
   @mark_announced(set.end)
   @set = set
 }
@@ -402,7 +475,9 @@ fn Tracker.rest_until(self, end: Size) -> Rest {
 
 // A movement that's still out at a cue may only be raising the watch, so it isn't a partial.
 fn Tracker.end_set(edit self, edit events: List<Event>, is_cued: Bool = false) {
-  if edit @arc_pairer is some(pairer) and pairer.finish(@trail) is some(cycle) {
+  if edit @arc_pairer is some(pairer)
+      and pairer.finish(@trail) is some(cycle)
+      and @is_wanted(:tilt, cycle.out.start, cycle.back.end) {
     @add_arc(cycle, edit events)
   }
 
@@ -410,11 +485,13 @@ fn Tracker.end_set(edit self, edit events: List<Event>, is_cued: Bool = false) {
   if not is_cued
       and @under_way(set) is some((leg, _))
       and @is_in_time(set, leg)
+      and @is_wanted(set.usual.gauge, leg.start, leg.end)
       and not @may_be_tremor(set.usual.gauge, leg) {
     set.add_unreturned(leg, edit events)
   }
 
   (@arc_pairer, @resting_since) = (none, set.end)
+  if edit @sieve is some(sieve) { sieve.home = none }
   if not is_cued { set.give_up(edit events) }
   events.push(:set_ended(set.summary()))
   @try_to_begin_set(edit events)

@@ -34,15 +34,26 @@ pub fn Trail.add(edit self, turn: Turn) {
   @marks.push_back(turn)
 }
 
+// Whether this turn, which is the next to be added, ends a rest of at least so many frames.
+pub fn Trail.ends_rest(self, turn: Turn, frames: Int) -> Bool {
+  last = @marks[@marks.size - 1]
+  is_steady(last.trends)
+    and not is_steady(turn.trends)
+    and turn.point.frame - last.point.frame >= frames
+}
+
 // Where the wrist had been resting, if a turn that began at this frame set off from a rest.
-pub fn Trail.rest_before(self, frame: Int, within: Int = longest_setting_off) -> Point? {
+pub fn Trail.rest_before(
+  self,
+  frame: Int,
+  within: Int = longest_setting_off,
+  lasting: Int = shortest_rest,
+) -> Point? {
   for i in reverse 1..@marks.size {
     (before, point) = (@marks[i - 1], @marks[i].point)
     if point.frame > frame + early_frames { continue }
     if point.frame < frame - within { break }
-    if is_steady(before.trends) and point.frame - before.point.frame >= shortest_rest {
-      return point
-    }
+    if is_steady(before.trends) and point.frame - before.point.frame >= lasting { return point }
   }
 
   none
