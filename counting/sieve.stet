@@ -3,7 +3,7 @@
 // The limits were tuned together, on simulated sets like those in tests/kinds.tests.
 import ../signal/filter { Axis, Point }
 import ../signal/frames { Frames, frames_per_second }
-import ../signal/moves { Heading, Move }
+import ../signal/moves { Heading, Measure, Move }
 import ./cues { Kind }
 import ./opening { Opening }
 import ./pairing { Gauge }
@@ -88,7 +88,7 @@ pub fn Sieve.passes_move(edit self, move: Move, trail: Trail) -> Bool {
   is_straight and @kind is not :turn
 }
 
-fn Sieve.is_lift(self, move: Move, height: Int, trail: Trail) -> Bool {
+fn Sieve.is_lift(self, move: Move, height: Measure, trail: Trail) -> Bool {
   // The start of a turn can read as a short lift, and the end of one can make a shallow turn seem
   // to be a long lift.
   start = move.start - if @kind is :turn { frames_before } else { 0 }

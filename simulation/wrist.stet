@@ -102,7 +102,7 @@ fn eased_wave(time: F64, seconds: F64, frequency: F64, phase: F64) -> (F64, F64,
 }
 
 // Records the arm at an angle, with that angle's two derivatives and the forces at its joint.
-fn Wrist.feel(edit self, angle: F64, spin: F64, spin_up: F64, weight: F64, thrust: F64) {
+inline fn Wrist.feel(edit self, angle: F64, spin: F64, spin_up: F64, weight: F64, thrust: F64) {
   along = thrust * angle.sin() - weight * angle.cos() - @arm_meters * spin * spin
   across = thrust * angle.cos() + weight * angle.sin() + @arm_meters * spin_up
   @record(1000.0 * along / gravity, 1000.0 * across / gravity)
