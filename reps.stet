@@ -14,7 +14,7 @@ import ./counting/cues
 import ./counting/events as announcements
 import ./counting/open_set { OpenSet }
 import ./counting/options as settings
-import ./counting/outbox { Outbox, counts_nothing_twice }
+import ./counting/outbox { Outbox, all_begin_from, counts_nothing_twice }
 import ./counting/pairing { Cycle }
 import ./counting/tracker { Tracker }
 import ./signal/filter { Filter }
@@ -66,6 +66,8 @@ pub unique type Counter {
   pub readonly repetitions: Int = 0,
   // Every sample that has been pushed.
   received: ProofOnly<List<Sample>> = proof_only([]),
+  // How many there had been at the latest cue.
+  cued_at: ProofOnly<Int> = proof_only(0),
 }
   // Each sample is used once and in order, or is still held.
   claim @framer.used + @held[..@held_count] == @received
@@ -76,11 +78,17 @@ pub unique type Counter {
   claim @repetitions == @announced().count(event => event is :repetition(_))
   // No movement is counted twice.
   claim counts_nothing_twice(@announced())
+  claim @cued_at <= @tracker.outbox.floor and @tracker.rate == @framer.rate
   // Nothing that has been announced is ever taken back.
   claim every method { (old self).announced().is_prefix_of(@announced()) }
 
 // Every event that the counter has returned, in order.
 spec fn Counter.announced(self) -> [Event] { @tracker.outbox.taken }
+
+// Nothing reaches back across the latest cue, and a break has no events.
+spec fn Counter.may_return(self, events: [Event]) -> Bool {
+  all_begin_from(events, @cued_at) and if @tracker.cue is :break { events.is_empty() }
+}
 
 pub fn Counter.new(samples_per_second: SampleRate, options: Options = Options {}) -> Counter {
   Counter {
@@ -96,6 +104,7 @@ pub inline fn Counter.push(edit self, samples: [Sample]) -> List<Event> {
   claim @repetitions == old @repetitions + result.count(event => event is :repetition(_))
   claim @announced() == (old self).announced() + result
   claim @received == old @received + samples
+  claim @may_return(result) and @cued_at == old @cued_at and @tracker.cue == old @tracker.cue
 
   if samples is [sample] and @held_count < @can_hold {
     @held[@held_count] = sample
@@ -112,6 +121,7 @@ fn Counter.settle(edit self, samples: [Sample]) -> List<Event> {
   claim @repetitions == old @repetitions + result.count(event => event is :repetition(_))
   claim @announced() == (old self).announced() + result
   claim @received == old @received + samples
+  claim (old self).may_return(result)
 
   @follow(samples)
   @tracker.pass_time(@filter.frontier() + @filter.frames_ahead())
@@ -164,12 +174,14 @@ inline fn Counter.follow(edit self, samples: [Sample]) {
 pub fn Counter.cue(edit self, cue: Cue) -> List<Event> {
   claim @repetitions == old @repetitions + result.count(event => event is :repetition(_))
   claim @announced() == (old self).announced() + result
-  claim @received == old @received
+  claim @received == old @received and @cued_at == @received.size and @tracker.cue == cue
+  claim (old self).may_return(result) and @tracker.is_finished()
 
   @follow([])
   frame = @filter.next_frame(@framer)
   events = @tracker.take_cue(cue, frame, @filter)
   @filter.break_off(frame, is_named: cue is :exercise(_))
+  @cued_at = proof_only(@received.size)
   add_repetitions(edit @repetitions, events)
   events
 }
@@ -187,6 +199,7 @@ pub fn Counter.finish(take self) -> List<Event> {
   }
 
   claim last Tracker.finish returned events and result == events
+  claim (old self).may_return(result)
 
   @follow([])
   @filter.finish(found => @tracker.add(found))

@@ -53,6 +53,8 @@ pub data Leftover {
 
 // If an opening begins with what's left, this is a frame in the middle of that.
 pub fn Leftover.middle(self, opening: Opening, opener: Opener, trail: Trail) -> Frames? {
+  claim if result is some(frame) { frame >= opening.start() }
+
   (first, second) = (opening.movements[0].cycle, opening.movements[1].cycle)
   if first.out.start > @cued_at + longest_stay { return none }
 

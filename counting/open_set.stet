@@ -23,7 +23,7 @@ pub type OpenSet {
   pub readonly home: Home?,
   away: Cycle? = none,
   // The frames at which its first movement began and its latest ended.
-  start: Frames,
+  pub readonly start: Frames,
   pub readonly end: Frames,
   // The frame at which its latest repetition ended, and whether some other exercise has been seen
   // since.
@@ -40,10 +40,12 @@ pub type OpenSet {
 }
   claim if @away is some(cycle) { cycle.out.start >= @end and cycle.gauge == @usual.gauge }
   claim @usual.is_turn() or @dwarfed_until == 0
+  claim @start <= @end
 
-// Whether every repetition so far had ended by the end of the set's latest movement.
+// Whether every repetition so far had ended by the end of the set's latest movement, and the set
+// began since the latest cue.
 pub spec fn OpenSet.is_past(self, outbox: Outbox) -> Bool {
-  outbox.counted_until <= position_of(@end, @rate)
+  outbox.counted_until <= position_of(@end, @rate) and outbox.floor <= position_of(@start, @rate)
 }
 
 // Announces the set, and then the movements that opened it.
@@ -57,7 +59,7 @@ pub fn OpenSet.begin(
 ) -> OpenSet {
   // No set begins with fewer repetitions than the options ask for.
   proved require opening.movements.count(each => each.is_full) >= options.opening_repetitions
-  proved require outbox.counted_until <= position_of(opening.start(), rate)
+  proved require max(outbox.counted_until, outbox.floor) <= position_of(opening.start(), rate)
   claim result.repetitions >= options.opening_repetitions
   claim result.is_past(outbox) and result.rate == rate
 
@@ -220,6 +222,8 @@ pub fn OpenSet.last_chance(self) -> Int? { @away.map(Cycle.last_chance) }
 
 // Reports the turn that isn't home yet, if there's one, as a partial.
 pub fn OpenSet.give_up(edit self, edit outbox: Outbox) {
+  proved require @is_past(outbox)
+
   cycle = @away.take() else return
   @report_partial(:no_return, cycle.out.start, cycle.back.end, edit outbox)
 }
@@ -238,6 +242,8 @@ fn OpenSet.complete(edit self, cycle: Cycle, verdict: Verdict, edit outbox: Outb
 
 // While a turn is away, this is only some more of it.
 pub fn OpenSet.add_unreturned(edit self, leg: Leg, edit outbox: Outbox) {
+  proved require @is_past(outbox)
+
   if @away is none and not @is_interrupted and @is_continued_by(leg) {
     @report_partial(:no_return, leg.start, leg.end, edit outbox)
   }
@@ -306,6 +312,8 @@ fn OpenSet.report_partial(
   end: Frames,
   edit outbox: Outbox,
 ) {
+  proved require @is_past(outbox) and start >= @end
+
   outbox.add(:partial(Partial {
     set: @number,
     shortfall,

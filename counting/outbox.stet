@@ -11,6 +11,8 @@ pub type Outbox {
   pub readonly taken: ProofOnly<List<Event>> = proof_only([]),
   // The position at which the latest repetition ended.
   pub readonly counted_until: ProofOnly<Int> = proof_only(0),
+  // The position of the latest cue.
+  pub readonly floor: ProofOnly<Int> = proof_only(0),
 } where frames.size <= events.size
   // No event is ever lost, changed or put out of order.
   claim every method { (old self).all().is_prefix_of(@all()) }
@@ -18,6 +20,7 @@ pub type Outbox {
   claim every event in @taken + @events {
     if event is :repetition(repetition) { repetition.end <= @counted_until }
   }
+  claim all_begin_from(@events, @floor)
 
 // Each repetition starts once all those before it have ended, even in an earlier set.
 pub spec fn counts_nothing_twice(events: [Event]) -> Bool {
@@ -30,6 +33,21 @@ pub spec fn counts_nothing_twice(events: [Event]) -> Bool {
   }
 }
 
+// Whether every set, repetition and partial among these begins at or after a position.
+pub spec fn all_begin_from(events: [Event], position: Int) -> Bool {
+  every event in events { begins_from(event, position) }
+}
+
+pub spec fn begins_from(event: Event, position: Int) -> Bool {
+  match event {
+    :set_started(set) => set.start >= position
+    :set_ended(set) => set.start >= position
+    :repetition(repetition) => repetition.start >= position
+    :partial(partial) => partial.start >= position
+    :slowing(_) | :rest(_) => true
+  }
+}
+
 pub spec fn Outbox.all(self) -> [Event] { @taken + @events }
 
 pub spec fn Outbox.is_dated(self) -> Bool { @frames.size == @events.size }
@@ -37,18 +55,25 @@ pub spec fn Outbox.is_dated(self) -> Bool { @frames.size == @events.size }
 pub fn Outbox.new() -> Outbox { Outbox {} }
 
 pub fn Outbox.add(edit self, event: Event) {
-  proved require event is not :repetition(_)
+  proved require event is not :repetition(_) and begins_from(event, @floor)
   claim @all() == (old self).all() + [event]
 
   @events.push(event)
 }
 
 pub fn Outbox.add_repetition(edit self, repetition: Repetition) {
-  proved require @counted_until <= repetition.start <= repetition.end
+  proved require max(@counted_until, @floor) <= repetition.start <= repetition.end
   claim @events == old @events + [:repetition(repetition)] and @counted_until == repetition.end
 
   @events.push(:repetition(repetition))
   @counted_until = proof_only(repetition.end)
+}
+
+pub fn Outbox.mark_cue(edit self, position: ProofOnly<Int>) {
+  proved require @events.is_empty()
+  claim @floor == position
+
+  @floor = position
 }
 
 // Says which frame gave the events that have been added since the last call.

@@ -11,7 +11,7 @@ import ./leftover { Leftover, Way }
 import ./open_set { OpenSet }
 import ./opening { Opener, Opening }
 import ./options { Options }
-import ./outbox { Outbox }
+import ./outbox { Outbox, all_begin_from }
 import ./pairing {
   Cycle, Gauge, Leg, MovePairer, Outcome, Outward, Pairer, longest_cycle, stroke_gauge,
   tilt_between,
@@ -43,7 +43,7 @@ const most_drift = 150
 const most_lag = frames_per_second
 
 pub type Tracker {
-  rate: SampleRate,
+  pub readonly rate: SampleRate,
   options: Options,
   rest_frames: Frames,
   finder: StrokeFinder = StrokeFinder(),
@@ -66,7 +66,7 @@ pub type Tracker {
   // The frame at which the last set ended.
   resting_since: Frames = 0,
   // The latest cue, and the first frame after it.
-  cue: Cue = :anything,
+  pub readonly cue: Cue = :anything,
   cued_at: Frames = 0,
   // There's one while an exercise is named.
   sieve: Sieve? = none,
@@ -82,10 +82,23 @@ pub type Tracker {
   // Whatever may still count begins after all that has been counted.
   claim @outbox.counted_until <= position_of(@opener.announced_until, @rate)
   claim if @set is some(set) { set.end == @opener.announced_until and set.rate == @rate }
+  // And after the latest cue.
+  claim @outbox.floor == position_of(@cued_at, @rate) and @cued_at <= @opener.announced_until
+  claim if @set is some(set) { set.start >= @cued_at }
+  // In a break there's nothing to announce, and nothing that could lead to it.
+  claim if @cue is :break { @is_idle() }
   claim if @waiting is some((opening, _)) { @set is none and may_begin(opening, @opener) }
   claim if @retracing is some((opening, _)) {
     @set is none and @waiting is none and may_begin(opening, @opener)
   }
+
+spec fn Tracker.is_idle(self) -> Bool {
+  @is_finished()
+    and @opener.is_empty()
+    and @waiting is none
+    and @retracing is none
+    and @sieve is none
+}
 
 spec fn may_begin(opening: Opening, opener: Opener) -> Bool {
   opening.start() >= opener.announced_until
@@ -353,6 +366,7 @@ pub inline fn Tracker.take_events(edit self, now: Int) -> List<Event> { @outbox.
 // Ends any set, and gives up all the events that are left.
 pub fn Tracker.finish(edit self) -> List<Event> {
   claim @is_finished() and @outbox.taken == old @outbox.taken + result
+  claim all_begin_from(result, old @outbox.floor) and if @cue is :break { result.is_empty() }
 
   @end_all_sets(is_cued: false)
   @outbox.take_all()
@@ -362,6 +376,8 @@ pub fn Tracker.finish(edit self) -> List<Event> {
 // afresh from `frame`.
 pub fn Tracker.take_cue(edit self, cue: Cue, frame: Frames, filter: Filter) -> List<Event> {
   claim @is_finished() and @outbox.taken == old @outbox.taken + result
+  claim all_begin_from(result, old @outbox.floor) and if old @cue is :break { result.is_empty() }
+  claim @cue == cue and @outbox.floor == position_of(frame, @rate)
 
   // The stream doesn't really end, so what the wrist was doing mustn't seem to have stopped.
   (finder, trail) = (copy @finder, copy @trail)
@@ -379,7 +395,9 @@ pub fn Tracker.take_cue(edit self, cue: Cue, frame: Frames, filter: Filter) -> L
   (@waiting, @retracing, @cue, @cued_at) = (none, none, cue, frame)
   @sieve = cue.kind().map(kind => Sieve(kind, sees_tremor: @rate <= most_beating_rate))
   @opener.mark_announced(max(frame, @opener.announced_until))
-  @outbox.take_all()
+  events = @outbox.take_all()
+  @outbox.mark_cue(proof_only(position_of(frame, @rate)))
+  events
 }
 
 fn Tracker.end_all_sets(edit self, is_cued: Bool) {
@@ -443,6 +461,8 @@ inline fn Tracker.under_way(self, set: OpenSet) -> (Leg, Int)? {
 }
 
 fn Tracker.add_cycle(edit self, outward: Outward, cycle: Cycle) {
+  proved require @cue is not :break
+
   if edit @set is some(set) { set.watch(cycle) }
   if cycle.out.start < @opener.announced_until { return }
 
@@ -496,7 +516,7 @@ fn Tracker.try_to_begin_set(edit self, has_ended: Bool = false) {
 
 fn Tracker.begin_on_axis(edit self, opening: Opening) {
   proved require @set is none and @waiting is none and @retracing is none
-  proved require may_begin(opening, @opener)
+  proved require may_begin(opening, @opener) and @cue is not :break
 
   if opening.usual.is_turn()
       and Home.of(opening.cycles(), @trail, @trail.rest_before(opening.start())) is some(home) {
@@ -520,7 +540,7 @@ fn Tracker.begin_set_if_home(edit self) {
 
 fn Tracker.begin_set(edit self, opening: Opening, home: Home?) {
   proved require @set is none and @waiting is none and @retracing is none
-  proved require may_begin(opening, @opener)
+  proved require may_begin(opening, @opener) and @cue is not :break
 
   if @sieve?.passes_opening(opening, @trail) == false {
     if @opener.opening() is some(seen) { @opener.refuse(seen) }
