@@ -211,8 +211,7 @@ fn Tracker.follow_arc(edit self, turn: Turn) {
   edit pairer = @arc_pairer else return
   if @set?.home is some(home) { pairer.move_home(home.posture) }
   outcome = pairer.add(turn, @trail) else return
-  (start, end) = span_of(outcome)
-  if not @is_wanted(:tilt, start, end) { return }
+  if not @wants_outcome(:tilt, outcome) { return }
   match outcome {
     :returned(cycle) => @add_arc(cycle)
     :unreturned(leg) => if edit @set is some(set) { set.add_unreturned(leg, edit @outbox) }
@@ -259,8 +258,7 @@ fn Tracker.add_move(edit self, found: Move) {
 }
 
 fn Tracker.add_outcome(edit self, axis: Axis, gauge: Gauge, outward: Outward, outcome: Outcome) {
-  (start, end) = span_of(outcome)
-  if not @is_wanted(gauge, start, end) { return }
+  if @cue is not :anything and not @wants_outcome(gauge, outcome) { return }
   match outcome {
     :returned(cycle) if @may_be_tremor(gauge, cycle.out) and @may_be_tremor(gauge, cycle.back) => {}
     :returned(cycle) if @may_be_beat(cycle) => {}
@@ -310,10 +308,10 @@ fn Tracker.is_out(self, gauge: Gauge, out: Leg?) -> Bool {
   out is some(leg) and @is_wanted(gauge, leg.start, leg.end)
 }
 
-fn span_of(outcome: Outcome) -> (Frames, Frames) {
+fn Tracker.wants_outcome(self, gauge: Gauge, outcome: Outcome) -> Bool {
   match outcome {
-    :returned(cycle) => (cycle.out.start, cycle.back.end)
-    :unreturned(leg) => (leg.start, leg.end)
+    :returned(cycle) => @is_wanted(gauge, cycle.out.start, cycle.back.end)
+    :unreturned(leg) => @is_wanted(gauge, leg.start, leg.end)
   }
 }
 

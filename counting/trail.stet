@@ -43,6 +43,13 @@ inline fn Trail.point(self, mark: Size) -> read Point { @mark(mark).point }
 
 inline fn Trail.oldest(self) -> Size { max(0, @newest + 1 - @marks.size) }
 
+// The last mark that's no later than this frame, or else the oldest.
+inline fn Trail.last_by(self, frame: Int) -> Size {
+  var mark = @newest
+  while mark > @oldest() and @point(mark).frame > frame { mark -= 1 }
+  mark
+}
+
 // Whether this turn, which is the next to be added, ends a rest of at least so many frames.
 pub fn Trail.ends_rest(self, turn: Turn, frames: Frames) -> Bool {
   last = @mark(@newest)
@@ -58,11 +65,10 @@ pub fn Trail.rest_before(
   within: Frames = longest_setting_off,
   lasting: Frames = shortest_rest,
 ) -> Point? {
-  for mark in reverse @oldest()..@newest {
+  for mark in reverse @oldest()..@last_by(frame + early_frames) {
     (start, end) = (@point(mark).frame, @point(mark + 1).frame)
     if end < frame - within { break }
-    is_rest = is_steady(@mark(mark).trends) & (end - start >= lasting)
-    if is_rest & (end <= frame + early_frames) { return @point(mark + 1) }
+    if end - start >= lasting and is_steady(@mark(mark).trends) { return @point(mark + 1) }
   }
 
   none
@@ -70,9 +76,7 @@ pub fn Trail.rest_before(
 
 // The steps that end after `start` and begin before `end`, in order.
 pub inline fn Trail.steps(self, start: Int, end: Int) -> Steps {
-  var mark = @newest
-  while mark > @oldest() and @point(mark).frame > start { mark -= 1 }
-  Steps { trail: self, mark, end }
+  Steps { trail: self, mark: @last_by(start), end }
 }
 
 pub type Steps { trail: read Trail, mark: Size, end: Int }

@@ -359,17 +359,21 @@ inline fn Search.seek(
 
     // What's expected stays the same through a run of steps, unless earlier moves are forgotten.
     @searched = min(end, first + masks.first_set_bit(~(left >> skipped)))
-    if first + 1 < @forgets_at() { @searched = min(@searched, @forgets_at() - 1) }
-    if first + 1 < @trusted_until { @searched = min(@searched, @trusted_until - 1) }
+    var usual: F32 = 0.0, bend: F32 = 0.0
+    if first + 1 < @trusted_until {
+      (@searched, bend) = (min(@searched, @trusted_until - 1), @last_bend)
+      if first + 1 < @last_end + memory {
+        (@searched, usual) = (min(@searched, @last_end + memory - 1), @usual_millimeters else 0.0)
+      }
+    }
 
-    usual = @usual_at(first + 1) else 0.0
     expected = Expected {
       start: max(@last_end, turns.last_before(first)),
       least_score: @best?.fit.shape.score else 0.0,
       // The edge of a move can look like one that's a fifth of its size.
       least_millimeters: greater(least_millimeters, usual / 4.5),
       millimeters: usual,
-      bend: if first + 1 < @trusted_until { @last_bend } else { 0.0 },
+      bend,
     }
 
     fit = @spans.next_fit(history, first, @searched, expected) else continue
@@ -380,10 +384,8 @@ inline fn Search.seek(
 }
 
 fn Search.usual_at(self, step: Size) -> F32? {
-  if step < @forgets_at() { @usual_millimeters } else { none }
+  if step < min(@last_end + memory, @trusted_until) { @usual_millimeters } else { none }
 }
-
-inline fn Search.forgets_at(self) -> Int { min(@last_end + memory, @trusted_until) }
 
 // No fit that's still to be settled began as long ago as `memory`, so one cue from then is enough.
 fn Search.break_off(edit self, cue: Break) {
