@@ -1,16 +1,41 @@
-// Counts a simulated workout, which arrives half a second at a time as it would from a watch.
-import reps { Counter, Event }
+// Counts two simulated workouts, which arrive half a second at a time as they would from a watch.
+// The second follows a plan, so the app gives cues.
+import reps { Counter, Cue, Event, Exercise, Sample }
 import ../simulation/wrist { Wrist }
 
 const samples_per_second = 50
 
 fn main() {
+  count_freely()
+  Console.print("\nA guided workout")
+  follow_plan()
+}
+
+fn count_freely() {
   var counter = Counter(samples_per_second)
-  for batch in workout().samples.chunks(samples_per_second / 2) {
-    for event in counter.push(batch) { Console.print(describe(event)) }
+  play(edit counter, workout().samples)
+  show(counter.finish())
+}
+
+fn follow_plan() {
+  var counter = Counter(samples_per_second), wrist = Wrist { rate: samples_per_second }
+  for step in Step.all {
+    show(counter.cue(step.cue()))
+    Console.print("> {step.title}")
+    step.perform(edit wrist)
+    play(edit counter, wrist.samples)
+    wrist.samples.clear()
   }
 
-  for event in counter.finish() { Console.print(describe(event)) }
+  show(counter.finish())
+}
+
+fn play(edit counter: Counter, samples: [Sample]) {
+  for batch in samples.chunks(samples_per_second / 2) { show(counter.push(batch)) }
+}
+
+fn show(events: [Event]) {
+  for event in events { Console.print(describe(event)) }
 }
 
 fn describe(event: Event) -> Text {
@@ -44,4 +69,37 @@ fn workout() -> Wrist {
   wrist.curls(1)
   wrist.rest(2.0)
   wrist
+}
+
+table Step | title: Str {
+  squats   | "Walk to the rack, and do 4 squats"
+  water    | "Take a break"
+  curls    | "Do 4 curls"
+  raises   | "Go straight on to 4 raises"
+}
+
+fn Step.cue(self) -> Cue {
+  match self {
+    :squats => :exercise(Exercise { kind: :lift, first_move: :down })
+    :water => :break
+    :curls | :raises => :exercise(Exercise { kind: :turn })
+  }
+}
+
+// With no cues, the walks would be sets, and the raises would be partial curls.
+fn Step.perform(self, edit wrist: Wrist) {
+  // A set has to begin a quarter of a second or more after its cue.
+  wrist.rest(0.5)
+  match self {
+    :squats => {
+      wrist.walk(15.0)
+      wrist.rest(2.0)
+      wrist.squats(4)
+    }
+    :water => wrist.walk(20.0)
+    :curls => wrist.curls(4)
+    :raises => wrist.curls(4, degrees: 80.0)
+  }
+
+  wrist.rest(1.0)
 }

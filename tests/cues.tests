@@ -2,7 +2,9 @@
 import random
 import reps { Counter, Cue }
 import ./exercises { Exercise, draw, perform }
-import ./guided { Routine, any_routine, curl, each_style, follow, is_counted_alone, rests, squat }
+import ./guided {
+  Routine, any_routine, curl, each_style, follow, is_counted_alone, only, rests, squat,
+}
 import ./helpers { events_of, repetitions, starts, summaries, tallies }
 import ./survey { check, misses }
 
@@ -42,6 +44,7 @@ test "raising the watch for a break isn't a partial, and a break announces nothi
   wrist.rest(8.0)
 
   var counter = Counter(50)
+  if each(true, false) { expect counter.cue(only(:turn)) == [] }
   _ = counter.push(wrist.samples[..1350])
   expect counter.cue(:break) is [:set_ended(set)] and (set.repetitions, set.partials) == (6, 0)
   expect counter.push(wrist.samples[1350..]) == []
