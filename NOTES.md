@@ -40,8 +40,8 @@ Rules 2, 4, 5, 9 and 10 have no exception. The others hold within README.md's li
 - A turn doesn't count if it sets off during one that's three times as wide as the set's.
 - A repetition is slow by its own time, including any hold, or by that time and the pause before it. A set's opening repetitions are never slow.
 - An exercise that looks different starts a new set even with no rest. If it's a much wider turn, or another kind of straight movement, the first set ends as soon as it's ready to open. Otherwise the first ends as it would if `least_rest` were at most 6 seconds.
-- Exercises that look alike need a rest or a cue between them.
-- Every cue ends the open set as finishing the stream would, but with no partial for a movement that's still out. No movement that began before it counts afterward.
-- Positions, set numbers, the total and rests carry on across cues and breaks.
+- A movement whose 12 seconds ran out before a cue is still a partial. A repetition that begins under a quarter of a second after a cue may be lost.
+- For 6 seconds after a cue, what looks like the return of a movement that was out at it doesn't start a set. Getting into position before a cue isn't such a movement, if the set's first repetition is like its second.
+- While turns are named, one of under about 10 degrees isn't reported as a partial, nor one of under about 25 that's as quick as a stride.
 - A cue's first move overrides the option until the next cue. Like the option, it only says which half is called up.
 - There's no rest before the first set or after the last.
