@@ -1,15 +1,15 @@
 # Notes
 
 ## Open questions
-- Should a straight movement's way out keep a fixed share of its own length? That could change an event with no cue, which mustn't happen. So the limit is the one that today's counting keeps, which also depends on the movement before. README.md states it.
+None.
 
 ## Rules that must always hold
-Rules 2, 4, 5, 9 and 10 have no exception. The others hold within README.md's limits.
+Rules 2, 4, 5, 9, 10, 13, 16 and 17 have no exception. The others hold within README.md's limits.
 
 1. A repetition counts only after I've moved all the way out and come back, also among my first three.
 2. A repetition that has been announced is never taken back.
 3. Keeping still never starts a set, and nor does a single jolt or one movement, whatever the options.
-4. With the same cues at the same positions, my events are the same however the stream is split into batches.
+4. With the same cues and losses at the same positions, my events are the same however the samples and the reports are split.
 5. No movement of mine is counted twice.
 6. Every repetition of a steady set is counted, whichever way the watch faces, also when I lower slowly or move level. My fidgeting isn't.
 7. If I finished every repetition, I'm not told of a partial.
@@ -18,9 +18,15 @@ Rules 2, 4, 5, 9 and 10 have no exception. The others hold within README.md's li
 10. An app that gives no cue gets the events that it did before there were cues, and as promptly.
 11. A set that begins a quarter of a second or more after a cue is counted whole, if I was still for the second before it.
 12. While an exercise is named, its sets are counted as they are alone. The other kinds and walking open no set, add no repetition or partial, and neither end a set nor keep it open.
+13. Lost samples count in positions and times as if they had arrived, and the latest cue still holds after them.
+14. A loss of up to 2 seconds doesn't itself end my set, and costs me at most the repetitions that it falls in.
+15. One of up to a fifth of a second, with no other within 2 seconds, costs me nothing, even in a repetition whose halves take a second or more.
+16. A loss of more than 2 seconds ends my set as repeating the latest cue where it began would, in the report that takes it past 2 seconds.
+17. An app that reports no loss gets the events that it did before there were losses, and as promptly.
+18. The set after a loss of more than 2 seconds is counted whole, if the samples that arrived show me still for the second before it.
 
 ## Other rules
-- A sensor gives 10 to 100,000 samples a second, as a whole number, with no gaps. After a gap, finish the counter and make a new one.
+- A sensor gives 10 to 100,000 samples a second, as a whole number. The app reports any that are lost, up to an hour's worth at a time. Reports with no sample between them are one loss.
 - Positions and times come in steps of a 25th of a second. The stream's first half second isn't examined.
 - To open a set, a movement has to last at least 0.8 seconds, and turn about 12 degrees or lift about 10 cm. The opening movements have to be within 25% of each other in size and time, or a third in the size of a straight movement or a brisk swing, and may have one partial among them. Wide, brisk swings may seem a little quicker, and up to twice as long as each other.
 - A straight movement on a slope is a lift if it's steeper than about 15 degrees, and otherwise it's level. A lift of 35 cm or more is straight even if the forearm leans by about half a degree for each centimeter.
