@@ -28,6 +28,9 @@ claim never uses Cycle.along_arc except [ArcPairer.add, ArcPairer.finish]
 pub type Sample = frames.Sample
 pub type SampleRate = frames.SampleRate
 
+// There's room for an hour's worth at any rate.
+pub type LostSamples = Int where 0 <= it <= 3600 * 100_000
+
 pub type Options = settings.Options
 pub type OpeningRepetitions = settings.OpeningRepetitions
 pub type LeastRest = settings.LeastRest
@@ -62,11 +65,14 @@ pub unique type Counter {
   held: [Sample; most_held] = [Sample { x: 0, y: 0, z: 0 }; most_held],
   held_count: HeldCount = 0,
   can_hold: HeldCount = 0,
+  // How many samples have been lost since the last one came. Nothing is made of them until the
+  // next.
+  lost: Size = 0,
   // How many repetitions have been announced, in all sets.
   pub readonly repetitions: Int = 0,
-  // Every sample that has been pushed.
+  // Every sample that has been pushed, after a copy for each that was lost just before it.
   received: ProofOnly<List<Sample>> = proof_only([]),
-  // How many there had been at the latest cue.
+  // The position of the latest cue.
   cued_at: ProofOnly<Int> = proof_only(0),
 }
   // Each sample is used once and in order, or is still held.
@@ -75,6 +81,7 @@ pub unique type Counter {
   // Held samples only complete frames that have been filtered, and none while an event waits.
   claim @held_count <= @can_hold and @framer.fits(@can_hold, @filter.frames_ahead())
   claim @tracker.outbox.events.is_empty() or @framer.fits(@can_hold, 0)
+  claim @lost == 0 or @can_hold == 0
   claim @repetitions == @announced().count(event => event is :repetition(_))
   // No movement is counted twice.
   claim counts_nothing_twice(@announced())
@@ -84,6 +91,14 @@ pub unique type Counter {
 
 // Every event that the counter has returned, in order.
 spec fn Counter.announced(self) -> [Event] { @tracker.outbox.taken }
+
+// How many samples there have been, whether or not they came.
+spec fn Counter.position(self) -> Int { @received.size + @lost }
+
+// What takes the place of the lost samples, if these are the next to come.
+spec fn Counter.stand_ins(self, samples: [Sample]) -> List<Sample> {
+  if samples is [next, ..] { List.filled(@lost, next) } else { [] }
+}
 
 // Nothing reaches back across the latest cue, and a break has no events.
 spec fn Counter.may_return(self, events: [Event]) -> Bool {
@@ -103,7 +118,8 @@ pub inline fn Counter.push(edit self, samples: [Sample]) -> List<Event> {
   claim @repetitions >= old @repetitions
   claim @repetitions == old @repetitions + result.count(event => event is :repetition(_))
   claim @announced() == (old self).announced() + result
-  claim @received == old @received + samples
+  claim @received == old @received + (old self).stand_ins(samples) + samples
+  claim @position() == (old self).position() + samples.size
   claim @may_return(result) and @cued_at == old @cued_at and @tracker.cue == old @tracker.cue
 
   if samples is [sample] and @held_count < @can_hold {
@@ -120,9 +136,11 @@ pub inline fn Counter.push(edit self, samples: [Sample]) -> List<Event> {
 fn Counter.settle(edit self, samples: [Sample]) -> List<Event> {
   claim @repetitions == old @repetitions + result.count(event => event is :repetition(_))
   claim @announced() == (old self).announced() + result
-  claim @received == old @received + samples
+  claim @received == old @received + (old self).stand_ins(samples) + samples
+  claim @position() == (old self).position() + samples.size
   claim (old self).may_return(result)
 
+  if @lost > 0 { @bridge_to(samples.first() else return []) }
   @follow(samples)
   @tracker.pass_time(@filter.frontier() + @filter.frames_ahead())
   if @tracker.outbox.events.is_empty() {
@@ -134,6 +152,15 @@ fn Counter.settle(edit self, samples: [Sample]) -> List<Event> {
   events = @tracker.take_events(@filter.frontier())
   add_repetitions(edit @repetitions, events)
   events
+}
+
+fn Counter.bridge_to(edit self, next: Sample) {
+  proved require @lost > 0
+  claim @received == old @received + List.filled(old @lost, next) and @lost == 0
+
+  lost = replace(edit @lost, 0)
+  @received = proof_only(@received + List.filled(lost, next))
+  @filter.bridge(edit @framer, lost, next, found => @tracker.add(found))
 }
 
 fn add_repetitions(edit total: Int, events: [Event]) {
@@ -168,20 +195,31 @@ inline fn Counter.follow(edit self, samples: [Sample]) {
   }
 }
 
+// Says that this many samples are missing before the next, and returns the events that this
+// settles. They count in positions and times as if they had come.
+pub fn Counter.lose(edit self, count: LostSamples) -> List<Event> {
+  claim @received == old @received and @position() == (old self).position() + count
+
+  if count == 0 { return [] }
+  @follow([])
+  @lost += count
+  []
+}
+
 // Says what to count from the next sample on. Every cue ends the open set, and returns what
 // `finish` would, less any partial for a movement that's still out. Nothing that began before it
 // counts afterward.
 pub fn Counter.cue(edit self, cue: Cue) -> List<Event> {
   claim @repetitions == old @repetitions + result.count(event => event is :repetition(_))
   claim @announced() == (old self).announced() + result
-  claim @received == old @received and @cued_at == @received.size and @tracker.cue == cue
+  claim @received == old @received and @lost == old @lost
+  claim @cued_at == @position() and @tracker.cue == cue
   claim (old self).may_return(result) and @tracker.is_finished()
 
   @follow([])
-  frame = @filter.next_frame(@framer)
-  events = @tracker.take_cue(cue, frame, @filter)
-  @filter.break_off(frame, is_named: cue is :exercise(_))
-  @cued_at = proof_only(@received.size)
+  events = @tracker.take_cue(cue, @filter.next_frame(@framer, @lost), @filter)
+  @filter.break_off(@filter.next_frame(@framer), is_named: cue is :exercise(_))
+  @cued_at = proof_only(@received.size + @lost)
   add_repetitions(edit @repetitions, events)
   events
 }

@@ -9,7 +9,8 @@
 // clear without them. So a row can usually be finished as soon as its first frame has come, and a
 // finding can be visited up to three frames before the frontier passes it.
 import masks
-import ./frames { Frame, Framer, Frames, Sample, frames_per_second, most_frames }
+import ./bridge { Bridge }
+import ./frames { Frame, Framer, Frames, Sample, checked_frames, frames_per_second, most_frames }
 import ./moves { Heading, Move, MoveFinder }
 import ./rows {
   Quad, Row, all_four, bits_between, greater, lanes, lesser, put_row, quad_at, quad_bits, quad_by,
@@ -196,6 +197,23 @@ pub inline fn Filter.add(edit self, edit framer: Framer, samples: [Sample], visi
   }
 }
 
+// Makes up and filters the frames of some lost samples, given the one that follows them.
+pub fn Filter.bridge(edit self, edit framer: Framer, lost: Size, next: Sample, visit: fn(Finding)) {
+  proved require @keeps_up_with(framer)
+  claim framer.used == old framer.used + List.filled(lost, next) and @keeps_up_with(framer)
+
+  from = framer.mean_so_far() else @latest_frame() else next.as_frame()
+  bridge = Bridge { from, to: next.as_frame(), frames: framer.skip(lost, next) }
+  for index in 0..bridge.frames { @push(bridge.frame(index), visit) }
+  @flush(visit)
+}
+
+fn Filter.latest_frame(self) -> Frame? {
+  if @first_frame + @filled == 0 { return none }
+  at = 4 * (raw_history + @filled - 1)
+  [@raw[at], @raw[at + 1], @raw[at + 2]]
+}
+
 // Filters the frames that are waiting, and visits their findings in order.
 pub inline fn Filter.flush(edit self, visit: fn(Finding)) {
   claim @filtered >= @filled
@@ -214,9 +232,10 @@ pub fn Filter.frames_ahead(self) -> Int { @filtered - @filled }
 // The frame that a slot's findings describe, once the filters' delay is undone.
 fn Filter.time_of(self, slot: Slot) -> Time { @first_frame + slot - trend_span / 2 }
 
-// The first frame that has none of the samples so far in it.
-pub fn Filter.next_frame(self, framer: Framer) -> Frames {
-  @first_frame + @filled + Int(framer.ticks > 0)
+// The first frame that has none of the samples so far in it, nor of these that were lost since.
+pub fn Filter.next_frame(self, framer: Framer, lost: Size = 0) -> Frames {
+  ticks = framer.ticks + frames_per_second * lost
+  checked_frames(@first_frame + @filled + ticks.ceil_div(framer.rate))
 }
 
 // The moves from this frame on have nothing to do with those before it. `is_named` is whether the

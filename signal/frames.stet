@@ -13,10 +13,17 @@ pub type SampleRate = Int where 10 <= it <= 100_000
 // The mean x, y and z of a frame's samples.
 pub type Frame = [F32; 3]
 
+pub fn Sample.as_frame(self) -> Frame { [F32(@x), F32(@y), F32(@z)] }
+
 // A frame's place in the stream, or a number of frames. That's room for over a thousand years, and
 // keeps every position and distance from overflowing.
 pub const most_frames = 1 << 40
 pub type Frames = Int where 0 <= it <= most_frames
+
+// A count of frames that comes from outside.
+pub fn checked_frames(count: Int) -> Frames {
+  Frames.of(count) else panic("a stream lasts under 1,000 years")
+}
 
 type Ticks = Int where 0 <= it < 100_000
 
@@ -26,7 +33,7 @@ pub type Framer {
   // How much of the next frame is filled, and the sums of x, y and z over those ticks.
   pub readonly ticks: Ticks = 0,
   sums: (Int, Int, Int) = (0, 0, 0),
-  // Every sample that it has been given.
+  // Every sample that it has been given, and a stand-in for each that was lost.
   pub readonly used: ProofOnly<List<Sample>> = proof_only([]),
 } where ticks < rate
   claim is_sum_over(@sums.0, @ticks)
@@ -87,6 +94,27 @@ inline fn Framer.write_singly(edit self, samples: [Sample], edit track: [F32]) -
   (@ticks, @sums) = (ticks, (x, y, z))
   @used = proof_only(@used + samples)
   count
+}
+
+// Passes over lost samples, and returns how many frames ended among them. In the frame that's left
+// unfinished, the next sample stands in for them.
+pub fn Framer.skip(edit self, lost: Size, next: Sample) -> Frames {
+  claim @used == old @used + List.filled(lost, next)
+  claim result * @rate + @ticks == old @ticks + frames_per_second * lost
+
+  all = @ticks + frames_per_second * lost
+  (frames, ticks) = (all / @rate, all % @rate)
+  ((x, y, z), added) = if frames == 0 { (@sums, ticks - @ticks) } else { ((0, 0, 0), ticks) }
+  (@ticks, @sums) = (ticks, (x + added * next.x, y + added * next.y, z + added * next.z))
+  @used = proof_only(@used + List.filled(lost, next))
+  checked_frames(frames)
+}
+
+// The mean of the frame that's unfinished, if it has begun.
+pub fn Framer.mean_so_far(self) -> Frame? {
+  if @ticks == 0 { return none }
+  ticks = F32(@ticks)
+  [F32(@sums.0) / ticks, F32(@sums.1) / ticks, F32(@sums.2) / ticks]
 }
 
 // The most samples that can come without completing more than this many frames.

@@ -19,7 +19,7 @@ const all_cues: List<Cue> = [
 ]
 
 // Some cues come together, or just a few samples apart.
-fn any_plan(wrist: Wrist, seed: Int) -> Plan {
+pub fn any_plan(wrist: Wrist, seed: Int) -> Plan {
   var rng = random.stream(seed, 8), plan: Plan = [], at = 0
   loop {
     at += rng.below([1, 12, 4 * wrist.rate, 40 * wrist.rate, 60 * wrist.rate][rng.below(5)])
@@ -77,7 +77,7 @@ fn events_in_any_batches(wrist: Wrist, plan: Plan, seed: Int) -> List<Event> {
   events + last
 }
 
-fn span_of(event: Event) -> (Int, Int)? {
+pub fn span_of(event: Event) -> (Int, Int)? {
   match event {
     :repetition(repetition) => (repetition.start, repetition.end)
     :partial(partial) => (partial.start, partial.end)

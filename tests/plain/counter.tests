@@ -1,8 +1,9 @@
 // This folder is an untuned version of the whole package, and tests/same_as_plain.tests compares
 // the two. To change a rule, change it here first. Don't share code that the tuning replaced.
 import reps { Cue, Event, Options, Sample, SampleRate }
+import /signal/bridge { Bridge }
 import ./filter { Filter }
-import ./frames { Framer, frames_per_second }
+import ./frames { Frame, Framer, frames_per_second }
 import ./tracker { Tracker }
 
 pub type PlainCounter {
@@ -11,6 +12,9 @@ pub type PlainCounter {
   filter: Filter,
   tracker: Tracker,
   position: Int = 0,
+  // The latest frame, and how many samples have been lost since the last one came.
+  latest: Frame? = none,
+  lost: Int = 0,
 }
 
 pub fn PlainCounter.new(rate: SampleRate, options: Options) -> PlainCounter {
@@ -19,18 +23,41 @@ pub fn PlainCounter.new(rate: SampleRate, options: Options) -> PlainCounter {
 
 pub fn PlainCounter.push(edit self, samples: [Sample]) -> List<Event> {
   var events = List<Event>()
+  var frames = if @lost > 0 and samples is [next, ..] { @bridge_to(next) } else { [] }
   @position += samples.size
-  @framer.push(samples, frame => @filter.push(frame, found => @tracker.add(found, edit events)))
+  @framer.push(samples, frame => frames.push(frame))
+  @latest = frames.last() else @latest
+  for frame in frames {
+    @filter.push(frame, found => @tracker.add(found, edit events))
+  }
+
   @filter.flush(found => @tracker.add(found, edit events))
   @tracker.pass_time(@filter.frontier(), edit events)
   events
 }
 
+fn PlainCounter.bridge_to(edit self, next: Sample) -> List<Frame> {
+  to = [F32(next.x), F32(next.y), F32(next.z)]
+  from = @framer.mean_so_far() else @latest else to
+  bridge = Bridge { from, to, frames: @framer.skip(@lost, next) }
+  @lost = 0
+  List.filled_by(bridge.frames, index => bridge.frame(index))
+}
+
+pub fn PlainCounter.lose(edit self, count: Int) -> List<Event> {
+  @position += count
+  @lost += count
+  []
+}
+
+fn PlainCounter.frame_at(self, position: Int) -> Int {
+  (position * frames_per_second).ceil_div(@rate)
+}
+
 pub fn PlainCounter.cue(edit self, cue: Cue) -> List<Event> {
   var events = List<Event>()
-  frame = (@position * frames_per_second).ceil_div(@rate)
-  @tracker.take_cue(cue, frame, @filter, edit events)
-  @filter.break_off(frame, is_named: cue is :exercise(_))
+  @tracker.take_cue(cue, @frame_at(@position), @filter, edit events)
+  @filter.break_off(@frame_at(@position - @lost), is_named: cue is :exercise(_))
   events
 }
 

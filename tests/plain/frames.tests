@@ -43,6 +43,25 @@ pub inline fn Framer.push(edit self, samples: [Sample], emit: fn(Frame)) {
   (@ticks, @sums) = (ticks, (x, y, z))
 }
 
+// Returns how many frames end among some lost samples. After those, the next sample stands in.
+pub fn Framer.skip(edit self, lost: Int, next: Sample) -> Int {
+  var frames = 0, ticks = frames_per_second * lost
+  while @ticks + ticks >= @rate {
+    ticks -= @rate - @ticks
+    (@ticks, @sums) = (0, (0, 0, 0))
+    frames += 1
+  }
+
+  @ticks += ticks
+  @sums = (@sums.0 + ticks * next.x, @sums.1 + ticks * next.y, @sums.2 + ticks * next.z)
+  frames
+}
+
+pub fn Framer.mean_so_far(self) -> Frame? {
+  if @ticks == 0 { return none }
+  [F32(@sums.0) / F32(@ticks), F32(@sums.1) / F32(@ticks), F32(@sums.2) / F32(@ticks)]
+}
+
 // The position in the stream of the sample at which a frame begins.
 pub fn position_of(frame: Int, rate: SampleRate) -> Int { frame * rate / frames_per_second }
 

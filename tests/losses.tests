@@ -1,0 +1,51 @@
+// Lost samples count as time, and a short loss costs nothing.
+import reps { Counter }
+import ./guided { rests }
+import ./helpers { events_of, starts, tallies }
+import ./radio { Loss, are_timed_alike, each_set_of_ten, each_two_fives, events_with }
+
+test "a loss in a pause changes no repetition" {
+  wrist = each_set_of_ten()
+  events = events_with(wrist, [Loss { at: 855, count: 40 }])
+  expect tallies(events) == [(10, 0)] and are_timed_alike(events, events_of(wrist), samples: 10)
+}
+
+test "nor do short losses in the middle of repetitions" {
+  wrist = each_set_of_ten()
+  losses = if each(true, false) {
+    [920, 1160, 1340].map(at => Loss { at, count: 10 })
+  } else {
+    List.filled_by(10, index => Loss { at: 220 + 175 * index, count: 5 })
+  }
+
+  events = events_with(wrist, losses)
+  expect tallies(events) == [(10, 0)] and are_timed_alike(events, events_of(wrist), samples: 10)
+}
+
+test "a loss of 2 seconds doesn't end a set" {
+  expect tallies(events_with(each_two_fives(apart: 3.0), [Loss { at: 1050, count: 100 }]))
+    == [(10, 0)]
+}
+
+test "but lost samples count in the pause that does, and in the rest" {
+  losses = [Loss { at: 1050, count: 100 }, Loss { at: 1250, count: 100 }]
+  events = events_with(each_two_fives(apart: 7.0), losses)
+  expect tallies(events) == [(5, 0), (5, 0)]
+  expect rests(events) is [rest] and 7.6s <= rest.duration <= 8.4s
+}
+
+test "they count in a cue's position too" {
+  events = events_with(each_set_of_ten(), [Loss { at: 855, count: 40 }], [(1225, :anything)])
+  expect tallies(events) == [(6, 0), (4, 0)] and (starts(events)[1].start - 1250).abs() <= 15
+}
+
+test "a report of none returns no event and changes none" {
+  wrist = each_two_fives(apart: 3.0)
+  var told = Counter(50), untold = Counter(50)
+  for batch in wrist.samples.chunks(each(1, 25)) {
+    expect told.push(batch) == untold.push(batch)
+    expect told.lose(0) == []
+  }
+
+  expect told.finish() == untold.finish()
+}

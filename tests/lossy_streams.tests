@@ -1,0 +1,70 @@
+// The rules that hold for any losses and cues in any stream at all.
+import random
+import reps { Counter, Event }
+import ../simulation/hostile { hostile_stream }
+import ../simulation/wrist { Wrist }
+import ./cued_streams { any_plan, span_of }
+import ./guided { Plan }
+import ./helpers { repetitions }
+import ./plain/counter { PlainCounter }
+import ./radio { Call, Loss, calls_for, events_with, make, split }
+import ./stream { any_options, any_recording, expect_orderly }
+
+// Some losses are a sample or two apart, and they may begin or end the stream.
+fn any_losses(wrist: Wrist, seed: Int) -> List<Loss> {
+  var rng = random.stream(seed, 9), losses = List<Loss>()
+  var at = if rng.chance(0.2) { rng.below(4) } else { rng.below(20 * wrist.rate) }
+  (rate, size) = (wrist.rate, wrist.samples.size)
+  while at < size {
+    longest = [2, rate / 5 + 1, rate, 2 * rate + 2, 2 * rate + 2, 8 * rate][rng.below(6)]
+    count = min(size - at, rng.between(longest / 2, longest))
+    losses.push(Loss { at, count })
+    at += count + 1 + rng.below([2, rate, 10 * rate, 40 * rate][rng.below(4)])
+  }
+
+  losses
+}
+
+test "any losses in any recording keep the rules" (seed: u32) {
+  expect_rules_kept(any_recording(seed), seed)
+}
+
+test "so do any in a hostile stream" {
+  set_time_limit(300s)
+  for seed in 0..300 { expect_rules_kept(hostile_stream(seed), seed) }
+}
+
+fn expect_rules_kept(wrist: Wrist, seed: Int) {
+  plan: Plan = if seed % 2 == 0 { any_plan(wrist, seed) } else { [] }
+  (losses, options) = (any_losses(wrist, seed), any_options(seed))
+  events = events_with(wrist, losses, plan, options)
+  expect events_as_in_plain(wrist, split(calls_for(wrist, losses, plan), seed), seed) == events
+  expect_orderly(events, wrist, options)
+  for event in events {
+    (start, end) = span_of(event) else continue
+    expect not plan.any(((position, _)) => start < position < end)
+    expect plan.last_where(((position, _)) => position <= start) is not some((_, :break))
+  }
+}
+
+// Every call has to return just what the plain version's does.
+fn events_as_in_plain(wrist: Wrist, calls: [Call], seed: Int) -> List<Event> {
+  options = any_options(seed)
+  var counter = Counter(wrist.rate, options), plain = PlainCounter(wrist.rate, options)
+  var events = List<Event>()
+  for call in calls {
+    returned = make(call, edit counter)
+    expect returned == match call {
+      :push(samples) => plain.push(samples)
+      :lose(count) => plain.lose(count)
+      :cue(cue) => plain.cue(cue)
+    }
+
+    events.append(returned)
+  }
+
+  expect counter.repetitions == repetitions(events).size
+  last = counter.finish()
+  expect last == plain.finish()
+  events + last
+}
