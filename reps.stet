@@ -17,6 +17,7 @@ import ./counting/options as settings
 import ./counting/outbox { Outbox, all_begin_from, counts_nothing_twice }
 import ./counting/pairing { Cycle }
 import ./counting/tracker { Tracker }
+import ./signal/bridge { is_outage }
 import ./signal/filter { Filter }
 import ./signal/frames { Framer }
 
@@ -196,14 +197,21 @@ inline fn Counter.follow(edit self, samples: [Sample]) {
 }
 
 // Says that this many samples are missing before the next, and returns the events that this
-// settles. They count in positions and times as if they had come.
+// settles. They count in positions and times as if they had come. Reports with no sample between
+// them are one loss, and once that's over 2 seconds, it ends the set as a cue would.
 pub fn Counter.lose(edit self, count: LostSamples) -> List<Event> {
+  claim @repetitions == old @repetitions + result.count(event => event is :repetition(_))
+  claim @announced() == (old self).announced() + result
   claim @received == old @received and @position() == (old self).position() + count
+  claim (old self).may_return(result) and @tracker.cue == old @tracker.cue
 
   if count == 0 { return [] }
   @follow([])
   @lost += count
-  []
+  if not is_outage(@lost, @framer.rate) { return [] }
+  events = if is_outage(@lost - count, @framer.rate) { [] } else { @cue(@tracker.cue) }
+  @tracker.resume_at(@filter.next_frame(@framer, @lost))
+  events
 }
 
 // Says what to count from the next sample on. Every cue ends the open set, and returns what

@@ -243,7 +243,10 @@ inline fn Tracker.follow_return(edit self) {
 fn Tracker.add_move(edit self, found: Move) {
   @moved_until = max(@moved_until, found.end)
   move = @move_since_cue(found) else {
-    if edit @leftover is some(leftover) { leftover.moved_until = @moved_until }
+    if edit @leftover is some(leftover) {
+      leftover.moved_until = max(leftover.moved_until, @moved_until)
+    }
+
     return
   }
 
@@ -396,6 +399,19 @@ pub fn Tracker.take_cue(edit self, cue: Cue, frame: Frames, filter: Filter) -> L
   events = @outbox.take_all()
   @outbox.mark_cue(proof_only(position_of(frame, @rate)))
   events
+}
+
+// An outage is a cue that lasts until this frame. The samples may resume in the middle of a
+// movement, but nothing from before them can be undone after a rest.
+pub fn Tracker.resume_at(edit self, frame: Frames) {
+  proved require @is_finished()
+  claim @is_finished() and @outbox.floor == position_of(frame, @rate)
+
+  ended = @leftover?.ended
+  @leftover = Leftover { cued_at: frame, ended, counted_until: frame, moved_until: frame }
+  @cued_at = frame
+  @opener.mark_announced(max(frame, @opener.announced_until))
+  @outbox.mark_cue(proof_only(position_of(frame, @rate)))
 }
 
 fn Tracker.end_all_sets(edit self, is_cued: Bool) {

@@ -15,6 +15,7 @@ pub type PlainCounter {
   // The latest frame, and how many samples have been lost since the last one came.
   latest: Frame? = none,
   lost: Int = 0,
+  latest_cue: Cue = :anything,
 }
 
 pub fn PlainCounter.new(rate: SampleRate, options: Options) -> PlainCounter {
@@ -45,9 +46,12 @@ fn PlainCounter.bridge_to(edit self, next: Sample) -> List<Frame> {
 }
 
 pub fn PlainCounter.lose(edit self, count: Int) -> List<Event> {
+  ends_set = @lost <= 2 * @rate < @lost + count
+  events = if ends_set { @cue(@latest_cue) } else { [] }
   @position += count
   @lost += count
-  []
+  if count > 0 and @lost > 2 * @rate { @tracker.resume_at(@frame_at(@position)) }
+  events
 }
 
 fn PlainCounter.frame_at(self, position: Int) -> Int {
@@ -56,6 +60,7 @@ fn PlainCounter.frame_at(self, position: Int) -> Int {
 
 pub fn PlainCounter.cue(edit self, cue: Cue) -> List<Event> {
   var events = List<Event>()
+  @latest_cue = cue
   @tracker.take_cue(cue, @frame_at(@position), @filter, edit events)
   @filter.break_off(@frame_at(@position - @lost), is_named: cue is :exercise(_))
   events

@@ -180,7 +180,10 @@ fn Tracker.add_move(edit self, found: Move, now: Int, edit events: List<Event>) 
   @pass_time(now, edit events)
   @moved_until = max(@moved_until, found.end)
   if not @is_since_cue(found.start, found.end) {
-    if edit @leftover is some(leftover) { leftover.moved_until = @moved_until }
+    if edit @leftover is some(leftover) {
+      leftover.moved_until = max(leftover.moved_until, @moved_until)
+    }
+
     return
   }
 
@@ -323,6 +326,13 @@ pub fn Tracker.take_cue(
     leftover: if frame > 0 { leftover } else { none },
     moved_until: ended.moved_until,
   }
+}
+
+// The samples are missing until this frame, and may resume in the middle of a movement.
+pub fn Tracker.resume_at(edit self, frame: Size) {
+  ended = @leftover?.ended
+  @leftover = Leftover { cued_at: frame, ended, counted_until: frame, moved_until: frame }
+  (@cued_at, @announced_until) = (frame, frame)
 }
 
 // The frame by which the set's next movement has to set off.
