@@ -9,7 +9,7 @@
 // clear without them. So a row can usually be finished as soon as its first frame has come, and a
 // finding can be visited up to three frames before the frontier passes it.
 import masks
-import ./bridge { Bridge }
+import ./bridge { Bridge, Lapse, Reception }
 import ./frames { Frame, Framer, Frames, Sample, checked_frames, frames_per_second, most_frames }
 import ./moves { Heading, Move, MoveFinder }
 import ./rows {
@@ -137,6 +137,7 @@ pub type Filter {
   // The trends of each row's frames, four bits apart, after those of the row before the first.
   trends: TrendRows = [0; room / frames_per_row + 1],
   moves: MoveFinder = MoveFinder(),
+  reception: Reception = Reception(),
   // No reading from this frame on has had anything dropped from it.
   knocks_until: Size = 0,
   // The frame in slot 0, and how many slots have a frame and have been filtered.
@@ -202,15 +203,30 @@ pub fn Filter.bridge(edit self, edit framer: Framer, lost: Size, next: Sample, v
   proved require @keeps_up_with(framer)
   claim framer.used == old framer.used + List.filled(lost, next) and @keeps_up_with(framer)
 
-  from = framer.mean_so_far() else @latest_frame() else next.as_frame()
-  bridge = Bridge { from, to: next.as_frame(), frames: framer.skip(lost, next) }
+  (start, to) = (@first_frame + @filled, next.as_frame())
+  from = framer.mean_so_far() else @raw_frame(age: 0) else to
+  bridge = Bridge {
+    earlier: @raw_frame(age: 8) else from,
+    from,
+    to,
+    frames: framer.skip(lost, next),
+  }
+
+  end = checked_frames(start + bridge.frames)
+  if @reception.judge(lost, framer.rate, start, end) is some(extent) {
+    @moves.expect_lapse(Lapse { start, end, extent })
+  }
+
   for index in 0..bridge.frames { @push(bridge.frame(index), visit) }
   @flush(visit)
 }
 
-fn Filter.latest_frame(self) -> Frame? {
-  if @first_frame + @filled == 0 { return none }
-  at = 4 * (raw_history + @filled - 1)
+// The frame that came this long before the latest, if the stream had begun.
+fn Filter.raw_frame(self, age: Size) -> Frame? {
+  require age < raw_history
+
+  if @first_frame + @filled <= age { return none }
+  at = 4 * (raw_history + @filled - 1 - age)
   [@raw[at], @raw[at + 1], @raw[at + 2]]
 }
 

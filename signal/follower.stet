@@ -39,6 +39,9 @@ const late_start = 7
 const sure_returns = 4
 const most_miss: F32 = 0.19
 
+// How far off the speed may be, for each made-up frame and each thousandth of g in the move.
+const slip_error: F32 = 0.01
+
 // A return can always miss by this much.
 const least_slack: F32 = 80.0
 
@@ -320,6 +323,11 @@ fn Follower.learn(edit self, fit: Travel) -> Travel {
 fn Follower.come_back(edit self) {
   if @returns > 2 { @usual_miss += 0.65 * (@left().abs() - @usual_miss) }
   @reckoning.come_back(@reckoning.before() + @reached())
+}
+
+// Some frames of a move with this force had to be made up.
+pub fn Follower.slip(edit self, frames: Int, force: F32) {
+  @reckoning.jog(slip_error * F32(frames) * force)
 }
 
 fn Follower.doubt(edit self) {

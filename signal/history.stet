@@ -33,6 +33,10 @@ pub inline fn History.add(edit self, first: Size, end: Size, reading: fn(Size) -
   @steps = offset + end
 }
 
+pub fn History.set_reading(edit self, step: Size, reading: Quad) {
+  put_quad(edit @readings, 4 * (step % kept_readings), reading)
+}
+
 pub inline fn History.reading(self, step: Size) -> Quad {
   quad_at(@readings, 4 * (step % kept_readings))
 }

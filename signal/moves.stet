@@ -1,5 +1,6 @@
 // Finds straight moves, in which the wrist goes somewhere without turning, and measures them.
 import masks
+import ./bridge { Lapse }
 import ./follower { Follower, Travel, trail }
 import ./frames { Frames }
 import ./history { History, Steps, index_of, most_steps, part_of }
@@ -48,6 +49,13 @@ const longest_trip = 105
 // A move that sets off a quarter of a second after a cue can seem to start this many frames before.
 pub const most_early = 2
 
+// The step that describes a frame is this many frames later.
+const frame_lag = 9
+
+// A move can seem to reach this many steps into the start of a gap, and this many into its end.
+const most_run_on = 3
+const most_run_up = 2
+
 // That's 1,000 km, which no wrist comes near. Only a reckoning that had run wild could.
 pub const most_measure = 1_000_000_000
 
@@ -81,6 +89,8 @@ pub type MoveFinder {
   level: Search<3> = Search<3> {},
   history: History = History(),
   posture: Posture = Posture(),
+  // The lapses that the searches haven't passed yet. While there's one, they go a step at a time.
+  lapses: List<Lapse> = [],
 }
   claim @posture.steps <= @history.steps <= @posture.steps + patience + longest_batch
   claim @lifts.is_at(@posture.steps, @history.steps)
@@ -113,7 +123,7 @@ pub inline fn MoveFinder.flush(
 
   // It takes a few steps to settle a new fit, and batches are quicker.
   is_early = @history.steps - @posture.steps <= patience and first_knock >= @history.steps
-  if is_early and @lifts.can_wait() and @level.can_wait() { return }
+  if is_early and @lifts.can_wait() and @level.can_wait() and @lapses.is_empty() { return }
   @search(first_knock, clipped, visit)
 }
 
@@ -134,7 +144,12 @@ simd fn MoveFinder.search(
       and @level.is_at(@posture.steps, @history.steps)
 
     before = copy @posture
-    @posture.add(edit @history, min(@history.steps - before.steps, longest_batch))
+    if @lapses.is_empty() {
+      @posture.add(edit @history, min(@history.steps - before.steps, longest_batch))
+    } else {
+      step_near_lapses(edit @lapses, edit @posture, edit @history, edit @lifts, edit @level)
+    }
+
     from: ProofOnly<Size> = proof_only(before.steps)
     level_end = @level.seek(@history, @posture.pushes(), @posture.turns(), @posture.steps, from)
     end = @lifts.seek(@history, @posture.lifts(), @posture.turns(), level_end, from)
@@ -163,6 +178,55 @@ simd fn MoveFinder.search(
       }
     }
   }
+}
+
+// Readings lag by more than the filter runs ahead, so no search has got near it yet.
+pub fn MoveFinder.expect_lapse(edit self, lapse: Lapse) { @lapses.push(lapse) }
+
+// The first step that describes a lapse, and the first after it.
+fn steps_of(lapse: Lapse) -> (Size, Size) {
+  ((lapse.start + frame_lag) / frames_per_step, (lapse.end + frame_lag) / frames_per_step)
+}
+
+// Gives the posture one more step. A gap's made-up forces would read as a move, or as a new rest.
+// So the searches see the resting reading there, and no move reaches across it.
+fn step_near_lapses(
+  edit lapses: List<Lapse>,
+  edit posture: Posture,
+  edit history: History,
+  edit lifts: Search<1>,
+  edit level: Search<3>,
+) {
+  proved require lifts.is_at(posture.steps, history.steps)
+    and level.is_at(posture.steps, history.steps)
+  proved require posture.steps < history.steps
+  claim posture.steps == old posture.steps + 1 and history.steps == old history.steps
+  claim lifts.is_at(old posture.steps, history.steps)
+    and level.is_at(old posture.steps, history.steps)
+
+  step = posture.steps
+  if lapses.any(
+    lapse => lapse.extent is not :slip and steps_of(lapse).0 <= step < steps_of(lapse).1
+  ) {
+    history.set_reading(step, posture.rest)
+  }
+
+  posture.add(edit history, 1)
+  for lapse in lapses {
+    invariant lifts.is_at(step, history.steps) and level.is_at(step, history.steps)
+
+    lifts.pass(lapse, history, step)
+    level.pass(lapse, history, step)
+    (first, end) = steps_of(lapse)
+    wall = min(first + most_run_on, end - 1)
+    if lapse.extent is not :slip and wall <= step <= max(wall, end - 1 - most_run_up) {
+      posture.mark_turn()
+    }
+
+    if lapse.extent is :outage and step == end - 1 { posture.doubt() }
+  }
+
+  lapses.retain(lapse => step < steps_of(lapse).1)
 }
 
 fn follow_knock(
@@ -264,6 +328,9 @@ type Search<n> {
   broken_at: Size = no_break,
   // From this step on, not even the last fit's bend is expected.
   trusted_until: Size = no_break,
+  // A fit that reaches between these steps may be only what the latest gap left of a move.
+  gap_start: Int = 0,
+  gap_end: Int = 0,
 }
 
 // Whether it has settled all that was due by this step, out of the steps that there are.
@@ -307,6 +374,22 @@ inline fn Search.follow_up_to(edit self, history: History, now: Size) {
   edit follower = @follower else return
   for step in @followed..now { follower.add(dot(history.parts<n>(step), @line), 0.0) }
   @followed = now
+}
+
+// Takes note of a lapse, if this step is its first.
+fn Search.pass(edit self, lapse: Lapse, history: History, step: Size) {
+  proved require @is_at(step, history.steps) and step <= history.steps
+  claim @is_at(step, history.steps)
+
+  (first, end) = steps_of(lapse)
+  if step != first { return }
+  if lapse.extent is not :slip {
+    (@gap_start, @gap_end) = (first - most_run_on, end + most_run_on)
+    return
+  }
+
+  @follow_up_to(history, step)
+  if edit @follower is some(follower) { follower.slip(lapse.end - lapse.start, @manner.force) }
 }
 
 fn Search.follow_knock(edit self, history: History, step: Size, clipped: [F32; n]) {
@@ -566,7 +649,7 @@ fn Search.stop_following(edit self, history: History, now: Size, visit: fn(Move)
 fn Search.expect_more(edit self, move: Candidate<n>, distance: F32) {
   // The parts of a move that stalls mustn't make the next moves seem small.
   followed = if @follower is some(f) and f.is_sure() { f.last.millimeters.abs() } else { 0.0 }
-  usual = @usual_at(move.fit.end)
+  (usual, bend) = (@usual_at(move.fit.end), @last_bend)
   @usual_millimeters = 0.7 * (usual else distance) + 0.3 * max(distance, followed)
   (@last_end, @last_bend) = (move.fit.end, move.fit.shape.bend)
   @broken_at = @breaks.first_where(cue => cue.step > move.start)?.step else no_break
@@ -575,6 +658,9 @@ fn Search.expect_more(edit self, move: Candidate<n>, distance: F32) {
     is_named and move.fit.end - move.start <= longest_stride and distance <= widest_stride
   @trusted_until = min(@broken_at, if may_be_walk { move.fit.end + short_memory } else { no_break })
   if usual is none and distance < least_example { (@usual_millimeters, @last_bend) = (none, 0.0) }
+  if move.fit.end > @gap_start and move.fit.start < @gap_end {
+    (@usual_millimeters, @last_bend) = (usual, if usual is none { 0.0 } else { bend })
+  }
 }
 
 fn Search.report(edit self, history: History, now: Size, travel: Travel) -> Move {

@@ -196,6 +196,14 @@ inline fn dots(a: Row, b: Row) -> Row {
   row_by(k => products[k] + products[k / 4 * 4 + 1] + products[k / 4 * 4 + 2])
 }
 
+// Takes the latest step for a wide turn, which no move reaches across.
+pub fn Posture.mark_turn(edit self) { @turn_bits |= u64(1) << 63 }
+
+// Lets the next short rest replace the resting reading, as at the start of a stream.
+pub fn Posture.doubt(edit self) {
+  (@next_steps, @needed_steps) = ([1.0; 4], [shortest_rest; 4])
+}
+
 pub fn Posture.set_rest<n>(edit self, rest: [F32; n]) {
   set_part(edit @still, rest)
   set_part(edit @rest, rest)

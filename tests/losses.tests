@@ -1,8 +1,13 @@
 // Lost samples count as time, and a short loss costs nothing.
+import random
 import reps { Counter }
+import ./exercises { perform }
 import ./guided { rests }
 import ./helpers { events_of, starts, tallies }
-import ./radio { Loss, are_timed_alike, each_set_of_ten, each_two_fives, events_with }
+import ./survey { check, misses }
+import ./radio {
+  Loss, any_unhurried, are_timed_alike, each_exercise, each_set_of_ten, each_two_fives, events_with,
+}
 
 test "a loss in a pause changes no repetition" {
   wrist = each_set_of_ten()
@@ -20,6 +25,44 @@ test "nor do short losses in the middle of repetitions" {
 
   events = events_with(wrist, losses)
   expect tallies(events) == [(10, 0)] and are_timed_alike(events, events_of(wrist), samples: 10)
+}
+
+test "nor does a fifth of a second, wherever it falls in an opening or just after" {
+  set_time_limit(300s)
+  var (wrist, exercise) = each_exercise()
+  _ = perform(edit wrist, exercise, 5)
+  wrist.rest(1.0)
+  for at in 180..900 {
+    expect tallies(events_with(wrist, [Loss { at, count: 10 }])) == [(5, 0)]
+  }
+}
+
+test "nor does it for anyone" {
+  set_time_limit(300s)
+  expect misses(try_a_slip, people: 1500) == [170, 1264, 1336]
+}
+
+fn try_a_slip(seed: Int) {
+  var rng = random.stream(seed, 5)
+  routine = any_unhurried(seed, edit rng)
+  var wrist = routine.anyone(seed)
+  performed = perform(edit wrist, routine.exercise, 8)
+  wrist.rest(2.0)
+  loss = Loss {
+    at: rng.between(performed[0].start - wrist.rate, performed[7].end),
+    count: wrist.rate / 5,
+  }
+
+  check(
+    tallies(events_with(wrist, [loss])) == [(8, 0)] or tallies(events_of(wrist)) != [(8, 0)],
+    "the whole set",
+  )
+}
+
+test "a loss that fills a whole pause costs neither repetition beside it" {
+  wrist = each_set_of_ten()
+  events = events_with(wrist, [Loss { at: 325 + 175 * each(0..9), count: 50 }])
+  expect tallies(events) == [(10, 0)] and are_timed_alike(events, events_of(wrist), samples: 15)
 }
 
 test "a loss of 2 seconds doesn't end a set" {

@@ -3,10 +3,12 @@ import random
 import reps { Counter, Cue }
 import ../simulation/wrist { Wrist }
 import ./cued_streams { any_plan }
-import ./guided { only, rests }
+import ./exercises { perform }
+import ./guided { any_routine, is_counted_alone, only, rests }
 import ./helpers { events_of, starts, summaries, tallies }
 import ./radio { Loss, calls_for, each_two_fives, events_with, make }
 import ./stream { any_options, any_recording }
+import ./survey { check, misses }
 
 test "one sample over 2 seconds ends a set, and the report returns that" {
   wrist = each_two_fives(apart: 3.0)
@@ -65,6 +67,31 @@ test "the report returns what repeating the latest cue would have where it began
   latest: Cue = plan.last().map(((_, cue)) => cue) else :anything
   expect lossy.lose(2 * wrist.rate + 1 - first) == cued.cue(latest)
   expect lossy.lose(rng.below(1000)) == [] and lossy.finish() == []
+}
+
+test "a set is counted whole after an outage and a second of keeping still" {
+  set_time_limit(300s)
+  expect misses(try_a_set_after_an_outage, people: 1500) == [167, 300, 1286]
+}
+
+// The outage begins in an earlier set, and hides the move into position.
+fn try_a_set_after_an_outage(seed: Int) {
+  var rng = random.stream(seed, 5)
+  routine = any_routine(seed, edit rng)
+  earlier = if rng.chance(0.5) { routine } else { any_routine(seed / 3, edit rng) }
+  var wrist = earlier.anyone(seed)
+  _ = perform(edit wrist, earlier.exercise, 5)
+  at = wrist.samples.size - rng.below(4 * wrist.rate)
+  wrist.arm_meters = routine.arm_meters
+  wrist.move(1.5, routine.posture - wrist.degrees)
+  wrist.rest(2.0 + 20.0 * rng.float().powi(3))
+  loss = Loss { at, count: wrist.samples.size - wrist.rate - at }
+  _ = perform(edit wrist, routine.exercise, 5)
+  wrist.rest(2.0)
+
+  later = summaries(events_with(wrist, [loss])).filter(set => set.start > at)
+  is_whole = later is [set] and (set.repetitions, set.partials) == (5, 0)
+  check(is_whole or not is_counted_alone(routine, seed, 5), "the whole set")
 }
 
 test "whole hours can be lost at any rate, even before the first sample" {

@@ -3,7 +3,7 @@ import random
 import reps { Counter, Cue, Event, Options, Sample }
 import ../simulation/wrist { Wrist }
 import ./exercises { Exercise, perform }
-import ./guided { Plan, curl, each_style, row, squat }
+import ./guided { Plan, Routine, any_routine, curl, each_style, row, squat }
 import ./helpers { repetitions }
 
 // So many samples of a recording are never given, from this position on.
@@ -99,6 +99,14 @@ pub fn each_two_fives(apart: F64) -> Wrist {
   _ = perform(edit wrist, exercise, 5)
   wrist.rest(8.0)
   wrist
+}
+
+// Someone doing any exercise whose halves take a second or more.
+pub fn any_unhurried(seed: Int, edit rng: random.Rng) -> Routine {
+  var routine = any_routine(seed, edit rng)
+  routine.exercise.out = max(1.0, routine.exercise.out)
+  routine.exercise.back = max(1.0, routine.exercise.back)
+  routine
 }
 
 // Whether both have the same repetitions, to within this many samples.

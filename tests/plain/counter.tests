@@ -1,7 +1,7 @@
 // This folder is an untuned version of the whole package, and tests/same_as_plain.tests compares
 // the two. To change a rule, change it here first. Don't share code that the tuning replaced.
 import reps { Cue, Event, Options, Sample, SampleRate }
-import /signal/bridge { Bridge }
+import ./bridge { Lapse, Reception, bridge }
 import ./filter { Filter }
 import ./frames { Frame, Framer, frames_per_second }
 import ./tracker { Tracker }
@@ -12,9 +12,10 @@ pub type PlainCounter {
   filter: Filter,
   tracker: Tracker,
   position: Int = 0,
-  // The latest frame, and how many samples have been lost since the last one came.
-  latest: Frame? = none,
+  // Every frame, and how many samples have been lost since the last one came.
+  frames: List<Frame> = [],
   lost: Int = 0,
+  reception: Reception = Reception {},
   latest_cue: Cue = :anything,
 }
 
@@ -27,7 +28,7 @@ pub fn PlainCounter.push(edit self, samples: [Sample]) -> List<Event> {
   var frames = if @lost > 0 and samples is [next, ..] { @bridge_to(next) } else { [] }
   @position += samples.size
   @framer.push(samples, frame => frames.push(frame))
-  @latest = frames.last() else @latest
+  @frames.extend(frames)
   for frame in frames {
     @filter.push(frame, found => @tracker.add(found, edit events))
   }
@@ -39,10 +40,14 @@ pub fn PlainCounter.push(edit self, samples: [Sample]) -> List<Event> {
 
 fn PlainCounter.bridge_to(edit self, next: Sample) -> List<Frame> {
   to = [F32(next.x), F32(next.y), F32(next.z)]
-  from = @framer.mean_so_far() else @latest else to
-  bridge = Bridge { from, to, frames: @framer.skip(@lost, next) }
-  @lost = 0
-  List.filled_by(bridge.frames, index => bridge.frame(index))
+  from = @framer.mean_so_far() else @frames.last() else to
+  (start, lost) = (@frames.size, replace(edit @lost, 0))
+  end = start + @framer.skip(lost, next)
+  if @reception.judge(lost, @rate, start, end) is some(extent) {
+    @filter.expect_lapse(Lapse { start, end, extent })
+  }
+
+  bridge(@frames.get(start - 9) else from, from, to, end - start)
 }
 
 pub fn PlainCounter.lose(edit self, count: Int) -> List<Event> {

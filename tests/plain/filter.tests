@@ -5,6 +5,7 @@
 // at a time. None keeps a running sum: every number is worked out afresh from a fixed window, in a
 // fixed order, so its rounding can't depend on where a batch began.
 import reps
+import ./bridge { Lapse }
 import ./frames { Frame }
 import ./moves { Heading, Move, MoveFinder }
 import ./spans { frames_per_step }
@@ -173,6 +174,8 @@ pub fn Filter.frontier(self) -> Int { @frames_done - trend_span / 2 }
 
 // The moves from this frame on have nothing to do with those before it.
 pub fn Filter.break_off(edit self, frame: Int, is_named: Bool) { @moves.break_off(frame, is_named) }
+
+pub fn Filter.expect_lapse(edit self, lapse: Lapse) { @moves.expect_lapse(lapse) }
 
 // Ends the stream, and visits its remaining findings. The last of them is a turn that stops every
 // axis.

@@ -1,4 +1,5 @@
 // Finds straight moves, in which the wrist goes somewhere without turning, and measures them.
+import ./bridge { Lapse }
 import ./follower { Follower, Travel, trail }
 import ./spans { Expected, Fit, Spans, dot, frames_per_step, millimeters_per_moment, square_of }
 
@@ -75,24 +76,51 @@ pub type MoveFinder {
   lifts: Search<1> = Search<1> {},
   level: Search<3> = Search<3> {},
   latest: [F32; 3] = [0.0; 3],
+  lapses: List<Lapse> = [],
 }
 
 pub fn MoveFinder.new() -> MoveFinder { MoveFinder {} }
 
 // Takes the next step's smoothed reading, with gravity left in, and visits any moves that it
 // settles. `clipped` is what was dropped from that reading as a knock.
-pub inline fn MoveFinder.add(edit self, reading: [F32; 3], clipped: [F32; 3], visit: fn(Move)) {
-  length = square_of(reading).sqrt()
+pub inline fn MoveFinder.add(edit self, given: [F32; 3], clipped: [F32; 3], visit: fn(Move)) {
+  step = @level.spans.steps
+  var reading = given, length = square_of(given).sqrt()
+  @lapses.retain(lapse => step <= steps_of(lapse).1)
+  for lapse in copy @lapses {
+    @lifts.pass(lapse)
+    @level.pass(lapse)
+
+    // The searches see the resting reading in a gap, and no move reaches across its middle.
+    (first, end) = steps_of(lapse)
+    if lapse.extent is :slip { continue }
+    if first <= step < end {
+      (reading, length) = (@level.rest.reading, @lifts.rest.reading[0])
+    }
+
+    if first + 3 <= step < end - 2 or step == min(first + 3, end - 1) {
+      (@lifts.last_turn, @level.last_turn) = (step, step)
+    }
+  }
+
   @notice(reading, length)
   @lifts.add([length], [dot(clipped, reading) / max(length, 1.0)])
   @level.add(reading, clipped)
   @latest = reading
+  if @lapses.any(lapse => lapse.extent is :outage and step == steps_of(lapse).1 - 1) {
+    (@lifts.still.steps, @level.still.steps, @lifts.rest.steps, @level.rest.steps) = (0, 0, 0, 0)
+  }
 
   if @lifts.better_fit() is some(fit) { @lifts.propose(fit, @turning(fit.start)) }
   if @level.better_fit() is some(fit) { @level.propose(fit, @turning(fit.start)) }
   @lifts.settle(visit)
   @level.settle(visit)
 }
+
+pub fn MoveFinder.expect_lapse(edit self, lapse: Lapse) { @lapses.push(lapse) }
+
+// The first step that describes a lapse, and the first after it.
+fn steps_of(lapse: Lapse) -> (Int, Int) { ((lapse.start + 9) / 2, (lapse.end + 9) / 2) }
 
 pub type Heading = vertical | level
 
@@ -198,6 +226,17 @@ type Search<n> {
   breaks: List<Break> = [],
   last_start: Int = 0,
   last_distance: F32 = 0.0,
+  // The steps of the latest gap.
+  gap: (Int, Int)? = none,
+}
+
+fn Search.pass(edit self, lapse: Lapse) {
+  if @spans.steps != steps_of(lapse).0 { return }
+  if lapse.extent is not :slip {
+    @gap = steps_of(lapse)
+  } else if edit @follower is some(follower) {
+    follower.slip(lapse.end - lapse.start, @manner.force)
+  }
 }
 
 inline fn Search.add(edit self, reading: [F32; n], clipped: [F32; n]) {
@@ -332,11 +371,16 @@ fn Search.stop_following(edit self, visit: fn(Move)) {
 fn Search.expect_more(edit self, move: Candidate<n>, distance: F32) {
   // The parts of a move that stalls mustn't make the next moves seem small.
   followed = if @follower is some(f) and f.is_sure() { f.last.millimeters.abs() } else { 0.0 }
-  usual = @usual_at(move.end)
+  (usual, bend) = (@usual_at(move.end), @last_bend)
   @usual_millimeters = 0.7 * (usual else distance) + 0.3 * max(distance, followed)
   @last_distance = distance
   (@last_start, @last_end, @last_bend) = (move.start, move.end, move.fit.shape.bend)
   if usual is none and distance < least_example { (@usual_millimeters, @last_bend) = (none, 0.0) }
+
+  // A gap may have left only a part of this move.
+  if @gap is some((first, end)) and move.end > first - 3 and move.fit.start < end + 3 {
+    (@usual_millimeters, @last_bend) = (usual, if usual is none { 0.0 } else { bend })
+  }
 
   // Whatever seemed to be a rest during the move wasn't one.
   @rest = Mean<n> { reading: move.rest, steps: longest_mean }

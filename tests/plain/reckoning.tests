@@ -93,6 +93,9 @@ pub fn Reckoning.end_move(edit self, distance: F32, is_same_way: Bool) {
   @covariance[gone] = [0.0; 4]
 }
 
+// The speed may have changed by about this much, unseen.
+pub fn Reckoning.jog(edit self, error: F32) { @covariance[speed][speed] += error * error }
+
 // Lets the next few corrections outweigh all that came before.
 pub fn Reckoning.doubt(edit self) {
   @covariance[gravity][gravity] += gravity_error * gravity_error
