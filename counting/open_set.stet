@@ -55,6 +55,7 @@ pub fn OpenSet.begin(
   number: Int,
   rate: SampleRate,
   options: Options,
+  trail: Trail,
   edit outbox: Outbox,
 ) -> OpenSet {
   // No set begins with fewer repetitions than the options ask for.
@@ -90,7 +91,7 @@ pub fn OpenSet.begin(
     invariant at == opening.movements.size or set.end <= opening.movements[at].cycle.out.start
     invariant set.repetitions == opening.movements[..at].count(each => each.is_full)
 
-    set.add_movement(movement, edit outbox)
+    set.add_movement(movement, trail, edit outbox)
   }
 
   set
@@ -157,13 +158,13 @@ pub fn OpenSet.add_cycle(edit self, cycle: Cycle, trail: Trail, edit outbox: Out
   // And dropping the arms after a set of lifts has the force of a return.
   can_mislead = if cycle.gauge is :force { not @usual.is_turn() } else { cycle.is_flung() }
   if verdict is not :ripple and can_mislead and cycle.ends_elsewhere() {
-    @add_unreturned(cycle.out, edit outbox)
+    @add_unreturned(cycle.out, trail, edit outbox)
     return false
   }
 
   if @is_still_away(cycle, verdict, trail) {
     if verdict is :full or @away is none {
-      @give_up(edit outbox)
+      @give_up(trail, edit outbox)
       @away = cycle
     }
 
@@ -171,8 +172,8 @@ pub fn OpenSet.add_cycle(edit self, cycle: Cycle, trail: Trail, edit outbox: Out
   }
 
   if verdict is :ripple { return false }
-  @give_up(edit outbox)
-  @complete(cycle, verdict, edit outbox)
+  @give_up(trail, edit outbox)
+  @complete(cycle, verdict, trail, edit outbox)
   true
 }
 
@@ -205,15 +206,15 @@ pub fn OpenSet.follow_return(edit self, trail: Trail, edit outbox: Outbox) -> Bo
 
   away = @away else return false
   so_far = @return_so_far(trail) else return false
-  if so_far.is_overdue { @give_up(edit outbox) }
+  if so_far.is_overdue { @give_up(trail, edit outbox) }
   cycle = so_far.whole(away) else return false
-  if so_far.has_dipped { @give_up(edit outbox) }
+  if so_far.has_dipped { @give_up(trail, edit outbox) }
   @away = none
 
   // The force of a return that came in parts says nothing of how far the turn went.
   verdict = if @usual.is_matched_by(away.out) { Verdict.full } else { @usual.judge(away) }
   proof stays_far_enough(@usual, away, cycle.back.end)
-  if verdict is :full | :short { @complete(cycle, verdict, edit outbox) }
+  if verdict is :full | :short { @complete(cycle, verdict, trail, edit outbox) }
   true
 }
 
@@ -221,37 +222,40 @@ pub fn OpenSet.follow_return(edit self, trail: Trail, edit outbox: Outbox) -> Bo
 pub fn OpenSet.last_chance(self) -> Int? { @away.map(Cycle.last_chance) }
 
 // Reports the turn that isn't home yet, if there's one, as a partial.
-pub fn OpenSet.give_up(edit self, edit outbox: Outbox) {
+pub fn OpenSet.give_up(edit self, trail: Trail, edit outbox: Outbox) {
   proved require @is_past(outbox)
 
   cycle = @away.take() else return
-  @report_partial(:no_return, cycle.out.start, cycle.back.end, edit outbox)
+  @report_partial(:no_return, cycle.out.start, cycle.back.end, trail, edit outbox)
 }
 
-fn OpenSet.complete(edit self, cycle: Cycle, verdict: Verdict, edit outbox: Outbox) {
+fn OpenSet.complete(edit self, cycle: Cycle, verdict: Verdict, trail: Trail, edit outbox: Outbox) {
   proved require @is_past(outbox) and cycle.out.start >= @end and @away is none
   proved require verdict is not :full or @usual.is_far_enough(cycle)
   claim @is_past(outbox) and @end == cycle.back.end
   claim @repetitions == old @repetitions + if verdict is :full { 1 } else { 0 }
 
   timing = Timing { length: cycle.frames(), period: cycle.back.end - @end }
+  is_timed = not trail.gaps.cut(@end, cycle.back.end)
   previous = Slowing { set: @number, repetition: @repetitions, start: @repetition_start }
-  @add_movement(Movement { cycle, is_full: verdict is :full }, edit outbox)
-  if verdict is :full and @pace.has_begun_to_slow(timing) { outbox.add(:slowing(previous)) }
+  @add_movement(Movement { cycle, is_full: verdict is :full }, trail, edit outbox)
+  if verdict is :full and is_timed and @pace.has_begun_to_slow(timing) {
+    outbox.add(:slowing(previous))
+  }
 }
 
 // While a turn is away, this is only some more of it.
-pub fn OpenSet.add_unreturned(edit self, leg: Leg, edit outbox: Outbox) {
+pub fn OpenSet.add_unreturned(edit self, leg: Leg, trail: Trail, edit outbox: Outbox) {
   proved require @is_past(outbox)
 
   if @away is none and not @is_interrupted and @is_continued_by(leg) {
-    @report_partial(:no_return, leg.start, leg.end, edit outbox)
+    @report_partial(:no_return, leg.start, leg.end, trail, edit outbox)
   }
 }
 
 pub fn OpenSet.is_continued_by(self, leg: Leg) -> Bool { leg.start >= @end and @usual.fits(leg) }
 
-fn OpenSet.add_movement(edit self, movement: Movement, edit outbox: Outbox) {
+fn OpenSet.add_movement(edit self, movement: Movement, trail: Trail, edit outbox: Outbox) {
   proved require @is_past(outbox) and movement.cycle.out.start >= @end and @away is none
   proved require not movement.is_full or @usual.is_far_enough(movement.cycle)
   claim @is_past(outbox) and @end == movement.cycle.back.end
@@ -261,7 +265,7 @@ fn OpenSet.add_movement(edit self, movement: Movement, edit outbox: Outbox) {
   if movement.is_full {
     @count(cycle, edit outbox)
   } else {
-    @report_partial(:too_short, cycle.out.start, cycle.back.end, edit outbox)
+    @report_partial(:too_short, cycle.out.start, cycle.back.end, trail, edit outbox)
   }
 
   @end = cycle.back.end
@@ -310,10 +314,13 @@ fn OpenSet.report_partial(
   shortfall: Shortfall,
   start: Frames,
   end: Frames,
+  trail: Trail,
   edit outbox: Outbox,
 ) {
   proved require @is_past(outbox) and start >= @end
 
+  // What seems to be missing may only have been lost.
+  if trail.gaps.may_cut(start, if shortfall is :no_return { none } else { end }) { return }
   outbox.add(:partial(Partial {
     set: @number,
     shortfall,

@@ -42,6 +42,10 @@ const most_drift = 150
 // A set's axis may only see a slow turn this long after it began.
 const most_lag = frames_per_second
 
+// A gap can hide a part of a turn, but can't make one up. A reading that sweeps this far, which is
+// about 60 degrees, is surely of a turn.
+const least_sure_sway = 1000
+
 pub type Tracker {
   pub readonly rate: SampleRate,
   options: Options,
@@ -139,6 +143,7 @@ pub inline fn Tracker.add(edit self, finding: Finding) {
     :under_way(heading, _) => if @sieve?.passes_under_way(heading, max(0, now), @trail) != false {
       @busy_until = max(@busy_until, now)
     }
+    :lapse(lapse, _) => @trail.gaps.add(lapse)
   }
 
   @outbox.date(now)
@@ -214,7 +219,7 @@ fn Tracker.follow_arc(edit self, turn: Turn) {
   if not @wants_outcome(:tilt, outcome) { return }
   match outcome {
     :returned(cycle) => @add_arc(cycle)
-    :unreturned(leg) => if edit @set is some(set) { set.add_unreturned(leg, edit @outbox) }
+    :unreturned(leg) => if edit @set is some(set) { set.add_unreturned(leg, @trail, edit @outbox) }
   }
 }
 
@@ -251,12 +256,22 @@ fn Tracker.add_move(edit self, found: Move) {
   }
 
   if edit @sieve is some(sieve) and not sieve.passes_move(move, @trail) { return }
+  if @trail.gaps.cut(move.start, move.end) { return }
   for axis in Axis.all {
     if move.millimeters[Int(axis)] == 0 { continue }
     for outward in Outward.all {
+      @drop_cut_move(axis, outward, move)
       outcome = @move_pairers[Int(axis)][Int(outward)].add(move) else continue
       @add_outcome(axis, :distance, outward, outcome)
     }
+  }
+}
+
+// A move out can't be paired with one after a gap, which may have hidden others.
+inline fn Tracker.drop_cut_move(edit self, axis: Axis, outward: Outward, next: Move) {
+  edit pairer = @move_pairers[Int(axis)][Int(outward)]
+  if pairer.under_way() is some(out) and @trail.gaps.cut(out.start, next.end) {
+    pairer = MovePairer(axis, outward)
   }
 }
 
@@ -264,13 +279,13 @@ fn Tracker.add_outcome(edit self, axis: Axis, gauge: Gauge, outward: Outward, ou
   if @cue is not :anything and not @wants_outcome(gauge, outcome) { return }
   match outcome {
     :returned(cycle) if @may_be_tremor(gauge, cycle.out) and @may_be_tremor(gauge, cycle.back) => {}
-    :returned(cycle) if @may_be_beat(cycle) => {}
+    :returned(cycle) if @may_be_beat(cycle) or @is_spoiled(cycle) => {}
     :unreturned(leg) if @may_be_tremor(gauge, leg) => {}
     :returned(cycle) => @add_cycle(outward, cycle)
     :unreturned(leg) => if edit @set is some(set)
         and @arc_pairer is none
         and set.is_on(axis, gauge, outward) {
-      set.add_unreturned(leg, edit @outbox)
+      set.add_unreturned(leg, @trail, edit @outbox)
 
       // This may be a stall that was too gentle to follow, whose parts mustn't open another set.
       if gauge is :distance and set.is_continued_by(leg) {
@@ -318,6 +333,11 @@ fn Tracker.wants_outcome(self, gauge: Gauge, outcome: Outcome) -> Bool {
   }
 }
 
+fn Tracker.is_spoiled(self, cycle: Cycle) -> Bool {
+  @trail.gaps.cut(cycle.out.start, cycle.back.end)
+    and not (cycle.gauge is :tilt and cycle.out.sway >= least_sure_sway)
+}
+
 fn Tracker.may_be_tremor(self, gauge: Gauge, leg: Leg) -> Bool {
   force = match gauge {
     :tilt => return false
@@ -329,6 +349,7 @@ fn Tracker.may_be_tremor(self, gauge: Gauge, leg: Leg) -> Bool {
 }
 
 fn Tracker.may_be_beat(self, cycle: Cycle) -> Bool {
+  if @set is none and @trail.gaps.may_make_up(cycle) { return true }
   @rate <= most_beating_rate
     and cycle.gauge is :force
     and cycle.swing() <= most_beat_force
@@ -570,7 +591,7 @@ fn Tracker.begin_set(edit self, opening: Opening, home: Home?) {
   if @sets_started > 0 { @outbox.add(:rest(@rest_until(opening.start()))) }
   @sets_started += 1
   options = Options { ..@options, first_move: @cue.first_move() else @options.first_move }
-  set = OpenSet.begin(opening, home, @sets_started, @rate, options, edit @outbox)
+  set = OpenSet.begin(opening, home, @sets_started, @rate, options, @trail, edit @outbox)
   @opener.mark_announced(set.end)
   @set = set
 }
@@ -602,12 +623,12 @@ fn Tracker.end_set(edit self, is_cued: Bool = false) {
       and @is_in_time(set, leg)
       and @is_wanted(set.usual.gauge, leg.start, leg.end)
       and not @may_be_tremor(set.usual.gauge, leg) {
-    set.add_unreturned(leg, edit @outbox)
+    set.add_unreturned(leg, @trail, edit @outbox)
   }
 
   (@arc_pairer, @resting_since) = (none, set.end)
   if edit @sieve is some(sieve) { sieve.home = none }
-  if not is_cued { set.give_up(edit @outbox) }
+  if not is_cued { set.give_up(@trail, edit @outbox) }
   @outbox.add(:set_ended(set.summary()))
   @try_to_begin_set()
 }

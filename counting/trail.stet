@@ -2,6 +2,7 @@
 // been.
 import ../signal/filter { Point, Trends, Turn }
 import ../signal/frames { Frames }
+import ./gaps { Gaps }
 import ./options { OpeningRepetitions }
 
 // There's room for at least this many marks for each repetition of an opening. With three, that's
@@ -21,8 +22,8 @@ pub data Step { from: Point, to: Point, trends: Trends }
 // Whether the posture holds until the next mark.
 pub inline fn is_steady(trends: Trends) -> Bool { trends.axes_unlike(Trends {}) & 0b111 == 0 }
 
-// A ring of marks, whose size is a power of two.
-pub type Trail { marks: List<Turn>, newest: Size = 0 } where marks.size > 0
+// A ring of marks, whose size is a power of two. The marks in a gap are made up.
+pub type Trail { marks: List<Turn>, newest: Size = 0, pub gaps: Gaps = Gaps() } where marks.size > 0
 
 // A stream begins as if from a rest.
 pub fn Trail.new(opening: OpeningRepetitions) -> Trail {
@@ -68,7 +69,11 @@ pub fn Trail.rest_before(
   for mark in reverse @oldest()..@last_by(frame + early_frames) {
     (start, end) = (@point(mark).frame, @point(mark + 1).frame)
     if end < frame - within { break }
-    if end - start >= lasting and is_steady(@mark(mark).trends) { return @point(mark + 1) }
+    if end - start >= lasting
+        and is_steady(@mark(mark).trends)
+        and end - start - @gaps.frames_within(start, end) >= lasting {
+      return @point(mark + 1)
+    }
   }
 
   none

@@ -16,7 +16,8 @@ const longest_gap = 2 * frames_per_second
 pub fn is_outage(lost: Size, rate: SampleRate) -> Bool { lost > 2 * rate }
 
 // Slips that take a fifth of the time can turn a tremor into a slow wave. So each of their frames
-// adds this much strain, and each frame that comes takes 1 away. There's room for two long slips.
+// adds this much strain, and each frame that comes takes 1 away. There's room for two long slips,
+// and one that's shorter than a frame adds none.
 const strain_per_frame = 4
 const most_strain = 40
 
@@ -27,22 +28,19 @@ pub type Reception { strain: Strain = 0, since: Frames = 0 }
 
 pub fn Reception.new() -> Reception { Reception {} }
 
-// A loss that's shorter than a frame is no lapse at all.
 pub fn Reception.judge(
   edit self,
   lost: Size,
   rate: SampleRate,
   start: Frames,
   end: Frames,
-) -> Extent? {
+) -> Extent {
   proved require start <= end
 
   // A loss of up to a fifth of a second is believed, if there's been none for 2 seconds.
-  claim if lost * 5 <= rate and end - start <= 5 and start - old @since >= 49 {
-    result is none | some(:slip)
-  }
+  claim if lost * 5 <= rate and end - start <= 5 and start - old @since >= 49 { result is :slip }
 
-  if lost * frames_per_second < rate { return none }
+  if lost * frames_per_second < rate { return :slip }
   left = max(0, @strain - max(0, start - @since))
   (@strain, @since) = (min(longest_gap, left + strain_per_frame * (end - start)), end)
   if is_outage(lost, rate) { return :outage }

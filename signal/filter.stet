@@ -63,13 +63,14 @@ pub data Turn { point: Point, trends: Trends }
 pub type Time = Int where -trend_span <= it <= most_frames
 
 // A move is only found some time after its end, so it comes with the frame at which it was. One
-// that's being followed is also `under_way` at each step until then.
-pub type Finding = turn(Turn) | move(Move, Time) | under_way(Heading, Time)
+// that's being followed is also `under_way` at each step until then. A `lapse` comes before
+// anything that it could have changed.
+pub type Finding = turn(Turn) | move(Move, Time) | under_way(Heading, Time) | lapse(Lapse, Time)
 
 pub fn Finding.frame(self) -> Time {
   match self {
     :turn(turn) => turn.point.frame
-    :move(_, now) | :under_way(_, now) => now
+    :move(_, now) | :under_way(_, now) | :lapse(_, now) => now
   }
 }
 
@@ -213,10 +214,7 @@ pub fn Filter.bridge(edit self, edit framer: Framer, lost: Size, next: Sample, v
   }
 
   end = checked_frames(start + bridge.frames)
-  if @reception.judge(lost, framer.rate, start, end) is some(extent) {
-    @moves.expect_lapse(Lapse { start, end, extent })
-  }
-
+  @moves.expect_lapse(Lapse { start, end, extent: @reception.judge(lost, framer.rate, start, end) })
   for index in 0..bridge.frames { @push(bridge.frame(index), visit) }
   @flush(visit)
 }
@@ -316,6 +314,7 @@ inline fn Filter.visit_findings(edit self, turns: u64, end: Slot, visit: fn(Find
       match progress {
         :settled(move) => visit(:move(move, now))
         :under_way(heading) => visit(:under_way(heading, now))
+        :lapse(lapse) => visit(:lapse(lapse, now))
       }
     },
   )

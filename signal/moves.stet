@@ -80,8 +80,9 @@ pub data Move {
   trip: Trip? = none,
 } where start <= end
 
-// A move that's being followed is `under_way` at each step until it's settled.
-pub type Progress = settled(Move) | under_way(Heading)
+// A move that's being followed is `under_way` at each step until it's settled. A `lapse` comes just
+// before the steps that describe it.
+pub type Progress = settled(Move) | under_way(Heading) | lapse(Lapse)
 pub type Heading = vertical | level
 
 pub type MoveFinder {
@@ -148,6 +149,7 @@ simd fn MoveFinder.search(
       @posture.add(edit @history, min(@history.steps - before.steps, longest_batch))
     } else {
       step_near_lapses(edit @lapses, edit @posture, edit @history, edit @lifts, edit @level)
+      visit_lapses(@lapses, before.steps, progress => visit(progress, before.steps))
     }
 
     from: ProofOnly<Size> = proof_only(before.steps)
@@ -227,6 +229,12 @@ fn step_near_lapses(
   }
 
   lapses.retain(lapse => step < steps_of(lapse).1)
+}
+
+fn visit_lapses(lapses: [Lapse], step: Size, visit: fn(Progress)) {
+  for lapse in lapses {
+    if step == steps_of(lapse).0 - most_run_up { visit(:lapse(lapse)) }
+  }
 }
 
 fn follow_knock(

@@ -9,8 +9,8 @@ pub data Lapse { start: Int, end: Int, extent: Extent }
 // Each lost frame adds 4 to the strain, and each that comes takes 1 away.
 pub data Reception { strain: Int = 0, since: Int = 0 }
 
-pub fn Reception.judge(edit self, lost: Int, rate: Int, start: Int, end: Int) -> Extent? {
-  if lost * 25 < rate { return none }
+pub fn Reception.judge(edit self, lost: Int, rate: Int, start: Int, end: Int) -> Extent {
+  if lost * 25 < rate { return :slip }
   for _ in @since..start { @strain = max(0, @strain - 1) }
   for _ in start..end { @strain = min(50, @strain + 4) }
   @since = end

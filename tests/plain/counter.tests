@@ -43,10 +43,7 @@ fn PlainCounter.bridge_to(edit self, next: Sample) -> List<Frame> {
   from = @framer.mean_so_far() else @frames.last() else to
   (start, lost) = (@frames.size, replace(edit @lost, 0))
   end = start + @framer.skip(lost, next)
-  if @reception.judge(lost, @rate, start, end) is some(extent) {
-    @filter.expect_lapse(Lapse { start, end, extent })
-  }
-
+  @filter.expect_lapse(Lapse { start, end, extent: @reception.judge(lost, @rate, start, end) })
   bridge(@frames.get(start - 9) else from, from, to, end - start)
 }
 

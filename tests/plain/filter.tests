@@ -36,7 +36,7 @@ pub data Turn { point: Point, trends: Trends }
 
 // A move is only found some time after its end, so it comes with the frame at which it was. One
 // that's being followed is also `under_way` at each step until then.
-pub type Finding = turn(Turn) | move(Move, Int) | under_way(Heading, Int)
+pub type Finding = turn(Turn) | move(Move, Int) | under_way(Heading, Int) | lapse(Lapse, Int)
 
 // A frame is part of a knock if it's this far from the median of 5 frames around it, 2 apart.
 const least_knock: F32 = 200.0
@@ -138,6 +138,7 @@ pub fn Filter.flush(edit self, visit: fn(Finding)) {
     if frame % frames_per_step == 0 {
       reading = [@smoothed[0][slot], @smoothed[1][slot], @smoothed[2][slot]]
       now = frame - trend_span / 2
+      for lapse in @moves.lapses_ahead() { visit(:lapse(lapse, now)) }
       @moves.add(reading, @clipped_at(slot), move => visit(:move(move, now)))
       for heading in Heading.all {
         if @moves.is_under_way(heading) { visit(:under_way(heading, now)) }

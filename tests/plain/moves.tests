@@ -119,6 +119,11 @@ pub inline fn MoveFinder.add(edit self, given: [F32; 3], clipped: [F32; 3], visi
 
 pub fn MoveFinder.expect_lapse(edit self, lapse: Lapse) { @lapses.push(lapse) }
 
+// The lapses that begin two steps after the next.
+pub fn MoveFinder.lapses_ahead(self) -> List<Lapse> {
+  @lapses.filter(lapse => steps_of(lapse).0 == @level.spans.steps + 2)
+}
+
 // The first step that describes a lapse, and the first after it.
 fn steps_of(lapse: Lapse) -> (Int, Int) { ((lapse.start + 9) / 2, (lapse.end + 9) / 2) }
 

@@ -47,6 +47,7 @@ pub fn OpenSet.begin(
   number: Int,
   rate: SampleRate,
   options: Options,
+  trail: Trail,
   edit events: List<Event>,
 ) -> OpenSet {
   first_move = options.first_move else first_move_of(opening)
@@ -71,7 +72,7 @@ pub fn OpenSet.begin(
     end: start,
   }
 
-  for movement in opening.movements { set.add_movement(movement, edit events) }
+  for movement in opening.movements { set.add_movement(movement, trail, edit events) }
   set
 }
 
@@ -120,13 +121,13 @@ pub fn OpenSet.add_cycle(edit self, cycle: Cycle, trail: Trail, edit events: Lis
   // And dropping the arms after a set of lifts has the force of a return.
   can_mislead = if cycle.gauge is :force { not @usual.is_turn() } else { cycle.is_flung() }
   if verdict is not :ripple and can_mislead and cycle.ends_elsewhere() {
-    @add_unreturned(cycle.out, edit events)
+    @add_unreturned(cycle.out, trail, edit events)
     return false
   }
 
   if @is_still_away(cycle, verdict, trail) {
     if verdict is :full or @away is none {
-      @give_up(edit events)
+      @give_up(trail, edit events)
       @away = cycle
     }
 
@@ -134,8 +135,8 @@ pub fn OpenSet.add_cycle(edit self, cycle: Cycle, trail: Trail, edit events: Lis
   }
 
   if verdict is :ripple { return false }
-  @give_up(edit events)
-  @complete(cycle, verdict, edit events)
+  @give_up(trail, edit events)
+  @complete(cycle, verdict, trail, edit events)
   true
 }
 
@@ -152,14 +153,14 @@ fn OpenSet.return_so_far(self, trail: Trail) -> Return? { (try @home).return_of(
 pub fn OpenSet.follow_return(edit self, trail: Trail, edit events: List<Event>) -> Bool {
   away = @away else return false
   so_far = @return_so_far(trail) else return false
-  if so_far.is_overdue { @give_up(edit events) }
+  if so_far.is_overdue { @give_up(trail, edit events) }
   cycle = so_far.whole(away) else return false
-  if so_far.has_dipped { @give_up(edit events) }
+  if so_far.has_dipped { @give_up(trail, edit events) }
   @away = none
 
   // The force of a return that came in parts says nothing of how far the turn went.
   verdict = if @usual.is_matched_by(away.out) { Verdict.full } else { @usual.judge(away) }
-  if verdict is :full | :short { @complete(cycle, verdict, edit events) }
+  if verdict is :full | :short { @complete(cycle, verdict, trail, edit events) }
   true
 }
 
@@ -167,33 +168,42 @@ pub fn OpenSet.follow_return(edit self, trail: Trail, edit events: List<Event>) 
 pub fn OpenSet.last_chance(self) -> Int? { @away.map(Cycle.last_chance) }
 
 // Reports the turn that isn't home yet, if there's one, as a partial.
-pub fn OpenSet.give_up(edit self, edit events: List<Event>) {
+pub fn OpenSet.give_up(edit self, trail: Trail, edit events: List<Event>) {
   cycle = @away.take() else return
-  @report_partial(:no_return, cycle.out.start, cycle.back.end, edit events)
+  @report_partial(:no_return, cycle.out.start, cycle.back.end, trail, edit events)
 }
 
-fn OpenSet.complete(edit self, cycle: Cycle, verdict: Verdict, edit events: List<Event>) {
+fn OpenSet.complete(
+  edit self,
+  cycle: Cycle,
+  verdict: Verdict,
+  trail: Trail,
+  edit events: List<Event>,
+) {
   timing = Timing { length: cycle.frames(), period: cycle.back.end - @end }
+  is_timed = not trail.gaps.cut(@end, cycle.back.end)
   previous = Slowing { set: @number, repetition: @repetitions, start: @repetition_start }
-  @add_movement(Movement { cycle, is_full: verdict is :full }, edit events)
-  if verdict is :full and @pace.has_begun_to_slow(timing) { events.push(:slowing(previous)) }
+  @add_movement(Movement { cycle, is_full: verdict is :full }, trail, edit events)
+  if verdict is :full and is_timed and @pace.has_begun_to_slow(timing) {
+    events.push(:slowing(previous))
+  }
 }
 
 // While a turn is away, this is only some more of it.
-pub fn OpenSet.add_unreturned(edit self, leg: Leg, edit events: List<Event>) {
+pub fn OpenSet.add_unreturned(edit self, leg: Leg, trail: Trail, edit events: List<Event>) {
   if @away is none and not @is_interrupted and @is_continued_by(leg) {
-    @report_partial(:no_return, leg.start, leg.end, edit events)
+    @report_partial(:no_return, leg.start, leg.end, trail, edit events)
   }
 }
 
 pub fn OpenSet.is_continued_by(self, leg: Leg) -> Bool { leg.start >= @end and @usual.fits(leg) }
 
-fn OpenSet.add_movement(edit self, movement: Movement, edit events: List<Event>) {
+fn OpenSet.add_movement(edit self, movement: Movement, trail: Trail, edit events: List<Event>) {
   cycle = movement.cycle
   if movement.is_full {
     @count(cycle, edit events)
   } else {
-    @report_partial(:too_short, cycle.out.start, cycle.back.end, edit events)
+    @report_partial(:too_short, cycle.out.start, cycle.back.end, trail, edit events)
   }
 
   @end = cycle.back.end
@@ -228,8 +238,11 @@ fn OpenSet.report_partial(
   shortfall: Shortfall,
   start: Size,
   end: Size,
+  trail: Trail,
   edit events: List<Event>,
 ) {
+  // What seems to be missing may only have been lost.
+  if trail.gaps.may_cut(start, if shortfall is :no_return { none } else { end }) { return }
   events.push(:partial(Partial {
     set: @number,
     shortfall,

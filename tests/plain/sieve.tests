@@ -40,6 +40,10 @@ const most_ripple = 140
 const frames_before = 12
 const frames_after = 16
 
+// A gap changes what the wrist seems to do for this many frames, and can hide this many of a set.
+const gap_reach = 20
+const longest_hiding = 6 * frames_per_second
+
 // Two moves with no more frames than this between them are back to back.
 const most_gap = 6
 
@@ -118,6 +122,13 @@ fn is_quick(move: Move) -> Bool { move.end - move.start <= longest_step }
 // A move of a set follows a pause, or another. One in a walk follows swings that weren't taken.
 fn Sieve.is_step(self, move: Move, trail: Trail) -> Bool {
   if move.start - @taken.end < frames_per_second { return false }
+
+  // A gap may have hidden either of those.
+  if trail.gaps.cut(max(0, move.start - gap_reach), move.start) { return false }
+  if move.start - @taken.end < longest_hiding
+      and trail.gaps.cut(max(0, @taken.end - gap_reach / 2), move.start) {
+    return false
+  }
 
   // A set that has had a move missed is picked up again by its rhythm.
   is_run = move.start - @latest.end <= most_gap and @latest.start - @earlier.end <= most_gap

@@ -40,6 +40,10 @@ const most_drift = 150
 // A set's axis may only see a slow turn this long after it began.
 const most_lag = frames_per_second
 
+// A gap can hide a part of a turn, but can't make one up. A reading that sweeps this far, which is
+// about 60 degrees, is surely of a turn.
+const least_sure_sway = 1000
+
 pub type Tracker {
   rate: SampleRate,
   options: Options,
@@ -101,6 +105,10 @@ pub fn Tracker.add(edit self, finding: Finding, edit events: List<Event>) {
         @busy_until = max(@busy_until, now)
       }
     }
+    :lapse(lapse, now) => {
+      @pass_time(now, edit events)
+      @trail.gaps.add(lapse)
+    }
   }
 }
 
@@ -150,7 +158,7 @@ fn Tracker.follow_arc(edit self, turn: Turn, edit events: List<Event>) {
   if not @is_wanted(:tilt, start, end) { return }
   match outcome {
     :returned(cycle) => @add_arc(cycle, edit events)
-    :unreturned(leg) => if edit @set is some(set) { set.add_unreturned(leg, edit events) }
+    :unreturned(leg) => if edit @set is some(set) { set.add_unreturned(leg, @trail, edit events) }
   }
 }
 
@@ -190,11 +198,21 @@ fn Tracker.add_move(edit self, found: Move, now: Int, edit events: List<Event>) 
   trip = found.trip.map(trip => Trip { ..trip, start: max(trip.start, @cued_at) })
   move = Move { ..found, start: max(found.start, @cued_at), trip }
   if edit @sieve is some(sieve) and not sieve.passes_move(move, @trail) { return }
+  if @trail.gaps.cut(move.start, move.end) { return }
   for axis in Axis.all {
     for outward in Outward.all {
+      if move.millimeters[Int(axis)] != 0 { @drop_cut_move(axis, outward, move) }
       outcome = @move_pairers[Int(axis)][Int(outward)].add(move) else continue
       @add_outcome(axis, :distance, outward, outcome, edit events)
     }
+  }
+}
+
+// A move out can't be paired with one after a gap, which may have hidden others.
+fn Tracker.drop_cut_move(edit self, axis: Axis, outward: Outward, next: Move) {
+  edit pairer = @move_pairers[Int(axis)][Int(outward)]
+  if pairer.under_way() is some(out) and @trail.gaps.cut(out.start, next.end) {
+    pairer = MovePairer(axis, outward)
   }
 }
 
@@ -210,13 +228,13 @@ fn Tracker.add_outcome(
   if not @is_wanted(gauge, start, end) { return }
   match outcome {
     :returned(cycle) if @may_be_tremor(gauge, cycle.out) and @may_be_tremor(gauge, cycle.back) => {}
-    :returned(cycle) if @may_be_beat(cycle) => {}
+    :returned(cycle) if @may_be_beat(cycle) or @is_spoiled(cycle) => {}
     :unreturned(leg) if @may_be_tremor(gauge, leg) => {}
     :returned(cycle) => @add_cycle(outward, cycle, edit events)
     :unreturned(leg) => if edit @set is some(set)
         and @arc_pairer is none
         and set.is_on(axis, gauge, outward) {
-      set.add_unreturned(leg, edit events)
+      set.add_unreturned(leg, @trail, edit events)
 
       // This may be a stall that was too gentle to follow, whose parts mustn't open another set.
       if gauge is :distance and set.is_continued_by(leg) {
@@ -264,6 +282,11 @@ fn span_of(outcome: Outcome) -> (Size, Size) {
   }
 }
 
+fn Tracker.is_spoiled(self, cycle: Cycle) -> Bool {
+  @trail.gaps.cut(cycle.out.start, cycle.back.end)
+    and not (cycle.gauge is :tilt and cycle.out.sway >= least_sure_sway)
+}
+
 fn Tracker.may_be_tremor(self, gauge: Gauge, leg: Leg) -> Bool {
   force = match gauge {
     :tilt => return false
@@ -275,6 +298,7 @@ fn Tracker.may_be_tremor(self, gauge: Gauge, leg: Leg) -> Bool {
 }
 
 fn Tracker.may_be_beat(self, cycle: Cycle) -> Bool {
+  if @set is none and @trail.gaps.may_make_up(cycle) { return true }
   @rate <= most_beating_rate
     and cycle.gauge is :force
     and cycle.swing() <= most_beat_force
@@ -469,7 +493,7 @@ fn Tracker.begin_set(edit self, opening: Opening, home: Home?, edit events: List
   if @sets_started > 0 { events.push(:rest(@rest_until(opening.start()))) }
   @sets_started += 1
   options = Options { ..@options, first_move: @cue.first_move() else @options.first_move }
-  set = OpenSet.begin(opening, home, @sets_started, @rate, options, edit events)
+  set = OpenSet.begin(opening, home, @sets_started, @rate, options, @trail, edit events)
   @mark_announced(set.end)
   @set = set
 }
@@ -497,12 +521,12 @@ fn Tracker.end_set(edit self, edit events: List<Event>, is_cued: Bool = false) {
       and @is_in_time(set, leg)
       and @is_wanted(set.usual.gauge, leg.start, leg.end)
       and not @may_be_tremor(set.usual.gauge, leg) {
-    set.add_unreturned(leg, edit events)
+    set.add_unreturned(leg, @trail, edit events)
   }
 
   (@arc_pairer, @resting_since) = (none, set.end)
   if edit @sieve is some(sieve) { sieve.home = none }
-  if not is_cued { set.give_up(edit events) }
+  if not is_cued { set.give_up(@trail, edit events) }
   events.push(:set_ended(set.summary()))
   @try_to_begin_set(edit events)
 }

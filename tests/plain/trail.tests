@@ -1,6 +1,7 @@
 // Remembers the latest turning points of all the axes together, which show where the wrist has
 // been.
 import ./filter { Axis, Point, Trends, Turn }
+import ./gaps { Gaps }
 
 // There's room for at least this many marks for each repetition of an opening.
 const marks_per_repetition = 85
@@ -18,7 +19,7 @@ pub data Step { from: Point, to: Point, trends: Trends }
 // Whether the posture holds until the next mark.
 pub fn is_steady(trends: Trends) -> Bool { [Axis.x, :y, :z].all(axis => trends.on(axis) is :flat) }
 
-pub type Trail { marks: Deque<Turn>, most_marks: Int }
+pub type Trail { marks: Deque<Turn>, most_marks: Int, pub gaps: Gaps = Gaps {} }
 
 // A stream begins as if from a rest.
 pub fn Trail.new(opening: Int) -> Trail {
@@ -53,7 +54,10 @@ pub fn Trail.rest_before(
     (before, point) = (@marks[i - 1], @marks[i].point)
     if point.frame > frame + early_frames { continue }
     if point.frame < frame - within { break }
-    if is_steady(before.trends) and point.frame - before.point.frame >= lasting { return point }
+    lost = @gaps.frames_within(before.point.frame, point.frame)
+    if is_steady(before.trends) and point.frame - before.point.frame - lost >= lasting {
+      return point
+    }
   }
 
   none
