@@ -1,7 +1,7 @@
 // Remembers where too many samples were lost to tell what the wrist did.
 import ../signal/bridge { Lapse }
 import ../signal/frames { Frames }
-import ./pairing { Cycle }
+import ./pairing { Cycle, longest_cycle }
 
 // That's more than an opening is likely to outlast.
 const most_gaps = 128
@@ -20,7 +20,26 @@ const least_apart = 49
 const most_slip_swing = 120
 const most_slip_force = 50
 
-pub data Gap { start: Frames, end: Frames }
+// A movement's last force can come this many frames after it seems to end.
+const gentle_end = 10
+
+// It takes this many frames to see whether the wrist is moving after a gap.
+const first_look = 8
+
+pub data Gap {
+  start: Frames,
+  end: Frames,
+  // Whether the wrist was moving just before it.
+  was_moving: Bool = false,
+  // The latest sign of a movement that it fell in, and how long that movement may have gone on.
+  stirred_at: Frames = 0,
+  moved_until: Frames = 0,
+}
+
+// Whether its only sign of a movement is one that began at this frame, after it.
+fn Gap.is_stirred_by(self, start: Frames) -> Bool {
+  not @was_moving and @end <= start <= @end + first_look + blur
+}
 
 // The latest gaps, in order.
 pub type Gaps {
@@ -45,6 +64,47 @@ pub fn Gaps.add(edit self, lapse: Lapse) {
 
   if @all.size == most_gaps { _ = @all.remove(0) }
   @all.push(Gap { start: lapse.start, end: lapse.end })
+}
+
+pub inline fn Gaps.latest(self) -> Gap? { @all.last() }
+
+pub fn Gaps.last_before(self, frame: Int) -> Gap? { @all.last_where(gap => gap.start < frame) }
+
+// There was a force at this frame, beside the latest gap.
+pub fn Gaps.stir(edit self, frame: Frames) {
+  edit gap = @all.last() else return
+  if frame < gap.start { gap.was_moving = true }
+  (gap.stirred_at, gap.moved_until) = (max(gap.stirred_at, frame), max(gap.moved_until, gap.end))
+}
+
+// What may be a movement that a gap fell in, or the rest of one, ended at this frame.
+pub fn Gaps.carry_on(edit self, frame: Frames) {
+  edit gap = @all.last_where(each => each.start <= frame) else return
+  (gap.stirred_at, gap.moved_until) = (max(gap.stirred_at, frame), max(gap.moved_until, frame))
+}
+
+// Where the pause after a movement really began, given any others that gaps fell in. Each of those
+// has to have begun within `rest` of the one before. `next` is the start of a later one that was
+// seen.
+pub inline fn Gaps.still_since(self, end: Frames, rest: Size, next: Frames?) -> Frames {
+  claim result >= end
+
+  var since = end
+  for gap in @after(end) {
+    if next is some(start) and gap.is_stirred_by(start) { continue }
+    may_begin = gap.start - if gap.was_moving { longest_cycle } else { 0 }
+    if gap.stirred_at > end + gentle_end and may_begin <= since + rest {
+      since = max(since, gap.moved_until)
+    }
+  }
+
+  since
+}
+
+// The frame by which a movement that had begun at this one would have shown itself.
+pub inline fn Gaps.shown_by(self, frame: Int) -> Int {
+  @after(frame - first_look).last_where(gap => gap.start <= frame).map(gap => gap.end + first_look)
+    else frame
 }
 
 // Those that end after this frame.

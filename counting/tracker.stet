@@ -2,7 +2,7 @@
 import masks
 import ../signal/filter { Axis, Filter, Finding, Point, Time, Turn }
 import ../signal/frames { Frames, SampleRate, duration_of, frames_per_second, position_of }
-import ../signal/moves { Move, Trip, most_early, move_delay }
+import ../signal/moves { Heading, Move, Trip, most_early, move_delay }
 import ./arc_pairer { ArcPairer }
 import ./cues { Cue }
 import ./events { Event, Rest }
@@ -45,6 +45,12 @@ const most_lag = frames_per_second
 // A gap can hide a part of a turn, but can't make one up. A reading that sweeps this far, which is
 // about 60 degrees, is surely of a turn.
 const least_sure_sway = 1000
+
+// What's left of a movement that a gap fell in begins within this long of it.
+const longest_remainder = 4 * frames_per_second
+
+// A gap loses track of a set's moves, and it can take this long to pick them up again.
+const longest_recovery = 18 * frames_per_second
 
 pub type Tracker {
   pub readonly rate: SampleRate,
@@ -144,6 +150,7 @@ pub inline fn Tracker.add(edit self, finding: Finding) {
       @busy_until = max(@busy_until, now)
     }
     :lapse(lapse, _) => @trail.gaps.add(lapse)
+    :stirred(heading, _) => @add_stir(heading, max(0, now))
   }
 
   @outbox.date(now)
@@ -256,7 +263,11 @@ fn Tracker.add_move(edit self, found: Move) {
   }
 
   if edit @sieve is some(sieve) and not sieve.passes_move(move, @trail) { return }
-  if @trail.gaps.cut(move.start, move.end) { return }
+  if @trail.gaps.latest() is not none {
+    @pass_gap(move)
+    if @trail.gaps.cut(move.start, move.end) { return }
+  }
+
   for axis in Axis.all {
     if move.millimeters[Int(axis)] == 0 { continue }
     for outward in Outward.all {
@@ -264,6 +275,28 @@ fn Tracker.add_move(edit self, found: Move) {
       outcome = @move_pairers[Int(axis)][Int(outward)].add(move) else continue
       @add_outcome(axis, :distance, outward, outcome)
     }
+  }
+}
+
+// A movement that a gap fell in can't count, but it's no pause either.
+fn Tracker.pass_gap(edit self, move: Move) {
+  gap = @trail.gaps.last_before(move.end) else return
+  if gap.end <= @opener.announced_until or move.start >= gap.end + longest_remainder { return }
+  if @set is some(set) {
+    was_out = @under_way(set) is some((out, _)) and out.start < gap.start and @is_in_time(set, out)
+    is_in_time = was_out or move.start <= @latest_start(set)
+    if move.millimeters[Int(set.usual.axis)] == 0 or not is_in_time { return }
+  }
+
+  @trail.gaps.carry_on(move.end)
+}
+
+fn Tracker.add_stir(edit self, heading: Heading, now: Frames) {
+  is_other = @set is some(set)
+    and set.usual.gauge is :distance
+    and (set.usual.axis is :vertical) != (heading is :vertical)
+  if not is_other and @sieve?.passes_under_way(heading, now, @trail) != false {
+    @trail.gaps.stir(now)
   }
 }
 
@@ -279,7 +312,12 @@ fn Tracker.add_outcome(edit self, axis: Axis, gauge: Gauge, outward: Outward, ou
   if @cue is not :anything and not @wants_outcome(gauge, outcome) { return }
   match outcome {
     :returned(cycle) if @may_be_tremor(gauge, cycle.out) and @may_be_tremor(gauge, cycle.back) => {}
-    :returned(cycle) if @may_be_beat(cycle) or @is_spoiled(cycle) => {}
+    :returned(cycle) if @may_be_beat(cycle) => {}
+    :returned(cycle) if @is_spoiled(cycle) => if @set is some(set)
+        and set.is_on(axis, gauge, outward)
+        and set.is_continued_by(cycle.out) {
+      @trail.gaps.carry_on(cycle.back.end)
+    }
     :unreturned(leg) if @may_be_tremor(gauge, leg) => {}
     :returned(cycle) => @add_cycle(outward, cycle)
     :unreturned(leg) => if edit @set is some(set)
@@ -457,7 +495,12 @@ spec fn Tracker.sets_in_hand(self) -> Int { Int(@set is not none) + Int(not @ope
 fn Tracker.latest_start(self, set: OpenSet) -> Int {
   busy_until = if set.usual.gauge is :distance { @busy_until } else { set.last_chance() else 0 }
   is_followed = @rest_frames > longest_wait and @next_opening() is not none
-  max(set.end + if is_followed { longest_wait } else { @rest_frames }, busy_until)
+  since = @trail.gaps.still_since(
+    set.end,
+    @rest_frames,
+    next: @under_way(set).map(((out, _)) => out.start),
+  )
+  max(since + if is_followed { longest_wait } else { @rest_frames }, busy_until)
 }
 
 // A repetition that set off in time gets a chance to come back.
@@ -472,7 +515,21 @@ fn Tracker.deadline(self, set: OpenSet) -> Int {
   }
 
   // A turn is no stroke until it stops, so one that began in time may yet be the set's.
-  latest + if set.usual.is_turn() and @is_turning_since(latest) { longest_cycle } else { delay }
+  if set.usual.is_turn() and @is_turning_since(latest) { return latest + longest_cycle }
+  @shown_by(set, latest) + delay
+}
+
+// The frame by which a movement that set off in time would have shown, in spite of any gap.
+fn Tracker.shown_by(self, set: OpenSet, latest: Int) -> Int {
+  gap = @trail.gaps.latest() else return latest
+  if @under_way(set) is some((out, _)) and out.start > latest and set.is_continued_by(out) {
+    return latest
+  }
+
+  // A move that isn't being followed only shows once it has ended. A short rest leaves no time for
+  // that.
+  is_unfollowed = set.usual.gauge is :distance and gap.end > set.end - longest_recovery
+  @trail.gaps.shown_by(latest) + if is_unfollowed { max(0, longest_wait - @rest_frames) } else { 0 }
 }
 
 fn Tracker.is_in_time(self, set: OpenSet, out: Leg) -> Bool {

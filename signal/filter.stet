@@ -64,13 +64,18 @@ pub type Time = Int where -trend_span <= it <= most_frames
 
 // A move is only found some time after its end, so it comes with the frame at which it was. One
 // that's being followed is also `under_way` at each step until then. A `lapse` comes before
-// anything that it could have changed.
-pub type Finding = turn(Turn) | move(Move, Time) | under_way(Heading, Time) | lapse(Lapse, Time)
+// anything that it could have changed, and `stirred` is a force just before or after a gap.
+pub type Finding =
+  | turn(Turn)
+  | move(Move, Time)
+  | under_way(Heading, Time)
+  | lapse(Lapse, Time)
+  | stirred(Heading, Time)
 
 pub fn Finding.frame(self) -> Time {
   match self {
     :turn(turn) => turn.point.frame
-    :move(_, now) | :under_way(_, now) | :lapse(_, now) => now
+    :move(_, now) | :under_way(_, now) | :lapse(_, now) | :stirred(_, now) => now
   }
 }
 
@@ -315,6 +320,7 @@ inline fn Filter.visit_findings(edit self, turns: u64, end: Slot, visit: fn(Find
         :settled(move) => visit(:move(move, now))
         :under_way(heading) => visit(:under_way(heading, now))
         :lapse(lapse) => visit(:lapse(lapse, now))
+        :stirred(heading) => visit(:stirred(heading, now))
       }
     },
   )

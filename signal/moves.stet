@@ -56,6 +56,9 @@ const frame_lag = 9
 const most_run_on = 3
 const most_run_up = 2
 
+// The readings this many steps from a gap have none of its frames in them.
+const clear_steps = 3
+
 // That's 1,000 km, which no wrist comes near. Only a reckoning that had run wild could.
 pub const most_measure = 1_000_000_000
 
@@ -81,8 +84,8 @@ pub data Move {
 } where start <= end
 
 // A move that's being followed is `under_way` at each step until it's settled. A `lapse` comes just
-// before the steps that describe it.
-pub type Progress = settled(Move) | under_way(Heading) | lapse(Lapse)
+// before the steps that describe it, and `stirred` is a force just before or after a gap.
+pub type Progress = settled(Move) | under_way(Heading) | lapse(Lapse) | stirred(Heading)
 pub type Heading = vertical | level
 
 pub type MoveFinder {
@@ -149,7 +152,7 @@ simd fn MoveFinder.search(
       @posture.add(edit @history, min(@history.steps - before.steps, longest_batch))
     } else {
       step_near_lapses(edit @lapses, edit @posture, edit @history, edit @lifts, edit @level)
-      visit_lapses(@lapses, before.steps, progress => visit(progress, before.steps))
+      visit_lapses(edit @lapses, @posture, progress => visit(progress, before.steps))
     }
 
     from: ProofOnly<Size> = proof_only(before.steps)
@@ -227,14 +230,26 @@ fn step_near_lapses(
 
     if lapse.extent is :outage and step == end - 1 { posture.doubt() }
   }
-
-  lapses.retain(lapse => step < steps_of(lapse).1)
 }
 
-fn visit_lapses(lapses: [Lapse], step: Size, visit: fn(Progress)) {
+// Visits what the latest step shows of each lapse, and forgets those that are past.
+fn visit_lapses(edit lapses: List<Lapse>, posture: Posture, visit: fn(Progress)) {
+  step = posture.steps - 1
   for lapse in lapses {
-    if step == steps_of(lapse).0 - most_run_up { visit(:lapse(lapse)) }
+    (first, end) = steps_of(lapse)
+    is_before = step == first - clear_steps + 1
+    if is_before { visit(:lapse(lapse)) }
+
+    // It takes two steps to tell, since the middle of a move has no force.
+    if (is_before and lapse.extent is :gap)
+        or (step == end + clear_steps and lapse.extent is not :slip) {
+      steps: u64 = if is_before { 0b011 << 61 } else { 0b110 << 61 }
+      if posture.lifts().bits & steps != 0 { visit(:stirred(:vertical)) }
+      if posture.pushes().bits & steps != 0 { visit(:stirred(:level)) }
+    }
   }
+
+  lapses.retain(lapse => step < steps_of(lapse).1 + clear_steps)
 }
 
 fn follow_knock(

@@ -5,15 +5,56 @@ import ../simulation/wrist { Wrist }
 import ./exercises { Exercise, go, perform }
 import ./guided { any_gait, any_routine, only }
 import ./helpers { events_of, partials, repetitions, slowings, tallies }
-import ./radio { Loss, each_exercise, each_set_of_ten, events_with }
+import ./radio {
+  Loss, check_carried_on, each_exercise, each_two_fives, each_set_of_ten, events_with,
+}
 import ./survey { check, misses }
 
 test "a repetition that a loss falls in isn't a partial, or a sign of slowing" {
   set_time_limit(300s)
   (wrist, count) = (each_set_of_ten(), each(11, 30, 60, 100))
   for at in 880..1055 by 3 {
-    events = events_with(wrist, [Loss { at, count }], options: Options { least_rest: 15s })
+    events = events_with(wrist, [Loss { at, count }, Loss { at: at + 175, count }])
     expect partials(events) == [] and slowings(events) == [] and repetitions(events).size <= 10
+  }
+}
+
+test "the set carries on, and the repetitions on either side count" {
+  set_time_limit(300s)
+  var (wrist, exercise) = each_exercise()
+  performed = perform(edit wrist, exercise, 8)
+  wrist.rest(2.0)
+  (count, options) = (each(11, 30, 60, 100), Options { least_rest: each(3s, 6s) })
+  for at in 850..1025 by 3 {
+    expect check_carried_on(wrist, performed, [Loss { at, count }], options) succeeds
+  }
+}
+
+test "so it does for anyone" {
+  set_time_limit(300s)
+  expect misses(try_a_gap_in_a_set, people: 1500) == [
+    19, 31, 53, 162, 175, 248, 299, 339, 453, 524, 537, 598, 599, 600, 615, 672, 752, 772, 809, 907,
+    1069, 1102, 1218, 1220, 1302, 1399, 1438,
+  ]
+}
+
+fn try_a_gap_in_a_set(seed: Int) {
+  var rng = random.stream(seed, 5)
+  routine = any_routine(seed, edit rng)
+  var wrist = routine.anyone(seed)
+  performed = perform(edit wrist, routine.exercise, 9)
+  wrist.rest(3.0)
+  at = rng.between(performed[3].start, performed[8].end)
+  check_carried_on(wrist, performed, [
+    Loss { at, count: rng.between(wrist.rate / 5 + 1, 2 * wrist.rate) },
+  ])
+}
+
+test "a loss in a rest doesn't join the sets on either side" {
+  set_time_limit(300s)
+  (wrist, count) = (each_two_fives(apart: 7.0), each(11, 50, 100))
+  for at in 1025..=1415 - count by 5 {
+    expect tallies(events_with(wrist, [Loss { at, count }])) == [(5, 0), (5, 0)]
   }
 }
 

@@ -2,9 +2,10 @@
 import random
 import reps { Counter, Cue, Event, Options, Sample }
 import ../simulation/wrist { Wrist }
-import ./exercises { Exercise, perform }
+import ./exercises { Exercise, Performed, perform }
 import ./guided { Plan, Routine, any_routine, curl, each_style, row, squat }
-import ./helpers { repetitions }
+import ./helpers { events_of, repetitions, starts, tallies }
+import ./survey { check }
 
 // So many samples of a recording are never given, from this position on.
 pub data Loss { at: Int, count: Int }
@@ -107,6 +108,31 @@ pub fn any_unhurried(seed: Int, edit rng: random.Rng) -> Routine {
   routine.exercise.out = max(1.0, routine.exercise.out)
   routine.exercise.back = max(1.0, routine.exercise.back)
   routine
+}
+
+// There's one set, with no partial, and it has each repetition that no loss fell in.
+pub fn check_carried_on(
+  wrist: Wrist,
+  performed: [Performed],
+  losses: [Loss],
+  options: Options = Options {},
+) {
+  (events, whole) = (events_with(wrist, losses, options: options), events_of(wrist, options))
+  if tallies(whole) != [(performed.size, 0)] { return }
+  check(tallies(events) is [(count, 0)] and count <= performed.size, "one set and no partial")
+  check(starts(events)[0].first_move == starts(whole)[0].first_move, "the right way up")
+  for index, wanted in repetitions(whole) {
+    Performed { start, end, .. } = performed[index]
+    is_counted = repetitions(events).any(found => {
+      (found.start - wanted.start).abs() < wrist.rate
+        and (found.end - wanted.end).abs() < wrist.rate
+    })
+
+    check(
+      is_counted or losses.any(loss => loss.at < end and loss.end() > start),
+      "the other repetitions",
+    )
+  }
 }
 
 // Whether both have the same repetitions, to within this many samples.

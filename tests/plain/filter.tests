@@ -7,7 +7,7 @@
 import reps
 import ./bridge { Lapse }
 import ./frames { Frame }
-import ./moves { Heading, Move, MoveFinder }
+import ./moves { Heading, Move, MoveFinder, steps_of }
 import ./spans { frames_per_step }
 
 pub type Axis = reps.Axis
@@ -36,7 +36,12 @@ pub data Turn { point: Point, trends: Trends }
 
 // A move is only found some time after its end, so it comes with the frame at which it was. One
 // that's being followed is also `under_way` at each step until then.
-pub type Finding = turn(Turn) | move(Move, Int) | under_way(Heading, Int) | lapse(Lapse, Int)
+pub type Finding =
+  | turn(Turn)
+  | move(Move, Int)
+  | under_way(Heading, Int)
+  | lapse(Lapse, Int)
+  | stirred(Heading, Int)
 
 // A frame is part of a knock if it's this far from the median of 5 frames around it, 2 apart.
 const least_knock: F32 = 200.0
@@ -138,8 +143,10 @@ pub fn Filter.flush(edit self, visit: fn(Finding)) {
     if frame % frames_per_step == 0 {
       reading = [@smoothed[0][slot], @smoothed[1][slot], @smoothed[2][slot]]
       now = frame - trend_span / 2
-      for lapse in @moves.lapses_ahead() { visit(:lapse(lapse, now)) }
-      @moves.add(reading, @clipped_at(slot), move => visit(:move(move, now)))
+      var moves = List<Move>()
+      @moves.add(reading, @clipped_at(slot), move => moves.push(move))
+      @visit_lapses(now, visit)
+      for move in moves { visit(:move(move, now)) }
       for heading in Heading.all {
         if @moves.is_under_way(heading) { visit(:under_way(heading, now)) }
       }
@@ -155,6 +162,23 @@ pub fn Filter.flush(edit self, visit: fn(Finding)) {
 
   @frames_done += @filled - @done
   @done = @filled
+}
+
+// A lapse is visited two steps ahead. So are any forces in the two steps before a gap's are seen,
+// and those in the two after.
+fn Filter.visit_lapses(self, now: Int, visit: fn(Finding)) {
+  step = @moves.latest_step()
+  for lapse in @moves.lapses {
+    (first, end) = steps_of(lapse)
+    if step == first - 2 { visit(:lapse(lapse, now)) }
+    for heading in Heading.all {
+      was_moving =
+        lapse.extent is :gap and step == first - 2 and @moves.had_force(heading, first - 4)
+      is_moving =
+        lapse.extent is not :slip and step == end + 3 and @moves.had_force(heading, end + 2)
+      if was_moving or is_moving { visit(:stirred(heading, now)) }
+    }
+  }
 }
 
 // What was dropped as a knock from the two frames at the middle of a slot's smoothed reading.

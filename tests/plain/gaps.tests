@@ -2,7 +2,14 @@
 import ./bridge { Lapse }
 import ./pairing { Cycle }
 
-pub data Gap { start: Int, end: Int }
+pub data Gap {
+  start: Int,
+  end: Int,
+  was_moving: Bool = false,
+  // The latest sign of a movement that it fell in, and how long that movement may have gone on.
+  stirred_at: Int = 0,
+  moved_until: Int = 0,
+}
 
 pub data Gaps { all: List<Gap> = [], slipped_until: Int = 0, crowded_until: Int = 0 }
 
@@ -13,6 +20,41 @@ pub fn Gaps.add(edit self, lapse: Lapse) {
   } else {
     @all = @all.last_items(127) + [Gap { start: lapse.start, end: lapse.end }]
   }
+}
+
+pub fn Gaps.latest(self) -> Gap? { @all.last() }
+
+pub fn Gaps.last_before(self, frame: Int) -> Gap? { @all.last_where(gap => gap.start < frame) }
+
+pub fn Gaps.stir(edit self, frame: Int) {
+  edit gap = @all.last() else return
+  gap.was_moving = gap.was_moving or frame < gap.start
+  gap.stirred_at = max(gap.stirred_at, frame)
+  gap.moved_until = max(gap.moved_until, gap.end)
+}
+
+pub fn Gaps.carry_on(edit self, frame: Int) {
+  edit gap = @all.last_where(each => each.start <= frame) else return
+  gap.stirred_at = max(gap.stirred_at, frame)
+  gap.moved_until = max(gap.moved_until, frame)
+}
+
+// Where the pause after a movement really began, given any others that gaps fell in. `next` is the
+// start of a later one that was seen.
+pub fn Gaps.still_since(self, end: Int, rest: Int, next: Int?) -> Int {
+  var since = end
+  for gap in @all.filter(gap => gap.end > end and gap.stirred_at > end + 10) {
+    is_in_time = gap.start - since <= rest + if gap.was_moving { 300 } else { 0 }
+    is_next = not gap.was_moving and next is some(start) and 0 <= start - gap.end <= 13
+    if is_in_time and not is_next { since = max(since, gap.moved_until) }
+  }
+
+  since
+}
+
+// The frame by which a movement that had begun at this one would have shown itself.
+pub fn Gaps.shown_by(self, frame: Int) -> Int {
+  @all.filter(gap => gap.start <= frame).map(gap => max(frame, gap.end + 8)).max() else frame
 }
 
 // Whether a gap surely fell in a movement that was seen between these frames.

@@ -76,7 +76,7 @@ pub type MoveFinder {
   lifts: Search<1> = Search<1> {},
   level: Search<3> = Search<3> {},
   latest: [F32; 3] = [0.0; 3],
-  lapses: List<Lapse> = [],
+  pub readonly lapses: List<Lapse> = [],
 }
 
 pub fn MoveFinder.new() -> MoveFinder { MoveFinder {} }
@@ -86,7 +86,7 @@ pub fn MoveFinder.new() -> MoveFinder { MoveFinder {} }
 pub inline fn MoveFinder.add(edit self, given: [F32; 3], clipped: [F32; 3], visit: fn(Move)) {
   step = @level.spans.steps
   var reading = given, length = square_of(given).sqrt()
-  @lapses.retain(lapse => step <= steps_of(lapse).1)
+  @lapses.retain(lapse => step <= steps_of(lapse).1 + 3)
   for lapse in copy @lapses {
     @lifts.pass(lapse)
     @level.pass(lapse)
@@ -119,13 +119,16 @@ pub inline fn MoveFinder.add(edit self, given: [F32; 3], clipped: [F32; 3], visi
 
 pub fn MoveFinder.expect_lapse(edit self, lapse: Lapse) { @lapses.push(lapse) }
 
-// The lapses that begin two steps after the next.
-pub fn MoveFinder.lapses_ahead(self) -> List<Lapse> {
-  @lapses.filter(lapse => steps_of(lapse).0 == @level.spans.steps + 2)
+pub fn MoveFinder.latest_step(self) -> Int { @level.spans.steps - 1 }
+
+// Whether there was a force at this step or the next.
+pub fn MoveFinder.had_force(self, heading: Heading, step: Int) -> Bool {
+  forces = if heading is :vertical { @lifts.forces } else { @level.forces }
+  forces.last_items(4).any(at => at == step or at == step + 1)
 }
 
 // The first step that describes a lapse, and the first after it.
-fn steps_of(lapse: Lapse) -> (Int, Int) { ((lapse.start + 9) / 2, (lapse.end + 9) / 2) }
+pub fn steps_of(lapse: Lapse) -> (Int, Int) { ((lapse.start + 9) / 2, (lapse.end + 9) / 2) }
 
 pub type Heading = vertical | level
 
@@ -138,14 +141,14 @@ pub inline fn MoveFinder.is_under_way(self, heading: Heading) -> Bool {
 inline fn MoveFinder.notice(edit self, reading: [F32; 3], length: F32) {
   now = @level.spans.steps
   rest = @level.rest.reading
-  if (length - @lifts.rest.reading[0]).abs() > least_force { @lifts.last_force = now }
+  if (length - @lifts.rest.reading[0]).abs() > least_force { @lifts.forces.push(now) }
 
   // These are the squares of the reading's parts along gravity and across it, times gravity's.
   var along: F32 = 0.0
   for axis in 0..3 { along += reading[axis] * rest[axis] }
   along *= along
   across = square_of(reading) * square_of(rest) - along
-  if across > least_force * least_force * square_of(rest) { @level.last_force = now }
+  if across > least_force * least_force * square_of(rest) { @level.forces.push(now) }
 
   distance = square_between(reading, rest)
   if distance > new_posture * new_posture {
@@ -214,8 +217,8 @@ type Search<n> {
   // The mean square of a still reading's error, on each axis. It begins at the worst that's usual.
   noise: F32 = 8.0,
   best: Candidate<n>? = none,
-  // The steps of the latest force, the latest wide turn and the end of the latest fit.
-  last_force: Int = 0,
+  // The steps of each force, the latest wide turn and the end of the latest fit.
+  forces: List<Int> = [],
   last_turn: Int = 0,
   last_end: Int = lag,
   last_bend: F32 = 0.0,
@@ -265,7 +268,7 @@ inline fn Search.add(edit self, reading: [F32; n], clipped: [F32; n]) {
 inline fn Search.better_fit(edit self) -> Fit<n>? {
   now = @spans.steps
   room = now - max(@last_end, @last_turn)
-  if now - @last_force > longest_easing or room <= patience { return none }
+  if now - (@forces.last() else 0) > longest_easing or room <= patience { return none }
 
   usual = @usual_at(now) else 0.0
   @spans.best_fit(Expected {
