@@ -1,7 +1,8 @@
 // Remembers where too many samples were lost to tell what the wrist did.
 import ../signal/bridge { Lapse }
+import ../signal/filter { Axis }
 import ../signal/frames { Frames }
-import ./pairing { Cycle, longest_cycle }
+import ./pairing { Cycle, Leg, Outward, longest_cycle }
 
 // That's more than an opening is likely to outlast.
 const most_gaps = 128
@@ -26,11 +27,15 @@ const gentle_end = 10
 // It takes this many frames to see whether the wrist is moving after a gap.
 const first_look = 8
 
+// Two moves that begin within this many frames may be of one movement.
+const longest_half = 100
+
 pub data Gap {
   start: Frames,
   end: Frames,
-  // Whether the wrist was moving just before it.
+  // Whether the wrist was moving just before it, and just after.
   was_moving: Bool = false,
+  is_moving: Bool = false,
   // The latest sign of a movement that it fell in, and how long that movement may have gone on.
   stirred_at: Frames = 0,
   moved_until: Frames = 0,
@@ -47,6 +52,8 @@ pub type Gaps {
   // The end of the latest slip, and of the latest that came soon after another.
   slipped_until: Frames = 0,
   crowded_until: Frames = 0,
+  // For each axis, the first straight move that a recent gap left unpaired.
+  pub readonly unpaired: [(Outward, Leg)?; 4] = [none; 4],
 }
   claim @all.size <= most_gaps
 
@@ -73,7 +80,7 @@ pub fn Gaps.last_before(self, frame: Int) -> Gap? { @all.last_where(gap => gap.s
 // There was a force at this frame, beside the latest gap.
 pub fn Gaps.stir(edit self, frame: Frames) {
   edit gap = @all.last() else return
-  if frame < gap.start { gap.was_moving = true }
+  if frame < gap.start { gap.was_moving = true } else { gap.is_moving = true }
   (gap.stirred_at, gap.moved_until) = (max(gap.stirred_at, frame), max(gap.moved_until, gap.end))
 }
 
@@ -81,6 +88,22 @@ pub fn Gaps.stir(edit self, frame: Frames) {
 pub fn Gaps.carry_on(edit self, frame: Frames) {
   edit gap = @all.last_where(each => each.start <= frame) else return
   (gap.stirred_at, gap.moved_until) = (max(gap.stirred_at, frame), max(gap.moved_until, frame))
+}
+
+pub fn Gaps.note_unpaired(edit self, axis: Axis, outward: Outward, out: Leg) {
+  is_later = @unpaired[Int(axis)] is some((_, first))
+    and 0 <= out.start - first.start < longest_half
+    and first.swing * 3 > out.swing
+  if not is_later { @unpaired[Int(axis)] = (outward, out) }
+}
+
+// A gap that ended within so many frames of a set's start, and may have hidden its first move. The
+// movement that ended at `since` wasn't that.
+pub fn Gaps.hiding(self, start: Frames, within: Frames, since: Frames) -> Gap? {
+  @after(start - within - 1).last_where(gap => {
+    gap.start <= start + blur
+      and (gap.is_moving or (gap.was_moving and gap.start > since + gentle_end + blur))
+  })
 }
 
 // Where the pause after a movement really began, given any others that gaps fell in. Each of those

@@ -3,8 +3,9 @@
 import ../signal/filter { Axis }
 import ../signal/frames { Frames, frames_per_second }
 import ../signal/moves { Measure, most_measure }
+import ./gaps { Gaps }
 import ./options { OpeningRepetitions }
-import ./pairing { Cycle, Gauge, Outward, lift_distance, stroke_gauge, tilt_between }
+import ./pairing { Cycle, Gauge, Outward, lift_distance, longest_cycle, stroke_gauge, tilt_between }
 import ./usual {
   Usual, Verdict, is_jolt, least_distance, most_straight_sway, median_by, stays_far_enough,
 }
@@ -42,6 +43,10 @@ const longest_lead = 3 * frames_per_second
 
 // About this many of the quickest cycles fit in a set's wait for the last one to end.
 const most_waiting = 7
+
+// A gap can hide straight moves that make this many cycles of strokes, within this long of it.
+const most_hidden = 5
+const longest_hiding = 6 * frames_per_second
 
 pub data Movement { cycle: Cycle, is_full: Bool }
 
@@ -173,7 +178,7 @@ pub fn Opener.new(needed: OpeningRepetitions, rest_frames: Frames) -> Opener {
   Opener { needed, rest_frames, chains: strokes + moves }
 }
 
-pub fn Opener.add(edit self, outward: Outward, cycle: Cycle) {
+pub fn Opener.add(edit self, outward: Outward, cycle: Cycle, gaps: Gaps) {
   proved require cycle.out.start >= @announced_until
 
   if not could_be_exercise(cycle) { return }
@@ -181,7 +186,7 @@ pub fn Opener.add(edit self, outward: Outward, cycle: Cycle) {
   if cycle.gauge is not :distance { @latest_end = cycle.back.end }
 
   index = index_of(cycle.axis, cycle.gauge, outward)
-  @chains[index].add(cycle, @needed, @rest_frames, edit @spare)
+  @chains[index].add(cycle, @needed, @rest_frames, gaps, edit @spare)
 
   bit = u16(1) << index
   @used |= bit
@@ -198,6 +203,7 @@ inline fn Chain.add(
   cycle: Cycle,
   needed: OpeningRepetitions,
   rest_frames: Frames,
+  gaps: Gaps,
   edit spare: List<Cycle>,
 ) {
   proved require is_substantial(cycle)
@@ -205,8 +211,17 @@ inline fn Chain.add(
   claim every kept in @cycles { kept == cycle or (old @cycles).has(kept) }
 
   // A pairer's cycles don't overlap. Testing that here means that no count has to rest on it.
-  if @cycles.last() is some(last) and not (0 <= cycle.out.start - last.back.end <= rest_frames) {
+  if @cycles.last() is some(last)
+      and (cycle.out.start < last.back.end
+        or pause_after(last, cycle.out.start, rest_frames, gaps) > rest_frames) {
     @clear()
+  }
+
+  // A turn that a gap has changed mustn't stand between the others.
+  if gaps.cut(cycle.out.start, cycle.back.end)
+      and @streak is [newest, ..]
+      and not are_alike(cycle, newest) {
+    return
   }
 
   // There's room for an uneven opening, after all that fits in the wait for the last set to end.
@@ -258,14 +273,14 @@ pub fn Opener.refuse(edit self, opening: Opening) {
 }
 
 // Forgets the cycles that began before this frame, and keeps the rest.
-pub fn Opener.forget_before(edit self, frame: Frames) {
+pub fn Opener.forget_before(edit self, frame: Frames, gaps: Gaps) {
   claim @announced_until == max(frame, old @announced_until)
 
   (chains, start, end) = (copy @chains, @latest_start, @latest_end)
   @mark_announced(max(frame, @announced_until))
   for chain in chains {
     for cycle in chain.cycles {
-      if cycle.out.start >= @announced_until { @add(chain.outward, cycle) }
+      if cycle.out.start >= @announced_until { @add(chain.outward, cycle, gaps) }
     }
   }
 
@@ -277,7 +292,7 @@ fn Chain.clear(edit self) {
   @streak.clear()
 }
 
-pub fn Opener.opening(self) -> Opening? {
+pub fn Opener.opening(self, gaps: Gaps) -> Opening? {
   claim if result is some(opening) { opening.start() >= @announced_until and not @is_empty() }
 
   claim if result is some(opening) { opening.movements.count(each => each.is_full) >= @needed }
@@ -286,21 +301,32 @@ pub fn Opener.opening(self) -> Opening? {
   claim if @chains.all(chain => chain.cycles.size <= 1) { result is none }
 
   if @long == 0 { return none }
-  live = @those_of(@used, chain => @is_live(chain))
+  live = @those_of(@used, chain => @is_live(chain, gaps))
   straight = @those_of(live & ~stroke_chains, Chain.is_straight)
   by_strokes = @clearest_opening(live & stroke_chains) else return @clearest_opening(straight)
 
   // A straight move makes strokes too, which end sooner. But they miss a slow move and misread a
   // level one, so if the same movement has been seen as straight moves, the set waits for those.
-  if @those_of(straight, chain => chain.covers(by_strokes)) != 0 {
+  if @those_of(straight, chain => chain.covers(by_strokes, gaps, @announced_until)) != 0 {
     @clearest_opening(straight)
   } else {
     by_strokes
   }
 }
 
+// Whether the other direction began first, and is only behind because a gap fell in its movements.
+pub fn Opener.is_overtaking(self, opening: Opening, gaps: Gaps) -> Bool {
+  if gaps.latest() is none { return false }
+  other = @chains[index_of(opening.usual.axis, opening.usual.gauge, opening.outward) ^ 1]
+  other.cycles.any(cycle => {
+    cycle.out.start + cycle.out.end < 2 * opening.start()
+      and opening.usual.judge(cycle) is :full
+      and gaps.cut(cycle.out.start, opening.last_cycle().back.end)
+  })
+}
+
 // The opening that these turns would make, if they were all that one axis had seen.
-pub fn Opener.opening_of(self, cycles: [Cycle], outward: Outward) -> Opening? {
+pub fn Opener.opening_of(self, cycles: [Cycle], outward: Outward, gaps: Gaps) -> Opening? {
   claim if result is some(opening) { opening.start() >= @announced_until }
 
   claim if result is some(opening) { opening.movements.count(each => each.is_full) >= @needed }
@@ -311,7 +337,7 @@ pub fn Opener.opening_of(self, cycles: [Cycle], outward: Outward) -> Opening? {
     invariant every kept in chain.cycles { kept.out.start >= @announced_until }
 
     if cycle.out.start >= @announced_until and could_be_exercise(cycle) {
-      chain.add(cycle, @needed, @rest_frames, edit spare)
+      chain.add(cycle, @needed, @rest_frames, gaps, edit spare)
     }
   }
 
@@ -410,12 +436,17 @@ fn Opener.latest_true_start(self, ready: ChainSet) -> Int {
   Int.max_value()
 }
 
-fn Opener.is_live(self, chain: Chain) -> Bool {
+fn Opener.is_live(self, chain: Chain, gaps: Gaps) -> Bool {
   newest = chain.streak.first() else return false
 
   // A straight move is found late, so its chain may still be about to see the latest cycle.
   now = if chain.gauge is :distance { @latest_start } else { @latest_end }
-  now - newest.back.end <= @rest_frames
+  pause_after(newest, now, @rest_frames, gaps) <= @rest_frames
+}
+
+// How long the wrist had paused by this frame, since a cycle and any movements that gaps fell in.
+inline fn pause_after(cycle: Cycle, now: Frames, rest_frames: Frames, gaps: Gaps) -> Int {
+  now - gaps.still_since(cycle.back.end, rest_frames + longest_cycle, next: none)
 }
 
 // Whether its axis can be trusted to show where a set begins. A brisk turn that doesn't read as
@@ -535,8 +566,14 @@ fn Chain.is_straight(self) -> Bool {
 }
 
 // Whether this chain saw the opening from its first movement, and has missed none but the latest.
-fn Chain.covers(self, opening: Opening) -> Bool {
+fn Chain.covers(self, opening: Opening, gaps: Gaps, since: Frames) -> Bool {
   proved require @cycles.size > 0
+
+  // A gap hides more of the moves than of the strokes.
+  if opening.movements.size <= 2 * @cycles.size + most_hidden
+      and gaps.cut(max(since, opening.start() - longest_hiding), opening.last_cycle().back.end) {
+    return true
+  }
 
   earlier = opening.movements.count(movement => movement.is_full) - 1
 

@@ -2,8 +2,8 @@ import ./made_up { cycle_at }
 
 fn opening_after(cycles: [Cycle]) -> Opening? {
   var opener = Opener(needed: 3, rest_frames: 150)
-  for cycle in cycles { opener.add(:rising, cycle) }
-  opener.opening()
+  for cycle in cycles { opener.add(:rising, cycle, Gaps()) }
+  opener.opening(Gaps())
 }
 
 // How many cycles a set opens with, after these swings in a row.
@@ -39,15 +39,15 @@ test "the clearest axis is chosen, even if it finishes last" {
 
 test "a set doesn't wait for the other direction of its own axis" {
   var opener = Opener(needed: 3, rest_frames: 150)
-  for start in [25, 75] { opener.add(:falling, cycle_at(start, 1100)) }
-  for start in [0, 50, 100] { opener.add(:rising, cycle_at(start, 1000)) }
-  expect opener.opening()?.outward == :rising
+  for start in [25, 75] { opener.add(:falling, cycle_at(start, 1100), Gaps()) }
+  for start in [0, 50, 100] { opener.add(:rising, cycle_at(start, 1000), Gaps()) }
+  expect opener.opening(Gaps())?.outward == :rising
 }
 
 test "endless fidgeting needs no more memory" {
   var opener = Opener(needed: 3, rest_frames: 150)
   for i in 0..200 {
-    opener.add(:rising, cycle_at(50 * i, [300, 600, 1200][i % 3]))
+    opener.add(:rising, cycle_at(50 * i, [300, 600, 1200][i % 3]), Gaps())
   }
 
   expect opener.chains[0].cycles.size == 17
@@ -56,7 +56,7 @@ test "endless fidgeting needs no more memory" {
 test "nor does it with the longest rest" {
   var opener = Opener(needed: 3, rest_frames: 90_000)
   for i in 0..200 {
-    opener.add(:rising, cycle_at(50 * i, [300, 600, 1200][i % 3]))
+    opener.add(:rising, cycle_at(50 * i, [300, 600, 1200][i % 3]), Gaps())
   }
 
   expect opener.chains[0].cycles.size == 17

@@ -45,14 +45,16 @@ pub fn retrace(seen: Opening, opener: Opener, trail: Trail, has_ended: Bool) -> 
   for step in trail.steps(rest.frame, Int.max_value()) {
     match pairer.add(Turn { point: step.to, trends: step.trends }, trail) else continue {
       :returned(cycle) => cycles.push(cycle)
-      :unreturned(_) => return :other
+      :unreturned(leg) => if not trail.gaps.cut(leg.start, step.to.frame) { return :other }
     }
   }
 
   if has_ended and pairer.finish(trail) is some(cycle) { cycles.push(cycle) }
   if cycles.is_empty() or are_flung(cycles, trail) { return :other }
 
-  var opening = opener.opening_of(cycles, seen.outward) else {
+  var opening = opener.opening_of(cycles, seen.outward, trail.gaps) else {
+    cut = cycles.count(cycle => trail.gaps.cut(cycle.out.start, cycle.back.end))
+    if cut > 0 and cycles.size - cut < 2 * opener.needed { return :too_few }
     full = cycles.count(cycle => cycle.swing() * 3 >= arc.span * 2)
     if full >= opener.needed or cycles.size > opener.needed { return :other }
     if pairer.under_way() is not none { return :under_way(pairer) }
@@ -61,6 +63,15 @@ pub fn retrace(seen: Opening, opener: Opener, trail: Trail, has_ended: Bool) -> 
   }
 
   if opening.usual.swing < least_span or not agree(opening, seen, arc) { return :other }
+
+  // A gap can hide from the arc that a turn got home, when the axis saw it.
+  first = seen.movements[0].cycle
+  if first.back.end < opening.start()
+      and not trail.gaps.cut(first.out.start, first.back.end)
+      and trail.gaps.cut(first.back.end, opening.start()) {
+    return :other
+  }
+
   home = Home.of(opening.cycles(), trail, rest) else return :other
   so_far = home.return_of(opening.last_cycle(), trail)
   last = so_far.whole(opening.last_cycle())

@@ -7,7 +7,7 @@ import ./arc_pairer { ArcPairer }
 import ./cues { Cue }
 import ./events { Event, Rest }
 import ./home { Home }
-import ./leftover { Leftover, Way }
+import ./leftover { Leftover, Way, left_by_gap }
 import ./open_set { OpenSet }
 import ./opening { Opener, Opening }
 import ./options { Options }
@@ -45,6 +45,10 @@ const most_lag = frames_per_second
 // A gap can hide a part of a turn, but can't make one up. A reading that sweeps this far, which is
 // about 60 degrees, is surely of a turn.
 const least_sure_sway = 1000
+
+// It can make a walk's swing seem slow, so one that's to open a named set has to be wider than
+// that.
+const least_named_sway = 1400
 
 // What's left of a movement that a gap fell in begins within this long of it.
 const longest_remainder = 4 * frames_per_second
@@ -292,6 +296,13 @@ fn Tracker.pass_gap(edit self, move: Move) {
 }
 
 fn Tracker.add_stir(edit self, heading: Heading, now: Frames) {
+  // Samples that resume in the middle of a movement may yet show its return.
+  if edit @leftover is some(leftover)
+      and @trail.gaps.latest() is some(gap)
+      and gap.end <= leftover.cued_at <= gap.end + 1 {
+    leftover.counted_until = @resting_since
+  }
+
   is_other = @set is some(set)
     and set.usual.gauge is :distance
     and (set.usual.axis is :vertical) != (heading is :vertical)
@@ -305,6 +316,7 @@ inline fn Tracker.drop_cut_move(edit self, axis: Axis, outward: Outward, next: M
   edit pairer = @move_pairers[Int(axis)][Int(outward)]
   if pairer.under_way() is some(out) and @trail.gaps.cut(out.start, next.end) {
     pairer = MovePairer(axis, outward)
+    @trail.gaps.note_unpaired(axis, outward, out)
   }
 }
 
@@ -372,8 +384,9 @@ fn Tracker.wants_outcome(self, gauge: Gauge, outcome: Outcome) -> Bool {
 }
 
 fn Tracker.is_spoiled(self, cycle: Cycle) -> Bool {
+  least = if @sieve is not none and @set is none { least_named_sway } else { least_sure_sway }
   @trail.gaps.cut(cycle.out.start, cycle.back.end)
-    and not (cycle.gauge is :tilt and cycle.out.sway >= least_sure_sway)
+    and not (cycle.gauge is :tilt and cycle.out.sway >= least)
 }
 
 fn Tracker.may_be_tremor(self, gauge: Gauge, leg: Leg) -> Bool {
@@ -566,14 +579,18 @@ fn Tracker.add_cycle(edit self, outward: Outward, cycle: Cycle) {
     return
   }
 
+  if @set is none and @trail.gaps.cut(cycle.out.start, cycle.back.end) {
+    @trail.gaps.carry_on(cycle.back.end)
+  }
+
   // The opener also listens during a set, in case another exercise follows it with no rest.
-  if not @is_dip(cycle) { @opener.add(outward, cycle) }
+  if not @is_dip(cycle) { @opener.add(outward, cycle, @trail.gaps) }
   if @set is none { @try_to_begin_set() } else if @has_changed_exercise() { @end_set() }
 }
 
 // The set that's ready to follow the open one.
 fn Tracker.next_opening(self) -> Opening? {
-  opening = try @opener.opening()
+  opening = try @opener.opening(@trail.gaps)
   if @sieve?.passes_opening(opening, @trail) == false { none } else { opening }
 }
 
@@ -594,7 +611,12 @@ fn Tracker.try_to_begin_set(edit self, has_ended: Bool = false) {
 
   if @waiting is not none { return }
   earlier = @retracing.take().map(((opening, _)) => opening)
-  opening = @opener.opening() else earlier else return
+  opening = @opener.opening(@trail.gaps) else earlier else return
+  if @opener.is_overtaking(opening, @trail.gaps) {
+    @opener.refuse(opening)
+    return
+  }
+
   match retrace(opening, @opener, @trail, has_ended) {
     :wide(retraced, home, pairer) => {
       @begin_set(retraced, home)
@@ -609,6 +631,11 @@ fn Tracker.try_to_begin_set(edit self, has_ended: Bool = false) {
 fn Tracker.begin_on_axis(edit self, opening: Opening) {
   proved require @set is none and @waiting is none and @retracing is none
   proved require may_begin(opening, @opener) and @cue is not :break
+
+  if left_by_gap(opening, @trail, @resting_since, @cued_at) is some(frame) {
+    @opener.forget_before(frame, @trail.gaps)
+    return
+  }
 
   if opening.usual.is_turn()
       and Home.of(opening.cycles(), @trail, @trail.rest_before(opening.start())) is some(home) {
@@ -635,12 +662,12 @@ fn Tracker.begin_set(edit self, opening: Opening, home: Home?) {
   proved require may_begin(opening, @opener) and @cue is not :break
 
   if @sieve?.passes_opening(opening, @trail) == false {
-    if @opener.opening() is some(seen) { @opener.refuse(seen) }
+    if @opener.opening(@trail.gaps) is some(seen) { @opener.refuse(seen) }
     return
   }
 
   if @leftover?.middle(opening, @opener, @trail) is some(frame) {
-    @opener.forget_before(frame)
+    @opener.forget_before(frame, @trail.gaps)
     return
   }
 
@@ -675,8 +702,11 @@ fn Tracker.end_set(edit self, is_cued: Bool = false) {
   }
 
   var set = @set.take() else return
+
+  // A set whose first move was hidden may have been counted from its far end, and then ends out.
   if not is_cued
       and @under_way(set) is some((leg, _))
+      and @trail.gaps.hiding(set.start, within: longest_wait, @resting_since) is none
       and @is_in_time(set, leg)
       and @is_wanted(set.usual.gauge, leg.start, leg.end)
       and not @may_be_tremor(set.usual.gauge, leg) {

@@ -240,9 +240,16 @@ fn visit_lapses(edit lapses: List<Lapse>, posture: Posture, visit: fn(Progress))
     is_before = step == first - clear_steps + 1
     if is_before { visit(:lapse(lapse)) }
 
+    // After an outage, the wrist may only be resting in a new posture.
+    is_after = step == end + clear_steps
+    is_telling = match lapse.extent {
+      :slip => false
+      :gap => is_before or is_after
+      :outage => is_after and not posture.is_steady()
+    }
+
     // It takes two steps to tell, since the middle of a move has no force.
-    if (is_before and lapse.extent is :gap)
-        or (step == end + clear_steps and lapse.extent is not :slip) {
+    if is_telling {
       steps: u64 = if is_before { 0b011 << 61 } else { 0b110 << 61 }
       if posture.lifts().bits & steps != 0 { visit(:stirred(:vertical)) }
       if posture.pushes().bits & steps != 0 { visit(:stirred(:level)) }

@@ -196,6 +196,9 @@ inline fn dots(a: Row, b: Row) -> Row {
   row_by(k => products[k] + products[k / 4 * 4 + 1] + products[k / 4 * 4 + 2])
 }
 
+// Whether the last three readings were much the same.
+pub fn Posture.is_steady(self) -> Bool { all_four(k => @next_steps[k] > 3.0) }
+
 // Takes the latest step for a wide turn, which no move reaches across.
 pub fn Posture.mark_turn(edit self) { @turn_bits |= u64(1) << 63 }
 

@@ -2,7 +2,7 @@
 import random
 import reps { Kind, Options }
 import ../simulation/wrist { Wrist }
-import ./exercises { Exercise, go, perform }
+import ./exercises { Exercise, draw, go, perform }
 import ./guided { any_gait, any_routine, only }
 import ./helpers { events_of, partials, repetitions, slowings, tallies }
 import ./radio {
@@ -34,7 +34,7 @@ test "so it does for anyone" {
   set_time_limit(300s)
   expect misses(try_a_gap_in_a_set, people: 1500) == [
     19, 31, 53, 162, 175, 248, 299, 339, 453, 524, 537, 598, 599, 600, 615, 672, 752, 772, 809, 907,
-    1069, 1102, 1218, 1220, 1302, 1399, 1438,
+    1069, 1102, 1218, 1220, 1302, 1389, 1399, 1438,
   ]
 }
 
@@ -47,6 +47,41 @@ fn try_a_gap_in_a_set(seed: Int) {
   at = rng.between(performed[3].start, performed[8].end)
   check_carried_on(wrist, performed, [
     Loss { at, count: rng.between(wrist.rate / 5 + 1, 2 * wrist.rate) },
+  ])
+}
+
+test "so it does if the loss falls in its opening" {
+  set_time_limit(300s)
+  var (wrist, exercise) = each_exercise()
+  performed = perform(edit wrist, exercise, 6)
+  wrist.rest(2.0)
+  count = each(11, 30, 60, 100)
+  for at in 200 - count..675 by 7 {
+    expect check_carried_on(wrist, performed, [Loss { at, count }]) succeeds
+  }
+}
+
+test "and for most who pause between repetitions, though fewer who don't" {
+  set_time_limit(300s)
+  expect misses(seed => try_a_gap_in_an_opening(seed, pauses: true), people: 600)
+    == [23, 105, 120, 264, 285, 352, 383, 408, 449, 554]
+  expect misses(seed => try_a_gap_in_an_opening(seed, pauses: false), people: 300) == [
+    1, 6, 16, 19, 22, 26, 31, 37, 41, 44, 47, 53, 56, 71, 73, 82, 90, 91, 94, 95, 103, 104, 105,
+    112, 115, 136, 140, 150, 167, 179, 187, 191, 224, 230, 235, 238, 241, 247, 248, 253, 259, 269,
+    273, 274, 290, 296, 299,
+  ]
+}
+
+fn try_a_gap_in_an_opening(seed: Int, pauses: Bool) {
+  var rng = random.stream(seed, 5)
+  var routine = any_routine(seed, edit rng)
+  routine.exercise.pause = if pauses { draw(edit rng, 0.5, 1.5) } else { 0.0 }
+  var wrist = routine.anyone(seed)
+  performed = perform(edit wrist, routine.exercise, 8)
+  wrist.rest(3.0)
+  count = rng.between(wrist.rate / 5 + 1, 2 * wrist.rate)
+  check_carried_on(wrist, performed, [
+    Loss { at: rng.between(performed[0].start - count, performed[2].end), count },
   ])
 }
 
@@ -134,7 +169,7 @@ fn try_one_movement(seed: Int) {
 
 test "nor of a walk, while an exercise is named" {
   set_time_limit(300s)
-  expect misses(try_a_walk, people: 600) == [48]
+  expect misses(try_a_walk, people: 600) == []
 }
 
 fn try_a_walk(seed: Int) {

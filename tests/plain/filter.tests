@@ -171,6 +171,7 @@ fn Filter.visit_lapses(self, now: Int, visit: fn(Finding)) {
   for lapse in @moves.lapses {
     (first, end) = steps_of(lapse)
     if step == first - 2 { visit(:lapse(lapse, now)) }
+    if lapse.extent is :outage and @moves.is_steady() { continue }
     for heading in Heading.all {
       was_moving =
         lapse.extent is :gap and step == first - 2 and @moves.had_force(heading, first - 4)

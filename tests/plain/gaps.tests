@@ -1,17 +1,24 @@
 // Remembers where too many samples were lost to tell what the wrist did.
 import ./bridge { Lapse }
-import ./pairing { Cycle }
+import ./filter { Axis }
+import ./pairing { Cycle, Leg, Outward }
 
 pub data Gap {
   start: Int,
   end: Int,
   was_moving: Bool = false,
+  is_moving: Bool = false,
   // The latest sign of a movement that it fell in, and how long that movement may have gone on.
   stirred_at: Int = 0,
   moved_until: Int = 0,
 }
 
-pub data Gaps { all: List<Gap> = [], slipped_until: Int = 0, crowded_until: Int = 0 }
+pub data Gaps {
+  all: List<Gap> = [],
+  slipped_until: Int = 0,
+  crowded_until: Int = 0,
+  unpaired: [(Outward, Leg)?; 4] = [none; 4],
+}
 
 pub fn Gaps.add(edit self, lapse: Lapse) {
   if lapse.extent is :slip {
@@ -29,6 +36,7 @@ pub fn Gaps.last_before(self, frame: Int) -> Gap? { @all.last_where(gap => gap.s
 pub fn Gaps.stir(edit self, frame: Int) {
   edit gap = @all.last() else return
   gap.was_moving = gap.was_moving or frame < gap.start
+  gap.is_moving = gap.is_moving or frame >= gap.start
   gap.stirred_at = max(gap.stirred_at, frame)
   gap.moved_until = max(gap.moved_until, gap.end)
 }
@@ -37,6 +45,24 @@ pub fn Gaps.carry_on(edit self, frame: Int) {
   edit gap = @all.last_where(each => each.start <= frame) else return
   gap.stirred_at = max(gap.stirred_at, frame)
   gap.moved_until = max(gap.moved_until, frame)
+}
+
+// Keeps the first straight move on each axis that a recent gap left unpaired.
+pub fn Gaps.note_unpaired(edit self, axis: Axis, outward: Outward, out: Leg) {
+  edit noted = @unpaired[Int(axis)]
+  if noted is some((_, first))
+      and out.start - 100 < first.start <= out.start
+      and first.swing * 3 > out.swing {
+    return
+  }
+
+  noted = (outward, out)
+}
+
+// A gap that may have hidden a set's first move. The movement that ended at `since` wasn't that.
+pub fn Gaps.hiding(self, start: Int, within: Int, since: Int) -> Gap? {
+  near = @all.filter(gap => gap.end >= start - within and gap.start <= start + 5)
+  near.last_where(gap => gap.is_moving or (gap.was_moving and gap.start > since + 15))
 }
 
 // Where the pause after a movement really began, given any others that gaps fell in. `next` is the

@@ -1,12 +1,13 @@
 // Keeps what's left of a movement that was out at a cue, such as raising the watch to tap it, from
-// being the start of the next set.
+// being the start of the next set. So it does for a movement that a gap fell in.
 //
 // If its return were taken for a way out, that set would be counted from its far end. But what was
 // out may also have been getting into position, and then its return really is the first move.
 import ./filter { Point }
 import ./frames { frames_per_second }
+import ./gaps { Gap }
 import ./open_set { OpenSet }
-import ./opening { Opener, Opening }
+import ./opening { Opening }
 import ./pairing { Cycle, Leg, Outward, tilt_between }
 import ./trail { Trail }
 import ./usual { Usual }
@@ -20,6 +21,12 @@ const least_stillness = 10
 
 // A turn that begins just after a cue can seem to leave its rest this many frames before it.
 const most_blur = 4
+
+// A set's first movement begins within this long of a gap that falls in it.
+const longest_lead = 4 * frames_per_second
+
+// Two times that are really the same can differ by this many frames.
+const most_unevenness = 8
 
 // Which way the repetitions of a set went.
 pub data Way { usual: Usual, outward: Outward, home: Point? }
@@ -52,7 +59,7 @@ pub data Leftover {
 }
 
 // If an opening begins with what's left, this is a frame in the middle of that.
-pub fn Leftover.middle(self, opening: Opening, opener: Opener, trail: Trail) -> Size? {
+pub fn Leftover.middle(self, opening: Opening, seen: Opening?, trail: Trail) -> Size? {
   (first, second) = (opening.movements[0].cycle, opening.movements[1].cycle)
   if first.out.start > @cued_at + longest_stay { return none }
 
@@ -70,7 +77,7 @@ pub fn Leftover.middle(self, opening: Opening, opener: Opener, trail: Trail) -> 
     // A set's own first movement is like its second, and the wrist mostly rests longer at home. An
     // arc hides any way that the wrist goes past home, so the axis that first saw it has a say.
     rests_far = first.held_frames() > second.out.start - first.back.end
-    is_even = begins_evenly(opening) and opener.opening().map(begins_evenly) != false
+    is_even = begins_evenly(opening) and seen.map(begins_evenly) != false
     is_held
       and @may_be_undone_by(first, trail)
       and rests_far
@@ -91,6 +98,43 @@ fn Leftover.may_be_undone_by(self, cycle: Cycle, trail: Trail) -> Bool {
   since = max(@counted_until, @cued_at - longest_stay)
   if cycle.gauge is :distance { return @moved_until > since }
   trail.steps(since, @cued_at).any(step => goes_to(cycle, step.to))
+}
+
+// If an opening begins with the return of a movement whose way out a gap hid, this is a frame in
+// the middle of that. The last set ended at `since`, and the last cue was at `cued_at`.
+pub fn left_by_gap(opening: Opening, trail: Trail, since: Size, cued_at: Size) -> Size? {
+  first = opening.movements[0].cycle
+  gap = try trail.gaps.hiding(first.out.start, within: first.frames(), since)
+  if gap.start >= cued_at and is_return_after(gap, opening, trail, since) {
+    middle_of(first.out)
+  } else {
+    none
+  }
+}
+
+fn is_return_after(gap: Gap, opening: Opening, trail: Trail, since: Size) -> Bool {
+  (first, second) = (opening.movements[0].cycle, opening.movements[1].cycle)
+  if first.gauge is :tilt and trail.rest_before(gap.start, within: longest_lead) is some(rest) {
+    return goes_to(first, rest)
+  }
+
+  // Was there time for a way out before it?
+  (hold, pause) = (first.held_frames(), second.out.start - first.back.end)
+  (time, half) = (first.out.start - gap.start, first.back.frames() + pause)
+  has_moved = gap.was_moving or first.out.start - gap.end > least_stillness + 1
+  if not has_moved and time + most_unevenness < half { return false }
+
+  if first.gauge is :distance
+      and trail.gaps.unpaired[Int(first.axis)] is some((outward, out))
+      and out.start >= since
+      and gap.start - out.end < longest_lead
+      and opening.usual.fits(out) {
+    return outward != opening.outward
+  }
+
+  // The wrist mostly rests longer at home. Failing that, was there time for a return too?
+  if (hold - pause).abs() > most_unevenness { return hold > pause }
+  has_moved and time < half + if gap.was_moving { 0 } else { first.out.frames() + hold }
 }
 
 fn begins_evenly(opening: Opening) -> Bool {

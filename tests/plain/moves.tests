@@ -121,6 +121,8 @@ pub fn MoveFinder.expect_lapse(edit self, lapse: Lapse) { @lapses.push(lapse) }
 
 pub fn MoveFinder.latest_step(self) -> Int { @level.spans.steps - 1 }
 
+pub fn MoveFinder.is_steady(self) -> Bool { min(@lifts.still.steps, @level.still.steps) >= 3 }
+
 // Whether there was a force at this step or the next.
 pub fn MoveFinder.had_force(self, heading: Heading, step: Int) -> Bool {
   forces = if heading is :vertical { @lifts.forces } else { @level.forces }

@@ -24,7 +24,7 @@ pub type OpenSet {
   pub readonly home: Home?,
   away: Cycle? = none,
   // The frames at which its first movement began and its latest ended.
-  start: Size,
+  pub readonly start: Size,
   pub readonly end: Size,
   // The frame at which its latest repetition ended, and whether some other exercise has been seen
   // since.

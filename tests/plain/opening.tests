@@ -2,8 +2,9 @@
 // axis shows several cycles in a row that are alike in size and in time.
 import ./filter { Axis }
 import ./frames { frames_per_second }
+import ./gaps { Gaps }
 import /counting/options { OpeningRepetitions }
-import ./pairing { Cycle, Gauge, Outward, lift_distance, stroke_gauge, tilt_between }
+import ./pairing { Cycle, Gauge, Outward, lift_distance, longest_cycle, stroke_gauge, tilt_between }
 import ./usual { Usual, Verdict, is_jolt, least_distance, most_straight_sway, median }
 
 // Anything quicker is shaking or waving.
@@ -39,6 +40,10 @@ const longest_lead = 3 * frames_per_second
 
 // About this many of the quickest cycles fit in a set's wait for the last one to end.
 const most_waiting = 7
+
+// A gap can hide straight moves that make this many cycles of strokes, within this long of it.
+const most_hidden = 5
+const longest_hiding = 6 * frames_per_second
 
 pub data Movement { cycle: Cycle, is_full: Bool }
 
@@ -84,16 +89,21 @@ pub fn Opener.new(needed: OpeningRepetitions, rest_frames: Int) -> Opener {
   Opener { needed, rest_frames, chains: strokes + moves }
 }
 
-pub fn Opener.add(edit self, outward: Outward, cycle: Cycle) {
+pub fn Opener.add(edit self, outward: Outward, cycle: Cycle, gaps: Gaps) {
   if not could_be_exercise(cycle) { return }
   @latest_start = cycle.out.start
   if cycle.gauge is not :distance { @latest_end = cycle.back.end }
 
   first = if cycle.gauge is :distance { @chains.size / 2 } else { 0 }
   edit chain = @chains[first + 2 * Int(cycle.axis) + Int(outward)]
-  if chain.cycles.last() is some(last) and cycle.out.start - last.back.end > @rest_frames {
+  if chain.cycles.last() is some(last)
+      and pause_after(last, cycle.out.start, @rest_frames, gaps) > @rest_frames {
     chain.clear()
   }
+
+  // A turn that a gap has changed mustn't stand between the others.
+  is_unlike = chain.streak is [newest, ..] and not are_alike(cycle, newest)
+  if is_unlike and gaps.cut(cycle.out.start, cycle.back.end) { return }
 
   // There's room for an uneven opening, after all that fits in the wait for the last set to end.
   if chain.cycles.size > 3 * @needed + most_waiting { chain.cycles.remove(0) }
@@ -121,12 +131,12 @@ pub fn Opener.refuse(edit self, opening: Opening) {
 }
 
 // Forgets the cycles that began before this frame, and keeps the rest.
-pub fn Opener.forget_before(edit self, frame: Size) {
+pub fn Opener.forget_before(edit self, frame: Size, gaps: Gaps) {
   (chains, start, end) = (copy @chains, @latest_start, @latest_end)
   @clear()
   for chain in chains {
     for cycle in chain.cycles {
-      if cycle.out.start >= frame { @add(chain.outward, cycle) }
+      if cycle.out.start >= frame { @add(chain.outward, cycle, gaps) }
     }
   }
 
@@ -138,36 +148,51 @@ fn Chain.clear(edit self) {
   @streak.clear()
 }
 
-pub fn Opener.opening(self) -> Opening? {
-  straight = @chains.filter(chain => @live_streak(chain) > 0 and chain.is_straight())
-  by_strokes =
-    @clearest_opening(@chains[..@chains.size / 2]) else return @clearest_opening(straight)
+pub fn Opener.opening(self, gaps: Gaps, since: Int) -> Opening? {
+  straight = @chains.filter(chain => @live_streak(chain, gaps) > 0 and chain.is_straight())
+  by_strokes = @clearest_opening(@chains[..@chains.size / 2], gaps)
+    else return @clearest_opening(straight, gaps)
 
   // A straight move makes strokes too, which end sooner. But they miss a slow move and misread a
   // level one, so if the same movement has been seen as straight moves, the set waits for those.
-  if straight.any(chain => chain.covers(by_strokes)) {
-    @clearest_opening(straight)
+  if straight.any(chain => chain.covers(by_strokes, gaps, since)) {
+    @clearest_opening(straight, gaps)
   } else {
     by_strokes
   }
 }
 
+// Whether the other direction began first, and is only behind because a gap fell in its movements.
+pub fn Opener.is_overtaking(self, opening: Opening, gaps: Gaps) -> Bool {
+  other = @chains.first_where(chain => {
+    (chain.axis, chain.gauge) == (opening.usual.axis, opening.usual.gauge)
+      and chain.outward != opening.outward
+  }) else return false
+
+  other.cycles.any(cycle => {
+    cycle.out.start + cycle.out.end < 2 * opening.start()
+      and opening.usual.judge(cycle) is :full
+      and gaps.cut(cycle.out.start, opening.last_cycle().back.end)
+  })
+}
+
 // The opening that these turns would make, if they were all that one axis had seen.
-pub fn Opener.opening_of(self, cycles: [Cycle], outward: Outward) -> Opening? {
+pub fn Opener.opening_of(self, cycles: [Cycle], outward: Outward, gaps: Gaps) -> Opening? {
   var fresh = Opener(@needed, @rest_frames)
-  for cycle in cycles { fresh.add(outward, cycle) }
+  for cycle in cycles { fresh.add(outward, cycle, gaps) }
   try fresh.chains.first_where(chain => chain.streak.size >= @needed)?.opening(@needed)
 }
 
-fn Opener.clearest_opening(self, chains: [Chain]) -> Opening? {
-  longest = chains.map(chain => @live_streak(chain)).max() else return none
+fn Opener.clearest_opening(self, chains: [Chain], gaps: Gaps) -> Opening? {
+  longest = chains.map(chain => @live_streak(chain, gaps)).max() else return none
   if longest < @needed { return none }
 
   // The axes finish a cycle at slightly different moments, so a clearer one may be one behind.
   enough = if longest == @needed { @needed - 1 } else { @needed }
-  latest = @latest_true_start(chains)
-  contenders =
-    chains.filter(chain => @live_streak(chain) >= enough and chain.cycles[0].out.start < latest)
+  latest = @latest_true_start(chains, gaps)
+  contenders = chains.filter(
+    chain => @live_streak(chain, gaps) >= enough and chain.cycles[0].out.start < latest
+  )
   ready = contenders.filter(chain => chain.streak.size >= @needed)
   best = try ready.max_by(Chain.clarity)
   for chain in contenders {
@@ -176,7 +201,7 @@ fn Opener.clearest_opening(self, chains: [Chain]) -> Opening? {
   }
 
   // Both directions see the same movement, half a cycle apart. The earlier began where it rests.
-  live = chains.filter(chain => chain.axis == best.axis and @live_streak(chain) > 0)
+  live = chains.filter(chain => chain.axis == best.axis and @live_streak(chain, gaps) > 0)
   directions = contenders.filter(chain => {
     chain.axis == best.axis and not live.any(other => other.began_before(chain, @needed))
   })
@@ -187,8 +212,8 @@ fn Opener.clearest_opening(self, chains: [Chain]) -> Opening? {
 
 // An axis may see a set's turns only from their far ends, half a cycle late. It can't be the one to
 // count on, however clear it is.
-fn Opener.latest_true_start(self, chains: [Chain]) -> Int {
-  ready = chains.filter(chain => @live_streak(chain) >= @needed)
+fn Opener.latest_true_start(self, chains: [Chain], gaps: Gaps) -> Int {
+  ready = chains.filter(chain => @live_streak(chain, gaps) >= @needed)
   if ready.max_by(Chain.clarity) is some(lead)
       and shows_start(lead.streak[0])
       and lead.opening(@needed) is some(opening) {
@@ -199,12 +224,17 @@ fn Opener.latest_true_start(self, chains: [Chain]) -> Int {
   Int.max_value()
 }
 
-fn Opener.live_streak(self, chain: Chain) -> Int {
+fn Opener.live_streak(self, chain: Chain, gaps: Gaps) -> Int {
   newest = chain.streak.first() else return 0
 
   // A straight move is found late, so its chain may still be about to see the latest cycle.
   now = if chain.gauge is :distance { @latest_start } else { @latest_end }
-  if now - newest.back.end > @rest_frames { 0 } else { chain.streak.size }
+  if pause_after(newest, now, @rest_frames, gaps) > @rest_frames { 0 } else { chain.streak.size }
+}
+
+// How long the wrist had paused by this frame, since a cycle and any movements that gaps fell in.
+fn pause_after(cycle: Cycle, now: Int, rest_frames: Int, gaps: Gaps) -> Int {
+  now - gaps.still_since(cycle.back.end, rest_frames + longest_cycle, next: none)
 }
 
 // Whether its axis can be trusted to show where a set begins. A brisk turn that doesn't read as
@@ -312,7 +342,13 @@ fn Chain.is_straight(self) -> Bool {
 }
 
 // Whether this chain saw the opening from its first movement, and has missed none but the latest.
-fn Chain.covers(self, opening: Opening) -> Bool {
+fn Chain.covers(self, opening: Opening, gaps: Gaps, since: Int) -> Bool {
+  // A gap hides more of the moves than of the strokes.
+  if opening.movements.size <= 2 * @cycles.size + most_hidden
+      and gaps.cut(max(since, opening.start() - longest_hiding), opening.last_cycle().back.end) {
+    return true
+  }
+
   earlier = opening.movements.count(movement => movement.is_full) - 1
 
   // A level movement's pushes and brakes can look like two turns out and back.

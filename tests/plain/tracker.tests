@@ -6,7 +6,7 @@ import /counting/cues { Cue }
 import /counting/events { Event, Rest }
 import ./arc_pairer { ArcPairer }
 import ./home { Home }
-import ./leftover { Leftover, Way }
+import ./leftover { Leftover, Way, left_by_gap }
 import ./open_set { OpenSet }
 import ./opening { Opener, Opening }
 import /counting/options { Options }
@@ -43,6 +43,10 @@ const most_lag = frames_per_second
 // A gap can hide a part of a turn, but can't make one up. A reading that sweeps this far, which is
 // about 60 degrees, is surely of a turn.
 const least_sure_sway = 1000
+
+// It can make a walk's swing seem slow, so one that's to open a named set has to be wider than
+// that.
+const least_named_sway = 1400
 
 // What's left of a movement that a gap fell in begins within this long of it.
 const longest_remainder = 4 * frames_per_second
@@ -236,6 +240,13 @@ fn Tracker.pass_gap(edit self, move: Move) {
 }
 
 fn Tracker.add_stir(edit self, heading: Heading, now: Size) {
+  // Samples that resume in the middle of a movement may yet show its return.
+  if edit @leftover is some(leftover)
+      and @trail.gaps.latest() is some(gap)
+      and gap.end <= leftover.cued_at <= gap.end + 1 {
+    leftover.counted_until = @resting_since
+  }
+
   is_other = @set is some(set)
     and set.usual.gauge is :distance
     and (set.usual.axis is :vertical) != (heading is :vertical)
@@ -249,6 +260,7 @@ fn Tracker.drop_cut_move(edit self, axis: Axis, outward: Outward, next: Move) {
   edit pairer = @move_pairers[Int(axis)][Int(outward)]
   if pairer.under_way() is some(out) and @trail.gaps.cut(out.start, next.end) {
     pairer = MovePairer(axis, outward)
+    @trail.gaps.note_unpaired(axis, outward, out)
   }
 }
 
@@ -324,8 +336,9 @@ fn span_of(outcome: Outcome) -> (Size, Size) {
 }
 
 fn Tracker.is_spoiled(self, cycle: Cycle) -> Bool {
+  least = if @sieve is not none and @set is none { least_named_sway } else { least_sure_sway }
   @trail.gaps.cut(cycle.out.start, cycle.back.end)
-    and not (cycle.gauge is :tilt and cycle.out.sway >= least_sure_sway)
+    and not (cycle.gauge is :tilt and cycle.out.sway >= least)
 }
 
 fn Tracker.may_be_tremor(self, gauge: Gauge, leg: Leg) -> Bool {
@@ -473,8 +486,12 @@ fn Tracker.add_cycle(edit self, outward: Outward, cycle: Cycle, edit events: Lis
     return
   }
 
+  if @set is none and @trail.gaps.cut(cycle.out.start, cycle.back.end) {
+    @trail.gaps.carry_on(cycle.back.end)
+  }
+
   // The opener also listens during a set, in case another exercise follows it with no rest.
-  if not @is_dip(cycle) { @opener.add(outward, cycle) }
+  if not @is_dip(cycle) { @opener.add(outward, cycle, @trail.gaps) }
   if @set is none {
     @try_to_begin_set(edit events)
   } else if @has_changed_exercise() {
@@ -484,7 +501,7 @@ fn Tracker.add_cycle(edit self, outward: Outward, cycle: Cycle, edit events: Lis
 
 // The set that's ready to follow the open one.
 fn Tracker.next_opening(self) -> Opening? {
-  opening = try @opener.opening()
+  opening = try @opener.opening(@trail.gaps, @announced_until)
   if @sieve?.passes_opening(opening, @trail) == false { none } else { opening }
 }
 
@@ -503,7 +520,12 @@ fn Tracker.is_dip(self, cycle: Cycle) -> Bool {
 fn Tracker.try_to_begin_set(edit self, edit events: List<Event>, has_ended: Bool = false) {
   if @waiting is not none { return }
   earlier = @retracing.take().map(((opening, _)) => opening)
-  opening = @opener.opening() else earlier else return
+  opening = @opener.opening(@trail.gaps, @announced_until) else earlier else return
+  if @opener.is_overtaking(opening, @trail.gaps) {
+    @opener.refuse(opening)
+    return
+  }
+
   match retrace(opening, @opener, @trail, @announced_until, has_ended) {
     :wide(retraced, home, pairer) => {
       @begin_set(retraced, home, edit events)
@@ -516,6 +538,12 @@ fn Tracker.try_to_begin_set(edit self, edit events: List<Event>, has_ended: Bool
 }
 
 fn Tracker.begin_on_axis(edit self, opening: Opening, edit events: List<Event>) {
+  if left_by_gap(opening, @trail, @resting_since, @cued_at) is some(frame) {
+    @announced_until = max(@announced_until, frame)
+    @opener.forget_before(@announced_until, @trail.gaps)
+    return
+  }
+
   rest = @trail.rest_before(opening.start())
   if opening.usual.is_turn() and Home.of(opening.cycles(), @trail, rest) is some(home) {
     @waiting = (opening, home)
@@ -539,13 +567,14 @@ fn Tracker.begin_set_if_home(edit self, edit events: List<Event>) {
 
 fn Tracker.begin_set(edit self, opening: Opening, home: Home?, edit events: List<Event>) {
   if @sieve?.passes_opening(opening, @trail) == false {
-    if @opener.opening() is some(seen) { @opener.refuse(seen) }
+    if @opener.opening(@trail.gaps, @announced_until) is some(seen) { @opener.refuse(seen) }
     return
   }
 
-  if @leftover?.middle(opening, @opener, @trail) is some(frame) {
+  if @leftover?.middle(opening, @opener.opening(@trail.gaps, @announced_until), @trail)
+      is some(frame) {
     @announced_until = max(@announced_until, frame)
-    @opener.forget_before(@announced_until)
+    @opener.forget_before(@announced_until, @trail.gaps)
     return
   }
 
@@ -576,8 +605,11 @@ fn Tracker.end_set(edit self, edit events: List<Event>, is_cued: Bool = false) {
   }
 
   var set = @set.take() else return
+
+  // A set whose first move was hidden may have been counted from its far end, and then ends out.
   if not is_cued
       and @under_way(set) is some((leg, _))
+      and @trail.gaps.hiding(set.start, within: longest_wait, @resting_since) is none
       and @is_in_time(set, leg)
       and @is_wanted(set.usual.gauge, leg.start, leg.end)
       and not @may_be_tremor(set.usual.gauge, leg) {
