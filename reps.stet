@@ -17,7 +17,7 @@ import ./counting/options as settings
 import ./counting/outbox { Outbox, all_begin_from, counts_nothing_twice }
 import ./counting/pairing { Cycle }
 import ./counting/tracker { Tracker }
-import ./signal/bridge { is_outage }
+import ./signal/bridge { hold_for, is_outage }
 import ./signal/filter { Filter }
 import ./signal/frames { Framer }
 
@@ -225,7 +225,8 @@ pub fn Counter.cue(edit self, cue: Cue) -> List<Event> {
   claim (old self).may_return(result) and @tracker.is_finished()
 
   @follow([])
-  events = @tracker.take_cue(cue, @filter.next_frame(@framer, @lost), @filter)
+  frame = @filter.next_frame(@framer, @lost)
+  events = @tracker.take_cue(cue, frame, @filter, hold_for(@lost, @framer.rate))
   @filter.break_off(@filter.next_frame(@framer), is_named: cue is :exercise(_))
   @cued_at = proof_only(@received.size + @lost)
   add_repetitions(edit @repetitions, events)
@@ -235,12 +236,12 @@ pub fn Counter.cue(edit self, cue: Cue) -> List<Event> {
 // Ends the stream. Returns a repetition that was just coming back, and the end of an open set.
 pub fn Counter.finish(take self) -> List<Event> {
   // Every sample is made into frames, including any that were held.
-  claim before Filter.finish(filter, _) {
+  claim before Filter.finish(filter, _, _) {
     filter.frames() == frames.frames_per_second * old @received.size / old @framer.rate
   }
 
   // The filter is emptied, and then the result is all that the tracker had left.
-  claim before Tracker.finish(tracker) {
+  claim before Tracker.finish(tracker, _) {
     Filter.finish returned _ and tracker.outbox.taken == (old self).announced()
   }
 
@@ -248,6 +249,6 @@ pub fn Counter.finish(take self) -> List<Event> {
   claim (old self).may_return(result)
 
   @follow([])
-  @filter.finish(found => @tracker.add(found))
-  @tracker.finish()
+  @filter.finish(found => @tracker.add(found), hold_for(@lost, @framer.rate))
+  @tracker.finish(is_lost: @lost > 0)
 }

@@ -1,5 +1,6 @@
 // Follows the turning points and straight moves of every axis, and opens, counts and ends sets.
 import masks
+import ../signal/bridge { Hold }
 import ../signal/filter { Axis, Filter, Finding, Point, Time, Turn }
 import ../signal/frames { Frames, SampleRate, duration_of, frames_per_second, position_of }
 import ../signal/moves { Heading, Move, Trip, most_early, move_delay }
@@ -436,25 +437,32 @@ fn Tracker.end_overdue_sets(edit self, now: Int) {
 // Gives up the events that are due by now.
 pub inline fn Tracker.take_events(edit self, now: Int) -> List<Event> { @outbox.take_before(now) }
 
-// Ends any set, and gives up all the events that are left.
-pub fn Tracker.finish(edit self) -> List<Event> {
+// Ends any set, and gives up all the events that are left. If the stream ends in a loss, a movement
+// that's still out may have come back.
+pub fn Tracker.finish(edit self, is_lost: Bool) -> List<Event> {
   claim @is_finished() and @outbox.taken == old @outbox.taken + result
   claim all_begin_from(result, old @outbox.floor) and if @cue is :break { result.is_empty() }
 
-  @end_all_sets(is_cued: false)
+  @end_all_sets(is_cued: is_lost)
   @outbox.take_all()
 }
 
 // Ends any set as if the filter's stream did, gives up all the events that are left, and starts
 // afresh from `frame`.
-pub fn Tracker.take_cue(edit self, cue: Cue, frame: Frames, filter: Filter) -> List<Event> {
+pub fn Tracker.take_cue(
+  edit self,
+  cue: Cue,
+  frame: Frames,
+  filter: Filter,
+  hold: Hold,
+) -> List<Event> {
   claim @is_finished() and @outbox.taken == old @outbox.taken + result
   claim all_begin_from(result, old @outbox.floor) and if old @cue is :break { result.is_empty() }
   claim @cue == cue and @outbox.floor == position_of(frame, @rate)
 
   // The stream doesn't really end, so what the wrist was doing mustn't seem to have stopped.
   (finder, trail) = (copy @finder, copy @trail)
-  filter.finish(found => @add(found))
+  filter.finish(found => @add(found), hold)
   ended = @set.map(Way.of)
   @end_all_sets(is_cued: true)
   @leftover = if frame > 0 {

@@ -15,6 +15,15 @@ const longest_gap = 2 * frames_per_second
 
 pub fn is_outage(lost: Size, rate: SampleRate) -> Bool { lost > 2 * rate }
 
+const longest_slip = frames_per_second / 5
+
+pub type Hold = Int where 0 <= it <= longest_slip
+
+// If a cue or the end comes in a loss, the last reading is taken to have held for this many frames.
+pub fn hold_for(lost: Size, rate: SampleRate) -> Hold {
+  if is_outage(lost, rate) { 0 } else { min(longest_slip, lost * frames_per_second / rate) }
+}
+
 // Slips that take a fifth of the time can turn a tremor into a slow wave. So each of their frames
 // adds this much strain, and each frame that comes takes 1 away. There's room for two long slips,
 // and one that's shorter than a frame adds none.

@@ -9,7 +9,7 @@
 // clear without them. So a row can usually be finished as soon as its first frame has come, and a
 // finding can be visited up to three frames before the frontier passes it.
 import masks
-import ./bridge { Bridge, Lapse, Reception }
+import ./bridge { Bridge, Hold, Lapse, Reception }
 import ./frames { Frame, Framer, Frames, Sample, checked_frames, frames_per_second, most_frames }
 import ./moves { Heading, Move, MoveFinder }
 import ./rows {
@@ -263,10 +263,14 @@ pub fn Filter.break_off(edit self, frame: Frames, is_named: Bool) {
   @moves.break_off(frame, is_named)
 }
 
-// Visits the findings that would remain if the stream ended here. The last of them is a turn that
-// stops every axis.
-pub fn Filter.finish(self, visit: fn(Finding)) {
+// Visits the findings that would remain if the stream ended here, or once its last frame had been
+// held. The last of them is a turn that stops every axis.
+pub fn Filter.finish(self, visit: fn(Finding), hold: Hold = 0) {
   var padded = copy self
+  if @raw_frame(age: 0) is some(frame) {
+    for _ in 0..hold { padded.push(frame, visit) }
+  }
+
   padded.flush(visit)
   padded.rewind()
 

@@ -2,7 +2,7 @@
 import random
 import reps { Counter }
 import ./exercises { perform }
-import ./guided { rests }
+import ./guided { Plan, rests }
 import ./helpers { events_of, starts, tallies }
 import ./survey { check, misses }
 import ./radio {
@@ -80,6 +80,31 @@ test "but lost samples count in the pause that does, and in the rest" {
 test "they count in a cue's position too" {
   events = events_with(each_set_of_ten(), [Loss { at: 855, count: 40 }], [(1225, :anything)])
   expect tallies(events) == [(6, 0), (4, 0)] and (starts(events)[1].start - 1250).abs() <= 15
+}
+
+test "a short loss just before a cue or the end doesn't cost the last repetition" {
+  set_time_limit(300s)
+  expect misses(try_a_slip_at_the_end, people: 600) == [66]
+}
+
+fn try_a_slip_at_the_end(seed: Int) {
+  var rng = random.stream(seed, 5)
+  routine = any_unhurried(seed, edit rng)
+  var wrist = routine.anyone(seed)
+  end = perform(edit wrist, routine.exercise, 4)[3].end + wrist.rate / 4
+  wrist.rest(1.0)
+  wrist.samples.truncate(end)
+  plan: Plan = if seed % 2 == 0 { [(end, :break)] } else { [] }
+  events = events_with(wrist, [Loss { at: end - wrist.rate / 5, count: wrist.rate / 5 }], plan)
+  check(tallies(events) == [(4, 0)] or tallies(events_of(wrist)) != [(4, 0)], "the whole set")
+}
+
+test "a repetition isn't a partial if the stream ends in a loss that hid its return" {
+  var (wrist, exercise) = each_exercise()
+  last = perform(edit wrist, exercise, 5)[4]
+  wrist.samples.truncate(last.end)
+  expect tallies(events_with(wrist, [Loss { at: last.far + 10, count: last.end - last.far - 10 }]))
+    == [(4, 0)]
 }
 
 test "a report of none returns no event and changes none" {

@@ -49,11 +49,17 @@ fn PlainCounter.bridge_to(edit self, next: Sample) -> List<Frame> {
 
 pub fn PlainCounter.lose(edit self, count: Int) -> List<Event> {
   ends_set = @lost <= 2 * @rate < @lost + count
-  events = if ends_set { @cue(@latest_cue) } else { [] }
   @position += count
   @lost += count
+  events = if ends_set { @cue(@latest_cue) } else { [] }
   if count > 0 and @lost > 2 * @rate { @tracker.resume_at(@frame_at(@position)) }
   events
+}
+
+// If a cue or the end comes in a loss of up to 2 seconds, the last frame holds for up to five more.
+fn PlainCounter.held_frames(self) -> List<Frame> {
+  last = @frames.last() else return []
+  List.filled(if @lost > 2 * @rate { 0 } else { min(5, @lost * frames_per_second / @rate) }, last)
 }
 
 fn PlainCounter.frame_at(self, position: Int) -> Int {
@@ -63,14 +69,18 @@ fn PlainCounter.frame_at(self, position: Int) -> Int {
 pub fn PlainCounter.cue(edit self, cue: Cue) -> List<Event> {
   var events = List<Event>()
   @latest_cue = cue
-  @tracker.take_cue(cue, @frame_at(@position), @filter, edit events)
+  @tracker.take_cue(cue, @frame_at(@position), @filter, @held_frames(), edit events)
   @filter.break_off(@frame_at(@position - @lost), is_named: cue is :exercise(_))
   events
 }
 
 pub fn PlainCounter.finish(take self) -> List<Event> {
   var events = List<Event>()
+  for frame in @held_frames() {
+    @filter.push(frame, found => @tracker.add(found, edit events))
+  }
+
   @filter.finish(found => @tracker.add(found, edit events))
-  @tracker.finish(edit events)
+  @tracker.finish(edit events, is_cued: @lost > 0)
   events
 }

@@ -1,6 +1,6 @@
 // Follows the turning points and straight moves of every axis, and opens, counts and ends sets.
 import ./filter { Axis, Filter, Finding, Point, Turn }
-import ./frames { SampleRate, duration_of, frames_per_second, position_of }
+import ./frames { Frame, SampleRate, duration_of, frames_per_second, position_of }
 import ./moves { Heading, Move, Trip, most_early, move_delay }
 import /counting/cues { Cue }
 import /counting/events { Event, Rest }
@@ -378,9 +378,11 @@ pub fn Tracker.take_cue(
   cue: Cue,
   frame: Size,
   filter: Filter,
+  held: [Frame],
   edit events: List<Event>,
 ) {
   var ending = copy filter, ended = copy self
+  for last in held { ending.push(last, found => ended.add(found, edit events)) }
   ending.finish(found => ended.add(found, edit events))
   way = ended.set.map(Way.of)
   ended.finish(edit events, is_cued: true)
