@@ -9,6 +9,7 @@ pub module
 must only panic explicitly
 must terminate
 
+import hint
 import ./counting/arc_pairer { ArcPairer }
 import ./counting/cues
 import ./counting/events as announcements
@@ -141,7 +142,11 @@ fn Counter.settle(edit self, samples: [Sample]) -> List<Event> {
   claim @position() == (old self).position() + samples.size
   claim (old self).may_return(result)
 
-  if @lost > 0 { @bridge_to(samples.first() else return []) }
+  if @lost > 0 {
+    hint.cold_path()
+    @bridge_to(samples.first() else return [])
+  }
+
   @follow(samples)
   @tracker.pass_time(@filter.frontier() + @filter.frames_ahead())
   if @tracker.outbox.events.is_empty() {

@@ -61,7 +61,12 @@ pub fn Arc.of(home: Point, steps: Steps) -> Arc {
   for k in 0..3 { way[k] /= length }
 
   var arc = Arc { home, way }
-  for step in copy steps { arc.span = max(arc.span, arc.place_of(step.to).least) }
+  for step in copy steps {
+    // The weight alone rules most of them out, and is quicker to work out.
+    weight = dot(direction_of(step.to), direction_of(home)) * length_of(step.to)
+    if angle_with(weight) > arc.span { arc.span = max(arc.span, arc.place_of(step.to).least) }
+  }
+
   arc
 }
 

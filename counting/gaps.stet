@@ -73,6 +73,8 @@ pub fn Gaps.add(edit self, lapse: Lapse) {
   @all.push(Gap { start: lapse.start, end: lapse.end })
 }
 
+pub inline fn Gaps.is_empty(self) -> Bool { @all.is_empty() }
+
 pub inline fn Gaps.latest(self) -> Gap? { @all.last() }
 
 pub fn Gaps.last_before(self, frame: Int) -> Gap? { @all.last_where(gap => gap.start < frame) }
@@ -109,7 +111,7 @@ pub fn Gaps.hiding(self, start: Frames, within: Frames, since: Frames) -> Gap? {
 // Where the pause after a movement really began, given any others that gaps fell in. Each of those
 // has to have begun within `rest` of the one before. `next` is the start of a later one that was
 // seen.
-pub inline fn Gaps.still_since(self, end: Frames, rest: Size, next: Frames?) -> Frames {
+pub fn Gaps.still_since(self, end: Frames, rest: Size, next: Frames?) -> Frames {
   claim result >= end
 
   var since = end
@@ -125,7 +127,7 @@ pub inline fn Gaps.still_since(self, end: Frames, rest: Size, next: Frames?) -> 
 }
 
 // The frame by which a movement that had begun at this one would have shown itself.
-pub inline fn Gaps.shown_by(self, frame: Int) -> Int {
+pub fn Gaps.shown_by(self, frame: Int) -> Int {
   @after(frame - first_look).last_where(gap => gap.start <= frame).map(gap => gap.end + first_look)
     else frame
 }
@@ -139,6 +141,10 @@ inline fn Gaps.after(self, frame: Int) -> [Gap] {
 
 // Whether a gap surely fell in a movement that was seen between these frames.
 pub inline fn Gaps.cut(self, start: Frames, end: Frames) -> Bool {
+  not @is_empty() and @is_one_within(start, end)
+}
+
+fn Gaps.is_one_within(self, start: Frames, end: Frames) -> Bool {
   @after(start + blur) is [gap, ..] and gap.start < end - blur
 }
 
@@ -158,6 +164,6 @@ pub inline fn Gaps.may_make_up(self, cycle: Cycle) -> Bool {
   }
 }
 
-pub inline fn Gaps.frames_within(self, start: Frames, end: Frames) -> i128 {
+pub fn Gaps.frames_within(self, start: Frames, end: Frames) -> i128 {
   @after(start).sum(gap => i128(max(0, min(end, gap.end) - max(start, gap.start))))
 }

@@ -316,7 +316,7 @@ pub fn Opener.opening(self, gaps: Gaps) -> Opening? {
 
 // Whether the other direction began first, and is only behind because a gap fell in its movements.
 pub fn Opener.is_overtaking(self, opening: Opening, gaps: Gaps) -> Bool {
-  if gaps.latest() is none { return false }
+  if gaps.is_empty() { return false }
   other = @chains[index_of(opening.usual.axis, opening.usual.gauge, opening.outward) ^ 1]
   other.cycles.any(cycle => {
     cycle.out.start + cycle.out.end < 2 * opening.start()
@@ -446,6 +446,7 @@ fn Opener.is_live(self, chain: Chain, gaps: Gaps) -> Bool {
 
 // How long the wrist had paused by this frame, since a cycle and any movements that gaps fell in.
 inline fn pause_after(cycle: Cycle, now: Frames, rest_frames: Frames, gaps: Gaps) -> Int {
+  if gaps.is_empty() { return now - cycle.back.end }
   now - gaps.still_since(cycle.back.end, rest_frames + longest_cycle, next: none)
 }
 

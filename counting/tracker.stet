@@ -268,7 +268,7 @@ fn Tracker.add_move(edit self, found: Move) {
   }
 
   if edit @sieve is some(sieve) and not sieve.passes_move(move, @trail) { return }
-  if @trail.gaps.latest() is not none {
+  if not @trail.gaps.is_empty() {
     @pass_gap(move)
     if @trail.gaps.cut(move.start, move.end) { return }
   }
@@ -276,7 +276,7 @@ fn Tracker.add_move(edit self, found: Move) {
   for axis in Axis.all {
     if move.millimeters[Int(axis)] == 0 { continue }
     for outward in Outward.all {
-      @drop_cut_move(axis, outward, move)
+      if not @trail.gaps.is_empty() { @drop_cut_move(axis, outward, move) }
       outcome = @move_pairers[Int(axis)][Int(outward)].add(move) else continue
       @add_outcome(axis, :distance, outward, outcome)
     }
@@ -313,7 +313,7 @@ fn Tracker.add_stir(edit self, heading: Heading, now: Frames) {
 }
 
 // A move out can't be paired with one after a gap, which may have hidden others.
-inline fn Tracker.drop_cut_move(edit self, axis: Axis, outward: Outward, next: Move) {
+fn Tracker.drop_cut_move(edit self, axis: Axis, outward: Outward, next: Move) {
   edit pairer = @move_pairers[Int(axis)][Int(outward)]
   if pairer.under_way() is some(out) and @trail.gaps.cut(out.start, next.end) {
     pairer = MovePairer(axis, outward)
@@ -384,10 +384,10 @@ fn Tracker.wants_outcome(self, gauge: Gauge, outcome: Outcome) -> Bool {
   }
 }
 
-fn Tracker.is_spoiled(self, cycle: Cycle) -> Bool {
+inline fn Tracker.is_spoiled(self, cycle: Cycle) -> Bool {
+  if not @trail.gaps.cut(cycle.out.start, cycle.back.end) { return false }
   least = if @sieve is not none and @set is none { least_named_sway } else { least_sure_sway }
-  @trail.gaps.cut(cycle.out.start, cycle.back.end)
-    and not (cycle.gauge is :tilt and cycle.out.sway >= least)
+  not (cycle.gauge is :tilt and cycle.out.sway >= least)
 }
 
 fn Tracker.may_be_tremor(self, gauge: Gauge, leg: Leg) -> Bool {
@@ -400,8 +400,8 @@ fn Tracker.may_be_tremor(self, gauge: Gauge, leg: Leg) -> Bool {
   @rate <= quickest_tremor and force <= most_tremor_force
 }
 
-fn Tracker.may_be_beat(self, cycle: Cycle) -> Bool {
-  if @set is none and @trail.gaps.may_make_up(cycle) { return true }
+inline fn Tracker.may_be_beat(self, cycle: Cycle) -> Bool {
+  if @trail.gaps.may_make_up(cycle) and @set is none { return true }
   @rate <= most_beating_rate
     and cycle.gauge is :force
     and cycle.swing() <= most_beat_force
@@ -513,15 +513,15 @@ const most_sets_in_hand = 2
 spec fn Tracker.sets_in_hand(self) -> Int { Int(@set is not none) + Int(not @opener.is_empty()) }
 
 // The frame by which the set's next movement has to set off.
-fn Tracker.latest_start(self, set: OpenSet) -> Int {
+inline fn Tracker.latest_start(self, set: OpenSet) -> Int {
   busy_until = if set.usual.gauge is :distance { @busy_until } else { set.last_chance() else 0 }
   is_followed = @rest_frames > longest_wait and @next_opening() is not none
-  since = @trail.gaps.still_since(
-    set.end,
-    @rest_frames,
-    next: @under_way(set).map(((out, _)) => out.start),
-  )
+  since = if @trail.gaps.is_empty() { set.end } else { @still_since(set) }
   max(since + if is_followed { longest_wait } else { @rest_frames }, busy_until)
+}
+
+fn Tracker.still_since(self, set: OpenSet) -> Frames {
+  @trail.gaps.still_since(set.end, @rest_frames, next: @under_way(set).map(((out, _)) => out.start))
 }
 
 // A repetition that set off in time gets a chance to come back.

@@ -60,7 +60,7 @@ pub fn Trail.ends_rest(self, turn: Turn, frames: Frames) -> Bool {
 }
 
 // Where the wrist had been resting, if a turn that began at this frame set off from a rest.
-pub fn Trail.rest_before(
+pub inline fn Trail.rest_before(
   self,
   frame: Frames,
   within: Frames = longest_setting_off,
@@ -71,7 +71,7 @@ pub fn Trail.rest_before(
     if end < frame - within { break }
     if end - start >= lasting
         and is_steady(@mark(mark).trends)
-        and end - start - @gaps.frames_within(start, end) >= lasting {
+        and (@gaps.is_empty() or end - start - @gaps.frames_within(start, end) >= lasting) {
       return @point(mark + 1)
     }
   }

@@ -72,7 +72,7 @@ pub type Finding =
   | lapse(Lapse, Time)
   | stirred(Heading, Time)
 
-pub fn Finding.frame(self) -> Time {
+pub inline fn Finding.frame(self) -> Time {
   match self {
     :turn(turn) => turn.point.frame
     :move(_, now) | :under_way(_, now) | :lapse(_, now) | :stirred(_, now) => now

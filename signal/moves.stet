@@ -1,4 +1,5 @@
 // Finds straight moves, in which the wrist goes somewhere without turning, and measures them.
+import hint
 import masks
 import ./bridge { Lapse }
 import ./follower { Follower, Travel, trail }
@@ -151,6 +152,7 @@ simd fn MoveFinder.search(
     if @lapses.is_empty() {
       @posture.add(edit @history, min(@history.steps - before.steps, longest_batch))
     } else {
+      hint.cold_path()
       step_near_lapses(edit @lapses, edit @posture, edit @history, edit @lifts, edit @level)
       visit_lapses(edit @lapses, @posture, progress => visit(progress, before.steps))
     }
