@@ -20,7 +20,7 @@ import ./counting/pairing { Cycle }
 import ./counting/tracker { Tracker }
 import ./signal/bridge { hold_for, is_outage }
 import ./signal/filter { Filter }
-import ./signal/frames { Framer }
+import ./signal/frames { Framer, copies, size_of_copies }
 
 // Every repetition comes from one cycle, which went far enough out and came back.
 claim never uses Outbox.add_repetition except [OpenSet.count]
@@ -74,7 +74,7 @@ pub unique type Counter {
   pub readonly repetitions: Int = 0,
   // Every sample that has been pushed, after a copy for each that was lost just before it.
   received: ProofOnly<List<Sample>> = proof_only([]),
-  // The position of the latest cue.
+  // The position of the latest cue, or the end of the latest outage.
   cued_at: ProofOnly<Int> = proof_only(0),
 }
   // Each sample is used once and in order, or is still held.
@@ -84,6 +84,7 @@ pub unique type Counter {
   claim @held_count <= @can_hold and @framer.fits(@can_hold, @filter.frames_ahead())
   claim @tracker.outbox.events.is_empty() or @framer.fits(@can_hold, 0)
   claim @lost == 0 or @can_hold == 0
+  claim if is_outage(@lost, @framer.rate) { @tracker.is_finished() }
   claim @repetitions == @announced().count(event => event is :repetition(_))
   // No movement is counted twice.
   claim counts_nothing_twice(@announced())
@@ -98,8 +99,8 @@ spec fn Counter.announced(self) -> [Event] { @tracker.outbox.taken }
 spec fn Counter.position(self) -> Int { @received.size + @lost }
 
 // What takes the place of the lost samples, if these are the next to come.
-spec fn Counter.stand_ins(self, samples: [Sample]) -> List<Sample> {
-  if samples is [next, ..] { List.filled(@lost, next) } else { [] }
+spec fn Counter.stand_ins(self, samples: [Sample]) -> [Sample] {
+  if samples is [next, ..] { copies(next, @lost) } else { [] }
 }
 
 // Nothing reaches back across the latest cue, and a break has no events.
@@ -162,10 +163,12 @@ fn Counter.settle(edit self, samples: [Sample]) -> List<Event> {
 
 fn Counter.bridge_to(edit self, next: Sample) {
   proved require @lost > 0
-  claim @received == old @received + List.filled(old @lost, next) and @lost == 0
+  claim @received == old @received + copies(next, old @lost) and @lost == 0
+  claim @position() == (old self).position()
 
   lost = replace(edit @lost, 0)
-  @received = proof_only(@received + List.filled(lost, next))
+  proof size_of_copies(next, lost)
+  @received = proof_only(@received + copies(next, lost))
   @filter.bridge(edit @framer, lost, next, found => @tracker.add(found))
 }
 
@@ -179,6 +182,7 @@ fn add_repetitions(edit total: Int, events: [Event]) {
 
 // The held samples and the first new one make one batch, which is usually a whole row.
 inline fn Counter.follow(edit self, samples: [Sample]) {
+  proved require @lost == 0
   claim @received == old @received + samples and @can_hold == 0
 
   @received = proof_only(@received + samples)
@@ -201,6 +205,14 @@ inline fn Counter.follow(edit self, samples: [Sample]) {
   }
 }
 
+// None are held during a loss.
+fn Counter.use_held(edit self) {
+  claim @received == old @received and @can_hold == 0
+  claim if @lost > 0 { identical(self, old self) }
+
+  if @lost == 0 { @follow([]) }
+}
+
 // Says that this many samples are missing before the next, and returns the events that this
 // settles. They count in positions and times as if they had come. Reports with no sample between
 // them are one loss, and once that's over 2 seconds, it ends the set as a cue would.
@@ -210,12 +222,24 @@ pub fn Counter.lose(edit self, count: LostSamples) -> List<Event> {
   claim @received == old @received and @position() == (old self).position() + count
   claim (old self).may_return(result) and @tracker.cue == old @tracker.cue
 
+  // Only the report that takes a loss past 2 seconds has events. No set is open from then on, and
+  // nothing reaches back into the loss.
+  claim result.is_empty() or old @lost <= 2 * @framer.rate < @lost
+  claim if count > 0 and @lost > 2 * @framer.rate {
+    @tracker.is_finished() and @cued_at == @position()
+  }
+
+  claim if count == 0 { identical(self, old self) }
+
   if count == 0 { return [] }
-  @follow([])
-  @lost += count
-  if not is_outage(@lost, @framer.rate) { return [] }
-  events = if is_outage(@lost - count, @framer.rate) { [] } else { @cue(@tracker.cue) }
+  @use_held()
+  lost = Size.of(@lost + count) else panic("a stream lasts under 1,000 years")
+  is_ending = is_outage(lost, @framer.rate) and not is_outage(@lost, @framer.rate)
+  events = if is_ending { @cue_after(lost, @tracker.cue) } else { [] }
+  @lost = lost
+  if not is_outage(lost, @framer.rate) { return [] }
   @tracker.resume_at(@filter.next_frame(@framer, @lost))
+  @cued_at = proof_only(@received.size + @lost)
   events
 }
 
@@ -229,11 +253,18 @@ pub fn Counter.cue(edit self, cue: Cue) -> List<Event> {
   claim @cued_at == @position() and @tracker.cue == cue
   claim (old self).may_return(result) and @tracker.is_finished()
 
-  @follow([])
-  frame = @filter.next_frame(@framer, @lost)
-  events = @tracker.take_cue(cue, frame, @filter, hold_for(@lost, @framer.rate))
+  @use_held()
+  @cue_after(@lost, cue)
+}
+
+// Gives a cue this many lost samples after the last one that came.
+inline fn Counter.cue_after(edit self, lost: Size, cue: Cue) -> List<Event> {
+  proved require @can_hold == 0
+
+  frame = @filter.next_frame(@framer, lost)
+  events = @tracker.take_cue(cue, frame, @filter, hold_for(lost, @framer.rate))
   @filter.break_off(@filter.next_frame(@framer), is_named: cue is :exercise(_))
-  @cued_at = proof_only(@received.size + @lost)
+  @cued_at = proof_only(@received.size + lost)
   add_repetitions(edit @repetitions, events)
   events
 }
@@ -253,7 +284,7 @@ pub fn Counter.finish(take self) -> List<Event> {
   claim last Tracker.finish returned events and result == events
   claim (old self).may_return(result)
 
-  @follow([])
+  @use_held()
   @filter.finish(found => @tracker.add(found), hold_for(@lost, @framer.rate))
   @tracker.finish(is_lost: @lost > 0)
 }

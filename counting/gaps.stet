@@ -127,7 +127,7 @@ pub fn Gaps.still_since(self, end: Frames, rest: Size, next: Frames?) -> Frames 
 }
 
 // The frame by which a movement that had begun at this one would have shown itself.
-pub fn Gaps.shown_by(self, frame: Int) -> Int {
+pub fn Gaps.shown_by(self, frame: Size) -> Size {
   @after(frame - first_look).last_where(gap => gap.start <= frame).map(gap => gap.end + first_look)
     else frame
 }

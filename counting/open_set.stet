@@ -134,7 +134,7 @@ fn OpenSet.is_piece_of_another(self, cycle: Cycle, verdict: Verdict) -> Bool {
 // Returns whether the cycle was part of this set.
 pub fn OpenSet.add_cycle(edit self, cycle: Cycle, trail: Trail, edit outbox: Outbox) -> Bool {
   proved require @is_past(outbox) and cycle.out.start >= @end and cycle.gauge == @usual.gauge
-  claim @is_past(outbox) and (result or @end == old @end)
+  claim @is_past(outbox) and @end >= old @end and (result or @end == old @end)
 
   // A cycle counts at most once, and a turn only if it has got home.
   claim @repetitions == old @repetitions
@@ -195,7 +195,7 @@ pub fn OpenSet.is_away(self) -> Bool { @away is not none }
 // Follows the turn that isn't home yet, and returns whether it has just got there.
 pub fn OpenSet.follow_return(edit self, trail: Trail, edit outbox: Outbox) -> Bool {
   proved require @is_past(outbox)
-  claim @is_past(outbox) and (result or @end == old @end)
+  claim @is_past(outbox) and @end >= old @end and (result or @end == old @end)
 
   // Only the turn that was away can count, once it has got home, and it's then forgotten.
   claim @repetitions == old @repetitions

@@ -489,7 +489,7 @@ pub fn Tracker.resume_at(edit self, frame: Frames) {
 
   ended = @leftover?.ended
   @leftover = Leftover { cued_at: frame, ended, counted_until: frame, moved_until: frame }
-  @cued_at = frame
+  (@waiting, @retracing, @cued_at) = (none, none, frame)
   @opener.mark_announced(max(frame, @opener.announced_until))
   @outbox.mark_cue(proof_only(position_of(frame, @rate)))
 }
@@ -513,7 +513,7 @@ const most_sets_in_hand = 2
 spec fn Tracker.sets_in_hand(self) -> Int { Int(@set is not none) + Int(not @opener.is_empty()) }
 
 // The frame by which the set's next movement has to set off.
-inline fn Tracker.latest_start(self, set: OpenSet) -> Int {
+inline fn Tracker.latest_start(self, set: OpenSet) -> Size {
   busy_until = if set.usual.gauge is :distance { @busy_until } else { set.last_chance() else 0 }
   is_followed = @rest_frames > longest_wait and @next_opening() is not none
   since = if @trail.gaps.is_empty() { set.end } else { @still_since(set) }
@@ -541,7 +541,9 @@ fn Tracker.deadline(self, set: OpenSet) -> Int {
 }
 
 // The frame by which a movement that set off in time would have shown, in spite of any gap.
-fn Tracker.shown_by(self, set: OpenSet, latest: Int) -> Int {
+fn Tracker.shown_by(self, set: OpenSet, latest: Size) -> Int {
+  claim result <= Size.largest() + longest_wait
+
   gap = @trail.gaps.latest() else return latest
   if @under_way(set) is some((out, _)) and out.start > latest and set.is_continued_by(out) {
     return latest
@@ -710,20 +712,22 @@ fn Tracker.end_set(edit self, is_cued: Bool = false) {
   }
 
   var set = @set.take() else return
-
-  // A set whose first move was hidden may have been counted from its far end, and then ends out.
-  if not is_cued
-      and @under_way(set) is some((leg, _))
-      and @trail.gaps.hiding(set.start, within: longest_wait, @resting_since) is none
-      and @is_in_time(set, leg)
-      and @is_wanted(set.usual.gauge, leg.start, leg.end)
-      and not @may_be_tremor(set.usual.gauge, leg) {
-    set.add_unreturned(leg, @trail, edit @outbox)
-  }
+  if not is_cued and @left_out(set) is some(leg) { set.add_unreturned(leg, @trail, edit @outbox) }
 
   (@arc_pairer, @resting_since) = (none, set.end)
   if edit @sieve is some(sieve) { sieve.home = none }
   if not is_cued { set.give_up(@trail, edit @outbox) }
   @outbox.add(:set_ended(set.summary()))
   @try_to_begin_set()
+}
+
+// The set's last movement, if that's still out. A set whose first move was hidden may have been
+// counted from its far end, and then only seems to end out.
+fn Tracker.left_out(self, set: OpenSet) -> Leg? {
+  (leg, _) = try @under_way(set)
+  is_partial = @trail.gaps.hiding(set.start, within: longest_wait, @resting_since) is none
+    and @is_in_time(set, leg)
+    and @is_wanted(set.usual.gauge, leg.start, leg.end)
+    and not @may_be_tremor(set.usual.gauge, leg)
+  if is_partial { leg } else { none }
 }

@@ -10,7 +10,9 @@
 // finding can be visited up to three frames before the frontier passes it.
 import masks
 import ./bridge { Bridge, Hold, Lapse, Reception }
-import ./frames { Frame, Framer, Frames, Sample, checked_frames, frames_per_second, most_frames }
+import ./frames {
+  Frame, Framer, Frames, Sample, checked_frames, copies, frames_per_second, most_frames,
+}
 import ./moves { Heading, Move, MoveFinder }
 import ./rows {
   Quad, Row, all_four, bits_between, greater, lanes, lesser, put_row, quad_at, quad_bits, quad_by,
@@ -207,7 +209,7 @@ pub inline fn Filter.add(edit self, edit framer: Framer, samples: [Sample], visi
 // Makes up and filters the frames of some lost samples, given the one that follows them.
 pub fn Filter.bridge(edit self, edit framer: Framer, lost: Size, next: Sample, visit: fn(Finding)) {
   proved require @keeps_up_with(framer)
-  claim framer.used == old framer.used + List.filled(lost, next) and @keeps_up_with(framer)
+  claim framer.used == old framer.used + copies(next, lost) and @keeps_up_with(framer)
 
   (start, to) = (@first_frame + @filled, next.as_frame())
   from = framer.mean_so_far() else @raw_frame(age: 0) else to
@@ -220,7 +222,12 @@ pub fn Filter.bridge(edit self, edit framer: Framer, lost: Size, next: Sample, v
 
   end = checked_frames(start + bridge.frames)
   @moves.expect_lapse(Lapse { start, end, extent: @reception.judge(lost, framer.rate, start, end) })
-  for index in 0..bridge.frames { @push(bridge.frame(index), visit) }
+  for index in 0..bridge.frames {
+    invariant @frames() == start + index
+
+    @push(bridge.frame(index), visit)
+  }
+
   @flush(visit)
 }
 

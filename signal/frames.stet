@@ -54,6 +54,29 @@ spec fn latest_sums(samples: [Sample], ticks: Int) -> (Int, Int, Int) {
   (x + own * last.x, y + own * last.y, z + own * last.z)
 }
 
+pub spec fn copies(sample: Sample, count: Int) -> [Sample] {
+  if count <= 0 { [] } else { copies(sample, count - 1) + [sample] }
+}
+
+pub proof fn size_of_copies(sample: Sample, count: Size) {
+  claim copies(sample, count).size == count
+
+  if count > 0 { size_of_copies(sample, count - 1) }
+}
+
+proof fn sums_with_copies(samples: [Sample], next: Sample, count: Size, ticks: Int) {
+  require ticks >= 0
+
+  spec own = min(ticks, frames_per_second * count)
+  spec earlier = latest_sums(samples, ticks - own)
+  claim latest_sums(samples + copies(next, count), ticks)
+    == (earlier.0 + own * next.x, earlier.1 + own * next.y, earlier.2 + own * next.z)
+
+  if count > 0 {
+    sums_with_copies(samples, next, count - 1, max(0, ticks - frames_per_second))
+  }
+}
+
 spec fn is_sum_over(sum: Int, ticks: Int) -> Bool { -32_768 * ticks <= sum <= 32_768 * ticks }
 
 pub fn Framer.new(rate: SampleRate) -> Framer { Framer { rate } }
@@ -99,14 +122,16 @@ inline fn Framer.write_singly(edit self, samples: [Sample], edit track: [F32]) -
 // Passes over lost samples, and returns how many frames ended among them. In the frame that's left
 // unfinished, the next sample stands in for them.
 pub fn Framer.skip(edit self, lost: Size, next: Sample) -> Frames {
-  claim @used == old @used + List.filled(lost, next)
+  claim @used == old @used + copies(next, lost) and @used.size == old @used.size + lost
   claim result * @rate + @ticks == old @ticks + frames_per_second * lost
 
   all = @ticks + frames_per_second * lost
   (frames, ticks) = (all / @rate, all % @rate)
   ((x, y, z), added) = if frames == 0 { (@sums, ticks - @ticks) } else { ((0, 0, 0), ticks) }
+  proof sums_with_copies(@used, next, lost, ticks)
+  proof size_of_copies(next, lost)
   (@ticks, @sums) = (ticks, (x + added * next.x, y + added * next.y, z + added * next.z))
-  @used = proof_only(@used + List.filled(lost, next))
+  @used = proof_only(@used + copies(next, lost))
   checked_frames(frames)
 }
 

@@ -149,13 +149,7 @@ simd fn MoveFinder.search(
       and @level.is_at(@posture.steps, @history.steps)
 
     before = copy @posture
-    if @lapses.is_empty() {
-      @posture.add(edit @history, min(@history.steps - before.steps, longest_batch))
-    } else {
-      hint.cold_path()
-      step_near_lapses(edit @lapses, edit @posture, edit @history, edit @lifts, edit @level)
-      visit_lapses(edit @lapses, @posture, progress => visit(progress, before.steps))
-    }
+    advance(edit @posture, edit @history, edit @lifts, edit @level, edit @lapses, visit)
 
     from: ProofOnly<Size> = proof_only(before.steps)
     level_end = @level.seek(@history, @posture.pushes(), @posture.turns(), @posture.steps, from)
@@ -167,11 +161,12 @@ simd fn MoveFinder.search(
 
     if not (@lifts.is_idle() and @level.is_idle()) {
       has_a_say = @lifts.follower_has_a_say() or @level.follower_has_a_say()
-      for step in (if has_a_say or first_knock < end { before.steps } else { end - 1 })..end {
+      for index in (if has_a_say or first_knock < end { before.steps } else { end - 1 })..end {
         invariant @history.steps == old @history.steps and @posture.steps == end
-        invariant @lifts.is_at(step, @history.steps) and @lifts.searched >= end
-        invariant @level.is_at(step, @history.steps) and @level.searched >= end
+        invariant @lifts.is_at(index, @history.steps) and @lifts.searched >= end
+        invariant @level.is_at(index, @history.steps) and @level.searched >= end
 
+        step: Steps = index
         if step >= first_knock {
           follow_knock(edit @lifts, edit @level, @history, step, clipped(step))
         }
@@ -184,6 +179,33 @@ simd fn MoveFinder.search(
         if is_pushing { visit(:under_way(:level), step) }
       }
     }
+  }
+}
+
+// Gives the posture its next batch of steps.
+inline fn advance(
+  edit posture: Posture,
+  edit history: History,
+  edit lifts: Search<1>,
+  edit level: Search<3>,
+  edit lapses: List<Lapse>,
+  visit: fn(Progress, Steps),
+) {
+  proved require lifts.is_at(posture.steps, history.steps)
+    and level.is_at(posture.steps, history.steps)
+  proved require posture.steps < history.steps
+  claim old posture.steps < posture.steps <= old posture.steps + longest_batch
+  claim posture.steps <= history.steps and history.steps == old history.steps
+  claim lifts.is_at(old posture.steps, history.steps)
+    and level.is_at(old posture.steps, history.steps)
+
+  step: Steps = posture.steps
+  if lapses.is_empty() {
+    posture.add(edit history, min(history.steps - step, longest_batch))
+  } else {
+    hint.cold_path()
+    step_near_lapses(edit lapses, edit posture, edit history, edit lifts, edit level)
+    visit_lapses(edit lapses, posture, progress => visit(progress, step))
   }
 }
 
