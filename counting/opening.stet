@@ -397,6 +397,8 @@ inline fn Opener.those_of(self, set: ChainSet, test: fn(Chain) -> Bool) -> Chain
 
     index = take_first(edit left)
     is_one = test(@chains[index])
+
+    // Only a chain of the set is ever added.
     proof subset_grows(those, set, index, is_one)
     those |= u16(is_one) << index
   }

@@ -88,6 +88,7 @@ pub fn Usual.judge(self, cycle: Cycle) -> Verdict {
     result is :full | :unrelated
   }
 
+  // Its whole time suggests at least the distance that its working time does.
   proof longer_goes_further(cycle.swing(), working_frames_of(cycle), cycle.frames())
   if not @is_noticeable(cycle.swing(), cycle.out.sway) { return :ripple }
   is_too_quick =

@@ -95,6 +95,8 @@ inline fn Framer.write_singly(edit self, samples: [Sample], edit track: [F32]) -
   var count: Size = 0
   for at, sample in samples {
     invariant 0 <= ticks < rate and count * rate + ticks == @ticks + frames_per_second * at
+
+    // The sums are always those of the unfinished frame, however the samples were split.
     invariant are_sums_of((x, y, z), @used + samples[..at], ticks)
 
     x += frames_per_second * Int(sample.x)
@@ -129,7 +131,6 @@ pub fn Framer.skip(edit self, lost: Size, next: Sample) -> Frames {
   (frames, ticks) = (all / @rate, all % @rate)
   ((x, y, z), added) = if frames == 0 { (@sums, ticks - @ticks) } else { ((0, 0, 0), ticks) }
   proof sums_with_copies(@used, next, lost, ticks)
-  proof size_of_copies(next, lost)
   (@ticks, @sums) = (ticks, (x + added * next.x, y + added * next.y, z + added * next.z))
   @used = proof_only(@used + copies(next, lost))
   checked_frames(frames)

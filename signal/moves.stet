@@ -242,8 +242,6 @@ fn step_near_lapses(
 
   posture.add(edit history, 1)
   for lapse in lapses {
-    invariant lifts.is_at(step, history.steps) and level.is_at(step, history.steps)
-
     lifts.pass(lapse, history, step)
     level.pass(lapse, history, step)
     (first, end) = steps_of(lapse)
