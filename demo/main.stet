@@ -30,8 +30,13 @@ fn follow_plan() {
   show(counter.finish())
 }
 
+// Every 5 seconds, the radio drops the first fifth of a second of a batch.
 fn play(edit counter: Counter, samples: [Sample]) {
-  for batch in samples.chunks(samples_per_second / 2) { show(counter.push(batch)) }
+  for index, batch in samples.chunks(samples_per_second / 2) {
+    lost = if index % 10 == 9 { min(batch.size, samples_per_second / 5) } else { 0 }
+    show(counter.lose(lost))
+    show(counter.push(batch[lost..]))
+  }
 }
 
 fn show(events: [Event]) {
