@@ -229,6 +229,7 @@ pub fn Counter.lose(edit self, count: LostSamples) -> List<Event> {
     @tracker.is_finished() and @cued_at == @position()
   }
 
+  claim if @lost <= 2 * @framer.rate { @cued_at == old @cued_at }
   claim if count == 0 { identical(self, old self) }
 
   if count == 0 { return [] }
