@@ -50,4 +50,10 @@ Rules 2, 4, 5, 9, 10, 13, 16 and 17 have no exception. The others hold within RE
 - For 6 seconds after a cue, what looks like the return of a movement that was out at it doesn't start a set. Getting into position before a cue isn't such a movement, if the set's first repetition is like its second.
 - While turns are named, one of under about 10 degrees isn't reported as a partial, nor one of under about 25 that's as quick as a stride.
 - A cue's first move overrides the option until the next cue. Like the option, it only says which half is called up.
+- A report may be of more than an hour at the slower rates, up to 360 million samples. It's taken as it is.
+- If a cue or the end comes in a loss of up to 2 seconds, the last reading is taken to have held for up to a fifth of a second. A movement that's still out when the stream ends in any loss isn't a partial.
+- A turn that a loss of over a fifth of a second falls in counts if it's seen to go out and back by about 60 degrees, or 80 while it opens a named set.
+- If such a loss may have hidden a set's first move, the set's last movement isn't a partial for staying out.
+- With a `least_rest` of under 6 seconds, the end of a straight set may be announced as late as with 6 after such a loss.
+- A lift that's measured by its force doesn't open a set if it has 0.12 g or less and a short loss may have fallen in it. Nor does a straight move of 0.05 g or less, among short losses that are under 2 seconds apart.
 - There's no rest before the first set or after the last.

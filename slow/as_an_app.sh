@@ -21,3 +21,5 @@ release_example 1
 test "$(out/main | wc -l)" -eq 5
 release_example 2
 test "$(out/main)" = "$(printf 'Set 1: 5\nSet 2: 5')"
+release_example 3
+test "$(out/main)" = "Set 1: 7"
