@@ -1,10 +1,12 @@
 // A set is counted from where it began, even if its second or third repetition is held or slower.
-import reps { Direction, Event }
+import random
+import reps { Direction, Event, Kind }
 import ../simulation/wrist { Wrist }
-import ./exercises { Exercise, perform }
-import ./guided { each_style, squat }
+import ./exercises { Exercise, anyone_standing, draw, perform }
+import ./guided { Plan, Routine, each_style, follow, only, squat }
 import ./helpers { events_of, slowings, starts, tallies }
-import ./radio { each_exercise }
+import ./radio { any_unhurried, each_exercise }
+import ./survey { check, misses }
 
 test "a held or slower second or third counts, and the set is the right way up" {
   var (wrist, exercise) = each_exercise()
@@ -20,12 +22,62 @@ test "so does a third that takes twice as long, with no pauses" {
   expect_whole_set(events_of(wrist), 8, first_move_of(exercise))
 }
 
+test "anyone's uneven set is counted as their steady one is" {
+  set_time_limit(300s)
+  expect misses(try_an_uneven_opening) == []
+}
+
+fn try_an_uneven_opening(seed: Int) {
+  var rng = random.stream(seed, 5)
+  try_unevenly(any_unhurried(seed, edit rng), seed, edit rng)
+}
+
+fn try_unevenly(routine: Routine, seed: Int, edit rng: random.Rng) {
+  usual = routine.exercise
+  odd = if rng.chance(0.5) {
+    Exercise { ..usual, hold: draw(edit rng, usual.hold, 2.0) }
+  } else {
+    // Longer halves than 3 seconds are near to where counting stops.
+    slower(usual, draw(edit rng, 1.0, min(2.0, 3.0 / max(usual.out, usual.back))))
+  }
+
+  (at, count) = (rng.between(1, 2), rng.between(3, 8))
+  var steady = routine.anyone(seed), uneven = routine.anyone(seed)
+  perform_unevenly(edit steady, usual, usual, at, count)
+  perform_unevenly(edit uneven, usual, odd, at, count)
+
+  plan: Plan = if rng.chance(0.3) { [(0, only(Kind.all[seed % 3]))] } else { [] }
+  (wanted, found) = (follow(steady, plan).events, follow(uneven, plan).events)
+  if tallies(wanted) != [(count, 0)] or slowings(wanted) != [] { return }
+  check(tallies(found) == [(count, 0)], "every repetition and no partial")
+  check(slowings(found) == [], "no slowing")
+  check(starts(found)[0].first_move == starts(wanted)[0].first_move, "the right way up")
+  check((starts(found)[0].start - starts(wanted)[0].start).abs() < steady.rate / 2, "its start")
+}
+
 // With no arm, the sensor goes straight down as it tilts.
 test "steady squats that lean by 31 degrees are the right way up" {
   var wrist = Wrist { ..each_style(150.0), arm_meters: 0.0 }
   _ = perform(edit wrist, Exercise { ..squat, pause: 0.8, degrees: -31.0 }, 10)
   wrist.rest(8.0)
   expect_whole_set(events_of(wrist), 10, :down)
+}
+
+test "so are anyone's, however far they lean" {
+  set_time_limit(300s)
+  expect misses(try_leaning_squats) == []
+}
+
+fn try_leaning_squats(seed: Int) {
+  var rng = random.stream(seed, 5)
+  var wrist = Wrist { ..anyone_standing(seed, 150.0), arm_meters: [0.0, 0.28][seed % 2] }
+  (pause, degrees) = (draw(edit rng, 0.0, 1.5), -10.0 - 25.0 * rng.float())
+  _ = perform(edit wrist, Exercise { ..squat, pause, degrees }, 6)
+  wrist.rest(8.0)
+
+  events = events_of(wrist)
+  check(tallies(events) == [(6, 0)], "every repetition and no partial")
+  check(starts(events)[0].first_move is :down, "the right way up")
 }
 
 fn slower(exercise: Exercise, times: F64) -> Exercise {
