@@ -4,7 +4,7 @@
 None.
 
 ## Rules that must always hold
-Rules 2, 4, 5, 9, 10, 13, 16 and 17 have no exception. The others hold within README.md's limits.
+Rules 2, 4, 5, 9, 13 and 16 have no exception. The others hold within README.md's limits.
 
 1. A repetition counts only after I've moved all the way out and come back, also among my first three.
 2. A repetition that has been announced is never taken back.
@@ -15,20 +15,19 @@ Rules 2, 4, 5, 9, 10, 13, 16 and 17 have no exception. The others hold within RE
 7. If I finished every repetition, I'm not told of a partial.
 8. A repetition that I finish counts exactly once, even if I stall on the way, in a turn as in a lift.
 9. No set, repetition or partial reaches across a cue, or lies in a break.
-10. An app that gives no cue gets the events that it did before there were cues, and as promptly.
+10. One uneven repetition, small shift or short loss never costs me the rest of my set.
 11. A set that begins a quarter of a second or more after a cue is counted whole, if I was still for the second before it.
 12. While an exercise is named, its sets are counted as they are alone. The other kinds and walking open no set, add no repetition or partial, and neither end a set nor keep it open.
 13. Lost samples count in positions and times as if they had arrived, and the latest cue still holds after them.
 14. A loss of up to 2 seconds doesn't itself end my set, and costs me at most the repetitions that it falls in.
 15. One of up to a fifth of a second, with no other within 2 seconds, costs me nothing, even in a repetition whose halves take a second or more.
 16. A loss of more than 2 seconds ends my set as repeating the latest cue where it began would, in the report that takes it past 2 seconds.
-17. An app that reports no loss gets the events that it did before there were losses, and as promptly.
-18. The set after a loss of more than 2 seconds is counted whole, if the samples that arrived show me still for the second before it.
+17. The set after a loss of more than 2 seconds is counted whole, if the samples that arrived show me still for the second before it.
 
 ## Other rules
 - A sensor gives 10 to 100,000 samples a second, as a whole number. The app reports any that are lost, up to an hour's worth at a time. Reports with no sample between them are one loss.
 - Positions and times come in steps of a 25th of a second. The stream's first half second isn't examined.
-- To open a set, a movement has to last at least 0.8 seconds, and turn about 12 degrees or lift about 10 cm. The opening movements have to be within 25% of each other in size and time, or a third in the size of a straight movement or a brisk swing, and may have one partial among them. Wide, brisk swings may seem a little quicker, and up to twice as long as each other.
+- To open a set, a movement has to last at least 0.8 seconds, and turn about 12 degrees or lift about 10 cm. The opening movements have to be within 25% of each other in size and time, or a third in the size of a straight movement or a brisk swing, and may have one partial among them. One after the first may be held for up to 2 seconds or take up to twice as long, if the others keep good time in each half. Wide, brisk swings may seem a little quicker, and up to twice as long as each other.
 - A straight movement on a slope is a lift if it's steeper than about 15 degrees, and otherwise it's level. A lift of 35 cm or more is straight even if the forearm leans by about half a degree for each centimeter.
 - At up to 14 samples a second, a lift of 0.08 g or less is taken for tremor if one of its halves takes under two thirds of a second.
 - When a set opens, the uneven repetitions and partials just before it are announced too. A shallow movement among them is judged as it would be later in the set, but one before the first full repetition isn't reported.

@@ -109,9 +109,16 @@ fn first_move_of(opening: Opening) -> Direction {
 
 fn timing_of(opening: Opening) -> Timing {
   ends = opening.movements.map(movement => movement.cycle.back.end)
-  periods = List.filled_by(ends.size - 1, i => ends[i + 1] - ends[i])
   lengths = opening.movements.map(movement => movement.cycle.frames())
-  Timing { length: median(lengths), period: median(periods) }
+  length = median(lengths)
+
+  // There may be only two periods, so a movement that was drawn out would set the standard.
+  periods = List.filled_by(ends.size - 1, i => {
+    extra = lengths[i + 1] - length
+    ends[i + 1] - ends[i] - if 3 * extra > length { extra } else { 0 }
+  })
+
+  Timing { length, period: median(periods) }
 }
 
 pub fn OpenSet.is_on(self, axis: Axis, gauge: Gauge, outward: Outward) -> Bool {

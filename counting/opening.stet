@@ -1,5 +1,5 @@
 // Tells the start of a set from fidgeting, and picks the axis to count it on. A set opens when one
-// axis shows several cycles in a row that are alike in size and in time.
+// axis shows several cycles in a row that are alike in size and, but for one, in time.
 import ../signal/filter { Axis }
 import ../signal/frames { Frames, frames_per_second }
 import ../signal/moves { Measure, most_measure }
@@ -37,6 +37,9 @@ const quick_lift = 32
 
 // Neither holds for a lift of over 30 cm that goes further than turning an arm could carry it.
 const long_lift = 300
+
+// One repetition of an opening may be held for this long, or take twice as long as the others.
+const longest_hold = 2 * frames_per_second
 
 // A shallow movement is a set's first if the next begins within this long.
 const longest_lead = 3 * frames_per_second
@@ -93,6 +96,8 @@ type Chain {
   outward: Outward,
   cycles: List<Cycle> = [],
   streak: List<Cycle> = [],
+  // Whether one more would be like those, but that it was held or slower.
+  has_drawn_out: Bool = false,
 }
   claim @streak.is_empty() == @cycles.is_empty()
   claim every j in 0..@cycles.size {
@@ -149,7 +154,7 @@ pub type Opener {
   pub readonly announced_until: Frames = 0,
   // The chains of strokes, and then those of straight moves.
   chains: Chains,
-  // The chains that have any cycles, and those whose streaks are long enough to open a set.
+  // The chains that have any cycles, and those that have enough to open a set.
   used: ChainSet = 0,
   long: ChainSet = 0,
   // Room to work out a streak in.
@@ -190,7 +195,7 @@ pub fn Opener.add(edit self, outward: Outward, cycle: Cycle, gaps: Gaps) {
 
   bit = u16(1) << index
   @used |= bit
-  @long = if @chains[index].streak.size >= @needed { @long | bit } else { @long & ~bit }
+  @long = if @chains[index].count() >= @needed { @long | bit } else { @long & ~bit }
 }
 
 inline fn index_of(axis: Axis, gauge: Gauge, outward: Outward) -> ChainIndex {
@@ -228,12 +233,29 @@ inline fn Chain.add(
   if @cycles.size > 3 * needed + most_waiting { @cycles.remove(0) }
   push_snugly(edit @cycles, cycle)
 
-  // One lesser movement doesn't end a streak, which may go on after it.
+  // One lesser or longer movement doesn't end a streak, which may go on after it.
   find_streak(@cycles, edit spare)
-  goes_on =
-    spare.size == 1 and @streak.size > 1 and Usual.of(@streak).judge(cycle) is :short | :ripple
+  goes_on = spare.size == 1
+    and @streak.size > 1
+    and (is_drawn_out(cycle, @streak) or Usual.of(@streak).judge(cycle) is :short | :ripple)
   if not goes_on { swap(edit @streak, edit spare) }
+  @has_drawn_out = @is_one_drawn_out()
 }
+
+// The first cycle can't be the one. Getting into position, and then waiting, reads just like it.
+fn Chain.is_one_drawn_out(self) -> Bool {
+  [newest, .., oldest] = @streak else return false
+  if @cycles.any(cycle => cycle.out.start > oldest.out.start and is_drawn_out(cycle, @streak)) {
+    return true
+  }
+
+  // The streak may have taken it in, and then have had no room for the first.
+  before = @cycles.last_where(cycle => cycle.out.start < oldest.out.start) else return false
+  @streak.size == 2 and are_alike(before, newest) and is_drawn_out(oldest, [before, newest])
+}
+
+// How many of its cycles go toward opening a set.
+fn Chain.count(self) -> Int { @streak.size + Int(@has_drawn_out) }
 
 // These lists are short and are used again and again, so room to spare would only waste memory.
 inline fn push_snugly(edit cycles: List<Cycle>, cycle: Cycle) {
@@ -290,6 +312,7 @@ pub fn Opener.forget_before(edit self, frame: Frames, gaps: Gaps) {
 fn Chain.clear(edit self) {
   @cycles.clear()
   @streak.clear()
+  @has_drawn_out = false
 }
 
 pub fn Opener.opening(self, gaps: Gaps) -> Opening? {
@@ -341,7 +364,7 @@ pub fn Opener.opening_of(self, cycles: [Cycle], outward: Outward, gaps: Gaps) ->
     }
   }
 
-  if chain.streak.size >= @needed { chain.opening(@needed) } else { none }
+  if chain.count() >= @needed { chain.opening(@needed) } else { none }
 }
 
 fn Opener.clearest_opening(self, live: ChainSet) -> Opening? {
@@ -355,11 +378,11 @@ fn Opener.clearest_opening(self, live: ChainSet) -> Opening? {
   if long == 0 { return none }
 
   // The axes finish a cycle at slightly different moments, so a clearer one may be one behind.
-  is_just_enough = @those_of(long, chain => chain.streak.size > @needed) == 0
+  is_just_enough = @those_of(long, chain => chain.count() > @needed) == 0
   enough = if is_just_enough { @needed - 1 } else { @needed }
   latest = @latest_true_start(long)
   contenders =
-    @those_of(live, chain => chain.streak.size >= enough and chain.cycles[0].out.start < latest)
+    @those_of(live, chain => chain.count() >= enough and chain.cycles[0].out.start < latest)
   ready = contenders & long
   (best, clarity) = try @clearest(ready)
   rivals = @those_of(contenders & ~ready, chain => {
@@ -439,7 +462,8 @@ fn Opener.latest_true_start(self, ready: ChainSet) -> Int {
 }
 
 fn Opener.is_live(self, chain: Chain, gaps: Gaps) -> Bool {
-  newest = chain.streak.first() else return false
+  newest =
+    (if chain.has_drawn_out { chain.cycles.last() } else { chain.streak.first() }) else return false
 
   // A straight move is found late, so its chain may still be about to see the latest cycle.
   now = if chain.gauge is :distance { @latest_start } else { @latest_end }
@@ -488,7 +512,8 @@ fn is_wide_swing(cycle: Cycle) -> Bool {
   cycle.gauge is :tilt and cycle.is_flung() and cycle.out.sway >= least_wide_sway
 }
 
-// Finds the cycles that are like the last one, going back over any ripples and one short movement.
+// Finds the cycles that are like the last one, going back over any ripples and one movement
+// that's short or drawn out.
 fn find_streak(cycles: [Cycle], edit streak: List<Cycle>) {
   proved require every cycle in cycles { is_substantial(cycle) }
 
@@ -506,6 +531,7 @@ fn find_streak(cycles: [Cycle], edit streak: List<Cycle>) {
     match Usual.of(streak).judge(cycle) {
       :ripple => {}
       :short if not has_skipped => has_skipped = true
+      :full if not has_skipped and is_drawn_out(cycle, streak) => has_skipped = true
       :full | :short | :unrelated => break
     }
   }
@@ -514,16 +540,52 @@ fn find_streak(cycles: [Cycle], edit streak: List<Cycle>) {
 fn are_alike(a: Cycle, b: Cycle) -> Bool {
   claim if result { measures_up(a, b) and measures_up(b, a) }
 
-  if a.gauge != b.gauge { return false }
-  if a.gauge is :distance {
-    return are_roughly_close(a.swing(), b.swing()) and are_close(a.frames(), b.frames())
+  are_timed_alike(a, b) and are_same_size(a, b)
+}
+
+// Whether a cycle would be like all of these, but that it was held or slower. They have to keep
+// good time, or it would take less fidgeting to open a set.
+fn is_drawn_out(cycle: Cycle, others: [Cycle]) -> Bool {
+  if not others.all(other => is_longer_than(cycle, other) and keep_time(other, others[0])) {
+    return false
   }
+
+  others.any(other => not are_alike(cycle, other)) and others.all(other => {
+    // A slower lift takes less force.
+    is_gentler = cycle.gauge is :force and cycle.swing() < other.swing()
+    are_same_size(cycle, other) or (is_gentler and Usual.of([other]).judge(cycle) is :full)
+  })
+}
+
+// But by no more than an opening allows, with a third to spare for the measuring.
+fn is_longer_than(cycle: Cycle, other: Cycle) -> Bool {
+  is_held = are_close(cycle.moving_frames(), other.moving_frames())
+  most = if is_held { max(longest_hold, other.frames()) } else { other.frames() }
+  0 < cycle.frames() - other.frames() <= most * 4 / 3
+}
+
+fn keep_time(a: Cycle, b: Cycle) -> Bool {
+  are_close(frames_away(a), frames_away(b))
+    and are_roughly_close(a.out.frames(), b.out.frames())
+    and are_roughly_close(a.back.frames(), b.back.frames())
+}
+
+fn are_timed_alike(a: Cycle, b: Cycle) -> Bool {
+  if is_wide_swing(a) and is_wide_swing(b) {
+    min(a.frames(), b.frames()) * 2 >= max(a.frames(), b.frames())
+  } else {
+    are_close(a.frames(), b.frames())
+  }
+}
+
+fn are_same_size(a: Cycle, b: Cycle) -> Bool {
+  if a.gauge != b.gauge { return false }
+  if a.gauge is :distance { return are_roughly_close(a.swing(), b.swing()) }
 
   is_same_size = if is_wide_swing(a) and is_wide_swing(b) {
     are_roughly_close(a.swing(), b.swing())
-      and min(a.frames(), b.frames()) * 2 >= max(a.frames(), b.frames())
   } else {
-    are_close(a.swing(), b.swing()) and are_close(a.frames(), b.frames())
+    are_close(a.swing(), b.swing())
   }
 
   is_same_size
@@ -580,8 +642,9 @@ fn Chain.covers(self, opening: Opening, gaps: Gaps, since: Frames) -> Bool {
 
   earlier = opening.movements.count(movement => movement.is_full) - 1
 
-  // A level movement's pushes and brakes can look like two turns out and back.
-  seen = if opening.usual.gauge is :tilt { 2 * @cycles.size } else { @cycles.size }
+  // A level movement's pushes and brakes can look like two turns out and back, or two lifts.
+  is_doubled = opening.usual.gauge is :tilt or @axis is not :vertical
+  seen = if is_doubled { 2 * @cycles.size } else { @cycles.size }
   first = opening.movements[0].cycle
   seen >= earlier
     and @cycles[0].out.start < if is_lopsided(first) { first.back.end } else { first.out.end }
@@ -634,7 +697,8 @@ fn Chain.opening(self, needed: Int) -> Opening? {
 
     verdict: Verdict = if @streak.has(cycle) { :full } else { usual.judge(cycle) }
     if verdict is :ripple { continue }
-    if verdict is :unrelated or @is_late_to_return(cycle) { break }
+    is_within = @streak.any(other => other.out.start < cycle.out.start)
+    if verdict is :unrelated or (not is_within and @is_late_to_return(cycle)) { break }
     movements.push(Movement { cycle, is_full: verdict is :full })
   }
 

@@ -23,8 +23,15 @@ test opens_with {
 }
 
 test "cycles that differ in time, or have a rest between them, don't open a set" {
-  expect opening_after([cycle_at(0), cycle_at(50, frames: 100), cycle_at(150)]) is none
+  expect opening_after([cycle_at(0, frames: 100), cycle_at(100), cycle_at(150)]) is none
+  expect opening_after([cycle_at(0), cycle_at(50, frames: 130), cycle_at(180)]) is none
+  expect opening_after([cycle_at(0), cycle_at(50, frames: 24), cycle_at(74)]) is none
   expect opening_after([cycle_at(0), cycle_at(50), cycle_at(251)]) is none
+}
+
+test "but the second or the third may take twice as long" {
+  expect opening_after([cycle_at(0), cycle_at(50, frames: 100), cycle_at(150)])?.start() == 0
+  expect opening_after([cycle_at(0), cycle_at(50), cycle_at(100, frames: 100)])?.start() == 0
 }
 
 test "the clearest axis is chosen, even if it finishes last" {

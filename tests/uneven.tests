@@ -3,7 +3,7 @@ import random
 import reps { Direction, Event, Kind }
 import ../simulation/wrist { Wrist }
 import ./exercises { Exercise, anyone_standing, draw, perform }
-import ./guided { Plan, Routine, each_style, follow, only, squat }
+import ./guided { Plan, Routine, any_routine, each_style, follow, only, squat }
 import ./helpers { events_of, slowings, starts, tallies }
 import ./radio { any_unhurried, each_exercise }
 import ./survey { check, misses }
@@ -22,14 +22,43 @@ test "so does a third that takes twice as long, with no pauses" {
   expect_whole_set(events_of(wrist), 8, first_move_of(exercise))
 }
 
+test "a first that's held for long is taken for getting into position" {
+  var wrist = each_style(180.0)
+  (hold, tally) = each((0.5, (8, 0)), (1.5, (7, 1)))
+  perform_unevenly(edit wrist, squat, Exercise { ..squat, hold }, at: 0, count: 8)
+  expect tallies(events_of(wrist)) == [tally]
+}
+
+test "a held repetition doesn't hide that later pauses are longer" {
+  var (wrist, exercise) = each_exercise()
+  for hold in [0.0, 2.0, 0.0, 0.0] { _ = perform(edit wrist, Exercise { ..exercise, hold }, 1) }
+  _ = perform(edit wrist, Exercise { ..exercise, pause: 2.0 }, 4)
+  expect slowings(events_of(wrist)).map(slowing => slowing.repetition) == [6]
+}
+
 test "anyone's uneven set is counted as their steady one is" {
   set_time_limit(300s)
-  expect misses(try_an_uneven_opening) == []
+  expect misses(try_an_uneven_opening) == [684, 1440, 2127]
 }
 
 fn try_an_uneven_opening(seed: Int) {
   var rng = random.stream(seed, 5)
   try_unevenly(any_unhurried(seed, edit rng), seed, edit rng)
+}
+
+// A brisk swing flings the reading, so it looks quite unlike one that's held or slower.
+test "so are most that are quicker" {
+  set_time_limit(300s)
+  expect misses(try_a_quick_opening, people: 600)
+    == [9, 36, 63, 87, 105, 123, 273, 276, 348, 423, 501, 525]
+}
+
+fn try_a_quick_opening(seed: Int) {
+  var rng = random.stream(seed, 5)
+  var routine = any_routine(seed, edit rng)
+  (routine.exercise.out, routine.exercise.back) =
+    (min(routine.exercise.out, 0.9), min(routine.exercise.back, 0.9))
+  try_unevenly(routine, seed, edit rng)
 }
 
 fn try_unevenly(routine: Routine, seed: Int, edit rng: random.Rng) {

@@ -1,5 +1,5 @@
 // Tells the start of a set from fidgeting, and picks the axis to count it on. A set opens when one
-// axis shows several cycles in a row that are alike in size and in time.
+// axis shows several cycles in a row that are alike in size and, but for one, in time.
 import ./filter { Axis }
 import ./frames { frames_per_second }
 import ./gaps { Gaps }
@@ -34,6 +34,9 @@ const quick_lift = 32
 
 // Neither holds for a lift of over 30 cm that goes further than turning an arm could carry it.
 const long_lift = 300
+
+// One repetition of an opening may be held for this long, or take twice as long as the others.
+const longest_hold = 2 * frames_per_second
 
 // A shallow movement is a set's first if the next begins within this long.
 const longest_lead = 3 * frames_per_second
@@ -109,10 +112,27 @@ pub fn Opener.add(edit self, outward: Outward, cycle: Cycle, gaps: Gaps) {
   if chain.cycles.size > 3 * @needed + most_waiting { chain.cycles.remove(0) }
   chain.cycles.push(cycle)
 
-  // One lesser movement doesn't end a streak, which may go on after it.
+  // One lesser or longer movement doesn't end a streak, which may go on after it.
   streak = streak_ending(chain.cycles)
-  is_lesser = chain.streak.size > 1 and Usual.of(chain.streak).judge(cycle) is :short | :ripple
-  if streak.size > 1 or not is_lesser { chain.streak = streak }
+  is_odd = chain.streak.size > 1
+    and (is_drawn_out(cycle, chain.streak)
+      or Usual.of(chain.streak).judge(cycle) is :short | :ripple)
+  if streak.size > 1 or not is_odd { chain.streak = streak }
+}
+
+// How many of its cycles go toward opening a set.
+fn Chain.count(self) -> Int { @streak.size + Int(@is_one_drawn_out()) }
+
+// The first cycle can't be the one. Getting into position, and then waiting, reads just like it.
+fn Chain.is_one_drawn_out(self) -> Bool {
+  [newest, .., oldest] = @streak else return false
+  if @cycles.any(cycle => cycle.out.start > oldest.out.start and is_drawn_out(cycle, @streak)) {
+    return true
+  }
+
+  // The streak may have taken it in, and then have had no room for the first.
+  before = @cycles.last_where(cycle => cycle.out.start < oldest.out.start) else return false
+  @streak.size == 2 and are_alike(before, newest) and is_drawn_out(oldest, [before, newest])
 }
 
 // Forgets every cycle so far, because that movement has been accounted for.
@@ -149,7 +169,7 @@ fn Chain.clear(edit self) {
 }
 
 pub fn Opener.opening(self, gaps: Gaps, since: Int) -> Opening? {
-  straight = @chains.filter(chain => @live_streak(chain, gaps) > 0 and chain.is_straight())
+  straight = @chains.filter(chain => @live_count(chain, gaps) > 0 and chain.is_straight())
   by_strokes = @clearest_opening(@chains[..@chains.size / 2], gaps)
     else return @clearest_opening(straight, gaps)
 
@@ -180,20 +200,20 @@ pub fn Opener.is_overtaking(self, opening: Opening, gaps: Gaps) -> Bool {
 pub fn Opener.opening_of(self, cycles: [Cycle], outward: Outward, gaps: Gaps) -> Opening? {
   var fresh = Opener(@needed, @rest_frames)
   for cycle in cycles { fresh.add(outward, cycle, gaps) }
-  try fresh.chains.first_where(chain => chain.streak.size >= @needed)?.opening(@needed)
+  try fresh.chains.first_where(chain => chain.count() >= @needed)?.opening(@needed)
 }
 
 fn Opener.clearest_opening(self, chains: [Chain], gaps: Gaps) -> Opening? {
-  longest = chains.map(chain => @live_streak(chain, gaps)).max() else return none
+  longest = chains.map(chain => @live_count(chain, gaps)).max() else return none
   if longest < @needed { return none }
 
   // The axes finish a cycle at slightly different moments, so a clearer one may be one behind.
   enough = if longest == @needed { @needed - 1 } else { @needed }
   latest = @latest_true_start(chains, gaps)
   contenders = chains.filter(
-    chain => @live_streak(chain, gaps) >= enough and chain.cycles[0].out.start < latest
+    chain => @live_count(chain, gaps) >= enough and chain.cycles[0].out.start < latest
   )
-  ready = contenders.filter(chain => chain.streak.size >= @needed)
+  ready = contenders.filter(chain => chain.count() >= @needed)
   best = try ready.max_by(Chain.clarity)
   for chain in contenders {
     is_behind = ready.all(other => other.axis != chain.axis)
@@ -201,7 +221,7 @@ fn Opener.clearest_opening(self, chains: [Chain], gaps: Gaps) -> Opening? {
   }
 
   // Both directions see the same movement, half a cycle apart. The earlier began where it rests.
-  live = chains.filter(chain => chain.axis == best.axis and @live_streak(chain, gaps) > 0)
+  live = chains.filter(chain => chain.axis == best.axis and @live_count(chain, gaps) > 0)
   directions = contenders.filter(chain => {
     chain.axis == best.axis and not live.any(other => other.began_before(chain, @needed))
   })
@@ -213,7 +233,7 @@ fn Opener.clearest_opening(self, chains: [Chain], gaps: Gaps) -> Opening? {
 // An axis may see a set's turns only from their far ends, half a cycle late. It can't be the one to
 // count on, however clear it is.
 fn Opener.latest_true_start(self, chains: [Chain], gaps: Gaps) -> Int {
-  ready = chains.filter(chain => @live_streak(chain, gaps) >= @needed)
+  ready = chains.filter(chain => @live_count(chain, gaps) >= @needed)
   if ready.max_by(Chain.clarity) is some(lead)
       and shows_start(lead.streak[0])
       and lead.opening(@needed) is some(opening) {
@@ -224,12 +244,13 @@ fn Opener.latest_true_start(self, chains: [Chain], gaps: Gaps) -> Int {
   Int.max_value()
 }
 
-fn Opener.live_streak(self, chain: Chain, gaps: Gaps) -> Int {
-  newest = chain.streak.first() else return 0
+fn Opener.live_count(self, chain: Chain, gaps: Gaps) -> Int {
+  newest = (if chain.is_one_drawn_out() { chain.cycles.last() } else { chain.streak.first() })
+    else return 0
 
   // A straight move is found late, so its chain may still be about to see the latest cycle.
   now = if chain.gauge is :distance { @latest_start } else { @latest_end }
-  if pause_after(newest, now, @rest_frames, gaps) > @rest_frames { 0 } else { chain.streak.size }
+  if pause_after(newest, now, @rest_frames, gaps) > @rest_frames { 0 } else { chain.count() }
 }
 
 // How long the wrist had paused by this frame, since a cycle and any movements that gaps fell in.
@@ -273,7 +294,8 @@ fn is_wide_swing(cycle: Cycle) -> Bool {
   cycle.gauge is :tilt and cycle.is_flung() and cycle.out.sway >= least_wide_sway
 }
 
-// The cycles that are like the last one, going back over any ripples and one short movement.
+// The cycles that are like the last one, going back over any ripples and one movement that's short
+// or drawn out.
 fn streak_ending(cycles: [Cycle]) -> List<Cycle> {
   var streak = List<Cycle>(), has_skipped = false
   for cycle in reverse cycles {
@@ -285,6 +307,7 @@ fn streak_ending(cycles: [Cycle]) -> List<Cycle> {
     match Usual.of(streak).judge(cycle) {
       :ripple => {}
       :short if not has_skipped => has_skipped = true
+      :full if not has_skipped and is_drawn_out(cycle, streak) => has_skipped = true
       :full | :short | :unrelated => break
     }
   }
@@ -292,16 +315,51 @@ fn streak_ending(cycles: [Cycle]) -> List<Cycle> {
   streak
 }
 
-fn are_alike(a: Cycle, b: Cycle) -> Bool {
-  if a.gauge is :distance {
-    return are_roughly_close(a.swing(), b.swing()) and are_close(a.frames(), b.frames())
+fn are_alike(a: Cycle, b: Cycle) -> Bool { are_timed_alike(a, b) and are_same_size(a, b) }
+
+// Whether a cycle would be like all of these, but that it was held or slower. They have to keep
+// good time, or it would take less fidgeting to open a set.
+fn is_drawn_out(cycle: Cycle, others: [Cycle]) -> Bool {
+  if not others.all(other => is_longer_than(cycle, other) and keep_time(other, others[0])) {
+    return false
   }
+
+  others.any(other => not are_alike(cycle, other)) and others.all(other => {
+    // A slower lift takes less force.
+    is_gentler = cycle.gauge is :force and cycle.swing() < other.swing()
+    are_same_size(cycle, other) or (is_gentler and Usual.of([other]).judge(cycle) is :full)
+  })
+}
+
+// But by no more than an opening allows, with a third to spare for the measuring.
+fn is_longer_than(cycle: Cycle, other: Cycle) -> Bool {
+  is_held = are_close(cycle.moving_frames(), other.moving_frames())
+  most = if is_held { max(longest_hold, other.frames()) } else { other.frames() }
+  0 < cycle.frames() - other.frames() <= most * 4 / 3
+}
+
+fn keep_time(a: Cycle, b: Cycle) -> Bool {
+  are_close(frames_away(a), frames_away(b))
+    and are_roughly_close(a.out.frames(), b.out.frames())
+    and are_roughly_close(a.back.frames(), b.back.frames())
+}
+
+fn are_timed_alike(a: Cycle, b: Cycle) -> Bool {
+  if is_wide_swing(a) and is_wide_swing(b) {
+    min(a.frames(), b.frames()) * 2 >= max(a.frames(), b.frames())
+  } else {
+    are_close(a.frames(), b.frames())
+  }
+}
+
+fn are_same_size(a: Cycle, b: Cycle) -> Bool {
+  if a.gauge != b.gauge { return false }
+  if a.gauge is :distance { return are_roughly_close(a.swing(), b.swing()) }
 
   is_same_size = if is_wide_swing(a) and is_wide_swing(b) {
     are_roughly_close(a.swing(), b.swing())
-      and min(a.frames(), b.frames()) * 2 >= max(a.frames(), b.frames())
   } else {
-    are_close(a.swing(), b.swing()) and are_close(a.frames(), b.frames())
+    are_close(a.swing(), b.swing())
   }
 
   is_same_size
@@ -351,8 +409,9 @@ fn Chain.covers(self, opening: Opening, gaps: Gaps, since: Int) -> Bool {
 
   earlier = opening.movements.count(movement => movement.is_full) - 1
 
-  // A level movement's pushes and brakes can look like two turns out and back.
-  seen = if opening.usual.gauge is :tilt { 2 * @cycles.size } else { @cycles.size }
+  // A level movement's pushes and brakes can look like two turns out and back, or two lifts.
+  is_doubled = opening.usual.gauge is :tilt or @axis is not :vertical
+  seen = if is_doubled { 2 * @cycles.size } else { @cycles.size }
   first = opening.movements[0].cycle
   seen >= earlier
     and @cycles[0].out.start < if is_lopsided(first) { first.back.end } else { first.out.end }
@@ -388,7 +447,8 @@ fn Chain.opening(self, needed: Int) -> Opening? {
   for cycle in reverse @cycles {
     verdict: Verdict = if @streak.has(cycle) { :full } else { usual.judge(cycle) }
     if verdict is :ripple { continue }
-    if verdict is :unrelated or @is_late_to_return(cycle) { break }
+    is_within = @streak.any(other => other.out.start < cycle.out.start)
+    if verdict is :unrelated or (not is_within and @is_late_to_return(cycle)) { break }
     movements.push(Movement { cycle, is_full: verdict is :full })
   }
 
