@@ -203,6 +203,8 @@ inline fn index_of(axis: Axis, gauge: Gauge, outward: Outward) -> ChainIndex {
   first + 2 * Int(axis) + Int(outward)
 }
 
+inline fn Chain.index(self) -> ChainIndex { index_of(@axis, @gauge, @outward) }
+
 inline fn Chain.add(
   edit self,
   cycle: Cycle,
@@ -325,7 +327,13 @@ pub fn Opener.opening(self, gaps: Gaps) -> Opening? {
 
   if @long == 0 { return none }
   live = @those_of(@used, chain => @is_live(chain, gaps))
-  straight = @those_of(live & ~stroke_chains, Chain.is_straight)
+
+  // Near a limit, the direction that began later mustn't be the only one to pass it.
+  passed = @those_of(live & ~stroke_chains, Chain.is_straight)
+  straight = @those_of(
+    live & ~stroke_chains,
+    chain => is_in(passed, chain.index()) or is_in(passed, chain.index() ^ 1),
+  )
   by_strokes = @clearest_opening(live & stroke_chains) else return @clearest_opening(straight)
 
   // A straight move makes strokes too, which end sooner. But they miss a slow move and misread a
@@ -620,7 +628,6 @@ fn Chain.is_straight(self) -> Bool {
 
   usual = Usual.of(@streak)
   if @axis is :vertical {
-    // Both directions of the axis have to agree on this, so it takes the sway of both legs.
     sway = median_by<Measure>(@streak, cycle => (cycle.out.sway + cycle.back.sway) / 2)
     if usual.swing >= long_lift and sway * 5 <= usual.swing * 6 { return true }
     if median_by(@streak, Cycle.moving_frames) < quick_lift { return false }

@@ -122,7 +122,7 @@ fn try_a_walk(seed: Int) {
 
 test "they don't keep a set open, or spoil the next" {
   set_time_limit(300s)
-  expect misses(try_between_sets, people: 900) == [145, 307, 352, 389, 469, 526, 601, 640, 652, 847]
+  expect misses(try_between_sets, people: 900) == [145, 352, 469, 601, 640, 652, 847]
 }
 
 fn try_between_sets(seed: Int) { try_interrupting(seed, Options {}, [(5, 0), (5, 0)]) }

@@ -169,7 +169,10 @@ fn Chain.clear(edit self) {
 }
 
 pub fn Opener.opening(self, gaps: Gaps, since: Int) -> Opening? {
-  straight = @chains.filter(chain => @live_count(chain, gaps) > 0 and chain.is_straight())
+  // Near a limit, the direction that began later mustn't be the only one to pass it.
+  live = @chains.filter(chain => chain.gauge is :distance and @live_count(chain, gaps) > 0)
+  straight =
+    live.filter(chain => live.any(other => other.axis == chain.axis and other.is_straight()))
   by_strokes = @clearest_opening(@chains[..@chains.size / 2], gaps)
     else return @clearest_opening(straight, gaps)
 
@@ -389,7 +392,6 @@ fn Chain.is_straight(self) -> Bool {
   if @gauge is not :distance { return false }
   usual = Usual.of(@streak)
   if @axis is :vertical {
-    // Both directions of the axis have to agree on this, so it takes the sway of both legs.
     sway = median(@streak.map(cycle => (cycle.out.sway + cycle.back.sway) / 2))
     if usual.swing >= long_lift and sway * 5 <= usual.swing * 6 { return true }
     if median(@streak.map(Cycle.moving_frames)) < quick_lift { return false }
