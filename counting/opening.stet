@@ -338,7 +338,7 @@ pub fn Opener.opening(self, gaps: Gaps) -> Opening? {
 
   // A straight move makes strokes too, which end sooner. But they miss a slow move and misread a
   // level one, so if the same movement has been seen as straight moves, the set waits for those.
-  if @those_of(straight, chain => chain.covers(by_strokes, gaps, @announced_until)) != 0 {
+  if @those_of(passed, chain => chain.covers(by_strokes, gaps, @announced_until)) != 0 {
     @clearest_opening(straight)
   } else {
     by_strokes
@@ -704,7 +704,7 @@ fn Chain.opening(self, needed: Int) -> Opening? {
 
     verdict: Verdict = if @streak.has(cycle) { :full } else { usual.judge(cycle) }
     if verdict is :ripple { continue }
-    is_within = @streak.any(other => other.out.start < cycle.out.start)
+    is_within = verdict is :full and @streak.any(other => other.out.start < cycle.out.start)
     if verdict is :unrelated or (not is_within and @is_late_to_return(cycle)) { break }
     movements.push(Movement { cycle, is_full: verdict is :full })
   }

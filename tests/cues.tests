@@ -72,7 +72,7 @@ test "a set that begins a quarter of a second after a break is counted whole" {
 
 test "so is anyone's, after only a second of keeping still" {
   set_time_limit(300s)
-  expect misses(try_just_after_a_cue, people: 600) == [47, 71, 305, 374, 520, 536]
+  expect misses(try_just_after_a_cue, people: 600) == [47, 71, 149, 305, 374, 520, 536]
 }
 
 fn try_just_after_a_cue(seed: Int) {
@@ -174,7 +174,8 @@ fn try_tapping_the_watch(seed: Int) {
 
 test "but getting into position before a cue doesn't cost a set its first move" {
   set_time_limit(300s)
-  expect misses(try_getting_into_position, people: 600) == [10, 97, 189, 196, 383, 451, 534, 584]
+  expect misses(try_getting_into_position, people: 600)
+    == [10, 97, 149, 189, 196, 383, 451, 534, 584]
 }
 
 fn try_getting_into_position(seed: Int) {

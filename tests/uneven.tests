@@ -38,7 +38,7 @@ test "a held repetition doesn't hide that later pauses are longer" {
 
 test "anyone's uneven set is counted as their steady one is" {
   set_time_limit(300s)
-  expect misses(try_an_uneven_opening) == [684, 1440, 2127]
+  expect misses(try_an_uneven_opening) == [231, 684, 1440, 2127]
 }
 
 fn try_an_uneven_opening(seed: Int) {

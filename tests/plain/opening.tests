@@ -178,7 +178,7 @@ pub fn Opener.opening(self, gaps: Gaps, since: Int) -> Opening? {
 
   // A straight move makes strokes too, which end sooner. But they miss a slow move and misread a
   // level one, so if the same movement has been seen as straight moves, the set waits for those.
-  if straight.any(chain => chain.covers(by_strokes, gaps, since)) {
+  if live.any(chain => chain.is_straight() and chain.covers(by_strokes, gaps, since)) {
     @clearest_opening(straight, gaps)
   } else {
     by_strokes
@@ -449,7 +449,7 @@ fn Chain.opening(self, needed: Int) -> Opening? {
   for cycle in reverse @cycles {
     verdict: Verdict = if @streak.has(cycle) { :full } else { usual.judge(cycle) }
     if verdict is :ripple { continue }
-    is_within = @streak.any(other => other.out.start < cycle.out.start)
+    is_within = verdict is :full and @streak.any(other => other.out.start < cycle.out.start)
     if verdict is :unrelated or (not is_within and @is_late_to_return(cycle)) { break }
     movements.push(Movement { cycle, is_full: verdict is :full })
   }
