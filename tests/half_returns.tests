@@ -1,8 +1,10 @@
 // A "one and a half" squat comes halfway up, and goes down again before it comes all the way.
+import random
 import ../simulation/wrist { Wrist }
-import ./exercises { Exercise, Performed, go, perform }
+import ./exercises { Exercise, Performed, anyone_standing, draw, go, perform }
 import ./guided { Plan, each_style, follow, only, squat }
 import ./helpers { repetitions, tallies }
+import ./survey { Miss, check, misses }
 
 // It comes back by a share of the way, and goes out again, in these times.
 data Dip { share: F64 = 0.5, back: F64 = 0.8, out: F64 = 0.8 }
@@ -34,5 +36,37 @@ test "each counts once, at the top, whether or not plain squats came first" {
   for index, repetition in repetitions(events) {
     expect (repetition.start - performed[index].start).abs() <= 20
     expect (repetition.end - performed[index].end).abs() <= 15
+  }
+}
+
+test "anyone's lift only counts once it's back, however many dip after the set has opened" {
+  set_time_limit(300s)
+  expect misses(seed => try_dipping(seed, plain: 3 + seed % 2), people: 1000) == []
+}
+
+test "and mostly if the dips begin in its opening" {
+  set_time_limit(300s)
+  expect misses(seed => try_dipping(seed, plain: seed % 3), people: 600) == []
+}
+
+fn try_dipping(seed: Int, plain: Int) {
+  var rng = random.stream(seed, 5), wrist = anyone_standing(seed, 180.0)
+  (out, back, pause) = (draw(edit rng, 1.0, 1.6), draw(edit rng, 0.9, 1.5), 2.0 * rng.float())
+  meters = draw(edit rng, 0.4, 0.7) * if rng.chance(0.5) { 1.0 } else { -1.0 }
+  lift = Exercise { out, back, pause, meters }
+  dip = Dip {
+    share: draw(edit rng, 0.4, 0.5),
+    back: draw(edit rng, 0.7, 1.1),
+    out: draw(edit rng, 0.7, 1.1),
+  }
+
+  performed = perform(edit wrist, lift, plain) + perform_dipping(edit wrist, lift, dip, 8 - plain)
+  wrist.rest(8.0)
+
+  events = follow(wrist, if rng.chance(0.5) { [(0, only(:lift))] } else { [] }).events
+  [(8, partials)] = tallies(events) else fail Miss { expected: "one set of 8" }
+  check(partials <= 8 - plain, "at most a partial for each dip")
+  for index, repetition in repetitions(events) {
+    check(repetition.end > performed[index].returning, "no repetition until its whole return")
   }
 }
