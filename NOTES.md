@@ -34,6 +34,7 @@ Rules 2, 4, 5, 9, 13 and 16 have no exception. The others hold within README.md'
 - A set's opening repetitions are the measure of "full". A turn is full at 75% of their size, and a straight movement at 60% of their distance, at any tempo. A movement under about a quarter of that size isn't reported, and nor is a turn that's much wider or quicker.
 - A straight move that doesn't come back, such as onto a rack, is only reported if it's about 8 cm more than a quarter of the set's distance.
 - A movement has 12 seconds to come back, and its set stays open for it. A return that goes out again is a partial (in a turn, only the first), and the movement around it can still count once.
+- A straight return that comes about halfway and goes out again at once is such a one, so a "one and a half" squat counts once, at the top. Its dip is part of its way out. A dip before the set opened isn't reported, and nor is one that's found too small.
 - Once a set of straight movements has opened, a half that stalls for up to a second and carries on is one half, and the stall is part of its time. A return that stops more than about 8 cm short is announced up to 2 seconds late, in case it carries on. If it stays or sinks more than 12 cm and a fifth of the way short, it doesn't count.
 - A stall in a wide turn is part of its half's time, so stalled turns can be slow ones. A turn that stops on its way out for nearly 2 seconds, or twice, may count from there, if that's where it comes back to.
 - A set of wide turns names the axis that first saw it, though it's counted along its arc.

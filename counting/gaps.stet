@@ -50,7 +50,7 @@ fn Gap.is_stirred_by(self, start: Frames) -> Bool {
 pub type Gaps {
   all: List<Gap> = [],
   // The end of the latest slip, and of the latest that came soon after another.
-  slipped_until: Frames = 0,
+  pub readonly slipped_until: Frames = 0,
   crowded_until: Frames = 0,
   // For each axis, the first straight move that a recent gap left unpaired.
   pub readonly unpaired: [(Outward, Leg)?; 4] = [none; 4],

@@ -217,7 +217,13 @@ inline fn Chain.add(
   claim 0 < @cycles.size <= max(old @cycles.size, 3 * needed + most_waiting + 1)
   claim every kept in @cycles { kept == cycle or (old @cycles).has(kept) }
 
-  // A pairer's cycles don't overlap. Testing that here means that no count has to rest on it.
+  // The last cycle may turn out to have been only the first part of this one.
+  if @cycles.last()?.out.start == cycle.out.start {
+    _ = @cycles.pop()
+    find_streak(@cycles, edit @streak)
+  }
+
+  // A pairer's cycles don't overlap otherwise. Testing that here means that no count rests on it.
   if @cycles.last() is some(last)
       and (cycle.out.start < last.back.end
         or pause_after(last, cycle.out.start, rest_frames, gaps) > rest_frames) {
@@ -338,7 +344,10 @@ pub fn Opener.opening(self, gaps: Gaps) -> Opening? {
 
   // A straight move makes strokes too, which end sooner. But they miss a slow move and misread a
   // level one, so if the same movement has been seen as straight moves, the set waits for those.
-  if @those_of(passed, chain => chain.covers(by_strokes, gaps, @announced_until)) != 0 {
+  if @those_of(
+    passed,
+    chain => chain.covers(by_strokes, @chains[chain.index() ^ 1], gaps, @announced_until),
+  ) != 0 {
     @clearest_opening(straight)
   } else {
     by_strokes
@@ -638,7 +647,7 @@ fn Chain.is_straight(self) -> Bool {
 }
 
 // Whether this chain saw the opening from its first movement, and has missed none but the latest.
-fn Chain.covers(self, opening: Opening, gaps: Gaps, since: Frames) -> Bool {
+fn Chain.covers(self, opening: Opening, opposite: Chain, gaps: Gaps, since: Frames) -> Bool {
   proved require @cycles.size > 0
 
   // A gap hides more of the moves than of the strokes.
@@ -651,7 +660,15 @@ fn Chain.covers(self, opening: Opening, gaps: Gaps, since: Frames) -> Bool {
 
   // A level movement's pushes and brakes can look like two turns out and back, or two lifts.
   is_doubled = opening.usual.gauge is :tilt or @axis is not :vertical
-  seen = if is_doubled { 2 * @cycles.size } else { @cycles.size }
+
+  // A dip makes more strokes too. From the far end, it's a short movement.
+  usual = Usual.of(@streak)
+  dips = max(
+    @cycles.count(cycle => cycle.has_dipped),
+    opposite.cycles.count(cycle => cycle.swing() * 3 < usual.swing * 2),
+  )
+
+  seen = 2 * dips + if is_doubled { 2 * @cycles.size } else { @cycles.size }
   first = opening.movements[0].cycle
   seen >= earlier
     and @cycles[0].out.start < if is_lopsided(first) { first.back.end } else { first.out.end }

@@ -18,6 +18,23 @@ const longest_stall = 2 * frames_per_second
 // Two trips that are longer than this are too rough to compare.
 const longest_reckoning = 110
 
+// A half return only shows in a brief trip. Its lead only has to tell it from a shallow movement,
+// so that can be longer.
+const longest_lead = 140
+const longest_half_return = 80
+
+// A dip goes out again within this long.
+const longest_dip_pause = frames_per_second
+
+// Smoothing spreads a slip over this many more frames.
+const slip_reach = 5
+
+// A return that's this many millimeters short may only be a rough measure.
+const least_shortfall = 125
+
+// A lift that leans by more than about 35 degrees skews its trips.
+const most_lean = 620
+
 // A reversal that's no longer than this is what's left of a knock.
 const longest_bump = frames_per_second / 4
 
@@ -61,6 +78,8 @@ pub type Cycle {
   pub readonly drift: Measure = 0,
   // How far two straight moves went as one trip, if that's known.
   depth: Measure? = none,
+  // Whether straight moves came part of the way back, and went out again.
+  pub readonly has_dipped: Bool = false,
 } where out.end <= back.start and out.swing > 0
   claim @out.swing > 0 and @back.swing > 0
   claim if @depth is some(depth) { depth > 0 and @gauge is :distance }
@@ -383,6 +402,10 @@ fn Pairer.swing(self, from: Point, to: Point) -> Int {
   @outward.sign * (to.level(@axis) - from.level(@axis))
 }
 
+// The trip of a return and the move out that followed it, which began at `start`. In a dip, that
+// return had stopped short.
+data Lead { start: Frames, depth: Measure, is_dip: Bool }
+
 // Pairs the straight moves along one axis.
 pub type MovePairer {
   axis: Axis,
@@ -393,6 +416,7 @@ pub type MovePairer {
   // The most that the way out can have been, going by trips and not by its fit.
   at_most: Measure = most_measure,
   last: Cycle? = none,
+  lead: Lead? = none,
 }
   claim if @back is some(back) { @out is some(out) and out.end <= back.start }
   claim @out is none or @at_most == most_measure or @is_deep_enough(@at_most)
@@ -404,8 +428,9 @@ spec fn MovePairer.is_deep_enough(self, way: Int) -> Bool {
 
 pub fn MovePairer.new(axis: Axis, outward: Outward) -> MovePairer { MovePairer { axis, outward } }
 
-// Moves along the axis have to come in order, and not overlap.
-pub fn MovePairer.add(edit self, move: Move) -> Outcome? {
+// Moves along the axis have to come in order, and not overlap. Some readings were made up, as late
+// as `slipped_until`.
+pub fn MovePairer.add(edit self, move: Move, slipped_until: Frames = 0) -> Outcome? {
   // It takes an earlier move out, and this one back. The next cycle needs a new move out.
   claim if result is some(:returned(cycle)) {
     old @out is some(out)
@@ -459,17 +484,25 @@ pub fn MovePairer.add(edit self, move: Move) -> Outcome? {
   if @out is some(out) and leg.end <= out.start + longest_cycle {
     if outward > 0 and @is_rest_of(out, leg) {
       @out = Leg { ..out, end: leg.end, swing: joined(out, leg) }
-      @at_most = most_measure
+      (@at_most, @lead) = (most_measure, none)
       return none
     }
 
     // A small move is noise, unless it's the rest of a return.
     is_small = leg.swing * 4 < min(out.swing, @at_most)
     if is_small and (outward > 0 or @back is none) { return none }
-    if outward < 0 { return @come_back(out, leg, move) }
+    if outward < 0 {
+      // A slip can skew a trip as much as a half return does.
+      if slipped_until > max(0, out.start - slip_reach) and @lead?.is_dip == false { @lead = none }
+      whole = @rejoined(out, leg, move) else return @come_back(out, leg, move)
+      (@out, @at_most, @lead) =
+        (whole, most_measure, @lead.map(lead => Lead { ..lead, is_dip: true }))
+      return @come_back(whole, leg, move)
+    }
+
     if @back.take() is some(given_up) {
       @out = Leg { ..out, end: leg.end, swing: max(out.swing, leg.swing) }
-      @at_most = most_measure
+      (@at_most, @lead) = (most_measure, @lead_from(given_up, move, is_dip: true))
       return :unreturned(given_up)
     }
   }
@@ -477,6 +510,7 @@ pub fn MovePairer.add(edit self, move: Move) -> Outcome? {
   abandoned = @out
   @out = if outward > 0 { leg } else { none }
   (@back, @at_most) = (none, at_most)
+  @lead = if @last is some(last) { @lead_from(last.back, move, is_dip: false) } else { none }
   abandoned.map(out => Outcome.unreturned(out))
 }
 
@@ -500,7 +534,7 @@ fn MovePairer.is_rest_of(self, out: Leg, leg: Leg) -> Bool {
 fn MovePairer.come_back(edit self, out: Leg, leg: Leg, move: Move) -> Outcome? {
   proved require @out == out and (@back else out).end <= leg.start
 
-  back = if @back is some(so_far) {
+  var back = if @back is some(so_far) {
     Leg { ..leg, start: so_far.start, swing: joined(so_far, leg) }
   } else {
     leg
@@ -508,7 +542,15 @@ fn MovePairer.come_back(edit self, out: Leg, leg: Leg, move: Move) -> Outcome? {
 
   // A knock or a tilt can throw a trip right off.
   trip = @depth_since(out.start, move).map(depth => -depth)
-  depth = if (trip else 0) * 3 > max(0, min(out.swing, back.swing)) { trip } else { none }
+  var depth = if (trip else 0) * 3 > max(0, min(out.swing, back.swing)) { trip } else { none }
+  if depth is some(known) and @half_return(out, known, move) is some(swing) {
+    @back = Leg { ..back, swing: min(back.swing, swing) }
+    return none
+  }
+
+  // The fit of a return from a dip loses its push to the dip.
+  rise = if @lead?.is_dip == true { @rise_after_lead(out, move) } else { none }
+  if rise is some(swing) { (back.swing, depth) = (max(back.swing, swing), swing) }
 
   // A distance is only an estimate, so 60% of it is enough, unless the move is known to be short.
   way = if move.is_short { out.swing } else { @way_out(out, back, depth) }
@@ -517,9 +559,76 @@ fn MovePairer.come_back(edit self, out: Leg, leg: Leg, move: Move) -> Outcome? {
     return none
   }
 
-  cycle = Cycle { axis: @axis, gauge: :distance, out: Leg { ..out, swing: way }, back, depth }
+  cycle = Cycle {
+    axis: @axis,
+    gauge: :distance,
+    out: Leg { ..out, swing: way },
+    back,
+    depth,
+    has_dipped: rise is not none,
+  }
+
   (@out, @back, @last) = (none, none, cycle)
   :returned(cycle)
+}
+
+fn MovePairer.lead_from(self, back: Leg, move: Move, is_dip: Bool) -> Lead? {
+  // A return that came in parts has its last in the trip.
+  start = max(back.start, (try move.trip).start)
+  depth = try @depth_since(start, move)
+  is_sure =
+    depth > 0 and start < back.end and move.end - start <= longest_lead and move.sway <= most_lean
+  if is_sure { Lead { start: move.start, depth, is_dip } } else { none }
+}
+
+// How far this move came back, if the trips show that it was only about halfway. Its fit can't,
+// since that takes in the push of a move that goes out again.
+fn MovePairer.half_return(self, out: Leg, depth: Measure, move: Move) -> Measure? {
+  claim if result is some(swing) { swing > 0 }
+
+  (lead, last) = (try @lead, try @last)
+  if lead.is_dip or @back is not none or move.is_short { return none }
+  if move.end - out.start > longest_half_return { return none }
+
+  // The way out has to have been a full one. An error in gravity skews a lead one way and a depth
+  // the other, so the last cycle has a say, if it was a plain one.
+  before = (if last.has_dipped { none } else { last.depth }) else lead.depth
+  way = min(before, lead.depth)
+  if lead.depth * 10 < before * 9 or depth * 100 >= way * 82 { return none }
+
+  back = second_of(way, depth, out.start, out.end, move)
+  if back * 100 < way * 65 and way - back > least_shortfall { max(1, back) } else { none }
+}
+
+// How far a return went, if that's well beyond the move out before it.
+fn MovePairer.rise_after_lead(self, out: Leg, move: Move) -> Measure? {
+  claim if result is some(swing) { swing > 0 }
+
+  lead = try @lead
+  depth = -(try @depth_since(lead.start, move))
+  if depth * 4 <= lead.depth * 5 { return none }
+  max(depth, second_of(lead.depth, depth, lead.start, out.end, move))
+}
+
+// A first movement has no lead, so its half return only shows once the whole one comes. This is
+// then its way out, from the start of the last cycle.
+fn MovePairer.rejoined(self, out: Leg, back: Leg, move: Move) -> Leg? {
+  (lead, last) = (try @lead, try @last)
+  was_dip = not (lead.is_dip or last.has_dipped)
+    and @back is none
+    and 0 <= out.start - last.back.end <= longest_dip_pause
+    and (try last.depth) * 4 > lead.depth * 5
+    and (last.back.swing + out.swing) * 5 < (last.out.swing + back.swing) * 4
+    and @rise_after_lead(out, move) is not none
+  if was_dip { Leg { ..last.out, end: out.end } } else { none }
+}
+
+// A trip is a mean of two moves, in which each is weighed by the other's time. This takes how far
+// the first went and its frames, and returns how far the second did.
+fn second_of(first: Measure, trip: Measure, start: Frames, end: Frames, second: Move) -> Measure {
+  between = (end + second.start) / 2
+  way = i128(trip) + i128(trip - first) * (second.end - between) / max(1, between - start)
+  Int(way.clamp(-most_measure, most_measure))
 }
 
 // How far a return has to go. If it seems too short for the fit, the trips have their say.

@@ -277,7 +277,8 @@ fn Tracker.add_move(edit self, found: Move) {
     if move.millimeters[Int(axis)] == 0 { continue }
     for outward in Outward.all {
       if not @trail.gaps.is_empty() { @drop_cut_move(axis, outward, move) }
-      outcome = @move_pairers[Int(axis)][Int(outward)].add(move) else continue
+      outcome =
+        @move_pairers[Int(axis)][Int(outward)].add(move, @trail.gaps.slipped_until) else continue
       @add_outcome(axis, :distance, outward, outcome)
     }
   }

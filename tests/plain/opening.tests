@@ -99,8 +99,16 @@ pub fn Opener.add(edit self, outward: Outward, cycle: Cycle, gaps: Gaps) {
 
   first = if cycle.gauge is :distance { @chains.size / 2 } else { 0 }
   edit chain = @chains[first + 2 * Int(cycle.axis) + Int(outward)]
+
+  // The last cycle may turn out to have been only the first part of this one.
+  if chain.cycles.last()?.out.start == cycle.out.start {
+    _ = chain.cycles.pop()
+    chain.streak = streak_ending(chain.cycles)
+  }
+
   if chain.cycles.last() is some(last)
-      and pause_after(last, cycle.out.start, @rest_frames, gaps) > @rest_frames {
+      and (cycle.out.start < last.back.end
+        or pause_after(last, cycle.out.start, @rest_frames, gaps) > @rest_frames) {
     chain.clear()
   }
 
@@ -178,11 +186,19 @@ pub fn Opener.opening(self, gaps: Gaps, since: Int) -> Opening? {
 
   // A straight move makes strokes too, which end sooner. But they miss a slow move and misread a
   // level one, so if the same movement has been seen as straight moves, the set waits for those.
-  if live.any(chain => chain.is_straight() and chain.covers(by_strokes, gaps, since)) {
+  if live.any(
+    chain => chain.is_straight() and chain.covers(by_strokes, @opposite_of(chain), gaps, since)
+  ) {
     @clearest_opening(straight, gaps)
   } else {
     by_strokes
   }
+}
+
+fn Opener.opposite_of(self, chain: Chain) -> Chain {
+  @chains.first_where(other => {
+    (other.axis, other.gauge) == (chain.axis, chain.gauge) and other.outward != chain.outward
+  }) else panic("each axis has two directions")
 }
 
 // Whether the other direction began first, and is only behind because a gap fell in its movements.
@@ -402,7 +418,7 @@ fn Chain.is_straight(self) -> Bool {
 }
 
 // Whether this chain saw the opening from its first movement, and has missed none but the latest.
-fn Chain.covers(self, opening: Opening, gaps: Gaps, since: Int) -> Bool {
+fn Chain.covers(self, opening: Opening, opposite: Chain, gaps: Gaps, since: Size) -> Bool {
   // A gap hides more of the moves than of the strokes.
   if opening.movements.size <= 2 * @cycles.size + most_hidden
       and gaps.cut(max(since, opening.start() - longest_hiding), opening.last_cycle().back.end) {
@@ -413,7 +429,15 @@ fn Chain.covers(self, opening: Opening, gaps: Gaps, since: Int) -> Bool {
 
   // A level movement's pushes and brakes can look like two turns out and back, or two lifts.
   is_doubled = opening.usual.gauge is :tilt or @axis is not :vertical
-  seen = if is_doubled { 2 * @cycles.size } else { @cycles.size }
+
+  // A dip makes more strokes too. From the far end, it's a short movement.
+  usual = Usual.of(@streak)
+  dips = max(
+    @cycles.count(cycle => cycle.has_dipped),
+    opposite.cycles.count(cycle => cycle.swing() * 3 < usual.swing * 2),
+  )
+
+  seen = 2 * dips + if is_doubled { 2 * @cycles.size } else { @cycles.size }
   first = opening.movements[0].cycle
   seen >= earlier
     and @cycles[0].out.start < if is_lopsided(first) { first.back.end } else { first.out.end }

@@ -18,6 +18,23 @@ const longest_stall = 2 * frames_per_second
 // Two trips that are longer than this are too rough to compare.
 const longest_reckoning = 110
 
+// A half return only shows in a brief trip. Its lead only has to tell it from a shallow movement,
+// so that can be longer.
+const longest_lead = 140
+const longest_half_return = 80
+
+// A dip goes out again within this long.
+const longest_dip_pause = frames_per_second
+
+// Smoothing spreads a slip over this many more frames.
+const slip_reach = 5
+
+// A return that's this many millimeters short may only be a rough measure.
+const least_shortfall = 125
+
+// A lift that leans by more than about 35 degrees skews its trips.
+const most_lean = 620
+
 // A reversal that's no longer than this is what's left of a knock.
 const longest_bump = frames_per_second / 4
 
@@ -55,6 +72,8 @@ pub type Cycle {
   pub readonly drift: Int = 0,
   // How far two straight moves went as one trip, if that's known.
   depth: Int? = none,
+  // Whether straight moves came part of the way back, and went out again.
+  pub readonly has_dipped: Bool = false,
 } where out.end <= back.start
 
 // A wide turn's swings are angles along its arc.
@@ -270,6 +289,10 @@ fn Pairer.swing(self, from: Point, to: Point) -> Int {
   @outward.sign * (to.level(@axis) - from.level(@axis))
 }
 
+// The trip of a return and the move out that followed it, which began at `start`. In a dip, that
+// return had stopped short.
+data Lead { start: Size, depth: Int, is_dip: Bool }
+
 // Pairs the straight moves along one axis.
 pub type MovePairer {
   axis: Axis,
@@ -280,12 +303,14 @@ pub type MovePairer {
   // The most that the way out can have been, going by trips and not by its fit.
   at_most: Int? = none,
   last: Cycle? = none,
+  lead: Lead? = none,
 }
 
 pub fn MovePairer.new(axis: Axis, outward: Outward) -> MovePairer { MovePairer { axis, outward } }
 
-// Moves along the axis have to come in order, and not overlap.
-pub fn MovePairer.add(edit self, move: Move) -> Outcome? {
+// Moves along the axis have to come in order, and not overlap. Some readings were made up, as late
+// as `slipped_until`.
+pub fn MovePairer.add(edit self, move: Move, slipped_until: Int) -> Outcome? {
   outward = @outward.sign * move.millimeters[Int(@axis)]
   if outward == 0 { return none }
   bounds = if outward > 0 { @bounds_of(move, outward) } else { none }
@@ -300,16 +325,26 @@ pub fn MovePairer.add(edit self, move: Move) -> Outcome? {
   if @out is some(out) and leg.end <= out.start + longest_cycle {
     if outward > 0 and @is_rest_of(out, leg) {
       @out = Leg { ..out, end: leg.end, swing: out.swing + leg.swing }
-      @at_most = none
+      (@at_most, @lead) = (none, none)
       return none
     }
 
     // A small move is noise, unless it's the rest of a return.
     if leg.swing * 4 < @bounded(out.swing) and (outward > 0 or @back is none) { return none }
-    if outward < 0 { return @come_back(out, leg, move) }
+    if outward < 0 {
+      // A slip can skew a trip as much as a half return does.
+      if slipped_until > max(0, out.start - slip_reach) and @lead?.is_dip == false { @lead = none }
+      if @rejoined(out, leg, move) is some(whole) and edit @lead is some(lead) {
+        lead.is_dip = true
+        (@out, @at_most) = (whole, none)
+      }
+
+      return @come_back(@out else out, leg, move)
+    }
+
     if @back.take() is some(given_up) {
       @out = Leg { ..out, end: leg.end, swing: max(out.swing, leg.swing) }
-      @at_most = none
+      (@at_most, @lead) = (none, @lead_from(given_up, move, is_dip: true))
       return :unreturned(given_up)
     }
   }
@@ -317,6 +352,7 @@ pub fn MovePairer.add(edit self, move: Move) -> Outcome? {
   abandoned = @out
   @out = if outward > 0 { leg } else { none }
   (@back, @at_most) = (none, bounds?.most)
+  @lead = if @last is some(last) { @lead_from(last.back, move, is_dip: false) } else { none }
   abandoned.map(out => Outcome.unreturned(out))
 }
 
@@ -334,7 +370,7 @@ fn MovePairer.is_rest_of(self, out: Leg, leg: Leg) -> Bool {
 
 // A distance is only an estimate, so 60% of it is enough, unless the move is known to be short.
 fn MovePairer.come_back(edit self, out: Leg, leg: Leg, move: Move) -> Outcome? {
-  back = if @back is some(so_far) {
+  var back = if @back is some(so_far) {
     Leg { ..leg, start: so_far.start, swing: so_far.swing + leg.swing }
   } else {
     leg
@@ -342,7 +378,15 @@ fn MovePairer.come_back(edit self, out: Leg, leg: Leg, move: Move) -> Outcome? {
 
   // A knock or a tilt can throw a trip right off.
   trip = -(@depth_since(out.start, move) else 0)
-  depth: Int? = if trip * 3 > min(out.swing, back.swing) { trip } else { none }
+  var depth: Int? = if trip * 3 > min(out.swing, back.swing) { trip } else { none }
+  if depth is some(known) and @half_return(out, known, move) is some(swing) {
+    @back = Leg { ..back, swing: min(back.swing, swing) }
+    return none
+  }
+
+  // The fit of a return from a dip loses its push to the dip.
+  rise = if @lead?.is_dip == true { @rise_after_lead(out, move) } else { none }
+  if rise is some(swing) { (back.swing, depth) = (max(back.swing, swing), swing) }
 
   // If the return seems too short for the fit, the trips have their say.
   var way = out.swing
@@ -356,9 +400,71 @@ fn MovePairer.come_back(edit self, out: Leg, leg: Leg, move: Move) -> Outcome? {
     return none
   }
 
-  cycle = Cycle { axis: @axis, gauge: :distance, out: Leg { ..out, swing: way }, back, depth }
+  cycle = Cycle {
+    axis: @axis,
+    gauge: :distance,
+    out: Leg { ..out, swing: way },
+    back,
+    depth,
+    has_dipped: rise is not none,
+  }
+
   (@out, @back, @last) = (none, none, cycle)
   :returned(cycle)
+}
+
+fn MovePairer.lead_from(self, back: Leg, move: Move, is_dip: Bool) -> Lead? {
+  // A return that came in parts has its last in the trip.
+  start = max(back.start, (try move.trip).start)
+  depth = try @depth_since(start, move)
+  is_sure =
+    depth > 0 and start < back.end and move.end - start <= longest_lead and move.sway <= most_lean
+  if is_sure { Lead { start: move.start, depth, is_dip } } else { none }
+}
+
+// How far this move came back, if the trips show that it was only about halfway. Its fit can't,
+// since that takes in the push of a move that goes out again.
+fn MovePairer.half_return(self, out: Leg, depth: Int, move: Move) -> Int? {
+  (lead, last) = (try @lead, try @last)
+  if lead.is_dip or @back is not none or move.is_short { return none }
+  if move.end - out.start > longest_half_return { return none }
+
+  // The way out has to have been a full one. An error in gravity skews a lead one way and a depth
+  // the other, so the last cycle has a say, if it was a plain one.
+  before = (if last.has_dipped { none } else { last.depth }) else lead.depth
+  way = min(before, lead.depth)
+  if lead.depth * 10 < before * 9 or depth * 100 >= way * 82 { return none }
+
+  back = second_of(way, depth, out.start, out.end, move)
+  if back * 100 < way * 65 and way - back > least_shortfall { max(1, back) } else { none }
+}
+
+// How far a return went, if that's well beyond the move out before it.
+fn MovePairer.rise_after_lead(self, out: Leg, move: Move) -> Int? {
+  lead = try @lead
+  depth = -(try @depth_since(lead.start, move))
+  if depth * 4 <= lead.depth * 5 { return none }
+  max(depth, second_of(lead.depth, depth, lead.start, out.end, move))
+}
+
+// A first movement has no lead, so its half return only shows once the whole one comes. This is
+// then its way out, from the start of the last cycle.
+fn MovePairer.rejoined(self, out: Leg, back: Leg, move: Move) -> Leg? {
+  (lead, last) = (try @lead, try @last)
+  was_dip = not (lead.is_dip or last.has_dipped)
+    and @back is none
+    and 0 <= out.start - last.back.end <= longest_dip_pause
+    and (try last.depth) * 4 > lead.depth * 5
+    and (last.back.swing + out.swing) * 5 < (last.out.swing + back.swing) * 4
+    and @rise_after_lead(out, move) is not none
+  if was_dip { Leg { ..last.out, end: out.end } } else { none }
+}
+
+// A trip is a mean of two moves, in which each is weighed by the other's time. This takes how far
+// the first went and its frames, and returns how far the second did.
+fn second_of(first: Int, trip: Int, start: Size, end: Size, second: Move) -> Int {
+  between = (end + second.start) / 2
+  trip + (trip - first) * (second.end - between) / max(1, between - start)
 }
 
 fn MovePairer.bounded(self, way: Int) -> Int { min(way, @at_most else way) }

@@ -220,7 +220,8 @@ fn Tracker.add_move(edit self, found: Move, now: Int, edit events: List<Event>) 
   for axis in Axis.all {
     for outward in Outward.all {
       if move.millimeters[Int(axis)] != 0 { @drop_cut_move(axis, outward, move) }
-      outcome = @move_pairers[Int(axis)][Int(outward)].add(move) else continue
+      outcome =
+        @move_pairers[Int(axis)][Int(outward)].add(move, @trail.gaps.slipped_until) else continue
       @add_outcome(axis, :distance, outward, outcome, edit events)
     }
   }
