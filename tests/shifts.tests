@@ -1,7 +1,11 @@
 // A forearm that settles by a few degrees reads just as a gentle level push does.
-import ./exercises { Exercise, perform }
-import ./guided { Plan, each_style, follow, only, row }
+import random
+import reps { Kind }
+import ../simulation/wrist { Wrist }
+import ./exercises { Exercise, draw, perform }
+import ./guided { Plan, Routine, any_of, each_style, follow, only, row }
 import ./helpers { starts, tallies }
+import ./survey { check, misses }
 
 test "a shift between two rows costs nothing" {
   var wrist = each_style(90.0)
@@ -24,4 +28,48 @@ test "nor does one just before them" {
   events = follow(wrist, each<Plan>([], [(0, only(:level))])).events
   expect tallies(events) == [(8, 0)]
   expect starts(events) is [begun] and begun.first_move is :up and (begun.start - 300).abs() <= 15
+}
+
+test "anyone's level set is the same with a shift before it, in its opening or later" {
+  set_time_limit(300s)
+  expect misses(seed => try_shifting(seed, :level), people: 600) == [
+    23, 60, 87, 124, 145, 155, 164, 171, 192, 193, 200, 244, 255, 257, 269, 323, 355, 371, 402, 404,
+    405, 417, 443, 460, 471, 586, 596,
+  ]
+}
+
+test "and so is a set of lifts" {
+  set_time_limit(300s)
+  expect misses(seed => try_shifting(seed, :lift), people: 300) == [17, 105, 181, 201, 217, 239]
+}
+
+test "and one of turns" {
+  set_time_limit(300s)
+  expect misses(seed => try_shifting(seed, :turn), people: 300)
+    == [11, 25, 31, 34, 46, 52, 100, 107, 122, 152, 154, 166, 186, 231, 237, 271, 273]
+}
+
+// The same person does the set twice, and keeps still in place of the shift the second time.
+fn try_shifting(seed: Int, kind: Kind) {
+  var rng = random.stream(seed, 5)
+  (routine, before) = (any_of(kind, edit rng), seed / 2 % 6)
+  degrees = draw(edit rng, 1.0, 20.0) * if rng.chance(0.5) { 1.0 } else { -1.0 }
+  seconds = draw(edit rng, 0.5, 1.5)
+  plan: Plan = if seed % 2 == 1 { [(0, only(kind))] } else { [] }
+  shifted = follow(shifting(routine, seed, before, seconds, degrees), plan).events
+  steady = follow(shifting(routine, seed, before, seconds, 0.0), plan).events
+
+  if tallies(steady) != [(before + 6, 0)] { return }
+  check(tallies(shifted) == tallies(steady), "every repetition and no partial")
+  check(starts(shifted)[0].first_move == starts(steady)[0].first_move, "the same first move")
+}
+
+fn shifting(routine: Routine, seed: Int, before: Int, seconds: F64, degrees: F64) -> Wrist {
+  var wrist = routine.anyone(seed)
+  _ = perform(edit wrist, routine.exercise, before)
+  wrist.move(seconds, degrees)
+  wrist.rest(1.0)
+  _ = perform(edit wrist, routine.exercise, 6)
+  wrist.rest(8.0)
+  wrist
 }
