@@ -5,7 +5,7 @@ import ./bridge { Lapse }
 import ./follower { Follower, Travel, trail }
 import ./frames { Frames }
 import ./history { History, Steps, index_of, most_steps, part_of }
-import ./posture { Posture, Times, dot_of, longest_batch }
+import ./posture { Posture, Times, dot_of, is_tilt, longest_batch }
 import ./rows { Quad, all_four, greater }
 import ./spans { Expected, Fit, Spans, dot, frames_per_step, millimeters_per_moment, square_of }
 
@@ -34,6 +34,16 @@ const no_break = 2 * most_steps
 const longest_stride = 14
 const widest_stride: F32 = 400.0
 const short_memory = 38
+
+// A wrist has shifted if its resting reading has moved this far since the last fit. Its moves keep
+// their bearing through a shift of up to about 24 degrees.
+const least_shift: F32 = 12.0
+const most_shift: F32 = 420.0
+
+// A level fit with a lower score than this may be only a shift. It is if it leaves the wrist
+// tilted, and that either has settled or shows as this much sway.
+const poor_score: F32 = 3.0
+const shift_sway: F32 = 30.0
 
 // A follower outlasts a hold or a pause of about 12 seconds.
 const longest_wait = 160
@@ -237,6 +247,7 @@ fn step_near_lapses(
   if lapses.any(
     lapse => lapse.extent is not :slip and steps_of(lapse).0 <= step < steps_of(lapse).1
   ) {
+    posture.enter_gap()
     history.set_reading(step, posture.rest)
   }
 
@@ -250,6 +261,7 @@ fn step_near_lapses(
       posture.mark_turn()
     }
 
+    if lapse.extent is :gap and step == end - 1 { posture.leave_gap() }
     if lapse.extent is :outage and step == end - 1 { posture.doubt() }
   }
 }
@@ -347,6 +359,8 @@ data Candidate<n> { fit: Fit<n>, start: Size, rest: Quad }
 // `rest` is the resting reading.
 data Manner<n> {
   heading: [F32; n] = [0.0; n],
+  // What that heading was before the wrist shifted, if it has.
+  bearing: [F32; n]? = none,
   rest: [F32; n] = [0.0; n],
   sway: F32 = 0.0,
   force: F32 = 0.0,
@@ -617,6 +631,13 @@ fn Search.settle_fit(
     return
   }
 
+  if n > 1
+      and best.fit.shape.score < poor_score
+      and (posture.has_settled() or turning.aside > shift_sway)
+      and is_tilt(history.reading(min(now, history.steps) - 1), best.rest) {
+    return
+  }
+
   // A move's mean is one more measure of the resting reading, and a good one if the move is gentle.
   trust = 0.3 / (1.0 + best.fit.shape.power / 900.0)
   rest = toward(part_of<n>(best.rest), part_of<n>(mean), trust)
@@ -628,7 +649,12 @@ fn Search.settle_fit(
 
   @expect_more(best, distance)
   along = dot(best.fit.millimeters, @line)
-  if along.abs() < 0.8 * distance { @stop_following(history, now, visit) }
+
+  // Neither the follower nor a trip can reckon across a shift.
+  has_shifted =
+    n > 1 and square_between(part_of<n>(best.rest), @manner.rest) > least_shift * least_shift
+  if has_shifted or along.abs() < 0.8 * distance { @stop_following(history, now, visit) }
+  if has_shifted { @reported_from = @reported_until }
   @follow_up_to(history, now)
   @give_move_before(history, now, best.start, visit)
 
@@ -636,8 +662,11 @@ fn Search.settle_fit(
   if best.start + best.fit.end <= 2 * @reported_until { return }
   signed = if @follower is none { distance } else { distance * along.sign() }
   fit = Travel { start: max(best.start, @reported_until), end: best.fit.end, millimeters: signed }
+  heading = toward([F32(0); n], best.fit.millimeters, 1.0 / signed)
+  is_recent = fit.start - @reported_until < memory
   @manner = Manner<n> {
-    heading: toward([F32(0); n], best.fit.millimeters, 1.0 / signed),
+    heading,
+    bearing: if is_recent { @manner.bearing_of(heading, rest, has_shifted) } else { none },
     rest,
     sway: max(turning.aside, turning.around),
     // A wave's height is the root of 8 times its mean square.
@@ -764,9 +793,17 @@ fn Search.trip_with(self, history: History, now: Size, travel: Travel) -> Trip? 
   Trip { start: (start - lag) * frames_per_step, millimeters }
 }
 
+// A shift turns the sensor's axes, but the moves along the same line are still those of one set.
+fn Manner.bearing_of(self, heading: [F32; n], rest: [F32; n], has_shifted: Bool) -> [F32; n]? {
+  along = dot(heading, @heading)
+  is_same_line = along.abs() >= 0.8 and square_between(rest, @rest) < most_shift * most_shift
+  if not is_same_line or (@bearing is none and not has_shifted) { return none }
+  toward([F32(0); n], @bearing else @heading, along.sign())
+}
+
 fn Manner.by_axis(self, distance: F32) -> [Measure; 4] {
   var millimeters: [Measure; 4] = [0; 4]
-  for axis, part in @heading {
+  for axis, part in (@bearing else @heading) {
     millimeters[if n == 1 { 3 } else { axis }] = whole(part * distance)
   }
 

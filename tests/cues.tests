@@ -150,8 +150,8 @@ test "lowering the watch after a cue isn't the start of a set" {
 test "nor is it for anyone, whatever the set" {
   set_time_limit(300s)
   expect misses(try_tapping_the_watch, people: 600) == [
-    3, 12, 16, 97, 114, 116, 120, 129, 149, 174, 175, 179, 189, 204, 222, 250, 288, 331, 340, 429,
-    432, 476, 534, 552, 553, 561, 571, 579, 599,
+    3, 12, 16, 97, 114, 120, 129, 174, 175, 189, 204, 222, 250, 288, 331, 340, 429, 432, 476, 534,
+    552, 553, 561, 571, 579, 599,
   ]
 }
 

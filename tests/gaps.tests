@@ -33,7 +33,7 @@ test "the set carries on, and the repetitions on either side count" {
 test "so it does for anyone" {
   set_time_limit(300s)
   expect misses(try_a_gap_in_a_set, people: 1500) == [
-    19, 31, 53, 162, 175, 248, 299, 339, 453, 524, 537, 598, 599, 600, 615, 672, 752, 772, 809, 907,
+    19, 31, 53, 162, 175, 248, 299, 339, 453, 524, 537, 598, 599, 600, 615, 672, 752, 776, 809,
     1069, 1102, 1218, 1220, 1302, 1389, 1399, 1438,
   ]
 }
@@ -67,8 +67,8 @@ test "and for most who pause between repetitions, though fewer who don't" {
     == [23, 105, 120, 264, 285, 352, 383, 408, 449, 554]
   expect misses(seed => try_a_gap_in_an_opening(seed, pauses: false), people: 300) == [
     1, 6, 16, 19, 22, 26, 31, 37, 41, 44, 47, 53, 56, 71, 73, 82, 90, 91, 94, 95, 103, 104, 105,
-    112, 115, 136, 140, 150, 167, 179, 187, 191, 224, 230, 235, 238, 241, 247, 248, 253, 259, 269,
-    273, 274, 290, 296, 299,
+    112, 115, 122, 136, 140, 150, 167, 179, 187, 191, 224, 230, 235, 238, 241, 247, 248, 253, 259,
+    269, 273, 274, 290, 296, 299,
   ]
 }
 

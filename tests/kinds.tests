@@ -53,7 +53,7 @@ fn try_a_steady_set(seed: Int) {
 test "so is one with a shallow movement, a stall, or a last one that stays out" {
   set_time_limit(300s)
   expect misses(try_an_uneven_set, people: 1500)
-    == [70, 98, 133, 171, 294, 301, 303, 346, 435, 1029, 1152, 1204, 1389]
+    == [70, 98, 133, 171, 294, 301, 303, 342, 346, 435, 1029, 1152, 1204, 1389]
 }
 
 fn try_an_uneven_set(seed: Int) {

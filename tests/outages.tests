@@ -71,7 +71,7 @@ test "the report returns what repeating the latest cue would have where it began
 
 test "a set is counted whole after an outage and a second of keeping still" {
   set_time_limit(300s)
-  expect misses(try_a_set_after_an_outage, people: 1500) == [167, 300, 1286, 1354]
+  expect misses(try_a_set_after_an_outage, people: 1500) == [167, 1286, 1354]
 }
 
 // The outage begins in an earlier set, and hides the move into position.

@@ -27,8 +27,8 @@ test "a half curl in third place is the only partial" {
 test "a shallow squat, bench press or row among the first three spoils nothing" {
   set_time_limit(300s)
   expect misses(try_a_shallow_straight_movement) == [
-    237, 330, 357, 394, 648, 875, 876, 888, 1057, 1067, 1479, 1591, 1707, 1834, 1893, 1941, 2271,
-    2518, 2651, 2754,
+    89, 237, 330, 331, 357, 394, 643, 648, 875, 876, 888, 1057, 1067, 1382, 1479, 1591, 1707, 1834,
+    1893, 1941, 2271, 2518, 2651, 2754,
   ]
 }
 

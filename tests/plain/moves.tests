@@ -30,6 +30,16 @@ const longest_stride = 14
 const widest_stride: F32 = 400.0
 const short_memory = 38
 
+// A wrist has shifted if its resting reading has moved this far since the last fit. Its moves keep
+// their bearing through a shift of up to about 24 degrees.
+const least_shift: F32 = 12.0
+const most_shift: F32 = 420.0
+
+// A level fit with a lower score than this may be only a shift. It is if it leaves the wrist
+// tilted, and that either has settled or shows as this much sway.
+const poor_score: F32 = 3.0
+const shift_sway: F32 = 30.0
+
 // A follower outlasts a hold or a pause of about 12 seconds.
 const longest_wait = 160
 
@@ -42,6 +52,13 @@ const longest_mean = 35
 
 // A wrist that reads this far from rest may have a new posture, and so a new error in gravity.
 const new_posture: F32 = 200.0
+
+// A wrist that's still this far from rest has shifted. After a long rest, less will do. Just after
+// a gap it takes more, since no fit is there to show that a steady push was part of a move.
+const least_tilt: F32 = 25.0
+const long_rest = 12
+const slightest_tilt: F32 = 8.0
+const surest_tilt: F32 = 110.0
 
 // A span with more sway than this, which is about 30 degrees, is a turn. But a lift may lean by
 // this much for each millimeter that it goes, or that the last few went.
@@ -95,6 +112,7 @@ pub inline fn MoveFinder.add(edit self, given: [F32; 3], clipped: [F32; 3], visi
     (first, end) = steps_of(lapse)
     if lapse.extent is :slip { continue }
     if first <= step < end {
+      if @level.former is some(rest) { @level.set_rest(rest) }
       (reading, length) = (@level.rest.reading, @lifts.rest.reading[0])
     }
 
@@ -106,7 +124,14 @@ pub inline fn MoveFinder.add(edit self, given: [F32; 3], clipped: [F32; 3], visi
   @notice(reading, length)
   @lifts.add([length], [dot(clipped, reading) / max(length, 1.0)])
   @level.add(reading, clipped)
+  if @level.heed_shift() { (@lifts.rest.steps, @level.rest.steps) = (0, 0) }
+  @lifts.keep_rest()
+  @level.keep_rest()
   @latest = reading
+  if @lapses.any(lapse => lapse.extent is :gap and step == steps_of(lapse).1 - 1) {
+    (@lifts.still.steps, @level.still.steps, @level.is_wary) = (0, 0, true)
+  }
+
   if @lapses.any(lapse => lapse.extent is :outage and step == steps_of(lapse).1 - 1) {
     (@lifts.still.steps, @level.still.steps, @lifts.rest.steps, @level.rest.steps) = (0, 0, 0, 0)
   }
@@ -155,7 +180,6 @@ inline fn MoveFinder.notice(edit self, reading: [F32; 3], length: F32) {
   distance = square_between(reading, rest)
   if distance > new_posture * new_posture {
     @lifts.still.steps = min(@lifts.still.steps, @level.still.steps)
-    (@lifts.rest.steps, @level.rest.steps) = (0, 0)
   }
 
   if distance > most_force * most_force { (@lifts.last_turn, @level.last_turn) = (now, now) }
@@ -194,12 +218,22 @@ fn MoveFinder.turning(self, start: Size) -> Turning {
 
 data Mean<n> { reading: [F32; n] = [0.0; n], steps: Int = 0 }
 
-// A span that may be a move, with the resting reading that it would leave.
-data Candidate<n> { fit: Fit<n>, start: Int, end: Int, turning: Turning, rest: [F32; n] }
+// A span that may be a move, with the resting reading from before it and the one that it would
+// leave.
+data Candidate<n> {
+  fit: Fit<n>,
+  start: Int,
+  end: Int,
+  turning: Turning,
+  before: [F32; n],
+  rest: [F32; n],
+}
 
 // What a move takes from the latest fit. `heading` is a unit vector along the follower's line.
 data Manner<n> {
   heading: [F32; n] = [0.0; n],
+  // What that heading was before the wrist shifted, if it has.
+  bearing: [F32; n]? = none,
   rest: [F32; n] = [0.0; n],
   sway: F32 = 0.0,
   force: F32 = 0.0,
@@ -216,6 +250,9 @@ type Search<n> {
   // enough.
   still: Mean<n> = Mean<n> {},
   rest: Mean<n> = Mean<n> {},
+  // Whether there has been a gap since that was last sure, and what it was before a slight shift.
+  is_wary: Bool = false,
+  former: [F32; n]? = none,
   // The mean square of a still reading's error, on each axis. It begins at the worst that's usual.
   noise: F32 = 8.0,
   best: Candidate<n>? = none,
@@ -261,10 +298,42 @@ inline fn Search.add(edit self, reading: [F32; n], clipped: [F32; n]) {
   if steps > 10 {
     @noise += 0.05 * (square_between(reading, mean) / F32(n) - @noise)
   }
+}
 
-  if steps >= @rest.steps.clamp(shortest_rest, sure_rest) {
-    @rest = Mean<n> { reading: mean, steps }
+// Returns whether a short rest shows that the wrist has shifted.
+fn Search.heed_shift(edit self) -> Bool {
+  Mean { reading, steps } = @still
+  least = if @is_wary {
+    surest_tilt
+  } else if steps < long_rest {
+    least_tilt
+  } else {
+    slightest_tilt
   }
+
+  is_short = shortest_rest <= steps < min(@rest.steps, sure_rest)
+  if not (is_short and is_tilt(reading, @rest.reading, least)) { return false }
+
+  is_slight = square_between(reading, @rest.reading) < surest_tilt * surest_tilt
+  @former = if is_slight { @former else @rest.reading } else { none }
+  true
+}
+
+fn is_tilt<n>(reading: [F32; n], rest: [F32; n], least: F32) -> Bool {
+  square = square_between(reading, rest)
+  change = (square_of(reading).sqrt() - square_of(rest).sqrt()).abs()
+  error = if least < surest_tilt { 0.03 * square.sqrt() + 3.0 } else { 0.0 }
+  square > least * least and change < max(square / 4000.0, error)
+}
+
+fn Search.keep_rest(edit self) {
+  if @still.steps >= sure_rest { (@is_wary, @former) = (false, none) }
+  if @still.steps >= @rest.steps.clamp(shortest_rest, sure_rest) { @rest = @still }
+}
+
+fn Search.set_rest(edit self, reading: [F32; n]) {
+  @rest = Mean<n> { reading, steps: longest_mean }
+  (@still, @is_wary, @former) = (@rest, false, none)
 }
 
 inline fn Search.better_fit(edit self) -> Fit<n>? {
@@ -301,8 +370,16 @@ fn Search.is_trusted_at(self, step: Int) -> Bool {
 fn Search.propose(edit self, fit: Fit<n>, turning: Turning) {
   // A move's mean is one more measure of the resting reading, and a good one if the move is gentle.
   trust = 0.3 / (1.0 + fit.shape.power / 900.0)
-  rest = toward(@spans.rest(fit.start), @spans.mean(fit.start), trust)
-  @best = Candidate<n> { fit, start: max(fit.start, @last_end), end: @spans.steps, turning, rest }
+  before = @spans.rest(fit.start)
+  rest = toward(before, @spans.mean(fit.start), trust)
+  @best = Candidate<n> {
+    fit,
+    start: max(fit.start, @last_end),
+    end: @spans.steps,
+    turning,
+    before,
+    rest,
+  }
 }
 
 inline fn Search.settle(edit self, visit: fn(Move)) {
@@ -339,9 +416,17 @@ fn Search.settle_fit(edit self, visit: fn(Move)) {
     return
   }
 
+  is_only_a_shift = n > 1
+    and best.fit.shape.score < poor_score
+    and (@still.steps >= 5 or best.turning.aside > shift_sway)
+    and is_tilt(@readings[@readings.size - 1], best.before, least_tilt)
+  if is_only_a_shift { return }
+
   @expect_more(best, distance)
   along = dot(best.fit.millimeters, @line)
-  if along.abs() < 0.8 * distance { @stop_following(visit) }
+  has_shifted = n > 1 and square_between(best.before, @manner.rest) > least_shift * least_shift
+  if has_shifted or along.abs() < 0.8 * distance { @stop_following(visit) }
+  if has_shifted { @reported_from = @reported_until }
   if edit @follower is some(follower) and follower.move_before(best.start) is some(travel) {
     visit(@report(travel))
   }
@@ -350,8 +435,11 @@ fn Search.settle_fit(edit self, visit: fn(Move)) {
   if best.start + best.end <= 2 * @reported_until { return }
   signed = if @follower is none { distance } else { distance * along.sign() }
   fit = Travel { start: max(best.start, @reported_until), end: best.end, millimeters: signed }
+  heading = toward([F32(0); n], best.fit.millimeters, 1.0 / signed)
+  is_recent = fit.start - @reported_until < memory
   @manner = Manner<n> {
-    heading: toward([F32(0); n], best.fit.millimeters, 1.0 / signed),
+    heading,
+    bearing: if is_recent { @manner.bearing_of(heading, best.rest, has_shifted) } else { none },
     rest: best.rest,
     sway: max(best.turning.aside, best.turning.around),
     // A wave's height is the root of 8 times its mean square.
@@ -393,8 +481,7 @@ fn Search.expect_more(edit self, move: Candidate<n>, distance: F32) {
   }
 
   // Whatever seemed to be a rest during the move wasn't one.
-  @rest = Mean<n> { reading: move.rest, steps: longest_mean }
-  @still = @rest
+  @set_rest(move.rest)
   @spans.set_rests(move.rest)
 }
 
@@ -429,9 +516,17 @@ fn Search.trip_with(self, travel: Travel) -> Trip? {
   Trip { start: (start - lag) * frames_per_step, millimeters }
 }
 
+// A shift turns the sensor's axes, but the moves along the same line are still those of one set.
+fn Manner.bearing_of(self, heading: [F32; n], rest: [F32; n], has_shifted: Bool) -> [F32; n]? {
+  along = dot(heading, @heading)
+  is_same_line = along.abs() >= 0.8 and square_between(rest, @rest) < most_shift * most_shift
+  if not is_same_line or (@bearing is none and not has_shifted) { return none }
+  toward([F32(0); n], @bearing else @heading, along.sign())
+}
+
 fn Manner.by_axis(self, distance: F32) -> [Int; 4] {
   var millimeters = [0; 4]
-  for axis, part in @heading {
+  for axis, part in (@bearing else @heading) {
     millimeters[if n == 1 { 3 } else { axis }] = whole(part * distance)
   }
 
