@@ -1,9 +1,11 @@
 // With no pauses, nothing after a loss shows where a repetition begins.
+import random
 import reps { Event, Kind }
 import ./exercises { Exercise, perform }
-import ./guided { Plan, each_style, only, row, squat }
+import ./guided { Plan, any_of, each_style, only, row, squat }
 import ./helpers { tallies }
 import ./radio { Loss, events_with }
+import ./survey { Miss, check, misses }
 
 // Rows or squats with no pauses, in each style, with no cue and with the exercise named.
 fn each_lossy(kind: Kind, count: Int, loss: Loss) -> List<Event> {
@@ -36,4 +38,44 @@ test "a loss in the opening costs at most one more repetition and a partial" {
   (kind, done, at) = each<(Kind, Int, Int)>((:level, 30, 210), (:level, 30, 450), (:lift, 8, 525))
   expect tallies(each_lossy(kind, done, Loss { at, count: 15 })) is [(counted, 0 | 1)]
     and done - 2 <= counted <= done
+}
+
+test "anyone's straight set with no pauses goes on after a gap" {
+  set_time_limit(300s)
+  expect misses(seed => try_resuming(seed, is_early: false), people: 600)
+    == [10, 141, 142, 156, 326, 450]
+}
+
+test "and is still counted if the gap is in its opening" {
+  set_time_limit(300s)
+  expect misses(seed => try_resuming(seed, is_early: true), people: 600) == [193, 387]
+}
+
+fn try_resuming(seed: Int, is_early: Bool) {
+  var rng = random.stream(seed, 5)
+  kind: Kind = if seed % 2 == 0 { :lift } else { :level }
+  var routine = any_of(kind, edit rng)
+  (routine.exercise.pause, routine.exercise.hold) = (0.0, 0.0)
+  var wrist = routine.anyone(seed)
+  performed = perform(edit wrist, routine.exercise, 14)
+  wrist.rest(8.0)
+  plan: Plan = if seed / 2 % 2 == 1 { [(0, only(kind))] } else { [] }
+  if tallies(events_with(wrist, [], plan)) != [(14, 0)] { return }
+
+  (count, opened) =
+    (rng.between(wrist.rate / 5 + 1, 2 * wrist.rate), performed[3].start + wrist.rate)
+  at = if is_early {
+    rng.between(performed[0].start - count, opened)
+  } else {
+    rng.between(opened, performed[8].end)
+  }
+
+  [(counted, partials)] = tallies(events_with(wrist, [Loss { at, count }], plan))
+    else fail Miss { expected: "one set" }
+  (touched, slack) = (
+    performed.count(each => at < each.end and at + count > each.start),
+    if is_early { 1 } else { 0 },
+  )
+  check(14 - touched - slack <= counted <= 14, "the repetitions that the gap didn't fall in")
+  check(partials <= slack, "no partial, or one if it's counted from its far end")
 }
