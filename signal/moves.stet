@@ -45,6 +45,13 @@ const most_shift: F32 = 420.0
 const poor_score: F32 = 3.0
 const shift_sway: F32 = 30.0
 
+// With no pauses, a whole cycle fits as one move that's about four times as long, and so does the
+// next. After a gap, no fit may be more than this many times the usual.
+const most_growth: F32 = 1.6
+
+// These many steps before a fit show whether it set off from rest.
+const run_up = 10
+
 // A follower outlasts a hold or a pause of about 12 seconds.
 const longest_wait = 160
 
@@ -397,6 +404,8 @@ type Search<n> {
   // A fit that reaches between these steps may be only what the latest gap left of a move.
   gap_start: Int = 0,
   gap_end: Int = 0,
+  // Whether no fit has begun since.
+  is_resuming: Bool = false,
 }
 
 // Whether it has settled all that was due by this step, out of the steps that there are.
@@ -451,6 +460,8 @@ fn Search.pass(edit self, lapse: Lapse, history: History, step: Size) {
   if step != first { return }
   if lapse.extent is not :slip {
     (@gap_start, @gap_end) = (first - most_run_on, end + most_run_on)
+    @is_resuming = true
+    if step < @trusted_until { @trusted_until = @broken_at }
     return
   }
 
@@ -521,6 +532,11 @@ inline fn Search.seek(
       least_score: @best?.fit.shape.score else 0.0,
       // The edge of a move can look like one that's a fifth of its size.
       least_millimeters: greater(least_millimeters, usual / 4.5),
+      most_millimeters: if @is_resuming and usual > 0.0 {
+        most_growth * usual
+      } else {
+        F32.max_value()
+      },
       millimeters: usual,
       bend,
     }
@@ -621,8 +637,12 @@ fn Search.settle_fit(
 
   claim @is_in_order(history.steps) and @followed <= now and @best is none
 
-  best = @best.take() else return
+  var best = @best.take() else return
   mean = history.mean(best.fit.start, best.fit.end)
+  if @middle_of(best, history, min(now, history.steps), part_of<n>(mean)) is some(middle) {
+    (best, @usual_millimeters) = (middle, none)
+  }
+
   turning = Turning.of(part_of<3>(mean), mean[3], part_of<3>(best.rest))
   distance = square_of(best.fit.millimeters).sqrt()
   lift = if n == 1 { max(distance, @usual_at(best.fit.end) else 0.0) } else { 0.0 }
@@ -674,6 +694,63 @@ fn Search.settle_fit(
   }
 
   @give_fit(history, now, fit, rest, posture.noise[index_of<n>(0)], visit)
+}
+
+// The move in the middle of a fit that's a whole cycle, from halfway through one return to halfway
+// through the next. The wrist was then moving at the fit's start, and goes on after its end.
+fn Search.middle_of(
+  self,
+  whole: Candidate<n>,
+  history: History,
+  now: Size,
+  mean: [F32; n],
+) -> Candidate<n>? {
+  claim if result is some(part) { whole.start <= part.start < part.fit.end <= whole.fit.end }
+
+  Fit { start, end, millimeters, shape } = whole.fit
+  if @gap_end == 0 or not (@gap_start < start < @gap_end + memory) { return none }
+  distance = square_of(millimeters).sqrt()
+  if now < end + 3 or start < run_up or distance < 0.8 * (@usual_at(end) else 0.0) { return none }
+
+  heading = toward([F32(0); n], millimeters, 1.0 / distance)
+  (rest, size) = (dot(mean, heading), shape.power.sqrt())
+  forces = List.filled_by(
+    now - start + run_up,
+    i => dot(history.parts<n>(start - run_up + i), heading) - rest,
+  )
+  (before, after) = (forces[..run_up], forces[end - start + run_up..])
+  seen = before[(@gap_end - most_run_on - start + run_up).clamp(0, run_up)..]
+  was_moving = (seen.last_where(force => force.abs() > 0.5 * size) else 0.0) < 0.0
+  goes_on =
+    start < @gap_end + 2 and after.sum() > -2.0 * size and (after.last() else 0.0) > 0.2 * size
+  if not (was_moving or goes_on) { return none }
+
+  (first, last, way) = try quickest_part(forces[run_up..end - start + run_up])
+  until = min(end, start + last + 2)
+  if way < least_millimeters or until <= max(start + first, whole.start) { return none }
+  fit = Fit<n> {
+    start: start + first,
+    end: until,
+    millimeters: toward([F32(0); n], heading, way),
+    shape,
+  }
+
+  Candidate<n> { ..whole, fit, start: max(fit.start, whole.start) }
+}
+
+// A cycle goes nowhere, so its move out is where its speed is above the mean. Returns the first and
+// last steps of that, and how far a fit would have it go.
+fn quickest_part(forces: [F32]) -> (Size, Size, F32)? {
+  var speed: F32 = 0.0
+  speeds = forces.map(force => {
+    speed += force
+    speed
+  })
+
+  mean = speeds.sum() / F32(speeds.size)
+  (first, last) =
+    (try speeds.find_where(each => each > mean), try speeds.find_last_where(each => each > mean))
+  (first, last, speeds[first..last + 1].sum(each => each - mean) * millimeters_per_moment * 1.2)
 }
 
 inline fn Search.give_move_before(
@@ -739,7 +816,9 @@ fn Search.expect_more(edit self, move: Candidate<n>, distance: F32) {
     is_named and move.fit.end - move.start <= longest_stride and distance <= widest_stride
   @trusted_until = min(@broken_at, if may_be_walk { move.fit.end + short_memory } else { no_break })
   if usual is none and distance < least_example { (@usual_millimeters, @last_bend) = (none, 0.0) }
+  if move.fit.start >= @gap_end { @is_resuming = false }
   if move.fit.end > @gap_start and move.fit.start < @gap_end {
+    @trusted_until = @broken_at
     (@usual_millimeters, @last_bend) = (usual, if usual is none { 0.0 } else { bend })
   }
 }

@@ -83,6 +83,7 @@ pub data Expected {
   start: Size,
   least_score: F32,
   least_millimeters: F32,
+  most_millimeters: F32 = F32.max_value(),
   millimeters: F32,
   bend: F32,
 }
@@ -438,6 +439,7 @@ inline fn Measures.shapes(self, expected: Expected, room: F32) -> (Row, Row, Row
     is_move = (misfit < most_misfit)
       & (imbalance < most_imbalance)
       & (distance >= expected.least_millimeters)
+      & (distance <= expected.most_millimeters)
     doubt = 9.0 * (misfit + 2.0 * imbalance) + expected.surprise(distance, bends[k])
     score = credit(@size[k], room) / (1.0 + doubt)
     if is_move { score } else { 0.0 }

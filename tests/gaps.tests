@@ -32,10 +32,8 @@ test "the set carries on, and the repetitions on either side count" {
 
 test "so it does for anyone" {
   set_time_limit(300s)
-  expect misses(try_a_gap_in_a_set, people: 1500) == [
-    19, 31, 53, 162, 175, 248, 299, 339, 453, 524, 537, 598, 599, 600, 615, 672, 752, 776, 809,
-    1069, 1102, 1218, 1220, 1302, 1389, 1399, 1438,
-  ]
+  expect misses(try_a_gap_in_a_set, people: 1500)
+    == [162, 176, 339, 453, 537, 600, 615, 672, 752, 1063, 1218, 1302, 1389]
 }
 
 fn try_a_gap_in_a_set(seed: Int) {
@@ -66,9 +64,8 @@ test "and for most who pause between repetitions, though fewer who don't" {
   expect misses(seed => try_a_gap_in_an_opening(seed, pauses: true), people: 600)
     == [23, 105, 120, 264, 285, 352, 383, 408, 449, 554]
   expect misses(seed => try_a_gap_in_an_opening(seed, pauses: false), people: 300) == [
-    1, 6, 16, 19, 22, 26, 31, 37, 41, 44, 47, 53, 56, 71, 73, 82, 90, 91, 94, 95, 103, 104, 105,
-    112, 115, 122, 136, 140, 150, 167, 179, 187, 191, 224, 230, 235, 238, 241, 247, 248, 253, 259,
-    269, 273, 274, 290, 296, 299,
+    1, 6, 19, 22, 37, 41, 44, 73, 90, 103, 104, 105, 112, 121, 140, 150, 167, 176, 187, 191, 224,
+    232, 238, 241, 253, 273, 274, 280, 296,
   ]
 }
 

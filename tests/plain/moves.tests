@@ -40,6 +40,13 @@ const most_shift: F32 = 420.0
 const poor_score: F32 = 3.0
 const shift_sway: F32 = 30.0
 
+// With no pauses, a whole cycle fits as one move that's about four times as long, and so does the
+// next. After a gap, no fit may be more than this many times the usual.
+const most_growth: F32 = 1.6
+
+// These many steps before a fit show whether it set off from rest.
+const run_up = 10
+
 // A follower outlasts a hold or a pause of about 12 seconds.
 const longest_wait = 160
 
@@ -226,6 +233,7 @@ data Candidate<n> {
   end: Int,
   turning: Turning,
   before: [F32; n],
+  mean: [F32; n],
   rest: [F32; n],
 }
 
@@ -275,12 +283,16 @@ type Search<n> {
   last_distance: F32 = 0.0,
   // The steps of the latest gap.
   gap: (Int, Int)? = none,
+  // Whether no fit has begun since, and whether it has kept the last from being taken for a stride.
+  is_resuming: Bool = false,
+  is_excused: Bool = false,
 }
 
 fn Search.pass(edit self, lapse: Lapse) {
   if @spans.steps != steps_of(lapse).0 { return }
   if lapse.extent is not :slip {
-    @gap = steps_of(lapse)
+    (@gap, @is_resuming) = (steps_of(lapse), true)
+    if @is_trusted_at(@spans.steps) { @is_excused = true }
   } else if edit @follower is some(follower) {
     follower.slip(lapse.end - lapse.start, @manner.force)
   }
@@ -347,6 +359,11 @@ inline fn Search.better_fit(edit self) -> Fit<n>? {
     least_score: @best?.fit.shape.score else 0.0,
     // The edge of a move can look like one that's a fifth of its size.
     least_millimeters: max(least_millimeters, usual / 4.5),
+    most_millimeters: if @is_resuming and usual > 0.0 {
+      most_growth * usual
+    } else {
+      F32.max_value()
+    },
     millimeters: usual,
     bend: if @is_trusted_at(now) { @last_bend } else { 0.0 },
   })
@@ -362,22 +379,25 @@ fn Search.is_broken_at(self, step: Int) -> Bool {
 
 fn Search.is_trusted_at(self, step: Int) -> Bool {
   is_named = @breaks.last_where(cue => cue.step <= @last_start)?.is_named else false
-  may_be_walk =
-    is_named and @last_end - @last_start <= longest_stride and @last_distance <= widest_stride
+  may_be_walk = is_named
+    and not @is_excused
+    and @last_end - @last_start <= longest_stride
+    and @last_distance <= widest_stride
   not @is_broken_at(step) and not (may_be_walk and step - @last_end >= short_memory)
 }
 
 fn Search.propose(edit self, fit: Fit<n>, turning: Turning) {
   // A move's mean is one more measure of the resting reading, and a good one if the move is gentle.
   trust = 0.3 / (1.0 + fit.shape.power / 900.0)
-  before = @spans.rest(fit.start)
-  rest = toward(before, @spans.mean(fit.start), trust)
+  (before, mean) = (@spans.rest(fit.start), @spans.mean(fit.start))
+  rest = toward(before, mean, trust)
   @best = Candidate<n> {
     fit,
     start: max(fit.start, @last_end),
     end: @spans.steps,
     turning,
     before,
+    mean,
     rest,
   }
 }
@@ -408,7 +428,11 @@ fn Search.finish(edit self, visit: fn(Move)) {
 }
 
 fn Search.settle_fit(edit self, visit: fn(Move)) {
-  best = @best.take() else return
+  var best = @best.take() else return
+  if @middle_of(best, @readings.size) is some(middle) {
+    (best, @usual_millimeters) = (middle, none)
+  }
+
   distance = square_of(best.fit.millimeters).sqrt()
   lift = if n == 1 { max(distance, @usual_at(best.end) else 0.0) } else { 0.0 }
   if best.turning.aside > max(most_sway, most_lean * lift) {
@@ -454,6 +478,48 @@ fn Search.settle_fit(edit self, visit: fn(Move)) {
   }
 }
 
+// The move in the middle of a fit that's a whole cycle, from halfway through one return to halfway
+// through the next. The wrist was then moving at the fit's start, and goes on after its end.
+fn Search.middle_of(self, whole: Candidate<n>, now: Int) -> Candidate<n>? {
+  (Fit { start, millimeters, shape }, end) = (whole.fit, whole.end)
+  (gap_start, gap_end) = try @gap.map(gap => (gap.0 - 3, gap.1 + 3))
+  if not (gap_start < start < gap_end + memory) { return none }
+  distance = square_of(millimeters).sqrt()
+  if now < end + 3 or start < run_up or distance < 0.8 * (@usual_at(end) else 0.0) { return none }
+
+  heading = toward([F32(0); n], millimeters, 1.0 / distance)
+  (rest, size) = (dot(whole.mean, heading), shape.power.sqrt())
+  forces =
+    List.filled_by(now - start + run_up, i => dot(@readings[start - run_up + i], heading) - rest)
+  (before, after) = (forces[..run_up], forces[end - start + run_up..])
+  seen = before[(gap_end - 3 - start + run_up).clamp(0, run_up)..]
+  was_moving = (seen.last_where(force => force.abs() > 0.5 * size) else 0.0) < 0.0
+  goes_on =
+    start < gap_end + 2 and after.sum() > -2.0 * size and (after.last() else 0.0) > 0.2 * size
+  if not (was_moving or goes_on) { return none }
+
+  (first, last, way) = try quickest_part(forces[run_up..end - start + run_up])
+  until = min(end, start + last + 2)
+  if way < least_millimeters or until <= max(start + first, whole.start) { return none }
+  fit = Fit<n> { start: start + first, millimeters: toward([F32(0); n], heading, way), shape }
+  Candidate<n> { ..whole, fit, start: max(fit.start, whole.start), end: until }
+}
+
+// A cycle goes nowhere, so its move out is where its speed is above the mean. Returns the first and
+// last steps of that, and how far a fit would have it go.
+fn quickest_part(forces: [F32]) -> (Size, Size, F32)? {
+  var speed: F32 = 0.0
+  speeds = forces.map(force => {
+    speed += force
+    speed
+  })
+
+  mean = speeds.sum() / F32(speeds.size)
+  (first, last) =
+    (try speeds.find_where(each => each > mean), try speeds.find_last_where(each => each > mean))
+  (first, last, speeds[first..last + 1].sum(each => each - mean) * millimeters_per_moment * 1.2)
+}
+
 fn Search.start_following(edit self, first: Travel, rest: [F32; n]) {
   @line = @manner.heading
   var follower = Follower(first, dot(rest, @line), @noise, is_level: n > 1)
@@ -476,7 +542,10 @@ fn Search.expect_more(edit self, move: Candidate<n>, distance: F32) {
   if usual is none and distance < least_example { (@usual_millimeters, @last_bend) = (none, 0.0) }
 
   // A gap may have left only a part of this move.
+  @is_excused = false
+  if @gap is some((_, end)) and move.fit.start >= end + 3 { @is_resuming = false }
   if @gap is some((first, end)) and move.end > first - 3 and move.fit.start < end + 3 {
+    @is_excused = true
     (@usual_millimeters, @last_bend) = (usual, if usual is none { 0.0 } else { bend })
   }
 

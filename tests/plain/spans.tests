@@ -42,6 +42,7 @@ pub data Expected {
   room: Int,
   least_score: F32,
   least_millimeters: F32,
+  most_millimeters: F32 = F32.max_value(),
   millimeters: F32,
   bend: F32,
 }
@@ -219,8 +220,9 @@ inline fn Spans.shape(self, k: Lane, expected: Expected) -> Shape {
   scale = millimeters_per_moment * (1.0 + most_bend - bend)
   distance = scale * moments.sqrt()
 
-  is_move =
-    misfit < most_misfit and imbalance < most_imbalance and distance >= expected.least_millimeters
+  is_move = misfit < most_misfit
+    and imbalance < most_imbalance
+    and expected.least_millimeters <= distance <= expected.most_millimeters
 
   doubt = 9.0 * (misfit + 2.0 * imbalance) + expected.surprise(distance, bend)
   score = if is_move { expected.credit(size) / (1.0 + doubt) } else { 0.0 }
