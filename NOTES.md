@@ -19,7 +19,7 @@ Rules 2, 4, 5, 9, 13 and 16 have no exception. The others hold within README.md'
 11. A set that begins a quarter of a second or more after a cue is counted whole, if I was still for the second before it.
 12. While an exercise is named, its sets are counted as they are alone. The other kinds and walking open no set, add no repetition or partial, and neither end a set nor keep it open.
 13. Lost samples count in positions and times as if they had arrived, and the latest cue still holds after them.
-14. A loss of up to 2 seconds doesn't itself end my set, and costs me at most the repetitions that it falls in.
+14. A loss of up to 2 seconds doesn't itself end my set, and costs me at most the repetitions that it falls in. Before the set has opened, it may cost one more and add a partial.
 15. One of up to a fifth of a second, with no other within 2 seconds, costs me nothing, even in a repetition whose halves take a second or more.
 16. A loss of more than 2 seconds ends my set as repeating the latest cue where it began would, in the report that takes it past 2 seconds.
 17. The set after a loss of more than 2 seconds is counted whole, if the samples that arrived show me still for the second before it.
@@ -37,6 +37,7 @@ Rules 2, 4, 5, 9, 13 and 16 have no exception. The others hold within README.md'
 - A straight return that comes about halfway and goes out again at once is such a one, so a "one and a half" squat counts once, at the top. Its dip is part of its way out. A dip before the set opened isn't reported, and nor is one that's found too small.
 - Once a set of straight movements has opened, a half that stalls for up to a second and carries on is one half, and the stall is part of its time. A return that stops more than about 8 cm short is announced up to 2 seconds late, in case it carries on. If it stays or sinks more than 12 cm and a fifth of the way short, it doesn't count.
 - A stall in a wide turn is part of its half's time, so stalled turns can be slow ones. A turn that stops on its way out for nearly 2 seconds, or twice, may count from there, if that's where it comes back to.
+- A set of level movements keeps its axis when the wrist shifts by up to about 24 degrees.
 - A set of wide turns names the axis that first saw it, though it's counted along its arc.
 - A set of turns has a home, which is where the wrist rested before it, or else where it turns around. A turn that rests short of home counts when it gets there, and ends then. A set isn't announced until the last turn of its opening is home.
 - While a turn is out, smaller movements along its way are its dips, and don't open another set.
@@ -53,6 +54,7 @@ Rules 2, 4, 5, 9, 13 and 16 have no exception. The others hold within README.md'
 - A report may be of more than an hour at the slower rates, up to 360 million samples. It's taken as it is.
 - If a cue or the end comes in a loss of up to 2 seconds, the last reading is taken to have held for up to a fifth of a second. A movement that's still out when the stream ends in any loss isn't a partial.
 - A turn that a loss of over a fifth of a second falls in counts if it's seen to go out and back by about 60 degrees, or 80 while it opens a named set.
+- If such a loss comes before a set with no pauses has opened, the set may be counted from its far end.
 - If such a loss may have hidden a set's first move, the set's last movement isn't a partial for staying out.
 - With a `least_rest` of under 6 seconds, the end of a straight set may be announced as late as with 6 after such a loss.
 - A lift that's measured by its force doesn't open a set if it has 0.12 g or less and a short loss may have fallen in it. Nor does a straight move of 0.05 g or less, among short losses that are under 2 seconds apart.
