@@ -404,7 +404,7 @@ fn Pairer.swing(self, from: Point, to: Point) -> Int {
 
 // The trip of a return and the move out that followed it, which began at `start`. In a dip, that
 // return had stopped short.
-data Lead { start: Frames, depth: Measure, is_dip: Bool }
+data Lead { start: Frames, depth: Measure, is_dip: Bool } where depth > 0
 
 // Pairs the straight moves along one axis.
 pub type MovePairer {
@@ -426,6 +426,23 @@ spec fn MovePairer.is_deep_enough(self, way: Int) -> Bool {
   @last?.depth is some(depth) and way >= depth / 4 * 7 / 8
 }
 
+// A way out is only shortened if the return is under 60% of it. It then keeps half of its length,
+// or else is still deep enough beside the cycle before it.
+spec fn MovePairer.has_way_out(self, cycle: Cycle, out: Leg) -> Bool {
+  cycle.out == Leg { ..out, swing: cycle.out.swing }
+    and (cycle.out.swing == out.swing
+      or (cycle.out.swing < out.swing
+        and cycle.back.swing * 100 < out.swing * 60
+        and (cycle.out.swing * 2 >= out.swing or @is_deep_enough(cycle.out.swing))))
+}
+
+// Whether a return's trip, if it has one, is from 82% to 125% of the trip that led to its way out.
+spec fn MovePairer.keeps_to_lead(self, move: Move) -> Bool {
+  if @lead is some(lead) and move.trip is some(trip) {
+    lead.depth * 82 <= -@outward.sign * trip.millimeters[Int(@axis)] * 100 <= lead.depth * 125
+  }
+}
+
 pub fn MovePairer.new(axis: Axis, outward: Outward) -> MovePairer { MovePairer { axis, outward } }
 
 // Moves along the axis have to come in order, and not overlap. Some readings were made up, as late
@@ -434,28 +451,29 @@ pub fn MovePairer.add(edit self, move: Move, slipped_until: Frames = 0) -> Outco
   // It takes an earlier move out, and this one back. The next cycle needs a new move out.
   claim if result is some(:returned(cycle)) {
     old @out is some(out)
-      and cycle.out == Leg { ..out, swing: cycle.out.swing }
-      and cycle.out.swing <= out.swing
+      and cycle.out.end == out.end
       and @outward.sign * move.millimeters[Int(@axis)] < 0
       and cycle.back.end == move.end
       and @out is none
   }
 
-  // The way out is only shortened if the return is under 60% of it. It then keeps half of its
-  // length, or else is still deep enough beside the cycle before it.
+  // Its way out is that move. But if the last cycle turns out to have been a dip, it's that one's.
   claim if result is some(:returned(cycle)) and old @out is some(out) {
-    cycle.out.swing == out.swing
-      or (cycle.back.swing * 100 < out.swing * 60
-        and (cycle.out.swing * 2 >= out.swing or (old self).is_deep_enough(cycle.out.swing)))
+    (old self).has_way_out(cycle, out)
+      or (cycle.has_dipped
+        and old @last is some(last)
+        and (old self).has_way_out(cycle, Leg { ..last.out, end: out.end }))
   }
 
   claim if old @out is none {
     (@out is not none) == (@outward.sign * move.millimeters[Int(@axis)] > 0)
   }
 
-  // A return that's in time, and as long as the way out, is credited whatever the pace of either.
+  // A return that's in time, and as long as the way out, is credited whatever the pace of either,
+  // unless the trips tell of a dip.
   claim if old @out is some(out)
       and old @back is none
+      and (old self).keeps_to_lead(move)
       and move.end - out.start <= 12 * frames_per_second
       and -@outward.sign * move.millimeters[Int(@axis)] >= out.swing > 0 {
     result is some(:returned(_))

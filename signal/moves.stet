@@ -403,7 +403,7 @@ type Search<n> {
   trusted_until: Size = no_break,
   // A fit that reaches between these steps may be only what the latest gap left of a move.
   gap_start: Int = 0,
-  gap_end: Int = 0,
+  gap_end: Size = 0,
   // Whether no fit has begun since.
   is_resuming: Bool = false,
 }
@@ -705,6 +705,7 @@ fn Search.middle_of(
   now: Size,
   mean: [F32; n],
 ) -> Candidate<n>? {
+  proved require whole.fit.is_a_span()
   claim if result is some(part) { whole.start <= part.start < part.fit.end <= whole.fit.end }
 
   Fit { start, end, millimeters, shape } = whole.fit
