@@ -10,7 +10,7 @@ import ./survey { check, misses }
 test "a shift between two rows costs nothing" {
   var wrist = each_style(90.0)
   _ = perform(edit wrist, row, 4)
-  wrist.move(1.0, each(-5.0, -10.0, 1.0, 20.0))
+  wrist.move(1.0, each(-3.0, -5.0, -10.0, 1.0, 20.0))
   wrist.rest(1.0)
   _ = perform(edit wrist, row, 8)
   wrist.rest(8.0)
@@ -19,10 +19,11 @@ test "a shift between two rows costs nothing" {
 }
 
 test "nor does one just before them" {
-  var wrist = each_style(80.0)
-  wrist.move(1.0, 10.0)
+  (degrees, back) = each((10.0, 1.4), (-14.0, 1.5))
+  var wrist = each_style(if degrees > 0.0 { 80.0 } else { 90.0 })
+  wrist.move(1.0, degrees)
   wrist.rest(1.0)
-  _ = perform(edit wrist, Exercise { ..row, back: 1.4, pause: 0.3 }, 8)
+  _ = perform(edit wrist, Exercise { ..row, back, pause: 0.3 }, 8)
   wrist.rest(8.0)
 
   events = follow(wrist, each<Plan>([], [(0, only(:level))])).events
