@@ -40,8 +40,8 @@ const short_memory = 38
 const least_shift: F32 = 12.0
 const most_shift: F32 = 420.0
 
-// A level fit with a lower score than this may be only a shift. It is if it leaves the wrist
-// tilted, and that either has settled or shows as this much sway.
+// A level fit with a lower score than this may be only a shift. It is if the wrist has since rested
+// at a tilt. So it is if the latest reading is tilted, and has settled or shows as this much sway.
 const poor_score: F32 = 3.0
 const shift_sway: F32 = 30.0
 
@@ -651,11 +651,10 @@ fn Search.settle_fit(
     return
   }
 
-  if n > 1
-      and best.fit.shape.score < poor_score
-      and (posture.has_settled() or turning.aside > shift_sway)
-      and is_tilt(history.reading(min(now, history.steps) - 1), best.rest) {
-    return
+  if n > 1 and best.fit.shape.score < poor_score {
+    if is_tilt(posture.rest, best.rest) { return }
+    is_sure = posture.has_settled() or turning.aside > shift_sway
+    if is_sure and is_tilt(history.reading(min(now, history.steps) - 1), best.rest) { return }
   }
 
   // A move's mean is one more measure of the resting reading, and a good one if the move is gentle.
@@ -721,6 +720,8 @@ fn Search.middle_of(
   )
   (before, after) = (forces[..run_up], forces[end - start + run_up..])
   seen = before[(@gap_end - most_run_on - start + run_up).clamp(0, run_up)..]
+
+  // The last clear force before it was the other way. If a gap hid that, the next push has to show.
   was_moving = (seen.last_where(force => force.abs() > 0.5 * size) else 0.0) < 0.0
   goes_on =
     start < @gap_end + 2 and after.sum() > -2.0 * size and (after.last() else 0.0) > 0.2 * size
@@ -740,7 +741,7 @@ fn Search.middle_of(
 }
 
 // A cycle goes nowhere, so its move out is where its speed is above the mean. Returns the first and
-// last steps of that, and how far a fit would have it go.
+// last steps of that, and how far a fit would have it go, which is a fifth further.
 fn quickest_part(forces: [F32]) -> (Size, Size, F32)? {
   var speed: F32 = 0.0
   speeds = forces.map(force => {

@@ -35,8 +35,8 @@ const short_memory = 38
 const least_shift: F32 = 12.0
 const most_shift: F32 = 420.0
 
-// A level fit with a lower score than this may be only a shift. It is if it leaves the wrist
-// tilted, and that either has settled or shows as this much sway.
+// A level fit with a lower score than this may be only a shift. It is if the wrist has since rested
+// at a tilt. So it is if the latest reading is tilted, and has settled or shows as this much sway.
 const poor_score: F32 = 3.0
 const shift_sway: F32 = 30.0
 
@@ -440,11 +440,11 @@ fn Search.settle_fit(edit self, visit: fn(Move)) {
     return
   }
 
-  is_only_a_shift = n > 1
-    and best.fit.shape.score < poor_score
-    and (@still.steps >= 5 or best.turning.aside > shift_sway)
-    and is_tilt(@readings[@readings.size - 1], best.before, least_tilt)
-  if is_only_a_shift { return }
+  if n > 1 and best.fit.shape.score < poor_score {
+    if is_tilt(@rest.reading, best.before, least_tilt) { return }
+    is_sure = @still.steps >= 5 or best.turning.aside > shift_sway
+    if is_sure and is_tilt(@readings[@readings.size - 1], best.before, least_tilt) { return }
+  }
 
   @expect_more(best, distance)
   along = dot(best.fit.millimeters, @line)
@@ -493,6 +493,8 @@ fn Search.middle_of(self, whole: Candidate<n>, now: Int) -> Candidate<n>? {
     List.filled_by(now - start + run_up, i => dot(@readings[start - run_up + i], heading) - rest)
   (before, after) = (forces[..run_up], forces[end - start + run_up..])
   seen = before[(gap_end - 3 - start + run_up).clamp(0, run_up)..]
+
+  // The last clear force before it was the other way. If a gap hid that, the next push has to show.
   was_moving = (seen.last_where(force => force.abs() > 0.5 * size) else 0.0) < 0.0
   goes_on =
     start < gap_end + 2 and after.sum() > -2.0 * size and (after.last() else 0.0) > 0.2 * size
@@ -506,7 +508,7 @@ fn Search.middle_of(self, whole: Candidate<n>, now: Int) -> Candidate<n>? {
 }
 
 // A cycle goes nowhere, so its move out is where its speed is above the mean. Returns the first and
-// last steps of that, and how far a fit would have it go.
+// last steps of that, and how far a fit would have it go, which is a fifth further.
 fn quickest_part(forces: [F32]) -> (Size, Size, F32)? {
   var speed: F32 = 0.0
   speeds = forces.map(force => {

@@ -439,8 +439,15 @@ fn Chain.covers(self, opening: Opening, opposite: Chain, gaps: Gaps, since: Size
 
   seen = 2 * dips + if is_doubled { 2 * @cycles.size } else { @cycles.size }
   first = opening.movements[0].cycle
+  is_into_position =
+    is_lopsided(first) or (@axis is not :vertical and may_be_shift(first, opening.last_cycle()))
   seen >= earlier
-    and @cycles[0].out.start < if is_lopsided(first) { first.back.end } else { first.out.end }
+    and @cycles[0].out.start < if is_into_position { first.back.end } else { first.out.end }
+}
+
+// Whether a first turn is under about 23 degrees, and waits half a second longer than a later one.
+fn may_be_shift(first: Cycle, later: Cycle) -> Bool {
+  first.gauge is :tilt and first.out.swing <= 400 and first.held_frames() - later.held_frames() > 12
 }
 
 // A shallow straight movement leaves this direction a cycle short. From the far end it's shared
