@@ -4,7 +4,7 @@ import reps { Counter }
 import ../simulation/wrist { Wrist }
 import ./exercises { Exercise, Performed, anyone_standing, draw, go, perform }
 import ./guided { Plan, each_style, follow, only, squat }
-import ./helpers { repetitions, tallies }
+import ./helpers { events_of, partials, repetitions, tallies }
 import ./survey { Miss, check, misses }
 
 // It comes back by a share of the way, and goes out again, in these times.
@@ -33,7 +33,7 @@ test "each counts once, at the top, whether or not plain squats came first" {
   wrist.rest(8.0)
 
   events = follow(wrist, plan).events
-  expect tallies(events) is [(8, partials)] and partials <= 8 - plain
+  expect tallies(events) is [(8, reported)] and reported <= 8 - plain
   for index, repetition in repetitions(events) {
     // A straight move's time leaves out its gentle ends, but the announcement waits for the top.
     Performed { start, returning, end, .. } = performed[index]
@@ -42,6 +42,26 @@ test "each counts once, at the top, whether or not plain squats came first" {
     for (_, cue) in plan { _ = counter.cue(cue) }
     expect repetitions(counter.push(wrist.samples[..end])).size <= index
   }
+}
+
+test "a dip is a partial, and so is its squat if that then stays down" {
+  var wrist = each_style(180.0)
+  _ = perform(edit wrist, squat, 4)
+  (comes_up, tally) = each((true, (8, 1)), (false, (4, 2)))
+  if comes_up {
+    _ = perform_dipping(edit wrist, squat, Dip {}, 1)
+    _ = perform(edit wrist, squat, 3)
+  } else {
+    go(edit wrist, squat, 1.0, squat.out)
+    go(edit wrist, squat, -0.5, 0.8)
+    go(edit wrist, squat, 0.5, 0.8)
+  }
+
+  wrist.rest(8.0)
+  events = events_of(wrist)
+  expect tallies(events) == [tally]
+  expect partials(events).all(partial => partial.shortfall is :no_return)
+  expect (partials(events)[0].start - 970).abs() <= 15
 }
 
 test "anyone's lift only counts once it's back, however many dip after the set has opened" {

@@ -1,5 +1,7 @@
 import reps { Options, Slowing }
-import ./helpers { counts, events_of, ready, repetitions, slowings }
+import ./exercises { Exercise, perform }
+import ./helpers { counts, events_of, ready, repetitions, slowings, tallies }
+import ./radio { each_exercise }
 
 test "slowing is noted once, where it began, and the slow repetitions count" (
   seed: u32,
@@ -15,6 +17,20 @@ test "slowing is noted once, where it began, and the slow repetitions count" (
   expect slowings(events)
     == [Slowing { set: 1, repetition: 6, start: repetitions(events)[5].start }]
   expect slowings(events_of(wrist, Options { slowing_percent: 200 })) == []
+}
+
+test "halves that take half as long again are slow by 30 percent, and not by 70" {
+  var (wrist, exercise) = each_exercise()
+  slow = Exercise { ..exercise, out: 1.5 * exercise.out, back: 1.5 * exercise.back }
+  _ = perform(edit wrist, exercise, 4)
+  _ = perform(edit wrist, slow, 4)
+  wrist.rest(8.0)
+
+  expect tallies(events_of(wrist)) == [(8, 0)]
+  (slowing_percent, named) = each<(Int, List<Int>)>((30, [5]), (70, []))
+  events = events_of(wrist, Options { slowing_percent })
+  expect tallies(events) == [(8, 0)]
+  expect slowings(events).map(slowing => slowing.repetition) == named
 }
 
 test "longer pauses are a slower pace too" (seed: u32) {

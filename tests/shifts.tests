@@ -31,6 +31,32 @@ test "nor does one just before them" {
   expect starts(events) is [begun] and begun.first_move is :up and (begun.start - 300).abs() <= 15
 }
 
+test "two shifts in one set cost nothing" {
+  var wrist = each_style(90.0)
+  _ = perform(edit wrist, row, 4)
+  for _ in 0..2 {
+    wrist.move(1.0, -8.0)
+    wrist.rest(1.0)
+    _ = perform(edit wrist, row, 4)
+  }
+
+  wrist.rest(8.0)
+  expect tallies(follow(wrist, []).events) == [(12, 0)]
+}
+
+test "a shift just before a cue isn't the start of the next set" {
+  var wrist = each_style(90.0)
+  _ = perform(edit wrist, row, 4)
+  wrist.move(1.0, -10.0)
+  wrist.rest(2.0)
+  _ = perform(edit wrist, row, 6)
+  wrist.rest(8.0)
+
+  events = follow(wrist, [(0, only(:level)), (1025, only(:level))]).events
+  expect tallies(events) == [(4, 0), (6, 0)]
+  expect (starts(events)[1].start - 1050).abs() <= 15
+}
+
 test "anyone's level set is the same with a shift before it, in its opening or later" {
   set_time_limit(300s)
   expect misses(seed => try_shifting(seed, :level), people: 600) == [

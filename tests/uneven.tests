@@ -1,11 +1,11 @@
 // A set is counted from where it began, even if its second or third repetition is held or slower.
 import random
-import reps { Direction, Event, Kind }
+import reps { Direction, Event, Kind, Options }
 import ../simulation/wrist { Wrist }
 import ./exercises { Exercise, anyone_standing, draw, perform }
-import ./guided { Plan, Routine, any_routine, each_style, follow, only, squat }
+import ./guided { Plan, Routine, any_routine, each_style, follow, only, rests, squat }
 import ./helpers { events_of, slowings, starts, tallies }
-import ./radio { any_unhurried, each_exercise }
+import ./radio { Loss, any_unhurried, each_exercise, events_with }
 import ./survey { check, misses }
 
 test "a held or slower second or third counts, and the set is the right way up" {
@@ -20,6 +20,37 @@ test "so does a third that takes twice as long, with no pauses" {
   exercise = Exercise { ..paused, pause: 0.0 }
   perform_unevenly(edit wrist, exercise, slower(exercise, 2.0), at: 2, count: 8)
   expect_whole_set(events_of(wrist), 8, first_move_of(exercise))
+}
+
+test "an opening of five may have its fourth held" {
+  var (wrist, exercise) = each_exercise()
+  perform_unevenly(edit wrist, exercise, Exercise { ..exercise, hold: 1.5 }, at: 3, count: 8)
+  expect_whole_set(events_of(wrist, Options { opening_repetitions: 5 }), 8, first_move_of(exercise))
+}
+
+test "but a held repetition doesn't make four into five" {
+  var (wrist, exercise) = each_exercise()
+  perform_unevenly(edit wrist, exercise, Exercise { ..exercise, hold: 1.5 }, at: 1, count: 4)
+  expect events_of(wrist, Options { opening_repetitions: 5 }) == []
+}
+
+test "a fifth of a second that's lost in a held second repetition costs nothing" {
+  var (wrist, exercise) = each_exercise()
+  perform_unevenly(edit wrist, exercise, Exercise { ..exercise, hold: 1.5 }, at: 1, count: 8)
+  expect_whole_set(events_with(wrist, [Loss { at: 470, count: 10 }]), 8, first_move_of(exercise))
+}
+
+test "the set after a long loss may have its second held" {
+  var (wrist, exercise) = each_exercise()
+  _ = perform(edit wrist, exercise, 4)
+  wrist.rest(8.0)
+  perform_unevenly(edit wrist, exercise, Exercise { ..exercise, hold: 1.5 }, at: 1, count: 6)
+
+  events = events_with(wrist, [Loss { at: 950, count: 200 }])
+  expect tallies(events) == [(4, 0), (6, 0)]
+  expect rests(events) is [rest]
+    and (rest.start - 850).abs() <= 15
+    and (rest.end - 1300).abs() <= 15
 }
 
 test "a first that's held for long is taken for getting into position" {
