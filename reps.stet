@@ -105,7 +105,7 @@ spec fn Counter.stand_ins(self, samples: [Sample]) -> [Sample] {
 
 // Nothing reaches back across the latest cue, and a break has no events.
 spec fn Counter.may_return(self, events: [Event]) -> Bool {
-  all_begin_from(events, @cued_at) and if @tracker.cue is :break { events.is_empty() }
+  all_begin_from(events, @cued_at) and if @tracker.cueing.cue is :break { events.is_empty() }
 }
 
 pub fn Counter.new(samples_per_second: SampleRate, options: Options = Options {}) -> Counter {
@@ -123,7 +123,9 @@ pub inline fn Counter.push(edit self, samples: [Sample]) -> List<Event> {
   claim @announced() == (old self).announced() + result
   claim @received == old @received + (old self).stand_ins(samples) + samples
   claim @position() == (old self).position() + samples.size
-  claim @may_return(result) and @cued_at == old @cued_at and @tracker.cue == old @tracker.cue
+  claim @may_return(result)
+    and @cued_at == old @cued_at
+    and @tracker.cueing.cue == old @tracker.cueing.cue
 
   if samples is [sample] and @held_count < @can_hold {
     @held[@held_count] = sample
@@ -220,7 +222,7 @@ pub fn Counter.lose(edit self, count: LostSamples) -> List<Event> {
   claim @repetitions == old @repetitions + result.count(event => event is :repetition(_))
   claim @announced() == (old self).announced() + result
   claim @received == old @received and @position() == (old self).position() + count
-  claim (old self).may_return(result) and @tracker.cue == old @tracker.cue
+  claim (old self).may_return(result) and @tracker.cueing.cue == old @tracker.cueing.cue
 
   // Only the report that takes a loss past 2 seconds has events. No set is open from then on, and
   // nothing reaches back into the loss.
@@ -236,7 +238,7 @@ pub fn Counter.lose(edit self, count: LostSamples) -> List<Event> {
   @use_held()
   lost = Size.of(@lost + count) else panic("a stream lasts under 1,000 years")
   is_ending = is_outage(lost, @framer.rate) and not is_outage(@lost, @framer.rate)
-  events = if is_ending { @cue_after(lost, @tracker.cue) } else { [] }
+  events = if is_ending { @cue_after(lost, @tracker.cueing.cue) } else { [] }
   @lost = lost
   if not is_outage(lost, @framer.rate) { return [] }
   @tracker.resume_at(@filter.next_frame(@framer, @lost))
@@ -251,7 +253,7 @@ pub fn Counter.cue(edit self, cue: Cue) -> List<Event> {
   claim @repetitions == old @repetitions + result.count(event => event is :repetition(_))
   claim @announced() == (old self).announced() + result
   claim @received == old @received and @lost == old @lost
-  claim @cued_at == @position() and @tracker.cue == cue
+  claim @cued_at == @position() and @tracker.cueing.cue == cue
   claim (old self).may_return(result) and @tracker.is_finished()
 
   @use_held()

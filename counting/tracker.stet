@@ -3,12 +3,13 @@ import masks
 import ../signal/bridge { Hold }
 import ../signal/filter { Axis, Filter, Finding, Point, Time, Turn }
 import ../signal/frames { Frames, SampleRate, duration_of, frames_per_second, position_of }
-import ../signal/moves { Heading, Move, Trip, most_early, move_delay }
+import ../signal/moves { Heading, Move, move_delay }
 import ./arc_pairer { ArcPairer }
+import ./cueing { Cueing }
 import ./cues { Cue }
 import ./events { Event, Rest }
 import ./home { Home }
-import ./leftover { Leftover, Way, left_by_gap }
+import ./leftover { Way, left_by_gap }
 import ./open_set { OpenSet }
 import ./opening { Opener, Opening }
 import ./options { Options }
@@ -18,7 +19,6 @@ import ./pairing {
   tilt_between,
 }
 import ./retrace { retrace }
-import ./sieve { Sieve, least_parting }
 import ./strokes { Stroke, StrokeFinder }
 import ./trail { Trail }
 
@@ -80,17 +80,7 @@ pub type Tracker {
   busy_until: Size = 0,
   // The frame at which the last set ended.
   resting_since: Frames = 0,
-  // The latest cue, and the first frame after it.
-  pub readonly cue: Cue = :anything,
-  cued_at: Frames = 0,
-  // There's one while an exercise is named.
-  sieve: Sieve? = none,
-  // A frame in the latest long rest since then, which no stroke may reach back across.
-  parted_at: Frames = 0,
-  // What may have been out at the cue.
-  leftover: Leftover? = none,
-  // The frame at which the latest straight move ended.
-  moved_until: Frames = 0,
+  pub readonly cueing: Cueing = Cueing(),
 }
   claim @opener.needed == @options.opening_repetitions
   claim @resting_since <= @opener.announced_until
@@ -98,21 +88,18 @@ pub type Tracker {
   claim @outbox.counted_until <= position_of(@opener.announced_until, @rate)
   claim if @set is some(set) { set.end == @opener.announced_until and set.rate == @rate }
   // And after the latest cue.
-  claim @outbox.floor == position_of(@cued_at, @rate) and @cued_at <= @opener.announced_until
-  claim if @set is some(set) { set.start >= @cued_at }
+  claim @outbox.floor == position_of(@cueing.cued_at, @rate)
+    and @cueing.cued_at <= @opener.announced_until
+  claim if @set is some(set) { set.start >= @cueing.cued_at }
   // In a break there's nothing to announce, and nothing that could lead to it.
-  claim if @cue is :break { @is_idle() }
+  claim if @cueing.cue is :break { @is_idle() }
   claim if @waiting is some((opening, _)) { @set is none and may_begin(opening, @opener) }
   claim if @retracing is some((opening, _)) {
     @set is none and @waiting is none and may_begin(opening, @opener)
   }
 
 spec fn Tracker.is_idle(self) -> Bool {
-  @is_finished()
-    and @opener.is_empty()
-    and @waiting is none
-    and @retracing is none
-    and @sieve is none
+  @is_finished() and @opener.is_empty() and @waiting is none and @retracing is none
 }
 
 spec fn may_begin(opening: Opening, opener: Opener) -> Bool {
@@ -151,7 +138,7 @@ pub inline fn Tracker.add(edit self, finding: Finding) {
   match finding {
     :turn(turn) => @add_turn(turn)
     :move(move, _) => @add_move(move)
-    :under_way(heading, _) => if @sieve?.passes_under_way(heading, max(0, now), @trail) != false {
+    :under_way(heading, _) => if @cueing.allows_under_way(heading, max(0, now), @trail) {
       @busy_until = max(@busy_until, now)
     }
     :lapse(lapse, _) => @trail.gaps.add(lapse)
@@ -162,10 +149,7 @@ pub inline fn Tracker.add(edit self, finding: Finding) {
 }
 
 inline fn Tracker.add_turn(edit self, turn: Turn) {
-  if @sieve is not none and @trail.ends_rest(turn, frames: least_parting) {
-    @drop_unwanted(turn.point)
-  }
-
+  if @cueing.parts_at(turn, @trail) { @drop_unwanted(turn.point) }
   @trail.add(turn)
   is_still_out = @retracing is not none and @is_opening_still_out(turn)
   var ended = @finder.strokes_at(turn)
@@ -187,30 +171,12 @@ inline fn Tracker.add_turn(edit self, turn: Turn) {
 }
 
 inline fn Tracker.add_stroke(edit self, axis: Axis, found: Stroke) {
-  var stroke = found
-  if found.from.frame < max(@cued_at, @parted_at) {
-    if found.from.frame < @parted_at or not @began_with_cue(found.from.frame, found.to.frame) {
-      return
-    }
-
-    stroke.from.frame = @cued_at
-  }
+  stroke = @cueing.admit_stroke(found) else return
 
   // An open set watches every cycle since its latest repetition.
   since = @set?.repetition_end else @opener.announced_until
   if not @pairers[Int(axis)][0].skim(stroke, since) { @pair(axis, :rising, stroke) }
   if not @pairers[Int(axis)][1].skim(stroke, since) { @pair(axis, :falling, stroke) }
-}
-
-fn Tracker.move_since_cue(self, move: Move) -> Move? {
-  if move.start < @cued_at and not @began_with_cue(move.start, move.end) { return none }
-  trip = move.trip.map(trip => Trip { ..trip, start: max(trip.start, @cued_at) })
-  Move { ..move, start: max(move.start, @cued_at), trip }
-}
-
-// Smoothing spreads a movement that begins just after a cue back across it.
-fn Tracker.began_with_cue(self, start: Frames, end: Frames) -> Bool {
-  start >= @cued_at - most_early and end > @cued_at
 }
 
 fn Tracker.pair(edit self, axis: Axis, outward: Outward, stroke: Stroke) {
@@ -228,7 +194,7 @@ fn Tracker.follow_arc(edit self, turn: Turn) {
   edit pairer = @arc_pairer else return
   if @set?.home is some(home) { pairer.move_home(home.posture) }
   outcome = pairer.add(turn, @trail) else return
-  if not @wants_outcome(:tilt, outcome) { return }
+  if not @cueing.allows_outcome(:tilt, outcome, @trail) { return }
   match outcome {
     :returned(cycle) => @add_arc(cycle)
     :unreturned(leg) => if edit @set is some(set) { set.add_unreturned(leg, @trail, edit @outbox) }
@@ -258,16 +224,7 @@ inline fn Tracker.follow_return(edit self) {
 }
 
 fn Tracker.add_move(edit self, found: Move) {
-  @moved_until = max(@moved_until, found.end)
-  move = @move_since_cue(found) else {
-    if edit @leftover is some(leftover) {
-      leftover.moved_until = max(leftover.moved_until, @moved_until)
-    }
-
-    return
-  }
-
-  if edit @sieve is some(sieve) and not sieve.passes_move(move, @trail) { return }
+  move = @cueing.admit_move(found, @trail) else return
   if not @trail.gaps.is_empty() {
     @pass_gap(move)
     if @trail.gaps.cut(move.start, move.end) { return }
@@ -298,19 +255,11 @@ fn Tracker.pass_gap(edit self, move: Move) {
 }
 
 fn Tracker.add_stir(edit self, heading: Heading, now: Frames) {
-  // Samples that resume in the middle of a movement may yet show its return.
-  if edit @leftover is some(leftover)
-      and @trail.gaps.latest() is some(gap)
-      and gap.end <= leftover.cued_at <= gap.end + 1 {
-    leftover.counted_until = @resting_since
-  }
-
+  @cueing.note_stir(@trail.gaps, counted_until: @resting_since)
   is_other = @set is some(set)
     and set.usual.gauge is :distance
     and (set.usual.axis is :vertical) != (heading is :vertical)
-  if not is_other and @sieve?.passes_under_way(heading, now, @trail) != false {
-    @trail.gaps.stir(now)
-  }
+  if not is_other and @cueing.allows_under_way(heading, now, @trail) { @trail.gaps.stir(now) }
 }
 
 // A move out can't be paired with one after a gap, which may have hidden others.
@@ -323,7 +272,7 @@ fn Tracker.drop_cut_move(edit self, axis: Axis, outward: Outward, next: Move) {
 }
 
 fn Tracker.add_outcome(edit self, axis: Axis, gauge: Gauge, outward: Outward, outcome: Outcome) {
-  if @cue is not :anything and not @wants_outcome(gauge, outcome) { return }
+  if not @cueing.allows_outcome(gauge, outcome, @trail) { return }
   match outcome {
     :returned(cycle) if @may_be_tremor(gauge, cycle.out) and @may_be_tremor(gauge, cycle.back) => {}
     :returned(cycle) if @may_be_beat(cycle) => {}
@@ -348,13 +297,6 @@ fn Tracker.add_outcome(edit self, axis: Axis, gauge: Gauge, outward: Outward, ou
   }
 }
 
-// Whether the cue allows for what was seen between these frames. A straight move has been sifted
-// before it was paired.
-fn Tracker.is_wanted(self, gauge: Gauge, start: Frames, end: Frames) -> Bool {
-  sieve = @sieve else return @cue is not :break
-  gauge is :distance or sieve.passes_strokes(gauge, start, end, @trail)
-}
-
 // Whatever some other movement left unpaired mustn't be joined to the turn that's setting off.
 fn Tracker.drop_unwanted(edit self, rest: Point) {
   is_home = @set?.home is some(home) and tilt_between(home.posture, rest) <= most_drift
@@ -370,24 +312,15 @@ fn Tracker.drop_unwanted(edit self, rest: Point) {
   if not @is_out(:tilt, @arc_pairer?.under_way()) and edit @arc_pairer is some(pairer) {
     pairer.abandon()
   }
-
-  @parted_at = max(0, rest.frame - least_parting / 2)
 }
 
 fn Tracker.is_out(self, gauge: Gauge, out: Leg?) -> Bool {
-  out is some(leg) and @is_wanted(gauge, leg.start, leg.end)
-}
-
-fn Tracker.wants_outcome(self, gauge: Gauge, outcome: Outcome) -> Bool {
-  match outcome {
-    :returned(cycle) => @is_wanted(gauge, cycle.out.start, cycle.back.end)
-    :unreturned(leg) => @is_wanted(gauge, leg.start, leg.end)
-  }
+  out is some(leg) and @cueing.allows_leg(gauge, leg, @trail)
 }
 
 inline fn Tracker.is_spoiled(self, cycle: Cycle) -> Bool {
   if not @trail.gaps.cut(cycle.out.start, cycle.back.end) { return false }
-  least = if @sieve is not none and @set is none { least_named_sway } else { least_sure_sway }
+  least = if @cueing.names_exercise() and @set is none { least_named_sway } else { least_sure_sway }
   not (cycle.gauge is :tilt and cycle.out.sway >= least)
 }
 
@@ -442,7 +375,7 @@ pub inline fn Tracker.take_events(edit self, now: Int) -> List<Event> { @outbox.
 // that's still out may have come back.
 pub fn Tracker.finish(edit self, is_lost: Bool) -> List<Event> {
   claim @is_finished() and @outbox.taken == old @outbox.taken + result
-  claim all_begin_from(result, old @outbox.floor) and if @cue is :break { result.is_empty() }
+  claim all_begin_from(result, old @outbox.floor) and if @cueing.cue is :break { result.is_empty() }
 
   @end_all_sets(is_cued: is_lost)
   @outbox.take_all()
@@ -458,39 +391,33 @@ pub fn Tracker.take_cue(
   hold: Hold,
 ) -> List<Event> {
   claim @is_finished() and @outbox.taken == old @outbox.taken + result
-  claim all_begin_from(result, old @outbox.floor) and if old @cue is :break { result.is_empty() }
-  claim @cue == cue and @outbox.floor == position_of(frame, @rate)
+  claim all_begin_from(result, old @outbox.floor)
+    and if old @cueing.cue is :break { result.is_empty() }
+  claim @cueing.cue == cue and @outbox.floor == position_of(frame, @rate)
 
   // The stream doesn't really end, so what the wrist was doing mustn't seem to have stopped.
   (finder, trail) = (copy @finder, copy @trail)
   filter.finish(found => @add(found), hold)
   ended = @set.map(Way.of)
   @end_all_sets(is_cued: true)
-  @leftover = if frame > 0 {
-    Leftover { cued_at: frame, ended, counted_until: @resting_since, moved_until: @moved_until }
-  } else {
-    none
-  }
+  @cueing.take_cue(cue, frame, ended, @resting_since, sees_tremor: @rate <= most_beating_rate)
 
-  (@finder, @trail, @parted_at) = (finder, trail, 0)
+  (@finder, @trail) = (finder, trail)
   (@pairers, @move_pairers) = (new_pairers(), new_move_pairers())
-  (@waiting, @retracing, @cue, @cued_at) = (none, none, cue, frame)
-  @sieve = cue.kind().map(kind => Sieve(kind, sees_tremor: @rate <= most_beating_rate))
+  (@waiting, @retracing) = (none, none)
   @opener.mark_announced(max(frame, @opener.announced_until))
   events = @outbox.take_all()
   @outbox.mark_cue(proof_only(position_of(frame, @rate)))
   events
 }
 
-// An outage is a cue that lasts until this frame. The samples may resume in the middle of a
-// movement, but nothing from before them can be undone after a rest.
+// An outage is a cue that lasts until this frame.
 pub fn Tracker.resume_at(edit self, frame: Frames) {
   proved require @is_finished()
   claim @is_finished() and @outbox.floor == position_of(frame, @rate)
 
-  ended = @leftover?.ended
-  @leftover = Leftover { cued_at: frame, ended, counted_until: frame, moved_until: frame }
-  (@waiting, @retracing, @cued_at) = (none, none, frame)
+  @cueing.resume_at(frame)
+  (@waiting, @retracing) = (none, none)
   @opener.mark_announced(max(frame, @opener.announced_until))
   @outbox.mark_cue(proof_only(position_of(frame, @rate)))
 }
@@ -531,7 +458,7 @@ fn Tracker.deadline(self, set: OpenSet) -> Int {
   latest = @latest_start(set)
   if @under_way(set) is some((out, last_chance))
       and @is_in_time(set, out)
-      and @is_wanted(set.usual.gauge, out.start, out.end)
+      and @cueing.allows_leg(set.usual.gauge, out, @trail)
       and set.is_continued_by(out) {
     return max(latest, last_chance) + delay
   }
@@ -577,7 +504,7 @@ inline fn Tracker.under_way(self, set: OpenSet) -> (Leg, Int)? {
 }
 
 fn Tracker.add_cycle(edit self, outward: Outward, cycle: Cycle) {
-  proved require @cue is not :break
+  proved require @cueing.cue is not :break
 
   if edit @set is some(set) { set.watch(cycle) }
   if cycle.out.start < @opener.announced_until { return }
@@ -602,7 +529,7 @@ fn Tracker.add_cycle(edit self, outward: Outward, cycle: Cycle) {
 // The set that's ready to follow the open one.
 fn Tracker.next_opening(self) -> Opening? {
   opening = try @opener.opening(@trail.gaps)
-  if @sieve?.passes_opening(opening, @trail) == false { none } else { opening }
+  if @cueing.allows_opening(opening, @trail) { opening } else { none }
 }
 
 fn Tracker.has_changed_exercise(self) -> Bool {
@@ -641,9 +568,9 @@ fn Tracker.try_to_begin_set(edit self, has_ended: Bool = false) {
 
 fn Tracker.begin_on_axis(edit self, opening: Opening) {
   proved require @set is none and @waiting is none and @retracing is none
-  proved require may_begin(opening, @opener) and @cue is not :break
+  proved require may_begin(opening, @opener) and @cueing.cue is not :break
 
-  if left_by_gap(opening, @trail, @resting_since, @cued_at) is some(frame) {
+  if left_by_gap(opening, @trail, @resting_since, @cueing.cued_at) is some(frame) {
     @opener.forget_before(frame, @trail.gaps)
     return
   }
@@ -670,22 +597,22 @@ fn Tracker.begin_set_if_home(edit self) {
 
 fn Tracker.begin_set(edit self, opening: Opening, home: Home?) {
   proved require @set is none and @waiting is none and @retracing is none
-  proved require may_begin(opening, @opener) and @cue is not :break
+  proved require may_begin(opening, @opener) and @cueing.cue is not :break
 
-  if @sieve?.passes_opening(opening, @trail) == false {
+  if not @cueing.allows_opening(opening, @trail) {
     if @opener.opening(@trail.gaps) is some(seen) { @opener.refuse(seen) }
     return
   }
 
-  if @leftover?.middle(opening, @opener, @trail) is some(frame) {
+  if @cueing.leftover_in(opening, @opener, @trail) is some(frame) {
     @opener.forget_before(frame, @trail.gaps)
     return
   }
 
-  if edit @sieve is some(sieve) { sieve.home = home?.posture }
+  @cueing.set_home(home?.posture)
   if @sets_started > 0 { @outbox.add(:rest(@rest_until(opening.start()))) }
   @sets_started += 1
-  options = Options { ..@options, first_move: @cue.first_move() else @options.first_move }
+  options = Options { ..@options, first_move: @cueing.cue.first_move() else @options.first_move }
   set = OpenSet.begin(opening, home, @sets_started, @rate, options, @trail, edit @outbox)
   @opener.mark_announced(set.end)
   @set = set
@@ -708,7 +635,7 @@ fn Tracker.end_set(edit self, is_cued: Bool = false) {
 
   if edit @arc_pairer is some(pairer)
       and pairer.finish(@trail) is some(cycle)
-      and @is_wanted(:tilt, cycle.out.start, cycle.back.end) {
+      and @cueing.allows_outcome(:tilt, :returned(cycle), @trail) {
     @add_arc(cycle)
   }
 
@@ -716,7 +643,7 @@ fn Tracker.end_set(edit self, is_cued: Bool = false) {
   if not is_cued and @left_out(set) is some(leg) { set.add_unreturned(leg, @trail, edit @outbox) }
 
   (@arc_pairer, @resting_since) = (none, set.end)
-  if edit @sieve is some(sieve) { sieve.home = none }
+  @cueing.set_home(none)
   if not is_cued { set.give_up(@trail, edit @outbox) }
   @outbox.add(:set_ended(set.summary()))
   @try_to_begin_set()
@@ -728,7 +655,7 @@ fn Tracker.left_out(self, set: OpenSet) -> Leg? {
   (leg, _) = try @under_way(set)
   is_partial = @trail.gaps.hiding(set.start, within: longest_wait, @resting_since) is none
     and @is_in_time(set, leg)
-    and @is_wanted(set.usual.gauge, leg.start, leg.end)
+    and @cueing.allows_leg(set.usual.gauge, leg, @trail)
     and not @may_be_tremor(set.usual.gauge, leg)
   if is_partial { leg } else { none }
 }
