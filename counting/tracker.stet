@@ -14,10 +14,8 @@ import ./open_set { OpenSet }
 import ./opening { Opener, Opening }
 import ./options { Options }
 import ./outbox { Outbox, all_begin_from }
-import ./pairing {
-  Cycle, Gauge, Leg, MovePairer, Outcome, Outward, Pairer, longest_cycle, stroke_gauge,
-  tilt_between,
-}
+import ./pairers { Pairers }
+import ./pairing { Cycle, Gauge, Leg, Outcome, Outward, longest_cycle, stroke_gauge, tilt_between }
 import ./retrace { retrace }
 import ./strokes { Stroke, StrokeFinder }
 import ./trail { Trail }
@@ -62,11 +60,7 @@ pub type Tracker {
   options: Options,
   rest_frames: Frames,
   finder: StrokeFinder = StrokeFinder(),
-  // Nothing says which way is outward until a set opens, so each axis is paired both ways.
-  pairers: [[Pairer; 2]; 4],
-  move_pairers: [[MovePairer; 2]; 4],
-  // A set of wide turns is counted along its arc, and not on its axis.
-  arc_pairer: ArcPairer? = none,
+  pairers: Pairers = Pairers(),
   trail: Trail,
   opener: Opener,
   pub readonly outbox: Outbox = Outbox(),
@@ -113,22 +107,10 @@ pub fn Tracker.new(rate: SampleRate, options: Options) -> Tracker {
     rate,
     options,
     rest_frames,
-    pairers: new_pairers(),
-    move_pairers: new_move_pairers(),
     trail: Trail(options.opening_repetitions),
     opener: Opener(options.opening_repetitions, rest_frames),
   }
 }
-
-fn new_pairers() -> [[Pairer; 2]; 4] {
-  by_axis(axis => [Pairer(axis, :rising), Pairer(axis, :falling)])
-}
-
-fn new_move_pairers() -> [[MovePairer; 2]; 4] {
-  by_axis(axis => [MovePairer(axis, :rising), MovePairer(axis, :falling)])
-}
-
-fn by_axis<T>(make: fn(Axis) -> T) -> [T; 4] { [make(:x), make(:y), make(:z), make(:vertical)] }
 
 pub inline fn Tracker.add(edit self, finding: Finding) {
   claim @outbox.taken == old @outbox.taken and @outbox.is_dated()
@@ -162,7 +144,7 @@ inline fn Tracker.add_turn(edit self, turn: Turn) {
   }
 
   @finder.pass(turn)
-  if @arc_pairer is not none { @follow_arc(turn) }
+  if @pairers.has_arc() { @follow_arc(turn) }
   @follow_return()
   if @waiting is not none or (@retracing is not none and not is_still_out) {
     @begin_set_if_home()
@@ -175,13 +157,13 @@ inline fn Tracker.add_stroke(edit self, axis: Axis, found: Stroke) {
 
   // An open set watches every cycle since its latest repetition.
   since = @set?.repetition_end else @opener.announced_until
-  if not @pairers[Int(axis)][0].skim(stroke, since) { @pair(axis, :rising, stroke) }
-  if not @pairers[Int(axis)][1].skim(stroke, since) { @pair(axis, :falling, stroke) }
+  @pair_stroke(axis, :rising, stroke, since)
+  @pair_stroke(axis, :falling, stroke, since)
 }
 
-fn Tracker.pair(edit self, axis: Axis, outward: Outward, stroke: Stroke) {
-  outcome = @pairers[Int(axis)][Int(outward)].add(stroke)
-  if outcome is some(found) { @add_outcome(axis, stroke_gauge(axis), outward, found) }
+inline fn Tracker.pair_stroke(edit self, axis: Axis, outward: Outward, stroke: Stroke, since: Int) {
+  outcome = @pairers.add_stroke(axis, outward, stroke, since) else return
+  @add_outcome(axis, stroke_gauge(axis), outward, outcome)
 }
 
 // There's no need to go over the whole opening again while its last turn is out.
@@ -191,9 +173,7 @@ fn Tracker.is_opening_still_out(edit self, turn: Turn) -> Bool {
 }
 
 fn Tracker.follow_arc(edit self, turn: Turn) {
-  edit pairer = @arc_pairer else return
-  if @set?.home is some(home) { pairer.move_home(home.posture) }
-  outcome = pairer.add(turn, @trail) else return
+  outcome = @pairers.add_turn(turn, @set?.home?.posture, @trail) else return
   if not @cueing.allows_outcome(:tilt, outcome, @trail) { return }
   match outcome {
     :returned(cycle) => @add_arc(cycle)
@@ -215,11 +195,7 @@ inline fn Tracker.follow_return(edit self) {
   edit set = @set else return
   if set.home is none { return }
   has_arrived = set.is_away() and set.follow_return(@trail, edit @outbox)
-
-  // Whatever seemed to set off during a late return mustn't take the next repetition with it.
-  edit pairer = @pairers[Int(set.usual.axis)][Int(set.outward)]
-  if pairer.set_off_before(set.end) { pairer = Pairer(set.usual.axis, set.outward) }
-
+  @pairers.drop_false_start(set)
   if has_arrived { @opener.mark_announced(set.end) }
 }
 
@@ -233,9 +209,7 @@ fn Tracker.add_move(edit self, found: Move) {
   for axis in Axis.all {
     if move.millimeters[Int(axis)] == 0 { continue }
     for outward in Outward.all {
-      if not @trail.gaps.is_empty() { @drop_cut_move(axis, outward, move) }
-      outcome =
-        @move_pairers[Int(axis)][Int(outward)].add(move, @trail.gaps.slipped_until) else continue
+      outcome = @pairers.add_move(axis, outward, move, edit @trail.gaps) else continue
       @add_outcome(axis, :distance, outward, outcome)
     }
   }
@@ -246,7 +220,8 @@ fn Tracker.pass_gap(edit self, move: Move) {
   gap = @trail.gaps.last_before(move.end) else return
   if gap.end <= @opener.announced_until or move.start >= gap.end + longest_remainder { return }
   if @set is some(set) {
-    was_out = @under_way(set) is some((out, _)) and out.start < gap.start and @is_in_time(set, out)
+    was_out =
+      @pairers.under_way(set) is some((out, _)) and out.start < gap.start and @is_in_time(set, out)
     is_in_time = was_out or move.start <= @latest_start(set)
     if move.millimeters[Int(set.usual.axis)] == 0 or not is_in_time { return }
   }
@@ -262,15 +237,6 @@ fn Tracker.add_stir(edit self, heading: Heading, now: Frames) {
   if not is_other and @cueing.allows_under_way(heading, now, @trail) { @trail.gaps.stir(now) }
 }
 
-// A move out can't be paired with one after a gap, which may have hidden others.
-fn Tracker.drop_cut_move(edit self, axis: Axis, outward: Outward, next: Move) {
-  edit pairer = @move_pairers[Int(axis)][Int(outward)]
-  if pairer.under_way() is some(out) and @trail.gaps.cut(out.start, next.end) {
-    pairer = MovePairer(axis, outward)
-    @trail.gaps.note_unpaired(axis, outward, out)
-  }
-}
-
 fn Tracker.add_outcome(edit self, axis: Axis, gauge: Gauge, outward: Outward, outcome: Outcome) {
   if not @cueing.allows_outcome(gauge, outcome, @trail) { return }
   match outcome {
@@ -284,7 +250,7 @@ fn Tracker.add_outcome(edit self, axis: Axis, gauge: Gauge, outward: Outward, ou
     :unreturned(leg) if @may_be_tremor(gauge, leg) => {}
     :returned(cycle) => @add_cycle(outward, cycle)
     :unreturned(leg) => if edit @set is some(set)
-        and @arc_pairer is none
+        and not @pairers.has_arc()
         and set.is_on(axis, gauge, outward) {
       set.add_unreturned(leg, @trail, edit @outbox)
 
@@ -297,25 +263,9 @@ fn Tracker.add_outcome(edit self, axis: Axis, gauge: Gauge, outward: Outward, ou
   }
 }
 
-// Whatever some other movement left unpaired mustn't be joined to the turn that's setting off.
 fn Tracker.drop_unwanted(edit self, rest: Point) {
   is_home = @set?.home is some(home) and tilt_between(home.posture, rest) <= most_drift
-  for axis in Axis.all {
-    for outward in Outward.all {
-      out = @pairers[Int(axis)][Int(outward)].under_way()
-      if is_home or not @is_out(stroke_gauge(axis), out) {
-        @pairers[Int(axis)][Int(outward)] = Pairer(axis, outward)
-      }
-    }
-  }
-
-  if not @is_out(:tilt, @arc_pairer?.under_way()) and edit @arc_pairer is some(pairer) {
-    pairer.abandon()
-  }
-}
-
-fn Tracker.is_out(self, gauge: Gauge, out: Leg?) -> Bool {
-  out is some(leg) and @cueing.allows_leg(gauge, leg, @trail)
+  @pairers.drop_unwanted(is_home, @cueing, @trail)
 }
 
 inline fn Tracker.is_spoiled(self, cycle: Cycle) -> Bool {
@@ -402,8 +352,7 @@ pub fn Tracker.take_cue(
   @end_all_sets(is_cued: true)
   @cueing.take_cue(cue, frame, ended, @resting_since, sees_tremor: @rate <= most_beating_rate)
 
-  (@finder, @trail) = (finder, trail)
-  (@pairers, @move_pairers) = (new_pairers(), new_move_pairers())
+  (@finder, @trail, @pairers) = (finder, trail, Pairers())
   (@waiting, @retracing) = (none, none)
   @opener.mark_announced(max(frame, @opener.announced_until))
   events = @outbox.take_all()
@@ -449,14 +398,18 @@ inline fn Tracker.latest_start(self, set: OpenSet) -> Size {
 }
 
 fn Tracker.still_since(self, set: OpenSet) -> Frames {
-  @trail.gaps.still_since(set.end, @rest_frames, next: @under_way(set).map(((out, _)) => out.start))
+  @trail.gaps.still_since(
+    set.end,
+    @rest_frames,
+    next: @pairers.under_way(set).map(((out, _)) => out.start),
+  )
 }
 
 // A repetition that set off in time gets a chance to come back.
 fn Tracker.deadline(self, set: OpenSet) -> Int {
   delay = if set.usual.gauge is :distance { move_delay } else { 0 }
   latest = @latest_start(set)
-  if @under_way(set) is some((out, last_chance))
+  if @pairers.under_way(set) is some((out, last_chance))
       and @is_in_time(set, out)
       and @cueing.allows_leg(set.usual.gauge, out, @trail)
       and set.is_continued_by(out) {
@@ -473,7 +426,7 @@ fn Tracker.shown_by(self, set: OpenSet, latest: Size) -> Int {
   claim result <= Size.largest() + longest_wait
 
   gap = @trail.gaps.latest() else return latest
-  if @under_way(set) is some((out, _)) and out.start > latest and set.is_continued_by(out) {
+  if @pairers.under_way(set) is some((out, _)) and out.start > latest and set.is_continued_by(out) {
     return latest
   }
 
@@ -491,18 +444,6 @@ fn Tracker.is_turning_since(self, frame: Int) -> Bool {
   [Axis.x, :y, :z].any(axis => @finder.moving_since(axis) is some(start) and start <= frame)
 }
 
-// The set's movement that hasn't come back yet, and the last frame at which it still can.
-inline fn Tracker.under_way(self, set: OpenSet) -> (Leg, Int)? {
-  if @arc_pairer is some(pairer) { return (try pairer.under_way(), try pairer.deadline()) }
-  if set.usual.gauge is :distance {
-    pairer = @move_pairers[Int(set.usual.axis)][Int(set.outward)]
-    return (try pairer.under_way(), try pairer.deadline())
-  }
-
-  pairer = @pairers[Int(set.usual.axis)][Int(set.outward)]
-  (try pairer.under_way(), try pairer.deadline())
-}
-
 fn Tracker.add_cycle(edit self, outward: Outward, cycle: Cycle) {
   proved require @cueing.cue is not :break
 
@@ -510,7 +451,7 @@ fn Tracker.add_cycle(edit self, outward: Outward, cycle: Cycle) {
   if cycle.out.start < @opener.announced_until { return }
 
   if edit @set is some(set)
-      and @arc_pairer is none
+      and not @pairers.has_arc()
       and set.is_on(cycle.axis, cycle.gauge, outward)
       and set.add_cycle(cycle, @trail, edit @outbox) {
     @opener.mark_announced(set.end)
@@ -541,7 +482,7 @@ fn Tracker.is_dip(self, cycle: Cycle) -> Bool {
   set = @set else return false
   home = set.home else return false
   home.spans(cycle)
-    and (set.is_away() or (@under_way(set) is some((out, _)) and set.is_continued_by(out)))
+    and (set.is_away() or (@pairers.under_way(set) is some((out, _)) and set.is_continued_by(out)))
 }
 
 fn Tracker.try_to_begin_set(edit self, has_ended: Bool = false) {
@@ -558,7 +499,7 @@ fn Tracker.try_to_begin_set(edit self, has_ended: Bool = false) {
   match retrace(opening, @opener, @trail, has_ended) {
     :wide(retraced, home, pairer) => {
       @begin_set(retraced, home)
-      if @set is not none { @arc_pairer = pairer }
+      if @set is not none { @pairers.set_arc(pairer) }
     }
     :under_way(pairer) => @retracing = (opening, pairer)
     :too_few => {}
@@ -633,8 +574,7 @@ fn Tracker.rest_until(self, end: Frames) -> Rest {
 fn Tracker.end_set(edit self, is_cued: Bool = false) {
   claim if old @set is none { @set is none } else { @sets_in_hand() < (old self).sets_in_hand() }
 
-  if edit @arc_pairer is some(pairer)
-      and pairer.finish(@trail) is some(cycle)
+  if @pairers.finish_arc(@trail) is some(cycle)
       and @cueing.allows_outcome(:tilt, :returned(cycle), @trail) {
     @add_arc(cycle)
   }
@@ -642,7 +582,8 @@ fn Tracker.end_set(edit self, is_cued: Bool = false) {
   var set = @set.take() else return
   if not is_cued and @left_out(set) is some(leg) { set.add_unreturned(leg, @trail, edit @outbox) }
 
-  (@arc_pairer, @resting_since) = (none, set.end)
+  @resting_since = set.end
+  @pairers.set_arc(none)
   @cueing.set_home(none)
   if not is_cued { set.give_up(@trail, edit @outbox) }
   @outbox.add(:set_ended(set.summary()))
@@ -652,7 +593,7 @@ fn Tracker.end_set(edit self, is_cued: Bool = false) {
 // The set's last movement, if that's still out. A set whose first move was hidden may have been
 // counted from its far end, and then only seems to end out.
 fn Tracker.left_out(self, set: OpenSet) -> Leg? {
-  (leg, _) = try @under_way(set)
+  (leg, _) = try @pairers.under_way(set)
   is_partial = @trail.gaps.hiding(set.start, within: longest_wait, @resting_since) is none
     and @is_in_time(set, leg)
     and @cueing.allows_leg(set.usual.gauge, leg, @trail)
