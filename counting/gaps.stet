@@ -30,6 +30,14 @@ const first_look = 8
 // Two moves that begin within this many frames may be of one movement.
 const longest_half = 100
 
+// A gap can hide a part of a turn, but can't make one up. A reading that sweeps this far, which is
+// about 60 degrees, is surely of a turn.
+const least_sure_sway = 1000
+
+// It can make a walk's swing seem slow, so one that's to open a named set has to be wider than
+// that.
+const least_named_sway = 1400
+
 pub data Gap {
   start: Frames,
   end: Frames,
@@ -153,8 +161,15 @@ pub fn Gaps.may_cut(self, start: Frames, end: Frames?) -> Bool {
   @after(start - most_shortfall) is [gap, ..] and gap.start < (end else gap.end) + most_shortfall
 }
 
+// Whether a cycle can't count because a gap fell in it. A turn that's seen to be wide still can.
+pub inline fn Gaps.spoil(self, cycle: Cycle, opens_named_set: Bool) -> Bool {
+  if not @cut(cycle.out.start, cycle.back.end) { return false }
+  least = if opens_named_set { least_named_sway } else { least_sure_sway }
+  not (cycle.gauge is :tilt and cycle.out.sway >= least)
+}
+
 // Whether slips could have made this cycle out of a tremor.
-pub inline fn Gaps.may_make_up(self, cycle: Cycle) -> Bool {
+pub inline fn Gaps.slips_may_make_up(self, cycle: Cycle) -> Bool {
   if @slipped_until <= cycle.out.start { return false }
   match cycle.gauge {
     :tilt => false

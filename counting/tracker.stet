@@ -19,17 +19,7 @@ import ./pairing { Cycle, Gauge, Leg, Outcome, Outward, longest_cycle, stroke_ga
 import ./retrace { retrace }
 import ./strokes { Stroke, StrokeFinder }
 import ./trail { Trail }
-
-// A sensor that's no faster than the quickest tremor can read it as a slow wave, just like a gentle
-// straight movement. With noise, that wave's force can seem this large, in thousandths of g.
-const quickest_tremor = 12
-const most_tremor_force = 155
-
-// One that's a little faster reads it as a beat, which is too quick to be exercise. But noise hides
-// some peaks of a faint beat, and a stroke of it may then be paired with a much later one.
-const most_beating_rate = quickest_tremor + 2
-const most_beat_force = 80
-const longest_beat = 16
+import ./tremor { may_be_tremor, may_be_wave, sees_tremor }
 
 // The parts of a movement that stalls can look like a set of their own, until that movement comes
 // back. So a set that's ready waits this long for the open one, unless it's plainly different.
@@ -40,14 +30,6 @@ const most_drift = 150
 
 // A set's axis may only see a slow turn this long after it began.
 const most_lag = frames_per_second
-
-// A gap can hide a part of a turn, but can't make one up. A reading that sweeps this far, which is
-// about 60 degrees, is surely of a turn.
-const least_sure_sway = 1000
-
-// It can make a walk's swing seem slow, so one that's to open a named set has to be wider than
-// that.
-const least_named_sway = 1400
 
 // What's left of a movement that a gap fell in begins within this long of it.
 const longest_remainder = 4 * frames_per_second
@@ -240,56 +222,46 @@ fn Tracker.add_stir(edit self, heading: Heading, now: Frames) {
 fn Tracker.add_outcome(edit self, axis: Axis, gauge: Gauge, outward: Outward, outcome: Outcome) {
   if not @cueing.allows_outcome(gauge, outcome, @trail) { return }
   match outcome {
-    :returned(cycle) if @may_be_tremor(gauge, cycle.out) and @may_be_tremor(gauge, cycle.back) => {}
-    :returned(cycle) if @may_be_beat(cycle) => {}
-    :returned(cycle) if @is_spoiled(cycle) => if @set is some(set)
-        and set.is_on(axis, gauge, outward)
-        and set.is_continued_by(cycle.out) {
-      @trail.gaps.carry_on(cycle.back.end)
+    :returned(cycle) => if not @may_be_made_up(cycle) { @add_returned(outward, cycle) }
+    :unreturned(leg) => if not may_be_wave(gauge, leg, @rate) {
+      @add_unreturned(axis, gauge, outward, leg)
     }
-    :unreturned(leg) if @may_be_tremor(gauge, leg) => {}
-    :returned(cycle) => @add_cycle(outward, cycle)
-    :unreturned(leg) => if edit @set is some(set)
-        and not @pairers.has_arc()
-        and set.is_on(axis, gauge, outward) {
-      set.add_unreturned(leg, @trail, edit @outbox)
+  }
+}
 
-      // This may be a stall that was too gentle to follow, whose parts mustn't open another set.
-      if gauge is :distance and set.is_continued_by(leg) {
-        @busy_until = max(@busy_until, leg.end + min(@rest_frames, longest_wait))
-        @opener.clear()
-      }
-    }
+// A cycle that slips may have made up can't open a set, though an open one judges it as usual.
+inline fn Tracker.may_be_made_up(self, cycle: Cycle) -> Bool {
+  may_be_tremor(cycle, @rate) or (@trail.gaps.slips_may_make_up(cycle) and @set is none)
+}
+
+// A cycle that a gap has spoiled only keeps its set open.
+inline fn Tracker.add_returned(edit self, outward: Outward, cycle: Cycle) {
+  proved require @cueing.cue is not :break
+
+  if not @trail.gaps.spoil(cycle, opens_named_set: @cueing.names_exercise() and @set is none) {
+    @add_cycle(outward, cycle)
+  } else if @set is some(set)
+      and set.is_on(cycle.axis, cycle.gauge, outward)
+      and set.is_continued_by(cycle.out) {
+    @trail.gaps.carry_on(cycle.back.end)
+  }
+}
+
+inline fn Tracker.add_unreturned(edit self, axis: Axis, gauge: Gauge, outward: Outward, leg: Leg) {
+  edit set = @set else return
+  if @pairers.has_arc() or not set.is_on(axis, gauge, outward) { return }
+  set.add_unreturned(leg, @trail, edit @outbox)
+
+  // This may be a stall that was too gentle to follow, whose parts mustn't open another set.
+  if gauge is :distance and set.is_continued_by(leg) {
+    @busy_until = max(@busy_until, leg.end + min(@rest_frames, longest_wait))
+    @opener.clear()
   }
 }
 
 fn Tracker.drop_unwanted(edit self, rest: Point) {
   is_home = @set?.home is some(home) and tilt_between(home.posture, rest) <= most_drift
   @pairers.drop_unwanted(is_home, @cueing, @trail)
-}
-
-inline fn Tracker.is_spoiled(self, cycle: Cycle) -> Bool {
-  if not @trail.gaps.cut(cycle.out.start, cycle.back.end) { return false }
-  least = if @cueing.names_exercise() and @set is none { least_named_sway } else { least_sure_sway }
-  not (cycle.gauge is :tilt and cycle.out.sway >= least)
-}
-
-fn Tracker.may_be_tremor(self, gauge: Gauge, leg: Leg) -> Bool {
-  force = match gauge {
-    :tilt => return false
-    :force => leg.swing
-    :distance => leg.force
-  }
-
-  @rate <= quickest_tremor and force <= most_tremor_force
-}
-
-inline fn Tracker.may_be_beat(self, cycle: Cycle) -> Bool {
-  if @trail.gaps.may_make_up(cycle) and @set is none { return true }
-  @rate <= most_beating_rate
-    and cycle.gauge is :force
-    and cycle.swing() <= most_beat_force
-    and min(cycle.out.frames(), cycle.back.frames()) <= longest_beat
 }
 
 // Ends the set if it's over by frame `now`, given that there's been no finding since the last one.
@@ -350,7 +322,7 @@ pub fn Tracker.take_cue(
   filter.finish(found => @add(found), hold)
   ended = @set.map(Way.of)
   @end_all_sets(is_cued: true)
-  @cueing.take_cue(cue, frame, ended, @resting_since, sees_tremor: @rate <= most_beating_rate)
+  @cueing.take_cue(cue, frame, ended, @resting_since, sees_tremor(@rate))
 
   (@finder, @trail, @pairers) = (finder, trail, Pairers())
   (@waiting, @retracing) = (none, none)
@@ -597,6 +569,6 @@ fn Tracker.left_out(self, set: OpenSet) -> Leg? {
   is_partial = @trail.gaps.hiding(set.start, within: longest_wait, @resting_since) is none
     and @is_in_time(set, leg)
     and @cueing.allows_leg(set.usual.gauge, leg, @trail)
-    and not @may_be_tremor(set.usual.gauge, leg)
+    and not may_be_wave(set.usual.gauge, leg, @rate)
   if is_partial { leg } else { none }
 }
