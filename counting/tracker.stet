@@ -1,4 +1,6 @@
 // Follows the turning points and straight moves of every axis, and opens, counts and ends sets.
+part tracker_begin
+
 import masks
 import ../signal/bridge { Hold }
 import ../signal/filter { Axis, Filter, Finding, Point, Time, Turn }
@@ -46,10 +48,7 @@ pub type Tracker {
   trail: Trail,
   opener: Opener,
   pub readonly outbox: Outbox = Outbox(),
-  // A set of turns doesn't begin until the last turn of its opening is home.
-  waiting: (Opening, Home)? = none,
-  // Nor until that's home along its arc. The opener may have no opening to give by then.
-  retracing: (Opening, ArcPairer)? = none,
+  pending: Pending? = none,
   set: OpenSet? = none,
   sets_started: Int = 0,
   // A set of straight moves isn't over before this frame, though nothing may have come back.
@@ -69,19 +68,9 @@ pub type Tracker {
   claim if @set is some(set) { set.start >= @cueing.cued_at }
   // In a break there's nothing to announce, and nothing that could lead to it.
   claim if @cueing.cue is :break { @is_idle() }
-  claim if @waiting is some((opening, _)) { @set is none and may_begin(opening, @opener) }
-  claim if @retracing is some((opening, _)) {
-    @set is none and @waiting is none and may_begin(opening, @opener)
-  }
+  claim if @pending is some(pending) { @set is none and may_begin(pending.opening, @opener) }
 
-spec fn Tracker.is_idle(self) -> Bool {
-  @is_finished() and @opener.is_empty() and @waiting is none and @retracing is none
-}
-
-spec fn may_begin(opening: Opening, opener: Opener) -> Bool {
-  opening.start() >= opener.announced_until
-    and opening.movements.count(each => each.is_full) >= opener.needed
-}
+spec fn Tracker.is_idle(self) -> Bool { @is_finished() and @opener.is_empty() and @pending is none }
 
 pub fn Tracker.new(rate: SampleRate, options: Options) -> Tracker {
   rest_frames = options.least_rest.ms() * frames_per_second / 1000
@@ -115,7 +104,7 @@ pub inline fn Tracker.add(edit self, finding: Finding) {
 inline fn Tracker.add_turn(edit self, turn: Turn) {
   if @cueing.parts_at(turn, @trail) { @drop_unwanted(turn.point) }
   @trail.add(turn)
-  is_still_out = @retracing is not none and @is_opening_still_out(turn)
+  is_still_out = @pending is not none and @is_opening_still_out(turn)
   var ended = @finder.strokes_at(turn)
   while ended != 0 {
     invariant ended < 16
@@ -128,10 +117,7 @@ inline fn Tracker.add_turn(edit self, turn: Turn) {
   @finder.pass(turn)
   if @pairers.has_arc() { @follow_arc(turn) }
   @follow_return()
-  if @waiting is not none or (@retracing is not none and not is_still_out) {
-    @begin_set_if_home()
-    if @set is none { @try_to_begin_set() }
-  }
+  if @pending is not none { @review_pending(is_still_out) }
 }
 
 inline fn Tracker.add_stroke(edit self, axis: Axis, found: Stroke) {
@@ -146,12 +132,6 @@ inline fn Tracker.add_stroke(edit self, axis: Axis, found: Stroke) {
 inline fn Tracker.pair_stroke(edit self, axis: Axis, outward: Outward, stroke: Stroke, since: Int) {
   outcome = @pairers.add_stroke(axis, outward, stroke, since) else return
   @add_outcome(axis, stroke_gauge(axis), outward, outcome)
-}
-
-// There's no need to go over the whole opening again while its last turn is out.
-fn Tracker.is_opening_still_out(edit self, turn: Turn) -> Bool {
-  edit retracing = @retracing else return false
-  retracing.1.add(turn, @trail) is none and retracing.1.under_way() is not none
 }
 
 fn Tracker.follow_arc(edit self, turn: Turn) {
@@ -325,7 +305,7 @@ pub fn Tracker.take_cue(
   @cueing.take_cue(cue, frame, ended, @resting_since, sees_tremor(@rate))
 
   (@finder, @trail, @pairers) = (finder, trail, Pairers())
-  (@waiting, @retracing) = (none, none)
+  @pending = none
   @opener.mark_announced(max(frame, @opener.announced_until))
   events = @outbox.take_all()
   @outbox.mark_cue(proof_only(position_of(frame, @rate)))
@@ -338,7 +318,7 @@ pub fn Tracker.resume_at(edit self, frame: Frames) {
   claim @is_finished() and @outbox.floor == position_of(frame, @rate)
 
   @cueing.resume_at(frame)
-  (@waiting, @retracing) = (none, none)
+  @pending = none
   @opener.mark_announced(max(frame, @opener.announced_until))
   @outbox.mark_cue(proof_only(position_of(frame, @rate)))
 }
@@ -346,7 +326,7 @@ pub fn Tracker.resume_at(edit self, frame: Frames) {
 fn Tracker.end_all_sets(edit self, is_cued: Bool) {
   claim @set is none
 
-  if @retracing is not none and @set is none { @try_to_begin_set(has_ended: true) }
+  if @pending is not none and @set is none { @try_to_begin_set(has_ended: true) }
   for ended in 0..most_sets_in_hand {
     invariant @set is none or @sets_in_hand() <= most_sets_in_hand - ended
 
@@ -455,91 +435,6 @@ fn Tracker.is_dip(self, cycle: Cycle) -> Bool {
   home = set.home else return false
   home.spans(cycle)
     and (set.is_away() or (@pairers.under_way(set) is some((out, _)) and set.is_continued_by(out)))
-}
-
-fn Tracker.try_to_begin_set(edit self, has_ended: Bool = false) {
-  proved require @set is none
-
-  if @waiting is not none { return }
-  earlier = @retracing.take().map(((opening, _)) => opening)
-  opening = @opener.opening(@trail.gaps) else earlier else return
-  if @opener.is_overtaking(opening, @trail.gaps) {
-    @opener.refuse(opening)
-    return
-  }
-
-  match retrace(opening, @opener, @trail, has_ended) {
-    :wide(retraced, home, pairer) => {
-      @begin_set(retraced, home)
-      if @set is not none { @pairers.set_arc(pairer) }
-    }
-    :under_way(pairer) => @retracing = (opening, pairer)
-    :too_few => {}
-    :other => @begin_on_axis(opening)
-  }
-}
-
-fn Tracker.begin_on_axis(edit self, opening: Opening) {
-  proved require @set is none and @waiting is none and @retracing is none
-  proved require may_begin(opening, @opener) and @cueing.cue is not :break
-
-  if left_by_gap(opening, @trail, @resting_since, @cueing.cued_at) is some(frame) {
-    @opener.forget_before(frame, @trail.gaps)
-    return
-  }
-
-  if opening.usual.is_turn()
-      and Home.of(opening.cycles(), @trail, @trail.rest_before(opening.start())) is some(home) {
-    @waiting = (opening, home)
-    @begin_set_if_home()
-  } else {
-    @begin_set(opening, none)
-  }
-}
-
-fn Tracker.begin_set_if_home(edit self) {
-  var (opening, home) = @waiting.take() else return
-  so_far = home.return_of(opening.last_cycle(), @trail)
-  if so_far.whole(opening.last_cycle()) is some(cycle) {
-    opening.end_at(cycle.back.end)
-    @begin_set(opening, home)
-  } else if not so_far.is_overdue {
-    @waiting = (opening, home)
-  }
-}
-
-fn Tracker.begin_set(edit self, opening: Opening, home: Home?) {
-  proved require @set is none and @waiting is none and @retracing is none
-  proved require may_begin(opening, @opener) and @cueing.cue is not :break
-
-  if not @cueing.allows_opening(opening, @trail) {
-    if @opener.opening(@trail.gaps) is some(seen) { @opener.refuse(seen) }
-    return
-  }
-
-  if @cueing.leftover_in(opening, @opener, @trail) is some(frame) {
-    @opener.forget_before(frame, @trail.gaps)
-    return
-  }
-
-  @cueing.set_home(home?.posture)
-  if @sets_started > 0 { @outbox.add(:rest(@rest_until(opening.start()))) }
-  @sets_started += 1
-  options = Options { ..@options, first_move: @cueing.cue.first_move() else @options.first_move }
-  set = OpenSet.begin(opening, home, @sets_started, @rate, options, @trail, edit @outbox)
-  @opener.mark_announced(set.end)
-  @set = set
-}
-
-fn Tracker.rest_until(self, end: Frames) -> Rest {
-  proved require end >= @opener.announced_until
-
-  Rest {
-    after_set: @sets_started,
-    start: position_of(@resting_since, @rate),
-    end: position_of(end, @rate),
-    duration: duration_of(end - @resting_since),
-  }
 }
 
 // A movement that's still out at a cue may only be raising the watch, so it isn't a partial.
