@@ -1,5 +1,8 @@
-// Follows the turning points and straight moves of every axis, and opens, counts and ends sets.
-part tracker_begin
+// Gives each finding to the pairers, and what they pair to the open set or else to the opener.
+//
+// cueing.stet, tremor.stet and gaps.stet say what to drop on the way. This module's two other parts
+// begin sets and end them.
+part tracker_begin, tracker_end
 
 import masks
 import ../signal/bridge { Hold }
@@ -23,21 +26,8 @@ import ./strokes { Stroke, StrokeFinder }
 import ./trail { Trail }
 import ./tremor { may_be_tremor, may_be_wave, sees_tremor }
 
-// The parts of a movement that stalls can look like a set of their own, until that movement comes
-// back. So a set that's ready waits this long for the open one, unless it's plainly different.
-const longest_wait = 6 * frames_per_second
-
 // A wrist that rests this near to its set's home has no turn out.
 const most_drift = 150
-
-// A set's axis may only see a slow turn this long after it began.
-const most_lag = frames_per_second
-
-// What's left of a movement that a gap fell in begins within this long of it.
-const longest_remainder = 4 * frames_per_second
-
-// A gap loses track of a set's moves, and it can take this long to pick them up again.
-const longest_recovery = 18 * frames_per_second
 
 pub type Tracker {
   pub readonly rate: SampleRate,
@@ -48,6 +38,7 @@ pub type Tracker {
   trail: Trail,
   opener: Opener,
   pub readonly outbox: Outbox = Outbox(),
+  // The set that's about to begin, or else the one that's open.
   pending: Pending? = none,
   set: OpenSet? = none,
   sets_started: Int = 0,
@@ -69,6 +60,8 @@ pub type Tracker {
   // In a break there's nothing to announce, and nothing that could lead to it.
   claim if @cueing.cue is :break { @is_idle() }
   claim if @pending is some(pending) { @set is none and may_begin(pending.opening, @opener) }
+
+pub spec fn Tracker.is_finished(self) -> Bool { @set is none and @outbox.events.is_empty() }
 
 spec fn Tracker.is_idle(self) -> Bool { @is_finished() and @opener.is_empty() and @pending is none }
 
@@ -118,6 +111,11 @@ inline fn Tracker.add_turn(edit self, turn: Turn) {
   if @pairers.has_arc() { @follow_arc(turn) }
   @follow_return()
   if @pending is not none { @review_pending(is_still_out) }
+}
+
+fn Tracker.drop_unwanted(edit self, rest: Point) {
+  is_home = @set?.home is some(home) and tilt_between(home.posture, rest) <= most_drift
+  @pairers.drop_unwanted(is_home, @cueing, @trail)
 }
 
 inline fn Tracker.add_stroke(edit self, axis: Axis, found: Stroke) {
@@ -177,28 +175,6 @@ fn Tracker.add_move(edit self, found: Move) {
   }
 }
 
-// A movement that a gap fell in can't count, but it's no pause either.
-fn Tracker.pass_gap(edit self, move: Move) {
-  gap = @trail.gaps.last_before(move.end) else return
-  if gap.end <= @opener.announced_until or move.start >= gap.end + longest_remainder { return }
-  if @set is some(set) {
-    was_out =
-      @pairers.under_way(set) is some((out, _)) and out.start < gap.start and @is_in_time(set, out)
-    is_in_time = was_out or move.start <= @latest_start(set)
-    if move.millimeters[Int(set.usual.axis)] == 0 or not is_in_time { return }
-  }
-
-  @trail.gaps.carry_on(move.end)
-}
-
-fn Tracker.add_stir(edit self, heading: Heading, now: Frames) {
-  @cueing.note_stir(@trail.gaps, counted_until: @resting_since)
-  is_other = @set is some(set)
-    and set.usual.gauge is :distance
-    and (set.usual.axis is :vertical) != (heading is :vertical)
-  if not is_other and @cueing.allows_under_way(heading, now, @trail) { @trail.gaps.stir(now) }
-}
-
 fn Tracker.add_outcome(edit self, axis: Axis, gauge: Gauge, outward: Outward, outcome: Outcome) {
   if not @cueing.allows_outcome(gauge, outcome, @trail) { return }
   match outcome {
@@ -227,175 +203,6 @@ inline fn Tracker.add_returned(edit self, outward: Outward, cycle: Cycle) {
   }
 }
 
-inline fn Tracker.add_unreturned(edit self, axis: Axis, gauge: Gauge, outward: Outward, leg: Leg) {
-  edit set = @set else return
-  if @pairers.has_arc() or not set.is_on(axis, gauge, outward) { return }
-  set.add_unreturned(leg, @trail, edit @outbox)
-
-  // This may be a stall that was too gentle to follow, whose parts mustn't open another set.
-  if gauge is :distance and set.is_continued_by(leg) {
-    @busy_until = max(@busy_until, leg.end + min(@rest_frames, longest_wait))
-    @opener.clear()
-  }
-}
-
-fn Tracker.drop_unwanted(edit self, rest: Point) {
-  is_home = @set?.home is some(home) and tilt_between(home.posture, rest) <= most_drift
-  @pairers.drop_unwanted(is_home, @cueing, @trail)
-}
-
-// Ends the set if it's over by frame `now`, given that there's been no finding since the last one.
-//
-// This is the only step that runs where a batch happens to end. So `now` may decide whether a set
-// has ended, but must leave no other trace: the next finding has to meet the same state either way.
-pub inline fn Tracker.pass_time(edit self, now: Int) {
-  if @set is some(set) and now > set.end + min(@rest_frames, longest_wait) {
-    @end_overdue_sets(now)
-  }
-}
-
-fn Tracker.end_overdue_sets(edit self, now: Int) {
-  claim if @set is some(set) { now <= @deadline(set) }
-
-  for ended in 0..most_sets_in_hand {
-    invariant @sets_in_hand() <= most_sets_in_hand - ended
-
-    set = @set else return
-    deadline = @deadline(set)
-    if now <= deadline { return }
-    @end_set()
-
-    // The latest finding may have shown that the set was over some time before it.
-    @outbox.date(max(deadline, @outbox.latest))
-  }
-}
-
-// Gives up the events that are due by now.
-pub inline fn Tracker.take_events(edit self, now: Int) -> List<Event> { @outbox.take_before(now) }
-
-// Ends any set, and gives up all the events that are left. If the stream ends in a loss, a movement
-// that's still out may have come back.
-pub fn Tracker.finish(edit self, is_lost: Bool) -> List<Event> {
-  claim @is_finished() and @outbox.taken == old @outbox.taken + result
-  claim all_begin_from(result, old @outbox.floor) and if @cueing.cue is :break { result.is_empty() }
-
-  @end_all_sets(is_cued: is_lost)
-  @outbox.take_all()
-}
-
-// Ends any set as if the filter's stream did, gives up all the events that are left, and starts
-// afresh from `frame`.
-pub fn Tracker.take_cue(
-  edit self,
-  cue: Cue,
-  frame: Frames,
-  filter: Filter,
-  hold: Hold,
-) -> List<Event> {
-  claim @is_finished() and @outbox.taken == old @outbox.taken + result
-  claim all_begin_from(result, old @outbox.floor)
-    and if old @cueing.cue is :break { result.is_empty() }
-  claim @cueing.cue == cue and @outbox.floor == position_of(frame, @rate)
-
-  // The stream doesn't really end, so what the wrist was doing mustn't seem to have stopped.
-  (finder, trail) = (copy @finder, copy @trail)
-  filter.finish(found => @add(found), hold)
-  ended = @set.map(Way.of)
-  @end_all_sets(is_cued: true)
-  @cueing.take_cue(cue, frame, ended, @resting_since, sees_tremor(@rate))
-
-  (@finder, @trail, @pairers) = (finder, trail, Pairers())
-  @pending = none
-  @opener.mark_announced(max(frame, @opener.announced_until))
-  events = @outbox.take_all()
-  @outbox.mark_cue(proof_only(position_of(frame, @rate)))
-  events
-}
-
-// An outage is a cue that lasts until this frame.
-pub fn Tracker.resume_at(edit self, frame: Frames) {
-  proved require @is_finished()
-  claim @is_finished() and @outbox.floor == position_of(frame, @rate)
-
-  @cueing.resume_at(frame)
-  @pending = none
-  @opener.mark_announced(max(frame, @opener.announced_until))
-  @outbox.mark_cue(proof_only(position_of(frame, @rate)))
-}
-
-fn Tracker.end_all_sets(edit self, is_cued: Bool) {
-  claim @set is none
-
-  if @pending is not none and @set is none { @try_to_begin_set(has_ended: true) }
-  for ended in 0..most_sets_in_hand {
-    invariant @set is none or @sets_in_hand() <= most_sets_in_hand - ended
-
-    @end_set(is_cued)
-  }
-}
-
-pub spec fn Tracker.is_finished(self) -> Bool { @set is none and @outbox.events.is_empty() }
-
-// The open set, and one that the opener may have ready to follow it.
-const most_sets_in_hand = 2
-
-spec fn Tracker.sets_in_hand(self) -> Int { Int(@set is not none) + Int(not @opener.is_empty()) }
-
-// The frame by which the set's next movement has to set off.
-inline fn Tracker.latest_start(self, set: OpenSet) -> Size {
-  busy_until = if set.usual.gauge is :distance { @busy_until } else { set.last_chance() else 0 }
-  is_followed = @rest_frames > longest_wait and @next_opening() is not none
-  since = if @trail.gaps.is_empty() { set.end } else { @still_since(set) }
-  max(since + if is_followed { longest_wait } else { @rest_frames }, busy_until)
-}
-
-fn Tracker.still_since(self, set: OpenSet) -> Frames {
-  @trail.gaps.still_since(
-    set.end,
-    @rest_frames,
-    next: @pairers.under_way(set).map(((out, _)) => out.start),
-  )
-}
-
-// A repetition that set off in time gets a chance to come back.
-fn Tracker.deadline(self, set: OpenSet) -> Int {
-  delay = if set.usual.gauge is :distance { move_delay } else { 0 }
-  latest = @latest_start(set)
-  if @pairers.under_way(set) is some((out, last_chance))
-      and @is_in_time(set, out)
-      and @cueing.allows_leg(set.usual.gauge, out, @trail)
-      and set.is_continued_by(out) {
-    return max(latest, last_chance) + delay
-  }
-
-  // A turn is no stroke until it stops, so one that began in time may yet be the set's.
-  if set.usual.is_turn() and @is_turning_since(latest) { return latest + longest_cycle }
-  @shown_by(set, latest) + delay
-}
-
-// The frame by which a movement that set off in time would have shown, in spite of any gap.
-fn Tracker.shown_by(self, set: OpenSet, latest: Size) -> Int {
-  claim result <= Size.largest() + longest_wait
-
-  gap = @trail.gaps.latest() else return latest
-  if @pairers.under_way(set) is some((out, _)) and out.start > latest and set.is_continued_by(out) {
-    return latest
-  }
-
-  // A move that isn't being followed only shows once it has ended. A short rest leaves no time for
-  // that.
-  is_unfollowed = set.usual.gauge is :distance and gap.end > set.end - longest_recovery
-  @trail.gaps.shown_by(latest) + if is_unfollowed { max(0, longest_wait - @rest_frames) } else { 0 }
-}
-
-fn Tracker.is_in_time(self, set: OpenSet, out: Leg) -> Bool {
-  out.start <= @latest_start(set) + if set.usual.is_turn() { most_lag } else { 0 }
-}
-
-fn Tracker.is_turning_since(self, frame: Int) -> Bool {
-  [Axis.x, :y, :z].any(axis => @finder.moving_since(axis) is some(start) and start <= frame)
-}
-
 fn Tracker.add_cycle(edit self, outward: Outward, cycle: Cycle) {
   proved require @cueing.cue is not :break
 
@@ -419,16 +226,6 @@ fn Tracker.add_cycle(edit self, outward: Outward, cycle: Cycle) {
   if @set is none { @try_to_begin_set() } else if @has_changed_exercise() { @end_set() }
 }
 
-// The set that's ready to follow the open one.
-fn Tracker.next_opening(self) -> Opening? {
-  opening = try @opener.opening(@trail.gaps)
-  if @cueing.allows_opening(opening, @trail) { opening } else { none }
-}
-
-fn Tracker.has_changed_exercise(self) -> Bool {
-  @set is some(set) and @next_opening() is some(next) and set.usual.gives_way_to(next.usual)
-}
-
 // Other axes see the dips of a turn that hasn't come back, and mustn't make a set of them.
 fn Tracker.is_dip(self, cycle: Cycle) -> Bool {
   set = @set else return false
@@ -437,33 +234,67 @@ fn Tracker.is_dip(self, cycle: Cycle) -> Bool {
     and (set.is_away() or (@pairers.under_way(set) is some((out, _)) and set.is_continued_by(out)))
 }
 
-// A movement that's still out at a cue may only be raising the watch, so it isn't a partial.
-fn Tracker.end_set(edit self, is_cued: Bool = false) {
-  claim if old @set is none { @set is none } else { @sets_in_hand() < (old self).sets_in_hand() }
+inline fn Tracker.add_unreturned(edit self, axis: Axis, gauge: Gauge, outward: Outward, leg: Leg) {
+  edit set = @set else return
+  if @pairers.has_arc() or not set.is_on(axis, gauge, outward) { return }
+  set.add_unreturned(leg, @trail, edit @outbox)
 
-  if @pairers.finish_arc(@trail) is some(cycle)
-      and @cueing.allows_outcome(:tilt, :returned(cycle), @trail) {
-    @add_arc(cycle)
+  // This may be a stall that was too gentle to follow, whose parts mustn't open another set.
+  if gauge is :distance and set.is_continued_by(leg) {
+    @busy_until = max(@busy_until, leg.end + min(@rest_frames, longest_wait))
+    @opener.clear()
   }
-
-  var set = @set.take() else return
-  if not is_cued and @left_out(set) is some(leg) { set.add_unreturned(leg, @trail, edit @outbox) }
-
-  @resting_since = set.end
-  @pairers.set_arc(none)
-  @cueing.set_home(none)
-  if not is_cued { set.give_up(@trail, edit @outbox) }
-  @outbox.add(:set_ended(set.summary()))
-  @try_to_begin_set()
 }
 
-// The set's last movement, if that's still out. A set whose first move was hidden may have been
-// counted from its far end, and then only seems to end out.
-fn Tracker.left_out(self, set: OpenSet) -> Leg? {
-  (leg, _) = try @pairers.under_way(set)
-  is_partial = @trail.gaps.hiding(set.start, within: longest_wait, @resting_since) is none
-    and @is_in_time(set, leg)
-    and @cueing.allows_leg(set.usual.gauge, leg, @trail)
-    and not may_be_wave(set.usual.gauge, leg, @rate)
-  if is_partial { leg } else { none }
+// Gives up the events that are due by now.
+pub inline fn Tracker.take_events(edit self, now: Int) -> List<Event> { @outbox.take_before(now) }
+
+// Ends any set, and gives up all the events that are left.
+pub fn Tracker.finish(edit self, is_lost: Bool) -> List<Event> {
+  claim @is_finished() and @outbox.taken == old @outbox.taken + result
+  claim all_begin_from(result, old @outbox.floor) and if @cueing.cue is :break { result.is_empty() }
+
+  // If the stream ends in a loss, a movement that's still out may have come back unseen.
+  @end_all_sets(still_out: if is_lost { :excused } else { :partial })
+  @outbox.take_all()
+}
+
+// Ends any set as if the filter's stream did, gives up all the events that are left, and starts
+// afresh from `frame`.
+pub fn Tracker.take_cue(
+  edit self,
+  cue: Cue,
+  frame: Frames,
+  filter: Filter,
+  hold: Hold,
+) -> List<Event> {
+  claim @is_finished() and @outbox.taken == old @outbox.taken + result
+  claim all_begin_from(result, old @outbox.floor)
+    and if old @cueing.cue is :break { result.is_empty() }
+  claim @cueing.cue == cue and @outbox.floor == position_of(frame, @rate)
+
+  // The stream doesn't really end, so what the wrist was doing mustn't seem to have stopped.
+  (finder, trail) = (copy @finder, copy @trail)
+  filter.finish(found => @add(found), hold)
+  ended = @set.map(Way.of)
+
+  // A movement that's still out may only be raising the watch.
+  @end_all_sets(still_out: :excused)
+  (@finder, @trail, @pairers, @pending) = (finder, trail, Pairers(), none)
+  @cueing.take_cue(cue, frame, ended, @resting_since, sees_tremor(@rate))
+  @opener.mark_announced(max(frame, @opener.announced_until))
+  events = @outbox.take_all()
+  @outbox.mark_cue(proof_only(position_of(frame, @rate)))
+  events
+}
+
+// An outage is a cue that lasts until this frame.
+pub fn Tracker.resume_at(edit self, frame: Frames) {
+  proved require @is_finished()
+  claim @is_finished() and @outbox.floor == position_of(frame, @rate)
+
+  @cueing.resume_at(frame)
+  @pending = none
+  @opener.mark_announced(max(frame, @opener.announced_until))
+  @outbox.mark_cue(proof_only(position_of(frame, @rate)))
 }
