@@ -5,7 +5,7 @@
 // can be worked out in two ways, from the reading's direction and from its weight toward home, and
 // a force that throws off one of them mostly spares the other.
 import ../signal/filter { Axis, Point, Trends }
-import ../signal/spans { dot, square_of }
+import ../signal/vectors { dot, square_of }
 import ./pairing { tilt_between }
 import ./trail { Steps }
 

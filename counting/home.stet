@@ -7,7 +7,7 @@ import ../signal/filter { Point }
 import ../signal/frames { Frames }
 import ../signal/moves { Measure }
 import ../signal/rows { greater, lesser }
-import ../signal/spans { dot }
+import ../signal/vectors { dot }
 import ./pairing { Cycle, tilt_between }
 import ./trail { Step, Steps, Trail, is_steady }
 

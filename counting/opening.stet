@@ -3,6 +3,7 @@
 import ../signal/filter { Axis }
 import ../signal/frames { Frames, frames_per_second }
 import ../signal/moves { Measure, most_measure }
+import ../signal/shift { turn_may_be_shift }
 import ./gaps { Gaps }
 import ./options { OpeningRepetitions }
 import ./pairing { Cycle, Gauge, Outward, lift_distance, longest_cycle, stroke_gauge, tilt_between }
@@ -670,15 +671,11 @@ fn Chain.covers(self, opening: Opening, opposite: Chain, gaps: Gaps, since: Fram
 
   seen = 2 * dips + if is_doubled { 2 * @cycles.size } else { @cycles.size }
   first = opening.movements[0].cycle
-  is_into_position =
-    is_lopsided(first) or (@axis is not :vertical and may_be_shift(first, opening.last_cycle()))
+  may_be_shift = first.gauge is :tilt
+    and turn_may_be_shift(first.out.swing, first.held_frames() - opening.last_cycle().held_frames())
+  is_into_position = is_lopsided(first) or (@axis is not :vertical and may_be_shift)
   seen >= earlier
     and @cycles[0].out.start < if is_into_position { first.back.end } else { first.out.end }
-}
-
-// Whether a first turn is under about 23 degrees, and waits half a second longer than a later one.
-fn may_be_shift(first: Cycle, later: Cycle) -> Bool {
-  first.gauge is :tilt and first.out.swing <= 400 and first.held_frames() - later.held_frames() > 12
 }
 
 // A shallow straight movement leaves this direction a cycle short. From the far end it's shared

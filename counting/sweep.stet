@@ -1,6 +1,6 @@
 // Describes where the whole reading went between two frames, whichever axis saw it.
 import ../signal/filter { Point }
-import ../signal/spans { dot, square_of }
+import ../signal/vectors { dot, square_of }
 import ./pairing { tilt_between }
 import ./trail { Trail }
 

@@ -2,7 +2,7 @@
 //
 // The limits were tuned together, on simulated sets like those in tests/losses.tests.
 import ./frames { Frame, Frames, SampleRate, frames_per_second }
-import ./spans { square_of }
+import ./vectors { square_of }
 
 // A `slip` is short enough for its made-up frames to be believed. Those of a `gap` only join up the
 // postures on either side, and an `outage` is a gap that's too long for a set to outlast.

@@ -5,9 +5,11 @@ import ./bridge { Lapse }
 import ./follower { Follower, Travel, trail }
 import ./frames { Frames }
 import ./history { History, Steps, index_of, most_steps, part_of }
-import ./posture { Posture, Times, dot_of, is_tilt, longest_batch }
-import ./rows { Quad, all_four, greater }
-import ./spans { Expected, Fit, Spans, dot, frames_per_step, millimeters_per_moment, square_of }
+import ./posture { Posture, Times, longest_batch }
+import ./rows { Quad, all_four, dot_of, greater }
+import ./shift { Aftermath, has_shifted, is_only_shift, keeps_bearing }
+import ./spans { Expected, Fit, Spans, frames_per_step, millimeters_per_moment }
+import ./vectors { dot, square_between, square_of, toward }
 
 // A span is taken to be a move once no better one has ended for this many steps.
 const patience = 5
@@ -34,16 +36,6 @@ const no_break = 2 * most_steps
 const longest_stride = 14
 const widest_stride: F32 = 400.0
 const short_memory = 38
-
-// A wrist has shifted if its resting reading has moved this far since the last fit. Its moves keep
-// their bearing through a shift of up to about 24 degrees.
-const least_shift: F32 = 12.0
-const most_shift: F32 = 420.0
-
-// A level fit with a lower score than this may be only a shift. It is if the wrist has since rested
-// at a tilt. So it is if the latest reading is tilted, and has settled or shows as this much sway.
-const poor_score: F32 = 3.0
-const shift_sway: F32 = 30.0
 
 // With no pauses, a whole cycle fits as one move that's about four times as long, and so does the
 // next. After a gap, no fit may be more than this many times the usual.
@@ -448,6 +440,7 @@ inline fn Search.follow_up_to(edit self, history: History, now: Size) {
 
   edit follower = @follower else return
   for step in @followed..now { follower.add(dot(history.parts<n>(step), @line), 0.0) }
+
   @followed = now
 }
 
@@ -651,11 +644,9 @@ fn Search.settle_fit(
     return
   }
 
-  if n > 1 and best.fit.shape.score < poor_score {
-    if is_tilt(posture.rest, best.rest) { return }
-    is_sure = posture.has_settled() or turning.aside > shift_sway
-    if is_sure and is_tilt(history.reading(min(now, history.steps) - 1), best.rest) { return }
-  }
+  latest = history.reading(min(now, history.steps) - 1)
+  after = Aftermath { rest: posture.rest, latest, has_settled: posture.has_settled() }
+  if n > 1 and is_only_shift(best.fit.shape.score, turning.aside, best.rest, after) { return }
 
   // A move's mean is one more measure of the resting reading, and a good one if the move is gentle.
   trust = 0.3 / (1.0 + best.fit.shape.power / 900.0)
@@ -670,10 +661,9 @@ fn Search.settle_fit(
   along = dot(best.fit.millimeters, @line)
 
   // Neither the follower nor a trip can reckon across a shift.
-  has_shifted =
-    n > 1 and square_between(part_of<n>(best.rest), @manner.rest) > least_shift * least_shift
-  if has_shifted or along.abs() < 0.8 * distance { @stop_following(history, now, visit) }
-  if has_shifted { @reported_from = @reported_until }
+  is_shifted = has_shifted(part_of<n>(best.rest), @manner.rest)
+  if is_shifted or along.abs() < 0.8 * distance { @stop_following(history, now, visit) }
+  if is_shifted { @reported_from = @reported_until }
   @follow_up_to(history, now)
   @give_move_before(history, now, best.start, visit)
 
@@ -685,7 +675,7 @@ fn Search.settle_fit(
   is_recent = fit.start - @reported_until < memory
   @manner = Manner<n> {
     heading,
-    bearing: if is_recent { @manner.bearing_of(heading, rest, has_shifted) } else { none },
+    bearing: if is_recent { @manner.bearing_of(heading, rest, is_shifted) } else { none },
     rest,
     sway: max(turning.aside, turning.around),
     // A wave's height is the root of 8 times its mean square.
@@ -875,10 +865,10 @@ fn Search.trip_with(self, history: History, now: Size, travel: Travel) -> Trip? 
 }
 
 // A shift turns the sensor's axes, but the moves along the same line are still those of one set.
-fn Manner.bearing_of(self, heading: [F32; n], rest: [F32; n], has_shifted: Bool) -> [F32; n]? {
+fn Manner.bearing_of(self, heading: [F32; n], rest: [F32; n], is_shifted: Bool) -> [F32; n]? {
   along = dot(heading, @heading)
-  is_same_line = along.abs() >= 0.8 and square_between(rest, @rest) < most_shift * most_shift
-  if not is_same_line or (@bearing is none and not has_shifted) { return none }
+  is_same_line = along.abs() >= 0.8 and keeps_bearing(rest, @rest)
+  if not is_same_line or (@bearing is none and not is_shifted) { return none }
   toward([F32(0); n], @bearing else @heading, along.sign())
 }
 
@@ -893,15 +883,3 @@ fn Manner.by_axis(self, distance: F32) -> [Measure; 4] {
 
 // Nothing bounds the reckoning, so a stream that drove it wild mustn't be able to crash the app.
 fn whole(value: F32) -> Measure { value.to_int_clamped(-most_measure, most_measure) }
-
-inline fn toward<n>(from: [F32; n], to: [F32; n], share: F32) -> [F32; n] {
-  var between = from
-  for axis in 0..n { between[axis] += share * (to[axis] - from[axis]) }
-  between
-}
-
-inline fn square_between<n>(a: [F32; n], b: [F32; n]) -> F32 {
-  var difference = a
-  for axis in 0..n { difference[axis] -= b[axis] }
-  square_of(difference)
-}

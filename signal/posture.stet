@@ -3,7 +3,8 @@
 // The first three lanes are for x, y and z together, and the fourth is for their length.
 import masks
 import ./history { History, part_of, set_part }
-import ./rows { Quad, Row, all_four, greater, lesser, quad_bits, quad_by, row_by }
+import ./rows { Quad, Row, all_four, greater, lesser, quad_bits, quad_by, row_by, square_apart }
+import ./shift { ShiftWatch }
 
 // A force is this far from rest. No move has a reading that's as far as the strongest, which is a
 // turn of about 60 degrees.
@@ -28,13 +29,6 @@ const longest_sure: F32 = 1500.0
 
 // A wrist that reads this far from rest may have a new posture, and so a new error in gravity.
 const new_posture: F32 = 200.0
-
-// A wrist that's still this far from rest has shifted. After a long rest, less will do. Just after
-// a gap it takes more, since no fit is there to show that a steady push was part of a move.
-const least_tilt: F32 = 25.0
-const long_rest: F32 = 12.0
-const slightest_tilt: F32 = 8.0
-const surest_tilt: F32 = 110.0
 
 // `Times` has to reach back over a batch and the longest span.
 pub const longest_batch = 16
@@ -74,10 +68,7 @@ pub type Posture {
   push_bits: u64 = 0,
   turn_bits: u64 = 0,
   pub readonly steps: Size = 0,
-  // Whether there has been a gap since the resting reading was last sure.
-  is_wary: Bool = false,
-  // The resting reading from before a slight shift, until that's sure.
-  former: Quad? = none,
+  shifts: ShiftWatch = ShiftWatch(),
 }
 
 pub fn Posture.new() -> Posture { Posture {} }
@@ -112,7 +103,7 @@ simd fn Posture.follow(edit self, edit history: History, first: Size, end: Size)
   for step in stirred..end {
     reading = history.reading(step)
     history.set_rest(step, @rest)
-    distance = square_between(reading, @rest)
+    distance = square_apart(reading, @rest)
     turns >>= 1
     if distance > new_posture * new_posture {
       @next_steps = quad_by(k => lesser(@next_steps[k], @next_steps[0]))
@@ -161,35 +152,13 @@ inline fn Posture.keep_mean(edit self, reading: Quad) {
 
   weights = quad_by(k => if steps[k] > shortest_mean { noise_weight } else { 0.0 })
   @measure_noise(squares_of(quad_by(k => reading[k] - mean[k])), weights)
-  if shortest_rest <= steps[0] < @needed_steps[0] { @heed_shift(mean, steps[0]) }
-  if steps[0] >= sure_rest { (@is_wary, @former) = (false, none) }
-  @rest = quad_by(k => if steps[k] >= @needed_steps[k] { mean[k] } else { @rest[k] })
-  @needed_steps = quad_by(k => greater(lesser(steps[k], sure_rest), @needed_steps[k]))
-}
-
-// Lets a short rest replace the resting reading, if the wrist has shifted.
-fn Posture.heed_shift(edit self, mean: Quad, steps: F32) {
-  least = if @is_wary {
-    surest_tilt
-  } else if steps < long_rest {
-    least_tilt
-  } else {
-    slightest_tilt
+  if shortest_rest <= steps[0] < @needed_steps[0] and @shifts.sees_shift(mean, steps[0], @rest) {
+    @needed_steps = [shortest_rest; 4]
   }
 
-  if not is_tilt(mean, @rest, least) { return }
-  @needed_steps = [shortest_rest; 4]
-  is_slight = square_between(mean, @rest) < surest_tilt * surest_tilt
-  @former = if is_slight { @former else @rest } else { none }
-}
-
-// Whether a reading is this far from rest, and about as long. A level push adds twice as much to
-// its length as is allowed for here, but so can a tilted sensor's own errors.
-pub fn is_tilt(reading: Quad, rest: Quad, least: F32 = least_tilt) -> Bool {
-  square = square_between(reading, rest)
-  change = (dot_of(reading, reading).sqrt() - dot_of(rest, rest).sqrt()).abs()
-  error = if least < surest_tilt { 0.03 * square.sqrt() + 3.0 } else { 0.0 }
-  square > least * least and change < greater(square / 4000.0, error)
+  if steps[0] >= sure_rest { @shifts.confirm() }
+  @rest = quad_by(k => if steps[k] >= @needed_steps[k] { mean[k] } else { @rest[k] })
+  @needed_steps = quad_by(k => greater(lesser(steps[k], sure_rest), @needed_steps[k]))
 }
 
 inline fn Posture.measure_noise(edit self, errors: Quad, weights: Quad) {
@@ -238,12 +207,14 @@ pub fn Posture.is_steady(self) -> Bool { all_four(k => @next_steps[k] > 3.0) }
 // Whether the last five were, in x, y and z.
 pub fn Posture.has_settled(self) -> Bool { @next_steps[0] > 5.0 }
 
-// A slight shift just before a gap may have been the start of a move, which no fit will now show.
 pub fn Posture.enter_gap(edit self) {
-  if @former.take() is some(rest) { @set_rest(part_of<3>(rest)) }
+  if @shifts.enter_gap() is some(rest) { @set_rest(part_of<3>(rest)) }
 }
 
-pub fn Posture.leave_gap(edit self) { (@is_wary, @next_steps) = (true, [1.0; 4]) }
+pub fn Posture.leave_gap(edit self) {
+  @shifts.leave_gap()
+  @next_steps = [1.0; 4]
+}
 
 // Takes the latest step for a wide turn, which no move reaches across.
 pub fn Posture.mark_turn(edit self) { @turn_bits |= u64(1) << 63 }
@@ -254,22 +225,11 @@ pub fn Posture.doubt(edit self) {
 }
 
 pub fn Posture.set_rest<n>(edit self, rest: [F32; n]) {
-  if n > 1 { (@is_wary, @former) = (false, none) }
+  if n > 1 { @shifts.confirm() }
   set_part(edit @still, rest)
   set_part(edit @rest, rest)
   set_part(edit @next_steps, [longest_mean; n])
   set_part(edit @needed_steps, [sure_rest; n])
-}
-
-// This is of x, y and z alone.
-pub inline fn dot_of(a: Quad, b: Quad) -> F32 {
-  products = quad_by(k => a[k] * b[k])
-  products[0] + products[1] + products[2]
-}
-
-inline fn square_between(a: Quad, b: Quad) -> F32 {
-  offset = quad_by(k => a[k] - b[k])
-  dot_of(offset, offset)
 }
 
 inline fn squares_of(change: Quad) -> Quad {

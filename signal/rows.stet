@@ -45,6 +45,17 @@ pub inline fn put_quad<size>(edit track: [F32; size], at: Int, quad: Quad) {
   for k in 0..4 { track[at + k] = quad[k] }
 }
 
+// These two are of x, y and z alone, which are a quad's first three lanes.
+pub inline fn dot_of(a: Quad, b: Quad) -> F32 {
+  products = quad_by(k => a[k] * b[k])
+  products[0] + products[1] + products[2]
+}
+
+pub inline fn square_apart(a: Quad, b: Quad) -> F32 {
+  offset = quad_by(k => a[k] - b[k])
+  dot_of(offset, offset)
+}
+
 pub inline fn all_four(test: fn(QuadLane) -> Bool) -> Bool {
   var bits: u32 = 0
   for k in 0..4 {

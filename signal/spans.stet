@@ -9,6 +9,7 @@ import masks
 import ./frames { frames_per_second }
 import ./history { History }
 import ./rows { Lane, Row, bits_between, greater, lanes, lesser, row_at, row_by }
+import ./vectors { square_of }
 
 // There's a reading at each step, and a span begins at every one. The longest is nearly 4 seconds.
 pub const frames_per_step = 2
@@ -475,12 +476,4 @@ inline fn moment_of(low: [Row; 2], k: Lane, middle: F32) -> F32 { low[1][k] - mi
 
 inline fn cubes_of(low: [Row; 2], high: [Row; 2], k: Lane, middle: F32) -> F32 {
   high[1][k] - middle * (3.0 * high[0][k] - middle * (3.0 * low[1][k] - middle * low[0][k]))
-}
-
-pub inline fn square_of<n>(vector: [F32; n]) -> F32 { dot(vector, vector) }
-
-pub inline fn dot<n>(a: [F32; n], b: [F32; n]) -> F32 {
-  var sum: F32 = 0.0
-  for axis in 0..n { sum += a[axis] * b[axis] }
-  sum
 }
