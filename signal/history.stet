@@ -11,6 +11,9 @@ const kept_rests = 64
 pub const most_steps = most_frames / 2
 pub type Steps = Int where 0 <= it <= most_steps
 
+// Readings lag this many steps behind the wrist, so the first of them describe nothing.
+pub const lag = 5
+
 // A reading is x, y and z, and then their length. Each has the resting reading from just before it.
 pub type History {
   readings: [F32; 4 * kept_readings] = [0.0; 4 * kept_readings],

@@ -2,12 +2,13 @@
 import hint
 import masks
 import ./bridge { Lapse }
-import ./follower { Follower, Travel, trail }
+import ./follower { trail }
 import ./frames { Frames }
-import ./history { History, Steps, index_of, most_steps, part_of }
+import ./history { History, Steps, index_of, lag, most_steps, part_of }
 import ./posture { Posture, Times, longest_batch }
+import ./reporter { Reporter }
 import ./rows { Quad, all_four, dot_of, greater }
-import ./shift { Aftermath, has_shifted, is_only_shift, keeps_bearing }
+import ./shift { Aftermath, is_only_shift }
 import ./spans { Expected, Fit, Spans, frames_per_step, millimeters_per_moment }
 import ./vectors { dot, square_between, square_of, toward }
 
@@ -15,16 +16,13 @@ import ./vectors { dot, square_between, square_of, toward }
 const patience = 5
 pub const move_delay = patience * frames_per_step
 
-// Readings lag this many steps behind the wrist, so the first of them describe nothing.
-const lag = 5
-
 const least_millimeters: F32 = 80.0
 
 // A move ends within this many steps of a force.
 const longest_easing = 10
 
 // After this many steps, which is about 6 seconds, earlier moves say nothing of the next.
-const memory = 80
+pub const memory = 80
 
 // Nor does a first move that's shorter than this, which may only be getting into position.
 const least_example: F32 = 160.0
@@ -44,17 +42,10 @@ const most_growth: F32 = 1.6
 // These many steps before a fit show whether it set off from rest.
 const run_up = 10
 
-// A follower outlasts a hold or a pause of about 12 seconds.
-const longest_wait = 160
-
 // A span with more sway than this, which is about 30 degrees, is a turn. But a lift may lean by
 // this much for each millimeter that it goes, or that the last few went.
 const most_sway: F32 = 500.0
 const most_lean: F32 = 2.5
-
-// Over more than about 8 seconds, an error in gravity would outweigh a trip. The history holds this
-// many steps, however far a batch has run ahead.
-const longest_trip = 105
 
 // A move that sets off a quarter of a second after a cue can seem to start this many frames before.
 pub const most_early = 2
@@ -169,7 +160,7 @@ simd fn MoveFinder.search(
     }
 
     if not (@lifts.is_idle() and @level.is_idle()) {
-      has_a_say = @lifts.follower_has_a_say() or @level.follower_has_a_say()
+      has_a_say = @lifts.reporter.has_a_say() or @level.reporter.has_a_say()
       for index in (if has_a_say or first_knock < end { before.steps } else { end - 1 })..end {
         invariant @history.steps == old @history.steps and @posture.steps == end
         invariant @lifts.is_at(index, @history.steps) and @lifts.searched >= end
@@ -301,13 +292,13 @@ fn follow_knock(
 ) {
   proved require lifts.is_at(step, history.steps) and level.is_at(step, history.steps)
   proved require step < history.steps
-  claim lifts.is_in_order(history.steps) and lifts.followed <= step + 1
-  claim level.is_in_order(history.steps) and level.followed <= step + 1
+  claim lifts.is_in_order(history.steps) and lifts.reporter.followed <= step + 1
+  claim level.is_in_order(history.steps) and level.reporter.followed <= step + 1
 
   if all_four(k => clipped[k] == 0.0) { return }
   reading = history.reading(step)
-  lifts.follow_knock(history, step, [dot_of(clipped, reading) / greater(reading[3], 1.0)])
-  level.follow_knock(history, step, part_of<3>(clipped))
+  lifts.reporter.follow_knock(history, step, [dot_of(clipped, reading) / greater(reading[3], 1.0)])
+  level.reporter.follow_knock(history, step, part_of<3>(clipped))
 }
 
 // The moves that began before this frame say nothing of those after it. Readings lag by more than
@@ -352,18 +343,9 @@ fn Turning.of(mean: [F32; 3], mean_length: F32, rest: [F32; 3]) -> Turning {
 
 // A span that may be a move, with the resting reading from before it. `start` leaves out any
 // overlap with the last move.
-data Candidate<n> { fit: Fit<n>, start: Size, rest: Quad }
+pub data Candidate<n> { fit: Fit<n>, start: Size, rest: Quad }
 
-// What a move takes from the latest fit. `heading` is a unit vector along the follower's line, and
-// `rest` is the resting reading.
-data Manner<n> {
-  heading: [F32; n] = [0.0; n],
-  // What that heading was before the wrist shifted, if it has.
-  bearing: [F32; n]? = none,
-  rest: [F32; n] = [0.0; n],
-  sway: F32 = 0.0,
-  force: F32 = 0.0,
-}
+pub fn Candidate.distance(self) -> F32 { square_of(@fit.millimeters).sqrt() }
 
 // The step of a cue, and whether it names an exercise.
 data Break { step: Size, is_named: Bool }
@@ -379,15 +361,7 @@ type Search<n> {
   last_end: Size = lag,
   last_bend: F32 = 0.0,
   usual_millimeters: F32? = none,
-  // The follower keeps to the heading of its first move.
-  follower: Follower? = none,
-  line: [F32; n] = [0.0; n],
-  // The step that it has been given. Most followers are dropped before they have to catch up.
-  followed: Size = 0,
-  manner: Manner<n> = Manner<n> {},
-  // The steps at which the last move that was reported began and ended.
-  reported_from: Size = lag,
-  reported_until: Size = lag,
+  reporter: Reporter<n> = Reporter<n>.new(),
   // The latest cues, and the step of the first since the last fit began.
   breaks: List<Break> = [],
   broken_at: Size = no_break,
@@ -402,7 +376,7 @@ type Search<n> {
 
 // Whether it has settled all that was due by this step, out of the steps that there are.
 spec fn Search.is_at(self, now: Int, steps: Int) -> Bool {
-  @is_in_order(steps) and @searched >= now and @followed <= now and @is_unsettled_at(now)
+  @is_in_order(steps) and @searched >= now and @reporter.followed <= now and @is_unsettled_at(now)
 }
 
 spec fn Search.is_unsettled_at(self, now: Int) -> Bool {
@@ -412,37 +386,15 @@ spec fn Search.is_unsettled_at(self, now: Int) -> Bool {
 spec fn Search.is_in_order(self, steps: Int) -> Bool {
   @spans.low_summed <= @searched
     and @last_end <= @searched
-    and @has_follower_in_step()
+    and @reporter.is_in_step()
     and (if @best is some(best) {
       best.fit.is_a_span() and best.start < best.fit.end <= min(@searched, steps)
     })
 }
 
-spec fn Search.has_follower_in_step(self) -> Bool {
-  lag <= @reported_from <= @reported_until
-    and (if @follower is some(follower) {
-      follower.last.end == @reported_until
-        and follower.now == @followed - trail
-        and follower.now <= most_steps
-    })
-}
+inline fn Search.is_idle(self) -> Bool { @best is none and not @reporter.is_following() }
 
-inline fn Search.is_idle(self) -> Bool { @best is none and @follower is none }
-
-inline fn Search.can_wait(self) -> Bool { @best is none and not @follower_has_a_say() }
-
-inline fn Search.follower_has_a_say(self) -> Bool { @follower?.has_a_say() else false }
-
-inline fn Search.follow_up_to(edit self, history: History, now: Size) {
-  proved require @is_in_order(history.steps) and @followed <= now <= history.steps + trail
-  claim @is_in_order(history.steps) and @followed <= now
-  claim (@follower is none) == (old @follower is none) and (@follower is none or @followed == now)
-
-  edit follower = @follower else return
-  for step in @followed..now { follower.add(dot(history.parts<n>(step), @line), 0.0) }
-
-  @followed = now
-}
+inline fn Search.can_wait(self) -> Bool { @best is none and not @reporter.has_a_say() }
 
 // Takes note of a lapse, if this step is its first.
 fn Search.pass(edit self, lapse: Lapse, history: History, step: Size) {
@@ -458,26 +410,13 @@ fn Search.pass(edit self, lapse: Lapse, history: History, step: Size) {
     return
   }
 
-  @follow_up_to(history, step)
-  if edit @follower is some(follower) { follower.slip(lapse.end - lapse.start, @manner.force) }
-}
-
-fn Search.follow_knock(edit self, history: History, step: Size, clipped: [F32; n]) {
-  proved require @is_in_order(history.steps) and @followed <= step <= history.steps
-  claim @is_in_order(history.steps) and @followed <= step + 1
-
-  @follow_up_to(history, step)
-  edit follower = @follower else return
-  follower.add(dot(history.parts<n>(step), @line), dot(clipped, @line))
-  @followed = step + 1
+  @reporter.follow_slip(history, step, frames: lapse.end - lapse.start)
 }
 
 inline fn Search.has_lost_track(self, posture: Posture, now: Size) -> Bool {
   proved require now <= posture.steps < now + 64
 
-  posture.turns().last_before(now) > @reported_until
-    or now - @reported_until > longest_wait
-    or now > @broken_at
+  @reporter.has_lost_track(posture, now) or now > @broken_at
 }
 
 // Looks for better fits until the best is due to be settled, but not past `limit`. Returns the step
@@ -562,58 +501,40 @@ inline fn Search.settle(
   visit: fn(Move),
 ) -> Bool {
   proved require @is_in_order(history.steps) and @is_unsettled_at(now - 1)
-  proved require @followed <= now <= @searched and 0 < now <= posture.steps <= history.steps
+  proved require @reporter.followed <= now <= @searched
+    and 0 < now <= posture.steps <= history.steps
   proved require history.steps <= now + patience + longest_batch
   claim @is_at(now, history.steps)
 
-  if @follower_has_a_say() { @follow_up_to(history, now) }
+  if @reporter.has_a_say() { @reporter.follow_up_to(history, now) }
   if (@best?.fit.end else now) + patience <= now {
     // The steps before this one may have been skipped.
-    if @has_lost_track(posture, now - 1) { @stop_following(history, now, visit) }
+    if @has_lost_track(posture, now - 1) { @reporter.stop_following(history, now, visit) }
     @settle_fit(now, edit history, edit posture, visit)
   }
 
-  if @follower is none { return false }
+  if not @reporter.is_following() { return false }
   if @has_lost_track(posture, now) {
-    @stop_following(history, now, visit)
+    @reporter.stop_following(history, now, visit)
     return false
   }
 
-  @give_ended_move(history, now, visit)
-  @follower?.is_under_way() else false
-}
-
-inline fn Search.give_ended_move(edit self, history: History, now: Size, visit: fn(Move)) {
-  proved require @has_follower_in_step()
-  claim @has_follower_in_step()
-
-  if edit @follower is some(follower)
-      and follower.has_way_back()
-      and follower.ended_move(expects_fit: @best is not none and @best_since <= now)
-        is some(travel) {
-    visit(@report(history, now, travel))
-  }
+  @reporter.give_ended_move(
+    history,
+    now,
+    expects_fit: @best is not none and @best_since <= now,
+    visit,
+  )
+  @reporter.is_under_way()
 }
 
 fn Search.finish(edit self, edit history: History, edit posture: Posture, visit: fn(Move)) {
   proved require @is_at(history.steps, history.steps) and history.steps > 0
 
   end = history.steps + trail
-  @follow_up_to(history, history.steps)
-  if edit @follower is some(follower) {
-    for step in history.steps..end {
-      invariant follower.last.end == @reported_until and follower.now == step - trail
-
-      follower.add(dot(history.parts<n>(history.steps - 1), @line), 0.0)
-    }
-
-    @followed = end
-  }
-
+  @reporter.follow_to_end(history)
   @settle_fit(end, edit history, edit posture, visit)
-  if edit @follower is some(follower) and follower.finish() is some(travel) {
-    visit(@report(history, end, travel))
-  }
+  @reporter.finish(history, end, visit)
 }
 
 fn Search.settle_fit(
@@ -623,12 +544,12 @@ fn Search.settle_fit(
   edit posture: Posture,
   visit: fn(Move),
 ) {
-  proved require @is_in_order(history.steps) and @followed <= now <= history.steps + trail
+  proved require @is_in_order(history.steps) and @reporter.followed <= now <= history.steps + trail
   proved require if @best is some(best) {
     history.steps - 2 * patience - longest_batch <= best.fit.end <= now - trail
   }
 
-  claim @is_in_order(history.steps) and @followed <= now and @best is none
+  claim @is_in_order(history.steps) and @reporter.followed <= now and @best is none
 
   var best = @best.take() else return
   mean = history.mean(best.fit.start, best.fit.end)
@@ -637,10 +558,10 @@ fn Search.settle_fit(
   }
 
   turning = Turning.of(part_of<3>(mean), mean[3], part_of<3>(best.rest))
-  distance = square_of(best.fit.millimeters).sqrt()
+  distance = best.distance()
   lift = if n == 1 { max(distance, @usual_at(best.fit.end) else 0.0) } else { 0.0 }
   if turning.aside > max(most_sway, most_lean * lift) {
-    @stop_following(history, now, visit)
+    @reporter.stop_following(history, now, visit)
     return
   }
 
@@ -658,31 +579,8 @@ fn Search.settle_fit(
   history.set_rests(rest)
 
   @expect_more(best, distance)
-  along = dot(best.fit.millimeters, @line)
-
-  // Neither the follower nor a trip can reckon across a shift.
-  is_shifted = has_shifted(part_of<n>(best.rest), @manner.rest)
-  if is_shifted or along.abs() < 0.8 * distance { @stop_following(history, now, visit) }
-  if is_shifted { @reported_from = @reported_until }
-  @follow_up_to(history, now)
-  @give_move_before(history, now, best.start, visit)
-
-  // The follower may have given this move already.
-  if best.start + best.fit.end <= 2 * @reported_until { return }
-  signed = if @follower is none { distance } else { distance * along.sign() }
-  fit = Travel { start: max(best.start, @reported_until), end: best.fit.end, millimeters: signed }
-  heading = toward([F32(0); n], best.fit.millimeters, 1.0 / signed)
-  is_recent = fit.start - @reported_until < memory
-  @manner = Manner<n> {
-    heading,
-    bearing: if is_recent { @manner.bearing_of(heading, rest, is_shifted) } else { none },
-    rest,
-    sway: max(turning.aside, turning.around),
-    // A wave's height is the root of 8 times its mean square.
-    force: (8.0 * best.fit.shape.power).sqrt(),
-  }
-
-  @give_fit(history, now, fit, rest, posture.noise[index_of<n>(0)], visit)
+  sway = max(turning.aside, turning.around)
+  @reporter.add_fit(history, now, best, sway, rest, posture.noise[index_of<n>(0)], visit)
 }
 
 // The move in the middle of a fit that's a whole cycle, from halfway through one return to halfway
@@ -745,60 +643,9 @@ fn quickest_part(forces: [F32]) -> (Size, Size, F32)? {
   (first, last, speeds[first..last + 1].sum(each => each - mean) * millimeters_per_moment * 1.2)
 }
 
-inline fn Search.give_move_before(
-  edit self,
-  history: History,
-  now: Size,
-  start: Steps,
-  visit: fn(Move),
-) {
-  proved require @has_follower_in_step()
-  claim @has_follower_in_step()
-
-  if edit @follower is some(follower) and follower.move_before(start) is some(travel) {
-    visit(@report(history, now, travel))
-  }
-}
-
-inline fn Search.give_fit(
-  edit self,
-  history: History,
-  now: Size,
-  fit: Travel,
-  rest: [F32; n],
-  noise: F32,
-  visit: fn(Move),
-) {
-  proved require @has_follower_in_step() and @reported_until <= fit.start < fit.end <= most_steps
-  proved require @follower is none or fit.end <= @followed - trail
-  claim @has_follower_in_step() and @followed <= max(old @followed, fit.end)
-
-  if edit @follower is some(follower) {
-    visit(@report(history, now, follower.weigh(fit) else return))
-  } else {
-    @start_following(fit, rest, noise)
-    visit(@report(history, now, fit))
-  }
-}
-
-fn Search.start_following(edit self, first: Travel, rest: [F32; n], noise: F32) {
-  proved require first.end >= 0
-
-  (@line, @followed) = (@manner.heading, first.end)
-  @follower = Follower(first, dot(rest, @line), noise, is_level: n > 1)
-}
-
-// The reckoning may have gone astray by now, so a fit that it was holding is taken on trust.
-fn Search.stop_following(edit self, history: History, now: Size, visit: fn(Move)) {
-  proved require @has_follower_in_step()
-  claim @has_follower_in_step() and @follower is none
-
-  if @follower.take()?.held is some(fit) { visit(@report(history, now, fit)) }
-}
-
 fn Search.expect_more(edit self, move: Candidate<n>, distance: F32) {
   // The parts of a move that stalls mustn't make the next moves seem small.
-  followed = if @follower is some(f) and f.is_sure() { f.last.millimeters.abs() } else { 0.0 }
+  followed = @reporter.sure_millimeters()
   (usual, bend) = (@usual_at(move.fit.end), @last_bend)
   @usual_millimeters = 0.7 * (usual else distance) + 0.3 * max(distance, followed)
   (@last_end, @last_bend) = (move.fit.end, move.fit.shape.bend)
@@ -814,72 +661,3 @@ fn Search.expect_more(edit self, move: Candidate<n>, distance: F32) {
     (@usual_millimeters, @last_bend) = (usual, if usual is none { 0.0 } else { bend })
   }
 }
-
-fn Search.report(edit self, history: History, now: Size, travel: Travel) -> Move {
-  // Each move starts once the last of its kind has ended.
-  proved require lag
-    <= @reported_from
-    <= @reported_until
-    <= travel.start
-    < travel.end
-    <= most_steps + trail
-  claim @reported_from == travel.start and @reported_until == travel.end
-
-  trip = @trip_with(history, min(now, history.steps), travel)
-  (@reported_from, @reported_until) = (travel.start, travel.end)
-  Move {
-    start: (travel.start - lag) * frames_per_step,
-    end: (travel.end - 1 - lag) * frames_per_step,
-    millimeters: @manner.by_axis(travel.millimeters),
-    sway: whole(@manner.sway),
-    force: whole(@manner.force),
-    is_short: travel.is_short,
-    trip,
-  }
-}
-
-// Adds up the forces from the start of the last move to the end of this one. They are weighed by a
-// peak between the two, which gives the far end's distance whatever the speed is at either end.
-fn Search.trip_with(self, history: History, now: Size, travel: Travel) -> Trip? {
-  proved require lag
-    <= @reported_from
-    <= @reported_until
-    <= travel.start
-    < travel.end
-    <= most_steps + trail
-
-  (start, end) = (@reported_from, min(travel.end, now))
-  if start == @reported_until or now - start > longest_trip { return none }
-
-  far = 0.5 * F32(@reported_until + travel.start - 2 * start)
-  (size, rest) = (F32(end - start), dot(@manner.rest, @manner.heading))
-  var moment: F32 = 0.0
-  for step in start..end {
-    time = F32(step - start) + 0.5
-    force = dot(history.parts<n>(step), @manner.heading) - rest
-    moment += force * min(time * (size - far), (size - time) * far)
-  }
-
-  millimeters = @manner.by_axis(moment * millimeters_per_moment / size)
-  Trip { start: (start - lag) * frames_per_step, millimeters }
-}
-
-// A shift turns the sensor's axes, but the moves along the same line are still those of one set.
-fn Manner.bearing_of(self, heading: [F32; n], rest: [F32; n], is_shifted: Bool) -> [F32; n]? {
-  along = dot(heading, @heading)
-  is_same_line = along.abs() >= 0.8 and keeps_bearing(rest, @rest)
-  if not is_same_line or (@bearing is none and not is_shifted) { return none }
-  toward([F32(0); n], @bearing else @heading, along.sign())
-}
-
-fn Manner.by_axis(self, distance: F32) -> [Measure; 4] {
-  var millimeters: [Measure; 4] = [0; 4]
-  for axis, part in (@bearing else @heading) {
-    millimeters[if n == 1 { 3 } else { axis }] = whole(part * distance)
-  }
-
-  millimeters
-}
-
-// Nothing bounds the reckoning, so a stream that drove it wild mustn't be able to crash the app.
-fn whole(value: F32) -> Measure { value.to_int_clamped(-most_measure, most_measure) }
