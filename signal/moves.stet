@@ -1,7 +1,9 @@
 // Finds straight moves, in which the wrist goes somewhere without turning, and measures them.
 import hint
 import masks
+import ./breaks { Break }
 import ./bridge { Lapse }
+import ./expectation { Expectation, least_millimeters, memory }
 import ./follower { trail }
 import ./frames { Frames }
 import ./history { History, Steps, index_of, lag, most_steps, part_of }
@@ -9,35 +11,15 @@ import ./posture { Posture, Times, longest_batch }
 import ./reporter { Reporter }
 import ./rows { Quad, all_four, dot_of, greater }
 import ./shift { Aftermath, is_only_shift }
-import ./spans { Expected, Fit, Spans, frames_per_step, millimeters_per_moment }
+import ./spans { Fit, Spans, frames_per_step, millimeters_per_moment }
 import ./vectors { dot, square_between, square_of, toward }
 
 // A span is taken to be a move once no better one has ended for this many steps.
 const patience = 5
 pub const move_delay = patience * frames_per_step
 
-const least_millimeters: F32 = 80.0
-
 // A move ends within this many steps of a force.
 const longest_easing = 10
-
-// After this many steps, which is about 6 seconds, earlier moves say nothing of the next.
-pub const memory = 80
-
-// Nor does a first move that's shorter than this, which may only be getting into position.
-const least_example: F32 = 160.0
-
-const no_break = 2 * most_steps
-
-// While an exercise is named, a move of up to this many steps and millimeters may only be part of a
-// walk. So it says nothing of the next after this many steps.
-const longest_stride = 14
-const widest_stride: F32 = 400.0
-const short_memory = 38
-
-// With no pauses, a whole cycle fits as one move that's about four times as long, and so does the
-// next. After a gap, no fit may be more than this many times the usual.
-const most_growth: F32 = 1.6
 
 // These many steps before a fit show whether it set off from rest.
 const run_up = 10
@@ -217,6 +199,14 @@ fn steps_of(lapse: Lapse) -> (Size, Size) {
   ((lapse.start + frame_lag) / frames_per_step, (lapse.end + frame_lag) / frames_per_step)
 }
 
+// The same two steps of a gap. A fit that ends or begins within its reach may be only what it left
+// of a move.
+pub data GapSteps { first: Size, end: Size }
+
+pub fn GapSteps.reach_start(self) -> Int { @first - most_run_on }
+
+pub fn GapSteps.reach_end(self) -> Int { @end + most_run_on }
+
 // Gives the posture one more step. A gap's made-up forces would read as a move, or as a new rest.
 // So the searches see the resting reading there, and no move reaches across it.
 fn step_near_lapses(
@@ -305,8 +295,8 @@ fn follow_knock(
 // the filter runs ahead, so no search has got there yet.
 pub fn MoveFinder.break_off(edit self, frame: Frames, is_named: Bool) {
   step = (frame - most_early + 1) / frames_per_step + lag
-  @lifts.break_off(Break { step, is_named })
-  @level.break_off(Break { step, is_named })
+  @lifts.expectation.break_off(Break { step, is_named })
+  @level.expectation.break_off(Break { step, is_named })
 }
 
 // Visits the moves that would remain if the stream ended here. Smoothing hides the end of one that
@@ -347,31 +337,16 @@ pub data Candidate<n> { fit: Fit<n>, start: Size, rest: Quad }
 
 pub fn Candidate.distance(self) -> F32 { square_of(@fit.millimeters).sqrt() }
 
-// The step of a cue, and whether it names an exercise.
-data Break { step: Size, is_named: Bool }
-
 // The search for one kind of move.
 type Search<n> {
   spans: Spans<n> = Spans<n>.new(),
   best: Candidate<n>? = none,
   // The step since which there has been one.
   best_since: Size = 0,
-  // The step that the fits have reached, and the one at which the last that was settled ended.
+  // The step that the fits have reached.
   searched: Size = lag + patience,
-  last_end: Size = lag,
-  last_bend: F32 = 0.0,
-  usual_millimeters: F32? = none,
+  expectation: Expectation = Expectation(),
   reporter: Reporter<n> = Reporter<n>.new(),
-  // The latest cues, and the step of the first since the last fit began.
-  breaks: List<Break> = [],
-  broken_at: Size = no_break,
-  // From this step on, not even the last fit's bend is expected.
-  trusted_until: Size = no_break,
-  // A fit that reaches between these steps may be only what the latest gap left of a move.
-  gap_start: Int = 0,
-  gap_end: Size = 0,
-  // Whether no fit has begun since.
-  is_resuming: Bool = false,
 }
 
 // Whether it has settled all that was due by this step, out of the steps that there are.
@@ -385,7 +360,7 @@ spec fn Search.is_unsettled_at(self, now: Int) -> Bool {
 
 spec fn Search.is_in_order(self, steps: Int) -> Bool {
   @spans.low_summed <= @searched
-    and @last_end <= @searched
+    and @expectation.last_end <= @searched
     and @reporter.is_in_step()
     and (if @best is some(best) {
       best.fit.is_a_span() and best.start < best.fit.end <= min(@searched, steps)
@@ -403,20 +378,17 @@ fn Search.pass(edit self, lapse: Lapse, history: History, step: Size) {
 
   (first, end) = steps_of(lapse)
   if step != first { return }
-  if lapse.extent is not :slip {
-    (@gap_start, @gap_end) = (first - most_run_on, end + most_run_on)
-    @is_resuming = true
-    if step < @trusted_until { @trusted_until = @broken_at }
-    return
+  if lapse.extent is :slip {
+    @reporter.follow_slip(history, step, frames: lapse.end - lapse.start)
+  } else {
+    @expectation.enter_gap(GapSteps { first, end })
   }
-
-  @reporter.follow_slip(history, step, frames: lapse.end - lapse.start)
 }
 
 inline fn Search.has_lost_track(self, posture: Posture, now: Size) -> Bool {
   proved require now <= posture.steps < now + 64
 
-  @reporter.has_lost_track(posture, now) or now > @broken_at
+  @reporter.has_lost_track(posture, now) or now > @expectation.breaks.broken_at
 }
 
 // Looks for better fits until the best is due to be settled, but not past `limit`. Returns the step
@@ -450,46 +422,24 @@ inline fn Search.seek(
     }
 
     // What's expected stays the same through a run of steps, unless earlier moves are forgotten.
-    @searched = min(end, first + masks.first_set_bit(~(left >> skipped)))
-    var usual: F32 = 0.0, bend: F32 = 0.0
-    if first + 1 < @trusted_until {
-      (@searched, bend) = (min(@searched, @trusted_until - 1), @last_bend)
-      if first + 1 < @last_end + memory {
-        (@searched, usual) = (min(@searched, @last_end + memory - 1), @usual_millimeters else 0.0)
-      }
-    }
-
-    expected = Expected {
-      start: max(@last_end, turns.last_before(first)),
+    (expected, until) = @expectation.at(
+      first,
+      limit: min(end, first + masks.first_set_bit(~(left >> skipped))),
+      turned_at: turns.last_before(first),
       least_score: @best?.fit.shape.score else 0.0,
-      // The edge of a move can look like one that's a fifth of its size.
-      least_millimeters: greater(least_millimeters, usual / 4.5),
-      most_millimeters: if @is_resuming and usual > 0.0 {
-        most_growth * usual
-      } else {
-        F32.max_value()
-      },
-      millimeters: usual,
-      bend,
-    }
+    )
 
+    @searched = until
     fit = @spans.next_fit(history, first, @searched, expected) else continue
     if @best is none { @best_since = fit.end }
-    @best = Candidate<n> { fit, start: max(fit.start, @last_end), rest: history.rest(fit.start) }
+    @best = Candidate<n> {
+      fit,
+      start: max(fit.start, @expectation.last_end),
+      rest: history.rest(fit.start),
+    }
+
     @searched = fit.end
   }
-}
-
-fn Search.usual_at(self, step: Size) -> F32? {
-  if step < min(@last_end + memory, @trusted_until) { @usual_millimeters } else { none }
-}
-
-// No fit that's still to be settled began as long ago as `memory`, so one cue from then is enough.
-fn Search.break_off(edit self, cue: Break) {
-  oldest = @breaks.last_where(earlier => earlier.step < cue.step - memory)?.step else 0
-  @breaks.retain(earlier => oldest <= earlier.step < cue.step)
-  @breaks.push(cue)
-  (@broken_at, @trusted_until) = (min(@broken_at, cue.step), min(@trusted_until, cue.step))
 }
 
 // Returns whether a move is still under way.
@@ -554,12 +504,13 @@ fn Search.settle_fit(
   var best = @best.take() else return
   mean = history.mean(best.fit.start, best.fit.end)
   if @middle_of(best, history, min(now, history.steps), part_of<n>(mean)) is some(middle) {
-    (best, @usual_millimeters) = (middle, none)
+    best = middle
+    @expectation.forget_usual()
   }
 
   turning = Turning.of(part_of<3>(mean), mean[3], part_of<3>(best.rest))
   distance = best.distance()
-  lift = if n == 1 { max(distance, @usual_at(best.fit.end) else 0.0) } else { 0.0 }
+  lift = if n == 1 { max(distance, @expectation.usual_at(best.fit.end) else 0.0) } else { 0.0 }
   if turning.aside > max(most_sway, most_lean * lift) {
     @reporter.stop_following(history, now, visit)
     return
@@ -578,7 +529,7 @@ fn Search.settle_fit(
   @spans.set_rests(rest)
   history.set_rests(rest)
 
-  @expect_more(best, distance)
+  @expectation.learn(best, followed: @reporter.sure_millimeters())
   sway = max(turning.aside, turning.around)
   @reporter.add_fit(history, now, best, sway, rest, posture.noise[index_of<n>(0)], visit)
 }
@@ -596,9 +547,12 @@ fn Search.middle_of(
   claim if result is some(part) { whole.start <= part.start < part.fit.end <= whole.fit.end }
 
   Fit { start, end, millimeters, shape } = whole.fit
-  if @gap_end == 0 or not (@gap_start < start < @gap_end + memory) { return none }
+  gap = try @expectation.gap
+  if not (gap.reach_start() < start < gap.reach_end() + memory) { return none }
   distance = square_of(millimeters).sqrt()
-  if now < end + 3 or start < run_up or distance < 0.8 * (@usual_at(end) else 0.0) { return none }
+  if now < end + 3 or start < run_up or distance < 0.8 * (@expectation.usual_at(end) else 0.0) {
+    return none
+  }
 
   heading = toward([F32(0); n], millimeters, 1.0 / distance)
   (rest, size) = (dot(mean, heading), shape.power.sqrt())
@@ -607,12 +561,13 @@ fn Search.middle_of(
     i => dot(history.parts<n>(start - run_up + i), heading) - rest,
   )
   (before, after) = (forces[..run_up], forces[end - start + run_up..])
-  seen = before[(@gap_end - most_run_on - start + run_up).clamp(0, run_up)..]
+  seen = before[(gap.end - start + run_up).clamp(0, run_up)..]
 
   // The last clear force before it was the other way. If a gap hid that, the next push has to show.
   was_moving = (seen.last_where(force => force.abs() > 0.5 * size) else 0.0) < 0.0
-  goes_on =
-    start < @gap_end + 2 and after.sum() > -2.0 * size and (after.last() else 0.0) > 0.2 * size
+  goes_on = start < gap.reach_end() + 2
+    and after.sum() > -2.0 * size
+    and (after.last() else 0.0) > 0.2 * size
   if not (was_moving or goes_on) { return none }
 
   (first, last, way) = try quickest_part(forces[run_up..end - start + run_up])
@@ -641,23 +596,4 @@ fn quickest_part(forces: [F32]) -> (Size, Size, F32)? {
   (first, last) =
     (try speeds.find_where(each => each > mean), try speeds.find_last_where(each => each > mean))
   (first, last, speeds[first..last + 1].sum(each => each - mean) * millimeters_per_moment * 1.2)
-}
-
-fn Search.expect_more(edit self, move: Candidate<n>, distance: F32) {
-  // The parts of a move that stalls mustn't make the next moves seem small.
-  followed = @reporter.sure_millimeters()
-  (usual, bend) = (@usual_at(move.fit.end), @last_bend)
-  @usual_millimeters = 0.7 * (usual else distance) + 0.3 * max(distance, followed)
-  (@last_end, @last_bend) = (move.fit.end, move.fit.shape.bend)
-  @broken_at = @breaks.first_where(cue => cue.step > move.start)?.step else no_break
-  is_named = @breaks.last_where(cue => cue.step <= move.start)?.is_named else false
-  may_be_walk =
-    is_named and move.fit.end - move.start <= longest_stride and distance <= widest_stride
-  @trusted_until = min(@broken_at, if may_be_walk { move.fit.end + short_memory } else { no_break })
-  if usual is none and distance < least_example { (@usual_millimeters, @last_bend) = (none, 0.0) }
-  if move.fit.start >= @gap_end { @is_resuming = false }
-  if move.fit.end > @gap_start and move.fit.start < @gap_end {
-    @trusted_until = @broken_at
-    (@usual_millimeters, @last_bend) = (usual, if usual is none { 0.0 } else { bend })
-  }
 }
