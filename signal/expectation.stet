@@ -1,7 +1,8 @@
 // What the moves so far lead a search to expect of the next one, and how cues and gaps change that.
 import ./breaks { Break, Breaks, no_break }
+import ./candidate { Candidate }
 import ./history { lag }
-import ./moves { Candidate, GapSteps }
+import ./moves { GapSteps }
 import ./rows { greater }
 import ./spans { Expected }
 

@@ -1,33 +1,19 @@
 // Finds straight moves, in which the wrist goes somewhere without turning, and measures them.
+//
+// This module keeps the readings, the posture and the two searches in step, also across a loss.
+// search.stet finds and settles the fits, and reporter.stet makes moves of them.
 import hint
-import masks
 import ./breaks { Break }
 import ./bridge { Lapse }
-import ./expectation { Expectation, least_millimeters, memory }
-import ./follower { trail }
 import ./frames { Frames }
-import ./history { History, Steps, index_of, lag, most_steps, part_of }
-import ./posture { Posture, Times, longest_batch }
-import ./reporter { Reporter }
+import ./history { History, Steps, lag, most_steps, part_of }
+import ./posture { Posture, longest_batch }
 import ./rows { Quad, all_four, dot_of, greater }
-import ./shift { Aftermath, is_only_shift }
-import ./spans { Fit, Spans, frames_per_step, millimeters_per_moment }
-import ./vectors { dot, square_between, square_of, toward }
+import ./search { Search, patience }
+import ./spans { frames_per_step }
 
-// A span is taken to be a move once no better one has ended for this many steps.
-const patience = 5
+// A move is settled about this many frames after its end.
 pub const move_delay = patience * frames_per_step
-
-// A move ends within this many steps of a force.
-const longest_easing = 10
-
-// These many steps before a fit show whether it set off from rest.
-const run_up = 10
-
-// A span with more sway than this, which is about 30 degrees, is a turn. But a lift may lean by
-// this much for each millimeter that it goes, or that the last few went.
-const most_sway: F32 = 500.0
-const most_lean: F32 = 2.5
 
 // A move that sets off a quarter of a second after a cue can seem to start this many frames before.
 pub const most_early = 2
@@ -72,8 +58,8 @@ pub type Progress = settled(Move) | under_way(Heading) | lapse(Lapse) | stirred(
 pub type Heading = vertical | level
 
 pub type MoveFinder {
-  lifts: Search<1> = Search<1> {},
-  level: Search<3> = Search<3> {},
+  lifts: Search<1> = Search<1>.new(),
+  level: Search<3> = Search<3>.new(),
   history: History = History(),
   posture: Posture = Posture(),
   // The lapses that the searches haven't passed yet. While there's one, they go a step at a time.
@@ -195,7 +181,7 @@ inline fn advance(
 pub fn MoveFinder.expect_lapse(edit self, lapse: Lapse) { @lapses.push(lapse) }
 
 // The first step that describes a lapse, and the first after it.
-fn steps_of(lapse: Lapse) -> (Size, Size) {
+pub fn steps_of(lapse: Lapse) -> (Size, Size) {
   ((lapse.start + frame_lag) / frames_per_step, (lapse.end + frame_lag) / frames_per_step)
 }
 
@@ -287,16 +273,16 @@ fn follow_knock(
 
   if all_four(k => clipped[k] == 0.0) { return }
   reading = history.reading(step)
-  lifts.reporter.follow_knock(history, step, [dot_of(clipped, reading) / greater(reading[3], 1.0)])
-  level.reporter.follow_knock(history, step, part_of<3>(clipped))
+  lifts.follow_knock(history, step, [dot_of(clipped, reading) / greater(reading[3], 1.0)])
+  level.follow_knock(history, step, part_of<3>(clipped))
 }
 
 // The moves that began before this frame say nothing of those after it. Readings lag by more than
 // the filter runs ahead, so no search has got there yet.
 pub fn MoveFinder.break_off(edit self, frame: Frames, is_named: Bool) {
   step = (frame - most_early + 1) / frames_per_step + lag
-  @lifts.expectation.break_off(Break { step, is_named })
-  @level.expectation.break_off(Break { step, is_named })
+  @lifts.break_off(Break { step, is_named })
+  @level.break_off(Break { step, is_named })
 }
 
 // Visits the moves that would remain if the stream ended here. Smoothing hides the end of one that
@@ -314,286 +300,4 @@ pub fn MoveFinder.finish(self, visit: fn(Move)) {
   )
   padded.lifts.finish(edit padded.history, edit padded.posture, visit)
   padded.level.finish(edit padded.history, edit padded.posture, visit)
-}
-
-// The sway of a wrist that turned to one side of its resting posture, and of one that rocked to
-// both.
-data Turning { aside: F32, around: F32 }
-
-fn Turning.of(mean: [F32; 3], mean_length: F32, rest: [F32; 3]) -> Turning {
-  // Rocking reads much like a level move. But a level force adds to the reading's length, and
-  // rocking doesn't, so its mean sags below gravity.
-  sag = min(mean_length, square_of(rest).sqrt()) - square_of(mean).sqrt()
-  noise: F32 = 2.0
-  Turning {
-    aside: 2.0 * square_between(mean, rest).sqrt(),
-    around: 4.0 * (1000.0 * max(sag - noise, 0.0)).sqrt(),
-  }
-}
-
-// A span that may be a move, with the resting reading from before it. `start` leaves out any
-// overlap with the last move.
-pub data Candidate<n> { fit: Fit<n>, start: Size, rest: Quad }
-
-pub fn Candidate.distance(self) -> F32 { square_of(@fit.millimeters).sqrt() }
-
-// The search for one kind of move.
-type Search<n> {
-  spans: Spans<n> = Spans<n>.new(),
-  best: Candidate<n>? = none,
-  // The step since which there has been one.
-  best_since: Size = 0,
-  // The step that the fits have reached.
-  searched: Size = lag + patience,
-  expectation: Expectation = Expectation(),
-  reporter: Reporter<n> = Reporter<n>.new(),
-}
-
-// Whether it has settled all that was due by this step, out of the steps that there are.
-spec fn Search.is_at(self, now: Int, steps: Int) -> Bool {
-  @is_in_order(steps) and @searched >= now and @reporter.followed <= now and @is_unsettled_at(now)
-}
-
-spec fn Search.is_unsettled_at(self, now: Int) -> Bool {
-  if @best is some(best) { now < best.fit.end + patience }
-}
-
-spec fn Search.is_in_order(self, steps: Int) -> Bool {
-  @spans.low_summed <= @searched
-    and @expectation.last_end <= @searched
-    and @reporter.is_in_step()
-    and (if @best is some(best) {
-      best.fit.is_a_span() and best.start < best.fit.end <= min(@searched, steps)
-    })
-}
-
-inline fn Search.is_idle(self) -> Bool { @best is none and not @reporter.is_following() }
-
-inline fn Search.can_wait(self) -> Bool { @best is none and not @reporter.has_a_say() }
-
-// Takes note of a lapse, if this step is its first.
-fn Search.pass(edit self, lapse: Lapse, history: History, step: Size) {
-  proved require @is_at(step, history.steps) and step <= history.steps
-  claim @is_at(step, history.steps)
-
-  (first, end) = steps_of(lapse)
-  if step != first { return }
-  if lapse.extent is :slip {
-    @reporter.follow_slip(history, step, frames: lapse.end - lapse.start)
-  } else {
-    @expectation.enter_gap(GapSteps { first, end })
-  }
-}
-
-inline fn Search.has_lost_track(self, posture: Posture, now: Size) -> Bool {
-  proved require now <= posture.steps < now + 64
-
-  @reporter.has_lost_track(posture, now) or now > @expectation.breaks.broken_at
-}
-
-// Looks for better fits until the best is due to be settled, but not past `limit`. Returns the step
-// that it reached.
-inline fn Search.seek(
-  edit self,
-  history: History,
-  forces: Times,
-  turns: Times,
-  limit: Size,
-  from: ProofOnly<Size>,
-) -> Size {
-  proved require @is_at(from, history.steps) and turns.end == forces.end
-  proved require from < limit <= forces.end <= min(from + longest_batch, history.steps)
-  claim from < result <= min(limit, @searched)
-  claim @is_in_order(history.steps) and @is_unsettled_at(result - 1)
-
-  worthwhile = forces.within<longest_easing>() & ~turns.within<patience>()
-  loop {
-    invariant @is_in_order(history.steps) and @is_unsettled_at(from) and @searched >= from
-    decreases limit - @searched
-
-    end = if @best is some(best) { min(limit, best.fit.end + patience) } else { limit }
-    if end <= @searched { return end }
-    left = worthwhile >> (64 - (forces.end - @searched))
-    skipped = masks.first_set_bit(left)
-    first = @searched + skipped
-    if first >= end {
-      @searched = end
-      return end
-    }
-
-    // What's expected stays the same through a run of steps, unless earlier moves are forgotten.
-    (expected, until) = @expectation.at(
-      first,
-      limit: min(end, first + masks.first_set_bit(~(left >> skipped))),
-      turned_at: turns.last_before(first),
-      least_score: @best?.fit.shape.score else 0.0,
-    )
-
-    @searched = until
-    fit = @spans.next_fit(history, first, @searched, expected) else continue
-    if @best is none { @best_since = fit.end }
-    @best = Candidate<n> {
-      fit,
-      start: max(fit.start, @expectation.last_end),
-      rest: history.rest(fit.start),
-    }
-
-    @searched = fit.end
-  }
-}
-
-// Returns whether a move is still under way.
-inline fn Search.settle(
-  edit self,
-  now: Size,
-  edit history: History,
-  edit posture: Posture,
-  visit: fn(Move),
-) -> Bool {
-  proved require @is_in_order(history.steps) and @is_unsettled_at(now - 1)
-  proved require @reporter.followed <= now <= @searched
-    and 0 < now <= posture.steps <= history.steps
-  proved require history.steps <= now + patience + longest_batch
-  claim @is_at(now, history.steps)
-
-  if @reporter.has_a_say() { @reporter.follow_up_to(history, now) }
-  if (@best?.fit.end else now) + patience <= now {
-    // The steps before this one may have been skipped.
-    if @has_lost_track(posture, now - 1) { @reporter.stop_following(history, now, visit) }
-    @settle_fit(now, edit history, edit posture, visit)
-  }
-
-  if not @reporter.is_following() { return false }
-  if @has_lost_track(posture, now) {
-    @reporter.stop_following(history, now, visit)
-    return false
-  }
-
-  @reporter.give_ended_move(
-    history,
-    now,
-    expects_fit: @best is not none and @best_since <= now,
-    visit,
-  )
-  @reporter.is_under_way()
-}
-
-fn Search.finish(edit self, edit history: History, edit posture: Posture, visit: fn(Move)) {
-  proved require @is_at(history.steps, history.steps) and history.steps > 0
-
-  end = history.steps + trail
-  @reporter.follow_to_end(history)
-  @settle_fit(end, edit history, edit posture, visit)
-  @reporter.finish(history, end, visit)
-}
-
-fn Search.settle_fit(
-  edit self,
-  now: Size,
-  edit history: History,
-  edit posture: Posture,
-  visit: fn(Move),
-) {
-  proved require @is_in_order(history.steps) and @reporter.followed <= now <= history.steps + trail
-  proved require if @best is some(best) {
-    history.steps - 2 * patience - longest_batch <= best.fit.end <= now - trail
-  }
-
-  claim @is_in_order(history.steps) and @reporter.followed <= now and @best is none
-
-  var best = @best.take() else return
-  mean = history.mean(best.fit.start, best.fit.end)
-  if @middle_of(best, history, min(now, history.steps), part_of<n>(mean)) is some(middle) {
-    best = middle
-    @expectation.forget_usual()
-  }
-
-  turning = Turning.of(part_of<3>(mean), mean[3], part_of<3>(best.rest))
-  distance = best.distance()
-  lift = if n == 1 { max(distance, @expectation.usual_at(best.fit.end) else 0.0) } else { 0.0 }
-  if turning.aside > max(most_sway, most_lean * lift) {
-    @reporter.stop_following(history, now, visit)
-    return
-  }
-
-  latest = history.reading(min(now, history.steps) - 1)
-  after = Aftermath { rest: posture.rest, latest, has_settled: posture.has_settled() }
-  if n > 1 and is_only_shift(best.fit.shape.score, turning.aside, best.rest, after) { return }
-
-  // A move's mean is one more measure of the resting reading, and a good one if the move is gentle.
-  trust = 0.3 / (1.0 + best.fit.shape.power / 900.0)
-  rest = toward(part_of<n>(best.rest), part_of<n>(mean), trust)
-
-  // Whatever seemed to be a rest during the move wasn't one.
-  posture.set_rest(rest)
-  @spans.set_rests(rest)
-  history.set_rests(rest)
-
-  @expectation.learn(best, followed: @reporter.sure_millimeters())
-  sway = max(turning.aside, turning.around)
-  @reporter.add_fit(history, now, best, sway, rest, posture.noise[index_of<n>(0)], visit)
-}
-
-// The move in the middle of a fit that's a whole cycle, from halfway through one return to halfway
-// through the next. The wrist was then moving at the fit's start, and goes on after its end.
-fn Search.middle_of(
-  self,
-  whole: Candidate<n>,
-  history: History,
-  now: Size,
-  mean: [F32; n],
-) -> Candidate<n>? {
-  proved require whole.fit.is_a_span()
-  claim if result is some(part) { whole.start <= part.start < part.fit.end <= whole.fit.end }
-
-  Fit { start, end, millimeters, shape } = whole.fit
-  gap = try @expectation.gap
-  if not (gap.reach_start() < start < gap.reach_end() + memory) { return none }
-  distance = square_of(millimeters).sqrt()
-  if now < end + 3 or start < run_up or distance < 0.8 * (@expectation.usual_at(end) else 0.0) {
-    return none
-  }
-
-  heading = toward([F32(0); n], millimeters, 1.0 / distance)
-  (rest, size) = (dot(mean, heading), shape.power.sqrt())
-  forces = List.filled_by(
-    now - start + run_up,
-    i => dot(history.parts<n>(start - run_up + i), heading) - rest,
-  )
-  (before, after) = (forces[..run_up], forces[end - start + run_up..])
-  seen = before[(gap.end - start + run_up).clamp(0, run_up)..]
-
-  // The last clear force before it was the other way. If a gap hid that, the next push has to show.
-  was_moving = (seen.last_where(force => force.abs() > 0.5 * size) else 0.0) < 0.0
-  goes_on = start < gap.reach_end() + 2
-    and after.sum() > -2.0 * size
-    and (after.last() else 0.0) > 0.2 * size
-  if not (was_moving or goes_on) { return none }
-
-  (first, last, way) = try quickest_part(forces[run_up..end - start + run_up])
-  until = min(end, start + last + 2)
-  if way < least_millimeters or until <= max(start + first, whole.start) { return none }
-  fit = Fit<n> {
-    start: start + first,
-    end: until,
-    millimeters: toward([F32(0); n], heading, way),
-    shape,
-  }
-
-  Candidate<n> { ..whole, fit, start: max(fit.start, whole.start) }
-}
-
-// A cycle goes nowhere, so its move out is where its speed is above the mean. Returns the first and
-// last steps of that, and how far a fit would have it go, which is a fifth further.
-fn quickest_part(forces: [F32]) -> (Size, Size, F32)? {
-  var speed: F32 = 0.0
-  speeds = forces.map(force => {
-    speed += force
-    speed
-  })
-
-  mean = speeds.sum() / F32(speeds.size)
-  (first, last) =
-    (try speeds.find_where(each => each > mean), try speeds.find_last_where(each => each > mean))
-  (first, last, speeds[first..last + 1].sum(each => each - mean) * millimeters_per_moment * 1.2)
 }

@@ -1,9 +1,10 @@
 // Turns one search's fits into moves. A follower goes over them, which may put together the parts
 // of a move that stalls, and each move is given its trip.
+import ./candidate { Candidate }
 import ./expectation { memory }
 import ./follower { Follower, Travel, trail }
 import ./history { History, Steps, lag, most_steps, part_of }
-import ./moves { Candidate, Measure, Move, Trip, most_measure }
+import ./moves { Measure, Move, Trip, most_measure }
 import ./posture { Posture }
 import ./shift { has_shifted, keeps_bearing }
 import ./spans { frames_per_step, millimeters_per_moment }
