@@ -5,17 +5,18 @@ import ../signal/frames { Frames, frames_per_second }
 import ../signal/moves { Measure, most_measure }
 import ../signal/shift { turn_may_be_shift }
 import ./gaps { Gaps }
+import ./likeness { are_alike, frames_away, is_wide_swing }
 import ./options { OpeningRepetitions }
-import ./pairing { Cycle, Gauge, Outward, lift_distance, longest_cycle, stroke_gauge, tilt_between }
+import ./pairing { Cycle, Gauge, Outward, lift_distance, longest_cycle, stroke_gauge }
+import ./streak { Streak, push_snugly }
 import ./usual {
-  Usual, Verdict, is_jolt, least_distance, most_straight_sway, median_by, stays_far_enough,
+  Usual, Verdict, is_jolt, least_distance, median_by, most_straight_sway, stays_far_enough,
 }
 
 // Anything quicker is shaking or waving.
 const shortest_cycle = frames_per_second * 4 / 5
 
-// Except that a flung swing of over a right angle can seem this quick, when it isn't.
-const least_wide_sway = 1400
+// Except that a wide swing can seem this quick, when it isn't.
 const shortest_swing = 16
 
 // A turn is brisk if it's out and back within this many frames.
@@ -38,9 +39,6 @@ const quick_lift = 32
 
 // Neither holds for a lift of over 30 cm that goes further than turning an arm could carry it.
 const long_lift = 300
-
-// One repetition of an opening may be held for this long, or take twice as long as the others.
-const longest_hold = 2 * frames_per_second
 
 // A shallow movement is a set's first if the next begins within this long.
 const longest_lead = 3 * frames_per_second
@@ -89,36 +87,19 @@ pub fn Opening.end_at(edit self, end: Frames) {
   @movements[@movements.size - 1].cycle = @last_cycle().ending_at(end)
 }
 
-// The recent cycles in one direction of one axis, with no rest between them. `streak` has the
-// latest ones that are alike, newest first.
+// The recent cycles in one direction of one axis, with no rest between them.
 type Chain {
   axis: Axis,
   gauge: Gauge,
   outward: Outward,
   cycles: List<Cycle> = [],
-  streak: List<Cycle> = [],
-  // Whether one more would be like those, but that it was held or slower.
-  has_drawn_out: Bool = false,
+  streak: Streak = Streak(),
 }
-  claim @streak.is_empty() == @cycles.is_empty()
+  claim @streak.cycles.is_empty() == @cycles.is_empty()
   claim every j in 0..@cycles.size {
     every i in 0..j { @cycles[i].ends_before(@cycles[j]) }
   }
   claim every cycle in @cycles { is_substantial(cycle) }
-  claim are_all_alike(@streak)
-
-spec fn are_all_alike(cycles: [Cycle]) -> Bool {
-  every a in cycles {
-    every b in cycles { measures_up(a, b) }
-  }
-}
-
-spec fn measures_up(a: Cycle, b: Cycle) -> Bool {
-  a.gauge == b.gauge
-    and a.swing() * 3 >= b.swing() * 2
-    and (a.gauge is not :force or a.swing() * 4 >= b.swing() * 3)
-    and (a.gauge is not :tilt or a.out.sway * 4 >= b.out.sway * 3)
-}
 
 const chain_count = 16
 
@@ -196,7 +177,7 @@ pub fn Opener.add(edit self, outward: Outward, cycle: Cycle, gaps: Gaps) {
 
   bit = u16(1) << index
   @used |= bit
-  @long = if @chains[index].count() >= @needed { @long | bit } else { @long & ~bit }
+  @long = if @chains[index].streak.count() >= @needed { @long | bit } else { @long & ~bit }
 }
 
 inline fn index_of(axis: Axis, gauge: Gauge, outward: Outward) -> ChainIndex {
@@ -221,7 +202,7 @@ inline fn Chain.add(
   // The last cycle may turn out to have been only the first part of this one.
   if @cycles.last()?.out.start == cycle.out.start {
     _ = @cycles.pop()
-    find_streak(@cycles, edit @streak)
+    @streak.step_back(@cycles)
   }
 
   // A pairer's cycles don't overlap otherwise. Testing that here means that no count rests on it.
@@ -233,7 +214,7 @@ inline fn Chain.add(
 
   // A turn that a gap has changed mustn't stand between the others.
   if gaps.cut(cycle.out.start, cycle.back.end)
-      and @streak is [newest, ..]
+      and @streak.cycles is [newest, ..]
       and not are_alike(cycle, newest) {
     return
   }
@@ -241,35 +222,7 @@ inline fn Chain.add(
   // There's room for an uneven opening, after all that fits in the wait for the last set to end.
   if @cycles.size > 3 * needed + most_waiting { @cycles.remove(0) }
   push_snugly(edit @cycles, cycle)
-
-  // One lesser or longer movement doesn't end a streak, which may go on after it.
-  find_streak(@cycles, edit spare)
-  goes_on = spare.size == 1
-    and @streak.size > 1
-    and (is_drawn_out(cycle, @streak) or Usual.of(@streak).judge(cycle) is :short | :ripple)
-  if not goes_on { swap(edit @streak, edit spare) }
-  @has_drawn_out = @is_one_drawn_out()
-}
-
-// The first cycle can't be the one. Getting into position, and then waiting, reads just like it.
-fn Chain.is_one_drawn_out(self) -> Bool {
-  [newest, .., oldest] = @streak else return false
-  if @cycles.any(cycle => cycle.out.start > oldest.out.start and is_drawn_out(cycle, @streak)) {
-    return true
-  }
-
-  // The streak may have taken it in, and then have had no room for the first.
-  before = @cycles.last_where(cycle => cycle.out.start < oldest.out.start) else return false
-  @streak.size == 2 and are_alike(before, newest) and is_drawn_out(oldest, [before, newest])
-}
-
-// How many of its cycles go toward opening a set.
-fn Chain.count(self) -> Int { @streak.size + Int(@has_drawn_out) }
-
-// These lists are short and are used again and again, so room to spare would only waste memory.
-inline fn push_snugly(edit cycles: List<Cycle>, cycle: Cycle) {
-  cycles.reserve_exact(1)
-  cycles.push(cycle)
+  @streak.advance(@cycles, edit spare)
 }
 
 // Forgets every cycle so far, because that movement has been accounted for.
@@ -321,7 +274,6 @@ pub fn Opener.forget_before(edit self, frame: Frames, gaps: Gaps) {
 fn Chain.clear(edit self) {
   @cycles.clear()
   @streak.clear()
-  @has_drawn_out = false
 }
 
 pub fn Opener.opening(self, gaps: Gaps) -> Opening? {
@@ -382,7 +334,7 @@ pub fn Opener.opening_of(self, cycles: [Cycle], outward: Outward, gaps: Gaps) ->
     }
   }
 
-  if chain.count() >= @needed { chain.opening(@needed) } else { none }
+  if chain.streak.count() >= @needed { chain.opening(@needed) } else { none }
 }
 
 fn Opener.clearest_opening(self, live: ChainSet) -> Opening? {
@@ -396,11 +348,11 @@ fn Opener.clearest_opening(self, live: ChainSet) -> Opening? {
   if long == 0 { return none }
 
   // The axes finish a cycle at slightly different moments, so a clearer one may be one behind.
-  is_just_enough = @those_of(long, chain => chain.count() > @needed) == 0
+  is_just_enough = @those_of(long, chain => chain.streak.count() > @needed) == 0
   enough = if is_just_enough { @needed - 1 } else { @needed }
   latest = @latest_true_start(long)
   contenders =
-    @those_of(live, chain => chain.count() >= enough and chain.cycles[0].out.start < latest)
+    @those_of(live, chain => chain.streak.count() >= enough and chain.cycles[0].out.start < latest)
   ready = contenders & long
   (best, clarity) = try @clearest(ready)
   rivals = @those_of(contenders & ~ready, chain => {
@@ -470,7 +422,7 @@ fn Opener.latest_true_start(self, ready: ChainSet) -> Int {
   proved require is_subset(ready, @used)
 
   if @clearest(ready) is some((lead, _))
-      and shows_start(@chains[lead].streak[0])
+      and shows_start(@chains[lead].streak.cycles[0])
       and @chains[lead].opening(@needed) is some(opening) {
     out = opening.movements[0].cycle.out
     return out.end - out.frames() / 3
@@ -480,8 +432,11 @@ fn Opener.latest_true_start(self, ready: ChainSet) -> Int {
 }
 
 fn Opener.is_live(self, chain: Chain, gaps: Gaps) -> Bool {
-  newest =
-    (if chain.has_drawn_out { chain.cycles.last() } else { chain.streak.first() }) else return false
+  newest = (if chain.streak.has_drawn_out {
+    chain.cycles.last()
+  } else {
+    chain.streak.cycles.first()
+  }) else return false
 
   // A straight move is found late, so its chain may still be about to see the latest cycle.
   now = if chain.gauge is :distance { @latest_start } else { @latest_end }
@@ -525,97 +480,6 @@ fn is_lopsided(cycle: Cycle) -> Bool {
     and lift_distance(out.swing, out.frames()) * 3 < lift_distance(back.swing, back.frames())
 }
 
-// An axis may leave out the moments near such a swing's home, or take in a pause there.
-fn is_wide_swing(cycle: Cycle) -> Bool {
-  cycle.gauge is :tilt and cycle.is_flung() and cycle.out.sway >= least_wide_sway
-}
-
-// Finds the cycles that are like the last one, going back over any ripples and one movement
-// that's short or drawn out.
-fn find_streak(cycles: [Cycle], edit streak: List<Cycle>) {
-  proved require every cycle in cycles { is_substantial(cycle) }
-
-  claim streak.is_empty() == cycles.is_empty()
-  claim are_all_alike(streak)
-
-  streak.clear()
-  var has_skipped = false
-  for cycle in reverse cycles {
-    if streak.all(other => are_alike(cycle, other)) {
-      push_snugly(edit streak, cycle)
-      continue
-    }
-
-    match Usual.of(streak).judge(cycle) {
-      :ripple => {}
-      :short if not has_skipped => has_skipped = true
-      :full if not has_skipped and is_drawn_out(cycle, streak) => has_skipped = true
-      :full | :short | :unrelated => break
-    }
-  }
-}
-
-fn are_alike(a: Cycle, b: Cycle) -> Bool {
-  claim if result { measures_up(a, b) and measures_up(b, a) }
-
-  are_timed_alike(a, b) and are_same_size(a, b)
-}
-
-// Whether a cycle would be like all of these, but that it was held or slower. They have to keep
-// good time, or it would take less fidgeting to open a set.
-fn is_drawn_out(cycle: Cycle, others: [Cycle]) -> Bool {
-  if not others.all(other => is_longer_than(cycle, other) and keep_time(other, others[0])) {
-    return false
-  }
-
-  others.any(other => not are_alike(cycle, other)) and others.all(other => {
-    // A slower lift takes less force.
-    is_gentler = cycle.gauge is :force and cycle.swing() < other.swing()
-    are_same_size(cycle, other) or (is_gentler and Usual.of([other]).judge(cycle) is :full)
-  })
-}
-
-// But by no more than an opening allows, with a third to spare for the measuring.
-fn is_longer_than(cycle: Cycle, other: Cycle) -> Bool {
-  is_held = are_close(cycle.moving_frames(), other.moving_frames())
-  most = if is_held { max(longest_hold, other.frames()) } else { other.frames() }
-  0 < cycle.frames() - other.frames() <= most * 4 / 3
-}
-
-fn keep_time(a: Cycle, b: Cycle) -> Bool {
-  are_close(frames_away(a), frames_away(b))
-    and are_roughly_close(a.out.frames(), b.out.frames())
-    and are_roughly_close(a.back.frames(), b.back.frames())
-}
-
-fn are_timed_alike(a: Cycle, b: Cycle) -> Bool {
-  if is_wide_swing(a) and is_wide_swing(b) {
-    min(a.frames(), b.frames()) * 2 >= max(a.frames(), b.frames())
-  } else {
-    are_close(a.frames(), b.frames())
-  }
-}
-
-fn are_same_size(a: Cycle, b: Cycle) -> Bool {
-  if a.gauge != b.gauge { return false }
-  if a.gauge is :distance { return are_roughly_close(a.swing(), b.swing()) }
-
-  is_same_size = if is_wide_swing(a) and is_wide_swing(b) {
-    are_roughly_close(a.swing(), b.swing())
-  } else {
-    are_close(a.swing(), b.swing())
-  }
-
-  is_same_size
-    and (a.gauge is :force or are_close(a.out.sway, b.out.sway))
-    and tilt_between(a.far, b.far) <= max(250, a.out.sway / 2)
-}
-
-inline fn are_close(a: Int, b: Int) -> Bool { min(a, b) * 4 >= max(a, b) * 3 }
-
-// Distances and flung swings are rougher measures than the others.
-inline fn are_roughly_close(a: Int, b: Int) -> Bool { min(a, b) * 3 >= max(a, b) * 2 }
-
 type Clarity = Int where -3 * most_measure <= it <= 3 * most_measure
 
 // A turn is clearest on an axis that swings widely, and whose turning points are the movement's
@@ -623,12 +487,12 @@ type Clarity = Int where -3 * most_measure <= it <= 3 * most_measure
 fn Chain.clarity(self) -> Clarity {
   proved require @cycles.size > 0
 
-  usual = Usual.of(@streak)
+  usual = Usual.of(@streak.cycles)
   if @axis is :vertical { return 3 * usual.swing }
   if @gauge is :distance { return usual.swing }
 
   // An axis that leaves out part of each swing is the last resort.
-  is_cut_short = @streak.any(cycle => cycle.moving_frames() < shortest_cycle)
+  is_cut_short = @streak.cycles.any(cycle => cycle.moving_frames() < shortest_cycle)
   (usual.swing + 3 * usual.sway) / if is_cut_short { 4 } else { 2 }
 }
 
@@ -636,11 +500,11 @@ fn Chain.clarity(self) -> Clarity {
 fn Chain.is_straight(self) -> Bool {
   proved require @cycles.size > 0
 
-  usual = Usual.of(@streak)
+  usual = Usual.of(@streak.cycles)
   if @axis is :vertical {
-    sway = median_by<Measure>(@streak, cycle => (cycle.out.sway + cycle.back.sway) / 2)
+    sway = median_by<Measure>(@streak.cycles, cycle => (cycle.out.sway + cycle.back.sway) / 2)
     if usual.swing >= long_lift and sway * 5 <= usual.swing * 6 { return true }
-    if median_by(@streak, Cycle.moving_frames) < quick_lift { return false }
+    if median_by(@streak.cycles, Cycle.moving_frames) < quick_lift { return false }
   }
 
   least = if usual.working_frames > slow_cycle { least_slow_distance } else { least_distance }
@@ -663,7 +527,7 @@ fn Chain.covers(self, opening: Opening, opposite: Chain, gaps: Gaps, since: Fram
   is_doubled = opening.usual.gauge is :tilt or @axis is not :vertical
 
   // A dip makes more strokes too. From the far end, it's a short movement.
-  usual = Usual.of(@streak)
+  usual = Usual.of(@streak.cycles)
   dips = max(
     @cycles.count(cycle => cycle.has_dipped),
     opposite.cycles.count(cycle => cycle.swing() * 3 < usual.swing * 2),
@@ -682,7 +546,7 @@ fn Chain.covers(self, opening: Opening, opposite: Chain, gaps: Gaps, since: Fram
 // between two cycles, which both seem full, so the other direction is ready sooner.
 fn Chain.began_before(self, other: Chain, needed: OpeningRepetitions) -> Bool {
   @gauge is :distance
-    and @streak.size >= needed - 1
+    and @streak.cycles.size >= needed - 1
     and @first_start() is some(start)
     and other.first_start() is some(later)
     and start < later
@@ -710,10 +574,10 @@ fn Chain.opening(self, needed: Int) -> Opening? {
     opening.movements.count(each => each.is_full) >= needed and @cycles.size >= needed
   }
 
-  usual = Usual.of(@streak)
+  usual = Usual.of(@streak.cycles)
 
   // The usual size is that of one of the streak's cycles, and they all measure up to each other.
-  prove every cycle in @streak { usual.is_far_enough(cycle) }
+  prove every cycle in @streak.cycles { usual.is_far_enough(cycle) }
 
   var movements = List<Movement>()
   for at, cycle in reverse @cycles {
@@ -723,9 +587,9 @@ fn Chain.opening(self, needed: Int) -> Opening? {
       movements[i].cycle.ends_before(movements[i - 1].cycle)
     }
 
-    verdict: Verdict = if @streak.has(cycle) { :full } else { usual.judge(cycle) }
+    verdict: Verdict = if @streak.cycles.has(cycle) { :full } else { usual.judge(cycle) }
     if verdict is :ripple { continue }
-    is_within = verdict is :full and @streak.any(other => other.out.start < cycle.out.start)
+    is_within = verdict is :full and @streak.cycles.any(other => other.out.start < cycle.out.start)
     if verdict is :unrelated or (not is_within and @is_late_to_return(cycle)) { break }
     movements.push(Movement { cycle, is_full: verdict is :full })
   }
@@ -743,8 +607,6 @@ fn Chain.opening(self, needed: Int) -> Opening? {
 // Such a cycle is most likely a move into position, paired with the first stroke of the set.
 fn Chain.is_late_to_return(self, cycle: Cycle) -> Bool {
   // Swings are uneven, but the jerk that ends them isn't one of a gentler set that follows.
-  is_swing = cycle.is_flung() and @streak.any(Cycle.is_flung)
-  not is_swing and @streak.all(other => frames_away(cycle) * 2 > frames_away(other) * 3)
+  is_swing = cycle.is_flung() and @streak.cycles.any(Cycle.is_flung)
+  not is_swing and @streak.cycles.all(other => frames_away(cycle) * 2 > frames_away(other) * 3)
 }
-
-fn frames_away(cycle: Cycle) -> Int { cycle.back.start - cycle.out.start }
