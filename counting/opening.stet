@@ -3,7 +3,7 @@
 import ../signal/filter { Axis }
 import ../signal/frames { Frames, frames_per_second }
 import ../signal/moves { Measure, most_measure }
-import ../signal/shift { turn_may_be_shift }
+import ./cover { covers }
 import ./gaps { Gaps }
 import ./likeness { are_alike, frames_away, is_wide_swing }
 import ./options { OpeningRepetitions }
@@ -46,10 +46,6 @@ const longest_lead = 3 * frames_per_second
 // About this many of the quickest cycles fit in a set's wait for the last one to end.
 const most_waiting = 7
 
-// A gap can hide straight moves that make this many cycles of strokes, within this long of it.
-const most_hidden = 5
-const longest_hiding = 6 * frames_per_second
-
 pub data Movement { cycle: Cycle, is_full: Bool }
 
 // The movements that a set begins with, in order. The first is a full one.
@@ -88,12 +84,12 @@ pub fn Opening.end_at(edit self, end: Frames) {
 }
 
 // The recent cycles in one direction of one axis, with no rest between them.
-type Chain {
-  axis: Axis,
-  gauge: Gauge,
-  outward: Outward,
-  cycles: List<Cycle> = [],
-  streak: Streak = Streak(),
+pub type Chain {
+  pub readonly axis: Axis,
+  pub readonly gauge: Gauge,
+  pub readonly outward: Outward,
+  pub readonly cycles: List<Cycle> = [],
+  pub readonly streak: Streak = Streak(),
 }
   claim @streak.cycles.is_empty() == @cycles.is_empty()
   claim every j in 0..@cycles.size {
@@ -187,6 +183,14 @@ inline fn index_of(axis: Axis, gauge: Gauge, outward: Outward) -> ChainIndex {
 
 inline fn Chain.index(self) -> ChainIndex { index_of(@axis, @gauge, @outward) }
 
+// The chain that made an opening.
+inline fn source_of(opening: Opening) -> ChainIndex {
+  index_of(opening.usual.axis, opening.usual.gauge, opening.outward)
+}
+
+// The chain that pairs the same axis in the same way, but takes the other direction for outward.
+inline fn opposite_of(index: ChainIndex) -> ChainIndex { index ^ 1 }
+
 inline fn Chain.add(
   edit self,
   cycle: Cycle,
@@ -251,7 +255,7 @@ pub fn Opener.mark_announced(edit self, end: Frames) {
 pub fn Opener.refuse(edit self, opening: Opening) {
   claim if (old self).is_empty() { @is_empty() }
 
-  index = index_of(opening.usual.axis, opening.usual.gauge, opening.outward)
+  index = source_of(opening)
   @chains[index].clear()
   (@used, @long) = (@used & ~(u16(1) << index), @long & ~(u16(1) << index))
 }
@@ -291,26 +295,22 @@ pub fn Opener.opening(self, gaps: Gaps) -> Opening? {
   passed = @those_of(live & ~stroke_chains, Chain.is_straight)
   straight = @those_of(
     live & ~stroke_chains,
-    chain => is_in(passed, chain.index()) or is_in(passed, chain.index() ^ 1),
+    chain => is_in(passed, chain.index()) or is_in(passed, opposite_of(chain.index())),
   )
   by_strokes = @clearest_opening(live & stroke_chains) else return @clearest_opening(straight)
 
-  // A straight move makes strokes too, which end sooner. But they miss a slow move and misread a
-  // level one, so if the same movement has been seen as straight moves, the set waits for those.
-  if @those_of(
+  covering = @those_of(
     passed,
-    chain => chain.covers(by_strokes, @chains[chain.index() ^ 1], gaps, @announced_until),
-  ) != 0 {
-    @clearest_opening(straight)
-  } else {
-    by_strokes
-  }
+    chain => covers(chain, @chains[opposite_of(chain.index())], by_strokes, gaps, @announced_until),
+  )
+
+  if covering != 0 { @clearest_opening(straight) } else { by_strokes }
 }
 
 // Whether the other direction began first, and is only behind because a gap fell in its movements.
 pub fn Opener.is_overtaking(self, opening: Opening, gaps: Gaps) -> Bool {
   if gaps.is_empty() { return false }
-  other = @chains[index_of(opening.usual.axis, opening.usual.gauge, opening.outward) ^ 1]
+  other = @chains[opposite_of(source_of(opening))]
   other.cycles.any(cycle => {
     cycle.out.start + cycle.out.end < 2 * opening.start()
       and opening.usual.judge(cycle) is :full
@@ -365,11 +365,11 @@ fn Opener.clearest_opening(self, live: ChainSet) -> Opening? {
   // Both directions see the same movement, half a cycle apart. The earlier began where it rests.
   var earliest: Opening? = none
   for outward in Outward.all {
-    index = best / 2 * 2 + Int(outward)
+    index = index_of(@chains[best].axis, @chains[best].gauge, outward)
     if not is_in(contenders, index) { continue }
     opening = @chains[index].opening(@needed) else continue
     if earliest is some(other) and other.start() <= opening.start() { continue }
-    opposite = best / 2 * 2 + 1 - Int(outward)
+    opposite = opposite_of(index)
     if is_in(live, opposite) and @chains[opposite].began_before(@chains[index], @needed) {
       continue
     }
@@ -473,13 +473,6 @@ fn could_be_exercise(cycle: Cycle) -> Bool {
   is_clear and cycle.out.sway >= least_turn and cycle.moving_frames() >= shortest
 }
 
-// A small move into position isn't the way out of the lift that follows it.
-fn is_lopsided(cycle: Cycle) -> Bool {
-  (out, back) = (cycle.out, cycle.back)
-  cycle.gauge is :force
-    and lift_distance(out.swing, out.frames()) * 3 < lift_distance(back.swing, back.frames())
-}
-
 type Clarity = Int where -3 * most_measure <= it <= 3 * most_measure
 
 // A turn is clearest on an axis that swings widely, and whose turning points are the movement's
@@ -509,37 +502,6 @@ fn Chain.is_straight(self) -> Bool {
 
   least = if usual.working_frames > slow_cycle { least_slow_distance } else { least_distance }
   usual.swing >= least and usual.sway <= most_straight_sway
-}
-
-// Whether this chain saw the opening from its first movement, and has missed none but the latest.
-fn Chain.covers(self, opening: Opening, opposite: Chain, gaps: Gaps, since: Frames) -> Bool {
-  proved require @cycles.size > 0
-
-  // A gap hides more of the moves than of the strokes.
-  if opening.movements.size <= 2 * @cycles.size + most_hidden
-      and gaps.cut(max(since, opening.start() - longest_hiding), opening.last_cycle().back.end) {
-    return true
-  }
-
-  earlier = opening.movements.count(movement => movement.is_full) - 1
-
-  // A level movement's pushes and brakes can look like two turns out and back, or two lifts.
-  is_doubled = opening.usual.gauge is :tilt or @axis is not :vertical
-
-  // A dip makes more strokes too. From the far end, it's a short movement.
-  usual = Usual.of(@streak.cycles)
-  dips = max(
-    @cycles.count(cycle => cycle.has_dipped),
-    opposite.cycles.count(cycle => cycle.swing() * 3 < usual.swing * 2),
-  )
-
-  seen = 2 * dips + if is_doubled { 2 * @cycles.size } else { @cycles.size }
-  first = opening.movements[0].cycle
-  may_be_shift = first.gauge is :tilt
-    and turn_may_be_shift(first.out.swing, first.held_frames() - opening.last_cycle().held_frames())
-  is_into_position = is_lopsided(first) or (@axis is not :vertical and may_be_shift)
-  seen >= earlier
-    and @cycles[0].out.start < if is_into_position { first.back.end } else { first.out.end }
 }
 
 // A shallow straight movement leaves this direction a cycle short. From the far end it's shared
