@@ -10,13 +10,15 @@ must only panic explicitly
 must terminate
 
 import hint
-import ./counting/arc_pairer { ArcPairer }
 import ./counting/cues
 import ./counting/events as announcements
 import ./counting/open_set { OpenSet }
 import ./counting/options as settings
 import ./counting/outbox { Outbox, all_begin_from, counts_nothing_twice }
-import ./counting/pairing { Cycle }
+import ./counting/pairing/arc_pairer { ArcPairer }
+import ./counting/pairing/cycle { Cycle }
+import ./counting/pairing/move_pairer { MovePairer }
+import ./counting/pairing/stroke_pairer { StrokePairer }
 import ./counting/tracker { Tracker }
 import ./signal/bridge { hold_for, is_outage }
 import ./signal/filter { Filter }
@@ -24,6 +26,8 @@ import ./signal/frames { Framer, copies, size_of_copies }
 
 // Every repetition comes from one cycle, which went far enough out and came back.
 claim never uses Outbox.add_repetition except [OpenSet.count]
+claim never uses Cycle.of_strokes except [StrokePairer.add]
+claim never uses Cycle.of_moves except [MovePairer.add]
 claim never uses Cycle.along_arc except [ArcPairer.add, ArcPairer.finish]
 
 // One accelerometer reading, in thousandths of g, with gravity left in.

@@ -6,7 +6,7 @@
 // a force that throws off one of them mostly spares the other.
 import ../signal/filter { Axis, Point, Trends }
 import ../signal/vectors { dot, square_of }
-import ./pairing { tilt_between }
+import ./readings { tilt_between }
 import ./trail { Steps }
 
 // In thousandths of a radian.

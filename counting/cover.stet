@@ -7,7 +7,7 @@ import ../signal/frames { Frames, frames_per_second }
 import ../signal/shift { turn_may_be_shift }
 import ./gaps { Gaps }
 import ./opening { Chain, Opening }
-import ./pairing { Cycle, lift_distance }
+import ./pairing/cycle { Cycle, lift_distance }
 import ./usual { Usual }
 
 // A gap can hide straight moves that make this many cycles of strokes, within this long of it.

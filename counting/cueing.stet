@@ -7,7 +7,7 @@ import ./cues { Cue }
 import ./gaps { Gaps }
 import ./leftover { Leftover, Way }
 import ./opening { Opener, Opening }
-import ./pairing { Gauge, Leg, Outcome }
+import ./pairing/cycle { Gauge, Leg, Outcome }
 import ./sieve { Sieve, least_parting }
 import ./strokes { Stroke }
 import ./trail { Trail }

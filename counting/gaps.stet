@@ -2,7 +2,7 @@
 import ../signal/bridge { Lapse }
 import ../signal/filter { Axis }
 import ../signal/frames { Frames }
-import ./pairing { Cycle, Leg, Outward, longest_cycle }
+import ./pairing/cycle { Cycle, Leg, Outward, longest_cycle }
 
 // That's more than an opening is likely to outlast.
 const most_gaps = 128

@@ -5,7 +5,7 @@ import ../signal/filter { Point }
 import ../signal/frames { Frames, most_frames }
 import ../signal/moves { Measure }
 import ./arc { Arc, Place, settled }
-import ./pairing { tilt_between }
+import ./readings { tilt_between }
 import ./trail { Trail, is_steady }
 
 // Smoothing spreads a movement into a rest by this many frames.

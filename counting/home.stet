@@ -8,7 +8,8 @@ import ../signal/frames { Frames }
 import ../signal/moves { Measure }
 import ../signal/rows { greater, lesser }
 import ../signal/vectors { dot }
-import ./pairing { Cycle, tilt_between }
+import ./pairing/cycle { Cycle }
+import ./readings { tilt_between }
 import ./trail { Step, Steps, Trail, is_steady }
 
 // These are percentages of how far the set's turns go. A return has to pass this near to home, or

@@ -8,7 +8,8 @@ import ../signal/frames { Frames, frames_per_second }
 import ./gaps { Gap }
 import ./open_set { OpenSet }
 import ./opening { Opener, Opening }
-import ./pairing { Cycle, Leg, Outward, tilt_between }
+import ./pairing/cycle { Cycle, Leg, Outward }
+import ./readings { tilt_between }
 import ./trail { Trail }
 import ./usual { Usual }
 

@@ -1,5 +1,6 @@
 // Compares two cycles, to tell whether they could be repetitions of one steady set.
-import ./pairing { Cycle, tilt_between }
+import ./pairing/cycle { Cycle }
+import ./readings { tilt_between }
 
 // A flung swing is wide if it's of over a right angle.
 const least_wide_sway = 1400

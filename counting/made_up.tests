@@ -3,7 +3,8 @@ import ../signal/filter { Axis, Filter, Level, Point, Turn }
 import ../signal/frames { Framer }
 import ../simulation/wrist { Wrist }
 import ./arc { Arc }
-import ./pairing { Cycle, Pairer }
+import ./pairing/cycle { Cycle, Leg, Outcome }
+import ./pairing/stroke_pairer { StrokePairer }
 import ./strokes { Stroke }
 import ./trail { Trail }
 
@@ -12,7 +13,7 @@ pub fn cycle_at(start: Size, swing: Int = 1000, frames: Size = 50, axis: Axis = 
   levels[Int(axis)] = i32(swing)
   far = Point { frame: start + frames / 2, levels }
 
-  var pairer = Pairer(axis, :rising)
+  var pairer = StrokePairer(axis, :rising)
   _ = pairer.add(Stroke { from: Point { frame: start, levels: [0; 4] }, to: far })
   back = Stroke { from: far, to: Point { frame: start + frames, levels: [0; 4] } }
   some(:returned(cycle)) = pairer.add(back) else panic("it came all the way back")
@@ -38,3 +39,12 @@ pub fn trace_of(points: [Turn]) -> (Trail, Arc) {
   home = trail.rest_before(105) else panic("the arm was hanging")
   (trail, Arc.of(home, trail.steps(home.frame, Int.max_value())))
 }
+
+pub fn describe(outcome: Outcome) -> Text {
+  match outcome {
+    :returned(cycle) => "{span(cycle.out)} and back {span(cycle.back)}"
+    :unreturned(leg) => "unreturned {span(leg)}"
+  }
+}
+
+fn span(leg: Leg) -> Text { "{leg.start}-{leg.end}" }

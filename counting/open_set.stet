@@ -7,7 +7,7 @@ import ./opening { Movement, Opening }
 import ./options { Options }
 import ./outbox { Outbox }
 import ./pace { Pace, Timing }
-import ./pairing { Cycle, Gauge, Leg, Outward }
+import ./pairing/cycle { Cycle, Gauge, Leg, Outward }
 import ./trail { Trail }
 import ./usual { Usual, Verdict, median, stays_far_enough }
 

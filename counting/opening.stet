@@ -7,7 +7,7 @@ import ./cover { covers }
 import ./gaps { Gaps }
 import ./likeness { are_alike, frames_away, is_wide_swing }
 import ./options { OpeningRepetitions }
-import ./pairing { Cycle, Gauge, Outward, lift_distance, longest_cycle, stroke_gauge }
+import ./pairing/cycle { Cycle, Gauge, Outward, lift_distance, longest_cycle, stroke_gauge }
 import ./streak { Streak, push_snugly }
 import ./usual {
   Usual, Verdict, is_jolt, least_distance, median_by, most_straight_sway, stays_far_enough,

@@ -2,16 +2,18 @@
 // axis is paired both ways, by its strokes and by its straight moves.
 import ../signal/filter { Axis, Point, Turn }
 import ../signal/moves { Move }
-import ./arc_pairer { ArcPairer }
 import ./cueing { Cueing }
 import ./gaps { Gaps }
 import ./open_set { OpenSet }
-import ./pairing { Cycle, Gauge, Leg, MovePairer, Outcome, Outward, Pairer, stroke_gauge }
+import ./pairing/arc_pairer { ArcPairer }
+import ./pairing/cycle { Cycle, Gauge, Leg, Outcome, Outward, stroke_gauge }
+import ./pairing/move_pairer { MovePairer }
+import ./pairing/stroke_pairer { StrokePairer }
 import ./strokes { Stroke }
 import ./trail { Trail }
 
 pub type Pairers {
-  strokes: [[Pairer; 2]; 4],
+  strokes: [[StrokePairer; 2]; 4],
   moves: [[MovePairer; 2]; 4],
   // A set of wide turns is counted along its arc, and not on its axis.
   arc: ArcPairer? = none,
@@ -19,7 +21,7 @@ pub type Pairers {
 
 pub fn Pairers.new() -> Pairers {
   Pairers {
-    strokes: by_axis(axis => [Pairer(axis, :rising), Pairer(axis, :falling)]),
+    strokes: by_axis(axis => [StrokePairer(axis, :rising), StrokePairer(axis, :falling)]),
     moves: by_axis(axis => [MovePairer(axis, :rising), MovePairer(axis, :falling)]),
   }
 }
@@ -86,7 +88,7 @@ pub inline fn Pairers.under_way(self, set: OpenSet) -> (Leg, Int)? {
 // Whatever seemed to set off during a late return mustn't take the next repetition with it.
 pub inline fn Pairers.drop_false_start(edit self, set: OpenSet) {
   edit pairer = @strokes[Int(set.usual.axis)][Int(set.outward)]
-  if pairer.set_off_before(set.end) { pairer = Pairer(set.usual.axis, set.outward) }
+  if pairer.set_off_before(set.end) { pairer = StrokePairer(set.usual.axis, set.outward) }
 }
 
 // Whatever some other movement left unpaired mustn't be joined to the turn that's setting off from
@@ -96,7 +98,7 @@ pub fn Pairers.drop_unwanted(edit self, is_home: Bool, cueing: Cueing, trail: Tr
     for outward in Outward.all {
       edit pairer = @strokes[Int(axis)][Int(outward)]
       if is_home or not is_wanted(stroke_gauge(axis), pairer.under_way(), cueing, trail) {
-        pairer = Pairer(axis, outward)
+        pairer = StrokePairer(axis, outward)
       }
     }
   }

@@ -5,10 +5,10 @@
 import ../signal/filter { Turn }
 import ../signal/frames { frames_per_second }
 import ./arc { Arc }
-import ./arc_pairer { ArcPairer }
 import ./home { Home }
 import ./opening { Opener, Opening }
-import ./pairing { Cycle }
+import ./pairing/arc_pairer { ArcPairer }
+import ./pairing/cycle { Cycle }
 import ./trail { Trail }
 import ./usual { median_by }
 

@@ -6,7 +6,7 @@ import ../signal/frames { Frames, frames_per_second }
 import ../signal/moves { Heading, Measure, Move }
 import ./cues { Kind }
 import ./opening { Opening }
-import ./pairing { Gauge }
+import ./pairing/cycle { Gauge }
 import ./sweep { Sweep }
 import ./trail { Trail }
 import ./usual { most_straight_sway }

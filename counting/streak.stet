@@ -12,7 +12,7 @@
 import ../signal/frames { frames_per_second }
 import ./likeness { are_alike, are_all_alike, are_close, are_same_size, keep_time }
 import ./opening { is_substantial }
-import ./pairing { Cycle }
+import ./pairing/cycle { Cycle }
 import ./usual { Usual }
 
 // One repetition of an opening may be held for this long, or take twice as long as the others.

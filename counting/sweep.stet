@@ -1,7 +1,7 @@
 // Describes where the whole reading went between two frames, whichever axis saw it.
 import ../signal/filter { Point }
 import ../signal/vectors { dot, square_of }
-import ./pairing { tilt_between }
+import ./readings { tilt_between }
 import ./trail { Trail }
 
 // A mark that's this many frames outside a stretch still shows where that began or ended.

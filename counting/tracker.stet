@@ -9,7 +9,6 @@ import ../signal/bridge { Hold }
 import ../signal/filter { Axis, Filter, Finding, Point, Time, Turn }
 import ../signal/frames { Frames, SampleRate, duration_of, frames_per_second, position_of }
 import ../signal/moves { Heading, Move, move_delay }
-import ./arc_pairer { ArcPairer }
 import ./cueing { Cueing }
 import ./cues { Cue }
 import ./events { Event, Rest }
@@ -20,7 +19,9 @@ import ./opening { Opener, Opening }
 import ./options { Options }
 import ./outbox { Outbox, all_begin_from }
 import ./pairers { Pairers }
-import ./pairing { Cycle, Gauge, Leg, Outcome, Outward, longest_cycle, stroke_gauge, tilt_between }
+import ./pairing/arc_pairer { ArcPairer }
+import ./pairing/cycle { Cycle, Gauge, Leg, Outcome, Outward, longest_cycle, stroke_gauge }
+import ./readings { tilt_between }
 import ./retrace { retrace }
 import ./strokes { Stroke, StrokeFinder }
 import ./trail { Trail }

@@ -1,6 +1,6 @@
 // Tells which movements a slow sensor may have made out of a tremor.
 import ../signal/frames { SampleRate }
-import ./pairing { Cycle, Gauge, Leg }
+import ./pairing/cycle { Cycle, Gauge, Leg }
 
 // A sensor that's no faster than the quickest tremor can read it as a slow wave, just like a gentle
 // straight movement. With noise, that wave's force can seem this large, in thousandths of g.

@@ -2,7 +2,7 @@
 import ../signal/filter { Axis }
 import ../signal/frames { Frames, frames_per_second }
 import ../signal/moves { Measure }
-import ./pairing { Cycle, Gauge, Leg, lift_distance }
+import ./pairing/cycle { Cycle, Gauge, Leg, lift_distance }
 
 // The filters spread a flick over this long.
 const longest_flick = frames_per_second * 3 / 5

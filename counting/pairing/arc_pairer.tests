@@ -1,4 +1,4 @@
-import ./made_up { trace_of, turning_points }
+import ../made_up { trace_of, turning_points }
 
 // What becomes of these turns, after one whole raise. Each is of so many seconds and degrees.
 fn outcomes(turns: [(F64, F64)]) -> List<Text> {

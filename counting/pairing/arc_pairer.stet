@@ -2,12 +2,13 @@
 //
 // A turn is one movement from when it leaves home until it's back, so a stall is just part of it.
 // The limits were tuned together, on simulated sets like those in tests/stalled_turns.tests.
-import ../signal/filter { Axis, Point, Trends, Turn }
-import ../signal/frames { Frames, frames_per_second }
-import ./arc { Arc, Place, settled }
-import ./halves { Course, Halves }
-import ./pairing { Cycle, Leg, Outcome, longest_cycle, tilt_between }
-import ./trail { Trail, is_steady }
+import ../../signal/filter { Axis, Point, Trends, Turn }
+import ../../signal/frames { Frames, frames_per_second }
+import ../arc { Arc, Place, settled }
+import ../halves { Course, Halves }
+import ../readings { tilt_between }
+import ../trail { Trail, is_steady }
+import ./cycle { Cycle, Leg, Outcome, longest_cycle }
 
 // These are percentages of the arc's span. A turn has to go this far to be out, and surely come
 // this far to be back. A dip surely comes back this far, and then goes this far out again.
