@@ -47,7 +47,7 @@ pub type Cycle {
   pub readonly drift: Measure = 0,
   // How far two straight moves went as one trip, if that's known.
   pub readonly depth: Measure? = none,
-  // Whether straight moves came part of the way back, and went out again.
+  // Whether straight moves came part of the way back, and went out again (dip.stet).
   pub readonly has_dipped: Bool = false,
 } where out.end <= back.start and out.swing > 0
   claim @out.swing > 0 and @back.swing > 0
