@@ -24,7 +24,7 @@ const least_stillness = 10
 const most_blur = 4
 
 // A set's first movement begins within this long of a gap that falls in it.
-const longest_lead = 4 * frames_per_second
+const longest_from_gap = 4 * frames_per_second
 
 // Two times that are really the same can differ by this many frames.
 const most_unevenness = 8
@@ -117,7 +117,7 @@ pub fn left_by_gap(opening: Opening, trail: Trail, since: Frames, cued_at: Frame
 
 fn is_return_after(gap: Gap, opening: Opening, trail: Trail, since: Frames) -> Bool {
   (first, second) = (opening.movements[0].cycle, opening.movements[1].cycle)
-  if first.gauge is :tilt and trail.rest_before(gap.start, within: longest_lead) is some(rest) {
+  if first.gauge is :tilt and trail.rest_before(gap.start, within: longest_from_gap) is some(rest) {
     return goes_to(first, rest)
   }
 
@@ -130,7 +130,7 @@ fn is_return_after(gap: Gap, opening: Opening, trail: Trail, since: Frames) -> B
   if first.gauge is :distance
       and trail.gaps.unpaired[Int(first.axis)] is some((outward, out))
       and out.start >= since
-      and gap.start - out.end < longest_lead
+      and gap.start - out.end < longest_from_gap
       and opening.usual.fits(out) {
     return outward != opening.outward
   }

@@ -41,7 +41,7 @@ const quick_lift = 32
 const long_lift = 300
 
 // A shallow movement is a set's first if the next begins within this long.
-const longest_lead = 3 * frames_per_second
+const longest_after_shallow = 3 * frames_per_second
 
 // About this many of the quickest cycles fit in a set's wait for the last one to end.
 const most_waiting = 7
@@ -523,7 +523,7 @@ fn Chain.first_start(self) -> Frames? {
 
   // A move into position isn't even with the first move of the set, which goes further.
   is_shallow = opening.usual.judge(before) is :short and before.swing() * 5 <= before.out.swing * 6
-  is_first = is_shallow and opening.start() - before.back.end <= longest_lead
+  is_first = is_shallow and opening.start() - before.back.end <= longest_after_shallow
   if is_first { before.out.start } else { opening.start() }
 }
 

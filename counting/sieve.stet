@@ -16,11 +16,11 @@ import ./usual { most_straight_sway }
 const sure_width = 1400
 
 // A lift that leans by 30 degrees can read as this much, and a level move as this much.
-const most_lean = 850
+const most_lift_sway = 850
 const most_level_sway = 450
 
 // A walk's stride takes at most this many frames, and a move that's found in it this many.
-const longest_stride = 32
+const longest_stride_frames = 32
 const longest_step = 26
 
 // The bobbing of a walk can read as a lift of up to this many millimeters.
@@ -100,8 +100,8 @@ fn Sieve.is_lift(self, move: Move, height: Measure, trail: Trail) -> Bool {
     + if Sweep(trail, move.start, move.end).width() > most_straight_sway { frames_after } else { 0 }
 
   // A lift that leans far also goes far.
-  lean = min(most_lean, 2 * height + 200 + Int(@ripple))
-  if move.sway > most_lean or Sweep(trail, start, end).width() > lean { return false }
+  lean = min(most_lift_sway, 2 * height + 200 + Int(@ripple))
+  if move.sway > most_lift_sway or Sweep(trail, start, end).width() > lean { return false }
 
   // Bobbing takes more force to go as far as any lift does.
   is_bob = height <= most_bob and move.force * 2 > height * 5
@@ -133,7 +133,7 @@ fn Sieve.is_step(self, move: Move, trail: Trail) -> Bool {
   // A set that has had a move missed is picked up again by its rhythm.
   is_run = move.start - @latest.end <= most_gap and @latest.start - @earlier.end <= most_gap
   stride = (move.start + move.end - @earlier.start - @earlier.end) / 2
-  if is_run and stride > longest_stride + 1 { return false }
+  if is_run and stride > longest_stride_frames + 1 { return false }
 
   before = Sweep(trail, move.start - frames_before - 2, move.start - frames_before + 2)
   before.width() > Int(@ripple)
@@ -143,9 +143,10 @@ fn Sieve.is_step(self, move: Move, trail: Trail) -> Bool {
 // Whether a move that's being followed at this frame may be of the named kind.
 pub fn Sieve.passes_under_way(self, heading: Heading, now: Frames, trail: Trail) -> Bool {
   match heading {
-    :vertical =>
-      @kind is :lift and @passes_strokes(:force, max(0, now - 2 * longest_stride), now, trail)
-    :level => @kind is :level and Sweep(trail, now - longest_stride, now).bow() <= most_quick_bow
+    :vertical => @kind is :lift
+      and @passes_strokes(:force, max(0, now - 2 * longest_stride_frames), now, trail)
+    :level =>
+      @kind is :level and Sweep(trail, now - longest_stride_frames, now).bow() <= most_quick_bow
   }
 }
 
@@ -154,7 +155,7 @@ pub fn Sieve.passes_under_way(self, heading: Heading, now: Frames, trail: Trail)
 pub fn Sieve.passes_strokes(self, gauge: Gauge, start: Frames, end: Frames, trail: Trail) -> Bool {
   if @kind is :level { return false }
   (width, aside) = @turning(start, end, trail)
-  may_be_lean = width <= most_lean and aside < sure_aside
+  may_be_lean = width <= most_lift_sway and aside < sure_aside
   is_lift = may_be_lean and @taken.overlaps(start, end)
   if @kind is :turn { return aside >= least_aside and not is_lift }
 
@@ -167,14 +168,14 @@ pub fn Sieve.passes_opening(self, opening: Opening, trail: Trail) -> Bool {
   if opening.usual.gauge is :distance { return true }
   (start, last) = (opening.start(), opening.last_cycle())
   end = last.back.end
-  if Sweep(trail, end - longest_stride, end).width() >= sure_width { return @kind is :turn }
+  if Sweep(trail, end - longest_stride_frames, end).width() >= sure_width { return @kind is :turn }
 
   // A walk that follows a turn with no rest seems to be aside too.
-  are_quick = opening.cycles().count(cycle => cycle.frames() <= longest_stride + 1) >= 2
+  are_quick = opening.cycles().count(cycle => cycle.frames() <= longest_stride_frames + 1) >= 2
   if are_quick and (is_brisk(opening) or trail.rest_before(start) is none) { return false }
 
   (width, aside) = @turning(start, end, trail)
-  is_turn = aside >= if width > most_lean { stride_aside } else { opening_aside }
+  is_turn = aside >= if width > most_lift_sway { stride_aside } else { opening_aside }
   if @kind is :turn { return is_turn }
   @passes_strokes(last.gauge, start, end, trail)
     and (@taken.overlaps(last.out.start, end) or (last.gauge is :force and not is_turn))
@@ -184,15 +185,15 @@ pub fn Sieve.passes_opening(self, opening: Opening, trail: Trail) -> Bool {
 fn is_brisk(opening: Opening) -> Bool {
   ends = opening.movements.map(movement => movement.cycle.back.end)
   [first, .., last] = ends else return false
-  2 * (last - first) <= (ends.size - 1) * (2 * longest_stride + 1)
-    or last - ends[ends.size - 2] < longest_stride - 2
+  2 * (last - first) <= (ends.size - 1) * (2 * longest_stride_frames + 1)
+    or last - ends[ends.size - 2] < longest_stride_frames - 2
 }
 
 // How wide the reading swept, and about how far the wrist turned aside. That's 0 for a stride or a
 // level move.
 fn Sieve.turning(self, start: Frames, end: Frames, trail: Trail) -> (Int, F32) {
-  sweep = Sweep(trail, min(start, end - longest_stride), end)
-  (width, is_stride) = (sweep.width(), end - start <= longest_stride)
+  sweep = Sweep(trail, min(start, end - longest_stride_frames), end)
+  (width, is_stride) = (sweep.width(), end - start <= longest_stride_frames)
   if width >= sure_width { return (width, F32(width)) }
 
   rest = @rest_before(start, trail) else return (width, if is_stride { 0.0 } else { F32(width) })

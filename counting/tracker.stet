@@ -242,7 +242,7 @@ inline fn Tracker.add_unreturned(edit self, axis: Axis, gauge: Gauge, outward: O
 
   // This may be a stall that was too gentle to follow, whose parts mustn't open another set.
   if gauge is :distance and set.is_continued_by(leg) {
-    @busy_until = max(@busy_until, leg.end + min(@rest_frames, longest_wait))
+    @busy_until = max(@busy_until, leg.end + min(@rest_frames, longest_handover_frames))
     @opener.clear()
   }
 }

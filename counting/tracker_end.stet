@@ -3,7 +3,7 @@ part of tracker
 
 // The parts of a movement that stalls can look like a set of their own, until that movement comes
 // back. So a set that's ready waits this long for the open one, unless it's plainly different.
-const longest_wait = 6 * frames_per_second
+const longest_handover_frames = 6 * frames_per_second
 
 // A set's axis may only see a slow turn this long after it began.
 const most_lag = frames_per_second
@@ -27,7 +27,7 @@ type StillOut = partial | excused
 // This is the only step that runs where a batch happens to end. So `now` may decide whether a set
 // has ended, but must leave no other trace: the next finding has to meet the same state either way.
 pub inline fn Tracker.pass_time(edit self, now: Int) {
-  if @set is some(set) and now > set.end + min(@rest_frames, longest_wait) {
+  if @set is some(set) and now > set.end + min(@rest_frames, longest_handover_frames) {
     @end_overdue_sets(now)
   }
 }
@@ -84,7 +84,8 @@ fn Tracker.end_set(edit self, still_out: StillOut = :partial) {
 // counted from its far end, and then only seems to end out.
 fn Tracker.left_out(self, set: OpenSet) -> Leg? {
   (leg, _) = try @pairers.under_way(set)
-  is_partial = @trail.gaps.hiding(set.start, within: longest_wait, @resting_since) is none
+  is_partial = @trail.gaps.hiding(set.start, within: longest_handover_frames, @resting_since)
+      is none
     and @is_in_time(set, leg)
     and @cueing.allows_leg(set.usual.gauge, leg, @trail)
     and not may_be_wave(set.usual.gauge, leg, @rate)
@@ -120,9 +121,9 @@ fn Tracker.deadline(self, set: OpenSet) -> Int {
 // The frame by which the set's next movement has to set off.
 inline fn Tracker.latest_start(self, set: OpenSet) -> Size {
   busy_until = if set.usual.gauge is :distance { @busy_until } else { set.last_chance() else 0 }
-  is_followed = @rest_frames > longest_wait and @next_opening() is not none
+  is_followed = @rest_frames > longest_handover_frames and @next_opening() is not none
   since = if @trail.gaps.is_empty() { set.end } else { @still_since(set) }
-  max(since + if is_followed { longest_wait } else { @rest_frames }, busy_until)
+  max(since + if is_followed { longest_handover_frames } else { @rest_frames }, busy_until)
 }
 
 fn Tracker.still_since(self, set: OpenSet) -> Frames {
@@ -135,7 +136,7 @@ fn Tracker.still_since(self, set: OpenSet) -> Frames {
 
 // The frame by which a movement that set off in time would have shown, in spite of any gap.
 fn Tracker.shown_by(self, set: OpenSet, latest: Size) -> Int {
-  claim result <= Size.largest() + longest_wait
+  claim result <= Size.largest() + longest_handover_frames
 
   gap = @trail.gaps.latest() else return latest
   if @pairers.under_way(set) is some((out, _)) and out.start > latest and set.is_continued_by(out) {
@@ -145,7 +146,8 @@ fn Tracker.shown_by(self, set: OpenSet, latest: Size) -> Int {
   // A move that isn't being followed only shows once it has ended. A short rest leaves no time for
   // that.
   is_unfollowed = set.usual.gauge is :distance and gap.end > set.end - longest_recovery
-  @trail.gaps.shown_by(latest) + if is_unfollowed { max(0, longest_wait - @rest_frames) } else { 0 }
+  @trail.gaps.shown_by(latest)
+    + if is_unfollowed { max(0, longest_handover_frames - @rest_frames) } else { 0 }
 }
 
 fn Tracker.is_in_time(self, set: OpenSet, out: Leg) -> Bool {

@@ -60,7 +60,7 @@ pub fn Reception.judge(
 const edge = 3
 
 // Two readings that are this close may be one posture, under different forces.
-const most_lean: F32 = 450.0
+const widest_posture: F32 = 450.0
 
 // A still wrist's reading has about this length, whatever the sensor's error.
 const least_weight: F32 = 980.0
@@ -94,7 +94,7 @@ fn Bridge.share(self, index: Frames) -> F32 {
 
   // A slow drift across a pause would seem to be part of the movement beside it.
   way = distance(@from, @to)
-  if way < most_lean { return (min(done, 4.0) + 4.0 - min(left, 4.0)) / 8.0 }
+  if way < widest_posture { return (min(done, 4.0) + 4.0 - min(left, 4.0)) / 8.0 }
   if 4.0 * distance(@earlier, @from) < way { max(0.0, 1.0 - left / 7.0) } else { even }
 }
 

@@ -9,7 +9,7 @@ import ./vectors { square_between, square_of, toward }
 // A span with more sway than this, which is about 30 degrees, is a turn. But a lift may lean by
 // this much for each millimeter that it goes, or that the last few went.
 const most_sway: F32 = 500.0
-const most_lean: F32 = 2.5
+const most_sway_per_millimeter: F32 = 2.5
 
 // A span that may be a move, with the resting reading from before it. `start` leaves out any
 // overlap with the last move.
@@ -37,7 +37,7 @@ pub fn Turning.sway(self) -> F32 { max(@aside, @around) }
 // `usual` is how far the last few moves went, if that's known.
 pub fn Candidate.is_turn(self, turning: Turning, usual: F32?) -> Bool {
   lift = if n == 1 { max(@distance(), usual else 0.0) } else { 0.0 }
-  turning.aside > max(most_sway, most_lean * lift)
+  turning.aside > max(most_sway, most_sway_per_millimeter * lift)
 }
 
 // Only a level fit can be. `latest` is the reading at which it's settled.

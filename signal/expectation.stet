@@ -16,8 +16,8 @@ const least_example: F32 = 160.0
 
 // While an exercise is named, a move of up to this many steps and millimeters may only be part of a
 // walk. So it says nothing of the next after this many steps.
-const longest_stride = 14
-const widest_stride: F32 = 400.0
+const longest_walk_move_steps = 14
+const longest_walk_move_millimeters: F32 = 400.0
 const short_memory = 38
 
 // With no pauses, a whole cycle fits as one move that's about four times as long, and so does the
@@ -126,6 +126,6 @@ pub fn Expectation.learn<n>(edit self, move: Candidate<n>, followed: F32) {
 
 fn Expectation.may_be_walk<n>(self, move: Candidate<n>) -> Bool {
   @breaks.is_named_at(move.start)
-    and move.fit.end - move.start <= longest_stride
-    and move.distance() <= widest_stride
+    and move.fit.end - move.start <= longest_walk_move_steps
+    and move.distance() <= longest_walk_move_millimeters
 }

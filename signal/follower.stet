@@ -29,7 +29,7 @@ const least_reversal: F32 = 62.0
 const least_part: F32 = 80.0
 
 // That's a second, and the gentle ends of the parts on either side.
-const longest_stall = 21
+const longest_stall_steps = 21
 
 // A whole move waits this long for its fit. One that starts this much after the move is of a part.
 const patience = 4
@@ -236,7 +236,7 @@ pub fn Follower.ended_move(edit self, expects_fit: Bool) -> Travel? {
 
   // If the fit says that it came back, the next run may show that the reckoning is astray.
   if running > 0.0 and @held is some(fit) and @share_of(fit) >= short_fit { return none }
-  if @has_sunk or waited >= longest_stall { @finish() } else { none }
+  if @has_sunk or waited >= longest_stall_steps { @finish() } else { none }
 }
 
 // Returns a move that no fit gave, if a fit that starts at this step is of the next one.

@@ -11,7 +11,7 @@ import ./spans { frames_per_step, millimeters_per_moment }
 import ./vectors { dot, toward }
 
 // A follower outlasts a hold or a pause of about 12 seconds.
-const longest_wait = 160
+const longest_idle_steps = 160
 
 // Over more than about 8 seconds, an error in gravity would outweigh a trip. The history holds this
 // many steps, however far a batch has run ahead.
@@ -69,7 +69,7 @@ pub fn Reporter.sure_millimeters(self) -> F32 {
 pub inline fn Reporter.has_lost_track(self, posture: Posture, now: Size) -> Bool {
   proved require now <= posture.steps < now + 64
 
-  posture.turns().last_before(now) > @reported_until or now - @reported_until > longest_wait
+  posture.turns().last_before(now) > @reported_until or now - @reported_until > longest_idle_steps
 }
 
 pub inline fn Reporter.follow_up_to(edit self, history: History, now: Size) {

@@ -32,7 +32,7 @@ const slip_reach = 5
 const least_shortfall = 125
 
 // A lift that leans by more than about 35 degrees skews its trips.
-const most_lean = 620
+const most_trip_sway = 620
 
 // The trip of a return and the move out that followed it. That move began at `start`.
 pub data Lead { start: Frames, depth: Measure } where depth > 0
@@ -64,8 +64,10 @@ fn lead_of(back: Leg, move: AxisMove) -> Lead? {
   // A return that came in parts has its last in the trip.
   start = max(back.start, (try move.trip).start)
   depth = try move.depth_since(start)
-  is_sure =
-    depth > 0 and start < back.end and move.end - start <= longest_lead and move.sway <= most_lean
+  is_sure = depth > 0
+    and start < back.end
+    and move.end - start <= longest_lead
+    and move.sway <= most_trip_sway
   if is_sure { Lead { start: move.start, depth } } else { none }
 }
 

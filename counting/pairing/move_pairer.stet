@@ -11,7 +11,7 @@ import ./dip { Dip }
 
 // A straight move that carries on within this long had only stalled. Its gentle ends go unseen, so
 // a stall seems longer than it is.
-const longest_stall = 2 * frames_per_second
+const longest_move_stall_frames = 2 * frames_per_second
 
 pub type MovePairer {
   axis: Axis,
@@ -211,7 +211,7 @@ fn joined(first: Leg, second: Leg) -> Measure {
 fn MovePairer.is_rest_of(self, out: Leg, leg: Leg) -> Bool {
   last = @last else return false
   @back is none
-    and leg.start - out.end <= longest_stall
+    and leg.start - out.end <= longest_move_stall_frames
     and (out.swing + leg.swing) * 2 <= max(last.out.swing, last.back.swing) * 3
 }
 

@@ -24,7 +24,7 @@ const shortest_pause = 4
 const sure_rest = 8
 
 // That's a second, and the gentle ends of the parts on either side.
-const longest_stall = frames_per_second * 9 / 5
+const longest_turn_stall_frames = frames_per_second * 9 / 5
 
 // A reading is plainly home within the first gap, and may be within the second. A return has likely
 // ended if it has no more than the third over the usual one's.
@@ -179,7 +179,7 @@ fn ArcPairer.note_pause(edit self, mark: Mark) {
   frames = mark.frame() - @last.frame()
   is_on_the_way = outing.lowest is none and mark.place.least < @arc.share(75)
   if @last.phase is :resting and frames >= shortest_pause and is_on_the_way {
-    if outing.has_stalled or frames >= longest_stall {
+    if outing.has_stalled or frames >= longest_turn_stall_frames {
       outing.resumed = Mark { ..mark, phase: :resting }
     }
 

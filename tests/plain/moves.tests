@@ -26,8 +26,8 @@ const least_example: F32 = 160.0
 
 // While an exercise is named, a move of up to this many steps and millimeters may only be part of a
 // walk. So it says nothing of the next after this many steps.
-const longest_stride = 14
-const widest_stride: F32 = 400.0
+const longest_walk_move_steps = 14
+const longest_walk_move_millimeters: F32 = 400.0
 const short_memory = 38
 
 // A wrist has shifted if its resting reading has moved this far since the last fit. Its moves keep
@@ -48,7 +48,7 @@ const most_growth: F32 = 1.6
 const run_up = 10
 
 // A follower outlasts a hold or a pause of about 12 seconds.
-const longest_wait = 160
+const longest_idle_steps = 160
 
 // A wrist is still while its readings stay this close to their mean. That has to last half a second
 // to give a resting reading, and longer to replace a good one, since a slow push is steady too.
@@ -70,7 +70,7 @@ const surest_tilt: F32 = 110.0
 // A span with more sway than this, which is about 30 degrees, is a turn. But a lift may lean by
 // this much for each millimeter that it goes, or that the last few went.
 const most_sway: F32 = 500.0
-const most_lean: F32 = 2.5
+const most_sway_per_millimeter: F32 = 2.5
 
 // Over more than about 8 seconds, an error in gravity would outweigh a trip.
 const longest_trip = 105
@@ -381,8 +381,8 @@ fn Search.is_trusted_at(self, step: Int) -> Bool {
   is_named = @breaks.last_where(cue => cue.step <= @last_start)?.is_named else false
   may_be_walk = is_named
     and not @is_excused
-    and @last_end - @last_start <= longest_stride
-    and @last_distance <= widest_stride
+    and @last_end - @last_start <= longest_walk_move_steps
+    and @last_distance <= longest_walk_move_millimeters
   not @is_broken_at(step) and not (may_be_walk and step - @last_end >= short_memory)
 }
 
@@ -407,7 +407,9 @@ inline fn Search.settle(edit self, visit: fn(Move)) {
 
   is_broken = @is_broken_at(@spans.steps - 1)
   edit follower = @follower else return
-  if @last_turn > @reported_until or @spans.steps - @reported_until > longest_wait or is_broken {
+  if @last_turn > @reported_until
+      or @spans.steps - @reported_until > longest_idle_steps
+      or is_broken {
     @stop_following(visit)
   } else if follower.ended_move(expects_fit: @best is not none) is some(travel) {
     visit(@report(travel))
@@ -435,7 +437,7 @@ fn Search.settle_fit(edit self, visit: fn(Move)) {
 
   distance = square_of(best.fit.millimeters).sqrt()
   lift = if n == 1 { max(distance, @usual_at(best.end) else 0.0) } else { 0.0 }
-  if best.turning.aside > max(most_sway, most_lean * lift) {
+  if best.turning.aside > max(most_sway, most_sway_per_millimeter * lift) {
     @stop_following(visit)
     return
   }

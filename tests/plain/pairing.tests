@@ -13,7 +13,7 @@ const least_pause = frames_per_second * 2 / 5
 
 // A straight move that carries on within this long had only stalled. Its gentle ends go unseen, so
 // a stall seems longer than it is.
-const longest_stall = 2 * frames_per_second
+const longest_move_stall_frames = 2 * frames_per_second
 
 // Two trips that are longer than this are too rough to compare.
 const longest_reckoning = 110
@@ -33,7 +33,7 @@ const slip_reach = 5
 const least_shortfall = 125
 
 // A lift that leans by more than about 35 degrees skews its trips.
-const most_lean = 620
+const most_trip_sway = 620
 
 // A reversal that's no longer than this is what's left of a knock.
 const longest_bump = frames_per_second / 4
@@ -364,7 +364,7 @@ pub fn MovePairer.deadline(self) -> Int? { @out.map(out => out.start + longest_c
 fn MovePairer.is_rest_of(self, out: Leg, leg: Leg) -> Bool {
   last = @last else return false
   @back is none
-    and leg.start - out.end <= longest_stall
+    and leg.start - out.end <= longest_move_stall_frames
     and (out.swing + leg.swing) * 2 <= max(last.out.swing, last.back.swing) * 3
 }
 
@@ -417,8 +417,10 @@ fn MovePairer.lead_from(self, back: Leg, move: Move, is_dip: Bool) -> Lead? {
   // A return that came in parts has its last in the trip.
   start = max(back.start, (try move.trip).start)
   depth = try @depth_since(start, move)
-  is_sure =
-    depth > 0 and start < back.end and move.end - start <= longest_lead and move.sway <= most_lean
+  is_sure = depth > 0
+    and start < back.end
+    and move.end - start <= longest_lead
+    and move.sway <= most_trip_sway
   if is_sure { Lead { start: move.start, depth, is_dip } } else { none }
 }
 

@@ -23,7 +23,7 @@ const hard_force = 1700
 const least_hard_frames = 40
 
 // There's room for a shallow turn between the rest and the opening.
-const longest_lead = 4 * frames_per_second
+const longest_from_rest = 4 * frames_per_second
 
 // Smaller movements that go on for this long after the last wide turn aren't part of it.
 const longest_pause = 2 * frames_per_second
@@ -43,7 +43,7 @@ pub fn retrace(
   has_ended: Bool,
 ) -> Retraced {
   if seen.usual.gauge is :distance { return :other }
-  rest = trail.rest_before(seen.start(), within: longest_lead) else return :other
+  rest = trail.rest_before(seen.start(), within: longest_from_rest) else return :other
   arc = Arc.of(rest, trail.steps(rest.frame, seen.last_cycle().back.end))
   if arc.span < least_span { return :other }
 

@@ -32,7 +32,7 @@ const longest_beat = 16
 
 // The parts of a movement that stalls can look like a set of their own, until that movement comes
 // back. So a set that's ready waits this long for the open one, unless it's plainly different.
-const longest_wait = 6 * frames_per_second
+const longest_handover_frames = 6 * frames_per_second
 
 // A wrist that rests this near to its set's home has no turn out.
 const most_drift = 150
@@ -292,7 +292,7 @@ fn Tracker.add_outcome(
 
       // This may be a stall that was too gentle to follow, whose parts mustn't open another set.
       if gauge is :distance and set.is_continued_by(leg) {
-        @busy_until = max(@busy_until, leg.end + min(@rest_frames, longest_wait))
+        @busy_until = max(@busy_until, leg.end + min(@rest_frames, longest_handover_frames))
         @opener.clear()
       }
     }
@@ -419,13 +419,13 @@ pub fn Tracker.resume_at(edit self, frame: Size) {
 // The frame by which the set's next movement has to set off.
 fn Tracker.latest_start(self, set: OpenSet) -> Int {
   busy_until = if set.usual.gauge is :distance { @busy_until } else { set.last_chance() else 0 }
-  is_followed = @rest_frames > longest_wait and @next_opening() is not none
+  is_followed = @rest_frames > longest_handover_frames and @next_opening() is not none
   since = @trail.gaps.still_since(
     set.end,
     @rest_frames,
     next: @under_way(set).map(((out, _)) => out.start),
   )
-  max(since + if is_followed { longest_wait } else { @rest_frames }, busy_until)
+  max(since + if is_followed { longest_handover_frames } else { @rest_frames }, busy_until)
 }
 
 // A repetition that set off in time gets a chance to come back.
@@ -454,7 +454,8 @@ fn Tracker.shown_by(self, set: OpenSet, latest: Int) -> Int {
   // A move that isn't being followed only shows once it has ended. A short rest leaves no time for
   // that.
   is_unfollowed = set.usual.gauge is :distance and gap.end > set.end - longest_recovery
-  @trail.gaps.shown_by(latest) + if is_unfollowed { max(0, longest_wait - @rest_frames) } else { 0 }
+  @trail.gaps.shown_by(latest)
+    + if is_unfollowed { max(0, longest_handover_frames - @rest_frames) } else { 0 }
 }
 
 fn Tracker.is_in_time(self, set: OpenSet, out: Leg) -> Bool {
@@ -612,7 +613,7 @@ fn Tracker.end_set(edit self, edit events: List<Event>, is_cued: Bool = false) {
   // A set whose first move was hidden may have been counted from its far end, and then ends out.
   if not is_cued
       and @under_way(set) is some((leg, _))
-      and @trail.gaps.hiding(set.start, within: longest_wait, @resting_since) is none
+      and @trail.gaps.hiding(set.start, within: longest_handover_frames, @resting_since) is none
       and @is_in_time(set, leg)
       and @is_wanted(set.usual.gauge, leg.start, leg.end)
       and not @may_be_tremor(set.usual.gauge, leg) {
