@@ -457,8 +457,8 @@ inline fn Filter.drop_knocks(edit self, slot: RowStart) -> Row {
   (a, b, c, d) = (@raw_row(slot, 8), @raw_row(slot, 6), @raw_row(slot, 2), @raw_row(slot, 0))
 
   // The median lies among any three of the five, so it's usually plain that there's no knock.
-  gaps = row_by(k => greater((middle[k] - b[k]).abs(), (middle[k] - c[k]).abs()))
-  if masks.bitmask_x16(k => gaps[k] > least_knock) == 0 { return middle }
+  deviations = row_by(k => greater((middle[k] - b[k]).abs(), (middle[k] - c[k]).abs()))
+  if masks.bitmask_x16(k => deviations[k] > least_knock) == 0 { return middle }
 
   steadied = row_by(k => {
     // low and high are the middle two of the four neighbors.
@@ -484,9 +484,9 @@ inline fn Filter.drop_knocks(edit self, slot: RowStart) -> Row {
 inline fn Filter.may_have_knock(self, slot: RowStart) -> Bool {
   (oldest, older, middle) = (@raw_row(slot, 14), @raw_row(slot, 11), @raw_row(slot, 4))
   (a, b) = (@raw_row(slot, 8), @raw_row(slot, 6))
-  gaps = row_by(k => greater((middle[k] - a[k]).abs(), (middle[k] - b[k]).abs()))
+  deviations = row_by(k => greater((middle[k] - a[k]).abs(), (middle[k] - b[k]).abs()))
   bars = row_by(k => least_knock + ((a[k] - older[k]).abs() + (older[k] - oldest[k]).abs()))
-  masks.bitmask_x16(k => gaps[k] > bars[k]) != 0
+  masks.bitmask_x16(k => deviations[k] > bars[k]) != 0
 }
 
 inline fn Filter.smooth_tremor(edit self, slot: RowStart, steadied: Row) {

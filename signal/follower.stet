@@ -11,11 +11,12 @@ import ./reckoning { Reckoning }
 import ./rows { greater }
 import ./spans { longest_span }
 
-// The reckoning trails the readings by this many steps, so that it can see a standstill coming.
-pub const trail = 3
+// The reckoning lags behind the readings by this many steps, so that it can see a standstill
+// coming.
+pub const reckoning_lag = 3
 
-// The wrist stands still once its force has been under this for `trail` steps. The middle of a slow
-// move has no force either, so its speed has to be low too.
+// The wrist stands still once its force has been under this for `reckoning_lag` steps. The middle
+// of a slow move has no force either, so its speed has to be low too.
 const most_resting_force: F32 = 7.0
 const most_resting_speed: F32 = 7.0
 
@@ -63,7 +64,7 @@ pub type Follower {
   is_level: Bool,
   // The step that the reckoning has reached, and the readings since.
   pub readonly now: Step,
-  waiting: [F32; trail],
+  waiting: [F32; reckoning_lag],
   quiet_steps: Int = 0,
   recent_force: F32 = 0.0,
   // The last move, or the last few if they went the same way.
@@ -86,7 +87,7 @@ pub type Follower {
   scale: F32 = 1.0,
 }
   // What it has yet to give lies between the last move and now.
-  claim @last.end <= if @returns >= sure_returns { @now } else { @now + trail }
+  claim @last.end <= if @returns >= sure_returns { @now } else { @now + reckoning_lag }
   claim if @held is some(fit) { @last.end <= fit.start < fit.end <= @now }
   claim if @way_back is some(way) { way.end <= @now }
   claim if @way_on is some(way) and @returns >= sure_returns {
@@ -102,13 +103,13 @@ pub spec fn Follower.gave(self, move: Travel?, last_end: Int) -> Bool {
 // It begins at the end of the first move.
 pub fn Follower.new(first: Travel, rest: F32, noise: F32, is_level: Bool) -> Follower {
   proved require first.end >= 0
-  claim result.last.end == first.end and result.now == first.end - trail
+  claim result.last.end == first.end and result.now == first.end - reckoning_lag
 
   Follower {
     reckoning: Reckoning(rest, noise, first.millimeters),
     is_level,
-    now: first.end - trail,
-    waiting: [rest; trail],
+    now: first.end - reckoning_lag,
+    waiting: [rest; reckoning_lag],
     last: first,
   }
 }
@@ -141,10 +142,10 @@ pub simd fn Follower.add(edit self, reading: F32, clipped: F32) {
   @now += 1
   restored = if is_knock { reading } else { reading + clipped }
   @reckoning.advance(@waiting[0])
-  for i in 1..trail { @waiting[i - 1] = @waiting[i] }
-  @waiting[trail - 1] = restored
-  @quiet_steps = if force < most_resting_force { min(@quiet_steps, trail) + 1 } else { 0 }
-  if @quiet_steps >= trail and @reckoning.speed().abs() < most_resting_speed {
+  for i in 1..reckoning_lag { @waiting[i - 1] = @waiting[i] }
+  @waiting[reckoning_lag - 1] = restored
+  @quiet_steps = if force < most_resting_force { min(@quiet_steps, reckoning_lag) + 1 } else { 0 }
+  if @quiet_steps >= reckoning_lag and @reckoning.speed().abs() < most_resting_speed {
     @reckoning.stand_still()
   }
 
@@ -230,8 +231,9 @@ pub fn Follower.ended_move(edit self, expects_fit: Bool) -> Travel? {
   if @held is none and (waited < patience or expects_fit) { return none }
 
   // A move that's held has to be more than its fit, and not just drift the rest of the way.
-  is_only_fit =
-    @held is some(fit) and way.start >= fit.start - late_start and way.end <= fit.end + trail
+  is_only_fit = @held is some(fit)
+    and way.start >= fit.start - late_start
+    and way.end <= fit.end + reckoning_lag
   if @is_back() and not is_only_fit { return @finish() }
 
   // If the fit says that it came back, the next run may show that the reckoning is astray.

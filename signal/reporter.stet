@@ -2,7 +2,7 @@
 // of a move that stalls, and each move is given its trip.
 import ./candidate { Candidate }
 import ./expectation { memory }
-import ./follower { Follower, Travel, trail }
+import ./follower { Follower, Travel, reckoning_lag }
 import ./history { History, Steps, lag, most_steps, part_of }
 import ./moves { Measure, Move, Trip, most_measure }
 import ./posture { Posture }
@@ -47,7 +47,7 @@ pub spec fn Reporter.is_in_step(self) -> Bool {
   lag <= @reported_from <= @reported_until
     and (if @follower is some(follower) {
       follower.last.end == @reported_until
-        and follower.now == @followed - trail
+        and follower.now == @followed - reckoning_lag
         and follower.now <= most_steps
     })
 }
@@ -73,7 +73,7 @@ pub inline fn Reporter.has_lost_track(self, posture: Posture, now: Size) -> Bool
 }
 
 pub inline fn Reporter.follow_up_to(edit self, history: History, now: Size) {
-  proved require @is_in_step() and @followed <= now <= history.steps + trail
+  proved require @is_in_step() and @followed <= now <= history.steps + reckoning_lag
   claim @is_in_step() and @followed <= now
   claim (@follower is none) == (old @follower is none) and (@follower is none or @followed == now)
 
@@ -104,13 +104,13 @@ pub fn Reporter.follow_knock(edit self, history: History, step: Size, clipped: [
 // At the end of a stream, this repeats the last reading until the reckoning has caught up with it.
 pub fn Reporter.follow_to_end(edit self, history: History) {
   proved require @is_in_step() and @followed <= history.steps and history.steps > 0
-  claim @is_in_step() and @followed <= history.steps + trail
+  claim @is_in_step() and @followed <= history.steps + reckoning_lag
 
-  end = history.steps + trail
+  end = history.steps + reckoning_lag
   @follow_up_to(history, history.steps)
   edit follower = @follower else return
   for step in history.steps..end {
-    invariant follower.last.end == @reported_until and follower.now == step - trail
+    invariant follower.last.end == @reported_until and follower.now == step - reckoning_lag
 
     follower.add(dot(history.parts<n>(history.steps - 1), @line), 0.0)
   }
@@ -130,8 +130,8 @@ pub inline fn Reporter.add_fit(
   noise: F32,
   visit: fn(Move),
 ) {
-  proved require @is_in_step() and @followed <= now <= history.steps + trail
-  proved require best.start < best.fit.end <= now - trail
+  proved require @is_in_step() and @followed <= now <= history.steps + reckoning_lag
+  proved require best.start < best.fit.end <= now - reckoning_lag
   claim @is_in_step() and @followed <= now
 
   // Neither the follower nor a trip can reckon across a shift.
@@ -212,7 +212,7 @@ inline fn Reporter.give_fit(
   visit: fn(Move),
 ) {
   proved require @is_in_step() and @reported_until <= fit.start < fit.end <= most_steps
-  proved require @follower is none or fit.end <= @followed - trail
+  proved require @follower is none or fit.end <= @followed - reckoning_lag
   claim @is_in_step() and @followed <= max(old @followed, fit.end)
 
   if edit @follower is some(follower) {
@@ -245,7 +245,7 @@ fn Reporter.report(edit self, history: History, now: Size, travel: Travel) -> Mo
     <= @reported_until
     <= travel.start
     < travel.end
-    <= most_steps + trail
+    <= most_steps + reckoning_lag
   claim @reported_from == travel.start and @reported_until == travel.end
 
   trip = @trip_with(history, min(now, history.steps), travel)
@@ -269,7 +269,7 @@ fn Reporter.trip_with(self, history: History, now: Size, travel: Travel) -> Trip
     <= @reported_until
     <= travel.start
     < travel.end
-    <= most_steps + trail
+    <= most_steps + reckoning_lag
 
   (start, end) = (@reported_from, min(travel.end, now))
   if start == @reported_until or now - start > longest_trip { return none }

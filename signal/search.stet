@@ -5,7 +5,7 @@ import ./breaks { Break }
 import ./bridge { Lapse }
 import ./candidate { Candidate, Turning }
 import ./expectation { Expectation }
-import ./follower { trail }
+import ./follower { reckoning_lag }
 import ./history { History, index_of, lag, part_of }
 import ./moves { GapSteps, Move, steps_of }
 import ./posture { Posture, Times, longest_batch }
@@ -174,7 +174,7 @@ pub inline fn Search.settle(
 pub fn Search.finish(edit self, edit history: History, edit posture: Posture, visit: fn(Move)) {
   proved require @is_at(history.steps, history.steps) and history.steps > 0
 
-  end = history.steps + trail
+  end = history.steps + reckoning_lag
   @reporter.follow_to_end(history)
   @settle_fit(end, edit history, edit posture, visit)
   @reporter.finish(history, end, visit)
@@ -188,9 +188,10 @@ fn Search.settle_fit(
   edit posture: Posture,
   visit: fn(Move),
 ) {
-  proved require @is_in_order(history.steps) and @reporter.followed <= now <= history.steps + trail
+  proved require @is_in_order(history.steps)
+    and @reporter.followed <= now <= history.steps + reckoning_lag
   proved require if @best is some(best) {
-    history.steps - 2 * patience - longest_batch <= best.fit.end <= now - trail
+    history.steps - 2 * patience - longest_batch <= best.fit.end <= now - reckoning_lag
   }
 
   claim @is_in_order(history.steps) and @reporter.followed <= now and @best is none

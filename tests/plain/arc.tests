@@ -34,7 +34,7 @@ pub data Place {
   // The part of the reading that points as it does at home.
   weight: Thousandths,
   // How unlike home the reading is. It's least where the wrist turns around there.
-  gap: Thousandths,
+  mismatch: Thousandths,
 }
 
 pub fn Place.force(self) -> Int { @point.level(:vertical) }
@@ -81,14 +81,15 @@ pub fn Arc.place_of(self, point: Point) -> Place {
   weight = cosine * length
 
   // An upright arm reads light well before it's home, and then swings past that as it brakes.
-  gap = max(weight - 1.0, 2.0 * (1.0 - weight)) + sine * length * if is_aside { 0.4 } else { 1.0 }
+  mismatch = max(weight - 1.0, 2.0 * (1.0 - weight))
+    + sine * length * if is_aside { 0.4 } else { 1.0 }
   Place {
     point,
     angle,
     least: min(angle, angle_with(weight)),
     most: max(angle, angle_with(weight * 1000.0 / F32(@lightest))),
     weight: thousandths(weight),
-    gap: thousandths(gap),
+    mismatch: thousandths(mismatch),
   }
 }
 

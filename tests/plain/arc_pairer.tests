@@ -26,15 +26,15 @@ const sure_rest = 8
 // That's a second, and the gentle ends of the parts on either side.
 const longest_turn_stall_frames = frames_per_second * 9 / 5
 
-// A reading is plainly home within the first gap, and may be within the second. A return has likely
-// ended if it has no more than the third over the usual one's.
-const plain_gap = 300
-const near_gap = 450
-const likely_gap = 350
+// A reading is plainly home within the first mismatch, and may be within the second. A return has
+// likely ended if it has no more than the third over the usual one's.
+const plain_mismatch = 300
+const near_mismatch = 450
+const likely_mismatch = 350
 
-// A slow sensor reads a tremor as a slow wave, with up to this gap. Even a slow turn gets further
-// than that in this many frames.
-const ripple_gap = 85
+// A slow sensor reads a tremor as a slow wave, with up to this mismatch. Even a slow turn gets
+// further than that in this many frames.
+const ripple_mismatch = 85
 const ripple_frames = 11
 
 // What the wrist is doing at a mark. The pull of a quick swing leans the reading toward home while
@@ -46,7 +46,7 @@ data Mark { place: Place, phase: Phase }
 fn Mark.frame(self) -> Size { @place.point.frame }
 
 fn Mark.is_nearer(self, other: Mark) -> Bool {
-  (@phase is :passing, @place.gap) < (other.phase is :passing, other.place.gap)
+  (@phase is :passing, @place.mismatch) < (other.phase is :passing, other.place.mismatch)
 }
 
 // A turn that has gone out and not yet come back.
@@ -134,7 +134,7 @@ fn ArcPairer.mark_at(self, turn: Turn) -> Mark {
   (before, after) = (@trends.on(:vertical), turn.trends.on(:vertical))
   change = (place.force() - @last.place.force()).abs()
   frames = turn.point.frame - @last.frame()
-  is_forced = place.gap > plain_gap and (place.force() > 150 or change > 40 * frames)
+  is_forced = place.mismatch > plain_mismatch and (place.force() > 150 or change > 40 * frames)
 
   phase: Phase = if before == after and after is not :flat and (is_forced or change > 90 * frames) {
     :passing
@@ -158,7 +158,7 @@ fn ArcPairer.look_back(edit self, turn: Turn, trail: Trail) -> Outcome? {
 
     // The arm turned around in the middle of it, and was nearer home there than at its start.
     point = Point { ..place.point, frame: (place.point.frame + turn.point.frame) / 2 }
-    middle = Place { ..place, point, gap: max(0, place.gap - 100) }
+    middle = Place { ..place, point, mismatch: max(0, place.mismatch - 100) }
     return @follow(Mark { place: middle, phase: :trough }, false, trail)
   }
 
@@ -212,12 +212,12 @@ fn ArcPairer.has_rested_until(self, mark: Mark) -> Bool {
 }
 
 fn ArcPairer.is_still_home(self, mark: Mark) -> Bool {
-  (gap, frames) = (mark.place.gap, mark.frame() - @start.frame())
-  if gap > near_gap and frames > shortest_pause { return false }
+  (mismatch, frames) = (mark.place.mismatch, mark.frame() - @start.frame())
+  if mismatch > near_mismatch and frames > shortest_pause { return false }
 
   mark.is_nearer(@start)
-    or (gap <= @start.place.gap + 20 and @arc.is_settled(mark.place))
-    or (gap <= ripple_gap and frames >= ripple_frames)
+    or (mismatch <= @start.place.mismatch + 20 and @arc.is_settled(mark.place))
+    or (mismatch <= ripple_mismatch and frames >= ripple_frames)
 }
 
 // Takes a mark of the turn that's out.
@@ -253,26 +253,26 @@ fn ArcPairer.is_plainly_home(self, outing: Outing, mark: Mark, is_leaving: Bool)
     return true
   }
 
-  if is_leaving and place.gap <= plain_gap and place.weight >= 900 { return true }
+  if is_leaving and place.mismatch <= plain_mismatch and place.weight >= 900 { return true }
 
   // If the last turn ran straight on, this one will probably get no nearer than that did.
   usual = @usual else return false
   usual.phase is not :resting
     and @is_heavy(place)
-    and place.gap <= min(400, usual.place.gap * 11 / 10 + settled)
+    and place.mismatch <= min(400, usual.place.mismatch * 11 / 10 + settled)
 }
 
 // Whether a return ended at `end`, now that the reading has gone on to `next`. The brisk part of a
 // stall can fling the reading home too, but not as the set's turns get there.
 fn ArcPairer.has_turned_around(self, end: Mark, next: Place, has_risen: Bool) -> Bool {
   place = end.place
-  is_usual = @usual.map(usual => place.gap <= usual.place.gap + likely_gap) else true
+  is_usual = @usual.map(usual => place.mismatch <= usual.place.mismatch + likely_mismatch) else true
   is_likely =
     end.phase is not :passing and (is_usual or (end.phase is :trough and place.weight >= 950))
 
   // A light reading may yet swing on past home.
-  has_left =
-    next.gap > place.gap + 60 and (place.weight >= 850 or next.least - place.least > @arc.share(5))
+  has_left = next.mismatch > place.mismatch + 60
+    and (place.weight >= 850 or next.least - place.least > @arc.share(5))
   is_likely and @is_heavy(place) and (has_risen or has_left)
 }
 

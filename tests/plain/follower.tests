@@ -9,11 +9,12 @@
 import ./reckoning { Reckoning }
 import ./spans { longest_span }
 
-// The reckoning trails the readings by this many steps, so that it can see a standstill coming.
-pub const trail = 3
+// The reckoning lags behind the readings by this many steps, so that it can see a standstill
+// coming.
+pub const reckoning_lag = 3
 
-// The wrist stands still once its force has been under this for `trail` steps. The middle of a slow
-// move has no force either, so its speed has to be low too.
+// The wrist stands still once its force has been under this for `reckoning_lag` steps. The middle
+// of a slow move has no force either, so its speed has to be low too.
 const most_resting_force: F32 = 7.0
 const most_resting_speed: F32 = 7.0
 
@@ -58,7 +59,7 @@ pub type Follower {
   is_level: Bool,
   // The step that the reckoning has reached, and the readings since.
   now: Int,
-  waiting: [F32; trail],
+  waiting: [F32; reckoning_lag],
   quiet_steps: Int = 0,
   recent_force: F32 = 0.0,
   // The last move, or the last few if they went the same way.
@@ -86,8 +87,8 @@ pub fn Follower.new(first: Travel, rest: F32, noise: F32, is_level: Bool) -> Fol
   Follower {
     reckoning: Reckoning(rest, noise, first.millimeters),
     is_level,
-    now: first.end - trail,
-    waiting: [rest; trail],
+    now: first.end - reckoning_lag,
+    waiting: [rest; reckoning_lag],
     last: first,
   }
 }
@@ -108,9 +109,9 @@ pub fn Follower.add(edit self, reading: F32, clipped: F32) {
 
   @now += 1
   restored = if is_knock { reading } else { reading + clipped }
-  @reckoning.advance(replace(edit @waiting[@now.floor_mod(trail)], restored))
+  @reckoning.advance(replace(edit @waiting[@now.floor_mod(reckoning_lag)], restored))
   @quiet_steps = if force < most_resting_force { @quiet_steps + 1 } else { 0 }
-  if @quiet_steps >= trail and @reckoning.speed().abs() < most_resting_speed {
+  if @quiet_steps >= reckoning_lag and @reckoning.speed().abs() < most_resting_speed {
     @reckoning.stand_still()
   }
 
@@ -189,8 +190,9 @@ pub fn Follower.ended_move(edit self, expects_fit: Bool) -> Travel? {
   if @held is none and (waited < patience or expects_fit) { return none }
 
   // A move that's held has to be more than its fit, and not just drift the rest of the way.
-  is_only_fit =
-    @held is some(fit) and way.start >= fit.start - late_start and way.end <= fit.end + trail
+  is_only_fit = @held is some(fit)
+    and way.start >= fit.start - late_start
+    and way.end <= fit.end + reckoning_lag
   if @is_back() and not is_only_fit { return @finish() }
 
   // If the fit says that it came back, the next run may show that the reckoning is astray.

@@ -44,7 +44,12 @@ pub fn Halves.of(course: Course, arc: Arc, trail: Trail) -> Halves {
   (arrived, leaving) = hold else (middle, middle)
 
   // A start that already shows some force has less of a rest in it.
-  early = if course.has_rested or arc.is_settled(start) { blur - start.gap / 25 } else { -spill }
+  early = if course.has_rested or arc.is_settled(start) {
+    blur - start.mismatch / 25
+  } else {
+    -spill
+  }
+
   late = if arc.is_settled(end) { blur } else if arc.is_behind(end.point) { 0 } else { spill }
 
   far = arrived.clamp(first, last)

@@ -34,7 +34,7 @@ const most_resting_force = 300
 const most_skew = 12
 
 // How near the reading came to a posture, and the most weight that it had in that direction.
-data Approach { gap: F32 = 2000.0, weight: F32 = -2000.0 }
+data Approach { distance: F32 = 2000.0, weight: F32 = -2000.0 }
 
 fn Approach.of(posture: Point, steps: [Step]) -> Approach {
   var approach = Approach {}
@@ -52,7 +52,7 @@ fn Approach.add(edit self, posture: Point, step: Step) {
     for axis in 0..3 { reading[axis] += (to[axis] - from[axis]) * F32(sixths) / 6.0 }
     length = max(least_weight, square_of(reading).sqrt())
     for axis in 0..3 { reading[axis] = reading[axis] / length - direction[axis] }
-    @gap = min(@gap, 1000.0 * square_of(reading).sqrt())
+    @distance = min(@distance, 1000.0 * square_of(reading).sqrt())
   }
 }
 
@@ -94,7 +94,7 @@ pub fn Home.of(cycles: [Cycle], trail: Trail, rest: Point?) -> Home? {
 
   usual = Approach.of(posture, trail.steps(earlier.back.start, last.out.start + 3))
   needed = Approach {
-    gap: max(F32(span * near / 100), usual.gap + F32(span * leeway / 100)),
+    distance: max(F32(span * near / 100), usual.distance + F32(span * leeway / 100)),
     weight: usual.weight * sure_weight,
   }
 
@@ -116,7 +116,7 @@ pub fn Home.spans(self, cycle: Cycle) -> Bool {
 
 pub fn Home.was_left_by(self, cycle: Cycle, trail: Trail) -> Bool {
   start = cycle.out.start
-  Approach.of(@posture, trail.steps(start - most_skew, start + 1)).gap <= @needed.gap
+  Approach.of(@posture, trail.steps(start - most_skew, start + 1)).distance <= @needed.distance
     or trail.rest_before(start) == @posture
 }
 
@@ -131,7 +131,9 @@ pub fn Home.return_of(self, cycle: Cycle, trail: Trail) -> Return {
     if point.frame > cycle.last_chance() { return Return { has_dipped, is_overdue: true } }
 
     approach.add(@posture, step)
-    if passed is none and approach.gap <= @needed.gap { passed = max(point.frame, cycle.back.end) }
+    if passed is none and approach.distance <= @needed.distance {
+      passed = max(point.frame, cycle.back.end)
+    }
 
     // Where the wrist stays outweighs where it seemed to pass.
     if is_steady(step.trends)
@@ -145,7 +147,7 @@ pub fn Home.return_of(self, cycle: Cycle, trail: Trail) -> Return {
     }
 
     if passed is some(end) {
-      is_plain = cycle.back.frames() > longest_brisk and 2.0 * approach.gap < @needed.gap
+      is_plain = cycle.back.frames() > longest_brisk and 2.0 * approach.distance < @needed.distance
       if is_plain or approach.weight >= @needed.weight or point.frame >= end + settling_frames {
         return Return { end, has_dipped }
       }

@@ -1,6 +1,6 @@
 // Finds straight moves, in which the wrist goes somewhere without turning, and measures them.
 import ./bridge { Lapse }
-import ./follower { Follower, Travel, trail }
+import ./follower { Follower, Travel, reckoning_lag }
 import ./spans { Expected, Fit, Spans, dot, frames_per_step, millimeters_per_moment, square_of }
 
 // A span is taken to be a move once no better one has ended for this many steps.
@@ -418,7 +418,7 @@ inline fn Search.settle(edit self, visit: fn(Move)) {
 
 fn Search.finish(edit self, visit: fn(Move)) {
   if edit @follower is some(follower) {
-    for _ in 0..trail {
+    for _ in 0..reckoning_lag {
       follower.add(dot(@spans.reading(@spans.steps - 1), @line), 0.0)
     }
   }

@@ -45,7 +45,7 @@ const gap_reach = 20
 const longest_hiding = 6 * frames_per_second
 
 // Two moves with no more frames than this between them are back to back.
-const most_gap = 6
+const most_frames_between = 6
 
 // How far aside a turn has to go to be noticed, to be told from a stride if it's as quick as one,
 // to open a set, and to be past all doubt.
@@ -131,7 +131,8 @@ fn Sieve.is_step(self, move: Move, trail: Trail) -> Bool {
   }
 
   // A set that has had a move missed is picked up again by its rhythm.
-  is_run = move.start - @latest.end <= most_gap and @latest.start - @earlier.end <= most_gap
+  is_run = move.start - @latest.end <= most_frames_between
+    and @latest.start - @earlier.end <= most_frames_between
   stride = (move.start + move.end - @earlier.start - @earlier.end) / 2
   if is_run and stride > longest_stride_frames + 1 { return false }
 
