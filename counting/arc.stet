@@ -6,7 +6,7 @@
 // a force that throws off one of them mostly spares the other.
 import ../signal/filter { Axis, Point, Trends }
 import ../signal/vectors { dot, square_of }
-import ./readings { tilt_between }
+import ./readings { direction_of, length_of, tilt_between }
 import ./trail { Steps }
 
 // In thousandths of a radian.
@@ -119,12 +119,6 @@ pub fn Arc.is_left_by(self, trends: Trends) -> Bool {
 pub fn Arc.note_arrival(edit self, end: Place) {
   @lightest = end.weight.clamp(least_home_weight, @lightest)
 }
-
-inline fn direction_of(point: Point) -> [F32; 3] {
-  [F32(point.level(:x)) * 0.001, F32(point.level(:y)) * 0.001, F32(point.level(:z)) * 0.001]
-}
-
-inline fn length_of(point: Point) -> F32 { max(0.0, 1.0 + F32(point.level(:vertical)) * 0.001) }
 
 // The part of a point's direction that's at right angles to home's.
 inline fn across(home: Point, point: Point) -> [F32; 3] {

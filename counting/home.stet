@@ -9,7 +9,7 @@ import ../signal/moves { Measure }
 import ../signal/rows { greater, lesser }
 import ../signal/vectors { dot }
 import ./pairing/cycle { Cycle }
-import ./readings { tilt_between }
+import ./readings { direction_of, reading_at, tilt_between }
 import ./trail { Step, Steps, Trail, is_steady }
 
 // These are percentages of how far the set's turns go. A return has to pass this near to home, or
@@ -52,7 +52,7 @@ fn Approach.of(posture: Point, steps: Steps) -> Approach {
 // The reading may pass the posture between two marks, so this tries several places on the way.
 simd fn Approach.add(edit self, posture: Point, step: Step) {
   (from, to) = (reading_at(step.from), reading_at(step.to))
-  direction = scaled_levels(posture, 0.001)
+  direction = direction_of(posture)
   @weight = greater(@weight, dot(to, direction))
 
   var squares = [F32(0); 8]
@@ -69,14 +69,6 @@ simd fn Approach.add(edit self, posture: Point, step: Step) {
   for k in 0..4 { least[k] = lesser(squares[k], squares[k + 4]) }
   nearest = lesser(lesser(least[0], least[1]), lesser(least[2], least[3]))
   @distance = lesser(@distance, 1000.0 * nearest.sqrt())
-}
-
-fn reading_at(point: Point) -> [F32; 3] {
-  scaled_levels(point, greater(0.0, 1.0 + F32(point.level(:vertical)) * 0.001))
-}
-
-fn scaled_levels(point: Point, scale: F32) -> [F32; 3] {
-  [F32(point.level(:x)) * scale, F32(point.level(:y)) * scale, F32(point.level(:z)) * scale]
 }
 
 pub data Home {

@@ -1,7 +1,9 @@
 // Describes where the whole reading went between two frames, whichever axis saw it.
 import ../signal/filter { Point }
 import ../signal/vectors { dot, square_of }
-import ./readings { tilt_between }
+import ./readings {
+  Vector, direction_in_thousandths, direction_of, reading_at, scaled, tilt_between,
+}
 import ./trail { Trail }
 
 // A mark that's this many frames outside a stretch still shows where that began or ended.
@@ -10,8 +12,6 @@ const margin = 8
 // A reading that changes by less than this in so many frames is pausing.
 const least_stir = 60
 const shortest_pause = 9
-
-type Reading = [F32; 3]
 
 // The trail's marks in the stretch. There are none while the wrist doesn't tilt.
 pub type Sweep { points: List<Point> }
@@ -54,7 +54,7 @@ pub fn Sweep.bow(self) -> F32 {
 // Twice the angle from a rest to the mean reading, less any pauses. Pushing and braking cancel out
 // of a mean, so this is about how far a turn went, and nothing for a swing to both sides.
 pub fn Sweep.aside(self, rest: Point) -> F32 {
-  var sum: Reading = [0.0; 3]
+  var sum: Vector = [0.0; 3]
   for i in 1..@points.size {
     (from, to) = (@points[i - 1], @points[i])
     if tilt_between(from, to) < least_stir and to.frame - from.frame >= shortest_pause { continue }
@@ -64,35 +64,26 @@ pub fn Sweep.aside(self, rest: Point) -> F32 {
   }
 
   if square_of(sum) < 1.0 { return 0.0 }
-  2.0 * square_of(between(direction_of(rest), scaled(sum, 1000.0 / square_of(sum).sqrt()))).sqrt()
+  2.0
+    * square_of(
+      between(direction_in_thousandths(rest), scaled(sum, 1000.0 / square_of(sum).sqrt()))
+    ).sqrt()
 }
 
 // Whether the reading kept its weight toward a rest as it tilted, as it does under a level push.
 pub fn Sweep.keeps_weight(self, rest: Point) -> Bool {
-  toward = scaled(direction_of(rest), 0.001)
+  toward = direction_of(rest)
   var lightest = F32.max_value(), heaviest = -F32.max_value(), most_lost: F32 = 0.0
   for point in @points {
     weight = dot(reading_at(point), toward)
     (lightest, heaviest) = (min(lightest, weight), max(heaviest, weight))
-    most_lost = max(most_lost, 1000.0 - dot(direction_of(point), toward))
+    most_lost = max(most_lost, 1000.0 - dot(direction_in_thousandths(point), toward))
   }
 
   noise: F32 = 20.0
   heaviest - lightest < noise + most_lost / 3.0
 }
 
-fn direction_of(point: Point) -> Reading {
-  [F32(point.level(:x)), F32(point.level(:y)), F32(point.level(:z))]
-}
-
-fn reading_at(point: Point) -> Reading {
-  scaled(direction_of(point), max(0.0, 1.0 + F32(point.level(:vertical)) * 0.001))
-}
-
-fn scaled(reading: Reading, scale: F32) -> Reading {
-  [reading[0] * scale, reading[1] * scale, reading[2] * scale]
-}
-
-fn between(from: Reading, to: Reading) -> Reading {
+fn between(from: Vector, to: Vector) -> Vector {
   [to[0] - from[0], to[1] - from[1], to[2] - from[2]]
 }

@@ -64,29 +64,32 @@ pub fn Sweep.aside(self, rest: Point) -> F32 {
   }
 
   if square_of(sum) < 1.0 { return 0.0 }
-  2.0 * square_of(between(direction_of(rest), scaled(sum, 1000.0 / square_of(sum).sqrt()))).sqrt()
+  2.0
+    * square_of(
+      between(direction_in_thousandths(rest), scaled(sum, 1000.0 / square_of(sum).sqrt()))
+    ).sqrt()
 }
 
 // Whether the reading kept its weight toward a rest as it tilted, as it does under a level push.
 pub fn Sweep.keeps_weight(self, rest: Point) -> Bool {
-  toward = scaled(direction_of(rest), 0.001)
+  toward = scaled(direction_in_thousandths(rest), 0.001)
   var lightest = F32.max_value(), heaviest = -F32.max_value(), most_lost: F32 = 0.0
   for point in @points {
     weight = dot(reading_at(point), toward)
     (lightest, heaviest) = (min(lightest, weight), max(heaviest, weight))
-    most_lost = max(most_lost, 1000.0 - dot(direction_of(point), toward))
+    most_lost = max(most_lost, 1000.0 - dot(direction_in_thousandths(point), toward))
   }
 
   noise: F32 = 20.0
   heaviest - lightest < noise + most_lost / 3.0
 }
 
-fn direction_of(point: Point) -> Reading {
+fn direction_in_thousandths(point: Point) -> Reading {
   [F32(point.level(:x)), F32(point.level(:y)), F32(point.level(:z))]
 }
 
 fn reading_at(point: Point) -> Reading {
-  scaled(direction_of(point), max(0.0, 1.0 + F32(point.level(:vertical)) * 0.001))
+  scaled(direction_in_thousandths(point), max(0.0, 1.0 + F32(point.level(:vertical)) * 0.001))
 }
 
 fn scaled(reading: Reading, scale: F32) -> Reading {
