@@ -98,6 +98,8 @@ pub fn Dip.half_return(self, last: Cycle, out: Leg, move: AxisMove, depth: Measu
 // Takes a movement's first return, and returns whether it shows that the `last` cycle was only this
 // movement's way out and half return. If so, the dip has now been seen.
 pub fn Dip.was_missed(edit self, last: Cycle, out: Leg, back: Leg, move: AxisMove) -> Bool {
+  claim if result { last.back.end <= out.start and self is :seen(_) }
+
   :none_yet(lead) = self else return false
   was_missed = not last.has_dipped
     and 0 <= out.start - last.back.end <= longest_dip_pause

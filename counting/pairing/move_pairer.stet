@@ -114,6 +114,8 @@ pub fn MovePairer.add(edit self, move: Move, slipped_until: Frames = 0) -> Outco
 
 // Gives up any movement that's out, and begins the next if this move is outward.
 inline fn MovePairer.set_off(edit self, leg: Leg, move: AxisMove, at_most: Measure) -> Outcome? {
+  proved require at_most == most_measure or @is_deep_enough(at_most)
+
   abandoned = @out
   @out = if move.outward > 0 { leg } else { none }
   (@back, @at_most, @dip) = (none, at_most, Dip.after_cycle(@last, move))
@@ -122,6 +124,8 @@ inline fn MovePairer.set_off(edit self, leg: Leg, move: AxisMove, at_most: Measu
 
 // Takes the rest of a way out that had stalled.
 inline fn MovePairer.carry_on(edit self, out: Leg, leg: Leg) -> Outcome? {
+  proved require @back is none and out.end <= leg.start
+
   @out = Leg { ..out, end: leg.end, swing: joined(out, leg) }
   (@at_most, @dip) = (most_measure, :unknown)
   none
@@ -135,6 +139,8 @@ inline fn MovePairer.go_out_again(
   leg: Leg,
   move: AxisMove,
 ) -> Outcome? {
+  proved require out.end <= leg.start
+
   (@out, @back) = (Leg { ..out, end: leg.end, swing: max(out.swing, leg.swing) }, none)
   (@at_most, @dip) = (most_measure, Dip.after_half_return(given_up, move))
   :unreturned(given_up)
@@ -147,6 +153,8 @@ inline fn MovePairer.add_return(
   move: AxisMove,
   slipped_until: Frames,
 ) -> Outcome? {
+  proved require @out == out and (@back else out).end <= leg.start
+
   // However small it is, it may be the rest of a return.
   if @back is none and @is_noise(out, leg) { return none }
   @dip.heed_slip(out, slipped_until)
