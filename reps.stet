@@ -90,7 +90,9 @@ pub unique type Counter {
   claim @lost == 0 or @can_hold == 0
   claim if is_outage(@lost, @framer.rate) { @tracker.is_finished() }
   claim @repetitions == @announced().count(event => event is :repetition(_))
-  // No movement is counted twice.
+  // No movement is counted twice. The work of proving that is in counting/outbox.stet, whose own
+  // claim covers every event that's queued. So `stet prove` calls this one empty, but it's kept to
+  // say so of what a Counter returns. `finish` claims the same of its last events.
   claim counts_nothing_twice(@announced())
   claim @cued_at <= @tracker.outbox.floor and @tracker.rate == @framer.rate
   // Nothing that has been announced is ever taken back.
@@ -289,6 +291,7 @@ pub fn Counter.finish(take self) -> List<Event> {
   }
 
   claim last Tracker.finish returned events and result == events
+  claim counts_nothing_twice((old self).announced() + result)
   claim (old self).may_return(result)
 
   @use_held()
