@@ -2,9 +2,12 @@
 import random
 import reps { Counter, Options }
 import ../simulation/wrist { Wrist }
-import ./exercises { Exercise, Stall, anyone_standing, draw, perform }
-import ./helpers { counts, events_of, slowings, starts, summaries, tallies }
-import ./survey { Miss, check, misses }
+import ./helpers/draws { draw }
+import ./helpers/events { slowings, starts, summaries, tallies }
+import ./helpers/exercises { Exercise, Stall, perform }
+import ./helpers/people { anyone_standing }
+import ./helpers/playing { counts, events_of }
+import ./helpers/survey { Miss, check, misses }
 
 const curl = Exercise { out: 1.0, back: 1.5, degrees: 130.0 }
 const squat = Exercise { out: 1.3, back: 1.1, meters: -0.45 }

@@ -1,8 +1,10 @@
 import reps { Counter, Options }
 import ../counting/options { OpeningRepetitions }
 import ../simulation/wrist { Wrist }
-import ./helpers { counts, events_of, is_near, ready, repetitions, starts, summaries, time_of }
-import ./survey { Miss, check, misses }
+import ./helpers/events { is_near, repetitions, starts, summaries, time_of }
+import ./helpers/people { ready }
+import ./helpers/playing { counts, events_of }
+import ./helpers/survey { Miss, check, misses }
 
 test "anyone's curls and squats are counted, and up is told from down" (seed: u32) {
   var wrist = ready(seed)

@@ -1,32 +1,13 @@
 // The rules that hold for any cues in any stream at all.
 import random
-import reps { Counter, Cue, Event, Options, SetSummary }
+import reps { Counter, Event, SetSummary }
 import ../simulation/hostile { hostile_stream }
 import ../simulation/wrist { Wrist }
-import ./guided { Plan, follow, only }
-import ./helpers { events_of, repetitions }
+import ./helpers/checks { expect_orderly }
+import ./helpers/events { repetitions, span_of }
+import ./helpers/playing { Plan, events_of, follow }
+import ./helpers/streams { all_cues, any_options, any_plan, any_recording }
 import ./plain/counter { PlainCounter }
-import ./stream { any_options, any_recording, expect_orderly }
-
-const all_cues: List<Cue> = [
-  :anything,
-  :anything,
-  :break,
-  only(:turn),
-  only(:turn, :down),
-  only(:lift),
-  only(:level, :down),
-]
-
-// Some cues come together, or just a few samples apart.
-pub fn any_plan(wrist: Wrist, seed: Int) -> Plan {
-  var rng = random.stream(seed, 8), plan: Plan = [], at = 0
-  loop {
-    at += rng.below([1, 12, 4 * wrist.rate, 40 * wrist.rate, 60 * wrist.rate][rng.below(5)])
-    if at > wrist.samples.size { return plan }
-    plan.push((at, all_cues[rng.below(all_cues.size)]))
-  }
-}
 
 test "any cues in any recording keep the rules" (seed: u32) {
   expect_rules_kept(any_recording(seed), seed)
@@ -75,15 +56,6 @@ fn events_in_any_batches(wrist: Wrist, plan: Plan, seed: Int) -> List<Event> {
   last = counter.finish()
   expect last == plain.finish()
   events + last
-}
-
-pub fn span_of(event: Event) -> (Int, Int)? {
-  match event {
-    :repetition(repetition) => (repetition.start, repetition.end)
-    :partial(partial) => (partial.start, partial.end)
-    :set_ended(set) => (set.start, set.end)
-    :set_started(_) | :slowing(_) | :rest(_) => none
-  }
 }
 
 test "a cue returns what finishing would, less any partial that's still out" (seed: u32) {

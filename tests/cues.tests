@@ -1,12 +1,14 @@
 // What every cue does, whatever it says.
 import random
-import reps { Counter, Cue }
-import ./exercises { Exercise, draw, perform }
-import ./guided {
-  Routine, any_routine, curl, each_style, follow, is_counted_alone, only, rests, squat,
-}
-import ./helpers { events_of, repetitions, starts, summaries, tallies }
-import ./survey { check, misses }
+import reps { Counter }
+import ./helpers/checks { is_counted_alone }
+import ./helpers/draws { draw }
+import ./helpers/events { repetitions, rests, starts, summaries, tallies }
+import ./helpers/exercises { Exercise, curl, perform, squat }
+import ./helpers/people { each_style }
+import ./helpers/playing { events_of, follow, only }
+import ./helpers/routines { Routine, any_routine }
+import ./helpers/survey { check, misses }
 
 test "a cue ends a set at once, and the numbers and the rest carry on" {
   var wrist = each_style()

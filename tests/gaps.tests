@@ -2,13 +2,13 @@
 import random
 import reps { Kind, Options }
 import ../simulation/wrist { Wrist }
-import ./exercises { Exercise, draw, go, perform }
-import ./guided { any_gait, any_routine, only }
-import ./helpers { events_of, partials, repetitions, slowings, tallies }
-import ./radio {
-  Loss, check_carried_on, each_exercise, each_two_fives, each_set_of_ten, events_with,
-}
-import ./survey { check, misses }
+import ./helpers/checks { check_carried_on }
+import ./helpers/draws { any_gait, draw }
+import ./helpers/events { partials, repetitions, slowings, tallies }
+import ./helpers/exercises { Exercise, each_exercise, each_set_of_ten, each_two_fives, go, perform }
+import ./helpers/playing { Loss, events_of, events_with, only }
+import ./helpers/routines { any_routine }
+import ./helpers/survey { check, misses }
 
 test "a repetition that a loss falls in isn't a partial, or a sign of slowing" {
   set_time_limit(300s)

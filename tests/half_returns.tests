@@ -2,10 +2,12 @@
 import random
 import reps { Counter }
 import ../simulation/wrist { Wrist }
-import ./exercises { Exercise, Performed, anyone_standing, draw, go, perform }
-import ./guided { Plan, each_style, follow, only, squat }
-import ./helpers { events_of, partials, repetitions, tallies }
-import ./survey { Miss, check, misses }
+import ./helpers/draws { draw }
+import ./helpers/events { partials, repetitions, tallies }
+import ./helpers/exercises { Exercise, Performed, go, perform, squat }
+import ./helpers/people { anyone_standing, each_style }
+import ./helpers/playing { Plan, events_of, follow, only }
+import ./helpers/survey { Miss, check, misses }
 
 // It comes back by a share of the way, and goes out again, in these times.
 data Dip { share: F64 = 0.5, back: F64 = 0.8, out: F64 = 0.8 }

@@ -1,8 +1,11 @@
 import random
 import ../simulation/wrist { Wrist }
-import ./exercises { Exercise, anyone_standing, draw, each_lifter, go, perform }
-import ./helpers { counts, events_of, partials, repetitions, tallies }
-import ./survey { Miss, check, misses }
+import ./helpers/draws { draw }
+import ./helpers/events { partials, repetitions, tallies }
+import ./helpers/exercises { Exercise, go, perform }
+import ./helpers/people { anyone_standing, each_lifter }
+import ./helpers/playing { counts, events_of }
+import ./helpers/survey { Miss, check, misses }
 
 test "a brisk curl or swing that comes halfway back and stays is partial" {
   (home, arm_meters, turn) = each(

@@ -2,11 +2,14 @@
 import random
 import reps { Counter, Event, Kind, Options }
 import ../simulation/wrist { Wrist }
-import ./exercises { Exercise, Stall, anyone_standing, draw, go, perform }
-import ./guided { Routine, any_gait, any_of, any_routine, follow, is_counted_alone, only }
-import ./helpers { events_of, tallies }
-import ./shallow { scaled }
-import ./survey { check, misses }
+import ./helpers/checks { is_counted_alone }
+import ./helpers/draws { any_gait, draw }
+import ./helpers/events { tallies }
+import ./helpers/exercises { Exercise, Stall, go, perform, scaled }
+import ./helpers/people { anyone_standing }
+import ./helpers/playing { events_of, follow, only }
+import ./helpers/routines { Routine, any_of, any_routine }
+import ./helpers/survey { check, misses }
 
 fn kind_of(seed: Int) -> Kind { Kind.all[seed % 3] }
 

@@ -1,11 +1,13 @@
 import random
 import reps { Options }
 import ../simulation/wrist { Style }
-import ./exercises {
-  Exercise, any_meters, any_tempo, anyone_standing, check_counted, perform, standing,
-}
-import ./helpers { events_of, partials, slowings, starts, summaries, tallies }
-import ./survey { check, misses }
+import ./helpers/checks { check_counted }
+import ./helpers/draws { any_meters, any_tempo }
+import ./helpers/events { partials, slowings, starts, summaries, tallies }
+import ./helpers/exercises { Exercise, perform }
+import ./helpers/people { anyone_standing, standing }
+import ./helpers/playing { events_of }
+import ./helpers/survey { check, misses }
 
 const row = Exercise { out: 1.0, back: 1.5, pause: 1.0, forward: -0.4 }
 const press = Exercise { out: 1.0, back: 1.5, forward: 0.4 }

@@ -1,11 +1,13 @@
 import random
 import reps { Direction }
 import ../simulation/wrist { Style }
-import ./exercises {
-  Exercise, any_meters, any_tempo, anyone_standing, draw, check_counted, perform, standing,
-}
-import ./helpers { counts, events_of, partials, slowings, starts, tallies }
-import ./survey { check, misses }
+import ./helpers/checks { check_counted }
+import ./helpers/draws { any_meters, any_tempo, draw }
+import ./helpers/events { partials, slowings, starts, tallies }
+import ./helpers/exercises { Exercise, perform }
+import ./helpers/people { anyone_standing, standing }
+import ./helpers/playing { counts, events_of }
+import ./helpers/survey { check, misses }
 
 const slow_squat = Exercise { out: 3.0, back: 1.0, pause: 1.0, meters: -0.5 }
 

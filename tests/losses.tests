@@ -1,13 +1,11 @@
 // Lost samples count as time, and a short loss costs nothing.
 import random
 import reps { Counter }
-import ./exercises { perform }
-import ./guided { Plan, rests }
-import ./helpers { events_of, starts, tallies }
-import ./survey { check, misses }
-import ./radio {
-  Loss, any_unhurried, are_timed_alike, each_exercise, each_set_of_ten, each_two_fives, events_with,
-}
+import ./helpers/events { are_timed_alike, rests, starts, tallies }
+import ./helpers/exercises { each_exercise, each_set_of_ten, each_two_fives, perform }
+import ./helpers/playing { Loss, Plan, events_of, events_with }
+import ./helpers/routines { any_unhurried }
+import ./helpers/survey { check, misses }
 
 test "a loss in a pause changes no repetition" {
   wrist = each_set_of_ten()

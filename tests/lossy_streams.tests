@@ -1,29 +1,12 @@
 // The rules that hold for any losses and cues in any stream at all.
-import random
 import reps { Counter, Event }
 import ../simulation/hostile { hostile_stream }
 import ../simulation/wrist { Wrist }
-import ./cued_streams { any_plan, span_of }
-import ./guided { Plan }
-import ./helpers { repetitions }
+import ./helpers/checks { expect_orderly }
+import ./helpers/events { repetitions, span_of }
+import ./helpers/playing { Call, Plan, calls_for, events_with, make, split }
+import ./helpers/streams { any_losses, any_options, any_plan, any_recording }
 import ./plain/counter { PlainCounter }
-import ./radio { Call, Loss, calls_for, events_with, make, split }
-import ./stream { any_options, any_recording, expect_orderly }
-
-// Some losses are a sample or two apart, and they may begin or end the stream.
-fn any_losses(wrist: Wrist, seed: Int) -> List<Loss> {
-  var rng = random.stream(seed, 9), losses = List<Loss>()
-  var at = if rng.chance(0.2) { rng.below(4) } else { rng.below(20 * wrist.rate) }
-  (rate, size) = (wrist.rate, wrist.samples.size)
-  while at < size {
-    longest = [2, rate / 5 + 1, rate, 2 * rate + 2, 2 * rate + 2, 8 * rate][rng.below(6)]
-    count = min(size - at, rng.between(longest / 2, longest))
-    losses.push(Loss { at, count })
-    at += count + 1 + rng.below([2, rate, 10 * rate, 40 * rate][rng.below(4)])
-  }
-
-  losses
-}
 
 test "any losses in any recording keep the rules" (seed: u32) {
   expect_rules_kept(any_recording(seed), seed)

@@ -2,10 +2,12 @@
 import random
 import reps { Counter, Cue, Direction, Event, Kind, Options }
 import ../simulation/wrist { Gait, Wrist }
-import ./exercises { Exercise, anyone_standing, perform }
-import ./guided { any_gait, curl, each_style, follow, only, press, raise, rests, row, squat }
-import ./helpers { counts, events_of, starts, summaries, tallies }
-import ./survey { check, misses }
+import ./helpers/draws { any_gait }
+import ./helpers/events { rests, starts, summaries, tallies }
+import ./helpers/exercises { Exercise, curl, perform, press, raise, row, squat }
+import ./helpers/people { anyone_standing, each_style }
+import ./helpers/playing { counts, events_of, follow, only }
+import ./helpers/survey { check, misses }
 
 // A curl, a squat or a row, and where it holds the forearm.
 fn example_of(kind: Kind) -> (Exercise, F64) {

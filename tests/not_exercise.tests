@@ -1,8 +1,9 @@
 import random
 import reps { Options }
 import ../simulation/wrist { Wrist }
-import ./helpers { counts, events_of, ready }
-import ./survey { check, misses }
+import ./helpers/people { ready }
+import ./helpers/playing { counts, events_of }
+import ./helpers/survey { check, misses }
 
 // The options under which a set starts most easily.
 const eager = Options { opening_repetitions: 3, least_rest: 1h }

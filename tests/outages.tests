@@ -2,13 +2,13 @@
 import random
 import reps { Counter, Cue }
 import ../simulation/wrist { Wrist }
-import ./cued_streams { any_plan }
-import ./exercises { perform }
-import ./guided { any_routine, is_counted_alone, only, rests }
-import ./helpers { events_of, starts, summaries, tallies }
-import ./radio { Loss, calls_for, each_two_fives, events_with, make }
-import ./stream { any_options, any_recording }
-import ./survey { check, misses }
+import ./helpers/checks { is_counted_alone }
+import ./helpers/events { rests, starts, summaries, tallies }
+import ./helpers/exercises { each_two_fives, perform }
+import ./helpers/playing { Loss, calls_for, events_of, events_with, make, only }
+import ./helpers/routines { any_routine }
+import ./helpers/streams { any_options, any_plan, any_recording }
+import ./helpers/survey { check, misses }
 
 test "one sample over 2 seconds ends a set, and the report returns that" {
   wrist = each_two_fives(apart: 3.0)

@@ -1,7 +1,8 @@
 import reps { Options, Slowing }
-import ./exercises { Exercise, perform }
-import ./helpers { counts, events_of, ready, repetitions, slowings, tallies }
-import ./radio { each_exercise }
+import ./helpers/events { repetitions, slowings, tallies }
+import ./helpers/exercises { Exercise, each_exercise, perform }
+import ./helpers/people { ready }
+import ./helpers/playing { counts, events_of }
 
 test "slowing is noted once, where it began, and the slow repetitions count" (
   seed: u32,

@@ -1,5 +1,7 @@
-import ./helpers { events_of, is_near, partials, ready, tallies, time_of }
-import ./survey { check, misses }
+import ./helpers/events { is_near, partials, tallies, time_of }
+import ./helpers/people { ready }
+import ./helpers/playing { events_of }
+import ./helpers/survey { check, misses }
 
 test "half curls are partial, and the set goes on" (seed: u32) {
   var wrist = ready(seed)

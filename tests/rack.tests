@@ -1,9 +1,11 @@
 import random
-import ./exercises {
-  Exercise, any_lift, anyone_standing, draw, each_lifter, check_counted, perform,
-}
-import ./helpers { events_of, tallies }
-import ./survey { misses }
+import ./helpers/checks { check_counted }
+import ./helpers/draws { any_lift, draw }
+import ./helpers/events { tallies }
+import ./helpers/exercises { Exercise, perform }
+import ./helpers/people { anyone_standing, each_lifter }
+import ./helpers/playing { events_of }
+import ./helpers/survey { misses }
 
 const squat = Exercise { out: 1.4, back: 1.1, pause: 0.8, meters: -0.5 }
 

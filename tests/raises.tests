@@ -2,11 +2,12 @@
 import random
 import reps { Direction }
 import ../simulation/wrist { Style, Wrist }
-import ./exercises {
-  Exercise, any_overhead_raise, any_pause, anyone_standing, draw, perform, standing,
-}
-import ./helpers { events_of, repetitions, slowings, starts, tallies }
-import ./survey { check, misses }
+import ./helpers/draws { any_overhead_raise, any_pause, draw }
+import ./helpers/events { repetitions, slowings, starts, tallies }
+import ./helpers/exercises { Exercise, perform }
+import ./helpers/people { anyone_standing, standing }
+import ./helpers/playing { events_of }
+import ./helpers/survey { check, misses }
 
 test "raises to overhead have their true times, with no hold and no slowing" {
   wrist = Wrist { ..standing(each(Style.all), is_noisy: false, 5.0), arm_meters: 0.55 }

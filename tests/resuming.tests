@@ -1,11 +1,12 @@
 // With no pauses, nothing after a loss shows where a repetition begins.
 import random
 import reps { Event, Kind }
-import ./exercises { Exercise, perform }
-import ./guided { Plan, any_of, each_style, only, row, squat }
-import ./helpers { tallies }
-import ./radio { Loss, events_with }
-import ./survey { Miss, check, misses }
+import ./helpers/events { tallies }
+import ./helpers/exercises { Exercise, perform, row, squat }
+import ./helpers/people { each_style }
+import ./helpers/playing { Loss, Plan, events_with, only }
+import ./helpers/routines { any_of }
+import ./helpers/survey { Miss, check, misses }
 
 // Rows or squats with no pauses, in each style, with no cue and with the exercise named.
 fn each_lossy(kind: Kind, count: Int, loss: Loss) -> List<Event> {

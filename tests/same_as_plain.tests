@@ -6,10 +6,10 @@ import ../signal/frames { Framer }
 import ../simulation/gym { workout }
 import ../simulation/hostile { hostile_stream }
 import ../simulation/wrist { Wrist }
+import ./helpers/streams { any_options, any_recording }
 import ./plain/counter { PlainCounter }
 import ./plain/filter as plain_filter
 import ./plain/frames as plain_frames
-import ./stream { any_options, any_recording }
 
 test "a workout gives the plain version's events, by the second or by the sample" {
   (seed, rate) = each((0, 50), (1, 100), (2, 50), (3, 100))

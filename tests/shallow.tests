@@ -2,9 +2,12 @@
 import random
 import reps { Direction }
 import ../simulation/wrist { Style, Wrist }
-import ./exercises { Exercise, any_pause, any_wide_turn, anyone_standing, draw, perform, standing }
-import ./helpers { events_of, partials, starts, tallies }
-import ./survey { Miss, check, misses }
+import ./helpers/draws { any_pause, any_wide_turn, draw }
+import ./helpers/events { partials, starts, tallies }
+import ./helpers/exercises { Exercise, perform, scaled }
+import ./helpers/people { anyone_standing, standing }
+import ./helpers/playing { events_of }
+import ./helpers/survey { Miss, check, misses }
 
 const squat = Exercise { out: 1.4, back: 1.1, meters: -0.5 }
 
@@ -77,13 +80,4 @@ fn try_nine(before: Wrist, exercise: Exercise, shallow: Int, share: F64, first_m
   check(starts(events)[0].first_move == first_move, "the right first move")
   check(partial_count == 1 or (partial_count == 0 and shallow == 0), "one partial")
   check(partials(events).all(partial => partial.shortfall is :too_short), "a short partial")
-}
-
-pub fn scaled(exercise: Exercise, share: F64) -> Exercise {
-  Exercise {
-    ..exercise,
-    degrees: share * exercise.degrees,
-    meters: share * exercise.meters,
-    forward: share * exercise.forward,
-  }
 }

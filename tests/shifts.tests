@@ -2,10 +2,13 @@
 import random
 import reps { Kind }
 import ../simulation/wrist { Wrist }
-import ./exercises { Exercise, draw, perform }
-import ./guided { Plan, Routine, any_of, each_style, follow, only, row }
-import ./helpers { starts, tallies }
-import ./survey { check, misses }
+import ./helpers/draws { draw }
+import ./helpers/events { starts, tallies }
+import ./helpers/exercises { Exercise, perform, row }
+import ./helpers/people { each_style }
+import ./helpers/playing { Plan, follow, only }
+import ./helpers/routines { Routine, any_of }
+import ./helpers/survey { check, misses }
 
 test "a shift between two rows costs nothing" {
   var wrist = each_style(90.0)

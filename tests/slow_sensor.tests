@@ -3,9 +3,11 @@ import random
 import reps { Counter, Options, Sample }
 import ../signal/frames { SampleRate }
 import ../simulation/wrist { Style, Wrist }
-import ./exercises { Exercise, draw, perform }
-import ./helpers { events_of, tallies }
-import ./survey { check, misses }
+import ./helpers/draws { draw }
+import ./helpers/events { tallies }
+import ./helpers/exercises { Exercise, perform }
+import ./helpers/playing { events_of }
+import ./helpers/survey { check, misses }
 
 test "tremor that's just quicker than the samples isn't a slow lift" {
   samples = List.filled_by(600, i => {

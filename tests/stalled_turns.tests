@@ -2,11 +2,12 @@
 import random
 import reps { Repetition }
 import ../simulation/wrist { Style, Wrist }
-import ./exercises {
-  Exercise, Stall, any_overhead_raise, any_pause, any_wide_turn, draw, perform, standing,
-}
-import ./helpers { events_of, repetitions, slowings, tallies }
-import ./survey { check, misses }
+import ./helpers/draws { any_overhead_raise, any_pause, any_wide_turn, draw }
+import ./helpers/events { repetitions, slowings, tallies }
+import ./helpers/exercises { Exercise, Stall, perform }
+import ./helpers/people { standing }
+import ./helpers/playing { events_of }
+import ./helpers/survey { check, misses }
 
 const raise = Exercise { out: 1.0, back: 1.5, pause: 0.5, degrees: 160.0 }
 const curl = Exercise { ..raise, degrees: 125.0 }

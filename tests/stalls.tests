@@ -1,11 +1,12 @@
 import random
 import reps { Counter }
-import ./exercises {
-  Exercise, Stall, any_lift, any_meters, any_tempo, anyone_standing, draw, each_lifter,
-  check_counted, go, perform,
-}
-import ./helpers { events_of, repetitions, slowings, tallies }
-import ./survey { Miss, check, misses }
+import ./helpers/checks { check_counted }
+import ./helpers/draws { any_lift, any_meters, any_tempo, draw }
+import ./helpers/events { repetitions, slowings, tallies }
+import ./helpers/exercises { Exercise, Stall, go, perform }
+import ./helpers/people { anyone_standing, each_lifter }
+import ./helpers/playing { events_of }
+import ./helpers/survey { Miss, check, misses }
 
 const bench_press = Exercise { out: 1.5, back: 1.0, pause: 0.6, meters: -0.38 }
 const overhead_press = Exercise { out: 1.0, back: 1.5, pause: 1.0, meters: 0.5 }

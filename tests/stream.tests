@@ -3,47 +3,11 @@ import random
 import reps { Counter, Event, Options, Sample }
 import ../simulation/hostile { hostile_stream }
 import ../simulation/wrist { Wrist }
-import ./helpers { events_of, repetitions, tallies }
+import ./helpers/checks { expect_orderly }
+import ./helpers/events { repetitions, tallies }
+import ./helpers/playing { events_of }
+import ./helpers/streams { any_options, any_recording }
 import ./plain/counter { PlainCounter }
-
-// Exercise, fidgeting, knocks and garbage, in any order and often with no pause between them.
-pub fn any_recording(seed: Int) -> Wrist {
-  var wrist = Wrist.anyone(seed), rng = random.stream(seed, 2)
-  wrist.rate = rng.between(10, 120)
-  for _ in 0..12 {
-    (count, seconds) = (rng.below(7), 0.3 + 1.7 * rng.float())
-    match rng.below(10) {
-      0 | 1 => wrist.curls(count, seconds, degrees: 300.0 * rng.float() - 150.0)
-      2 | 3 => wrist.squats(count, seconds, meters: rng.float() - 0.5)
-      4 => wrist.fidget(5.0 * seconds)
-      5 => wrist.move(seconds, 90.0 * rng.float(), rng.float() - 0.5)
-      6 => {
-        wrist.rest(6.0 * seconds)
-        wrist.knock(wrist.samples.size - wrist.rate, 20_000.0 * rng.float())
-      }
-      7 => for _ in 0..count {
-        (meters, forward) = (0.1 * rng.float(), 0.4 + 0.1 * rng.float())
-        wrist.move(seconds, meters: meters, forward: forward)
-        wrist.move(1.5, meters: -meters, forward: -forward)
-      }
-      8 => wrist.squats(count, 2.0 * seconds, meters: 0.5)
-      else => for _ in 0..wrist.rate * count {
-        bits = rng.next()
-        wrist.samples.push(Sample {
-          x: i16.wrap(bits),
-          y: i16.wrap(bits >> 16),
-          z: i16.wrap(bits >> 32),
-        })
-      }
-    }
-  }
-
-  wrist
-}
-
-pub fn any_options(seed: Int) -> Options {
-  Options { opening_repetitions: 3 + seed % 3, least_rest: [1s, 3s, 6s, 40s][seed / 3 % 4] }
-}
 
 test "any split gives the same events, and gives them by the same sample" (seed: u32) {
   expect_any_split_alike(any_recording(seed), seed)
@@ -77,39 +41,6 @@ test "repetitions never overlap, and each summary tells what was announced" (see
 
 fn expect_orderly_events(wrist: Wrist, options: Options) {
   expect_orderly(events_of(wrist, options), wrist, options)
-}
-
-pub fn expect_orderly(events: [Event], wrist: Wrist, options: Options) {
-  var set = 0, is_open = false, count = 0, partials = 0, counted_until = 0, up = 0s, down = 0s
-  for event in events {
-    expect is_open == (event is not :set_started(_) | :rest(_))
-    match event {
-      :set_started(start) => {
-        expect start.set == set + 1 and start.start >= counted_until
-        (set, is_open, count, partials, up, down) = (start.set, true, 0, 0, 0s, 0s)
-      }
-      :repetition(next) => {
-        expect (next.set, next.number) == (set, count + 1)
-        expect counted_until <= next.start <= next.turn <= next.end < wrist.samples.size
-        (count, counted_until, up, down) = (next.number, next.end, up + next.up, down + next.down)
-      }
-      :partial(partial) => {
-        expect partial.set == set
-        expect counted_until <= partial.start <= partial.end < wrist.samples.size
-        partials += 1
-      }
-      :slowing(slowing) => expect (slowing.set, slowing.repetition) == (set, count - 1)
-      :set_ended(summary) => {
-        expect (summary.set, summary.repetitions, summary.partials) == (set, count, partials)
-        expect (summary.up, summary.down) == (up, down)
-        expect count >= options.opening_repetitions
-        is_open = false
-      }
-      :rest(rest) => expect rest.after_set == set and counted_until <= rest.start <= rest.end
-    }
-  }
-
-  expect not is_open
 }
 
 test "a hostile stream can't crash the counter, or break those rules" {

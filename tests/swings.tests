@@ -1,8 +1,12 @@
 import random
 import ../simulation/wrist { Style, Wrist }
-import ./exercises { Exercise, anyone_standing, draw, check_counted, perform, standing }
-import ./helpers { events_of, partials, tallies }
-import ./survey { misses }
+import ./helpers/checks { check_counted }
+import ./helpers/draws { draw }
+import ./helpers/events { partials, tallies }
+import ./helpers/exercises { Exercise, perform }
+import ./helpers/people { anyone_standing, standing }
+import ./helpers/playing { events_of }
+import ./helpers/survey { misses }
 
 const jumping_jack = Exercise { out: 0.5, back: 0.5, degrees: 160.0 }
 

@@ -2,9 +2,12 @@
 import random
 import reps { Options }
 import ../simulation/wrist { Wrist }
-import ./exercises { Exercise, Kind, Performed, anyone_standing, draw, perform }
-import ./helpers { counts, events_of, repetitions, starts, tallies }
-import ./survey { check, misses }
+import ./helpers/draws { Kind, draw }
+import ./helpers/events { repetitions, starts, tallies }
+import ./helpers/exercises { Exercise, Performed, perform }
+import ./helpers/people { anyone_standing }
+import ./helpers/playing { counts, events_of }
+import ./helpers/survey { check, misses }
 
 test "raises of a straight arm are counted from the bottom" {
   var wrist = Wrist { ..anyone_standing(20, 10.0), arm_meters: 0.6 }

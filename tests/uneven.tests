@@ -2,11 +2,13 @@
 import random
 import reps { Direction, Event, Kind, Options }
 import ../simulation/wrist { Wrist }
-import ./exercises { Exercise, anyone_standing, draw, perform }
-import ./guided { Plan, Routine, any_routine, each_style, follow, only, rests, squat }
-import ./helpers { events_of, slowings, starts, tallies }
-import ./radio { Loss, any_unhurried, each_exercise, events_with }
-import ./survey { check, misses }
+import ./helpers/draws { draw }
+import ./helpers/events { rests, slowings, starts, tallies }
+import ./helpers/exercises { Exercise, each_exercise, perform, squat }
+import ./helpers/people { anyone_standing, each_style }
+import ./helpers/playing { Loss, Plan, events_of, events_with, follow, only }
+import ./helpers/routines { Routine, any_routine, any_unhurried }
+import ./helpers/survey { check, misses }
 
 test "a held or slower second or third counts, and the set is the right way up" {
   var (wrist, exercise) = each_exercise()

@@ -1,23 +1,6 @@
-import reps { Counter, Event, Options, Partial, Repetition, SetStart, SetSummary, Slowing }
-import ../simulation/wrist { Wrist }
-
-// Someone who has been standing still for three seconds.
-pub fn ready(seed: Int) -> Wrist {
-  var wrist = Wrist.anyone(seed)
-  wrist.rest(3.0)
-  wrist
-}
-
-pub fn events_of(wrist: Wrist, options: Options = Options {}) -> List<Event> {
-  var counter = Counter(wrist.rate, options)
-  events = counter.push(wrist.samples)
-  events + counter.finish()
-}
-
-// The number of repetitions in each set.
-pub fn counts(wrist: Wrist, options: Options = Options {}) -> List<Int> {
-  summaries(events_of(wrist, options)).map(set => set.repetitions)
-}
+// Picks out and compares the events that a counter returned.
+import reps { Event, Partial, Repetition, Rest, SetStart, SetSummary, Slowing }
+import ../../simulation/wrist { Wrist }
 
 pub fn starts(events: [Event]) -> List<SetStart> {
   events.filter_map(event => if event is :set_started(start) { start } else { none })
@@ -44,10 +27,33 @@ pub fn slowings(events: [Event]) -> List<Slowing> {
   events.filter_map(event => if event is :slowing(slowing) { slowing } else { none })
 }
 
+pub fn rests(events: [Event]) -> List<Rest> {
+  events.filter_map(event => if event is :rest(rest) { rest } else { none })
+}
+
+pub fn span_of(event: Event) -> (Int, Int)? {
+  match event {
+    :repetition(repetition) => (repetition.start, repetition.end)
+    :partial(partial) => (partial.start, partial.end)
+    :set_ended(set) => (set.start, set.end)
+    :set_started(_) | :slowing(_) | :rest(_) => none
+  }
+}
+
 pub fn is_near(found: Duration, expected: Duration, tolerance: Duration) -> Bool {
   expected - tolerance <= found <= expected + tolerance
 }
 
 pub fn time_of(position: Int, wrist: Wrist) -> Duration {
   Duration.from_ms(position * 1000 / wrist.rate)
+}
+
+// Whether both have the same repetitions, to within this many samples.
+pub fn are_timed_alike(some_events: [Event], others: [Event], samples: Int) -> Bool {
+  (found, wanted) = (repetitions(some_events), repetitions(others))
+  found.size == wanted.size and found.all(one => wanted.any(other => {
+    one.number == other.number
+      and (one.start - other.start).abs() <= samples
+      and (one.end - other.end).abs() <= samples
+  }))
 }

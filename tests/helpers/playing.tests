@@ -1,0 +1,117 @@
+// Plays a recording to a counter, with any cues and losses.
+import random
+import reps { Counter, Cue, Direction, Event, Kind, Options, Sample }
+import ../../simulation/wrist { Wrist }
+import ./events { summaries }
+
+// Each cue comes with its position, and they're in order.
+pub type Plan = List<(Int, Cue)>
+
+pub fn only(kind: Kind, first_move: Direction? = none) -> Cue {
+  :exercise(reps.Exercise { kind, first_move })
+}
+
+// So many samples of a recording are never given, from this position on.
+pub data Loss { at: Int, count: Int }
+
+pub fn Loss.end(self) -> Int { @at + @count }
+
+// One of the app's calls.
+pub type Call = push(List<Sample>) | lose(Int) | cue(Cue)
+
+// The losses are in order, and a cue may come in the middle of one.
+pub fn calls_for(wrist: Wrist, losses: [Loss], plan: Plan = []) -> List<Call> {
+  edges = losses.flat_map(loss => [loss.at, loss.end()]) + plan.map(((position, _)) => position)
+  var calls = List<Call>(), at = 0, cues = 0
+  for edge in edges.sorted() + [wrist.samples.size] {
+    is_lost = losses.any(loss => loss.at <= at < loss.end())
+    if edge > at {
+      calls.push(if is_lost { :lose(edge - at) } else { :push(wrist.samples[at..edge]) })
+    }
+
+    at = edge
+    while plan.get(cues) is some((position, cue)) and position == at {
+      calls.push(:cue(cue))
+      cues += 1
+    }
+  }
+
+  calls
+}
+
+// The same stream, in smaller batches and reports. Some of each are empty.
+pub fn split(calls: [Call], seed: Int) -> List<Call> {
+  var rng = random.stream(seed, 3), parts = List<Call>()
+  largest = [1, 7, 60, 3000][rng.below(4)]
+  for call in calls {
+    size = match call {
+      :push(samples) => samples.size
+      :lose(count) => count
+      :cue(_) => {
+        parts.push(call)
+        continue
+      }
+    }
+
+    var at = 0
+    while at < size {
+      count = min(size - at, rng.below(largest + 1))
+      parts.push(if call is :push(samples) { :push(samples[at..at + count]) } else { :lose(count) })
+      if rng.chance(0.05) {
+        parts.push(if rng.chance(0.5) { :lose(0) } else { :push([]) })
+      }
+
+      at += count
+    }
+  }
+
+  parts
+}
+
+pub fn make(call: Call, edit counter: Counter) -> List<Event> {
+  match call {
+    :push(samples) => counter.push(samples)
+    :lose(count) => counter.lose(count)
+    :cue(cue) => counter.cue(cue)
+  }
+}
+
+pub fn events_of(wrist: Wrist, options: Options = Options {}) -> List<Event> {
+  var counter = Counter(wrist.rate, options)
+  events = counter.push(wrist.samples)
+  events + counter.finish()
+}
+
+// The number of repetitions in each set.
+pub fn counts(wrist: Wrist, options: Options = Options {}) -> List<Int> {
+  summaries(events_of(wrist, options)).map(set => set.repetitions)
+}
+
+pub fn events_with(
+  wrist: Wrist,
+  losses: [Loss],
+  plan: Plan = [],
+  options: Options = Options {},
+) -> List<Event> {
+  var counter = Counter(wrist.rate, options)
+  events = calls_for(wrist, losses, plan).flat_map(call => make(call, edit counter))
+  events + counter.finish()
+}
+
+// All of a workout's events, and those that each cue returned.
+pub data Heard { events: List<Event>, at_cues: List<List<Event>> }
+
+pub fn follow(wrist: Wrist, plan: Plan, options: Options = Options {}) -> Heard {
+  var counter = Counter(wrist.rate, options), heard = Heard { events: [], at_cues: [] }, at = 0
+  for (position, cue) in plan {
+    heard.events.append(counter.push(wrist.samples[at..position]))
+    returned = counter.cue(cue)
+    heard.events.extend(returned)
+    heard.at_cues.push(returned)
+    at = position
+  }
+
+  heard.events.append(counter.push(wrist.samples[at..]))
+  heard.events.append(counter.finish())
+  heard
+}
