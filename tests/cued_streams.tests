@@ -5,7 +5,7 @@ import ../simulation/hostile { hostile_stream }
 import ../simulation/wrist { Wrist }
 import ./helpers/checks { expect_orderly }
 import ./helpers/events { repetitions, span_of }
-import ./helpers/playing { Plan, events_of, follow }
+import ./helpers/playing { Plan, events_of }
 import ./helpers/streams { all_cues, any_options, any_plan, any_recording }
 import ./plain/counter { PlainCounter }
 
@@ -20,7 +20,7 @@ test "so do any in a hostile stream" {
 
 fn expect_rules_kept(wrist: Wrist, seed: Int) {
   (plan, options) = (any_plan(wrist, seed), any_options(seed))
-  events = follow(wrist, plan, options).events
+  events = events_of(wrist, options, plan)
   expect events_in_any_batches(wrist, plan, seed) == events
   expect_orderly(events, wrist, options)
   for event in events {
@@ -87,5 +87,5 @@ fn without_last_partial(events: [Event]) -> List<Event> {
 
 test "a first cue to count anything changes nothing" (seed: u32) {
   wrist = any_recording(seed)
-  expect follow(wrist, [(0, :anything)]).events == events_of(wrist)
+  expect events_of(wrist, plan: [(0, :anything)]) == events_of(wrist)
 }

@@ -6,7 +6,7 @@ import ./helpers/draws { draw }
 import ./helpers/events { repetitions, rests, starts, summaries, tallies }
 import ./helpers/exercises { Exercise, curl, perform, squat }
 import ./helpers/people { each_style }
-import ./helpers/playing { events_of, follow, only }
+import ./helpers/playing { Plan, events_at_cues, events_of, only }
 import ./helpers/routines { Routine, any_routine }
 import ./helpers/survey { check, misses }
 
@@ -15,12 +15,13 @@ test "a cue ends a set at once, and the numbers and the rest carry on" {
   _ = perform(edit wrist, each(curl, squat), 12)
   wrist.rest(8.0)
 
-  heard = follow(wrist, [(1225, :anything)])
-  expect tallies(heard.events) == [(6, 0), (6, 0)]
-  expect summaries(heard.at_cues[0]).map(set => set.set) == [1]
-  [first, second] = summaries(heard.events) else panic("there are two")
+  plan: Plan = [(1225, :anything)]
+  events = events_of(wrist, plan: plan)
+  expect tallies(events) == [(6, 0), (6, 0)]
+  expect summaries(events_at_cues(wrist, plan)[0]).map(set => set.set) == [1]
+  [first, second] = summaries(events) else panic("there are two")
   expect second.set == 2
-  expect rests(heard.events).map(rest => (rest.start, rest.end)) == [(first.end, second.start)]
+  expect rests(events).map(rest => (rest.start, rest.end)) == [(first.end, second.start)]
 }
 
 test "a rest runs across a break, and over whatever was done in it" {
@@ -28,7 +29,7 @@ test "a rest runs across a break, and over whatever was done in it" {
   _ = perform(edit wrist, curl, 12)
   wrist.rest(8.0)
 
-  events = follow(wrist, [(875, :break), (1200, :break), (1575, :anything)]).events
+  events = events_of(wrist, plan: [(875, :break), (1200, :break), (1575, :anything)])
   expect tallies(events) == [(4, 0), (4, 0)]
   expect rests(events) is [rest] and 14.6s <= rest.duration <= 15.4s
 }
@@ -58,7 +59,7 @@ test "two repetitions before a cue and two after make no set" {
   var wrist = each_style()
   _ = perform(edit wrist, each(curl, squat), 4)
   wrist.rest(8.0)
-  expect follow(wrist, [(525, :anything)]).events == []
+  expect events_of(wrist, plan: [(525, :anything)]) == []
   expect tallies(events_of(wrist)) == [(4, 0)]
 }
 
@@ -67,7 +68,7 @@ test "a set that begins a quarter of a second after a break is counted whole" {
   _ = perform(edit wrist, each(curl, squat), 8)
   wrist.rest(8.0)
 
-  events = follow(wrist, [(0, :break), (187, :anything)]).events
+  events = events_of(wrist, plan: [(0, :break), (187, :anything)])
   expect tallies(events) == [(8, 0)]
   expect starts(events)[0].start >= 187
 }
@@ -93,7 +94,7 @@ fn try_just_after_a_cue(seed: Int) {
   _ = perform(edit wrist, routine.exercise, 5)
   wrist.rest(8.0)
 
-  events = follow(wrist, [(0, :break), (cued_at, :anything)]).events
+  events = events_of(wrist, plan: [(0, :break), (cued_at, :anything)])
   check(tallies(events) == [(5, 0)] or not is_counted_alone(routine, seed, 5), "the whole set")
 }
 
@@ -102,7 +103,7 @@ test "the rest of a movement that began before a cue isn't the start of the next
   _ = perform(edit wrist, each(curl, squat), 10)
   wrist.rest(8.0)
 
-  events = follow(wrist, [(each(745, 765, 790, 815), :anything)]).events
+  events = events_of(wrist, plan: [(each(745, 765, 790, 815), :anything)])
   expect tallies(events) == [(3, 0), (6, 0)]
   [first, second] = starts(events) else panic("there are two")
   expect second.first_move == first.first_move and (second.start - 900).abs() <= 15
@@ -128,7 +129,7 @@ fn try_a_cue_in_a_set(seed: Int) {
   cut = rng.below(5)
   earliest = performed[cut].start + (performed[cut].far - performed[cut].start) / 4
   cued_at = rng.between(earliest, performed[cut + 1].start - (wrist.rate + 3) / 4)
-  events = follow(wrist, [(cued_at, :anything)]).events
+  events = events_of(wrist, plan: [(cued_at, :anything)])
   is_right =
     tallies(events).last() == (9 - cut, 0) and tallies(events).all(((_, partials)) => partials == 0)
   check(is_right or not is_counted_alone(routine, seed, 10), "just the repetitions after the cue")
@@ -145,7 +146,7 @@ test "lowering the watch after a cue isn't the start of a set" {
   _ = perform(edit wrist, Exercise { ..curl, pause: each(0.0, 1.0) }, 6)
   wrist.rest(8.0)
 
-  events = follow(wrist, [(0, :break), (cued_at, :anything)]).events
+  events = events_of(wrist, plan: [(0, :break), (cued_at, :anything)])
   expect tallies(events) == [(6, 0)] and starts(events)[0].first_move is :up
 }
 
@@ -170,7 +171,7 @@ fn try_tapping_the_watch(seed: Int) {
   _ = perform(edit wrist, routine.exercise, 5)
   wrist.rest(8.0)
 
-  events = follow(wrist, [(0, :break), (cued_at, :anything)]).events
+  events = events_of(wrist, plan: [(0, :break), (cued_at, :anything)])
   check(tallies(events) == [(5, 0)] or not is_counted_alone(routine, seed, 5), "the whole set")
 }
 
@@ -191,6 +192,6 @@ fn try_getting_into_position(seed: Int) {
   _ = perform(edit wrist, routine.exercise, 5)
   wrist.rest(8.0)
 
-  events = follow(wrist, [(0, :break), (cued_at, :anything)]).events
+  events = events_of(wrist, plan: [(0, :break), (cued_at, :anything)])
   check(tallies(events) == [(5, 0)] or not is_counted_alone(routine, seed, 5), "the whole set")
 }

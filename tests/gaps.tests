@@ -6,7 +6,7 @@ import ./helpers/checks { check_carried_on }
 import ./helpers/draws { any_gait, draw }
 import ./helpers/events { partials, repetitions, slowings, tallies }
 import ./helpers/exercises { Exercise, each_exercise, each_set_of_ten, each_two_fives, go, perform }
-import ./helpers/playing { Loss, events_of, events_with, only }
+import ./helpers/playing { Loss, events_of, only }
 import ./helpers/routines { any_routine }
 import ./helpers/survey { check, misses }
 
@@ -14,7 +14,7 @@ test "a repetition that a loss falls in isn't a partial, or a sign of slowing" {
   set_time_limit(300s)
   (wrist, count) = (each_set_of_ten(), each(11, 30, 60, 100))
   for at in 880..1055 by 3 {
-    events = events_with(wrist, [Loss { at, count }, Loss { at: at + 175, count }])
+    events = events_of(wrist, losses: [Loss { at, count }, Loss { at: at + 175, count }])
     expect partials(events) == [] and slowings(events) == [] and repetitions(events).size <= 10
   }
 }
@@ -86,7 +86,7 @@ test "a loss in a rest doesn't join the sets on either side" {
   set_time_limit(300s)
   (wrist, count) = (each_two_fives(apart: 7.0), each(11, 50, 100))
   for at in 1025..=1415 - count by 5 {
-    expect tallies(events_with(wrist, [Loss { at, count }])) == [(5, 0), (5, 0)]
+    expect tallies(events_of(wrist, losses: [Loss { at, count }])) == [(5, 0), (5, 0)]
   }
 }
 
@@ -96,7 +96,7 @@ test "a shallow movement beside a loss is still a partial" {
   _ = perform(edit wrist, shallow(exercise), 1)
   _ = perform(edit wrist, exercise, 2)
   wrist.rest(2.0)
-  expect tallies(events_with(wrist, [Loss { at: each(860, 1035), count: 30 }])) == [(6, 1)]
+  expect tallies(events_of(wrist, losses: [Loss { at: each(860, 1035), count: 30 }])) == [(6, 1)]
 }
 
 fn shallow(exercise: Exercise) -> Exercise {
@@ -129,7 +129,8 @@ fn try_an_unfinished_movement(seed: Int) {
 
   wrist.rest(6.0)
   check(
-    repetitions(events_with(wrist, [loss])).size <= max(5, repetitions(events_of(wrist)).size),
+    repetitions(events_of(wrist, losses: [loss])).size
+      <= max(5, repetitions(events_of(wrist)).size),
     "no more repetitions",
   )
 }
@@ -146,7 +147,7 @@ fn try_a_still_wrist(seed: Int) {
   count = rng.between(1, [rate / 10, rate / 5, rate, 2 * rate][rng.below(4)])
   period = count + rng.between(1, [1, 3, rate / 2, 2 * rate][rng.below(4)])
   for index in 1..wrist.samples.size / period { losses.push(Loss { at: index * period, count }) }
-  check(events_with(wrist, losses) == [], "no events")
+  check(events_of(wrist, losses: losses) == [], "no events")
 }
 
 test "nor can any make a set of one movement and a jolt" {
@@ -161,7 +162,7 @@ fn try_one_movement(seed: Int) {
   _ = perform(edit wrist, routine.exercise, 1)
   wrist.rest(4.0)
   wrist.knock(wrist.samples.size - 3 * wrist.rate, 8000.0 * rng.float())
-  check(events_with(wrist, many_losses(wrist, edit rng)) == [], "no events")
+  check(events_of(wrist, losses: many_losses(wrist, edit rng)) == [], "no events")
 }
 
 test "nor of a walk, while an exercise is named" {
@@ -174,7 +175,7 @@ fn try_a_walk(seed: Int) {
   wrist.rest(3.0)
   wrist.walk(40.0, any_gait(edit rng))
   plan = [(0, only(Kind.all[seed % 3]))]
-  check(events_with(wrist, many_losses(wrist, edit rng), plan) == [], "no events")
+  check(events_of(wrist, plan: plan, losses: many_losses(wrist, edit rng)) == [], "no events")
 }
 
 // Up to two thirds of the samples are lost.

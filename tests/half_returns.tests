@@ -6,7 +6,7 @@ import ./helpers/draws { draw }
 import ./helpers/events { partials, repetitions, tallies }
 import ./helpers/exercises { Exercise, Performed, go, perform, squat }
 import ./helpers/people { anyone_standing, each_style }
-import ./helpers/playing { Plan, events_of, follow, only }
+import ./helpers/playing { Plan, events_of, only }
 import ./helpers/survey { Miss, check, misses }
 
 // It comes back by a share of the way, and goes out again, in these times.
@@ -34,7 +34,7 @@ test "each counts once, at the top, whether or not plain squats came first" {
     perform(edit wrist, squat, plain) + perform_dipping(edit wrist, squat, Dip {}, 8 - plain)
   wrist.rest(8.0)
 
-  events = follow(wrist, plan).events
+  events = events_of(wrist, plan: plan)
   expect tallies(events) is [(8, reported)] and reported <= 8 - plain
   for index, repetition in repetitions(events) {
     // A straight move's time leaves out its gentle ends, but the announcement waits for the top.
@@ -92,7 +92,7 @@ fn try_dipping(seed: Int, plain: Int) {
   performed = perform(edit wrist, lift, plain) + perform_dipping(edit wrist, lift, dip, 8 - plain)
   wrist.rest(8.0)
 
-  events = follow(wrist, if rng.chance(0.5) { [(0, only(:lift))] } else { [] }).events
+  events = events_of(wrist, plan: if rng.chance(0.5) { [(0, only(:lift))] } else { [] })
   [(8, partials)] = tallies(events) else fail Miss { expected: "one set of 8" }
   check(partials <= 8 - plain, "at most a partial for each dip")
   for index, repetition in repetitions(events) {

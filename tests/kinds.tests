@@ -7,14 +7,14 @@ import ./helpers/draws { any_gait, draw }
 import ./helpers/events { tallies }
 import ./helpers/exercises { Exercise, Stall, go, perform, scaled }
 import ./helpers/people { anyone_standing }
-import ./helpers/playing { events_of, follow, only }
+import ./helpers/playing { events_of, only }
 import ./helpers/routines { Routine, any_of, any_routine }
 import ./helpers/survey { check, misses }
 
 fn kind_of(seed: Int) -> Kind { Kind.all[seed % 3] }
 
 fn named_events(wrist: Wrist, kind: Kind, options: Options = Options {}) -> List<Event> {
-  follow(wrist, [(0, only(kind))], options).events
+  events_of(wrist, options, plan: [(0, only(kind))])
 }
 
 // If the recording gets this tally with no cue, it has to get it with its kind named.

@@ -4,7 +4,7 @@ import ../simulation/hostile { hostile_stream }
 import ../simulation/wrist { Wrist }
 import ./helpers/checks { expect_orderly }
 import ./helpers/events { repetitions, span_of }
-import ./helpers/playing { Call, Plan, calls_for, events_with, make, split }
+import ./helpers/playing { Call, Plan, calls_for, events_of, make, split }
 import ./helpers/streams { any_losses, any_options, any_plan, any_recording }
 import ./plain/counter { PlainCounter }
 
@@ -20,7 +20,7 @@ test "so do any in a hostile stream" {
 fn expect_rules_kept(wrist: Wrist, seed: Int) {
   plan: Plan = if seed % 2 == 0 { any_plan(wrist, seed) } else { [] }
   (losses, options) = (any_losses(wrist, seed), any_options(seed))
-  events = events_with(wrist, losses, plan, options)
+  events = events_of(wrist, options, plan, losses)
   expect events_as_in_plain(wrist, split(calls_for(wrist, losses, plan), seed), seed) == events
   expect_orderly(events, wrist, options)
   for event in events {

@@ -6,7 +6,7 @@ import ./helpers/draws { any_gait }
 import ./helpers/events { rests, starts, summaries, tallies }
 import ./helpers/exercises { Exercise, curl, perform, press, raise, row, squat }
 import ./helpers/people { anyone_standing, each_style }
-import ./helpers/playing { counts, events_of, follow, only }
+import ./helpers/playing { counts, events_at_cues, events_of, only }
 import ./helpers/survey { check, misses }
 
 // A curl, a squat or a row, and where it holds the forearm.
@@ -34,7 +34,7 @@ test "a set between two walks is the only one" {
   var wrist = each_style()
   kind = each(Kind.all)
   walk_and_exercise(edit wrist, kind, Gait {})
-  expect tallies(follow(wrist, [(0, only(kind))]).events) == [(8, 0)]
+  expect tallies(events_of(wrist, plan: [(0, only(kind))])) == [(8, 0)]
   expect counts(wrist).sum() > 40
 }
 
@@ -47,7 +47,7 @@ fn try_between_walks(seed: Int) {
   var rng = random.stream(seed, 5), wrist = anyone_standing(seed, 10.0)
   kind = Kind.all[seed % 3]
   walk_and_exercise(edit wrist, kind, any_gait(edit rng))
-  check(tallies(follow(wrist, [(0, only(kind))]).events) == [(8, 0)], "one set of 8")
+  check(tallies(events_of(wrist, plan: [(0, only(kind))])) == [(8, 0)], "one set of 8")
 }
 
 test "a cue parts curls from the raises that follow them" {
@@ -103,14 +103,14 @@ test "each cue picks its own kind out of a circuit" {
 
   wrist.rest(8.0)
   for index, kind in [Kind.turn, :level, :lift] {
-    events = follow(wrist, [(0, only(kind))]).events
+    events = events_of(wrist, plan: [(0, only(kind))])
     expect tallies(events) == [(8, 0)] and rests(events) == []
     (set, (start, end)) = (summaries(events)[0], spans[index])
     expect set.set == 1 and (set.start - start).abs() <= 15 and (set.end - end).abs() <= 15
   }
 
-  expect follow(wrist, [(0, :break)]).events == []
-  expect follow(wrist, [(0, :anything)]).events == events_of(wrist)
+  expect events_of(wrist, plan: [(0, :break)]) == []
+  expect events_of(wrist, plan: [(0, :anything)]) == events_of(wrist)
 }
 
 test "a walk doesn't keep a set of turns open" {
@@ -142,10 +142,11 @@ test "the last of two cues holds, and its first move overrides the option" {
     (:up, none, :up),
   )
   plan = [(0, Cue.break), (187, only(:turn, :up)), (187, only(:lift, cued))]
-  heard = follow(wrist, plan, Options { first_move: option })
-  expect heard.at_cues == [[], [], []]
-  expect tallies(heard.events) == [(8, 0)]
-  expect starts(heard.events) is [start] and start.start >= 187 and start.first_move == first_move
+  options = Options { first_move: option }
+  events = events_of(wrist, options, plan)
+  expect events_at_cues(wrist, plan, options) == [[], [], []]
+  expect tallies(events) == [(8, 0)]
+  expect starts(events) is [start] and start.start >= 187 and start.first_move == first_move
 }
 
 test "twelve sets of 8, with a walk before each, are twelve sets of 8" {
@@ -155,5 +156,5 @@ test "twelve sets of 8, with a walk before each, are twelve sets of 8" {
     walk_and_exercise(edit wrist, Kind.all[set % 3], Gait {})
   }
 
-  expect tallies(follow(wrist, plan).events) == List.filled(12, (8, 0))
+  expect tallies(events_of(wrist, plan: plan)) == List.filled(12, (8, 0))
 }

@@ -5,14 +5,14 @@ import ../simulation/wrist { Wrist }
 import ./helpers/checks { is_counted_alone }
 import ./helpers/events { rests, starts, summaries, tallies }
 import ./helpers/exercises { each_two_fives, perform }
-import ./helpers/playing { Loss, calls_for, events_of, events_with, make, only }
+import ./helpers/playing { Loss, calls_for, events_of, make, only }
 import ./helpers/routines { any_routine }
 import ./helpers/streams { any_options, any_plan, any_recording }
 import ./helpers/survey { check, misses }
 
 test "one sample over 2 seconds ends a set, and the report returns that" {
   wrist = each_two_fives(apart: 3.0)
-  events = events_with(wrist, [Loss { at: 1050, count: 101 }])
+  events = events_of(wrist, losses: [Loss { at: 1050, count: 101 }])
   expect tallies(events) == [(5, 0), (5, 0)]
   expect rests(events) is [rest] and 3.6s <= rest.duration <= 4.4s
 
@@ -29,7 +29,7 @@ test "reports with no sample between them are one loss" {
   ended = counter.lose(41)
   expect summaries(ended).map(set => set.set) == [1]
   expect before + ended + counter.push(wrist.samples[1151..]) + counter.finish()
-    == events_with(wrist, [Loss { at: 1050, count: 101 }])
+    == events_of(wrist, losses: [Loss { at: 1050, count: 101 }])
 }
 
 test "an outage counts in the rest, and in every later position" {
@@ -45,14 +45,16 @@ test "an outage counts in the rest, and in every later position" {
 test "the latest cue still holds after it" {
   (wrist, losses) = (each_two_fives(apart: 60.0), [Loss { at: 1100, count: 2500 }])
   is_curls = wrist.degrees == 10.0
-  uncued = events_with(wrist, losses)
-  expect events_with(wrist, losses, [(0, only(:turn))]) == if is_curls { uncued } else { [] }
-  expect events_with(wrist, losses, [(0, :break)]) == []
+  uncued = events_of(wrist, losses: losses)
+  expect events_of(wrist, plan: [(0, only(:turn))], losses: losses)
+    == if is_curls { uncued } else { [] }
+  expect events_of(wrist, plan: [(0, :break)], losses: losses) == []
 }
 
 test "so does one that came in the middle of it" {
   (wrist, losses) = (each_two_fives(apart: 60.0), [Loss { at: 1100, count: 2500 }])
-  expect tallies(events_with(wrist, losses, [(each(1100, 1160, 2000, 3600), :break)])) == [(5, 0)]
+  expect tallies(events_of(wrist, plan: [(each(1100, 1160, 2000, 3600), :break)], losses: losses))
+    == [(5, 0)]
 }
 
 test "the report returns what repeating the latest cue would have where it began" (seed: u32) {
@@ -89,7 +91,7 @@ fn try_a_set_after_an_outage(seed: Int) {
   _ = perform(edit wrist, routine.exercise, 5)
   wrist.rest(2.0)
 
-  later = summaries(events_with(wrist, [loss])).filter(set => set.start > at)
+  later = summaries(events_of(wrist, losses: [loss])).filter(set => set.start > at)
   is_whole = later is [set] and (set.repetitions, set.partials) == (5, 0)
   check(is_whole or not is_counted_alone(routine, seed, 5), "the whole set")
 }

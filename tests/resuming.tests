@@ -4,7 +4,7 @@ import reps { Event, Kind }
 import ./helpers/events { tallies }
 import ./helpers/exercises { Exercise, perform, row, squat }
 import ./helpers/people { each_style }
-import ./helpers/playing { Loss, Plan, events_with, only }
+import ./helpers/playing { Loss, Plan, events_of, only }
 import ./helpers/routines { any_of }
 import ./helpers/survey { Miss, check, misses }
 
@@ -17,7 +17,7 @@ fn each_lossy(kind: Kind, count: Int, loss: Loss) -> List<Event> {
     count,
   )
   wrist.rest(8.0)
-  events_with(wrist, [loss], each<Plan>([], [(0, only(kind))]))
+  events_of(wrist, plan: each<Plan>([], [(0, only(kind))]), losses: [loss])
 }
 
 test "a loss among rows costs only those that it falls in" {
@@ -61,7 +61,7 @@ fn try_resuming(seed: Int, is_early: Bool) {
   performed = perform(edit wrist, routine.exercise, 14)
   wrist.rest(8.0)
   plan: Plan = if seed / 2 % 2 == 1 { [(0, only(kind))] } else { [] }
-  if tallies(events_with(wrist, [], plan)) != [(14, 0)] { return }
+  if tallies(events_of(wrist, plan: plan)) != [(14, 0)] { return }
 
   (count, opened) =
     (rng.between(wrist.rate / 5 + 1, 2 * wrist.rate), performed[3].start + wrist.rate)
@@ -71,7 +71,7 @@ fn try_resuming(seed: Int, is_early: Bool) {
     rng.between(opened, performed[8].end)
   }
 
-  [(counted, partials)] = tallies(events_with(wrist, [Loss { at, count }], plan))
+  [(counted, partials)] = tallies(events_of(wrist, plan: plan, losses: [Loss { at, count }]))
     else fail Miss { expected: "one set" }
   (touched, slack) = (
     performed.count(each => at < each.end and at + count > each.start),

@@ -6,7 +6,7 @@ import ./helpers/draws { draw }
 import ./helpers/events { starts, tallies }
 import ./helpers/exercises { Exercise, perform, row }
 import ./helpers/people { each_style }
-import ./helpers/playing { Plan, follow, only }
+import ./helpers/playing { Plan, events_of, only }
 import ./helpers/routines { Routine, any_of }
 import ./helpers/survey { check, misses }
 
@@ -18,7 +18,7 @@ test "a shift between two rows costs nothing" {
   _ = perform(edit wrist, row, 8)
   wrist.rest(8.0)
 
-  expect tallies(follow(wrist, each<Plan>([], [(0, only(:level))])).events) == [(12, 0)]
+  expect tallies(events_of(wrist, plan: each<Plan>([], [(0, only(:level))]))) == [(12, 0)]
 }
 
 test "nor does one just before them" {
@@ -29,7 +29,7 @@ test "nor does one just before them" {
   _ = perform(edit wrist, Exercise { ..row, back, pause: 0.3 }, 8)
   wrist.rest(8.0)
 
-  events = follow(wrist, each<Plan>([], [(0, only(:level))])).events
+  events = events_of(wrist, plan: each<Plan>([], [(0, only(:level))]))
   expect tallies(events) == [(8, 0)]
   expect starts(events) is [begun] and begun.first_move is :up and (begun.start - 300).abs() <= 15
 }
@@ -44,7 +44,7 @@ test "two shifts in one set cost nothing" {
   }
 
   wrist.rest(8.0)
-  expect tallies(follow(wrist, []).events) == [(12, 0)]
+  expect tallies(events_of(wrist)) == [(12, 0)]
 }
 
 test "a shift just before a cue isn't the start of the next set" {
@@ -55,7 +55,7 @@ test "a shift just before a cue isn't the start of the next set" {
   _ = perform(edit wrist, row, 6)
   wrist.rest(8.0)
 
-  events = follow(wrist, [(0, only(:level)), (1025, only(:level))]).events
+  events = events_of(wrist, plan: [(0, only(:level)), (1025, only(:level))])
   expect tallies(events) == [(4, 0), (6, 0)]
   expect (starts(events)[1].start - 1050).abs() <= 15
 }
@@ -86,8 +86,8 @@ fn try_shifting(seed: Int, kind: Kind) {
   degrees = draw(edit rng, 1.0, 20.0) * if rng.chance(0.5) { 1.0 } else { -1.0 }
   seconds = draw(edit rng, 0.5, 1.5)
   plan: Plan = if seed % 2 == 1 { [(0, only(kind))] } else { [] }
-  shifted = follow(shifting(routine, seed, before, seconds, degrees), plan).events
-  steady = follow(shifting(routine, seed, before, seconds, 0.0), plan).events
+  shifted = events_of(shifting(routine, seed, before, seconds, degrees), plan: plan)
+  steady = events_of(shifting(routine, seed, before, seconds, 0.0), plan: plan)
 
   if tallies(steady) != [(before + 6, 0)] { return }
   check(tallies(shifted) == tallies(steady), "every repetition and no partial")

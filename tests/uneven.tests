@@ -6,7 +6,7 @@ import ./helpers/draws { draw }
 import ./helpers/events { rests, slowings, starts, tallies }
 import ./helpers/exercises { Exercise, each_exercise, perform, squat }
 import ./helpers/people { anyone_standing, each_style }
-import ./helpers/playing { Loss, Plan, events_of, events_with, follow, only }
+import ./helpers/playing { Loss, Plan, events_of, only }
 import ./helpers/routines { Routine, any_routine, any_unhurried }
 import ./helpers/survey { check, misses }
 
@@ -39,7 +39,11 @@ test "but a held repetition doesn't make four into five" {
 test "a fifth of a second that's lost in a held second repetition costs nothing" {
   var (wrist, exercise) = each_exercise()
   perform_unevenly(edit wrist, exercise, Exercise { ..exercise, hold: 1.5 }, at: 1, count: 8)
-  expect_whole_set(events_with(wrist, [Loss { at: 470, count: 10 }]), 8, first_move_of(exercise))
+  expect_whole_set(
+    events_of(wrist, losses: [Loss { at: 470, count: 10 }]),
+    8,
+    first_move_of(exercise),
+  )
 }
 
 test "the set after a long loss may have its second held" {
@@ -48,7 +52,7 @@ test "the set after a long loss may have its second held" {
   wrist.rest(8.0)
   perform_unevenly(edit wrist, exercise, Exercise { ..exercise, hold: 1.5 }, at: 1, count: 6)
 
-  events = events_with(wrist, [Loss { at: 950, count: 200 }])
+  events = events_of(wrist, losses: [Loss { at: 950, count: 200 }])
   expect tallies(events) == [(4, 0), (6, 0)]
   expect rests(events) is [rest]
     and (rest.start - 850).abs() <= 15
@@ -109,7 +113,7 @@ fn try_unevenly(routine: Routine, seed: Int, edit rng: random.Rng) {
   perform_unevenly(edit uneven, usual, odd, at, count)
 
   plan: Plan = if rng.chance(0.3) { [(0, only(Kind.all[seed % 3]))] } else { [] }
-  (wanted, found) = (follow(steady, plan).events, follow(uneven, plan).events)
+  (wanted, found) = (events_of(steady, plan: plan), events_of(uneven, plan: plan))
   if tallies(wanted) != [(count, 0)] or slowings(wanted) != [] { return }
   check(tallies(found) == [(count, 0)], "every repetition and no partial")
   check(slowings(found) == [], "no slowing")

@@ -3,7 +3,7 @@ import reps { Counter, Event, Options }
 import ../../simulation/wrist { Wrist }
 import ./events { repetitions, starts, tallies }
 import ./exercises { Performed, perform }
-import ./playing { Loss, events_of, events_with }
+import ./playing { Loss, events_of }
 import ./routines { Routine }
 import ./survey { check }
 
@@ -45,7 +45,7 @@ pub fn check_carried_on(
   losses: [Loss],
   options: Options = Options {},
 ) {
-  (events, whole) = (events_with(wrist, losses, options: options), events_of(wrist, options))
+  (events, whole) = (events_of(wrist, options, losses: losses), events_of(wrist, options))
   if tallies(whole) != [(performed.size, 0)] { return }
   check(tallies(events) is [(count, 0)] and count <= performed.size, "one set and no partial")
   check(starts(events)[0].first_move == starts(whole)[0].first_move, "the right way up")

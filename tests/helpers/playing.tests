@@ -1,6 +1,6 @@
 // Plays a recording to a counter, with any cues and losses.
 import random
-import reps { Counter, Cue, Direction, Event, Kind, Options, Sample }
+import reps { Counter, Cue, Direction, Event, Kind, Options, Sample, SampleRate }
 import ../../simulation/wrist { Wrist }
 import ./events { summaries }
 
@@ -76,42 +76,40 @@ pub fn make(call: Call, edit counter: Counter) -> List<Event> {
   }
 }
 
-pub fn events_of(wrist: Wrist, options: Options = Options {}) -> List<Event> {
-  var counter = Counter(wrist.rate, options)
-  events = counter.push(wrist.samples)
-  events + counter.finish()
+// What each call returns from a new counter, and then what `finish` does.
+fn answers_to(calls: [Call], rate: SampleRate, options: Options) -> List<List<Event>> {
+  var counter = Counter(rate, options)
+  answers = calls.map(call => make(call, edit counter))
+  answers + [counter.finish()]
+}
+
+// All of a recording's events, with these cues and losses.
+pub fn events_of(
+  wrist: Wrist,
+  options: Options = Options {},
+  plan: Plan = [],
+  losses: [Loss] = [],
+) -> List<Event> {
+  answers_to(calls_for(wrist, losses, plan), wrist.rate, options).flat_map(events => events)
+}
+
+// Just those that each cue returns.
+pub fn events_at_cues(
+  wrist: Wrist,
+  plan: Plan,
+  options: Options = Options {},
+) -> List<List<Event>> {
+  calls = calls_for(wrist, [], plan)
+  answers = answers_to(calls, wrist.rate, options)
+  var at_cues = List<List<Event>>()
+  for index, call in calls {
+    if call is :cue(_) { at_cues.push(answers[index]) }
+  }
+
+  at_cues
 }
 
 // The number of repetitions in each set.
 pub fn counts(wrist: Wrist, options: Options = Options {}) -> List<Int> {
   summaries(events_of(wrist, options)).map(set => set.repetitions)
-}
-
-pub fn events_with(
-  wrist: Wrist,
-  losses: [Loss],
-  plan: Plan = [],
-  options: Options = Options {},
-) -> List<Event> {
-  var counter = Counter(wrist.rate, options)
-  events = calls_for(wrist, losses, plan).flat_map(call => make(call, edit counter))
-  events + counter.finish()
-}
-
-// All of a workout's events, and those that each cue returned.
-pub data Heard { events: List<Event>, at_cues: List<List<Event>> }
-
-pub fn follow(wrist: Wrist, plan: Plan, options: Options = Options {}) -> Heard {
-  var counter = Counter(wrist.rate, options), heard = Heard { events: [], at_cues: [] }, at = 0
-  for (position, cue) in plan {
-    heard.events.append(counter.push(wrist.samples[at..position]))
-    returned = counter.cue(cue)
-    heard.events.extend(returned)
-    heard.at_cues.push(returned)
-    at = position
-  }
-
-  heard.events.append(counter.push(wrist.samples[at..]))
-  heard.events.append(counter.finish())
-  heard
 }
