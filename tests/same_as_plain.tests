@@ -1,34 +1,48 @@
 // The package has to give just what the plain version in plain/ does, and from the same call.
 import random
-import reps { Counter, Options, Sample }
+import reps { Options, Sample }
 import ../signal/filter { Axis, Filter, Finding }
 import ../signal/frames { Framer }
 import ../simulation/gym { workout }
 import ../simulation/hostile { hostile_stream }
 import ../simulation/wrist { Wrist }
+import ./helpers/checks { events_as_in_plain }
+import ./helpers/playing { in_batches }
 import ./helpers/streams { any_options, any_recording }
-import ./plain/counter { PlainCounter }
 import ./plain/filter as plain_filter
 import ./plain/frames as plain_frames
 
 test "a workout gives the plain version's events, by the second or by the sample" {
   (seed, rate) = each((0, 50), (1, 100), (2, 50), (3, 100))
   wrist = workout(seed, rate, sets: 3)
-  expect_same_events(wrist, Options {}, () => if seed < 2 { rate } else { 1 })
+  _ = events_as_in_plain(
+    in_batches(wrist, () => if seed < 2 { rate } else { 1 }),
+    wrist.rate,
+    Options {},
+  )
   expect_same_findings(wrist)
 }
 
 test "any recording gives the plain version's events, in any batches" (seed: u32) {
   var rng = random.stream(seed, 3)
   largest = [1, 7, 60, 3000][rng.below(4)]
-  expect_same_events(any_recording(seed), any_options(seed), () => rng.below(largest + 1))
+  wrist = any_recording(seed)
+  _ = events_as_in_plain(
+    in_batches(wrist, () => rng.below(largest + 1)),
+    wrist.rate,
+    any_options(seed),
+  )
 }
 
 test "so does a hostile stream, and it has the same turns and moves" (seed: u32) {
   var rng = random.stream(seed, 3)
   largest = [1, 7, 60, 3000][rng.below(4)]
   wrist = hostile_stream(seed)
-  expect_same_events(wrist, any_options(seed), () => rng.below(largest + 1))
+  _ = events_as_in_plain(
+    in_batches(wrist, () => rng.below(largest + 1)),
+    wrist.rate,
+    any_options(seed),
+  )
   expect_same_findings(wrist)
 }
 
@@ -43,7 +57,11 @@ test "a set at any rate, and from a sensor with any gain, is as in the plain ver
   wrist.samples.truncate(wrist.samples_in(20.0 + 70.0 * rng.float()))
   percent = [30, 100, 100, 400, 3000][rng.below(5)]
   wrist.samples = wrist.samples.map(sample => amplified(sample, percent))
-  expect_same_events(wrist, any_options(seed), () => rng.below(2 * wrist.rate))
+  _ = events_as_in_plain(
+    in_batches(wrist, () => rng.below(2 * wrist.rate)),
+    wrist.rate,
+    any_options(seed),
+  )
   expect_same_findings(wrist)
 }
 
@@ -60,18 +78,6 @@ fn amplified(sample: Sample, percent: Int) -> Sample {
   parts =
     [sample.x, sample.y, sample.z].map(part => i16((part * percent / 100).clamp(-32_768, 32_767)))
   Sample { x: parts[0], y: parts[1], z: parts[2] }
-}
-
-fn expect_same_events(wrist: Wrist, options: Options, batch_size: fn() -> Size) {
-  var counter = Counter(wrist.rate, options), plain = PlainCounter(wrist.rate, options)
-  var at: Size = 0
-  while at < wrist.samples.size {
-    batch = wrist.samples[at..].first_items(batch_size())
-    expect counter.push(batch) == plain.push(batch)
-    at += batch.size
-  }
-
-  expect counter.finish() == plain.finish()
 }
 
 fn expect_same_findings(wrist: Wrist) { expect findings_of(wrist) == plain_findings_of(wrist) }

@@ -1,10 +1,12 @@
 // Compares what was announced with what was done, and with the rules for any stream.
-import reps { Counter, Event, Options }
+import reps { Counter, Event, Options, SampleRate }
 import ../../simulation/wrist { Wrist }
-import ./events { repetitions, starts, tallies }
+import ../plain/counter { PlainCounter }
+import ./events { repetitions, span_of, starts, tallies }
 import ./exercises { Performed, perform }
-import ./playing { Loss, events_of }
+import ./playing { Call, Loss, Plan, calls_for, events_of, make, split }
 import ./routines { Routine }
+import ./streams { any_options }
 import ./survey { check }
 
 // There's one set, with every repetition and no partial. Each covers its own way out and back, and
@@ -94,4 +96,38 @@ pub fn expect_orderly(events: [Event], wrist: Wrist, options: Options) {
   }
 
   expect not is_open
+}
+
+// Every call has to return just what the plain version's does. Returns all of their events.
+pub fn events_as_in_plain(calls: [Call], rate: SampleRate, options: Options) -> List<Event> {
+  var counter = Counter(rate, options), plain = PlainCounter(rate, options), events = List<Event>()
+  for call in calls {
+    returned = make(call, edit counter)
+    expect returned == match call {
+      :push(samples) => plain.push(samples)
+      :lose(count) => plain.lose(count)
+      :cue(cue) => plain.cue(cue)
+    }
+
+    events.append(returned)
+  }
+
+  expect counter.repetitions == repetitions(events).size
+  last = counter.finish()
+  expect last == plain.finish()
+  events + last
+}
+
+// The rules that hold for any stream. The seed picks its options, and a way to split it.
+pub fn expect_rules_kept(wrist: Wrist, seed: Int, plan: Plan, losses: [Loss] = []) {
+  options = any_options(seed)
+  events = events_of(wrist, options, plan, losses)
+  calls = split(calls_for(wrist, losses, plan), seed)
+  expect events_as_in_plain(calls, wrist.rate, options) == events
+  expect_orderly(events, wrist, options)
+  for event in events {
+    (start, end) = span_of(event) else continue
+    expect not plan.any(((position, _)) => start < position < end)
+    expect plan.last_where(((position, _)) => position <= start) is not some((_, :break))
+  }
 }

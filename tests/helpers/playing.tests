@@ -39,6 +39,18 @@ pub fn calls_for(wrist: Wrist, losses: [Loss], plan: Plan = []) -> List<Call> {
   calls
 }
 
+// A whole recording, in batches of these sizes.
+pub fn in_batches(wrist: Wrist, batch_size: fn() -> Size) -> List<Call> {
+  var calls = List<Call>(), at: Size = 0
+  while at < wrist.samples.size {
+    batch = wrist.samples[at..].first_items(batch_size())
+    calls.push(:push(batch))
+    at += batch.size
+  }
+
+  calls
+}
+
 // The same stream, in smaller batches and reports. Some of each are empty.
 pub fn split(calls: [Call], seed: Int) -> List<Call> {
   var rng = random.stream(seed, 3), parts = List<Call>()
