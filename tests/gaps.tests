@@ -5,7 +5,7 @@ import ../simulation/wrist { Wrist }
 import ./helpers/checks { check_carried_on }
 import ./helpers/draws { any_gait, draw }
 import ./helpers/events { partials, repetitions, slowings, tallies }
-import ./helpers/exercises { Exercise, each_exercise, each_set_of_ten, each_two_fives, go, perform }
+import ./helpers/exercises { each_exercise, each_set_of_ten, each_two_fives, go, perform, scaled }
 import ./helpers/playing { Loss, events_of, only }
 import ./helpers/routines { any_routine }
 import ./helpers/survey { check, misses }
@@ -93,15 +93,10 @@ test "a loss in a rest doesn't join the sets on either side" {
 test "a shallow movement beside a loss is still a partial" {
   var (wrist, exercise) = each_exercise()
   _ = perform(edit wrist, exercise, 4)
-  _ = perform(edit wrist, shallow(exercise), 1)
+  _ = perform(edit wrist, scaled(exercise, 0.4), 1)
   _ = perform(edit wrist, exercise, 2)
   wrist.rest(2.0)
   expect tallies(events_of(wrist, losses: [Loss { at: each(860, 1035), count: 30 }])) == [(6, 1)]
-}
-
-fn shallow(exercise: Exercise) -> Exercise {
-  Exercise { degrees, meters, forward, .. } = exercise
-  Exercise { ..exercise, degrees: 0.4 * degrees, meters: 0.4 * meters, forward: 0.4 * forward }
 }
 
 test "a loss doesn't complete a movement that was shallow, or stayed out" {
@@ -119,7 +114,7 @@ fn try_an_unfinished_movement(seed: Int) {
   if stays_out {
     go(edit wrist, exercise, 1.0, exercise.out)
   } else {
-    _ = perform(edit wrist, shallow(exercise), 1)
+    _ = perform(edit wrist, scaled(exercise, 0.4), 1)
   }
 
   loss = Loss {

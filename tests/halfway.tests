@@ -36,7 +36,7 @@ test "turning around halfway and going out again adds no repetition" {
 }
 
 // Someone with any sensor, and a curl or a swing that they do upward from a hanging arm.
-fn any_turn(seed: Int, edit rng: random.Rng, quickest: F64) -> (Wrist, Exercise) {
+fn any_turn_from_hanging(seed: Int, edit rng: random.Rng, quickest: F64) -> (Wrist, Exercise) {
   arm_meters = if rng.chance(0.5) { 0.28 } else { draw(edit rng, 0.5, 0.6) }
   wrist = Wrist { ..anyone_standing(seed, draw(edit rng, 0.0, 15.0)), arm_meters }
   (seconds, pause) = (draw(edit rng, quickest, 1.5), draw(edit rng, 0.0, 1.0))
@@ -52,7 +52,7 @@ test "a turn that stays halfway back doesn't count, even to open a set" {
 fn try_staying_halfway(seed: Int) {
   opens = seed % 2 == 1
   var rng = random.stream(seed, 5)
-  (resting, turn) = any_turn(seed, edit rng, quickest: 0.5)
+  (resting, turn) = any_turn_from_hanging(seed, edit rng, quickest: 0.5)
   var wrist = resting
   whole = if opens { 2 } else { 5 }
   _ = perform(edit wrist, turn, whole)
@@ -69,7 +69,7 @@ test "dips from the top of a turn add nothing, when halves take a second or more
 
 fn try_dips(seed: Int) {
   var rng = random.stream(seed, 5)
-  (resting, turn) = any_turn(seed, edit rng, quickest: 1.0)
+  (resting, turn) = any_turn_from_hanging(seed, edit rng, quickest: 1.0)
   var wrist = resting
   _ = perform(edit wrist, turn, 5)
   go(edit wrist, turn, 1.0, turn.out)

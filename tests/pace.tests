@@ -1,6 +1,6 @@
 import reps { Options, Slowing }
 import ./helpers/events { repetitions, slowings, tallies }
-import ./helpers/exercises { Exercise, each_exercise, perform }
+import ./helpers/exercises { each_exercise, perform, slower }
 import ./helpers/people { ready }
 import ./helpers/playing { counts, events_of }
 
@@ -22,9 +22,8 @@ test "slowing is noted once, where it began, and the slow repetitions count" (
 
 test "halves that take half as long again are slow by 30 percent, and not by 70" {
   var (wrist, exercise) = each_exercise()
-  slow = Exercise { ..exercise, out: 1.5 * exercise.out, back: 1.5 * exercise.back }
   _ = perform(edit wrist, exercise, 4)
-  _ = perform(edit wrist, slow, 4)
+  _ = perform(edit wrist, slower(exercise, 1.5), 4)
   wrist.rest(8.0)
 
   expect tallies(events_of(wrist)) == [(8, 0)]

@@ -1,6 +1,6 @@
 import random
 import ./helpers/checks { check_counted }
-import ./helpers/draws { any_lift, draw }
+import ./helpers/draws { any_upright_lift, draw }
 import ./helpers/events { tallies }
 import ./helpers/exercises { Exercise, perform }
 import ./helpers/people { anyone_standing, each_lifter }
@@ -36,7 +36,7 @@ test "moving into or out of position by up to 10 cm changes no lift's count" {
 fn try_moving_into_position(seed: Int) {
   (is_before, is_after) = (seed % 2 == 1, seed / 2 % 2 == 1)
   var rng = random.stream(seed, 5), wrist = anyone_standing(seed, 150.0)
-  upright = any_lift(edit rng)
+  upright = any_upright_lift(edit rng)
   lean = draw(edit rng, 0.0, 50.0) * upright.meters
   rack = draw(edit rng, 0.05, 0.1) * -upright.meters.sign()
   if is_before {

@@ -1,7 +1,7 @@
 import random
 import reps { Counter }
 import ./helpers/checks { check_counted }
-import ./helpers/draws { any_lift, any_meters, any_tempo, draw }
+import ./helpers/draws { any_meters, any_tempo, any_upright_lift, draw }
 import ./helpers/events { repetitions, slowings, tallies }
 import ./helpers/exercises { Exercise, Stall, go, perform }
 import ./helpers/people { anyone_standing, each_lifter }
@@ -104,7 +104,7 @@ test "a stall belongs to its half's time, and the repetition waits for its end" 
 
 fn try_timing_a_stall(seed: Int) {
   var rng = random.stream(seed, 5), wrist = anyone_standing(seed, 10.0)
-  fresh = any_lift(edit rng)
+  fresh = any_upright_lift(edit rng)
   tired = with_any_stall(fresh, edit rng)
   performed = perform(edit wrist, fresh, 5) + perform(edit wrist, tired, 1)
   wrist.rest(8.0)
@@ -139,7 +139,7 @@ test "a lift that stalls up to halfway and sinks again doesn't count" {
 fn try_sinking_again(seed: Int) {
   is_back = seed % 2 == 1
   var rng = random.stream(seed, 5), wrist = anyone_standing(seed, 10.0)
-  lift = any_lift(edit rng)
+  lift = any_upright_lift(edit rng)
   _ = perform(edit wrist, lift, 5)
   if is_back { go(edit wrist, lift, 1.0, lift.out) }
 
@@ -169,7 +169,7 @@ test "gentler parts add no set and no repetition" {
 fn try_gentler_parts(seed: Int) {
   is_back = seed % 2 == 1
   var rng = random.stream(seed, 5), wrist = anyone_standing(seed, 10.0)
-  fresh = any_lift(edit rng)
+  fresh = any_upright_lift(edit rng)
   (start, finish) = (draw(edit rng, 0.8, 3.0), draw(edit rng, 0.8, 3.0))
   stall = Stall { share: draw(edit rng, 0.1, 0.9), seconds: draw(edit rng, 0.0, 1.0), finish }
   tired = if is_back {

@@ -2,7 +2,7 @@
 import random
 import reps { Options }
 import ../simulation/wrist { Wrist }
-import ./helpers/draws { Kind, draw }
+import ./helpers/draws { OrdinaryTurn, draw }
 import ./helpers/events { repetitions, starts, tallies }
 import ./helpers/exercises { Exercise, Performed, perform }
 import ./helpers/people { anyone_standing }
@@ -25,11 +25,11 @@ test "steady turns are all counted from where they rest, whichever way the watch
 }
 
 fn try_steady_turns(seed: Int) {
-  kind = Kind.all[seed % Kind.all.size]
+  turn = OrdinaryTurn.all[seed % OrdinaryTurn.all.size]
   var rng = random.stream(seed, 5)
-  var wrist = Wrist { ..anyone_standing(seed, kind.posture), arm_meters: kind.arm_meters }
+  var wrist = Wrist { ..anyone_standing(seed, turn.posture), arm_meters: turn.arm_meters }
   (out, back) = (draw(edit rng, 0.9, 1.5), draw(edit rng, 0.9, 1.5))
-  (degrees, pause) = (draw(edit rng, kind.least, kind.most), max(0.0, draw(edit rng, -1.0, 1.0)))
+  (degrees, pause) = (draw(edit rng, turn.least, turn.most), max(0.0, draw(edit rng, -1.0, 1.0)))
   performed = perform(edit wrist, Exercise { out, back, pause, degrees }, rng.between(3, 8))
   wrist.rest(8.0)
 
@@ -57,10 +57,10 @@ test "only a pause that's longer than the least rest ends a set of turns, at any
 
 // The gentle ends of a slow turn go unseen, so a pause seems longer than it is.
 fn try_a_pause(seed: Int) {
-  kind = Kind.all[seed % Kind.all.size]
+  turn = OrdinaryTurn.all[seed % OrdinaryTurn.all.size]
   var rng = random.stream(seed, 5)
-  var wrist = Wrist { ..anyone_standing(seed, kind.posture), arm_meters: kind.arm_meters }
-  (seconds, degrees) = (draw(edit rng, 1.2, 2.5), draw(edit rng, kind.least, kind.most))
+  var wrist = Wrist { ..anyone_standing(seed, turn.posture), arm_meters: turn.arm_meters }
+  (seconds, degrees) = (draw(edit rng, 1.2, 2.5), draw(edit rng, turn.least, turn.most))
   (least_rest, is_longer) = ([4s, 6s][rng.below(2)], rng.chance(0.5))
   for _ in 0..2 {
     _ = perform(edit wrist, Exercise { out: seconds, back: seconds, degrees }, 3)

@@ -4,7 +4,7 @@ import reps { Direction, Event, Kind, Options }
 import ../simulation/wrist { Wrist }
 import ./helpers/draws { draw }
 import ./helpers/events { rests, slowings, starts, tallies }
-import ./helpers/exercises { Exercise, each_exercise, perform, squat }
+import ./helpers/exercises { Exercise, each_exercise, perform, slower, squat }
 import ./helpers/people { anyone_standing, each_style }
 import ./helpers/playing { Loss, Plan, events_of, only }
 import ./helpers/routines { Routine, any_routine, any_unhurried }
@@ -144,10 +144,6 @@ fn try_leaning_squats(seed: Int) {
   events = events_of(wrist)
   check(tallies(events) == [(6, 0)], "every repetition and no partial")
   check(starts(events)[0].first_move is :down, "the right way up")
-}
-
-fn slower(exercise: Exercise, times: F64) -> Exercise {
-  Exercise { ..exercise, out: times * exercise.out, back: times * exercise.back }
 }
 
 // The repetition at index `at` is the odd one.

@@ -31,26 +31,27 @@ pub fn any_meters(edit rng: random.Rng) -> F64 {
   if rng.chance(0.5) { meters } else { -meters }
 }
 
-// A squat or a press, at an ordinary tempo.
-pub fn any_lift(edit rng: random.Rng) -> Exercise {
+// A squat or a press that doesn't lean, at an ordinary tempo.
+pub fn any_upright_lift(edit rng: random.Rng) -> Exercise {
   (out, back) = (draw(edit rng, 0.8, 1.6), draw(edit rng, 0.8, 1.6))
   meters = draw(edit rng, 0.35, 0.7) * if rng.chance(0.5) { 1.0 } else { -1.0 }
   Exercise { out, back, pause: draw(edit rng, 0.0, 1.5), meters }
 }
 
-// Where each holds the arm at first, how long that arm is, and the least and most that it turns.
-pub table Kind | posture: F64 | arm_meters: F64 | least: F64 | most: F64 {
-  curl         | 10.0         | 0.28            | 90.0       | 140.0
-  raise        | 5.0          | 0.6             | 70.0       | 100.0
-  pushdown     | 100.0        | 0.28            | -70.0      | -100.0
-  extension    | 180.0        | 0.28            | -80.0      | -120.0
+// The commonest turns. It has where each holds the arm at first, how long that arm is, and the
+// least and most that it turns.
+pub table OrdinaryTurn | posture: F64 | arm_meters: F64 | least: F64 | most: F64 {
+  curl                 | 10.0         | 0.28            | 90.0       | 140.0
+  raise                | 5.0          | 0.6             | 70.0       | 100.0
+  pushdown             | 100.0        | 0.28            | -70.0      | -100.0
+  extension            | 180.0        | 0.28            | -80.0      | -120.0
 }
 
-// Anyone, ready for any kind of turn of 80 degrees or more, and how far that goes.
+// Anyone, ready for an ordinary turn of 80 degrees or more, and how far that goes.
 pub fn any_wide_turn(seed: Int, edit rng: random.Rng) -> (Wrist, F64) {
-  kind = Kind.all[rng.below(Kind.all.size)]
-  degrees = kind.most.sign() * draw(edit rng, max(80.0, kind.least.abs()), kind.most.abs())
-  (Wrist { ..anyone_standing(seed, kind.posture), arm_meters: kind.arm_meters }, degrees)
+  turn = OrdinaryTurn.all[rng.below(OrdinaryTurn.all.size)]
+  degrees = turn.most.sign() * draw(edit rng, max(80.0, turn.least.abs()), turn.most.abs())
+  (Wrist { ..anyone_standing(seed, turn.posture), arm_meters: turn.arm_meters }, degrees)
 }
 
 // Anyone, ready to raise a straight arm to overhead, and how far that goes.

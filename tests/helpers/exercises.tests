@@ -55,6 +55,7 @@ pub fn go(edit wrist: Wrist, exercise: Exercise, share: F64, seconds: F64) {
   wrist.move(seconds, share * exercise.degrees, share * exercise.meters, share * exercise.forward)
 }
 
+// The same exercise, going only this share of its way.
 pub fn scaled(exercise: Exercise, share: F64) -> Exercise {
   Exercise {
     ..exercise,
@@ -62,6 +63,11 @@ pub fn scaled(exercise: Exercise, share: F64) -> Exercise {
     meters: share * exercise.meters,
     forward: share * exercise.forward,
   }
+}
+
+// And taking this many times as long over each half.
+pub fn slower(exercise: Exercise, times: F64) -> Exercise {
+  Exercise { ..exercise, out: times * exercise.out, back: times * exercise.back }
 }
 
 // The standard curls, squats and rows in each style, from a perfect sensor. Each comes with a wrist

@@ -21,9 +21,9 @@ pub fn any_routine(seed: Int, edit rng: random.Rng) -> Routine {
 
 pub fn any_of(kind: Kind, edit rng: random.Rng) -> Routine {
   match kind {
-    :turn => any_turn(edit rng)
-    :lift => any_lift(edit rng)
-    :level => any_level(edit rng)
+    :turn => any_turn_routine(edit rng)
+    :lift => any_lift_routine(edit rng)
+    :level => any_level_routine(edit rng)
   }
 }
 
@@ -35,18 +35,20 @@ pub fn any_unhurried(seed: Int, edit rng: random.Rng) -> Routine {
   routine
 }
 
-table Turn  | posture: F64 | arm_meters: F64 | least: F64 | most: F64 {
-  curl      | 10.0         | 0.28            | 70.0       | 140.0
-  raise     | 5.0          | 0.55            | 70.0       | 100.0
-  overhead  | 5.0          | 0.55            | 110.0      | 165.0
-  fly       | 175.0        | 0.55            | -70.0      | -90.0
-  pushdown  | 100.0        | 0.28            | -70.0      | -100.0
-  extension | 180.0        | 0.28            | -70.0      | -120.0
+// Every turn that a cue can name, down to 70 degrees and up to overhead. The columns are as in
+// `OrdinaryTurn`.
+table NameableTurn | posture: F64 | arm_meters: F64 | least: F64 | most: F64 {
+  curl             | 10.0         | 0.28            | 70.0       | 140.0
+  raise            | 5.0          | 0.55            | 70.0       | 100.0
+  overhead         | 5.0          | 0.55            | 110.0      | 165.0
+  fly              | 175.0        | 0.55            | -70.0      | -90.0
+  pushdown         | 100.0        | 0.28            | -70.0      | -100.0
+  extension        | 180.0        | 0.28            | -70.0      | -120.0
 }
 
 // A turn of 70 degrees or more. Some of those of 110 or more are as quick as a jumping jack.
-pub fn any_turn(edit rng: random.Rng) -> Routine {
-  turn = Turn.all[rng.below(Turn.all.size)]
+pub fn any_turn_routine(edit rng: random.Rng) -> Routine {
+  turn = NameableTurn.all[rng.below(NameableTurn.all.size)]
   var exercise = Exercise { ..any_pace(edit rng), degrees: draw(edit rng, turn.least, turn.most) }
   if exercise.degrees.abs() >= 110.0 and rng.chance(0.3) {
     seconds = draw(edit rng, 0.5, 0.7)
@@ -57,13 +59,13 @@ pub fn any_turn(edit rng: random.Rng) -> Routine {
 }
 
 // Half of these lean, by up to 30 degrees either way.
-pub fn any_lift(edit rng: random.Rng) -> Routine {
+pub fn any_lift_routine(edit rng: random.Rng) -> Routine {
   degrees = if rng.chance(0.5) { draw(edit rng, -30.0, 30.0) } else { 0.0 }
   exercise = Exercise { ..any_pace(edit rng), degrees, meters: any_reach(edit rng) }
   Routine { exercise, posture: 180.0 * rng.float() }
 }
 
-pub fn any_level(edit rng: random.Rng) -> Routine {
+pub fn any_level_routine(edit rng: random.Rng) -> Routine {
   exercise = Exercise { ..any_pace(edit rng), forward: any_reach(edit rng) }
   Routine { exercise, posture: 180.0 * rng.float() }
 }
