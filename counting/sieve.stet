@@ -192,7 +192,7 @@ fn is_brisk(opening: Opening) -> Bool {
 
 // How wide the reading swept, and about how far the wrist turned aside. That's 0 for a stride or a
 // level move.
-fn Sieve.turning(self, start: Frames, end: Frames, trail: Trail) -> (Int, F32) {
+simd fn Sieve.turning(self, start: Frames, end: Frames, trail: Trail) -> (Int, F32) {
   sweep = Sweep(trail, min(start, end - longest_stride_frames), end)
   (width, is_stride) = (sweep.width(), end - start <= longest_stride_frames)
   if width >= sure_width { return (width, F32(width)) }

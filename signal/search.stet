@@ -22,13 +22,13 @@ const longest_easing = 10
 
 pub type Search<n> {
   spans: Spans<n> = Spans<n>.new(),
+  pub readonly reporter: Reporter<n> = Reporter<n>.new(),
   best: Candidate<n>? = none,
   // The step since which there has been one.
   best_since: Size = 0,
   // The step that the fits have reached.
   pub readonly searched: Size = lag + patience,
   expectation: Expectation = Expectation(),
-  pub readonly reporter: Reporter<n> = Reporter<n>.new(),
 }
 
 // Whether it has settled all that was due by this step, out of the steps that there are.
