@@ -18,7 +18,7 @@ release_example() {
 }
 
 release_example 1
-test "$(out/main | wc -l)" -eq 5
+test "$(out/main)" = "$(awk '/^```/ { inside = /text/; next } inside' "$package/README.md")"
 release_example 2
 test "$(out/main)" = "$(printf 'Set 1: 5\nSet 2: 5')"
 release_example 3
