@@ -16,6 +16,10 @@ spec fn may_begin(opening: Opening, opener: Opener) -> Bool {
 fn Tracker.try_to_begin_set(edit self, has_ended: Bool = false) {
   proved require @set is none
 
+  // A set that begins uses up all that the opener had, and none begins out of nothing.
+  claim @set is none or @opener.is_empty()
+  claim if old @pending is none and (old self).opener.is_empty() { @sets_in_hand() == 0 }
+
   if @pending?.watch is some(:on_axis(_)) { return }
   earlier = @pending.take().map(pending => pending.opening)
   opening = @opener.opening(@trail.gaps) else earlier else return

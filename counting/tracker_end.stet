@@ -62,22 +62,36 @@ fn Tracker.end_all_sets(edit self, still_out: StillOut) {
 fn Tracker.end_set(edit self, still_out: StillOut = :partial) {
   claim if old @set is none { @set is none } else { @sets_in_hand() < (old self).sets_in_hand() }
 
+  @finish_arc()
+  if @set is none { return }
+  @close_set(still_out)
+  @try_to_begin_set()
+}
+
+// A turn that's back along its arc still counts.
+fn Tracker.finish_arc(edit self) {
+  claim (@set is none) == (old @set is none) and @sets_in_hand() <= (old self).sets_in_hand()
+
   if @pairers.finish_arc(@trail) is some(cycle)
       and @cueing.allows_outcome(:tilt, :returned(cycle), @trail) {
     @add_arc(cycle)
   }
+}
+
+// Announces the end of the open set.
+fn Tracker.close_set(edit self, still_out: StillOut) {
+  claim @set is none
 
   var set = @set.take() else return
-  if still_out is :partial and @left_out(set) is some(leg) {
-    set.add_unreturned(leg, @trail, edit @outbox)
+  if still_out is :partial {
+    if @left_out(set) is some(leg) { set.add_unreturned(leg, @trail, edit @outbox) }
+    set.give_up(@trail, edit @outbox)
   }
 
   @resting_since = set.end
   @pairers.set_arc(none)
   @cueing.set_home(none)
-  if still_out is :partial { set.give_up(@trail, edit @outbox) }
   @outbox.add(:set_ended(set.summary()))
-  @try_to_begin_set()
 }
 
 // The set's last movement, if that's still out. A set whose first move was hidden may have been
