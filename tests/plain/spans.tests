@@ -4,7 +4,7 @@
 // resting one, and their slope gives its distance. Taking the whole span at once finds a move
 // that's too faint to have clear highs and lows.
 //
-// The weights here were tuned together, on simulated sets like those in tests/straight.tests.
+// The weights here were tuned together, on simulated sets like those in tests/lifts.tests.
 import masks
 import ./frames { frames_per_second }
 
