@@ -16,6 +16,7 @@ None.
 8. A set that begins a quarter of a second or more after a cue, or at any time after a loss of more than 2 seconds, is counted whole if the samples that arrived show me still for the second before it.
 9. While an exercise is named, its sets are counted as they are alone. The other kinds and walking open no set, add no repetition or partial, and neither end a set nor keep it open.
 10. **Lost samples count in positions and times as if they had arrived, and the latest cue still holds after them. A loss of more than 2 seconds ends my set as repeating the latest cue where it began would, in the report that takes it past 2 seconds.**
+11. **An app that adds the package can prove all of it, with only what it was given.**
 
 ## Other rules
 

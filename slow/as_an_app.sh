@@ -20,11 +20,12 @@ write_example() {
     "$package/README.md" > src/main.stet
 }
 
-# `stet prove deps` doesn't say what failed, so a copy of the app's package is proved first.
+# `stet prove deps` doesn't say what failed, so a copy of the app's package is proved first. That
+# mustn't take a long search either.
 prove_copy() {
   cp -R deps/fitness.reps "$scratch/copy"
   test ! -e "$scratch/copy/proofs"
-  (cd "$scratch/copy" && stet prove --thorough)
+  (cd "$scratch/copy" && stet prove --thorough --fresh && "$package/test/no_saved_proofs.sh")
 }
 
 prove_deps() {
