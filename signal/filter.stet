@@ -179,6 +179,12 @@ pub inline fn Filter.push(edit self, frame: Frame, visit: fn(Finding)) {
     @rewind()
   }
 
+  @fill_slot(frame)
+}
+
+inline fn Filter.fill_slot(edit self, frame: Frame) {
+  require @filled < room
+
   for k in 0..4 { @raw[4 * (raw_history + @filled) + k] = frame[min(k, 2)] }
   @filled += 1
 }
@@ -279,13 +285,7 @@ pub fn Filter.finish(self, visit: fn(Finding), hold: Hold = 0) {
   }
 
   padded.flush(visit)
-  padded.rewind()
-
-  // This draws out the frames that the median is waiting on. It repeats one that has been through
-  // the median, since the very last might be a knock.
-  last = 4 * (history + padded.filled - 1)
-  padding = [padded.steadied[last], padded.steadied[last + 1], padded.steadied[last + 2]]
-  for _ in 0..knock_span / 2 { padded.push(padding, visit) }
+  padded.pad()
 
   // The rest of the last row will never come, so the moves mustn't run ahead into it.
   (turns, _) = padded.filter_rows()
@@ -295,6 +295,18 @@ pub fn Filter.finish(self, visit: fn(Finding), hold: Hold = 0) {
   last_turn = padded.last_turn()
   padded.moves.finish(move => visit(:move(move, now)))
   if last_turn is some(turn) { visit(:turn(turn)) }
+}
+
+// Draws out the frames that the median is waiting on. It repeats one that has been through the
+// median, since the very last might be a knock.
+fn Filter.pad(edit self) {
+  proved require @filtered >= @filled
+  claim @filtered < @filled
+
+  @rewind()
+  last = 4 * (history + @filled - 1)
+  padding = [@steadied[last], @steadied[last + 1], @steadied[last + 2]]
+  for _ in 0..knock_span / 2 { @fill_slot(padding) }
 }
 
 fn Filter.last_turn(self) -> Turn? {
