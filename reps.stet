@@ -269,6 +269,10 @@ pub fn Counter.cue(edit self, cue: Cue) -> List<Event> {
 // Gives a cue this many lost samples after the last one that came.
 inline fn Counter.cue_after(edit self, lost: Size, cue: Cue) -> List<Event> {
   proved require @can_hold == 0
+  claim @repetitions == old @repetitions + result.count(event => event is :repetition(_))
+  claim @announced() == (old self).announced() + result
+  claim @cued_at == @received.size + lost and @tracker.cueing.cue == cue
+  claim (old self).may_return(result) and @tracker.is_finished()
 
   frame = @filter.next_frame(@framer, lost)
   events = @tracker.take_cue(cue, frame, @filter, hold_for(lost, @framer.rate))

@@ -95,7 +95,11 @@ pub inline fn Tracker.add(edit self, finding: Finding) {
   @outbox.date(now)
 }
 
+// Its claim, and those of its steps, keep the prover from going through their bodies again in each
+// caller.
 inline fn Tracker.add_turn(edit self, turn: Turn) {
+  claim @outbox.taken == old @outbox.taken
+
   if @cueing.parts_at(turn, @trail) { @drop_unwanted(turn.point) }
   @trail.add(turn)
   is_still_out = @pending is not none and @is_opening_still_out(turn)
@@ -120,6 +124,8 @@ fn Tracker.drop_unwanted(edit self, rest: Point) {
 }
 
 inline fn Tracker.add_stroke(edit self, axis: Axis, found: Stroke) {
+  claim @outbox.taken == old @outbox.taken
+
   stroke = @cueing.admit_stroke(found) else return
 
   // An open set watches every cycle since its latest repetition.
@@ -153,6 +159,8 @@ fn Tracker.add_arc(edit self, cycle: Cycle) {
 }
 
 inline fn Tracker.follow_return(edit self) {
+  claim @outbox.taken == old @outbox.taken
+
   edit set = @set else return
   if set.home is none { return }
   has_arrived = set.is_away() and set.follow_return(@trail, edit @outbox)
