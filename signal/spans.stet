@@ -197,6 +197,11 @@ spec fn have_begun(spans: Int, step: Int) -> Bool {
   step >= longest_span or (step >= 0 and spans < 1 << (step + 1))
 }
 
+proof fn first_has_begun(spans: u64, row: RowIndex, step: Size) {
+  require 0 < spans < 1 << lanes and have_begun(spans << (lanes * row), step)
+  claim lanes * row + masks.first_set_bit(spans) <= step
+}
+
 // A bit for each span from the shortest up to this size.
 inline fn spans_up_to(size: Int, newest: Place) -> u64 {
   require size >= 0
@@ -331,6 +336,8 @@ simd fn Spans.best_of(
       invariant 0 <= k < lanes and lanes * row + k <= latest
       invariant better < 1 << lanes and have_begun(better << (lanes * row), latest)
 
+      // Without this, the first invariant takes a long search.
+      proof first_has_begun(better, row, latest)
       next = masks.first_set_bit(better)
       k = if scores[next] > highest { next } else { k }
       highest = greater(scores[next], highest)
