@@ -127,26 +127,55 @@ simd fn MoveFinder.search(
       @posture.add(edit @history, end - before.steps)
     }
 
-    if not (@lifts.is_idle() and @level.is_idle()) {
-      has_a_say = @lifts.reporter.has_a_say() or @level.reporter.has_a_say()
-      for index in (if has_a_say or first_knock < end { before.steps } else { end - 1 })..end {
-        invariant @history.steps == old @history.steps and @posture.steps == end
-        invariant @lifts.is_at(index, @history.steps) and @lifts.searched >= end
-        invariant @level.is_at(index, @history.steps) and @level.searched >= end
+    settle_steps(
+      edit @posture,
+      edit @history,
+      edit @lifts,
+      edit @level,
+      before.steps,
+      first_knock,
+      clipped,
+      visit,
+    )
+  }
+}
 
-        step: Steps = index
-        if step >= first_knock {
-          follow_knock(edit @lifts, edit @level, @history, step, clipped(step))
-        }
+// Settles what's due at each step, from this one up to the posture's latest.
+inline fn settle_steps(
+  edit posture: Posture,
+  edit history: History,
+  edit lifts: Search<1>,
+  edit level: Search<3>,
+  from: Size,
+  first_knock: Size,
+  clipped: fn(Size) -> Quad,
+  visit: fn(Progress, Steps),
+) {
+  proved require from < posture.steps <= history.steps <= from + patience + longest_batch
+  proved require lifts.is_at(from, history.steps) and lifts.has_sought_to(posture.steps)
+  proved require level.is_at(from, history.steps) and level.has_sought_to(posture.steps)
+  claim posture.steps == old posture.steps and history.steps == old history.steps
+  claim lifts.is_at(posture.steps, history.steps) and level.is_at(posture.steps, history.steps)
 
-        is_lifting =
-          @lifts.settle(step + 1, edit @history, edit @posture, move => visit(:settled(move), step))
-        is_pushing =
-          @level.settle(step + 1, edit @history, edit @posture, move => visit(:settled(move), step))
-        if is_lifting { visit(:under_way(:vertical), step) }
-        if is_pushing { visit(:under_way(:level), step) }
-      }
+  if lifts.is_idle() and level.is_idle() { return }
+  end = posture.steps
+  has_a_say = lifts.reporter.has_a_say() or level.reporter.has_a_say()
+  for index in (if has_a_say or first_knock < end { from } else { end - 1 })..end {
+    invariant history.steps == old history.steps and posture.steps == end
+    invariant lifts.is_at(index, history.steps) and lifts.searched >= end
+    invariant level.is_at(index, history.steps) and level.searched >= end
+
+    step: Steps = index
+    if step >= first_knock {
+      follow_knock(edit lifts, edit level, history, step, clipped(step))
     }
+
+    is_lifting =
+      lifts.settle(step + 1, edit history, edit posture, move => visit(:settled(move), step))
+    is_pushing =
+      level.settle(step + 1, edit history, edit posture, move => visit(:settled(move), step))
+    if is_lifting { visit(:under_way(:vertical), step) }
+    if is_pushing { visit(:under_way(:level), step) }
   }
 }
 

@@ -36,6 +36,11 @@ pub spec fn Search.is_at(self, now: Int, steps: Int) -> Bool {
   @is_in_order(steps) and @searched >= now and @reporter.followed <= now and @is_unsettled_at(now)
 }
 
+// Whether its fits have reached this step, with nothing due before it.
+pub spec fn Search.has_sought_to(self, end: Int) -> Bool {
+  @searched >= end and @is_unsettled_at(end - 1)
+}
+
 spec fn Search.is_unsettled_at(self, now: Int) -> Bool {
   if @best is some(best) { now < best.fit.end + patience }
 }
