@@ -161,6 +161,7 @@ inline fn settle_steps(
   end = posture.steps
   has_a_say = lifts.reporter.has_a_say() or level.reporter.has_a_say()
   for index in (if has_a_say or first_knock < end { from } else { end - 1 })..end {
+    // No step is added here, and both searches are settled up to this one.
     invariant history.steps == old history.steps and posture.steps == end
     invariant lifts.is_at(index, history.steps) and lifts.searched >= end
     invariant level.is_at(index, history.steps) and level.searched >= end

@@ -318,6 +318,7 @@ simd fn Spans.best_of(
 
   var best: Fit<n>? = none, highest = expected.least_score
   for row in 0..row_count {
+    // The claim holds of the best so far.
     invariant if best is some(fit) { fit.end == latest + 1 and fit.is_a_span() }
 
     var bits = u16.wrap(hopeful >> (lanes * row))
@@ -333,6 +334,7 @@ simd fn Spans.best_of(
 
     var k = 0
     while better != 0 {
+      // The chosen lane has been given a span, and so has each that's left.
       invariant 0 <= k < lanes and lanes * row + k <= latest
       invariant better < 1 << lanes and have_begun(better << (lanes * row), latest)
 
