@@ -21,7 +21,7 @@ signal/bridge.stet makes up the frames of a loss from the readings on either sid
 ## Keeping the proofs short
 An app that adds the package isn't given proofs/found/, where `stet prove` saves any proof that took a long search. So no proof here may take one. test/no_saved_proofs.sh fails the gate if one was saved, and names its function. slow/as_an_app.sh checks the same of an app's copy, with an empty cache.
 
-To shorten a proof, give the helpers that the function calls claims of their own. Without one, the prover works through a helper's body again in each caller. A loop can move into such a helper, and a fact about bits into a lemma. Then run `stet prove --fresh`, since the cache may keep the long proof.
+To shorten a proof, give the helpers that the function calls claims of their own. Without one, the prover works through a helper's body again in each caller. A loop can move into such a helper, and a fact about bits into a lemma. Then delete proofs/found/ and run `stet prove --fresh`, since either it or the cache may keep the long proof.
 
 ## Timings
 An hour at the gym, at 50 or 100 samples a second, takes about 9 ms on a shared server core in batches of a second, and about 14 ms a sample at a time (bench/workouts.stet). Without AVX-512, it takes about a quarter longer. An hour of keeping still takes under 2 ms in batches, and one of pure noise about 25 (bench/main.stet). Naming an exercise can double the time at the gym, and an hour's walk then takes up to 50 ms. A cue takes a few microseconds, or 20 with an opening of 100. The batch after an hour's loss takes about 4 ms, and README.md's limits have the calls that take longer.
